@@ -1,0 +1,80 @@
+// How usable an attribute's value is, and what code can do to that.
+
+// From worst to best. Code that works with one level works with any higher one.
+pub type Level =
+  | missing  // It was never assigned, or it was deleted.
+  | null     // None
+  | off      // False
+  | empty    // 0, "", [] and the like
+  | filled   // Any true value
+
+pub fn Level.meets(self, needed: Level) -> Bool { Int(self) >= Int(needed) }
+
+pub fn worse(a: Level, b: Level) -> Level {
+  if a.meets(b) { b } else { a }
+}
+
+pub fn better(a: Level, b: Level) -> Level {
+  if a.meets(b) { a } else { b }
+}
+
+// What one path through some code does to one attribute.
+pub type Change =
+  // The path leaves the value alone, but can only be taken if the value is at least this good.
+  | at_least(Level)
+  | becomes(Level)
+
+pub const unchanged = Change.at_least(:missing)
+
+pub fn Change.apply(self, before: Level) -> Level {
+  match self {
+    :at_least(floor) => better(before, floor)
+    :becomes(level) => level
+  }
+}
+
+// Returns the one change that has the effect of this one followed by `next`.
+pub fn Change.then(self, next: Change) -> Change {
+  claim every before: Level { result.apply(before) == next.apply(@apply(before)) }
+
+  match (self, next) {
+    (_, :becomes(_)) => next
+    (:at_least(level), _) => :at_least(next.apply(level))
+    (:becomes(level), _) => :becomes(next.apply(level))
+  }
+}
+
+// Returns the level that can be relied on after any one of `changes`.
+pub fn guaranteed(changes: [Change], before: Level) -> Level {
+  claim every change in changes { change.apply(before).meets(result) }
+  claim changes.is_empty() or any change in changes { result == change.apply(before) }
+
+  var worst = Level.filled
+  for done, change in changes {
+    invariant done == 0 or any earlier in changes[..done] { worst == earlier.apply(before) }
+    invariant done > 0 or worst == :filled
+
+    worst = worse(worst, change.apply(before))
+  }
+
+  worst
+}
+
+// If any path clears an attribute, it makes no difference how well it was supplied before.
+pub proof fn clearing_cancels(changes: [Change], cleared: Level, before: Level) {
+  require changes.has(:becomes(cleared))
+
+  claim cleared.meets(guaranteed(changes, before))
+}
+
+// If any path leaves an attribute alone, the paths that set it count for nothing.
+pub proof fn some_paths_are_not_enough(changes: [Change], before: Level) {
+  require changes.has(unchanged)
+
+  claim before.meets(guaranteed(changes, before))
+}
+
+expect guaranteed([:becomes(:filled)], :missing) == :filled
+expect guaranteed([:becomes(:filled), unchanged], :null) == :null
+expect guaranteed([:becomes(:filled), :at_least(:filled)], :null) == :filled
+expect guaranteed([:becomes(:null), unchanged], :filled) == :null
