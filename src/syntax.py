@@ -1,0 +1,354 @@
+"""The Python side of syntax.stet. It parses code and never runs it."""
+import ast
+import itertools
+import warnings
+
+from stet import (
+    Argument, Arm, Call, Computed, Expression, For, Function, Level, Member, Module, Parameter,
+    Position, Statement, Try, Unreadable, While,
+)
+
+MAX_DEPTH = 250  # A result that's much deeper can't be passed to Stet.
+EXITS = {"exit", "quit", "sys.exit", "os._exit", "os.abort"}
+
+
+def parse(source):
+    try:
+        with warnings.catch_warnings(action="ignore"):
+            tree = ast.parse(source)
+        module = Reader().module(tree)
+    except SyntaxError as error:
+        raise Unreadable(error.lineno or None, error.msg) from None
+    except ValueError as error:
+        raise Unreadable(None, str(error)) from None
+    except (RecursionError, MemoryError):
+        module = None
+    if module is None or depth(module) > MAX_DEPTH:
+        raise Unreadable(None, "the code is nested too deeply")
+    return module
+
+
+def depth(value):
+    """Returns how many levels of lists, records and cases a result has."""
+    levels, layer = 0, [value]
+    while layer:
+        levels += 1
+        layer = [
+            part for whole in layer for part in
+            (whole if isinstance(whole, (list, tuple)) else [getattr(whole, name) for name in getattr(whole, "__match_args__", ())])
+        ]
+    return levels
+
+
+def position(node):
+    # In a.b().c(), both calls start at the same column, but they end at different ones.
+    return Position(node.end_lineno, node.end_col_offset) if isinstance(node, ast.Attribute) \
+        else Position(node.lineno, node.col_offset)
+
+
+def dotted(node):
+    """Returns the text of a name such as a.b.c, or "" for any other expression."""
+    if isinstance(node, ast.Attribute):
+        return (base := dotted(node.value)) and f"{base}.{node.attr}"
+    return node.id if isinstance(node, ast.Name) else ""
+
+
+def last_name(node):
+    """Returns the c of a.b.c, a.b.c(...) or a.b.c[...]."""
+    inner = node.func if isinstance(node, ast.Call) else node.value if isinstance(node, ast.Subscript) else node
+    return dotted(inner).rpartition(".")[2]
+
+
+def literal_level(node):
+    """Returns the level of a value that's written out, or None for one that has to be worked out."""
+    match node:
+        case ast.Constant(None):
+            return Level.null
+        case ast.Constant(False):
+            return Level.off
+        case ast.Constant(value):
+            return Level.filled if value else Level.empty
+        case ast.List([]) | ast.Tuple([]) | ast.Dict([]) | ast.Call(ast.Name("list" | "dict" | "set"), [], []):
+            return Level.empty
+    return None
+
+
+def is_never_empty(node):
+    match node:
+        case ast.List(items) | ast.Tuple(items) | ast.Set(items):
+            return any(not isinstance(item, ast.Starred) for item in items)
+        case ast.Call(ast.Name("range"), [ast.Constant(int(stop))]):
+            return stop > 0
+        case ast.Call(ast.Name("range"), [ast.Constant(int(start)), ast.Constant(int(stop))]):
+            return stop > start
+    return False
+
+
+def operands(node):
+    """Returns an operation's parts. A chain such as a + b + c is flattened, since it can be very long."""
+    found, pending = [], list(ast.iter_child_nodes(node))[::-1]
+    while pending:
+        part = pending.pop()
+        if isinstance(part, ast.BinOp):
+            pending += [part.right, part.left]
+        elif isinstance(part, ast.expr):
+            found.append(part)
+    return found
+
+
+def computed(node, parts=(), need=Level.off, lowest=Level.filled):
+    return Expression.computed(Computed(list(parts), need, lowest, position(node)))
+
+
+def method_call(node, receiver, name, values=(), has_spread=False):
+    callee = Expression.member(Member(receiver, name, position(node)))
+    return Expression.invoke(Call(callee, [Argument(None, value) for value in values], has_spread, True, position(node)))
+
+
+class Scope:
+    """What's known so far of the function that's being read."""
+
+    def __init__(self):
+        self.bound, self.outside, self.inner, self.renamed, self.is_generator = {}, set(), {}, {}, False
+
+    def locals(self):
+        return [name for name in self.bound if name not in self.outside]
+
+
+class Reader:
+    def __init__(self):
+        self.functions, self.scope, self.numbers = [], Scope(), itertools.count()
+
+    def module(self, tree):
+        self.function("the script", ast.Lambda(lineno=1, args=None), tree.body)
+        return Module(self.functions)
+
+    def function(self, name, node, body):
+        index, outer = len(self.functions), self.scope
+        self.functions.append(None)
+        self.scope = scope = Scope()
+        scope.renamed = dict(outer.renamed)
+        parameters = self.parameters(node.args) if node.args else []
+        statements = self.block(body)
+        self.scope = outer
+        self.functions[index] = Function(
+            name, node.lineno, parameters, scope.locals(), scope.inner, statements,
+            isinstance(node, ast.AsyncFunctionDef), scope.is_generator,
+        )
+        return index
+
+    def parameters(self, args):
+        positional = args.posonlyargs + args.args
+        for arg in filter(None, [*positional, *args.kwonlyargs, args.vararg, args.kwarg]):
+            self.scope.renamed.pop(arg.arg, None)
+            self.local(arg.arg)
+        defaults = [None] * (len(positional) - len(args.defaults)) + args.defaults + args.kw_defaults
+        return [
+            Parameter(arg.arg, default and (literal_level(default) or Level.filled), arg in args.kwonlyargs)
+            for arg, default in zip(positional + args.kwonlyargs, defaults)
+        ]
+
+    def local(self, name):
+        name = self.scope.renamed.get(name, name)
+        self.scope.bound[name] = True
+        return name
+
+    def temporary(self):
+        return self.local(f"#{next(self.numbers)}")
+
+    def block(self, nodes):
+        return [statement for node in nodes for statement in self.statement(node)]
+
+    def statement(self, node):
+        match node:
+            case ast.Expr(ast.Call(func) as call) if dotted(func) in EXITS:
+                return [Statement.run(self.expression(call)), Statement.throw]
+            case ast.Expr(value):
+                return [Statement.run(self.expression(value))]
+            case ast.Assign(targets, value):
+                return self.assignment(targets, value)
+            case ast.AnnAssign(target, _, value) if value:
+                return self.assignment([target], value)
+            case ast.AugAssign(target, _, value):
+                return self.assign(target, computed(node, self.each([target, value])))
+            case ast.Delete(targets):
+                return [statement for target in targets for statement in self.delete(target)]
+            case ast.If():
+                return [self.if_chain(node)]
+            case ast.Assert(test):
+                return [Statement.choose([Arm(self.expression(test), [])], [Statement.throw])]
+            case ast.Match():
+                return self.match_cases(node)
+            case ast.While(test, body, otherwise):
+                return [Statement.repeat(While(self.expression(test), self.block(body), self.block(otherwise)))]
+            case ast.For() | ast.AsyncFor():
+                source = self.expression(node.iter)
+                return [self.loop(node, source, self.block(node.body), self.block(node.orelse))]
+            case ast.Try() | ast.TryStar():
+                return [self.try_statement(node)]
+            case ast.With(items, body) | ast.AsyncWith(items, body):
+                return self.with_statement(node, items, body)
+            case ast.Return(value):
+                return [Statement.give(self.expression(value) if value else Expression.literal(Level.null))]
+            case ast.Raise():
+                return [*map(Statement.run, self.each(operands(node))), Statement.throw]
+            case ast.Break():
+                return [Statement.leave]
+            case ast.Continue():
+                return [Statement.skip]
+            case ast.Global(names) | ast.Nonlocal(names):
+                self.scope.outside.update(names)
+            case ast.FunctionDef(name) | ast.AsyncFunctionDef(name):
+                self.scope.inner.setdefault(name, []).append(self.function(name, node, node.body))
+            case ast.Import() | ast.ImportFrom():
+                return [Statement.run(computed(node))]
+        return []
+
+    def assignment(self, targets, value):
+        match targets, value:
+            case [ast.Tuple(places) | ast.List(places)], ast.Tuple(values) | ast.List(values) if (
+                len(places) == len(values) and not any(isinstance(part, ast.Starred) for part in places + values)
+            ):
+                # Every value is worked out before any is stored, as in a, b = b, a.
+                names = [self.temporary() for _ in values]
+                statements = list(map(Statement.bind, names, self.each(values)))
+            case [target], _:
+                return self.assign(target, self.expression(value))
+            case places, _:
+                names = [self.temporary()] * len(places)
+                statements = [Statement.bind(names[0], self.expression(value))]
+        for place, name in zip(places, names):
+            statements += self.assign(place, Expression.variable(name))
+        return statements
+
+    def assign(self, target, value):
+        match target:
+            case ast.Name(name):
+                return [Statement.bind(self.local(name), value)]
+            case ast.Attribute():
+                return [Statement.store(self.member(target), value)]
+            case ast.Subscript(container, key):
+                return [Statement.run(method_call(target, self.expression(container), "__setitem__", [self.expression(key), value]))]
+        unpacked = [statement for part in operands(target) for statement in self.assign(part, computed(part))]
+        return [Statement.run(computed(target, [value])), *unpacked]
+
+    def delete(self, target):
+        match target:
+            case ast.Name():
+                return self.assign(target, Expression.literal(Level.null))
+            case ast.Attribute():
+                return [Statement.delete(self.member(target))]
+            case ast.Subscript(container, key):
+                return [Statement.run(method_call(target, self.expression(container), "__delitem__", [self.expression(key)]))]
+        return [statement for part in operands(target) for statement in self.delete(part)]
+
+    def if_chain(self, node):
+        arms, rest = [], [node]
+        while len(rest) == 1 and isinstance(rest[0], ast.If):
+            arms.append(Arm(self.expression(rest[0].test), self.block(rest[0].body)))
+            rest = rest[0].orelse
+        return Statement.choose(arms, self.block(rest))
+
+    def match_cases(self, node):
+        subject, arms = Statement.run(computed(node, [self.expression(node.subject)], Level.null)), []
+        for case in node.cases:
+            captures = [
+                Statement.bind(self.local(part.name), computed(part))
+                for part in ast.walk(case.pattern) if getattr(part, "name", None)
+            ]
+            is_wildcard = isinstance(case.pattern, ast.MatchAs) and case.pattern.pattern is None
+            matches = Expression.block(captures, Expression.literal(Level.filled) if is_wildcard else computed(node))
+            arms.append(Arm(Expression.all_of([matches, *self.each([case.guard])]), self.block(case.body)))
+        return [subject, Statement.choose(arms, [])]
+
+    def loop(self, node, source, body, otherwise):
+        item = self.temporary()
+        body = self.assign(node.target, Expression.variable(item)) + body
+        return Statement.iterate(For(item, source, is_never_empty(node.iter), body, otherwise, position(node.iter)))
+
+    def try_statement(self, node):
+        handlers = [self.block(handler.body) for handler in node.handlers]
+        catches_all = any(not handler.type or dotted(handler.type) == "BaseException" for handler in node.handlers)
+        return Statement.attempt(Try(self.block(node.body), handlers, catches_all, self.block(node.orelse), self.block(node.finalbody)))
+
+    def with_statement(self, node, items, body):
+        if not items:
+            return self.block(body)
+        source, target, name = items[0].context_expr, items[0].optional_vars, self.temporary()
+        enter, leave = ("__enter__", "__exit__") if isinstance(node, ast.With) else ("__aenter__", "__aexit__")
+        entered = method_call(source, Expression.variable(name), enter)
+        cleanup = Statement.run(method_call(source, Expression.variable(name), leave, has_spread=True))
+        handlers = [[]] if last_name(source) in ("suppress", "raises", "assertRaises") else []
+        return [
+            Statement.bind(name, self.expression(source)),
+            *(self.assign(target, entered) if target else [Statement.run(entered)]),
+            Statement.attempt(Try(self.with_statement(node, items[1:], body), handlers, False, [], [cleanup])),
+        ]
+
+    def each(self, nodes):
+        return [self.expression(node) for node in nodes if node]
+
+    def expression(self, node):
+        if level := literal_level(node):
+            return Expression.literal(level)
+        match node:
+            case ast.Name(name):
+                return Expression.variable(self.scope.renamed.get(name, name))
+            case ast.Attribute():
+                return Expression.member(self.member(node))
+            case ast.Call():
+                return self.call(node)
+            case ast.Await(ast.Call() as call):
+                return self.call(call, is_awaited=True)
+            case ast.UnaryOp(ast.Not(), operand):
+                return Expression.negation(self.expression(operand))
+            case ast.BoolOp(ast.And(), values):
+                return Expression.all_of(self.each(values))
+            case ast.BoolOp(ast.Or(), values):
+                return Expression.any_of(self.each(values))
+            case ast.IfExp(test, body, otherwise):
+                return Expression.choice(*self.each([test, body, otherwise]))
+            case ast.Compare():
+                return computed(node, self.each(operands(node)), lowest=Level.off)
+            case ast.NamedExpr(target, value):
+                return Expression.block(self.assignment([target], value), self.expression(target))
+            case ast.Lambda(_, body):
+                return Expression.closure(self.function("a lambda", node, [ast.Return(body)]))
+            case ast.ListComp() | ast.SetComp() | ast.DictComp() | ast.GeneratorExp():
+                return self.comprehension(node)
+            case ast.Yield() | ast.YieldFrom():
+                self.scope.is_generator = True
+                return Expression.block([Statement.run(computed(node, self.each([node.value]))), Statement.pause], computed(node))
+        return computed(node, self.each(operands(node)))
+
+    def member(self, node):
+        return Member(self.expression(node.value), node.attr, position(node))
+
+    def call(self, node, is_awaited=False):
+        # After *args, positions aren't known. No parameter is named "*".
+        arguments, has_spread = [], False
+        for arg in node.args:
+            has_spread = has_spread or isinstance(arg, ast.Starred)
+            arguments.append(Argument("*" if has_spread else None, self.expression(arg)))
+        for keyword in node.keywords:
+            has_spread = has_spread or keyword.arg is None
+            arguments.append(Argument(keyword.arg or "*", self.expression(keyword.value)))
+        return Expression.invoke(Call(self.expression(node.func), arguments, has_spread, is_awaited, position(node.func)))
+
+    def comprehension(self, node):
+        # Its variables are its own, so they get names that nothing else has.
+        outer, sources = dict(self.scope.renamed), []
+        for clause in node.generators:
+            sources.append(self.expression(clause.iter))
+            for part in ast.walk(clause.target):
+                if isinstance(part, ast.Name):
+                    self.scope.renamed[part.id] = self.temporary()
+        body = [Statement.run(computed(node, self.each(operands(node))))]
+        for clause, source in reversed(list(zip(node.generators, sources))):
+            if clause.ifs:
+                body = [Statement.choose([Arm(Expression.all_of(self.each(clause.ifs)), body)], [])]
+            body = [self.loop(clause, source, body, [])]
+        self.scope.renamed = outer
+        if isinstance(node, ast.GeneratorExp):  # It may never be run.
+            body = [Statement.choose([Arm(computed(node), body)], [])]
+        return Expression.block(body, computed(node))

@@ -1,0 +1,90 @@
+// Python code, reduced to what matters for the order of calls. syntax.py makes it with Python's
+// ast, and rewrites the rarer forms, such as `with` and comprehensions, in terms of these.
+import ./levels { Level }
+
+pub data Position { line: Int, column: Int }
+
+pub type Expression =
+  | literal(Level)
+  | variable(Text)
+  | member(Member)
+  | invoke(Call)
+  | computed(Computed)
+  | negation(Expression)
+  | all_of(List<Expression>)                    // a and b
+  | any_of(List<Expression>)                    // a or b
+  | choice(Expression, Expression, Expression)  // A condition, and the value for each outcome
+  | block(List<Statement>, Expression)          // The value, after the statements have run
+  | closure(Size)                               // A lambda, by its place in the module's functions
+
+pub data Member { object: Expression, attribute: Text, position: Position }
+pub data Argument { keyword: Text?, value: Expression }
+
+pub data Call {
+  callee: Expression,
+  arguments: List<Argument>,
+  has_spread: Bool,  // *args or **kwargs may pass any parameter.
+  is_awaited: Bool,
+  position: Position,
+}
+
+// Any other operation. It needs each of its parts to be at least `need`, and its result is
+// anything from `lowest` up.
+pub data Computed { parts: List<Expression>, need: Level, lowest: Level, position: Position }
+
+pub type Statement =
+  | run(Expression)
+  | bind(Text, Expression)
+  | store(Member, Expression)
+  | delete(Member)
+  | choose(List<Arm>, List<Statement>)  // if and each elif, and then else
+  | repeat(While)
+  | iterate(For)
+  | attempt(Try)
+  | give(Expression)  // return
+  | throw             // raise
+  | leave             // break
+  | skip              // continue
+  | pause             // yield
+
+pub data Arm { condition: Expression, body: List<Statement> }
+pub data While { condition: Expression, body: List<Statement>, otherwise: List<Statement> }
+
+pub data For {
+  target: Text,
+  source: Expression,
+  is_never_empty: Bool,
+  body: List<Statement>,
+  otherwise: List<Statement>,
+  position: Position,
+}
+
+pub data Try {
+  body: List<Statement>,
+  handlers: List<List<Statement>>,
+  catches_all: Bool,
+  otherwise: List<Statement>,
+  cleanup: List<Statement>,
+}
+
+pub data Parameter { name: Text, default: Level?, is_keyword_only: Bool }
+
+pub data Function {
+  name: Text,
+  line: Int,
+  parameters: List<Parameter>,
+  locals: List<Text>,
+  inner: Map<Text, List<Size>>,  // The functions that it defines. A name may have several.
+  body: List<Statement>,
+  is_async: Bool,
+  is_generator: Bool,
+}
+
+// The first function is the file's top level.
+pub data Module { functions: List<Function> }
+
+pub data Unreadable { line: Int?, message: Text }
+
+pub port Python {
+  parse(source: [u8]) readonly -> Module fails Unreadable
+}
