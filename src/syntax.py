@@ -4,12 +4,16 @@ import itertools
 import warnings
 
 from stet import (
-    Argument, Arm, Call, Computed, Expression, For, Function, Level, Member, Module, Parameter,
-    Position, Statement, Try, Unreadable, While,
+    Argument, Arm, Call, Class, Computed, Expression, For, Function, Import, Kind, Level, Member,
+    Module, Parameter, Position, Statement, Try, Unreadable, While,
 )
 
 MAX_DEPTH = 250  # A result that's much deeper can't be passed to Stet.
 EXITS = {"exit", "quit", "sys.exit", "os._exit", "os.abort"}
+KINDS = {
+    "staticmethod": Kind.static_method, "classmethod": Kind.class_method,
+    "property": Kind.property, "cached_property": Kind.property, "getter": Kind.property,
+}
 
 
 def parse(source):
@@ -73,6 +77,26 @@ def literal_level(node):
     return None
 
 
+def worst(*levels):
+    return min(levels, key=list(Level).index)
+
+
+def lowest_value(expression):
+    """Returns the worst level apart from None that an expression plainly has."""
+    match expression:
+        case Expression.literal(level) if level != Level.null:
+            return level
+        case Expression.computed(operation) if operation.lowest != Level.null:
+            return operation.lowest
+        case Expression.negation():
+            return Level.off
+        case Expression.choice(_, first, second):
+            return worst(lowest_value(first), lowest_value(second))
+        case Expression.all_of([*_, last]) | Expression.any_of([*_, last]):
+            return lowest_value(last)
+    return Level.filled
+
+
 def is_never_empty(node):
     match node:
         case ast.List(items) | ast.Tuple(items) | ast.Set(items):
@@ -117,13 +141,53 @@ class Scope:
 
 class Reader:
     def __init__(self):
-        self.functions, self.scope, self.numbers = [], Scope(), itertools.count()
+        self.functions, self.classes, self.imports = [], [], []
+        self.scope, self.owner, self.numbers = Scope(), None, itertools.count()
 
     def module(self, tree):
         self.function("the script", ast.Lambda(lineno=1, args=None), tree.body)
-        return Module(self.functions)
+        return Module(self.functions, self.classes, self.imports)
 
-    def function(self, name, node, body):
+    def class_definition(self, node):
+        bases = [dotted(base.value if isinstance(base, ast.Subscript) else base) or ast.unparse(base) for base in node.bases]
+        made, outer = Class(node.name, node.lineno, bases, {}, {}, {}, {}), self.owner
+        self.owner = len(self.classes)
+        self.classes.append(made)
+        self.class_body(made, node.body)
+        self.owner = outer
+
+    def class_body(self, made, body):
+        for node in body:
+            match node:
+                case ast.FunctionDef(name) | ast.AsyncFunctionDef(name):
+                    decorators = [last_name(decorator) for decorator in node.decorator_list]
+                    kind = next((KINDS[word] for word in decorators if word in KINDS), Kind.method)
+                    if "deleter" not in decorators:
+                        table = made.setters if "setter" in decorators else made.methods
+                        table[self.mangled(name)] = self.function(name, node, node.body, kind)
+                case ast.Assign([ast.Name(alias)], ast.Name(name)) if name in made.methods:
+                    made.methods[alias] = made.methods[name]
+                case ast.Assign(value=value) | ast.AnnAssign(value=value) if value:
+                    for target in getattr(node, "targets", None) or [node.target]:
+                        for part in operands(target) or [target]:
+                            made.defaults[self.mangled(dotted(part))] = literal_level(value) or Level.filled
+                case ast.ClassDef(name):
+                    made.defaults[name] = Level.filled
+                    self.class_definition(node)
+                case ast.If() | ast.Try():
+                    self.class_body(made, node.body + node.orelse)
+
+    def mangled(self, name):
+        """Python gives each class its own copy of a name that starts with two underscores."""
+        is_private = self.owner is not None and name.startswith("__") and not name.endswith("__")
+        return f"_{self.classes[self.owner].name.lstrip('_')}{name}" if is_private else name
+
+    def note_store(self, attribute, level):
+        if self.owner is not None:
+            stores = self.classes[self.owner].stores
+            stores[attribute] = worst(level, stores.get(attribute, Level.filled))
+
+    def function(self, name, node, body, kind=Kind.plain):
         index, outer = len(self.functions), self.scope
         self.functions.append(None)
         self.scope = scope = Scope()
@@ -132,7 +196,7 @@ class Reader:
         statements = self.block(body)
         self.scope = outer
         self.functions[index] = Function(
-            name, node.lineno, parameters, scope.locals(), scope.inner, statements,
+            name, node.lineno, kind, self.owner, parameters, scope.locals(), scope.inner, statements,
             isinstance(node, ast.AsyncFunctionDef), scope.is_generator,
         )
         return index
@@ -200,7 +264,15 @@ class Reader:
                 self.scope.outside.update(names)
             case ast.FunctionDef(name) | ast.AsyncFunctionDef(name):
                 self.scope.inner.setdefault(name, []).append(self.function(name, node, node.body))
-            case ast.Import() | ast.ImportFrom():
+            case ast.ClassDef():
+                self.class_definition(node)
+            case ast.Import(names):
+                self.imports += [Import(name.asname or name.name, name.name, True) for name in names]
+                return [Statement.run(computed(node))]
+            case ast.ImportFrom(module, names):
+                for name in names:
+                    origin = ".".join(part for part in [module, name.name] if part and part != "*")
+                    self.imports.append(Import(name.asname or name.name, origin, False))
                 return [Statement.run(computed(node))]
         return []
 
@@ -210,22 +282,31 @@ class Reader:
                 len(places) == len(values) and not any(isinstance(part, ast.Starred) for part in places + values)
             ):
                 # Every value is worked out before any is stored, as in a, b = b, a.
-                names = [self.temporary() for _ in values]
-                statements = list(map(Statement.bind, names, self.each(values)))
+                kept = [self.kept(value) for value in values]
+                statements = [statement for before, _ in kept for statement in before]
+                values = [value for _, value in kept]
             case [target], _:
                 return self.assign(target, self.expression(value))
             case places, _:
-                names = [self.temporary()] * len(places)
-                statements = [Statement.bind(names[0], self.expression(value))]
-        for place, name in zip(places, names):
-            statements += self.assign(place, Expression.variable(name))
+                statements, value = self.kept(value)
+                values = [value] * len(places)
+        for place, value in zip(places, values):
+            statements += self.assign(place, value)
         return statements
+
+    def kept(self, node):
+        """Returns statements that work out a value, and an expression that gives it later."""
+        if literal_level(node):
+            return [], self.expression(node)
+        name = self.temporary()
+        return [Statement.bind(name, self.expression(node))], Expression.variable(name)
 
     def assign(self, target, value):
         match target:
             case ast.Name(name):
                 return [Statement.bind(self.local(name), value)]
-            case ast.Attribute():
+            case ast.Attribute(_, attribute):
+                self.note_store(self.mangled(attribute), lowest_value(value))
                 return [Statement.store(self.member(target), value)]
             case ast.Subscript(container, key):
                 return [Statement.run(method_call(target, self.expression(container), "__setitem__", [self.expression(key), value]))]
@@ -322,7 +403,7 @@ class Reader:
         return computed(node, self.each(operands(node)))
 
     def member(self, node):
-        return Member(self.expression(node.value), node.attr, position(node))
+        return Member(self.expression(node.value), self.mangled(node.attr), position(node))
 
     def call(self, node, is_awaited=False):
         # After *args, positions aren't known. No parameter is named "*".

@@ -69,9 +69,13 @@ pub data Try {
 
 pub data Parameter { name: Text, default: Level?, is_keyword_only: Bool }
 
+pub type Kind = plain | method | static_method | class_method | property
+
 pub data Function {
   name: Text,
   line: Int,
+  kind: Kind,
+  owner: Size?,  // The class that it's written in, by its place in the module's classes
   parameters: List<Parameter>,
   locals: List<Text>,
   inner: Map<Text, List<Size>>,  // The functions that it defines. A name may have several.
@@ -80,8 +84,22 @@ pub data Function {
   is_generator: Bool,
 }
 
+pub data Class {
+  name: Text,
+  line: Int,
+  bases: List<Text>,
+  methods: Map<Text, Size>,
+  setters: Map<Text, Size>,
+  defaults: Map<Text, Level>,  // What the body of the class assigns
+  // Each attribute that a method assigns, with the worst value apart from None that it's given
+  stores: Map<Text, Level>,
+}
+
+// `origin` is a dotted name. For a star import, `alias` is "*" and `origin` is the module.
+pub data Import { alias: Text, origin: Text, is_module: Bool }
+
 // The first function is the file's top level.
-pub data Module { functions: List<Function> }
+pub data Module { functions: List<Function>, classes: List<Class>, imports: List<Import> }
 
 pub data Unreadable { line: Int?, message: Text }
 

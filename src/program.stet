@@ -1,0 +1,156 @@
+// The files that were given, with their imports and base classes tied together.
+import ./levels { Level, worse }
+import ./syntax { Function, Module }
+
+pub data File { path: Text, module: Module }
+pub data FunctionId { file: Size, index: Size }
+pub data ClassId { file: Size, index: Size }
+pub type Definition = functions(List<FunctionId>) | class(ClassId)
+
+// A class with all that it inherits.
+pub data Class {
+  name: Text,
+  line: Int,
+  ancestors: List<ClassId>,  // It and its bases, in the order that Python searches them
+  unknown_bases: List<Text> = [],
+  methods: Map<Text, FunctionId> = Map(),
+  setters: Map<Text, FunctionId> = Map(),
+  defaults: Map<Text, Level> = Map(),
+  stores: Map<Text, Level> = Map(),
+}
+
+pub type Program { pub readonly files: List<File>, pub readonly classes: Map<ClassId, Class> }
+
+// These give an object no attributes of their own.
+const plain_bases: List<Text> = ["object", "ABC", "Generic", "Protocol"]
+
+pub fn Program.new(take files: List<File>) -> Program {
+  var program = Program { files, classes: Map() }
+  for file in 0..program.files.size {
+    for index in 0..program.files[file].module.classes.size {
+      program.add_class(ClassId { file, index }, [])
+    }
+  }
+
+  program
+}
+
+pub fn Program.function(self, id: FunctionId) -> read Function {
+  @files[id.file].module.functions[id.index]
+}
+
+pub fn Program.class(self, id: ClassId) -> read Class {
+  @classes.get(id) else panic("every class is added at the start")
+}
+
+fn Program.written(self, id: ClassId) -> read syntax.Class {
+  @files[id.file].module.classes[id.index]
+}
+
+fn last_part(dotted: Str, separator: u8 = '.') -> Str {
+  (before, after) = dotted.cut_last(separator)
+  after else before
+}
+
+fn File.module_name(self) -> Str {
+  last_part(@path.trim_suffix("/__init__.py").trim_suffix(".py"), '/')
+}
+
+// Returns what a name such as `Dish` or `antennas.Dish` means at the top level of a file.
+pub fn Program.resolve(self, file: Size, dotted: Str) -> Definition? {
+  if @defined_in(file, dotted) is some(own) { return own }
+
+  for imported in reverse @files[file].module.imports {
+    origin = if imported.alias == "*" {
+      "{imported.origin}.{dotted}"
+    } else if dotted == imported.alias or dotted.starts_with("{imported.alias}.") {
+      "{imported.origin}{dotted[imported.alias.size..]}"
+    } else {
+      continue
+    }
+
+    if @exported(origin, importer: file) is some(found) { return found }
+  }
+
+  none
+}
+
+fn Program.defined_in(self, file: Size, name: Str) -> Definition? {
+  module = @files[file].module
+  if module.classes.find_last_where(class => class.name == name) is some(index) {
+    return :class(ClassId { file, index })
+  }
+
+  :functions((try module.functions[0].inner.get(name)).map(index => FunctionId { file, index }))
+}
+
+fn Program.exported(self, origin: Str, importer: Size) -> Definition? {
+  (module, some(name)) = origin.cut_last('.') else return none
+  var classes = List<Definition>()
+  for file, source in @files {
+    found = @defined_in(file, name) else continue
+    if file == importer { continue }
+    if source.module_name() == last_part(module) { return found }
+    if found is :class(_) { classes.push(found) }
+  }
+
+  // A package often passes on a class from one of its modules, so a unique name is enough.
+  if classes is [only] { only } else { none }
+}
+
+// `subclasses` are waiting for this class, so it can't inherit from them.
+fn Program.add_class(edit self, id: ClassId, subclasses: [ClassId]) {
+  if @classes.has(id) { return }
+
+  written = copy @written(id)
+  waiting = copy subclasses + [id]
+  var bases = List<ClassId>(), unknown_bases = List<Text>()
+  for name in written.bases {
+    if @base_named(id.file, name, waiting) is some(base) {
+      @add_class(base, waiting)
+      bases.push(base)
+      unknown_bases.extend(@class(base).unknown_bases)
+    } else if not plain_bases.has(last_part(name)) {
+      unknown_bases.push(name)
+    }
+  }
+
+  var ancestors: List<ClassId> = [id]
+  ancestors.append(merged(bases.map(base => @class(base).ancestors) + [bases]))
+  var class = Class { name: written.name, line: written.line, ancestors, unknown_bases }
+  for ancestor in reverse ancestors { class.inherit(ancestor.file, @written(ancestor)) }
+  @classes[id] = class
+}
+
+fn Program.base_named(self, file: Size, name: Str, waiting: [ClassId]) -> ClassId? {
+  :class(base) = try @resolve(file, name) else return none
+  if waiting.has(base) { none } else { base }
+}
+
+fn Class.inherit(edit self, file: Size, written: syntax.Class) {
+  for name, level in written.defaults {
+    @defaults[name] = level
+    @methods.retain((method, _) => method != name)
+  }
+
+  for name, index in written.methods {
+    @methods[name] = FunctionId { file, index }
+    _ = @defaults.swap_remove(name)
+  }
+
+  for name, index in written.setters { @setters[name] = FunctionId { file, index } }
+  for name, level in written.stores { @stores[name] = worse(level, @stores.get(name) else :filled) }
+}
+
+// Python's C3 merge. Python refuses bases that have no consistent order, so any order does for
+// them.
+fn merged(take orders: List<List<ClassId>>) -> List<ClassId> {
+  var order = List<ClassId>()
+  loop {
+    heads = orders.filter_map(rest => rest.first().map(head => copy head))
+    free = heads.first_where(head => not orders.any(rest => rest.find(head) is some(at) and at > 0))
+    next = (free else heads.first()) else return order
+    order.push(next)
+    for edit rest in orders { rest.retain(class => class != next) }
+  }
+}
