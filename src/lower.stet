@@ -1,0 +1,125 @@
+// Turns syntax into a graph of paths.
+part lower_statements, lower_expressions
+
+import ./graph { Access, Edge, Graph, Node, Operation, Outcome, Place, Range, Value, Variable }
+import ./graph { exactly, usable }
+import ./levels { Level }
+import ./program { FunctionId, Program }
+import ./syntax { Expression, Member, Position, Statement }
+
+// The ways to jump out of the middle of a block.
+type Jump = passed | failed | raised | leave | skip
+
+// One call of a function.
+type Frame { function: FunctionId, variables: Map<Text, Variable>, result: Variable }
+
+type Builder {
+  program: read Program,
+  graph: Graph = Graph { edges: List.filled(4, List<Edge>()) },
+  targeted: Set<Node> = Set(),  // The nodes that some edge leads to
+  at: Node = graph.entry,       // Where the code that's being read starts
+  // Where each Jump goes. Python refuses a `break` outside a loop, so any node does at first.
+  jumps: [Node; 5] = [
+    Outcome.passed.node(),
+    Outcome.failed.node(),
+    Outcome.raised.node(),
+    Outcome.raised.node(),
+    Outcome.raised.node(),
+  ],
+  frames: List<Frame> = [],
+  frame: Size = 0,
+  globals: Map<(Size, Text), Variable> = Map(),
+  variable_count: Size = 2,
+}
+
+pub fn method_graph(program: Program, id: FunctionId, is_awaited: Bool) -> Graph {
+  function = program.function(id)
+  var builder = Builder { program }
+  builder.open_frame(id, graph.result_variable)
+  if function.parameters.first() is some(first) {
+    builder.frames[0].variables[first.name] = graph.self_variable
+  }
+
+  builder.run_body(function, is_awaited)
+  builder.graph
+}
+
+fn Builder.open_frame(edit self, id: FunctionId, result_variable: Variable) {
+  var variables = Map<Text, Variable>()
+  for name in copy @program.function(id).locals { variables[name] = @new_variable() }
+  @frames.push(Frame { function: id, variables, result: result_variable })
+  @frame = @frames.size - 1
+}
+
+// Calling a generator, or a coroutine that isn't awaited, needn't run any of its body.
+fn is_lazy(function: syntax.Function, is_awaited: Bool) -> Bool {
+  function.is_generator or (function.is_async and not is_awaited)
+}
+
+fn Builder.run_body(edit self, function: syntax.Function, is_awaited: Bool) {
+  if is_lazy(function, is_awaited) { @link(@target(:passed)) }
+  @run_block(function.body)
+  @give(:literal(:null))
+}
+
+fn Builder.file(self) -> Size { @frames[@frame].function.file }
+
+fn Builder.place(self, position: Position) -> Place {
+  Place { file: @file(), line: position.line, column: position.column }
+}
+
+fn Builder.new_variable(edit self) -> Variable {
+  @variable_count += 1
+  @variable_count - 1
+}
+
+fn Builder.variable(edit self, name: Str) -> Variable {
+  if @frames[@frame].variables.get(name) is some(local) { return local }
+
+  key = (@file(), copy name)
+  if not @globals.has(key) { @globals[key] = @new_variable() }
+  @globals[key]
+}
+
+fn Builder.variable_for(edit self, value: Value) -> Variable {
+  if value is :held(variable) { return variable }
+
+  variable = @new_variable()
+  @step(:assign(variable, value))
+  variable
+}
+
+fn Builder.new_node(edit self) -> Node {
+  @graph.edges.push([])
+  @graph.edges.size - 1
+}
+
+fn Builder.target(self, jump: Jump) -> Node { @jumps[Int(jump)] }
+
+// Adds an edge from the current node, and stays there.
+fn Builder.link(edit self, to: Node, take operation: Operation = :nothing, is_error: Bool = false) {
+  @graph.edges[@at].push(Edge { to, operation, is_error })
+  @targeted.add(to)
+}
+
+fn Builder.step(edit self, take operation: Operation) {
+  next = @new_node()
+  @link(next, operation)
+  @at = next
+}
+
+// Ends the current path at a node. Any code that follows starts from a node that nothing leads to.
+fn Builder.go_to(edit self, to: Node) {
+  @link(to)
+  @at = @new_node()
+}
+
+// Joins the current path to a node, and carries on from there.
+fn Builder.join(edit self, node: Node) {
+  @link(node)
+  @at = node
+}
+
+fn Builder.may_raise(edit self, take operation: Operation = :nothing) {
+  @link(@target(:raised), operation, is_error: true)
+}

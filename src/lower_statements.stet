@@ -1,0 +1,127 @@
+part of lower
+
+fn Builder.run_block(edit self, statements: [Statement]) {
+  for statement in statements { @run(statement) }
+}
+
+fn Builder.run(edit self, statement: Statement) {
+  match statement {
+    :run(expression) => _ = @evaluate(expression)
+    :bind(name, expression) => {
+      value = @evaluate(expression)
+      @step(:assign(@variable(name), value))
+    }
+    :store(member, expression) => @touch(member, :write(@evaluate(expression)))
+    :delete(member) => @touch(member, :delete)
+    :choose(arms, otherwise) => @choose(arms, otherwise)
+    :repeat(written) => @repeat(written)
+    :iterate(written) => @iterate(written)
+    :attempt(written) => @attempt(written)
+    :give(expression) => @give(expression)
+    :throw => {
+      @may_raise()
+      @at = @new_node()
+    }
+    :leave => @go_to(@target(:leave))
+    :skip => @go_to(@target(:skip))
+    :pause => @link(@target(:passed))  // A generator may never be resumed.
+  }
+}
+
+fn Builder.give(edit self, expression: Expression) {
+  value = @evaluate(expression)
+  @step(:assign(@frames[@frame].result, value))
+  @go_to(@target(:passed))
+}
+
+fn Builder.choose(edit self, arms: [syntax.Arm], otherwise: [Statement]) {
+  end = @new_node()
+  for arm in arms {
+    next_arm = @enter_if(arm.condition)
+    @run_block(arm.body)
+    @link(end)
+    @at = next_arm
+  }
+
+  @run_block(otherwise)
+  @join(end)
+}
+
+fn Builder.repeat(edit self, written: syntax.While) {
+  head = @new_node()
+  @join(head)
+  finished = @enter_if(written.condition)
+  @run_loop(written.body, written.otherwise, head, finished)
+}
+
+fn Builder.iterate(edit self, written: syntax.For) {
+  _ = @evaluate(written.source)
+  (head, next_item, finished) = (@new_node(), @new_node(), @new_node())
+  @may_raise()
+  @link(if written.is_never_empty { next_item } else { head })
+  @at = head
+  @may_raise()
+  @link(finished)
+  @join(next_item)
+  @step(:assign(@variable(written.target), usable))
+  @run_loop(written.body, written.otherwise, head, finished)
+}
+
+// `finished` is where the loop goes when it ends without a `break`.
+fn Builder.run_loop(
+  edit self,
+  body: [Statement],
+  otherwise: [Statement],
+  head: Node,
+  finished: Node,
+) {
+  outer = copy @jumps
+  end = @new_node()
+  @jumps[Int(Jump.leave)] = end
+  @jumps[Int(Jump.skip)] = head
+  @run_block(body)
+  @link(head)
+  @jumps = outer
+  @at = finished
+  @run_block(otherwise)
+  @join(end)
+}
+
+// Each way out of the `try` gets its own copy of the `finally`, so that their paths don't mix.
+fn Builder.attempt(edit self, written: syntax.Try) {
+  outer = copy @jumps
+  for jump in Jump.all { @jumps[Int(jump)] = @new_node() }
+  inner = copy @jumps
+  @run_with_handlers(written)
+  @jumps = outer
+  completed = copy @at
+  for jump in Jump.all {
+    if not @targeted.has(inner[Int(jump)]) { continue }
+    @at = inner[Int(jump)]
+    @run_block(written.cleanup)
+    @link(@target(jump), is_error: jump == :raised)
+  }
+
+  @at = completed
+  @run_block(written.cleanup)
+}
+
+// Which exception is raised isn't known, so any handler may get it.
+fn Builder.run_with_handlers(edit self, written: syntax.Try) {
+  (uncaught, caught, end) = (@target(:raised), @new_node(), @new_node())
+  @jumps[Int(Jump.raised)] = caught
+  @may_raise()
+  @run_block(written.body)
+  @jumps[Int(Jump.raised)] = uncaught
+  @run_block(written.otherwise)
+  @link(end)
+  for handler in written.handlers {
+    @at = caught
+    @run_block(handler)
+    @link(end)
+  }
+
+  @at = caught
+  if not written.catches_all { @may_raise() }
+  @at = end
+}
