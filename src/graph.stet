@@ -38,6 +38,14 @@ pub data Access {
   place: Place,
 }
 
+// The values that are handed to the object.
+pub fn Access.values(self) -> List<Value> {
+  match @action {
+    :write(value) => [value]
+    :read(_) | :delete | :call(_) => []
+  }
+}
+
 pub type Operation = nothing | assign(Variable, Value) | access(Access)
 
 // `is_error` marks an edge that's taken when an exception is raised.

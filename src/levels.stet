@@ -60,6 +60,22 @@ pub fn guaranteed(changes: [Change], before: Level) -> Level {
   worst
 }
 
+// Whether one of the paths itself leaves the attribute below `needed`, so that no caller can help.
+pub fn is_spoiled(changes: [Change], needed: Level) -> Bool {
+  changes.any(change => not change.apply(:filled).meets(needed))
+}
+
+// Returns the level that an attribute has to start at, to be `needed` after any one of `changes`.
+pub fn required_before(changes: [Change], needed: Level) -> Level {
+  // Unless the code spoils the attribute itself, that's enough, and nothing less is.
+  claim is_spoiled(changes, needed) or every before: Level {
+    before.meets(result) == every change in changes { change.apply(before).meets(needed) }
+  }
+
+  is_inherited = changes.any(change => change is :at_least(floor) and not floor.meets(needed))
+  if is_inherited { needed } else { :missing }
+}
+
 // If any path clears an attribute, it makes no difference how well it was supplied before.
 pub proof fn clearing_cancels(changes: [Change], cleared: Level, before: Level) {
   require changes.has(:becomes(cleared))

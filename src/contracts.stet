@@ -1,0 +1,86 @@
+// Works out what a method needs of its object, and what it leaves there.
+import ./flow
+import ./graph { Outcome, Place }
+import ./levels { Change, Level, better, unchanged }
+import ./lower
+import ./program { ClassId, FunctionId, Program }
+import ./suggest { Levels, level_of }
+import ./trace { Demand, Trace }
+
+// What each path does to each attribute. One that's left out is unchanged.
+pub type Effect = Map<Text, List<Change>>
+
+// One way for a call to end.
+pub data Ending { outcome: Outcome, returns_self: Bool, effect: Effect = Map() }
+
+// A method uses an attribute that it may have cleared itself, so no order of calls makes it safe.
+pub data Fault { attribute: Text, place: Place }
+
+pub data Contract { needs: Levels = Map(), faults: List<Fault> = [], endings: List<Ending> = [] }
+
+// A way of calling a method. `class` is the object's, which may have inherited the function.
+pub data Request { class: ClassId, function: FunctionId, is_awaited: Bool = true }
+
+// The contracts that have been asked for. One that's still being worked out is none.
+pub type Catalog { contracts: Map<Request, Contract?> }
+
+pub fn Catalog.new() -> Catalog { Catalog { contracts: Map() } }
+
+// Returns none only if the contract is needed in order to work itself out.
+pub fn Catalog.contract(edit self, program: Program, request: Request) -> Contract? {
+  if @contracts.get(request) is some(known) { return known }
+
+  @contracts[request] = none
+  paths = lower.method_graph(program, request.function, request.is_awaited)
+  contract = contract_of(trace.of_method(program, request.class, paths, edit self))
+  @contracts[request] = contract
+  contract
+}
+
+fn contract_of(followed: Trace) -> Contract {
+  var contract = Contract {}, ending_nodes = List<Size>()
+  for node, (at, holders) in followed.nodes.keys() {
+    outcome = Outcome.all.first_where(outcome => outcome.node() == at) else continue
+    contract.endings.push(Ending { outcome, returns_self: holders.has(graph.result_variable) })
+    ending_nodes.push(node)
+  }
+
+  for attribute in followed.attributes() {
+    changes = flow.changes_at(followed.arcs(attribute))
+    for demand in followed.demands { contract.add_demand(demand, attribute, changes[demand.node]) }
+    for index, node in ending_nodes {
+      if changes[node] != [unchanged] { contract.endings[index].effect[attribute] = changes[node] }
+    }
+  }
+
+  contract
+}
+
+// `changes` is what the method may have done to the attribute by the time of the demand.
+fn Contract.add_demand(edit self, demand: Demand, attribute: Str, changes: [Change]) {
+  needed = demand.needs.get(attribute) else return
+  required = levels.required_before(changes, needed)
+  if required != :missing {
+    @needs[attribute] = better(required, level_of(@needs, attribute))
+  }
+
+  if levels.is_spoiled(changes, needed) {
+    @faults.push_unique(Fault { attribute, place: demand.place })
+  }
+}
+
+// What the paths that return do, or none if the method always raises.
+pub fn Contract.effect_of_returning(self) -> Effect? {
+  returns = @endings.filter(ending => ending.outcome != :raised)
+  if returns.is_empty() { return none }
+
+  var effect = Map<Text, List<Change>>()
+  for attribute in Set.of(returns.flat_map(ending => ending.effect.keys())) {
+    edit changes = effect.get_or_insert(attribute, [])
+    for ending in returns {
+      for change in ending.effect.get(attribute) else [unchanged] { changes.push_unique(change) }
+    }
+  }
+
+  effect
+}

@@ -1,0 +1,79 @@
+import ./samples { class_named, program_of }
+
+// Describes a method f with this body, in a class that also has `others`. After the needs, it gives
+// the worst level that each changed attribute can have, if it was missing and if it was filled.
+fn summary(body: Str, others: Str = "", parameters: Str = "self") -> Text {
+  indented = "def f({parameters}):\n " + body.replace("\n", "\n ") + "\n{others}"
+  program = program_of([("a.py", "class Dish:\n " + indented.replace("\n", "\n "))])
+  class = class_named(program, "Dish")
+  var catalog = Catalog.new()
+  request = Request { class, function: program.class(class).methods["f"] }
+  contract = catalog.contract(program, request) else panic("nothing else is being worked out")
+  var parts = contract.needs.map((attribute, level) => "needs {attribute} {level.name}").sorted()
+  parts.extend(contract.faults.map(fault => "spoils {fault.attribute}"))
+  effect = contract.effect_of_returning() else return (parts + ["raises"]).join(", ")
+  for attribute in effect.keys().sorted() {
+    worst = [Level.missing, :filled].map(start => levels.guaranteed(effect[attribute], start).name)
+    parts.push("{attribute} {worst[0]}/{worst[1]}")
+  }
+
+  parts.join(", ")
+}
+
+test "a method needs what it reads before it sets it" {
+  expect summary("self.b = self.a.x") == "needs a off, b filled/filled"
+  expect summary("self.a = 1\nuse(self.a)") == "a filled/filled"
+  expect summary("self.a += 1") == "needs a off, a filled/filled"
+  expect summary("if x: self.a()") == "needs a off"
+  expect summary("other.a = other.b") == ""
+}
+
+test "an attribute that's set on only some paths isn't guaranteed" {
+  body = each(
+    "if x: self.a = 1",
+    "for x in y: self.a = 1",
+    "if x: return\nself.a = 1",
+    "try: self.a = load()\nexcept E: pass",
+    "with suppress(E): self.a = load()",
+    "yield\nself.a = 1",
+  )
+
+  expect summary(body) == "a missing/filled"
+}
+
+test "an attribute that's set on every path that returns is guaranteed" {
+  body = each(
+    "if x: self.a = 1\nelse: self.a = 2",
+    "if x: self.a = 1\nelse: raise E",
+    "try: self.a = load()\nexcept E: self.a = 2",
+    "try: load()\nfinally: self.a = 1",
+    "while True:\n try: self.a = load(); break\n except E: pass",
+    "self.a = None\nx, self.a = 1, 2",
+    "me = self\nme.a = 1",
+  )
+
+  expect summary(body) == "a filled/filled"
+}
+
+test "None, False and del clear an attribute, even on only one path" {
+  expect summary("self.a = self.b = None") == "a null/null, b null/null"
+  expect summary("if x: self.a = False") == "a missing/off"
+  expect summary("del self.a") == "needs a null, a missing/missing"
+}
+
+test "a method that uses what it may have cleared is at fault" {
+  expect summary("if x: self.a = None\nuse(self.a)") == "needs a off, spoils a, a missing/null"
+  expect summary("for x in y:\n use(self.a)\n self.a = None")
+    == "needs a off, spoils a, a missing/null"
+}
+
+test "a method takes on the contract of one that it calls" {
+  expect summary("self.g()", "def g(self): self.b = self.a") == "needs a off, b filled/filled"
+  expect summary("self.a = 1\nself.g()", "def g(self): use(self.a)") == "a filled/filled"
+  expect summary("self.g()", "def g(self): raise E") == "raises"
+}
+
+test "what a call did before it raised still counts" {
+  reload = "def g(self):\n self.a = None\n self.a = load()"
+  expect summary("try: self.g()\nexcept E: pass", reload) == "a missing/null"
+}

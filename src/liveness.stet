@@ -1,0 +1,56 @@
+// Finds the variables that may still be read at each node. Forgetting the rest lets paths that
+// differ only in those be treated as one.
+import ./graph { Graph, Node, Operation, Outcome, Value, Variable }
+
+pub type Liveness { live: List<List<Variable>> }  // Each node's list is in order.
+
+pub fn Liveness.has(self, node: Node, variable: Variable) -> Bool {
+  @live[node].get(@live[node].partition_point(earlier => earlier < variable)) == variable
+}
+
+pub fn Liveness.new(paths: Graph) -> Liveness {
+  // For each node, where each edge to it comes from, and the variable that it overwrites.
+  var arrivals = List.filled(paths.edges.size, List<(Node, Variable?)>())
+  var readers = Map<Variable, List<Node>>()
+  readers[graph.result_variable] = [Outcome.passed.node(), Outcome.failed.node()]
+  for node, edges in paths.edges {
+    for edge in edges {
+      arrivals[edge.to].push((node, overwritten_by(edge.operation)))
+      for variable in read_by(edge.operation) { readers.get_or_insert(variable, []).push(node) }
+    }
+  }
+
+  var live = List.filled(paths.edges.size, List<Variable>())
+  for variable in readers.keys().sorted() {
+    var pending = copy readers[variable]
+    while pending.pop() is some(node) {
+      if live[node].last() == variable { continue }
+      live[node].push(variable)
+      for (from, overwritten) in arrivals[node] {
+        if overwritten != variable { pending.push(from) }
+      }
+    }
+  }
+
+  Liveness { live }
+}
+
+fn overwritten_by(operation: Operation) -> Variable? {
+  match operation {
+    :assign(variable, _) => variable
+    :access(access) => if access.action is :call(call) { call.result } else { none }
+    :nothing => none
+  }
+}
+
+fn read_by(operation: Operation) -> List<Variable> {
+  match operation {
+    :assign(_, value) => variables_in([value])
+    :access(access) => variables_in(access.values() + [:held(access.object)])
+    :nothing => []
+  }
+}
+
+fn variables_in(values: [Value]) -> List<Variable> {
+  values.filter_map(value => if value is :held(variable) { variable } else { none })
+}

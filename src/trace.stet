@@ -1,0 +1,177 @@
+// Follows one object through a graph, and notes what each edge does to its attributes.
+//
+// A node of the trace is a node of the graph together with the variables that hold the object
+// there. So on each edge it's known for certain whether `dish.reset()` is about this object.
+import ./contracts { Catalog, Effect, Request }
+import ./flow { Arc }
+import ./graph { Access, Edge, Graph, Node, Place, Range, Value, Variable, exactly }
+import ./levels { Change, Level, unchanged }
+import ./liveness { Liveness }
+import ./program { ClassId, FunctionId, Program }
+import ./suggest { Levels }
+
+pub data Link { to: Size, effect: Effect }
+
+// What some code needs of the object. `node` is where it starts, in the trace.
+pub data Demand { node: Size, place: Place, needs: Levels }
+
+// The variables that hold the object, in order.
+pub type Holders = List<Variable>
+
+pub data Trace {
+  nodes: Set<(Node, Holders)> = Set(),
+  links: List<List<Link>> = [],
+  demands: List<Demand> = [],
+}
+
+// The attributes that the trace changes or needs.
+pub fn Trace.attributes(self) -> Set<Text> {
+  var names = Set<Text>()
+  for links in @links {
+    for link in links {
+      for name, _ in link.effect { names.add(name) }
+    }
+  }
+
+  for demand in @demands {
+    for name, _ in demand.needs { names.add(name) }
+  }
+
+  names
+}
+
+// The trace as it affects one attribute.
+pub fn Trace.arcs(self, attribute: Str) -> List<List<Arc>> {
+  @links.map(links => {
+    var arcs = List<Arc>()
+    for link in links {
+      if link.effect.get(attribute) is some(changes) {
+        for change in changes { arcs.push(Arc { to: link.to, change }) }
+      } else {
+        arcs.push(Arc { to: link.to, change: unchanged })
+      }
+    }
+
+    arcs
+  })
+}
+
+type Follower {
+  program: read Program,
+  class: ClassId,
+  liveness: read Liveness,
+  trace: Trace = Trace {},
+  node: Size = 0,  // The node of the trace whose edges are being followed
+  holders: Holders = [],
+}
+
+// Follows `self` through a method.
+pub fn of_method(program: Program, class: ClassId, paths: Graph, edit catalog: Catalog) -> Trace {
+  live = Liveness(paths)
+  var follower = Follower { program, class, liveness: live }
+  _ = follower.node_for(graph.entry, [graph.self_variable])
+  follower.follow(paths, edit catalog)
+  follower.trace
+}
+
+fn Follower.follow(edit self, paths: Graph, edit catalog: Catalog) {
+  while @node < @trace.nodes.size {
+    (at, holders) = copy @trace.nodes.key_at(@node)
+    @holders = holders
+    for edge in paths.edges[at] { @cross(edge, edit catalog) }
+    @node += 1
+  }
+}
+
+fn Follower.node_for(edit self, at: Node, take holders: Holders) -> Size {
+  holders.retain(variable => @liveness.has(at, variable))
+  key = (at, holders)
+  if @trace.nodes.position(key) is some(known) { return known }
+
+  @trace.nodes.add(key)
+  @trace.links.push([])
+  @trace.nodes.size - 1
+}
+
+fn Follower.link(edit self, edge: Edge, take holders: Holders, take effect: Effect = Map()) {
+  to = @node_for(edge.to, holders)
+  @trace.links[@node].push(Link { to, effect })
+}
+
+fn Follower.holds(self, value: Value) -> Bool {
+  value is :held(variable) and @holders.has(variable)
+}
+
+// The holders once a variable has been given the object, or something else.
+fn Follower.after_assigning(self, variable: Variable, is_object: Bool) -> Holders {
+  var holders = @holders.filter(holder => holder != variable)
+  if is_object { holders.push(variable) }
+  holders.sorted()
+}
+
+fn Follower.cross(edit self, edge: Edge, edit catalog: Catalog) {
+  match edge.operation {
+    :assign(variable, value) => @link(edge, @after_assigning(variable, @holds(value)))
+    :access(access) if @holders.has(access.object) => @access(edge, access, edit catalog)
+    :access(access) => @link(edge, @after_access(access))
+    :nothing => @link(edge, @holders)
+  }
+}
+
+fn Follower.after_access(self, access: Access, returns_object: Bool = false) -> Holders {
+  if access.action is :call(call) {
+    @after_assigning(call.result, returns_object)
+  } else {
+    @holders
+  }
+}
+
+fn Follower.access(edit self, edge: Edge, access: Access, edit catalog: Catalog) {
+  if access.action is :call(call)
+      and @program.class(@class).methods.get(access.attribute) is some(function) {
+    return @call(
+      edge,
+      access,
+      Request { class: @class, function, is_awaited: call.is_awaited },
+      edit catalog,
+    )
+  }
+
+  if access.outcome != :passed { return @link(edge, @after_access(access)) }
+
+  (need, changes): (Level, List<Change>) = match access.action {
+    :read(level) => (level, [])
+    :write(value) => (:missing, changes_for(@range(value)))
+    :delete => (:null, [:becomes(:missing)])
+    :call(_) => (:off, [])
+  }
+
+  if need != :missing { @demand(access, Map.of_pairs([(access.attribute, need)])) }
+  var effect = Map<Text, List<Change>>()
+  if not changes.is_empty() { effect[access.attribute] = changes }
+  @link(edge, @after_access(access), effect)
+}
+
+fn Follower.range(self, value: Value) -> Range {
+  if value is :known(range) { range } else { exactly(:filled) }
+}
+
+fn changes_for(range: Range) -> List<Change> {
+  var changes: List<Change> = [:becomes(range.low)]
+  changes.push_unique(:becomes(range.high))
+  changes
+}
+
+fn Follower.demand(edit self, access: Access, take needs: Levels) {
+  @trace.demands.push(Demand { node: @node, place: access.place, needs })
+}
+
+fn Follower.call(edit self, edge: Edge, access: Access, request: Request, edit catalog: Catalog) {
+  contract = catalog.contract(@program, request) else return @link(edge, @after_access(access))
+  if access.outcome == :passed { @demand(access, contract.needs) }
+  for ending in contract.endings {
+    if ending.outcome == access.outcome {
+      @link(edge, @after_access(access, ending.returns_self), ending.effect)
+    }
+  }
+}
