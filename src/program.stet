@@ -1,4 +1,5 @@
 // The files that were given, with their imports and base classes tied together.
+import ./graph { Place }
 import ./levels { Level, worse }
 import ./syntax { Function, Module }
 
@@ -42,6 +43,8 @@ pub fn Program.function(self, id: FunctionId) -> read Function {
 pub fn Program.class(self, id: ClassId) -> read Class {
   @classes.get(id) else panic("every class is added at the start")
 }
+
+pub fn Program.locate(self, place: Place) -> Text { "{@files[place.file].path}:{place.line}" }
 
 fn Program.written(self, id: ClassId) -> read syntax.Class {
   @files[id.file].module.classes[id.index]

@@ -1,0 +1,73 @@
+// What a class offers to the scripts that use it.
+import ./contracts { Catalog, Contract, Effect, Request }
+import ./levels { guaranteed }
+import ./program { ClassId, FunctionId, Program }
+import ./suggest { Levels, Step, level_of }
+
+// A call that a script can make. `call` is how it's written, as in "load(path)".
+pub data Offer { name: Text, call: Text, contract: Contract }
+
+pub data Interface {
+  constructors: List<Offer>,
+  methods: List<Offer>,
+  steps: List<Step>,  // The calls that may be suggested
+  defaults: Levels,
+}
+
+pub fn of_class(program: Program, id: ClassId, edit catalog: Catalog) -> Interface {
+  class = program.class(id)
+  var interface = Interface { constructors: [], methods: [], steps: [], defaults: class.defaults }
+  for name, function in class.methods {
+    if name == "__init__" {
+      interface.constructors = offers(program, id, class.name, function, edit catalog)
+    } else if not name.starts_with("_") and program.function(function).kind == :method {
+      interface.methods.append(offers(program, id, name, function, edit catalog))
+    }
+  }
+
+  interface.steps = interface.methods.filter_map(step_for)
+  interface
+}
+
+fn offers(
+  program: Program,
+  class: ClassId,
+  name: Str,
+  id: FunctionId,
+  edit catalog: Catalog,
+) -> List<Offer> {
+  function = program.function(id)
+  contract = catalog.contract(program, Request { class, function: id })
+    else panic("no other contract is being worked out")
+  required = function.parameters.last_items(max(function.parameters.size - 1, 0))
+    .filter(parameter => parameter.default is none)
+  keyword = if function.is_async { "await " } else { "" }
+  [
+    Offer {
+      name,
+      call: "{keyword}{name}({required.map(parameter => parameter.name).join(", ")})",
+      contract,
+    },
+  ]
+}
+
+// A call is never suggested if it always raises, or can fail even when its needs are met.
+fn step_for(offer: Offer) -> Step? {
+  if not offer.contract.faults.is_empty() { return none }
+  Step {
+    call: offer.call,
+    needs: offer.contract.needs,
+    changes: try offer.contract.effect_of_returning(),
+  }
+}
+
+// What's guaranteed of a new object, when only the constructor's required arguments are passed.
+pub fn Interface.start(self) -> Levels {
+  var state = copy @defaults
+  constructor = @constructors.first() else return state
+  for attribute, changes in constructor.contract.effect_of_returning() else Map() {
+    state[attribute] = guaranteed(changes, level_of(state, attribute))
+  }
+
+  state
+}
