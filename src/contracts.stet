@@ -45,6 +45,10 @@ fn contract_of(followed: Trace) -> Contract {
     ending_nodes.push(node)
   }
 
+  for demand in followed.demands {
+    for fault in demand.faults { contract.faults.push_unique(fault) }
+  }
+
   for attribute in followed.attributes() {
     changes = flow.changes_at(followed.arcs(attribute))
     for demand in followed.demands { contract.add_demand(demand, attribute, changes[demand.node]) }
@@ -65,7 +69,7 @@ fn Contract.add_demand(edit self, demand: Demand, attribute: Str, changes: [Chan
   }
 
   if levels.is_spoiled(changes, needed) {
-    @faults.push_unique(Fault { attribute, place: demand.place })
+    @faults.push_unique(Fault { attribute, place: demand.site.place })
   }
 }
 

@@ -1,6 +1,7 @@
 // The paths through a method or a script. Each edge does one small thing, and a condition may go
 // either way.
 import ./levels { Level }
+import ./program { ClassId }
 
 pub type Node = Size
 pub type Variable = Size
@@ -46,10 +47,29 @@ pub fn Access.values(self) -> List<Value> {
   }
 }
 
-pub type Operation = nothing | assign(Variable, Value) | access(Access)
+pub type Operation =
+  | nothing
+  | assign(Variable, Value)
+  | create(Variable, ClassId, Place)  // A call of the constructor follows.
+  | access(Access)
 
 // `is_error` marks an edge that's taken when an exception is raised.
 pub data Edge { to: Node, operation: Operation, is_error: Bool = false }
 
 // `edges[node]` lists the edges that leave a node.
 pub data Graph { edges: List<List<Edge>> }
+
+// Each edge that some path takes.
+pub fn Graph.reachable_edges(self) -> List<Edge> {
+  var nodes = Set.of([entry]), found = List<Edge>(), next = 0
+  while next < nodes.size {
+    for edge in @edges[nodes.key_at(next)] {
+      found.push(edge)
+      nodes.add(edge.to)
+    }
+
+    next += 1
+  }
+
+  found
+}

@@ -37,7 +37,7 @@ pub fn Liveness.new(paths: Graph) -> Liveness {
 
 fn overwritten_by(operation: Operation) -> Variable? {
   match operation {
-    :assign(variable, _) => variable
+    :assign(variable, _) | :create(variable, _, _) => variable
     :access(access) => if access.action is :call(call) { call.result } else { none }
     :nothing => none
   }
@@ -47,7 +47,7 @@ fn read_by(operation: Operation) -> List<Variable> {
   match operation {
     :assign(_, value) => variables_in([value])
     :access(access) => variables_in(access.values() + [:held(access.object)])
-    :nothing => []
+    :nothing | :create(_, _, _) => []
   }
 }
 

@@ -1,10 +1,10 @@
 // Turns syntax into a graph of paths.
-part lower_statements, lower_expressions
+part lower_statements, lower_expressions, lower_calls
 
 import ./graph { Access, Edge, Graph, Node, Operation, Outcome, Place, Range, Value, Variable }
 import ./graph { exactly, usable }
 import ./levels { Level }
-import ./program { FunctionId, Program }
+import ./program { ClassId, Definition, FunctionId, Program }
 import ./syntax { Expression, Member, Position, Statement }
 
 // The ways to jump out of the middle of a block.
@@ -41,6 +41,16 @@ pub fn method_graph(program: Program, id: FunctionId, is_awaited: Bool) -> Graph
   }
 
   builder.run_body(function, is_awaited)
+  builder.graph
+}
+
+pub fn script_graph(program: Program, file: Size) -> Graph {
+  var builder = Builder { program }
+
+  // What the top level assigns is global, so its frame has no variables of its own.
+  id = FunctionId { file, index: 0 }
+  builder.frames.push(Frame { function: id, variables: Map(), result: graph.result_variable })
+  builder.run_body(program.function(id), is_awaited: true)
   builder.graph
 }
 

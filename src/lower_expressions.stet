@@ -98,26 +98,17 @@ fn Builder.branch(edit self, condition: Expression, fork: Fork) {
 
 fn Builder.touch(edit self, member: Member, take action: graph.Action) {
   object = @variable_for(@evaluate(member.object))
-  @access(object, member, action)
+  @access(object, member.attribute, member.position, action)
 }
 
-fn Builder.access(edit self, object: Variable, member: Member, take action: graph.Action) {
-  access = Access { object, attribute: member.attribute, action, place: @place(member.position) }
+fn Builder.access(
+  edit self,
+  object: Variable,
+  attribute: Str,
+  position: Position,
+  take action: graph.Action,
+) {
+  access = Access { object, attribute, action, place: @place(position) }
   @may_raise(:access(Access { ..access, outcome: :raised }))
   @step(:access(access))
-}
-
-fn Builder.invoke(edit self, call: syntax.Call) -> Value {
-  :member(member) = call.callee else {
-    _ = @evaluate(call.callee)
-    for argument in call.arguments { _ = @evaluate(argument.value) }
-    @may_raise()
-    return usable
-  }
-
-  object = @variable_for(@evaluate(member.object))
-  for argument in call.arguments { _ = @evaluate(argument.value) }
-  returned = @new_variable()
-  @access(object, member, :call(graph.Call { is_awaited: call.is_awaited, result: returned }))
-  :held(returned)
 }

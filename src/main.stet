@@ -1,12 +1,16 @@
 // prereq guide FILE...
+// prereq check --classes FILE SCRIPT...
 //
-// Reads Python files, and prints the orders in which their classes' methods can be called.
+// Prints the orders in which the methods of Python classes can be called, or checks scripts
+// against those orders.
 import cli
 import io
 import printf
 import system
+import ./check
 import ./guide
 import ./program { File, Program }
+import ./report
 import ./syntax { Python }
 
 // Finds which methods must be called before which.
@@ -14,10 +18,16 @@ data Options { command: Command }
 
 type Command =
   | guide(files: Files)  // print the usable call orders of the classes in these Python files
+  | check(scripts: Files, Check)  // report the premature calls in these scripts
+
+data Check {
+  classes: List<cli.File>,  // a Python file with classes that the scripts use
+}
 
 type Files = List<cli.File> where it.size > 0
 
 Options is cli.Cli { command as "COMMAND" }
+Check is cli.Cli { classes as "-c --classes FILE" }
 
 type Failure { message: Text }
 
@@ -41,6 +51,12 @@ fn run(command: Command) -> u8 {
     :guide(files) => {
       print(guide.write(Program(files.map(read_file))))
       0
+    }
+    :check(scripts, options) => {
+      sources = Program(options.classes.map(read_file) + scripts.map(read_file))
+      findings = check.scripts(sources, first: options.classes.size)
+      print(report.write(sources, findings))
+      if findings.calls.any(call => call.is_unsafe()) { 1 } else { 0 }
     }
   }
 }

@@ -3,10 +3,14 @@ import server/scenarios { CommandResult, run_command }
 
 const antennas: [u8] = embed "../examples/antennas.py"
 const expected_guide: [u8] = embed "../examples/guide.txt"
+const morning_pass: [u8] = embed "../examples/morning_pass.py"
+const expected_report: [u8] = embed "../examples/report.txt"
 
 fn with_tool(scene: fn()) {
   files: List<(Str, [u8])> = [
     ("examples/antennas.py", antennas),
+    ("examples/morning_pass.py", morning_pass),
+    ("good.py", "from antennas import Dish\nDish('a').connect('b')"),
     ("empty.py", ""),
     ("broken.py", "x = 1\ndef f(:"),
   ]
@@ -20,6 +24,15 @@ test "the guide to the example" with scenarios {
       == CommandResult { stdout: expected_guide.utf8_lossy() }
     expect run_command("guide empty.py")
       == CommandResult { stdout: "There's no class with a public method.\n" }
+  })
+}
+
+test "a premature call gives 1, and a clean script gives 0" with scenarios {
+  with_tool(() => {
+    expect run_command("check --classes examples/antennas.py examples/morning_pass.py")
+      == CommandResult { exit_code: 1, stdout: expected_report.utf8_lossy() }
+    expect run_command("check -c examples/antennas.py good.py")
+      == CommandResult { stdout: "2 calls checked, 0 premature.\n" }
   })
 }
 

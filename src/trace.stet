@@ -2,7 +2,7 @@
 //
 // A node of the trace is a node of the graph together with the variables that hold the object
 // there. So on each edge it's known for certain whether `dish.reset()` is about this object.
-import ./contracts { Catalog, Effect, Request }
+import ./contracts { Catalog, Effect, Fault, Request }
 import ./flow { Arc }
 import ./graph { Access, Edge, Graph, Node, Place, Range, Value, Variable, exactly }
 import ./levels { Change, Level, unchanged }
@@ -10,10 +10,13 @@ import ./liveness { Liveness }
 import ./program { ClassId, FunctionId, Program }
 import ./suggest { Levels }
 
-pub data Link { to: Size, effect: Effect }
+// A call of one of the object's methods, or some other use of one of its attributes.
+pub data Site { place: Place, name: Text, is_call: Bool }
+
+pub data Link { to: Size, effect: Effect = Map(), site: Site? = none }
 
 // What some code needs of the object. `node` is where it starts, in the trace.
-pub data Demand { node: Size, place: Place, needs: Levels }
+pub data Demand { node: Size, site: Site, needs: Levels, faults: List<Fault> = [] }
 
 // The variables that hold the object, in order.
 pub type Holders = List<Variable>
@@ -60,6 +63,7 @@ type Follower {
   program: read Program,
   class: ClassId,
   liveness: read Liveness,
+  is_in_script: Bool,
   trace: Trace = Trace {},
   node: Size = 0,  // The node of the trace whose edges are being followed
   holders: Holders = [],
@@ -68,8 +72,23 @@ type Follower {
 // Follows `self` through a method.
 pub fn of_method(program: Program, class: ClassId, paths: Graph, edit catalog: Catalog) -> Trace {
   live = Liveness(paths)
-  var follower = Follower { program, class, liveness: live }
+  var follower = Follower { program, class, liveness: live, is_in_script: false }
   _ = follower.node_for(graph.entry, [graph.self_variable])
+  follower.follow(paths, edit catalog)
+  follower.trace
+}
+
+// Follows a new object, from the node where a variable is first given it.
+pub fn of_object(
+  program: Program,
+  class: ClassId,
+  paths: Graph,
+  live: Liveness,
+  start: (Node, Variable),
+  edit catalog: Catalog,
+) -> Trace {
+  var follower = Follower { program, class, liveness: live, is_in_script: true }
+  _ = follower.node_for(start.0, [start.1])
   follower.follow(paths, edit catalog)
   follower.trace
 }
@@ -78,7 +97,11 @@ fn Follower.follow(edit self, paths: Graph, edit catalog: Catalog) {
   while @node < @trace.nodes.size {
     (at, holders) = copy @trace.nodes.key_at(@node)
     @holders = holders
-    for edge in paths.edges[at] { @cross(edge, edit catalog) }
+    is_finished_with = @is_in_script and @holders.is_empty()
+    if not is_finished_with {
+      for edge in paths.edges[at] { @cross(edge, edit catalog) }
+    }
+
     @node += 1
   }
 }
@@ -95,7 +118,13 @@ fn Follower.node_for(edit self, at: Node, take holders: Holders) -> Size {
 
 fn Follower.link(edit self, edge: Edge, take holders: Holders, take effect: Effect = Map()) {
   to = @node_for(edge.to, holders)
-  @trace.links[@node].push(Link { to, effect })
+  site: Site? = if edge.operation is :access(access) and not effect.is_empty() {
+    site_of(access)
+  } else {
+    none
+  }
+
+  @trace.links[@node].push(Link { to, effect, site })
 }
 
 fn Follower.holds(self, value: Value) -> Bool {
@@ -112,6 +141,7 @@ fn Follower.after_assigning(self, variable: Variable, is_object: Bool) -> Holder
 fn Follower.cross(edit self, edge: Edge, edit catalog: Catalog) {
   match edge.operation {
     :assign(variable, value) => @link(edge, @after_assigning(variable, @holds(value)))
+    :create(variable, _, _) => @link(edge, @after_assigning(variable, false))
     :access(access) if @holders.has(access.object) => @access(edge, access, edit catalog)
     :access(access) => @link(edge, @after_access(access))
     :nothing => @link(edge, @holders)
@@ -162,13 +192,17 @@ fn changes_for(range: Range) -> List<Change> {
   changes
 }
 
-fn Follower.demand(edit self, access: Access, take needs: Levels) {
-  @trace.demands.push(Demand { node: @node, place: access.place, needs })
+fn site_of(access: Access) -> Site {
+  Site { place: access.place, name: access.attribute, is_call: access.action is :call(_) }
+}
+
+fn Follower.demand(edit self, access: Access, take needs: Levels, take faults: List<Fault> = []) {
+  @trace.demands.push(Demand { node: @node, site: site_of(access), needs, faults })
 }
 
 fn Follower.call(edit self, edge: Edge, access: Access, request: Request, edit catalog: Catalog) {
   contract = catalog.contract(@program, request) else return @link(edge, @after_access(access))
-  if access.outcome == :passed { @demand(access, contract.needs) }
+  if access.outcome == :passed { @demand(access, contract.needs, contract.faults) }
   for ending in contract.endings {
     if ending.outcome == access.outcome {
       @link(edge, @after_access(access, ending.returns_self), ending.effect)

@@ -1,0 +1,145 @@
+// Follows each object that a script makes, and finds what's guaranteed at each of its calls.
+import ./contracts { Catalog, Fault }
+import ./flow
+import ./levels { Change, Level, better, guaranteed, worse }
+import ./liveness { Liveness }
+import ./lower
+import ./program { ClassId, Program }
+import ./suggest { Levels, level_of }
+import ./trace { Site, Trace }
+
+// Why an attribute can't be relied on at a call.
+pub data Lack { is_ever_set: Bool, cleared_by: Site? }
+
+// A call in a script, over every path that reaches it with an object of this class.
+pub data Call {
+  site: Site,
+  class: ClassId,
+  needs: Levels,
+  state: Levels = Map(),  // What's guaranteed just before it
+  lacks: Map<Text, Lack> = Map(),
+  faults: List<Fault>,
+}
+
+pub fn Call.is_unsafe(self) -> Bool { not @lacks.is_empty() or not @faults.is_empty() }
+
+pub data Findings { calls: List<Call> }
+
+// Checks the program's files from `first` on.
+pub fn scripts(program: Program, first: Size) -> Findings {
+  var catalog = Catalog.new(), calls = Map<(Site, ClassId), Call>()
+  for file in first..program.files.size {
+    paths = lower.script_graph(program, file)
+    live = Liveness(paths)
+    for edge in paths.reachable_edges() {
+      :create(variable, class, _) = edge.operation else continue
+      followed = trace.of_object(program, class, paths, live, (edge.to, variable), edit catalog)
+      for call in calls_in(followed, class, program.class(class).defaults) {
+        key = (call.site, class)
+        if edit calls.get(key) is some(earlier) { earlier.merge(call) } else { calls[key] = call }
+      }
+    }
+  }
+
+  Findings {
+    calls: calls.values()
+      .sorted_by(call => (call.site.place.file, call.site.place.line, call.site.place.column)),
+  }
+}
+
+fn calls_in(followed: Trace, class: ClassId, defaults: Levels) -> List<Call> {
+  demands = followed.demands.filter(demand => demand.site.is_call)
+  var calls = demands.map(demand => Call {
+    site: demand.site,
+    class,
+    needs: demand.needs,
+    faults: demand.faults,
+    state: defaults,
+  })
+
+  for attribute in followed.attributes() {
+    changes = flow.changes_at(followed.arcs(attribute))
+    start = level_of(defaults, attribute)
+    var clears = Map<Level, Map<Size, Site>>()
+    for index, demand in demands {
+      edit call = calls[index]
+      call.state[attribute] = guaranteed(changes[demand.node], start)
+      needed = level_of(demand.needs, attribute)
+      if not is_lacking(changes[demand.node], start, needed) { continue }
+
+      cleared_by = clears
+        .get_or_insert_by(needed, () => last_clears(followed, attribute, needed))
+        .get(demand.node)
+      is_ever_set = changes[demand.node].any(change => change.apply(start).meets(needed))
+      call.lacks[attribute] = Lack { is_ever_set, cleared_by }
+    }
+  }
+
+  calls
+}
+
+fn is_lacking(changes: [Change], start: Level, needed: Level) -> Bool {
+  // A call is premature if any path falls short, and only then.
+  claim result == any change in changes { not change.apply(start).meets(needed) }
+
+  not guaranteed(changes, start).meets(needed)
+}
+
+// For each node that a path reaches with the attribute cleared, finds one place that cleared it.
+fn last_clears(followed: Trace, attribute: Str, needed: Level) -> Map<Size, Site> {
+  var found = Map<Size, Site>(), pending = List<(Size, Site)>()
+  for links in followed.links {
+    for link in links {
+      changes = link.effect.get(attribute) else continue
+      site = link.site else continue
+      may_set = changes.any(change => change.apply(:missing).meets(needed))
+      if levels.is_spoiled(changes, needed) and not may_set and site.name != "__init__" {
+        pending.push((link.to, site))
+      }
+    }
+  }
+
+  while pending.pop() is some((node, site)) {
+    if found.has(node) { continue }
+    found[node] = site
+    for link in followed.links[node] {
+      is_kept = link.effect.get(attribute).map(
+        changes => changes.any(change => change is :at_least(floor) and not floor.meets(needed))
+      )
+      if is_kept else true { pending.push((link.to, site)) }
+    }
+  }
+
+  found
+}
+
+// One call in the text can be reached with several objects, or from several callers. What's
+// suggested for it has to work for them all.
+fn Call.merge(edit self, other: Call) {
+  for attribute in Set.of(@lacks.keys() + other.lacks.keys()) {
+    met = Lack { is_ever_set: true, cleared_by: none }
+    (ours, theirs) = (copy @lacks.get(attribute) else met, other.lacks.get(attribute) else met)
+    @lacks[attribute] = Lack {
+      is_ever_set: ours.is_ever_set or theirs.is_ever_set,
+      cleared_by: ours.cleared_by else theirs.cleared_by,
+    }
+  }
+
+  @state = common(@state, other.state)
+  for attribute, level in other.needs {
+    @needs[attribute] = better(level, level_of(@needs, attribute))
+  }
+
+  for fault in other.faults { @faults.push_unique(fault) }
+}
+
+// What's guaranteed in both states.
+fn common(first: Levels, second: Levels) -> Levels {
+  claim every attribute: Text {
+    level_of(result, attribute) == worse(level_of(first, attribute), level_of(second, attribute))
+  }
+
+  var both = Map<Text, Level>()
+  for attribute, level in first { both[attribute] = worse(level, level_of(second, attribute)) }
+  both
+}

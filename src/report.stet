@@ -1,0 +1,57 @@
+// Writes what was found in the scripts, with a suggestion for each premature call.
+import ./check { Call, Findings, Lack }
+import ./contracts { Catalog }
+import ./interface { Interface }
+import ./program { ClassId, Program }
+import ./suggest
+import ./trace { Site }
+
+pub fn write(program: Program, findings: Findings) -> List<Text> {
+  var lines = List<Text>(), catalog = Catalog.new(), interfaces = Map<ClassId, Interface>()
+  unsafe_calls = findings.calls.filter(call => call.is_unsafe())
+  for call in unsafe_calls {
+    offered = interfaces.get_or_insert_by(
+      call.class,
+      () => interface.of_class(program, call.class, edit catalog),
+    )
+    lines.push(
+      "{program.locate(call.site.place)}: {program.class(call.class).name}.{call.site.name} is premature"
+    )
+    for detail in reasons(program, call) + [advice(offered, call)] { lines.push("    {detail}") }
+  }
+
+  lines.push(
+    "{findings.calls.size.with_noun("call", "calls")} checked, {unsafe_calls.size} premature."
+  )
+  lines
+}
+
+fn reasons(program: Program, call: Call) -> List<Text> {
+  var lines = call.lacks.keys()
+    .sorted()
+    .map(attribute => "{attribute} {explain(program, call.lacks[attribute])}")
+  for fault in call.faults {
+    lines.push("it may clear {fault.attribute} and then use it, at {program.locate(fault.place)}")
+  }
+
+  lines
+}
+
+fn explain(program: Program, lack: Lack) -> Text {
+  site = lack.cleared_by
+    else return if lack.is_ever_set { "is set on only some paths" } else { "isn't set" }
+  verb = if lack.is_ever_set { "may be reset" } else { "is reset" }
+  culprit = if site.is_call { " by {site.name}" } else { "" }
+  "{verb}{culprit} at {program.locate(site.place)}"
+}
+
+fn advice(offered: Interface, call: Call) -> Text {
+  if not call.faults.is_empty() { return "no earlier call can make it safe" }
+  if call.site.name == "__init__" { return "nothing can be called before the constructor" }
+
+  match suggest.suggest(offered.steps, call.state, call.needs) {
+    :sequence(steps) => "call first: {steps.map(step => step.call).join(" -> ")}"
+    :impossible => "no sequence of calls is sure to supply what it needs"
+    :gave_up => "there were too many sequences to search for a suggestion"
+  }
+}

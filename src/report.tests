@@ -1,0 +1,101 @@
+import ./samples { program_of }
+
+const dish = """
+  class Dish:
+      mode = "idle"
+      def __init__(self):
+          self.link = self.table = None
+      def connect(self): self.link = dial()
+      def load(self): self.table = self.link.read()
+      def track(self): self.link.send(self.table, self.mode)
+      def reset(self): self.table = None
+      def again(self): return self
+      def hang_up(self):
+          self.link = None
+          self.link.close()
+  """
+
+// Returns the report on one line, without its last line. The script's first line is line 1, and
+// `others` are added to the class.
+fn report_on(script: Str, others: Str = "") -> Text {
+  classes = "{dish}\n    {others.replace("\n", "\n    ")}"
+  sources = program_of([("dish.py", classes), ("s", "{script}\nfrom dish import *")])
+  lines = write(sources, check.scripts(sources, first: 1))
+  lines[..lines.size - 1].map(line => line.trim()).join("; ")
+}
+
+// The same, for a script that starts with a connected dish `d`, on line 1.
+fn connected(script: Str, others: Str = "") -> Text {
+  report_on("d = Dish(); d.connect()\n{script}", others)
+}
+
+fn only_sometimes(line: Int) -> Text {
+  "s:{line}: Dish.track is premature; table is set on only some paths; call first: load()"
+}
+
+test "a premature call gets the calls that it's missing, in order" {
+  expect report_on("d = Dish()\nd.track()")
+    == "s:2: Dish.track is premature; link isn't set; table isn't set; call first: connect() -> load()"
+  expect connected("d.track()")
+    == "s:2: Dish.track is premature; table isn't set; call first: load()"
+  expect connected("d.load()\nd.track()") == ""
+}
+
+test "a premature call is reported each time, but what it would supply isn't missed" {
+  expect report_on("d = Dish()\nd.load()\nd.load()").count("premature") == 2
+  expect not report_on("d = Dish()\nd.load()\nd.track()").contains("table")
+}
+
+test "every branch has to supply what's needed" {
+  expect connected("if x: d.load()\nd.track()") == only_sometimes(3)
+  expect connected("while x: d.load()\nd.track()") == only_sometimes(3)
+  expect connected("try: d.load()\nexcept OSError: pass\nd.track()") == only_sometimes(4)
+  expect connected("try: d.load()\nfinally: d.track()") == only_sometimes(3)
+  expect connected("if x: d.load()\nelse: sys.exit(1)\nd.track()") == ""
+  expect connected("if x: d.load()\nelse: d.table = 1\nd.track()") == ""
+}
+
+test "a clear cancels what was supplied, and is named" {
+  expect connected("d.load()\nd.reset()\nd.track()")
+    == "s:4: Dish.track is premature; table is reset by reset at s:3; call first: load()"
+  expect connected("d.load()\nfor x in y:\n d.track()\n if z: del d.table")
+    == "s:4: Dish.track is premature; table may be reset at s:5; call first: load()"
+  expect connected("d.load(); d.reset(); d.load(); d.track()") == ""
+}
+
+test "each object has its own state, under any name" {
+  expect connected("e = Dish(); e.connect(); e.load()\nd.track()").starts_with("s:3:")
+  expect connected("e = d\ne.load()\nd.track()") == ""
+  expect connected("d.load()\ne = d if x else Dish()\ne.reset()\nd.track()")
+    .contains("may be reset")
+  expect connected("d.again().load()\nd.again().track()") == ""
+  expect report_on("d = Dish() if x else Dish()\nd.connect(); d.load(); d.track()") == ""
+}
+
+test "an object from an earlier turn of a loop isn't mistaken for the new one" {
+  expect connected(
+    "d.load()\nwhile x:\n old = d\n d = Dish(); d.connect(); d.load()\n old.track()\n old.reset()\n d.track()"
+  ) == ""
+}
+
+test "a suggestion works for every object that reaches the call" {
+  expect connected("d.load()\nd.link = None\ne = Dish(); e.connect()\n(d if x else e).track()")
+    .ends_with("call first: connect() -> load()")
+}
+
+test "what no sequence can mend is said so" {
+  expect connected("d.hang_up()")
+    .ends_with("use it, at dish.py:12; no earlier call can make it safe")
+  expect connected("d.trak()")
+    .ends_with("trak isn't set; no sequence of calls is sure to supply what it needs")
+}
+
+test "a method that's at fault, private or never returns isn't suggested" {
+  other = each(
+    "def a(self): self.link = None; self.table = self.link.read()",
+    "def _a(self): self.table = 1",
+    "def a(self): self.table = 1; raise E",
+  )
+
+  expect report_on("Dish().track()", other).ends_with("call first: connect() -> load()")
+}
