@@ -2,11 +2,10 @@
 import ./contracts { Catalog, Fault }
 import ./flow
 import ./levels { Change, Level, better, guaranteed, worse }
-import ./liveness { Liveness }
 import ./lower
 import ./program { ClassId, Program }
 import ./suggest { Levels, level_of }
-import ./trace { Site, Trace }
+import ./trace { Site, Survey, Trace }
 
 // Why an attribute can't be relied on at a call.
 pub data Lack { is_ever_set: Bool, cleared_by: Site? }
@@ -29,11 +28,10 @@ pub data Findings { calls: List<Call> }
 pub fn scripts(program: Program, first: Size) -> Findings {
   var catalog = Catalog.new(), calls = Map<(Site, ClassId), Call>()
   for file in first..program.files.size {
-    paths = lower.script_graph(program, file)
-    live = Liveness(paths)
-    for edge in paths.reachable_edges() {
+    survey = Survey(lower.script_graph(program, file))
+    for edge in survey.paths.reachable_edges() {
       :create(variable, class, _) = edge.operation else continue
-      followed = trace.of_object(program, class, paths, live, (edge.to, variable), edit catalog)
+      followed = trace.of_object(program, class, survey, (edge.to, variable), edit catalog)
       for call in calls_in(followed, class, program.class(class).defaults) {
         key = (call.site, class)
         if edit calls.get(key) is some(earlier) { earlier.merge(call) } else { calls[key] = call }

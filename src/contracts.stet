@@ -1,11 +1,11 @@
 // Works out what a method needs of its object, and what it leaves there.
 import ./flow
-import ./graph { Outcome, Place }
+import ./graph { Outcome, Place, Range }
 import ./levels { Change, Level, better, unchanged }
 import ./lower
 import ./program { ClassId, FunctionId, Program }
 import ./suggest { Levels, level_of }
-import ./trace { Demand, Trace }
+import ./trace { Demand, Survey, Trace }
 
 // What each path does to each attribute. One that's left out is unchanged.
 pub type Effect = Map<Text, List<Change>>
@@ -19,7 +19,12 @@ pub data Fault { attribute: Text, place: Place }
 pub data Contract { needs: Levels = Map(), faults: List<Fault> = [], endings: List<Ending> = [] }
 
 // A way of calling a method. `class` is the object's, which may have inherited the function.
-pub data Request { class: ClassId, function: FunctionId, is_awaited: Bool = true }
+pub data Request {
+  class: ClassId,
+  function: FunctionId,
+  arguments: List<Range>,  // One for each parameter after `self`
+  is_awaited: Bool = true,
+}
 
 // The contracts that have been asked for. One that's still being worked out is none.
 pub type Catalog { contracts: Map<Request, Contract?> }
@@ -31,8 +36,8 @@ pub fn Catalog.contract(edit self, program: Program, request: Request) -> Contra
   if @contracts.get(request) is some(known) { return known }
 
   @contracts[request] = none
-  paths = lower.method_graph(program, request.function, request.is_awaited)
-  contract = contract_of(trace.of_method(program, request.class, paths, edit self))
+  survey = Survey(lower.method_graph(program, request))
+  contract = contract_of(trace.of_method(program, request.class, survey, edit self))
   @contracts[request] = contract
   contract
 }

@@ -7,7 +7,11 @@ fn summary(body: Str, others: Str = "", parameters: Str = "self") -> Text {
   program = program_of([("a.py", "class Dish:\n " + indented.replace("\n", "\n "))])
   class = class_named(program, "Dish")
   var catalog = Catalog.new()
-  request = Request { class, function: program.class(class).methods["f"] }
+  function = program.class(class).methods["f"]
+  arguments = program.function(function)
+    .passed_parameters()
+    .map(parameter => graph.exactly(parameter.default else :filled))
+  request = Request { class, function, arguments }
   contract = catalog.contract(program, request) else panic("nothing else is being worked out")
   var parts = contract.needs.map((attribute, level) => "needs {attribute} {level.name}").sorted()
   parts.extend(contract.faults.map(fault => "spoils {fault.attribute}"))
@@ -76,4 +80,20 @@ test "a method takes on the contract of one that it calls" {
 test "what a call did before it raised still counts" {
   reload = "def g(self):\n self.a = None\n self.a = load()"
   expect summary("try: self.g()\nexcept E: pass", reload) == "a missing/null"
+}
+
+test "storing a value that may be None isn't setting" {
+  body = each(
+    "found = None\nif x: found = load()\nself.a = found",
+    "self.a = load() if x else None",
+    "self.a = tables.get(band)",
+    "self.a = given",
+    "v = 1\nwhile x: w = v; v = None\nself.a = w",
+  )
+
+  expect summary(body, parameters: "self, given=None") == "a null/null"
+}
+
+test "a variable that's been given a value again sets" {
+  expect summary("v = None\nv = load()\nself.a = v") == "a filled/filled"
 }

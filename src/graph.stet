@@ -1,7 +1,8 @@
 // The paths through a method or a script. Each edge does one small thing, and a condition may go
 // either way.
-import ./levels { Level }
+import ./levels { Level, better, worse }
 import ./program { ClassId }
+import ./syntax { Parameter }
 
 pub type Node = Size
 pub type Variable = Size
@@ -20,6 +21,10 @@ pub const result_variable: Variable = 1
 pub data Range { low: Level, high: Level }
 pub fn exactly(level: Level) -> Range { Range { low: level, high: level } }
 
+pub fn Range.or_else(self, other: Range) -> Range {
+  Range { low: worse(@low, other.low), high: better(@high, other.high) }
+}
+
 pub type Value = known(Range) | held(Variable)
 
 // A value that can't be worked out, such as what another library returns, counts as usable.
@@ -27,7 +32,30 @@ pub const usable = Value.known(exactly(:filled))
 
 pub data Place { file: Size, line: Int, column: Int }
 
-pub data Call { is_awaited: Bool, result: Variable }
+pub data Arguments {
+  positional: List<Value> = [],
+  keywords: List<(Text, Value)> = [],
+  has_spread: Bool = false,
+}
+
+pub fn Arguments.all(self) -> List<Value> { @positional + @keywords.map(((_, value)) => value) }
+
+// Returns the value that each parameter gets.
+pub fn Arguments.for_parameters(self, parameters: [Parameter]) -> List<Value> {
+  var values = List<Value>()
+  for index, parameter in parameters {
+    by_position = if parameter.is_keyword_only { none } else { @positional.get(index) }
+    by_name =
+      @keywords.first_where(((name, _)) => name == parameter.name).map(((_, value)) => value)
+    default = exactly(parameter.default else :filled)
+    left_out = Value.known(if @has_spread { default.or_else(exactly(:filled)) } else { default })
+    values.push(by_position else by_name else left_out)
+  }
+
+  values
+}
+
+pub data Call { arguments: Arguments, is_awaited: Bool, result: Variable }
 pub type Action = read(Level) | write(Value) | delete | call(Call)
 
 // Something that's done to a member of an object. It has an edge for each of its outcomes.
@@ -43,7 +71,8 @@ pub data Access {
 pub fn Access.values(self) -> List<Value> {
   match @action {
     :write(value) => [value]
-    :read(_) | :delete | :call(_) => []
+    :call(call) => call.arguments.all()
+    :read(_) | :delete => []
   }
 }
 

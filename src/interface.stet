@@ -1,5 +1,6 @@
 // What a class offers to the scripts that use it.
 import ./contracts { Catalog, Contract, Effect, Request }
+import ./graph { exactly }
 import ./levels { guaranteed }
 import ./program { ClassId, FunctionId, Program }
 import ./suggest { Levels, Step, level_of }
@@ -29,6 +30,7 @@ pub fn of_class(program: Program, id: ClassId, edit catalog: Catalog) -> Interfa
   interface
 }
 
+// The call with just its required arguments, and then the one with them all if that does more.
 fn offers(
   program: Program,
   class: ClassId,
@@ -37,18 +39,28 @@ fn offers(
   edit catalog: Catalog,
 ) -> List<Offer> {
   function = program.function(id)
-  contract = catalog.contract(program, Request { class, function: id })
-    else panic("no other contract is being worked out")
-  required = function.parameters.last_items(max(function.parameters.size - 1, 0))
-    .filter(parameter => parameter.default is none)
-  keyword = if function.is_async { "await " } else { "" }
-  [
-    Offer {
-      name,
-      call: "{keyword}{name}({required.map(parameter => parameter.name).join(", ")})",
-      contract,
-    },
-  ]
+  parameters = function.passed_parameters()
+  var found = List<Offer>()
+  for passes_all in [false, true] {
+    arguments = parameters.map(
+      parameter => exactly(if passes_all { :filled } else { parameter.default else :filled })
+    )
+    contract = catalog.contract(program, Request { class, function: id, arguments })
+      else panic("no other contract is being worked out")
+    if found.any(offer => offer.contract == contract) { continue }
+
+    passed = parameters.filter(parameter => passes_all or parameter.default is none)
+    written = passed.map(parameter => if parameter.is_keyword_only {
+      "{parameter.name}=..."
+    } else {
+      parameter.name
+    })
+
+    keyword = if function.is_async { "await " } else { "" }
+    found.push(Offer { name, call: "{keyword}{name}({written.join(", ")})", contract })
+  }
+
+  found
 }
 
 // A call is never suggested if it always raises, or can fail even when its needs are met.

@@ -1,7 +1,10 @@
 // Turns syntax into a graph of paths.
 part lower_statements, lower_expressions, lower_calls
 
-import ./graph { Access, Edge, Graph, Node, Operation, Outcome, Place, Range, Value, Variable }
+import ./contracts { Request }
+import ./graph {
+  Access, Arguments, Edge, Graph, Node, Operation, Outcome, Place, Range, Value, Variable,
+}
 import ./graph { exactly, usable }
 import ./levels { Level }
 import ./program { ClassId, Definition, FunctionId, Program }
@@ -32,15 +35,19 @@ type Builder {
   variable_count: Size = 2,
 }
 
-pub fn method_graph(program: Program, id: FunctionId, is_awaited: Bool) -> Graph {
-  function = program.function(id)
+pub fn method_graph(program: Program, request: Request) -> Graph {
+  function = program.function(request.function)
   var builder = Builder { program }
-  builder.open_frame(id, graph.result_variable)
-  if function.parameters.first() is some(first) {
+  builder.open_frame(request.function, graph.result_variable)
+  if function.kind is :method | :property and function.parameters.first() is some(first) {
     builder.frames[0].variables[first.name] = graph.self_variable
   }
 
-  builder.run_body(function, is_awaited)
+  for index, parameter in function.passed_parameters() {
+    builder.step(:assign(builder.variable(parameter.name), :known(request.arguments[index])))
+  }
+
+  builder.run_body(function, request.is_awaited)
   builder.graph
 }
 

@@ -17,14 +17,9 @@ fn add_paths(paths: Graph, visited: [Node], calls: Str, edit found: Set<Text>) {
 }
 
 fn paths_of(body: Str) -> Text {
-  program = program_of([("a.py", "def f(self, o):\n " + body.replace("\n", "\n "))])
+  program = program_of([("a.py", body)])
   var found = Set<Text>()
-  add_paths(
-    method_graph(program, FunctionId { file: 0, index: 1 }, true),
-    [graph.entry],
-    "",
-    edit found,
-  )
+  add_paths(script_graph(program, 0), [graph.entry], "", edit found)
   found.keys().sorted().map(calls => if calls == "" { "-" } else { calls }).join(" ")
 }
 

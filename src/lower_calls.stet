@@ -9,7 +9,7 @@ fn Builder.invoke(edit self, call: syntax.Call) -> Value {
   }
 
   _ = @evaluate(call.callee)
-  for argument in call.arguments { _ = @evaluate(argument.value) }
+  _ = @arguments_of(call)
   @may_raise()
   usable
 }
@@ -36,19 +36,34 @@ fn Builder.construct(edit self, class: ClassId, call: syntax.Call) -> Value {
   if @program.class(class).methods.has("__init__") {
     _ = @call_method(object, "__init__", call)
   } else {
-    for argument in call.arguments { _ = @evaluate(argument.value) }
+    _ = @arguments_of(call)
   }
 
   :held(object)
 }
 
 fn Builder.call_method(edit self, object: Variable, name: Str, call: syntax.Call) -> Value {
-  for argument in call.arguments { _ = @evaluate(argument.value) }
+  arguments = @arguments_of(call)
   returned = @new_variable()
   @access(object, name, call.position, :call(graph.Call {
+    arguments,
     is_awaited: call.is_awaited,
     result: returned,
   }))
 
   :held(returned)
+}
+
+fn Builder.arguments_of(edit self, call: syntax.Call) -> Arguments {
+  var arguments = Arguments { has_spread: call.has_spread }
+  for argument in call.arguments {
+    value = @evaluate(argument.value)
+    if argument.keyword is some(name) {
+      arguments.keywords.push((name, value))
+    } else {
+      arguments.positional.push(value)
+    }
+  }
+
+  arguments
 }

@@ -99,3 +99,19 @@ test "a method that's at fault, private or never returns isn't suggested" {
 
   expect report_on("Dish().track()", other).ends_with("call first: connect() -> load()")
 }
+
+test "what a call does depends on whether it's passed None" {
+  use = "def use(self, table=None): self.table = table"
+  expect connected("d.use(x)\nd.track()", use) == ""
+  expect connected("d.use(table=x)\nd.track()", use) == ""
+  expect connected("d.load()\nd.use()\nd.track()", use).contains("table is reset by use")
+  expect connected("t = None\nd.use(t)\nd.track()", use).contains("table is reset by use")
+  expect connected("d.use(**options)\nd.track()", use) == only_sometimes(3)
+}
+
+test "a suggestion passes an optional argument if it has to" {
+  expect connected(
+    "d.aim()\nd.send()",
+    "def aim(self, at=None): self.at = at\ndef send(self): use(self.at)",
+  ).ends_with("call first: aim(at)")
+}

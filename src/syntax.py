@@ -377,6 +377,9 @@ class Reader:
                 return Expression.variable(self.scope.renamed.get(name, name))
             case ast.Attribute():
                 return Expression.member(self.member(node))
+            case ast.Call(ast.Attribute(_, "get"), [_] | [_, ast.Constant(None)], []):
+                # A dictionary gives None for a key that it lacks.
+                return Expression.block([Statement.run(self.call(node))], computed(node, lowest=Level.null))
             case ast.Call():
                 return self.call(node)
             case ast.Await(ast.Call() as call):

@@ -84,6 +84,15 @@ pub data Function {
   is_generator: Bool,
 }
 
+// The parameters that a caller passes, which leaves out `self` or `cls`.
+pub fn Function.passed_parameters(self) -> [Parameter] {
+  if @kind is :plain | :static_method or @parameters.is_empty() {
+    @parameters
+  } else {
+    @parameters[1..]
+  }
+}
+
 pub data Class {
   name: Text,
   line: Int,

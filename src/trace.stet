@@ -4,11 +4,21 @@
 // there. So on each edge it's known for certain whether `dish.reset()` is about this object.
 import ./contracts { Catalog, Effect, Fault, Request }
 import ./flow { Arc }
-import ./graph { Access, Edge, Graph, Node, Place, Range, Value, Variable, exactly }
+import ./graph { Access, Edge, Graph, Node, Place, Range, Value, Variable }
 import ./levels { Change, Level, unchanged }
 import ./liveness { Liveness }
 import ./program { ClassId, FunctionId, Program }
 import ./suggest { Levels }
+import ./values { Values }
+
+// A graph, with what's known of it whichever object is followed.
+pub data Survey { paths: Graph, live: Liveness, values: Values }
+
+pub fn Survey.new(take paths: Graph) -> Survey {
+  live = Liveness(paths)
+  values = Values(paths, live)
+  Survey { paths, live, values }
+}
 
 // A call of one of the object's methods, or some other use of one of its attributes.
 pub data Site { place: Place, name: Text, is_call: Bool }
@@ -62,7 +72,7 @@ pub fn Trace.arcs(self, attribute: Str) -> List<List<Arc>> {
 type Follower {
   program: read Program,
   class: ClassId,
-  liveness: read Liveness,
+  survey: read Survey,
   is_in_script: Bool,
   trace: Trace = Trace {},
   node: Size = 0,  // The node of the trace whose edges are being followed
@@ -70,11 +80,10 @@ type Follower {
 }
 
 // Follows `self` through a method.
-pub fn of_method(program: Program, class: ClassId, paths: Graph, edit catalog: Catalog) -> Trace {
-  live = Liveness(paths)
-  var follower = Follower { program, class, liveness: live, is_in_script: false }
+pub fn of_method(program: Program, class: ClassId, survey: Survey, edit catalog: Catalog) -> Trace {
+  var follower = Follower { program, class, survey, is_in_script: false }
   _ = follower.node_for(graph.entry, [graph.self_variable])
-  follower.follow(paths, edit catalog)
+  follower.follow(edit catalog)
   follower.trace
 }
 
@@ -82,24 +91,23 @@ pub fn of_method(program: Program, class: ClassId, paths: Graph, edit catalog: C
 pub fn of_object(
   program: Program,
   class: ClassId,
-  paths: Graph,
-  live: Liveness,
+  survey: Survey,
   start: (Node, Variable),
   edit catalog: Catalog,
 ) -> Trace {
-  var follower = Follower { program, class, liveness: live, is_in_script: true }
+  var follower = Follower { program, class, survey, is_in_script: true }
   _ = follower.node_for(start.0, [start.1])
-  follower.follow(paths, edit catalog)
+  follower.follow(edit catalog)
   follower.trace
 }
 
-fn Follower.follow(edit self, paths: Graph, edit catalog: Catalog) {
+fn Follower.follow(edit self, edit catalog: Catalog) {
   while @node < @trace.nodes.size {
     (at, holders) = copy @trace.nodes.key_at(@node)
     @holders = holders
     is_finished_with = @is_in_script and @holders.is_empty()
     if not is_finished_with {
-      for edge in paths.edges[at] { @cross(edge, edit catalog) }
+      for edge in @survey.paths.edges[at] { @cross(edge, edit catalog) }
     }
 
     @node += 1
@@ -107,7 +115,7 @@ fn Follower.follow(edit self, paths: Graph, edit catalog: Catalog) {
 }
 
 fn Follower.node_for(edit self, at: Node, take holders: Holders) -> Size {
-  holders.retain(variable => @liveness.has(at, variable))
+  holders.retain(variable => @survey.live.has(at, variable))
   key = (at, holders)
   if @trace.nodes.position(key) is some(known) { return known }
 
@@ -159,12 +167,7 @@ fn Follower.after_access(self, access: Access, returns_object: Bool = false) -> 
 fn Follower.access(edit self, edge: Edge, access: Access, edit catalog: Catalog) {
   if access.action is :call(call)
       and @program.class(@class).methods.get(access.attribute) is some(function) {
-    return @call(
-      edge,
-      access,
-      Request { class: @class, function, is_awaited: call.is_awaited },
-      edit catalog,
-    )
+    return @call(edge, access, @request_for(function, call), edit catalog)
   }
 
   if access.outcome != :passed { return @link(edge, @after_access(access)) }
@@ -183,7 +186,17 @@ fn Follower.access(edit self, edge: Edge, access: Access, edit catalog: Catalog)
 }
 
 fn Follower.range(self, value: Value) -> Range {
-  if value is :known(range) { range } else { exactly(:filled) }
+  @survey.values.range(@trace.nodes.key_at(@node).0, value)
+}
+
+fn Follower.request_for(self, function: FunctionId, call: graph.Call) -> Request {
+  arguments = call.arguments.for_parameters(@program.function(function).passed_parameters())
+  Request {
+    class: @class,
+    function,
+    arguments: arguments.map(value => @range(value)),
+    is_awaited: call.is_awaited,
+  }
 }
 
 fn changes_for(range: Range) -> List<Change> {
