@@ -3,7 +3,7 @@ import ./flow
 import ./graph { Outcome, Place, Range }
 import ./levels { Change, Level, better, unchanged }
 import ./lower
-import ./program { ClassId, FunctionId, Program }
+import ./program { Class, ClassId, FunctionId, Program }
 import ./suggest { Levels, level_of }
 import ./trace { Demand, Survey, Trace }
 
@@ -24,6 +24,7 @@ pub data Request {
   function: FunctionId,
   arguments: List<Range>,  // One for each parameter after `self`
   is_awaited: Bool = true,
+  test: Level? = none,  // What the result is tested for, if the call is a condition
 }
 
 // The contracts that have been asked for. One that's still being worked out is none.
@@ -37,12 +38,15 @@ pub fn Catalog.contract(edit self, program: Program, request: Request) -> Contra
 
   @contracts[request] = none
   survey = Survey(lower.method_graph(program, request))
-  contract = contract_of(trace.of_method(program, request.class, survey, edit self))
+  contract = contract_of(
+    trace.of_method(program, request.class, survey, edit self),
+    program.class(request.class),
+  )
   @contracts[request] = contract
   contract
 }
 
-fn contract_of(followed: Trace) -> Contract {
+fn contract_of(followed: Trace, class: Class) -> Contract {
   var contract = Contract {}, ending_nodes = List<Size>()
   for node, (at, holders) in followed.nodes.keys() {
     outcome = Outcome.all.first_where(outcome => outcome.node() == at) else continue
@@ -57,12 +61,26 @@ fn contract_of(followed: Trace) -> Contract {
   for attribute in followed.attributes() {
     changes = flow.changes_at(followed.arcs(attribute))
     for demand in followed.demands { contract.add_demand(demand, attribute, changes[demand.node]) }
+    assumed = class.shown_by_test(attribute, level_of(contract.needs, attribute))
     for index, node in ending_nodes {
-      if changes[node] != [unchanged] { contract.endings[index].effect[attribute] = changes[node] }
+      made = apart_from(assumed, changes[node])
+      if made != [unchanged] { contract.endings[index].effect[attribute] = made }
     }
   }
 
   contract
+}
+
+// Testing for what a method needs anyway doesn't supply it. If it did, a premature call would hide
+// the next one.
+fn apart_from(assumed: Level, changes: [Change]) -> List<Change> {
+  made = changes.map(change => if change is :at_least(floor) and assumed.meets(floor) {
+    unchanged
+  } else {
+    change
+  })
+
+  Set.of(made).keys()
 }
 
 // `changes` is what the method may have done to the attribute by the time of the demand.
@@ -73,7 +91,9 @@ fn Contract.add_demand(edit self, demand: Demand, attribute: Str, changes: [Chan
     @needs[attribute] = better(required, level_of(@needs, attribute))
   }
 
-  if levels.is_spoiled(changes, needed) {
+  is_checking_own_work = demand.follows_store
+    and changes.any(change => change is :becomes(level) and level.meets(needed))
+  if levels.is_spoiled(changes, needed) and not is_checking_own_work {
     @faults.push_unique(Fault { attribute, place: demand.site.place })
   }
 }

@@ -97,3 +97,47 @@ test "storing a value that may be None isn't setting" {
 test "a variable that's been given a value again sets" {
   expect summary("v = None\nv = load()\nself.a = v") == "a filled/filled"
 }
+
+test "refusing to go on without an attribute is needing it" {
+  body = each(
+    "if self.a is None: raise E",
+    "assert self.a is not None",
+    "if self.a != None: return\nsys.exit(1)",
+    "if x or self.a is None:\n for y in z: log(y)\n raise E",
+    "if self.a is None and not force: raise E",
+    "if not isinstance(self.a, Table): raise E",
+    "if self.a is None: raise E\nwhile True: pass\n",
+  )
+
+  expect summary(body).trim_suffix(", raises") == "needs a off"
+}
+
+test "a guard needs the level that it tests for" {
+  expect summary("if not self.a: raise E") == "needs a filled"
+  expect summary("if not hasattr(self, 'a'): raise E") == "needs a null"
+  expect summary("if self.a is False: raise E", "def g(self): self.a = False") == "needs a empty"
+}
+
+test "an attribute that's tested before it's used only has to exist" {
+  body = each(
+    "if self.a is not None: use(self.a)",
+    "if self.a is None: return\nuse(self.a)",
+    "x = self.a and self.a.x",
+    "use(self.a or default)",
+  )
+
+  expect summary(body) == "needs a null, a missing/filled"
+}
+
+test "setting an attribute unless it's there guarantees it" {
+  expect summary("if self.a is None: self.a = load()") == "needs a null, a filled/filled"
+  expect summary("self.a = self.a or load()") == "needs a null, a filled/filled"
+  expect summary("v = None\nif v is None: v = load()\nself.a = v") == "a filled/filled"
+}
+
+test "a method may check its own work, but can't rely on a path that sets" {
+  expect summary("self.a = tables.get(band)\nif self.a is None: raise E") == "a filled/filled"
+  expect summary("if x: self.a = load()\nif self.a is None: raise E")
+    == "needs a off, a missing/filled"
+  expect summary("self.a = None\nif self.a is None: raise E").starts_with("spoils a")
+}

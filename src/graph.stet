@@ -1,6 +1,6 @@
 // The paths through a method or a script. Each edge does one small thing, and a condition may go
 // either way.
-import ./levels { Level, better, worse }
+import ./levels { Level }
 import ./program { ClassId }
 import ./syntax { Parameter }
 
@@ -17,13 +17,21 @@ pub fn Outcome.node(self) -> Node { Int(self) + 1 }
 pub const self_variable: Variable = 0
 pub const result_variable: Variable = 1
 
-// The levels that a value may have.
-pub data Range { low: Level, high: Level }
-pub fn exactly(level: Level) -> Range { Range { low: level, high: level } }
+// The levels that a value may have, from worst to best.
+pub data Range { levels: List<Level> }
+pub fn exactly(level: Level) -> Range { Range { levels: [level] } }
 
 pub fn Range.or_else(self, other: Range) -> Range {
-  Range { low: worse(@low, other.low), high: better(@high, other.high) }
+  Range { levels: Level.all.filter(level => @levels.has(level) or other.levels.has(level)) }
 }
+
+// What's left once a test has shown the value to be at least `floor`.
+pub fn Range.at_least(self, floor: Level) -> Range {
+  left = @levels.filter(level => level.meets(floor))
+  if left.is_empty() { exactly(:filled) } else { Range { levels: left } }
+}
+
+pub fn usable_or(level: Level) -> Range { exactly(level).or_else(exactly(:filled)) }
 
 pub type Value = known(Range) | held(Variable)
 
@@ -55,8 +63,17 @@ pub fn Arguments.for_parameters(self, parameters: [Parameter]) -> List<Value> {
   values
 }
 
-pub data Call { arguments: Arguments, is_awaited: Bool, result: Variable }
-pub type Action = read(Level) | write(Value) | delete | call(Call)
+// If the call is a condition, `test` is the level that its result is tested for.
+pub data Call { arguments: Arguments, is_awaited: Bool, test: Level?, result: Variable }
+
+pub data Test {
+  level: Level,
+  otherwise: Node,  // The side of the whole condition that failing this test counts toward
+  // The same function has assigned the attribute, and may be checking its own work.
+  follows_store: Bool,
+}
+
+pub type Action = read(Level) | test(Test) | write(Value) | delete | call(Call)
 
 // Something that's done to a member of an object. It has an edge for each of its outcomes.
 pub data Access {
@@ -72,21 +89,24 @@ pub fn Access.values(self) -> List<Value> {
   match @action {
     :write(value) => [value]
     :call(call) => call.arguments.all()
-    :read(_) | :delete => []
+    :read(_) | :test(_) | :delete => []
   }
 }
 
 pub type Operation =
   | nothing
   | assign(Variable, Value)
+  | passes(Variable, Level)  // The variable is tested, and is at least this good.
+  | falls_short(Variable, Level)
   | create(Variable, ClassId, Place)  // A call of the constructor follows.
   | access(Access)
 
 // `is_error` marks an edge that's taken when an exception is raised.
 pub data Edge { to: Node, operation: Operation, is_error: Bool = false }
 
-// `edges[node]` lists the edges that leave a node.
-pub data Graph { edges: List<List<Edge>> }
+// `edges[node]` lists the edges that leave a node. `endless_loops` has the start of each
+// `while True`.
+pub data Graph { edges: List<List<Edge>>, endless_loops: List<Node> = [] }
 
 // Each edge that some path takes.
 pub fn Graph.reachable_edges(self) -> List<Edge> {
@@ -101,4 +121,22 @@ pub fn Graph.reachable_edges(self) -> List<Edge> {
   }
 
   found
+}
+
+// Says for each node whether the code from there can only end by raising an exception.
+pub fn Graph.doomed_nodes(self) -> List<Bool> {
+  var sources = List.filled(@edges.size, List<Node>())
+  for node, edges in @edges {
+    for edge in edges {
+      if not edge.is_error { sources[edge.to].push(node) }
+    }
+  }
+
+  var is_doomed = List.filled(@edges.size, true)
+  var pending = @endless_loops + [Outcome.passed.node(), Outcome.failed.node()]
+  while pending.pop() is some(node) {
+    if replace(edit is_doomed[node], false) { pending.extend(sources[node]) }
+  }
+
+  is_doomed
 }

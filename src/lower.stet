@@ -2,10 +2,8 @@
 part lower_statements, lower_expressions, lower_calls
 
 import ./contracts { Request }
-import ./graph {
-  Access, Arguments, Edge, Graph, Node, Operation, Outcome, Place, Range, Value, Variable,
-}
-import ./graph { exactly, usable }
+import ./graph { Access, Arguments, Edge, Graph, Node, Operation, Outcome, Place, Value, Variable }
+import ./graph { exactly, usable, usable_or }
 import ./levels { Level }
 import ./program { ClassId, Definition, FunctionId, Program }
 import ./syntax { Expression, Member, Position, Statement }
@@ -14,7 +12,13 @@ import ./syntax { Expression, Member, Position, Statement }
 type Jump = passed | failed | raised | leave | skip
 
 // One call of a function.
-type Frame { function: FunctionId, variables: Map<Text, Variable>, result: Variable }
+type Frame {
+  function: FunctionId,
+  variables: Map<Text, Variable>,
+  result: Variable,
+  test: Level? = none,        // What the caller tests the result for, if the call is a condition
+  stored: Set<Text> = Set(),  // The attributes that it has assigned so far
+}
 
 type Builder {
   program: read Program,
@@ -38,7 +42,7 @@ type Builder {
 pub fn method_graph(program: Program, request: Request) -> Graph {
   function = program.function(request.function)
   var builder = Builder { program }
-  builder.open_frame(request.function, graph.result_variable)
+  builder.open_frame(request.function, graph.result_variable, request.test)
   if function.kind is :method | :property and function.parameters.first() is some(first) {
     builder.frames[0].variables[first.name] = graph.self_variable
   }
@@ -61,10 +65,10 @@ pub fn script_graph(program: Program, file: Size) -> Graph {
   builder.graph
 }
 
-fn Builder.open_frame(edit self, id: FunctionId, result_variable: Variable) {
+fn Builder.open_frame(edit self, id: FunctionId, result_variable: Variable, test: Level?) {
   var variables = Map<Text, Variable>()
   for name in copy @program.function(id).locals { variables[name] = @new_variable() }
-  @frames.push(Frame { function: id, variables, result: result_variable })
+  @frames.push(Frame { function: id, variables, result: result_variable, test })
   @frame = @frames.size - 1
 }
 

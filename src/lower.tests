@@ -8,7 +8,7 @@ fn add_paths(paths: Graph, visited: [Node], calls: Str, edit found: Set<Text>) {
   for edge in paths.edges[node] {
     if visited.count(earlier => earlier == edge.to) == 2 { continue }
     name = match edge.operation {
-      :access(Access { action: :call(_), outcome: :passed, attribute, .. }) => attribute
+      :access(Access { action: :call(_), outcome: :passed | :failed, attribute, .. }) => attribute
       else => ""
     }
 

@@ -1,17 +1,35 @@
 part of lower
 
-fn Builder.invoke(edit self, call: syntax.Call) -> Value {
-  if @definition_of(call.callee) is some(:class(class)) { return @construct(class, call) }
+// A call's result is either kept as a value, or tested at once.
+type Question { fork: Fork, level: Level }
+
+fn Builder.test_call(edit self, call: syntax.Call, fork: Fork, level: Level) {
+  _ = @invoke(call, Question { fork, level })
+}
+
+// With a question, this ends on the sides of its fork, and its result means nothing.
+fn Builder.invoke(edit self, call: syntax.Call, question: Question? = none) -> Value {
+  if @definition_of(call.callee) is some(:class(class)) {
+    return @answer(@construct(class, call), question)
+  }
 
   if call.callee is :member(member) {
     object = @variable_for(@evaluate(member.object))
-    return @call_method(object, member.attribute, call)
+    return @call_method(object, member.attribute, call, question)
   }
 
   _ = @evaluate(call.callee)
   _ = @arguments_of(call)
   @may_raise()
-  usable
+  @answer(usable, question)
+}
+
+fn Builder.answer(edit self, value: Value, question: Question?) -> Value {
+  if question is some(asked) {
+    @test_variable(@variable_for(value), asked.fork, asked.level)
+  }
+
+  value
 }
 
 // The text of a name such as a.b.c.
@@ -42,16 +60,23 @@ fn Builder.construct(edit self, class: ClassId, call: syntax.Call) -> Value {
   :held(object)
 }
 
-fn Builder.call_method(edit self, object: Variable, name: Str, call: syntax.Call) -> Value {
+fn Builder.call_method(
+  edit self,
+  object: Variable,
+  name: Str,
+  call: syntax.Call,
+  question: Question? = none,
+) -> Value {
   arguments = @arguments_of(call)
-  returned = @new_variable()
-  @access(object, name, call.position, :call(graph.Call {
+  made = graph.Call {
     arguments,
     is_awaited: call.is_awaited,
-    result: returned,
-  }))
+    test: question?.level,
+    result: @new_variable(),
+  }
 
-  :held(returned)
+  @access(object, name, call.position, :call(made), question?.fork)
+  :held(made.result)
 }
 
 fn Builder.arguments_of(edit self, call: syntax.Call) -> Arguments {

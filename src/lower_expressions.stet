@@ -1,9 +1,15 @@
 part of lower
 
 // Where a condition goes when it's true, and when it's false.
-type Fork { yes: Node, no: Node }
+// If it's part of a longer one, `last_yes` and `last_no` are the ends that each answer counts
+// toward.
+type Fork { yes: Node, no: Node, last_yes: Node, last_no: Node }
 
-fn Builder.new_fork(edit self) -> Fork { Fork { yes: @new_node(), no: @new_node() } }
+fn fork_to(yes: Node, no: Node) -> Fork { Fork { yes, no, last_yes: yes, last_no: no } }
+
+fn Fork.reversed(self) -> Fork {
+  Fork { yes: @no, no: @yes, last_yes: @last_no, last_no: @last_yes }
+}
 
 // `need` is the level that the value's user requires of it.
 fn Builder.evaluate(edit self, expression: Expression, need: Level = :off) -> Value {
@@ -16,7 +22,9 @@ fn Builder.evaluate(edit self, expression: Expression, need: Level = :off) -> Va
     }
     :invoke(call) => @invoke(call)
     :computed(operation) => @compute(operation)
-    :negation(_) | :all_of(_) | :any_of(_) => @truth_of(expression)
+    :negation(_) | :reaches(_, _) => @truth_of(expression)
+    :all_of(parts) => @first_that_is(false, parts, need)
+    :any_of(parts) => @first_that_is(true, parts, need)
     :choice(condition, first, second) => @pick(condition, first, second, need)
     :block(statements, value) => {
       @run_block(statements)
@@ -29,12 +37,41 @@ fn Builder.evaluate(edit self, expression: Expression, need: Level = :off) -> Va
 fn Builder.compute(edit self, operation: syntax.Computed) -> Value {
   for operand in operation.parts { _ = @evaluate(operand, operation.need) }
   @may_raise()
-  :known(Range { low: operation.lowest, high: :filled })
+  :known(usable_or(operation.lowest))
 }
 
 fn Builder.truth_of(edit self, condition: Expression) -> Value {
   @join(@enter_if(condition))
-  :known(Range { low: :off, high: :filled })
+  :known(usable_or(:off))
+}
+
+// `a or b` gives the first part that's true, `a and b` the first that's false, and both give the
+// last part otherwise.
+fn Builder.first_that_is(edit self, truth: Bool, parts: [Expression], need: Level) -> Value {
+  (picked, end) = (@new_variable(), @new_node())
+  for operand in parts[..parts.size - 1] {
+    next = @new_node()
+    fork = if truth { fork_to(end, next) } else { fork_to(next, end) }
+    if operand is :variable(_) | :invoke(_) | :block(_, _) {
+      @step(:assign(picked, @evaluate(operand)))
+      @test_variable(picked, fork, :filled)
+    } else {
+      is_boolean = operand is :negation(_) | :reaches(_, _) | :computed(_)
+      @step(
+        :assign(
+          picked,
+          :known(exactly(if truth { :filled } else if is_boolean { :off } else { :null })),
+        )
+      )
+      @branch(operand, fork)
+    }
+
+    @at = next
+  }
+
+  @link(end, :assign(picked, @evaluate(parts[parts.size - 1], need)))
+  @at = end
+  :held(picked)
 }
 
 fn Builder.pick(
@@ -55,18 +92,21 @@ fn Builder.pick(
 
 // Carries on where the condition is true, and returns the node where it's false.
 fn Builder.enter_if(edit self, condition: Expression) -> Node {
-  fork = @new_fork()
+  fork = fork_to(@new_node(), @new_node())
   @branch(condition, fork)
   @at = fork.yes
   fork.no
 }
 
-// This leaves the current node undefined, so the caller has to move to one side of the fork.
-fn Builder.branch(edit self, condition: Expression, fork: Fork) {
+// Tests whether a value is at least `level`. The caller then has to move to one side of the fork.
+fn Builder.branch(edit self, condition: Expression, fork: Fork, level: Level = :filled) {
   match condition {
-    :literal(level) => @link(if level == :filled { fork.yes } else { fork.no })
-    :negation(inner) => @branch(inner, Fork { yes: fork.no, no: fork.yes })
-    :all_of(parts) => {
+    :literal(actual) => @link(if actual.meets(level) { fork.yes } else { fork.no })
+    :member(member) => @test_member(member, fork, level)
+    :invoke(call) => @test_call(call, fork, level)
+    :negation(inner) if level == :filled => @branch(inner, fork.reversed())
+    :reaches(inner, floor) if level == :filled => @branch(inner, fork, floor)
+    :all_of(parts) if level == :filled => {
       for operand in parts {
         next = @new_node()
         @branch(operand, Fork { ..fork, yes: next })
@@ -75,7 +115,7 @@ fn Builder.branch(edit self, condition: Expression, fork: Fork) {
 
       @link(fork.yes)
     }
-    :any_of(parts) => {
+    :any_of(parts) if level == :filled => {
       for operand in parts {
         next = @new_node()
         @branch(operand, Fork { ..fork, no: next })
@@ -84,16 +124,31 @@ fn Builder.branch(edit self, condition: Expression, fork: Fork) {
 
       @link(fork.no)
     }
+    :choice(selector, first, second) => {
+      otherwise = @enter_if(selector)
+      @branch(first, fork, level)
+      @at = otherwise
+      @branch(second, fork, level)
+    }
     :block(statements, value) => {
       @run_block(statements)
-      @branch(value, fork)
+      @branch(value, fork, level)
     }
-    else => {
-      _ = @evaluate(condition)
-      @link(fork.yes)
-      @link(fork.no)
-    }
+    else => @test_variable(@variable_for(@evaluate(condition)), fork, level)
   }
+}
+
+// Both ways are always open, since a value that counts as usable may really be None.
+fn Builder.test_variable(edit self, variable: Variable, fork: Fork, level: Level) {
+  @link(fork.yes, :passes(variable, level))
+  @link(fork.no, :falls_short(variable, level))
+}
+
+fn Builder.test_member(edit self, member: Member, fork: Fork, level: Level) {
+  object = @variable_for(@evaluate(member.object))
+  follows_store = @frames[@frame].stored.has(member.attribute)
+  test = graph.Test { level, otherwise: fork.last_no, follows_store }
+  @access(object, member.attribute, member.position, :test(test), fork)
 }
 
 fn Builder.touch(edit self, member: Member, take action: graph.Action) {
@@ -101,14 +156,18 @@ fn Builder.touch(edit self, member: Member, take action: graph.Action) {
   @access(object, member.attribute, member.position, action)
 }
 
+// With a fork, the access is a condition.
 fn Builder.access(
   edit self,
   object: Variable,
   attribute: Str,
   position: Position,
   take action: graph.Action,
+  fork: Fork? = none,
 ) {
   access = Access { object, attribute, action, place: @place(position) }
   @may_raise(:access(Access { ..access, outcome: :raised }))
-  @step(:access(access))
+  sides = fork else return @step(:access(access))
+  @link(sides.yes, :access(access))
+  @link(sides.no, :access(Access { ..access, outcome: :failed }))
 }

@@ -11,7 +11,10 @@ fn Builder.run(edit self, statement: Statement) {
       value = @evaluate(expression)
       @step(:assign(@variable(name), value))
     }
-    :store(member, expression) => @touch(member, :write(@evaluate(expression)))
+    :store(member, expression) => {
+      @touch(member, :write(@evaluate(expression)))
+      @frames[@frame].stored.add(member.attribute)
+    }
     :delete(member) => @touch(member, :delete)
     :choose(arms, otherwise) => @choose(arms, otherwise)
     :repeat(written) => @repeat(written)
@@ -29,6 +32,12 @@ fn Builder.run(edit self, statement: Statement) {
 }
 
 fn Builder.give(edit self, expression: Expression) {
+  if @frames[@frame].test is some(level) {
+    @branch(expression, fork_to(@target(:passed), @target(:failed)), level)
+    @at = @new_node()
+    return
+  }
+
   value = @evaluate(expression)
   @step(:assign(@frames[@frame].result, value))
   @go_to(@target(:passed))
@@ -50,6 +59,7 @@ fn Builder.choose(edit self, arms: [syntax.Arm], otherwise: [Statement]) {
 fn Builder.repeat(edit self, written: syntax.While) {
   head = @new_node()
   @join(head)
+  if written.condition is :literal(:filled) { @graph.endless_loops.push(head) }
   finished = @enter_if(written.condition)
   @run_loop(written.body, written.otherwise, head, finished)
 }

@@ -1,6 +1,6 @@
 // The files that were given, with their imports and base classes tied together.
 import ./graph { Place }
-import ./levels { Level, worse }
+import ./levels { Level, better, worse }
 import ./syntax { Function, Module }
 
 pub data File { path: Text, module: Module }
@@ -143,6 +143,18 @@ fn Class.inherit(edit self, file: Size, written: syntax.Class) {
 
   for name, index in written.setters { @setters[name] = FunctionId { file, index } }
   for name, level in written.stores { @stores[name] = worse(level, @stores.get(name) else :filled) }
+}
+
+// What a test that an attribute is at least `level` really shows. One that the class only ever
+// gives None or a usable value is usable once it's known not to be None.
+pub fn Class.shown_by_test(self, attribute: Str, level: Level) -> Level {
+  if not level.meets(:off) { return level }
+
+  default = @defaults.get(attribute) else :filled
+  better(
+    level,
+    worse(@stores.get(attribute) else :filled, if default == :null { :filled } else { default }),
+  )
 }
 
 // Python's C3 merge. Python refuses bases that have no consistent order, so any order does for

@@ -115,3 +115,26 @@ test "a suggestion passes an optional argument if it has to" {
     "def aim(self, at=None): self.at = at\ndef send(self): use(self.at)",
   ).ends_with("call first: aim(at)")
 }
+
+test "a script may test an attribute, or ask a method that does" {
+  ready = "def ready(self): return self.table is not None"
+  expect connected("if d.table is None: d.load()\nd.track()") == ""
+  expect connected("if not d.ready(): d.load()\nd.track()", ready) == ""
+  expect connected("if x: d.load()\nif not d.ready(): d.track()", ready).contains("s:3:")
+  expect connected("if d: d.load()\nd.track()") == ""
+}
+
+test "a flag is a prerequisite too, and its guard doesn't hide the next call" {
+  flags = """
+    on = False
+    def start(self): self.on = True
+    def stop(self): self.on = False
+    def send(self):
+        if not self.on: raise RuntimeError
+    """
+
+  expect connected("d.start(); d.send()", flags) == ""
+  expect connected("d.start(); d.stop()\nd.send()\nd.send()", flags)
+      .count("on is reset by stop at s:2; call first: start()")
+    == 2
+}

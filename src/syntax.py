@@ -88,7 +88,7 @@ def lowest_value(expression):
             return level
         case Expression.computed(operation) if operation.lowest != Level.null:
             return operation.lowest
-        case Expression.negation():
+        case Expression.negation() | Expression.reaches() | Expression.all_of([Expression.reaches(), *_]):
             return Level.off
         case Expression.choice(_, first, second):
             return worst(lowest_value(first), lowest_value(second))
@@ -122,6 +122,10 @@ def operands(node):
 
 def computed(node, parts=(), need=Level.off, lowest=Level.filled):
     return Expression.computed(Computed(list(parts), need, lowest, position(node)))
+
+
+def attribute_of(node, owner, name):
+    return ast.copy_location(ast.Attribute(owner, name), node)
 
 
 def method_call(node, receiver, name, values=(), has_spread=False):
@@ -380,6 +384,12 @@ class Reader:
             case ast.Call(ast.Attribute(_, "get"), [_] | [_, ast.Constant(None)], []):
                 # A dictionary gives None for a key that it lacks.
                 return Expression.block([Statement.run(self.call(node))], computed(node, lowest=Level.null))
+            case ast.Call(ast.Name("hasattr"), [owner, ast.Constant(str(name))]):
+                return Expression.reaches(self.expression(attribute_of(node, owner, name)), Level.null)
+            case ast.Call(ast.Name("isinstance"), [value, _]):
+                return Expression.all_of([Expression.reaches(self.expression(value), Level.off), computed(node)])
+            case ast.Call(ast.Name("bool"), [value]):
+                return Expression.negation(Expression.negation(self.expression(value)))
             case ast.Call():
                 return self.call(node)
             case ast.Await(ast.Call() as call):
@@ -392,6 +402,10 @@ class Reader:
                 return Expression.any_of(self.each(values))
             case ast.IfExp(test, body, otherwise):
                 return Expression.choice(*self.each([test, body, otherwise]))
+            case ast.Compare(left, [ast.Is() | ast.Eq()], [right]):
+                return self.equality(node, left, right)
+            case ast.Compare(left, [ast.IsNot() | ast.NotEq()], [right]):
+                return Expression.negation(self.equality(node, left, right))
             case ast.Compare():
                 return computed(node, self.each(operands(node)), lowest=Level.off)
             case ast.NamedExpr(target, value):
@@ -404,6 +418,21 @@ class Reader:
                 self.scope.is_generator = True
                 return Expression.block([Statement.run(computed(node, self.each([node.value]))), Statement.pause], computed(node))
         return computed(node, self.each(operands(node)))
+
+    def equality(self, node, left, right):
+        if literal_level(left):
+            left, right = right, left
+        value = self.expression(left)
+        match right:
+            case ast.Constant(None):
+                return Expression.negation(Expression.reaches(value, Level.off))
+            case ast.Constant(True):
+                return Expression.all_of([value, computed(node)])
+            case ast.Constant(False) if dotted(left):
+                return Expression.all_of([Expression.reaches(value, Level.off), Expression.negation(Expression.reaches(value, Level.empty))])
+            case ast.Constant():
+                return Expression.all_of([Expression.reaches(value, Level.off), computed(node)])
+        return computed(node, [value, self.expression(right)], need=Level.null, lowest=Level.off)
 
     def member(self, node):
         return Member(self.expression(node.value), self.mangled(node.attr), position(node))

@@ -11,11 +11,12 @@ pub type Expression =
   | invoke(Call)
   | computed(Computed)
   | negation(Expression)
-  | all_of(List<Expression>)                    // a and b
-  | any_of(List<Expression>)                    // a or b
+  | reaches(Expression, Level)  // Whether the value is at least this good, as in `is not None`
+  | all_of(List<Expression>)  // a and b
+  | any_of(List<Expression>)  // a or b
   | choice(Expression, Expression, Expression)  // A condition, and the value for each outcome
-  | block(List<Statement>, Expression)          // The value, after the statements have run
-  | closure(Size)                               // A lambda, by its place in the module's functions
+  | block(List<Statement>, Expression)  // The value, after the statements have run
+  | closure(Size)  // A lambda, by its place in the module's functions
 
 pub data Member { object: Expression, attribute: Text, position: Position }
 pub data Argument { keyword: Text?, value: Expression }
@@ -29,7 +30,7 @@ pub data Call {
 }
 
 // Any other operation. It needs each of its parts to be at least `need`, and its result is
-// anything from `lowest` up.
+// either `lowest` or usable.
 pub data Computed { parts: List<Expression>, need: Level, lowest: Level, position: Position }
 
 pub type Statement =

@@ -12,12 +12,12 @@ import ./suggest { Levels }
 import ./values { Values }
 
 // A graph, with what's known of it whichever object is followed.
-pub data Survey { paths: Graph, live: Liveness, values: Values }
+pub data Survey { paths: Graph, live: Liveness, values: Values, is_doomed: List<Bool> }
 
 pub fn Survey.new(take paths: Graph) -> Survey {
   live = Liveness(paths)
   values = Values(paths, live)
-  Survey { paths, live, values }
+  Survey { is_doomed: paths.doomed_nodes(), paths, live, values }
 }
 
 // A call of one of the object's methods, or some other use of one of its attributes.
@@ -26,7 +26,13 @@ pub data Site { place: Place, name: Text, is_call: Bool }
 pub data Link { to: Size, effect: Effect = Map(), site: Site? = none }
 
 // What some code needs of the object. `node` is where it starts, in the trace.
-pub data Demand { node: Size, site: Site, needs: Levels, faults: List<Fault> = [] }
+pub data Demand {
+  node: Size,
+  site: Site,
+  needs: Levels,
+  faults: List<Fault> = [],
+  follows_store: Bool = false,
+}
 
 // The variables that hold the object, in order.
 pub type Holders = List<Variable>
@@ -152,8 +158,15 @@ fn Follower.cross(edit self, edge: Edge, edit catalog: Catalog) {
     :create(variable, _, _) => @link(edge, @after_assigning(variable, false))
     :access(access) if @holders.has(access.object) => @access(edge, access, edit catalog)
     :access(access) => @link(edge, @after_access(access))
-    :nothing => @link(edge, @holders)
+    :falls_short(variable, level) if @holders.has(variable) and @always_meets(level) => {}
+    :nothing | :passes(_, _) | :falls_short(_, _) => @link(edge, @holders)
   }
+}
+
+// The object itself is never None, and it's true unless its class says otherwise.
+fn Follower.always_meets(self, level: Level) -> Bool {
+  methods = @program.class(@class).methods
+  level != :filled or not (methods.has("__bool__") or methods.has("__len__"))
 }
 
 fn Follower.after_access(self, access: Access, returns_object: Bool = false) -> Holders {
@@ -174,7 +187,11 @@ fn Follower.access(edit self, edge: Edge, access: Access, edit catalog: Catalog)
 
   (need, changes): (Level, List<Change>) = match access.action {
     :read(level) => (level, [])
-    :write(value) => (:missing, changes_for(@range(value)))
+    :test(test) => (
+      @needed_by(edge, test),
+      [:at_least(@program.class(@class).shown_by_test(access.attribute, test.level))],
+    )
+    :write(value) => (:missing, @range(value).levels.map(level => Change.becomes(level)))
     :delete => (:null, [:becomes(:missing)])
     :call(_) => (:off, [])
   }
@@ -196,13 +213,15 @@ fn Follower.request_for(self, function: FunctionId, call: graph.Call) -> Request
     function,
     arguments: arguments.map(value => @range(value)),
     is_awaited: call.is_awaited,
+    test: call.test,
   }
 }
 
-fn changes_for(range: Range) -> List<Change> {
-  var changes: List<Change> = [:becomes(range.low)]
-  changes.push_unique(:becomes(range.high))
-  changes
+// A method needs an attribute to pass a test if failing it leads only to an exception. Any test but
+// `hasattr` needs the attribute to exist.
+fn Follower.needed_by(self, passing: Edge, test: graph.Test) -> Level {
+  is_guard = @survey.is_doomed[test.otherwise] and not @survey.is_doomed[passing.to]
+  if is_guard { test.level } else if test.level == :null { :missing } else { :null }
 }
 
 fn site_of(access: Access) -> Site {
@@ -210,7 +229,8 @@ fn site_of(access: Access) -> Site {
 }
 
 fn Follower.demand(edit self, access: Access, take needs: Levels, take faults: List<Fault> = []) {
-  @trace.demands.push(Demand { node: @node, site: site_of(access), needs, faults })
+  follows_store = access.action is :test(test) and test.follows_store
+  @trace.demands.push(Demand { node: @node, site: site_of(access), needs, faults, follows_store })
 }
 
 fn Follower.call(edit self, edge: Edge, access: Access, request: Request, edit catalog: Catalog) {

@@ -44,7 +44,11 @@ pub fn Values.new(paths: Graph, live: Liveness) -> Values {
 fn after(operation: Operation, take ranges: Ranges) -> Ranges {
   match operation {
     :assign(variable, value) => ranges[variable] = range_of(ranges, value)
-    :nothing | :create(_, _, _) | :access(_) => {}
+    :passes(variable, level) => {
+      range = range_of(ranges, :held(variable))
+      ranges[variable] = range.at_least(level)
+    }
+    :nothing | :falls_short(_, _) | :create(_, _, _) | :access(_) => {}
   }
 
   ranges
