@@ -1,6 +1,7 @@
 // Follows each object that a script makes, and finds what's guaranteed at each of its calls.
 import ./contracts { Catalog, Fault }
 import ./flow
+import ./graph { Place }
 import ./levels { Change, Level, better, guaranteed, worse }
 import ./lower
 import ./program { ClassId, Program }
@@ -18,6 +19,7 @@ pub data Call {
   state: Levels = Map(),  // What's guaranteed just before it
   lacks: Map<Text, Lack> = Map(),
   faults: List<Fault>,
+  callers: List<Place> = [],  // If it's in a function, the calls that lead to it too early
 }
 
 pub fn Call.is_unsafe(self) -> Bool { not @lacks.is_empty() or not @faults.is_empty() }
@@ -70,6 +72,7 @@ fn calls_in(followed: Trace, class: ClassId, defaults: Levels) -> List<Call> {
         .get(demand.node)
       is_ever_set = changes[demand.node].any(change => change.apply(start).meets(needed))
       call.lacks[attribute] = Lack { is_ever_set, cleared_by }
+      if demand.caller is some(caller) { call.callers.push_unique(caller) }
     }
   }
 
@@ -128,6 +131,7 @@ fn Call.merge(edit self, other: Call) {
     @needs[attribute] = better(level, level_of(@needs, attribute))
   }
 
+  for caller in other.callers { @callers.push_unique(caller) }
   for fault in other.faults { @faults.push_unique(fault) }
 }
 

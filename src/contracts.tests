@@ -141,3 +141,46 @@ test "a method may check its own work, but can't rely on a path that sets" {
     == "needs a off, a missing/filled"
   expect summary("self.a = None\nif self.a is None: raise E").starts_with("spoils a")
 }
+
+test "a guard may be in a helper, or use one" {
+  helpers = """
+    def ready(self):
+        if self.a is None: return False
+        return True
+    @property
+    def is_ready(self): return self.a is not None
+    def refuse(self): raise E
+    """
+
+  body = each(
+    "if not self.ready(): raise E",
+    "assert self.is_ready",
+    "if self.a is None: self.refuse()",
+    "def inner(): use(self.a)\ninner()",
+  )
+
+  expect summary(body, helpers) == "needs a off"
+  expect summary("if self.ready(): use(self.a)", helpers) == "needs a null, a missing/filled"
+}
+
+test "None is followed into and out of helpers" {
+  expect summary("self.a = self.g()", "def g(self):\n if x: return 1") == "a null/null"
+  expect summary("self.g(None)", "def g(self, v): self.a = v") == "a null/null"
+  expect summary("self.p = None", "@p.setter\ndef p(self, v): self.a = v") == "a null/null"
+}
+
+test "a helper's guard isn't a check of the caller's own work" {
+  expect summary("self.a = None\nif x: self.a = 1\nself.g()", "def g(self): assert self.a")
+    .starts_with("spoils a")
+}
+
+test "recursion ends, and still guarantees what every path sets" {
+  expect summary("try: self.a = dial()\nexcept E: self.f()") == "a filled/filled"
+  expect summary("if x: self.g()", "def g(self):\n use(self.a)\n self.f()") == "needs a off"
+}
+
+test "helpers that each call the next twice don't take forever" {
+  helpers = List.filled_by(60, n => "def g{n}(self): self.g{n + 1}(); self.g{n + 1}()").join("\n")
+  expect summary("self.g0()", "{helpers}\ndef g60(self): self.b = self.a")
+    == "needs a off, b filled/filled"
+}

@@ -82,6 +82,7 @@ pub data Access {
   action: Action,
   outcome: Outcome = :passed,
   place: Place,
+  caller: Place?,  // If it's in a function, the outermost call that leads to it
 }
 
 // The values that are handed to the object.

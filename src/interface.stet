@@ -6,7 +6,7 @@ import ./program { ClassId, FunctionId, Program }
 import ./suggest { Levels, Step, level_of }
 
 // A call that a script can make. `call` is how it's written, as in "load(path)".
-pub data Offer { name: Text, call: Text, contract: Contract }
+pub data Offer { name: Text, call: Text, is_property: Bool, contract: Contract }
 
 pub data Interface {
   constructors: List<Offer>,
@@ -21,7 +21,7 @@ pub fn of_class(program: Program, id: ClassId, edit catalog: Catalog) -> Interfa
   for name, function in class.methods {
     if name == "__init__" {
       interface.constructors = offers(program, id, class.name, function, edit catalog)
-    } else if not name.starts_with("_") and program.function(function).kind == :method {
+    } else if not name.starts_with("_") and program.function(function).kind is :method | :property {
       interface.methods.append(offers(program, id, name, function, edit catalog))
     }
   }
@@ -57,7 +57,9 @@ fn offers(
     })
 
     keyword = if function.is_async { "await " } else { "" }
-    found.push(Offer { name, call: "{keyword}{name}({written.join(", ")})", contract })
+    is_property = function.kind == :property
+    call = if is_property { "{name} (a property)" } else { "{keyword}{name}({written.join(", ")})" }
+    found.push(Offer { name, call, is_property, contract })
   }
 
   found
@@ -65,7 +67,7 @@ fn offers(
 
 // A call is never suggested if it always raises, or can fail even when its needs are met.
 fn step_for(offer: Offer) -> Step? {
-  if not offer.contract.faults.is_empty() { return none }
+  if offer.is_property or not offer.contract.faults.is_empty() { return none }
   Step {
     call: offer.call,
     needs: offer.contract.needs,

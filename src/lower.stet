@@ -1,19 +1,23 @@
 // Turns syntax into a graph of paths.
-part lower_statements, lower_expressions, lower_calls
+part lower_statements, lower_expressions, lower_calls, lower_names, lower_inline
 
 import ./contracts { Request }
 import ./graph { Access, Arguments, Edge, Graph, Node, Operation, Outcome, Place, Value, Variable }
 import ./graph { exactly, usable, usable_or }
 import ./levels { Level }
-import ./program { ClassId, Definition, FunctionId, Program }
+import ./program { ClassId, FunctionId, Program }
 import ./syntax { Expression, Member, Position, Statement }
 
 // The ways to jump out of the middle of a block.
 type Jump = passed | failed | raised | leave | skip
 
+// Where each Jump goes at the start of a function, given a node for each Outcome. Python refuses a
+// `break` outside a loop, so any node does for that.
+fn jumps_to(ends: [Node; 3]) -> [Node; 5] { [ends[0], ends[1], ends[2], ends[2], ends[2]] }
+
 // One call of a function.
 type Frame {
-  function: FunctionId,
+  target: Target,
   variables: Map<Text, Variable>,
   result: Variable,
   test: Level? = none,        // What the caller tests the result for, if the call is a condition
@@ -22,30 +26,26 @@ type Frame {
 
 type Builder {
   program: read Program,
+  class: ClassId? = none,  // The class of `self`, in a method's graph
   graph: Graph = Graph { edges: List.filled(4, List<Edge>()) },
   targeted: Set<Node> = Set(),  // The nodes that some edge leads to
   at: Node = graph.entry,       // Where the code that's being read starts
-  // Where each Jump goes. Python refuses a `break` outside a loop, so any node does at first.
-  jumps: [Node; 5] = [
-    Outcome.passed.node(),
-    Outcome.failed.node(),
-    Outcome.raised.node(),
-    Outcome.raised.node(),
-    Outcome.raised.node(),
-  ],
+  jumps: [Node; 5] =
+    jumps_to([Outcome.passed.node(), Outcome.failed.node(), Outcome.raised.node()]),
   frames: List<Frame> = [],
   frame: Size = 0,
   globals: Map<(Size, Text), Variable> = Map(),
   variable_count: Size = 2,
+  outermost: OutermostCall? = none,
+  copies: Map<Use, Copy> = Map(),  // The latest copy of each function in the outermost call
 }
 
 pub fn method_graph(program: Program, request: Request) -> Graph {
   function = program.function(request.function)
-  var builder = Builder { program }
-  builder.open_frame(request.function, graph.result_variable, request.test)
-  if function.kind is :method | :property and function.parameters.first() is some(first) {
-    builder.frames[0].variables[first.name] = graph.self_variable
-  }
+  var builder = Builder { program, class: request.class }
+  target =
+    builder.bound(request.function, :own_object) else panic("any method can be called on an object")
+  builder.open_frame(target, graph.result_variable, request.test)
 
   for index, parameter in function.passed_parameters() {
     builder.step(:assign(builder.variable(parameter.name), :known(request.arguments[index])))
@@ -60,15 +60,25 @@ pub fn script_graph(program: Program, file: Size) -> Graph {
 
   // What the top level assigns is global, so its frame has no variables of its own.
   id = FunctionId { file, index: 0 }
-  builder.frames.push(Frame { function: id, variables: Map(), result: graph.result_variable })
+  builder.frames.push(Frame {
+    target: Target { function: id },
+    variables: Map(),
+    result: graph.result_variable,
+  })
+
   builder.run_body(program.function(id), is_awaited: true)
   builder.graph
 }
 
-fn Builder.open_frame(edit self, id: FunctionId, result_variable: Variable, test: Level?) {
+fn Builder.open_frame(edit self, target: Target, result_variable: Variable, test: Level?) {
+  function = @program.function(target.function)
   var variables = Map<Text, Variable>()
-  for name in copy @program.function(id).locals { variables[name] = @new_variable() }
-  @frames.push(Frame { function: id, variables, result: result_variable, test })
+  for name in function.locals { variables[name] = @new_variable() }
+  if target.receiver == :own_object and function.parameters.first() is some(first) {
+    variables[first.name] = graph.self_variable
+  }
+
+  @frames.push(Frame { target, variables, result: result_variable, test })
   @frame = @frames.size - 1
 }
 
@@ -83,7 +93,7 @@ fn Builder.run_body(edit self, function: syntax.Function, is_awaited: Bool) {
   @give(:literal(:null))
 }
 
-fn Builder.file(self) -> Size { @frames[@frame].function.file }
+fn Builder.file(self) -> Size { @frames[@frame].target.function.file }
 
 fn Builder.place(self, position: Position) -> Place {
   Place { file: @file(), line: position.line, column: position.column }
@@ -95,7 +105,7 @@ fn Builder.new_variable(edit self) -> Variable {
 }
 
 fn Builder.variable(edit self, name: Str) -> Variable {
-  if @frames[@frame].variables.get(name) is some(local) { return local }
+  if @local(name) is some(local) { return local }
 
   key = (@file(), copy name)
   if not @globals.has(key) { @globals[key] = @new_variable() }

@@ -9,11 +9,17 @@ fn Builder.test_call(edit self, call: syntax.Call, fork: Fork, level: Level) {
 
 // With a question, this ends on the sides of its fork, and its result means nothing.
 fn Builder.invoke(edit self, call: syntax.Call, question: Question? = none) -> Value {
-  if @definition_of(call.callee) is some(:class(class)) {
-    return @answer(@construct(class, call), question)
+  match @callee(call.callee) {
+    some(:constructor(class)) => return @answer(@construct(class, call), question)
+    some(:code(targets)) => return @inline_any(targets, call, question)
+    none => {}
   }
 
-  if call.callee is :member(member) {
+  if @explicit_method(call) is some(target) {
+    return @inline_any([target], syntax.Call { ..call, arguments: call.arguments[1..] }, question)
+  }
+
+  if call.callee is :member(member) and @getter(member) is none {
     object = @variable_for(@evaluate(member.object))
     return @call_method(object, member.attribute, call, question)
   }
@@ -30,22 +36,6 @@ fn Builder.answer(edit self, value: Value, question: Question?) -> Value {
   }
 
   value
-}
-
-// The text of a name such as a.b.c.
-fn dotted(expression: Expression) -> Text? {
-  match expression {
-    :variable(name) => name
-    :member(member) => "{try dotted(member.object)}.{member.attribute}"
-    else => none
-  }
-}
-
-// The class or function that an expression names, if it's in one of the files that were given.
-fn Builder.definition_of(self, expression: Expression) -> Definition? {
-  name = try dotted(expression)
-  if @frames[@frame].variables.has(name.cut('.').0) { return none }
-  @program.resolve(@file(), name)
 }
 
 fn Builder.construct(edit self, class: ClassId, call: syntax.Call) -> Value {

@@ -16,10 +16,7 @@ fn Builder.evaluate(edit self, expression: Expression, need: Level = :off) -> Va
   match expression {
     :literal(level) => :known(exactly(level))
     :variable(name) => :held(@variable(name))
-    :member(member) => {
-      @touch(member, :read(need))
-      usable
-    }
+    :member(member) => @read(member, need)
     :invoke(call) => @invoke(call)
     :computed(operation) => @compute(operation)
     :negation(_) | :reaches(_, _) => @truth_of(expression)
@@ -145,10 +142,31 @@ fn Builder.test_variable(edit self, variable: Variable, fork: Fork, level: Level
 }
 
 fn Builder.test_member(edit self, member: Member, fork: Fork, level: Level) {
+  if @getter(member) is some(getter) {
+    _ = @inline(getter, Arguments {}, member.position, Question { fork, level })
+    return
+  }
+
   object = @variable_for(@evaluate(member.object))
   follows_store = @frames[@frame].stored.has(member.attribute)
   test = graph.Test { level, otherwise: fork.last_no, follows_store }
   @access(object, member.attribute, member.position, :test(test), fork)
+}
+
+fn Builder.read(edit self, member: Member, need: Level) -> Value {
+  if @getter(member) is some(getter) { return @inline(getter, Arguments {}, member.position, none) }
+
+  @touch(member, :read(need))
+  usable
+}
+
+fn Builder.store(edit self, member: Member, value: Value) {
+  if @setter(member) is some(setter) {
+    _ = @inline(setter, Arguments { positional: [value] }, member.position, none)
+  } else {
+    @touch(member, :write(value))
+    @frames[@frame].stored.add(member.attribute)
+  }
 }
 
 fn Builder.touch(edit self, member: Member, take action: graph.Action) {
@@ -165,7 +183,7 @@ fn Builder.access(
   take action: graph.Action,
   fork: Fork? = none,
 ) {
-  access = Access { object, attribute, action, place: @place(position) }
+  access = Access { object, attribute, action, place: @place(position), caller: @outermost?.place }
   @may_raise(:access(Access { ..access, outcome: :raised }))
   sides = fork else return @step(:access(access))
   @link(sides.yes, :access(access))

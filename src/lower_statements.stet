@@ -11,10 +11,7 @@ fn Builder.run(edit self, statement: Statement) {
       value = @evaluate(expression)
       @step(:assign(@variable(name), value))
     }
-    :store(member, expression) => {
-      @touch(member, :write(@evaluate(expression)))
-      @frames[@frame].stored.add(member.attribute)
-    }
+    :store(member, expression) => @store(member, @evaluate(expression))
     :delete(member) => @touch(member, :delete)
     :choose(arms, otherwise) => @choose(arms, otherwise)
     :repeat(written) => @repeat(written)

@@ -50,6 +50,18 @@ fn Program.written(self, id: ClassId) -> read syntax.Class {
   @files[id.file].module.classes[id.index]
 }
 
+// The method that `super()` finds, in code of the class `owner`, for an object of the class `id`.
+pub fn Program.method_after(self, id: ClassId, owner: ClassId, name: Str) -> FunctionId? {
+  ancestors = @class(id).ancestors
+  for ancestor in ancestors[(try ancestors.find(owner)) + 1..] {
+    if @written(ancestor).methods.get(name) is some(index) {
+      return FunctionId { file: ancestor.file, index }
+    }
+  }
+
+  none
+}
+
 fn last_part(dotted: Str, separator: u8 = '.') -> Str {
   (before, after) = dotted.cut_last(separator)
   after else before

@@ -30,6 +30,12 @@ fn reasons(program: Program, call: Call) -> List<Text> {
   var lines = call.lacks.keys()
     .sorted()
     .map(attribute => "{attribute} {explain(program, call.lacks[attribute])}")
+  if not call.callers.is_empty() {
+    callers =
+      call.callers.sorted_by(place => (place.file, place.line)).map(place => program.locate(place))
+    lines.insert(0, "when reached from {Set.of(callers).keys().join(", ")}")
+  }
+
   for fault in call.faults {
     lines.push("it may clear {fault.attribute} and then use it, at {program.locate(fault.place)}")
   }

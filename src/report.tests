@@ -138,3 +138,56 @@ test "a flag is a prerequisite too, and its guard doesn't hide the next call" {
       .count("on is reset by stop at s:2; call first: start()")
     == 2
 }
+
+test "a script's functions are followed, for each caller on its own" {
+  script = "def go(dish):\n dish.track()\ndef prepare(): d.load()\nprepare()\ngo(d)"
+  expect connected(script) == ""
+  expect connected("{script}\nd.reset()\ngo(dish=d)")
+    == "s:3: Dish.track is premature; when reached from s:8; table may be reset by reset at s:7; call first: load()"
+}
+
+test "an object may come from a factory" {
+  opened = "@classmethod\ndef opened(cls):\n d = cls(); d.connect()\n return d"
+  expect report_on("d = Dish.opened()\nd.track()", opened)
+    .ends_with("table isn't set; call first: load()")
+  expect report_on("def make():\n return Dish()\nmake().load()").contains("s:3:")
+}
+
+test "a subclass runs its own methods and its base's" {
+  subclass = """
+    class Big(Dish):
+        def __init__(self):
+            Dish.__init__(self)
+            self.connect()
+        def load(self):
+            super().load()
+            self.motor = start()
+        def track(self):
+            self.motor.run()
+            super().track()
+    b = Big()
+    """
+
+  expect report_on("{subclass}\nb.load(); b.track()") == ""
+  expect report_on("{subclass}\nb.track()")
+    .ends_with("motor isn't set; table isn't set; call first: load()")
+}
+
+test "properties and `with` are calls" {
+  others = """
+    @property
+    def offset(self): return self.table.offset
+    def __enter__(self): self.connect(); return self
+    def __exit__(self, *error): self.link = None
+    """
+
+  expect connected("x = d.offset", others).starts_with("s:2: Dish.offset is premature")
+  expect report_on("with Dish() as d:\n d.load(); d.track()\nd.track()", others)
+    .starts_with("s:3: Dish.track is premature; link is reset by __exit__ at s:1")
+}
+
+test "a coroutine supplies nothing unless it's awaited" {
+  fetch = "async def fetch(self): self.table = await get()"
+  expect connected("async def go():\n await d.fetch()\n d.track()\nrun(go())", fetch) == ""
+  expect connected("d.fetch()\nd.track()", fetch) == only_sometimes(3)
+}

@@ -7,7 +7,7 @@ import ./flow { Arc }
 import ./graph { Access, Edge, Graph, Node, Place, Range, Value, Variable }
 import ./levels { Change, Level, unchanged }
 import ./liveness { Liveness }
-import ./program { ClassId, FunctionId, Program }
+import ./program { ClassId, Program }
 import ./suggest { Levels }
 import ./values { Values }
 
@@ -29,6 +29,7 @@ pub data Link { to: Size, effect: Effect = Map(), site: Site? = none }
 pub data Demand {
   node: Size,
   site: Site,
+  caller: Place?,
   needs: Levels,
   faults: List<Fault> = [],
   follows_store: Bool = false,
@@ -133,7 +134,7 @@ fn Follower.node_for(edit self, at: Node, take holders: Holders) -> Size {
 fn Follower.link(edit self, edge: Edge, take holders: Holders, take effect: Effect = Map()) {
   to = @node_for(edge.to, holders)
   site: Site? = if edge.operation is :access(access) and not effect.is_empty() {
-    site_of(access)
+    @site_of(access)
   } else {
     none
   }
@@ -178,12 +179,10 @@ fn Follower.after_access(self, access: Access, returns_object: Bool = false) -> 
 }
 
 fn Follower.access(edit self, edge: Edge, access: Access, edit catalog: Catalog) {
-  if access.action is :call(call)
-      and @program.class(@class).methods.get(access.attribute) is some(function) {
-    return @call(edge, access, @request_for(function, call), edit catalog)
+  if @request_for(access) is some(request) { return @call(edge, access, request, edit catalog) }
+  if access.outcome != :passed or @program.class(@class).methods.has(access.attribute) {
+    return @link(edge, @after_access(access))
   }
-
-  if access.outcome != :passed { return @link(edge, @after_access(access)) }
 
   (need, changes): (Level, List<Change>) = match access.action {
     :read(level) => (level, [])
@@ -206,15 +205,32 @@ fn Follower.range(self, value: Value) -> Range {
   @survey.values.range(@trace.nodes.key_at(@node).0, value)
 }
 
-fn Follower.request_for(self, function: FunctionId, call: graph.Call) -> Request {
-  arguments = call.arguments.for_parameters(@program.function(function).passed_parameters())
-  Request {
-    class: @class,
-    function,
-    arguments: arguments.map(value => @range(value)),
-    is_awaited: call.is_awaited,
-    test: call.test,
+// The method or property that an access runs, if it runs one.
+fn Follower.request_for(self, access: Access) -> Request? {
+  class = @program.class(@class)
+  function = try if access.action is :write(_) {
+    class.setters.get(access.attribute)
+  } else {
+    class.methods.get(access.attribute)
   }
+
+  is_property = @program.function(function).kind == :property
+  var arguments = graph.Arguments {}, request = Request { class: @class, function, arguments: [] }
+  match access.action {
+    :write(value) => arguments.positional.push(value)
+    :call(call) => {
+      arguments = call.arguments
+      request.is_awaited = call.is_awaited
+      request.test = call.test
+    }
+    :read(_) if is_property => {}
+    :test(test) if is_property => request.test = test.level
+    :read(_) | :test(_) | :delete => return none
+  }
+
+  parameters = @program.function(function).passed_parameters()
+  request.arguments = arguments.for_parameters(parameters).map(value => @range(value))
+  request
 }
 
 // A method needs an attribute to pass a test if failing it leads only to an exception. Any test but
@@ -224,13 +240,21 @@ fn Follower.needed_by(self, passing: Edge, test: graph.Test) -> Level {
   if is_guard { test.level } else if test.level == :null { :missing } else { :null }
 }
 
-fn site_of(access: Access) -> Site {
-  Site { place: access.place, name: access.attribute, is_call: access.action is :call(_) }
+fn Follower.site_of(self, access: Access) -> Site {
+  is_call = access.action is :call(_) or @request_for(access) is not none
+  Site { place: access.place, name: access.attribute, is_call }
 }
 
 fn Follower.demand(edit self, access: Access, take needs: Levels, take faults: List<Fault> = []) {
   follows_store = access.action is :test(test) and test.follows_store
-  @trace.demands.push(Demand { node: @node, site: site_of(access), needs, faults, follows_store })
+  @trace.demands.push(Demand {
+    node: @node,
+    site: @site_of(access),
+    caller: access.caller,
+    needs,
+    faults,
+    follows_store,
+  })
 }
 
 fn Follower.call(edit self, edge: Edge, access: Access, request: Request, edit catalog: Catalog) {

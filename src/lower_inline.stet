@@ -1,0 +1,111 @@
+// Puts a copy of a function's paths at each call of it, so that each caller's state stays apart.
+part of lower
+
+// Helpers that call helpers can need a number of copies that's exponential. Once one outermost call
+// has added this many nodes, its calls share the copies that there are, as recursive calls always
+// do. A shared copy returns to all of its callers, which adds paths and never removes one.
+const max_nodes_for_copies = 20_000
+
+type Use { target: Target, test: Level?, is_awaited: Bool }
+
+// `ends` has a node for each Outcome.
+type Copy { frame: Size, start: Node, ends: [Node; 3], is_finished: Bool = false }
+
+// The call that all the code that's being copied is inside.
+type OutermostCall { place: Place, first_node: Node }
+
+fn Builder.inline(
+  edit self,
+  target: Target,
+  arguments: Arguments,
+  position: Position,
+  question: Question?,
+  is_awaited: Bool = true,
+) -> Value {
+  is_outermost = @outermost is none
+  if is_outermost {
+    @outermost = OutermostCall { place: @place(position), first_node: @graph.edges.size }
+  }
+
+  // A generator or a coroutine gives an object at once, whatever its body returns later.
+  function = @program.function(target.function)
+  is_deferred = is_lazy(function, is_awaited)
+  asked = if is_deferred { none } else { question }
+  copied = @copy_for(Use { target, test: asked?.level, is_awaited })
+  if is_outermost {
+    @outermost = none
+    @copies.clear()
+  }
+
+  parameters = function.passed_parameters()
+  for index, value in arguments.for_parameters(parameters) {
+    @step(:assign(@frames[copied.frame].variables[parameters[index].name], value))
+  }
+
+  @link(copied.start)
+  value = @return_from(copied, asked)
+  if is_deferred { @answer(usable, question) } else { value }
+}
+
+fn Builder.return_from(edit self, copied: Copy, question: Question?) -> Value {
+  stored = copy @frames[copied.frame].stored
+  @frames[@frame].stored.add_all(stored)
+  @at = copied.ends[Int(Outcome.raised)]
+  @may_raise()
+  if question is some(asked) {
+    @at = copied.ends[Int(Outcome.failed)]
+    @link(asked.fork.no)
+    @at = copied.ends[Int(Outcome.passed)]
+    @link(asked.fork.yes)
+    return usable
+  }
+
+  returned = @new_variable()
+  @at = copied.ends[Int(Outcome.passed)]
+  @step(:assign(returned, :held(@frames[copied.frame].result)))
+  :held(returned)
+}
+
+fn Builder.copy_for(edit self, use: Use) -> Copy {
+  is_out_of_room =
+    @outermost is some(call) and @graph.edges.size - call.first_node > max_nodes_for_copies
+  if @copies.get(use) is some(earlier) and (is_out_of_room or not earlier.is_finished) {
+    return earlier
+  }
+
+  (at, jumps, caller) = (copy @at, copy @jumps, copy @frame)
+  @open_frame(use.target, @new_variable(), use.test)
+  var copied = Copy {
+    frame: @frame,
+    start: @new_node(),
+    ends: [@new_node(), @new_node(), @new_node()],
+  }
+
+  @copies[use] = copied
+  @at = copied.start
+  @jumps = jumps_to(copied.ends)
+  @run_body(@program.function(use.target.function), use.is_awaited)
+  (@at, @jumps, @frame) = (at, jumps, caller)
+  copied.is_finished = true
+  @copies[use] = copied
+  copied
+}
+
+// Runs any one of the targets.
+fn Builder.inline_any(
+  edit self,
+  targets: [Target],
+  call: syntax.Call,
+  question: Question?,
+) -> Value {
+  arguments = @arguments_of(call)
+  (start, end, returned) = (copy @at, @new_node(), @new_variable())
+  for target in targets {
+    @at = start
+    value = @inline(target, arguments, call.position, question, call.is_awaited)
+    if question is none { @link(end, :assign(returned, value)) }
+  }
+
+  @at = end
+  :held(returned)
+}

@@ -1,0 +1,158 @@
+// Works out which code a call runs, where that's known without running anything.
+part of lower
+
+// What a function gets for its `self` or `cls`.
+type Receiver = nothing | own_object | class(ClassId)
+
+// `parent` is the frame whose variables a nested function can see.
+type Target { function: FunctionId, parent: Size? = none, receiver: Receiver = :nothing }
+
+// A name that's defined more than once may mean any of its functions.
+type Callee = constructor(ClassId) | code(List<Target>)
+
+// The current frame, and then those of the functions that it's written inside.
+fn Builder.scopes(self) -> List<Size> {
+  var found: List<Size> = [@frame]
+  while @frames[found[found.size - 1]].target.parent is some(parent) { found.push(parent) }
+  found
+}
+
+fn Builder.local(self, name: Str) -> Variable? {
+  for scope in @scopes() {
+    if @frames[scope].variables.get(name) is some(variable) { return variable }
+  }
+
+  none
+}
+
+fn Builder.is_own_object(self, expression: Expression) -> Bool {
+  expression is :variable(name) and @local(name) == graph.self_variable
+}
+
+// The text of a name such as a.b.c.
+fn dotted(expression: Expression) -> Text? {
+  match expression {
+    :variable(name) => name
+    :member(member) => "{try dotted(member.object)}.{member.attribute}"
+    else => none
+  }
+}
+
+fn Builder.callee(self, expression: Expression) -> Callee? {
+  match expression {
+    :closure(index) =>
+      :code([Target { function: FunctionId { file: @file(), index }, parent: @frame }])
+    :variable(name) => @nested(name) else @global(name)
+    :member(member) => {
+      if @method(member) is some(target) {
+        return if @program.function(target.function).kind == :property {
+          none
+        } else {
+          :code([target])
+        }
+      }
+
+      @global(try dotted(expression))
+    }
+    else => none
+  }
+}
+
+// A function that's defined in an enclosing one, or the `cls` of a class method.
+fn Builder.nested(self, name: Str) -> Callee? {
+  for scope in @scopes() {
+    target = @frames[scope].target
+    function = @program.function(target.function)
+    if target.receiver is :class(class) and function.parameters.first()?.name == name {
+      return :constructor(class)
+    }
+
+    if @frames[scope].variables.has(name) or target.function.index == 0 { return none }
+    indexes = function.inner.get(name) else continue
+    return :code(indexes.map(index => Target {
+      function: FunctionId { ..target.function, index },
+      parent: scope,
+    }))
+  }
+
+  none
+}
+
+fn Builder.global(self, name: Str) -> Callee? {
+  if @local(name.cut('.').0) is not none { return none }
+
+  match try @program.resolve(@file(), name) {
+    :class(class) => :constructor(class)
+    :functions(ids) => :code(ids.map(function => Target { function }))
+  }
+}
+
+// A method or a property that's reached through `self`, `super()` or a class.
+fn Builder.method(self, member: Member) -> Target? {
+  if member.object is :invoke(call) and call.callee is :variable("super") {
+    return @inherited(member.attribute)
+  }
+
+  receiver: Receiver = if @is_own_object(member.object) {
+    :own_object
+  } else if member.object is :variable(_) | :member(_)
+      and @callee(member.object) is some(:constructor(class)) {
+    :class(class)
+  } else {
+    return none
+  }
+
+  @bound(try @program.class(try @class_of(receiver)).methods.get(member.attribute), receiver)
+}
+
+fn Builder.inherited(self, name: Str) -> Target? {
+  caller = @frames[@frame].target
+  owner = ClassId { file: @file(), index: try @program.function(caller.function).owner }
+  @bound(try @program.method_after(try @class_of(caller.receiver), owner, name), caller.receiver)
+}
+
+fn Builder.class_of(self, receiver: Receiver) -> ClassId? {
+  match receiver {
+    :nothing => none
+    :own_object => @class
+    :class(class) => class
+  }
+}
+
+fn Builder.bound(self, function: FunctionId, receiver: Receiver) -> Target? {
+  match @program.function(function).kind {
+    :plain | :static_method => Target { function }
+    :class_method => Target { function, receiver: :class(try @class_of(receiver)) }
+    :method | :property => if receiver == :own_object {
+      Target { function, receiver }
+    } else {
+      none
+    }
+  }
+}
+
+// The method that a call such as `Base.reset(self)` runs.
+fn Builder.explicit_method(self, call: syntax.Call) -> Target? {
+  :member(member) = call.callee else return none
+  if not @is_own_object((try call.arguments.first()).value) { return none }
+  :constructor(class) = try @callee(member.object) else return none
+  function = try @program.class(class).methods.get(member.attribute)
+  if @program.function(function).kind == :method {
+    Target { function, receiver: :own_object }
+  } else {
+    none
+  }
+}
+
+fn Builder.getter(self, member: Member) -> Target? {
+  target = try @method(member)
+  if @program.function(target.function).kind == :property { target } else { none }
+}
+
+fn Builder.setter(self, member: Member) -> Target? {
+  if not @is_own_object(member.object) { return none }
+  Target {
+    function: try @program.class(try @class).setters.get(member.attribute),
+    receiver: :own_object,
+  }
+}
