@@ -184,3 +184,24 @@ test "helpers that each call the next twice don't take forever" {
   expect summary("self.g0()", "{helpers}\ndef g60(self): self.b = self.a")
     == "needs a off, b filled/filled"
 }
+
+test "an attribute that's only shown or compared may be None" {
+  body = each(
+    "print('at', self.a)",
+    "logger.info('%s', self.a)",
+    "return f'\{self.a}'",
+    "return \{'a': self.a}",
+    "return self.a == other",
+  )
+
+  expect summary(body) == "needs a null"
+  expect summary("return f'\{self.a:.2f}'") == "needs a off"
+}
+
+test "an attribute may be named by a string" {
+  expect summary("setattr(self, 'a', None); delattr(self, 'b')")
+    == "needs b null, a null/null, b missing/missing"
+  expect summary("use(getattr(self, 'a'))") == "needs a off"
+  expect summary("if getattr(self, 'a', None) is None: raise E") == "needs a off"
+  expect summary("if getattr(self, 'a', None) is None: self.a = load()") == "a filled/filled"
+}

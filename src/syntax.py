@@ -10,6 +10,8 @@ from stet import (
 
 MAX_DEPTH = 250  # A result that's much deeper can't be passed to Stet.
 EXITS = {"exit", "quit", "sys.exit", "os._exit", "os.abort"}
+SHOWING_CALLS = {"print", "str", "repr", "type", "id", "super"}
+LOG_CALLS = {"debug", "info", "warning", "error", "exception", "critical", "log"}
 KINDS = {
     "staticmethod": Kind.static_method, "classmethod": Kind.class_method,
     "property": Kind.property, "cached_property": Kind.property, "getter": Kind.property,
@@ -124,6 +126,11 @@ def computed(node, parts=(), need=Level.off, lowest=Level.filled):
     return Expression.computed(Computed(list(parts), need, lowest, position(node)))
 
 
+def only_shows(func):
+    owner, _, name = dotted(func).rpartition(".")
+    return name in LOG_CALLS and "log" in owner.lower() if owner else name in SHOWING_CALLS
+
+
 def attribute_of(node, owner, name):
     return ast.copy_location(ast.Attribute(owner, name), node)
 
@@ -231,6 +238,10 @@ class Reader:
         match node:
             case ast.Expr(ast.Call(func) as call) if dotted(func) in EXITS:
                 return [Statement.run(self.expression(call)), Statement.throw]
+            case ast.Expr(ast.Call(ast.Name("setattr"), [owner, ast.Constant(str(name)), value]) as call):
+                return self.assignment([attribute_of(call, owner, name)], value)
+            case ast.Expr(ast.Call(ast.Name("delattr"), [owner, ast.Constant(str(name))]) as call):
+                return self.delete(attribute_of(call, owner, name))
             case ast.Expr(value):
                 return [Statement.run(self.expression(value))]
             case ast.Assign(targets, value):
@@ -256,6 +267,8 @@ class Reader:
                 return [self.try_statement(node)]
             case ast.With(items, body) | ast.AsyncWith(items, body):
                 return self.with_statement(node, items, body)
+            case ast.Return(ast.Dict(keys, values) as report):  # As in a method that gives the status
+                return [Statement.give(self.shown(report, keys + values))]
             case ast.Return(value):
                 return [Statement.give(self.expression(value) if value else Expression.literal(Level.null))]
             case ast.Raise():
@@ -388,6 +401,11 @@ class Reader:
                 return Expression.reaches(self.expression(attribute_of(node, owner, name)), Level.null)
             case ast.Call(ast.Name("isinstance"), [value, _]):
                 return Expression.all_of([Expression.reaches(self.expression(value), Level.off), computed(node)])
+            case ast.Call(ast.Name("getattr"), [owner, ast.Constant(str(name)), *default]):
+                value = self.expression(attribute_of(node, owner, name))
+                return Expression.choice(Expression.reaches(value, Level.null), value, *self.each(default[:1])) if default else value
+            case ast.FormattedValue(value, _, None):
+                return self.shown(node, [value])
             case ast.Call(ast.Name("bool"), [value]):
                 return Expression.negation(Expression.negation(self.expression(value)))
             case ast.Call():
@@ -419,6 +437,10 @@ class Reader:
                 return Expression.block([Statement.run(computed(node, self.each([node.value]))), Statement.pause], computed(node))
         return computed(node, self.each(operands(node)))
 
+    def shown(self, node, parts):
+        """These parts are only looked at, so they may be None."""
+        return computed(node, self.each(parts), need=Level.null)
+
     def equality(self, node, left, right):
         if literal_level(left):
             left, right = right, left
@@ -440,12 +462,13 @@ class Reader:
     def call(self, node, is_awaited=False):
         # After *args, positions aren't known. No parameter is named "*".
         arguments, has_spread = [], False
+        passed = (lambda value: self.shown(value, [value])) if only_shows(node.func) else self.expression
         for arg in node.args:
             has_spread = has_spread or isinstance(arg, ast.Starred)
-            arguments.append(Argument("*" if has_spread else None, self.expression(arg)))
+            arguments.append(Argument("*" if has_spread else None, passed(arg)))
         for keyword in node.keywords:
             has_spread = has_spread or keyword.arg is None
-            arguments.append(Argument(keyword.arg or "*", self.expression(keyword.value)))
+            arguments.append(Argument(keyword.arg or "*", passed(keyword.value)))
         return Expression.invoke(Call(self.expression(node.func), arguments, has_spread, is_awaited, position(node.func)))
 
     def comprehension(self, node):
