@@ -1,7 +1,8 @@
 // Follows each object that a script makes, and finds what's guaranteed at each of its calls.
 import ./contracts { Catalog, Fault }
 import ./flow
-import ./graph { Place }
+import ./graph { Gap, Node, Place }
+import ./unknown_objects
 import ./levels { Change, Level, better, guaranteed, worse }
 import ./lower
 import ./program { ClassId, Program }
@@ -24,26 +25,51 @@ pub data Call {
 
 pub fn Call.is_unsafe(self) -> Bool { not @lacks.is_empty() or not @faults.is_empty() }
 
-pub data Findings { calls: List<Call> }
+pub data Findings { calls: List<Call>, gaps: List<Gap> }
+
+pub table Verdict | exit_code: u8 {
+  clean           | 0
+  premature       | 1
+  incomplete      | 3
+}
+
+pub fn Findings.verdict(self) -> Verdict {
+  claim (result == :clean) == (@gaps.is_empty() and every call in @calls { not call.is_unsafe() })
+
+  if @calls.any(call => call.is_unsafe()) {
+    :premature
+  } else if @gaps.is_empty() {
+    :clean
+  } else {
+    :incomplete
+  }
+}
 
 // Checks the program's files from `first` on.
 pub fn scripts(program: Program, first: Size) -> Findings {
-  var catalog = Catalog.new(), calls = Map<(Site, ClassId), Call>()
+  var catalog = Catalog.new(), calls = Map<(Site, ClassId), Call>(), gaps = Set<Gap>()
+  watched = unknown_objects.watched_names(program, edit catalog)
   for file in first..program.files.size {
     survey = Survey(lower.script_graph(program, file))
+    var accessed_at = Set<Node>()
     for edge in survey.paths.reachable_edges() {
       :create(variable, class, _) = edge.operation else continue
       followed = trace.of_object(program, class, survey, (edge.to, variable), edit catalog)
+      gaps.add_all(followed.gaps)
+      accessed_at.add_all(followed.accessed_at)
       for call in calls_in(followed, class, program.class(class).defaults) {
         key = (call.site, class)
         if edit calls.get(key) is some(earlier) { earlier.merge(call) } else { calls[key] = call }
       }
     }
+
+    gaps.extend(unknown_objects.gaps(survey, file, accessed_at, watched))
   }
 
   Findings {
     calls: calls.values()
       .sorted_by(call => (call.site.place.file, call.site.place.line, call.site.place.column)),
+    gaps: gaps.keys().sorted_by(gap => (gap.place.file, gap.place.line, gap.place.column)),
   }
 }
 

@@ -1,6 +1,6 @@
 // Works out what a method needs of its object, and what it leaves there.
 import ./flow
-import ./graph { Outcome, Place, Range }
+import ./graph { Gap, Outcome, Place, Range }
 import ./levels { Change, Level, better, unchanged }
 import ./lower
 import ./program { Class, ClassId, FunctionId, Program }
@@ -16,7 +16,12 @@ pub data Ending { outcome: Outcome, returns_self: Bool, effect: Effect = Map() }
 // A method uses an attribute that it may have cleared itself, so no order of calls makes it safe.
 pub data Fault { attribute: Text, place: Place }
 
-pub data Contract { needs: Levels = Map(), faults: List<Fault> = [], endings: List<Ending> = [] }
+pub data Contract {
+  needs: Levels = Map(),
+  faults: List<Fault> = [],
+  endings: List<Ending> = [],
+  gaps: List<Gap> = [],
+}
 
 // A way of calling a method. `class` is the object's, which may have inherited the function.
 pub data Request {
@@ -47,7 +52,7 @@ pub fn Catalog.contract(edit self, program: Program, request: Request) -> Contra
 }
 
 fn contract_of(followed: Trace, class: Class) -> Contract {
-  var contract = Contract {}, ending_nodes = List<Size>()
+  var contract = Contract { gaps: followed.gaps.keys() }, ending_nodes = List<Size>()
   for node, (at, holders) in followed.nodes.keys() {
     outcome = Outcome.all.first_where(outcome => outcome.node() == at) else continue
     contract.endings.push(Ending { outcome, returns_self: holders.has(graph.result_variable) })

@@ -40,6 +40,9 @@ pub const usable = Value.known(exactly(:filled))
 
 pub data Place { file: Size, line: Int, column: Int }
 
+// A place where an object may be used or changed in a way that isn't followed.
+pub data Gap { place: Place, reason: Text }
+
 pub data Arguments {
   positional: List<Value> = [],
   keywords: List<(Text, Value)> = [],
@@ -61,6 +64,13 @@ pub fn Arguments.for_parameters(self, parameters: [Parameter]) -> List<Value> {
   }
 
   values
+}
+
+// The values that no named parameter gets.
+pub fn Arguments.left_over(self, parameters: [Parameter]) -> List<Value> {
+  taken = min(parameters.count(parameter => not parameter.is_keyword_only), @positional.size)
+  unnamed = @keywords.filter(((name, _)) => not parameters.any(parameter => parameter.name == name))
+  copy @positional[taken..] + unnamed.map(((_, value)) => value)
 }
 
 // If the call is a condition, `test` is the level that its result is tested for.
@@ -101,6 +111,7 @@ pub type Operation =
   | falls_short(Variable, Level)
   | create(Variable, ClassId, Place)  // A call of the constructor follows.
   | access(Access)
+  | escape(Variable, Gap)  // The variable's value goes where it can't be followed.
 
 // `is_error` marks an edge that's taken when an exception is raised.
 pub data Edge { to: Node, operation: Operation, is_error: Bool = false }

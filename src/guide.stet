@@ -31,6 +31,10 @@ fn class_lines(program: Program, id: ClassId, offered: Interface) -> List<Text> 
   class = program.class(id)
   heading = "class {class.name} ({program.files[id.file].path}:{class.line})"
   var page = Page { program, offered, start: offered.start(), lines: [heading] }
+  for base in class.unknown_bases {
+    page.add("warning", ["the base class {base} isn't in the files that were given"])
+  }
+
   for constructor in offered.constructors { page.add_constructor(constructor) }
   for method in offered.methods { page.add_method(method) }
   page.lines
@@ -67,6 +71,10 @@ fn Page.add_warnings(edit self, offer: Offer) {
     @add("warning", [
       "it may clear {fault.attribute} and then use it, at {@program.locate(fault.place)}",
     ])
+  }
+
+  for gap in offer.contract.gaps {
+    @add("warning", ["{gap.reason}, at {@program.locate(gap.place)}"])
   }
 
   if offer.contract.effect_of_returning() is none { @add("warning", ["it never returns"]) }

@@ -39,7 +39,7 @@ fn overwritten_by(operation: Operation) -> Variable? {
   match operation {
     :assign(variable, _) | :create(variable, _, _) => variable
     :access(access) => if access.action is :call(call) { call.result } else { none }
-    :nothing | :passes(_, _) | :falls_short(_, _) => none
+    :nothing | :passes(_, _) | :falls_short(_, _) | :escape(_, _) => none
   }
 }
 
@@ -47,7 +47,7 @@ fn read_by(operation: Operation) -> List<Variable> {
   match operation {
     :assign(_, value) => variables_in([value])
     :access(access) => variables_in(access.values() + [:held(access.object)])
-    :passes(variable, _) | :falls_short(variable, _) => [variable]
+    :passes(variable, _) | :falls_short(variable, _) | :escape(variable, _) => [variable]
     :nothing | :create(_, _, _) => []
   }
 }

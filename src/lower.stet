@@ -37,7 +37,10 @@ type Builder {
   globals: Map<(Size, Text), Variable> = Map(),
   variable_count: Size = 2,
   outermost: OutermostCall? = none,
-  copies: Map<Use, Copy> = Map(),  // The latest copy of each function in the outermost call
+  is_in_script: Bool = false,
+  called: Set<FunctionId> = Set(),
+  callbacks: Set<FunctionId> = Set(),  // The functions that a script passes on or stores
+  copies: Map<Use, Copy> = Map(),      // The latest copy of each function in the outermost call
 }
 
 pub fn method_graph(program: Program, request: Request) -> Graph {
@@ -56,7 +59,7 @@ pub fn method_graph(program: Program, request: Request) -> Graph {
 }
 
 pub fn script_graph(program: Program, file: Size) -> Graph {
-  var builder = Builder { program }
+  var builder = Builder { program, is_in_script: true }
 
   // What the top level assigns is global, so its frame has no variables of its own.
   id = FunctionId { file, index: 0 }
@@ -66,8 +69,36 @@ pub fn script_graph(program: Program, file: Size) -> Graph {
     result: graph.result_variable,
   })
 
+  builder.step(:nothing)
   builder.run_body(program.function(id), is_awaited: true)
+
+  // Other code may call these at any time, so nothing is known of the objects that they're given.
+  for index in 1..program.files[file].module.functions.size {
+    function = FunctionId { file, index }
+    if not builder.called.has(function) { builder.run_alone(function) }
+  }
+
+  var next = 0
+  while next < builder.callbacks.size {
+    builder.run_alone(copy builder.callbacks.key_at(next))
+    next += 1
+  }
+
   builder.graph
+}
+
+// Adds the function's paths as another way to start the graph.
+fn Builder.run_alone(edit self, id: FunctionId) {
+  function = @program.function(id)
+  @class = function.owner.map(index => ClassId { file: id.file, index })
+  @at = graph.entry
+  @step(:nothing)
+  @open_frame(
+    @bound(id, :own_object) else panic("a class method has a class"),
+    @new_variable(),
+    none,
+  )
+  @run_body(function, is_awaited: true)
 }
 
 fn Builder.open_frame(edit self, target: Target, result_variable: Variable, test: Level?) {
@@ -88,6 +119,16 @@ fn is_lazy(function: syntax.Function, is_awaited: Bool) -> Bool {
 }
 
 fn Builder.run_body(edit self, function: syntax.Function, is_awaited: Bool) {
+  if @frames[@frame].target.receiver == :own_object {
+    for decorator in function.unknown_decorators {
+      @escape(
+        :held(graph.self_variable),
+        Position { line: function.line, column: 0 },
+        "what @{decorator} does isn't followed",
+      )
+    }
+  }
+
   if is_lazy(function, is_awaited) { @link(@target(:passed)) }
   @run_block(function.body)
   @give(:literal(:null))
@@ -153,4 +194,10 @@ fn Builder.join(edit self, node: Node) {
 
 fn Builder.may_raise(edit self, take operation: Operation = :nothing) {
   @link(@target(:raised), operation, is_error: true)
+}
+
+fn Builder.escape(edit self, value: Value, position: Position, reason: Str) {
+  if value is :held(variable) {
+    @step(:escape(variable, graph.Gap { place: @place(position), reason }))
+  }
 }

@@ -19,15 +19,20 @@ fn Builder.invoke(edit self, call: syntax.Call, question: Question? = none) -> V
     return @inline_any([target], syntax.Call { ..call, arguments: call.arguments[1..] }, question)
   }
 
-  if call.callee is :member(member) and @getter(member) is none {
+  if call.callee is :member(member) and @getter(member) is none and not @is_module(member.object) {
     object = @variable_for(@evaluate(member.object))
     return @call_method(object, member.attribute, call, question)
   }
 
-  _ = @evaluate(call.callee)
-  _ = @arguments_of(call)
+  @escape(@evaluate(call.callee), call.position, "calling the object isn't followed")
+  @pass_to_unknown_code(call)
   @may_raise()
   @answer(usable, question)
+}
+
+fn Builder.pass_to_unknown_code(edit self, call: syntax.Call) {
+  reason = "the object is passed to {dotted(call.callee) else "other code"}, which isn't followed"
+  for value in @arguments_of(call).all() { @escape(value, call.position, reason) }
 }
 
 fn Builder.answer(edit self, value: Value, question: Question?) -> Value {
@@ -41,10 +46,18 @@ fn Builder.answer(edit self, value: Value, question: Question?) -> Value {
 fn Builder.construct(edit self, class: ClassId, call: syntax.Call) -> Value {
   object = @new_variable()
   @step(:create(object, class, @place(call.position)))
+  for base in @program.class(class).unknown_bases {
+    @escape(
+      :held(object),
+      call.position,
+      "the base class {base} isn't in the files that were given",
+    )
+  }
+
   if @program.class(class).methods.has("__init__") {
     _ = @call_method(object, "__init__", call)
   } else {
-    _ = @arguments_of(call)
+    @pass_to_unknown_code(call)
   }
 
   :held(object)

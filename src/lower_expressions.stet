@@ -13,6 +13,11 @@ fn Fork.reversed(self) -> Fork {
 
 // `need` is the level that the value's user requires of it.
 fn Builder.evaluate(edit self, expression: Expression, need: Level = :off) -> Value {
+  if @callee(expression) is some(:code(targets)) {
+    for target in targets { @hand_over(target) }
+    return usable
+  }
+
   match expression {
     :literal(level) => :known(exactly(level))
     :variable(name) => :held(@variable(name))
@@ -27,12 +32,34 @@ fn Builder.evaluate(edit self, expression: Expression, need: Level = :off) -> Va
       @run_block(statements)
       @evaluate(value, need)
     }
-    :closure(_) => usable
+    :closure(_) => panic("a lambda is always a callee")
+  }
+}
+
+// A function that's used as a value may be called by anything, at any time.
+fn Builder.hand_over(edit self, target: Target) {
+  function = @program.function(target.function)
+  if @is_in_script {
+    @callbacks.add(target.function)
+  } else if target.receiver == :own_object
+      or (target.parent is not none and function.mentions_self) {
+    gap = graph.Gap {
+      place: Place { file: target.function.file, line: function.line, column: 0 },
+      reason: "{function.name} is used as a callback, which isn't followed",
+    }
+
+    @step(:escape(graph.self_variable, gap))
   }
 }
 
 fn Builder.compute(edit self, operation: syntax.Computed) -> Value {
-  for operand in operation.parts { _ = @evaluate(operand, operation.need) }
+  for operand in operation.parts {
+    value = @evaluate(operand, operation.need)
+    if operation.need != :null {
+      @escape(value, operation.position, "the object is used in a way that isn't followed")
+    }
+  }
+
   @may_raise()
   :known(usable_or(operation.lowest))
 }

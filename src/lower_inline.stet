@@ -38,8 +38,21 @@ fn Builder.inline(
   }
 
   parameters = function.passed_parameters()
+  for value in arguments.left_over(parameters) {
+    @escape(value, position, "the object is passed in *args or **kwargs, which isn't followed")
+  }
+
   for index, value in arguments.for_parameters(parameters) {
-    @step(:assign(@frames[copied.frame].variables[parameters[index].name], value))
+    variable = @frames[copied.frame].variables[parameters[index].name]
+
+    // A recursive call shares its caller's variables, so it overwrites this one for both.
+    if not copied.is_finished and value != :held(variable) {
+      for lost in [value, :held(variable)] {
+        @escape(lost, position, "a recursive call that changes objects isn't followed")
+      }
+    }
+
+    @step(:assign(variable, value))
   }
 
   @link(copied.start)
@@ -74,6 +87,7 @@ fn Builder.copy_for(edit self, use: Use) -> Copy {
   }
 
   (at, jumps, caller) = (copy @at, copy @jumps, copy @frame)
+  @called.add(use.target.function)
   @open_frame(use.target, @new_variable(), use.test)
   var copied = Copy {
     frame: @frame,

@@ -29,6 +29,14 @@ fn Builder.is_own_object(self, expression: Expression) -> Bool {
   expression is :variable(name) and @local(name) == graph.self_variable
 }
 
+fn Builder.is_module(self, expression: Expression) -> Bool {
+  name = dotted(expression) else return false
+  @local(name) is none
+    and @program.files[@file()].module.imports.any(
+      imported => imported.is_module and imported.alias == name
+    )
+}
+
 // The text of a name such as a.b.c.
 fn dotted(expression: Expression) -> Text? {
   match expression {

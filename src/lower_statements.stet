@@ -62,7 +62,7 @@ fn Builder.repeat(edit self, written: syntax.While) {
 }
 
 fn Builder.iterate(edit self, written: syntax.For) {
-  _ = @evaluate(written.source)
+  @escape(@evaluate(written.source), written.position, "looping over the object isn't followed")
   (head, next_item, finished) = (@new_node(), @new_node(), @new_node())
   @may_raise()
   @link(if written.is_never_empty { next_item } else { head })

@@ -54,9 +54,15 @@ fn run(command: Command) -> u8 {
     }
     :check(scripts, options) => {
       sources = Program(options.classes.map(read_file) + scripts.map(read_file))
+      if sources.classes.is_empty() {
+        fail Failure {
+          message: "there's no class to check against, so name its file with --classes",
+        }
+      }
+
       findings = check.scripts(sources, first: options.classes.size)
       print(report.write(sources, findings))
-      if findings.calls.any(call => call.is_unsafe()) { 1 } else { 0 }
+      findings.verdict().exit_code
     }
   }
 }

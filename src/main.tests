@@ -11,6 +11,7 @@ fn with_tool(scene: fn()) {
     ("examples/antennas.py", antennas),
     ("examples/morning_pass.py", morning_pass),
     ("good.py", "from antennas import Dish\nDish('a').connect('b')"),
+    ("unsure.py", "from site import dish\ndish.track(1)"),
     ("empty.py", ""),
     ("broken.py", "x = 1\ndef f(:"),
   ]
@@ -33,6 +34,15 @@ test "a premature call gives 1, and a clean script gives 0" with scenarios {
       == CommandResult { exit_code: 1, stdout: expected_report.utf8_lossy() }
     expect run_command("check -c examples/antennas.py good.py")
       == CommandResult { stdout: "2 calls checked, 0 premature.\n" }
+  })
+}
+
+test "a script that can't be checked in full gives 3" with scenarios {
+  with_tool(() => {
+    result = run_command("check -c examples/antennas.py unsure.py")
+    expect result.exit_code == 3
+      and result.stdout.ends_with("0 calls checked, 0 premature, 1 place not checked.\n")
+    expect run_command("check examples/morning_pass.py").exit_code == 2
   })
 }
 

@@ -157,6 +157,15 @@ fn Class.inherit(edit self, file: Size, written: syntax.Class) {
   for name, level in written.stores { @stores[name] = worse(level, @stores.get(name) else :filled) }
 }
 
+// Whether an attribute that the class never assigns may come from Python itself, from a base class
+// that wasn't given, or from __getattr__.
+pub fn Class.is_provided_elsewhere(self, attribute: Str) -> Bool {
+  is_open = not @unknown_bases.is_empty() or @methods.has("__getattr__")
+  not @stores.has(attribute)
+    and not @defaults.has(attribute)
+    and (is_open or attribute is "__class__" | "__dict__" | "__doc__")
+}
+
 // What a test that an attribute is at least `level` really shows. One that the class only ever
 // gives None or a usable value is usable once it's known not to be None.
 pub fn Class.shown_by_test(self, attribute: Str, level: Level) -> Level {

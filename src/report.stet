@@ -20,8 +20,18 @@ pub fn write(program: Program, findings: Findings) -> List<Text> {
     for detail in reasons(program, call) + [advice(offered, call)] { lines.push("    {detail}") }
   }
 
+  for gap in findings.gaps {
+    lines.push("{program.locate(gap.place)}: not checked: {gap.reason}")
+  }
+
+  unchecked = if findings.gaps.is_empty() {
+    ""
+  } else {
+    ", {findings.gaps.size.with_noun("place", "places")} not checked"
+  }
+
   lines.push(
-    "{findings.calls.size.with_noun("call", "calls")} checked, {unsafe_calls.size} premature."
+    "{findings.calls.size.with_noun("call", "calls")} checked, {unsafe_calls.size} premature{unchecked}."
   )
   lines
 }

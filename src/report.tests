@@ -191,3 +191,62 @@ test "a coroutine supplies nothing unless it's awaited" {
   expect connected("async def go():\n await d.fetch()\n d.track()\nrun(go())", fetch) == ""
   expect connected("d.fetch()\nd.track()", fetch) == only_sometimes(3)
 }
+
+test "an object that goes out of sight is reported" {
+  (script, reason) = each(
+    ("register(d)", "the object is passed to register"),
+    ("site.add(d)", "the object is passed to add"),
+    ("site.dish = d", "the object is stored in dish"),
+    ("x = \{'north': d}", "the object is used in a way"),
+    ("later(d.reset)", "reset is used as a value"),
+    ("d.__dict__.clear()", "__dict__ is used as a value"),
+    ("setattr(d, name, None)", "the object is passed to setattr"),
+    ("(lambda *all: 0)(d)", "the object is passed in *args"),
+    ("def f(a, b): f(b, a) if x else 0\nf(d, 1)", "a recursive call"),
+  )
+
+  expect connected(script).starts_with("s:2: not checked: {reason}")
+  expect connected("print(d, d.table); log.info('%s', d); f'\{d}'") == ""
+}
+
+test "a call that matters, on an object that isn't known, is reported" {
+  script = each(
+    "get_dish().track()",
+    "def unused(dish): dish.reset()",
+    "later(lambda: d.track())",
+    "def stop(): d.reset()\nstop(); later(stop)",
+    "def stop(): d.table = None\nlater(stop)",
+    "def go(dish): dish.load()\ngo(d); go(get_dish())",
+  )
+
+  expect connected(script).starts_with("s:2: not checked: it isn't known which object")
+  expect connected("get_dish().again(); other.table = 1") == ""
+  expect connected("import vendor; vendor.reset()") == ""
+}
+
+test "a function that nothing calls is still checked" {
+  expect report_on("def job():\n Dish().load()").starts_with("s:2: Dish.load is premature")
+  expect report_on("class Test:\n def test(self):\n  Dish().load()")
+    .starts_with("s:3: Dish.load is premature")
+}
+
+test "what can't be followed in a method is reported where a script calls it" {
+  other = each(
+    "@needs_table\ndef f(self): pass",
+    "def f(self): later(self.reset)",
+    "def f(self): later(lambda: self.reset())",
+    "def f(self): wipe(self)",
+    "def f(self):\n me = self\n if x: me.f()",
+  )
+
+  expect connected("d.f()", other).starts_with("dish.py:")
+    and connected("d.f()", other).contains("not checked")
+  expect connected("", other) == ""
+  expect connected("d.f()", "def f(self): sorted(x, key=lambda k: self.table[k])")
+    .contains("table isn't set")
+}
+
+test "a base class that wasn't given may supply what the class never assigns" {
+  expect report_on("class Big(Dish, Device): pass\nBig().start()")
+    == "s:2: not checked: the base class Device isn't in the files that were given"
+}

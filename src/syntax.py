@@ -16,6 +16,7 @@ KINDS = {
     "staticmethod": Kind.static_method, "classmethod": Kind.class_method,
     "property": Kind.property, "cached_property": Kind.property, "getter": Kind.property,
 }
+KNOWN_DECORATORS = {*KINDS, "setter", "abstractmethod", "override", "final", "contextmanager", "asynccontextmanager"}
 
 
 def parse(source):
@@ -209,6 +210,8 @@ class Reader:
         self.functions[index] = Function(
             name, node.lineno, kind, self.owner, parameters, scope.locals(), scope.inner, statements,
             isinstance(node, ast.AsyncFunctionDef), scope.is_generator,
+            any(dotted(part) == "self" for statement in body for part in ast.walk(statement) if isinstance(part, ast.Name)),
+            [ast.unparse(decorator) for decorator in getattr(node, "decorator_list", []) if last_name(decorator) not in KNOWN_DECORATORS],
         )
         return index
 
@@ -468,8 +471,16 @@ class Reader:
             arguments.append(Argument("*" if has_spread else None, passed(arg)))
         for keyword in node.keywords:
             has_spread = has_spread or keyword.arg is None
-            arguments.append(Argument(keyword.arg or "*", passed(keyword.value)))
+            value = self.sort_key(keyword.value) if keyword.arg == "key" else passed(keyword.value)
+            arguments.append(Argument(keyword.arg or "*", value))
         return Expression.invoke(Call(self.expression(node.func), arguments, has_spread, is_awaited, position(node.func)))
+
+    def sort_key(self, node):
+        """Unlike a callback, a function that's passed to sorted or min is only run during that call."""
+        if not isinstance(node, ast.Lambda):
+            return self.expression(node)
+        call = Expression.invoke(Call(self.expression(node), [], True, False, position(node)))
+        return Expression.block([Statement.repeat(While(computed(node), [Statement.run(call)], []))], computed(node))
 
     def comprehension(self, node):
         # Its variables are its own, so they get names that nothing else has.

@@ -83,6 +83,8 @@ pub data Function {
   body: List<Statement>,
   is_async: Bool,
   is_generator: Bool,
+  mentions_self: Bool,
+  unknown_decorators: List<Text>,
 }
 
 // The parameters that a caller passes, which leaves out `self` or `cls`.

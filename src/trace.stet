@@ -4,7 +4,7 @@
 // there. So on each edge it's known for certain whether `dish.reset()` is about this object.
 import ./contracts { Catalog, Effect, Fault, Request }
 import ./flow { Arc }
-import ./graph { Access, Edge, Graph, Node, Place, Range, Value, Variable }
+import ./graph { Access, Edge, Gap, Graph, Node, Place, Range, Value, Variable }
 import ./levels { Change, Level, unchanged }
 import ./liveness { Liveness }
 import ./program { ClassId, Program }
@@ -42,6 +42,8 @@ pub data Trace {
   nodes: Set<(Node, Holders)> = Set(),
   links: List<List<Link>> = [],
   demands: List<Demand> = [],
+  gaps: Set<Gap> = Set(),
+  accessed_at: Set<Node> = Set(),  // The graph's nodes where the object is the one that's accessed
 }
 
 // The attributes that the trace changes or needs.
@@ -157,8 +159,22 @@ fn Follower.cross(edit self, edge: Edge, edit catalog: Catalog) {
   match edge.operation {
     :assign(variable, value) => @link(edge, @after_assigning(variable, @holds(value)))
     :create(variable, _, _) => @link(edge, @after_assigning(variable, false))
-    :access(access) if @holders.has(access.object) => @access(edge, access, edit catalog)
-    :access(access) => @link(edge, @after_access(access))
+    :access(access) => {
+      if access.values().any(value => @holds(value)) {
+        verb = if access.action is :call(_) { "passed to" } else { "stored in" }
+        @add_gap(access, "the object is {verb} {access.attribute}, which isn't followed")
+      }
+
+      if @holders.has(access.object) {
+        @access(edge, access, edit catalog)
+      } else {
+        @link(edge, @after_access(access))
+      }
+    }
+    :escape(variable, gap) => {
+      if @holders.has(variable) { @trace.gaps.add(gap) }
+      @link(edge, @holders)
+    }
     :falls_short(variable, level) if @holders.has(variable) and @always_meets(level) => {}
     :nothing | :passes(_, _) | :falls_short(_, _) => @link(edge, @holders)
   }
@@ -170,6 +186,10 @@ fn Follower.always_meets(self, level: Level) -> Bool {
   level != :filled or not (methods.has("__bool__") or methods.has("__len__"))
 }
 
+fn Follower.add_gap(edit self, access: Access, reason: Str) {
+  @trace.gaps.add(Gap { place: access.place, reason })
+}
+
 fn Follower.after_access(self, access: Access, returns_object: Bool = false) -> Holders {
   if access.action is :call(call) {
     @after_assigning(call.result, returns_object)
@@ -179,23 +199,30 @@ fn Follower.after_access(self, access: Access, returns_object: Bool = false) -> 
 }
 
 fn Follower.access(edit self, edge: Edge, access: Access, edit catalog: Catalog) {
+  @trace.accessed_at.add(@trace.nodes.key_at(@node).0)
   if @request_for(access) is some(request) { return @call(edge, access, request, edit catalog) }
-  if access.outcome != :passed or @program.class(@class).methods.has(access.attribute) {
-    return @link(edge, @after_access(access))
+
+  class = @program.class(@class)
+  is_method = class.methods.has(access.attribute)
+  if access.attribute == "__dict__" or (is_method and access.action is :read(_)) {
+    @add_gap(access, "{access.attribute} is used as a value, which isn't followed")
   }
+
+  if access.outcome != :passed or is_method { return @link(edge, @after_access(access)) }
 
   (need, changes): (Level, List<Change>) = match access.action {
     :read(level) => (level, [])
-    :test(test) => (
-      @needed_by(edge, test),
-      [:at_least(@program.class(@class).shown_by_test(access.attribute, test.level))],
-    )
+    :test(test) =>
+      (@needed_by(edge, test), [:at_least(class.shown_by_test(access.attribute, test.level))])
     :write(value) => (:missing, @range(value).levels.map(level => Change.becomes(level)))
     :delete => (:null, [:becomes(:missing)])
     :call(_) => (:off, [])
   }
 
-  if need != :missing { @demand(access, Map.of_pairs([(access.attribute, need)])) }
+  if need != :missing and not class.is_provided_elsewhere(access.attribute) {
+    @demand(access, Map.of_pairs([(access.attribute, need)]))
+  }
+
   var effect = Map<Text, List<Change>>()
   if not changes.is_empty() { effect[access.attribute] = changes }
   @link(edge, @after_access(access), effect)
@@ -258,7 +285,12 @@ fn Follower.demand(edit self, access: Access, take needs: Levels, take faults: L
 }
 
 fn Follower.call(edit self, edge: Edge, access: Access, request: Request, edit catalog: Catalog) {
-  contract = catalog.contract(@program, request) else return @link(edge, @after_access(access))
+  contract = catalog.contract(@program, request) else {
+    @add_gap(access, "{access.attribute} calls itself through another name, which isn't followed")
+    return @link(edge, @after_access(access))
+  }
+
+  @trace.gaps.extend(contract.gaps)
   if access.outcome == :passed { @demand(access, contract.needs, contract.faults) }
   for ending in contract.endings {
     if ending.outcome == access.outcome {

@@ -8,6 +8,8 @@ type Ranges = Map<Variable, Range>
 
 pub type Values { at: List<Ranges?> }  // It's none where no path leads.
 
+pub fn Values.is_reached(self, node: Node) -> Bool { @at[node] is not none }
+
 pub fn Values.range(self, node: Node, value: Value) -> Range {
   ranges = @at[node] else panic("only nodes that are reached are asked about")
   range_of(ranges, value)
@@ -48,7 +50,7 @@ fn after(operation: Operation, take ranges: Ranges) -> Ranges {
       range = range_of(ranges, :held(variable))
       ranges[variable] = range.at_least(level)
     }
-    :nothing | :falls_short(_, _) | :create(_, _, _) | :access(_) => {}
+    :nothing | :falls_short(_, _) | :create(_, _, _) | :access(_) | :escape(_, _) => {}
   }
 
   ranges

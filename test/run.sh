@@ -12,7 +12,7 @@ test "$code" = 1
 diff examples/report.txt out
 
 # The files are only read.
-echo 'open("ran", "w")' > runs.py
+echo 'class Runs: open("ran", "w")' > runs.py
 "$PROGRAM" guide runs.py > out
 "$PROGRAM" check runs.py > out
 test ! -e ran
