@@ -1,6 +1,7 @@
 // Works out what a method needs of its object, and what it leaves there.
 import ./flow
 import ./graph { Gap, Outcome, Place, Range }
+import ./holders { Role }
 import ./levels { Change, Level, better, unchanged }
 import ./lower
 import ./program { Class, ClassId, FunctionId, Program }
@@ -10,8 +11,8 @@ import ./trace { Demand, Survey, Trace }
 // What each path does to each attribute. One that's left out is unchanged.
 pub type Effect = Map<Text, List<Change>>
 
-// One way for a call to end.
-pub data Ending { outcome: Outcome, returns_self: Bool, effect: Effect = Map() }
+// One way for a call to end. `returned` is set if it gives back `self`, or a list that has it.
+pub data Ending { outcome: Outcome, returned: Role?, effect: Effect = Map() }
 
 // A method uses an attribute that it may have cleared itself, so no order of calls makes it safe.
 pub data Fault { attribute: Text, place: Place }
@@ -55,7 +56,7 @@ fn contract_of(followed: Trace, class: Class) -> Contract {
   var contract = Contract { gaps: followed.gaps.keys() }, ending_nodes = List<Size>()
   for node, (at, holders) in followed.nodes.keys() {
     outcome = Outcome.all.first_where(outcome => outcome.node() == at) else continue
-    contract.endings.push(Ending { outcome, returns_self: holders.has(graph.result_variable) })
+    contract.endings.push(Ending { outcome, returned: holders.role(graph.result_variable) })
     ending_nodes.push(node)
   }
 

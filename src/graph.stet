@@ -111,6 +111,9 @@ pub type Operation =
   | falls_short(Variable, Level)
   | create(Variable, ClassId, Place)  // A call of the constructor follows.
   | access(Access)
+  | collect(list: Variable, item: Variable, Place)
+  | draw(item: Variable, iterator: Variable)  // A loop takes any one of the items that are left.
+  | exhaust(iterator: Variable)  // A loop finds that none are left.
   | escape(Variable, Gap)  // The variable's value goes where it can't be followed.
 
 // `is_error` marks an edge that's taken when an exception is raised.

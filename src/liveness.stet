@@ -37,9 +37,14 @@ pub fn Liveness.new(paths: Graph) -> Liveness {
 
 fn overwritten_by(operation: Operation) -> Variable? {
   match operation {
-    :assign(variable, _) | :create(variable, _, _) => variable
+    :assign(variable, _) | :create(variable, _, _) | :draw(variable, _) => variable
     :access(access) => if access.action is :call(call) { call.result } else { none }
-    :nothing | :passes(_, _) | :falls_short(_, _) | :escape(_, _) => none
+    :nothing
+      | :passes(_, _)
+      | :falls_short(_, _)
+      | :escape(_, _)
+      | :collect(_, _, _)
+      | :exhaust(_) => none
   }
 }
 
@@ -48,6 +53,8 @@ fn read_by(operation: Operation) -> List<Variable> {
     :assign(_, value) => variables_in([value])
     :access(access) => variables_in(access.values() + [:held(access.object)])
     :passes(variable, _) | :falls_short(variable, _) | :escape(variable, _) => [variable]
+    :collect(list, item, _) => [list, item]
+    :draw(_, iterator) | :exhaust(iterator) => [iterator]
     :nothing | :create(_, _, _) => []
   }
 }

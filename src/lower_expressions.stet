@@ -24,6 +24,11 @@ fn Builder.evaluate(edit self, expression: Expression, need: Level = :off) -> Va
     :member(member) => @read(member, need)
     :invoke(call) => @invoke(call)
     :computed(operation) => @compute(operation)
+    :items(items, position) => {
+      list = @variable_for(usable)
+      for item in items { @collect(list, item, position) }
+      :held(list)
+    }
     :negation(_) | :reaches(_, _) => @truth_of(expression)
     :all_of(parts) => @first_that_is(false, parts, need)
     :any_of(parts) => @first_that_is(true, parts, need)
@@ -62,6 +67,10 @@ fn Builder.compute(edit self, operation: syntax.Computed) -> Value {
 
   @may_raise()
   :known(usable_or(operation.lowest))
+}
+
+fn Builder.collect(edit self, list: Variable, item: Expression, position: Position) {
+  if @evaluate(item) is :held(variable) { @step(:collect(list, variable, @place(position))) }
 }
 
 fn Builder.truth_of(edit self, condition: Expression) -> Value {

@@ -13,6 +13,7 @@ fn Builder.run(edit self, statement: Statement) {
     }
     :store(member, expression) => @store(member, @evaluate(expression))
     :delete(member) => @touch(member, :delete)
+    :collect(list, item, position) => @collect(@variable(list), item, position)
     :choose(arms, otherwise) => @choose(arms, otherwise)
     :repeat(written) => @repeat(written)
     :iterate(written) => @iterate(written)
@@ -62,15 +63,16 @@ fn Builder.repeat(edit self, written: syntax.While) {
 }
 
 fn Builder.iterate(edit self, written: syntax.For) {
-  @escape(@evaluate(written.source), written.position, "looping over the object isn't followed")
+  iterator = @new_variable()
+  @step(:assign(iterator, @evaluate(written.source)))
   (head, next_item, finished) = (@new_node(), @new_node(), @new_node())
   @may_raise()
   @link(if written.is_never_empty { next_item } else { head })
   @at = head
   @may_raise()
-  @link(finished)
+  @link(finished, :exhaust(iterator))
   @join(next_item)
-  @step(:assign(@variable(written.target), usable))
+  @step(:draw(@variable(written.target), iterator))
   @run_loop(written.body, written.otherwise, head, finished)
 }
 

@@ -250,3 +250,27 @@ test "a base class that wasn't given may supply what the class never assigns" {
   expect report_on("class Big(Dish, Device): pass\nBig().start()")
     == "s:2: not checked: the base class Device isn't in the files that were given"
 }
+
+test "a loop over a list reaches each object in it once" {
+  dishes = each("[Dish(), Dish()]", "[Dish() for name in names]")
+  prepare = "all = {dishes}\nfor d in all: d.connect(); d.load()\n"
+  expect report_on("{prepare}for d in all: d.track()") == ""
+  expect report_on("{prepare}for d in all: d.track(); d.reset()") == ""
+  expect report_on("{prepare}for d in all:\n if x: d.reset()\n[d.track() for d in all]")
+    .contains("s:5: Dish.track")
+  expect report_on(
+    "all = {dishes}\nfor d in all:\n d.connect()\n if x: break\nfor d in all: d.load()"
+  ).contains("s:5:")
+}
+
+test "what a loop does to an object holds under its own name" {
+  expect connected("for e in (other, d): e.load()\nd.track()") == ""
+  expect connected("d.load()\nfor e in [d]: e.reset()\nd.track()")
+    .contains("table is reset by reset at s:3")
+}
+
+test "other uses of a list are reported" {
+  expect connected(
+    each("[d].pop()", "x = [d][0]", "x = [[d]]", "x = [d, d]", "f([d])", "x, y = f([d])")
+  ).starts_with("s:2: not checked")
+}

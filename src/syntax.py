@@ -365,7 +365,7 @@ class Reader:
     def loop(self, node, source, body, otherwise):
         item = self.temporary()
         body = self.assign(node.target, Expression.variable(item)) + body
-        return Statement.iterate(For(item, source, is_never_empty(node.iter), body, otherwise, position(node.iter)))
+        return Statement.iterate(For(item, source, is_never_empty(node.iter), body, otherwise))
 
     def try_statement(self, node):
         handlers = [self.block(handler.body) for handler in node.handlers]
@@ -429,6 +429,8 @@ class Reader:
                 return Expression.negation(self.equality(node, left, right))
             case ast.Compare():
                 return computed(node, self.each(operands(node)), lowest=Level.off)
+            case ast.List(items) | ast.Tuple(items) | ast.Set(items):
+                return Expression.items(self.each(items), position(node))
             case ast.NamedExpr(target, value):
                 return Expression.block(self.assignment([target], value), self.expression(target))
             case ast.Lambda(_, body):
@@ -490,7 +492,11 @@ class Reader:
             for part in ast.walk(clause.target):
                 if isinstance(part, ast.Name):
                     self.scope.renamed[part.id] = self.temporary()
-        body = [Statement.run(computed(node, self.each(operands(node))))]
+        made = self.temporary()
+        if isinstance(node, ast.ListComp | ast.SetComp):
+            body = [Statement.collect(made, self.expression(node.elt), position(node))]
+        else:
+            body = [Statement.run(computed(node, self.each(operands(node))))]
         for clause, source in reversed(list(zip(node.generators, sources))):
             if clause.ifs:
                 body = [Statement.choose([Arm(Expression.all_of(self.each(clause.ifs)), body)], [])]
@@ -498,4 +504,4 @@ class Reader:
         self.scope.renamed = outer
         if isinstance(node, ast.GeneratorExp):  # It may never be run.
             body = [Statement.choose([Arm(computed(node), body)], [])]
-        return Expression.block(body, computed(node))
+        return Expression.block([Statement.bind(made, computed(node)), *body], Expression.variable(made))

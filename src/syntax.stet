@@ -10,6 +10,7 @@ pub type Expression =
   | member(Member)
   | invoke(Call)
   | computed(Computed)
+  | items(List<Expression>, Position)  // A list, a tuple or a set
   | negation(Expression)
   | reaches(Expression, Level)  // Whether the value is at least this good, as in `is not None`
   | all_of(List<Expression>)  // a and b
@@ -38,6 +39,8 @@ pub type Statement =
   | bind(Text, Expression)
   | store(Member, Expression)
   | delete(Member)
+  // A comprehension adds an item to the list in this variable.
+  | collect(Text, Expression, Position)
   | choose(List<Arm>, List<Statement>)  // if and each elif, and then else
   | repeat(While)
   | iterate(For)
@@ -57,7 +60,6 @@ pub data For {
   is_never_empty: Bool,
   body: List<Statement>,
   otherwise: List<Statement>,
-  position: Position,
 }
 
 pub data Try {

@@ -5,6 +5,7 @@
 import ./contracts { Catalog, Effect, Fault, Request }
 import ./flow { Arc }
 import ./graph { Access, Edge, Gap, Graph, Node, Place, Range, Value, Variable }
+import ./holders { Holders, Role }
 import ./levels { Change, Level, unchanged }
 import ./liveness { Liveness }
 import ./program { ClassId, Program }
@@ -34,9 +35,6 @@ pub data Demand {
   faults: List<Fault> = [],
   follows_store: Bool = false,
 }
-
-// The variables that hold the object, in order.
-pub type Holders = List<Variable>
 
 pub data Trace {
   nodes: Set<(Node, Holders)> = Set(),
@@ -85,13 +83,13 @@ type Follower {
   is_in_script: Bool,
   trace: Trace = Trace {},
   node: Size = 0,  // The node of the trace whose edges are being followed
-  holders: Holders = [],
+  holders: Holders = Holders(graph.self_variable),
 }
 
 // Follows `self` through a method.
 pub fn of_method(program: Program, class: ClassId, survey: Survey, edit catalog: Catalog) -> Trace {
   var follower = Follower { program, class, survey, is_in_script: false }
-  _ = follower.node_for(graph.entry, [graph.self_variable])
+  _ = follower.node_for(graph.entry, Holders(graph.self_variable))
   follower.follow(edit catalog)
   follower.trace
 }
@@ -105,7 +103,7 @@ pub fn of_object(
   edit catalog: Catalog,
 ) -> Trace {
   var follower = Follower { program, class, survey, is_in_script: true }
-  _ = follower.node_for(start.0, [start.1])
+  _ = follower.node_for(start.0, Holders(start.1))
   follower.follow(edit catalog)
   follower.trace
 }
@@ -144,39 +142,56 @@ fn Follower.link(edit self, edge: Edge, take holders: Holders, take effect: Effe
   @trace.links[@node].push(Link { to, effect, site })
 }
 
-fn Follower.holds(self, value: Value) -> Bool {
-  value is :held(variable) and @holders.has(variable)
-}
-
-// The holders once a variable has been given the object, or something else.
-fn Follower.after_assigning(self, variable: Variable, is_object: Bool) -> Holders {
-  var holders = @holders.filter(holder => holder != variable)
-  if is_object { holders.push(variable) }
-  holders.sorted()
-}
-
 fn Follower.cross(edit self, edge: Edge, edit catalog: Catalog) {
   match edge.operation {
-    :assign(variable, value) => @link(edge, @after_assigning(variable, @holds(value)))
-    :create(variable, _, _) => @link(edge, @after_assigning(variable, false))
+    :assign(variable, value) => @link(edge, @holders.setting(variable, @holders.role_of(value)))
+    :create(variable, _, _) => @link(edge, @holders.setting(variable, none))
     :access(access) => {
-      if access.values().any(value => @holds(value)) {
-        verb = if access.action is :call(_) { "passed to" } else { "stored in" }
-        @add_gap(access, "the object is {verb} {access.attribute}, which isn't followed")
-      }
-
-      if @holders.has(access.object) {
+      @add_gaps_of(access)
+      if @holders.role(access.object) == :object {
         @access(edge, access, edit catalog)
       } else {
         @link(edge, @after_access(access))
       }
     }
     :escape(variable, gap) => {
-      if @holders.has(variable) { @trace.gaps.add(gap) }
+      if @holders.role(variable) is not none { @trace.gaps.add(gap) }
       @link(edge, @holders)
     }
-    :falls_short(variable, level) if @holders.has(variable) and @always_meets(level) => {}
-    :nothing | :passes(_, _) | :falls_short(_, _) => @link(edge, @holders)
+    :collect(list, item, place) => @collect(edge, list, item, place)
+    :draw(item, iterator) => {
+      @link(edge, @holders.setting(item, none))
+      if @holders.role(iterator) == :list {
+        @link(edge, @holders.setting(iterator, none).setting(item, :object))
+      }
+    }
+    :exhaust(iterator) if @holders.role(iterator) == :list => {}
+    :falls_short(variable, level)
+      if @holders.role(variable) == :object and @always_meets(level) => {}
+    :nothing | :passes(_, _) | :falls_short(_, _) | :exhaust(_) => @link(edge, @holders)
+  }
+}
+
+fn Follower.collect(edit self, edge: Edge, list: Variable, item: Variable, place: Place) {
+  role = @holders.role(item) else return @link(edge, @holders)
+  if role == :list or @holders.role(list) is not none {
+    @trace.gaps.add(Gap {
+      place,
+      reason: "the object is in a list twice or in a nested one, which isn't followed",
+    })
+  }
+
+  @link(edge, if role == :object { @holders.setting(list, :list) } else { @holders })
+}
+
+fn Follower.add_gaps_of(edit self, access: Access) {
+  if access.values().any(value => @holders.role_of(value) is not none) {
+    verb = if access.action is :call(_) { "passed to" } else { "stored in" }
+    @add_gap(access, "the object is {verb} {access.attribute}, which isn't followed")
+  }
+
+  if @holders.role(access.object) == :list {
+    @add_gap(access, "the object is in a list whose {access.attribute} isn't followed")
   }
 }
 
@@ -190,12 +205,8 @@ fn Follower.add_gap(edit self, access: Access, reason: Str) {
   @trace.gaps.add(Gap { place: access.place, reason })
 }
 
-fn Follower.after_access(self, access: Access, returns_object: Bool = false) -> Holders {
-  if access.action is :call(call) {
-    @after_assigning(call.result, returns_object)
-  } else {
-    @holders
-  }
+fn Follower.after_access(self, access: Access, returned: Role? = none) -> Holders {
+  if access.action is :call(call) { @holders.setting(call.result, returned) } else { @holders }
 }
 
 fn Follower.access(edit self, edge: Edge, access: Access, edit catalog: Catalog) {
@@ -294,7 +305,7 @@ fn Follower.call(edit self, edge: Edge, access: Access, request: Request, edit c
   if access.outcome == :passed { @demand(access, contract.needs, contract.faults) }
   for ending in contract.endings {
     if ending.outcome == access.outcome {
-      @link(edge, @after_access(access, ending.returns_self), ending.effect)
+      @link(edge, @after_access(access, ending.returned), ending.effect)
     }
   }
 }

@@ -46,6 +46,8 @@ pub fn Values.new(paths: Graph, live: Liveness) -> Values {
 fn after(operation: Operation, take ranges: Ranges) -> Ranges {
   match operation {
     :assign(variable, value) => ranges[variable] = range_of(ranges, value)
+    :draw(item, _) => ranges[item] = exactly(:filled)
+    :collect(_, _, _) | :exhaust(_) => {}
     :passes(variable, level) => {
       range = range_of(ranges, :held(variable))
       ranges[variable] = range.at_least(level)
