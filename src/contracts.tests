@@ -205,3 +205,35 @@ test "an attribute may be named by a string" {
   expect summary("if getattr(self, 'a', None) is None: raise E") == "needs a off"
   expect summary("if getattr(self, 'a', None) is None: self.a = load()") == "a filled/filled"
 }
+
+const starts_empty = "def __init__(self): self.a = []"
+
+test "a method may need a container not to be empty" {
+  body = each(
+    "use(self.a[0])",
+    "if len(self.a) == 0: raise E",
+    "if len(self.a) < 3: raise E",
+    "if band not in self.a: raise E",
+  )
+
+  expect summary(body, starts_empty) == "needs a filled"
+}
+
+test "a container may be empty for a method that looks first" {
+  body = each(
+    "if len(self.a) > 0: use(self.a[0])",
+    "if 'x' in self.a: use(self.a['x'])",
+    "if len(self.a) > 9: raise E",
+  )
+  expect summary(body, starts_empty) == "needs a off, a missing/filled"
+  expect summary("for k in self.a: use(self.a[k])", starts_empty) == "needs a off"
+}
+
+test "containers are filled and emptied" {
+  expect summary(each("self.a.append(1)", "self.a[k] = 1"), starts_empty)
+    == "needs a off, a filled/filled"
+  expect summary("self.a.clear()") == "needs a off, a empty/empty"
+  expect summary("self.a.pop()", starts_empty) == "needs a off, a missing/empty"
+  expect summary("v = []\nv.append(1)\nself.a = v") == "a filled/filled"
+  expect summary("self.motor.update()") == "needs motor off"
+}

@@ -83,7 +83,10 @@ pub data Test {
   follows_store: Bool,
 }
 
-pub type Action = read(Level) | test(Test) | write(Value) | delete | call(Call)
+// What a method of a list, a set or a dictionary does to it.
+pub type Resize = grow | shrink | clear
+
+pub type Action = read(Level) | test(Test) | write(Value) | resize(Resize) | delete | call(Call)
 
 // Something that's done to a member of an object. It has an edge for each of its outcomes.
 pub data Access {
@@ -100,7 +103,7 @@ pub fn Access.values(self) -> List<Value> {
   match @action {
     :write(value) => [value]
     :call(call) => call.arguments.all()
-    :read(_) | :test(_) | :delete => []
+    :read(_) | :test(_) | :resize(_) | :delete => []
   }
 }
 

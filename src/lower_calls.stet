@@ -71,6 +71,10 @@ fn Builder.call_method(
   question: Question? = none,
 ) -> Value {
   arguments = @arguments_of(call)
+  if call.callee is :member(member) and resize_by(name) is some(resize) {
+    @resize(member.object, resize)
+  }
+
   made = graph.Call {
     arguments,
     is_awaited: call.is_awaited,
@@ -80,6 +84,23 @@ fn Builder.call_method(
 
   @access(object, name, call.position, :call(made), question?.fork)
   :held(made.result)
+}
+
+table resize_by(method: Str) -> graph.Resize? {
+  "append" or "appendleft" or "add" or "insert" or "extend" => :grow
+  "update" or "setdefault" or "__setitem__" => :grow
+  "pop" or "popleft" or "popitem" or "remove" or "discard" or "__delitem__" => :shrink
+  "clear"                                   => :clear
+  else                                      => none
+}
+
+fn Builder.resize(edit self, container: Expression, resize: graph.Resize) {
+  match container {
+    :variable(name) if resize == :grow => @step(:passes(@variable(name), :filled))
+    :member(member) if member.object is :variable(name) =>
+      @access(@variable(name), member.attribute, member.position, :resize(resize))
+    else => {}
+  }
 }
 
 fn Builder.arguments_of(edit self, call: syntax.Call) -> Arguments {

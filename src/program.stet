@@ -178,6 +178,10 @@ pub fn Class.shown_by_test(self, attribute: Str, level: Level) -> Level {
   )
 }
 
+pub fn Class.may_be_false(self, attribute: Str) -> Bool {
+  @shown_by_test(attribute, :off) != :filled
+}
+
 // Python's C3 merge. Python refuses bases that have no consistent order, so any order does for
 // them.
 fn merged(take orders: List<List<ClassId>>) -> List<ClassId> {

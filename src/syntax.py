@@ -1,6 +1,7 @@
 """The Python side of syntax.stet. It parses code and never runs it."""
 import ast
 import itertools
+import operator
 import warnings
 
 from stet import (
@@ -12,6 +13,10 @@ MAX_DEPTH = 250  # A result that's much deeper can't be passed to Stet.
 EXITS = {"exit", "quit", "sys.exit", "os._exit", "os.abort"}
 SHOWING_CALLS = {"print", "str", "repr", "type", "id", "super"}
 LOG_CALLS = {"debug", "info", "warning", "error", "exception", "critical", "log"}
+RELATIONS = {
+    ast.Eq: operator.eq, ast.NotEq: operator.ne, ast.Lt: operator.lt, ast.LtE: operator.le,
+    ast.Gt: operator.gt, ast.GtE: operator.ge,
+}
 KINDS = {
     "staticmethod": Kind.static_method, "classmethod": Kind.class_method,
     "property": Kind.property, "cached_property": Kind.property, "getter": Kind.property,
@@ -423,6 +428,17 @@ class Reader:
                 return Expression.any_of(self.each(values))
             case ast.IfExp(test, body, otherwise):
                 return Expression.choice(*self.each([test, body, otherwise]))
+            case ast.Compare(ast.Call(ast.Name("len"), [ast.Attribute() as items]), [relation], [ast.Constant(int(size))]) if (
+                holds := RELATIONS.get(type(relation))
+            ):
+                # Whichever answer an empty container gives, the other shows that it isn't empty.
+                other_answer = self.has_items(node, items)
+                return Expression.negation(other_answer) if holds(0, size) else other_answer
+            case ast.Compare(item, [ast.In() | ast.NotIn() as relation], [ast.Attribute() as items]):
+                is_in = Expression.block([Statement.run(self.shown(node, [item]))], self.has_items(node, items))
+                return is_in if isinstance(relation, ast.In) else Expression.negation(is_in)
+            case ast.Subscript(ast.Attribute() as items, ast.Constant()):
+                return computed(node, [self.expression(items)], need=Level.filled)
             case ast.Compare(left, [ast.Is() | ast.Eq()], [right]):
                 return self.equality(node, left, right)
             case ast.Compare(left, [ast.IsNot() | ast.NotEq()], [right]):
@@ -446,6 +462,11 @@ class Reader:
         """These parts are only looked at, so they may be None."""
         return computed(node, self.each(parts), need=Level.null)
 
+    def has_items(self, node, items):
+        """A condition that fails on None, and can only be true of a container that isn't empty."""
+        value = self.expression(items)
+        return Expression.block([Statement.run(value)], Expression.all_of([value, computed(node, lowest=Level.off)]))
+
     def equality(self, node, left, right):
         if literal_level(left):
             left, right = right, left
@@ -465,6 +486,10 @@ class Reader:
         return Member(self.expression(node.value), self.mangled(node.attr), position(node))
 
     def call(self, node, is_awaited=False):
+        match node.func:
+            case ast.Attribute(ast.Attribute(_, attribute), "clear"):
+                self.note_store(self.mangled(attribute), Level.empty)
+
         # After *args, positions aren't known. No parameter is named "*".
         arguments, has_spread = [], False
         passed = (lambda value: self.shown(value, [value])) if only_shows(node.func) else self.expression

@@ -226,6 +226,14 @@ fn Follower.access(edit self, edge: Edge, access: Access, edit catalog: Catalog)
     :test(test) =>
       (@needed_by(edge, test), [:at_least(class.shown_by_test(access.attribute, test.level))])
     :write(value) => (:missing, @range(value).levels.map(level => Change.becomes(level)))
+    :resize(resize) => (
+      :missing,
+      if resize == :clear or class.may_be_false(access.attribute) {
+        changes_by(resize)
+      } else {
+        []
+      },
+    )
     :delete => (:null, [:becomes(:missing)])
     :call(_) => (:off, [])
   }
@@ -263,12 +271,20 @@ fn Follower.request_for(self, access: Access) -> Request? {
     }
     :read(_) if is_property => {}
     :test(test) if is_property => request.test = test.level
-    :read(_) | :test(_) | :delete => return none
+    :read(_) | :test(_) | :resize(_) | :delete => return none
   }
 
   parameters = @program.function(function).passed_parameters()
   request.arguments = arguments.for_parameters(parameters).map(value => @range(value))
   request
+}
+
+fn changes_by(resize: graph.Resize) -> List<Change> {
+  match resize {
+    :grow => [:becomes(:filled)]
+    :shrink => [unchanged, :becomes(:empty)]
+    :clear => [:becomes(:empty)]
+  }
 }
 
 // A method needs an attribute to pass a test if failing it leads only to an exception. Any test but

@@ -44,7 +44,7 @@ pub fn gaps(survey: Survey, file: Size, accessed_at: Set<Node>, watched: Watched
         :write(value) => watched.attributes.has(access.attribute)
           and survey.values.range(node, value) != graph.exactly(:filled)
         :delete => watched.attributes.has(access.attribute)
-        :read(_) | :test(_) => false
+        :read(_) | :test(_) | :resize(_) => false
       }
 
       if is_watched {
