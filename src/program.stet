@@ -1,7 +1,7 @@
 // The files that were given, with their imports and base classes tied together.
 import ./graph { Place }
 import ./levels { Level, better, worse }
-import ./syntax { Function, Module }
+import ./syntax { Expression, Function, Member, Module, Parameter, Position, Statement }
 
 pub data File { path: Text, module: Module }
 pub data FunctionId { file: Size, index: Size }
@@ -132,9 +132,57 @@ fn Program.add_class(edit self, id: ClassId, subclasses: [ClassId]) {
 
   var ancestors: List<ClassId> = [id]
   ancestors.append(merged(bases.map(base => @class(base).ancestors) + [bases]))
+  if written.fields is not none and not written.methods.has("__init__") {
+    @add_constructor(id, ancestors)
+  }
+
   var class = Class { name: written.name, line: written.line, ancestors, unknown_bases }
   for ancestor in reverse ancestors { class.inherit(ancestor.file, @written(ancestor)) }
   @classes[id] = class
+}
+
+// Writes the constructor that @dataclass would, which also takes the fields of the bases.
+fn Program.add_constructor(edit self, id: ClassId, ancestors: [ClassId]) {
+  var fields = Map<Text, Parameter>()
+  for ancestor in reverse ancestors {
+    for field in @written(ancestor).fields else [] { fields[field.name] = field }
+  }
+
+  position = Position { line: @written(id).line, column: 0 }
+  var body = fields.keys().map(name => Statement.store(own_member(name, position), :variable(name)))
+  if ancestors.any(ancestor => @written(ancestor).methods.has("__post_init__")) {
+    callee = Expression.member(own_member("__post_init__", position))
+    body.push(:run(:invoke(syntax.Call {
+      callee,
+      arguments: [],
+      has_spread: true,
+      is_awaited: false,
+      position,
+    })))
+  }
+
+  var parameters = fields.values()
+  parameters.insert(0, Parameter { name: "self", default: none, is_keyword_only: false })
+  edit module = @files[id.file].module
+  module.classes[id.index].methods["__init__"] = module.functions.size
+  module.functions.push(Function {
+    name: "__init__",
+    line: position.line,
+    kind: :method,
+    owner: id.index,
+    locals: parameters.map(parameter => parameter.name),
+    parameters,
+    inner: Map(),
+    body,
+    is_async: false,
+    is_generator: false,
+    mentions_self: true,
+    unknown_decorators: [],
+  })
+}
+
+fn own_member(attribute: Str, position: Position) -> Member {
+  Member { object: :variable("self"), attribute, position }
 }
 
 fn Program.base_named(self, file: Size, name: Str, waiting: [ClassId]) -> ClassId? {

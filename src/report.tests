@@ -274,3 +274,23 @@ test "other uses of a list are reported" {
     each("[d].pop()", "x = [d][0]", "x = [[d]]", "x = [d, d]", "f([d])", "x, y = f([d])")
   ).starts_with("s:2: not checked")
 }
+
+test "a dataclass starts with its fields" {
+  classes = """
+    @dataclass
+    class Named:
+        name: str
+    @dataclass
+    class Feed(Named):
+        band: str = None
+        gain: float = field(default=None, init=False)
+        def __post_init__(self): self.label = self.name.upper()
+        def tune(self): self.gain = measure(self.band, self.label)
+        def send(self): use(self.gain)
+    """
+
+  expect report_on("{classes}\nf = Feed('a', 'Ku'); f.tune(); f.send()") == ""
+  expect report_on("{classes}\nFeed('a').tune()").contains("premature; band isn't set; no sequence")
+  expect report_on("{classes}\nFeed('a', band=b).send()")
+    .ends_with("gain isn't set; call first: tune()")
+}

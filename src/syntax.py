@@ -167,7 +167,8 @@ class Reader:
 
     def class_definition(self, node):
         bases = [dotted(base.value if isinstance(base, ast.Subscript) else base) or ast.unparse(base) for base in node.bases]
-        made, outer = Class(node.name, node.lineno, bases, {}, {}, {}, {}), self.owner
+        is_dataclass = any(last_name(decorator) == "dataclass" for decorator in node.decorator_list)
+        made, outer = Class(node.name, node.lineno, bases, {}, {}, [] if is_dataclass else None, {}, {}), self.owner
         self.owner = len(self.classes)
         self.classes.append(made)
         self.class_body(made, node.body)
@@ -182,6 +183,8 @@ class Reader:
                     if "deleter" not in decorators:
                         table = made.setters if "setter" in decorators else made.methods
                         table[self.mangled(name)] = self.function(name, node, node.body, kind)
+                case ast.AnnAssign(ast.Name(name), kind, value) if made.fields is not None and last_name(kind) not in ("ClassVar", "KW_ONLY"):
+                    self.field(made, name, value)
                 case ast.Assign([ast.Name(alias)], ast.Name(name)) if name in made.methods:
                     made.methods[alias] = made.methods[name]
                 case ast.Assign(value=value) | ast.AnnAssign(value=value) if value:
@@ -193,6 +196,19 @@ class Reader:
                     self.class_definition(node)
                 case ast.If() | ast.Try():
                     self.class_body(made, node.body + node.orelse)
+
+    def field(self, made, name, value):
+        options = {"default": value}
+        if isinstance(value, ast.Call) and last_name(value) == "field":
+            options = {keyword.arg: keyword.value for keyword in value.keywords}
+        factory = options.get("default_factory")
+        default = ast.Call(factory, [], []) if factory else options.get("default")
+        level = default and (literal_level(default) or Level.filled)
+        self.note_store(name, Level.filled if level in (None, Level.null) else level)
+        if literal_level(options.get("init")) != Level.off:
+            made.fields.append(Parameter(name, level, literal_level(options.get("kw_only")) == Level.filled))
+        elif level:
+            made.defaults[name] = level
 
     def mangled(self, name):
         """Python gives each class its own copy of a name that starts with two underscores."""

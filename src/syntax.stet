@@ -104,6 +104,7 @@ pub data Class {
   bases: List<Text>,
   methods: Map<Text, Size>,
   setters: Map<Text, Size>,
+  fields: List<Parameter>?,    // For a dataclass, what its constructor takes and stores
   defaults: Map<Text, Level>,  // What the body of the class assigns
   // Each attribute that a method assigns, with the worst value apart from None that it's given
   stores: Map<Text, Level>,
