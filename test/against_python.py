@@ -1,0 +1,215 @@
+#!/usr/bin/env python3
+"""Makes up classes and scripts, runs them in Python, and compares that with what $PROGRAM says.
+
+- A call that fails in any run has to be reported.
+- Each suggestion, and each order in the guide, has to work when it's run.
+- In code that has no loops, handlers or tests of attributes, a script that never fails has to be clean.
+"""
+import copy
+import os
+import random
+import re
+import subprocess
+import sys
+import traceback
+
+ATTRIBUTES = "abc"
+METHODS = 6
+MAX_RUNS = 300
+
+
+class Flaky(Exception):
+    """A failure that has nothing to do with the order of calls."""
+
+
+class Premature(BaseException):
+    pass
+
+
+def indented(lines):
+    return ["    " + line for line in lines]
+
+
+class Writer:
+    def __init__(self, seed):
+        self.random, self.is_simple = random.Random(seed), seed % 3 == 0
+
+    def block(self, leaf, test, depth, jumps, most=2):
+        return [line for _ in range(self.random.randint(1, most)) for line in self.statement(leaf, test, depth, jumps)]
+
+    def statement(self, leaf, test, depth, jumps):
+        def body(inner_jumps=jumps):
+            return indented(self.block(leaf, test, depth - 1, inner_jumps))
+
+        if depth == 0 or self.random.random() < 0.6:
+            return [leaf()]
+        condition = "coin()" if self.is_simple else self.random.choice(["coin()", test(), f"coin() and {test()}"])
+        match self.random.randrange(3 if self.is_simple else 8):
+            case 0:
+                return [f"if {condition}:", *body()]
+            case 1:
+                return [f"if {condition}:", *body(), "else:", *body()]
+            case 2:
+                return [f"if {condition}: {self.random.choice(jumps)}"]
+            case 3:
+                return ["while coin():", *body(jumps + ["break", "continue"]), "else:", *body()]
+            case 4:
+                return ["try:", *body(), "except Flaky:", *body()]
+            case 5:
+                return ["try:", *body(), "finally:", *body(["pass"])]
+            case 6:
+                return ["for _ in (1, 2):", *body(jumps + ["break"])]
+        return ["flaky()"]
+
+    def attribute_test(self, owner):
+        form = self.random.choice(["{} is None", "{} is not None", "not {}", "{}"])
+        return form.format(f"{owner}.{self.random.choice(ATTRIBUTES)}")
+
+    def method(self, number):
+        def leaf():
+            forms = ["self.{0} = 1"] * 5 + ["self.{0}.real", "self.{0}.real", "self.{0} = None", "self.{0} = 1 if coin() else None"]
+            if number:
+                forms.append(f"self.m{self.random.randrange(number)}()")
+            return self.random.choice(forms).format(self.random.choice(ATTRIBUTES))
+
+        guard = [f"if self.{self.random.choice(ATTRIBUTES)} is None: raise Premature"] if self.random.random() < 0.3 else []
+        return [f"def m{number}(self):", *indented(guard + self.block(leaf, lambda: self.attribute_test("self"), 2, ["return"]))]
+
+    def classes(self):
+        methods = [line for number in range(METHODS) for line in self.method(number)]
+        others = ["def __init__(self): self.a = self.b = self.c = None", "def ready(self): return self.a is not None"]
+        return ["class Dish:", *indented(others + methods)]
+
+    def script(self):
+        def leaf(names, extras):
+            call = f"{self.random.choice(names)}.m{self.random.randrange(METHODS)}()"
+            return self.random.choice([call] * 12 + extras)
+
+        def test(names):
+            return self.random.choice([self.attribute_test(self.random.choice(names)), f"{names[0]}.ready()"])
+
+        extras = ["d, e = e, d", "e = d", "e = Dish()", "helper(d)", "helper(e)", "d.a = None", "d.b = 1", "for x in (d, e): helper(x)"]
+        helper = self.block(lambda: leaf("p", []), lambda: test("p"), 1, ["return"])
+        body = self.block(lambda: leaf("ddde", extras), lambda: test("de"), 2, ["raise Flaky"], most=5)
+        return ["def helper(p):", *indented(helper), "d = Dish()", "e = Dish()", *body]
+
+
+class Machine:
+    """Runs code once for each way that its coins can fall, up to MAX_RUNS times."""
+
+    def __init__(self, classes):
+        self.names = {"coin": self.coin, "flaky": self.flaky, "Flaky": Flaky, "Premature": Premature}
+        exec(compile(classes, "dish.py", "exec"), self.names)
+
+    def coin(self):
+        if self.used == len(self.coins):
+            self.coins.append(False)
+        self.used += 1
+        return self.coins[self.used - 1]
+
+    def flaky(self):
+        if self.coin():
+            raise Flaky
+
+    def each_run(self, action):
+        """Calls `action` for each run, with the fewest heads first. Returns whether that was all of them."""
+        pending = [[]]
+        for count, start in enumerate(pending):
+            if count == MAX_RUNS:
+                return False
+            self.coins, self.used = list(start), 0
+            action()
+            pending += [self.coins[:at] + [True] for at in range(len(start), len(self.coins))]
+        return True
+
+    def call(self, dish, name):
+        """Returns "ok", "flaky" or "premature". The first misuse counts, even if a `finally` hides it."""
+        try:
+            getattr(dish, name)()
+            return "ok"
+        except BaseException as error:
+            while error.__context__:
+                error = error.__context__
+            return "flaky" if isinstance(error, Flaky) else "premature"
+
+    def check_sequence(self, dish, names):
+        def run():
+            trial = copy.copy(dish)
+            outcome = next((outcome for name in names if (outcome := self.call(trial, name)) != "ok"), "ok")
+            assert outcome != "premature", f"{names} fails from {vars(dish)}"
+
+        self.each_run(run)
+
+    def watch(self, script):
+        """Returns the lines where a run first fails, the states seen at each call, and whether every run was tried."""
+        failures, states = set(), {}
+
+        def watched(dish, name):
+            line = traceback.extract_stack(limit=2)[0].lineno
+            if not self.has_failed:
+                states.setdefault(line, {})[repr(vars(dish))] = copy.copy(dish)
+            outcome = self.call(dish, name)
+            if outcome == "premature" and not self.has_failed:
+                failures.add(line)
+                self.has_failed = True
+            if outcome != "ok":
+                raise Flaky
+
+        def run():
+            self.has_failed = False
+            try:
+                exec(code, {**self.names, "watched": watched})
+            except Flaky:
+                pass
+
+        code = compile(re.sub(r"(\w)\.(m\d)\(\)", r'watched(\1, "\2")', script), "script.py", "exec")
+        return failures, states, self.each_run(run)
+
+
+def output_of(*arguments):
+    result = subprocess.run([os.environ["PROGRAM"], *arguments], capture_output=True, text=True)
+    assert result.returncode in (0, 1, 3) and not result.stderr, result.stderr
+    return result.stdout
+
+
+def compare(seed, counts):
+    writer = Writer(seed)
+    classes, script = "\n".join(writer.classes()), "\n".join(writer.script())
+    for name, text in [("dish.py", classes), ("script.py", script + "\nfrom dish import Dish")]:
+        with open(name, "w") as file:
+            file.write(text + "\n")
+
+    machine = Machine(classes)
+    failures, states, is_complete = machine.watch(script)
+    report = output_of("check", "-c", "dish.py", "script.py")
+    reported = re.findall(r"^script.py:(\d+): Dish.(\w+) is premature\n((?:    .*\n)*)", report, re.M)
+    if "not checked" not in report:
+        assert failures <= {int(line) for line, _, _ in reported}, f"lines {failures} fail"
+        counts["failures found"] += len(failures)
+        for line, name, details in reported:
+            if steps := re.search(r"call first: (.*)", details):
+                for dish in states.get(int(line), {}).values():
+                    machine.check_sequence(dish, re.findall(r"m\d", steps[1]) + [name])
+                    counts["suggestions run"] += 1
+    if writer.is_simple and is_complete and not failures:
+        assert not reported, "no run fails"
+        counts["clean scripts"] += 1
+
+    for name, order in re.findall(r"^  (m\d)\(\)\n    order: +(can be called first|.*->.*)", output_of("guide", "dish.py"), re.M):
+        machine.check_sequence(machine.names["Dish"](), re.findall(r"m\d", order) or [name])
+        counts["orders run"] += 1
+
+
+def main():
+    counts = dict.fromkeys(["failures found", "suggestions run", "clean scripts", "orders run"], 0)
+    first, last = map(int, sys.argv[1:] or [0, 200])
+    for seed in range(first, last):
+        try:
+            compare(seed, counts)
+        except AssertionError as error:
+            sys.exit(f"seed {seed}: {error}")
+    print(counts)
+    assert min(counts.values()) >= 10, "too little was tried"
+
+
+main()
