@@ -52,7 +52,7 @@ pub fn scripts(program: Program, first: Size) -> Findings {
   for file in first..program.files.size {
     survey = Survey(lower.script_graph(program, file))
     var accessed_at = Set<Node>()
-    for edge in survey.paths.reachable_edges() {
+    for edge in survey.paths.reachable_nodes().keys().flat_map(node => survey.paths.edges[node]) {
       :create(variable, class, _) = edge.operation else continue
       followed = trace.of_object(program, class, survey, (edge.to, variable), edit catalog)
       gaps.add_all(followed.gaps)

@@ -25,12 +25,6 @@ pub fn Range.or_else(self, other: Range) -> Range {
   Range { levels: Level.all.filter(level => @levels.has(level) or other.levels.has(level)) }
 }
 
-// What's left once a test has shown the value to be at least `floor`.
-pub fn Range.at_least(self, floor: Level) -> Range {
-  left = @levels.filter(level => level.meets(floor))
-  if left.is_empty() { exactly(:filled) } else { Range { levels: left } }
-}
-
 pub fn usable_or(level: Level) -> Range { exactly(level).or_else(exactly(:filled)) }
 
 pub type Value = known(Range) | held(Variable)
@@ -126,19 +120,15 @@ pub data Edge { to: Node, operation: Operation, is_error: Bool = false }
 // `while True`.
 pub data Graph { edges: List<List<Edge>>, endless_loops: List<Node> = [] }
 
-// Each edge that some path takes.
-pub fn Graph.reachable_edges(self) -> List<Edge> {
-  var nodes = Set.of([entry]), found = List<Edge>(), next = 0
+// The nodes that some path leads to.
+pub fn Graph.reachable_nodes(self) -> Set<Node> {
+  var nodes = Set.of([entry]), next = 0
   while next < nodes.size {
-    for edge in @edges[nodes.key_at(next)] {
-      found.push(edge)
-      nodes.add(edge.to)
-    }
-
+    for edge in @edges[nodes.key_at(next)] { nodes.add(edge.to) }
     next += 1
   }
 
-  found
+  nodes
 }
 
 // Says for each node whether the code from there can only end by raising an exception.

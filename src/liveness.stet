@@ -4,8 +4,12 @@ import ./graph { Graph, Node, Operation, Outcome, Value, Variable }
 
 pub type Liveness { live: List<List<Variable>> }  // Each node's list is in order.
 
-pub fn Liveness.has(self, node: Node, variable: Variable) -> Bool {
-  @live[node].get(@live[node].partition_point(earlier => earlier < variable)) == variable
+pub fn Liveness.at(self, node: Node) -> [Variable] { @live[node] }
+
+// Where a variable is among those that are live at a node.
+pub fn Liveness.position(self, node: Node, variable: Variable) -> Size? {
+  position = @live[node].partition_point(earlier => earlier < variable)
+  if @live[node].get(position) == variable { position } else { none }
 }
 
 pub fn Liveness.new(paths: Graph) -> Liveness {
@@ -35,7 +39,7 @@ pub fn Liveness.new(paths: Graph) -> Liveness {
   Liveness { live }
 }
 
-fn overwritten_by(operation: Operation) -> Variable? {
+pub fn overwritten_by(operation: Operation) -> Variable? {
   match operation {
     :assign(variable, _) | :create(variable, _, _) | :draw(variable, _) => variable
     :access(access) => if access.action is :call(call) { call.result } else { none }

@@ -6,13 +6,16 @@ part of lower
 // do. A shared copy returns to all of its callers, which adds paths and never removes one.
 const max_nodes_for_copies = 20_000
 
+// With recursion, variables stay live across all of the copies, which makes each node cost more.
+const max_nodes_with_recursion = 1_000
+
 type Use { target: Target, test: Level?, is_awaited: Bool }
 
 // `ends` has a node for each Outcome.
 type Copy { frame: Size, start: Node, ends: [Node; 3], is_finished: Bool = false }
 
 // The call that all the code that's being copied is inside.
-type OutermostCall { place: Place, first_node: Node }
+type OutermostCall { place: Place, first_node: Node, room: Int = max_nodes_for_copies }
 
 fn Builder.inline(
   edit self,
@@ -80,10 +83,10 @@ fn Builder.return_from(edit self, copied: Copy, question: Question?) -> Value {
 }
 
 fn Builder.copy_for(edit self, use: Use) -> Copy {
-  is_out_of_room =
-    @outermost is some(call) and @graph.edges.size - call.first_node > max_nodes_for_copies
-  if @copies.get(use) is some(earlier) and (is_out_of_room or not earlier.is_finished) {
-    return earlier
+  if @copies.get(use) is some(earlier) {
+    edit call = @outermost else panic("copies are only made inside a call")
+    if not earlier.is_finished { call.room = max_nodes_with_recursion }
+    if not earlier.is_finished or @graph.edges.size - call.first_node > call.room { return earlier }
   }
 
   (at, jumps, caller) = (copy @at, copy @jumps, copy @frame)

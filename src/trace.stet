@@ -7,18 +7,15 @@ import ./flow { Arc }
 import ./graph { Access, Edge, Gap, Graph, Node, Place, Range, Value, Variable }
 import ./holders { Holders, Role }
 import ./levels { Change, Level, unchanged }
-import ./liveness { Liveness }
 import ./program { ClassId, Program }
 import ./suggest { Levels }
 import ./values { Values }
 
 // A graph, with what's known of it whichever object is followed.
-pub data Survey { paths: Graph, live: Liveness, values: Values, is_doomed: List<Bool> }
+pub data Survey { paths: Graph, values: Values, is_doomed: List<Bool> }
 
 pub fn Survey.new(take paths: Graph) -> Survey {
-  live = Liveness(paths)
-  values = Values(paths, live)
-  Survey { is_doomed: paths.doomed_nodes(), paths, live, values }
+  Survey { values: Values(paths), is_doomed: paths.doomed_nodes(), paths }
 }
 
 // A call of one of the object's methods, or some other use of one of its attributes.
@@ -122,7 +119,7 @@ fn Follower.follow(edit self, edit catalog: Catalog) {
 }
 
 fn Follower.node_for(edit self, at: Node, take holders: Holders) -> Size {
-  holders.retain(variable => @survey.live.has(at, variable))
+  holders.retain(variable => @survey.values.is_live(at, variable))
   key = (at, holders)
   if @trace.nodes.position(key) is some(known) { return known }
 

@@ -34,9 +34,8 @@ fn affects_order(contract: Contract) -> Bool {
 // `accessed_at` has the nodes where some followed object is the one that's accessed.
 pub fn gaps(survey: Survey, file: Size, accessed_at: Set<Node>, watched: Watched) -> List<Gap> {
   var found = List<Gap>()
-  for node, edges in survey.paths.edges {
-    if accessed_at.has(node) or not survey.values.is_reached(node) { continue }
-    for edge in edges {
+  for node in survey.paths.reachable_nodes().difference(accessed_at) {
+    for edge in survey.paths.edges[node] {
       :access(access) = edge.operation else continue
       if access.place.file != file or access.object == graph.self_variable { continue }
       is_watched = match access.action {

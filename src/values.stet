@@ -1,69 +1,70 @@
 // Finds the levels that each variable may have, so that `self.table = found` is known to clear the
 // attribute if `found` may be None.
-import ./graph { Graph, Node, Operation, Range, Value, Variable, exactly }
+import ./graph { Edge, Graph, Node, Range, Value, Variable }
+import ./levels { Level }
 import ./liveness { Liveness }
 
-// A variable that's left out has a usable value.
-type Ranges = Map<Variable, Range>
+// For each node, and each variable that's live there, whether it may have each level.
+pub type Values { live: Liveness, possible: List<List<[Bool; 5]>> }
 
-pub type Values { at: List<Ranges?> }  // It's none where no path leads.
+// That a variable may have a level at a node.
+type Fact { node: Node, variable: Variable, level: Level }
 
-pub fn Values.is_reached(self, node: Node) -> Bool { @at[node] is not none }
+pub fn Values.is_live(self, node: Node, variable: Variable) -> Bool {
+  @live.position(node, variable) is not none
+}
 
 pub fn Values.range(self, node: Node, value: Value) -> Range {
-  ranges = @at[node] else panic("only nodes that are reached are asked about")
-  range_of(ranges, value)
-}
-
-fn range_of(ranges: Ranges, value: Value) -> Range {
   match value {
     :known(range) => range
-    :held(variable) => ranges.get(variable) else exactly(:filled)
-  }
-}
-
-pub fn Values.new(paths: Graph, live: Liveness) -> Values {
-  var at = List<Ranges?>.filled(paths.edges.size, none)
-  var pending = Deque<Node>()
-  at[graph.entry] = Map()
-  pending.push_back(graph.entry)
-  while pending.pop_front() is some(node) {
-    before = copy at[node] else panic("a pending node has been reached")
-    for edge in paths.edges[node] {
-      var ranges = after(edge.operation, before)
-      ranges.retain((variable, range) => range != exactly(:filled) and live.has(edge.to, variable))
-      if at[edge.to] is some(earlier) { ranges = either(earlier, ranges) }
-      if at[edge.to] != ranges {
-        at[edge.to] = ranges
-        pending.push_back(edge.to)
-      }
+    :held(variable) => {
+      position = @live.position(node, variable) else panic("a variable is live where it's read")
+      Range { levels: Level.all.filter(level => @possible[node][position][Int(level)]) }
     }
   }
-
-  Values { at }
 }
 
-fn after(operation: Operation, take ranges: Ranges) -> Ranges {
-  match operation {
-    :assign(variable, value) => ranges[variable] = range_of(ranges, value)
-    :draw(item, _) => ranges[item] = exactly(:filled)
-    :collect(_, _, _) | :exhaust(_) => {}
-    :passes(variable, level) => {
-      range = range_of(ranges, :held(variable))
-      ranges[variable] = range.at_least(level)
-    }
-    :nothing | :falls_short(_, _) | :create(_, _, _) | :access(_) | :escape(_, _) => {}
+pub fn Values.new(paths: Graph) -> Values {
+  live = Liveness(paths)
+  var possible =
+    List.filled_by(paths.edges.size, node => List.filled(live.at(node).size, [false; 5]))
+
+  // A variable that the graph hasn't assigned, such as an import, has a usable value.
+  var pending =
+    live.at(graph.entry).map(variable => Fact { node: graph.entry, variable, level: :filled })
+  for node in paths.reachable_nodes() {
+    for edge in paths.edges[node] { pending.append(facts_made_by(edge)) }
   }
 
-  ranges
+  while pending.pop() is some(fact) {
+    position = live.position(fact.node, fact.variable) else continue
+    if replace(edit possible[fact.node][position][Int(fact.level)], true) { continue }
+    for edge in paths.edges[fact.node] { carry(fact, edge, edit pending) }
+  }
+
+  Values { live, possible }
 }
 
-fn either(first: Ranges, second: Ranges) -> Ranges {
-  Map.of(
-    first.keys() + second.keys(),
-    variable => (
-      variable,
-      range_of(first, :held(variable)).or_else(range_of(second, :held(variable))),
-    ),
-  )
+fn facts_made_by(edge: Edge) -> List<Fact> {
+  variable = liveness.overwritten_by(edge.operation) else return []
+  match edge.operation {
+    :assign(_, :held(_)) => []
+    :assign(_, :known(range)) => range.levels.map(level => Fact { node: edge.to, variable, level })
+    else => [Fact { node: edge.to, variable, level: :filled }]
+  }
+}
+
+fn carry(fact: Fact, edge: Edge, edit pending: List<Fact>) {
+  moved = Fact { ..fact, node: edge.to }
+  if edge.operation is :assign(variable, :held(source)) and source == fact.variable {
+    pending.push(Fact { ..moved, variable })
+  }
+
+  if edge.operation is :passes(variable, floor)
+      and variable == fact.variable
+      and not fact.level.meets(floor) {
+    pending.push(Fact { ..moved, level: :filled })
+  } else if liveness.overwritten_by(edge.operation) != fact.variable {
+    pending.push(moved)
+  }
 }

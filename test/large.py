@@ -1,0 +1,26 @@
+#!/usr/bin/env python3
+"""Runs $PROGRAM on a class with a chain of 200 prerequisites, and a script with 2,000 branches."""
+import os
+import subprocess
+
+METHODS, BRANCHES = 200, 2000
+
+with open("dish.py", "w") as file:
+    print("class Dish:\n    def m0(self): self.a0 = 1", file=file)
+    for n in range(1, METHODS):
+        print(f"    def m{n}(self): self.a{n} = self.a{n - 1}.x", file=file)
+
+with open("script.py", "w") as file:
+    print("from dish import Dish\nd = Dish()\ndef call(dish): dish.m0()", file=file)
+    for n in range(BRANCHES):
+        print(f"if x{n}: call(d)", file=file)
+    print(f"d.m{METHODS - 1}()", file=file)
+
+
+def output_of(*arguments):
+    return subprocess.run([os.environ["PROGRAM"], *arguments], capture_output=True, text=True, timeout=60).stdout
+
+
+chain = " -> ".join(f"m{n}()" for n in range(METHODS - 1))
+assert f"{chain} -> m{METHODS - 1}()\n" in output_of("guide", "dish.py")
+assert output_of("check", "-c", "dish.py", "script.py").endswith(f"call first: {chain}\n2 calls checked, 1 premature.\n")
