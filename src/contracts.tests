@@ -237,3 +237,7 @@ test "containers are filled and emptied" {
   expect summary("v = []\nv.append(1)\nself.a = v") == "a filled/filled"
   expect summary("self.motor.update()") == "needs motor off"
 }
+
+test "putting back a flag doesn't guarantee that it's on" {
+  expect summary("was = self.on\nself.on = False\nself.on = was") == "needs on off, on off/off"
+}

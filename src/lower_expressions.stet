@@ -193,7 +193,11 @@ fn Builder.read(edit self, member: Member, need: Level) -> Value {
   if @getter(member) is some(getter) { return @inline(getter, Arguments {}, member.position, none) }
 
   @touch(member, :read(need))
-  usable
+  if not @is_own_object(member.object) { return usable }
+
+  // A copy of a flag may be False.
+  class = @program.class(@class else panic("`self` has a class"))
+  :known(usable_or(class.shown_by_test(member.attribute, :off)))
 }
 
 fn Builder.store(edit self, member: Member, value: Value) {
