@@ -241,3 +241,14 @@ test "containers are filled and emptied" {
 test "putting back a flag doesn't guarantee that it's on" {
   expect summary("was = self.on\nself.on = False\nself.on = was") == "needs on off, on off/off"
 }
+
+test "a variable may stand for an attribute" {
+  expect summary("a = self.a\nif a is None: return\nuse(a)") == "needs a null, a missing/filled"
+  expect summary("a = self.a\nif a is None: raise E") == "needs a off"
+  expect summary("a = self.a\na.clear()") == "needs a off, a empty/empty"
+}
+
+test "a variable doesn't stand for an attribute that may have changed" {
+  body = each("a = self.a\nself.a = None\nuse(a)", "a = self.a\nself.g()\nuse(a)")
+  expect summary(body, "def g(self): self.a = None") == "needs a off, a null/null"
+}

@@ -13,6 +13,7 @@ MAX_DEPTH = 250  # A result that's much deeper can't be passed to Stet.
 EXITS = {"exit", "quit", "sys.exit", "os._exit", "os.abort"}
 SHOWING_CALLS = {"print", "str", "repr", "type", "id", "super"}
 LOG_CALLS = {"debug", "info", "warning", "error", "exception", "critical", "log"}
+PAUSES_OR_SCOPES = (ast.Yield, ast.YieldFrom, ast.Await, ast.Lambda, ast.FunctionDef, ast.Global, ast.Nonlocal)
 RELATIONS = {
     ast.Eq: operator.eq, ast.NotEq: operator.ne, ast.Lt: operator.lt, ast.LtE: operator.le,
     ast.Gt: operator.gt, ast.GtE: operator.ge,
@@ -146,6 +147,45 @@ def method_call(node, receiver, name, values=(), has_spread=False):
     return Expression.invoke(Call(callee, [Argument(None, value) for value in values], has_spread, True, position(node)))
 
 
+def aliases(function):
+    """Finds each variable that's just another name for an attribute, as after `table = self.table`.
+
+    That's so if nothing else binds the variable, and the method only uses `self` to read attributes
+    or to assign other ones.
+    """
+    nodes = list(ast.walk(function))
+    members = [node for node in nodes if isinstance(node, ast.Attribute) and dotted(node.value) == "self"]
+    if len(members) != sum(isinstance(node, ast.Name) and node.id in ("self", "super") for node in nodes):
+        return {}
+    if any(isinstance(node, ast.Call) and node.func in members or isinstance(node, PAUSES_OR_SCOPES) for node in nodes[1:]):
+        return {}
+
+    bound = [node.id for node in nodes if isinstance(node, ast.Name) and not isinstance(node.ctx, ast.Load)]
+    bound += [node.arg for node in nodes if isinstance(node, ast.arg)]
+    assigned = {member.attr for member in members if not isinstance(member.ctx, ast.Load)}
+    return {
+        node.targets[0].id: node.value for node in function.body
+        if isinstance(node, ast.Assign) and node.value in members and node.value.attr not in assigned
+        and len(node.targets) == 1 and bound.count(dotted(node.targets[0])) == 1
+    }
+
+
+class AliasReplacer(ast.NodeTransformer):
+    """Writes the attribute in place of its alias, so that a test of one counts for the other."""
+
+    def __init__(self, names):
+        self.names = names
+
+    def visit_Name(self, node):
+        member = self.names.get(node.id)
+        return ast.copy_location(ast.Attribute(member.value, member.attr, node.ctx), node) if member else node
+
+    def visit_Assign(self, node):
+        if node.value in self.names.values():  # The attribute has to exist here, as if it were shown.
+            return ast.copy_location(ast.Expr(ast.copy_location(ast.FormattedValue(node.value, -1, None), node)), node)
+        return self.generic_visit(node)
+
+
 class Scope:
     """What's known so far of the function that's being read."""
 
@@ -180,6 +220,8 @@ class Reader:
                 case ast.FunctionDef(name) | ast.AsyncFunctionDef(name):
                     decorators = [last_name(decorator) for decorator in node.decorator_list]
                     kind = next((KINDS[word] for word in decorators if word in KINDS), Kind.method)
+                    if names := aliases(node):
+                        AliasReplacer(names).visit(node)
                     if "deleter" not in decorators:
                         table = made.setters if "setter" in decorators else made.methods
                         table[self.mangled(name)] = self.function(name, node, node.body, kind)
