@@ -165,6 +165,7 @@ test "a guard may be in a helper, or use one" {
 
 test "None is followed into and out of helpers" {
   expect summary("self.a = self.g()", "def g(self):\n if x: return 1") == "a null/null"
+  expect summary("self.a = self.g()", "@abstractmethod\ndef g(self): ...") == "a filled/filled"
   expect summary("self.g(None)", "def g(self, v): self.a = v") == "a null/null"
   expect summary("self.p = None", "@p.setter\ndef p(self, v): self.a = v") == "a null/null"
 }
@@ -192,10 +193,13 @@ test "an attribute that's only shown or compared may be None" {
     "return f'\{self.a}'",
     "return \{'a': self.a}",
     "return self.a == other",
+    "return 'at: \{}'.format(self.a)",
+    "return '%s of %s' % (self.a, b)",
   )
 
   expect summary(body) == "needs a null"
-  expect summary("return f'\{self.a:.2f}'") == "needs a off"
+  expect summary(each("return f'\{self.a:.2f}'", "'\{:.2f}'.format(self.a)", "'%d' % self.a"))
+    == "needs a off"
 }
 
 test "an attribute may be named by a string" {

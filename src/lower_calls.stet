@@ -46,7 +46,7 @@ fn Builder.answer(edit self, value: Value, question: Question?) -> Value {
 fn Builder.construct(edit self, class: ClassId, call: syntax.Call) -> Value {
   object = @new_variable()
   @step(:create(object, class, @place(call.position)))
-  for base in @program.class(class).unknown_bases {
+  for base in @program.class(class).missing_bases() {
     @escape(
       :held(object),
       call.position,

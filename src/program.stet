@@ -205,6 +205,12 @@ fn Class.inherit(edit self, file: Size, written: syntax.Class) {
   for name, level in written.stores { @stores[name] = worse(level, @stores.get(name) else :filled) }
 }
 
+// The bases that weren't given, apart from those of exceptions and plain data.
+pub fn Class.missing_bases(self) -> List<Text> {
+  endings = ["Error", "Exception", "Warning", "Enum", "NamedTuple", "TypedDict"]
+  @unknown_bases.filter(base => not endings.any(ending => base.ends_with(ending)))
+}
+
 // Whether an attribute that the class never assigns may come from Python itself, from a base class
 // that wasn't given, or from __getattr__.
 pub fn Class.is_provided_elsewhere(self, attribute: Str) -> Bool {

@@ -249,6 +249,7 @@ test "what can't be followed in a method is reported where a script calls it" {
 test "a base class that wasn't given may supply what the class never assigns" {
   expect report_on("class Big(Dish, Device): pass\nBig().start()")
     == "s:2: not checked: the base class Device isn't in the files that were given"
+  expect report_on("class Late(RuntimeError): pass\nraise Late()") == ""
 }
 
 test "a loop over a list reaches each object in it once" {

@@ -2,6 +2,7 @@
 import ast
 import itertools
 import operator
+import re
 import warnings
 
 from stet import (
@@ -134,6 +135,9 @@ def computed(node, parts=(), need=Level.off, lowest=Level.filled):
 
 
 def only_shows(func):
+    match func:
+        case ast.Attribute(ast.Constant(str(template)), "format"):
+            return not re.search(r"\{[^{}]*[:.\[]", template)  # None has no formats and no parts.
     owner, _, name = dotted(func).rpartition(".")
     return name in LOG_CALLS and "log" in owner.lower() if owner else name in SHOWING_CALLS
 
@@ -269,6 +273,8 @@ class Reader:
         scope.renamed = dict(outer.renamed)
         parameters = self.parameters(node.args) if node.args else []
         statements = self.block(body)
+        if any(last_name(decorator) == "abstractmethod" for decorator in getattr(node, "decorator_list", [])):
+            statements.append(Statement.give(computed(node)))  # An empty body doesn't mean None.
         self.scope = outer
         self.functions[index] = Function(
             name, node.lineno, kind, self.owner, parameters, scope.locals(), scope.inner, statements,
@@ -470,6 +476,8 @@ class Reader:
             case ast.Call(ast.Name("getattr"), [owner, ast.Constant(str(name)), *default]):
                 value = self.expression(attribute_of(node, owner, name))
                 return Expression.choice(Expression.reaches(value, Level.null), value, *self.each(default[:1])) if default else value
+            case ast.BinOp(ast.Constant(str(template)), ast.Mod(), values) if not re.search(r"%[^sr]", template):
+                return self.shown(node, values.elts if isinstance(values, ast.Tuple) else [values])
             case ast.FormattedValue(value, _, None):
                 return self.shown(node, [value])
             case ast.Call(ast.Name("bool"), [value]):
