@@ -109,9 +109,10 @@ pub type Operation =
   | create(Variable, ClassId, Place)  // A call of the constructor follows.
   | access(Access)
   | collect(list: Variable, item: Variable, Place)
-  | draw(item: Variable, iterator: Variable)  // A loop takes any one of the items that are left.
+  // A loop takes any one of the items that are left.
+  | draw(item: Variable, iterator: Variable, Place)
   | exhaust(iterator: Variable)  // A loop finds that none are left.
-  | escape(Variable, Gap)  // The variable's value goes where it can't be followed.
+  | escape(Variable, Gap)        // The variable's value goes where it can't be followed.
 
 // `is_error` marks an edge that's taken when an exception is raised.
 pub data Edge { to: Node, operation: Operation, is_error: Bool = false }

@@ -41,7 +41,7 @@ pub fn Liveness.new(paths: Graph) -> Liveness {
 
 pub fn overwritten_by(operation: Operation) -> Variable? {
   match operation {
-    :assign(variable, _) | :create(variable, _, _) | :draw(variable, _) => variable
+    :assign(variable, _) | :create(variable, _, _) | :draw(variable, _, _) => variable
     :access(access) => if access.action is :call(call) { call.result } else { none }
     :nothing
       | :passes(_, _)
@@ -58,7 +58,7 @@ fn read_by(operation: Operation) -> List<Variable> {
     :access(access) => variables_in(access.values() + [:held(access.object)])
     :passes(variable, _) | :falls_short(variable, _) | :escape(variable, _) => [variable]
     :collect(list, item, _) => [list, item]
-    :draw(_, iterator) | :exhaust(iterator) => [iterator]
+    :draw(_, iterator, _) | :exhaust(iterator) => [iterator]
     :nothing | :create(_, _, _) => []
   }
 }

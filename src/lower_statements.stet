@@ -72,7 +72,7 @@ fn Builder.iterate(edit self, written: syntax.For) {
   @may_raise()
   @link(finished, :exhaust(iterator))
   @join(next_item)
-  @step(:draw(@variable(written.target), iterator))
+  @step(:draw(@variable(written.target), iterator, @place(written.position)))
   @run_loop(written.body, written.otherwise, head, finished)
 }
 

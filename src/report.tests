@@ -195,6 +195,7 @@ test "a coroutine supplies nothing unless it's awaited" {
 test "an object that goes out of sight is reported" {
   (script, reason) = each(
     ("register(d)", "the object is passed to register"),
+    ("for x in d: pass", "looping over the object"),
     ("site.add(d)", "the object is passed to add"),
     ("site.dish = d", "the object is stored in dish"),
     ("x = \{'north': d}", "the object is used in a way"),

@@ -434,7 +434,7 @@ class Reader:
     def loop(self, node, source, body, otherwise):
         item = self.temporary()
         body = self.assign(node.target, Expression.variable(item)) + body
-        return Statement.iterate(For(item, source, is_never_empty(node.iter), body, otherwise))
+        return Statement.iterate(For(item, source, is_never_empty(node.iter), position(node.iter), body, otherwise))
 
     def try_statement(self, node):
         handlers = [self.block(handler.body) for handler in node.handlers]

@@ -58,6 +58,7 @@ pub data For {
   target: Text,
   source: Expression,
   is_never_empty: Bool,
+  position: Position,
   body: List<Statement>,
   otherwise: List<Statement>,
 }

@@ -156,7 +156,11 @@ fn Follower.cross(edit self, edge: Edge, edit catalog: Catalog) {
       @link(edge, @holders)
     }
     :collect(list, item, place) => @collect(edge, list, item, place)
-    :draw(item, iterator) => {
+    :draw(item, iterator, place) => {
+      if @holders.role(iterator) == :object {
+        @trace.gaps.add(Gap { place, reason: "looping over the object isn't followed" })
+      }
+
       @link(edge, @holders.setting(item, none))
       if @holders.role(iterator) == :list {
         @link(edge, @holders.setting(iterator, none).setting(item, :object))
