@@ -11,6 +11,10 @@ import ./trace { Demand, Survey, Trace }
 // What each path does to each attribute. One that's left out is unchanged.
 pub type Effect = Map<Text, List<Change>>
 
+pub fn may_clear(effect: Effect) -> Bool {
+  effect.any((_, changes) => levels.is_spoiled(changes, :filled))
+}
+
 // One way for a call to end. `returned` is set if it gives back `self`, or a list that has it.
 pub data Ending { outcome: Outcome, returned: Role?, effect: Effect = Map() }
 

@@ -89,7 +89,8 @@ pub data Access {
   action: Action,
   outcome: Outcome = :passed,
   place: Place,
-  caller: Place?,  // If it's in a function, the outermost call that leads to it
+  is_delayed: Bool,  // It's in a generator or a task, so it may happen later than the graph shows.
+  caller: Place?,    // If it's in a function, the outermost call that leads to it
 }
 
 // The values that are handed to the object.

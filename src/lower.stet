@@ -38,6 +38,7 @@ type Builder {
   variable_count: Size = 2,
   outermost: OutermostCall? = none,
   is_in_script: Bool = false,
+  is_delayed: Bool = false,
   called: Set<FunctionId> = Set(),
   callbacks: Set<FunctionId> = Set(),  // The functions that a script passes on or stores
   copies: Map<Use, Copy> = Map(),      // The latest copy of each function in the outermost call
@@ -129,9 +130,15 @@ fn Builder.run_body(edit self, function: syntax.Function, is_awaited: Bool) {
     }
   }
 
-  if is_lazy(function, is_awaited) { @link(@target(:passed)) }
+  was_delayed = copy @is_delayed
+  if is_lazy(function, is_awaited) {
+    @link(@target(:passed))
+    @is_delayed = true
+  }
+
   @run_block(function.body)
   @give(:literal(:null))
+  @is_delayed = was_delayed
 }
 
 fn Builder.file(self) -> Size { @frames[@frame].target.function.file }

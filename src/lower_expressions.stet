@@ -223,7 +223,15 @@ fn Builder.access(
   take action: graph.Action,
   fork: Fork? = none,
 ) {
-  access = Access { object, attribute, action, place: @place(position), caller: @outermost?.place }
+  access = Access {
+    object,
+    attribute,
+    action,
+    place: @place(position),
+    is_delayed: @is_delayed,
+    caller: @outermost?.place,
+  }
+
   @may_raise(:access(Access { ..access, outcome: :raised }))
   sides = fork else return @step(:access(access))
   @link(sides.yes, :access(access))

@@ -296,3 +296,26 @@ test "a dataclass starts with its fields" {
   expect report_on("{classes}\nFeed('a', band=b).send()")
     .ends_with("gain isn't set; call first: tune()")
 }
+
+test "a clear that a generator or a task makes later isn't taken to be over with" {
+  others = """
+    @contextmanager
+    def session(self):
+        yield
+        self.table = None
+    async def finish(self): self.table = None
+    """
+
+  script = each(
+    "with d.session(): d.load()",
+    "create_task(d.finish()); d.load()",
+    "def steps(): yield; d.reset()\nfor step in steps(): d.load()",
+  )
+
+  expect connected("{script}\nd.track()", others)
+    .contains("not checked: a generator or a task may clear")
+  expect connected(
+    "async def go(): await d.finish()\nasyncio.run(go())\nd.load(); d.track()",
+    others,
+  ) == ""
+}

@@ -558,15 +558,22 @@ class Reader:
 
         # After *args, positions aren't known. No parameter is named "*".
         arguments, has_spread = [], False
-        passed = (lambda value: self.shown(value, [value])) if only_shows(node.func) else self.expression
         for arg in node.args:
             has_spread = has_spread or isinstance(arg, ast.Starred)
-            arguments.append(Argument("*" if has_spread else None, passed(arg)))
+            arguments.append(Argument("*" if has_spread else None, self.argument(node, arg, is_awaited)))
         for keyword in node.keywords:
             has_spread = has_spread or keyword.arg is None
-            value = self.sort_key(keyword.value) if keyword.arg == "key" else passed(keyword.value)
+            value = self.sort_key(keyword.value) if keyword.arg == "key" else self.argument(node, keyword.value, is_awaited)
             arguments.append(Argument(keyword.arg or "*", value))
         return Expression.invoke(Call(self.expression(node.func), arguments, has_spread, is_awaited, position(node.func)))
+
+    def argument(self, call, node, is_awaited):
+        if only_shows(call.func):
+            return self.shown(node, [node])
+        name = last_name(call)
+        if isinstance(node, ast.Call) and (name in ("run", "run_until_complete") or is_awaited and name == "wait_for"):
+            return self.call(node, is_awaited=True)
+        return self.expression(node)
 
     def sort_key(self, node):
         """Unlike a callback, a function that's passed to sorted or min is only run during that call."""

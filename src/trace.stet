@@ -136,6 +136,10 @@ fn Follower.link(edit self, edge: Edge, take holders: Holders, take effect: Effe
     none
   }
 
+  if edge.operation is :access(access) and access.is_delayed and contracts.may_clear(effect) {
+    @add_gap(access, "a generator or a task may clear an attribute later, which isn't followed")
+  }
+
   @trace.links[@node].push(Link { to, effect, site })
 }
 

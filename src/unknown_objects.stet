@@ -3,7 +3,6 @@
 import ./contracts { Catalog, Contract }
 import ./graph { Gap, Node }
 import ./interface
-import ./levels
 import ./program { Program }
 import ./trace { Survey }
 
@@ -26,9 +25,7 @@ pub fn watched_names(program: Program, edit catalog: Catalog) -> Watched {
 fn affects_order(contract: Contract) -> Bool {
   not contract.needs.is_empty()
     or not contract.faults.is_empty()
-    or contract.endings.any(
-      ending => ending.effect.any((_, changes) => levels.is_spoiled(changes, :filled))
-    )
+    or contract.endings.any(ending => contracts.may_clear(ending.effect))
 }
 
 // `accessed_at` has the nodes where some followed object is the one that's accessed.
