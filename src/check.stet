@@ -2,12 +2,12 @@
 import ./contracts { Catalog, Fault }
 import ./flow
 import ./graph { Gap, Node, Place }
-import ./unknown_objects
 import ./levels { Change, Level, better, guaranteed, worse }
 import ./lower
 import ./program { ClassId, Program }
 import ./suggest { Levels, level_of }
 import ./trace { Site, Survey, Trace }
+import ./unknown_objects
 
 // Why an attribute can't be relied on at a call.
 pub data Lack { is_ever_set: Bool, cleared_by: Site? }
@@ -63,7 +63,7 @@ pub fn scripts(program: Program, first: Size) -> Findings {
       }
     }
 
-    gaps.extend(unknown_objects.gaps(survey, file, accessed_at, watched))
+    gaps.extend(unknown_objects.gaps(survey, accessed_at, watched))
   }
 
   Findings {

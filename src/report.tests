@@ -319,3 +319,10 @@ test "a clear that a generator or a task makes later isn't taken to be over with
     others,
   ) == ""
 }
+
+test "a helper in the classes' file is checked, and so is what it's given" {
+  helper = "{dish}\ndef run_pass(dish): dish.track()"
+  (argument, expected) = each(("Dish()", "Dish.track is premature"), ("get_dish()", "not checked"))
+  sources = program_of([("dish.py", helper), ("s", "from dish import *\nrun_pass({argument})")])
+  expect write(sources, check.scripts(sources, first: 1))[0].starts_with("dish.py:13: {expected}")
+}

@@ -29,12 +29,12 @@ fn affects_order(contract: Contract) -> Bool {
 }
 
 // `accessed_at` has the nodes where some followed object is the one that's accessed.
-pub fn gaps(survey: Survey, file: Size, accessed_at: Set<Node>, watched: Watched) -> List<Gap> {
+pub fn gaps(survey: Survey, accessed_at: Set<Node>, watched: Watched) -> List<Gap> {
   var found = List<Gap>()
   for node in survey.paths.reachable_nodes().difference(accessed_at) {
     for edge in survey.paths.edges[node] {
       :access(access) = edge.operation else continue
-      if access.place.file != file or access.object == graph.self_variable { continue }
+      if access.object == graph.self_variable { continue }
       is_watched = match access.action {
         :call(_) => watched.methods.has(access.attribute)
         :write(value) => watched.attributes.has(access.attribute)
