@@ -47,11 +47,14 @@ def depth(value):
     levels, layer = 0, [value]
     while layer:
         levels += 1
-        layer = [
-            part for whole in layer for part in
-            (whole if isinstance(whole, (list, tuple)) else [getattr(whole, name) for name in getattr(whole, "__match_args__", ())])
-        ]
+        layer = [part for whole in layer for part in parts_of(whole)]
     return levels
+
+
+def parts_of(value):
+    if isinstance(value, list | tuple):
+        return value
+    return [getattr(value, name) for name in getattr(value, "__match_args__", ())]
 
 
 def position(node):
@@ -148,7 +151,8 @@ def attribute_of(node, owner, name):
 
 def method_call(node, receiver, name, values=(), has_spread=False):
     callee = Expression.member(Member(receiver, name, position(node)))
-    return Expression.invoke(Call(callee, [Argument(None, value) for value in values], has_spread, True, position(node)))
+    arguments = [Argument(None, value) for value in values]
+    return Expression.invoke(Call(callee, arguments, has_spread, True, position(node)))
 
 
 def aliases(function):
@@ -161,7 +165,8 @@ def aliases(function):
     members = [node for node in nodes if isinstance(node, ast.Attribute) and dotted(node.value) == "self"]
     if len(members) != sum(isinstance(node, ast.Name) and node.id in ("self", "super") for node in nodes):
         return {}
-    if any(isinstance(node, ast.Call) and node.func in members or isinstance(node, PAUSES_OR_SCOPES) for node in nodes[1:]):
+    calls_method = any(isinstance(node, ast.Call) and node.func in members for node in nodes)
+    if calls_method or any(isinstance(node, PAUSES_OR_SCOPES) for node in nodes[1:]):
         return {}
 
     bound = [node.id for node in nodes if isinstance(node, ast.Name) and not isinstance(node.ctx, ast.Load)]
@@ -210,7 +215,7 @@ class Reader:
         return Module(self.functions, self.classes, self.imports)
 
     def class_definition(self, node):
-        bases = [dotted(base.value if isinstance(base, ast.Subscript) else base) or ast.unparse(base) for base in node.bases]
+        bases = [ast.unparse(base.value if isinstance(base, ast.Subscript) else base) for base in node.bases]
         is_dataclass = any(last_name(decorator) == "dataclass" for decorator in node.decorator_list)
         made, outer = Class(node.name, node.lineno, bases, {}, {}, [] if is_dataclass else None, {}, {}), self.owner
         self.owner = len(self.classes)
@@ -229,7 +234,9 @@ class Reader:
                     if "deleter" not in decorators:
                         table = made.setters if "setter" in decorators else made.methods
                         table[self.mangled(name)] = self.function(name, node, node.body, kind)
-                case ast.AnnAssign(ast.Name(name), kind, value) if made.fields is not None and last_name(kind) not in ("ClassVar", "KW_ONLY"):
+                case ast.AnnAssign(ast.Name(name), kind, value) if (
+                    made.fields is not None and last_name(kind) not in ("ClassVar", "KW_ONLY")
+                ):
                     self.field(made, name, value)
                 case ast.Assign([ast.Name(alias)], ast.Name(name)) if name in made.methods:
                     made.methods[alias] = made.methods[name]
@@ -273,14 +280,15 @@ class Reader:
         scope.renamed = dict(outer.renamed)
         parameters = self.parameters(node.args) if node.args else []
         statements = self.block(body)
-        if any(last_name(decorator) == "abstractmethod" for decorator in getattr(node, "decorator_list", [])):
+        decorators = getattr(node, "decorator_list", [])
+        if any(last_name(decorator) == "abstractmethod" for decorator in decorators):
             statements.append(Statement.give(computed(node)))  # An empty body doesn't mean None.
         self.scope = outer
         self.functions[index] = Function(
             name, node.lineno, kind, self.owner, parameters, scope.locals(), scope.inner, statements,
             isinstance(node, ast.AsyncFunctionDef), scope.is_generator,
-            any(dotted(part) == "self" for statement in body for part in ast.walk(statement) if isinstance(part, ast.Name)),
-            [ast.unparse(decorator) for decorator in getattr(node, "decorator_list", []) if last_name(decorator) not in KNOWN_DECORATORS],
+            any(isinstance(part, ast.Name) and part.id == "self" for line in body for part in ast.walk(line)),
+            [ast.unparse(decorator) for decorator in decorators if last_name(decorator) not in KNOWN_DECORATORS],
         )
         return index
 
@@ -398,7 +406,8 @@ class Reader:
                 self.note_store(self.mangled(attribute), lowest_value(value))
                 return [Statement.store(self.member(target), value)]
             case ast.Subscript(container, key):
-                return [Statement.run(method_call(target, self.expression(container), "__setitem__", [self.expression(key), value]))]
+                receiver, index = self.each([container, key])
+                return [Statement.run(method_call(target, receiver, "__setitem__", [index, value]))]
         unpacked = [statement for part in operands(target) for statement in self.assign(part, computed(part))]
         return [Statement.run(computed(target, [value])), *unpacked]
 
@@ -409,7 +418,8 @@ class Reader:
             case ast.Attribute():
                 return [Statement.delete(self.member(target))]
             case ast.Subscript(container, key):
-                return [Statement.run(method_call(target, self.expression(container), "__delitem__", [self.expression(key)]))]
+                receiver, index = self.each([container, key])
+                return [Statement.run(method_call(target, receiver, "__delitem__", [index]))]
         return [statement for part in operands(target) for statement in self.delete(part)]
 
     def if_chain(self, node):
@@ -439,7 +449,8 @@ class Reader:
     def try_statement(self, node):
         handlers = [self.block(handler.body) for handler in node.handlers]
         catches_all = any(not handler.type or dotted(handler.type) == "BaseException" for handler in node.handlers)
-        return Statement.attempt(Try(self.block(node.body), handlers, catches_all, self.block(node.orelse), self.block(node.finalbody)))
+        body, otherwise, cleanup = map(self.block, [node.body, node.orelse, node.finalbody])
+        return Statement.attempt(Try(body, handlers, catches_all, otherwise, cleanup))
 
     def with_statement(self, node, items, body):
         if not items:
@@ -466,24 +477,8 @@ class Reader:
                 return Expression.variable(self.scope.renamed.get(name, name))
             case ast.Attribute():
                 return Expression.member(self.member(node))
-            case ast.Call(ast.Attribute(_, "get"), [_] | [_, ast.Constant(None)], []):
-                # A dictionary gives None for a key that it lacks.
-                return Expression.block([Statement.run(self.call(node))], computed(node, lowest=Level.null))
-            case ast.Call(ast.Name("hasattr"), [owner, ast.Constant(str(name))]):
-                return Expression.reaches(self.expression(attribute_of(node, owner, name)), Level.null)
-            case ast.Call(ast.Name("isinstance"), [value, _]):
-                return Expression.all_of([Expression.reaches(self.expression(value), Level.off), computed(node)])
-            case ast.Call(ast.Name("getattr"), [owner, ast.Constant(str(name)), *default]):
-                value = self.expression(attribute_of(node, owner, name))
-                return Expression.choice(Expression.reaches(value, Level.null), value, *self.each(default[:1])) if default else value
-            case ast.BinOp(ast.Constant(str(template)), ast.Mod(), values) if not re.search(r"%[^sr]", template):
-                return self.shown(node, values.elts if isinstance(values, ast.Tuple) else [values])
-            case ast.FormattedValue(value, _, None):
-                return self.shown(node, [value])
-            case ast.Call(ast.Name("bool"), [value]):
-                return Expression.negation(Expression.negation(self.expression(value)))
             case ast.Call():
-                return self.call(node)
+                return self.well_known_call(node) or self.call(node)
             case ast.Await(ast.Call() as call):
                 return self.call(call, is_awaited=True)
             case ast.UnaryOp(ast.Not(), operand):
@@ -494,23 +489,14 @@ class Reader:
                 return Expression.any_of(self.each(values))
             case ast.IfExp(test, body, otherwise):
                 return Expression.choice(*self.each([test, body, otherwise]))
-            case ast.Compare(ast.Call(ast.Name("len"), [ast.Attribute() as items]), [relation], [ast.Constant(int(size))]) if (
-                holds := RELATIONS.get(type(relation))
-            ):
-                # Whichever answer an empty container gives, the other shows that it isn't empty.
-                other_answer = self.has_items(node, items)
-                return Expression.negation(other_answer) if holds(0, size) else other_answer
-            case ast.Compare(item, [ast.In() | ast.NotIn() as relation], [ast.Attribute() as items]):
-                is_in = Expression.block([Statement.run(self.shown(node, [item]))], self.has_items(node, items))
-                return is_in if isinstance(relation, ast.In) else Expression.negation(is_in)
+            case ast.Compare():
+                return self.comparison(node)
+            case ast.BinOp(ast.Constant(str(template)), ast.Mod(), values) if not re.search(r"%[^sr]", template):
+                return self.shown(node, values.elts if isinstance(values, ast.Tuple) else [values])
+            case ast.FormattedValue(value, _, None):
+                return self.shown(node, [value])
             case ast.Subscript(ast.Attribute() as items, ast.Constant()):
                 return computed(node, [self.expression(items)], need=Level.filled)
-            case ast.Compare(left, [ast.Is() | ast.Eq()], [right]):
-                return self.equality(node, left, right)
-            case ast.Compare(left, [ast.IsNot() | ast.NotEq()], [right]):
-                return Expression.negation(self.equality(node, left, right))
-            case ast.Compare():
-                return computed(node, self.each(operands(node)), lowest=Level.off)
             case ast.List(items) | ast.Tuple(items) | ast.Set(items):
                 return Expression.items(self.each(items), position(node))
             case ast.NamedExpr(target, value):
@@ -519,10 +505,46 @@ class Reader:
                 return Expression.closure(self.function("a lambda", node, [ast.Return(body)]))
             case ast.ListComp() | ast.SetComp() | ast.DictComp() | ast.GeneratorExp():
                 return self.comprehension(node)
-            case ast.Yield() | ast.YieldFrom():
+            case ast.Yield(value) | ast.YieldFrom(value):
                 self.scope.is_generator = True
-                return Expression.block([Statement.run(computed(node, self.each([node.value]))), Statement.pause], computed(node))
+                given = Statement.run(computed(node, self.each([value])))
+                return Expression.block([given, Statement.pause], computed(node))
         return computed(node, self.each(operands(node)))
+
+    def well_known_call(self, node):
+        match node:
+            case ast.Call(ast.Attribute(_, "get"), [_] | [_, ast.Constant(None)], []):
+                # A dictionary gives None for a key that it lacks.
+                return Expression.block([Statement.run(self.call(node))], computed(node, lowest=Level.null))
+            case ast.Call(ast.Name("hasattr"), [owner, ast.Constant(str(name))]):
+                return Expression.reaches(self.expression(attribute_of(node, owner, name)), Level.null)
+            case ast.Call(ast.Name("getattr"), [owner, ast.Constant(str(name))]):
+                return self.expression(attribute_of(node, owner, name))
+            case ast.Call(ast.Name("getattr"), [owner, ast.Constant(str(name)), default]):
+                value = self.expression(attribute_of(node, owner, name))
+                return Expression.choice(Expression.reaches(value, Level.null), value, self.expression(default))
+            case ast.Call(ast.Name("isinstance"), [value, _]):
+                return Expression.all_of([Expression.reaches(self.expression(value), Level.off), computed(node)])
+            case ast.Call(ast.Name("bool"), [value]):
+                return Expression.negation(Expression.negation(self.expression(value)))
+        return None
+
+    def comparison(self, node):
+        match node.left, node.ops, node.comparators:
+            case ast.Call(ast.Name("len"), [ast.Attribute() as items]), [relation], [ast.Constant(int(size))] if (
+                holds := RELATIONS.get(type(relation))
+            ):
+                # Whichever answer an empty container gives, the other shows that it isn't empty.
+                other_answer = self.has_items(node, items)
+                return Expression.negation(other_answer) if holds(0, size) else other_answer
+            case item, [ast.In() | ast.NotIn() as relation], [ast.Attribute() as items]:
+                is_in = Expression.block([Statement.run(self.shown(node, [item]))], self.has_items(node, items))
+                return is_in if isinstance(relation, ast.In) else Expression.negation(is_in)
+            case left, [ast.Is() | ast.Eq()], [right]:
+                return self.equality(node, left, right)
+            case left, [ast.IsNot() | ast.NotEq()], [right]:
+                return Expression.negation(self.equality(node, left, right))
+        return computed(node, self.each(operands(node)), lowest=Level.off)
 
     def shown(self, node, parts):
         """These parts are only looked at, so they may be None."""
@@ -543,7 +565,8 @@ class Reader:
             case ast.Constant(True):
                 return Expression.all_of([value, computed(node)])
             case ast.Constant(False) if dotted(left):
-                return Expression.all_of([Expression.reaches(value, Level.off), Expression.negation(Expression.reaches(value, Level.empty))])
+                is_no_better = Expression.negation(Expression.reaches(value, Level.empty))
+                return Expression.all_of([Expression.reaches(value, Level.off), is_no_better])
             case ast.Constant():
                 return Expression.all_of([Expression.reaches(value, Level.off), computed(node)])
         return computed(node, [value, self.expression(right)], need=Level.null, lowest=Level.off)
@@ -563,9 +586,13 @@ class Reader:
             arguments.append(Argument("*" if has_spread else None, self.argument(node, arg, is_awaited)))
         for keyword in node.keywords:
             has_spread = has_spread or keyword.arg is None
-            value = self.sort_key(keyword.value) if keyword.arg == "key" else self.argument(node, keyword.value, is_awaited)
+            if keyword.arg == "key":
+                value = self.sort_key(keyword.value)
+            else:
+                value = self.argument(node, keyword.value, is_awaited)
             arguments.append(Argument(keyword.arg or "*", value))
-        return Expression.invoke(Call(self.expression(node.func), arguments, has_spread, is_awaited, position(node.func)))
+        callee = self.expression(node.func)
+        return Expression.invoke(Call(callee, arguments, has_spread, is_awaited, position(node.func)))
 
     def argument(self, call, node, is_awaited):
         if only_shows(call.func):

@@ -67,13 +67,17 @@ class Writer:
 
     def method(self, number):
         def leaf():
-            forms = ["self.{0} = 1"] * 5 + ["self.{0}.real", "self.{0}.real", "self.{0} = None", "self.{0} = 1 if coin() else None"]
+            forms = ["self.{0} = 1"] * 5 + ["self.{0}.real"] * 2
+            forms += ["self.{0} = None", "self.{0} = 1 if coin() else None"]
             if number:
                 forms.append(f"self.m{self.random.randrange(number)}()")
             return self.random.choice(forms).format(self.random.choice(ATTRIBUTES))
 
-        guard = [f"if self.{self.random.choice(ATTRIBUTES)} is None: raise Premature"] if self.random.random() < 0.3 else []
-        return [f"def m{number}(self):", *indented(guard + self.block(leaf, lambda: self.attribute_test("self"), 2, ["return"]))]
+        guard = []
+        if self.random.random() < 0.3:
+            guard = [f"if self.{self.random.choice(ATTRIBUTES)} is None: raise Premature"]
+        body = self.block(leaf, lambda: self.attribute_test("self"), 2, ["return"])
+        return [f"def m{number}(self):", *indented(guard + body)]
 
     def classes(self):
         methods = [line for number in range(METHODS) for line in self.method(number)]
@@ -88,7 +92,8 @@ class Writer:
         def test(names):
             return self.random.choice([self.attribute_test(self.random.choice(names)), f"{names[0]}.ready()"])
 
-        extras = ["d, e = e, d", "e = d", "e = Dish()", "helper(d)", "helper(e)", "d.a = None", "d.b = 1", "for x in (d, e): helper(x)"]
+        extras = ["d, e = e, d", "e = d", "e = Dish()", "helper(d)", "helper(e)"]
+        extras += ["d.a = None", "d.b = 1", "for x in (d, e): helper(x)"]
         helper = self.block(lambda: leaf("p", []), lambda: test("p"), 1, ["return"])
         body = self.block(lambda: leaf("ddde", extras), lambda: test("de"), 2, ["raise Flaky"], most=5)
         return ["def helper(p):", *indented(helper), "d = Dish()", "e = Dish()", *body]
@@ -195,7 +200,8 @@ def compare(seed, counts):
         assert not reported, "no run fails"
         counts["clean scripts"] += 1
 
-    for name, order in re.findall(r"^  (m\d)\(\)\n    order: +(can be called first|.*->.*)", output_of("guide", "dish.py"), re.M):
+    guide = output_of("guide", "dish.py")
+    for name, order in re.findall(r"^  (m\d)\(\)\n    order: +(can be called first|.*->.*)", guide, re.M):
         machine.check_sequence(machine.names["Dish"](), re.findall(r"m\d", order) or [name])
         counts["orders run"] += 1
 

@@ -23,4 +23,5 @@ def output_of(*arguments):
 
 chain = " -> ".join(f"m{n}()" for n in range(METHODS - 1))
 assert f"{chain} -> m{METHODS - 1}()\n" in output_of("guide", "dish.py")
-assert output_of("check", "-c", "dish.py", "script.py").endswith(f"call first: {chain}\n2 calls checked, 1 premature.\n")
+report = output_of("check", "-c", "dish.py", "script.py")
+assert report.endswith(f"call first: {chain}\n2 calls checked, 1 premature.\n")
