@@ -116,5 +116,6 @@ pub proof fn guarantee_holds_on_every_path(
   claim end < found.size and not found[end].is_empty()
   claim level_after(path, start).meets(levels.guaranteed(found[end], start))
 
+  // By induction on the path, its own change is among those that were found at its end.
   path_is_found(graph, found, path, end, start)
 }

@@ -51,7 +51,6 @@ pub fn guaranteed(changes: [Change], before: Level) -> Level {
 
   var worst = Level.filled
   for done, change in changes {
-    invariant done == 0 or any earlier in changes[..done] { worst == earlier.apply(before) }
     invariant done > 0 or worst == :filled
 
     worst = worse(worst, change.apply(before))

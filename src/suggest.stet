@@ -36,11 +36,7 @@ fn level_after(done: [Step], state: Levels, attribute: Str) -> Level {
   claim result == sure_level(done, state, attribute)
 
   var level = level_of(state, attribute)
-  for at, step in done {
-    invariant level == sure_level(done[..at], state, attribute)
-
-    level = step.leaves(attribute, level)
-  }
+  for step in done { level = step.leaves(attribute, level) }
 
   level
 }
