@@ -15,3 +15,43 @@
 4. A call whose prerequisites are set on every path isn't reported.
 5. When the command loses track of an antenna, it says so, and doesn't call the script clean.
 6. The classes and scripts are only read. Nothing in them is ever run, so no antenna moves.
+
+## Other rules
+**Paths**
+- Any condition but a literal may go either way, and two conditions are never taken to be related.
+  So `if x: load()` followed by `if x: track()` is reported.
+- A loop may run no times, unless it's `while True`, or is over a literal list or `range`.
+- Any handler may catch any exception. Catching a premature call's exception doesn't excuse it.
+- A `with` is assumed not to swallow exceptions, apart from `suppress`, `raises` and `assertRaises`.
+- A generator, a `@contextmanager` or a coroutine that isn't awaited guarantees nothing. What it
+  clears is listed as not checked, since that may happen after later calls.
+- A recursive function's calls share their paths, as do helpers that would take too many copies.
+  That can report a call that's safe.
+
+**Values**
+- A value that can't be worked out, such as another library's result, counts as usable. One that may
+  be `None` doesn't: a left-out `=None` argument, `x.get(key)`, or a helper that may return nothing.
+  A comparison's result may be `False`.
+- Returning an attribute is using it, unless it's in a dictionary, as in a status report.
+- `self.table[0]` and `self.table["az"]` need a container that isn't empty. `append` and the like
+  fill it, `clear` empties it, and `pop` and the like may.
+- A method that checks what it has just assigned, and raises, isn't at fault. One that uses what it
+  may have cleared is, and every call of it is reported.
+
+**Scripts**
+- Each script starts afresh, and only the objects that it makes are followed. An antenna that's kept
+  in another object's attribute isn't, so the calls between two classes aren't checked.
+- Calls and properties are checked. A script's own reading of a plain attribute isn't.
+- A premature call is assumed to go ahead, so what it would supply isn't also reported as missing.
+- A call on an unknown object is listed as not checked if some class has a method of that name that
+  needs or clears anything, even if the object is really a file or a socket.
+- Code that isn't followed is assumed to leave the object alone, and its place is listed.
+- A function that the script never calls is checked by itself.
+- An import is matched to a file by its name, or to a class if just one file defines that name.
+- Code that's nested some dozens of levels deep is refused, with exit code 2.
+
+**Suggestions**
+- They use only public methods that can return, and ignore what later calls need. So check again
+  after following one.
+- One is the shortest there is, unless that takes over 2,000 states to find. After 200,000 states the
+  search gives up, and says so.
