@@ -55,3 +55,46 @@ test "input that can't be read gives 2" with scenarios {
     expect run_command("guide").exit_code == 2
   })
 }
+
+// Checks a script that has imported Dish on its first line. `lines` is all that's printed.
+fn expect_report(classes: Str, script: Str, exit_code: u8, lines: [Str]) {
+  source = "from dish import Dish\n{script}\n"
+  files: List<(Str, [u8])> = [("dish.py", classes.bytes), ("pass.py", source.bytes)]
+  scenarios.run(main, autostart: false, files: files, () => {
+    expect run_command("check --classes dish.py pass.py")
+      == CommandResult { exit_code, stdout: lines.join("\n") + "\n" }
+  })
+}
+
+const dish_with_lookups = """
+  class Dish:
+      def __init__(self):
+          self.cal = None
+      def select(self, band):
+          self.cal = next((c for c in CALS if c.band == band), None)
+      def take(self, band):
+          self.cal = SPARES.pop(band, None)
+      def load(self, path):
+          self.cal = read(path)
+      def track(self):
+          point(self.cal.az)
+  """
+
+test "a lookup that may find nothing is no guarantee" with scenarios {
+  expect_report(dish_with_lookups, "d = Dish()\nd.select('ku')\nd.track()", 1, [
+    "pass.py:4: Dish.track is premature",
+    "    cal is set on only some paths",
+    "    call first: load(path)",
+    "3 calls checked, 1 premature.",
+  ])
+}
+
+test "a script may test what a lookup found" with scenarios {
+  script = "d = Dish()\nd.take('ku')\nif d.cal is not None:\n d.track()\nd.take('ka')\nd.track()"
+  expect_report(dish_with_lookups, script, 1, [
+    "pass.py:7: Dish.track is premature",
+    "    cal is set on only some paths",
+    "    call first: load(path)",
+    "5 calls checked, 1 premature.",
+  ])
+}
