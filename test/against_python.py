@@ -4,6 +4,8 @@
 - A call that fails in any run has to be reported.
 - Each suggestion, and each order in the guide, has to work when it's run.
 - In code that has no loops, handlers or tests of attributes, a script that never fails has to be clean.
+
+Other scripts here run the same comparison on other kinds of code, each with its own Writer.
 """
 import copy
 import os
@@ -31,6 +33,9 @@ def indented(lines):
 
 
 class Writer:
+    library = ""  # Python that the classes may call, and that $PROGRAM isn't shown
+    constructor = "def __init__(self): self.a = self.b = self.c = None"
+
     def __init__(self, seed):
         self.random, self.is_simple = random.Random(seed), seed % 3 == 0
 
@@ -42,7 +47,7 @@ class Writer:
             return indented(self.block(leaf, test, depth - 1, inner_jumps))
 
         if depth == 0 or self.random.random() < 0.6:
-            return [leaf()]
+            return leaf().splitlines()
         condition = "coin()" if self.is_simple else self.random.choice(["coin()", test(), f"coin() and {test()}"])
         match self.random.randrange(3 if self.is_simple else 8):
             case 0:
@@ -65,23 +70,24 @@ class Writer:
         form = self.random.choice(["{} is None", "{} is not None", "not {}", "{}"])
         return form.format(f"{owner}.{self.random.choice(ATTRIBUTES)}")
 
-    def method(self, number):
-        def leaf():
-            forms = ["self.{0} = 1"] * 5 + ["self.{0}.real"] * 2
-            forms += ["self.{0} = None", "self.{0} = 1 if coin() else None"]
-            if number:
-                forms.append(f"self.m{self.random.randrange(number)}()")
-            return self.random.choice(forms).format(self.random.choice(ATTRIBUTES))
+    def action(self, number):
+        """Returns a statement or a few for the method with this number, which may call earlier ones."""
+        forms = ["self.{0} = 1"] * 5 + ["self.{0}.real"] * 2
+        forms += ["self.{0} = None", "self.{0} = 1 if coin() else None"]
+        if number:
+            forms.append(f"self.m{self.random.randrange(number)}()")
+        return self.random.choice(forms).format(self.random.choice(ATTRIBUTES))
 
+    def method(self, number):
         guard = []
         if self.random.random() < 0.3:
             guard = [f"if self.{self.random.choice(ATTRIBUTES)} is None: raise Premature"]
-        body = self.block(leaf, lambda: self.attribute_test("self"), 2, ["return"])
+        body = self.block(lambda: self.action(number), lambda: self.attribute_test("self"), 2, ["return"])
         return [f"def m{number}(self):", *indented(guard + body)]
 
     def classes(self):
         methods = [line for number in range(METHODS) for line in self.method(number)]
-        others = ["def __init__(self): self.a = self.b = self.c = None", "def ready(self): return self.a is not None"]
+        others = [self.constructor, "def ready(self): return self.a is not None"]
         return ["class Dish:", *indented(others + methods)]
 
     def script(self):
@@ -102,8 +108,9 @@ class Writer:
 class Machine:
     """Runs code once for each way that its coins can fall, up to MAX_RUNS times."""
 
-    def __init__(self, classes):
+    def __init__(self, library, classes):
         self.names = {"coin": self.coin, "flaky": self.flaky, "Flaky": Flaky, "Premature": Premature}
+        exec(library, self.names)
         exec(compile(classes, "dish.py", "exec"), self.names)
 
     def coin(self):
@@ -177,14 +184,13 @@ def output_of(*arguments):
     return result.stdout
 
 
-def compare(seed, counts):
-    writer = Writer(seed)
+def compare(writer, counts):
     classes, script = "\n".join(writer.classes()), "\n".join(writer.script())
     for name, text in [("dish.py", classes), ("script.py", script + "\nfrom dish import Dish")]:
         with open(name, "w") as file:
             file.write(text + "\n")
 
-    machine = Machine(classes)
+    machine = Machine(writer.library, classes)
     failures, states, is_complete = machine.watch(script)
     report = output_of("check", "-c", "dish.py", "script.py")
     reported = re.findall(r"^script.py:(\d+): Dish.(\w+) is premature\n((?:    .*\n)*)", report, re.M)
@@ -206,16 +212,17 @@ def compare(seed, counts):
         counts["orders run"] += 1
 
 
-def main():
+def main(writer_for, programs):
     counts = dict.fromkeys(["failures found", "suggestions run", "clean scripts", "orders run"], 0)
-    first, last = map(int, sys.argv[1:] or [0, 200])
+    first, last = map(int, sys.argv[1:] or [0, programs])
     for seed in range(first, last):
         try:
-            compare(seed, counts)
+            compare(writer_for(seed), counts)
         except AssertionError as error:
             sys.exit(f"seed {seed}: {error}")
     print(counts)
     assert min(counts.values()) >= 10, "too little was tried"
 
 
-main()
+if __name__ == "__main__":
+    main(Writer, programs=200)
