@@ -15,6 +15,7 @@
 4. A call whose prerequisites are set on every path isn't reported.
 5. When the command loses track of an antenna, it says so, and doesn't call the script clean.
 6. The classes and scripts are only read. Nothing in them is ever run, so no antenna moves.
+7. A value that may be `None` is never treated as guaranteed, even if it's a lookup's fallback.
 
 ## Other rules
 **Paths**
@@ -32,6 +33,9 @@
 - A value that can't be worked out, such as another library's result, counts as usable. One that may
   be `None` doesn't: a left-out `=None` argument, `x.get(key)`, or a helper that may return nothing.
   A comparison's result may be `False`.
+- A lookup may give its fallback. That's the last argument of `get`, `pop`, `setdefault`, `next`,
+  `anext`, `getenv`, `findtext` or `getattr`, or a `default=` or `fallback=` that's passed to any
+  code that isn't followed, apart from a capitalized name, `dump(s)`, `add_argument` and `add_option`.
 - Returning an attribute is using it, unless it's in a dictionary, as in a status report.
 - `self.table[0]` and `self.table["az"]` need a container that isn't empty. `append` and the like
   fill it, `clear` empties it, and `pop` and the like may.

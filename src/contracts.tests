@@ -94,6 +94,46 @@ test "storing a value that may be None isn't setting" {
   expect summary(body, parameters: "self, given=None") == "a null/null"
 }
 
+test "a lookup may give its fallback" {
+  lookup = each(
+    "next(found, X)",
+    "await anext(found, X)",
+    "tables.get(band, X)",
+    "tables.get(band, default=X)",
+    "spares().pop(band, X)",
+    "tables.setdefault(band, X)",
+    "getattr(tables, band, X)",
+    "os.getenv(band, X)",
+    "max(found, key=abs, default=X)",
+    "config.getint('dish', band, fallback=X)",
+    "tables.get(band, spares.get(band, X))",
+  )
+
+  (fallback, level) = each(("None", "null"), ("given", "null"), ("False", "off"), ("x", "filled"))
+  expect summary("self.a = {lookup.replace("X", fallback)}", parameters: "self, given=None")
+    == "a {level}/{level}"
+}
+
+test "a fallback may be implied, or be unpacked" {
+  expect summary(each("self.a = os.getenv(band)", "self.a = tables.setdefault(band)"))
+    == "a null/null"
+  expect summary("self.a, self.b = next(found, (None, 1))") == "a null/null, b filled/filled"
+}
+
+test "a call that can't give a fallback of None sets" {
+  body = each(
+    "self.a = next(found)",
+    "self.a = tables.pop(band)",
+    "self.a = next(found, None) or load()",
+    "v = next(found, None)\nif v is None: raise E\nself.a = v",
+    "self.a = json.dumps(x, default=None)",
+    "self.a = Option(default=None)",
+    "self.a = self.pop(band, None)",
+  )
+
+  expect summary(body, "def pop(self, band, note): return 1") == "a filled/filled"
+}
+
 test "a variable that's been given a value again sets" {
   expect summary("v = None\nv = load()\nself.a = v") == "a filled/filled"
 }

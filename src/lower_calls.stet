@@ -25,14 +25,27 @@ fn Builder.invoke(edit self, call: syntax.Call, question: Question? = none) -> V
   }
 
   @escape(@evaluate(call.callee), call.position, "calling the object isn't followed")
-  @pass_to_unknown_code(call)
+  arguments = @pass_to_unknown_code(call)
   @may_raise()
-  @answer(usable, question)
+  @answer(@or_fallback(usable, call, arguments), question)
 }
 
-fn Builder.pass_to_unknown_code(edit self, call: syntax.Call) {
+fn Builder.pass_to_unknown_code(edit self, call: syntax.Call) -> Arguments {
   reason = "the object is passed to {dotted(call.callee) else "other code"}, which isn't followed"
-  for value in @arguments_of(call).all() { @escape(value, call.position, reason) }
+  arguments = @arguments_of(call)
+  for value in arguments.all() { @escape(value, call.position, reason) }
+  arguments
+}
+
+// A lookup gives what it found, or else its fallback.
+fn Builder.or_fallback(edit self, found: Value, call: syntax.Call, arguments: Arguments) -> Value {
+  index = call.fallback else return found
+  (picked, end) = (@variable_for(found), @new_node())
+  @link(end)
+  @step(:falls_short(picked, :off))
+  @link(end, :assign(picked, arguments.all()[index]))
+  @at = end
+  :held(picked)
 }
 
 fn Builder.answer(edit self, value: Value, question: Question?) -> Value {
@@ -57,7 +70,7 @@ fn Builder.construct(edit self, class: ClassId, call: syntax.Call) -> Value {
   if @program.class(class).methods.has("__init__") {
     _ = @call_method(object, "__init__", call)
   } else {
-    @pass_to_unknown_code(call)
+    _ = @pass_to_unknown_code(call)
   }
 
   :held(object)
@@ -83,7 +96,7 @@ fn Builder.call_method(
   }
 
   @access(object, name, call.position, :call(made), question?.fork)
-  :held(made.result)
+  if question is none { @or_fallback(:held(made.result), call, arguments) } else { usable }
 }
 
 table resize_by(method: Str) -> graph.Resize? {

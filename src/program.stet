@@ -158,6 +158,7 @@ fn Program.add_constructor(edit self, id: ClassId, ancestors: [ClassId]) {
       has_spread: true,
       is_awaited: false,
       position,
+      fallback: none,
     })))
   }
 

@@ -109,6 +109,11 @@ test "what a call does depends on whether it's passed None" {
   expect connected("d.use(**options)\nd.track()", use) == only_sometimes(3)
 }
 
+test "a method that returns its object isn't mistaken for a lookup" {
+  expect connected("d.set(default=None).load()\nd.track()", "def set(self, default): return self")
+    == ""
+}
+
 test "a suggestion passes an optional argument if it has to" {
   expect connected(
     "d.aim()\nd.send()",

@@ -14,6 +14,10 @@ MAX_DEPTH = 250  # A result that's much deeper can't be passed to Stet.
 EXITS = {"exit", "quit", "sys.exit", "os._exit", "os.abort"}
 SHOWING_CALLS = {"print", "str", "repr", "type", "id", "super"}
 LOG_CALLS = {"debug", "info", "warning", "error", "exception", "critical", "log"}
+FALLBACK_POSITIONS = {
+    "get": 1, "pop": 1, "setdefault": 1, "next": 1, "anext": 1, "getenv": 1, "findtext": 1, "getattr": 2,
+}
+NOT_LOOKUPS = {"dump", "dumps", "add_argument", "add_option"}  # Their `default=` means something else.
 PAUSES_OR_SCOPES = (ast.Yield, ast.YieldFrom, ast.Await, ast.Lambda, ast.FunctionDef, ast.Global, ast.Nonlocal)
 RELATIONS = {
     ast.Eq: operator.eq, ast.NotEq: operator.ne, ast.Lt: operator.lt, ast.LtE: operator.le,
@@ -90,6 +94,20 @@ def literal_level(node):
     return None
 
 
+def fallback_of(node):
+    """Returns which of a call's arguments a lookup gives when it finds nothing, or None if it has no such one."""
+    if not isinstance(node, ast.Call):
+        return None
+    name = getattr(node.func, "attr", None) or dotted(node.func)
+    if name in NOT_LOOKUPS or name[:1].isupper():
+        return None
+    for index, keyword in enumerate(node.keywords, len(node.args)):
+        if keyword.arg in ("default", "fallback"):
+            return index
+    index = FALLBACK_POSITIONS.get(name)
+    return index if index == len(node.args) - 1 else None
+
+
 def worst(*levels):
     return min(levels, key=list(Level).index)
 
@@ -103,6 +121,8 @@ def lowest_value(expression):
             return operation.lowest
         case Expression.negation() | Expression.reaches() | Expression.all_of([Expression.reaches(), *_]):
             return Level.off
+        case Expression.invoke(call) if call.fallback is not None:
+            return lowest_value(call.arguments[call.fallback].value)
         case Expression.choice(_, first, second):
             return worst(lowest_value(first), lowest_value(second))
         case Expression.all_of([*_, last]) | Expression.any_of([*_, last]):
@@ -152,7 +172,7 @@ def attribute_of(node, owner, name):
 def method_call(node, receiver, name, values=(), has_spread=False):
     callee = Expression.member(Member(receiver, name, position(node)))
     arguments = [Argument(None, value) for value in values]
-    return Expression.invoke(Call(callee, arguments, has_spread, True, position(node)))
+    return Expression.invoke(Call(callee, arguments, has_spread, True, position(node), None))
 
 
 def aliases(function):
@@ -382,6 +402,13 @@ class Reader:
                 kept = [self.kept(value) for value in values]
                 statements = [statement for before, _ in kept for statement in before]
                 values = [value for _, value in kept]
+            case [ast.Tuple() | ast.List() as target], ast.Call() if (index := fallback_of(value)) is not None:
+                # As in az, el = found.get(name, (None, None))
+                fallback = [*value.args, *(keyword.value for keyword in value.keywords)][index]
+                statements = self.assign(target, self.expression(value))
+                if isinstance(fallback, ast.Tuple | ast.List):
+                    statements.append(Statement.choose([Arm(computed(value), self.assignment(targets, fallback))], []))
+                return statements
             case [target], _:
                 return self.assign(target, self.expression(value))
             case places, _:
@@ -513,8 +540,9 @@ class Reader:
 
     def well_known_call(self, node):
         match node:
-            case ast.Call(ast.Attribute(_, "get"), [_] | [_, ast.Constant(None)], []):
-                # A dictionary gives None for a key that it lacks.
+            case ast.Call(ast.Attribute(_, "get"), [_] | [_, ast.Constant(None)], []) \
+                    | ast.Call(ast.Attribute(_, "setdefault" | "getenv") | ast.Name("getenv"), [_], []):
+                # These give None for a key that isn't there.
                 return Expression.block([Statement.run(self.call(node))], computed(node, lowest=Level.null))
             case ast.Call(ast.Name("hasattr"), [owner, ast.Constant(str(name))]):
                 return Expression.reaches(self.expression(attribute_of(node, owner, name)), Level.null)
@@ -592,7 +620,7 @@ class Reader:
                 value = self.argument(node, keyword.value, is_awaited)
             arguments.append(Argument(keyword.arg or "*", value))
         callee = self.expression(node.func)
-        return Expression.invoke(Call(callee, arguments, has_spread, is_awaited, position(node.func)))
+        return Expression.invoke(Call(callee, arguments, has_spread, is_awaited, position(node.func), fallback_of(node)))
 
     def argument(self, call, node, is_awaited):
         if only_shows(call.func):
@@ -606,7 +634,7 @@ class Reader:
         """Unlike a callback, a function that's passed to sorted or min is only run during that call."""
         if not isinstance(node, ast.Lambda):
             return self.expression(node)
-        call = Expression.invoke(Call(self.expression(node), [], True, False, position(node)))
+        call = Expression.invoke(Call(self.expression(node), [], True, False, position(node), None))
         return Expression.block([Statement.repeat(While(computed(node), [Statement.run(call)], []))], computed(node))
 
     def comprehension(self, node):

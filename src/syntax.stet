@@ -28,6 +28,7 @@ pub data Call {
   has_spread: Bool,  // *args or **kwargs may pass any parameter.
   is_awaited: Bool,
   position: Position,
+  fallback: Size?,  // If it's a lookup, the argument that it gives when it finds nothing
 }
 
 // Any other operation. It needs each of its parts to be at least `need`, and its result is
