@@ -3,7 +3,9 @@
 
 - A call that fails in any run has to be reported.
 - Each suggestion, and each order in the guide, has to work when it's run.
-- In code that has no loops, handlers or tests of attributes, a script that never fails has to be clean.
+- What the guide says that a method sets mustn't be None afterward.
+- In code that has no loops, handlers or tests of attributes, a script that never fails has to be clean,
+  and the guide has to say that a method which never fails on a new object can be called first.
 
 Other scripts here run the same comparison on other kinds of code, each with its own Writer.
 """
@@ -34,6 +36,9 @@ def indented(lines):
 
 class Writer:
     library = ""  # Python that the classes may call, and that $PROGRAM isn't shown
+    # Whether a call can be premature and still run, as one does that copies None to another attribute.
+    # It's then assumed to go ahead, so nothing is promised about the rest of that run.
+    has_harmless_needs = False
     constructor = "def __init__(self): self.a = self.b = self.c = None"
 
     def __init__(self, seed):
@@ -144,31 +149,40 @@ class Machine:
                 error = error.__context__
             return "flaky" if isinstance(error, Flaky) else "premature"
 
-    def check_sequence(self, dish, names):
+    def check_sequence(self, dish, names, sets=()):
         def run():
             trial = copy.copy(dish)
             outcome = next((outcome for name in names if (outcome := self.call(trial, name)) != "ok"), "ok")
             assert outcome != "premature", f"{names} fails from {vars(dish)}"
+            assert outcome != "ok" or None not in map(vars(trial).get, sets), f"{names} doesn't set {sets}"
 
         self.each_run(run)
 
-    def watch(self, script):
-        """Returns the lines where a run first fails, the states seen at each call, and whether every run was tried."""
+    def is_safe_first(self, name):
+        outcomes = set()
+        is_complete = self.each_run(lambda: outcomes.add(self.call(self.names["Dish"](), name)))
+        return is_complete and "premature" not in outcomes
+
+    def watch(self, script, last_lines):
+        """Returns the lines where a run first fails, the states seen at each call, and whether every run was tried.
+
+        A run is only watched until it has made a call on one of `last_lines`.
+        """
         failures, states = set(), {}
 
         def watched(dish, name):
             line = traceback.extract_stack(limit=2)[0].lineno
-            if not self.has_failed:
+            if not self.is_unwatched:
                 states.setdefault(line, {})[repr(vars(dish))] = copy.copy(dish)
             outcome = self.call(dish, name)
-            if outcome == "premature" and not self.has_failed:
+            if outcome == "premature" and not self.is_unwatched:
                 failures.add(line)
-                self.has_failed = True
+            self.is_unwatched |= outcome == "premature" or line in last_lines
             if outcome != "ok":
                 raise Flaky
 
         def run():
-            self.has_failed = False
+            self.is_unwatched = False
             try:
                 exec(code, {**self.names, "watched": watched})
             except Flaky:
@@ -191,11 +205,12 @@ def compare(writer, counts):
             file.write(text + "\n")
 
     machine = Machine(writer.library, classes)
-    failures, states, is_complete = machine.watch(script)
     report = output_of("check", "-c", "dish.py", "script.py")
     reported = re.findall(r"^script.py:(\d+): Dish.(\w+) is premature\n((?:    .*\n)*)", report, re.M)
+    lines = {int(line) for line, _, _ in reported}
+    failures, states, is_complete = machine.watch(script, lines if writer.has_harmless_needs else ())
     if "not checked" not in report:
-        assert failures <= {int(line) for line, _, _ in reported}, f"lines {failures} fail"
+        assert failures <= lines, f"lines {failures} fail"
         counts["failures found"] += len(failures)
         for line, name, details in reported:
             if steps := re.search(r"call first: (.*)", details):
@@ -207,9 +222,13 @@ def compare(writer, counts):
         counts["clean scripts"] += 1
 
     guide = output_of("guide", "dish.py")
-    for name, order in re.findall(r"^  (m\d)\(\)\n    order: +(can be called first|.*->.*)", guide, re.M):
-        machine.check_sequence(machine.names["Dish"](), re.findall(r"m\d", order) or [name])
+    entries = re.findall(r"^  (m\d)\(\)\n    order: +(can be called first|.*->.*)\n((?:    .*\n)*)", guide, re.M)
+    for name, order, details in entries:
+        sets = "".join(re.findall(r"^    sets: +(.*)", details, re.M)).replace(",", "").split()
+        machine.check_sequence(machine.names["Dish"](), re.findall(r"m\d", order) or [name], sets)
         counts["orders run"] += 1
+    for name in filter(machine.is_safe_first, [f"m{number}" for number in range(METHODS)] if writer.is_simple else []):
+        assert re.search(rf"{name}\(\)\n    order: +can be called first", guide), f"{name} never fails on a new object"
 
 
 def main(writer_for, programs):
