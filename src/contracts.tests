@@ -296,3 +296,61 @@ test "a variable doesn't stand for an attribute that may have changed" {
   body = each("a = self.a\nself.a = None\nuse(a)", "a = self.a\nself.g()\nuse(a)")
   expect summary(body, "def g(self): self.a = None") == "needs a off, a null/null"
 }
+
+test "a copy that isn't used untested only needs the attribute to exist" {
+  use = each(
+    "pass",
+    "print(old)",
+    "if old is not None: old.close()",
+    "if not old: return\nuse(old)",
+    "use(old or default)",
+    "name = old and old.name\nuse(name)",
+    "other = old\nif other: use(other)",
+    "if old is None: old = load()\nuse(old)",
+    "if old: later(lambda: old.close())",
+  )
+
+  copying = each("old = self.a\nself.a = 1", "old, self.a = self.a, 1", "old = self.p\nself.a = 1")
+  expect summary("{copying}\n{use}", "@property\ndef p(self): return self.a")
+    == "needs a null, a filled/filled"
+}
+
+test "using a copy untested needs the attribute as it was" {
+  use = each(
+    "old.close()",
+    "use(old)",
+    "return old",
+    "use([old])",
+    "other.b = old",
+    "for x in old: pass",
+    "with old: pass",
+    "if old is None: raise E",
+    "if old: pass\nold.close()",
+    "if old is None: old.close()",
+    "if self.a: old.close()",
+    "use(default or old)",
+    "while x:\n if y: last.close()\n last = old",
+    "later(lambda: old.close())",
+    "def f(): old.close()\ndef g(): f()\nlater(g)",
+    "global last\nlast = old",
+  )
+
+  expect summary("old, self.a = self.a, 1\n{use}") == "needs a off, a filled/filled"
+  expect summary("self.a = None\nold = self.a\nself.a = 1\nold.close()").starts_with("spoils a")
+}
+
+test "a copy that an `and` gives may be None" {
+  expect summary("old, self.a = self.a, 1\nself.b = old and old.x").ends_with("b null/null")
+}
+
+test "a test of a copy or of its attribute counts for both, until either changes" {
+  expect summary("v = self.a\nif self.a: v.close()\nself.a = 1") == "needs a null, a filled/filled"
+  expect summary("v = self.a\nif v: self.a.close()\nself.a = 1") == "needs a null, a filled/filled"
+  expect summary("v = self.a\nif v is None: self.a = load()") == "needs a null, a filled/filled"
+  expect summary("self.a = tables.get(band)\nv = self.a\nif v is None: raise E")
+    == "a filled/filled"
+
+  change = each("if x: v = load()", "if x: v = self.b")
+  expect summary("v = self.a\n{change}\nif v: self.a.close()\nself.a = 1").contains("needs a off")
+  expect summary("v = self.a\nself.a = None\nif v: self.a.close()").contains("spoils a")
+}

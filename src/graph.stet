@@ -80,7 +80,17 @@ pub data Test {
 // What a method of a list, a set or a dictionary does to it.
 pub type Resize = grow | shrink | clear
 
-pub type Action = read(Level) | test(Test) | write(Value) | resize(Resize) | delete | call(Call)
+// A read that only needs the attribute to exist, and leaves a copy of it in `result`.
+pub data Keep { result: Variable, range: Range, follows_store: Bool }
+
+pub type Action =
+  | read(Level)
+  | keep(Keep)
+  | test(Test)
+  | write(Value)
+  | resize(Resize)
+  | delete
+  | call(Call)
 
 // Something that's done to a member of an object. It has an edge for each of its outcomes.
 pub data Access {
@@ -98,15 +108,18 @@ pub fn Access.values(self) -> List<Value> {
   match @action {
     :write(value) => [value]
     :call(call) => call.arguments.all()
-    :read(_) | :test(_) | :resize(_) | :delete => []
+    :read(_) | :keep(_) | :test(_) | :resize(_) | :delete => []
   }
 }
 
 pub type Operation =
   | nothing
   | assign(Variable, Value)
-  | passes(Variable, Level)  // The variable is tested, and is at least this good.
+  // The variable is at least this good. If it was tested, `otherwise` is as in a Test.
+  | passes(Variable, Level, otherwise: Node?)
   | falls_short(Variable, Level)
+  | use(Variable, Level)  // If it holds a copy of an attribute, that has to be this good.
+  | let_go(Variable)  // If it holds a copy, that's now just a value that may be None.
   | create(Variable, ClassId, Place)  // A call of the constructor follows.
   | access(Access)
   | collect(list: Variable, item: Variable, Place)

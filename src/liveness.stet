@@ -42,10 +42,16 @@ pub fn Liveness.new(paths: Graph) -> Liveness {
 pub fn overwritten_by(operation: Operation) -> Variable? {
   match operation {
     :assign(variable, _) | :create(variable, _, _) | :draw(variable, _, _) => variable
-    :access(access) => if access.action is :call(call) { call.result } else { none }
+    :access(access) => match access.action {
+      :call(call) => call.result
+      :keep(keep) => keep.result
+      :read(_) | :test(_) | :write(_) | :resize(_) | :delete => none
+    }
     :nothing
-      | :passes(_, _)
+      | :passes(_, _, _)
       | :falls_short(_, _)
+      | :use(_, _)
+      | :let_go(_)
       | :escape(_, _)
       | :collect(_, _, _)
       | :exhaust(_) => none
@@ -56,7 +62,8 @@ fn read_by(operation: Operation) -> List<Variable> {
   match operation {
     :assign(_, value) => variables_in([value])
     :access(access) => variables_in(access.values() + [:held(access.object)])
-    :passes(variable, _) | :falls_short(variable, _) | :escape(variable, _) => [variable]
+    :passes(variable, _, _) | :falls_short(variable, _) | :escape(variable, _) => [variable]
+    :use(variable, _) | :let_go(variable) => [variable]
     :collect(list, item, _) => [list, item]
     :draw(_, iterator, _) | :exhaust(iterator) => [iterator]
     :nothing | :create(_, _, _) => []

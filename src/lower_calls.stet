@@ -109,7 +109,7 @@ table resize_by(method: Str) -> graph.Resize? {
 
 fn Builder.resize(edit self, container: Expression, resize: graph.Resize) {
   match container {
-    :variable(name) if resize == :grow => @step(:passes(@variable(name), :filled))
+    :variable(name) if resize == :grow => @step(:passes(@variable(name), :filled, none))
     :member(member) if member.object is :variable(name) =>
       @access(@variable(name), member.attribute, member.position, :resize(resize))
     else => {}

@@ -20,7 +20,7 @@ fn Builder.evaluate(edit self, expression: Expression, need: Level = :off) -> Va
 
   match expression {
     :literal(level) => :known(exactly(level))
-    :variable(name) => :held(@variable(name))
+    :variable(name) => @used(:held(@variable(name)), need)
     :member(member) => @read(member, need)
     :invoke(call) => @invoke(call)
     :computed(operation) => @compute(operation)
@@ -41,13 +41,29 @@ fn Builder.evaluate(edit self, expression: Expression, need: Level = :off) -> Va
   }
 }
 
+// Only a method's own variables can hold copies of its object's attributes.
+fn Builder.used(edit self, value: Value, need: Level) -> Value {
+  if value is :held(variable)
+      and variable != graph.self_variable
+      and need != :null
+      and not @is_in_script {
+    @step(:use(variable, need))
+  }
+
+  value
+}
+
 // A function that's used as a value may be called by anything, at any time.
 fn Builder.hand_over(edit self, target: Target) {
   function = @program.function(target.function)
   if @is_in_script {
     @callbacks.add(target.function)
-  } else if target.receiver == :own_object
-      or (target.parent is not none and function.mentions_self) {
+    return
+  }
+
+  for variable in @captured_by(target) { _ = @used(:held(variable), :off) }
+  if target.receiver == :own_object
+      or (target.parent is not none and function.mentions.has("self")) {
     gap = graph.Gap {
       place: Place { file: target.function.file, line: function.line, column: 0 },
       reason: "{function.name} is used as a callback, which isn't followed",
@@ -84,19 +100,20 @@ fn Builder.first_that_is(edit self, truth: Bool, parts: [Expression], need: Leve
   (picked, end) = (@new_variable(), @new_node())
   for operand in parts[..parts.size - 1] {
     next = @new_node()
-    fork = if truth { fork_to(end, next) } else { fork_to(next, end) }
+    decided = @new_node()
+    fork = if truth { fork_to(decided, next) } else { fork_to(next, decided) }
     if operand is :variable(_) | :invoke(_) | :block(_, _) {
-      @step(:assign(picked, @evaluate(operand)))
-      @test_variable(picked, fork, :filled)
+      tested = @variable_for(@evaluate(operand, :null))
+      @test_variable(tested, fork, :filled)
+      @at = decided
+      @step(:assign(picked, :held(tested)))
+      @link(end, if truth { :nothing } else { :let_go(picked) })
     } else {
       is_boolean = operand is :negation(_) | :reaches(_, _) | :computed(_)
-      @step(
-        :assign(
-          picked,
-          :known(exactly(if truth { :filled } else if is_boolean { :off } else { :null })),
-        )
-      )
+      level: Level = if truth { :filled } else if is_boolean { :off } else { :null }
       @branch(operand, fork)
+      @at = decided
+      @link(end, :assign(picked, :known(exactly(level))))
     }
 
     @at = next
@@ -167,13 +184,13 @@ fn Builder.branch(edit self, condition: Expression, fork: Fork, level: Level = :
       @run_block(statements)
       @branch(value, fork, level)
     }
-    else => @test_variable(@variable_for(@evaluate(condition)), fork, level)
+    else => @test_variable(@variable_for(@evaluate(condition, :null)), fork, level)
   }
 }
 
 // Both ways are always open, since a value that counts as usable may really be None.
 fn Builder.test_variable(edit self, variable: Variable, fork: Fork, level: Level) {
-  @link(fork.yes, :passes(variable, level))
+  @link(fork.yes, :passes(variable, level, fork.last_no))
   @link(fork.no, :falls_short(variable, level))
 }
 
@@ -190,14 +207,29 @@ fn Builder.test_member(edit self, member: Member, fork: Fork, level: Level) {
 }
 
 fn Builder.read(edit self, member: Member, need: Level) -> Value {
-  if @getter(member) is some(getter) { return @inline(getter, Arguments {}, member.position, none) }
+  if @getter(member) is some(getter) {
+    value = @inline(getter, Arguments {}, member.position, none)
+    return @used(value, need)
+  }
 
-  @touch(member, :read(need))
-  if not @is_own_object(member.object) { return usable }
+  range = @usable_range(member)
+  if need != :null or @is_in_script {
+    @touch(member, :read(need))
+    return :known(range)
+  }
 
-  // A copy of a flag may be False.
+  follows_store = @frames[@frame].stored.has(member.attribute)
+  keep = graph.Keep { result: @new_variable(), range, follows_store }
+  @touch(member, :keep(keep))
+  :held(keep.result)
+}
+
+// The levels that an attribute may have if it isn't None. A flag may be False.
+fn Builder.usable_range(self, member: Member) -> graph.Range {
+  if not @is_own_object(member.object) { return exactly(:filled) }
+
   class = @program.class(@class else panic("`self` has a class"))
-  :known(usable_or(class.shown_by_test(member.attribute, :off)))
+  usable_or(class.shown_by_test(member.attribute, :off))
 }
 
 fn Builder.store(edit self, member: Member, value: Value) {

@@ -25,6 +25,23 @@ fn Builder.local(self, name: Str) -> Variable? {
   none
 }
 
+// The variables that a nested function may read, itself or through others that it names.
+fn Builder.captured_by(self, target: Target) -> List<Variable> {
+  var functions = Set.of([target.function]), variables = List<Variable>(), next = 0
+  while target.parent is not none and next < functions.size {
+    function = @program.function(functions.key_at(next))
+    next += 1
+    for name in function.mentions.filter(name => not function.locals.has(name)) {
+      if @local(name) is some(variable) { variables.push(variable) }
+      if @nested(name) is some(:code(others)) {
+        functions.extend(others.map(other => other.function))
+      }
+    }
+  }
+
+  variables
+}
+
 fn Builder.is_own_object(self, expression: Expression) -> Bool {
   expression is :variable(name) and @local(name) == graph.self_variable
 }

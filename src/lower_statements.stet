@@ -8,7 +8,8 @@ fn Builder.run(edit self, statement: Statement) {
   match statement {
     :run(expression) => _ = @evaluate(expression)
     :bind(name, expression) => {
-      value = @evaluate(expression)
+      // What's done with a global isn't known, so that counts as using the value.
+      value = @evaluate(expression, if @local(name) is none { :off } else { :null })
       @step(:assign(@variable(name), value))
     }
     :store(member, expression) => @store(member, @evaluate(expression))
@@ -36,7 +37,9 @@ fn Builder.give(edit self, expression: Expression) {
     return
   }
 
-  value = @evaluate(expression)
+  // A property that another method reads is like an attribute, so that method says what's needed.
+  is_getter = @frame > 0 and @program.function(@frames[@frame].target.function).kind == :property
+  value = @evaluate(expression, if is_getter { :null } else { :off })
   @step(:assign(@frames[@frame].result, value))
   @go_to(@target(:passed))
 }

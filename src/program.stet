@@ -177,7 +177,7 @@ fn Program.add_constructor(edit self, id: ClassId, ancestors: [ClassId]) {
     body,
     is_async: false,
     is_generator: false,
-    mentions_self: true,
+    mentions: [],
     unknown_decorators: [],
   })
 }

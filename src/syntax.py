@@ -80,6 +80,10 @@ def last_name(node):
     return dotted(inner).rpartition(".")[2]
 
 
+def names_in(nodes):
+    return {part.id for node in nodes for part in ast.walk(node) if isinstance(part, ast.Name)}
+
+
 def literal_level(node):
     """Returns the level of a value that's written out, or None for one that has to be worked out."""
     match node:
@@ -307,7 +311,7 @@ class Reader:
         self.functions[index] = Function(
             name, node.lineno, kind, self.owner, parameters, scope.locals(), scope.inner, statements,
             isinstance(node, ast.AsyncFunctionDef), scope.is_generator,
-            any(isinstance(part, ast.Name) and part.id == "self" for line in body for part in ast.walk(line)),
+            sorted(scope.renamed.get(name, name) for name in names_in(body)) if kind == Kind.plain and index else [],
             [ast.unparse(decorator) for decorator in decorators if last_name(decorator) not in KNOWN_DECORATORS],
         )
         return index

@@ -87,7 +87,7 @@ pub data Function {
   body: List<Statement>,
   is_async: Bool,
   is_generator: Bool,
-  mentions_self: Bool,
+  mentions: List<Text>,  // For a plain function, every name that it uses
   unknown_decorators: List<Text>,
 }
 

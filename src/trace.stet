@@ -3,6 +3,7 @@
 // A node of the trace is a node of the graph together with the variables that hold the object
 // there. So on each edge it's known for certain whether `dish.reset()` is about this object.
 import ./contracts { Catalog, Effect, Fault, Request }
+import ./copies
 import ./flow { Arc }
 import ./graph { Access, Edge, Gap, Graph, Node, Place, Range, Value, Variable }
 import ./holders { Holders, Role }
@@ -18,10 +19,16 @@ pub fn Survey.new(take paths: Graph) -> Survey {
   Survey { values: Values(paths), is_doomed: paths.doomed_nodes(), paths }
 }
 
+// A test is a guard if failing it leads only to an exception.
+pub fn Survey.is_guard(self, passed: Node, otherwise: Node) -> Bool {
+  @is_doomed[otherwise] and not @is_doomed[passed]
+}
+
 // A call of one of the object's methods, or some other use of one of its attributes.
 pub data Site { place: Place, name: Text, is_call: Bool }
 
-pub data Link { to: Size, effect: Effect = Map(), site: Site? = none }
+// `edge` is its place among the edges that leave the graph's node.
+pub data Link { to: Size, edge: Size, effect: Effect = Map(), site: Site? = none }
 
 // What some code needs of the object. `node` is where it starts, in the trace.
 pub data Demand {
@@ -33,10 +40,15 @@ pub data Demand {
   follows_store: Bool = false,
 }
 
+// A place where an attribute is copied to a variable, which holds it at the node `next`. `demand`
+// is the one that the attribute exists.
+pub data Origin { demand: Demand, next: Size, variable: Variable }
+
 pub data Trace {
   nodes: Set<(Node, Holders)> = Set(),
   links: List<List<Link>> = [],
   demands: List<Demand> = [],
+  origins: List<Origin> = [],
   gaps: Set<Gap> = Set(),
   accessed_at: Set<Node> = Set(),  // The graph's nodes where the object is the one that's accessed
 }
@@ -80,6 +92,7 @@ type Follower {
   is_in_script: Bool,
   trace: Trace = Trace {},
   node: Size = 0,  // The node of the trace whose edges are being followed
+  edge: Size = 0,
   holders: Holders = Holders(graph.self_variable),
 }
 
@@ -88,7 +101,7 @@ pub fn of_method(program: Program, class: ClassId, survey: Survey, edit catalog:
   var follower = Follower { program, class, survey, is_in_script: false }
   _ = follower.node_for(graph.entry, Holders(graph.self_variable))
   follower.follow(edit catalog)
-  follower.trace
+  copies.add_to(follower.trace, survey, program.class(class))
 }
 
 // Follows a new object, from the node where a variable is first given it.
@@ -111,7 +124,10 @@ fn Follower.follow(edit self, edit catalog: Catalog) {
     @holders = holders
     is_finished_with = @is_in_script and @holders.is_empty()
     if not is_finished_with {
-      for edge in @survey.paths.edges[at] { @cross(edge, edit catalog) }
+      for index, edge in @survey.paths.edges[at] {
+        @edge = index
+        @cross(edge, edit catalog)
+      }
     }
 
     @node += 1
@@ -140,7 +156,7 @@ fn Follower.link(edit self, edge: Edge, take holders: Holders, take effect: Effe
     @add_gap(access, "a generator or a task may clear an attribute later, which isn't followed")
   }
 
-  @trace.links[@node].push(Link { to, effect, site })
+  @trace.links[@node].push(Link { to, edge: @edge, effect, site })
 }
 
 fn Follower.cross(edit self, edge: Edge, edit catalog: Catalog) {
@@ -173,7 +189,8 @@ fn Follower.cross(edit self, edge: Edge, edit catalog: Catalog) {
     :exhaust(iterator) if @holders.role(iterator) == :list => {}
     :falls_short(variable, level)
       if @holders.role(variable) == :object and @always_meets(level) => {}
-    :nothing | :passes(_, _) | :falls_short(_, _) | :exhaust(_) => @link(edge, @holders)
+    :nothing | :passes(_, _, _) | :falls_short(_, _) | :use(_, _) | :let_go(_) | :exhaust(_) =>
+      @link(edge, @holders)
   }
 }
 
@@ -220,7 +237,7 @@ fn Follower.access(edit self, edge: Edge, access: Access, edit catalog: Catalog)
 
   class = @program.class(@class)
   is_method = class.methods.has(access.attribute)
-  if access.attribute == "__dict__" or (is_method and access.action is :read(_)) {
+  if access.attribute == "__dict__" or (is_method and access.action is :read(_) | :keep(_)) {
     @add_gap(access, "{access.attribute} is used as a value, which isn't followed")
   }
 
@@ -228,6 +245,7 @@ fn Follower.access(edit self, edge: Edge, access: Access, edit catalog: Catalog)
 
   (need, changes): (Level, List<Change>) = match access.action {
     :read(level) => (level, [])
+    :keep(_) => (:null, [])
     :test(test) =>
       (@needed_by(edge, test), [:at_least(class.shown_by_test(access.attribute, test.level))])
     :write(value) => (:missing, @range(value).levels.map(level => Change.becomes(level)))
@@ -244,7 +262,16 @@ fn Follower.access(edit self, edge: Edge, access: Access, edit catalog: Catalog)
   }
 
   if need != :missing and not class.is_provided_elsewhere(access.attribute) {
-    @demand(access, Map.of_pairs([(access.attribute, need)]))
+    @trace.demands.push(@demand(access, Map.of_pairs([(access.attribute, need)])))
+  }
+
+  if access.action is :keep(keep) {
+    demand = Demand { ..@demand(access, Map()), follows_store: keep.follows_store }
+    @trace.origins.push(Origin {
+      demand,
+      next: @node_for(edge.to, @holders),
+      variable: keep.result,
+    })
   }
 
   var effect = Map<Text, List<Change>>()
@@ -274,9 +301,9 @@ fn Follower.request_for(self, access: Access) -> Request? {
       request.is_awaited = call.is_awaited
       request.test = call.test
     }
-    :read(_) if is_property => {}
+    :read(_) | :keep(_) if is_property => {}
     :test(test) if is_property => request.test = test.level
-    :read(_) | :test(_) | :resize(_) | :delete => return none
+    :read(_) | :keep(_) | :test(_) | :resize(_) | :delete => return none
   }
 
   parameters = @program.function(function).passed_parameters()
@@ -292,10 +319,9 @@ fn changes_by(resize: graph.Resize) -> List<Change> {
   }
 }
 
-// A method needs an attribute to pass a test if failing it leads only to an exception. Any test but
-// `hasattr` needs the attribute to exist.
+// A method needs an attribute to pass a guard. Any test but `hasattr` needs the attribute to exist.
 fn Follower.needed_by(self, passing: Edge, test: graph.Test) -> Level {
-  is_guard = @survey.is_doomed[test.otherwise] and not @survey.is_doomed[passing.to]
+  is_guard = @survey.is_guard(passing.to, test.otherwise)
   if is_guard { test.level } else if test.level == :null { :missing } else { :null }
 }
 
@@ -304,16 +330,21 @@ fn Follower.site_of(self, access: Access) -> Site {
   Site { place: access.place, name: access.attribute, is_call }
 }
 
-fn Follower.demand(edit self, access: Access, take needs: Levels, take faults: List<Fault> = []) {
+fn Follower.demand(
+  self,
+  access: Access,
+  take needs: Levels,
+  take faults: List<Fault> = [],
+) -> Demand {
   follows_store = access.action is :test(test) and test.follows_store
-  @trace.demands.push(Demand {
+  Demand {
     node: @node,
     site: @site_of(access),
     caller: access.caller,
     needs,
     faults,
     follows_store,
-  })
+  }
 }
 
 fn Follower.call(edit self, edge: Edge, access: Access, request: Request, edit catalog: Catalog) {
@@ -323,7 +354,10 @@ fn Follower.call(edit self, edge: Edge, access: Access, request: Request, edit c
   }
 
   @trace.gaps.extend(contract.gaps)
-  if access.outcome == :passed { @demand(access, contract.needs, contract.faults) }
+  if access.outcome == :passed {
+    @trace.demands.push(@demand(access, contract.needs, contract.faults))
+  }
+
   for ending in contract.endings {
     if ending.outcome == access.outcome {
       @link(edge, @after_access(access, ending.returned), ending.effect)

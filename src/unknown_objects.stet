@@ -40,7 +40,7 @@ pub fn gaps(survey: Survey, accessed_at: Set<Node>, watched: Watched) -> List<Ga
         :write(value) => watched.attributes.has(access.attribute)
           and survey.values.range(node, value) != graph.exactly(:filled)
         :delete => watched.attributes.has(access.attribute)
-        :read(_) | :test(_) | :resize(_) => false
+        :read(_) | :keep(_) | :test(_) | :resize(_) => false
       }
 
       if is_watched {

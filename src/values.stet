@@ -4,11 +4,14 @@ import ./graph { Edge, Graph, Node, Range, Value, Variable }
 import ./levels { Level }
 import ./liveness { Liveness }
 
-// For each node, and each variable that's live there, whether it may have each level.
-pub type Values { live: Liveness, possible: List<List<[Bool; 5]>> }
+// For each node, and each variable that's live there, the levels that it may have.
+pub type Values { live: Liveness, possible: List<List<Possible>> }
+
+// Whether a variable may have each level, as a copy of an attribute of `self` and otherwise.
+type Possible { copied: [Bool; 5] = [false; 5], other: [Bool; 5] = [false; 5] }
 
 // That a variable may have a level at a node.
-type Fact { node: Node, variable: Variable, level: Level }
+type Fact { node: Node, variable: Variable, level: Level, is_copied: Bool = false }
 
 pub fn Values.is_live(self, node: Node, variable: Variable) -> Bool {
   @live.position(node, variable) is not none
@@ -18,16 +21,29 @@ pub fn Values.range(self, node: Node, value: Value) -> Range {
   match value {
     :known(range) => range
     :held(variable) => {
-      position = @live.position(node, variable) else panic("a variable is live where it's read")
-      Range { levels: Level.all.filter(level => @possible[node][position][Int(level)]) }
+      possible = @at(node, variable)
+      range_of(possible.copied).or_else(range_of(possible.other))
     }
   }
+}
+
+pub fn Values.range_apart_from_copies(self, node: Node, variable: Variable) -> Range {
+  range_of(@at(node, variable).other)
+}
+
+fn Values.at(self, node: Node, variable: Variable) -> Possible {
+  position = @live.position(node, variable) else panic("a variable is live where it's read")
+  @possible[node][position]
+}
+
+fn range_of(is_possible: [Bool; 5]) -> Range {
+  Range { levels: Level.all.filter(level => is_possible[Int(level)]) }
 }
 
 pub fn Values.new(paths: Graph) -> Values {
   live = Liveness(paths)
   var possible =
-    List.filled_by(paths.edges.size, node => List.filled(live.at(node).size, [false; 5]))
+    List.filled_by(paths.edges.size, node => List.filled(live.at(node).size, Possible {}))
 
   // A variable that the graph hasn't assigned, such as an import, has a usable value.
   var pending =
@@ -38,7 +54,9 @@ pub fn Values.new(paths: Graph) -> Values {
 
   while pending.pop() is some(fact) {
     position = live.position(fact.node, fact.variable) else continue
-    if replace(edit possible[fact.node][position][Int(fact.level)], true) { continue }
+    edit found = possible[fact.node][position]
+    edit is_possible = if fact.is_copied { found.copied } else { found.other }
+    if replace(edit is_possible[Int(fact.level)], true) { continue }
     for edge in paths.edges[fact.node] { carry(fact, edge, edit pending) }
   }
 
@@ -50,6 +68,12 @@ fn facts_made_by(edge: Edge) -> List<Fact> {
   match edge.operation {
     :assign(_, :held(_)) => []
     :assign(_, :known(range)) => range.levels.map(level => Fact { node: edge.to, variable, level })
+    :access(access) if access.action is :keep(keep) => keep.range.levels.map(level => Fact {
+      node: edge.to,
+      variable,
+      level,
+      is_copied: access.object == graph.self_variable,
+    })
     else => [Fact { node: edge.to, variable, level: :filled }]
   }
 }
@@ -60,10 +84,12 @@ fn carry(fact: Fact, edge: Edge, edit pending: List<Fact>) {
     pending.push(Fact { ..moved, variable })
   }
 
-  if edge.operation is :passes(variable, floor)
+  if edge.operation is :passes(variable, floor, _)
       and variable == fact.variable
       and not fact.level.meets(floor) {
     pending.push(Fact { ..moved, level: :filled })
+  } else if edge.operation is :let_go(variable) and variable == fact.variable and fact.is_copied {
+    pending.push(Fact { ..moved, level: :null, is_copied: false })
   } else if liveness.overwritten_by(edge.operation) != fact.variable {
     pending.push(moved)
   }
