@@ -15,7 +15,10 @@
 4. A call whose prerequisites are set on every path isn't reported.
 5. When the command loses track of an antenna, it says so, and doesn't call the script clean.
 6. The classes and scripts are only read. Nothing in them is ever run, so no antenna moves.
-7. A value that may be `None` is never treated as guaranteed, even if it's a lookup's fallback.
+7. A value that may be `None` is never treated as guaranteed, even if it's a lookup's fallback or a
+   copy.
+8. A call isn't premature just because it remembers an old value.
+9. A call that would read a part of `None` is reported.
 
 ## Other rules
 **Paths**
@@ -41,6 +44,16 @@
   fill it, `clear` empties it, and `pop` and the like may.
 - A method that checks what it has just assigned, and raises, isn't at fault. One that uses what it
   may have cleared is, and every call of it is reported.
+
+**Copies**
+- A copy is used, just as an attribute is, by passing it to any function, returning it, or putting it
+  in a list, a global or another object. So is one that a callback mentions, if it's untested when
+  the callback is handed over.
+- A test of a copy counts for its attribute, and the other way around, until either of them changes.
+- Putting a copy back leaves the attribute as it was.
+- Assigning `None` to the original, or deleting it, counts as replacing it.
+- A generator or a task that stores a copy in an attribute needs the original, since it isn't known
+  when that happens.
 
 **Scripts**
 - Each script starts afresh, and only the objects that it makes are followed. An antenna that's kept

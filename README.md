@@ -36,6 +36,14 @@ helpers that the scripts import.
   it, isn't needing it.
 - It **sets** one that it assigns on every path that returns, and **resets** one that it deletes or
   gives `None` or `False`.
+- **Remembering an old value** in a variable, as in `old, self.target = self.target, sat`, only needs
+  the attribute to exist. Using the variable untested, or refusing to go on without it, needs the
+  attribute as it was when it was copied.
+- `self.previous = self.target` also only needs `target` to exist, if the method replaces it on every
+  path that returns and doesn't use `previous` untested. Any other copy between attributes needs the
+  original. This is cautious: `previous` only counts as set if that same method has set, tested or needed
+  `target`. What earlier calls did isn't considered, so a later call that needs `previous` may be
+  reported although it's safe.
 - It follows branches, loops, `try`, `with`, helpers, properties, base classes, factories, other
   names for an object, and loops over lists of objects.
 
@@ -69,6 +77,7 @@ whichever path each step takes, given the needs and effects that were found for 
 | syntax, program | Parse with Python, and tie imports and base classes together |
 | lower*, graph | Make the graph of paths |
 | liveness, values, holders, trace | Follow variables, and one object at a time |
+| copies | Follow a method's copies of its attributes |
 | levels, flow | Find what every path does to an attribute |
 | contracts, interface | Sum up each method and class |
 | search, suggest | Find and check sequences |

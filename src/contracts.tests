@@ -283,7 +283,11 @@ test "containers are filled and emptied" {
 }
 
 test "putting back a flag doesn't guarantee that it's on" {
-  expect summary("was = self.on\nself.on = False\nself.on = was") == "needs on off, on off/off"
+  expect summary("was = self.on\nself.on = False\nself.on = was") == "needs on null"
+  expect summary("was = self.on\nself.on = False\nself.was = was")
+    == "needs on null, on off/off, was null/null"
+  expect summary("was = self.on\nself.was = was", "def g(self): self.on = False")
+    == "needs on off, was off/off"
 }
 
 test "a variable may stand for an attribute" {
@@ -353,4 +357,52 @@ test "a test of a copy or of its attribute counts for both, until either changes
   change = each("if x: v = load()", "if x: v = self.b")
   expect summary("v = self.a\n{change}\nif v: self.a.close()\nself.a = 1").contains("needs a off")
   expect summary("v = self.a\nself.a = None\nif v: self.a.close()").contains("spoils a")
+}
+
+test "a copy that's put back leaves the attribute as it was" {
+  expect summary("old = self.a\nself.a = 1\ntry: use(self.a)\nfinally: self.a = old")
+    == "needs a null"
+  expect summary("old, self.a = self.a, 1\nself.a = old\nuse(self.a)") == "needs a off"
+  expect summary("old, self.a = self.a, None\nif x: self.a = old") == "needs a null, a missing/null"
+  expect summary("old, self.a = self.a, 1\nif x: old = None\nself.a = old")
+    == "needs a null, a missing/null"
+  expect summary("self.a = x or self.a") == "needs a null, a missing/filled"
+}
+
+test "a copy in another attribute may be None, if the original is always replaced" {
+  body = each(
+    "self.b = self.a\nself.a = 1",
+    "self.b, self.a = self.a, 1",
+    "self.a, self.b = 1, self.a",
+    "self.b = self.a\nif x: raise E\nself.g()",
+    "self.b = self.a\nself.a = 1\nif self.b: self.b.close()",
+  )
+
+  expect summary(body, "def g(self): self.a = 1") == "needs a null, a filled/filled, b null/null"
+  expect summary("self.b = self.a\nself.a = 1\nself.c = self.b\nself.b = 1")
+    .ends_with("c null/null")
+}
+
+test "any other copy between attributes needs the original" {
+  body = each(
+    "self.b = self.a",
+    "self.b = self.a\nif x: self.a = 1",
+    "self.b = self.a\nif x: return\nself.a = 1",
+    "self.b = self.a\ntry: self.a = load()\nexcept E: pass",
+  )
+
+  expect summary(body).replace("a missing/filled, ", "") == "needs a off, b filled/filled"
+  expect summary("yield\nself.b = self.a\nself.a = 1").starts_with("needs a off")
+}
+
+test "a copy in another attribute is set where the original was sure to be" {
+  start = each("assert self.a is not None", "self.a.close()", "self.a = load()")
+  expect summary("{start}\nself.b = self.a\nself.a = None")
+    .ends_with("a null/null, b filled/filled")
+}
+
+test "using a copy in another attribute needs the original" {
+  use = each("self.b.close()", "if self.b is None: raise E", "v = self.b\nv.close()", "self.g()")
+  expect summary("self.b = self.a\nself.a = None\n{use}", "def g(self): use(self.b)")
+    == "needs a off, a null/null, b filled/filled"
 }

@@ -12,7 +12,7 @@ fn Builder.run(edit self, statement: Statement) {
       value = @evaluate(expression, if @local(name) is none { :off } else { :null })
       @step(:assign(@variable(name), value))
     }
-    :store(member, expression) => @store(member, @evaluate(expression))
+    :store(member, expression) => @store(member, @evaluate(expression, :null))
     :delete(member) => @touch(member, :delete)
     :collect(list, item, position) => @collect(@variable(list), item, position)
     :choose(arms, otherwise) => @choose(arms, otherwise)

@@ -44,11 +44,16 @@ pub data Demand {
 // is the one that the attribute exists.
 pub data Origin { demand: Demand, next: Size, variable: Variable }
 
+// A copy is put back, so the attribute at the node `to` is as it was at `from`, whatever came
+// between.
+pub data Restore { attribute: Text, from: Size, to: Size, change: Change }
+
 pub data Trace {
   nodes: Set<(Node, Holders)> = Set(),
   links: List<List<Link>> = [],
   demands: List<Demand> = [],
   origins: List<Origin> = [],
+  restores: List<Restore> = [],
   gaps: Set<Gap> = Set(),
   accessed_at: Set<Node> = Set(),  // The graph's nodes where the object is the one that's accessed
 }
@@ -71,7 +76,7 @@ pub fn Trace.attributes(self) -> Set<Text> {
 
 // The trace as it affects one attribute.
 pub fn Trace.arcs(self, attribute: Str) -> List<List<Arc>> {
-  @links.map(links => {
+  var found = @links.map(links => {
     var arcs = List<Arc>()
     for link in links {
       if link.effect.get(attribute) is some(changes) {
@@ -83,6 +88,14 @@ pub fn Trace.arcs(self, attribute: Str) -> List<List<Arc>> {
 
     arcs
   })
+
+  for restore in @restores {
+    if restore.attribute == attribute {
+      found[restore.from].push(Arc { to: restore.to, change: restore.change })
+    }
+  }
+
+  found
 }
 
 type Follower {

@@ -83,10 +83,12 @@ class Writer:
             forms.append(f"self.m{self.random.randrange(number)}()")
         return self.random.choice(forms).format(self.random.choice(ATTRIBUTES))
 
+    def guard(self):
+        return f"if self.{self.random.choice(ATTRIBUTES)} is None: raise Premature"
+
     def method(self, number):
-        guard = []
-        if self.random.random() < 0.3:
-            guard = [f"if self.{self.random.choice(ATTRIBUTES)} is None: raise Premature"]
+        # A guard comes first, since a method that refuses what it has just assigned isn't premature.
+        guard = self.guard().splitlines() if self.random.random() < 0.3 else []
         body = self.block(lambda: self.action(number), lambda: self.attribute_test("self"), 2, ["return"])
         return [f"def m{number}(self):", *indented(guard + body)]
 

@@ -17,7 +17,6 @@ USES = [
     "f'{{old}}'",
     "old.real",
     "insist(old)",
-    "if old is None: raise Premature",
     "if old is not None: old.real",
     "if old: insist(old)",
     "insist(old or 1)",
@@ -47,6 +46,10 @@ class CopyWriter(Writer):
     def __init__(self, seed):
         super().__init__(seed)
         self.has_harmless_needs = not self.is_simple
+
+    def guard(self):
+        names = self.random.sample(ATTRIBUTES, 2)
+        return self.random.choice(COPIES).format(*names) + "\nif old is None: raise Premature"
 
     def action(self, number):
         names = self.random.sample(ATTRIBUTES, 2)
