@@ -17,7 +17,7 @@
 6. The classes and scripts are only read. Nothing in them is ever run, so no antenna moves.
 7. A value that may be `None` is never treated as guaranteed, even if it's a lookup's fallback or a
    copy.
-8. A call isn't premature just because it remembers an old value.
+8. A call isn't premature just because it remembers an old value, or hands on an optional setting.
 9. A call that would read a part of `None` is reported.
 
 ## Other rules
@@ -39,7 +39,8 @@
 - A lookup may give its fallback. That's the last argument of `get`, `pop`, `setdefault`, `next`,
   `anext`, `getenv`, `findtext` or `getattr`, or a `default=` or `fallback=` that's passed to any
   code that isn't followed, apart from a capitalized name, `dump(s)`, `add_argument` and `add_option`.
-- Returning an attribute is using it, unless it's in a dictionary, as in a status report.
+- Returning an attribute is using it, unless it's an optional setting, or is in a dictionary, as in a
+  status report.
 - `self.table[0]` and `self.table["az"]` need a container that isn't empty. `append` and the like
   fill it, `clear` empties it, and `pop` and the like may.
 - A method that checks what it has just assigned, and raises, isn't at fault. One that uses what it
@@ -54,6 +55,18 @@
 - Assigning `None` to the original, or deleting it, counts as replacing it.
 - A generator or a task that stores a copy in an attribute needs the original, since it isn't known
   when that happens.
+
+**Optional settings**
+- The constructor includes a dataclass's, and the base constructors and helpers that it calls. A
+  method of a base class counts as another method. `self.t = t or self.t` leaves `t` a setting.
+- A setting is followed into helpers and back out, so what they do with it counts. If one stores it in
+  another attribute, or it's a lookup's fallback, that attribute may be `None`, as with a copy.
+- Looking inside a list or a dictionary that has a setting among its items needs the setting, and so
+  does storing that list in an attribute. Adding to it or spreading it in a call doesn't.
+- Passing a setting to `abs`, `float`, `int`, `len`, `list`, `max`, `min`, `range`, `sorted`, `sum` or
+  `tuple` is computing with it.
+- A setting that's passed to or returned by a method that's called through another name for `self` is
+  needed.
 
 **Scripts**
 - Each script starts afresh, and only the objects that it makes are followed. An antenna that's kept

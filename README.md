@@ -44,6 +44,13 @@ helpers that the scripts import.
   original. This is cautious: `previous` only counts as set if that same method has set, tested or needed
   `target`. What earlier calls did isn't considered, so a later call that needs `previous` may be
   reported although it's safe.
+- An **optional setting** is an attribute that the constructor stores from an argument whose default
+  is `None`, and that no other method assigns, unless from such an argument too. Handing it on as it
+  is, as an argument (alone, or in a written-out list, tuple or dictionary) or as a result, isn't
+  needing it. Reading a part of it, calling it, computing with it or refusing to go on without it is.
+  **The limit:** the code can't show whether a library accepts `None`, so `time.sleep(self.timeout)`
+  isn't reported, although it fails when the timeout was left out. The same goes for a setting that's
+  handed to another object, or that a helper takes in `*args` or `**kwargs`.
 - It follows branches, loops, `try`, `with`, helpers, properties, base classes, factories, other
   names for an object, and loops over lists of objects.
 
@@ -77,7 +84,7 @@ whichever path each step takes, given the needs and effects that were found for 
 | syntax, program | Parse with Python, and tie imports and base classes together |
 | lower*, graph | Make the graph of paths |
 | liveness, values, holders, trace | Follow variables, and one object at a time |
-| copies | Follow a method's copies of its attributes |
+| copies, settings | Follow a method's copies of its attributes, and find the optional settings |
 | levels, flow | Find what every path does to an attribute |
 | contracts, interface | Sum up each method and class |
 | search, suggest | Find and check sequences |

@@ -1,10 +1,12 @@
 // Works out what a method needs of its object, and what it leaves there.
+import ./copies
 import ./flow
 import ./graph { Gap, Outcome, Place, Range }
 import ./holders { Role }
 import ./levels { Change, Level, better, unchanged }
 import ./lower
 import ./program { Class, ClassId, FunctionId, Program }
+import ./settings
 import ./suggest { Levels, level_of }
 import ./trace { Demand, Survey, Trace }
 
@@ -26,6 +28,7 @@ pub data Contract {
   faults: List<Fault> = [],
   endings: List<Ending> = [],
   gaps: List<Gap> = [],
+  handed_back: List<Text> = [],  // The optional settings that it may return untested
 }
 
 // A way of calling a method. `class` is the object's, which may have inherited the function.
@@ -38,26 +41,28 @@ pub data Request {
 }
 
 // The contracts that have been asked for. One that's still being worked out is none.
-pub type Catalog { contracts: Map<Request, Contract?> }
+pub type Catalog { contracts: Map<Request, Contract?>, settings: Map<ClassId, Set<Text>> }
 
-pub fn Catalog.new() -> Catalog { Catalog { contracts: Map() } }
+pub fn Catalog.new() -> Catalog { Catalog { contracts: Map(), settings: Map() } }
 
 // Returns none only if the contract is needed in order to work itself out.
 pub fn Catalog.contract(edit self, program: Program, request: Request) -> Contract? {
   if @contracts.get(request) is some(known) { return known }
 
   @contracts[request] = none
-  survey = Survey(lower.method_graph(program, request))
-  contract = contract_of(
-    trace.of_method(program, request.class, survey, edit self),
-    program.class(request.class),
-  )
+  class = program.class(request.class)
+  optional =
+    copy @settings.get_or_insert_by(request.class, () => settings.of_class(program, request.class))
+  survey = Survey(lower.method_graph(program, request, optional))
+  followed = trace.of_method(program, request.class, survey, edit self)
+  contract = contract_of(copies.add_to(followed, survey, class, optional), class)
   @contracts[request] = contract
   contract
 }
 
 fn contract_of(followed: Trace, class: Class) -> Contract {
-  var contract = Contract { gaps: followed.gaps.keys() }, ending_nodes = List<Size>()
+  var contract = Contract { gaps: followed.gaps.keys(), handed_back: followed.handed_back }
+  var ending_nodes = List<Size>()
   for node, (at, holders) in followed.nodes.keys() {
     outcome = Outcome.all.first_where(outcome => outcome.node() == at) else continue
     contract.endings.push(Ending { outcome, returned: holders.role(graph.result_variable) })

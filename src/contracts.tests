@@ -406,3 +406,64 @@ test "using a copy in another attribute needs the original" {
   expect summary("self.b = self.a\nself.a = None\n{use}", "def g(self): use(self.b)")
     == "needs a off, a null/null, b filled/filled"
 }
+
+const has_setting = """
+  def __init__(self, a=None): self.a = a
+  def get_a(self): return self.a
+  def forward(self, v): use(v)
+  def misuse(self, v): v.x
+  def keep(self, v): self.b = v
+  """
+
+test "handing on an optional setting only needs it to exist" {
+  body = each(
+    "use(self.a)",
+    "link.open(timeout=self.a)",
+    "use([self.a], (1, \{'a': self.a}))",
+    "use(*[self.a], **\{'a': self.a})",
+    "return self.a",
+    "return 1, [self.a]",
+    "use(given or self.a)",
+    "v = self.a\nself.get_a()\nuse(v)",
+    "options = \{'a': self.a}\noptions['b'] = 1\nuse(**options)",
+    "self.forward(self.get_a())",
+    "round(x, self.a)",
+  )
+
+  expect summary(body, has_setting) == "needs a null"
+}
+
+test "anything else that's done with an optional setting needs it" {
+  body = each(
+    "use(self.a.x)",
+    "self.a()",
+    "use(self.a * 2)",
+    "len(self.a)",
+    "use(*self.a)",
+    "use(**self.a)",
+    "use(\{**self.a})",
+    "x[self.a] = 1",
+    "if self.a is None: raise E",
+    "self.get_a().x",
+    "self.misuse(self.a)",
+    "v = [self.a]\nif v: v[0].x",
+    "[self.a][0].x",
+    "\{'a': self.a}['a'].x",
+    "for v in [self.a]: v.x",
+    "tables.get(band, self.a).close()",
+    "other.b = self.a",
+    "me = self\nme.misuse(self.a)",
+    "me = self\nme.get_a().x",
+  )
+
+  expect summary(body, has_setting) == "needs a off"
+  expect summary(each("self.b = self.a", "self.b = [self.a]"), has_setting)
+    == "needs a off, b filled/filled"
+}
+
+test "an optional setting that's handed on and then stored may be None" {
+  body = each("self.keep(self.a)", "self.b = self.get_a()", "self.b = tables.get(band, self.a)")
+  expect summary(body, has_setting) == "needs a null, b null/null"
+  expect summary("{body}\nv, self.c = self.b, 1\nuse(v)", has_setting)
+    == "needs a off, b filled/filled, c filled/filled"
+}

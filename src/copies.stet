@@ -2,7 +2,7 @@
 // Making one only needs the attribute to exist. What's done with it may need more, and that's
 // needed of the attribute as it was when it was copied.
 import ./flow
-import ./graph { Access, Operation, Variable }
+import ./graph { Access, Operation, Outcome, Usage, Variable }
 import ./levels { Change, Level, better, guaranteed, required_before, unchanged }
 import ./liveness
 import ./program { Class }
@@ -14,7 +14,13 @@ type Copy {
   origin: Size,             // Its place in the trace's `origins`
   floor: Level = :null,     // What it's been tested for, or needed at
   is_current: Bool = true,  // The attribute still has this value.
+  form: Form = :plain,
 }
+
+type Form =
+  | plain
+  | handed_on  // It's an optional setting that has been an argument or a result.
+  | inside     // It's an optional setting that's an item of the holder's value.
 
 type Holder =
   | variable(Variable)
@@ -34,26 +40,26 @@ type Store { node: Size, link: Size, variable: Variable, attribute: Text, copied
 type Finder {
   class: read Class,
   survey: read Survey,
+  settings: read Set<Text>,
   trace: Trace,
-  replaced: Set<Text> = Set(),                 // The attributes that some path gives a new value
-  demanded: Map<(Size, Text), Level> = Map(),  // What each node needs of each attribute
+  replaced: Set<Text>,  // The attributes that some path gives a new value
   facts: Set<Fact> = Set(),
-  held: Map<(Size, Variable), List<Copy>> = Map(),  // The facts about variables, by node
+  held: Map<(Size, Holder), List<Copy>> = Map(),  // The same facts, by node and holder
   needs: Set<Need> = Set(),
   stores: List<Store> = [],
 }
 
 // Adds what a method does through copies to its trace.
-pub fn add_to(take followed: Trace, survey: Survey, class: Class) -> Trace {
+pub fn add_to(take followed: Trace, survey: Survey, class: Class, settings: Set<Text>) -> Trace {
   if followed.origins.is_empty() { return followed }
 
-  var finder = Finder { class, survey, trace: followed }
-  finder.index_trace()
+  var finder = Finder { class, survey, settings, replaced: replaced_in(followed), trace: followed }
   finder.spread()
-  finder.add_demands()
+  finder.pass_on_needs()
   finder.add_tests()
   finder.add_restores()
   finder.add_nones()
+  finder.add_results()
   finder.trace
 }
 
@@ -65,18 +71,17 @@ fn Finder.operation(self, node: Size, link: Link) -> read Operation {
   @survey.paths.edges[@graph_node(node)][link.edge].operation
 }
 
-fn Finder.index_trace(edit self) {
-  for links in @trace.links {
+fn replaced_in(followed: Trace) -> Set<Text> {
+  var replaced = Set<Text>()
+  for links in followed.links {
     for link in links {
       for attribute, changes in link.effect {
-        if changes.any(change => change is :becomes(_)) { @replaced.add(attribute) }
+        if changes.any(change => change is :becomes(_)) { replaced.add(attribute) }
       }
     }
   }
 
-  for demand in @trace.demands {
-    for attribute, level in demand.needs { @demanded[(demand.node, attribute)] = level }
-  }
+  replaced
 }
 
 fn Finder.spread(edit self) {
@@ -87,33 +92,27 @@ fn Finder.spread(edit self) {
 
   var next = 0
   while next < @facts.size {
-    var fact = copy @facts.key_at(next)
+    fact = copy @facts.key_at(next)
     next += 1
-    if @needed_at(fact.node, fact.holder) is some(level) { @need(edit fact.copied, level) }
     for index in 0..@trace.links[fact.node].size { @carry(fact, index) }
   }
 }
 
-fn Finder.add(edit self, fact: Fact) {
+fn Finder.add(edit self, take fact: Fact) {
+  at = @graph_node(fact.node)
   match fact.holder {
-    :variable(variable) => {
-      if @survey.values.is_live(@graph_node(fact.node), variable) and @facts.add(fact) {
-        @held.get_or_insert((fact.node, variable), []).push(fact.copied)
+    :variable(variable) => if not @survey.values.is_live(at, variable) { return }
+    :attribute(_) => {}
+    :awaiting_replacement => {
+      if not fact.copied.is_current { return }
+      if at == Outcome.passed.node() or at == Outcome.failed.node() {
+        @need(edit fact.copied, :off)
       }
     }
-    :attribute(_) => @facts.add(fact)
-    :awaiting_replacement => if fact.copied.is_current { @facts.add(fact) }
   }
-}
 
-fn Finder.needed_at(self, node: Size, holder: Holder) -> Level? {
-  match holder {
-    :variable(_) => none
-    :attribute(name) => @demanded.get((node, name))
-    :awaiting_replacement => {
-      has_returned = [graph.Outcome.passed, :failed].any(end => end.node() == @graph_node(node))
-      if has_returned { :off } else { none }
-    }
+  if @facts.add(fact) {
+    @held.get_or_insert((fact.node, fact.holder), []).push(fact.copied)
   }
 }
 
@@ -122,7 +121,7 @@ fn Finder.carry(edit self, fact: Fact, index: Size) {
   link = copy @trace.links[fact.node][index]
   kept: List<Copy> = match fact.holder {
     :variable(variable) => @carry_variable(fact, variable, index)
-    :attribute(name) => @carry_attribute(fact, name, link)
+    :attribute(name) => left_in_attribute(fact.copied, link.effect.get(name) else [unchanged])
     :awaiting_replacement => [fact.copied]
   }
 
@@ -142,19 +141,20 @@ fn Finder.carry_variable(edit self, fact: Fact, variable: Variable, index: Size)
   match operation {
     :assign(other, :held(source)) if source == variable =>
       @add(Fact { node: to, holder: :variable(other), copied })
-    :use(used, level) if used == variable => @need(edit copied, level)
-    :passes(tested, level, otherwise) if tested == variable => {
+    :collect(list, item, _) if item == variable and @settings.has(@attribute(copied)) =>
+      @add(Fact { node: to, holder: :variable(list), copied: Copy { ..copied, form: :inside } })
+    :use(used, usage) if used == variable => @use(edit copied, usage)
+    :passes(tested, level, otherwise) if tested == variable and copied.form != :inside => {
       if otherwise is some(side) and @survey.is_guard(@graph_node(to), side) {
         @need(edit copied, level, is_guard: true)
       }
 
       copied.floor = better(copied.floor, @shown(copied, level))
     }
-    :access(access) if access.action == :write(:held(variable)) and access.outcome == :passed =>
-      @store(
-        Store { node: fact.node, link: index, variable, attribute: access.attribute, copied },
-        access,
-      )
+    :access(access) if access.outcome == :passed and access.values().has(:held(variable)) => @give(
+      Store { node: fact.node, link: index, variable, attribute: access.attribute, copied },
+      access,
+    )
     :let_go(dropped) if dropped == variable => return []
     else => {}
   }
@@ -162,33 +162,46 @@ fn Finder.carry_variable(edit self, fact: Fact, variable: Variable, index: Size)
   if liveness.overwritten_by(operation) == variable { [] } else { [copied] }
 }
 
-// Returns what the attribute that was given the copy may have left of it.
-fn Finder.carry_attribute(edit self, fact: Fact, name: Str, link: Link) -> List<Copy> {
-  if @operation(fact.node, link) is :access(access)
-      and access.attribute == name
-      and access.action is :keep(keep) {
-    @add(Fact { ..fact, node: link.to, holder: :variable(copy keep.result) })
-  }
-
-  (link.effect.get(name) else [unchanged]).filter_map(change => match change {
-    :at_least(floor) => Copy { ..fact.copied, floor: better(fact.copied.floor, floor) }
+// Returns what an attribute that was given the copy may have left of it, after one of `changes`.
+fn left_in_attribute(copied: Copy, changes: [Change]) -> List<Copy> {
+  changes.filter_map(change => match change {
+    :at_least(floor) => Copy { ..copied, floor: better(copied.floor, floor) }
     :becomes(_) => none
   })
 }
 
-fn Finder.store(edit self, take store: Store, access: Access) {
-  link = copy @trace.links[store.node][store.link]
-  original = copy @attribute(store.copied)
+fn Finder.use(edit self, edit copied: Copy, usage: Usage) {
+  match usage {
+    :need(level) => @need(edit copied, level)
+    :hand_on | :whole if copied.form == :inside => {}
+    :hand_on if @settings.has(@attribute(copied)) => copied.form = :handed_on
+    :hand_on | :whole => @need(edit copied, :off)
+  }
+}
+
+// The copy is given to a method or an attribute of some object.
+fn Finder.give(edit self, take store: Store, access: Access) {
+  is_ours = @trace.nodes.key_at(store.node).1.role(access.object) == :object
+  is_handed_on = store.copied.form == :handed_on
+  if not is_ours and (is_handed_on or access.action is :call(_)) { return }
 
   // A generator or a task would store None at a time that isn't known.
-  is_followed = link.effect.has(store.attribute)
+  link = copy @trace.links[store.node][store.link]
+  is_followed = access.action is :write(_)
+    and link.effect.has(store.attribute)
     and not @class.setters.has(store.attribute)
     and not access.is_delayed
-  if not is_followed or not @replaced.has(original) { return @need(edit store.copied, :off) }
+    and store.copied.form != :inside
+  original = copy @attribute(store.copied)
+  if not is_followed or not (is_handed_on or @replaced.has(original)) {
+    return @need(edit store.copied, :off)
+  }
 
   if store.attribute != original {
     @add(Fact { node: link.to, holder: :attribute(store.attribute), copied: store.copied })
-    @add(Fact { node: link.to, holder: :awaiting_replacement, copied: store.copied })
+    if not is_handed_on {
+      @add(Fact { node: link.to, holder: :awaiting_replacement, copied: store.copied })
+    }
   }
 
   @stores.push(store)
@@ -209,25 +222,35 @@ fn Finder.shown(self, copied: Copy, level: Level) -> Level {
 
 fn Finder.need(edit self, edit copied: Copy, level: Level, is_guard: Bool = false) {
   if copied.floor.meets(level) { return }
-  @needs.add(Need { origin: copied.origin, level, is_guard })
   copied.floor = level
+  attribute = copy @attribute(copied)
+  is_new = @needs.add(Need { origin: copied.origin, level, is_guard })
+  if not is_new or @class.is_provided_elsewhere(attribute) { return }
+
+  var demand = copy @trace.origins[copied.origin].demand
+  demand.needs[attribute] = level
+  demand.follows_store = demand.follows_store and is_guard
+  @trace.demands.push(demand)
 }
 
-fn Finder.add_demands(edit self) {
-  for need in @needs {
-    read = @trace.origins[need.origin].demand
-    if @class.is_provided_elsewhere(read.site.name) { continue }
-    @trace.demands.push(Demand {
-      ..read,
-      needs: Map.of_pairs([(read.site.name, need.level)]),
-      follows_store: read.follows_store and need.is_guard,
-    })
+// What's needed of an attribute that holds a copy is needed of the original, which may hold one
+// too.
+fn Finder.pass_on_needs(edit self) {
+  var next = 0
+  while next < @trace.demands.size {
+    demand = copy @trace.demands[next]
+    next += 1
+    for attribute, level in demand.needs {
+      var copies = copy @held.get((demand.node, :attribute(attribute))) else continue
+      for edit copied in copies { @need(edit copied, level) }
+    }
   }
 }
 
 // Testing a variable tests the attribute, if they're sure to have the same value.
 fn Finder.add_tests(edit self) {
-  for (node, variable), copies in @held {
+  for (node, holder), copies in @held {
+    :variable(variable) = holder else continue
     for index in 0..@trace.links[node].size {
       :passes(tested, level, _) = @operation(node, @trace.links[node][index]) else continue
       attribute = copy @attribute(copies[0])
@@ -251,7 +274,9 @@ fn Finder.add_restores(edit self) {
       change: :at_least(store.copied.floor),
     })
 
-    if @held[(store.node, store.variable)].all(copied => @attribute(copied) == store.attribute) {
+    if @held[(store.node, :variable(store.variable))].all(
+      copied => @attribute(copied) == store.attribute
+    ) {
       changes = @other_levels(store.node, store.variable).map(level => Change.becomes(level))
       @trace.links[store.node][store.link].effect[store.attribute] = changes
     }
@@ -293,6 +318,20 @@ fn Finder.sure_levels(self, attribute: Str) -> List<Level> {
   }
 
   changes.map(made => guaranteed(made, start))
+}
+
+fn Finder.add_results(edit self) {
+  for (node, holder), copies in @held {
+    if holder != :variable(graph.result_variable) or @graph_node(node) != Outcome.passed.node() {
+      continue
+    }
+
+    for copied in copies {
+      if copied.form != :inside and not copied.floor.meets(:off) {
+        @trace.handed_back.push_unique(copy @attribute(copied))
+      }
+    }
+  }
 }
 
 // The levels that a variable may have where it doesn't hold a copy.

@@ -80,6 +80,15 @@ pub data Test {
 // What a method of a list, a set or a dictionary does to it.
 pub type Resize = grow | shrink | clear
 
+// What code does with a value.
+pub type Usage =
+  | need(Level)  // It has to be this good, and so does any attribute that's among its items.
+  | whole        // It can't be None, but its items may be.
+  | hand_on      // It's an argument, a result or an item. Only an optional setting may be None.
+
+// The value is only stored, tested or shown.
+pub const unused = Usage.need(:null)
+
 // A read that only needs the attribute to exist, and leaves a copy of it in `result`.
 pub data Keep { result: Variable, range: Range, follows_store: Bool }
 
@@ -118,7 +127,7 @@ pub type Operation =
   // The variable is at least this good. If it was tested, `otherwise` is as in a Test.
   | passes(Variable, Level, otherwise: Node?)
   | falls_short(Variable, Level)
-  | use(Variable, Level)  // If it holds a copy of an attribute, that has to be this good.
+  | use(Variable, Usage)  // This only matters if it holds a copy of an attribute.
   | let_go(Variable)  // If it holds a copy, that's now just a value that may be None.
   | create(Variable, ClassId, Place)  // A call of the constructor follows.
   | access(Access)

@@ -3,7 +3,7 @@ part lower_statements, lower_expressions, lower_calls, lower_names, lower_inline
 
 import ./contracts { Request }
 import ./graph { Access, Arguments, Edge, Graph, Node, Operation, Outcome, Place, Value, Variable }
-import ./graph { exactly, usable, usable_or }
+import ./graph { Usage, exactly, unused, usable, usable_or }
 import ./levels { Level }
 import ./program { ClassId, FunctionId, Program }
 import ./syntax { Expression, Member, Position, Statement }
@@ -26,7 +26,8 @@ type Frame {
 
 type Builder {
   program: read Program,
-  class: ClassId? = none,  // The class of `self`, in a method's graph
+  class: ClassId? = none,       // The class of `self`, in a method's graph
+  settings: Set<Text> = Set(),  // That class's optional settings
   graph: Graph = Graph { edges: List.filled(4, List<Edge>()) },
   targeted: Set<Node> = Set(),  // The nodes that some edge leads to
   at: Node = graph.entry,       // Where the code that's being read starts
@@ -44,19 +45,41 @@ type Builder {
   copies: Map<Use, Copy> = Map(),      // The latest copy of each function in the outermost call
 }
 
-pub fn method_graph(program: Program, request: Request) -> Graph {
-  function = program.function(request.function)
-  var builder = Builder { program, class: request.class }
-  target =
-    builder.bound(request.function, :own_object) else panic("any method can be called on an object")
-  builder.open_frame(target, graph.result_variable, request.test)
+pub fn method_graph(program: Program, request: Request, settings: Set<Text>) -> Graph {
+  var builder = Builder { program, class: request.class, settings }
+  builder.run_method(request)
+  builder.graph
+}
 
-  for index, parameter in function.passed_parameters() {
-    builder.step(:assign(builder.variable(parameter.name), :known(request.arguments[index])))
+// Also returns the variables for the parameters whose default is None, in this constructor and in
+// those of the bases that it calls.
+pub fn constructor_graph(program: Program, class: ClassId) -> (Graph, List<Variable>)? {
+  function = try program.class(class).methods.get("__init__")
+  arguments = program.function(function).passed_parameters().map(_ => exactly(:filled))
+  var builder = Builder { program, class }, optional = List<Variable>()
+  builder.run_method(Request { class, function, arguments })
+  for frame in builder.frames {
+    called = program.function(frame.target.function)
+    for parameter in called.passed_parameters() {
+      if called.name == "__init__" and parameter.default == :null {
+        optional.push(frame.variables[parameter.name])
+      }
+    }
   }
 
-  builder.run_body(function, request.is_awaited)
-  builder.graph
+  (builder.graph, optional)
+}
+
+fn Builder.run_method(edit self, request: Request) {
+  function = @program.function(request.function)
+  target = @bound(request.function, :own_object) else panic("any method can be called on an object")
+  @open_frame(target, graph.result_variable, request.test)
+
+  for index, parameter in function.passed_parameters() {
+    @step(:assign(@variable(parameter.name), :known(request.arguments[index])))
+  }
+
+  @run_body(function, request.is_awaited)
 }
 
 pub fn script_graph(program: Program, file: Size) -> Graph {

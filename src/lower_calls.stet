@@ -20,7 +20,8 @@ fn Builder.invoke(edit self, call: syntax.Call, question: Question? = none) -> V
   }
 
   if call.callee is :member(member) and @getter(member) is none and not @is_module(member.object) {
-    object = @variable_for(@evaluate(member.object))
+    usage: Usage = if resize_by(member.attribute) == :grow { :whole } else { :need(:off) }
+    object = @variable_for(@evaluate(member.object, usage))
     return @call_method(object, member.attribute, call, question)
   }
 
@@ -119,7 +120,7 @@ fn Builder.resize(edit self, container: Expression, resize: graph.Resize) {
 fn Builder.arguments_of(edit self, call: syntax.Call) -> Arguments {
   var arguments = Arguments { has_spread: call.has_spread }
   for argument in call.arguments {
-    value = @evaluate(argument.value)
+    value = @evaluate(argument.value, :hand_on)
     if argument.keyword is some(name) {
       arguments.keywords.push((name, value))
     } else {

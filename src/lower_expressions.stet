@@ -11,8 +11,7 @@ fn Fork.reversed(self) -> Fork {
   Fork { yes: @no, no: @yes, last_yes: @last_no, last_no: @last_yes }
 }
 
-// `need` is the level that the value's user requires of it.
-fn Builder.evaluate(edit self, expression: Expression, need: Level = :off) -> Value {
+fn Builder.evaluate(edit self, expression: Expression, usage: Usage = :need(:off)) -> Value {
   if @callee(expression) is some(:code(targets)) {
     for target in targets { @hand_over(target) }
     return usable
@@ -20,36 +19,37 @@ fn Builder.evaluate(edit self, expression: Expression, need: Level = :off) -> Va
 
   match expression {
     :literal(level) => :known(exactly(level))
-    :variable(name) => @used(:held(@variable(name)), need)
-    :member(member) => @read(member, need)
-    :invoke(call) => @invoke(call)
+    :variable(name) => @used(:held(@variable(name)), usage)
+    :member(member) => @read(member, usage)
+    :invoke(call) => @used(@invoke(call), usage)
     :computed(operation) => @compute(operation)
     :items(items, position) => {
       list = @variable_for(usable)
       for item in items { @collect(list, item, position) }
-      :held(list)
+      @used(:held(list), usage)
     }
+    :entries(parts, position) => @used(@entries(parts, position), usage)
+    :whole(inner) => @evaluate(inner, :whole)
     :negation(_) | :reaches(_, _) => @truth_of(expression)
-    :all_of(parts) => @first_that_is(false, parts, need)
-    :any_of(parts) => @first_that_is(true, parts, need)
-    :choice(condition, first, second) => @pick(condition, first, second, need)
+    :all_of(parts) => @first_that_is(false, parts, usage)
+    :any_of(parts) => @first_that_is(true, parts, usage)
+    :choice(condition, first, second) => @pick(condition, first, second, usage)
     :block(statements, value) => {
       @run_block(statements)
-      @evaluate(value, need)
+      @evaluate(value, usage)
     }
     :closure(_) => panic("a lambda is always a callee")
   }
 }
 
-// Only a method's own variables can hold copies of its object's attributes.
-fn Builder.used(edit self, value: Value, need: Level) -> Value {
-  if value is :held(variable)
-      and variable != graph.self_variable
-      and need != :null
-      and not @is_in_script {
-    @step(:use(variable, need))
-  }
+// Copies of attributes are only followed in methods.
+fn Builder.possible_copy(self, value: Value) -> Variable? {
+  :held(variable) = value else return none
+  if @is_in_script or variable == graph.self_variable { none } else { variable }
+}
 
+fn Builder.used(edit self, value: Value, usage: Usage) -> Value {
+  if usage != unused and @possible_copy(value) is some(variable) { @step(:use(variable, usage)) }
   value
 }
 
@@ -61,7 +61,7 @@ fn Builder.hand_over(edit self, target: Target) {
     return
   }
 
-  for variable in @captured_by(target) { _ = @used(:held(variable), :off) }
+  for variable in @captured_by(target) { _ = @used(:held(variable), :need(:off)) }
   if target.receiver == :own_object
       or (target.parent is not none and function.mentions.has("self")) {
     gap = graph.Gap {
@@ -73,12 +73,12 @@ fn Builder.hand_over(edit self, target: Target) {
   }
 }
 
+const used_in_other_way = "the object is used in a way that isn't followed"
+
 fn Builder.compute(edit self, operation: syntax.Computed) -> Value {
   for operand in operation.parts {
-    value = @evaluate(operand, operation.need)
-    if operation.need != :null {
-      @escape(value, operation.position, "the object is used in a way that isn't followed")
-    }
+    value = @evaluate(operand, :need(operation.need))
+    if operation.need != :null { @escape(value, operation.position, used_in_other_way) }
   }
 
   @may_raise()
@@ -86,7 +86,22 @@ fn Builder.compute(edit self, operation: syntax.Computed) -> Value {
 }
 
 fn Builder.collect(edit self, list: Variable, item: Expression, position: Position) {
-  if @evaluate(item) is :held(variable) { @step(:collect(list, variable, @place(position))) }
+  if @evaluate(item, :hand_on) is :held(variable) {
+    @step(:collect(list, variable, @place(position)))
+  }
+}
+
+// A copy of an attribute is followed into a dictionary, but an object isn't.
+fn Builder.entries(edit self, parts: [Expression], position: Position) -> Value {
+  dictionary = @variable_for(usable)
+  for written in parts {
+    value = @evaluate(written, :hand_on)
+    @escape(value, position, used_in_other_way)
+    if @possible_copy(value) is some(item) { @step(:collect(dictionary, item, @place(position))) }
+  }
+
+  @may_raise()
+  :held(dictionary)
 }
 
 fn Builder.truth_of(edit self, condition: Expression) -> Value {
@@ -96,14 +111,14 @@ fn Builder.truth_of(edit self, condition: Expression) -> Value {
 
 // `a or b` gives the first part that's true, `a and b` the first that's false, and both give the
 // last part otherwise.
-fn Builder.first_that_is(edit self, truth: Bool, parts: [Expression], need: Level) -> Value {
+fn Builder.first_that_is(edit self, truth: Bool, parts: [Expression], usage: Usage) -> Value {
   (picked, end) = (@new_variable(), @new_node())
   for operand in parts[..parts.size - 1] {
     next = @new_node()
     decided = @new_node()
     fork = if truth { fork_to(decided, next) } else { fork_to(next, decided) }
     if operand is :variable(_) | :invoke(_) | :block(_, _) {
-      tested = @variable_for(@evaluate(operand, :null))
+      tested = @variable_for(@evaluate(operand, unused))
       @test_variable(tested, fork, :filled)
       @at = decided
       @step(:assign(picked, :held(tested)))
@@ -119,7 +134,7 @@ fn Builder.first_that_is(edit self, truth: Bool, parts: [Expression], need: Leve
     @at = next
   }
 
-  @link(end, :assign(picked, @evaluate(parts[parts.size - 1], need)))
+  @link(end, :assign(picked, @evaluate(parts[parts.size - 1], usage)))
   @at = end
   :held(picked)
 }
@@ -129,13 +144,13 @@ fn Builder.pick(
   condition: Expression,
   first: Expression,
   second: Expression,
-  need: Level,
+  usage: Usage,
 ) -> Value {
   (picked, end) = (@new_variable(), @new_node())
   otherwise = @enter_if(condition)
-  @link(end, :assign(picked, @evaluate(first, need)))
+  @link(end, :assign(picked, @evaluate(first, usage)))
   @at = otherwise
-  @link(end, :assign(picked, @evaluate(second, need)))
+  @link(end, :assign(picked, @evaluate(second, usage)))
   @at = end
   :held(picked)
 }
@@ -184,7 +199,7 @@ fn Builder.branch(edit self, condition: Expression, fork: Fork, level: Level = :
       @run_block(statements)
       @branch(value, fork, level)
     }
-    else => @test_variable(@variable_for(@evaluate(condition, :null)), fork, level)
+    else => @test_variable(@variable_for(@evaluate(condition, unused)), fork, level)
   }
 }
 
@@ -206,13 +221,19 @@ fn Builder.test_member(edit self, member: Member, fork: Fork, level: Level) {
   @access(object, member.attribute, member.position, :test(test), fork)
 }
 
-fn Builder.read(edit self, member: Member, need: Level) -> Value {
+fn Builder.read(edit self, member: Member, usage: Usage) -> Value {
   if @getter(member) is some(getter) {
     value = @inline(getter, Arguments {}, member.position, none)
-    return @used(value, need)
+    return @used(value, usage)
   }
 
   range = @usable_range(member)
+  need: Level = match usage {
+    :need(level) => level
+    :hand_on if @settings.has(member.attribute) => :null
+    :hand_on | :whole => :off
+  }
+
   if need != :null or @is_in_script {
     @touch(member, :read(need))
     return :known(range)
@@ -221,7 +242,7 @@ fn Builder.read(edit self, member: Member, need: Level) -> Value {
   follows_store = @frames[@frame].stored.has(member.attribute)
   keep = graph.Keep { result: @new_variable(), range, follows_store }
   @touch(member, :keep(keep))
-  :held(keep.result)
+  @used(:held(keep.result), usage)
 }
 
 // The levels that an attribute may have if it isn't None. A flag may be False.

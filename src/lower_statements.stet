@@ -6,13 +6,14 @@ fn Builder.run_block(edit self, statements: [Statement]) {
 
 fn Builder.run(edit self, statement: Statement) {
   match statement {
+    :run(:invoke(call)) => _ = @invoke(call)
     :run(expression) => _ = @evaluate(expression)
     :bind(name, expression) => {
       // What's done with a global isn't known, so that counts as using the value.
-      value = @evaluate(expression, if @local(name) is none { :off } else { :null })
+      value = @evaluate(expression, if @local(name) is none { :need(:off) } else { unused })
       @step(:assign(@variable(name), value))
     }
-    :store(member, expression) => @store(member, @evaluate(expression, :null))
+    :store(member, expression) => @store(member, @evaluate(expression, unused))
     :delete(member) => @touch(member, :delete)
     :collect(list, item, position) => @collect(@variable(list), item, position)
     :choose(arms, otherwise) => @choose(arms, otherwise)
@@ -39,7 +40,7 @@ fn Builder.give(edit self, expression: Expression) {
 
   // A property that another method reads is like an attribute, so that method says what's needed.
   is_getter = @frame > 0 and @program.function(@frames[@frame].target.function).kind == :property
-  value = @evaluate(expression, if is_getter { :null } else { :off })
+  value = @evaluate(expression, if is_getter { unused } else { :hand_on })
   @step(:assign(@frames[@frame].result, value))
   @go_to(@target(:passed))
 }

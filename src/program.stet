@@ -18,6 +18,7 @@ pub data Class {
   setters: Map<Text, FunctionId> = Map(),
   defaults: Map<Text, Level> = Map(),
   stores: Map<Text, Level> = Map(),
+  reassigned: Set<Text> = Set(),
 }
 
 pub type Program { pub readonly files: List<File>, pub readonly classes: Map<ClassId, Class> }
@@ -204,6 +205,7 @@ fn Class.inherit(edit self, file: Size, written: syntax.Class) {
 
   for name, index in written.setters { @setters[name] = FunctionId { file, index } }
   for name, level in written.stores { @stores[name] = worse(level, @stores.get(name) else :filled) }
+  @reassigned.extend(written.reassigned)
 }
 
 // The bases that weren't given, apart from those of exceptions and plain data.

@@ -297,7 +297,9 @@ test "a dataclass starts with its fields" {
     """
 
   expect report_on("{classes}\nf = Feed('a', 'Ku'); f.tune(); f.send()") == ""
-  expect report_on("{classes}\nFeed('a').tune()").contains("premature; band isn't set; no sequence")
+  expect report_on("{classes}\nFeed('a').tune()") == ""
+  expect report_on("{classes.replace("self.band", "self.band.name")}\nFeed('a').tune()")
+    .contains("premature; band isn't set; no sequence")
   expect report_on("{classes}\nFeed('a', band=b).send()")
     .ends_with("gain isn't set; call first: tune()")
 }

@@ -18,6 +18,8 @@ FALLBACK_POSITIONS = {
     "get": 1, "pop": 1, "setdefault": 1, "next": 1, "anext": 1, "getenv": 1, "findtext": 1, "getattr": 2,
 }
 NOT_LOOKUPS = {"dump", "dumps", "add_argument", "add_option"}  # Their `default=` means something else.
+# Unlike a library, these are known to compute with their arguments.
+COMPUTING_CALLS = {"abs", "float", "int", "len", "list", "max", "min", "range", "sorted", "sum", "tuple"}
 PAUSES_OR_SCOPES = (ast.Yield, ast.YieldFrom, ast.Await, ast.Lambda, ast.FunctionDef, ast.Global, ast.Nonlocal)
 RELATIONS = {
     ast.Eq: operator.eq, ast.NotEq: operator.ne, ast.Lt: operator.lt, ast.LtE: operator.le,
@@ -224,9 +226,32 @@ class Scope:
 
     def __init__(self):
         self.bound, self.outside, self.inner, self.renamed, self.is_generator = {}, set(), {}, {}, False
+        self.values, self.stores = {}, []  # What each variable is given, and each attribute with what it's given
 
     def locals(self):
         return [name for name in self.bound if name not in self.outside]
+
+    def only_passes_on(self, value, attribute, parameters):
+        """Whether a value can only be an argument whose default is None, or else what the attribute had."""
+        optional = {parameter.name for parameter in parameters if parameter.default == Level.null}
+        required = {parameter.name for parameter in parameters} - optional
+        pending, seen = [value], set()
+        while pending:
+            match pending.pop():
+                case Expression.variable(name) if name in seen:
+                    pass
+                case Expression.variable(name) if name in optional or name in self.values and name not in required:
+                    seen.add(name)
+                    pending += self.values.get(name, [])
+                case Expression.choice(_, first, second):
+                    pending += [first, second]
+                case Expression.any_of(parts):
+                    pending += parts
+                case Expression.member(Member(Expression.variable("self"), name)) if name == attribute:
+                    pass
+                case _:
+                    return False
+        return True
 
 
 class Reader:
@@ -241,8 +266,8 @@ class Reader:
     def class_definition(self, node):
         bases = [ast.unparse(base.value if isinstance(base, ast.Subscript) else base) for base in node.bases]
         is_dataclass = any(last_name(decorator) == "dataclass" for decorator in node.decorator_list)
-        made, outer = Class(node.name, node.lineno, bases, {}, {}, [] if is_dataclass else None, {}, {}), self.owner
-        self.owner = len(self.classes)
+        made = Class(node.name, node.lineno, bases, {}, {}, [] if is_dataclass else None, {}, {}, [])
+        outer, self.owner = self.owner, len(self.classes)
         self.classes.append(made)
         self.class_body(made, node.body)
         self.owner = outer
@@ -307,6 +332,13 @@ class Reader:
         decorators = getattr(node, "decorator_list", [])
         if any(last_name(decorator) == "abstractmethod" for decorator in decorators):
             statements.append(Statement.give(computed(node)))  # An empty body doesn't mean None.
+        if self.owner is not None and name != "__init__":
+            receiver = parameters[0].name if kind in (Kind.method, Kind.property) and parameters else "self"
+            self.classes[self.owner].reassigned.extend(
+                member.attribute for member, value in scope.stores
+                if member.object == Expression.variable(receiver)
+                and not scope.only_passes_on(value, member.attribute, parameters)
+            )
         self.scope = outer
         self.functions[index] = Function(
             name, node.lineno, kind, self.owner, parameters, scope.locals(), scope.inner, statements,
@@ -427,18 +459,23 @@ class Reader:
         if literal_level(node):
             return [], self.expression(node)
         name = self.temporary()
-        return [Statement.bind(name, self.expression(node))], Expression.variable(name)
+        return [self.bind(name, self.expression(node))], Expression.variable(name)
+
+    def bind(self, name, value):
+        self.scope.values.setdefault(name, []).append(value)
+        return Statement.bind(name, value)
 
     def assign(self, target, value):
         match target:
             case ast.Name(name):
-                return [Statement.bind(self.local(name), value)]
+                return [self.bind(self.local(name), value)]
             case ast.Attribute(_, attribute):
                 self.note_store(self.mangled(attribute), lowest_value(value))
-                return [Statement.store(self.member(target), value)]
+                self.scope.stores.append((member := self.member(target), value))
+                return [Statement.store(member, value)]
             case ast.Subscript(container, key):
                 receiver, index = self.each([container, key])
-                return [Statement.run(method_call(target, receiver, "__setitem__", [index, value]))]
+                return [Statement.run(method_call(target, receiver, "__setitem__", [Expression.whole(index), value]))]
         unpacked = [statement for part in operands(target) for statement in self.assign(part, computed(part))]
         return [Statement.run(computed(target, [value])), *unpacked]
 
@@ -450,7 +487,7 @@ class Reader:
                 return [Statement.delete(self.member(target))]
             case ast.Subscript(container, key):
                 receiver, index = self.each([container, key])
-                return [Statement.run(method_call(target, receiver, "__delitem__", [index]))]
+                return [Statement.run(method_call(target, receiver, "__delitem__", [Expression.whole(index)]))]
         return [statement for part in operands(target) for statement in self.delete(part)]
 
     def if_chain(self, node):
@@ -530,6 +567,11 @@ class Reader:
                 return computed(node, [self.expression(items)], need=Level.filled)
             case ast.List(items) | ast.Tuple(items) | ast.Set(items):
                 return Expression.items(self.each(items), position(node))
+            case ast.Dict(keys, values):
+                parts = [part if key else Expression.whole(part) for key, part in zip(keys, self.each(values))]
+                return Expression.entries(self.each(keys) + parts, position(node))
+            case ast.Starred(value):
+                return computed(node, [Expression.whole(self.expression(value))])
             case ast.NamedExpr(target, value):
                 return Expression.block(self.assignment([target], value), self.expression(target))
             case ast.Lambda(_, body):
@@ -622,7 +664,7 @@ class Reader:
                 value = self.sort_key(keyword.value)
             else:
                 value = self.argument(node, keyword.value, is_awaited)
-            arguments.append(Argument(keyword.arg or "*", value))
+            arguments.append(Argument(keyword.arg, value) if keyword.arg else Argument("*", Expression.whole(value)))
         callee = self.expression(node.func)
         return Expression.invoke(Call(callee, arguments, has_spread, is_awaited, position(node.func), fallback_of(node)))
 
@@ -632,6 +674,8 @@ class Reader:
         name = last_name(call)
         if isinstance(node, ast.Call) and (name in ("run", "run_until_complete") or is_awaited and name == "wait_for"):
             return self.call(node, is_awaited=True)
+        if dotted(call.func) in COMPUTING_CALLS and node in call.args:
+            return Expression.whole(self.expression(node))
         return self.expression(node)
 
     def sort_key(self, node):

@@ -10,7 +10,10 @@ pub type Expression =
   | member(Member)
   | invoke(Call)
   | computed(Computed)
-  | items(List<Expression>, Position)  // A list, a tuple or a set
+  | items(List<Expression>, Position)    // A list, a tuple or a set
+  | entries(List<Expression>, Position)  // A dictionary's keys and values
+  // It can't be None, even as an argument, but its items may be, as in `**options`.
+  | whole(Expression)
   | negation(Expression)
   | reaches(Expression, Level)  // Whether the value is at least this good, as in `is not None`
   | all_of(List<Expression>)  // a and b
@@ -110,6 +113,9 @@ pub data Class {
   defaults: Map<Text, Level>,  // What the body of the class assigns
   // Each attribute that a method assigns, with the worst value apart from None that it's given
   stores: Map<Text, Level>,
+  // Those that a method apart from the constructor assigns, unless from an argument whose default
+  // is None
+  reassigned: List<Text>,
 }
 
 // `origin` is a dotted name. For a star import, `alias` is "*" and `origin` is the module.

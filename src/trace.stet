@@ -3,13 +3,12 @@
 // A node of the trace is a node of the graph together with the variables that hold the object
 // there. So on each edge it's known for certain whether `dish.reset()` is about this object.
 import ./contracts { Catalog, Effect, Fault, Request }
-import ./copies
 import ./flow { Arc }
 import ./graph { Access, Edge, Gap, Graph, Node, Place, Range, Value, Variable }
 import ./holders { Holders, Role }
-import ./levels { Change, Level, unchanged }
+import ./levels { Change, Level, better, unchanged }
 import ./program { ClassId, Program }
-import ./suggest { Levels }
+import ./suggest { Levels, level_of }
 import ./values { Values }
 
 // A graph, with what's known of it whichever object is followed.
@@ -54,6 +53,7 @@ pub data Trace {
   demands: List<Demand> = [],
   origins: List<Origin> = [],
   restores: List<Restore> = [],
+  handed_back: List<Text> = [],  // The optional settings that a method may return untested
   gaps: Set<Gap> = Set(),
   accessed_at: Set<Node> = Set(),  // The graph's nodes where the object is the one that's accessed
 }
@@ -114,7 +114,7 @@ pub fn of_method(program: Program, class: ClassId, survey: Survey, edit catalog:
   var follower = Follower { program, class, survey, is_in_script: false }
   _ = follower.node_for(graph.entry, Holders(graph.self_variable))
   follower.follow(edit catalog)
-  copies.add_to(follower.trace, survey, program.class(class))
+  follower.trace
 }
 
 // Follows a new object, from the node where a variable is first given it.
@@ -368,7 +368,16 @@ fn Follower.call(edit self, edge: Edge, access: Access, request: Request, edit c
 
   @trace.gaps.extend(contract.gaps)
   if access.outcome == :passed {
-    @trace.demands.push(@demand(access, contract.needs, contract.faults))
+    var needs = copy contract.needs
+
+    // A method that calls another through some other name for `self` may use what that returns.
+    if not @is_in_script {
+      for setting in contract.handed_back {
+        needs[setting] = better(:off, level_of(needs, setting))
+      }
+    }
+
+    @trace.demands.push(@demand(access, needs, contract.faults))
   }
 
   for ending in contract.endings {
