@@ -333,3 +333,33 @@ test "a helper in the classes' file is checked, and so is what it's given" {
   sources = program_of([("dish.py", helper), ("s", "from dish import *\nrun_pass({argument})")])
   expect write(sources, check.scripts(sources, first: 1))[0].starts_with("dish.py:13: {expected}")
 }
+
+const givers = """
+  def __init__(self, spare=None): self.spare = spare; self.link = 1; self.table = None
+  def use(self, table): self.table = table
+  def find(self, band): return next(iter(TABLES), None)
+  def get_spare(self): return self.spare
+  @property
+  def backup(self): return self.spare
+  def swap_spare(self, spare=None): self.spare = spare; return self.spare
+  def scan(self): yield 1
+  """
+
+test "what a script takes from an object may be None" {
+  value = each("d.find(band)", "d.get_spare()", "d.backup", "d.spare", "Dish(x).swap_spare()")
+  step = each("e.use({value})", "e.table = {value}", "t = {value}; d.table = t; e.use(d.table)")
+  expect report_on("d = Dish(); e = Dish()\n{step}\ne.track()", givers)
+    .starts_with("s:3: Dish.track is premature; table is set on only some paths")
+}
+
+test "what a script takes from an object is usable if it's sure to be, or is tested" {
+  step = each(
+    "e.use(d.get_spare())",
+    "e.use(d.backup)",
+    "e.table = d.spare",
+    "e.use(d.scan())",
+    "t = d.find(band); assert t; e.use(t)",
+  )
+
+  expect report_on("d = Dish(x); e = Dish()\n{step}\ne.track()", givers) == ""
+}
