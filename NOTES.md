@@ -71,7 +71,8 @@
 **Scripts**
 - Each script starts afresh, and only the objects that it makes are followed. An antenna that's kept
   in another object's attribute isn't, so the calls between two classes aren't checked.
-- Calls and properties are checked. A script's own reading of a plain attribute isn't.
+- Calls and properties are checked. A script's own reading of a plain attribute or a result isn't. But
+  if one of those may be `None`, giving it to an object doesn't set anything.
 - A premature call is assumed to go ahead, so what it would supply isn't also reported as missing.
 - A call on an unknown object is listed as not checked if some class has a method of that name that
   needs or clears anything, even if the object is really a file or a socket.

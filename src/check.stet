@@ -8,6 +8,7 @@ import ./program { ClassId, Program }
 import ./suggest { Levels, level_of }
 import ./trace { Site, Survey, Trace }
 import ./unknown_objects
+import ./values { Values }
 
 // Why an attribute can't be relied on at a call.
 pub data Lack { is_ever_set: Bool, cleared_by: Site? }
@@ -50,20 +51,19 @@ pub fn scripts(program: Program, first: Size) -> Findings {
   var catalog = Catalog.new(), calls = Map<(Site, ClassId), Call>(), gaps = Set<Gap>()
   watched = unknown_objects.watched_names(program, edit catalog)
   for file in first..program.files.size {
-    survey = Survey(lower.script_graph(program, file))
-    var accessed_at = Set<Node>()
-    for edge in survey.paths.reachable_nodes().keys().flat_map(node => survey.paths.edges[node]) {
-      :create(variable, class, _) = edge.operation else continue
-      followed = trace.of_object(program, class, survey, (edge.to, variable), edit catalog)
-      gaps.add_all(followed.gaps)
-      accessed_at.add_all(followed.accessed_at)
-      for call in calls_in(followed, class, program.class(class).defaults) {
-        key = (call.site, class)
-        if edit calls.get(key) is some(earlier) { earlier.merge(call) } else { calls[key] = call }
-      }
+    var survey = Survey(lower.script_graph(program, file)), may_give_none = Set<Node>()
+    var found = follow_objects(program, survey, edit catalog)
+
+    // What one object gives may be stored in another, which may then give None in its turn.
+    while not may_give_none.has_all(found.may_give_none) {
+      may_give_none.add_all(found.may_give_none)
+      survey.values = Values(survey.paths, may_give_none)
+      found = follow_objects(program, survey, edit catalog)
     }
 
-    gaps.extend(unknown_objects.gaps(survey, accessed_at, watched))
+    for _, call in found.calls { add_call(edit calls, call) }
+    gaps.add_all(found.gaps)
+    gaps.extend(unknown_objects.gaps(survey, found.accessed_at, watched))
   }
 
   Findings {
@@ -71,6 +71,50 @@ pub fn scripts(program: Program, first: Size) -> Findings {
       .sorted_by(call => (call.site.place.file, call.site.place.line, call.site.place.column)),
     gaps: gaps.keys().sorted_by(gap => (gap.place.file, gap.place.line, gap.place.column)),
   }
+}
+
+// What's found by following each object that one script makes.
+type Objects {
+  calls: Map<(Site, ClassId), Call> = Map(),
+  gaps: Set<Gap> = Set(),
+  accessed_at: Set<Node> = Set(),
+  may_give_none: Set<Node> = Set(),
+}
+
+fn follow_objects(program: Program, survey: Survey, edit catalog: Catalog) -> Objects {
+  var found = Objects {}
+  for edge in survey.paths.reachable_nodes().keys().flat_map(node => survey.paths.edges[node]) {
+    :create(variable, class, _) = edge.operation else continue
+    followed = trace.of_object(program, class, survey, (edge.to, variable), edit catalog)
+    defaults = program.class(class).defaults
+    found.gaps.add_all(followed.gaps)
+    found.accessed_at.add_all(followed.accessed_at)
+    found.may_give_none.extend(nodes_that_may_give_none(followed, defaults))
+    for call in calls_in(followed, class, defaults) { add_call(edit found.calls, call) }
+  }
+
+  found
+}
+
+fn add_call(edit calls: Map<(Site, ClassId), Call>, take call: Call) {
+  key = (call.site, call.class)
+  if edit calls.get(key) is some(earlier) { earlier.merge(call) } else { calls[key] = call }
+}
+
+fn nodes_that_may_give_none(followed: Trace, defaults: Levels) -> List<Node> {
+  var nodes = followed.answers.filter(answer => answer.may_be_none).map(answer => answer.node)
+  for attribute in Set.of(followed.answers.flat_map(answer => answer.attributes)) {
+    changes = flow.changes_at(followed.arcs(attribute))
+    start = level_of(defaults, attribute)
+    for answer in followed.answers {
+      if answer.attributes.has(attribute)
+          and changes[answer.node].any(change => change.apply(start) == :null) {
+        nodes.push(answer.node)
+      }
+    }
+  }
+
+  nodes.map(node => followed.nodes.key_at(node).0)
 }
 
 fn calls_in(followed: Trace, class: ClassId, defaults: Levels) -> List<Call> {

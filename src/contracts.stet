@@ -28,7 +28,8 @@ pub data Contract {
   faults: List<Fault> = [],
   endings: List<Ending> = [],
   gaps: List<Gap> = [],
-  handed_back: List<Text> = [],  // The optional settings that it may return untested
+  handed_back: List<Text> = [],   // The optional settings that it may return untested
+  may_return_none: Bool = false,  // It may do so even if those were all set.
 }
 
 // A way of calling a method. `class` is the object's, which may have inherited the function.
@@ -55,7 +56,13 @@ pub fn Catalog.contract(edit self, program: Program, request: Request) -> Contra
     copy @settings.get_or_insert_by(request.class, () => settings.of_class(program, request.class))
   survey = Survey(lower.method_graph(program, request, optional))
   followed = trace.of_method(program, request.class, survey, edit self)
-  contract = contract_of(copies.add_to(followed, survey, class, optional), class)
+  var contract = contract_of(copies.add_to(followed, survey, class, optional), class)
+  if not lower.is_lazy(program.function(request.function), request.is_awaited) {
+    results = survey.values.range(Outcome.passed.node(), :held(graph.result_variable))
+    contract.may_return_none =
+      results.levels.has(:null) or contract.handed_back.any(setting => contract.may_clear(setting))
+  }
+
   @contracts[request] = contract
   contract
 }
@@ -111,6 +118,12 @@ fn Contract.add_demand(edit self, demand: Demand, attribute: Str, changes: [Chan
   if levels.is_spoiled(changes, needed) and not is_checking_own_work {
     @faults.push_unique(Fault { attribute, place: demand.site.place })
   }
+}
+
+fn Contract.may_clear(self, attribute: Str) -> Bool {
+  @endings.any(
+    ending => ending.effect.get(attribute) is some(changes) and levels.is_spoiled(changes, :off)
+  )
 }
 
 // What the paths that return do, or none if the method always raises.

@@ -138,7 +138,7 @@ fn Builder.open_frame(edit self, target: Target, result_variable: Variable, test
 }
 
 // Calling a generator, or a coroutine that isn't awaited, needn't run any of its body.
-fn is_lazy(function: syntax.Function, is_awaited: Bool) -> Bool {
+pub fn is_lazy(function: syntax.Function, is_awaited: Bool) -> Bool {
   function.is_generator or (function.is_async and not is_awaited)
 }
 

@@ -230,11 +230,11 @@ fn Builder.read(edit self, member: Member, usage: Usage) -> Value {
   range = @usable_range(member)
   need: Level = match usage {
     :need(level) => level
-    :hand_on if @settings.has(member.attribute) => :null
+    :hand_on if @is_in_script or @settings.has(member.attribute) => :null
     :hand_on | :whole => :off
   }
 
-  if need != :null or @is_in_script {
+  if need != :null {
     @touch(member, :read(need))
     return :known(range)
   }

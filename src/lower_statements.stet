@@ -9,8 +9,9 @@ fn Builder.run(edit self, statement: Statement) {
     :run(:invoke(call)) => _ = @invoke(call)
     :run(expression) => _ = @evaluate(expression)
     :bind(name, expression) => {
-      // What's done with a global isn't known, so that counts as using the value.
-      value = @evaluate(expression, if @local(name) is none { :need(:off) } else { unused })
+      // What becomes of a global that a method assigns isn't known, so that's using the value.
+      is_followed = @is_in_script or @local(name) is not none
+      value = @evaluate(expression, if is_followed { unused } else { :need(:off) })
       @step(:assign(@variable(name), value))
     }
     :store(member, expression) => @store(member, @evaluate(expression, unused))

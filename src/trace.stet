@@ -7,6 +7,7 @@ import ./flow { Arc }
 import ./graph { Access, Edge, Gap, Graph, Node, Place, Range, Value, Variable }
 import ./holders { Holders, Role }
 import ./levels { Change, Level, better, unchanged }
+import ./liveness
 import ./program { ClassId, Program }
 import ./suggest { Levels, level_of }
 import ./values { Values }
@@ -47,12 +48,16 @@ pub data Origin { demand: Demand, next: Size, variable: Variable }
 // between.
 pub data Restore { attribute: Text, from: Size, to: Size, change: Change }
 
+// The object gives a script a value at a node. That may be None itself, or be one of `attributes`.
+pub data Answer { node: Size, may_be_none: Bool = false, attributes: List<Text> }
+
 pub data Trace {
   nodes: Set<(Node, Holders)> = Set(),
   links: List<List<Link>> = [],
   demands: List<Demand> = [],
   origins: List<Origin> = [],
   restores: List<Restore> = [],
+  answers: List<Answer> = [],
   handed_back: List<Text> = [],  // The optional settings that a method may return untested
   gaps: Set<Gap> = Set(),
   accessed_at: Set<Node> = Set(),  // The graph's nodes where the object is the one that's accessed
@@ -278,7 +283,9 @@ fn Follower.access(edit self, edge: Edge, access: Access, edit catalog: Catalog)
     @trace.demands.push(@demand(access, Map.of_pairs([(access.attribute, need)])))
   }
 
-  if access.action is :keep(keep) {
+  if @is_in_script and access.action is :keep(_) {
+    @add_answer(edge, Answer { node: @node, attributes: [access.attribute] })
+  } else if access.action is :keep(keep) {
     demand = Demand { ..@demand(access, Map()), follows_store: keep.follows_store }
     @trace.origins.push(Origin {
       demand,
@@ -290,6 +297,12 @@ fn Follower.access(edit self, edge: Edge, access: Access, edit catalog: Catalog)
   var effect = Map<Text, List<Change>>()
   if not changes.is_empty() { effect[access.attribute] = changes }
   @link(edge, @after_access(access), effect)
+}
+
+// An answer only matters if the script goes on to do something with it.
+fn Follower.add_answer(edit self, edge: Edge, take answer: Answer) {
+  variable = liveness.overwritten_by(edge.operation) else return
+  if @survey.values.is_live(edge.to, variable) { @trace.answers.push(answer) }
 }
 
 fn Follower.range(self, value: Value) -> Range {
@@ -370,8 +383,14 @@ fn Follower.call(edit self, edge: Edge, access: Access, request: Request, edit c
   if access.outcome == :passed {
     var needs = copy contract.needs
 
-    // A method that calls another through some other name for `self` may use what that returns.
-    if not @is_in_script {
+    if @is_in_script {
+      @add_answer(edge, Answer {
+        node: @node,
+        may_be_none: contract.may_return_none,
+        attributes: contract.handed_back,
+      })
+    } else {
+      // A method that calls another through some other name for `self` may use what that returns.
       for setting in contract.handed_back {
         needs[setting] = better(:off, level_of(needs, setting))
       }

@@ -40,7 +40,8 @@ fn range_of(is_possible: [Bool; 5]) -> Range {
   Range { levels: Level.all.filter(level => is_possible[Int(level)]) }
 }
 
-pub fn Values.new(paths: Graph) -> Values {
+// What another object gives counts as usable, unless the access is at one of `may_give_none`.
+pub fn Values.new(paths: Graph, may_give_none: Set<Node> = Set()) -> Values {
   live = Liveness(paths)
   var possible =
     List.filled_by(paths.edges.size, node => List.filled(live.at(node).size, Possible {}))
@@ -50,6 +51,13 @@ pub fn Values.new(paths: Graph) -> Values {
     live.at(graph.entry).map(variable => Fact { node: graph.entry, variable, level: :filled })
   for node in paths.reachable_nodes() {
     for edge in paths.edges[node] { pending.append(facts_made_by(edge)) }
+  }
+
+  for node in may_give_none {
+    for edge in paths.edges[node] {
+      variable = liveness.overwritten_by(edge.operation) else continue
+      pending.push(Fact { node: edge.to, variable, level: :null })
+    }
   }
 
   while pending.pop() is some(fact) {
