@@ -120,6 +120,10 @@ fn Contract.add_demand(edit self, demand: Demand, attribute: Str, changes: [Chan
   }
 }
 
+pub fn Contract.apart_from_result(self) -> Contract {
+  Contract { ..self, handed_back: [], may_return_none: false }
+}
+
 fn Contract.may_clear(self, attribute: Str) -> Bool {
   @endings.any(
     ending => ending.effect.get(attribute) is some(changes) and levels.is_spoiled(changes, :off)

@@ -47,7 +47,9 @@ fn offers(
     )
     contract = catalog.contract(program, Request { class, function: id, arguments })
       else panic("no other contract is being worked out")
-    if found.any(offer => offer.contract == contract) { continue }
+    if found.any(offer => offer.contract.apart_from_result() == contract.apart_from_result()) {
+      continue
+    }
 
     passed = parameters.filter(parameter => passes_all or parameter.default is none)
     written = passed.map(parameter => if parameter.is_keyword_only {

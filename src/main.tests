@@ -13,6 +13,7 @@ fn with_tool(scene: fn()) {
     ("good.py", "from antennas import Dish\nDish('a').connect('b')"),
     ("unsure.py", "from site import dish\ndish.track(1)"),
     ("empty.py", ""),
+    ("echo.py", "class Echo:\n def get(self, default=None): return default"),
     ("broken.py", "x = 1\ndef f(:"),
   ]
 
@@ -25,6 +26,13 @@ test "the guide to the example" with scenarios {
       == CommandResult { stdout: expected_guide.utf8_lossy() }
     expect run_command("guide empty.py")
       == CommandResult { stdout: "There's no class with a public method.\n" }
+  })
+}
+
+test "the guide lists a method once if its optional argument only affects the result"
+    with scenarios {
+  with_tool(() => {
+    expect run_command("guide echo.py").stdout.count("get(") == 1
   })
 }
 
