@@ -92,8 +92,14 @@ fn Finder.spread(edit self) {
 
   var next = 0
   while next < @facts.size {
-    fact = copy @facts.key_at(next)
+    var fact = copy @facts.key_at(next)
     next += 1
+    if @survey.paths.usages.get(@graph_node(fact.node)) is some(usages) {
+      for (variable, usage) in usages {
+        if fact.holder == :variable(variable) { @use(edit fact.copied, usage) }
+      }
+    }
+
     for index in 0..@trace.links[fact.node].size { @carry(fact, index) }
   }
 }
@@ -143,7 +149,6 @@ fn Finder.carry_variable(edit self, fact: Fact, variable: Variable, index: Size)
       @add(Fact { node: to, holder: :variable(other), copied })
     :collect(list, item, _) if item == variable and @settings.has(@attribute(copied)) =>
       @add(Fact { node: to, holder: :variable(list), copied: Copy { ..copied, form: :inside } })
-    :use(used, usage) if used == variable => @use(edit copied, usage)
     :passes(tested, level, otherwise) if tested == variable and copied.form != :inside => {
       if otherwise is some(side) and @survey.is_guard(@graph_node(to), side) {
         @need(edit copied, level, is_guard: true)

@@ -127,8 +127,8 @@ pub type Operation =
   // The variable is at least this good. If it was tested, `otherwise` is as in a Test.
   | passes(Variable, Level, otherwise: Node?)
   | falls_short(Variable, Level)
-  | use(Variable, Usage)  // This only matters if it holds a copy of an attribute.
-  | let_go(Variable)  // If it holds a copy, that's now just a value that may be None.
+  // If it holds a copy of an attribute, that's now just a value that may be None.
+  | let_go(Variable)
   | create(Variable, ClassId, Place)  // A call of the constructor follows.
   | access(Access)
   | collect(list: Variable, item: Variable, Place)
@@ -140,9 +140,12 @@ pub type Operation =
 // `is_error` marks an edge that's taken when an exception is raised.
 pub data Edge { to: Node, operation: Operation, is_error: Bool = false }
 
-// `edges[node]` lists the edges that leave a node. `endless_loops` has the start of each
-// `while True`.
-pub data Graph { edges: List<List<Edge>>, endless_loops: List<Node> = [] }
+pub data Graph {
+  edges: List<List<Edge>>,         // Those that leave each node
+  endless_loops: List<Node> = [],  // The start of each `while True`
+  // What's done at a node with the variables that may hold copies of attributes
+  usages: Map<Node, List<(Variable, Usage)>> = Map(),
+}
 
 // The nodes that some path leads to.
 pub fn Graph.reachable_nodes(self) -> Set<Node> {

@@ -24,6 +24,10 @@ pub fn Liveness.new(paths: Graph) -> Liveness {
     }
   }
 
+  for node, usages in paths.usages {
+    for (variable, _) in usages { readers.get_or_insert(variable, []).push(node) }
+  }
+
   var live = List.filled(paths.edges.size, List<Variable>())
   for variable in readers.keys().sorted() {
     var pending = copy readers[variable]
@@ -50,7 +54,6 @@ pub fn overwritten_by(operation: Operation) -> Variable? {
     :nothing
       | :passes(_, _, _)
       | :falls_short(_, _)
-      | :use(_, _)
       | :let_go(_)
       | :escape(_, _)
       | :collect(_, _, _)
@@ -63,7 +66,7 @@ fn read_by(operation: Operation) -> List<Variable> {
     :assign(_, value) => variables_in([value])
     :access(access) => variables_in(access.values() + [:held(access.object)])
     :passes(variable, _, _) | :falls_short(variable, _) | :escape(variable, _) => [variable]
-    :use(variable, _) | :let_go(variable) => [variable]
+    :let_go(variable) => [variable]
     :collect(list, item, _) => [list, item]
     :draw(_, iterator, _) | :exhaust(iterator) => [iterator]
     :nothing | :create(_, _, _) => []

@@ -49,7 +49,10 @@ fn Builder.possible_copy(self, value: Value) -> Variable? {
 }
 
 fn Builder.used(edit self, value: Value, usage: Usage) -> Value {
-  if usage != unused and @possible_copy(value) is some(variable) { @step(:use(variable, usage)) }
+  if usage != unused and @possible_copy(value) is some(variable) {
+    @graph.usages.get_or_insert(@at, []).push((variable, usage))
+  }
+
   value
 }
 

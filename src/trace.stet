@@ -207,7 +207,7 @@ fn Follower.cross(edit self, edge: Edge, edit catalog: Catalog) {
     :exhaust(iterator) if @holders.role(iterator) == :list => {}
     :falls_short(variable, level)
       if @holders.role(variable) == :object and @always_meets(level) => {}
-    :nothing | :passes(_, _, _) | :falls_short(_, _) | :use(_, _) | :let_go(_) | :exhaust(_) =>
+    :nothing | :passes(_, _, _) | :falls_short(_, _) | :let_go(_) | :exhaust(_) =>
       @link(edge, @holders)
   }
 }
