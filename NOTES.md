@@ -51,7 +51,8 @@
   in a list, a global or another object. So is one that a callback mentions, if it's untested when
   the callback is handed over.
 - A test of a copy counts for its attribute, and the other way around, until either of them changes.
-- Putting a copy back leaves the attribute as it was.
+- Putting a copy back leaves the attribute as it was, except that a container that the method has used
+  may now be empty.
 - Assigning `None` to the original, or deleting it, counts as replacing it.
 - A generator or a task that stores a copy in an attribute needs the original, since it isn't known
   when that happens.

@@ -369,6 +369,11 @@ test "a copy that's put back leaves the attribute as it was" {
   expect summary("self.a = x or self.a") == "needs a null, a missing/filled"
 }
 
+test "a container that's put back may have been emptied" {
+  expect summary("v = self.a\n{each("v.pop()", "self.a.clear()")}\nself.a = v", starts_empty)
+    == "needs a off, a missing/empty"
+}
+
 test "a copy in another attribute may be None, if the original is always replaced" {
   body = each(
     "self.b = self.a\nself.a = 1",

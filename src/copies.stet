@@ -279,13 +279,19 @@ fn Finder.add_restores(edit self) {
       change: :at_least(store.copied.floor),
     })
 
-    if @held[(store.node, :variable(store.variable))].all(
-      copied => @attribute(copied) == store.attribute
-    ) {
+    copies = @held[(store.node, :variable(store.variable))]
+    is_only_copy = copies.all(copied => @attribute(copied) == store.attribute)
+    if is_only_copy and not @may_be_emptied(store.attribute) {
       changes = @other_levels(store.node, store.variable).map(level => Change.becomes(level))
       @trace.links[store.node][store.link].effect[store.attribute] = changes
     }
   }
+}
+
+// A copy of a container is the same container, so a method that uses either may empty both.
+fn Finder.may_be_emptied(self, attribute: Str) -> Bool {
+  @class.may_be_false(attribute)
+    and @trace.demands.any(demand => level_of(demand.needs, attribute).meets(:off))
 }
 
 // A copy that goes to another attribute may be None, unless the original was sure to be set. That
