@@ -1,11 +1,7 @@
 # Notes
 
 ## Open questions
-- SPEC.md doesn't say what "clears" means. Here it's `del`, and assigning `None` or `False`. Emptying
-  a container or assigning 0 also counts, for a method that refuses an empty value.
-- Should a method be able to need an attribute to be *clear*, as in `if self.transmitting: raise`, or
-  to hold one value, as in `if self.mode != "track": raise`? SPEC.md only speaks of supplying what's
-  missing, so neither order is inferred.
+None.
 
 ## Rules that must always hold
 1. An attribute that's set on only some paths is never treated as guaranteed.
@@ -33,6 +29,8 @@
   That can report a call that's safe.
 
 **Values**
+- To clear an attribute is to `del` it, or to assign `None` or `False`. Emptying a container or
+  assigning 0 also counts, for a method that refuses an empty value.
 - A value that can't be worked out, such as another library's result, counts as usable. One that may
   be `None` doesn't: a left-out `=None` argument, `x.get(key)`, or a helper that may return nothing.
   A comparison's result may be `False`.

@@ -35,7 +35,8 @@ helpers that the scripts import.
   go on without, as in `if not self.powered: raise`. Testing an attribute first, or only printing
   it, isn't needing it.
 - It **sets** one that it assigns on every path that returns, and **resets** one that it deletes or
-  gives `None` or `False`.
+  gives `None` or `False`. A lookup may give its fallback, so after `self.cal = next(found, None)`,
+  `cal` is set on only some paths.
 - **Remembering an old value** in a variable, as in `old, self.target = self.target, sat`, only needs
   the attribute to exist. Using the variable untested, or refusing to go on without it, needs the
   attribute as it was when it was copied.
@@ -53,6 +54,10 @@ helpers that the scripts import.
   handed to another object, or that a helper takes in `*args` or `**kwargs`.
 - It follows branches, loops, `try`, `with`, helpers, properties, base classes, factories, other
   names for an object, and loops over lists of objects.
+
+It doesn't infer that a method needs an attribute to be *clear*, as in `if self.transmitting: raise`,
+or to hold one value, as in `if self.mode != "track": raise`. Calls that break such a rule aren't
+reported.
 
 NOTES.md has the finer points, including what it assumes.
 
@@ -73,9 +78,10 @@ whichever path each step takes, given the needs and effects that were found for 
 
 **Only tested**
 - Turning Python into the graph, following an object through it, collecting each method's needs and
-  effects, noticing what can't be followed, and the printed text. test/against_python.py runs
-  generated classes and scripts in real Python, and compares their failures with the reports,
-  suggestions and guides.
+  effects, noticing what can't be followed, and the printed text. That includes all that's said above
+  of lookups, copies and optional settings. test/against_python.py runs generated classes and scripts
+  in real Python, and compares their failures with the reports, suggestions and guides. lookups.py,
+  copies.py, settings.py and results.py beside it do the same for those kinds of code.
 - That a sequence is found when there is one, and that it's short.
 
 ## The code

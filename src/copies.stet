@@ -331,6 +331,7 @@ fn Finder.sure_levels(self, attribute: Str) -> List<Level> {
   changes.map(made => guaranteed(made, start))
 }
 
+// Any copy that's returned without being needed is of an optional setting.
 fn Finder.add_results(edit self) {
   for (node, holder), copies in @held {
     if holder != :variable(graph.result_variable) or @graph_node(node) != Outcome.passed.node() {

@@ -665,8 +665,8 @@ class Reader:
             else:
                 value = self.argument(node, keyword.value, is_awaited)
             arguments.append(Argument(keyword.arg, value) if keyword.arg else Argument("*", Expression.whole(value)))
-        callee = self.expression(node.func)
-        return Expression.invoke(Call(callee, arguments, has_spread, is_awaited, position(node.func), fallback_of(node)))
+        callee, fallback = self.expression(node.func), fallback_of(node)
+        return Expression.invoke(Call(callee, arguments, has_spread, is_awaited, position(node.func), fallback))
 
     def argument(self, call, node, is_awaited):
         if only_shows(call.func):

@@ -110,7 +110,7 @@ type Follower {
   is_in_script: Bool,
   trace: Trace = Trace {},
   node: Size = 0,  // The node of the trace whose edges are being followed
-  edge: Size = 0,
+  edge: Size = 0,  // Which of those edges is being followed
   holders: Holders = Holders(graph.self_variable),
 }
 

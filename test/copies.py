@@ -39,6 +39,12 @@ OTHER_USES = [
     "for item in [old]: item.real",
 ]
 
+BETWEEN_ATTRIBUTES = [
+    "self.{1} = self.{0}",
+    "self.{1} = self.{0}\nself.{0} = 1",
+    "self.{0}, self.{1} = self.{1}, self.{0}",
+]
+
 
 class CopyWriter(Writer):
     library = "def insist(value): value.real\ndef run_now(action): action()"
@@ -59,8 +65,7 @@ class CopyWriter(Writer):
             case 1:
                 return "saved = self.{0}\nself.{0} = 1\nself.{0}.real\nself.{0} = saved".format(*names)
             case 2 if not self.is_simple:
-                forms = ["self.{1} = self.{0}", "self.{1} = self.{0}\nself.{0} = 1", "self.{0}, self.{1} = self.{1}, self.{0}"]
-                return self.random.choice(forms).format(*names)
+                return self.random.choice(BETWEEN_ATTRIBUTES).format(*names)
             case 3 | 4 | 5:
                 between = [] if self.is_simple or self.random.random() < 0.7 else [super().action(number)]
                 use = self.random.choice(USES if self.is_simple else USES + OTHER_USES)

@@ -41,7 +41,8 @@ def config():
 """
 
     def fallback(self):
-        return self.random.choice(["None", "None", "1", "1", "nothing", "(1 if coin() else None)", None]) or self.lookup()
+        plain = self.random.choice(["None", "None", "1", "1", "nothing", "(1 if coin() else None)", None])
+        return plain or self.lookup()
 
     def lookup(self):
         return self.random.choice(LOOKUPS).format(self.fallback())
