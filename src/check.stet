@@ -52,16 +52,16 @@ pub fn scripts(program: Program, first: Size) -> Findings {
   watched = unknown_objects.watched_names(program, edit catalog)
   for file in first..program.files.size {
     var survey = Survey(lower.script_graph(program, file)), may_give_none = Set<Node>()
-    var found = follow_objects(program, survey, edit catalog)
+    var found = follow_objects(program, survey, may_give_none, edit catalog)
 
     // What one object gives may be stored in another, which may then give None in its turn.
     while not may_give_none.has_all(found.may_give_none) {
       may_give_none.add_all(found.may_give_none)
       survey.values = Values(survey.paths, may_give_none)
-      found = follow_objects(program, survey, edit catalog)
+      found = follow_objects(program, survey, may_give_none, edit catalog)
     }
 
-    for _, call in found.calls { add_call(edit calls, call) }
+    for _, call in take found.calls { add_call(edit calls, call) }
     gaps.add_all(found.gaps)
     gaps.extend(unknown_objects.gaps(survey, found.accessed_at, watched))
   }
@@ -81,7 +81,14 @@ type Objects {
   may_give_none: Set<Node> = Set(),
 }
 
-fn follow_objects(program: Program, survey: Survey, edit catalog: Catalog) -> Objects {
+// If this finds any more nodes than are `known` to give None, it has to be run again, so it doesn't
+// go on to work out the calls.
+fn follow_objects(
+  program: Program,
+  survey: Survey,
+  known: Set<Node>,
+  edit catalog: Catalog,
+) -> Objects {
   var found = Objects {}
   for edge in survey.paths.reachable_nodes().keys().flat_map(node => survey.paths.edges[node]) {
     :create(variable, class, _) = edge.operation else continue
@@ -90,6 +97,7 @@ fn follow_objects(program: Program, survey: Survey, edit catalog: Catalog) -> Ob
     found.gaps.add_all(followed.gaps)
     found.accessed_at.add_all(followed.accessed_at)
     found.may_give_none.extend(nodes_that_may_give_none(followed, defaults))
+    if not known.has_all(found.may_give_none) { continue }
     for call in calls_in(followed, class, defaults) { add_call(edit found.calls, call) }
   }
 
