@@ -1,7 +1,8 @@
 #!/usr/bin/env python3
 """Makes up classes and scripts, runs them in Python, and compares that with what $PROGRAM says.
 
-- A call that fails in any run has to be reported.
+- A call that fails in any run has to be reported, whatever else is listed as not checked. It's only let off
+  if that very object has been through a call that's listed as being on an unknown one.
 - Each suggestion, and each order in the guide, has to work when it's run.
 - What the guide says that a method sets mustn't be None afterward.
 - In code that has no loops, handlers or tests of attributes, a script that never fails has to be clean,
@@ -142,12 +143,12 @@ class Machine:
         return True
 
     def call(self, dish, name):
-        """Returns "ok", "flaky" or "premature". The first misuse counts, even if a `finally` hides it."""
+        """Returns "ok", "flaky" or "premature". Any misuse counts, even in a handler or if a `finally` hides it."""
         try:
             getattr(dish, name)()
             return "ok"
         except BaseException as error:
-            while error.__context__:
+            while isinstance(error, Flaky) and error.__context__:
                 error = error.__context__
             return "flaky" if isinstance(error, Flaky) else "premature"
 
@@ -165,26 +166,30 @@ class Machine:
         is_complete = self.each_run(lambda: outcomes.add(self.call(self.names["Dish"](), name)))
         return is_complete and "premature" not in outcomes
 
-    def watch(self, script, last_lines):
+    def watch(self, script, last_lines, unknown_lines):
         """Returns the lines where a run first fails, the states seen at each call, and whether every run was tried.
 
-        A run is only watched until it has made a call on one of `last_lines`.
+        A run is only watched until it has made a call on one of `last_lines`. An object is only watched until
+        it's in a call on one of `unknown_lines`.
         """
         failures, states = set(), {}
 
         def watched(dish, name):
             line = traceback.extract_stack(limit=2)[0].lineno
-            if not self.is_unwatched:
+            if line in unknown_lines:
+                self.lost.add(dish)
+            is_watched = not self.is_unwatched and dish not in self.lost
+            if is_watched:
                 states.setdefault(line, {})[repr(vars(dish))] = copy.copy(dish)
             outcome = self.call(dish, name)
-            if outcome == "premature" and not self.is_unwatched:
+            if outcome == "premature" and is_watched:
                 failures.add(line)
             self.is_unwatched |= outcome == "premature" or line in last_lines
             if outcome != "ok":
                 raise Flaky
 
         def run():
-            self.is_unwatched = False
+            self.is_unwatched, self.lost = False, set()
             try:
                 exec(code, {**self.names, "watched": watched})
             except Flaky:
@@ -196,7 +201,8 @@ class Machine:
 
 def output_of(*arguments):
     result = subprocess.run([os.environ["PROGRAM"], *arguments], capture_output=True, text=True)
-    assert result.returncode in (0, 1, 3) and not result.stderr, result.stderr
+    expected = 1 if " is premature\n" in result.stdout else 3 if ": not checked: " in result.stdout else 0
+    assert result.returncode == expected and not result.stderr, f"exit code {result.returncode}: {result.stderr}"
     return result.stdout
 
 
@@ -210,15 +216,15 @@ def compare(writer, counts):
     report = output_of("check", "-c", "dish.py", "script.py")
     reported = re.findall(r"^script.py:(\d+): Dish.(\w+) is premature\n((?:    .*\n)*)", report, re.M)
     lines = {int(line) for line, _, _ in reported}
-    failures, states, is_complete = machine.watch(script, lines if writer.has_harmless_needs else ())
-    if "not checked" not in report:
-        assert failures <= lines, f"lines {failures} fail"
-        counts["failures found"] += len(failures)
-        for line, name, details in reported:
-            if steps := re.search(r"call first: (.*)", details):
-                for dish in states.get(int(line), {}).values():
-                    machine.check_sequence(dish, re.findall(r"m\d", steps[1]) + [name])
-                    counts["suggestions run"] += 1
+    unknown_lines = set(map(int, re.findall(r"^script.py:(\d+): not checked: it isn't known which", report, re.M)))
+    failures, states, is_complete = machine.watch(script, lines if writer.has_harmless_needs else (), unknown_lines)
+    assert failures <= lines, f"lines {failures - lines} fail"
+    counts["failures found"] += len(failures)
+    for line, name, details in reported:
+        if steps := re.search(r"call first: (.*)", details):
+            for dish in states.get(int(line), {}).values():
+                machine.check_sequence(dish, re.findall(r"m\d", steps[1]) + [name])
+                counts["suggestions run"] += 1
     if writer.is_simple and is_complete and not failures:
         assert not reported, "no run fails"
         counts["clean scripts"] += 1
