@@ -114,8 +114,10 @@ fn Builder.global(self, name: Str) -> Callee? {
 
 // A method or a property that's reached through `self`, `super()` or a class.
 fn Builder.method(self, member: Member) -> Target? {
-  if member.object is :invoke(call) and call.callee is :variable("super") {
-    return @inherited(member.attribute)
+  if member.object is :invoke(call)
+      and call.callee is :variable("super")
+      and call.arguments.size < 2 {
+    return @inherited(call, member.attribute)
   }
 
   receiver: Receiver = if @is_own_object(member.object) {
@@ -130,10 +132,20 @@ fn Builder.method(self, member: Member) -> Target? {
   @bound(try @program.class(try @class_of(receiver)).methods.get(member.attribute), receiver)
 }
 
-fn Builder.inherited(self, name: Str) -> Target? {
-  caller = @frames[@frame].target
-  owner = ClassId { file: @file(), index: try @program.function(caller.function).owner }
-  @bound(try @program.method_after(try @class_of(caller.receiver), owner, name), caller.receiver)
+// `call` is the call of `super`, from which syntax.py has dropped any `self`.
+fn Builder.inherited(self, call: syntax.Call, name: Str) -> Target? {
+  receiver = @frames[@frame].target.receiver
+  skipped = try @class_skipped_by(call)
+  @bound(try @program.method_after(try @class_of(receiver), skipped, name), receiver)
+}
+
+// `super(Base, self)` starts looking after Base, and `super()` after the class that it's written
+// in.
+fn Builder.class_skipped_by(self, call: syntax.Call) -> ClassId? {
+  index = try @program.function(@frames[@frame].target.function).owner
+  owner = ClassId { file: @file(), index }
+  named = call.arguments.first() else return owner
+  if @callee(named.value) is some(:constructor(class)) { class } else { owner }
 }
 
 fn Builder.class_of(self, receiver: Receiver) -> ClassId? {

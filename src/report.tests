@@ -178,6 +178,20 @@ test "a subclass runs its own methods and its base's" {
     .ends_with("motor isn't set; table isn't set; call first: load()")
 }
 
+test "super starts after the class that it names" {
+  classes = """
+    class Sticky(Dish):
+        def reset(self): pass
+    class Big(Sticky):
+        def reset(self): super(NAME, self).reset()
+    b = Big(); b.connect(); b.load(); b.reset(); b.track()
+    """
+
+  expect report_on(classes.replace("NAME", "Big")) == ""
+  expect connected("d.f()", "def f(self): super(Dish, self).__init__()") == ""
+  expect report_on(classes.replace("NAME", "Sticky")).contains("table is reset by reset")
+}
+
 test "properties and `with` are calls" {
   others = """
     @property
@@ -242,6 +256,8 @@ test "what can't be followed in a method is reported where a script calls it" {
     "def f(self): later(self.reset)",
     "def f(self): later(lambda: self.reset())",
     "def f(self): wipe(self)",
+    "def f(self): super().__setattr__(name, None)",
+    "def f(self): getattr(super(), name)()",
     "def f(self):\n me = self\n if x: me.f()",
   )
 

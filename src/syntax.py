@@ -12,7 +12,8 @@ from stet import (
 
 MAX_DEPTH = 250  # A result that's much deeper can't be passed to Stet.
 EXITS = {"exit", "quit", "sys.exit", "os._exit", "os.abort"}
-SHOWING_CALLS = {"print", "str", "repr", "type", "id", "super"}
+SHOWING_CALLS = {"print", "str", "repr", "type", "id"}
+RAW_ACCESS = {"__setattr__", "__delattr__", "__dict__"}
 LOG_CALLS = {"debug", "info", "warning", "error", "exception", "critical", "log"}
 FALLBACK_POSITIONS = {
     "get": 1, "pop": 1, "setdefault": 1, "next": 1, "anext": 1, "getenv": 1, "findtext": 1, "getattr": 2,
@@ -599,6 +600,8 @@ class Reader:
                 return Expression.choice(Expression.reaches(value, Level.null), value, self.expression(default))
             case ast.Call(ast.Name("isinstance"), [value, _]):
                 return Expression.all_of([Expression.reaches(self.expression(value), Level.off), computed(node)])
+            case ast.Call(ast.Name("super"), []):  # It stands for the object.
+                return computed(node, [Expression.variable("self")])
             case ast.Call(ast.Name("bool"), [value]):
                 return Expression.negation(Expression.negation(self.expression(value)))
         return None
@@ -646,7 +649,13 @@ class Reader:
         return computed(node, [value, self.expression(right)], need=Level.null, lowest=Level.off)
 
     def member(self, node):
-        return Member(self.expression(node.value), self.mangled(node.attr), position(node))
+        match node.value:
+            case ast.Call(ast.Name("super"), [] | [_, ast.Name("self" | "cls")]) if node.attr not in RAW_ACCESS:
+                # This only looks up a method, so it doesn't give the object away.
+                owner = self.call(ast.copy_location(ast.Call(node.value.func, node.value.args[:1], []), node))
+            case _:
+                owner = self.expression(node.value)
+        return Member(owner, self.mangled(node.attr), position(node))
 
     def call(self, node, is_awaited=False):
         match node.func:

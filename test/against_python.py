@@ -157,13 +157,13 @@ class Machine:
             trial = copy.copy(dish)
             outcome = next((outcome for name in names if (outcome := self.call(trial, name)) != "ok"), "ok")
             assert outcome != "premature", f"{names} fails from {vars(dish)}"
-            assert outcome != "ok" or None not in map(vars(trial).get, sets), f"{names} doesn't set {sets}"
+            assert outcome != "ok" or all(getattr(trial, name) for name in sets), f"{names} doesn't set {sets}"
 
         self.each_run(run)
 
-    def is_safe_first(self, name):
+    def is_safe_first(self, class_name, name):
         outcomes = set()
-        is_complete = self.each_run(lambda: outcomes.add(self.call(self.names["Dish"](), name)))
+        is_complete = self.each_run(lambda: outcomes.add(self.call(self.names[class_name](), name)))
         return is_complete and "premature" not in outcomes
 
     def watch(self, script, last_lines, unknown_lines):
@@ -229,14 +229,21 @@ def compare(writer, counts):
         assert not reported, "no run fails"
         counts["clean scripts"] += 1
 
-    guide = output_of("guide", "dish.py")
-    entries = re.findall(r"^  (m\d)\(\)\n    order: +(can be called first|.*->.*)\n((?:    .*\n)*)", guide, re.M)
+    pages = dict(re.findall(r"^class (\w+) .*\n((?:(?!class ).*\n)*)", output_of("guide", "dish.py"), re.M))
+    assert "Dish" in pages, "the guide leaves out the class"
+    for class_name, page in pages.items():
+        compare_guide(writer, machine, class_name, page, counts)
+
+
+def compare_guide(writer, machine, class_name, page, counts):
+    entries = re.findall(r"^  (m\d)\(\)\n    order: +(can be called first|.*->.*)\n((?:    .*\n)*)", page, re.M)
     for name, order, details in entries:
         sets = "".join(re.findall(r"^    sets: +(.*)", details, re.M)).replace(",", "").split()
-        machine.check_sequence(machine.names["Dish"](), re.findall(r"m\d", order) or [name], sets)
+        machine.check_sequence(machine.names[class_name](), re.findall(r"m\d", order) or [name], sets)
         counts["orders run"] += 1
-    for name in filter(machine.is_safe_first, [f"m{number}" for number in range(METHODS)] if writer.is_simple else []):
-        assert re.search(rf"{name}\(\)\n    order: +can be called first", guide), f"{name} never fails on a new object"
+    for name in [f"m{number}" for number in range(METHODS)] if writer.is_simple else []:
+        if machine.is_safe_first(class_name, name):
+            assert re.search(rf"{name}\(\)\n    order: +can be called first", page), f"{name} never fails at first"
 
 
 def main(writer_for, programs):
