@@ -23,6 +23,7 @@ None.
 - A loop may run no times, unless it's `while True`, or is over a literal list or `range`.
 - Any handler may catch any exception. Catching a premature call's exception doesn't excuse it.
 - A `with` is assumed not to swallow exceptions, apart from `suppress`, `raises` and `assertRaises`.
+  One on an antenna whose `__exit__` may return a true value is listed as not checked.
 - A generator, a `@contextmanager` or a coroutine that isn't awaited guarantees nothing. What it
   clears is listed as not checked, since that may happen after later calls.
 - A recursive function's calls share their paths, as do helpers that would take too many copies.

@@ -205,6 +205,14 @@ test "properties and `with` are calls" {
     .starts_with("s:3: Dish.track is premature; link is reset by __exit__ at s:1")
 }
 
+test "a `with` on an object that may swallow exceptions isn't taken to finish its block" {
+  script = "with d: d.load()\nd.track()"
+  manager = "def __enter__(self): pass\ndef __exit__(self, kind=None, *error): return"
+  expect connected(script, "{manager} {each("True", "kind is Late")}")
+    == "s:2: not checked: __exit__ may swallow an exception, which isn't followed"
+  expect connected(script, "{manager} {each("False", "None")}") == ""
+}
+
 test "a coroutine supplies nothing unless it's awaited" {
   fetch = "async def fetch(self): self.table = await get()"
   expect connected("async def go():\n await d.fetch()\n d.track()\nrun(go())", fetch) == ""

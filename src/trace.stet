@@ -380,6 +380,10 @@ fn Follower.call(edit self, edge: Edge, access: Access, request: Request, edit c
   }
 
   @trace.gaps.extend(contract.gaps)
+  if access.attribute is "__exit__" | "__aexit__" and @may_return_true(request, edit catalog) {
+    @add_gap(access, "{access.attribute} may swallow an exception, which isn't followed")
+  }
+
   if access.outcome == :passed {
     var needs = copy contract.needs
 
@@ -404,4 +408,9 @@ fn Follower.call(edit self, edge: Edge, access: Access, request: Request, edit c
       @link(edge, @after_access(access, ending.returned), ending.effect)
     }
   }
+}
+
+fn Follower.may_return_true(self, request: Request, edit catalog: Catalog) -> Bool {
+  tested = catalog.contract(@program, Request { ..request, test: :filled }) else return true
+  tested.endings.any(ending => ending.outcome == :passed)
 }

@@ -10,13 +10,13 @@
 
 Other scripts here run the same comparison on other kinds of code, each with its own Writer.
 """
+import contextlib
 import copy
 import os
 import random
 import re
 import subprocess
 import sys
-import traceback
 
 ATTRIBUTES = "abc"
 METHODS = 6
@@ -142,10 +142,10 @@ class Machine:
             pending += [self.coins[:at] + [True] for at in range(len(start), len(self.coins))]
         return True
 
-    def call(self, dish, name):
+    def call(self, dish, name, *arguments):
         """Returns "ok", "flaky" or "premature". Any misuse counts, even in a handler or if a `finally` hides it."""
         try:
-            getattr(dish, name)()
+            getattr(dish, name)(*arguments)
             return "ok"
         except BaseException as error:
             while isinstance(error, Flaky) and error.__context__:
@@ -166,36 +166,48 @@ class Machine:
         is_complete = self.each_run(lambda: outcomes.add(self.call(self.names[class_name](), name)))
         return is_complete and "premature" not in outcomes
 
-    def watch(self, script, last_lines, unknown_lines):
-        """Returns the lines where a run first fails, the states seen at each call, and whether every run was tried.
+    def watch(self, script, last_calls, unknown_lines):
+        """Returns the calls where a run first fails, the states seen at each call, and whether every run was tried.
 
-        A run is only watched until it has made a call on one of `last_lines`. An object is only watched until
-        it's in a call on one of `unknown_lines`.
+        A run is only watched until it has made one of `last_calls`, each a line and a name. An object is only
+        watched until it's in a call on one of `unknown_lines`.
         """
         failures, states = set(), {}
 
-        def watched(dish, name):
-            line = traceback.extract_stack(limit=2)[0].lineno
+        def watched(line, dish, name, *arguments):
             if line in unknown_lines:
                 self.lost.add(dish)
             is_watched = not self.is_unwatched and dish not in self.lost
             if is_watched:
-                states.setdefault(line, {})[repr(vars(dish))] = copy.copy(dish)
-            outcome = self.call(dish, name)
+                states.setdefault((line, name), {})[repr(vars(dish))] = copy.copy(dish)
+            outcome = self.call(dish, name, *arguments)
             if outcome == "premature" and is_watched:
-                failures.add(line)
-            self.is_unwatched |= outcome == "premature" or line in last_lines
+                failures.add((line, name))
+            self.is_unwatched |= outcome == "premature" or (line, name) in last_calls
             if outcome != "ok":
                 raise Flaky
+
+        @contextlib.contextmanager
+        def managed(line, dish):
+            watched(line, dish, "__enter__")
+            try:
+                yield dish
+            finally:
+                watched(line, dish, "__exit__", *sys.exc_info())
+
+        def instrumented(number, line):
+            line = re.sub(r"with (\w+(?:\(\))?)", rf"with managed({number}, \1)", line)
+            return re.sub(r"(\w)\.(m\d)\(\)", rf'watched({number}, \1, "\2")', line)
 
         def run():
             self.is_unwatched, self.lost = False, set()
             try:
-                exec(code, {**self.names, "watched": watched})
+                exec(code, {**self.names, "watched": watched, "managed": managed})
             except Flaky:
                 pass
 
-        code = compile(re.sub(r"(\w)\.(m\d)\(\)", r'watched(\1, "\2")', script), "script.py", "exec")
+        lines = [instrumented(number, line) for number, line in enumerate(script.splitlines(), 1)]
+        code = compile("\n".join(lines), "script.py", "exec")
         return failures, states, self.each_run(run)
 
 
@@ -215,14 +227,14 @@ def compare(writer, counts):
     machine = Machine(writer.library, classes)
     report = output_of("check", "-c", "dish.py", "script.py")
     reported = re.findall(r"^script.py:(\d+): Dish.(\w+) is premature\n((?:    .*\n)*)", report, re.M)
-    lines = {int(line) for line, _, _ in reported}
+    calls = {(int(line), name) for line, name, _ in reported}
     unknown_lines = set(map(int, re.findall(r"^script.py:(\d+): not checked: it isn't known which", report, re.M)))
-    failures, states, is_complete = machine.watch(script, lines if writer.has_harmless_needs else (), unknown_lines)
-    assert failures <= lines, f"lines {failures - lines} fail"
+    failures, states, is_complete = machine.watch(script, calls if writer.has_harmless_needs else (), unknown_lines)
+    assert failures <= calls, f"{failures - calls} fail"
     counts["failures found"] += len(failures)
     for line, name, details in reported:
         if steps := re.search(r"call first: (.*)", details):
-            for dish in states.get(int(line), {}).values():
+            for dish in states.get((int(line), name), {}).values():
                 machine.check_sequence(dish, re.findall(r"m\d", steps[1]) + [name])
                 counts["suggestions run"] += 1
     if writer.is_simple and is_complete and not failures:
