@@ -81,7 +81,7 @@ const used_in_other_way = "the object is used in a way that isn't followed"
 fn Builder.compute(edit self, operation: syntax.Computed) -> Value {
   for operand in operation.parts {
     value = @evaluate(operand, :need(operation.need))
-    if operation.need != :null { @escape(value, operation.position, used_in_other_way) }
+    if not operation.only_looks { @escape(value, operation.position, used_in_other_way) }
   }
 
   @may_raise()

@@ -60,7 +60,10 @@ fn Builder.inline(
 
   @link(copied.start)
   value = @return_from(copied, asked)
-  if is_deferred { @answer(usable, question) } else { value }
+  if not is_deferred { return value }
+
+  @escape(value, position, "the object is what a generator or a task returns, which isn't followed")
+  @answer(usable, question)
 }
 
 fn Builder.return_from(edit self, copied: Copy, question: Question?) -> Value {

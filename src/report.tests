@@ -226,6 +226,8 @@ test "an object that goes out of sight is reported" {
     ("site.add(d)", "the object is passed to add"),
     ("site.dish = d", "the object is stored in dish"),
     ("x = \{'north': d}", "the object is used in a way"),
+    ("def f(): return \{'north': d}\nwipe(f())", "the object is used in a way"),
+    ("later(f())\nasync def f(): return d", "the object is what a generator or a task returns"),
     ("later(d.reset)", "reset is used as a value"),
     ("d.__dict__.clear()", "__dict__ is used as a value"),
     ("setattr(d, name, None)", "the object is passed to setattr"),

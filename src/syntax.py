@@ -160,8 +160,8 @@ def operands(node):
     return found
 
 
-def computed(node, parts=(), need=Level.off, lowest=Level.filled):
-    return Expression.computed(Computed(list(parts), need, lowest, position(node)))
+def computed(node, parts=(), need=Level.off, lowest=Level.filled, only_looks=False):
+    return Expression.computed(Computed(list(parts), need, lowest, position(node), only_looks))
 
 
 def only_shows(func):
@@ -405,7 +405,7 @@ class Reader:
             case ast.With(items, body) | ast.AsyncWith(items, body):
                 return self.with_statement(node, items, body)
             case ast.Return(ast.Dict(keys, values) as report):  # As in a method that gives the status
-                return [Statement.give(self.shown(report, keys + values))]
+                return [Statement.give(computed(report, self.each(keys + values), need=Level.null))]
             case ast.Return(value):
                 return [Statement.give(self.expression(value) if value else Expression.literal(Level.null))]
             case ast.Raise():
@@ -499,7 +499,7 @@ class Reader:
         return Statement.choose(arms, self.block(rest))
 
     def match_cases(self, node):
-        subject, arms = Statement.run(computed(node, [self.expression(node.subject)], Level.null)), []
+        subject, arms = Statement.run(self.shown(node, [node.subject])), []
         for case in node.cases:
             captures = [
                 Statement.bind(self.local(part.name), computed(part))
@@ -625,7 +625,7 @@ class Reader:
 
     def shown(self, node, parts):
         """These parts are only looked at, so they may be None."""
-        return computed(node, self.each(parts), need=Level.null)
+        return computed(node, self.each(parts), need=Level.null, only_looks=True)
 
     def has_items(self, node, items):
         """A condition that fails on None, and can only be true of a container that isn't empty."""
@@ -646,7 +646,7 @@ class Reader:
                 return Expression.all_of([Expression.reaches(value, Level.off), is_no_better])
             case ast.Constant():
                 return Expression.all_of([Expression.reaches(value, Level.off), computed(node)])
-        return computed(node, [value, self.expression(right)], need=Level.null, lowest=Level.off)
+        return computed(node, [value, self.expression(right)], need=Level.null, lowest=Level.off, only_looks=True)
 
     def member(self, node):
         match node.value:

@@ -36,7 +36,13 @@ pub data Call {
 
 // Any other operation. It needs each of its parts to be at least `need`, and its result is
 // either `lowest` or usable.
-pub data Computed { parts: List<Expression>, need: Level, lowest: Level, position: Position }
+pub data Computed {
+  parts: List<Expression>,
+  need: Level,
+  lowest: Level,
+  position: Position,
+  only_looks: Bool,  // It can neither change a part nor keep it.
+}
 
 pub type Statement =
   | run(Expression)

@@ -2,7 +2,8 @@
 """Makes up classes and scripts, runs them in Python, and compares that with what $PROGRAM says.
 
 - A call that fails in any run has to be reported, whatever else is listed as not checked. It's only let off
-  if that very object has been through a call that's listed as being on an unknown one.
+  if that very object has been tampered with, or been through a call that's listed as being on an unknown one.
+- If any run lets `tamper` reach an object, one of the lines that end in "# lost" has to be listed as not checked.
 - Each suggestion, and each order in the guide, has to work when it's run.
 - What the guide says that a method sets mustn't be None afterward.
 - In code that has no loops, handlers or tests of attributes, a script that never fails has to be clean,
@@ -17,6 +18,7 @@ import random
 import re
 import subprocess
 import sys
+import types
 
 ATTRIBUTES = "abc"
 METHODS = 6
@@ -118,6 +120,7 @@ class Machine:
 
     def __init__(self, library, classes):
         self.names = {"coin": self.coin, "flaky": self.flaky, "Flaky": Flaky, "Premature": Premature}
+        self.names["tamper"], self.lost, self.has_leaked = self.tamper, set(), False
         exec(library, self.names)
         exec(compile(classes, "dish.py", "exec"), self.names)
 
@@ -130,6 +133,17 @@ class Machine:
     def flaky(self):
         if self.coin():
             raise Flaky
+
+    def tamper(self, value):
+        """Stands for code that $PROGRAM isn't shown. It may clear any object that it can get at."""
+        if isinstance(value, self.names["Dish"]):
+            self.has_leaked = True
+            if self.coin():
+                value.a = value.b = value.c = None
+                self.lost.add(value)
+        elif isinstance(value, list | tuple | set | dict | types.GeneratorType):
+            for item in value.values() if isinstance(value, dict) else value:
+                self.tamper(item)
 
     def each_run(self, action):
         """Calls `action` for each run, with the fewest heads first. Returns whether that was all of them."""
@@ -220,7 +234,8 @@ def output_of(*arguments):
 
 def compare(writer, counts):
     classes, script = "\n".join(writer.classes()), "\n".join(writer.script())
-    for name, text in [("dish.py", classes), ("script.py", script + "\nfrom dish import Dish")]:
+    files = {"dish.py": classes, "script.py": script + "\nfrom dish import Dish"}
+    for name, text in files.items():
         with open(name, "w") as file:
             file.write(text + "\n")
 
@@ -232,6 +247,11 @@ def compare(writer, counts):
     failures, states, is_complete = machine.watch(script, calls if writer.has_harmless_needs else (), unknown_lines)
     assert failures <= calls, f"{failures - calls} fail"
     counts["failures found"] += len(failures)
+    if machine.has_leaked:
+        places = re.findall(r"(.*):(\d+): not checked", report)
+        listed = [files[name].splitlines()[int(line) - 1] for name, line in places]
+        assert any(line.endswith("# lost") for line in listed), "an object is lost without a word"
+        counts["losses listed"] += 1
     for line, name, details in reported:
         if steps := re.search(r"call first: (.*)", details):
             for dish in states.get((int(line), name), {}).values():
@@ -258,8 +278,8 @@ def compare_guide(writer, machine, class_name, page, counts):
             assert re.search(rf"{name}\(\)\n    order: +can be called first", page), f"{name} never fails at first"
 
 
-def main(writer_for, programs):
-    counts = dict.fromkeys(["failures found", "suggestions run", "clean scripts", "orders run"], 0)
+def main(writer_for, programs, also_counted=()):
+    counts = dict.fromkeys(["failures found", "suggestions run", "clean scripts", "orders run", *also_counted], 0)
     first, last = map(int, sys.argv[1:] or [0, programs])
     for seed in range(first, last):
         try:

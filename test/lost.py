@@ -1,0 +1,85 @@
+#!/usr/bin/env python3
+"""Compares $PROGRAM with Python on scripts that set out to lose track of an antenna, each in one way."""
+import itertools
+
+from against_python import METHODS, Writer, indented, main
+
+# Expressions that have the object somewhere inside
+WRAPPERS = [
+    "{}", "{}", "[{}]", "(1, {})", "{{'k': {}}}", "dict(k={})", "[{}][0]", "same({})", "[*[{}]]", "({} or 1)",
+    "(None if coin() else {})", "(kept := {})", "[x for x in [{}]]", "(x for x in [{}])", "dict().get('k', {})",
+]
+
+# Ways for a script or a method to let `tamper` reach a value
+LEAKS = [
+    "tamper({})",
+    "tamper(value={})",
+    "tamper(*[{}])",
+    "site.item = {}\ntamper(site.item)",
+    "table = dict()\ntable['k'] = {}\ntamper(table)",
+    "queue = []\nqueue.append({})\ntamper(queue)",
+    "first, *rest = 1, {}\ntamper(rest)",
+    "def pass_on(*values): tamper(values)\npass_on({})",
+    "def give(): return {}\ntamper(give())",
+    "def give(): return {{'k': {}}}\ntamper(give())",
+    "async def give(): return {}\ntamper(finish(give()))",
+    "def give(): yield {}\ntamper(give())",
+    "try: raise Flaky({})\nexcept Flaky as error: tamper(error.args)",
+]
+
+# Ways for a script to call a method on an object that it can't see, or that it didn't make
+UNKNOWN_CALLS = [
+    "u = same(d)\n{}",
+    "u = [d, e][0]\n{}",
+    "site.item = d\nu = site.item\n{}",
+    "u = foreign()\n{}",
+    "for u in foreigners(): {}",
+    "def visit(u): {}\nvisit(d); visit(foreign())",
+    "def visit(u): {}\nrun_now(visit, d)",
+]
+
+FORMS = [*itertools.product(["script", "method"], LEAKS), *itertools.product(["call"], UNKNOWN_CALLS)]
+
+
+class LosingWriter(Writer):
+    library = """
+from types import SimpleNamespace
+site = SimpleNamespace()
+def same(value): return value
+def run_now(action, *values): action(*values)
+def finish(task):
+    try: task.send(None)
+    except StopIteration as end: return end.value
+def foreign(): return Dish()
+def foreigners(): return [Dish()]
+"""
+
+    def __init__(self, seed):
+        super().__init__(seed)
+        # Consecutive seeds try every form, whatever else is drawn. A call that isn't seen may supply what a later
+        # one needs, so the command can't be exact about a script that has one.
+        self.kind, self.form = FORMS[seed // 3 % len(FORMS)]
+        self.is_simple &= self.kind != "call"
+
+    def loss(self, name):
+        if self.kind == "call":
+            return self.form.format(f"u.m{self.random.randrange(METHODS)}()").splitlines()
+        value = name if self.is_simple else self.random.choice(WRAPPERS).format(name)
+        return [f"{line}  # lost" for line in self.form.format(value).splitlines()]
+
+    def classes(self):
+        leak = ["def _leak(self):", *indented(self.loss("self"))] if self.kind == "method" else []
+        return super().classes() + indented(leak)
+
+    def script(self):
+        lines = super().script()
+        start = lines.index("e = Dish()") + 1
+        loss = ["d._leak()"] if self.kind == "method" else self.loss("d")
+        if self.random.random() < 0.3:
+            loss = ["def job(d, e):", *indented(loss), "job(d, e)"]
+        # Most calls work if the objects are prepared, which leaves the loss as the only thing that's wrong.
+        prepare = [f"{name}.a = {name}.b = {name}.c = 1" for name in "de" if self.random.random() < 0.6]
+        return [*lines[:start], *prepare, *loss, *lines[start:]]
+
+
+main(LosingWriter, programs=3 * len(FORMS), also_counted=["losses listed"])
