@@ -228,6 +228,10 @@ test "an object that goes out of sight is reported" {
     ("x = \{'north': d}", "the object is used in a way"),
     ("def f(): return \{'north': d}\nwipe(f())", "the object is used in a way"),
     ("later(f())\nasync def f(): return d", "the object is what a generator or a task returns"),
+    ("match d:\n case other: wipe(other)", "the object is used in a way"),
+    ("def f(dish=d): wipe(dish)", "the object is used in a way"),
+    ("class Site: dish = d", "the object is used in a way"),
+    ("@on_alarm(d)\ndef f(): pass", "the object is passed to on_alarm"),
     ("later(d.reset)", "reset is used as a value"),
     ("d.__dict__.clear()", "__dict__ is used as a value"),
     ("setattr(d, name, None)", "the object is passed to setattr"),
@@ -252,6 +256,17 @@ test "a call that matters, on an object that isn't known, is reported" {
   expect connected(script).starts_with("s:2: not checked: it isn't known which object")
   expect connected("get_dish().again(); other.table = 1") == ""
   expect connected("import vendor; vendor.reset()") == ""
+}
+
+test "a call is checked wherever it's written" {
+  script = each(
+    "assert x, d.track()",
+    "def f(at=d.track()): pass",
+    "class Site: at = d.track()",
+    "@on(d.track())\ndef f(): pass",
+  )
+
+  expect connected(script).starts_with("s:2: Dish.track is premature")
 }
 
 test "a function that nothing calls is still checked" {

@@ -160,6 +160,20 @@ def operands(node):
     return found
 
 
+def run_by(definition):
+    """Returns the expressions that are worked out where a function or a class is defined."""
+    found = list(getattr(definition, "decorator_list", []))
+    if not isinstance(definition, ast.ClassDef):
+        return found + definition.args.defaults + [value for value in definition.args.kw_defaults if value]
+    for node in definition.body:
+        match node:
+            case ast.FunctionDef() | ast.AsyncFunctionDef() | ast.ClassDef():
+                found += run_by(node)
+            case ast.Assign(value=value) | ast.AnnAssign(value=value) | ast.Expr(value) if value:
+                found.append(value)
+    return found
+
+
 def computed(node, parts=(), need=Level.off, lowest=Level.filled, only_looks=False):
     return Expression.computed(Computed(list(parts), need, lowest, position(node), only_looks))
 
@@ -391,8 +405,9 @@ class Reader:
                 return [statement for target in targets for statement in self.delete(target)]
             case ast.If():
                 return [self.if_chain(node)]
-            case ast.Assert(test):
-                return [Statement.choose([Arm(self.expression(test), [])], [Statement.throw])]
+            case ast.Assert(test, message):
+                refusal = [Statement.run(self.shown(node, [message]))] if message else []
+                return [Statement.choose([Arm(self.expression(test), [])], [*refusal, Statement.throw])]
             case ast.Match():
                 return self.match_cases(node)
             case ast.While(test, body, otherwise):
@@ -418,8 +433,10 @@ class Reader:
                 self.scope.outside.update(names)
             case ast.FunctionDef(name) | ast.AsyncFunctionDef(name):
                 self.scope.inner.setdefault(name, []).append(self.function(name, node, node.body))
+                return self.kept_by(node)
             case ast.ClassDef():
                 self.class_definition(node)
+                return self.kept_by(node)
             case ast.Import(names):
                 self.imports += [Import(name.asname or name.name, name.name, True) for name in names]
                 return [Statement.run(computed(node))]
@@ -429,6 +446,11 @@ class Reader:
                     self.imports.append(Import(name.asname or name.name, origin, False))
                 return [Statement.run(computed(node))]
         return []
+
+    def kept_by(self, definition):
+        """Returns statements that work out what a function or a class keeps, which isn't followed after that."""
+        values = [value for value in run_by(definition) if not literal_level(value)]
+        return [Statement.run(Expression.entries(self.each([value]), position(value))) for value in values]
 
     def assignment(self, targets, value):
         match targets, value:
@@ -499,16 +521,17 @@ class Reader:
         return Statement.choose(arms, self.block(rest))
 
     def match_cases(self, node):
-        subject, arms = Statement.run(self.shown(node, [node.subject])), []
+        value, arms, only_looks = self.expression(node.subject), [], True
         for case in node.cases:
             captures = [
                 Statement.bind(self.local(part.name), computed(part))
                 for part in ast.walk(case.pattern) if getattr(part, "name", None)
             ]
+            only_looks = only_looks and not captures
             is_wildcard = isinstance(case.pattern, ast.MatchAs) and case.pattern.pattern is None
             matches = Expression.block(captures, Expression.literal(Level.filled) if is_wildcard else computed(node))
             arms.append(Arm(Expression.all_of([matches, *self.each([case.guard])]), self.block(case.body)))
-        return [subject, Statement.choose(arms, [])]
+        return [Statement.run(computed(node, [value], Level.null, only_looks=only_looks)), Statement.choose(arms, [])]
 
     def loop(self, node, source, body, otherwise):
         item = self.temporary()
@@ -576,7 +599,8 @@ class Reader:
             case ast.NamedExpr(target, value):
                 return Expression.block(self.assignment([target], value), self.expression(target))
             case ast.Lambda(_, body):
-                return Expression.closure(self.function("a lambda", node, [ast.Return(body)]))
+                closure = Expression.closure(self.function("a lambda", node, [ast.Return(body)]))
+                return Expression.block(defaults, closure) if (defaults := self.kept_by(node)) else closure
             case ast.ListComp() | ast.SetComp() | ast.DictComp() | ast.GeneratorExp():
                 return self.comprehension(node)
             case ast.Yield(value) | ast.YieldFrom(value):

@@ -24,6 +24,13 @@ LEAKS = [
     "def give(): return {{'k': {}}}\ntamper(give())",
     "async def give(): return {}\ntamper(finish(give()))",
     "def give(): yield {}\ntamper(give())",
+    "match {}:\n    case found: tamper(found)",
+    "def use(value={}): tamper(value)\nuse()",
+    "(lambda value={}: tamper(value))()",
+    "class Holder: item = {}\ntamper(Holder.item)",
+    "class Holder: tamper({})",
+    "@hook({})\ndef handler(): pass",
+    "try: assert coin(), tamper({})\nexcept AssertionError: pass",
     "try: raise Flaky({})\nexcept Flaky as error: tamper(error.args)",
 ]
 
@@ -50,6 +57,7 @@ def run_now(action, *values): action(*values)
 def finish(task):
     try: task.send(None)
     except StopIteration as end: return end.value
+def hook(value): return tamper(value) or same
 def foreign(): return Dish()
 def foreigners(): return [Dish()]
 """
