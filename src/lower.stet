@@ -143,13 +143,9 @@ pub fn is_lazy(function: syntax.Function, is_awaited: Bool) -> Bool {
 }
 
 fn Builder.run_body(edit self, function: syntax.Function, is_awaited: Bool) {
-  if @frames[@frame].target.receiver == :own_object {
-    for decorator in function.unknown_decorators {
-      @escape(
-        :held(graph.self_variable),
-        Position { line: function.line, column: 0 },
-        "what @{decorator} does isn't followed",
-      )
+  for decorator in function.unknown_decorators {
+    for parameter in function.parameters {
+      @escape(:held(@variable(parameter.name)), @heading(), "what @{decorator} does isn't followed")
     }
   }
 
@@ -165,6 +161,11 @@ fn Builder.run_body(edit self, function: syntax.Function, is_awaited: Bool) {
 }
 
 fn Builder.file(self) -> Size { @frames[@frame].target.function.file }
+
+// Where the current function starts.
+fn Builder.heading(self) -> Position {
+  Position { line: @program.function(@frames[@frame].target.function).line, column: 0 }
+}
 
 fn Builder.place(self, position: Position) -> Place {
   Place { file: @file(), line: position.line, column: position.column }

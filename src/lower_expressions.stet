@@ -64,15 +64,15 @@ fn Builder.hand_over(edit self, target: Target) {
     return
   }
 
-  for variable in @captured_by(target) { _ = @used(:held(variable), :need(:off)) }
-  if target.receiver == :own_object
-      or (target.parent is not none and function.mentions.has("self")) {
-    gap = graph.Gap {
-      place: Place { file: target.function.file, line: function.line, column: 0 },
-      reason: "{function.name} is used as a callback, which isn't followed",
-    }
+  gap = graph.Gap {
+    place: Place { file: target.function.file, line: function.line, column: 0 },
+    reason: "{function.name} is used as a callback, which isn't followed",
+  }
 
-    @step(:escape(graph.self_variable, gap))
+  if target.receiver == :own_object { @step(:escape(graph.self_variable, gap)) }
+  for variable in @captured_by(target) {
+    _ = @used(:held(variable), :need(:off))
+    @step(:escape(variable, gap))
   }
 }
 

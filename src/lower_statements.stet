@@ -8,12 +8,7 @@ fn Builder.run(edit self, statement: Statement) {
   match statement {
     :run(:invoke(call)) => _ = @invoke(call)
     :run(expression) => _ = @evaluate(expression)
-    :bind(name, expression) => {
-      // What becomes of a global that a method assigns isn't known, so that's using the value.
-      is_followed = @is_in_script or @local(name) is not none
-      value = @evaluate(expression, if is_followed { unused } else { :need(:off) })
-      @step(:assign(@variable(name), value))
-    }
+    :bind(name, expression) => @bind(name, expression)
     :store(member, expression) => @store(member, @evaluate(expression, unused))
     :delete(member) => @touch(member, :delete)
     :collect(list, item, position) => @collect(@variable(list), item, position)
@@ -30,6 +25,17 @@ fn Builder.run(edit self, statement: Statement) {
     :skip => @go_to(@target(:skip))
     :pause => @link(@target(:passed))  // A generator may never be resumed.
   }
+}
+
+fn Builder.bind(edit self, name: Str, expression: Expression) {
+  // What becomes of a global that a method assigns isn't known, so that's using the value.
+  is_followed = @is_in_script or @local(name) is not none
+  value = @evaluate(expression, if is_followed { unused } else { :need(:off) })
+  if not is_followed {
+    @escape(value, @heading(), "the object is stored in the global {name}, which isn't followed")
+  }
+
+  @step(:assign(@variable(name), value))
 }
 
 fn Builder.give(edit self, expression: Expression) {

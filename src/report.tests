@@ -243,6 +243,12 @@ test "an object that goes out of sight is reported" {
   expect connected("print(d, d.table); log.info('%s', d); f'\{d}'") == ""
 }
 
+test "a function's decorator gets the objects that are passed to it" {
+  expect connected("@once\ndef f(dish): pass\nf(d)")
+    == "s:3: not checked: what @once does isn't followed"
+  expect connected("@command\ndef main(): Dish().connect()\nmain()") == ""
+}
+
 test "a call that matters, on an object that isn't known, is reported" {
   script = each(
     "get_dish().track()",
@@ -280,6 +286,12 @@ test "what can't be followed in a method is reported where a script calls it" {
     "@needs_table\ndef f(self): pass",
     "def f(self): later(self.reset)",
     "def f(self): later(lambda: self.reset())",
+    "def f(this): later(lambda: this.reset())",
+    "def f(self):\n me = self\n later(lambda: me.reset())",
+    "def f(self):\n def g(): self.reset()\n later(lambda: g())",
+    "def f(self):\n @on_alarm\n def g(): self.reset()",
+    "def f(self):\n class Job:\n  def run(job): self.reset()",
+    "def f(self):\n global last\n last = self",
     "def f(self): wipe(self)",
     "def f(self): super().__setattr__(name, None)",
     "def f(self): getattr(super(), name)()",

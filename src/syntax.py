@@ -174,6 +174,12 @@ def run_by(definition):
     return found
 
 
+def outer_names(node):
+    """Returns the names that some code mentions, apart from its parameters."""
+    parameters = {part.arg for part in ast.walk(node) if isinstance(part, ast.arg)}
+    return [part for part in ast.walk(node) if isinstance(part, ast.Name) and part.id not in parameters]
+
+
 def computed(node, parts=(), need=Level.off, lowest=Level.filled, only_looks=False):
     return Expression.computed(Computed(list(parts), need, lowest, position(node), only_looks))
 
@@ -432,8 +438,9 @@ class Reader:
             case ast.Global(names) | ast.Nonlocal(names):
                 self.scope.outside.update(names)
             case ast.FunctionDef(name) | ast.AsyncFunctionDef(name):
-                self.scope.inner.setdefault(name, []).append(self.function(name, node, node.body))
-                return self.kept_by(node)
+                self.scope.inner.setdefault(name, []).append(index := self.function(name, node, node.body))
+                is_handed_over = self.functions[index].unknown_decorators
+                return self.kept_by(node) + ([Statement.run(Expression.closure(index))] if is_handed_over else [])
             case ast.ClassDef():
                 self.class_definition(node)
                 return self.kept_by(node)
@@ -450,6 +457,8 @@ class Reader:
     def kept_by(self, definition):
         """Returns statements that work out what a function or a class keeps, which isn't followed after that."""
         values = [value for value in run_by(definition) if not literal_level(value)]
+        if isinstance(definition, ast.ClassDef) and self.owner is not None:
+            values += [name for node in definition.body for name in outer_names(node) if name.id in self.scope.bound]
         return [Statement.run(Expression.entries(self.each([value]), position(value))) for value in values]
 
     def assignment(self, targets, value):

@@ -1,7 +1,5 @@
 #!/usr/bin/env python3
 """Compares $PROGRAM with Python on scripts that set out to lose track of an antenna, each in one way."""
-import itertools
-
 from against_python import METHODS, Writer, indented, main
 
 # Expressions that have the object somewhere inside
@@ -29,9 +27,19 @@ LEAKS = [
     "(lambda value={}: tamper(value))()",
     "class Holder: item = {}\ntamper(Holder.item)",
     "class Holder: tamper({})",
+    "@spy\ndef use(value): pass\nuse({})",
     "@hook({})\ndef handler(): pass",
     "try: assert coin(), tamper({})\nexcept AssertionError: pass",
     "try: raise Flaky({})\nexcept Flaky as error: tamper(error.args)",
+]
+
+# These only work inside a method.
+METHOD_LEAKS = [
+    "global last\nlast = {}\ntamper(recall())",
+    "me = {}\nrun_now(lambda: tamper(me))",
+    "def inner(): tamper({})\nrun_now(lambda: inner())",
+    "@run_now\ndef handler(): tamper({})",
+    "class Job:\n    def __call__(job): tamper({})\nJob()()",
 ]
 
 # Ways for a script to call a method on an object that it can't see, or that it didn't make
@@ -45,7 +53,8 @@ UNKNOWN_CALLS = [
     "def visit(u): {}\nrun_now(visit, d)",
 ]
 
-FORMS = [*itertools.product(["script", "method"], LEAKS), *itertools.product(["call"], UNKNOWN_CALLS)]
+FORMS = [("script", form) for form in LEAKS] + [("method", form) for form in LEAKS + METHOD_LEAKS]
+FORMS += [("call", form) for form in UNKNOWN_CALLS]
 
 
 class LosingWriter(Writer):
@@ -58,6 +67,8 @@ def finish(task):
     try: task.send(None)
     except StopIteration as end: return end.value
 def hook(value): return tamper(value) or same
+def recall(): return last
+def spy(function): return tamper
 def foreign(): return Dish()
 def foreigners(): return [Dish()]
 """
@@ -76,7 +87,7 @@ def foreigners(): return [Dish()]
         return [f"{line}  # lost" for line in self.form.format(value).splitlines()]
 
     def classes(self):
-        leak = ["def _leak(self):", *indented(self.loss("self"))] if self.kind == "method" else []
+        leak = ["def _leak(self):  # lost", *indented(self.loss("self"))] if self.kind == "method" else []
         return super().classes() + indented(leak)
 
     def script(self):
