@@ -138,8 +138,22 @@ fn Program.add_class(edit self, id: ClassId, subclasses: [ClassId]) {
   }
 
   var class = Class { name: written.name, line: written.line, ancestors, unknown_bases }
-  for ancestor in reverse ancestors { class.inherit(ancestor.file, @written(ancestor)) }
+  for ancestor in reverse ancestors {
+    class.inherit(ancestor.file, @written(ancestor))
+    for name, dotted in @written(ancestor).borrowed {
+      class.methods[name] = @method_named(ancestor.file, dotted) else continue
+      _ = class.defaults.swap_remove(name)
+    }
+  }
+
   @classes[id] = class
+}
+
+// The method that a name such as `Base.reset` means.
+fn Program.method_named(self, file: Size, dotted: Str) -> FunctionId? {
+  (owner, some(name)) = dotted.cut_last('.') else return none
+  :class(class) = try @resolve(file, owner) else return none
+  try (try @classes.get(class)).methods.get(name)
 }
 
 // Writes the constructor that @dataclass would, which also takes the fields of the bases.

@@ -192,6 +192,15 @@ test "super starts after the class that it names" {
   expect report_on(classes.replace("NAME", "Sticky")).contains("table is reset by reset")
 }
 
+test "a class may make a method by assigning it" {
+  script =
+    "def drop(dish): dish.reset()\nclass Big(Dish): f = VALUE\nb = Big(); b.connect(); b.load()"
+  value = each("Dish.reset", "drop", "lambda self: self.reset()")
+  expect report_on("{script.replace("VALUE", value)}\nb.f(); b.track()")
+    .contains("table is reset by f")
+  expect report_on("class Big(Dish): f = Dish.mode\nBig().f.upper()") == ""
+}
+
 test "properties and `with` are calls" {
   others = """
     @property
@@ -292,6 +301,8 @@ test "what can't be followed in a method is reported where a script calls it" {
     "def f(self):\n @on_alarm\n def g(): self.reset()",
     "def f(self):\n class Job:\n  def run(job): self.reset()",
     "def f(self):\n global last\n last = self",
+    "f = partialmethod(store, None)",
+    "f = property(get_f)",
     "def f(self): wipe(self)",
     "def f(self): super().__setattr__(name, None)",
     "def f(self): getattr(super(), name)()",

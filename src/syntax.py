@@ -202,6 +202,27 @@ def method_call(node, receiver, name, values=(), has_spread=False):
     return Expression.invoke(Call(callee, arguments, has_spread, True, position(node), None))
 
 
+def kind_of_method(value, functions):
+    """Returns the kind of method that a class's body makes by assigning this value, or None if it makes none."""
+    match value:
+        case ast.Lambda() | ast.Call(ast.Name("partialmethod") | ast.Attribute(_, "partialmethod")):
+            return Kind.method
+        case ast.Name(name) if name in functions:
+            return Kind.method
+        case ast.Call(ast.Name("property")):
+            return Kind.property
+    return None
+
+
+def method_that_calls(value):
+    """Returns the heading and the body of a method that passes its arguments on to a value."""
+    method = ast.parse("def method(self, *rest): return value(self, *rest)").body[0]
+    for part in ast.walk(method):
+        ast.copy_location(part, value)
+    method.body[0].value.func = value
+    return method, method.body
+
+
 def aliases(function):
     """Finds each variable that's just another name for an attribute, as after `table = self.table`.
 
@@ -287,7 +308,7 @@ class Reader:
     def class_definition(self, node):
         bases = [ast.unparse(base.value if isinstance(base, ast.Subscript) else base) for base in node.bases]
         is_dataclass = any(last_name(decorator) == "dataclass" for decorator in node.decorator_list)
-        made = Class(node.name, node.lineno, bases, {}, {}, [] if is_dataclass else None, {}, {}, [])
+        made = Class(node.name, node.lineno, bases, {}, {}, [] if is_dataclass else None, {}, {}, {}, [])
         outer, self.owner = self.owner, len(self.classes)
         self.classes.append(made)
         self.class_body(made, node.body)
@@ -310,8 +331,12 @@ class Reader:
                     self.field(made, name, value)
                 case ast.Assign([ast.Name(alias)], ast.Name(name)) if name in made.methods:
                     made.methods[alias] = made.methods[name]
+                case ast.Assign([ast.Name(name)], value) if kind := kind_of_method(value, self.scope.inner):
+                    made.methods[self.mangled(name)] = self.function(name, *method_that_calls(value), kind)
                 case ast.Assign(value=value) | ast.AnnAssign(value=value) if value:
                     for target in getattr(node, "targets", None) or [node.target]:
+                        if "." in dotted(value):
+                            made.borrowed[self.mangled(dotted(target))] = dotted(value)
                         for part in operands(target) or [target]:
                             made.defaults[self.mangled(dotted(part))] = literal_level(value) or Level.filled
                 case ast.ClassDef(name):

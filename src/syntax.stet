@@ -117,6 +117,7 @@ pub data Class {
   setters: Map<Text, Size>,
   fields: List<Parameter>?,    // For a dataclass, what its constructor takes and stores
   defaults: Map<Text, Level>,  // What the body of the class assigns
+  borrowed: Map<Text, Text>,   // Those of them that may be methods, as in `stop = Base.reset`
   // Each attribute that a method assigns, with the worst value apart from None that it's given
   stores: Map<Text, Level>,
   // Those that a method apart from the constructor assigns, unless from an argument whose default

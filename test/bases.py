@@ -21,6 +21,13 @@ class BaseWriter(Writer):
         calls += [f"super({skipped}, self).{name}()", f"{self.random.choice(self.bases)}.{name}(self)"]
         return self.random.choice(calls)
 
+    def method(self, number):
+        if not self.bases or self.random.random() < 0.8:
+            return super().method(number)
+        earlier = self.random.randint(0, number)
+        values = [f"Base.m{earlier}"] + [f"lambda self: self.m{earlier}()"] * (earlier < number)
+        return [f"m{number} = {self.random.choice(values)}"]
+
     def start(self):
         """Returns the lines that give a new object its attributes. Only the class gives it c."""
         if not self.bases:
