@@ -1,7 +1,8 @@
 // Follows each object that a script makes, and finds what's guaranteed at each of its calls.
 import ./contracts { Catalog, Fault }
 import ./flow
-import ./graph { Gap, Node, Place }
+import ./graph { Gap, Node, Place, Variable }
+import ./holders { Holders, Role }
 import ./levels { Change, Level, better, guaranteed, worse }
 import ./lower
 import ./program { ClassId, Program }
@@ -89,16 +90,23 @@ fn follow_objects(
   known: Set<Node>,
   edit catalog: Catalog,
 ) -> Objects {
-  var found = Objects {}
+  var found = Objects {}, held_by = Map<ClassId, Set<(Variable, Role)>>()
   for edge in survey.paths.reachable_nodes().keys().flat_map(node => survey.paths.edges[node]) {
     :create(variable, class, _) = edge.operation else continue
-    followed = trace.of_object(program, class, survey, (edge.to, variable), edit catalog)
+    followed = trace.of_object(program, class, survey, (edge.to, Holders(variable)), edit catalog)
     defaults = program.class(class).defaults
     found.gaps.add_all(followed.gaps)
+    held_by.get_or_insert(class, Set()).add_all(followed.held_by)
     found.accessed_at.add_all(followed.accessed_at)
     found.may_give_none.extend(nodes_that_may_give_none(followed, defaults))
     if not known.has_all(found.may_give_none) { continue }
     for call in calls_in(followed, class, defaults) { add_call(edit found.calls, call) }
+  }
+
+  for class, variables in held_by {
+    found.gaps.extend(
+      unknown_objects.gaps_in_callbacks(program, class, survey, variables, edit catalog)
+    )
   }
 
   found

@@ -145,6 +145,11 @@ pub data Graph {
   endless_loops: List<Node> = [],  // The start of each `while True`
   // What's done at a node with the variables that may hold copies of attributes
   usages: Map<Node, List<(Variable, Usage)>> = Map(),
+  // In a script, where each function starts that other code may call
+  callback_starts: List<Node> = [],
+  // The local variables that have each global's name. A callback that names it may mean one of
+  // those.
+  namesakes: Map<Variable, List<Variable>> = Map(),
 }
 
 // The nodes that some path leads to.

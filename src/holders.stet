@@ -4,9 +4,13 @@ import ./graph { Value, Variable }
 // A list is one that has the object among its items. For a loop, it's the items that are left.
 pub type Role = object | list
 
-pub type Holders { roles: List<(Variable, Role)> }  // In order, so that equal sets are equal
+// In order, so that equal sets are equal
+pub type Holders { pub readonly roles: List<(Variable, Role)> }
 
-pub fn Holders.new(variable: Variable) -> Holders { Holders { roles: [(variable, :object)] } }
+pub fn Holders.new(variable: Variable, role: Role = :object) -> Holders {
+  Holders { roles: [(variable, role)] }
+}
+
 pub fn Holders.is_empty(self) -> Bool { @roles.is_empty() }
 
 pub fn Holders.role(self, variable: Variable) -> Role? {

@@ -108,7 +108,17 @@ pub fn script_graph(program: Program, file: Size) -> Graph {
     next += 1
   }
 
+  builder.add_namesakes()
   builder.graph
+}
+
+fn Builder.add_namesakes(edit self) {
+  for frame in @frames {
+    for name, local in frame.variables {
+      global = @globals.get((frame.target.function.file, copy name)) else continue
+      @graph.namesakes.get_or_insert(global, []).push(local)
+    }
+  }
 }
 
 // Adds the function's paths as another way to start the graph.
@@ -117,6 +127,7 @@ fn Builder.run_alone(edit self, id: FunctionId) {
   @class = function.owner.map(index => ClassId { file: id.file, index })
   @at = graph.entry
   @step(:nothing)
+  @graph.callback_starts.push(@at)
   @open_frame(
     @bound(id, :own_object) else panic("a class method has a class"),
     @new_variable(),

@@ -252,6 +252,19 @@ test "an object that goes out of sight is reported" {
   expect connected("print(d, d.table); log.info('%s', d); f'\{d}'") == ""
 }
 
+test "a callback may lose an object that it has from outside" {
+  script = each(
+    "later(lambda: wipe(d))",
+    "later(lambda: wipe(e)); e = Dish()",
+    "def stop(): wipe(d)\nlater(lambda: stop())",
+    "def main(dish): later(lambda: wipe(dish))\nmain(d)",
+    "def main(): all = [d]; later(lambda: wipe(all))\nmain()",
+  )
+
+  expect connected(script) == "s:2: not checked: the object is passed to wipe, which isn't followed"
+  expect connected("later(lambda: print(d.mode, wipe(other)))") == ""
+}
+
 test "a function's decorator gets the objects that are passed to it" {
   expect connected("@once\ndef f(dish): pass\nf(d)")
     == "s:3: not checked: what @once does isn't followed"
@@ -261,6 +274,8 @@ test "a function's decorator gets the objects that are passed to it" {
 test "a call that matters, on an object that isn't known, is reported" {
   script = each(
     "get_dish().track()",
+    "later(lambda: d._wipe())",
+    "later(lambda: d.table.clear())",
     "def unused(dish): dish.reset()",
     "later(lambda: d.track())",
     "def stop(): d.reset()\nstop(); later(stop)",
@@ -268,7 +283,8 @@ test "a call that matters, on an object that isn't known, is reported" {
     "def go(dish): dish.load()\ngo(d); go(get_dish())",
   )
 
-  expect connected(script).starts_with("s:2: not checked: it isn't known which object")
+  expect connected(script, "def _wipe(self): self.link = None")
+    .starts_with("s:2: not checked: it isn't known which object")
   expect connected("get_dish().again(); other.table = 1") == ""
   expect connected("import vendor; vendor.reset()") == ""
 }

@@ -60,6 +60,7 @@ pub data Trace {
   answers: List<Answer> = [],
   handed_back: List<Text> = [],  // The optional settings that a method may return untested
   gaps: Set<Gap> = Set(),
+  held_by: Set<(Variable, Role)> = Set(),  // Each variable that's ever assigned the object
   accessed_at: Set<Node> = Set(),  // The graph's nodes where the object is the one that's accessed
 }
 
@@ -122,16 +123,16 @@ pub fn of_method(program: Program, class: ClassId, survey: Survey, edit catalog:
   follower.trace
 }
 
-// Follows a new object, from the node where a variable is first given it.
+// Follows an object of a script, from a node where just one variable has it.
 pub fn of_object(
   program: Program,
   class: ClassId,
   survey: Survey,
-  start: (Node, Variable),
+  start: (Node, Holders),
   edit catalog: Catalog,
 ) -> Trace {
   var follower = Follower { program, class, survey, is_in_script: true }
-  _ = follower.node_for(start.0, Holders(start.1))
+  _ = follower.node_for(start.0, start.1)
   follower.follow(edit catalog)
   follower.trace
 }
@@ -179,7 +180,11 @@ fn Follower.link(edit self, edge: Edge, take holders: Holders, take effect: Effe
 
 fn Follower.cross(edit self, edge: Edge, edit catalog: Catalog) {
   match edge.operation {
-    :assign(variable, value) => @link(edge, @holders.setting(variable, @holders.role_of(value)))
+    :assign(variable, value) => {
+      given = @holders.role_of(value)
+      if given is some(role) { @trace.held_by.add((variable, role)) }
+      @link(edge, @holders.setting(variable, given))
+    }
     :create(variable, _, _) => @link(edge, @holders.setting(variable, none))
     :access(access) => {
       @add_gaps_of(access)

@@ -1,10 +1,11 @@
 // Finds the calls that may be on an antenna that wasn't followed, such as one that was imported.
 // All that's known of those is the method's name.
 import ./contracts { Catalog, Contract }
-import ./graph { Gap, Node }
+import ./graph { Gap, Node, Place, Variable }
+import ./holders { Holders, Role }
 import ./interface
-import ./program { Program }
-import ./trace { Survey }
+import ./program { ClassId, Program }
+import ./trace { Site, Survey, Trace }
 
 // The methods that can be premature or make a later call so, and the attributes that they need.
 pub data Watched { methods: Set<Text> = Set(), attributes: Set<Text> = Set() }
@@ -43,14 +44,55 @@ pub fn gaps(survey: Survey, accessed_at: Set<Node>, watched: Watched) -> List<Ga
         :read(_) | :keep(_) | :test(_) | :resize(_) => false
       }
 
-      if is_watched {
-        found.push(Gap {
-          place: access.place,
-          reason: "it isn't known which object {access.attribute} belongs to",
-        })
+      if is_watched { found.push(gap_at(access.place, access.attribute)) }
+    }
+  }
+
+  found
+}
+
+fn gap_at(place: Place, name: Str) -> Gap {
+  Gap { place, reason: "it isn't known which object {name} belongs to" }
+}
+
+// A callback may run at any time, so a variable from outside it may have any object that it's ever
+// assigned. Nothing is known of that object's state, so all that the callback does with it is
+// listed.
+pub fn gaps_in_callbacks(
+  program: Program,
+  class: ClassId,
+  survey: Survey,
+  held_by: Set<(Variable, Role)>,
+  edit catalog: Catalog,
+) -> List<Gap> {
+  var found = List<Gap>()
+  for start in survey.paths.callback_starts {
+    for variable in survey.values.live_at(start) {
+      meanings = copy (survey.paths.namesakes.get(variable) else []) + [variable]
+      for role in Role.all.filter(role => meanings.any(meant => held_by.has((meant, role)))) {
+        followed =
+          trace.of_object(program, class, survey, (start, Holders(variable, role)), edit catalog)
+        found.extend(followed.gaps.keys())
+        found.extend(sites_that_matter(followed).map(site => gap_at(site.place, site.name)))
       }
     }
   }
 
   found
+}
+
+// The calls that may be premature, and whatever may clear an attribute.
+fn sites_that_matter(followed: Trace) -> List<Site> {
+  var sites = followed.demands
+    .filter(
+      demand => demand.site.is_call and not (demand.needs.is_empty() and demand.faults.is_empty())
+    )
+    .map(demand => demand.site)
+  for links in followed.links {
+    for link in links {
+      if link.site is some(site) and contracts.may_clear(link.effect) { sites.push(site) }
+    }
+  }
+
+  sites
 }

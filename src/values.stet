@@ -17,6 +17,8 @@ pub fn Values.is_live(self, node: Node, variable: Variable) -> Bool {
   @live.position(node, variable) is not none
 }
 
+pub fn Values.live_at(self, node: Node) -> [Variable] { @live.at(node) }
+
 pub fn Values.range(self, node: Node, value: Value) -> Range {
   match value {
     :known(range) => range

@@ -33,14 +33,17 @@ LEAKS = [
     "try: raise Flaky({})\nexcept Flaky as error: tamper(error.args)",
 ]
 
-# These only work inside a method.
-METHOD_LEAKS = [
-    "global last\nlast = {}\ntamper(recall())",
+# Code that's run by other code, and has the object from a variable outside it
+CALLBACK_LEAKS = [
+    "run_now(lambda: tamper({}))",
     "me = {}\nrun_now(lambda: tamper(me))",
     "def inner(): tamper({})\nrun_now(lambda: inner())",
     "@run_now\ndef handler(): tamper({})",
     "class Job:\n    def __call__(job): tamper({})\nJob()()",
 ]
+
+# These only work inside a method.
+METHOD_LEAKS = ["global last\nlast = {}\ntamper(recall())"]
 
 # Ways for a script to call a method on an object that it can't see, or that it didn't make
 UNKNOWN_CALLS = [
@@ -53,7 +56,8 @@ UNKNOWN_CALLS = [
     "def visit(u): {}\nrun_now(visit, d)",
 ]
 
-FORMS = [("script", form) for form in LEAKS] + [("method", form) for form in LEAKS + METHOD_LEAKS]
+FORMS = [("script", form) for form in LEAKS + CALLBACK_LEAKS]
+FORMS += [("method", form) for form in LEAKS + CALLBACK_LEAKS + METHOD_LEAKS]
 FORMS += [("call", form) for form in UNKNOWN_CALLS]
 
 
