@@ -64,7 +64,7 @@ pub fn scripts(program: Program, first: Size) -> Findings {
 
     for _, call in take found.calls { add_call(edit calls, call) }
     gaps.add_all(found.gaps)
-    gaps.extend(unknown_objects.gaps(survey, found.accessed_at, watched))
+    gaps.extend(unknown_objects.gaps(survey, found.accessed_at, found.gives_itself_at, watched))
   }
 
   Findings {
@@ -79,6 +79,7 @@ type Objects {
   calls: Map<(Site, ClassId), Call> = Map(),
   gaps: Set<Gap> = Set(),
   accessed_at: Set<Node> = Set(),
+  gives_itself_at: Set<Node> = Set(),
   may_give_none: Set<Node> = Set(),
 }
 
@@ -98,6 +99,7 @@ fn follow_objects(
     found.gaps.add_all(followed.gaps)
     held_by.get_or_insert(class, Set()).add_all(followed.held_by)
     found.accessed_at.add_all(followed.accessed_at)
+    found.gives_itself_at.add_all(followed.gives_itself_at)
     found.may_give_none.extend(nodes_that_may_give_none(followed, defaults))
     if not known.has_all(found.may_give_none) { continue }
     for call in calls_in(followed, class, defaults) { add_call(edit found.calls, call) }

@@ -145,11 +145,12 @@ pub data Graph {
   endless_loops: List<Node> = [],  // The start of each `while True`
   // What's done at a node with the variables that may hold copies of attributes
   usages: Map<Node, List<(Variable, Usage)>> = Map(),
+  // In a script, the variables that other code has given their first value, such as imports
+  from_outside: Set<Variable> = Set(),
   // In a script, where each function starts that other code may call
   callback_starts: List<Node> = [],
-  // The local variables that have each global's name. A callback that names it may mean one of
-  // those.
-  namesakes: Map<Variable, List<Variable>> = Map(),
+  // Each global, with the locals of the same name. A callback that names it may mean one of those.
+  globals: Map<Variable, List<Variable>> = Map(),
 }
 
 // The nodes that some path leads to.

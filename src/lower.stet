@@ -108,15 +108,23 @@ pub fn script_graph(program: Program, file: Size) -> Graph {
     next += 1
   }
 
-  builder.add_namesakes()
+  builder.add_globals(id)
   builder.graph
 }
 
-fn Builder.add_namesakes(edit self) {
+// `script` is the script's top level.
+fn Builder.add_globals(edit self, script: FunctionId) {
+  imported = @program.files[script.file].module.imports.map(imported => imported.alias)
+  own = Set.of(@program.function(script).locals).difference(Set.of(imported))
+  for (file, name), variable in @globals {
+    if file != script.file or not own.has(name) { @graph.from_outside.add(variable) }
+    @graph.globals[variable] = []
+  }
+
   for frame in @frames {
     for name, local in frame.variables {
       global = @globals.get((frame.target.function.file, copy name)) else continue
-      @graph.namesakes.get_or_insert(global, []).push(local)
+      @graph.globals[global].push(local)
     }
   }
 }
@@ -133,6 +141,7 @@ fn Builder.run_alone(edit self, id: FunctionId) {
     @new_variable(),
     none,
   )
+  for parameter in function.parameters { @graph.from_outside.add(@variable(parameter.name)) }
   @run_body(function, is_awaited: true)
 }
 

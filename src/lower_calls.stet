@@ -25,10 +25,25 @@ fn Builder.invoke(edit self, call: syntax.Call, question: Question? = none) -> V
     return @call_method(object, member.attribute, call, question)
   }
 
+  if reflective_builtin(call) is some(name) { @expose_variables(name, call.position) }
   @escape(@evaluate(call.callee), call.position, "calling the object isn't followed")
   arguments = @pass_to_unknown_code(call)
   @may_raise()
   @answer(@or_fallback(usable, call, arguments), question)
+}
+
+// Returns the name of the builtin, if it's one that gets at variables by their names.
+fn reflective_builtin(call: syntax.Call) -> Str? {
+  :variable(name) = call.callee else return none
+  is_listing = name is "globals" | "locals" | "vars" and call.arguments.is_empty()
+  if is_listing or name is "eval" | "exec" { name } else { none }
+}
+
+fn Builder.expose_variables(edit self, builtin: Str, position: Position) {
+  var variables = @globals.values()
+  for scope in @scopes() { variables.append(@frames[scope].variables.values()) }
+  reason = "{builtin} can get at the object, which isn't followed"
+  for variable in variables { @escape(:held(variable), position, reason) }
 }
 
 fn Builder.pass_to_unknown_code(edit self, call: syntax.Call) -> Arguments {

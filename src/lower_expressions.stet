@@ -89,8 +89,10 @@ fn Builder.compute(edit self, operation: syntax.Computed) -> Value {
 }
 
 fn Builder.collect(edit self, list: Variable, item: Expression, position: Position) {
-  if @evaluate(item, :hand_on) is :held(variable) {
-    @step(:collect(list, variable, @place(position)))
+  // In a script, any item that isn't written out may be an object, whether it's followed or not.
+  value = @evaluate(item, :hand_on)
+  if value is :held(_) or (@is_in_script and item is not :literal(_)) {
+    @step(:collect(list, @variable_for(value), @place(position)))
   }
 }
 

@@ -241,6 +241,8 @@ test "an object that goes out of sight is reported" {
     ("def f(dish=d): wipe(dish)", "the object is used in a way"),
     ("class Site: dish = d", "the object is used in a way"),
     ("@on_alarm(d)\ndef f(): pass", "the object is passed to on_alarm"),
+    ("exec(command)", "exec can get at the object"),
+    ("wipe(globals()[name])", "globals can get at the object"),
     ("later(d.reset)", "reset is used as a value"),
     ("d.__dict__.clear()", "__dict__ is used as a value"),
     ("setattr(d, name, None)", "the object is passed to setattr"),
@@ -250,6 +252,33 @@ test "an object that goes out of sight is reported" {
 
   expect connected(script).starts_with("s:2: not checked: {reason}")
   expect connected("print(d, d.table); log.info('%s', d); f'\{d}'") == ""
+}
+
+test "a call that's reached with an unknown object too is reported" {
+  script = each(
+    "(d if x else get_dish()).load()",
+    "for e in (other, d): e.load()",
+    "for e in [d, get_dish()]: e.load()",
+    "for e in [d] if x else get_dishes(): e.load()",
+    "(d if x else d.link.owner).again().load()",
+    "(d if x else d.neighbor()).load()",
+    "def job(e=None): e = e or Dish(); e.reset()",
+    "if x: e = d\nif x: e.load()\nfrom site import e",
+  )
+
+  expect connected(script, "def neighbor(self): return DISHES[0]")
+    .contains("not checked: it isn't known which object")
+}
+
+test "None, or a variable that isn't assigned yet, is no unknown object" {
+  script = each(
+    "e = d if x else None\nif e: e.load()",
+    "if x: e = d\nif x: e.load()",
+    "def job():\n if x: e = Dish()\n if x: e.reset()",
+    "for e in (None, d.again()):\n if e: e.load()",
+  )
+
+  expect connected(script) == ""
 }
 
 test "a callback may lose an object that it has from outside" {
@@ -351,7 +380,8 @@ test "a loop over a list reaches each object in it once" {
 }
 
 test "what a loop does to an object holds under its own name" {
-  expect connected("for e in (other, d): e.load()\nd.track()") == ""
+  expect connected("for e in (other, d): e.load()\nd.track()")
+    == "s:2: not checked: it isn't known which object load belongs to"
   expect connected("d.load()\nfor e in [d]: e.reset()\nd.track()")
     .contains("table is reset by reset at s:3")
 }

@@ -62,6 +62,7 @@ pub data Trace {
   gaps: Set<Gap> = Set(),
   held_by: Set<(Variable, Role)> = Set(),  // Each variable that's ever assigned the object
   accessed_at: Set<Node> = Set(),  // The graph's nodes where the object is the one that's accessed
+  gives_itself_at: Set<Node> = Set(),  // Those of them where a method is sure to return it
 }
 
 // The attributes that the trace changes or needs.
@@ -406,6 +407,9 @@ fn Follower.call(edit self, edge: Edge, access: Access, request: Request, edit c
     }
 
     @trace.demands.push(@demand(access, needs, contract.faults))
+    if contract.endings.all(ending => ending.outcome == :raised or ending.returned is not none) {
+      @trace.gives_itself_at.add(@trace.nodes.key_at(@node).0)
+    }
   }
 
   for ending in contract.endings {

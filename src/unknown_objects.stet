@@ -1,10 +1,11 @@
 // Finds the calls that may be on an antenna that wasn't followed, such as one that was imported.
 // All that's known of those is the method's name.
 import ./contracts { Catalog, Contract }
-import ./graph { Gap, Node, Place, Variable }
+import ./graph { Access, Gap, Node, Place, Variable }
 import ./holders { Holders, Role }
 import ./interface
 import ./program { ClassId, Program }
+import ./sources { Question }
 import ./trace { Site, Survey, Trace }
 
 // The methods that can be premature or make a later call so, and the attributes that they need.
@@ -29,26 +30,42 @@ fn affects_order(contract: Contract) -> Bool {
     or contract.endings.any(ending => contracts.may_clear(ending.effect))
 }
 
-// `accessed_at` has the nodes where some followed object is the one that's accessed.
-pub fn gaps(survey: Survey, accessed_at: Set<Node>, watched: Watched) -> List<Gap> {
-  var found = List<Gap>()
-  for node in survey.paths.reachable_nodes().difference(accessed_at) {
+// `accessed_at` has the nodes where some followed object is the one that's accessed. Another path
+// may still bring an unknown one there. `gives_itself_at` is as in a Trace.
+pub fn gaps(
+  survey: Survey,
+  accessed_at: Set<Node>,
+  gives_itself_at: Set<Node>,
+  watched: Watched,
+) -> List<Gap> {
+  var found = List<Gap>(), doubts = Map<Question, Gap>()
+  for node in survey.paths.reachable_nodes() {
     for edge in survey.paths.edges[node] {
       :access(access) = edge.operation else continue
-      if access.object == graph.self_variable { continue }
-      is_watched = match access.action {
-        :call(_) => watched.methods.has(access.attribute)
-        :write(value) => watched.attributes.has(access.attribute)
-          and survey.values.range(node, value) != graph.exactly(:filled)
-        :delete => watched.attributes.has(access.attribute)
-        :read(_) | :keep(_) | :test(_) | :resize(_) => false
+      if not watched.has(access, survey, node) { continue }
+      gap = gap_at(access.place, access.attribute)
+      if accessed_at.has(node) {
+        doubts[Question { node, variable: access.object }] = gap
+      } else {
+        found.push(gap)
       }
-
-      if is_watched { found.push(gap_at(access.place, access.attribute)) }
     }
   }
 
-  found
+  unknown = sources.of_unknown_objects(survey.paths, gives_itself_at, doubts.keys())
+  found + doubts.filter((question, _) => unknown.has(question)).values()
+}
+
+fn Watched.has(self, access: Access, survey: Survey, node: Node) -> Bool {
+  if access.object == graph.self_variable { return false }
+
+  match access.action {
+    :call(_) => @methods.has(access.attribute)
+    :write(value) => @attributes.has(access.attribute)
+      and survey.values.range(node, value) != graph.exactly(:filled)
+    :delete => @attributes.has(access.attribute)
+    :read(_) | :keep(_) | :test(_) | :resize(_) => false
+  }
 }
 
 fn gap_at(place: Place, name: Str) -> Gap {
@@ -68,7 +85,8 @@ pub fn gaps_in_callbacks(
   var found = List<Gap>()
   for start in survey.paths.callback_starts {
     for variable in survey.values.live_at(start) {
-      meanings = copy (survey.paths.namesakes.get(variable) else []) + [variable]
+      namesakes = survey.paths.globals.get(variable) else continue
+      meanings = copy namesakes + [variable]
       for role in Role.all.filter(role => meanings.any(meant => held_by.has((meant, role)))) {
         followed =
           trace.of_object(program, class, survey, (start, Holders(variable, role)), edit catalog)

@@ -28,6 +28,8 @@ LEAKS = [
     "class Holder: item = {}\ntamper(Holder.item)",
     "class Holder: tamper({})",
     "@spy\ndef use(value): pass\nuse({})",
+    "me = {}\ntamper(eval('me'))",
+    "me = {}\ntamper(locals()['me'])",
     "@hook({})\ndef handler(): pass",
     "try: assert coin(), tamper({})\nexcept AssertionError: pass",
     "try: raise Flaky({})\nexcept Flaky as error: tamper(error.args)",
@@ -51,7 +53,13 @@ UNKNOWN_CALLS = [
     "u = [d, e][0]\n{}",
     "site.item = d\nu = site.item\n{}",
     "u = foreign()\n{}",
+    "u = d if coin() else foreign()\n{}",
+    "u = Dish()\nwhile coin(): u = foreign()\n{}",
+    "u = (foreign() if coin() else None) or d\n{}",
+    "def pick():\n    if coin(): return d\n    return foreign()\nu = pick()\n{}",
     "for u in foreigners(): {}",
+    "for u in (d, foreign()): {}",
+    "for u in [d] if coin() else foreigners(): {}",
     "def visit(u): {}\nvisit(d); visit(foreign())",
     "def visit(u): {}\nrun_now(visit, d)",
 ]
@@ -86,7 +94,8 @@ def foreigners(): return [Dish()]
 
     def loss(self, name):
         if self.kind == "call":
-            return self.form.format(f"u.m{self.random.randrange(METHODS)}()").splitlines()
+            calls = [f"u.m{number}()" for number in self.random.sample(range(METHODS), 3)]
+            return self.form.format("; ".join(calls)).splitlines()
         value = name if self.is_simple else self.random.choice(WRAPPERS).format(name)
         return [f"{line}  # lost" for line in self.form.format(value).splitlines()]
 

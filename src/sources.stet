@@ -1,0 +1,89 @@
+// Works back from the uses of variables, to find those that may have an object that the script
+// didn't make, as in `(dish if north else get_dish()).track()`.
+import ./graph { Graph, Node, Operation, Variable }
+import ./holders { Role }
+import ./liveness
+
+// Whether a variable may have such an object at a node, or have a list with one among its items.
+pub data Question { node: Node, variable: Variable, role: Role = :object }
+
+// What one edge says about a question at its end.
+type Answer = yes | no | same_as(List<Question>)
+
+type Inquiry {
+  paths: read Graph,
+  gives_itself_at: read Set<Node>,
+  arrivals: List<List<(Node, Size)>>,  // The edges that lead to each node
+  lists: Set<Variable> = Set(),        // The lists that are written out
+}
+
+// Returns the questions whose answer is yes. At `gives_itself_at`, a method returns its own object.
+pub fn of_unknown_objects(
+  paths: Graph,
+  gives_itself_at: Set<Node>,
+  asked: [Question],
+) -> Set<Question> {
+  inquiry = Inquiry(paths, gives_itself_at)
+  var questions = Set.of(asked), waiting = Map<Question, List<Question>>(), found = Set<Question>()
+  var next = 0
+  while next < questions.size {
+    question = copy questions.key_at(next)
+    next += 1
+    for (from, edge) in inquiry.arrivals[question.node] {
+      match inquiry.answer(question, from, paths.edges[from][edge].operation) {
+        :yes => found.add(question)
+        :no => {}
+        :same_as(earlier) => for other in earlier {
+          questions.add(other)
+          waiting.get_or_insert(other, []).push(question)
+        }
+      }
+    }
+
+    if question.node == graph.entry and paths.from_outside.has(question.variable) {
+      found.add(question)
+    }
+  }
+
+  next = 0
+  while next < found.size {
+    found.extend(waiting.get(found.key_at(next)) else [])
+    next += 1
+  }
+
+  found
+}
+
+fn Inquiry.new(paths: Graph, gives_itself_at: Set<Node>) -> Inquiry {
+  var inquiry = Inquiry { paths, gives_itself_at, arrivals: List.filled(paths.edges.size, []) }
+  for node in paths.reachable_nodes() {
+    for index, edge in paths.edges[node] {
+      inquiry.arrivals[edge.to].push((node, index))
+      if edge.operation is :collect(list, _, _) { inquiry.lists.add(list) }
+    }
+  }
+
+  inquiry
+}
+
+fn Inquiry.answer(self, question: Question, from: Node, operation: Operation) -> Answer {
+  before = Question { ..question, node: from }
+  is_list = question.role == :list
+  if operation is :collect(list, item, _) and list == question.variable and is_list {
+    return :same_as([before, Question { node: from, variable: item }])
+  }
+
+  if liveness.overwritten_by(operation) != question.variable { return :same_as([before]) }
+
+  match operation {
+    :assign(_, :held(source)) => :same_as([Question { ..before, variable: source }])
+    :assign(list, :known(_)) if is_list and @lists.has(list) => :no
+    :assign(_, :known(range)) if not range.levels.has(:filled) => :no
+    :create(_, _, _) if not is_list => :no
+    :draw(_, iterator, _) if not is_list =>
+      :same_as([Question { node: from, variable: iterator, role: :list }])
+    :access(access) if @gives_itself_at.has(from) =>
+      :same_as([Question { node: from, variable: access.object }])
+    else => :yes
+  }
+}
