@@ -33,7 +33,9 @@ class ManagerWriter(Writer):
     def script(self):
         self.managers = IN_SCRIPTS
         lines = super().script()
-        return ["def helper(p):", "    with p: p.m0()", *lines[lines.index("d = Dish()"):]]
+        prepare = ["d.a = d.b = d.c = e.a = e.b = e.c = 1"] * (self.random.random() < 0.5)
+        body = lines[lines.index("e = Dish()") + 1:]
+        return ["def helper(p):", "    with p: p.m0()", "d = Dish()", "e = Dish()", *prepare, *body]
 
 
-main(ManagerWriter, programs=120)
+main(ManagerWriter, programs=150)
