@@ -58,6 +58,10 @@ pub fn Program.method_after(self, id: ClassId, owner: ClassId, name: Str) -> Fun
     if @written(ancestor).methods.get(name) is some(index) {
       return FunctionId { file: ancestor.file, index }
     }
+
+    if @written(ancestor).borrowed.get(name) is some(dotted) {
+      return @method_named(ancestor.file, dotted)
+    }
   }
 
   none

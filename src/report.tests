@@ -198,6 +198,9 @@ test "a class may make a method by assigning it" {
   value = each("Dish.reset", "drop", "lambda self: self.reset()")
   expect report_on("{script.replace("VALUE", value)}\nb.f(); b.track()")
     .contains("table is reset by f")
+  expect report_on(
+    "class Big(Dish): connect = Dish.reset\nclass Huge(Big):\n def f(self): super().connect()\nh = Huge(); h.f(); h.load()"
+  ).contains("link isn't set")
   expect report_on("class Big(Dish): f = Dish.mode\nBig().f.upper()") == ""
 }
 
