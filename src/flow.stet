@@ -4,7 +4,7 @@ import ./levels { Change, Level, unchanged }
 
 pub data Arc { to: Size, change: Change }
 
-spec fn end_of(path: [Arc]) -> Size {
+pub spec fn end_of(path: [Arc]) -> Size {
   if path.last() is some(arc) { arc.to } else { 0 }
 }
 
@@ -20,6 +20,28 @@ pub spec fn leads_to(graph: [List<Arc>], path: [Arc], end: Int) -> Bool {
 pub spec fn level_after(path: [Arc], start: Level) -> Level {
   last = path.last() else return start
   last.change.apply(level_after(path[..path.size - 1], start))
+}
+
+// The one change that a whole path makes.
+pub spec fn change_of(path: [Arc]) -> Change {
+  last = path.last() else return unchanged
+  change_of(path[..path.size - 1]).then(last.change)
+}
+
+// A path of any length, even one that's too long for code to hold.
+pub spec data Route { arcs: List<Arc> }
+
+pub spec fn some_path_makes(graph: [List<Arc>], node: Int, change: Change) -> Bool {
+  opaque
+  any route: Route {
+    leads_to(graph, route.arcs, node) and change_of(route.arcs) == change
+  }
+}
+
+spec fn are_real(graph: [List<Arc>], found: [List<Change>]) -> Bool {
+  every node, changes in found {
+    every change in changes { some_path_makes(graph, node, change) }
+  }
 }
 
 spec fn is_found_after(found: [List<Change>], change: Change, arc: Arc) -> Bool {
@@ -39,16 +61,22 @@ pub spec fn is_complete(graph: [List<Arc>], found: [List<Change>]) -> Bool {
     }
 }
 
-// Returns, for each node, the changes that the paths to it make. That's none if no path leads
-// there.
+// Returns, for each node, the changes that the paths to it make. No path is left out, and none is
+// made up.
 pub fn changes_at(graph: [List<Arc>]) -> List<List<Change>> {
   require graph.size > 0
   claim is_complete(graph, result)
+  claim every node, changes in result {
+    every change: Change { changes.has(change) == some_path_makes(graph, node, change) }
+  }
 
+  proof is_made_by(graph, Route { arcs: [] }, 0, unchanged)
   var found = List.filled(graph.size, List<Change>())
   var pending: List<(Size, Change)> = [(0, unchanged)]
   found[0].push(unchanged)
   while pending.pop() is some((node, change)) {
+    invariant are_real(graph, found)
+    invariant every waiting in pending { some_path_makes(graph, waiting.0, waiting.1) }
     invariant found.size == graph.size and found[0].has(unchanged)
     invariant every other in 0..found.size {
       every seen in found[other] {
@@ -57,6 +85,8 @@ pub fn changes_at(graph: [List<Arc>]) -> List<List<Change>> {
     }
 
     for done, arc in graph[node] {
+      invariant are_real(graph, found)
+      invariant every waiting in pending { some_path_makes(graph, waiting.0, waiting.1) }
       invariant found.size == graph.size and found[0].has(unchanged)
       invariant every taken in graph[node][..done] { is_found_after(found, change, taken) }
       invariant every other in 0..found.size {
@@ -68,6 +98,7 @@ pub fn changes_at(graph: [List<Arc>]) -> List<List<Change>> {
       }
 
       next = change.then(arc.change)
+      proof path_goes_on(graph, node, change, arc)
       if not found[arc.to].has(next) {
         found[arc.to].push(next)
         pending.push((arc.to, next))
@@ -75,13 +106,48 @@ pub fn changes_at(graph: [List<Arc>]) -> List<List<Change>> {
     }
   }
 
+  proof none_is_left_out(graph, found)
   found
 }
 
-// The one change that a whole path makes.
-spec fn change_of(path: [Arc]) -> Change {
-  last = path.last() else return unchanged
-  change_of(path[..path.size - 1]).then(last.change)
+proof fn is_made_by(graph: [List<Arc>], route: Route, node: Int, change: Change) {
+  require leads_to(graph, route.arcs, node), change_of(route.arcs) == change
+
+  claim some_path_makes(graph, node, change)
+}
+
+proof fn path_goes_on(graph: [List<Arc>], node: Size, change: Change, arc: Arc) {
+  require some_path_makes(graph, node, change), node < graph.size, graph[node].has(arc)
+
+  claim some_path_makes(graph, arc.to, change.then(arc.change))
+
+  prove every route: Route {
+    if leads_to(graph, route.arcs, node) and change_of(route.arcs) == change {
+      some_path_makes(graph, arc.to, change.then(arc.change))
+    }
+  } by {
+    longer = route.arcs + [arc]
+    prove longer[..longer.size - 1] == route.arcs
+    is_made_by(graph, Route { arcs: longer }, arc.to, change.then(arc.change))
+  }
+}
+
+proof fn none_is_left_out(graph: [List<Arc>], found: [List<Change>]) {
+  require is_complete(graph, found)
+
+  claim every node, changes in found {
+    every change: Change {
+      if some_path_makes(graph, node, change) { changes.has(change) }
+    }
+  }
+
+  prove every node in 0..found.size {
+    every route: Route {
+      if leads_to(graph, route.arcs, node) { found[node].has(change_of(route.arcs)) }
+    }
+  } by {
+    path_is_found(graph, found, route.arcs, node, :missing)
+  }
 }
 
 proof fn path_is_found(

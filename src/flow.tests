@@ -20,7 +20,7 @@ test "a clear at the end of a loop reaches its start" {
     == :null
 }
 
-// The proof says that no path is left out. This also shows that none is made up.
+// Unlike the claims, this doesn't rely on `Change.then` or on their definition of a path.
 test "finds just the levels that some path gives" (arcs: List<(Node, Node, Change)>, start: Level) {
   var possible = Set<(Int, Level)>()
   possible.add((0, start))
