@@ -1,6 +1,5 @@
 // Follows each object that a script makes, and finds what's guaranteed at each of its calls.
 import ./contracts { Catalog, Fault }
-import ./flow
 import ./graph { Gap, Node, Place, Variable }
 import ./holders { Holders, Role }
 import ./levels { Change, Level, better, guaranteed, worse }
@@ -122,7 +121,7 @@ fn add_call(edit calls: Map<(Site, ClassId), Call>, take call: Call) {
 fn nodes_that_may_give_none(followed: Trace, defaults: Levels) -> List<Node> {
   var nodes = followed.answers.filter(answer => answer.may_be_none).map(answer => answer.node)
   for attribute in Set.of(followed.answers.flat_map(answer => answer.attributes)) {
-    changes = flow.changes_at(followed.arcs(attribute))
+    changes = followed.changes_at(attribute)
     start = level_of(defaults, attribute)
     for answer in followed.answers {
       if answer.attributes.has(attribute)
@@ -146,7 +145,7 @@ fn calls_in(followed: Trace, class: ClassId, defaults: Levels) -> List<Call> {
   })
 
   for attribute in followed.attributes() {
-    changes = flow.changes_at(followed.arcs(attribute))
+    changes = followed.changes_at(attribute)
     start = level_of(defaults, attribute)
     var clears = Map<Level, Map<Size, Site>>()
     for index, demand in demands {

@@ -1,6 +1,5 @@
 // Works out what a method needs of its object, and what it leaves there.
 import ./copies
-import ./flow
 import ./graph { Gap, Outcome, Place, Range }
 import ./holders { Role }
 import ./levels { Change, Level, better, unchanged }
@@ -12,6 +11,10 @@ import ./trace { Demand, Survey, Trace }
 
 // What each path does to each attribute. One that's left out is unchanged.
 pub type Effect = Map<Text, List<Change>>
+
+pub spec fn changes_to(effect: Effect, attribute: Str) -> [Change] {
+  if effect.get(attribute) is some(changes) { changes } else { [unchanged] }
+}
 
 pub fn may_clear(effect: Effect) -> Bool {
   effect.any((_, changes) => levels.is_spoiled(changes, :filled))
@@ -81,7 +84,7 @@ fn contract_of(followed: Trace, class: Class) -> Contract {
   }
 
   for attribute in followed.attributes() {
-    changes = flow.changes_at(followed.arcs(attribute))
+    changes = followed.changes_at(attribute)
     for demand in followed.demands { contract.add_demand(demand, attribute, changes[demand.node]) }
     assumed = class.shown_by_test(attribute, level_of(contract.needs, attribute))
     for index, node in ending_nodes {

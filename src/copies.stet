@@ -1,7 +1,6 @@
 // Follows the copies that a method makes of its object's attributes, as in `old = self.target`.
 // Making one only needs the attribute to exist. What's done with it may need more, and that's
 // needed of the attribute as it was when it was copied.
-import ./flow
 import ./graph { Access, Operation, Outcome, Usage, Variable }
 import ./levels { Change, Level, better, guaranteed, required_before, unchanged }
 import ./liveness
@@ -322,7 +321,7 @@ fn Finder.may_be_none(self, copied: Copy, edit known: Map<Text, List<Level>>) ->
 
 // What's guaranteed of an attribute at each node, if the method's needs were met.
 fn Finder.sure_levels(self, attribute: Str) -> List<Level> {
-  changes = flow.changes_at(@trace.arcs(attribute))
+  changes = @trace.changes_at(attribute)
   var start = Level.missing
   for demand in @trace.demands {
     start = better(start, required_before(changes[demand.node], level_of(demand.needs, attribute)))

@@ -2,8 +2,10 @@
 //
 // A node of the trace is a node of the graph together with the variables that hold the object
 // there. So on each edge it's known for certain whether `dish.reset()` is about this object.
-import ./contracts { Catalog, Effect, Fault, Request }
-import ./flow { Arc }
+part trace_paths
+
+import ./contracts { Catalog, Effect, Fault, Request, changes_to }
+import ./flow { Arc, Route, change_of, end_of }
 import ./graph { Access, Edge, Gap, Graph, Node, Place, Range, Value, Variable }
 import ./holders { Holders, Role }
 import ./levels { Change, Level, better, unchanged }
@@ -63,46 +65,6 @@ pub data Trace {
   held_by: Set<(Variable, Role)> = Set(),  // Each variable that's ever assigned the object
   accessed_at: Set<Node> = Set(),  // The graph's nodes where the object is the one that's accessed
   gives_itself_at: Set<Node> = Set(),  // Those of them where a method is sure to return it
-}
-
-// The attributes that the trace changes or needs.
-pub fn Trace.attributes(self) -> Set<Text> {
-  var names = Set<Text>()
-  for links in @links {
-    for link in links {
-      for name, _ in link.effect { names.add(name) }
-    }
-  }
-
-  for demand in @demands {
-    for name, _ in demand.needs { names.add(name) }
-  }
-
-  names
-}
-
-// The trace as it affects one attribute.
-pub fn Trace.arcs(self, attribute: Str) -> List<List<Arc>> {
-  var found = @links.map(links => {
-    var arcs = List<Arc>()
-    for link in links {
-      if link.effect.get(attribute) is some(changes) {
-        for change in changes { arcs.push(Arc { to: link.to, change }) }
-      } else {
-        arcs.push(Arc { to: link.to, change: unchanged })
-      }
-    }
-
-    arcs
-  })
-
-  for restore in @restores {
-    if restore.attribute == attribute {
-      found[restore.from].push(Arc { to: restore.to, change: restore.change })
-    }
-  }
-
-  found
 }
 
 type Follower {
