@@ -1,4 +1,6 @@
 // Works out what a method needs of its object, and what it leaves there.
+part contracts_summary
+
 import ./copies
 import ./graph { Gap, Outcome, Place, Range }
 import ./holders { Role }
@@ -68,59 +70,6 @@ pub fn Catalog.contract(edit self, program: Program, request: Request) -> Contra
 
   @contracts[request] = contract
   contract
-}
-
-fn contract_of(followed: Trace, class: Class) -> Contract {
-  var contract = Contract { gaps: followed.gaps.keys(), handed_back: followed.handed_back }
-  var ending_nodes = List<Size>()
-  for node, (at, holders) in followed.nodes.keys() {
-    outcome = Outcome.all.first_where(outcome => outcome.node() == at) else continue
-    contract.endings.push(Ending { outcome, returned: holders.role(graph.result_variable) })
-    ending_nodes.push(node)
-  }
-
-  for demand in followed.demands {
-    for fault in demand.faults { contract.faults.push_unique(fault) }
-  }
-
-  for attribute in followed.attributes() {
-    changes = followed.changes_at(attribute)
-    for demand in followed.demands { contract.add_demand(demand, attribute, changes[demand.node]) }
-    assumed = class.shown_by_test(attribute, level_of(contract.needs, attribute))
-    for index, node in ending_nodes {
-      made = apart_from(assumed, changes[node])
-      if made != [unchanged] { contract.endings[index].effect[attribute] = made }
-    }
-  }
-
-  contract
-}
-
-// Testing for what a method needs anyway doesn't supply it. If it did, a premature call would hide
-// the next one.
-fn apart_from(assumed: Level, changes: [Change]) -> List<Change> {
-  made = changes.map(change => if change is :at_least(floor) and assumed.meets(floor) {
-    unchanged
-  } else {
-    change
-  })
-
-  Set.of(made).keys()
-}
-
-// `changes` is what the method may have done to the attribute by the time of the demand.
-fn Contract.add_demand(edit self, demand: Demand, attribute: Str, changes: [Change]) {
-  needed = demand.needs.get(attribute) else return
-  required = levels.required_before(changes, needed)
-  if required != :missing {
-    @needs[attribute] = better(required, level_of(@needs, attribute))
-  }
-
-  is_checking_own_work = demand.follows_store
-    and changes.any(change => change is :becomes(level) and level.meets(needed))
-  if levels.is_spoiled(changes, needed) and not is_checking_own_work {
-    @faults.push_unique(Fault { attribute, place: demand.site.place })
-  }
 }
 
 pub fn Contract.apart_from_result(self) -> Contract {
