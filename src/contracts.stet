@@ -4,7 +4,7 @@ part contracts_summary
 import ./copies
 import ./graph { Gap, Outcome, Place, Range }
 import ./holders { Role }
-import ./levels { Change, Level, better, unchanged }
+import ./levels { Change, Level, better, includes, unchanged }
 import ./lower
 import ./program { Class, ClassId, FunctionId, Program }
 import ./settings
@@ -82,18 +82,53 @@ fn Contract.may_clear(self, attribute: Str) -> Bool {
   )
 }
 
+// Whether an effect has all that each way of returning does.
+pub spec fn Contract.returns_within(self, effect: Effect) -> Bool {
+  every ending in @endings {
+    ending.outcome == :raised or every attribute: Text {
+      every change in changes_to(ending.effect, attribute) {
+        changes_to(effect, attribute).has(change)
+      }
+    }
+  }
+}
+
 // What the paths that return do, or none if the method always raises.
 pub fn Contract.effect_of_returning(self) -> Effect? {
-  returns = @endings.filter(ending => ending.outcome != :raised)
-  if returns.is_empty() { return none }
+  claim (result is none) == every ending in @endings { ending.outcome == :raised }
+  claim if result is some(effect) { @returns_within(effect) }
 
-  var effect = Map<Text, List<Change>>()
-  for attribute in Set.of(returns.flat_map(ending => ending.effect.keys())) {
-    edit changes = effect.get_or_insert(attribute, [])
-    for ending in returns {
-      for change in ending.effect.get(attribute) else [unchanged] { changes.push_unique(change) }
+  returning = @endings.filter(ending => ending.outcome != :raised)
+  if returning.is_empty() { return none }
+
+  var attributes = Set<Text>(), effect = Map<Text, List<Change>>()
+  for ending in returning { trace.add_keys(edit attributes, ending.effect) }
+  for attribute in attributes {
+    invariant every name: Text {
+      if effect.get(name) is some(changes) {
+        every ending in returning {
+          every change in changes_to(ending.effect, name) { changes.has(change) }
+        }
+      } else {
+        _rest.has(name) or not attributes.has(name)
+      }
     }
+
+    effect[attribute] = changes_in_any(returning, attribute)
   }
 
   effect
+}
+
+fn changes_in_any(endings: [Ending], attribute: Str) -> List<Change> {
+  claim every change: Change {
+    result.has(change) == any ending in endings { changes_to(ending.effect, attribute).has(change) }
+  }
+
+  var changes = List<Change>()
+  for ending in endings {
+    for change in ending.effect.get(attribute) else [unchanged] { changes.push_unique(change) }
+  }
+
+  changes
 }

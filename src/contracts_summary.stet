@@ -58,11 +58,6 @@ pub spec fn allows_for(effect: Effect, followed: Trace, node: Int, attribute: St
   }
 }
 
-// A path that only tests an attribute leaves it no worse than one that doesn't touch it.
-pub spec fn includes(changes: [Change], change: Change) -> Bool {
-  changes.has(change) or (change is :at_least(_) and changes.has(unchanged))
-}
-
 // **No use, on any path, is left out of the method's needs and faults.**
 pub spec fn Contract.covers_uses(self, followed: Trace) -> Bool {
   every demand in followed.demands {

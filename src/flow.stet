@@ -146,25 +146,24 @@ proof fn none_is_left_out(graph: [List<Arc>], found: [List<Change>]) {
       if leads_to(graph, route.arcs, node) { found[node].has(change_of(route.arcs)) }
     }
   } by {
-    path_is_found(graph, found, route.arcs, node, :missing)
+    path_is_found(graph, found, route.arcs, node)
   }
 }
 
-proof fn path_is_found(
-  graph: [List<Arc>],
-  found: [List<Change>],
-  path: [Arc],
-  end: Size,
-  start: Level,
-) {
+pub proof fn change_sums_up_path(path: [Arc], start: Level) {
+  claim change_of(path).apply(start) == level_after(path, start)
+
+  if path.size > 0 { change_sums_up_path(path[..path.size - 1], start) }
+}
+
+proof fn path_is_found(graph: [List<Arc>], found: [List<Change>], path: [Arc], end: Size) {
   require is_complete(graph, found), leads_to(graph, path, end)
 
   claim end < found.size and found[end].has(change_of(path))
-  claim change_of(path).apply(start) == level_after(path, start)
 
   if path.size > 0 {
     earlier = path[..path.size - 1]
-    path_is_found(graph, found, earlier, end_of(earlier), start)
+    path_is_found(graph, found, earlier, end_of(earlier))
   }
 }
 
@@ -183,5 +182,6 @@ pub proof fn guarantee_holds_on_every_path(
   claim level_after(path, start).meets(levels.guaranteed(found[end], start))
 
   // By induction on the path, its own change is among those that were found at its end.
-  path_is_found(graph, found, path, end, start)
+  path_is_found(graph, found, path, end)
+  change_sums_up_path(path, start)
 }

@@ -1,9 +1,11 @@
 // What a class offers to the scripts that use it.
 import ./contracts { Catalog, Contract, Effect, Request }
-import ./graph { exactly }
-import ./levels { guaranteed }
+import ./flow { Route }
+import ./graph { Outcome, exactly }
+import ./levels { Level, guaranteed }
 import ./program { ClassId, FunctionId, Program }
 import ./suggest { Levels, Step, level_of }
+import ./trace { Demand, Trace }
 
 // A call that a script can make. `call` is how it's written, as in "load(path)".
 pub data Offer { name: Text, call: Text, is_property: Bool, contract: Contract }
@@ -16,6 +18,10 @@ pub data Interface {
 }
 
 pub fn of_class(program: Program, id: ClassId, edit catalog: Catalog) -> Interface {
+  claim every step in result.steps {
+    any method in result.methods { is_true_to(step, method.contract) }
+  }
+
   class = program.class(id)
   var interface = Interface { constructors: [], methods: [], steps: [], defaults: class.defaults }
   for name, function in class.methods {
@@ -67,8 +73,60 @@ fn offers(
   found
 }
 
+pub spec fn is_true_to(step: Step, contract: Contract) -> Bool {
+  contract.faults.is_empty()
+    and identical(step.needs, contract.needs)
+    and contract.returns_within(step.changes)
+}
+
+// **A step whose needs are met isn't premature on any path through its method.** Only a check of
+// what the method has just stored may still refuse.
+pub proof fn step_is_not_premature(
+  step: Step,
+  contract: Contract,
+  followed: Trace,
+  demand: Demand,
+  attribute: Text,
+  route: Route,
+  before: Level,
+) {
+  require is_true_to(step, contract), contract.covers_uses(followed)
+  require any listed in followed.demands { identical(listed, demand) }
+  require followed.leads_to(attribute, route.arcs, demand.node)
+  require before.meets(level_of(step.needs, attribute))
+
+  claim flow.level_after(route.arcs, before).meets(level_of(demand.needs, attribute))
+    or (demand.follows_store and flow.change_of(route.arcs) is :becomes(_))
+
+  trace.is_made_by(followed, attribute, route, demand.node)
+}
+
+// **A step allows for every path through its method that returns,** which is what
+// `suggest.holds_on_every_path` takes for granted.
+pub proof fn step_allows_for_every_path(
+  step: Step,
+  contract: Contract,
+  followed: Trace,
+  attribute: Text,
+  route: Route,
+  end: Size,
+  outcome: Outcome,
+) {
+  require is_true_to(step, contract), contract.covers_endings(followed)
+  require followed.leads_to(attribute, route.arcs, end)
+  require end < followed.nodes.size,
+    followed.nodes.key_at(end).0 == outcome.node(),
+    outcome != :raised
+
+  claim step.may_make(attribute, flow.change_of(route.arcs))
+
+  trace.is_made_by(followed, attribute, route, end)
+}
+
 // A call is never suggested if it always raises, or can fail even when its needs are met.
 fn step_for(offer: Offer) -> Step? {
+  claim if result is some(step) { is_true_to(step, offer.contract) }
+
   if offer.is_property or not offer.contract.faults.is_empty() { return none }
   Step {
     call: offer.call,

@@ -10,6 +10,16 @@ pub type Level =
 
 pub fn Level.meets(self, needed: Level) -> Bool { Int(self) >= Int(needed) }
 
+// The other claims all rest on this order: what's deleted, None or False is never good enough to
+// use.
+claim every level: Level {
+  level.meets(:null) == (level != :missing)
+    and level.meets(:off) == (level is not :missing | :null)
+    and level.meets(:empty) == (level is :empty | :filled)
+    and level.meets(:filled) == (level == :filled)
+    and level.meets(:missing)
+}
+
 pub fn worse(a: Level, b: Level) -> Level {
   if a.meets(b) { b } else { a }
 }
@@ -57,6 +67,12 @@ pub fn guaranteed(changes: [Change], before: Level) -> Level {
   }
 
   worst
+}
+
+// Whether `changes` allows for a path. One that only tests an attribute leaves it no worse than one
+// that doesn't touch it.
+pub spec fn includes(changes: [Change], change: Change) -> Bool {
+  changes.has(change) or (change is :at_least(_) and changes.has(unchanged))
 }
 
 // Whether one of the paths itself leaves the attribute below `needed`, so that no caller can help.

@@ -1,4 +1,5 @@
-// Searches for a short sequence of calls. Nothing here is proved, so use it through suggest.stet.
+// Searches for a short sequence of calls. A sequence isn't proved to work, so use it through
+// suggest.stet.
 import ./levels { Level }
 import ./suggest { Levels, Step, Suggestion, level_of }
 
@@ -19,6 +20,8 @@ type Strategy = shortest | greedy
 type Ending = found(List<Move>) | exhausted | out_of_room
 
 pub fn propose(steps: [Step], state: Levels, goal: Levels) -> Suggestion {
+  claim if result is :sequence(sequence) { suggest.are_among(sequence, steps) }
+
   puzzle = puzzle_for(steps, state, goal)
   if not puzzle.is_solvable_without_cancels() { return :impossible }
 

@@ -1,6 +1,6 @@
 // Suggests a sequence of calls that supplies what's missing. search.stet proposes one, and it's
 // checked here.
-import ./levels { Change, Level, guaranteed, unchanged }
+import ./levels { Change, Level, guaranteed, includes, unchanged }
 import ./search
 
 // A level for each attribute. One that's left out is missing.
@@ -32,6 +32,12 @@ pub spec fn is_safe(sequence: [Step], state: Levels, goal: Levels) -> Bool {
     and every at in 0..sequence.size { supplies(sequence[..at], state, sequence[at].needs) }
 }
 
+pub spec fn are_among(sequence: [Step], steps: [Step]) -> Bool {
+  every step in sequence {
+    any offered in steps { identical(offered, step) }
+  }
+}
+
 fn level_after(done: [Step], state: Levels, attribute: Str) -> Level {
   claim result == sure_level(done, state, attribute)
 
@@ -60,6 +66,7 @@ fn passes_check(sequence: [Step], state: Levels, goal: Levels) -> Bool {
 // Returns a short sequence of `steps` that leads from `state` to one that meets `goal`.
 pub fn suggest(steps: [Step], state: Levels, goal: Levels) -> Suggestion {
   claim if result is :sequence(sequence) { is_safe(sequence, state, goal) }
+  claim if result is :sequence(sequence) { are_among(sequence, steps) }
 
   suggestion = search.propose(steps, state, goal)
   if suggestion is :sequence(sequence) and not passes_check(sequence, state, goal) {
@@ -69,15 +76,14 @@ pub fn suggest(steps: [Step], state: Levels, goal: Levels) -> Suggestion {
   suggestion
 }
 
+// Whether the step allows for a path that makes this change.
+pub spec fn Step.may_make(self, attribute: Str, change: Change) -> Bool {
+  includes(if @changes.get(attribute) is some(changes) { changes } else { [unchanged] }, change)
+}
+
 // Whether `taken[i]` is something that step i could do to the attribute, for each step.
 pub spec fn could_happen(done: [Step], attribute: Str, taken: [Change]) -> Bool {
-  taken.size == done.size and every at in 0..done.size {
-    if done[at].changes.get(attribute) is some(changes) {
-      changes.has(taken[at])
-    } else {
-      taken[at] == unchanged
-    }
-  }
+  taken.size == done.size and every at in 0..done.size { done[at].may_make(attribute, taken[at]) }
 }
 
 pub spec fn actual_level(taken: [Change], start: Level) -> Level {

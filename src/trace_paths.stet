@@ -32,6 +32,22 @@ pub spec fn Trace.may_make(self, attribute: Str, node: Int, change: Change) -> B
   }
 }
 
+// So what's claimed of each change that may be made holds of each path, taken a step at a time.
+pub proof fn is_made_by(followed: Trace, attribute: Str, route: Route, end: Int) {
+  require followed.leads_to(attribute, route.arcs, end)
+
+  claim followed.may_make(attribute, end, change_of(route.arcs))
+  claim every start: Level {
+    change_of(route.arcs).apply(start) == flow.level_after(route.arcs, start)
+  }
+
+  prove every start: Level {
+    change_of(route.arcs).apply(start) == flow.level_after(route.arcs, start)
+  } by {
+    flow.change_sums_up_path(route.arcs, start)
+  }
+}
+
 // Whether `changes` has just what the paths to a node do to the attribute.
 pub spec fn Trace.is_summed_up_by(self, attribute: Str, node: Int, changes: [Change]) -> Bool {
   every change: Change { changes.has(change) == @may_make(attribute, node, change) }
@@ -154,7 +170,7 @@ pub fn Trace.attributes(self) -> Set<Text> {
   names
 }
 
-fn add_keys<V>(edit names: Set<Text>, map: Map<Text, V>) {
+pub fn add_keys<V>(edit names: Set<Text>, map: Map<Text, V>) {
   claim every name: Text { names.has(name) == ((old names).has(name) or map.has(name)) }
 
   for name, _ in map { names.add(name) }
