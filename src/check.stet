@@ -5,7 +5,7 @@ import ./holders { Holders, Role }
 import ./levels { Change, Level, better, guaranteed, worse }
 import ./lower
 import ./program { ClassId, Program }
-import ./suggest { Levels, level_of }
+import ./suggest { Levels, Step, level_of }
 import ./trace { Site, Survey, Trace }
 import ./unknown_objects
 import ./values { Values }
@@ -25,6 +25,19 @@ pub data Call {
 }
 
 pub fn Call.is_unsafe(self) -> Bool { not @lacks.is_empty() or not @faults.is_empty() }
+
+// Whether this keeps every lack, need and fault of the other, and guarantees no more than it does.
+pub spec fn Call.covers(self, other: Call) -> Bool {
+  @site == other.site
+    and @class == other.class
+    and every fault in other.faults { @faults.has(fault) }
+    and every caller in other.callers { @callers.has(caller) }
+    and every attribute: Text {
+      (@lacks.has(attribute) or not other.lacks.has(attribute))
+        and level_of(@needs, attribute).meets(level_of(other.needs, attribute))
+        and level_of(other.state, attribute).meets(level_of(@state, attribute))
+    }
+}
 
 pub data Findings { calls: List<Call>, gaps: List<Gap> }
 
@@ -113,7 +126,20 @@ fn follow_objects(
   found
 }
 
+spec fn are_filed(calls: Map<(Site, ClassId), Call>) -> Bool {
+  every key, call in calls { key == (call.site, call.class) }
+}
+
+spec fn has_call(calls: Map<(Site, ClassId), Call>, call: Call) -> Bool {
+  calls.get((call.site, call.class)) is some(merged) and merged.covers(call)
+}
+
 fn add_call(edit calls: Map<(Site, ClassId), Call>, take call: Call) {
+  proved require are_filed(calls)
+  claim are_filed(calls)
+  claim has_call(calls, old call)
+  claim every _, earlier in old calls { has_call(calls, earlier) }
+
   key = (call.site, call.class)
   if edit calls.get(key) is some(earlier) { earlier.merge(call) } else { calls[key] = call }
 }
@@ -204,22 +230,66 @@ fn last_clears(followed: Trace, attribute: Str, needed: Level) -> Map<Size, Site
 // One call in the text can be reached with several objects, or from several callers. What's
 // suggested for it has to work for them all.
 fn Call.merge(edit self, other: Call) {
-  for attribute in Set.of(@lacks.keys() + other.lacks.keys()) {
-    met = Lack { is_ever_set: true, cleared_by: none }
-    (ours, theirs) = (copy @lacks.get(attribute) else met, other.lacks.get(attribute) else met)
-    @lacks[attribute] = Lack {
+  proved require @site == other.site and @class == other.class
+  claim @covers(old self) and @covers(other)
+
+  // Nor does it add anything that neither had.
+  claim every fault in @faults { (old @faults).has(fault) or other.faults.has(fault) }
+  claim every attribute: Text {
+    @lacks.has(attribute) == ((old @lacks).has(attribute) or other.lacks.has(attribute))
+      and level_of(@needs, attribute)
+        == better(level_of(old @needs, attribute), level_of(other.needs, attribute))
+      and level_of(@state, attribute)
+        == worse(level_of(old @state, attribute), level_of(other.state, attribute))
+  }
+
+  @lacks = either_lacks(@lacks, other.lacks)
+  @state = common(@state, other.state)
+  add_needs(edit @needs, other.needs)
+  for caller in other.callers { @callers.push_unique(caller) }
+  for fault in other.faults { @faults.push_unique(fault) }
+}
+
+fn either_lacks(first: Map<Text, Lack>, second: Map<Text, Lack>) -> Map<Text, Lack> {
+  claim every attribute: Text {
+    result.has(attribute) == (first.has(attribute) or second.has(attribute))
+  }
+
+  var lacks = Map<Text, Lack>()
+  met = Lack { is_ever_set: true, cleared_by: none }
+  for attribute in first.keys() + second.keys() {
+    (ours, theirs) = (first.get(attribute) else met, second.get(attribute) else met)
+    lacks[attribute] = Lack {
       is_ever_set: ours.is_ever_set or theirs.is_ever_set,
       cleared_by: ours.cleared_by else theirs.cleared_by,
     }
   }
 
-  @state = common(@state, other.state)
-  for attribute, level in other.needs {
-    @needs[attribute] = better(level, level_of(@needs, attribute))
+  lacks
+}
+
+fn add_needs(edit needs: Levels, more: Levels) {
+  claim every attribute: Text {
+    level_of(needs, attribute) == better(level_of(old needs, attribute), level_of(more, attribute))
   }
 
-  for caller in other.callers { @callers.push_unique(caller) }
-  for fault in other.faults { @faults.push_unique(fault) }
+  for attribute, level in more { needs[attribute] = better(level, level_of(needs, attribute)) }
+}
+
+// **A sequence that's suggested for a merged call works for each call that went into it.**
+pub proof fn suggestion_suits_each(merged: Call, call: Call, sequence: [Step]) {
+  require merged.covers(call), suggest.is_safe(sequence, merged.state, merged.needs)
+
+  claim suggest.is_safe(sequence, call.state, call.needs)
+
+  prove every at in 0..=sequence.size {
+    every attribute: Text {
+      suggest.sure_level(sequence[..at], call.state, attribute)
+        .meets(suggest.sure_level(sequence[..at], merged.state, attribute))
+    }
+  } by {
+    suggest.better_start_is_no_worse(sequence[..at], call.state, merged.state, attribute)
+  }
 }
 
 // What's guaranteed in both states.

@@ -57,7 +57,11 @@ pub fn Change.then(self, next: Change) -> Change {
 // Returns the level that can be relied on after any one of `changes`.
 pub fn guaranteed(changes: [Change], before: Level) -> Level {
   claim every change in changes { change.apply(before).meets(result) }
-  claim changes.is_empty() or any change in changes { result == change.apply(before) }
+  claim if changes.is_empty() {
+    result == :filled
+  } else {
+    any change in changes { result == change.apply(before) }
+  }
 
   var worst = Level.filled
   for done, change in changes {
@@ -103,6 +107,14 @@ pub proof fn some_paths_are_not_enough(changes: [Change], before: Level) {
   require changes.has(unchanged)
 
   claim before.meets(guaranteed(changes, before))
+}
+
+pub proof fn better_before_is_no_worse(changes: [Change], before: Level, lower: Level) {
+  require before.meets(lower)
+
+  claim guaranteed(changes, before).meets(guaranteed(changes, lower))
+
+  prove every change in changes { change.apply(before).meets(change.apply(lower)) }
 }
 
 expect guaranteed([:becomes(:filled)], :missing) == :filled
