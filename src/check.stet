@@ -6,7 +6,7 @@ import ./levels { Change, Level, better, guaranteed, worse }
 import ./lower
 import ./program { ClassId, Program }
 import ./suggest { Levels, Step, level_of }
-import ./trace { Site, Survey, Trace }
+import ./trace { Demand, Site, Survey, Trace }
 import ./unknown_objects
 import ./values { Values }
 
@@ -160,7 +160,41 @@ fn nodes_that_may_give_none(followed: Trace, defaults: Levels) -> List<Node> {
   nodes.map(node => followed.nodes.key_at(node).0)
 }
 
+// Whether a call has what the paths to it do to one attribute: it's found lacking exactly when one
+// of them falls short, and none of them leaves it worse than is said to be guaranteed.
+pub spec fn Call.judges(self, attribute: Str, followed: Trace, node: Int, start: Level) -> Bool {
+  is_short = any change: Change {
+    followed.may_make(attribute, node, change)
+      and not change.apply(start).meets(level_of(@needs, attribute))
+  }
+
+  @lacks.has(attribute) == is_short and every change: Change {
+    if followed.may_make(attribute, node, change) {
+      change.apply(start).meets(level_of(@state, attribute))
+    }
+  }
+}
+
+spec fn Call.is_for(self, demand: Demand, class: ClassId) -> Bool {
+  @site == demand.site
+    and @class == class
+    and identical(@needs, demand.needs)
+    and @faults == demand.faults
+}
+
+// **Each call of the object is checked against every path that leads to it.** `defaults` has what
+// the object starts with.
 fn calls_in(followed: Trace, class: ClassId, defaults: Levels) -> List<Call> {
+  claim every demand in followed.demands {
+    not demand.site.is_call or any call in result {
+      call.is_for(demand, class) and every attribute: Text {
+        call.judges(attribute, followed, demand.node, level_of(defaults, attribute))
+      }
+    }
+  }
+
+  claim result.size == followed.demands.count(demand => demand.site.is_call)
+
   demands = followed.demands.filter(demand => demand.site.is_call)
   var calls = demands.map(demand => Call {
     site: demand.site,
@@ -170,26 +204,79 @@ fn calls_in(followed: Trace, class: ClassId, defaults: Levels) -> List<Call> {
     state: defaults,
   })
 
-  for attribute in followed.attributes() {
-    changes = followed.changes_at(attribute)
-    start = level_of(defaults, attribute)
-    var clears = Map<Level, Map<Size, Site>>()
-    for index, demand in demands {
-      edit call = calls[index]
-      call.state[attribute] = guaranteed(changes[demand.node], start)
-      needed = level_of(demand.needs, attribute)
-      if not is_lacking(changes[demand.node], start, needed) { continue }
-
-      cleared_by = clears
-        .get_or_insert_by(needed, () => last_clears(followed, attribute, needed))
-        .get(demand.node)
-      is_ever_set = changes[demand.node].any(change => change.apply(start).meets(needed))
-      call.lacks[attribute] = Lack { is_ever_set, cleared_by }
-      if demand.caller is some(caller) { call.callers.push_unique(caller) }
+  attributes = followed.attributes().keys()
+  for done, attribute in attributes {
+    invariant calls.size == demands.size
+    invariant every index, call in calls {
+      call.is_for(demands[index], class) and every name: Text {
+        if attributes[..done].has(name) {
+          call.judges(name, followed, demands[index].node, level_of(defaults, name))
+        } else {
+          not call.lacks.has(name) and call.state.get(name) == defaults.get(name)
+        }
+      }
     }
+
+    judge_all(edit calls, demands, followed, attribute, level_of(defaults, attribute))
+  }
+
+  prove every name: Text {
+    every node: Int {
+      every change: Change {
+        if not attributes.has(name) and followed.may_make(name, node, change) {
+          change == levels.unchanged
+        }
+      }
+    }
+  } by {
+    trace.no_path_changes(followed, name)
   }
 
   calls
+}
+
+// Whether a call is as it was, apart from what it says of one attribute.
+spec fn Call.only_differs_in(self, attribute: Str, earlier: Call) -> Bool {
+  identical(self, Call { ..earlier, state: @state, lacks: @lacks, callers: @callers })
+    and every other: Text {
+      other == attribute
+        or (@state.get(other) == earlier.state.get(other)
+          and @lacks.has(other) == earlier.lacks.has(other))
+    }
+}
+
+// There's a call for each demand.
+fn judge_all(edit calls: [Call], demands: [Demand], followed: Trace, attribute: Str, start: Level) {
+  proved require calls.size == demands.size, every call in calls { not call.lacks.has(attribute) }
+  claim every index, call in calls {
+    call.only_differs_in(attribute, (old calls)[index])
+      and call.judges(attribute, followed, demands[index].node, start)
+  }
+
+  changes = followed.changes_at(attribute)
+  var clears = Map<Level, Map<Size, Site>>()
+  for index, demand in demands {
+    invariant every at, call in calls {
+      if at < index {
+        call.only_differs_in(attribute, (old calls)[at])
+          and call.judges(attribute, followed, demands[at].node, start)
+      } else {
+        identical(call, (old calls)[at])
+      }
+    }
+
+    edit call = calls[index]
+    call.state[attribute] = guaranteed(changes[demand.node], start)
+    needed = level_of(call.needs, attribute)
+    if not is_lacking(changes[demand.node], start, needed) { continue }
+
+    cleared_by = clears
+      .get_or_insert_by(needed, () => last_clears(followed, attribute, needed))
+      .get(demand.node)
+    is_ever_set = changes[demand.node].any(change => change.apply(start).meets(needed))
+    call.lacks[attribute] = Lack { is_ever_set, cleared_by }
+    if demand.caller is some(caller) { call.callers.push_unique(caller) }
+  }
 }
 
 fn is_lacking(changes: [Change], start: Level, needed: Level) -> Bool {
