@@ -406,6 +406,12 @@ test "a copy in another attribute is set where the original was sure to be" {
     .ends_with("a null/null, b filled/filled")
 }
 
+test "a method that checks its own work on only some paths may still store None" {
+  start = "self.a = tables.get(band)\nold, self.a = self.a, 1"
+  expect summary("{start}\nif x: assert old is not None\nself.b = old").ends_with("b null/null")
+  expect summary("{start}\nassert old is not None\nself.b = old").ends_with("b filled/filled")
+}
+
 test "using a copy in another attribute needs the original" {
   use = each("self.b.close()", "if self.b is None: raise E", "v = self.b\nv.close()", "self.g()")
   expect summary("self.b = self.a\nself.a = None\n{use}", "def g(self): use(self.b)")

@@ -30,8 +30,9 @@ type Holder =
 // That a copy may be held at a node of the trace.
 type Fact { node: Size, holder: Holder, copied: Copy }
 
-// `is_guard` is set if the method refuses to go on without it.
-type Need { origin: Size, level: Level, is_guard: Bool }
+// A method that checks its own work refuses to go on without a value that it has stored itself.
+// That only shows the value to be good on the paths that pass the check.
+type Need { origin: Size, level: Level, checks_own_work: Bool }
 
 // One of the links that leave a node gives a copy to an attribute.
 type Store { node: Size, link: Size, variable: Variable, attribute: Text, copied: Copy }
@@ -228,13 +229,19 @@ fn Finder.need(edit self, edit copied: Copy, level: Level, is_guard: Bool = fals
   if copied.floor.meets(level) { return }
   copied.floor = level
   attribute = copy @attribute(copied)
-  is_new = @needs.add(Need { origin: copied.origin, level, is_guard })
+  checks_own_work = is_guard and @trace.origins[copied.origin].demand.follows_store
+  is_new = @needs.add(Need { origin: copied.origin, level, checks_own_work })
   if not is_new or @class.is_provided_elsewhere(attribute) { return }
 
   var demand = copy @trace.origins[copied.origin].demand
   demand.needs[attribute] = level
-  demand.follows_store = demand.follows_store and is_guard
+  demand.follows_store = checks_own_work
   @trace.demands.push(demand)
+}
+
+// Whether no path may make the copy unless the attribute is this good.
+fn Finder.is_needed(self, origin: Size, level: Level) -> Bool {
+  @needs.any(need => need.origin == origin and need.level.meets(level) and not need.checks_own_work)
 }
 
 // What's needed of an attribute that holds a copy is needed of the original, which may hold one
@@ -312,7 +319,7 @@ fn Finder.add_nones(edit self) {
 
 // `known` keeps the answers of `sure_levels`.
 fn Finder.may_be_none(self, copied: Copy, edit known: Map<Text, List<Level>>) -> Bool {
-  if copied.floor.meets(:off) or @needs.any(need => need.origin == copied.origin) { return false }
+  if copied.floor.meets(:off) or @is_needed(copied.origin, :off) { return false }
 
   attribute = @attribute(copied)
   sure = known.get_or_insert_by(attribute, () => @sure_levels(attribute))

@@ -43,6 +43,8 @@ BETWEEN_ATTRIBUTES = [
     "self.{1} = self.{0}",
     "self.{1} = self.{0}\nself.{0} = 1",
     "self.{0}, self.{1} = self.{1}, self.{0}",
+    # The method checks its own work on only some paths.
+    "self.{0} = 1 if coin() else None\nold, self.{0} = self.{0}, 1\nif coin() and not old: raise Flaky\nself.{1} = old",
 ]
 
 
