@@ -2,12 +2,19 @@
 // differ only in those be treated as one.
 import ./graph { Graph, Node, Operation, Outcome, Value, Variable }
 
-pub type Liveness { live: List<List<Variable>> }  // Each node's list is in order.
+pub type Liveness { live: List<List<Variable>> }
+  claim every variables in @live { variables.is_sorted() }
+
+pub spec fn Liveness.has(self, node: Int, variable: Variable) -> Bool {
+  0 <= node < @live.size and @live[node].has(variable)
+}
 
 pub fn Liveness.at(self, node: Node) -> [Variable] { @live[node] }
 
 // Where a variable is among those that are live at a node.
 pub fn Liveness.position(self, node: Node, variable: Variable) -> Size? {
+  claim (result is not none) == @has(node, variable)
+
   position = @live[node].partition_point(earlier => earlier < variable)
   if @live[node].get(position) == variable { position } else { none }
 }
@@ -29,9 +36,18 @@ pub fn Liveness.new(paths: Graph) -> Liveness {
   }
 
   var live = List.filled(paths.edges.size, List<Variable>())
-  for variable in readers.keys().sorted() {
+  variables = readers.keys().sorted()
+  for done, variable in variables {
+    invariant every listed in live {
+      listed.is_sorted() and every earlier in listed { variables[..done].has(earlier) }
+    }
+
     var pending = copy readers[variable]
     while pending.pop() is some(node) {
+      invariant every listed in live {
+        listed.is_sorted() and every earlier in listed { variables[..done + 1].has(earlier) }
+      }
+
       if live[node].last() == variable { continue }
       live[node].push(variable)
       for (from, overwritten) in arrivals[node] {

@@ -13,7 +13,11 @@ type Possible { copied: [Bool; 5] = [false; 5], other: [Bool; 5] = [false; 5] }
 // That a variable may have a level at a node.
 type Fact { node: Node, variable: Variable, level: Level, is_copied: Bool = false }
 
+pub spec fn Values.keeps(self, node: Int, variable: Variable) -> Bool { @live.has(node, variable) }
+
 pub fn Values.is_live(self, node: Node, variable: Variable) -> Bool {
+  claim result == @keeps(node, variable)
+
   @live.position(node, variable) is not none
 }
 
