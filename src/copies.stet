@@ -1,12 +1,16 @@
 // Follows the copies that a method makes of its object's attributes, as in `old = self.target`.
 // Making one only needs the attribute to exist. What's done with it may need more, and that's
 // needed of the attribute as it was when it was copied.
-import ./graph { Access, Operation, Outcome, Usage, Variable }
+part copies_rules
+
+import ./contracts { changes_to }
+import ./graph { Access, Node, Operation, Outcome, Usage, Variable }
+import ./holders { Holders }
 import ./levels { Change, Level, better, guaranteed, required_before, unchanged }
 import ./liveness
 import ./program { Class }
 import ./suggest { level_of }
-import ./trace { Demand, Link, Restore, Survey, Trace }
+import ./trace { Demand, Link, Origin, Restore, Survey, Trace }
 
 // A copy, as it is on some path.
 type Copy {
@@ -51,10 +55,14 @@ type Finder {
 
 // Adds what a method does through copies to its trace.
 pub fn add_to(take followed: Trace, survey: Survey, class: Class, settings: Set<Text>) -> Trace {
+  claim (old followed).demands.is_prefix_of(result.demands)
+  claim scene_of(old followed, survey, settings).has_no_need_dropped(class, result.demands)
+
   if followed.origins.is_empty() { return followed }
 
   var finder = Finder { class, survey, settings, replaced: replaced_in(followed), trace: followed }
   finder.spread()
+  proof no_need_is_dropped(finder)
   finder.pass_on_needs()
   finder.add_tests()
   finder.add_restores()
@@ -65,7 +73,7 @@ pub fn add_to(take followed: Trace, survey: Survey, class: Class, settings: Set<
 
 fn Finder.attribute(self, copied: Copy) -> Str { @trace.origins[copied.origin].demand.site.name }
 
-fn Finder.graph_node(self, node: Size) -> graph.Node { @trace.nodes.key_at(node).0 }
+fn Finder.graph_node(self, node: Size) -> Node { @trace.nodes.key_at(node).0 }
 
 fn Finder.operation(self, node: Size, link: Link) -> read Operation {
   @survey.paths.edges[@graph_node(node)][link.edge].operation
@@ -85,26 +93,64 @@ fn replaced_in(followed: Trace) -> Set<Text> {
 }
 
 fn Finder.spread(edit self) {
+  claim @builds_on(old self) and @has_spread()
+
   for origin in 0..@trace.origins.size {
+    invariant @builds_on(old self) and every earlier in 0..origin { @has_started(earlier) }
+
     made = copy @trace.origins[origin]
     @add(Fact { node: made.next, holder: :variable(made.variable), copied: Copy { origin } })
   }
 
   var next = 0
   while next < @facts.size {
-    var fact = copy @facts.key_at(next)
-    next += 1
-    if @survey.paths.usages.get(@graph_node(fact.node)) is some(usages) {
-      for (variable, usage) in usages {
-        if fact.holder == :variable(variable) { @use(edit fact.copied, usage) }
-      }
-    }
+    invariant @builds_on(old self)
+      and every origin in 0..@trace.origins.size { @has_started(origin) }
+    invariant next <= @facts.size and every fact in @facts.keys()[..next] { @has_followed(fact) }
 
-    for index in 0..@trace.links[fact.node].size { @carry(fact, index) }
+    @follow(copy @facts.key_at(next))
+    next += 1
   }
 }
 
+fn Finder.follow(edit self, fact: Fact) {
+  claim @builds_on(old self) and @has_followed(fact)
+
+  used = @after_uses(fact)
+  for index in 0..@trace.links[fact.node].size {
+    invariant @builds_on(old self)
+    invariant every link in @trace.links[fact.node][..index] { @has_carried(used, link) }
+
+    @carry(used, index)
+  }
+}
+
+// Returns the fact as it is once the code at its node has used the copy.
+fn Finder.after_uses(edit self, fact: Fact) -> Fact {
+  claim @builds_on(old self)
+  claim result.node == fact.node
+    and result.holder == fact.holder
+    and @accounts_for(result.copied, fact.copied)
+  claim @has_used(fact)
+
+  var copied = copy fact.copied
+  usages = @survey.paths.usages.get(@graph_node(fact.node)) else return fact
+  for done, (variable, usage) in usages {
+    invariant @builds_on(old self) and @accounts_for(copied, fact.copied)
+    invariant every used in usages[..done] {
+      fact.holder != :variable(used.0) or @has_needs_of(fact.copied, used.1)
+    }
+
+    if fact.holder == :variable(variable) { @use(edit copied, usage) }
+  }
+
+  Fact { ..fact, copied }
+}
+
 fn Finder.add(edit self, take fact: Fact) {
+  claim @builds_on(old self)
+  claim @has_noted(old fact)
+
   at = @graph_node(fact.node)
   match fact.holder {
     :variable(variable) => if not @survey.values.is_live(at, variable) { return }
@@ -124,6 +170,9 @@ fn Finder.add(edit self, take fact: Fact) {
 
 // Takes a fact across one of the links that leave its node.
 fn Finder.carry(edit self, fact: Fact, index: Size) {
+  claim @builds_on(old self)
+  claim @has_carried(fact, @trace.links[fact.node][index])
+
   link = copy @trace.links[fact.node][index]
   kept: List<Copy> = match fact.holder {
     :variable(variable) => @carry_variable(fact, variable, index)
@@ -131,16 +180,50 @@ fn Finder.carry(edit self, fact: Fact, index: Size) {
     :awaiting_replacement => [fact.copied]
   }
 
+  spec before = self
   changes = copy link.effect.get(@attribute(fact.copied)) else [unchanged]
-  for copied in kept {
-    for change in changes {
-      @add(Fact { ..fact, node: link.to, copied: copied.after(change) })
+  for done, copied in kept {
+    invariant @builds_on(before)
+    invariant every earlier in kept[..done] {
+      every change in changes {
+        @has_noted(Fact { ..fact, node: link.to, copied: earlier.after(change) })
+      }
     }
+
+    @add_after(Fact { ..fact, node: link.to, copied }, changes)
+  }
+}
+
+// Adds the fact as it is after each of these changes to the copy's attribute.
+fn Finder.add_after(edit self, fact: Fact, changes: [Change]) {
+  claim @builds_on(old self)
+  claim every change in changes {
+    @has_noted(Fact { ..fact, copied: fact.copied.after(change) })
+  }
+
+  for done, change in changes {
+    invariant @builds_on(old self)
+    invariant every earlier in changes[..done] {
+      @has_noted(Fact { ..fact, copied: fact.copied.after(earlier) })
+    }
+
+    @add(Fact { ..fact, copied: fact.copied.after(change) })
   }
 }
 
 // Returns what the variable has left of the copy.
 fn Finder.carry_variable(edit self, fact: Fact, variable: Variable, index: Size) -> List<Copy> {
+  claim @builds_on(old self)
+  claim every stop: Stop {
+    if @scene().moves(Stop { node: fact.node, variable }, @trace.links[fact.node][index], stop) {
+      (stop.variable == variable and result.has(fact.copied)) or @facts.has(Fact {
+        node: stop.node,
+        holder: :variable(stop.variable),
+        copied: fact.copied,
+      })
+    }
+  }
+
   to = copy @trace.links[fact.node][index].to
   operation = copy @operation(fact.node, @trace.links[fact.node][index])
   var copied = copy fact.copied
@@ -176,6 +259,13 @@ fn left_in_attribute(copied: Copy, changes: [Change]) -> List<Copy> {
 }
 
 fn Finder.use(edit self, edit copied: Copy, usage: Usage) {
+  claim @builds_on(old self)
+    and @accounts_for(copied, old copied)
+    and @has_needs_of(old copied, usage)
+
+  // Handing on an optional setting isn't needing it.
+  claim if usage == :hand_on and @is_setting(old copied) { identical(self, old self) }
+
   match usage {
     :need(level) => @need(edit copied, level)
     :hand_on | :whole if copied.form == :inside => {}
@@ -186,6 +276,8 @@ fn Finder.use(edit self, edit copied: Copy, usage: Usage) {
 
 // The copy is given to a method or an attribute of some object.
 fn Finder.give(edit self, take store: Store, access: Access) {
+  claim @builds_on(old self)
+
   is_ours = @trace.nodes.key_at(store.node).1.role(access.object) == :object
   is_handed_on = store.copied.form == :handed_on
   if not is_ours and (is_handed_on or access.action is :call(_)) { return }
@@ -226,6 +318,10 @@ fn Finder.shown(self, copied: Copy, level: Level) -> Level {
 }
 
 fn Finder.need(edit self, edit copied: Copy, level: Level, is_guard: Bool = false) {
+  claim @builds_on(old self)
+  claim copied == Copy { ..old copied, floor: better(old copied.floor, level) }
+  claim is_guard or (old copied).floor.meets(level) or @has_need(copied.origin, level)
+
   if copied.floor.meets(level) { return }
   copied.floor = level
   attribute = copy @attribute(copied)
@@ -241,12 +337,16 @@ fn Finder.need(edit self, edit copied: Copy, level: Level, is_guard: Bool = fals
 
 // Whether no path may make the copy unless the attribute is this good.
 fn Finder.is_needed(self, origin: Size, level: Level) -> Bool {
+  claim result == @has_need(origin, level)
+
   @needs.any(need => need.origin == origin and need.level.meets(level) and not need.checks_own_work)
 }
 
 // What's needed of an attribute that holds a copy is needed of the original, which may hold one
 // too.
 fn Finder.pass_on_needs(edit self) {
+  claim @builds_on(old self)
+
   var next = 0
   while next < @trace.demands.size {
     demand = copy @trace.demands[next]
