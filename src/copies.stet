@@ -3,7 +3,7 @@
 // needed of the attribute as it was when it was copied.
 part copies_rules
 
-import ./contracts { changes_to }
+import ./contracts { changes_to, is_called_for }
 import ./graph { Access, Node, Operation, Outcome, Usage, Variable }
 import ./holders { Holders }
 import ./levels { Change, Level, better, guaranteed, required_before, unchanged }
@@ -278,6 +278,13 @@ fn Finder.use(edit self, edit copied: Copy, usage: Usage) {
 fn Finder.give(edit self, take store: Store, access: Access) {
   claim @builds_on(old self)
 
+  // Storing a copy that may be None needs it, unless the store is followed.
+  claim if access.action is :write(_)
+      and (old store).copied.form != :handed_on
+      and not (old store).copied.floor.meets(:off) {
+    @has_need((old store).copied.origin, :off) or @stores.has(old store)
+  }
+
   is_ours = @trace.nodes.key_at(store.node).1.role(access.object) == :object
   is_handed_on = store.copied.form == :handed_on
   if not is_ours and (is_handed_on or access.action is :call(_)) { return }
@@ -403,22 +410,53 @@ fn Finder.may_be_emptied(self, attribute: Str) -> Bool {
 // A copy that goes to another attribute may be None, unless the original was sure to be set. That
 // can make further copies unsure, so this repeats until it finds no more.
 fn Finder.add_nones(edit self) {
+  // **Such a copy is only taken to be set if it's sure to be.**
+  claim every store in @stores {
+    @restores(store) or @may_store_none(store) or @is_sure(store.copied)
+  }
+
   var sure = @stores.filter(store => store.attribute != @attribute(store.copied))
   loop {
-    var known = Map<Text, List<Level>>(), unsure = List<Store>()
-    for store in replace(edit sure, []) {
-      if @may_be_none(store.copied, edit known) { unsure.push(store) } else { sure.push(store) }
+    invariant every store in @stores {
+      @restores(store) or @may_store_none(store) or sure.has(store)
     }
 
+    unsure = @take_unsure(edit sure)
     if unsure.is_empty() { return }
-    for store in unsure {
+    for done, store in unsure {
+      invariant every other in @stores {
+        @restores(other) or @may_store_none(other) or sure.has(other) or unsure[done..].has(other)
+      }
+
       @trace.links[store.node][store.link].effect[store.attribute].push_unique(:becomes(:null))
     }
   }
 }
 
+// Removes the stores whose copy may be None, and returns them.
+fn Finder.take_unsure(self, edit stores: List<Store>) -> List<Store> {
+  claim every store in old stores { stores.has(store) or result.has(store) }
+  claim every store in stores { @is_sure(store.copied) }
+
+  var known = Map<Text, List<Level>>(), unsure = List<Store>()
+  all = replace(edit stores, [])
+  for done, store in all {
+    invariant every attribute, sure in known { @are_sure(attribute, sure) }
+    invariant every earlier in all[..done] { stores.has(earlier) or unsure.has(earlier) }
+    invariant every kept in stores { @is_sure(kept.copied) }
+
+    if @may_be_none(store.copied, edit known) { unsure.push(store) } else { stores.push(store) }
+  }
+
+  unsure
+}
+
 // `known` keeps the answers of `sure_levels`.
 fn Finder.may_be_none(self, copied: Copy, edit known: Map<Text, List<Level>>) -> Bool {
+  proved require every attribute, sure in known { @are_sure(attribute, sure) }
+  claim every attribute, sure in known { @are_sure(attribute, sure) }
+  claim result or @is_sure(copied)
+
   if copied.floor.meets(:off) or @is_needed(copied.origin, :off) { return false }
 
   attribute = @attribute(copied)
@@ -428,9 +466,13 @@ fn Finder.may_be_none(self, copied: Copy, edit known: Map<Text, List<Level>>) ->
 
 // What's guaranteed of an attribute at each node, if the method's needs were met.
 fn Finder.sure_levels(self, attribute: Str) -> List<Level> {
+  claim @are_sure(attribute, result)
+
   changes = @trace.changes_at(attribute)
   var start = Level.missing
   for demand in @trace.demands {
+    invariant is_called_for(@trace, attribute, start)
+
     start = better(start, required_before(changes[demand.node], level_of(demand.needs, attribute)))
   }
 

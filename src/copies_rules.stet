@@ -98,6 +98,42 @@ pub spec fn is_demanded(demands: [Demand], origin: Origin, level: Level) -> Bool
   }
 }
 
+// Whether a copy can't be None: it's been tested or needed, or every path to where it's made leaves
+// the attribute set, given something that the method needs anyway.
+spec fn Finder.is_sure(self, copied: Copy) -> Bool {
+  copied.floor.meets(:off)
+    or @has_need(copied.origin, :off)
+    or (@trace.origins.get(copied.origin) is some(origin) and any start: Level {
+      is_called_for(@trace, origin.demand.site.name, start)
+        and @leaves(origin.demand.site.name, start, origin.demand.node, :off)
+    })
+}
+
+// Whether every path to a node leaves the attribute at `level`, if it began at `start`.
+spec fn Finder.leaves(self, attribute: Str, start: Level, node: Int, level: Level) -> Bool {
+  every change: Change {
+    if @trace.may_make(attribute, node, change) { change.apply(start).meets(level) }
+  }
+}
+
+spec fn Finder.are_sure(self, attribute: Str, sure: [Level]) -> Bool {
+  any start: Level {
+    is_called_for(@trace, attribute, start)
+      and every node, level in sure { @leaves(attribute, start, node, level) }
+  }
+}
+
+spec fn Finder.restores(self, store: Store) -> Bool {
+  @trace.origins.get(store.copied.origin) is some(origin)
+    and origin.demand.site.name == store.attribute
+}
+
+spec fn Finder.may_store_none(self, store: Store) -> Bool {
+  links = @trace.links.get(store.node) else return false
+  links.get(store.link) is some(link)
+    and changes_to(link.effect, store.attribute).has(:becomes(:null))
+}
+
 // The rest is what holds while a Finder works.
 
 spec fn Finder.scene(self) -> Scene { scene_of(@trace, @survey, @settings) }
