@@ -7,7 +7,7 @@ import ./lower
 import ./program { ClassId, Program }
 import ./suggest { Levels, Step, level_of }
 import ./trace { Demand, Site, Survey, Trace }
-import ./unknown_objects
+import ./unknown_objects { Watched }
 import ./values { Values }
 
 // Why an attribute can't be relied on at a call.
@@ -49,6 +49,7 @@ pub table Verdict | exit_code: u8 {
 
 pub fn Findings.verdict(self) -> Verdict {
   claim (result == :clean) == (@gaps.is_empty() and every call in @calls { not call.is_unsafe() })
+  claim (result == :premature) == any call in @calls { call.is_unsafe() }
 
   if @calls.any(call => call.is_unsafe()) {
     :premature
@@ -61,29 +62,63 @@ pub fn Findings.verdict(self) -> Verdict {
 
 // Checks the program's files from `first` on.
 pub fn scripts(program: Program, first: Size) -> Findings {
+  // No call or gap that's found in a script is lost on the way to the report.
+  claim every findings_in returned found { result.covers(found) }
+
   var catalog = Catalog.new(), calls = Map<(Site, ClassId), Call>(), gaps = Set<Gap>()
   watched = unknown_objects.watched_names(program, edit catalog)
   for file in first..program.files.size {
-    var survey = Survey(lower.script_graph(program, file)), may_give_none = Set<Node>()
-    var found = follow_objects(program, survey, may_give_none, edit catalog)
-
-    // What one object gives may be stored in another, which may then give None in its turn.
-    while not may_give_none.has_all(found.may_give_none) {
-      may_give_none.add_all(found.may_give_none)
-      survey.values = Values(survey.paths, may_give_none)
-      found = follow_objects(program, survey, may_give_none, edit catalog)
+    invariant are_filed(calls)
+    invariant every findings_in returned earlier {
+      every call in earlier.calls { has_call(calls, call) }
+        and every gap in earlier.gaps { gaps.has(gap) }
     }
 
-    for _, call in take found.calls { add_call(edit calls, call) }
-    gaps.add_all(found.gaps)
-    gaps.extend(unknown_objects.gaps(survey, found.accessed_at, found.gives_itself_at, watched))
+    found = findings_in(program, file, watched, edit catalog)
+    add_calls(edit calls, take found.calls)
+    gaps.extend(found.gaps)
   }
+
+  in_order(calls, gaps)
+}
+
+spec fn Findings.covers(self, other: Findings) -> Bool {
+  every call in other.calls {
+    any merged in @calls { merged.covers(call) }
+  } and every gap in other.gaps { @gaps.has(gap) }
+}
+
+fn in_order(calls: Map<(Site, ClassId), Call>, gaps: Set<Gap>) -> Findings {
+  claim every _, call in calls {
+    any listed in result.calls { identical(listed, call) }
+  }
+
+  claim every gap in gaps { result.gaps.has(gap) }
 
   Findings {
     calls: calls.values()
       .sorted_by(call => (call.site.place.file, call.site.place.line, call.site.place.column)),
     gaps: gaps.keys().sorted_by(gap => (gap.place.file, gap.place.line, gap.place.column)),
   }
+}
+
+fn findings_in(program: Program, file: Size, watched: Watched, edit catalog: Catalog) -> Findings {
+  // The findings are those of the last pass.
+  claim last follow_objects returned found
+    and result.covers(Findings { calls: found.calls.values(), gaps: found.gaps.keys() })
+
+  var survey = Survey(lower.script_graph(program, file)), may_give_none = Set<Node>()
+  var found = follow_objects(program, survey, may_give_none, edit catalog)
+
+  // What one object gives may be stored in another, which may then give None in its turn.
+  while not may_give_none.has_all(found.may_give_none) {
+    may_give_none.add_all(found.may_give_none)
+    survey.values = Values(survey.paths, may_give_none)
+    found = follow_objects(program, survey, may_give_none, edit catalog)
+  }
+
+  unknown = unknown_objects.gaps(survey, found.accessed_at, found.gives_itself_at, watched)
+  Findings { calls: found.calls.values(), gaps: found.gaps.keys() + unknown }
 }
 
 // What's found by following each object that one script makes.
@@ -103,8 +138,17 @@ fn follow_objects(
   known: Set<Node>,
   edit catalog: Catalog,
 ) -> Objects {
+  claim every calls_in returned made {
+    every call in made { has_call(result.calls, call) }
+  }
+
   var found = Objects {}, held_by = Map<ClassId, Set<(Variable, Role)>>()
   for edge in survey.paths.reachable_nodes().keys().flat_map(node => survey.paths.edges[node]) {
+    invariant are_filed(found.calls)
+    invariant every calls_in returned made {
+      every call in made { has_call(found.calls, call) }
+    }
+
     :create(variable, class, _) = edge.operation else continue
     followed = trace.of_object(program, class, survey, (edge.to, Holders(variable)), edit catalog)
     defaults = program.class(class).defaults
@@ -114,7 +158,7 @@ fn follow_objects(
     found.gives_itself_at.add_all(followed.gives_itself_at)
     found.may_give_none.extend(nodes_that_may_give_none(followed, defaults))
     if not known.has_all(found.may_give_none) { continue }
-    for call in calls_in(followed, class, defaults) { add_call(edit found.calls, call) }
+    add_calls(edit found.calls, calls_in(followed, class, defaults))
   }
 
   for class, variables in held_by {
@@ -132,6 +176,20 @@ spec fn are_filed(calls: Map<(Site, ClassId), Call>) -> Bool {
 
 spec fn has_call(calls: Map<(Site, ClassId), Call>, call: Call) -> Bool {
   calls.get((call.site, call.class)) is some(merged) and merged.covers(call)
+}
+
+fn add_calls(edit calls: Map<(Site, ClassId), Call>, take more: List<Call>) {
+  proved require are_filed(calls)
+  claim are_filed(calls)
+  claim every call in old more { has_call(calls, call) }
+  claim every _, earlier in old calls { has_call(calls, earlier) }
+
+  for done, call in take more {
+    invariant are_filed(calls) and every added in (old more)[..done] { has_call(calls, added) }
+    invariant every _, earlier in old calls { has_call(calls, earlier) }
+
+    add_call(edit calls, call)
+  }
 }
 
 fn add_call(edit calls: Map<(Site, ClassId), Call>, take call: Call) {
