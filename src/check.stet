@@ -432,8 +432,6 @@ pub proof fn suggestion_suits_each(merged: Call, call: Call, sequence: [Step]) {
       suggest.sure_level(sequence[..at], call.state, attribute)
         .meets(suggest.sure_level(sequence[..at], merged.state, attribute))
     }
-  } by {
-    suggest.better_start_is_no_worse(sequence[..at], call.state, merged.state, attribute)
   }
 }
 

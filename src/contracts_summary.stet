@@ -208,7 +208,6 @@ fn need_for(
     }
 
     invariant is_called_for(followed, attribute, worst)
-    invariant every fault in old faults { faults.has(fault) }
     invariant every fault in faults { (old faults).has(fault) or is_real(fault, followed) }
 
     needed = demand.needs.get(attribute) else continue

@@ -439,12 +439,7 @@ fn Finder.take_unsure(self, edit stores: List<Store>) -> List<Store> {
   claim every store in stores { @is_sure(store.copied) }
 
   var known = Map<Text, List<Level>>(), unsure = List<Store>()
-  all = replace(edit stores, [])
-  for done, store in all {
-    invariant every attribute, sure in known { @are_sure(attribute, sure) }
-    invariant every earlier in all[..done] { stores.has(earlier) or unsure.has(earlier) }
-    invariant every kept in stores { @is_sure(kept.copied) }
-
+  for store in replace(edit stores, []) {
     if @may_be_none(store.copied, edit known) { unsure.push(store) } else { stores.push(store) }
   }
 

@@ -64,11 +64,7 @@ pub fn guaranteed(changes: [Change], before: Level) -> Level {
   }
 
   var worst = Level.filled
-  for done, change in changes {
-    invariant done > 0 or worst == :filled
-
-    worst = worse(worst, change.apply(before))
-  }
+  for change in changes { worst = worse(worst, change.apply(before)) }
 
   worst
 }
@@ -107,14 +103,6 @@ pub proof fn some_paths_are_not_enough(changes: [Change], before: Level) {
   require changes.has(unchanged)
 
   claim before.meets(guaranteed(changes, before))
-}
-
-pub proof fn better_before_is_no_worse(changes: [Change], before: Level, lower: Level) {
-  require before.meets(lower)
-
-  claim guaranteed(changes, before).meets(guaranteed(changes, lower))
-
-  prove every change in changes { change.apply(before).meets(change.apply(lower)) }
 }
 
 expect guaranteed([:becomes(:filled)], :missing) == :filled

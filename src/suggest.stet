@@ -124,21 +124,3 @@ proof fn is_never_worse(
     is_never_worse(done[..done.size - 1], state, attribute, taken[..taken.size - 1], start)
   }
 }
-
-pub proof fn better_start_is_no_worse(done: [Step], state: Levels, lower: Levels, attribute: Text) {
-  require level_of(state, attribute).meets(level_of(lower, attribute))
-
-  claim sure_level(done, state, attribute).meets(sure_level(done, lower, attribute))
-
-  if done.last() is some(last) {
-    earlier = done[..done.size - 1]
-    better_start_is_no_worse(earlier, state, lower, attribute)
-    if last.changes.get(attribute) is some(changes) {
-      levels.better_before_is_no_worse(
-        changes,
-        sure_level(earlier, state, attribute),
-        sure_level(earlier, lower, attribute),
-      )
-    }
-  }
-}

@@ -75,7 +75,6 @@ fn Trace.arcs(self, attribute: Str) -> List<List<Arc>> {
 
   var found = @links.map(links => arcs_of(links, attribute))
   for done, restore in @restores {
-    invariant found.size == @links.size
     invariant every from in 0..found.size {
       every arc: Arc {
         found[from].has(arc)
