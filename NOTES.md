@@ -75,9 +75,17 @@ None.
   if one of those may be `None`, giving it to an object doesn't set anything.
 - A premature call is assumed to go ahead, so what it would supply isn't also reported as missing.
 - A call on an unknown object is listed as not checked if some class has a method of that name that
-  needs or clears anything, even if the object is really a file or a socket.
+  needs or clears anything, even if the object is really a file or a socket. That's so even if other
+  paths bring a known object there, as in `for dish in (north, imported):`.
 - Code that isn't followed is assumed to leave the object alone, and its place is listed.
-- A function that the script never calls is checked by itself.
+- That includes a decorator that's given the object or a function that takes it, a default value, a
+  class's body, a `match` that captures it, a returned dictionary, a task's result, a global that a method
+  assigns, and `eval`, `exec`, `globals()`, `locals()` and `vars()`.
+- A function is checked by itself if the script never calls it, or else hands it over or decorates it.
+- A name from outside such a function may mean any antenna that a variable of that name is ever given.
+  Its calls that matter, its clears and the places that lose it are listed.
+- A class may make a method by assigning a lambda, a function or another class's method. One that's made
+  by `partialmethod` or `property(...)` is listed as not checked.
 - An import is matched to a file by its name, or to a class if just one file defines that name.
 - Code that's nested some dozens of levels deep is refused, with exit code 2.
 

@@ -57,41 +57,77 @@ helpers that the scripts import.
 
 It doesn't infer that a method needs an attribute to be *clear*, as in `if self.transmitting: raise`,
 or to hold one value, as in `if self.mode != "track": raise`. Calls that break such a rule aren't
-reported.
+reported. Nor does it follow the special methods that Python calls for `print(dish)`, `dish == other`,
+`if dish:` or an assignment, a `def` whose name is later assigned something else, or code that finds an
+antenna by inspecting frames or modules. Those aren't listed as not checked either.
 
 NOTES.md has the finer points, including what it assumes.
 
 ## How sure it is
-The Python code is first turned into a graph of paths, and the proofs are about that graph.
+The Python code is first turned into a graph of paths. Following one object through that gives a
+*trace*, which says what each step does to the object's attributes and needs of them. The proofs start
+from the trace. That it's true to the Python is only tested.
 
-**Proved**
-- The level that an attribute is said to be guaranteed at, somewhere in a graph, holds on every path
-  that leads there. So setting it on only some paths guarantees nothing.
-- If any path through a call clears an attribute, it isn't guaranteed afterward, whatever came before.
-- Given what the paths to a call do to an attribute, it's found lacking exactly when one of them
-  falls short.
-- The verdict is "clean" only if no call was found unsafe and no place was listed as not checked.
+**Proved of a method**
+- If its needs are met, each use on each path finds the attribute good enough, however often the path
+  loops. Where the path has itself cleared the attribute, the method is listed as at fault, unless it's
+  checking what it has just stored.
+- Each path that ends is allowed for in its effects. So setting an attribute on only some paths
+  guarantees nothing, and a clear on any path cancels what came before.
+- Each need, fault and clear comes from some path of the trace. That a set is always noticed is only tested.
+
+**Proved of copies**
+- If a copy can reach a use through any chain of variables, with no test of it or of its attribute on
+  the way, the attribute is needed where it was copied. That leaves out an attribute that the class never
+  assigns and may inherit, and relies on the list of variables that are still to be read, which is only
+  tested. No need that the trace already had is dropped.
+- Handing on an optional setting adds no need at that place.
+- Storing a copy that may be `None` either needs the original, or is followed, unless it's a setting
+  that has been handed on. If it's followed into another attribute, that's marked as possibly `None`,
+  unless the copy counts as tested or needed, or every path to where it was made leaves the original set.
+
+**Proved of a script**
+- At each call in an object's trace, an attribute is found lacking exactly when some path to the call
+  falls short, and what's said to be guaranteed there holds on every path.
+- A call that's reached with several objects, or from several callers, keeps every lack, need and fault
+  of each, and gains none. A sequence that works for it works for each of them.
+- No call that was checked in the last pass over a script is lost on the way to the verdict. That's
+  "premature" exactly when some call is unsafe, and "clean" exactly when none is and no place is listed.
 
 **Checked on every suggestion.** Each step's needs are met when its turn comes, and the call's own
-are met at the end. It's proved that no suggestion skips this check, and that one which passes works
-whichever path each step takes, given the needs and effects that were found for the methods.
+are met at the end. It's proved that no suggestion skips this check, that it's made of the steps that
+the class offers, and that one which passes works whichever path each step takes through its trace.
 
 **Only tested**
-- Turning Python into the graph, following an object through it, collecting each method's needs and
-  effects, noticing what can't be followed, and the printed text. That includes all that's said above
-  of lookups, copies and optional settings. test/against_python.py runs generated classes and scripts
-  in real Python, and compares their failures with the reports, suggestions and guides. lookups.py,
-  copies.py, settings.py and results.py beside it do the same for those kinds of code.
+- Turning Python into the graph, and making a trace from it. That includes lookups, base classes, which
+  attributes are optional settings, and using the right method's needs and effects at each call.
+- Noticing what can't be followed, and that every object which a script makes is traced.
+- The rest of what's said above of copies: that a test of one counts for its attribute, that refusing to
+  go on without one needs it, putting one back, whether the original is always replaced, and copies that
+  are used from another attribute or from inside a list.
 - That a sequence is found when there is one, and that it's short.
+- The state that the guide starts from, the printed text, and that the files are never run.
+
+test/against_python.py runs generated classes and scripts in real Python, and compares their failures
+with the reports, suggestions and guides, even if some place is listed as not checked. The scripts beside
+it do the same for other kinds of code:
+
+| Script in test/ | What it generates |
+|-|-|
+| lookups, copies, settings, results | Values that may be `None`, and that move between attributes or objects |
+| bases | Overrides, diamonds, `super()` and class attributes |
+| managers | `with` on the antenna, in scripts and in its own methods |
+| lost | Scripts and methods that give the antenna to unseen code, and calls on unknown objects |
 
 ## The code
 | Files in src/ | Job |
 |-|-|
 | syntax, program | Parse with Python, and tie imports and base classes together |
 | lower*, graph | Make the graph of paths |
-| liveness, values, holders, trace | Follow variables, and one object at a time |
-| copies, settings | Follow a method's copies of its attributes, and find the optional settings |
+| liveness, values, holders, trace* | Follow variables, and one object at a time |
+| copies*, settings | Follow a method's copies of its attributes, and find the optional settings |
 | levels, flow | Find what every path does to an attribute |
-| contracts, interface | Sum up each method and class |
+| contracts*, interface | Sum up each method and class |
 | search, suggest | Find and check sequences |
-| check, unknown_objects, report, guide, main | The two commands |
+| unknown_objects, sources | Find the calls that may be on an object that isn't followed |
+| check, report, guide, main | The two commands |
