@@ -81,7 +81,7 @@ None.
 - That includes a decorator that's given the object or a function that takes it, a default value, a
   class's body, a `match` that captures it, a returned dictionary, a task's result, a global that a method
   assigns, and `eval`, `exec`, `globals()`, `locals()` and `vars()`.
-- A function is checked by itself if the script never calls it, or else hands it over or decorates it.
+- A function is checked by itself if it's never called, is used as a callback or has an unknown decorator.
 - A name from outside such a function may mean any antenna that a variable of that name is ever given.
   Its calls that matter, its clears and the places that lose it are listed.
 - A class may make a method by assigning a lambda, a function or another class's method. One that's made

@@ -102,9 +102,9 @@ the class offers, and that one which passes works whichever path each step takes
 - Turning Python into the graph, and making a trace from it. That includes lookups, base classes, which
   attributes are optional settings, and using the right method's needs and effects at each call.
 - Noticing what can't be followed, and that every object which a script makes is traced.
-- The rest of what's said above of copies: that a test of one counts for its attribute, that refusing to
-  go on without one needs it, putting one back, whether the original is always replaced, and copies that
-  are used from another attribute or from inside a list.
+- The rest of what's said above of copies: that every store of one is seen, that a test of one counts for
+  its attribute, that refusing to go on without one needs it, putting one back, whether the original is
+  always replaced, and copies that are used from another attribute or from inside a list.
 - That a sequence is found when there is one, and that it's short.
 - The state that the guide starts from, the printed text, and that the files are never run.
 
