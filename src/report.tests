@@ -476,3 +476,47 @@ test "what a script takes from an object is usable if it's sure to be, or is tes
 
   expect report_on("d = Dish(x); e = Dish()\n{step}\ne.track()", givers) == ""
 }
+
+// Like `report_on`, for any files. The last is the script.
+fn report_on_files(files: [(Str, Str)]) -> Text {
+  sources = program_of(files)
+  lines = write(sources, check.scripts(sources, first: files.size - 1))
+  lines[..lines.size - 1].map(line => line.trim()).join("; ")
+}
+
+const carefree_dish = "class Dish:\n def track(self): pass"
+
+test "an import means the file that it names, though another has the same name" {
+  (path, line) = each(
+    ("s", "from south.dish import Dish"),
+    ("south/s", "from dish import Dish"),
+    ("south/s", "from .dish import Dish"),
+    ("s", "if x: from south.dish import Dish\nelse: from north.dish import Dish"),
+    ("s", "from dish import Dish"),
+  )
+
+  files: List<(Str, Str)> = [("north/dish.py", carefree_dish), ("south/dish.py", dish)]
+  expect report_on_files(files + [(path, "{line}\nDish().track()")])
+    .contains("Dish.track is premature")
+}
+
+test "a class inside another doesn't hide one of the same name" {
+  expect connected("d.track()", "class Dish:\n def track(self): pass").contains("table isn't set")
+}
+
+test "a function whose name is assigned something else isn't sure to run" {
+  expect connected("def prepare(): d.load()\nif x: prepare = skip\nprepare()\nd.track()")
+    .starts_with(only_sometimes(5))
+  expect connected("d.f()", "def f(self):\n def g(): self.reset()\n g = retry(g)\n g()")
+    .contains("g is used as a callback")
+}
+
+test "a script's own `quit` doesn't end it" {
+  expect connected("def quit(): d.reset()\nd.load(); quit()\nd.track()")
+    .contains("table is reset by reset")
+}
+
+test "a catalog isn't a log" {
+  expect connected("d.f()", "def f(self): {each("catalog", "dialog", "logbook")}.info(self.table)")
+    .contains("table isn't set")
+}
