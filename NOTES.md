@@ -86,7 +86,10 @@ None.
   Its calls that matter, its clears and the places that lose it are listed.
 - A class may make a method by assigning a lambda, a function or another class's method. One that's made
   by `partialmethod` or `property(...)` is listed as not checked.
-- An import is matched to a file by its name, or to a class if just one file defines that name.
+- An import is matched to a file by its name, or to a class if just one file defines that name. Of
+  several files with one name, it means the one beside the script, or else those whose folders fit best.
+- A name that's defined, imported or assigned more than once may mean any of those things. A star
+  import only counts for a name that has no other meaning.
 - Code that's nested some dozens of levels deep is refused, with exit code 2.
 
 **Suggestions**

@@ -58,7 +58,7 @@ helpers that the scripts import.
 It doesn't infer that a method needs an attribute to be *clear*, as in `if self.transmitting: raise`,
 or to hold one value, as in `if self.mode != "track": raise`. Calls that break such a rule aren't
 reported. Nor does it follow the special methods that Python calls for `print(dish)`, `dish == other`,
-`if dish:` or an assignment, a `def` whose name is later assigned something else, or code that finds an
+`if dish:` or an assignment, or code that finds an
 antenna by inspecting frames or modules. Those aren't listed as not checked either.
 
 NOTES.md has the finer points, including what it assumes.
@@ -118,11 +118,12 @@ it do the same for other kinds of code:
 | bases | Overrides, diamonds, `super()` and class attributes |
 | managers | `with` on the antenna, in scripts and in its own methods |
 | lost | Scripts and methods that give the antenna to unseen code, and calls on unknown objects |
+| names | Names that have two meanings, and files that have the same name |
 
 ## The code
 | Files in src/ | Job |
 |-|-|
-| syntax, program | Parse with Python, and tie imports and base classes together |
+| syntax, program* | Parse with Python, and tie imports and base classes together |
 | lower*, graph | Make the graph of paths |
 | liveness, values, holders, trace* | Follow variables, and one object at a time |
 | copies*, settings | Follow a method's copies of its attributes, and find the optional settings |

@@ -30,6 +30,10 @@ expect paths_of("o.a() if x else o.b()") == "a b"
 expect paths_of("match x:\n case 1: o.a()\n case _: o.b()") == "a b"
 expect paths_of("match x:\n case 1: o.a()") == "- a"
 
+test "exiting is raising" {
+  expect paths_of("try: sys.exit(1); o.a()\nexcept E: o.b()") == "b exitb"
+}
+
 test "a loop may run no times, unless it plainly runs" {
   expect paths_of("for x in y: o.a()") == "- a"
   expect paths_of("[o.a() for x in y]") == "- a"

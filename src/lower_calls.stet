@@ -9,12 +9,30 @@ fn Builder.test_call(edit self, call: syntax.Call, fork: Fork, level: Level) {
 
 // With a question, this ends on the sides of its fork, and its result means nothing.
 fn Builder.invoke(edit self, call: syntax.Call, question: Question? = none) -> Value {
-  match @callee(call.callee) {
-    some(:constructor(class)) => return @answer(@construct(class, call), question)
-    some(:code(targets)) => return @inline_any(targets, call, question)
-    none => {}
-  }
+  @invoke_as(@callee(call.callee), call, question)
+}
 
+fn Builder.invoke_as(edit self, known: Callee?, call: syntax.Call, question: Question?) -> Value {
+  match known {
+    some(:constructor(class)) => @answer(@construct(class, call), question)
+    some(:code(targets)) => @inline_any(targets, call, question)
+    some(:one_of(callees)) => {
+      (start, end, returned) = (copy @at, @new_node(), @new_variable())
+      for callee in callees {
+        @at = start
+        value = @invoke_as(callee, call, question)
+        if question is none { @link(end, :assign(returned, value)) }
+      }
+
+      @at = end
+      :held(returned)
+    }
+    none => @invoke_value(call, question)
+  }
+}
+
+// Calls something that has to be worked out first, such as an object's method.
+fn Builder.invoke_value(edit self, call: syntax.Call, question: Question?) -> Value {
   if @explicit_method(call) is some(target) {
     return @inline_any([target], syntax.Call { ..call, arguments: call.arguments[1..] }, question)
   }
@@ -26,7 +44,13 @@ fn Builder.invoke(edit self, call: syntax.Call, question: Question? = none) -> V
   }
 
   if reflective_builtin(call) is some(name) { @expose_variables(name, call.position) }
-  @escape(@evaluate(call.callee), call.position, "calling the object isn't followed")
+  called: Value = if call.callee is :variable(name) {
+    :held(@variable(name))
+  } else {
+    @evaluate(call.callee)
+  }
+
+  @escape(@used(called, :need(:off)), call.position, "calling the object isn't followed")
   arguments = @pass_to_unknown_code(call)
   @may_raise()
   @answer(@or_fallback(usable, call, arguments), question)

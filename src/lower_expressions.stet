@@ -12,9 +12,9 @@ fn Fork.reversed(self) -> Fork {
 }
 
 fn Builder.evaluate(edit self, expression: Expression, usage: Usage = :need(:off)) -> Value {
-  if @callee(expression) is some(:code(targets)) {
-    for target in targets { @hand_over(target) }
-    return usable
+  if @callee(expression) is some(callee) {
+    for target in callee.targets() { @hand_over(target) }
+    if callee is :code(_) { return usable }
   }
 
   match expression {

@@ -7,8 +7,17 @@ type Receiver = nothing | own_object | class(ClassId)
 // `parent` is the frame whose variables a nested function can see.
 type Target { function: FunctionId, parent: Size? = none, receiver: Receiver = :nothing }
 
-// A name that's defined more than once may mean any of its functions.
-type Callee = constructor(ClassId) | code(List<Target>)
+// A name that's defined more than once may mean any of its functions. If it may mean something else
+// too, it's `one_of` several, among which none stands for code that isn't known.
+type Callee = constructor(ClassId) | code(List<Target>) | one_of(List<Callee?>)
+
+fn Callee.targets(self) -> List<Target> {
+  match self {
+    :constructor(_) => []
+    :code(targets) => targets
+    :one_of(callees) => callees.flat_map(callee => callee.map(known => known.targets()) else [])
+  }
+}
 
 // The current frame, and then those of the functions that it's written inside.
 fn Builder.scopes(self) -> List<Size> {
@@ -106,10 +115,23 @@ fn Builder.nested(self, name: Str) -> Callee? {
 fn Builder.global(self, name: Str) -> Callee? {
   if @local(name.cut('.').0) is not none { return none }
 
-  match try @program.resolve(@file(), name) {
+  callees = @program.meanings(@file(), name).map(callee_for)
+  if callees.size > 1 { :one_of(callees) } else { try callees.first() }
+}
+
+fn callee_for(meaning: program.Definition) -> Callee? {
+  match meaning {
     :class(class) => :constructor(class)
     :functions(ids) => :code(ids.map(function => Target { function }))
+    :unknown => none
   }
+}
+
+fn Builder.is_exit(self, callee: Expression) -> Bool {
+  dotted(callee) is some(name)
+    and name is "exit" | "quit" | "sys.exit" | "os._exit" | "os.abort"
+    and @local(name) is none
+    and @callee(callee) is none
 }
 
 // A method or a property that's reached through `self`, `super()` or a class.

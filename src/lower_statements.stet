@@ -6,7 +6,10 @@ fn Builder.run_block(edit self, statements: [Statement]) {
 
 fn Builder.run(edit self, statement: Statement) {
   match statement {
-    :run(:invoke(call)) => _ = @invoke(call)
+    :run(:invoke(call)) => {
+      _ = @invoke(call)
+      if @is_exit(call.callee) { @run(:throw) }
+    }
     :run(expression) => _ = @evaluate(expression)
     :bind(name, expression) => @bind(name, expression)
     :store(member, expression) => @store(member, @evaluate(expression, unused))

@@ -1,4 +1,6 @@
 // The files that were given, with their imports and base classes tied together.
+part program_names
+
 import ./graph { Place }
 import ./levels { Level, better, worse }
 import ./syntax { Expression, Function, Member, Module, Parameter, Position, Statement }
@@ -6,7 +8,6 @@ import ./syntax { Expression, Function, Member, Module, Parameter, Position, Sta
 pub data File { path: Text, module: Module }
 pub data FunctionId { file: Size, index: Size }
 pub data ClassId { file: Size, index: Size }
-pub type Definition = functions(List<FunctionId>) | class(ClassId)
 
 // A class with all that it inherits.
 pub data Class {
@@ -65,57 +66,6 @@ pub fn Program.method_after(self, id: ClassId, owner: ClassId, name: Str) -> Fun
   }
 
   none
-}
-
-fn last_part(dotted: Str, separator: u8 = '.') -> Str {
-  (before, after) = dotted.cut_last(separator)
-  after else before
-}
-
-fn File.module_name(self) -> Str {
-  last_part(@path.trim_suffix("/__init__.py").trim_suffix(".py"), '/')
-}
-
-// Returns what a name such as `Dish` or `antennas.Dish` means at the top level of a file.
-pub fn Program.resolve(self, file: Size, dotted: Str) -> Definition? {
-  if @defined_in(file, dotted) is some(own) { return own }
-
-  for imported in reverse @files[file].module.imports {
-    origin = if imported.alias == "*" {
-      "{imported.origin}.{dotted}"
-    } else if dotted == imported.alias or dotted.starts_with("{imported.alias}.") {
-      "{imported.origin}{dotted[imported.alias.size..]}"
-    } else {
-      continue
-    }
-
-    if @exported(origin, importer: file) is some(found) { return found }
-  }
-
-  none
-}
-
-fn Program.defined_in(self, file: Size, name: Str) -> Definition? {
-  module = @files[file].module
-  if module.classes.find_last_where(class => class.name == name) is some(index) {
-    return :class(ClassId { file, index })
-  }
-
-  :functions((try module.functions[0].inner.get(name)).map(index => FunctionId { file, index }))
-}
-
-fn Program.exported(self, origin: Str, importer: Size) -> Definition? {
-  (module, some(name)) = origin.cut_last('.') else return none
-  var classes = List<Definition>()
-  for file, source in @files {
-    found = @defined_in(file, name) else continue
-    if file == importer { continue }
-    if source.module_name() == last_part(module) { return found }
-    if found is :class(_) { classes.push(found) }
-  }
-
-  // A package often passes on a class from one of its modules, so a unique name is enough.
-  if classes is [only] { only } else { none }
 }
 
 // `subclasses` are waiting for this class, so it can't inherit from them.
@@ -206,8 +156,9 @@ fn own_member(attribute: Str, position: Position) -> Member {
 }
 
 fn Program.base_named(self, file: Size, name: Str, waiting: [ClassId]) -> ClassId? {
-  :class(base) = try @resolve(file, name) else return none
-  if waiting.has(base) { none } else { base }
+  meanings =
+    @meanings(file, name).filter(meaning => not (meaning is :class(class) and waiting.has(class)))
+  if meanings is [:class(base)] { base } else { none }
 }
 
 fn Class.inherit(edit self, file: Size, written: syntax.Class) {

@@ -11,10 +11,10 @@ from stet import (
 )
 
 MAX_DEPTH = 250  # A result that's much deeper can't be passed to Stet.
-EXITS = {"exit", "quit", "sys.exit", "os._exit", "os.abort"}
 SHOWING_CALLS = {"print", "str", "repr", "type", "id"}
 RAW_ACCESS = {"__setattr__", "__delattr__", "__dict__"}
 LOG_CALLS = {"debug", "info", "warning", "error", "exception", "critical", "log"}
+LOG_NAME = re.compile(r"(?i:logg|syslog|structlog)|(?<![A-Za-z])(log|LOG)(?![a-z])|Log(?![a-z])")  # But not a catalog
 FALLBACK_POSITIONS = {
     "get": 1, "pop": 1, "setdefault": 1, "next": 1, "anext": 1, "getenv": 1, "findtext": 1, "getattr": 2,
 }
@@ -85,6 +85,18 @@ def last_name(node):
 
 def names_in(nodes):
     return {part.id for node in nodes for part in ast.walk(node) if isinstance(part, ast.Name)}
+
+
+def names_given_values(function):
+    """Returns the names that are parameters, assigned or imported anywhere in a function."""
+    found = set()
+    for node in ast.walk(function):
+        match node:
+            case ast.Name(name, ast.Store()) | ast.arg(name):
+                found.add(name)
+            case ast.alias(name, other_name):
+                found.add(other_name or name)
+    return found
 
 
 def literal_level(node):
@@ -189,7 +201,7 @@ def only_shows(func):
         case ast.Attribute(ast.Constant(str(template)), "format"):
             return not re.search(r"\{[^{}]*[:.\[]", template)  # None has no formats and no parts.
     owner, _, name = dotted(func).rpartition(".")
-    return name in LOG_CALLS and "log" in owner.lower() if owner else name in SHOWING_CALLS
+    return name in LOG_CALLS and LOG_NAME.search(owner) if owner else name in SHOWING_CALLS
 
 
 def attribute_of(node, owner, name):
@@ -266,7 +278,8 @@ class AliasReplacer(ast.NodeTransformer):
 class Scope:
     """What's known so far of the function that's being read."""
 
-    def __init__(self):
+    def __init__(self, node=None):
+        self.node = node  # None for the top level
         self.bound, self.outside, self.inner, self.renamed, self.is_generator = {}, set(), {}, {}, False
         self.values, self.stores = {}, []  # What each variable is given, and each attribute with what it's given
 
@@ -300,15 +313,16 @@ class Reader:
     def __init__(self):
         self.functions, self.classes, self.imports = [], [], []
         self.scope, self.owner, self.numbers = Scope(), None, itertools.count()
+        self.assigned = set()
 
     def module(self, tree):
         self.function("the script", ast.Lambda(lineno=1, args=None), tree.body)
-        return Module(self.functions, self.classes, self.imports)
+        return Module(self.functions, self.classes, self.imports, self.assigned)
 
-    def class_definition(self, node):
+    def class_definition(self, node, is_inner=False):
         bases = [ast.unparse(base.value if isinstance(base, ast.Subscript) else base) for base in node.bases]
         is_dataclass = any(last_name(decorator) == "dataclass" for decorator in node.decorator_list)
-        made = Class(node.name, node.lineno, bases, {}, {}, [] if is_dataclass else None, {}, {}, {}, [])
+        made = Class(node.name, node.lineno, is_inner, bases, {}, {}, [] if is_dataclass else None, {}, {}, {}, [])
         outer, self.owner = self.owner, len(self.classes)
         self.classes.append(made)
         self.class_body(made, node.body)
@@ -341,7 +355,7 @@ class Reader:
                             made.defaults[self.mangled(dotted(part))] = literal_level(value) or Level.filled
                 case ast.ClassDef(name):
                     made.defaults[name] = Level.filled
-                    self.class_definition(node)
+                    self.class_definition(node, is_inner=True)
                 case ast.If() | ast.Try():
                     self.class_body(made, node.body + node.orelse)
 
@@ -371,7 +385,7 @@ class Reader:
     def function(self, name, node, body, kind=Kind.plain):
         index, outer = len(self.functions), self.scope
         self.functions.append(None)
-        self.scope = scope = Scope()
+        self.scope = scope = Scope(node if index else None)
         scope.renamed = dict(outer.renamed)
         parameters = self.parameters(node.args) if node.args else []
         statements = self.block(body)
@@ -418,8 +432,6 @@ class Reader:
 
     def statement(self, node):
         match node:
-            case ast.Expr(ast.Call(func) as call) if dotted(func) in EXITS:
-                return [Statement.run(self.expression(call)), Statement.throw]
             case ast.Expr(ast.Call(ast.Name("setattr"), [owner, ast.Constant(str(name)), value]) as call):
                 return self.assignment([attribute_of(call, owner, name)], value)
             case ast.Expr(ast.Call(ast.Name("delattr"), [owner, ast.Constant(str(name))]) as call):
@@ -462,6 +474,11 @@ class Reader:
                 return [Statement.skip]
             case ast.Global(names) | ast.Nonlocal(names):
                 self.scope.outside.update(names)
+            case ast.FunctionDef(name) | ast.AsyncFunctionDef(name) if (
+                self.scope.node and name in names_given_values(self.scope.node)
+            ):
+                closure = Expression.closure(self.function(name, node, node.body))
+                return [*self.kept_by(node), self.bind(self.local(name), closure)]
             case ast.FunctionDef(name) | ast.AsyncFunctionDef(name):
                 self.scope.inner.setdefault(name, []).append(index := self.function(name, node, node.body))
                 is_handed_over = self.functions[index].unknown_decorators
@@ -472,9 +489,9 @@ class Reader:
             case ast.Import(names):
                 self.imports += [Import(name.asname or name.name, name.name, True) for name in names]
                 return [Statement.run(computed(node))]
-            case ast.ImportFrom(module, names):
+            case ast.ImportFrom(module, names, level):
                 for name in names:
-                    origin = ".".join(part for part in [module, name.name] if part and part != "*")
+                    origin = "." * (level - 1) + ".".join(part for part in [module, name.name] if part and part != "*")
                     self.imports.append(Import(name.asname or name.name, origin, False))
                 return [Statement.run(computed(node))]
         return []
@@ -520,6 +537,8 @@ class Reader:
 
     def bind(self, name, value):
         self.scope.values.setdefault(name, []).append(value)
+        if (not self.scope.node or name in self.scope.outside) and not isinstance(value, Expression.literal):
+            self.assigned.add(name)
         return Statement.bind(name, value)
 
     def assign(self, target, value):

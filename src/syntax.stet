@@ -112,6 +112,7 @@ pub fn Function.passed_parameters(self) -> [Parameter] {
 pub data Class {
   name: Text,
   line: Int,
+  is_inner: Bool,  // It's written in another class's body, so its name alone doesn't reach it.
   bases: List<Text>,
   methods: Map<Text, Size>,
   setters: Map<Text, Size>,
@@ -125,11 +126,16 @@ pub data Class {
   reassigned: List<Text>,
 }
 
-// `origin` is a dotted name. For a star import, `alias` is "*" and `origin` is the module.
+// `origin` is a dotted name, which starts with a dot for each folder that it goes up. For a star
+// import, `alias` is "*" and `origin` is the module.
 pub data Import { alias: Text, origin: Text, is_module: Bool }
 
-// The first function is the file's top level.
-pub data Module { functions: List<Function>, classes: List<Class>, imports: List<Import> }
+pub data Module {
+  functions: List<Function>,  // The first is the file's top level.
+  classes: List<Class>,
+  imports: List<Import>,
+  assigned: Set<Text>,  // The globals that may be given something that isn't a literal
+}
 
 pub data Unreadable { line: Int?, message: Text }
 

@@ -20,8 +20,6 @@ test "a function has its parameters and locals" {
   expect function.locals.has("d") and not function.locals.has("g")
 }
 
-test "exiting is raising" { expect body("sys.exit(1)") is [:run(_), :throw] }
-
 test "long chains don't nest" {
   expect body("if a: pass\n" + "elif a: pass\n".repeat(500)) is [:choose(arms, [])]
     and arms.size == 501
