@@ -478,3 +478,26 @@ test "an optional setting that's handed on and then stored may be None" {
   expect summary("{body}\nv, self.c = self.b, 1\nuse(v)", has_setting)
     == "needs a off, b filled/filled, c filled/filled"
 }
+
+test "None is still None when it's unpacked, drawn, matched or awaited" {
+  body = each(
+    "self.a, _ = self.g()",
+    "self.a, _ = (1, 1) if x else (None, None)",
+    "(self.a, _), _ = (None, 1), 1",
+    "for v in (1, None): self.a = v",
+    "match given:\n case v: self.a = v",
+    "self.a = await tables.get(band)",
+  )
+
+  expect summary(body, "def g(self): return None, 1", "self, given=None") == "a null/null"
+}
+
+test "a `match` or an `isinstance` that lets None through doesn't hide a need" {
+  body = each(
+    "match self.a:\n case v: v.x",
+    "match self.a:\n case None: raise E",
+    "if isinstance(self.a, (Table, type(None))): self.a.x",
+  )
+
+  expect summary(body) == "needs a off"
+}

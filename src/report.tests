@@ -520,3 +520,23 @@ test "a catalog isn't a log" {
   expect connected("d.f()", "def f(self): {each("catalog", "dialog", "logbook")}.info(self.table)")
     .contains("table isn't set")
 }
+
+test "what a class's body gives an attribute may be None, or be left out" {
+  body = each(
+    "if x: gain = 1",
+    "if x: gain = None\nelse: gain = 1",
+    "try: gain = read()\nexcept OSError: gain = None",
+    "gain, band = None, 1",
+    "gain = os.environ.get('GAIN')",
+  )
+
+  expect connected("d.f()", "{body}\ndef f(self): self.gain.x").contains("gain isn't set")
+}
+
+test "a default or a constant may be None" {
+  expect connected("d.use()\nd.track()", "def use(self, t=TABLES.get(0)): self.table = t")
+    .starts_with("s:3: Dish.track is premature")
+  expect report_on(
+    "NOTHING = None\nclass Big(Dish):\n def stow(self): self.link = NOTHING\nb = Big(); b.connect(); b.stow(); b.load()"
+  ).contains("link is reset by stow")
+}
