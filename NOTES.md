@@ -35,6 +35,10 @@ None.
 - A value that can't be worked out, such as another library's result, counts as usable. One that may
   be `None` doesn't: a left-out `=None` argument, `x.get(key)`, or a helper that may return nothing.
   A comparison's result may be `False`.
+- A global that a file's top level may leave as `None` or `False` keeps that value where it's named or
+  imported by name, unless a function assigns it. So do a default and a class attribute.
+- `None` is followed through a written-out tuple or list that's unpacked or looped over. An item that's
+  taken by subscript or `**`, or from what an object gives a script, counts as usable.
 - A lookup may give its fallback. That's the last argument of `get`, `pop`, `setdefault`, `next`,
   `anext`, `getenv`, `findtext` or `getattr`, or a `default=` or `fallback=` that's passed to any
   code that isn't followed, apart from a capitalized name, `dump(s)`, `add_argument` and `add_option`.

@@ -118,6 +118,7 @@ it do the same for other kinds of code:
 | bases | Overrides, diamonds, `super()` and class attributes |
 | managers | `with` on the antenna, in scripts and in its own methods |
 | lost | Scripts and methods that give the antenna to unseen code, and calls on unknown objects |
+| nones | Constants, defaults, class attributes, unpacking and `match` |
 | names | Names that have two meanings, and files that have the same name |
 
 ## The code

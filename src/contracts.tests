@@ -129,9 +129,11 @@ test "a call that can't give a fallback of None sets" {
     "self.a = json.dumps(x, default=None)",
     "self.a = Option(default=None)",
     "self.a = self.pop(band, None)",
+    "self.a = self.get(band)",
   )
 
-  expect summary(body, "def pop(self, band, note): return 1") == "a filled/filled"
+  expect summary(body, "def pop(self, band, note): return 1\ndef get(self, band): return 1")
+    == "a filled/filled"
 }
 
 test "a variable that's been given a value again sets" {

@@ -230,7 +230,7 @@ fn Finder.carry_variable(edit self, fact: Fact, variable: Variable, index: Size)
   match operation {
     :assign(other, :held(source)) if source == variable =>
       @add(Fact { node: to, holder: :variable(other), copied })
-    :collect(list, item, _) if item == variable and @settings.has(@attribute(copied)) =>
+    :collect(list, item, _, _) if item == variable and @settings.has(@attribute(copied)) =>
       @add(Fact { node: to, holder: :variable(list), copied: Copy { ..copied, form: :inside } })
     :passes(tested, level, otherwise) if tested == variable and copied.form != :inside => {
       if otherwise is some(side) and @survey.is_guard(@graph_node(to), side) {

@@ -121,6 +121,9 @@ pub fn Access.values(self) -> List<Value> {
   }
 }
 
+// Where an item is in its container.
+pub type Slot = at(Size) | anywhere | in_dictionary
+
 pub type Operation =
   | nothing
   | assign(Variable, Value)
@@ -131,7 +134,8 @@ pub type Operation =
   | let_go(Variable)
   | create(Variable, ClassId, Place)  // A call of the constructor follows.
   | access(Access)
-  | collect(list: Variable, item: Variable, Place)
+  | collect(list: Variable, item: Variable, Slot, Place)
+  | unpack(item: Variable, list: Variable, Slot)
   // A loop takes any one of the items that are left.
   | draw(item: Variable, iterator: Variable, Place)
   | exhaust(iterator: Variable)  // A loop finds that none are left.
@@ -147,6 +151,8 @@ pub data Graph {
   usages: Map<Node, List<(Variable, Usage)>> = Map(),
   // In a script, the variables that other code has given their first value, such as imports
   from_outside: Set<Variable> = Set(),
+  // The globals that may start out as None or False
+  constants: Map<Variable, Level> = Map(),
   // In a script, where each function starts that other code may call
   callback_starts: List<Node> = [],
   // Each global, with the locals of the same name. A callback that names it may mean one of those.

@@ -61,7 +61,8 @@ pub fn Liveness.new(paths: Graph) -> Liveness {
 
 pub fn overwritten_by(operation: Operation) -> Variable? {
   match operation {
-    :assign(variable, _) | :create(variable, _, _) | :draw(variable, _, _) => variable
+    :assign(variable, _) | :create(variable, _, _) => variable
+    :draw(variable, _, _) | :unpack(variable, _, _) => variable
     :access(access) => match access.action {
       :call(call) => call.result
       :keep(keep) => keep.result
@@ -72,7 +73,7 @@ pub fn overwritten_by(operation: Operation) -> Variable? {
       | :falls_short(_, _)
       | :let_go(_)
       | :escape(_, _)
-      | :collect(_, _, _)
+      | :collect(_, _, _, _)
       | :exhaust(_) => none
   }
 }
@@ -83,7 +84,8 @@ fn read_by(operation: Operation) -> List<Variable> {
     :access(access) => variables_in(access.values() + [:held(access.object)])
     :passes(variable, _, _) | :falls_short(variable, _) | :escape(variable, _) => [variable]
     :let_go(variable) => [variable]
-    :collect(list, item, _) => [list, item]
+    :collect(list, item, _, _) => [list, item]
+    :unpack(_, list, _) => [list]
     :draw(_, iterator, _) | :exhaust(iterator) => [iterator]
     :nothing | :create(_, _, _) => []
   }

@@ -3,7 +3,7 @@ part lower_statements, lower_expressions, lower_calls, lower_names, lower_inline
 
 import ./contracts { Request }
 import ./graph { Access, Arguments, Edge, Graph, Node, Operation, Outcome, Place, Value, Variable }
-import ./graph { Usage, exactly, unused, usable, usable_or }
+import ./graph { Slot, Usage, exactly, unused, usable, usable_or }
 import ./levels { Level }
 import ./program { ClassId, FunctionId, Program }
 import ./syntax { Expression, Member, Position, Statement }
@@ -200,8 +200,12 @@ fn Builder.variable(edit self, name: Str) -> Variable {
   if @local(name) is some(local) { return local }
 
   key = (@file(), copy name)
-  if not @globals.has(key) { @globals[key] = @new_variable() }
-  @globals[key]
+  if @globals.get(key) is some(global) { return global }
+
+  global = @new_variable()
+  @globals[key] = global
+  if @program.constant(@file(), name) is some(level) { @graph.constants[global] = level }
+  global
 }
 
 fn Builder.variable_for(edit self, value: Value) -> Variable {

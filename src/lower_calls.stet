@@ -83,7 +83,7 @@ fn Builder.or_fallback(edit self, found: Value, call: syntax.Call, arguments: Ar
   (picked, end) = (@variable_for(found), @new_node())
   @link(end)
   @step(:falls_short(picked, :off))
-  @link(end, :assign(picked, arguments.all()[index]))
+  @link(end, :assign(picked, arguments.all().get(index) else :known(exactly(:null))))
   @at = end
   :held(picked)
 }

@@ -25,8 +25,13 @@ fn Builder.evaluate(edit self, expression: Expression, usage: Usage = :need(:off
     :computed(operation) => @compute(operation)
     :items(items, position) => {
       list = @variable_for(usable)
-      for item in items { @collect(list, item, position) }
+      for (item, index) in items { @collect(list, item, slot_at(index), position) }
       @used(:held(list), usage)
+    }
+    :item(list, index) => {
+      item = @new_variable()
+      @step(:unpack(item, @variable(list), slot_at(index)))
+      :held(item)
     }
     :entries(parts, position) => @used(@entries(parts, position), usage)
     :whole(inner) => @evaluate(inner, :whole)
@@ -88,11 +93,19 @@ fn Builder.compute(edit self, operation: syntax.Computed) -> Value {
   :known(usable_or(operation.lowest))
 }
 
-fn Builder.collect(edit self, list: Variable, item: Expression, position: Position) {
+// Only the first items are told apart, so that a long table of Nones stays cheap to follow.
+const max_slots = 16
+
+fn slot_at(index: Size?) -> Slot {
+  if index is some(known) and known < max_slots { :at(known) } else { :anywhere }
+}
+
+fn Builder.collect(edit self, list: Variable, item: Expression, slot: Slot, position: Position) {
   // In a script, any item that isn't written out may be an object, whether it's followed or not.
   value = @evaluate(item, :hand_on)
-  if value is :held(_) or (@is_in_script and item is not :literal(_)) {
-    @step(:collect(list, @variable_for(value), @place(position)))
+  is_usable = value is :known(range) and range.levels.all(level => level.meets(:empty))
+  if not is_usable or (@is_in_script and item is not :literal(_)) {
+    @step(:collect(list, @variable_for(value), slot, @place(position)))
   }
 }
 
@@ -102,7 +115,9 @@ fn Builder.entries(edit self, parts: [Expression], position: Position) -> Value 
   for written in parts {
     value = @evaluate(written, :hand_on)
     @escape(value, position, used_in_other_way)
-    if @possible_copy(value) is some(item) { @step(:collect(dictionary, item, @place(position))) }
+    if @possible_copy(value) is some(item) {
+      @step(:collect(dictionary, item, :in_dictionary, @place(position)))
+    }
   }
 
   @may_raise()

@@ -14,7 +14,7 @@ fn Builder.run(edit self, statement: Statement) {
     :bind(name, expression) => @bind(name, expression)
     :store(member, expression) => @store(member, @evaluate(expression, unused))
     :delete(member) => @touch(member, :delete)
-    :collect(list, item, position) => @collect(@variable(list), item, position)
+    :collect(list, item, position) => @collect(@variable(list), item, :anywhere, position)
     :choose(arms, otherwise) => @choose(arms, otherwise)
     :repeat(written) => @repeat(written)
     :iterate(written) => @iterate(written)

@@ -30,6 +30,22 @@ pub fn Program.meanings(self, file: Size, dotted: Str) -> List<Definition> {
   found
 }
 
+// The level of a global that may be None or False, whether it's the file's own or is imported.
+pub fn Program.constant(self, file: Size, name: Str) -> Level? {
+  if @files[file].module.constants.get(name) is some(level) { return level }
+
+  for imported in @files[file].module.imports {
+    if imported.is_module or (imported.alias != name and imported.alias != "*") { continue }
+    origin = if imported.alias == "*" { "{imported.origin}.{name}" } else { imported.origin }
+    (module, some(original)) = origin.cut_last('.') else continue
+    for other in @files_named(module, @files_apart_from(file), file) {
+      if @files[other].module.constants.get(original) is some(level) { return level }
+    }
+  }
+
+  none
+}
+
 fn Program.defined_in(self, file: Size, name: Str) -> List<Definition> {
   module = @files[file].module
   var found = List<Definition>()

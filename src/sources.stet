@@ -59,7 +59,7 @@ fn Inquiry.new(paths: Graph, gives_itself_at: Set<Node>) -> Inquiry {
   for node in paths.reachable_nodes() {
     for index, edge in paths.edges[node] {
       inquiry.arrivals[edge.to].push((node, index))
-      if edge.operation is :collect(list, _, _) { inquiry.lists.add(list) }
+      if edge.operation is :collect(list, _, _, _) { inquiry.lists.add(list) }
     }
   }
 
@@ -69,7 +69,7 @@ fn Inquiry.new(paths: Graph, gives_itself_at: Set<Node>) -> Inquiry {
 fn Inquiry.answer(self, question: Question, from: Node, operation: Operation) -> Answer {
   before = Question { ..question, node: from }
   is_list = question.role == :list
-  if operation is :collect(list, item, _) and list == question.variable and is_list {
+  if operation is :collect(list, item, _, _) and list == question.variable and is_list {
     return :same_as([before, Question { node: from, variable: item }])
   }
 

@@ -1,5 +1,6 @@
 """The Python side of syntax.stet. It parses code and never runs it."""
 import ast
+import collections
 import itertools
 import operator
 import re
@@ -87,10 +88,10 @@ def names_in(nodes):
     return {part.id for node in nodes for part in ast.walk(node) if isinstance(part, ast.Name)}
 
 
-def names_given_values(function):
-    """Returns the names that are parameters, assigned or imported anywhere in a function."""
+def names_given_values(code):
+    """Returns the names that are parameters, assigned or imported anywhere in some code."""
     found = set()
-    for node in ast.walk(function):
+    for node in ast.walk(code):
         match node:
             case ast.Name(name, ast.Store()) | ast.arg(name):
                 found.add(name)
@@ -114,9 +115,13 @@ def literal_level(node):
 
 
 def fallback_of(node):
-    """Returns which of a call's arguments a lookup gives when it finds nothing, or None if it has no such one."""
-    if not isinstance(node, ast.Call):
-        return None
+    """Returns which of a call's arguments a lookup gives when it finds nothing, or None if it has no such one.
+
+    A position after the last argument stands for None, which some lookups give if they aren't told otherwise.
+    """
+    match node:
+        case ast.Call(ast.Attribute(_, "get" | "setdefault" | "getenv") | ast.Name("getenv"), [_], []):
+            return 1
     name = getattr(node.func, "attr", None) or dotted(node.func)
     if name in NOT_LOOKUPS or name[:1].isupper():
         return None
@@ -131,6 +136,76 @@ def worst(*levels):
     return min(levels, key=list(Level).index)
 
 
+def lowest_level(node, names):
+    """Returns the worst level that a value outside any function plainly has, given the levels of some names."""
+    match node:
+        case ast.Name(name):
+            return names.get(name, Level.filled)
+        case ast.IfExp(_, first, second):
+            return worst(lowest_level(first, names), lowest_level(second, names))
+        case ast.BoolOp(ast.And(), values):
+            return worst(*(lowest_level(value, names) for value in values))
+        case ast.BoolOp(ast.Or(), [*_, value]) | ast.Call(ast.Lambda(_, value), [], []):
+            return lowest_level(value, names)
+        case ast.Call(_, args, keywords) if (index := fallback_of(node)) is not None:
+            return lowest_level([*args, *(keyword.value for keyword in keywords), ast.Constant(None)][index], names)
+    return literal_level(node) or Level.filled
+
+
+def levels_assigned(target, value, names):
+    match target, value:
+        case ast.Name(name), _:
+            return {name: lowest_level(value, names)}
+        case ast.Tuple(places) | ast.List(places), ast.Tuple(values) | ast.List(values) if len(places) == len(values):
+            return dict(item for pair in zip(places, values) for item in levels_assigned(*pair, names).items())
+    return dict.fromkeys(names_given_values(target), Level.filled)
+
+
+def levels_after(body, before, outer, unassigned):
+    """Returns the worst level that the body of a class or a file may leave each of its names at.
+
+    `outer` has the levels of the names around it. A name is at `unassigned` on a path that doesn't assign it.
+    """
+    def after(block, start):
+        return None if block and isinstance(block[-1], ast.Raise) else levels_after(block, start, outer, unassigned)
+
+    def either(*outcomes):
+        outcomes = [outcome for outcome in outcomes if outcome is not None]
+        names = {name for outcome in outcomes for name in outcome}
+        return {name: worst(*(outcome.get(name, unassigned) for outcome in outcomes)) for name in names}
+
+    levels = dict(before)
+    for node in body:
+        match node:
+            case ast.Assign(value=value) | ast.AnnAssign(value=value) if value:
+                for target in getattr(node, "targets", None) or [node.target]:
+                    levels.update(levels_assigned(target, value, collections.ChainMap(levels, outer)))
+            case ast.If():
+                arms, otherwise = arms_of(node)
+                levels = either(*(after(arm.body, levels) for arm in arms), after(otherwise, levels))
+            case ast.For() | ast.While():
+                levels = either(levels, after(node.body, levels), after(node.orelse, levels))
+            case ast.Try(tried, handlers, otherwise, cleanup):
+                finished = after(tried + otherwise, levels)
+                caught = [after(handler.body, either(levels, finished)) for handler in handlers]
+                levels = levels_after(cleanup, either(finished, *caught), outer, unassigned)
+            case _:
+                levels.update(dict.fromkeys(names_bound_by(node), Level.filled))
+    return levels
+
+
+def names_bound_by(statement):
+    is_definition = isinstance(statement, ast.FunctionDef | ast.AsyncFunctionDef | ast.ClassDef)
+    return [statement.name] if is_definition else names_given_values(statement)
+
+
+def unusable_globals(tree):
+    """Returns the globals that the top level may leave as None or False, apart from those that functions assign."""
+    changed = {name for node in ast.walk(tree) if isinstance(node, ast.Global) for name in node.names}
+    levels = levels_after(tree.body, {}, {}, Level.filled)
+    return {name: levels[name] for name in sorted(levels) if levels[name] in (Level.null, Level.off) and name not in changed}
+
+
 def lowest_value(expression):
     """Returns the worst level apart from None that an expression plainly has."""
     match expression:
@@ -140,7 +215,7 @@ def lowest_value(expression):
             return operation.lowest
         case Expression.negation() | Expression.reaches() | Expression.all_of([Expression.reaches(), *_]):
             return Level.off
-        case Expression.invoke(call) if call.fallback is not None:
+        case Expression.invoke(call) if call.fallback not in (None, len(call.arguments)):
             return lowest_value(call.arguments[call.fallback].value)
         case Expression.choice(_, first, second):
             return worst(lowest_value(first), lowest_value(second))
@@ -158,6 +233,21 @@ def is_never_empty(node):
         case ast.Call(ast.Name("range"), [ast.Constant(int(start)), ast.Constant(int(stop))]):
             return stop > start
     return False
+
+
+def fixed_positions(items):
+    """Returns the position of each item, or None once a * has made that unknown."""
+    first_star = next((index for index, item in enumerate(items) if isinstance(item, ast.Starred)), len(items))
+    return [index if index < first_star else None for index in range(len(items))]
+
+
+def arms_of(node):
+    """Returns an `if` and each `elif` after it, and the block for `else`."""
+    arms, rest = [], [node]
+    while len(rest) == 1 and isinstance(rest[0], ast.If):
+        arms.append(rest[0])
+        rest = rest[0].orelse
+    return arms, rest
 
 
 def operands(node):
@@ -194,6 +284,19 @@ def outer_names(node):
 
 def computed(node, parts=(), need=Level.off, lowest=Level.filled, only_looks=False):
     return Expression.computed(Computed(list(parts), need, lowest, position(node), only_looks))
+
+
+def matches(pattern, value):
+    match pattern:
+        case ast.MatchAs(None):
+            return Expression.literal(Level.filled)
+        case ast.MatchAs(inner):
+            return matches(inner, value)
+        case ast.MatchOr(choices):
+            return Expression.any_of([matches(choice, value) for choice in choices])
+        case ast.MatchSingleton(None):
+            return Expression.negation(Expression.reaches(value, Level.off))
+    return Expression.all_of([Expression.reaches(value, Level.off), computed(pattern)])
 
 
 def only_shows(func):
@@ -313,11 +416,12 @@ class Reader:
     def __init__(self):
         self.functions, self.classes, self.imports = [], [], []
         self.scope, self.owner, self.numbers = Scope(), None, itertools.count()
-        self.assigned = set()
+        self.assigned, self.constants = set(), {}
 
     def module(self, tree):
+        self.constants = unusable_globals(tree)
         self.function("the script", ast.Lambda(lineno=1, args=None), tree.body)
-        return Module(self.functions, self.classes, self.imports, self.assigned)
+        return Module(self.functions, self.classes, self.imports, self.assigned, self.constants)
 
     def class_definition(self, node, is_inner=False):
         bases = [ast.unparse(base.value if isinstance(base, ast.Subscript) else base) for base in node.bases]
@@ -325,10 +429,10 @@ class Reader:
         made = Class(node.name, node.lineno, is_inner, bases, {}, {}, [] if is_dataclass else None, {}, {}, {}, [])
         outer, self.owner = self.owner, len(self.classes)
         self.classes.append(made)
-        self.class_body(made, node.body)
+        self.class_body(made, node.body, levels_after(node.body, {}, self.constants, Level.missing))
         self.owner = outer
 
-    def class_body(self, made, body):
+    def class_body(self, made, body, levels):
         for node in body:
             match node:
                 case ast.FunctionDef(name) | ast.AsyncFunctionDef(name):
@@ -351,13 +455,14 @@ class Reader:
                     for target in getattr(node, "targets", None) or [node.target]:
                         if "." in dotted(value):
                             made.borrowed[self.mangled(dotted(target))] = dotted(value)
-                        for part in operands(target) or [target]:
-                            made.defaults[self.mangled(dotted(part))] = literal_level(value) or Level.filled
+                        for name in sorted(names_given_values(target)):
+                            made.defaults[self.mangled(name)] = levels.get(name, Level.missing)
                 case ast.ClassDef(name):
                     made.defaults[name] = Level.filled
                     self.class_definition(node, is_inner=True)
                 case ast.If() | ast.Try():
-                    self.class_body(made, node.body + node.orelse)
+                    handled = [part for handler in getattr(node, "handlers", []) for part in handler.body]
+                    self.class_body(made, handled + node.body + node.orelse + getattr(node, "finalbody", []), levels)
 
     def field(self, made, name, value):
         options = {"default": value}
@@ -365,7 +470,7 @@ class Reader:
             options = {keyword.arg: keyword.value for keyword in value.keywords}
         factory = options.get("default_factory")
         default = ast.Call(factory, [], []) if factory else options.get("default")
-        level = default and (literal_level(default) or Level.filled)
+        level = default and lowest_level(default, self.constants)
         self.note_store(name, Level.filled if level in (None, Level.null) else level)
         if literal_level(options.get("init")) != Level.off:
             made.fields.append(Parameter(name, level, literal_level(options.get("kw_only")) == Level.filled))
@@ -415,7 +520,7 @@ class Reader:
             self.local(arg.arg)
         defaults = [None] * (len(positional) - len(args.defaults)) + args.defaults + args.kw_defaults
         return [
-            Parameter(arg.arg, default and (literal_level(default) or Level.filled), arg in args.kwonlyargs)
+            Parameter(arg.arg, default and lowest_level(default, self.constants), arg in args.kwonlyargs)
             for arg, default in zip(positional + args.kwonlyargs, defaults)
         ]
 
@@ -512,13 +617,6 @@ class Reader:
                 kept = [self.kept(value) for value in values]
                 statements = [statement for before, _ in kept for statement in before]
                 values = [value for _, value in kept]
-            case [ast.Tuple() | ast.List() as target], ast.Call() if (index := fallback_of(value)) is not None:
-                # As in az, el = found.get(name, (None, None))
-                fallback = [*value.args, *(keyword.value for keyword in value.keywords)][index]
-                statements = self.assign(target, self.expression(value))
-                if isinstance(fallback, ast.Tuple | ast.List):
-                    statements.append(Statement.choose([Arm(computed(value), self.assignment(targets, fallback))], []))
-                return statements
             case [target], _:
                 return self.assign(target, self.expression(value))
             case places, _:
@@ -552,8 +650,13 @@ class Reader:
             case ast.Subscript(container, key):
                 receiver, index = self.each([container, key])
                 return [Statement.run(method_call(target, receiver, "__setitem__", [Expression.whole(index), value]))]
-        unpacked = [statement for part in operands(target) for statement in self.assign(part, computed(part))]
-        return [Statement.run(computed(target, [value])), *unpacked]
+            case ast.Starred(rest):
+                return self.assign(rest, computed(target))
+        name, places = self.temporary(), target.elts
+        statements = [self.bind(name, value), Statement.run(computed(target, [Expression.variable(name)]))]
+        for place, index in zip(places, fixed_positions(places)):
+            statements += self.assign(place, Expression.item(name, index))
+        return statements
 
     def delete(self, target):
         match target:
@@ -567,24 +670,23 @@ class Reader:
         return [statement for part in operands(target) for statement in self.delete(part)]
 
     def if_chain(self, node):
-        arms, rest = [], [node]
-        while len(rest) == 1 and isinstance(rest[0], ast.If):
-            arms.append(Arm(self.expression(rest[0].test), self.block(rest[0].body)))
-            rest = rest[0].orelse
-        return Statement.choose(arms, self.block(rest))
+        arms, otherwise = arms_of(node)
+        return Statement.choose([Arm(self.expression(arm.test), self.block(arm.body)) for arm in arms], self.block(otherwise))
 
     def match_cases(self, node):
-        value, arms, only_looks = self.expression(node.subject), [], True
+        is_name = isinstance(node.subject, ast.Name)
+        statements, value = ([], self.expression(node.subject)) if is_name else self.kept(node.subject)
+        arms, only_looks = [], True
         for case in node.cases:
             captures = [
-                Statement.bind(self.local(part.name), computed(part))
+                Statement.bind(self.local(part.name), value if part is case.pattern else computed(part))
                 for part in ast.walk(case.pattern) if getattr(part, "name", None)
             ]
             only_looks = only_looks and not captures
-            is_wildcard = isinstance(case.pattern, ast.MatchAs) and case.pattern.pattern is None
-            matches = Expression.block(captures, Expression.literal(Level.filled) if is_wildcard else computed(node))
-            arms.append(Arm(Expression.all_of([matches, *self.each([case.guard])]), self.block(case.body)))
-        return [Statement.run(computed(node, [value], Level.null, only_looks=only_looks)), Statement.choose(arms, [])]
+            conditions = [matches(case.pattern, value), Expression.block(captures, Expression.literal(Level.filled))]
+            arms.append(Arm(Expression.all_of(conditions + self.each([case.guard])), self.block(case.body)))
+        looked_at = computed(node, [value], Level.null, only_looks=only_looks)
+        return [*statements, Statement.run(looked_at), Statement.choose(arms, [])]
 
     def loop(self, node, source, body, otherwise):
         item = self.temporary()
@@ -643,7 +745,7 @@ class Reader:
             case ast.Subscript(ast.Attribute() as items, ast.Constant()):
                 return computed(node, [self.expression(items)], need=Level.filled)
             case ast.List(items) | ast.Tuple(items) | ast.Set(items):
-                return Expression.items(self.each(items), position(node))
+                return Expression.items(list(zip(self.each(items), fixed_positions(items))), position(node))
             case ast.Dict(keys, values):
                 parts = [part if key else Expression.whole(part) for key, part in zip(keys, self.each(values))]
                 return Expression.entries(self.each(keys) + parts, position(node))
@@ -664,10 +766,6 @@ class Reader:
 
     def well_known_call(self, node):
         match node:
-            case ast.Call(ast.Attribute(_, "get"), [_] | [_, ast.Constant(None)], []) \
-                    | ast.Call(ast.Attribute(_, "setdefault" | "getenv") | ast.Name("getenv"), [_], []):
-                # These give None for a key that isn't there.
-                return Expression.block([Statement.run(self.call(node))], computed(node, lowest=Level.null))
             case ast.Call(ast.Name("hasattr"), [owner, ast.Constant(str(name))]):
                 return Expression.reaches(self.expression(attribute_of(node, owner, name)), Level.null)
             case ast.Call(ast.Name("getattr"), [owner, ast.Constant(str(name))]):
@@ -675,6 +773,8 @@ class Reader:
             case ast.Call(ast.Name("getattr"), [owner, ast.Constant(str(name)), default]):
                 value = self.expression(attribute_of(node, owner, name))
                 return Expression.choice(Expression.reaches(value, Level.null), value, self.expression(default))
+            case ast.Call(ast.Name("isinstance"), [value, kinds]) if "None" in ast.unparse(kinds):
+                return computed(node, [self.expression(value)], Level.null, Level.off, only_looks=True)
             case ast.Call(ast.Name("isinstance"), [value, _]):
                 return Expression.all_of([Expression.reaches(self.expression(value), Level.off), computed(node)])
             case ast.Call(ast.Name("super"), []):  # It stands for the object.

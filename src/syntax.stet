@@ -10,7 +10,9 @@ pub type Expression =
   | member(Member)
   | invoke(Call)
   | computed(Computed)
-  | items(List<Expression>, Position)    // A list, a tuple or a set
+  // A list, a tuple or a set. Each item has its position, if that's known.
+  | items(List<(Expression, Size?)>, Position)
+  | item(Text, Size?)  // What unpacking this variable gives at a position, or at any
   | entries(List<Expression>, Position)  // A dictionary's keys and values
   // It can't be None, even as an argument, but its items may be, as in `**options`.
   | whole(Expression)
@@ -31,7 +33,8 @@ pub data Call {
   has_spread: Bool,  // *args or **kwargs may pass any parameter.
   is_awaited: Bool,
   position: Position,
-  fallback: Size?,  // If it's a lookup, the argument that it gives when it finds nothing
+  // If it's a lookup, the argument that it gives when it finds nothing. Past the last, that's None.
+  fallback: Size?,
 }
 
 // Any other operation. It needs each of its parts to be at least `need`, and its result is
@@ -135,6 +138,8 @@ pub data Module {
   classes: List<Class>,
   imports: List<Import>,
   assigned: Set<Text>,  // The globals that may be given something that isn't a literal
+  // Those that may be left as None or False, and that no function assigns
+  constants: Map<Text, Level>,
 }
 
 pub data Unreadable { line: Int?, message: Text }

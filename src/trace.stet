@@ -148,7 +148,8 @@ fn Follower.cross(edit self, edge: Edge, edit catalog: Catalog) {
       if given is some(role) { @trace.held_by.add((variable, role)) }
       @link(edge, @holders.setting(variable, given))
     }
-    :create(variable, _, _) => @link(edge, @holders.setting(variable, none))
+    :create(variable, _, _) | :unpack(variable, _, _) =>
+      @link(edge, @holders.setting(variable, none))
     :access(access) => {
       @add_gaps_of(access)
       if @holders.role(access.object) == :object {
@@ -161,7 +162,7 @@ fn Follower.cross(edit self, edge: Edge, edit catalog: Catalog) {
       if @holders.role(variable) is not none { @trace.gaps.add(gap) }
       @link(edge, @holders)
     }
-    :collect(list, item, place) => @collect(edge, list, item, place)
+    :collect(list, item, _, place) => @collect(edge, list, item, place)
     :draw(item, iterator, place) => {
       if @holders.role(iterator) == :object {
         @trace.gaps.add(Gap { place, reason: "looping over the object isn't followed" })

@@ -1,6 +1,6 @@
 // Finds the levels that each variable may have, so that `self.table = found` is known to clear the
 // attribute if `found` may be None.
-import ./graph { Edge, Graph, Node, Range, Value, Variable }
+import ./graph { Edge, Graph, Node, Range, Slot, Value, Variable }
 import ./levels { Level }
 import ./liveness { Liveness }
 
@@ -10,8 +10,18 @@ pub type Values { live: Liveness, possible: List<List<Possible>> }
 // Whether a variable may have each level, as a copy of an attribute of `self` and otherwise.
 type Possible { copied: [Bool; 5] = [false; 5], other: [Bool; 5] = [false; 5] }
 
-// That a variable may have a level at a node.
-type Fact { node: Node, variable: Variable, level: Level, is_copied: Bool = false }
+// That a variable may have a level at a node. With `slots`, it's an item of the variable that may,
+// or an item of that.
+type Fact {
+  node: Node,
+  variable: Variable,
+  level: Level,
+  is_copied: Bool = false,
+  slots: List<Slot> = [],
+}
+
+// A loop can nest a list without end, so items are only followed this deep.
+const max_depth = 3
 
 pub spec fn Values.keeps(self, node: Int, variable: Variable) -> Bool { @live.has(node, variable) }
 
@@ -52,9 +62,13 @@ pub fn Values.new(paths: Graph, may_give_none: Set<Node> = Set()) -> Values {
   var possible =
     List.filled_by(paths.edges.size, node => List.filled(live.at(node).size, Possible {}))
 
-  // A variable that the graph hasn't assigned, such as an import, has a usable value.
-  var pending =
-    live.at(graph.entry).map(variable => Fact { node: graph.entry, variable, level: :filled })
+  // A variable that the graph hasn't assigned, such as an import, is usable unless it's a constant.
+  var pending = live.at(graph.entry).map(variable => Fact {
+    node: graph.entry,
+    variable,
+    level: paths.constants.get(variable) else :filled,
+  })
+
   for node in paths.reachable_nodes() {
     for edge in paths.edges[node] { pending.append(facts_made_by(edge)) }
   }
@@ -66,11 +80,17 @@ pub fn Values.new(paths: Graph, may_give_none: Set<Node> = Set()) -> Values {
     }
   }
 
+  var of_items = Set<Fact>()
   while pending.pop() is some(fact) {
     position = live.position(fact.node, fact.variable) else continue
-    edit found = possible[fact.node][position]
-    edit is_possible = if fact.is_copied { found.copied } else { found.other }
-    if replace(edit is_possible[Int(fact.level)], true) { continue }
+    if fact.slots.is_empty() {
+      edit found = possible[fact.node][position]
+      edit is_possible = if fact.is_copied { found.copied } else { found.other }
+      if replace(edit is_possible[Int(fact.level)], true) { continue }
+    } else if not of_items.add(fact) {
+      continue
+    }
+
     for edge in paths.edges[fact.node] { carry(fact, edge, edit pending) }
   }
 
@@ -92,14 +112,34 @@ fn facts_made_by(edge: Edge) -> List<Fact> {
   }
 }
 
+// Returns what the operation makes true of another variable. Of a list's items, only those that are
+// None or False are followed.
+fn handed_on(fact: Fact, operation: graph.Operation) -> Fact? {
+  match operation {
+    :assign(variable, :held(source)) if source == fact.variable => Fact { ..fact, variable }
+    :collect(list, item, slot, _) if item == fact.variable and slot != :in_dictionary => {
+      if fact.level.meets(:empty) or fact.slots.size == max_depth { return none }
+      Fact { ..fact, variable: list, is_copied: false, slots: [slot] + fact.slots }
+    }
+    :unpack(item, list, slot) if list == fact.variable => taken_from(fact, slot, item)
+    :draw(item, list, _) if list == fact.variable => taken_from(fact, :anywhere, item)
+    else => none
+  }
+}
+
+fn taken_from(fact: Fact, slot: Slot, item: Variable) -> Fact? {
+  actual = try fact.slots.first()
+  if actual != slot and actual != :anywhere and slot != :anywhere { return none }
+  Fact { ..fact, variable: item, slots: fact.slots[1..] }
+}
+
 fn carry(fact: Fact, edge: Edge, edit pending: List<Fact>) {
   moved = Fact { ..fact, node: edge.to }
-  if edge.operation is :assign(variable, :held(source)) and source == fact.variable {
-    pending.push(Fact { ..moved, variable })
-  }
+  if handed_on(moved, edge.operation) is some(handed) { pending.push(handed) }
 
   if edge.operation is :passes(variable, floor, _)
       and variable == fact.variable
+      and fact.slots.is_empty()
       and not fact.level.meets(floor) {
     pending.push(Fact { ..moved, level: :filled })
   } else if edge.operation is :let_go(variable) and variable == fact.variable and fact.is_copied {
