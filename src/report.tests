@@ -540,3 +540,27 @@ test "a default or a constant may be None" {
     "NOTHING = None\nclass Big(Dish):\n def stow(self): self.link = NOTHING\nb = Big(); b.connect(); b.stow(); b.load()"
   ).contains("link is reset by stow")
 }
+
+const lazy_methods = """
+  def frames(self):
+      while x: yield self.table.frame()
+  async def poll(self): self.table.poll()
+  def start(self): create_task(self.poll())
+  @contextmanager
+  def session(self):
+      yield
+      self.table.save()
+  """
+
+test "a clear isn't passed over while a generator or a task still needs the attribute" {
+  script = each(
+    "for f in d.frames(): d.reset()",
+    "later = d.frames(); d.reset(); list(later)",
+    "later = (d.track() for f in x); d.reset(); list(later)",
+    "with d.session(): d.reset()",
+    "d.start(); d.reset()",
+  )
+
+  expect connected("d.load()\n{script}", lazy_methods)
+    == "s:3: not checked: a generator or a task may need table after this clears it"
+}
