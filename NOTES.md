@@ -26,6 +26,8 @@ None.
   One on an antenna whose `__exit__` may return a true value is listed as not checked.
 - A generator, a `@contextmanager` or a coroutine that isn't awaited guarantees nothing. What it
   clears is listed as not checked, since that may happen after later calls.
+- Its needs are checked where it's started, and a later clear of one is listed as not checked. That
+  ends with the loop, the `with` or the call like `list(...)` that it's written in. Otherwise it never does.
 - A recursive function's calls share their paths, as do helpers that would take too many copies.
   That can report a call that's safe.
 

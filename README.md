@@ -119,6 +119,7 @@ it do the same for other kinds of code:
 | managers | `with` on the antenna, in scripts and in its own methods |
 | lost | Scripts and methods that give the antenna to unseen code, and calls on unknown objects |
 | nones | Constants, defaults, class attributes, unpacking and `match` |
+| delays | Generators, tasks and context managers, with a clear during or after them |
 | names | Names that have two meanings, and files that have the same name |
 
 ## The code
@@ -131,5 +132,6 @@ it do the same for other kinds of code:
 | levels, flow | Find what every path does to an attribute |
 | contracts*, interface | Sum up each method and class |
 | search, suggest | Find and check sequences |
+| delays | Find the clears that come while a generator or a task is unfinished |
 | unknown_objects, sources | Find the calls that may be on an object that isn't followed |
 | check, report, guide, main | The two commands |

@@ -1,5 +1,6 @@
 // Follows each object that a script makes, and finds what's guaranteed at each of its calls.
 import ./contracts { Catalog, Fault }
+import ./delays
 import ./graph { Gap, Node, Place, Variable }
 import ./holders { Holders, Role }
 import ./levels { Change, Level, better, guaranteed, worse }
@@ -153,6 +154,7 @@ fn follow_objects(
     followed = trace.of_object(program, class, survey, (edge.to, Holders(variable)), edit catalog)
     defaults = program.class(class).defaults
     found.gaps.add_all(followed.gaps)
+    found.gaps.extend(delays.gaps(followed, survey.paths))
     held_by.get_or_insert(class, Set()).add_all(followed.held_by)
     found.accessed_at.add_all(followed.accessed_at)
     found.gives_itself_at.add_all(followed.gives_itself_at)

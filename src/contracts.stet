@@ -2,6 +2,7 @@
 part contracts_summary
 
 import ./copies
+import ./delays
 import ./graph { Gap, Outcome, Place, Range }
 import ./holders { Role }
 import ./levels { Change, Level, better, includes, unchanged }
@@ -33,6 +34,7 @@ pub data Contract {
   faults: List<Fault> = [],
   endings: List<Ending> = [],
   gaps: List<Gap> = [],
+  later_needs: Levels = Map(),    // What its generators and tasks may need after it has returned
   handed_back: List<Text> = [],   // The optional settings that it may return untested
   may_return_none: Bool = false,  // It may do so even if those were all set.
 }
@@ -60,8 +62,15 @@ pub fn Catalog.contract(edit self, program: Program, request: Request) -> Contra
   optional =
     copy @settings.get_or_insert_by(request.class, () => settings.of_class(program, request.class))
   survey = Survey(lower.method_graph(program, request, optional))
-  followed = trace.of_method(program, request.class, survey, edit self)
-  var contract = contract_of(copies.add_to(followed, survey, class, optional), class)
+  followed = copies.add_to(
+    trace.of_method(program, request.class, survey, edit self),
+    survey,
+    class,
+    optional,
+  )
+  var contract = contract_of(followed, class)
+  contract.gaps.append(delays.gaps(followed, survey.paths))
+  contract.later_needs = delays.needs_left_open(followed, survey.paths)
   if not lower.is_lazy(program.function(request.function), request.is_awaited) {
     results = survey.values.range(Outcome.passed.node(), :held(graph.result_variable))
     contract.may_return_none =

@@ -144,9 +144,14 @@ pub type Operation =
 // `is_error` marks an edge that's taken when an exception is raised.
 pub data Edge { to: Node, operation: Operation, is_error: Bool = false }
 
+// A loop, a `with` or a call like `list(...)`, whose nodes run from `first` to before `end`. Any
+// generator or task that's made before the node `made` is finished with once a path leaves it.
+pub data Span { first: Node, made: Node, end: Node }
+
 pub data Graph {
   edges: List<List<Edge>>,         // Those that leave each node
   endless_loops: List<Node> = [],  // The start of each `while True`
+  spans: List<Span> = [],          // One that's inside another comes first.
   // What's done at a node with the variables that may hold copies of attributes
   usages: Map<Node, List<(Variable, Usage)>> = Map(),
   // In a script, the variables that other code has given their first value, such as imports

@@ -42,6 +42,7 @@ type Builder {
   is_delayed: Bool = false,
   called: Set<FunctionId> = Set(),
   callbacks: Set<FunctionId> = Set(),  // The functions that a script passes on or stores
+  shared_calls: Int = 0,               // How many calls have gone to a copy that was made earlier
   copies: Map<Use, Copy> = Map(),      // The latest copy of each function in the outermost call
 }
 
@@ -245,6 +246,25 @@ fn Builder.go_to(edit self, to: Node) {
 fn Builder.join(edit self, node: Node) {
   @link(node)
   @at = node
+}
+
+type OpenSpan { first: Node, made: Node, shared_calls: Int }
+
+fn Builder.open_span(edit self) -> OpenSpan {
+  @step(:nothing)
+  OpenSpan { first: @at, made: @at, shared_calls: @shared_calls }
+}
+
+fn Builder.finish_making(edit self, edit span: OpenSpan) {
+  @step(:nothing)
+  span.made = @at
+}
+
+// A span doesn't count in code that may itself be paused, or if it calls a copy that's outside it.
+fn Builder.close_span(edit self, span: OpenSpan) {
+  if not @is_delayed and @shared_calls == span.shared_calls {
+    @graph.spans.push(graph.Span { first: span.first, made: span.made, end: @graph.edges.size })
+  }
 }
 
 fn Builder.may_raise(edit self, take operation: Operation = :nothing) {

@@ -157,6 +157,29 @@ fn Builder.resize(edit self, container: Expression, resize: graph.Resize) {
 }
 
 fn Builder.arguments_of(edit self, call: syntax.Call) -> Arguments {
+  if not finishes_its_arguments(call) { return @evaluate_arguments(call) }
+
+  var span = @open_span()
+  arguments = @evaluate_arguments(call)
+  @finish_making(edit span)
+  @close_span(span)
+  arguments
+}
+
+// Whether the call is done with any generator or coroutine that it's given, once it returns.
+fn finishes_its_arguments(call: syntax.Call) -> Bool {
+  name = match call.callee {
+    :variable(name) => name
+    :member(member) => member.attribute
+    else => return false
+  }
+
+  name is "all" | "any" | "bytes" | "dict" | "frozenset" | "list" | "max" | "min" | "next" | "set"
+    or name is "sorted" | "sum" | "tuple" | "extend" | "join" | "update" | "writelines"
+    or (call.is_awaited and name == "gather")
+}
+
+fn Builder.evaluate_arguments(edit self, call: syntax.Call) -> Arguments {
   var arguments = Arguments { has_spread: call.has_spread }
   for argument in call.arguments {
     value = @evaluate(argument.value, :hand_on)

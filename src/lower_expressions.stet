@@ -43,6 +43,14 @@ fn Builder.evaluate(edit self, expression: Expression, usage: Usage = :need(:off
       @run_block(statements)
       @evaluate(value, usage)
     }
+    :delayed(statements) => {
+      (end, was_delayed) = (@new_node(), replace(edit @is_delayed, true))
+      @link(end)
+      @run_block(statements)
+      @join(end)
+      @is_delayed = was_delayed
+      usable
+    }
     :closure(_) => panic("a lambda is always a callee")
   }
 }

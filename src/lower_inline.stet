@@ -89,7 +89,10 @@ fn Builder.copy_for(edit self, use: Use) -> Copy {
   if @copies.get(use) is some(earlier) {
     edit call = @outermost else panic("copies are only made inside a call")
     if not earlier.is_finished { call.room = max_nodes_with_recursion }
-    if not earlier.is_finished or @graph.edges.size - call.first_node > call.room { return earlier }
+    if not earlier.is_finished or @graph.edges.size - call.first_node > call.room {
+      @shared_calls += 1
+      return earlier
+    }
   }
 
   (at, jumps, caller) = (copy @at, copy @jumps, copy @frame)

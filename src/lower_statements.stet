@@ -19,6 +19,13 @@ fn Builder.run(edit self, statement: Statement) {
     :repeat(written) => @repeat(written)
     :iterate(written) => @iterate(written)
     :attempt(written) => @attempt(written)
+    :manage(name, manager, body) => {
+      var span = @open_span()
+      @bind(name, manager)
+      @finish_making(edit span)
+      @run_block(body)
+      @close_span(span)
+    }
     :give(expression) => @give(expression)
     :throw => {
       @may_raise()
@@ -78,7 +85,9 @@ fn Builder.repeat(edit self, written: syntax.While) {
 
 fn Builder.iterate(edit self, written: syntax.For) {
   iterator = @new_variable()
+  var span = @open_span()
   @step(:assign(iterator, @evaluate(written.source)))
+  @finish_making(edit span)
   (head, next_item, finished) = (@new_node(), @new_node(), @new_node())
   @may_raise()
   @link(if written.is_never_empty { next_item } else { head })
@@ -88,6 +97,7 @@ fn Builder.iterate(edit self, written: syntax.For) {
   @join(next_item)
   @step(:draw(@variable(written.target), iterator, @place(written.position)))
   @run_loop(written.body, written.otherwise, head, finished)
+  @close_span(span)
 }
 
 // `finished` is where the loop goes when it ends without a `break`.

@@ -707,11 +707,10 @@ class Reader:
         entered = method_call(source, Expression.variable(name), enter)
         cleanup = Statement.run(method_call(source, Expression.variable(name), leave, has_spread=True))
         handlers = [[]] if last_name(source) in ("suppress", "raises", "assertRaises") else []
-        return [
-            Statement.bind(name, self.expression(source)),
+        return [Statement.manage(name, self.expression(source), [
             *(self.assign(target, entered) if target else [Statement.run(entered)]),
             Statement.attempt(Try(self.with_statement(node, items[1:], body), handlers, False, [], [cleanup])),
-        ]
+        ])]
 
     def each(self, nodes):
         return [self.expression(node) for node in nodes if node]
@@ -889,6 +888,6 @@ class Reader:
                 body = [Statement.choose([Arm(Expression.all_of(self.each(clause.ifs)), body)], [])]
             body = [self.loop(clause, source, body, [])]
         self.scope.renamed = outer
-        if isinstance(node, ast.GeneratorExp):  # It may never be run.
-            body = [Statement.choose([Arm(computed(node), body)], [])]
+        if isinstance(node, ast.GeneratorExp):
+            return Expression.delayed(body)
         return Expression.block([Statement.bind(made, computed(node)), *body], Expression.variable(made))

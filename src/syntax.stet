@@ -22,6 +22,7 @@ pub type Expression =
   | any_of(List<Expression>)  // a or b
   | choice(Expression, Expression, Expression)  // A condition, and the value for each outcome
   | block(List<Statement>, Expression)  // The value, after the statements have run
+  | delayed(List<Statement>)  // A generator expression, whose statements may run later or never
   | closure(Size)  // A lambda, by its place in the module's functions
 
 pub data Member { object: Expression, attribute: Text, position: Position }
@@ -58,11 +59,12 @@ pub type Statement =
   | repeat(While)
   | iterate(For)
   | attempt(Try)
-  | give(Expression)  // return
-  | throw             // raise
-  | leave             // break
-  | skip              // continue
-  | pause             // yield
+  | manage(Text, Expression, List<Statement>)  // A `with` gives its manager to this variable.
+  | give(Expression)                           // return
+  | throw                                      // raise
+  | leave                                      // break
+  | skip                                       // continue
+  | pause                                      // yield
 
 pub data Arm { condition: Expression, body: List<Statement> }
 pub data While { condition: Expression, body: List<Statement>, otherwise: List<Statement> }

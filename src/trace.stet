@@ -40,6 +40,8 @@ pub data Demand {
   needs: Levels,
   faults: List<Fault> = [],
   follows_store: Bool = false,
+  is_delayed: Bool = false,     // It's in a generator or a task, so its needs may come later too.
+  later_needs: Levels = Map(),  // Those of the generators and tasks that a call starts
 }
 
 // A place where an attribute is copied to a variable, which holds it at the node `next`. `demand`
@@ -339,6 +341,7 @@ fn Follower.demand(
     needs,
     faults,
     follows_store,
+    is_delayed: access.is_delayed,
   }
 }
 
@@ -369,7 +372,11 @@ fn Follower.call(edit self, edge: Edge, access: Access, request: Request, edit c
       }
     }
 
-    @trace.demands.push(@demand(access, needs, contract.faults))
+    @trace.demands.push(Demand {
+      ..@demand(access, needs, contract.faults),
+      later_needs: contract.later_needs,
+    })
+
     if contract.endings.all(ending => ending.outcome == :raised or ending.returned is not none) {
       @trace.gives_itself_at.add(@trace.nodes.key_at(@node).0)
     }

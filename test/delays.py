@@ -65,8 +65,8 @@ def cases():
     for (form, is_scoped), moment, name in product(forms + OTHERS, ["during", "after", None], ["d", "self"]):
         clears = {"during": "id(0)", "after": "id(0)", str(moment): f"{name}.reset()"}
         code = f"{name}.load()\n{form.format(name, **clears)}\n{clears['after']}"
-        run = "\n".join([f"async def run({name}):", *indented(code.splitlines())])
-        script, methods = (f"{run}\nasyncio.run(run(d))", "") if name == "d" else ("asyncio.run(d.run())", run)
+        work = "\n".join([f"async def work({name}):", *indented(code.splitlines())])
+        script, methods = (f"{work}\nasyncio.run(work(d))", "") if name == "d" else ("asyncio.run(d.work())", work)
         is_cautious = moment == "during" or moment == "after" and not is_scoped
         yield with_dish(script, METHODS + methods, HELPERS, may_be_listed=True, may_be_cautious=is_cautious)
 
