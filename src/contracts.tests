@@ -503,3 +503,8 @@ test "a `match` or an `isinstance` that lets None through doesn't hide a need" {
 
   expect summary(body) == "needs a off"
 }
+
+test "a container may be emptied by a slice, by a new one or through a copy" {
+  body = each("self.a[:] = []", "self.a = deque()", "v = self.a\nself.g()\nv.clear()")
+  expect summary(body, "def g(self): pass").ends_with("/empty")
+}

@@ -564,3 +564,33 @@ test "a clear isn't passed over while a generator or a task still needs the attr
   expect connected("d.load()\n{script}", lazy_methods)
     == "s:3: not checked: a generator or a task may need table after this clears it"
 }
+
+test "a property's deleter may clear an attribute" {
+  deleter = """
+    @property
+    def cal(self): return self.table
+    @cal.deleter
+    def cal(self): self.table = None
+    def stow(self): del self.cal
+    """
+
+  expect connected("d.load(); {each("del d.cal", "d.stow()")}\nd.track()", deleter)
+    .starts_with("s:3: Dish.track is premature; table is reset")
+}
+
+test "a part of False can't be read" {
+  expect connected("d.drop()\nd.load()", "def drop(self): self.link = False")
+    .starts_with("s:3: Dish.load is premature; link is reset by drop")
+}
+
+test "a method that clears its class's attribute is listed" {
+  other = each(
+    "@classmethod\ndef f(cls): cls.mode = None",
+    "def f(self): type(self).mode = None",
+    "def f(self): self.__class__.mode = None",
+    "def f(self): del Dish.mode",
+  )
+
+  expect connected("d.f()", other)
+    .ends_with("not checked: the class's own mode may be cleared, which isn't followed")
+}
