@@ -34,6 +34,10 @@ None.
 **Values**
 - To clear an attribute is to `del` it, or to assign `None` or `False`. Emptying a container or
   assigning 0 also counts, for a method that refuses an empty value.
+- `False` may be handed on or computed with, as a flag is. Reading a part or an item of it is only
+  reported for an attribute that the class itself gives a plain `False`.
+- A method that may clear an attribute of the class itself, as in `cls.table = None`, is listed as not
+  checked. Setting one that way supplies nothing.
 - A value that can't be worked out, such as another library's result, counts as usable. One that may
   be `None` doesn't: a left-out `=None` argument, `x.get(key)`, or a helper that may return nothing.
   A comparison's result may be `False`.
@@ -47,7 +51,8 @@ None.
 - Returning an attribute is using it, unless it's an optional setting, or is in a dictionary, as in a
   status report.
 - `self.table[0]` and `self.table["az"]` need a container that isn't empty. `append` and the like
-  fill it, `clear` empties it, and `pop` and the like may.
+  fill it, `clear` empties it, and `pop` and the like may. A container is assumed not to be emptied by code
+  that it's passed to, or through a script's own variable.
 - A method that checks what it has just assigned, and raises, isn't at fault. One that uses what it
   may have cleared is, and every call of it is reported.
 

@@ -120,6 +120,7 @@ it do the same for other kinds of code:
 | lost | Scripts and methods that give the antenna to unseen code, and calls on unknown objects |
 | nones | Constants, defaults, class attributes, unpacking and `match` |
 | delays | Generators, tasks and context managers, with a clear during or after them |
+| clears | Deleters, `False`, emptied containers and class-wide clears |
 | names | Names that have two meanings, and files that have the same name |
 
 ## The code

@@ -507,4 +507,5 @@ test "a `match` or an `isinstance` that lets None through doesn't hide a need" {
 test "a container may be emptied by a slice, by a new one or through a copy" {
   body = each("self.a[:] = []", "self.a = deque()", "v = self.a\nself.g()\nv.clear()")
   expect summary(body, "def g(self): pass").ends_with("/empty")
+  expect summary("self.a[:] = 0") == "needs a off"  // This fills an array with zeros.
 }

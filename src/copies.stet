@@ -65,6 +65,7 @@ pub fn add_to(take followed: Trace, survey: Survey, class: Class, settings: Set<
   proof no_need_is_dropped(finder)
   finder.pass_on_needs()
   finder.add_tests()
+  finder.add_resizes()
   finder.add_restores()
   finder.add_nones()
   finder.add_results()
@@ -376,6 +377,24 @@ fn Finder.add_tests(edit self) {
           and @other_levels(node, variable).is_empty()
           and copies.all(copied => copied.is_current and @attribute(copied) == attribute) {
         @trace.links[node][index].effect[attribute] = [:at_least(@shown(copies[0], level))]
+      }
+    }
+  }
+}
+
+// Taking items out of a copy takes them out of the attribute, if that may still be the same
+// container.
+fn Finder.add_resizes(edit self) {
+  for (node, holder), copies in @held {
+    for index in 0..@trace.links[node].size {
+      :access(access) = @operation(node, @trace.links[node][index]) else continue
+      if holder != :variable(access.object) or access.action is not :call(_) { continue }
+      resize = graph.resize_by(access.attribute) else continue
+      for copied in copies {
+        attribute = copy @attribute(copied)
+        if copied.is_current and resize != :grow and @class.may_be_resized(attribute, resize) {
+          @trace.links[node][index].effect[attribute] = [unchanged, :becomes(:empty)]
+        }
       }
     }
   }

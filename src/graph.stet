@@ -80,6 +80,14 @@ pub data Test {
 // What a method of a list, a set or a dictionary does to it.
 pub type Resize = grow | shrink | clear
 
+pub table resize_by(method: Str) -> Resize? {
+  "append" or "appendleft" or "add" or "insert" or "extend" => :grow
+  "update" or "setdefault" or "__setitem__" => :grow
+  "pop" or "popleft" or "popitem" or "remove" or "discard" or "__delitem__" => :shrink
+  "clear"                                   => :clear
+  else                                      => none
+}
+
 // What code does with a value.
 pub type Usage =
   | need(Level)  // It has to be this good, and so does any attribute that's among its items.

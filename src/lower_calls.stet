@@ -38,8 +38,8 @@ fn Builder.invoke_value(edit self, call: syntax.Call, question: Question?) -> Va
   }
 
   if call.callee is :member(member) and @getter(member) is none and not @is_module(member.object) {
-    usage: Usage = if resize_by(member.attribute) == :grow { :whole } else { :need(:off) }
-    object = @variable_for(@evaluate(member.object, usage))
+    usage: Usage = if graph.resize_by(member.attribute) == :grow { :whole } else { :need(:off) }
+    object = @variable_for(@open(member.object, usage))
     return @call_method(object, member.attribute, call, question)
   }
 
@@ -124,7 +124,7 @@ fn Builder.call_method(
   question: Question? = none,
 ) -> Value {
   arguments = @arguments_of(call)
-  if call.callee is :member(member) and resize_by(name) is some(resize) {
+  if call.callee is :member(member) and graph.resize_by(name) is some(resize) {
     @resize(member.object, resize)
   }
 
@@ -137,14 +137,6 @@ fn Builder.call_method(
 
   @access(object, name, call.position, :call(made), question?.fork)
   if question is none { @or_fallback(:held(made.result), call, arguments) } else { usable }
-}
-
-table resize_by(method: Str) -> graph.Resize? {
-  "append" or "appendleft" or "add" or "insert" or "extend" => :grow
-  "update" or "setdefault" or "__setitem__" => :grow
-  "pop" or "popleft" or "popitem" or "remove" or "discard" or "__delitem__" => :shrink
-  "clear"                                   => :clear
-  else                                      => none
 }
 
 fn Builder.resize(edit self, container: Expression, resize: graph.Resize) {

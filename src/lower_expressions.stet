@@ -35,6 +35,7 @@ fn Builder.evaluate(edit self, expression: Expression, usage: Usage = :need(:off
     }
     :entries(parts, position) => @used(@entries(parts, position), usage)
     :whole(inner) => @evaluate(inner, :whole)
+    :opened(inner) => @open(inner, usage)
     :negation(_) | :reaches(_, _) => @truth_of(expression)
     :all_of(parts) => @first_that_is(false, parts, usage)
     :any_of(parts) => @first_that_is(true, parts, usage)
@@ -53,6 +54,19 @@ fn Builder.evaluate(edit self, expression: Expression, usage: Usage = :need(:off
     }
     :closure(_) => panic("a lambda is always a callee")
   }
+}
+
+// Works out a value whose parts or items are then read. False has none, but that only counts where
+// the class assigns a plain False, since a comparison may give an array.
+fn Builder.open(edit self, expression: Expression, usage: Usage = :need(:off)) -> Value {
+  given_false = @program.class(@class else return @evaluate(expression, usage)).given_false
+  may_be_false = if expression is :member(member) and @getter(member) is none {
+    given_false.has(member.attribute)
+  } else {
+    usage != :whole and not given_false.is_empty()
+  }
+
+  @evaluate(expression, if may_be_false { :need(:empty) } else { usage })
 }
 
 // Copies of attributes are only followed in methods.
@@ -108,11 +122,14 @@ fn slot_at(index: Size?) -> Slot {
   if index is some(known) and known < max_slots { :at(known) } else { :anywhere }
 }
 
+fn is_plainly_set(value: Value) -> Bool {
+  value is :known(range) and range.levels.all(level => level.meets(:empty))
+}
+
 fn Builder.collect(edit self, list: Variable, item: Expression, slot: Slot, position: Position) {
   // In a script, any item that isn't written out may be an object, whether it's followed or not.
   value = @evaluate(item, :hand_on)
-  is_usable = value is :known(range) and range.levels.all(level => level.meets(:empty))
-  if not is_usable or (@is_in_script and item is not :literal(_)) {
+  if not is_plainly_set(value) or (@is_in_script and item is not :literal(_)) {
     @step(:collect(list, @variable_for(value), slot, @place(position)))
   }
 }
@@ -243,7 +260,7 @@ fn Builder.test_member(edit self, member: Member, fork: Fork, level: Level) {
     return
   }
 
-  object = @variable_for(@evaluate(member.object))
+  object = @variable_for(@open(member.object))
   follows_store = @frames[@frame].stored.has(member.attribute)
   test = graph.Test { level, otherwise: fork.last_no, follows_store }
   @access(object, member.attribute, member.position, :test(test), fork)
@@ -287,11 +304,32 @@ fn Builder.store(edit self, member: Member, value: Value) {
   } else {
     @touch(member, :write(value))
     @frames[@frame].stored.add(member.attribute)
+    if not is_plainly_set(value) { @note_clear(member) }
+  }
+}
+
+fn Builder.delete(edit self, member: Member) {
+  if @deleter(member) is some(deleter) {
+    _ = @inline(deleter, Arguments {}, member.position, none)
+  } else {
+    @touch(member, :delete)
+    @note_clear(member)
+  }
+}
+
+// Clearing a class's attribute clears it for all of its objects, and only one is followed at a
+// time.
+fn Builder.note_clear(edit self, member: Member) {
+  class = @class_meant_by(member.object) else return
+  default = @program.class(class).defaults.get(member.attribute) else return
+  if not @is_in_script and default.meets(:empty) {
+    reason = "the class's own {member.attribute} may be cleared, which isn't followed"
+    @escape(:held(graph.self_variable), member.position, reason)
   }
 }
 
 fn Builder.touch(edit self, member: Member, take action: graph.Action) {
-  object = @variable_for(@evaluate(member.object))
+  object = @variable_for(@open(member.object))
   @access(object, member.attribute, member.position, action)
 }
 

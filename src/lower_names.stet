@@ -210,8 +210,23 @@ fn Builder.getter(self, member: Member) -> Target? {
 
 fn Builder.setter(self, member: Member) -> Target? {
   if not @is_own_object(member.object) { return none }
-  Target {
-    function: try @program.class(try @class).setters.get(member.attribute),
-    receiver: :own_object,
+  own_method(try @program.class(try @class).setters.get(member.attribute))
+}
+
+fn Builder.deleter(self, member: Member) -> Target? {
+  if not @is_own_object(member.object) { return none }
+  own_method(try @program.class(try @class).deleters.get(member.attribute))
+}
+
+fn own_method(function: FunctionId) -> Target { Target { function, receiver: :own_object } }
+
+// The class that an expression such as `Dish`, `cls` or `type(self)` stands for.
+fn Builder.class_meant_by(self, expression: Expression) -> ClassId? {
+  if @callee(expression) is some(:constructor(class)) { return class }
+
+  match expression {
+    :member(Member { attribute: "__class__", .. }) => @class
+    :invoke(syntax.Call { callee: :variable("type"), .. }) => @class
+    else => none
   }
 }

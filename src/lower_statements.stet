@@ -13,7 +13,7 @@ fn Builder.run(edit self, statement: Statement) {
     :run(expression) => _ = @evaluate(expression)
     :bind(name, expression) => @bind(name, expression)
     :store(member, expression) => @store(member, @evaluate(expression, unused))
-    :delete(member) => @touch(member, :delete)
+    :delete(member) => @delete(member)
     :collect(list, item, position) => @collect(@variable(list), item, :anywhere, position)
     :choose(arms, otherwise) => @choose(arms, otherwise)
     :repeat(written) => @repeat(written)
@@ -86,7 +86,7 @@ fn Builder.repeat(edit self, written: syntax.While) {
 fn Builder.iterate(edit self, written: syntax.For) {
   iterator = @new_variable()
   var span = @open_span()
-  @step(:assign(iterator, @evaluate(written.source)))
+  @step(:assign(iterator, @open(written.source)))
   @finish_making(edit span)
   (head, next_item, finished) = (@new_node(), @new_node(), @new_node())
   @may_raise()

@@ -1,7 +1,7 @@
 // The files that were given, with their imports and base classes tied together.
 part program_names
 
-import ./graph { Place }
+import ./graph { Place, Resize }
 import ./levels { Level, better, worse }
 import ./syntax { Expression, Function, Member, Module, Parameter, Position, Statement }
 
@@ -17,9 +17,11 @@ pub data Class {
   unknown_bases: List<Text> = [],
   methods: Map<Text, FunctionId> = Map(),
   setters: Map<Text, FunctionId> = Map(),
+  deleters: Map<Text, FunctionId> = Map(),
   defaults: Map<Text, Level> = Map(),
   stores: Map<Text, Level> = Map(),
   reassigned: Set<Text> = Set(),
+  given_false: Set<Text> = Set(),
 }
 
 pub type Program { pub readonly files: List<File>, pub readonly classes: Map<ClassId, Class> }
@@ -164,6 +166,7 @@ fn Program.base_named(self, file: Size, name: Str, waiting: [ClassId]) -> ClassI
 fn Class.inherit(edit self, file: Size, written: syntax.Class) {
   for name, level in written.defaults {
     @defaults[name] = level
+    if level == :off { @given_false.add(name) }
     @methods.retain((method, _) => method != name)
   }
 
@@ -173,8 +176,10 @@ fn Class.inherit(edit self, file: Size, written: syntax.Class) {
   }
 
   for name, index in written.setters { @setters[name] = FunctionId { file, index } }
+  for name, index in written.deleters { @deleters[name] = FunctionId { file, index } }
   for name, level in written.stores { @stores[name] = worse(level, @stores.get(name) else :filled) }
   @reassigned.extend(written.reassigned)
+  @given_false.add_all(written.given_false)
 }
 
 // The bases that weren't given, apart from those of exceptions and plain data.
@@ -206,6 +211,12 @@ pub fn Class.shown_by_test(self, attribute: Str, level: Level) -> Level {
 
 pub fn Class.may_be_false(self, attribute: Str) -> Bool {
   @shown_by_test(attribute, :off) != :filled
+}
+
+// Many things that aren't containers have an `add` or a `pop`, so those only count for an attribute
+// that's sometimes empty.
+pub fn Class.may_be_resized(self, attribute: Str, resize: Resize) -> Bool {
+  resize == :clear or @may_be_false(attribute)
 }
 
 // Python's C3 merge. Python refuses bases that have no consistent order, so any order does for

@@ -12,6 +12,9 @@ from stet import (
 )
 
 MAX_DEPTH = 250  # A result that's much deeper can't be passed to Stet.
+CONTAINERS = {
+    "list", "dict", "set", "tuple", "bytearray", "deque", "OrderedDict", "collections.deque", "collections.OrderedDict",
+}
 SHOWING_CALLS = {"print", "str", "repr", "type", "id"}
 RAW_ACCESS = {"__setattr__", "__delattr__", "__dict__"}
 LOG_CALLS = {"debug", "info", "warning", "error", "exception", "critical", "log"}
@@ -31,7 +34,9 @@ KINDS = {
     "staticmethod": Kind.static_method, "classmethod": Kind.class_method,
     "property": Kind.property, "cached_property": Kind.property, "getter": Kind.property,
 }
-KNOWN_DECORATORS = {*KINDS, "setter", "abstractmethod", "override", "final", "contextmanager", "asynccontextmanager"}
+KNOWN_DECORATORS = {
+    *KINDS, "setter", "deleter", "abstractmethod", "override", "final", "contextmanager", "asynccontextmanager",
+}
 
 
 def parse(source):
@@ -109,7 +114,11 @@ def literal_level(node):
             return Level.off
         case ast.Constant(value):
             return Level.filled if value else Level.empty
-        case ast.List([]) | ast.Tuple([]) | ast.Dict([]) | ast.Call(ast.Name("list" | "dict" | "set"), [], []):
+        case ast.List([]) | ast.Tuple([]) | ast.Dict([]):
+            return Level.empty
+        case ast.Call(_, [], [] | [ast.keyword("maxlen", ast.Constant() | ast.Name())]) if dotted(node.func) in CONTAINERS:
+            return Level.empty
+        case ast.Call(_, [ast.Name("list" | "dict" | "set" | "int")], []) if last_name(node) == "defaultdict":
             return Level.empty
     return None
 
@@ -426,7 +435,10 @@ class Reader:
     def class_definition(self, node, is_inner=False):
         bases = [ast.unparse(base.value if isinstance(base, ast.Subscript) else base) for base in node.bases]
         is_dataclass = any(last_name(decorator) == "dataclass" for decorator in node.decorator_list)
-        made = Class(node.name, node.lineno, is_inner, bases, {}, {}, [] if is_dataclass else None, {}, {}, {}, [])
+        made = Class(
+            node.name, node.lineno, is_inner, bases, methods={}, setters={}, deleters={},
+            fields=[] if is_dataclass else None, defaults={}, borrowed={}, stores={}, reassigned=[], given_false=set(),
+        )
         outer, self.owner = self.owner, len(self.classes)
         self.classes.append(made)
         self.class_body(made, node.body, levels_after(node.body, {}, self.constants, Level.missing))
@@ -440,9 +452,9 @@ class Reader:
                     kind = next((KINDS[word] for word in decorators if word in KINDS), Kind.method)
                     if names := aliases(node):
                         AliasReplacer(names).visit(node)
-                    if "deleter" not in decorators:
-                        table = made.setters if "setter" in decorators else made.methods
-                        table[self.mangled(name)] = self.function(name, node, node.body, kind)
+                    table = made.setters if "setter" in decorators else made.deleters if "deleter" in decorators \
+                        else made.methods
+                    table[self.mangled(name)] = self.function(name, node, node.body, kind)
                 case ast.AnnAssign(ast.Name(name), kind, value) if (
                     made.fields is not None and last_name(kind) not in ("ClassVar", "KW_ONLY")
                 ):
@@ -617,6 +629,8 @@ class Reader:
                 kept = [self.kept(value) for value in values]
                 statements = [statement for before, _ in kept for statement in before]
                 values = [value for _, value in kept]
+            case [ast.Subscript(_, ast.Slice()) as target], ast.List([]) | ast.Tuple([]):
+                return self.delete(target)
             case [target], _:
                 return self.assign(target, self.expression(value))
             case places, _:
@@ -645,6 +659,8 @@ class Reader:
                 return [self.bind(self.local(name), value)]
             case ast.Attribute(_, attribute):
                 self.note_store(self.mangled(attribute), lowest_value(value))
+                if self.owner is not None and value == Expression.literal(Level.off):
+                    self.classes[self.owner].given_false.add(self.mangled(attribute))
                 self.scope.stores.append((member := self.member(target), value))
                 return [Statement.store(member, value)]
             case ast.Subscript(container, key):
@@ -664,6 +680,9 @@ class Reader:
                 return self.assign(target, Expression.literal(Level.null))
             case ast.Attribute():
                 return [Statement.delete(self.member(target))]
+            case ast.Subscript(container, ast.Slice(None | ast.Constant(0), None, None)):
+                clear = ast.copy_location(ast.Call(attribute_of(target, container, "clear"), [], []), target)
+                return [Statement.run(self.call(clear))]
             case ast.Subscript(container, key):
                 receiver, index = self.each([container, key])
                 return [Statement.run(method_call(target, receiver, "__delitem__", [Expression.whole(index)]))]
@@ -743,6 +762,8 @@ class Reader:
                 return self.shown(node, [value])
             case ast.Subscript(ast.Attribute() as items, ast.Constant()):
                 return computed(node, [self.expression(items)], need=Level.filled)
+            case ast.Subscript(items, key):
+                return computed(node, [Expression.opened(self.expression(items)), self.expression(key)])
             case ast.List(items) | ast.Tuple(items) | ast.Set(items):
                 return Expression.items(list(zip(self.each(items), fixed_positions(items))), position(node))
             case ast.Dict(keys, values):
@@ -860,7 +881,8 @@ class Reader:
         if isinstance(node, ast.Call) and (name in ("run", "run_until_complete") or is_awaited and name == "wait_for"):
             return self.call(node, is_awaited=True)
         if dotted(call.func) in COMPUTING_CALLS and node in call.args:
-            return Expression.whole(self.expression(node))
+            value = self.expression(node)
+            return Expression.whole(value if name in ("abs", "float", "int", "max", "min", "range") else Expression.opened(value))
         return self.expression(node)
 
     def sort_key(self, node):

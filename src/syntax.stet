@@ -16,6 +16,7 @@ pub type Expression =
   | entries(List<Expression>, Position)  // A dictionary's keys and values
   // It can't be None, even as an argument, but its items may be, as in `**options`.
   | whole(Expression)
+  | opened(Expression)  // Its parts or items are read, so it can't be False either.
   | negation(Expression)
   | reaches(Expression, Level)  // Whether the value is at least this good, as in `is not None`
   | all_of(List<Expression>)  // a and b
@@ -121,6 +122,7 @@ pub data Class {
   bases: List<Text>,
   methods: Map<Text, Size>,
   setters: Map<Text, Size>,
+  deleters: Map<Text, Size>,
   fields: List<Parameter>?,    // For a dataclass, what its constructor takes and stores
   defaults: Map<Text, Level>,  // What the body of the class assigns
   borrowed: Map<Text, Text>,   // Those of them that may be methods, as in `stop = Base.reset`
@@ -129,6 +131,7 @@ pub data Class {
   // Those that a method apart from the constructor assigns, unless from an argument whose default
   // is None
   reassigned: List<Text>,
+  given_false: Set<Text>,  // Those that a method assigns a plain False
 }
 
 // `origin` is a dotted name, which starts with a dot for each folder that it goes up. For a star

@@ -240,11 +240,7 @@ fn Follower.access(edit self, edge: Edge, access: Access, edit catalog: Catalog)
     :write(value) => (:missing, @range(value).levels.map(level => Change.becomes(level)))
     :resize(resize) => (
       :missing,
-      if resize == :clear or class.may_be_false(access.attribute) {
-        changes_by(resize)
-      } else {
-        []
-      },
+      if class.may_be_resized(access.attribute, resize) { changes_by(resize) } else { [] },
     )
     :delete => (:null, [:becomes(:missing)])
     :call(_) => (:off, [])
@@ -283,10 +279,10 @@ fn Follower.range(self, value: Value) -> Range {
 // The method or property that an access runs, if it runs one.
 fn Follower.request_for(self, access: Access) -> Request? {
   class = @program.class(@class)
-  function = try if access.action is :write(_) {
-    class.setters.get(access.attribute)
-  } else {
-    class.methods.get(access.attribute)
+  function = try match access.action {
+    :write(_) => class.setters.get(access.attribute)
+    :delete => class.deleters.get(access.attribute)
+    else => class.methods.get(access.attribute)
   }
 
   is_property = @program.function(function).kind == :property
@@ -300,7 +296,8 @@ fn Follower.request_for(self, access: Access) -> Request? {
     }
     :read(_) | :keep(_) if is_property => {}
     :test(test) if is_property => request.test = test.level
-    :read(_) | :keep(_) | :test(_) | :resize(_) | :delete => return none
+    :delete => {}
+    :read(_) | :keep(_) | :test(_) | :resize(_) => return none
   }
 
   parameters = @program.function(function).passed_parameters()
