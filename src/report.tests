@@ -594,3 +594,29 @@ test "a method that clears its class's attribute is listed" {
   expect connected("d.f()", other)
     .ends_with("not checked: the class's own mode may be cleared, which isn't followed")
 }
+
+test "showing or comparing an object calls its special method" {
+  (method, script) = each(
+    ("__str__", "print(d)"),
+    ("__repr__", "f'\{d}'"),
+    ("__repr__", "print([d])"),
+    ("__eq__", "x != d"),
+  )
+
+  other = "def {method}(self, other=None): return self.table.name"
+  expect connected(script, other)
+    == "s:2: Dish.{method} is premature; table isn't set; call first: load()"
+  expect connected("d.load(); {script}", other) == ""
+}
+
+test "a special method that Python runs for a test or an attribute is listed" {
+  (method, script) = each(
+    ("__bool__", "if d: pass"),
+    ("__len__", "d or x"),
+    ("__getattr__", "d.azimuth"),
+    ("__setattr__", "d.band = 1"),
+  )
+
+  report = connected(script, "def {method}(self, *rest): return self.table.size")
+  expect report.contains("not checked") and report.contains(method)
+}
