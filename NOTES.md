@@ -84,6 +84,9 @@ None.
   in another object's attribute isn't, so the calls between two classes aren't checked.
 - Calls and properties are checked. A script's own reading of a plain attribute or a result isn't. But
   if one of those may be `None`, giving it to an object doesn't set anything.
+- Showing an object, comparing it or writing it in a set is a call of its `__str__`, `__eq__` or the like,
+  which supplies nothing. `__bool__`, `__len__` and `__getattr__` are listed as not checked if they're
+  run, and `__setattr__`, `__delattr__` and `__getattribute__` wherever such an object is made.
 - A premature call is assumed to go ahead, so what it would supply isn't also reported as missing.
 - A call on an unknown object is listed as not checked if some class has a method of that name that
   needs or clears anything, even if the object is really a file or a socket. That's so even if other

@@ -57,9 +57,8 @@ helpers that the scripts import.
 
 It doesn't infer that a method needs an attribute to be *clear*, as in `if self.transmitting: raise`,
 or to hold one value, as in `if self.mode != "track": raise`. Calls that break such a rule aren't
-reported. Nor does it follow the special methods that Python calls for `print(dish)`, `dish == other`,
-`if dish:` or an assignment, or code that finds an
-antenna by inspecting frames or modules. Those aren't listed as not checked either.
+reported. Nor does it follow code that finds an antenna by inspecting frames or modules. Those aren't
+listed as not checked either.
 
 NOTES.md has the finer points, including what it assumes.
 
@@ -121,6 +120,7 @@ it do the same for other kinds of code:
 | nones | Constants, defaults, class attributes, unpacking and `match` |
 | delays | Generators, tasks and context managers, with a clear during or after them |
 | clears | Deleters, `False`, emptied containers and class-wide clears |
+| specials | The special methods that Python runs for `print(dish)`, `==`, `if dish:` and the like |
 | names | Names that have two meanings, and files that have the same name |
 
 ## The code

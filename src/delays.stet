@@ -24,7 +24,7 @@ pub fn gaps(followed: Trace, paths: Graph) -> List<Gap> {
         // A clear that's itself delayed has been listed already.
         edge = paths.edges[followed.nodes.key_at(node).0][link.edge]
         if wait.is_spoiled_by(link)
-            and edge.operation is :access(access)
+            and edge.operation is :access(access) | :special(access)
             and not access.is_delayed {
           found.add(Gap { place: access.place, reason })
         }

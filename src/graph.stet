@@ -142,6 +142,7 @@ pub type Operation =
   | let_go(Variable)
   | create(Variable, ClassId, Place)  // A call of the constructor follows.
   | access(Access)
+  | special(Access)  // A call that Python may make, if the object has such a special method
   | collect(list: Variable, item: Variable, Slot, Place)
   | unpack(item: Variable, list: Variable, Slot)
   // A loop takes any one of the items that are left.

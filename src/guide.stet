@@ -31,10 +31,7 @@ fn class_lines(program: Program, id: ClassId, offered: Interface) -> List<Text> 
   class = program.class(id)
   heading = "class {class.name} ({program.files[id.file].path}:{class.line})"
   var page = Page { program, offered, start: offered.start(), lines: [heading] }
-  for base in class.missing_bases() {
-    page.add("warning", ["the base class {base} isn't in the files that were given"])
-  }
-
+  for reason in class.blind_spots() { page.add("warning", [reason]) }
   for constructor in offered.constructors { page.add_constructor(constructor) }
   for method in offered.methods { page.add_method(method) }
   page.lines

@@ -72,6 +72,7 @@ pub fn overwritten_by(operation: Operation) -> Variable? {
       | :passes(_, _, _)
       | :falls_short(_, _)
       | :let_go(_)
+      | :special(_)
       | :escape(_, _)
       | :collect(_, _, _, _)
       | :exhaust(_) => none
@@ -84,6 +85,7 @@ fn read_by(operation: Operation) -> List<Variable> {
     :access(access) => variables_in(access.values() + [:held(access.object)])
     :passes(variable, _, _) | :falls_short(variable, _) | :escape(variable, _) => [variable]
     :let_go(variable) => [variable]
+    :special(access) => [access.object]
     :collect(list, item, _, _) => [list, item]
     :unpack(_, list, _) => [list]
     :draw(_, iterator, _) | :exhaust(iterator) => [iterator]

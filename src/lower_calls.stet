@@ -99,12 +99,8 @@ fn Builder.answer(edit self, value: Value, question: Question?) -> Value {
 fn Builder.construct(edit self, class: ClassId, call: syntax.Call) -> Value {
   object = @new_variable()
   @step(:create(object, class, @place(call.position)))
-  for base in @program.class(class).missing_bases() {
-    @escape(
-      :held(object),
-      call.position,
-      "the base class {base} isn't in the files that were given",
-    )
+  for reason in @program.class(class).blind_spots() {
+    @escape(:held(object), call.position, reason)
   }
 
   if @program.class(class).methods.has("__init__") {

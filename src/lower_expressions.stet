@@ -35,6 +35,14 @@ fn Builder.evaluate(edit self, expression: Expression, usage: Usage = :need(:off
     }
     :entries(parts, position) => @used(@entries(parts, position), usage)
     :whole(inner) => @evaluate(inner, :whole)
+    :special(inner, methods, position) => {
+      value = @evaluate(inner, usage)
+      if value is :held(object) {
+        for method in methods { @call_special(object, method, position) }
+      }
+
+      value
+    }
     :opened(inner) => @open(inner, usage)
     :negation(_) | :reaches(_, _) => @truth_of(expression)
     :all_of(parts) => @first_that_is(false, parts, usage)
@@ -92,7 +100,7 @@ fn Builder.hand_over(edit self, target: Target) {
   }
 
   gap = graph.Gap {
-    place: Place { file: target.function.file, line: function.line, column: 0 },
+    place: @program.heading(target.function),
     reason: "{function.name} is used as a callback, which isn't followed",
   }
 
@@ -342,7 +350,27 @@ fn Builder.access(
   take action: graph.Action,
   fork: Fork? = none,
 ) {
-  access = Access {
+  access = @access_to(object, attribute, position, action)
+  @may_raise(:access(Access { ..access, outcome: :raised }))
+  sides = fork else return @step(:access(access))
+  @link(sides.yes, :access(access))
+  @link(sides.no, :access(Access { ..access, outcome: :failed }))
+}
+
+fn Builder.call_special(edit self, object: Variable, method: Str, position: Position) {
+  arguments = Arguments { has_spread: true }
+  call = graph.Call { arguments, is_awaited: true, test: none, result: @new_variable() }
+  @step(:special(@access_to(object, method, position, :call(call))))
+}
+
+fn Builder.access_to(
+  self,
+  object: Variable,
+  attribute: Str,
+  position: Position,
+  take action: graph.Action,
+) -> Access {
+  Access {
     object,
     attribute,
     action,
@@ -350,9 +378,4 @@ fn Builder.access(
     is_delayed: @is_delayed,
     caller: @outermost?.place,
   }
-
-  @may_raise(:access(Access { ..access, outcome: :raised }))
-  sides = fork else return @step(:access(access))
-  @link(sides.yes, :access(access))
-  @link(sides.no, :access(Access { ..access, outcome: :failed }))
 }

@@ -50,6 +50,10 @@ pub fn Program.class(self, id: ClassId) -> read Class {
 
 pub fn Program.locate(self, place: Place) -> Text { "{@files[place.file].path}:{place.line}" }
 
+pub fn Program.heading(self, id: FunctionId) -> Place {
+  Place { file: id.file, line: @function(id).line, column: 0 }
+}
+
 fn Program.written(self, id: ClassId) -> read syntax.Class {
   @files[id.file].module.classes[id.index]
 }
@@ -182,10 +186,37 @@ fn Class.inherit(edit self, file: Size, written: syntax.Class) {
   @given_false.add_all(written.given_false)
 }
 
-// The bases that weren't given, apart from those of exceptions and plain data.
-pub fn Class.missing_bases(self) -> List<Text> {
+// Why no object of the class can be followed in full. The bases of exceptions and plain data don't
+// count.
+pub fn Class.blind_spots(self) -> List<Text> {
   endings = ["Error", "Exception", "Warning", "Enum", "NamedTuple", "TypedDict"]
-  @unknown_bases.filter(base => not endings.any(ending => base.ends_with(ending)))
+  var reasons = @unknown_bases
+    .filter(base => not endings.any(ending => base.ends_with(ending)))
+    .map(base => "the base class {base} isn't in the files that were given")
+  for name in ["__setattr__", "__delattr__", "__getattribute__"] {
+    if @methods.has(name) { reasons.push("what {name} does isn't followed") }
+  }
+
+  reasons
+}
+
+table stand_in_for(special_method: Str) -> Str? {
+  "__format__" => "__str__"
+  "__str__"    => "__repr__"
+  "__ne__"     => "__eq__"
+  "__bool__"   => "__len__"
+  else         => none
+}
+
+// The method that Python runs when it wants this one.
+pub fn Class.special_method(self, wanted: Str) -> Text? {
+  if @methods.has(wanted) { wanted } else { @special_method(try stand_in_for(wanted)) }
+}
+
+pub fn Class.is_left_to_getattr(self, attribute: Str) -> Bool {
+  @methods.has("__getattr__")
+    and not (@methods.has(attribute) or attribute.starts_with("__"))
+    and @is_provided_elsewhere(attribute)
 }
 
 // Whether an attribute that the class never assigns may come from Python itself, from a base class

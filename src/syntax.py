@@ -15,7 +15,8 @@ MAX_DEPTH = 250  # A result that's much deeper can't be passed to Stet.
 CONTAINERS = {
     "list", "dict", "set", "tuple", "bytearray", "deque", "OrderedDict", "collections.deque", "collections.OrderedDict",
 }
-SHOWING_CALLS = {"print", "str", "repr", "type", "id"}
+SHOWING_CALLS = {"print": ["__str__"], "str": ["__str__"], "repr": ["__repr__"], "type": [], "id": []}
+CONVERSIONS = {"": "__format__", "s": "__str__", "r": "__repr__", "a": "__repr__"}
 RAW_ACCESS = {"__setattr__", "__delattr__", "__dict__"}
 LOG_CALLS = {"debug", "info", "warning", "error", "exception", "critical", "log"}
 LOG_NAME = re.compile(r"(?i:logg|syslog|structlog)|(?<![A-Za-z])(log|LOG)(?![a-z])|Log(?![a-z])")  # But not a catalog
@@ -308,12 +309,21 @@ def matches(pattern, value):
     return Expression.all_of([Expression.reaches(value, Level.off), computed(pattern)])
 
 
-def only_shows(func):
+def methods_for(conversions):
+    return sorted({CONVERSIONS.get(letter, "__format__") for letter in conversions})
+
+
+def showing_methods(func):
+    """Returns the special methods that a function runs on its arguments, or None if it does more than show them."""
     match func:
         case ast.Attribute(ast.Constant(str(template)), "format"):
-            return not re.search(r"\{[^{}]*[:.\[]", template)  # None has no formats and no parts.
+            if re.search(r"\{[^{}]*[:.\[]", template):  # None has no formats and no parts.
+                return None
+            return methods_for(re.findall(r"\{[^{}!]*!?(\w?)\}", template))
     owner, _, name = dotted(func).rpartition(".")
-    return name in LOG_CALLS and LOG_NAME.search(owner) if owner else name in SHOWING_CALLS
+    if owner:
+        return ["__str__"] if name in LOG_CALLS and LOG_NAME.search(owner) else None
+    return SHOWING_CALLS.get(name)
 
 
 def attribute_of(node, owner, name):
@@ -566,7 +576,7 @@ class Reader:
             case ast.If():
                 return [self.if_chain(node)]
             case ast.Assert(test, message):
-                refusal = [Statement.run(self.shown(node, [message]))] if message else []
+                refusal = [Statement.run(self.shown(node, [message], []))] if message else []
                 return [Statement.choose([Arm(self.expression(test), [])], [*refusal, Statement.throw])]
             case ast.Match():
                 return self.match_cases(node)
@@ -757,15 +767,17 @@ class Reader:
             case ast.Compare():
                 return self.comparison(node)
             case ast.BinOp(ast.Constant(str(template)), ast.Mod(), values) if not re.search(r"%[^sr]", template):
-                return self.shown(node, values.elts if isinstance(values, ast.Tuple) else [values])
-            case ast.FormattedValue(value, _, None):
-                return self.shown(node, [value])
+                methods = methods_for(re.findall(r"%([sr])", template))
+                return self.shown(node, values.elts if isinstance(values, ast.Tuple) else [values], methods)
+            case ast.FormattedValue(value, conversion, None):
+                return self.shown(node, [value], methods_for([chr(conversion) if conversion > 0 else ""]))
             case ast.Subscript(ast.Attribute() as items, ast.Constant()):
                 return computed(node, [self.expression(items)], need=Level.filled)
             case ast.Subscript(items, key):
                 return computed(node, [Expression.opened(self.expression(items)), self.expression(key)])
             case ast.List(items) | ast.Tuple(items) | ast.Set(items):
-                return Expression.items(list(zip(self.each(items), fixed_positions(items))), position(node))
+                values = [self.looked_at(item, ["__hash__"] if isinstance(node, ast.Set) else []) for item in items]
+                return Expression.items(list(zip(values, fixed_positions(items))), position(node))
             case ast.Dict(keys, values):
                 parts = [part if key else Expression.whole(part) for key, part in zip(keys, self.each(values))]
                 return Expression.entries(self.each(keys) + parts, position(node))
@@ -812,7 +824,7 @@ class Reader:
                 other_answer = self.has_items(node, items)
                 return Expression.negation(other_answer) if holds(0, size) else other_answer
             case item, [ast.In() | ast.NotIn() as relation], [ast.Attribute() as items]:
-                is_in = Expression.block([Statement.run(self.shown(node, [item]))], self.has_items(node, items))
+                is_in = Expression.block([Statement.run(self.shown(node, [item], ["__eq__"]))], self.has_items(node, items))
                 return is_in if isinstance(relation, ast.In) else Expression.negation(is_in)
             case left, [ast.Is() | ast.Eq()], [right]:
                 return self.equality(node, left, right)
@@ -820,9 +832,15 @@ class Reader:
                 return Expression.negation(self.equality(node, left, right))
         return computed(node, self.each(operands(node)), lowest=Level.off)
 
-    def shown(self, node, parts):
-        """These parts are only looked at, so they may be None."""
-        return computed(node, self.each(parts), need=Level.null, only_looks=True)
+    def shown(self, node, parts, methods):
+        """These parts are only looked at, by these special methods, so they may be None."""
+        return computed(node, [self.looked_at(part, methods) for part in parts], need=Level.null, only_looks=True)
+
+    def looked_at(self, node, methods):
+        value = self.expression(node)
+        if methods and not isinstance(node, ast.Attribute | ast.Constant):
+            return Expression.special(value, methods, position(node))
+        return value
 
     def has_items(self, node, items):
         """A condition that fails on None, and can only be true of a container that isn't empty."""
@@ -832,7 +850,9 @@ class Reader:
     def equality(self, node, left, right):
         if literal_level(left):
             left, right = right, left
-        value = self.expression(left)
+        # A call is left bare, so that its result can be tested where it's returned.
+        methods = {ast.Eq: ["__eq__"], ast.NotEq: ["__ne__"]}.get(type(node.ops[0]), [])
+        value = self.looked_at(left, [] if isinstance(left, ast.Call) else methods)
         match right:
             case ast.Constant(None):
                 return Expression.negation(Expression.reaches(value, Level.off))
@@ -843,7 +863,8 @@ class Reader:
                 return Expression.all_of([Expression.reaches(value, Level.off), is_no_better])
             case ast.Constant():
                 return Expression.all_of([Expression.reaches(value, Level.off), computed(node)])
-        return computed(node, [value, self.expression(right)], need=Level.null, lowest=Level.off, only_looks=True)
+        parts = [value, self.looked_at(right, methods)]
+        return computed(node, parts, need=Level.null, lowest=Level.off, only_looks=True)
 
     def member(self, node):
         match node.value:
@@ -875,8 +896,8 @@ class Reader:
         return Expression.invoke(Call(callee, arguments, has_spread, is_awaited, position(node.func), fallback))
 
     def argument(self, call, node, is_awaited):
-        if only_shows(call.func):
-            return self.shown(node, [node])
+        if (methods := showing_methods(call.func)) is not None:
+            return self.shown(node, [node], methods)
         name = last_name(call)
         if isinstance(node, ast.Call) and (name in ("run", "run_until_complete") or is_awaited and name == "wait_for"):
             return self.call(node, is_awaited=True)

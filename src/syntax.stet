@@ -17,6 +17,8 @@ pub type Expression =
   // It can't be None, even as an argument, but its items may be, as in `**options`.
   | whole(Expression)
   | opened(Expression)  // Its parts or items are read, so it can't be False either.
+  // The value is shown or compared, for which Python may call these special methods of it.
+  | special(Expression, List<Text>, Position)
   | negation(Expression)
   | reaches(Expression, Level)  // Whether the value is at least this good, as in `is not None`
   | all_of(List<Expression>)  // a and b

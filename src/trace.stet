@@ -160,6 +160,14 @@ fn Follower.cross(edit self, edge: Edge, edit catalog: Catalog) {
         @link(edge, @after_access(access))
       }
     }
+    :special(access) => {
+      @link(edge, @holders)
+      @call_special(edge.to, access, edit catalog)
+    }
+    :passes(variable, :filled, some(_)) if @holders.role(variable) == :object => {
+      @add_gap_of_truth()
+      @link(edge, @holders)
+    }
     :escape(variable, gap) => {
       if @holders.role(variable) is not none { @trace.gaps.add(gap) }
       @link(edge, @holders)
@@ -206,10 +214,29 @@ fn Follower.add_gaps_of(edit self, access: Access) {
   }
 }
 
+fn Follower.call_special(edit self, to: Node, access: Access, edit catalog: Catalog) {
+  role = @holders.role(access.object) else return
+
+  // However a list is shown, it shows its items by __repr__.
+  is_item = role == :list and access.attribute is "__str__" | "__format__"
+  wanted = if is_item { "__repr__" } else { access.attribute }
+  attribute = @program.class(@class).special_method(wanted) else return
+  made = Access { ..access, attribute }
+  @access(Edge { to, operation: :access(made) }, made, edit catalog)
+}
+
 // The object itself is never None, and it's true unless its class says otherwise.
 fn Follower.always_meets(self, level: Level) -> Bool {
-  methods = @program.class(@class).methods
-  level != :filled or not (methods.has("__bool__") or methods.has("__len__"))
+  level != :filled or @program.class(@class).special_method("__bool__") is none
+}
+
+// Where a variable is tested isn't known, so this lists the method that the test runs.
+fn Follower.add_gap_of_truth(edit self) {
+  name = @program.class(@class).special_method("__bool__") else return
+  @trace.gaps.add(Gap {
+    place: @program.heading(@program.class(@class).methods[name]),
+    reason: "testing the object runs {name}, which isn't followed",
+  })
 }
 
 fn Follower.add_gap(edit self, access: Access, reason: Str) {
@@ -228,6 +255,10 @@ fn Follower.access(edit self, edge: Edge, access: Access, edit catalog: Catalog)
   is_method = class.methods.has(access.attribute)
   if access.attribute == "__dict__" or (is_method and access.action is :read(_) | :keep(_)) {
     @add_gap(access, "{access.attribute} is used as a value, which isn't followed")
+  }
+
+  if access.action is not :write(_) and class.is_left_to_getattr(access.attribute) {
+    @add_gap(access, "{access.attribute} comes from __getattr__, which isn't followed")
   }
 
   if access.outcome != :passed or is_method { return @link(edge, @after_access(access)) }

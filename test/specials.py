@@ -27,6 +27,8 @@ def cases():
         if owner == "self" and name not in ("__repr__", "__eq__", "__bool__"):
             continue
         special = f"def {name}(self, *rest):\n    if self.cal is None: raise Premature\n    return {result}"
+        if name == "__eq__":  # Without this, no order of calls lets the object into a set.
+            special += "\n__hash__ = object.__hash__"
         code = form.format(owner, owner)
         script, method = (code, "") if owner == "d" else ("d.look()", f"def look(self):\n    {code}")
         is_exact = name in FOLLOWED and form in LOOKS
