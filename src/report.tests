@@ -620,3 +620,37 @@ test "a special method that Python runs for a test or an attribute is listed" {
   report = connected(script, "def {method}(self, *rest): return self.table.size")
   expect report.contains("not checked") and report.contains(method)
 }
+
+test "a class that may not be what it's written as is listed" {
+  (classes, reason) = each(
+    ("@patched\nclass Big(Dish): pass", "what @patched does"),
+    ("class Big(Dish, metaclass=Singleton): pass", "what the metaclass Singleton does"),
+    ("class Big(Dish):\n def __new__(cls): return ONLY", "what __new__ does"),
+    (
+      "class Big(Dish):\n if x:\n  def f(self): pass\n else:\n  def f(self): pass",
+      "which f it has",
+    ),
+  )
+
+  expect report_on("{classes}\nBig()").contains("not checked: {reason}")
+}
+
+test "replacing a method is listed" {
+  expect report_on(each("d = Dish(); d.load = skip", "Dish.load = skip; d = Dish()"))
+    == "s:1: not checked: load is replaced, which isn't followed"
+}
+
+test "a context manager of the script's own that may swallow an exception is listed" {
+  manager = "@contextmanager\ndef quietly():\n try: yield\n except OSError: pass"
+  expect connected("{manager}\nwith quietly(): d.load()\nd.track()")
+    == "s:4: not checked: a context manager may swallow an exception, which isn't followed"
+}
+
+test "an antenna that another class makes for itself is listed" {
+  station =
+    "class Station:\n def __init__(self): self.dish = Dish()\n def go(self): self.dish.track()"
+  expect report_on_files([
+    ("dish.py", "{dish}\n{station}"),
+    ("s", "import dish\ndish.Station().go()"),
+  ]) == "dish.py:14: not checked: the Dish that a method makes isn't followed"
+}
