@@ -23,7 +23,8 @@ None.
 - A loop may run no times, unless it's `while True`, or is over a literal list or `range`.
 - Any handler may catch any exception. Catching a premature call's exception doesn't excuse it.
 - A `with` is assumed not to swallow exceptions, apart from `suppress`, `raises` and `assertRaises`.
-  One on an antenna whose `__exit__` may return a true value is listed as not checked.
+  One on an antenna whose `__exit__` may return a true value is listed as not checked, and so is a
+  `@contextmanager` in the given files that may swallow one.
 - A generator, a `@contextmanager` or a coroutine that isn't awaited guarantees nothing. What it
   clears is listed as not checked, since that may happen after later calls.
 - Its needs are checked where it's started, and a later clear of one is listed as not checked. That
@@ -81,7 +82,10 @@ None.
 
 **Scripts**
 - Each script starts afresh, and only the objects that it makes are followed. An antenna that's kept
-  in another object's attribute isn't, so the calls between two classes aren't checked.
+  in another object's attribute isn't, so the calls between two classes aren't checked. A method that
+  makes an object of a given class is listed, unless only that class's constructor assigns attributes.
+- An object is listed if its class has an unknown decorator, a metaclass, a `__new__`, or a method
+  that's defined under an `if` or a `try`. So is assigning something else to a method.
 - Calls and properties are checked. A script's own reading of a plain attribute or a result isn't. But
   if one of those may be `None`, giving it to an object doesn't set anything.
 - Showing an object, comparing it or writing it in a set is a call of its `__str__`, `__eq__` or the like,

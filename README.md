@@ -121,6 +121,7 @@ it do the same for other kinds of code:
 | delays | Generators, tasks and context managers, with a clear during or after them |
 | clears | Deleters, `False`, emptied containers and class-wide clears |
 | specials | The special methods that Python runs for `print(dish)`, `==`, `if dish:` and the like |
+| disguises | Classes that are changed from outside, swallowed exceptions, and antennas that a class makes |
 | names | Names that have two meanings, and files that have the same name |
 
 ## The code

@@ -119,7 +119,10 @@ fn findings_in(program: Program, file: Size, watched: Watched, edit catalog: Cat
   }
 
   unknown = unknown_objects.gaps(survey, found.accessed_at, found.gives_itself_at, watched)
-  Findings { calls: found.calls.values(), gaps: found.gaps.keys() + unknown }
+  Findings {
+    calls: found.calls.values(),
+    gaps: found.gaps.keys() + unknown + survey.paths.gaps.keys(),
+  }
 }
 
 // What's found by following each object that one script makes.

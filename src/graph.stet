@@ -161,6 +161,7 @@ pub data Graph {
   edges: List<List<Edge>>,         // Those that leave each node
   endless_loops: List<Node> = [],  // The start of each `while True`
   spans: List<Span> = [],          // One that's inside another comes first.
+  gaps: Set<Gap> = Set(),          // Those that concern every object, whichever variable has it
   // What's done at a node with the variables that may hold copies of attributes
   usages: Map<Node, List<(Variable, Usage)>> = Map(),
   // In a script, the variables that other code has given their first value, such as imports

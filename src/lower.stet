@@ -271,6 +271,10 @@ fn Builder.may_raise(edit self, take operation: Operation = :nothing) {
   @link(@target(:raised), operation, is_error: true)
 }
 
+fn Builder.add_gap(edit self, position: Position, reason: Str) {
+  @graph.gaps.add(graph.Gap { place: @place(position), reason })
+}
+
 fn Builder.escape(edit self, value: Value, position: Position, reason: Str) {
   if value is :held(variable) {
     @step(:escape(variable, graph.Gap { place: @place(position), reason }))

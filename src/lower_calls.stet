@@ -103,6 +103,11 @@ fn Builder.construct(edit self, class: ClassId, call: syntax.Call) -> Value {
     @escape(:held(object), call.position, reason)
   }
 
+  // A class whose attributes only its constructor assigns has no order of calls.
+  if not @is_in_script and not @program.class(class).reassigned.is_empty() {
+    @add_gap(call.position, "the {@program.class(class).name} that a method makes isn't followed")
+  }
+
   if @program.class(class).methods.has("__init__") {
     _ = @call_method(object, "__init__", call)
   } else {

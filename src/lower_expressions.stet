@@ -312,7 +312,7 @@ fn Builder.store(edit self, member: Member, value: Value) {
   } else {
     @touch(member, :write(value))
     @frames[@frame].stored.add(member.attribute)
-    if not is_plainly_set(value) { @note_clear(member) }
+    @note_change_of_class(member, may_clear: not is_plainly_set(value))
   }
 }
 
@@ -321,18 +321,22 @@ fn Builder.delete(edit self, member: Member) {
     _ = @inline(deleter, Arguments {}, member.position, none)
   } else {
     @touch(member, :delete)
-    @note_clear(member)
+    @note_change_of_class(member, may_clear: true)
   }
 }
 
-// Clearing a class's attribute clears it for all of its objects, and only one is followed at a
-// time.
-fn Builder.note_clear(edit self, member: Member) {
-  class = @class_meant_by(member.object) else return
-  default = @program.class(class).defaults.get(member.attribute) else return
-  if not @is_in_script and default.meets(:empty) {
-    reason = "the class's own {member.attribute} may be cleared, which isn't followed"
-    @escape(:held(graph.self_variable), member.position, reason)
+// A change to a class reaches all of its objects, and only one is followed at a time. A script's
+// clear is listed as being of an unknown object.
+fn Builder.note_change_of_class(edit self, member: Member, may_clear: Bool) {
+  name = member.attribute
+  for id in @classes_meant_by(member.object) {
+    class = @program.class(id)
+    was_set = class.defaults.get(name) is some(level) and level.meets(:empty)
+    if class.methods.has(name) {
+      @add_gap(member.position, "{name} is replaced, which isn't followed")
+    } else if may_clear and was_set and not @is_in_script {
+      @add_gap(member.position, "the class's own {name} may be cleared, which isn't followed")
+    }
   }
 }
 

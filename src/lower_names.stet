@@ -220,13 +220,12 @@ fn Builder.deleter(self, member: Member) -> Target? {
 
 fn own_method(function: FunctionId) -> Target { Target { function, receiver: :own_object } }
 
-// The class that an expression such as `Dish`, `cls` or `type(self)` stands for.
-fn Builder.class_meant_by(self, expression: Expression) -> ClassId? {
-  if @callee(expression) is some(:constructor(class)) { return class }
+// The classes that an expression such as `Dish`, `cls` or `type(self)` may stand for.
+fn Builder.classes_meant_by(self, expression: Expression) -> List<ClassId> {
+  if @callee(expression) is some(:constructor(class)) { return [class] }
 
-  match expression {
-    :member(Member { attribute: "__class__", .. }) => @class
-    :invoke(syntax.Call { callee: :variable("type"), .. }) => @class
-    else => none
-  }
+  is_class_of_object = expression is :member(Member { attribute: "__class__", .. })
+    or expression is :invoke(syntax.Call { callee: :variable("type"), .. })
+  if not is_class_of_object { return [] }
+  if @class is some(own) and not @is_in_script { [own] } else { @program.classes.keys() }
 }

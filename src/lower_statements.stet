@@ -26,6 +26,8 @@ fn Builder.run(edit self, statement: Statement) {
       @run_block(body)
       @close_span(span)
     }
+    :swallow(position) =>
+      @add_gap(position, "a context manager may swallow an exception, which isn't followed")
     :give(expression) => @give(expression)
     :throw => {
       @may_raise()

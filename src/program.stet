@@ -22,6 +22,8 @@ pub data Class {
   stores: Map<Text, Level> = Map(),
   reassigned: Set<Text> = Set(),
   given_false: Set<Text> = Set(),
+  makers: Set<Text> = Set(),     // The decorators and metaclasses that may have changed it
+  uncertain: Set<Text> = Set(),  // The names that a body binds on only some paths, or in two ways
 }
 
 pub type Program { pub readonly files: List<File>, pub readonly classes: Map<ClassId, Class> }
@@ -175,6 +177,7 @@ fn Class.inherit(edit self, file: Size, written: syntax.Class) {
   }
 
   for name, index in written.methods {
+    if written.defaults.has(name) { @uncertain.add(name) }
     @methods[name] = FunctionId { file, index }
     _ = @defaults.swap_remove(name)
   }
@@ -184,6 +187,8 @@ fn Class.inherit(edit self, file: Size, written: syntax.Class) {
   for name, level in written.stores { @stores[name] = worse(level, @stores.get(name) else :filled) }
   @reassigned.extend(written.reassigned)
   @given_false.add_all(written.given_false)
+  @makers.extend(written.makers)
+  @uncertain.add_all(written.conditional)
 }
 
 // Why no object of the class can be followed in full. The bases of exceptions and plain data don't
@@ -193,7 +198,12 @@ pub fn Class.blind_spots(self) -> List<Text> {
   var reasons = @unknown_bases
     .filter(base => not endings.any(ending => base.ends_with(ending)))
     .map(base => "the base class {base} isn't in the files that were given")
-  for name in ["__setattr__", "__delattr__", "__getattribute__"] {
+  for maker in @makers { reasons.push("what {maker} does isn't followed") }
+  for name in @uncertain.keys().sorted() {
+    if @methods.has(name) { reasons.push("which {name} it has isn't known") }
+  }
+
+  for name in ["__new__", "__setattr__", "__delattr__", "__getattribute__"] {
     if @methods.has(name) { reasons.push("what {name} does isn't followed") }
   }
 

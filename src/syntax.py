@@ -35,9 +35,12 @@ KINDS = {
     "staticmethod": Kind.static_method, "classmethod": Kind.class_method,
     "property": Kind.property, "cached_property": Kind.property, "getter": Kind.property,
 }
+MANAGER_DECORATORS = {"contextmanager", "asynccontextmanager"}
 KNOWN_DECORATORS = {
-    *KINDS, "setter", "deleter", "abstractmethod", "override", "final", "contextmanager", "asynccontextmanager",
+    *KINDS, "setter", "deleter", "abstractmethod", "override", "final", "overload", *MANAGER_DECORATORS,
 }
+KNOWN_CLASS_DECORATORS = {"dataclass", "final", "runtime_checkable", "total_ordering", "unique"}
+SWALLOWING_MANAGERS = {"suppress", "raises", "assertRaises"}
 
 
 def parse(source):
@@ -357,6 +360,28 @@ def method_that_calls(value):
     return method, method.body
 
 
+def makers_of(definition):
+    """Returns the decorators and the metaclass that may make a class differ from what's written."""
+    decorators = [part for part in definition.decorator_list if last_name(part) not in KNOWN_CLASS_DECORATORS]
+    metaclasses = [part.value for part in definition.keywords if part.arg == "metaclass"]
+    return [f"@{ast.unparse(part)}" for part in decorators] \
+        + [f"the metaclass {ast.unparse(part)}" for part in metaclasses if last_name(part) != "ABCMeta"]
+
+
+def swallows_at_yield(node):
+    """Whether a statement may catch an exception that's raised at a yield inside it, and carry on."""
+    def has(kind, block):
+        return any(isinstance(part, kind) for statement in block for part in ast.walk(statement))
+
+    match node:
+        case ast.Try(body, handlers, _, cleanup) if has(ast.Yield, body):
+            carries_on = any(not isinstance(handler.body[-1], ast.Raise) for handler in handlers)
+            return carries_on or has(ast.Return, handlers + cleanup)
+        case ast.With(items, body) if has(ast.Yield, body):
+            return any(last_name(item.context_expr) in SWALLOWING_MANAGERS for item in items)
+    return False
+
+
 def aliases(function):
     """Finds each variable that's just another name for an attribute, as after `table = self.table`.
 
@@ -448,6 +473,7 @@ class Reader:
         made = Class(
             node.name, node.lineno, is_inner, bases, methods={}, setters={}, deleters={},
             fields=[] if is_dataclass else None, defaults={}, borrowed={}, stores={}, reassigned=[], given_false=set(),
+            makers=makers_of(node), conditional=set(),
         )
         outer, self.owner = self.owner, len(self.classes)
         self.classes.append(made)
@@ -484,7 +510,9 @@ class Reader:
                     self.class_definition(node, is_inner=True)
                 case ast.If() | ast.Try():
                     handled = [part for handler in getattr(node, "handlers", []) for part in handler.body]
-                    self.class_body(made, handled + node.body + node.orelse + getattr(node, "finalbody", []), levels)
+                    branches = handled + node.body + node.orelse + getattr(node, "finalbody", [])
+                    made.conditional.update(self.mangled(name) for part in branches for name in names_bound_by(part))
+                    self.class_body(made, branches, levels)
 
     def field(self, made, name, value):
         options = {"default": value}
@@ -517,6 +545,8 @@ class Reader:
         parameters = self.parameters(node.args) if node.args else []
         statements = self.block(body)
         decorators = getattr(node, "decorator_list", [])
+        if any(last_name(decorator) in MANAGER_DECORATORS for decorator in decorators):
+            statements[:0] = [Statement.swallow(position(part)) for part in ast.walk(node) if swallows_at_yield(part)]
         if any(last_name(decorator) == "abstractmethod" for decorator in decorators):
             statements.append(Statement.give(computed(node)))  # An empty body doesn't mean None.
         if self.owner is not None and name != "__init__":
@@ -735,7 +765,7 @@ class Reader:
         enter, leave = ("__enter__", "__exit__") if isinstance(node, ast.With) else ("__aenter__", "__aexit__")
         entered = method_call(source, Expression.variable(name), enter)
         cleanup = Statement.run(method_call(source, Expression.variable(name), leave, has_spread=True))
-        handlers = [[]] if last_name(source) in ("suppress", "raises", "assertRaises") else []
+        handlers = [[]] if last_name(source) in SWALLOWING_MANAGERS else []
         return [Statement.manage(name, self.expression(source), [
             *(self.assign(target, entered) if target else [Statement.run(entered)]),
             Statement.attempt(Try(self.with_statement(node, items[1:], body), handlers, False, [], [cleanup])),

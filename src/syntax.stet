@@ -63,11 +63,12 @@ pub type Statement =
   | iterate(For)
   | attempt(Try)
   | manage(Text, Expression, List<Statement>)  // A `with` gives its manager to this variable.
-  | give(Expression)                           // return
-  | throw                                      // raise
-  | leave                                      // break
-  | skip                                       // continue
-  | pause                                      // yield
+  | swallow(Position)  // This context manager may swallow an exception of its block.
+  | give(Expression)  // return
+  | throw  // raise
+  | leave  // break
+  | skip  // continue
+  | pause  // yield
 
 pub data Arm { condition: Expression, body: List<Statement> }
 pub data While { condition: Expression, body: List<Statement>, otherwise: List<Statement> }
@@ -134,6 +135,8 @@ pub data Class {
   // is None
   reassigned: List<Text>,
   given_false: Set<Text>,  // Those that a method assigns a plain False
+  makers: List<Text>,      // The decorators and the metaclass that may change it
+  conditional: Set<Text>,  // The names that its body binds inside an `if` or a `try`
 }
 
 // `origin` is a dotted name, which starts with a dot for each folder that it goes up. For a star

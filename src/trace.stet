@@ -83,6 +83,7 @@ type Follower {
 // Follows `self` through a method.
 pub fn of_method(program: Program, class: ClassId, survey: Survey, edit catalog: Catalog) -> Trace {
   var follower = Follower { program, class, survey, is_in_script: false }
+  follower.trace.gaps = survey.paths.gaps
   _ = follower.node_for(graph.entry, Holders(graph.self_variable))
   follower.follow(edit catalog)
   follower.trace
@@ -255,6 +256,12 @@ fn Follower.access(edit self, edge: Edge, access: Access, edit catalog: Catalog)
   is_method = class.methods.has(access.attribute)
   if access.attribute == "__dict__" or (is_method and access.action is :read(_) | :keep(_)) {
     @add_gap(access, "{access.attribute} is used as a value, which isn't followed")
+  }
+
+  is_code = access.attribute == "__class__"
+    or (is_method and @program.function(class.methods[access.attribute]).kind != :property)
+  if access.action is :write(_) and is_code {
+    @add_gap(access, "{access.attribute} is replaced, which isn't followed")
   }
 
   if access.action is not :write(_) and class.is_left_to_getattr(access.attribute) {
