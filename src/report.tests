@@ -654,3 +654,8 @@ test "an antenna that another class makes for itself is listed" {
     ("s", "import dish\ndish.Station().go()"),
   ]) == "dish.py:14: not checked: the Dish that a method makes isn't followed"
 }
+
+test "a suggestion says so if one of its steps couldn't be followed" {
+  expect connected("d.f()", "@needs_table\ndef aim(self): self.at = 1\ndef f(self): self.at.x")
+    .ends_with("call first: aim(); aim() may need more: what @needs_table does isn't followed")
+}
