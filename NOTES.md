@@ -113,5 +113,6 @@ None.
 **Suggestions**
 - They use only public methods that can return, and ignore what later calls need. So check again
   after following one.
+- A step that can't be followed in full is still offered, with a warning that it may need more.
 - One is the shortest there is, unless that takes over 2,000 states to find. After 200,000 states the
   search gives up, and says so.

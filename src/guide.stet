@@ -56,7 +56,7 @@ fn Page.add_constructor(edit self, constructor: Offer) {
 fn Page.add_method(edit self, method: Offer) {
   @lines.extend(["", "  {method.call}"])
   effect = method.contract.effect_of_returning() else Map()
-  @add("order", [@order_for(method)])
+  @add_order(method)
   @add("needs", @needs_of(method, @start))
   for verb in Verb.all { @add(verb.label, @attributes_that(effect, verb)) }
   @add("cancels", @canceled_by(effect))
@@ -77,14 +77,17 @@ fn Page.add_warnings(edit self, offer: Offer) {
   if offer.contract.effect_of_returning() is none { @add("warning", ["it never returns"]) }
 }
 
-fn Page.order_for(self, method: Offer) -> Text {
-  if not method.contract.faults.is_empty() { return "no order makes it safe" }
+fn Page.add_order(edit self, method: Offer) {
+  if not method.contract.faults.is_empty() { return @add("order", ["no order makes it safe"]) }
 
   match suggest.suggest(@offered.steps, @start, method.contract.needs) {
-    :sequence([]) => "can be called first"
-    :sequence(steps) => (steps.map(step => step.call) + [method.call]).join(" -> ")
-    :impossible => "no sequence of calls is sure to supply what it needs"
-    :gave_up => "there were too many sequences to search"
+    :sequence([]) => @add("order", ["can be called first"])
+    :sequence(steps) => {
+      @add("order", steps.map(step => step.call) + [method.call], " -> ")
+      for doubt in @offered.doubts_about(steps) { @add("warning", [doubt]) }
+    }
+    :impossible => @add("order", ["no sequence of calls is sure to supply what it needs"])
+    :gave_up => @add("order", ["there were too many sequences to search"])
   }
 }
 

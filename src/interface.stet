@@ -135,6 +135,19 @@ fn step_for(offer: Offer) -> Step? {
   }
 }
 
+// Says which of the steps can't be followed in full, so that their needs may not all be known.
+pub fn Interface.doubts_about(self, sequence: [Step]) -> List<Text> {
+  var doubts = Set<Text>()
+  for method in @methods {
+    gap = method.contract.gaps.first() else continue
+    if sequence.any(step => step.call == method.call) {
+      doubts.add("{method.call} may need more: {gap.reason}")
+    }
+  }
+
+  doubts.keys()
+}
+
 // What's guaranteed of a new object, when only the constructor's required arguments are passed.
 pub fn Interface.start(self) -> Levels {
   var state = copy @defaults

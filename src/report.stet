@@ -17,7 +17,7 @@ pub fn write(program: Program, findings: Findings) -> List<Text> {
     lines.push(
       "{program.locate(call.site.place)}: {program.class(call.class).name}.{call.site.name} is premature"
     )
-    for detail in reasons(program, call) + [advice(offered, call)] { lines.push("    {detail}") }
+    for detail in reasons(program, call) + advice(offered, call) { lines.push("    {detail}") }
   }
 
   for gap in findings.gaps {
@@ -61,13 +61,14 @@ fn explain(program: Program, lack: Lack) -> Text {
   "{verb}{culprit} at {program.locate(site.place)}"
 }
 
-fn advice(offered: Interface, call: Call) -> Text {
-  if not call.faults.is_empty() { return "no earlier call can make it safe" }
-  if call.site.name == "__init__" { return "nothing can be called before the constructor" }
+fn advice(offered: Interface, call: Call) -> List<Text> {
+  if not call.faults.is_empty() { return ["no earlier call can make it safe"] }
+  if call.site.name == "__init__" { return ["nothing can be called before the constructor"] }
 
   match suggest.suggest(offered.steps, call.state, call.needs) {
-    :sequence(steps) => "call first: {steps.map(step => step.call).join(" -> ")}"
-    :impossible => "no sequence of calls is sure to supply what it needs"
-    :gave_up => "there were too many sequences to search for a suggestion"
+    :sequence(steps) =>
+      ["call first: {steps.map(step => step.call).join(" -> ")}"] + offered.doubts_about(steps)
+    :impossible => ["no sequence of calls is sure to supply what it needs"]
+    :gave_up => ["there were too many sequences to search for a suggestion"]
   }
 }
