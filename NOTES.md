@@ -107,7 +107,7 @@ None.
 - An import is matched to a file by its name, or to a class if just one file defines that name. Of
   several files with one name, it means the one beside the script, or else those whose folders fit best.
 - A name that's defined, imported or assigned more than once may mean any of those things. A star
-  import only counts for a name that has no other meaning.
+  import only counts for a name that has no other meaning, and a function's own `def` or `class` comes first.
 - Code that's nested some dozens of levels deep is refused, with exit code 2.
 
 **Suggestions**

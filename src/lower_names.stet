@@ -92,7 +92,7 @@ fn Builder.callee(self, expression: Expression) -> Callee? {
   }
 }
 
-// A function that's defined in an enclosing one, or the `cls` of a class method.
+// A function or a class that's defined in an enclosing function, or the `cls` of a class method.
 fn Builder.nested(self, name: Str) -> Callee? {
   for scope in @scopes() {
     target = @frames[scope].target
@@ -102,11 +102,19 @@ fn Builder.nested(self, name: Str) -> Callee? {
     }
 
     if @frames[scope].variables.has(name) or target.function.index == 0 { return none }
-    indexes = function.inner.get(name) else continue
-    return :code(indexes.map(index => Target {
-      function: FunctionId { ..target.function, index },
-      parent: scope,
-    }))
+    var callees = List<Callee?>()
+    for index in function.classes.get(name) else [] {
+      callees.push(:constructor(ClassId { file: target.function.file, index }))
+    }
+
+    if function.inner.get(name) is some(indexes) {
+      callees.push(:code(indexes.map(index => Target {
+        function: FunctionId { ..target.function, index },
+        parent: scope,
+      })))
+    }
+
+    if any_of(callees) is some(callee) { return callee }
   }
 
   none
@@ -115,7 +123,10 @@ fn Builder.nested(self, name: Str) -> Callee? {
 fn Builder.global(self, name: Str) -> Callee? {
   if @local(name.cut('.').0) is not none { return none }
 
-  callees = @program.meanings(@file(), name).map(callee_for)
+  any_of(@program.meanings(@file(), name).map(callee_for))
+}
+
+fn any_of(take callees: List<Callee?>) -> Callee? {
   if callees.size > 1 { :one_of(callees) } else { try callees.first() }
 }
 

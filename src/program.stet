@@ -151,6 +151,7 @@ fn Program.add_constructor(edit self, id: ClassId, ancestors: [ClassId]) {
     locals: parameters.map(parameter => parameter.name),
     parameters,
     inner: Map(),
+    classes: Map(),
     body,
     is_async: false,
     is_generator: false,

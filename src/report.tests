@@ -659,3 +659,18 @@ test "a suggestion says so if one of its steps couldn't be followed" {
   expect connected("d.f()", "@needs_table\ndef aim(self): self.at = 1\ndef f(self): self.at.x")
     .ends_with("call first: aim(); aim() may need more: what @needs_table does isn't followed")
 }
+
+test "a function means the class that it defines itself" {
+  script = """
+    def ready():
+        class Fake(Dish):
+            def track(self): pass
+        Fake().track()
+    def unready():
+        class Fake(Dish): pass
+        Fake().connect()
+    """
+
+  expect report_on(script) == ""
+  expect report_on(script.replace("connect", "load")).starts_with("s:7: Fake.load is premature")
+}

@@ -427,6 +427,7 @@ class Scope:
 
     def __init__(self, node=None):
         self.node = node  # None for the top level
+        self.classes = {}
         self.bound, self.outside, self.inner, self.renamed, self.is_generator = {}, set(), {}, {}, False
         self.values, self.stores = {}, []  # What each variable is given, and each attribute with what it's given
 
@@ -558,7 +559,7 @@ class Reader:
             )
         self.scope = outer
         self.functions[index] = Function(
-            name, node.lineno, kind, self.owner, parameters, scope.locals(), scope.inner, statements,
+            name, node.lineno, kind, self.owner, parameters, scope.locals(), scope.inner, scope.classes, statements,
             isinstance(node, ast.AsyncFunctionDef), scope.is_generator,
             sorted(scope.renamed.get(name, name) for name in names_in(body)) if kind == Kind.plain and index else [],
             [ast.unparse(decorator) for decorator in decorators if last_name(decorator) not in KNOWN_DECORATORS],
@@ -640,7 +641,8 @@ class Reader:
                 self.scope.inner.setdefault(name, []).append(index := self.function(name, node, node.body))
                 is_handed_over = self.functions[index].unknown_decorators
                 return self.kept_by(node) + ([Statement.run(Expression.closure(index))] if is_handed_over else [])
-            case ast.ClassDef():
+            case ast.ClassDef(name):
+                self.scope.classes.setdefault(name, []).append(len(self.classes))
                 self.class_definition(node)
                 return self.kept_by(node)
             case ast.Import(names):
