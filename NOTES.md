@@ -44,7 +44,7 @@ None.
   A comparison's result may be `False`.
 - A global that a file's top level may leave as `None` or `False` keeps that value where it's named or
   imported by name, unless a function assigns it. So do a default and a class attribute.
-- `None` is followed through a written-out tuple or list that's unpacked or looped over. An item that's
+- `None` is followed through a written-out tuple or list, two deep, that's unpacked or looped over. An item that's
   taken by subscript or `**`, or from what an object gives a script, counts as usable.
 - A lookup may give its fallback. That's the last argument of `get`, `pop`, `setdefault`, `next`,
   `anext`, `getenv`, `findtext` or `getattr`, or a `default=` or `fallback=` that's passed to any

@@ -130,7 +130,7 @@ pub fn Access.values(self) -> List<Value> {
 }
 
 // Where an item is in its container.
-pub type Slot = at(Size) | anywhere | in_dictionary
+pub type Slot = at(u8) | anywhere | in_dictionary
 
 pub type Operation =
   | nothing

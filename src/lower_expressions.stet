@@ -127,7 +127,7 @@ fn Builder.compute(edit self, operation: syntax.Computed) -> Value {
 const max_slots = 16
 
 fn slot_at(index: Size?) -> Slot {
-  if index is some(known) and known < max_slots { :at(known) } else { :anywhere }
+  if index is some(known) and known < max_slots { :at(u8(known)) } else { :anywhere }
 }
 
 fn is_plainly_set(value: Value) -> Bool {

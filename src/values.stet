@@ -10,18 +10,15 @@ pub type Values { live: Liveness, possible: List<List<Possible>> }
 // Whether a variable may have each level, as a copy of an attribute of `self` and otherwise.
 type Possible { copied: [Bool; 5] = [false; 5], other: [Bool; 5] = [false; 5] }
 
-// That a variable may have a level at a node. With `slots`, it's an item of the variable that may,
-// or an item of that.
+// That a variable may have a level at a node.
 type Fact {
   node: Node,
   variable: Variable,
   level: Level,
   is_copied: Bool = false,
-  slots: List<Slot> = [],
+  slot: Slot? = none,        // It's this item of the variable that may have the level.
+  inner_slot: Slot? = none,  // Or it's this item of that item. None is followed no deeper.
 }
-
-// A loop can nest a list without end, so items are only followed this deep.
-const max_depth = 3
 
 pub spec fn Values.keeps(self, node: Int, variable: Variable) -> Bool { @live.has(node, variable) }
 
@@ -83,7 +80,7 @@ pub fn Values.new(paths: Graph, may_give_none: Set<Node> = Set()) -> Values {
   var of_items = Set<Fact>()
   while pending.pop() is some(fact) {
     position = live.position(fact.node, fact.variable) else continue
-    if fact.slots.is_empty() {
+    if fact.slot is none {
       edit found = possible[fact.node][position]
       edit is_possible = if fact.is_copied { found.copied } else { found.other }
       if replace(edit is_possible[Int(fact.level)], true) { continue }
@@ -118,8 +115,8 @@ fn handed_on(fact: Fact, operation: graph.Operation) -> Fact? {
   match operation {
     :assign(variable, :held(source)) if source == fact.variable => Fact { ..fact, variable }
     :collect(list, item, slot, _) if item == fact.variable and slot != :in_dictionary => {
-      if fact.level.meets(:empty) or fact.slots.size == max_depth { return none }
-      Fact { ..fact, variable: list, is_copied: false, slots: [slot] + fact.slots }
+      if fact.level.meets(:empty) or fact.inner_slot is not none { return none }
+      Fact { ..fact, variable: list, is_copied: false, slot, inner_slot: fact.slot }
     }
     :unpack(item, list, slot) if list == fact.variable => taken_from(fact, slot, item)
     :draw(item, list, _) if list == fact.variable => taken_from(fact, :anywhere, item)
@@ -128,9 +125,9 @@ fn handed_on(fact: Fact, operation: graph.Operation) -> Fact? {
 }
 
 fn taken_from(fact: Fact, slot: Slot, item: Variable) -> Fact? {
-  actual = try fact.slots.first()
+  actual = try fact.slot
   if actual != slot and actual != :anywhere and slot != :anywhere { return none }
-  Fact { ..fact, variable: item, slots: fact.slots[1..] }
+  Fact { ..fact, variable: item, slot: fact.inner_slot, inner_slot: none }
 }
 
 fn carry(fact: Fact, edge: Edge, edit pending: List<Fact>) {
@@ -139,7 +136,7 @@ fn carry(fact: Fact, edge: Edge, edit pending: List<Fact>) {
 
   if edge.operation is :passes(variable, floor, _)
       and variable == fact.variable
-      and fact.slots.is_empty()
+      and fact.slot is none
       and not fact.level.meets(floor) {
     pending.push(Fact { ..moved, level: :filled })
   } else if edge.operation is :let_go(variable) and variable == fact.variable and fact.is_copied {
