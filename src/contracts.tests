@@ -509,3 +509,9 @@ test "a container may be emptied by a slice, by a new one or through a copy" {
   expect summary(body, "def g(self): pass").ends_with("/empty")
   expect summary("self.a[:] = 0") == "needs a off"  // This fills an array with zeros.
 }
+
+test "asking whether an attribute is among some constants is only testing it" {
+  expect summary("if self.a in ('ku', 'ka'): self.a.x").starts_with("needs a null")
+  expect summary("if self.a in (None, 'off'): return\nself.a.x").starts_with("needs a null")
+  expect summary("if self.a not in ['ku', 'ka']: raise E") == "needs a off"
+}
