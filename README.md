@@ -123,6 +123,7 @@ it do the same for other kinds of code:
 | specials | The special methods that Python runs for `print(dish)`, `==`, `if dish:` and the like |
 | disguises | Classes that are changed from outside, swallowed exceptions, and antennas that a class makes |
 | advice | Suggested steps that hide a need |
+| conditions | Ways to test an attribute |
 | names | Names that have two meanings, and files that have the same name |
 
 ## The code

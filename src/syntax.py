@@ -248,6 +248,10 @@ def is_never_empty(node):
     return False
 
 
+def are_constants(node):
+    return isinstance(node, ast.List | ast.Tuple | ast.Set) and all(isinstance(item, ast.Constant) for item in node.elts)
+
+
 def fixed_positions(items):
     """Returns the position of each item, or None once a * has made that unknown."""
     first_star = next((index for index, item in enumerate(items) if isinstance(item, ast.Starred)), len(items))
@@ -858,6 +862,9 @@ class Reader:
             case item, [ast.In() | ast.NotIn() as relation], [ast.Attribute() as items]:
                 is_in = Expression.block([Statement.run(self.shown(node, [item], ["__eq__"]))], self.has_items(node, items))
                 return is_in if isinstance(relation, ast.In) else Expression.negation(is_in)
+            case ast.Attribute() as item, [ast.In() | ast.NotIn() as relation], [items] if are_constants(items):
+                is_in = self.is_among(node, item, [constant.value for constant in items.elts])
+                return is_in if isinstance(relation, ast.In) else Expression.negation(is_in)
             case left, [ast.Is() | ast.Eq()], [right]:
                 return self.equality(node, left, right)
             case left, [ast.IsNot() | ast.NotEq()], [right]:
@@ -878,6 +885,12 @@ class Reader:
         """A condition that fails on None, and can only be true of a container that isn't empty."""
         value = self.expression(items)
         return Expression.block([Statement.run(value)], Expression.all_of([value, computed(node, lowest=Level.off)]))
+
+    def is_among(self, node, item, constants):
+        is_there = Expression.reaches(self.expression(item), Level.off)
+        if None in constants:
+            return Expression.any_of([Expression.negation(is_there), computed(node, lowest=Level.off)])
+        return Expression.all_of([is_there, computed(node, lowest=Level.off)])
 
     def equality(self, node, left, right):
         if literal_level(left):
