@@ -48,3 +48,7 @@ test "code that's nested deeply is read or refused, and never crashes the comman
     }
   }
 }
+
+test "a name that's half of a surrogate pair is read" {
+  expect body(each(`getattr(d, '\ud800')`, `setattr(d, '\ud800', 1)`)).size == 1
+}
