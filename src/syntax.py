@@ -334,7 +334,8 @@ def showing_methods(func):
 
 
 def attribute_of(node, owner, name):
-    return ast.copy_location(ast.Attribute(owner, name), node)
+    text = name.encode(errors="backslashreplace").decode()  # Stet can't hold half of a surrogate pair.
+    return ast.copy_location(ast.Attribute(owner, text), node)
 
 
 def method_call(node, receiver, name, values=(), has_spread=False):
