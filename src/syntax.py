@@ -25,7 +25,8 @@ FALLBACK_POSITIONS = {
 }
 NOT_LOOKUPS = {"dump", "dumps", "add_argument", "add_option"}  # Their `default=` means something else.
 # Unlike a library, these are known to compute with their arguments.
-COMPUTING_CALLS = {"abs", "float", "int", "len", "list", "max", "min", "range", "sorted", "sum", "tuple"}
+ITEM_CALLS = {"len", "list", "sorted", "sum", "tuple"}
+COMPUTING_CALLS = {"abs", "float", "int", "max", "min", "range", *ITEM_CALLS}
 PAUSES_OR_SCOPES = (ast.Yield, ast.YieldFrom, ast.Await, ast.Lambda, ast.FunctionDef, ast.Global, ast.Nonlocal)
 RELATIONS = {
     ast.Eq: operator.eq, ast.NotEq: operator.ne, ast.Lt: operator.lt, ast.LtE: operator.le,
@@ -120,7 +121,9 @@ def literal_level(node):
             return Level.filled if value else Level.empty
         case ast.List([]) | ast.Tuple([]) | ast.Dict([]):
             return Level.empty
-        case ast.Call(_, [], [] | [ast.keyword("maxlen", ast.Constant() | ast.Name())]) if dotted(node.func) in CONTAINERS:
+        case ast.Call(func, [], [] | [ast.keyword("maxlen", ast.Constant() | ast.Name())]) if (
+            dotted(func) in CONTAINERS
+        ):
             return Level.empty
         case ast.Call(_, [ast.Name("list" | "dict" | "set" | "int")], []) if last_name(node) == "defaultdict":
             return Level.empty
@@ -216,7 +219,7 @@ def unusable_globals(tree):
     """Returns the globals that the top level may leave as None or False, apart from those that functions assign."""
     changed = {name for node in ast.walk(tree) if isinstance(node, ast.Global) for name in node.names}
     levels = levels_after(tree.body, {}, {}, Level.filled)
-    return {name: levels[name] for name in sorted(levels) if levels[name] in (Level.null, Level.off) and name not in changed}
+    return {name: levels[name] for name in sorted(levels.keys() - changed) if levels[name] in (Level.null, Level.off)}
 
 
 def lowest_value(expression):
@@ -249,7 +252,8 @@ def is_never_empty(node):
 
 
 def are_constants(node):
-    return isinstance(node, ast.List | ast.Tuple | ast.Set) and all(isinstance(item, ast.Constant) for item in node.elts)
+    is_written_out = isinstance(node, ast.List | ast.Tuple | ast.Set)
+    return is_written_out and all(isinstance(item, ast.Constant) for item in node.elts)
 
 
 def fixed_positions(items):
@@ -494,8 +498,8 @@ class Reader:
                     kind = next((KINDS[word] for word in decorators if word in KINDS), Kind.method)
                     if names := aliases(node):
                         AliasReplacer(names).visit(node)
-                    table = made.setters if "setter" in decorators else made.deleters if "deleter" in decorators \
-                        else made.methods
+                    tables = {"setter": made.setters, "deleter": made.deleters}
+                    table = next((tables[word] for word in decorators if word in tables), made.methods)
                     table[self.mangled(name)] = self.function(name, node, node.body, kind)
                 case ast.AnnAssign(ast.Name(name), kind, value) if (
                     made.fields is not None and last_name(kind) not in ("ClassVar", "KW_ONLY")
@@ -736,8 +740,9 @@ class Reader:
         return [statement for part in operands(target) for statement in self.delete(part)]
 
     def if_chain(self, node):
-        arms, otherwise = arms_of(node)
-        return Statement.choose([Arm(self.expression(arm.test), self.block(arm.body)) for arm in arms], self.block(otherwise))
+        written, otherwise = arms_of(node)
+        arms = [Arm(self.expression(arm.test), self.block(arm.body)) for arm in written]
+        return Statement.choose(arms, self.block(otherwise))
 
     def match_cases(self, node):
         is_name = isinstance(node.subject, ast.Name)
@@ -861,7 +866,8 @@ class Reader:
                 other_answer = self.has_items(node, items)
                 return Expression.negation(other_answer) if holds(0, size) else other_answer
             case item, [ast.In() | ast.NotIn() as relation], [ast.Attribute() as items]:
-                is_in = Expression.block([Statement.run(self.shown(node, [item], ["__eq__"]))], self.has_items(node, items))
+                compared = Statement.run(self.shown(node, [item], ["__eq__"]))
+                is_in = Expression.block([compared], self.has_items(node, items))
                 return is_in if isinstance(relation, ast.In) else Expression.negation(is_in)
             case ast.Attribute() as item, [ast.In() | ast.NotIn() as relation], [items] if are_constants(items):
                 is_in = self.is_among(node, item, [constant.value for constant in items.elts])
@@ -949,7 +955,7 @@ class Reader:
             return self.call(node, is_awaited=True)
         if dotted(call.func) in COMPUTING_CALLS and node in call.args:
             value = self.expression(node)
-            return Expression.whole(value if name in ("abs", "float", "int", "max", "min", "range") else Expression.opened(value))
+            return Expression.whole(Expression.opened(value) if name in ITEM_CALLS else value)
         return self.expression(node)
 
     def sort_key(self, node):

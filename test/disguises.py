@@ -20,13 +20,14 @@ class Lazy(Dish):
     def load(self): pass
 """
 
-# Each makes a class Big. With the first of these, `big.load()` may not leave `big` loaded.
+# Each makes a class Big whose object may be unloaded, though its own `load` was the last call on it.
 CLASSES = [
     "@stubbed\nclass Big(Dish): pass",
     "@stubbed\nclass Base(Dish): pass\nclass Big(Base): pass",
     "class Big(Dish, metaclass=Singleton): pass",
     "class Big(Dish):\n    def __new__(kind): return made.setdefault(kind, super().__new__(kind))",
-    "class Big(Dish):\n    if coin():\n        def load(self): pass\n    else:\n        def load(self): self.cal = 'ka'",
+    "class Big(Dish):\n    if coin():\n        def load(self): pass\n"
+    "    else:\n        def load(self): self.cal = 'ka'",
     "class Big(Lazy):\n    if coin():\n        def load(self): self.cal = 'ka'",
     "class Big(Dish):\n    def load(self): pass\n    if coin(): load = Dish.load",
     "class Big(Dish):\n    try:\n        assert coin()\n        def load(self): self.cal = 'ka'\n"

@@ -38,7 +38,7 @@ FUNCTIONS = [
     "def swap():\n    {scope} prepare\n    prepare = id\nswap()",
 ]
 
-# Ways to have two meanings. Python picks the first, the second or either.
+# Ways to have two meanings. Python picks the first, or else either.
 ORDERS = ["{1}\n{0}", "if coin():\n{2}\nelse:\n{3}"]
 
 SHOWN_TO = ["log", "logger", "LOG", "_log", "pass_log", "passLog", "syslog", "logging"]
@@ -69,8 +69,8 @@ def cases():
         code = both(order, *(form.format(scope="nonlocal" if is_nested else "global") for form in pair))
         lines = [*code.splitlines(), "prepare(d)", "d.track()"]
         script = "\n".join(["def job():", *indented(lines), "job()"] if is_nested else lines)
-        case = with_dish(script, may_be_listed=True, may_be_cautious=True)
-        yield Case({"vendor.py": "def prepare(dish): pass", **case.files}, True, True)
+        files = {"vendor.py": "def prepare(dish): pass", **with_dish(script).files}
+        yield Case(files, may_be_listed=True, may_be_cautious=True)
 
     for name, meaning in product(["quit", "exit"], ["def {}(): pass", "from sys import exit as {}"]):
         yield with_dish(f"{meaning.format(name)}\n{name}()\nd.track()")

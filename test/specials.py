@@ -6,8 +6,8 @@ from whole_runs import main, with_dish
 
 FOLLOWED = {"__str__": "''", "__repr__": "''", "__format__": "''", "__eq__": "True", "__ne__": "True"}
 LISTED = {
-    "__bool__": "True", "__len__": "1", "__getattr__": "1", "__delattr__": "None", "__hash__": "1", "__iter__": "iter([])",
-    "__contains__": "True", "__lt__": "True", "__call__": "1",
+    "__bool__": "True", "__len__": "1", "__getattr__": "1", "__delattr__": "None", "__hash__": "1",
+    "__iter__": "iter([])", "__contains__": "True", "__lt__": "True", "__call__": "1",
 }
 
 # The command has to be exact about these, for the methods that it follows.
@@ -39,7 +39,8 @@ def cases():
         yield with_dish("\n".join(["d.load()", *(form.format("d") for form in LOOKS)]), special)
 
     for name in ("__setattr__", "__getattribute__"):
-        special = f"def {name}(self, name, *rest):\n    if name == 'band': self.reset()\n    return super().{name}(name, *rest)"
+        special = f"def {name}(self, name, *rest):\n    if name == 'band': self.reset()\n"
+        special += f"    return super().{name}(name, *rest)"
         yield with_dish("d.load(); d.band = 1; d.band; d.track()", special, may_be_listed=True)
 
 

@@ -89,6 +89,7 @@ def main(cases):
                 listing = "".join(f"# {path}\n{text.replace(DISH, '')}\n" for path, text in case.files.items())
                 mistakes.append(f"{listing}{error}")
     if mistakes:
-        sys.exit("\n".join([*mistakes[:5], f"{len(mistakes)} of {len(mistakes) + sum(counts.values())} cases are wrong"]))
+        total = len(mistakes) + sum(counts.values())
+        sys.exit("\n".join([*mistakes[:5], f"{len(mistakes)} of {total} cases are wrong"]))
     print(counts)
     assert min(counts.values()) >= 5, "too little was tried"
