@@ -45,6 +45,20 @@ test "a premature call gives 1, and a clean script gives 0" with scenarios {
   })
 }
 
+// The claims would allow a script to be skipped, since they only cover those that are checked.
+test "every script is checked, wherever it comes among the others" with scenarios {
+  scripts = each(
+    "examples/morning_pass.py good.py empty.py",
+    "good.py examples/morning_pass.py empty.py",
+    "good.py empty.py examples/morning_pass.py",
+  )
+
+  with_tool(() => {
+    result = run_command("check -c examples/antennas.py {scripts}")
+    expect result.exit_code == 1 and result.stdout.ends_with("8 calls checked, 2 premature.\n")
+  })
+}
+
 test "a script that can't be checked in full gives 3" with scenarios {
   with_tool(() => {
     result = run_command("check -c examples/antennas.py unsure.py")
