@@ -55,10 +55,15 @@ helpers that the scripts import.
 - It follows branches, loops, `try`, `with`, helpers, properties, base classes, factories, other
   names for an object, and loops over lists of objects.
 
-It doesn't infer that a method needs an attribute to be *clear*, as in `if self.transmitting: raise`,
-or to hold one value, as in `if self.mode != "track": raise`. Calls that break such a rule aren't
-reported. Nor does it follow code that finds an antenna by inspecting frames or modules. Those aren't
-listed as not checked either.
+## What it misses
+A script that breaks one of these may be called clean, with nothing listed as not checked.
+- A method needs an attribute to be *clear*, as in `if self.transmitting: raise`, or to hold one value,
+  as in `if self.mode != "track": raise`. A suggestion may break such a rule too.
+- A method refuses by way of a flag, as in `ready = self.cal is not None` and then `if not ready: raise`,
+  or by comparing with an empty value, as in `if self.queue == []: raise`.
+- `None` comes out of a dictionary or a list by subscript, or from another library.
+- An antenna that the script didn't make is used only through a property or a `with`, or is found by
+  inspecting frames or modules.
 
 NOTES.md has the finer points, including what it assumes.
 
@@ -96,11 +101,13 @@ from the trace. That it's true to the Python is only tested.
 **Checked on every suggestion.** Each step's needs are met when its turn comes, and the call's own
 are met at the end. It's proved that no suggestion skips this check, that it's made of the steps that
 the class offers, and that one which passes works whichever path each step takes through its trace.
+That only covers the needs that were found. Warning of a step that may have others is only tested.
 
 **Only tested**
 - Turning Python into the graph, and making a trace from it. That includes lookups, base classes, which
   attributes are optional settings, and using the right method's needs and effects at each call.
-- Noticing what can't be followed, and that every object which a script makes is traced.
+- Noticing what can't be followed, that every script is checked, and that every object which it makes is traced.
+- Generators and tasks. The proofs take them to run where they're started, so noticing a later clear is only tested.
 - The rest of what's said above of copies: that every store of one is seen, that a test of one counts for
   its attribute, that refusing to go on without one needs it, putting one back, whether the original is
   always replaced, and copies that are used from another attribute or from inside a list.
@@ -109,7 +116,7 @@ the class offers, and that one which passes works whichever path each step takes
 
 test/against_python.py runs generated classes and scripts in real Python, and compares their failures
 with the reports, suggestions and guides, even if some place is listed as not checked. The scripts beside
-it do the same for other kinds of code:
+it compare other kinds of code with Python:
 
 | Script in test/ | What it generates |
 |-|-|
