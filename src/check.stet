@@ -119,10 +119,7 @@ fn findings_in(program: Program, file: Size, watched: Watched, edit catalog: Cat
   }
 
   unknown = unknown_objects.gaps(survey, found.accessed_at, found.gives_itself_at, watched)
-  Findings {
-    calls: found.calls.values(),
-    gaps: found.gaps.keys() + unknown + survey.paths.gaps.keys(),
-  }
+  Findings { calls: found.calls.values(), gaps: found.gaps.keys() + unknown }
 }
 
 // What's found by following each object that one script makes.
@@ -146,7 +143,7 @@ fn follow_objects(
     every call in made { has_call(result.calls, call) }
   }
 
-  var found = Objects {}, held_by = Map<ClassId, Set<(Variable, Role)>>()
+  var found = Objects { gaps: survey.paths.gaps }, held_by = Map<ClassId, Set<(Variable, Role)>>()
   for edge in survey.paths.reachable_nodes().keys().flat_map(node => survey.paths.edges[node]) {
     invariant are_filed(found.calls)
     invariant every calls_in returned made {
