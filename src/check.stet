@@ -113,6 +113,9 @@ fn findings_in(program: Program, file: Size, watched: Watched, edit catalog: Cat
 
   // What one object gives may be stored in another, which may then give None in its turn.
   while not may_give_none.has_all(found.may_give_none) {
+    // The prover manages without this, but only slowly.
+    invariant last follow_objects returned latest and identical(latest, found)
+
     may_give_none.add_all(found.may_give_none)
     survey.values = Values(survey.paths, may_give_none)
     found = follow_objects(program, survey, may_give_none, edit catalog)
