@@ -114,4 +114,5 @@ def foreigners(): return [Dish()]
         return [*lines[:start], *prepare, *loss, *lines[start:]]
 
 
-main(LosingWriter, programs=3 * len(FORMS), also_counted=["losses listed"])
+if __name__ == "__main__":
+    main(LosingWriter, programs=3 * len(FORMS), also_counted=["losses listed"])
