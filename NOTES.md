@@ -27,7 +27,8 @@ Each of these was tried. In 1 to 6, a script that fails in Python is called clea
 3. Every step of a suggested sequence has its own prerequisites met, and the sequence supplies all
    that the premature call was missing.
 4. A call whose prerequisites are set on every path isn't reported.
-5. When the command loses track of an antenna, it says so, and doesn't call the script clean.
+5. When the command loses track of an antenna, it says so, and doesn't call the script clean. Any object
+   that isn't a record counts as an antenna.
 6. The classes and scripts are only read. Nothing in them is ever run, so no antenna moves.
 7. A value that may be `None` is never treated as guaranteed, even if it's a lookup's fallback or a
    copy.
@@ -101,7 +102,8 @@ Each of these was tried. In 1 to 6, a script that fails in Python is called clea
 **Scripts**
 - Each script starts afresh, and only the objects that it makes are followed. An antenna that's kept
   in another object's attribute isn't, so the calls between two classes aren't checked. A method that
-  makes an object of a given class is listed, unless only that class's constructor assigns attributes.
+  makes an object of a given class is listed, unless that's a record, or only its class's constructor
+  assigns attributes.
 - An object is listed if its class has an unknown decorator, a metaclass, a `__new__`, or a method
   that's defined under an `if` or a `try`. So is assigning something else to a method.
 - Calls and properties are checked. A script's own reading of a plain attribute or a result isn't. But
@@ -127,6 +129,15 @@ Each of these was tried. In 1 to 6, a script that fails in Python is called clea
 - A name that's defined, imported or assigned more than once may mean any of those things. A star
   import only counts for a name that has no other meaning, and a function's own `def` or `class` comes first.
 - Code that's nested some dozens of levels deep is refused, with exit code 2.
+
+**Records**
+- Each object is judged by what its own constructor was passed, so `Sat("echo", None)` may not be a record.
+- Private and special methods, setters and deleters all count, with or without their optional arguments.
+  `__post_init__` is part of the constructor.
+- An object that makes an antenna, in a method or by a `default_factory`, isn't a record.
+- Losing one is still listed where the script may itself have cleared what its methods need.
+- A call on an unknown object, as in `SATS["echo"].bearing()`, is listed by its name as any other is, even
+  if only a record has a method of that name.
 
 **Suggestions**
 - They use only public methods that can return, and ignore what later calls need. So check again

@@ -52,6 +52,10 @@ helpers that the scripts import.
   **The limit:** the code can't show whether a library accepts `None`, so `time.sleep(self.timeout)`
   isn't reported, although it fails when the timeout was left out. The same goes for a setting that's
   handed to another object, or that a helper takes in `*args` or `**kwargs`.
+- A **record** is an object to which no order of calls matters: its constructor has given it all that its
+  methods need, no method clears anything, and all of them can be followed. Plain dataclasses, named tuples
+  and enumerations are records. Losing track of one isn't listed, but its calls are still checked. Losing
+  any other object is listed, even an antenna that's put in a record.
 - It follows branches, loops, `try`, `with`, helpers, properties, base classes, factories, other
   names for an object, and loops over lists of objects.
 
@@ -97,6 +101,9 @@ from the trace. That it's true to the Python is only tested.
   of each, and gains none. A sequence that works for it works for each of them.
 - No call that was checked in the last pass over a script is lost on the way to the verdict. That's
   "premature" exactly when some call is unsafe, and "clean" exactly when none is and no place is listed.
+- An object's methods only pass as a record's if all that was found to be needed is there at first, and
+  stays there however any of them ends. That leaves out named tuples. Collecting the methods, and choosing
+  the places that aren't listed, is only tested.
 
 **Checked on every suggestion.** Each step's needs are met when its turn comes, and the call's own
 are met at the end. It's proved that no suggestion skips this check, that it's made of the steps that
@@ -124,6 +131,7 @@ it compare other kinds of code with Python:
 | bases | Overrides, diamonds, `super()` and class attributes |
 | managers | `with` on the antenna, in scripts and in its own methods |
 | lost | Scripts and methods that give the antenna to unseen code, and calls on unknown objects |
+| records | Records and antennas that are given to code which calls their methods in any order |
 | nones | Constants, defaults, class attributes, unpacking and `match` |
 | delays | Generators, tasks and context managers, with a clear during or after them |
 | clears | Deleters, `False`, emptied containers and class-wide clears |
@@ -144,5 +152,6 @@ it compare other kinds of code with Python:
 | contracts*, interface | Sum up each method and class |
 | search, suggest | Find and check sequences |
 | delays | Find the clears that come while a generator or a task is unfinished |
+| records | Find the objects that it does no harm to lose |
 | unknown_objects, sources | Find the calls that may be on an object that isn't followed |
 | check, report, guide, main | The two commands |

@@ -6,7 +6,8 @@ import ./holders { Holders, Role }
 import ./levels { Change, Level, better, guaranteed, worse }
 import ./lower
 import ./program { ClassId, Program }
-import ./suggest { Levels, Step, level_of }
+import ./records
+import ./suggest { Levels, Step, add_needs, level_of }
 import ./trace { Demand, Site, Survey, Trace }
 import ./unknown_objects { Watched }
 import ./values { Values }
@@ -146,7 +147,11 @@ fn follow_objects(
     every call in made { has_call(result.calls, call) }
   }
 
-  var found = Objects { gaps: survey.paths.gaps }, held_by = Map<ClassId, Set<(Variable, Role)>>()
+  makings = records.makings_in(program, survey)
+  var found = Objects { gaps: survey.paths.gaps }
+
+  // By class, and whether it's a record
+  var held_by = Map<(ClassId, Bool), Set<(Variable, Role)>>()
   for edge in survey.paths.reachable_nodes().keys().flat_map(node => survey.paths.edges[node]) {
     invariant are_filed(found.calls)
     invariant every calls_in returned made {
@@ -156,9 +161,17 @@ fn follow_objects(
     :create(variable, class, _) = edge.operation else continue
     followed = trace.of_object(program, class, survey, (edge.to, Holders(variable)), edit catalog)
     defaults = program.class(class).defaults
-    found.gaps.add_all(followed.gaps)
+    may_be_lost = not (followed.losses.is_empty() and survey.paths.callback_starts.is_empty())
+    record = if may_be_lost and makings.get(variable) is some(making) {
+      records.needs_of(program, making, edit catalog)
+    } else {
+      none
+    }
+
+    found.gaps.extend(records.gaps_that_matter(program, followed, record, edit catalog))
     found.gaps.extend(delays.gaps(followed, survey.paths))
-    held_by.get_or_insert(class, Set()).add_all(followed.held_by)
+    stays_record = record is some(needs) and not records.is_ever_spoiled(followed, needs)
+    held_by.get_or_insert((class, stays_record), Set()).add_all(followed.held_by)
     found.accessed_at.add_all(followed.accessed_at)
     found.gives_itself_at.add_all(followed.gives_itself_at)
     found.may_give_none.extend(nodes_that_may_give_none(followed, defaults))
@@ -166,9 +179,9 @@ fn follow_objects(
     add_calls(edit found.calls, calls_in(followed, class, defaults))
   }
 
-  for class, variables in held_by {
+  for (class, is_record), variables in held_by {
     found.gaps.extend(
-      unknown_objects.gaps_in_callbacks(program, class, survey, variables, edit catalog)
+      unknown_objects.gaps_in_callbacks(program, class, is_record, survey, variables, edit catalog)
     )
   }
 
@@ -416,14 +429,6 @@ fn either_lacks(first: Map<Text, Lack>, second: Map<Text, Lack>) -> Map<Text, La
   }
 
   lacks
-}
-
-fn add_needs(edit needs: Levels, more: Levels) {
-  claim every attribute: Text {
-    level_of(needs, attribute) == better(level_of(old needs, attribute), level_of(more, attribute))
-  }
-
-  for attribute, level in more { needs[attribute] = better(level, level_of(needs, attribute)) }
 }
 
 // **A sequence that's suggested for a merged call works for each call that went into it.**

@@ -8,6 +8,7 @@ import ./holders { Role }
 import ./levels { Change, Level, better, includes, unchanged }
 import ./lower
 import ./program { Class, ClassId, FunctionId, Program }
+import ./records { Making }
 import ./settings
 import ./suggest { Levels, level_of }
 import ./trace { Demand, Survey, Trace }
@@ -34,6 +35,7 @@ pub data Contract {
   faults: List<Fault> = [],
   endings: List<Ending> = [],
   gaps: List<Gap> = [],
+  made: List<Making> = [],        // The objects that it makes, which aren't followed
   later_needs: Levels = Map(),    // What its generators and tasks may need after it has returned
   handed_back: List<Text> = [],   // The optional settings that it may return untested
   may_return_none: Bool = false,  // It may do so even if those were all set.
@@ -70,6 +72,7 @@ pub fn Catalog.contract(edit self, program: Program, request: Request) -> Contra
   )
   var contract = contract_of(followed, class)
   contract.gaps.append(delays.gaps(followed, survey.paths))
+  contract.made = records.makings_in(program, survey).values() + followed.made.keys()
   contract.later_needs = delays.needs_left_open(followed, survey.paths)
   if not lower.is_lazy(program.function(request.function), request.is_awaited) {
     results = survey.values.range(Outcome.passed.node(), :held(graph.result_variable))
@@ -81,8 +84,25 @@ pub fn Catalog.contract(edit self, program: Program, request: Request) -> Contra
   contract
 }
 
+// For use when no other contract is being worked out.
+pub fn Catalog.finished_contract(edit self, program: Program, request: Request) -> Contract {
+  @contract(program, request) else panic("no other contract is being worked out")
+}
+
+// Allows for each optional argument being passed or left out.
+pub fn Catalog.contract_of_any_call(
+  edit self,
+  program: Program,
+  class: ClassId,
+  function: FunctionId,
+) -> Contract {
+  parameters = program.function(function).passed_parameters()
+  arguments = parameters.map(parameter => graph.usable_or(parameter.default else :filled))
+  @finished_contract(program, Request { class, function, arguments })
+}
+
 pub fn Contract.apart_from_result(self) -> Contract {
-  Contract { ..self, handed_back: [], may_return_none: false }
+  Contract { ..self, made: [], handed_back: [], may_return_none: false }
 }
 
 fn Contract.may_clear(self, attribute: Str) -> Bool {

@@ -4,6 +4,7 @@ import ./flow { Route }
 import ./graph { Outcome, exactly }
 import ./levels { Level, guaranteed }
 import ./program { ClassId, FunctionId, Program }
+import ./records
 import ./suggest { Levels, Step, level_of }
 import ./trace { Demand, Trace }
 
@@ -51,8 +52,8 @@ fn offers(
     arguments = parameters.map(
       parameter => exactly(if passes_all { :filled } else { parameter.default else :filled })
     )
-    contract = catalog.contract(program, Request { class, function: id, arguments })
-      else panic("no other contract is being worked out")
+    var contract = catalog.finished_contract(program, Request { class, function: id, arguments })
+    contract.gaps = records.apart_from_made(program, contract.gaps, contract.made, edit catalog)
     if found.any(offer => offer.contract.apart_from_result() == contract.apart_from_result()) {
       continue
     }

@@ -6,6 +6,7 @@ import ./graph { Access, Arguments, Edge, Graph, Node, Operation, Outcome, Place
 import ./graph { Slot, Usage, exactly, unused, usable, usable_or }
 import ./levels { Level }
 import ./program { ClassId, FunctionId, Program }
+import ./records
 import ./syntax { Expression, Member, Position, Statement }
 
 // The ways to jump out of the middle of a block.

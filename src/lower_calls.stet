@@ -105,7 +105,7 @@ fn Builder.construct(edit self, class: ClassId, call: syntax.Call) -> Value {
 
   // A class whose attributes only its constructor assigns has no order of calls.
   if not @is_in_script and not @program.class(class).reassigned.is_empty() {
-    @add_gap(call.position, "the {@program.class(class).name} that a method makes isn't followed")
+    @graph.gaps.add(records.gap_of_making(@program.class(class), @place(call.position)))
   }
 
   if @program.class(class).methods.has("__init__") {

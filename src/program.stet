@@ -22,7 +22,8 @@ pub data Class {
   stores: Map<Text, Level> = Map(),
   reassigned: Set<Text> = Set(),
   given_false: Set<Text> = Set(),
-  makers: Set<Text> = Set(),     // The decorators and metaclasses that may have changed it
+  factories: Set<ClassId> = Set(),  // The classes whose objects its fields get by default
+  makers: Set<Text> = Set(),  // The decorators and metaclasses that may have changed it
   uncertain: Set<Text> = Set(),  // The names that a body binds on only some paths, or in two ways
 }
 
@@ -102,6 +103,12 @@ fn Program.add_class(edit self, id: ClassId, subclasses: [ClassId]) {
   var class = Class { name: written.name, line: written.line, ancestors, unknown_bases }
   for ancestor in reverse ancestors {
     class.inherit(ancestor.file, @written(ancestor))
+    for name in @written(ancestor).factories {
+      for meaning in @meanings(ancestor.file, name) {
+        if meaning is :class(made) { class.factories.add(made) }
+      }
+    }
+
     for name, dotted in @written(ancestor).borrowed {
       class.methods[name] = @method_named(ancestor.file, dotted) else continue
       _ = class.defaults.swap_remove(name)
@@ -195,9 +202,15 @@ fn Class.inherit(edit self, file: Size, written: syntax.Class) {
 // Why no object of the class can be followed in full. The bases of exceptions and plain data don't
 // count.
 pub fn Class.blind_spots(self) -> List<Text> {
-  endings = ["Error", "Exception", "Warning", "Enum", "NamedTuple", "TypedDict"]
+  endings = ["Error", "Exception", "Warning", "TypedDict"]
+  is_enumeration = @unknown_bases.any(is_enum_base)
   var reasons = @unknown_bases
-    .filter(base => not endings.any(ending => base.ends_with(ending)))
+    .filter(
+      base => not (endings.any(ending => base.ends_with(ending))
+        or is_enum_base(base)
+        or is_tuple_base(base))
+    )
+    .filter(base => not (is_enumeration and base is "str" | "int" | "float" | "bytes"))
     .map(base => "the base class {base} isn't in the files that were given")
   for maker in @makers { reasons.push("what {maker} does isn't followed") }
   for name in @uncertain.keys().sorted() {
@@ -209,6 +222,20 @@ pub fn Class.blind_spots(self) -> List<Text> {
   }
 
   reasons
+}
+
+fn is_enum_base(base: Str) -> Bool {
+  base.ends_with("Enum") or last_part(base) is "Flag" | "IntFlag"
+}
+
+fn is_tuple_base(base: Str) -> Bool {
+  name = base.cut('(').0
+  name.ends_with("NamedTuple") or last_part(name) == "namedtuple"
+}
+
+// A subclass that assigns attributes of its own doesn't count.
+pub fn Class.is_named_tuple(self) -> Bool {
+  @unknown_bases.any(is_tuple_base) and @stores.is_empty()
 }
 
 table stand_in_for(special_method: Str) -> Str? {

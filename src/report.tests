@@ -674,3 +674,33 @@ test "a function means the class that it defines itself" {
   expect report_on(script) == ""
   expect report_on(script.replace("connect", "load")).starts_with("s:7: Fake.load is premature")
 }
+
+const satellite = """
+  @dataclass
+  class Sat:
+      lon: float
+      def bearing(self): return self.lon * 2
+      def move(self, lon): self.lon = lon
+  """
+
+// The script starts on line 8, with a connected dish `d` and a record `sat`.
+fn with_satellite(script: Str) -> Text { connected("{satellite}\nsat = Sat(3)\n{script}") }
+
+test "a record's calls are still checked once it's lost" {
+  expect with_satellite("archive(sat)\nsat.lon = None\nsat.bearing()")
+    == "s:10: Sat.bearing is premature; lon is reset at s:9; call first: move(lon)"
+}
+
+test "an object that lacks what its methods need is listed, and so is an antenna in a record" {
+  script = each("archive(Sat(None))", "sat.lon = None; archive(sat)", "Sat(d)", "sat.lon = d")
+  expect with_satellite(script).starts_with("s:8: not checked: the object is")
+}
+
+test "a method may make a record, but not an antenna of the same class" {
+  (lon, expected) =
+    each(("3", ""), ("None", "dish.py:7: not checked: the Sat that a method makes isn't followed"))
+
+  classes = "{satellite}\nclass Dish:\n def aim(self): self.at = Sat({lon})"
+  expect report_on_files([("dish.py", classes), ("s", "import dish\ndish.Dish().aim()")])
+    == expected
+}

@@ -1,6 +1,6 @@
 // Suggests a sequence of calls that supplies what's missing. search.stet proposes one, and it's
 // checked here.
-import ./levels { Change, Level, guaranteed, includes, unchanged }
+import ./levels { Change, Level, better, guaranteed, includes, unchanged }
 import ./search
 
 // A level for each attribute. One that's left out is missing.
@@ -12,6 +12,14 @@ pub data Step { call: Text, needs: Levels, changes: Map<Text, List<Change>> }
 pub type Suggestion = sequence(List<Step>) | impossible | gave_up
 
 pub fn level_of(state: Levels, attribute: Str) -> Level { state.get(attribute) else :missing }
+
+pub fn add_needs(edit needs: Levels, more: Levels) {
+  claim every attribute: Text {
+    level_of(needs, attribute) == better(level_of(old needs, attribute), level_of(more, attribute))
+  }
+
+  for attribute, level in more { needs[attribute] = better(level, level_of(needs, attribute)) }
+}
 
 // The level that the step is sure to leave an attribute at.
 pub fn Step.leaves(self, attribute: Str, before: Level) -> Level {

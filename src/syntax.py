@@ -482,8 +482,8 @@ class Reader:
         is_dataclass = any(last_name(decorator) == "dataclass" for decorator in node.decorator_list)
         made = Class(
             node.name, node.lineno, is_inner, bases, methods={}, setters={}, deleters={},
-            fields=[] if is_dataclass else None, defaults={}, borrowed={}, stores={}, reassigned=[], given_false=set(),
-            makers=makers_of(node), conditional=set(),
+            fields=[] if is_dataclass else None, factories=[], defaults={}, borrowed={}, stores={}, reassigned=[],
+            given_false=set(), makers=makers_of(node), conditional=set(),
         )
         outer, self.owner = self.owner, len(self.classes)
         self.classes.append(made)
@@ -529,6 +529,7 @@ class Reader:
         if isinstance(value, ast.Call) and last_name(value) == "field":
             options = {keyword.arg: keyword.value for keyword in value.keywords}
         factory = options.get("default_factory")
+        made.factories.extend(filter(None, map(dotted, ast.walk(factory))) if factory else [])
         default = ast.Call(factory, [], []) if factory else options.get("default")
         level = default and lowest_level(default, self.constants)
         self.note_store(name, Level.filled if level in (None, Level.null) else level)

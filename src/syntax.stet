@@ -128,6 +128,7 @@ pub data Class {
   setters: Map<Text, Size>,
   deleters: Map<Text, Size>,
   fields: List<Parameter>?,    // For a dataclass, what its constructor takes and stores
+  factories: List<Text>,       // The names in the `default_factory` of those fields
   defaults: Map<Text, Level>,  // What the body of the class assigns
   borrowed: Map<Text, Text>,   // Those of them that may be methods, as in `stop = Base.reset`
   // Each attribute that a method assigns, with the worst value apart from None that it's given

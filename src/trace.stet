@@ -11,6 +11,7 @@ import ./holders { Holders, Role }
 import ./levels { Change, Level, better, unchanged }
 import ./liveness
 import ./program { ClassId, Program }
+import ./records { Making }
 import ./suggest { Levels, level_of }
 import ./values { Values }
 
@@ -64,6 +65,8 @@ pub data Trace {
   answers: List<Answer> = [],
   handed_back: List<Text> = [],  // The optional settings that a method may return untested
   gaps: Set<Gap> = Set(),
+  losses: Set<(Size, Gap)> = Set(),  // Those of the gaps that only lose track of it, by node
+  made: Set<Making> = Set(),  // The objects that the methods which are called on it make
   held_by: Set<(Variable, Role)> = Set(),  // Each variable that's ever assigned the object
   accessed_at: Set<Node> = Set(),  // The graph's nodes where the object is the one that's accessed
   gives_itself_at: Set<Node> = Set(),  // Those of them where a method is sure to return it
@@ -170,13 +173,13 @@ fn Follower.cross(edit self, edge: Edge, edit catalog: Catalog) {
       @link(edge, @holders)
     }
     :escape(variable, gap) => {
-      if @holders.role(variable) is not none { @trace.gaps.add(gap) }
+      if @holders.role(variable) is not none { @lose(gap) }
       @link(edge, @holders)
     }
     :collect(list, item, _, place) => @collect(edge, list, item, place)
     :draw(item, iterator, place) => {
       if @holders.role(iterator) == :object {
-        @trace.gaps.add(Gap { place, reason: "looping over the object isn't followed" })
+        @lose(Gap { place, reason: "looping over the object isn't followed" })
       }
 
       @link(edge, @holders.setting(item, none))
@@ -195,7 +198,7 @@ fn Follower.cross(edit self, edge: Edge, edit catalog: Catalog) {
 fn Follower.collect(edit self, edge: Edge, list: Variable, item: Variable, place: Place) {
   role = @holders.role(item) else return @link(edge, @holders)
   if role == :list or @holders.role(list) is not none {
-    @trace.gaps.add(Gap {
+    @lose(Gap {
       place,
       reason: "the object is in a list twice or in a nested one, which isn't followed",
     })
@@ -207,11 +210,11 @@ fn Follower.collect(edit self, edge: Edge, list: Variable, item: Variable, place
 fn Follower.add_gaps_of(edit self, access: Access) {
   if access.values().any(value => @holders.role_of(value) is not none) {
     verb = if access.action is :call(_) { "passed to" } else { "stored in" }
-    @add_gap(access, "the object is {verb} {access.attribute}, which isn't followed")
+    @lose_at(access, "the object is {verb} {access.attribute}, which isn't followed")
   }
 
   if @holders.role(access.object) == :list {
-    @add_gap(access, "the object is in a list whose {access.attribute} isn't followed")
+    @lose_at(access, "the object is in a list whose {access.attribute} isn't followed")
   }
 }
 
@@ -234,7 +237,7 @@ fn Follower.always_meets(self, level: Level) -> Bool {
 // Where a variable is tested isn't known, so this lists the method that the test runs.
 fn Follower.add_gap_of_truth(edit self) {
   name = @program.class(@class).special_method("__bool__") else return
-  @trace.gaps.add(Gap {
+  @lose(Gap {
     place: @program.heading(@program.class(@class).methods[name]),
     reason: "testing the object runs {name}, which isn't followed",
   })
@@ -242,6 +245,16 @@ fn Follower.add_gap_of_truth(edit self) {
 
 fn Follower.add_gap(edit self, access: Access, reason: Str) {
   @trace.gaps.add(Gap { place: access.place, reason })
+}
+
+// Code that isn't followed may call the object's methods from here on.
+fn Follower.lose(edit self, gap: Gap) {
+  @trace.gaps.add(gap)
+  @trace.losses.add((@node, gap))
+}
+
+fn Follower.lose_at(edit self, access: Access, reason: Str) {
+  @lose(Gap { place: access.place, reason })
 }
 
 fn Follower.after_access(self, access: Access, returned: Role? = none) -> Holders {
@@ -255,7 +268,7 @@ fn Follower.access(edit self, edge: Edge, access: Access, edit catalog: Catalog)
   class = @program.class(@class)
   is_method = class.methods.has(access.attribute)
   if access.attribute == "__dict__" or (is_method and access.action is :read(_) | :keep(_)) {
-    @add_gap(access, "{access.attribute} is used as a value, which isn't followed")
+    @lose_at(access, "{access.attribute} is used as a value, which isn't followed")
   }
 
   is_code = access.attribute == "__class__"
@@ -387,6 +400,7 @@ fn Follower.call(edit self, edge: Edge, access: Access, request: Request, edit c
   }
 
   @trace.gaps.extend(contract.gaps)
+  @trace.made.extend(contract.made)
   if access.attribute is "__exit__" | "__aexit__" and @may_return_true(request, edit catalog) {
     @add_gap(access, "{access.attribute} may swallow an exception, which isn't followed")
   }

@@ -5,7 +5,9 @@ import ./graph { Access, Gap, Node, Place, Variable }
 import ./holders { Holders, Role }
 import ./interface
 import ./program { ClassId, Program }
+import ./records
 import ./sources { Question }
+import ./suggest { Levels }
 import ./trace { Site, Survey, Trace }
 
 // The methods that can be premature or make a later call so, and the attributes that they need.
@@ -78,6 +80,7 @@ fn gap_at(place: Place, name: Str) -> Gap {
 pub fn gaps_in_callbacks(
   program: Program,
   class: ClassId,
+  is_record: Bool,
   survey: Survey,
   held_by: Set<(Variable, Role)>,
   edit catalog: Catalog,
@@ -90,7 +93,8 @@ pub fn gaps_in_callbacks(
       for role in Role.all.filter(role => meanings.any(meant => held_by.has((meant, role)))) {
         followed =
           trace.of_object(program, class, survey, (start, Holders(variable, role)), edit catalog)
-        found.extend(followed.gaps.keys())
+        record: Levels? = if is_record { Map() } else { none }
+        found.extend(records.gaps_that_matter(program, followed, record, edit catalog))
         found.extend(sites_that_matter(followed).map(site => gap_at(site.place, site.name)))
       }
     }

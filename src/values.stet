@@ -40,6 +40,13 @@ pub fn Values.range(self, node: Node, value: Value) -> Range {
   }
 }
 
+// A copy of an attribute may be None too, as an optional setting is.
+pub fn Values.range_if_copies_are_none(self, node: Node, value: Value) -> Range {
+  may_be_copy = value is :held(variable) and @at(node, variable).copied.has(true)
+  range = @range(node, value)
+  if may_be_copy { range.or_else(graph.exactly(:null)) } else { range }
+}
+
 pub fn Values.range_apart_from_copies(self, node: Node, variable: Variable) -> Range {
   range_of(@at(node, variable).other)
 }

@@ -101,7 +101,8 @@ def foreigners(): return [Dish()]
 
     def classes(self):
         leak = ["def _leak(self):  # lost", *indented(self.loss("self"))] if self.kind == "method" else []
-        return super().classes() + indented(leak)
+        # Whatever else is drawn, `aim` needs what the constructor doesn't give, so the object isn't a record.
+        return super().classes() + indented(["def aim(self): self.a.real", *leak])
 
     def script(self):
         lines = super().script()

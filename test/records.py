@@ -84,11 +84,12 @@ LOSSES += [f"tamper({form.format('sat')})" for form in WRAPPERS]
 
 def case(kind, loss):
     heading, body, made = kind
+    is_cleared_for_a_while = "= None;" in made  # The command can't know that a callback won't run then.
     return Case({
         "vendor.py": VENDOR,
         "dish.py": "\n".join([HEADING, f"{heading}:", *indented([*body.splitlines(), USE])]),
         "script.py": f"from vendor import *\nfrom dish import *\nsat = {made}\n{loss}",
-    }, may_be_listed=True)
+    }, may_be_listed=True, may_be_cautious=is_cleared_for_a_while and "lambda" in loss)
 
 
 pairs = [*product(KINDS, ["tamper(sat)", "run_now(lambda: tamper(sat))"]), *product(KINDS[:2], LOSSES)]
