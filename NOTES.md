@@ -5,9 +5,7 @@ Each of these was tried. In 1 to 6, a script that fails in Python is called clea
 1. Should `if self.transmitting: raise` or `if self.mode != "track": raise` be a prerequisite? The spec only
    speaks of attributes that are created and cleared, so they aren't, and a suggestion may break one. It
    would take needs that say "clear" or "this value".
-2. Should a refusal count if it's by way of a flag (`ready = self.cal is not None`, then `if not ready:
-   raise`), or is written `if self.queue == []: raise`? It doesn't now. The first would mean relating
-   two conditions.
+2. Should a refusal count if it's written `if self.queue == []: raise`? It doesn't now.
 3. Should a property or a `with` on an unknown object, such as an imported antenna, be listed as a method
    call is? It isn't, since that would also list most `x.name` and every `with open(...)`.
 4. Should more values count as possibly `None`, `False` or empty? These count as usable: `settings["cal"]`,
@@ -25,7 +23,8 @@ Each of these was tried. In 1 to 6, a script that fails in Python is called clea
 1. An attribute that's set on only some paths is never treated as guaranteed.
 2. A method that clears an attribute cancels what earlier calls supplied.
 3. Every step of a suggested sequence has its own prerequisites met, and the sequence supplies all
-   that the premature call was missing.
+   that the premature call was missing. That's so however a step's refusal is written, among the forms
+   that README.md gives.
 4. A call whose prerequisites are set on every path isn't reported.
 5. When the command loses track of an antenna, it says so, and doesn't call the script clean. Any object
    that isn't a record counts as an antenna.
@@ -34,10 +33,11 @@ Each of these was tried. In 1 to 6, a script that fails in Python is called clea
    copy.
 8. A call isn't premature just because it remembers an old value, or hands on an optional setting.
 9. A call that would read a part of `None` is reported.
+10. A test that was made before a clear never makes a use after the clear safe.
 
 ## Other rules
 **Paths**
-- Any condition but a literal may go either way, and two conditions are never taken to be related.
+- Any condition but a literal may go either way, and two are only related by a method's flag.
   So `if x: load()` followed by `if x: track()` is reported.
 - A loop may run no times, unless it's `while True`, or is over a literal list or `range`.
 - Any handler may catch any exception. Catching a premature call's exception doesn't excuse it.
@@ -86,6 +86,16 @@ Each of these was tried. In 1 to 6, a script that fails in Python is called clea
 - Assigning `None` to the original, or deleting it, counts as replacing it.
 - A generator or a task that stores a copy in an attribute needs the original, since it isn't known
   when that happens.
+
+**Flags**
+- What a helper or a property answers is a flag too, even if it returns `True` or `False` from an `if`.
+- An attribute that's passed to a helper counts as tested if the helper tests it, as in
+  `self._require(self.powered)`. Passing it by itself is still using it.
+- `self.band or "ku"` and `self.band or DEFAULT` supply a default, so refusing by the result doesn't need `band`.
+  With a call, a local or an attribute after the `or`, it's a test.
+- A flag makes no use safe if it's a global, if an inner function assigns it, or in a recursive helper.
+- A flag that holds a container, as `self.queue and self.cal` may, is assumed to keep its answer unless
+  it's changed through that same variable.
 
 **Optional settings**
 - The constructor includes a dataclass's, and the base constructors and helpers that it calls. A

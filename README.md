@@ -45,6 +45,10 @@ helpers that the scripts import.
   original. This is cautious: `previous` only counts as set if that same method has set, tested or needed
   `target`. What earlier calls did isn't considered, so a later call that needs `previous` may be
   reported although it's safe.
+- A **flag** is a test of attributes that a method keeps in a variable, as in `ready = self.cal is not None`,
+  or passes to a helper that's followed. It counts as that test, with `and`, `or` and `not` as usual. Refusing
+  by it needs each attribute as it was when it was tested. It makes a use safe, as in `if ready: self.cal.go()`,
+  until the variable or that attribute changes. A script's own flags aren't followed.
 - An **optional setting** is an attribute that the constructor stores from an argument whose default
   is `None`, and that no other method assigns, unless from such an argument too. Handing it on as it
   is, as an argument (alone, or in a written-out list, tuple or dictionary) or as a result, isn't
@@ -63,8 +67,9 @@ helpers that the scripts import.
 A script that breaks one of these may be called clean, with nothing listed as not checked.
 - A method needs an attribute to be *clear*, as in `if self.transmitting: raise`, or to hold one value,
   as in `if self.mode != "track": raise`. A suggestion may break such a rule too.
-- A method refuses by way of a flag, as in `ready = self.cal is not None` and then `if not ready: raise`,
-  or by comparing with an empty value, as in `if self.queue == []: raise`.
+- A method refuses by a test that has been through `&`, `all(...)`, a list or an attribute, or by a variable
+  that's only given written-out values, as in `if self.cal is None: ok = False`.
+- A method refuses by comparing with an empty value, as in `if self.queue == []: raise`.
 - `None` comes out of a dictionary or a list by subscript, or from another library.
 - An antenna that the script didn't make is used only through a property or a `with`, or is found by
   inspecting frames or modules.
@@ -93,6 +98,10 @@ from the trace. That it's true to the Python is only tested.
 - Storing a copy that may be `None` either needs the original, or is followed, unless it's a setting
   that has been handed on. If it's followed into another attribute, that's marked as possibly `None`,
   unless the copy counts as tested or needed, or every path to where it was made leaves the original set.
+
+**Proved of flags**
+- Across one step of a trace, what a flag shows of an attribute is never better than it was, or than any change
+  in that step leaves it. Applying that at every step, and finding the flags and refusals, is only tested.
 
 **Proved of a script**
 - At each call in an object's trace, an attribute is found lacking exactly when some path to the call
@@ -138,6 +147,7 @@ it compare other kinds of code with Python:
 | specials | The special methods that Python runs for `print(dish)`, `==`, `if dish:` and the like |
 | disguises | Classes that are changed from outside, swallowed exceptions, and antennas that a class makes |
 | advice | Suggested steps that hide a need |
+| flags | Tests that are kept in variables or passed to helpers, and that go out of date |
 | conditions | Ways to test an attribute |
 | names | Names that have two meanings, and files that have the same name |
 
@@ -148,6 +158,7 @@ it compare other kinds of code with Python:
 | lower*, graph | Make the graph of paths |
 | liveness, values, holders, trace* | Follow variables, and one object at a time |
 | copies*, settings | Follow a method's copies of its attributes, and find the optional settings |
+| flags* | Follow the tests that a method keeps in variables |
 | levels, flow | Find what every path does to an attribute |
 | contracts*, interface | Sum up each method and class |
 | search, suggest | Find and check sequences |

@@ -7,7 +7,7 @@ import ./levels { Change, Level, better, guaranteed, worse }
 import ./lower
 import ./program { ClassId, Program }
 import ./records
-import ./suggest { Levels, Step, add_needs, level_of }
+import ./suggest { Levels, Step, add_needs, common, level_of }
 import ./trace { Demand, Site, Survey, Trace }
 import ./unknown_objects { Watched }
 import ./values { Values }
@@ -443,15 +443,4 @@ pub proof fn suggestion_suits_each(merged: Call, call: Call, sequence: [Step]) {
         .meets(suggest.sure_level(sequence[..at], merged.state, attribute))
     }
   }
-}
-
-// What's guaranteed in both states.
-fn common(first: Levels, second: Levels) -> Levels {
-  claim every attribute: Text {
-    level_of(result, attribute) == worse(level_of(first, attribute), level_of(second, attribute))
-  }
-
-  var both = Map<Text, Level>()
-  for attribute, level in first { both[attribute] = worse(level, level_of(second, attribute)) }
-  both
 }

@@ -3,6 +3,7 @@ part contracts_summary
 
 import ./copies
 import ./delays
+import ./flags
 import ./graph { Gap, Outcome, Place, Range }
 import ./holders { Role }
 import ./levels { Change, Level, better, includes, unchanged }
@@ -63,13 +64,8 @@ pub fn Catalog.contract(edit self, program: Program, request: Request) -> Contra
   class = program.class(request.class)
   optional =
     copy @settings.get_or_insert_by(request.class, () => settings.of_class(program, request.class))
-  survey = Survey(lower.method_graph(program, request, optional))
-  followed = copies.add_to(
-    trace.of_method(program, request.class, survey, edit self),
-    survey,
-    class,
-    optional,
-  )
+  var survey = Survey(lower.method_graph(program, request, optional))
+  followed = @follow(program, request.class, edit survey, optional)
   var contract = contract_of(followed, class)
   contract.gaps.append(delays.gaps(followed, survey.paths))
   contract.made = records.makings_in(program, survey).values() + followed.made.keys()
@@ -82,6 +78,31 @@ pub fn Catalog.contract(edit self, program: Program, request: Request) -> Contra
 
   @contracts[request] = contract
   contract
+}
+
+// Follows `self` through a method, along with its copies and its flags.
+fn Catalog.follow(
+  edit self,
+  program: Program,
+  id: ClassId,
+  edit survey: Survey,
+  optional: Set<Text>,
+) -> Trace {
+  class = program.class(id)
+  var draft =
+    copies.add_to(trace.of_method(program, id, survey, edit self), survey, class, optional)
+  if survey.paths.flags.is_empty() { return draft }
+
+  showings = flags.showings(draft, survey)
+  flags.add_to(edit draft, showings)
+  survey.guards = flags.guards(draft, survey)
+  if showings.is_empty() and survey.guards.is_empty() { return draft }
+
+  // A clear through a copy puts a flag out of date, but a flag may guard a copy. So the copies are
+  // followed again, in a trace that has the same nodes.
+  var followed = trace.of_method(program, id, survey, edit self)
+  flags.add_to(edit followed, showings)
+  copies.add_to(followed, survey, class, optional)
 }
 
 // For use when no other contract is being worked out.

@@ -515,3 +515,73 @@ test "asking whether an attribute is among some constants is only testing it" {
   expect summary("if self.a in (None, 'off'): return\nself.a.x").starts_with("needs a null")
   expect summary("if self.a not in ['ku', 'ka']: raise E") == "needs a off"
 }
+
+const flag_helpers = """
+  def require(self, ok):
+      if not ok: raise E
+  def has_a(self):
+      if self.a is None: return False
+      return True
+  def find(self):
+      if self.a is None: return None
+      return self.a.find()
+  @property
+  def is_ready(self): return self.a is not None
+  """
+
+test "refusing by a flag needs the attribute as it was when it was tested" {
+  keep = each("ok = self.a is not None", "ok = self.has_a()", "ok = self.is_ready")
+  refuse = each(
+    "assert ok",
+    "self.require(ok)",
+    "if ok is False: raise E",
+    "bad = not ok\nif bad: raise E",
+  )
+  expect summary("{keep}\nself.a = 1\n{refuse}", flag_helpers) == "needs a off, a filled/filled"
+}
+
+test "a helper may take an attribute itself as a test" {
+  expect summary("self.require({each("self.a", "x and self.a", "self.a or x()")})", flag_helpers)
+    == "needs a filled"
+}
+
+test "a default, a search or a retry isn't a test that's kept" {
+  body = each(
+    "self.require(self.a or 'ku')",
+    "self.require(self.a or DEFAULT)",
+    "self.require(self.find() or fetch())",
+    "if self.a is None:\n ok = False\n while x: ok = True\n self.require(ok)",
+  )
+
+  expect summary(body, flag_helpers).starts_with("needs a null")
+}
+
+test "a method may check its own work by a flag" {
+  expect summary("self.a = tables.get(band)\nself.require(self.a is not None)", flag_helpers)
+    == "a filled/filled"
+}
+
+test "passing an attribute to a helper that doesn't test it shows nothing of it" {
+  expect summary("self.g(self.a)", "def g(self, v): use(v)\n{starts_empty}") == "needs a off"
+}
+
+test "a variable that's called is still another name for a method" {
+  expect summary("g = self.g\nif g: g()", "def g(self): self.a.x") == "needs a off"
+}
+
+test "a flag guards a copy too" {
+  body = "old = self.a\nok = {each("old", "self.a")} is not None\nif ok: old.close()\nself.a = 1"
+  expect summary(body) == "needs a null, a filled/filled"
+}
+
+test "a test that was made before a clear doesn't make a use after it safe" {
+  keep = each("ok = self.a is not None", "ok = self.is_ready", "ok = self.a and x")
+  expect summary("{keep}\n{each("self.a = None", "del self.a")}\nif ok: self.a.x", flag_helpers)
+    .contains("spoils a")
+  expect summary(
+    "ok = bool(self.a)\nv = self.a\nself.g()\nv.clear()\nif ok: self.a[0]",
+    "def g(self): pass",
+  ).contains("spoils a")
+  expect summary("ok = self.is_ready\nself.a, self.b = self.b, 1\nif ok: self.a.x", flag_helpers)
+    .contains("needs b off")
+}

@@ -234,7 +234,8 @@ fn Finder.carry_variable(edit self, fact: Fact, variable: Variable, index: Size)
     :collect(list, item, _, _) if item == variable and @settings.has(@attribute(copied)) =>
       @add(Fact { node: to, holder: :variable(list), copied: Copy { ..copied, form: :inside } })
     :passes(tested, level, otherwise) if tested == variable and copied.form != :inside => {
-      if otherwise is some(side) and @survey.is_guard(@graph_node(to), side) {
+      if otherwise is some(side)
+          and @survey.is_guard(@graph_node(fact.node), @graph_node(to), side) {
         @need(edit copied, level, is_guard: true)
       }
 

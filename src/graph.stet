@@ -137,7 +137,7 @@ pub type Operation =
   | assign(Variable, Value)
   // The variable is at least this good. If it was tested, `otherwise` is as in a Test.
   | passes(Variable, Level, otherwise: Node?)
-  | falls_short(Variable, Level)
+  | falls_short(Variable, Level, otherwise: Node?)  // `otherwise` is what passing counts toward.
   // If it holds a copy of an attribute, that's now just a value that may be None.
   | let_go(Variable)
   | create(Variable, ClassId, Place)  // A call of the constructor follows.
@@ -150,8 +150,22 @@ pub type Operation =
   | exhaust(iterator: Variable)  // A loop finds that none are left.
   | escape(Variable, Gap)        // The variable's value goes where it can't be followed.
 
-// `is_error` marks an edge that's taken when an exception is raised.
-pub data Edge { to: Node, operation: Operation, is_error: Bool = false }
+pub data Edge {
+  to: Node,
+  operation: Operation,
+  is_error: Bool = false,  // It's taken when an exception is raised.
+  truth: Bool? = none,     // Whether the value that it assigns is true, if that's sure
+}
+
+// A condition or a helper, in a method, whose answer is in `variable` at the node `end`. Its nodes
+// run from `first` to before `past`. Reaching one of its `sides` counts toward that answer.
+pub data Flag {
+  variable: Variable,
+  first: Node,
+  past: Node = 0,
+  end: Node,
+  sides: Map<Node, Bool> = Map(),
+}
 
 // A loop, a `with` or a call like `list(...)`, whose nodes run from `first` to before `end`. Any
 // generator or task that's made before the node `made` is finished with once a path leaves it.
@@ -162,6 +176,9 @@ pub data Graph {
   endless_loops: List<Node> = [],  // The start of each `while True`
   spans: List<Span> = [],          // One that's inside another comes first.
   gaps: Set<Gap> = Set(),          // Those that concern every object, whichever variable has it
+  flags: List<Flag> = [],          // Those whose answer may go on to be tested
+  // The variables that may change without an edge that says so, by a callback or by recursion
+  unsteady: Set<Variable> = Set(),
   // What's done at a node with the variables that may hold copies of attributes
   usages: Map<Node, List<(Variable, Usage)>> = Map(),
   // In a script, the variables that other code has given their first value, such as imports

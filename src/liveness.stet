@@ -70,7 +70,7 @@ pub fn overwritten_by(operation: Operation) -> Variable? {
     }
     :nothing
       | :passes(_, _, _)
-      | :falls_short(_, _)
+      | :falls_short(_, _, _)
       | :let_go(_)
       | :special(_)
       | :escape(_, _)
@@ -83,7 +83,7 @@ fn read_by(operation: Operation) -> List<Variable> {
   match operation {
     :assign(_, value) => variables_in([value])
     :access(access) => variables_in(access.values() + [:held(access.object)])
-    :passes(variable, _, _) | :falls_short(variable, _) | :escape(variable, _) => [variable]
+    :passes(variable, _, _) | :falls_short(variable, _, _) | :escape(variable, _) => [variable]
     :let_go(variable) => [variable]
     :special(access) => [access.object]
     :collect(list, item, _, _) => [list, item]

@@ -1,9 +1,10 @@
 // Turns syntax into a graph of paths.
-part lower_statements, lower_expressions, lower_calls, lower_names, lower_inline
+part lower_statements, lower_expressions, lower_calls, lower_names, lower_inline, lower_flags
 
 import ./contracts { Request }
+import ./flags
 import ./graph { Access, Arguments, Edge, Graph, Node, Operation, Outcome, Place, Value, Variable }
-import ./graph { Slot, Usage, exactly, unused, usable, usable_or }
+import ./graph { Flag, Slot, Usage, exactly, unused, usable, usable_or }
 import ./levels { Level }
 import ./program { ClassId, FunctionId, Program }
 import ./records
@@ -21,8 +22,9 @@ type Frame {
   target: Target,
   variables: Map<Text, Variable>,
   result: Variable,
-  test: Level? = none,        // What the caller tests the result for, if the call is a condition
+  test: Level? = none,  // What the caller tests the result for, if the call is a condition
   stored: Set<Text> = Set(),  // The attributes that it has assigned so far
+  answers: Map<Node, Bool> = Map(),  // Where it returns a written-out answer
 }
 
 type Builder {
@@ -43,13 +45,16 @@ type Builder {
   is_delayed: Bool = false,
   called: Set<FunctionId> = Set(),
   callbacks: Set<FunctionId> = Set(),  // The functions that a script passes on or stores
-  shared_calls: Int = 0,               // How many calls have gone to a copy that was made earlier
-  copies: Map<Use, Copy> = Map(),      // The latest copy of each function in the outermost call
+  // Where an attribute is tested in case a helper takes it as a test, by the flag that it goes into
+  supposed_tests: Map<Variable, Node> = Map(),
+  shared_calls: Int = 0,           // How many calls have gone to a copy that was made earlier
+  copies: Map<Use, Copy> = Map(),  // The latest copy of each function in the outermost call
 }
 
 pub fn method_graph(program: Program, request: Request, settings: Set<Text>) -> Graph {
   var builder = Builder { program, class: request.class, settings }
   builder.run_method(request)
+  builder.drop_untested_flags()
   builder.graph
 }
 
@@ -151,6 +156,7 @@ fn Builder.open_frame(edit self, target: Target, result_variable: Variable, test
   function = @program.function(target.function)
   var variables = Map<Text, Variable>()
   for name in function.locals { variables[name] = @new_variable() }
+  for name in function.shared { @graph.unsteady.add(variables[name]) }
   if target.receiver == :own_object and function.parameters.first() is some(first) {
     variables[first.name] = graph.self_variable
   }
@@ -206,6 +212,7 @@ fn Builder.variable(edit self, name: Str) -> Variable {
 
   global = @new_variable()
   @globals[key] = global
+  @graph.unsteady.add(global)
   if @program.constant(@file(), name) is some(level) { @graph.constants[global] = level }
   global
 }

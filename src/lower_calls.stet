@@ -82,7 +82,7 @@ fn Builder.or_fallback(edit self, found: Value, call: syntax.Call, arguments: Ar
   index = call.fallback else return found
   (picked, end) = (@variable_for(found), @new_node())
   @link(end)
-  @step(:falls_short(picked, :off))
+  @step(:falls_short(picked, :off, none))
   @link(end, :assign(picked, arguments.all().get(index) else :known(exactly(:null))))
   @at = end
   :held(picked)
@@ -149,11 +149,11 @@ fn Builder.resize(edit self, container: Expression, resize: graph.Resize) {
   }
 }
 
-fn Builder.arguments_of(edit self, call: syntax.Call) -> Arguments {
-  if not finishes_its_arguments(call) { return @evaluate_arguments(call) }
+fn Builder.arguments_of(edit self, call: syntax.Call, is_followed: Bool = false) -> Arguments {
+  if not finishes_its_arguments(call) { return @evaluate_arguments(call, is_followed) }
 
   var span = @open_span()
-  arguments = @evaluate_arguments(call)
+  arguments = @evaluate_arguments(call, is_followed)
   @finish_making(edit span)
   @close_span(span)
   arguments
@@ -172,10 +172,15 @@ fn finishes_its_arguments(call: syntax.Call) -> Bool {
     or (call.is_awaited and name == "gather")
 }
 
-fn Builder.evaluate_arguments(edit self, call: syntax.Call) -> Arguments {
+fn Builder.evaluate_arguments(edit self, call: syntax.Call, is_followed: Bool) -> Arguments {
   var arguments = Arguments { has_spread: call.has_spread }
   for argument in call.arguments {
-    value = @evaluate(argument.value, :hand_on)
+    value = if is_followed {
+      @helper_argument(argument.value)
+    } else {
+      @evaluate(argument.value, :hand_on)
+    }
+
     if argument.keyword is some(name) {
       arguments.keywords.push((name, value))
     } else {

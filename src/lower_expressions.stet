@@ -44,7 +44,7 @@ fn Builder.evaluate(edit self, expression: Expression, usage: Usage = :need(:off
       value
     }
     :opened(inner) => @open(inner, usage)
-    :negation(_) | :reaches(_, _) => @truth_of(expression)
+    :negation(_) | :reaches(_, _) => @truth_of(expression, usable_or(:off))
     :all_of(parts) => @first_that_is(false, parts, usage)
     :any_of(parts) => @first_that_is(true, parts, usage)
     :choice(condition, first, second) => @pick(condition, first, second, usage)
@@ -157,39 +157,35 @@ fn Builder.entries(edit self, parts: [Expression], position: Position) -> Value 
   :held(dictionary)
 }
 
-fn Builder.truth_of(edit self, condition: Expression) -> Value {
-  @join(@enter_if(condition))
-  :known(usable_or(:off))
-}
-
 // `a or b` gives the first part that's true, `a and b` the first that's false, and both give the
 // last part otherwise.
 fn Builder.first_that_is(edit self, truth: Bool, parts: [Expression], usage: Usage) -> Value {
-  (picked, end) = (@new_variable(), @new_node())
+  var flag = @open_flag()
+  is_test = not (truth and @supplies_default(parts))
   for operand in parts[..parts.size - 1] {
     next = @new_node()
     decided = @new_node()
     fork = if truth { fork_to(decided, next) } else { fork_to(next, decided) }
+    if is_test { flag.sides[next] = not truth }
     if operand is :variable(_) | :invoke(_) | :block(_, _) {
       tested = @variable_for(@evaluate(operand, unused))
       @test_variable(tested, fork, :filled)
       @at = decided
-      @step(:assign(picked, :held(tested)))
-      @link(end, if truth { :nothing } else { :let_go(picked) })
+      flag.sides[decided] = truth
+      @assign(flag.variable, :held(tested), truth)
+      @link(flag.end, if truth { :nothing } else { :let_go(flag.variable) })
     } else {
-      is_boolean = operand is :negation(_) | :reaches(_, _) | :computed(_)
-      level: Level = if truth { :filled } else if is_boolean { :off } else { :null }
+      level: Level = if truth { :filled } else if is_boolean(operand) { :off } else { :null }
       @branch(operand, fork)
       @at = decided
-      @link(end, :assign(picked, :known(exactly(level))))
+      @settle(edit flag, :known(exactly(level)), truth)
     }
 
     @at = next
   }
 
-  @link(end, :assign(picked, @evaluate(parts[parts.size - 1], usage)))
-  @at = end
-  :held(picked)
+  @settle_by(edit flag, parts[parts.size - 1], usage)
+  @close_flag(flag)
 }
 
 fn Builder.pick(
@@ -199,13 +195,12 @@ fn Builder.pick(
   second: Expression,
   usage: Usage,
 ) -> Value {
-  (picked, end) = (@new_variable(), @new_node())
+  var flag = @open_flag()
   otherwise = @enter_if(condition)
-  @link(end, :assign(picked, @evaluate(first, usage)))
+  @settle_by(edit flag, first, usage)
   @at = otherwise
-  @link(end, :assign(picked, @evaluate(second, usage)))
-  @at = end
-  :held(picked)
+  @settle_by(edit flag, second, usage)
+  @close_flag(flag)
 }
 
 // Carries on where the condition is true, and returns the node where it's false.
@@ -259,7 +254,7 @@ fn Builder.branch(edit self, condition: Expression, fork: Fork, level: Level = :
 // Both ways are always open, since a value that counts as usable may really be None.
 fn Builder.test_variable(edit self, variable: Variable, fork: Fork, level: Level) {
   @link(fork.yes, :passes(variable, level, fork.last_no))
-  @link(fork.no, :falls_short(variable, level))
+  @link(fork.no, :falls_short(variable, level, fork.last_yes))
 }
 
 fn Builder.test_member(edit self, member: Member, fork: Fork, level: Level) {

@@ -42,7 +42,13 @@ fn Builder.inline(
 
   parameters = function.passed_parameters()
   for value in arguments.left_over(parameters) {
+    _ = @used(value, :hand_on)
     @escape(value, position, "the object is passed in *args or **kwargs, which isn't followed")
+  }
+
+  // A recursive call may overwrite any variable that's been made since its function began.
+  if not copied.is_finished {
+    for variable in @frames[copied.frame].result..@variable_count { @graph.unsteady.add(variable) }
   }
 
   for index, value in arguments.for_parameters(parameters) {
@@ -108,6 +114,15 @@ fn Builder.copy_for(edit self, use: Use) -> Copy {
   @at = copied.start
   @jumps = jumps_to(copied.ends)
   @run_body(@program.function(use.target.function), use.is_awaited)
+  if use.test is none {
+    @add_flag(Flag {
+      variable: @frames[@frame].result,
+      first: copied.start,
+      end: copied.ends[Int(Outcome.passed)],
+      sides: @frames[@frame].answers,
+    })
+  }
+
   (@at, @jumps, @frame) = (at, jumps, caller)
   copied.is_finished = true
   @copies[use] = copied
@@ -121,7 +136,7 @@ fn Builder.inline_any(
   call: syntax.Call,
   question: Question?,
 ) -> Value {
-  arguments = @arguments_of(call)
+  arguments = @arguments_of(call, is_followed: true)
   (start, end, returned) = (copy @at, @new_node(), @new_variable())
   for target in targets {
     @at = start

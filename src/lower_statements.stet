@@ -47,7 +47,7 @@ fn Builder.bind(edit self, name: Str, expression: Expression) {
     @escape(value, @heading(), "the object is stored in the global {name}, which isn't followed")
   }
 
-  @step(:assign(@variable(name), value))
+  @assign(@variable(name), value, written_truth(expression))
 }
 
 fn Builder.give(edit self, expression: Expression) {
@@ -60,7 +60,8 @@ fn Builder.give(edit self, expression: Expression) {
   // A property that another method reads is like an attribute, so that method says what's needed.
   is_getter = @frame > 0 and @program.function(@frames[@frame].target.function).kind == :property
   value = @evaluate(expression, if is_getter { unused } else { :hand_on })
-  @step(:assign(@frames[@frame].result, value))
+  if answer_given_by(expression) is some(truth) { @frames[@frame].answers[@at] = truth }
+  @assign(@frames[@frame].result, value, written_truth(expression))
   @go_to(@target(:passed))
 }
 

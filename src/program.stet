@@ -157,6 +157,7 @@ fn Program.add_constructor(edit self, id: ClassId, ancestors: [ClassId]) {
     owner: id.index,
     locals: parameters.map(parameter => parameter.name),
     parameters,
+    shared: [],
     inner: Map(),
     classes: Map(),
     body,

@@ -1,6 +1,6 @@
 // Suggests a sequence of calls that supplies what's missing. search.stet proposes one, and it's
 // checked here.
-import ./levels { Change, Level, better, guaranteed, includes, unchanged }
+import ./levels { Change, Level, better, guaranteed, includes, unchanged, worse }
 import ./search
 
 // A level for each attribute. One that's left out is missing.
@@ -19,6 +19,17 @@ pub fn add_needs(edit needs: Levels, more: Levels) {
   }
 
   for attribute, level in more { needs[attribute] = better(level, level_of(needs, attribute)) }
+}
+
+// What's guaranteed in both states.
+pub fn common(first: Levels, second: Levels) -> Levels {
+  claim every attribute: Text {
+    level_of(result, attribute) == worse(level_of(first, attribute), level_of(second, attribute))
+  }
+
+  var both = Map<Text, Level>()
+  for attribute, level in first { both[attribute] = worse(level, level_of(second, attribute)) }
+  both
 }
 
 // The level that the step is sure to leave an attribute at.

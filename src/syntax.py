@@ -28,6 +28,7 @@ NOT_LOOKUPS = {"dump", "dumps", "add_argument", "add_option"}  # Their `default=
 ITEM_CALLS = {"len", "list", "sorted", "sum", "tuple"}
 COMPUTING_CALLS = {"abs", "float", "int", "max", "min", "range", *ITEM_CALLS}
 PAUSES_OR_SCOPES = (ast.Yield, ast.YieldFrom, ast.Await, ast.Lambda, ast.FunctionDef, ast.Global, ast.Nonlocal)
+TESTS = (ast.If, ast.While, ast.Assert, ast.IfExp, ast.BoolOp, ast.UnaryOp)
 RELATIONS = {
     ast.Eq: operator.eq, ast.NotEq: operator.ne, ast.Lt: operator.lt, ast.LtE: operator.le,
     ast.Gt: operator.gt, ast.GtE: operator.ge,
@@ -391,11 +392,11 @@ def swallows_at_yield(node):
     return False
 
 
-def aliases(function):
+def aliases(function, properties):
     """Finds each variable that's just another name for an attribute, as after `table = self.table`.
 
     That's so if nothing else binds the variable, and the method only uses `self` to read attributes
-    or to assign other ones.
+    or to assign other ones. A flag isn't, since asking a property again may give another answer.
     """
     nodes = list(ast.walk(function))
     members = [node for node in nodes if isinstance(node, ast.Attribute) and dotted(node.value) == "self"]
@@ -411,8 +412,27 @@ def aliases(function):
     return {
         node.targets[0].id: node.value for node in function.body
         if isinstance(node, ast.Assign) and node.value in members and node.value.attr not in assigned
-        and len(node.targets) == 1 and bound.count(dotted(node.targets[0])) == 1
+        and len(node.targets) == 1 and bound.count(name := dotted(node.targets[0])) == 1
+        and not is_flag(name, nodes, node.value.attr in properties)
     }
+
+
+def is_flag(name, nodes, is_from_property):
+    """Whether a variable may keep a property's answer, and is never looked into or called."""
+    users = [node for node in nodes if any(dotted(part) == name for part in ast.iter_child_nodes(node))]
+    if any(looks_into(node, name) for node in users):
+        return False
+    # An inherited property may be in another file, so a test of the variable is enough.
+    return is_from_property or any(isinstance(node, TESTS) for node in users)
+
+
+def looks_into(node, name):
+    match node:
+        case ast.Compare(_, _, [ast.Constant(bool())]):
+            return False
+        case ast.Call(func):
+            return dotted(func) in (name, "len")
+    return isinstance(node, ast.Attribute | ast.Subscript | ast.Compare)
 
 
 class AliasReplacer(ast.NodeTransformer):
@@ -436,12 +456,15 @@ class Scope:
 
     def __init__(self, node=None):
         self.node = node  # None for the top level
-        self.classes = {}
+        self.classes, self.reached = {}, set()  # `reached` has the outer names that functions inside it assign.
         self.bound, self.outside, self.inner, self.renamed, self.is_generator = {}, set(), {}, {}, False
         self.values, self.stores = {}, []  # What each variable is given, and each attribute with what it's given
 
     def locals(self):
         return [name for name in self.bound if name not in self.outside]
+
+    def shared(self):
+        return [name for name in self.locals() if name in self.reached]
 
     def only_passes_on(self, value, attribute, parameters):
         """Whether a value can only be an argument whose default is None, or else what the attribute had."""
@@ -470,10 +493,14 @@ class Reader:
     def __init__(self):
         self.functions, self.classes, self.imports = [], [], []
         self.scope, self.owner, self.numbers = Scope(), None, itertools.count()
-        self.assigned, self.constants = set(), {}
+        self.assigned, self.constants, self.properties = set(), {}, set()
 
     def module(self, tree):
         self.constants = unusable_globals(tree)
+        self.properties = {
+            node.name for node in ast.walk(tree) if isinstance(node, ast.FunctionDef)
+            and any(KINDS.get(last_name(decorator)) == Kind.property for decorator in node.decorator_list)
+        }
         self.function("the script", ast.Lambda(lineno=1, args=None), tree.body)
         return Module(self.functions, self.classes, self.imports, self.assigned, self.constants)
 
@@ -496,7 +523,7 @@ class Reader:
                 case ast.FunctionDef(name) | ast.AsyncFunctionDef(name):
                     decorators = [last_name(decorator) for decorator in node.decorator_list]
                     kind = next((KINDS[word] for word in decorators if word in KINDS), Kind.method)
-                    if names := aliases(node):
+                    if names := aliases(node, self.properties):
                         AliasReplacer(names).visit(node)
                     tables = {"setter": made.setters, "deleter": made.deleters}
                     table = next((tables[word] for word in decorators if word in tables), made.methods)
@@ -568,9 +595,10 @@ class Reader:
                 and not scope.only_passes_on(value, member.attribute, parameters)
             )
         self.scope = outer
+        outer.reached |= scope.reached | scope.outside
         self.functions[index] = Function(
-            name, node.lineno, kind, self.owner, parameters, scope.locals(), scope.inner, scope.classes, statements,
-            isinstance(node, ast.AsyncFunctionDef), scope.is_generator,
+            name, node.lineno, kind, self.owner, parameters, scope.locals(), scope.shared(), scope.inner,
+            scope.classes, statements, isinstance(node, ast.AsyncFunctionDef), scope.is_generator,
             sorted(scope.renamed.get(name, name) for name in names_in(body)) if kind == Kind.plain and index else [],
             [ast.unparse(decorator) for decorator in decorators if last_name(decorator) not in KNOWN_DECORATORS],
         )

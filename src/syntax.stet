@@ -101,6 +101,7 @@ pub data Function {
   owner: Size?,  // The class that it's written in, by its place in the module's classes
   parameters: List<Parameter>,
   locals: List<Text>,
+  shared: List<Text>,              // Those that a function inside it may assign
   inner: Map<Text, List<Size>>,    // The functions that it defines. A name may have several.
   classes: Map<Text, List<Size>>,  // The same for its classes
   body: List<Statement>,

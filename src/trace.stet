@@ -16,15 +16,25 @@ import ./suggest { Levels, level_of }
 import ./values { Values }
 
 // A graph, with what's known of it whichever object is followed.
-pub data Survey { paths: Graph, values: Values, is_doomed: List<Bool> }
+pub data Survey {
+  paths: Graph,
+  values: Values,
+  is_doomed: List<Bool>,
+  guards: Set<Node> = Set(),  // The tests that go into a flag by which a method refuses
+}
 
 pub fn Survey.new(take paths: Graph) -> Survey {
   Survey { values: Values(paths), is_doomed: paths.doomed_nodes(), paths }
 }
 
-// A test is a guard if failing it leads only to an exception.
-pub fn Survey.is_guard(self, passed: Node, otherwise: Node) -> Bool {
+// Whether failing a test leads only to an exception.
+pub fn Survey.refuses(self, passed: Node, otherwise: Node) -> Bool {
   @is_doomed[otherwise] and not @is_doomed[passed]
+}
+
+// The test at a node is a guard if the code refuses by it, at once or by way of a flag.
+pub fn Survey.is_guard(self, test: Node, passed: Node, otherwise: Node) -> Bool {
+  @refuses(passed, otherwise) or @guards.has(test)
 }
 
 // A call of one of the object's methods, or some other use of one of its attributes.
@@ -188,9 +198,9 @@ fn Follower.cross(edit self, edge: Edge, edit catalog: Catalog) {
       }
     }
     :exhaust(iterator) if @holders.role(iterator) == :list => {}
-    :falls_short(variable, level)
+    :falls_short(variable, level, _)
       if @holders.role(variable) == :object and @always_meets(level) => {}
-    :nothing | :passes(_, _, _) | :falls_short(_, _) | :let_go(_) | :exhaust(_) =>
+    :nothing | :passes(_, _, _) | :falls_short(_, _, _) | :let_go(_) | :exhaust(_) =>
       @link(edge, @holders)
   }
 }
@@ -366,7 +376,7 @@ fn changes_by(resize: graph.Resize) -> List<Change> {
 
 // A method needs an attribute to pass a guard. Any test but `hasattr` needs the attribute to exist.
 fn Follower.needed_by(self, passing: Edge, test: graph.Test) -> Level {
-  is_guard = @survey.is_guard(passing.to, test.otherwise)
+  is_guard = @survey.is_guard(@trace.nodes.key_at(@node).0, passing.to, test.otherwise)
   if is_guard { test.level } else if test.level == :null { :missing } else { :null }
 }
 

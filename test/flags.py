@@ -69,7 +69,8 @@ USES = [
     # It may be cautious about the rest.
     ("{keep}\nif not ok: self.{0} = 1", "if not {test}: self.{0} = 1"),
     ("{keep}\nif not ok: self.{0}.real", "if not {test}: self.{0}.real"),
-    ("{keep}\nif not ok: self.{0} = None\nif ok: self.{0}.real", USE + "\nelse: self.{0} = None"),
+    ("{keep}\nif not ok: self.{0} = None\nflaky()\nif ok: self.{0}.real",
+     "if not {test}: self.{0} = None\nflaky()\n" + USE),
     ("{keep}\nif coin(): ok = False\nif ok: self.{0}.real", USE),
 ]
 

@@ -1,5 +1,5 @@
 #!/usr/bin/env python3
-"""Runs $PROGRAM on a class with a chain of 200 prerequisites, and a script with 2,000 branches."""
+"""Runs $PROGRAM on a chain of 200 prerequisites, a script with 2,000 branches and a method with 200 flags."""
 import os
 import subprocess
 
@@ -25,3 +25,14 @@ chain = " -> ".join(f"m{n}()" for n in range(METHODS - 1))
 assert f"{chain} -> m{METHODS - 1}()\n" in output_of("guide", "dish.py")
 report = output_of("check", "-c", "dish.py", "script.py")
 assert report.endswith(f"call first: {chain}\n2 calls checked, 1 premature.\n")
+
+# The flags have too many ways to be true and false together for each way to be followed.
+with open("dish.py", "a") as file:
+    print("    def go(self):", file=file)
+    for n in range(METHODS):
+        print(f"        has{n} = self.a{n} is not None", file=file)
+    for n in range(METHODS):
+        print(f"        if has{n}: self.a{n}.x", file=file)
+    print(f"        if not ({' and '.join(f'has{n}' for n in range(METHODS))}): raise Refusal", file=file)
+
+assert f"{chain} -> m{METHODS - 1}() -> go()\n" in output_of("guide", "dish.py")
