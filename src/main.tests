@@ -342,3 +342,27 @@ test "a flag makes a use safe, until the attribute is cleared" with scenarios {
     "5 calls checked, 1 premature.",
   ])
 }
+
+const dish_with_queue = """
+  class Dish:
+      def __init__(self):
+          self.queue = []
+      def add(self, frame):
+          self.queue.append(frame)
+      def discard(self):
+          self.queue = []
+      def flush(self):
+          if self.queue == []:
+              raise RuntimeError("nothing to send")
+          send(self.queue)
+  """
+
+test "refusing an attribute that equals an empty list is needing it" with scenarios {
+  script = "d = Dish()\nd.add(b'hello')\nd.flush()\nd.discard()\nd.flush()"
+  expect_report(dish_with_queue, script, 1, [
+    "pass.py:6: Dish.flush is premature",
+    "    queue is reset by discard at pass.py:5",
+    "    call first: add(frame)",
+    "5 calls checked, 1 premature.",
+  ])
+}
