@@ -1,21 +1,20 @@
 # Notes
 
 ## Open questions
-Each of these was tried. In 1 to 6, a script that fails in Python is called clean.
+Each of these was tried. In 1 to 5, a script that fails in Python is called clean.
 1. Should `if self.transmitting: raise` or `if self.mode != "track": raise` be a prerequisite? The spec only
    speaks of attributes that are created and cleared, so they aren't, and a suggestion may break one. It
    would take needs that say "clear" or "this value".
-2. Should a refusal count if it's written `if self.queue == []: raise`? It doesn't now.
-3. Should a property or a `with` on an unknown object, such as an imported antenna, be listed as a method
+2. Should a property or a `with` on an unknown object, such as an imported antenna, be listed as a method
    call is? It isn't, since that would also list most `x.name` and every `with open(...)`.
-4. Should more values count as possibly `None`, `False` or empty? These count as usable: `settings["cal"]`,
+3. Should more values count as possibly `None`, `False` or empty? These count as usable: `settings["cal"]`,
    `**options`, `[None] * 2`, `Dish.NO_CAL`, `self.on &= ok`, a `False` that one object gives a script for
    another, and a list after `extend` or after it's passed to a helper. Doubting them would report safe calls.
-5. Should `time.sleep(self.timeout)` be reported when the timeout was left out? Rule 8 says no. A list of
+4. Should `time.sleep(self.timeout)` be reported when the timeout was left out? Rule 8 says no. A list of
    library calls that refuse `None` could make exceptions.
-6. Should `import __main__`, `sys.modules` and frame inspection be listed as not checked? They aren't, unless a
+5. Should `import __main__`, `sys.modules` and frame inspection be listed as not checked? They aren't, unless a
    method is then called by name. Listing them would make any script that uses one exit with 3.
-7. Is it acceptable that these safe calls are reported? One whose method needs either of two attributes
+6. Is it acceptable that these safe calls are reported? One whose method needs either of two attributes
    (`if self.a is None and self.b is None: raise`), one that needs what `requests.get(url)` gave or what a
    method set on the class itself, and one under `if dish:` that relies on `__bool__`.
 
@@ -73,6 +72,9 @@ Each of these was tried. In 1 to 6, a script that fails in Python is called clea
 - `self.table[0]` and `self.table["az"]` need a container that isn't empty. `append` and the like
   fill it, `clear` empties it, and `pop` and the like may. A container is assumed not to be emptied by code
   that it's passed to, or through a script's own variable.
+- `self.queue != []` only shows the attribute to be filled where it can't be `None` or `False`, and if its class
+  never writes it as another kind of value. A method that relies on that needs it not to be `None`, and so does
+  any that makes the comparison, if the class empties the attribute and never plainly gives it `None`.
 - A method that checks what it has just assigned, and raises, isn't at fault. One that uses what it
   may have cleared is, and every call of it is reported.
 

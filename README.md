@@ -33,7 +33,8 @@ helpers that the scripts import.
 ## What it understands
 - A method **needs** an attribute that it uses on any path before setting it, or that it refuses to
   go on without, as in `if not self.powered: raise`. Testing an attribute first, or only printing
-  it, isn't needing it.
+  it, isn't needing it. Refusing one that equals a written-out `[]`, `()`, `{}` or `""`, or by
+  `if not len(self.queue)`, needs it just as `if not self.queue` does.
 - It **sets** one that it assigns on every path that returns, and **resets** one that it deletes or
   gives `None` or `False`. A lookup may give its fallback, so after `self.cal = next(found, None)`,
   `cal` is set on only some paths.
@@ -69,7 +70,7 @@ A script that breaks one of these may be called clean, with nothing listed as no
   as in `if self.mode != "track": raise`. A suggestion may break such a rule too.
 - A method refuses by a test that has been through `&`, `all(...)`, a list or an attribute, or by a variable
   that's only given written-out values, as in `if self.cal is None: ok = False`.
-- A method refuses by comparing with an empty value, as in `if self.queue == []: raise`.
+- A method refuses by comparing with another empty value, such as `0`, `b""` or `set()`.
 - `None` comes out of a dictionary or a list by subscript, or from another library.
 - An antenna that the script didn't make is used only through a property or a `with`, or is found by
   inspecting frames or modules.
@@ -120,8 +121,8 @@ the class offers, and that one which passes works whichever path each step takes
 That only covers the needs that were found. Warning of a step that may have others is only tested.
 
 **Only tested**
-- Turning Python into the graph, and making a trace from it. That includes lookups, base classes, which
-  attributes are optional settings, and using the right method's needs and effects at each call.
+- Turning Python into the graph, and making a trace from it. That includes lookups, base classes, what
+  `!= []` shows, which attributes are optional settings, and using the right method's needs and effects at each call.
 - Noticing what can't be followed, that every script is checked, and that every object which it makes is traced.
 - Generators and tasks. The proofs take them to run where they're started, so noticing a later clear is only tested.
 - The rest of what's said above of copies: that every store of one is seen, that a test of one counts for
@@ -148,6 +149,7 @@ it compare other kinds of code with Python:
 | disguises | Classes that are changed from outside, swallowed exceptions, and antennas that a class makes |
 | advice | Suggested steps that hide a need |
 | flags | Tests that are kept in variables or passed to helpers, and that go out of date |
+| empties | Ways to ask whether an attribute is empty, in a refusal and before a call |
 | conditions | Ways to test an attribute |
 | names | Names that have two meanings, and files that have the same name |
 
@@ -159,6 +161,7 @@ it compare other kinds of code with Python:
 | liveness, values, holders, trace* | Follow variables, and one object at a time |
 | copies*, settings | Follow a method's copies of its attributes, and find the optional settings |
 | flags* | Follow the tests that a method keeps in variables |
+| empties | Work out what `!= []` shows |
 | levels, flow | Find what every path does to an attribute |
 | contracts*, interface | Sum up each method and class |
 | search, suggest | Find and check sequences |

@@ -585,3 +585,26 @@ test "a test that was made before a clear doesn't make a use after it safe" {
   expect summary("ok = self.is_ready\nself.a, self.b = self.b, 1\nif ok: self.a.x", flag_helpers)
     .contains("needs b off")
 }
+
+test "refusing an empty value needs the attribute as `not` does" {
+  body = each(
+    "if self.a == {each("[]", "()", "\{}", "''")}: raise E",
+    "assert self.a != []",
+    "assert '' != self.a",
+    "if self.a in (None, ''): raise E",
+    "if not len(self.a): raise E",
+    "assert len(self.a)",
+    "self.require(len(self.a))",
+    "n = len(self.a)\nif not n: raise E",
+  )
+
+  expect summary(body, "{flag_helpers}\n{each("", starts_empty)}").starts_with("needs a filled")
+}
+
+test "an attribute that isn't empty may still be None" {
+  expect summary("if self.a != {each("[]", "''")}: self.a.x", "a = None").starts_with("needs a off")
+}
+
+test "a length that isn't tested is just a value" {
+  expect summary("self.b = len(self.a)", starts_empty) == "needs a off, b filled/filled"
+}

@@ -2,7 +2,7 @@
 // either way.
 import ./levels { Level }
 import ./program { ClassId }
-import ./syntax { Parameter }
+import ./syntax { Parameter, Shape }
 
 pub type Node = Size
 pub type Variable = Size
@@ -106,6 +106,7 @@ pub type Action =
   | test(Test)
   | write(Value)
   | resize(Resize)
+  | rule_out(Shape)  // It's been found not to be the empty value of this shape.
   | delete
   | call(Call)
 
@@ -125,7 +126,7 @@ pub fn Access.values(self) -> List<Value> {
   match @action {
     :write(value) => [value]
     :call(call) => call.arguments.all()
-    :read(_) | :keep(_) | :test(_) | :resize(_) | :delete => []
+    :read(_) | :keep(_) | :test(_) | :resize(_) | :rule_out(_) | :delete => []
   }
 }
 

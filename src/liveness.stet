@@ -66,7 +66,7 @@ pub fn overwritten_by(operation: Operation) -> Variable? {
     :access(access) => match access.action {
       :call(call) => call.result
       :keep(keep) => keep.result
-      :read(_) | :test(_) | :write(_) | :resize(_) | :delete => none
+      :read(_) | :test(_) | :write(_) | :resize(_) | :rule_out(_) | :delete => none
     }
     :nothing
       | :passes(_, _, _)

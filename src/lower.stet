@@ -45,7 +45,7 @@ type Builder {
   is_delayed: Bool = false,
   called: Set<FunctionId> = Set(),
   callbacks: Set<FunctionId> = Set(),  // The functions that a script passes on or stores
-  // Where an attribute is tested in case a helper takes it as a test, by the flag that it goes into
+  // Where an attribute is tested in case its value or its length is, by the flag that it goes into
   supposed_tests: Map<Variable, Node> = Map(),
   shared_calls: Int = 0,           // How many calls have gone to a copy that was made earlier
   copies: Map<Use, Copy> = Map(),  // The latest copy of each function in the outermost call

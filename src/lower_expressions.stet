@@ -45,6 +45,11 @@ fn Builder.evaluate(edit self, expression: Expression, usage: Usage = :need(:off
     }
     :opened(inner) => @open(inner, usage)
     :negation(_) | :reaches(_, _) => @truth_of(expression, usable_or(:off))
+    :size(inner) => if @is_own_attribute(inner) {
+      @tested_if_asked(inner, exactly(:filled))
+    } else {
+      usable
+    }
     :all_of(parts) => @first_that_is(false, parts, usage)
     :any_of(parts) => @first_that_is(true, parts, usage)
     :choice(condition, first, second) => @pick(condition, first, second, usage)
@@ -219,6 +224,7 @@ fn Builder.branch(edit self, condition: Expression, fork: Fork, level: Level = :
     :invoke(call) => @test_call(call, fork, level)
     :negation(inner) if level == :filled => @branch(inner, fork.reversed())
     :reaches(inner, floor) if level == :filled => @branch(inner, fork, floor)
+    :size(inner) if level == :filled => @branch(inner, fork)
     :all_of(parts) if level == :filled => {
       for operand in parts {
         next = @new_node()

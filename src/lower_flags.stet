@@ -84,9 +84,7 @@ fn is_boolean(expression: Expression) -> Bool {
 
 // A helper that's followed may take its argument as a test, as in `self._require(self.powered)`.
 fn Builder.helper_argument(edit self, expression: Expression) -> Value {
-  if @is_in_script or not @ends_with_attribute(expression) {
-    return @evaluate(expression, :hand_on)
-  }
+  if not @ends_with_attribute(expression) { return @evaluate(expression, :hand_on) }
 
   if expression is not :member(_) { return @evaluate(expression, unused) }
 
@@ -117,9 +115,15 @@ fn Builder.drop_untested_flags(edit self) {
 fn Builder.ends_with_attribute(self, expression: Expression) -> Bool {
   match expression {
     :all_of(parts) | :any_of(parts) => @ends_with_attribute(parts[parts.size - 1])
-    :member(member) => @is_own_object(member.object)
-      and @method(member) is none
-      and not @settings.has(member.attribute)
+    :member(member) => @is_own_attribute(expression) and not @settings.has(member.attribute)
     else => false
   }
+}
+
+// Only a method's graph has those.
+fn Builder.is_own_attribute(self, expression: Expression) -> Bool {
+  not @is_in_script
+    and expression is :member(member)
+    and @is_own_object(member.object)
+    and @method(member) is none
 }

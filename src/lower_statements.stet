@@ -14,6 +14,7 @@ fn Builder.run(edit self, statement: Statement) {
     :bind(name, expression) => @bind(name, expression)
     :store(member, expression) => @store(member, @evaluate(expression, unused))
     :delete(member) => @delete(member)
+    :rule_out(member, shape) => if @method(member) is none { @touch(member, :rule_out(shape)) }
     :collect(list, item, position) => @collect(@variable(list), item, :anywhere, position)
     :choose(arms, otherwise) => @choose(arms, otherwise)
     :repeat(written) => @repeat(written)

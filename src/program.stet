@@ -3,7 +3,7 @@ part program_names
 
 import ./graph { Place, Resize }
 import ./levels { Level, better, worse }
-import ./syntax { Expression, Function, Member, Module, Parameter, Position, Statement }
+import ./syntax { Expression, Function, Member, Module, Parameter, Position, Shape, Statement }
 
 pub data File { path: Text, module: Module }
 pub data FunctionId { file: Size, index: Size }
@@ -22,6 +22,7 @@ pub data Class {
   stores: Map<Text, Level> = Map(),
   reassigned: Set<Text> = Set(),
   given_false: Set<Text> = Set(),
+  shapes: Set<(Text, Shape)> = Set(),
   factories: Set<ClassId> = Set(),  // The classes whose objects its fields get by default
   makers: Set<Text> = Set(),  // The decorators and metaclasses that may have changed it
   uncertain: Set<Text> = Set(),  // The names that a body binds on only some paths, or in two ways
@@ -196,6 +197,7 @@ fn Class.inherit(edit self, file: Size, written: syntax.Class) {
   for name, level in written.stores { @stores[name] = worse(level, @stores.get(name) else :filled) }
   @reassigned.extend(written.reassigned)
   @given_false.add_all(written.given_false)
+  @shapes.extend(written.shapes)
   @makers.extend(written.makers)
   @uncertain.add_all(written.conditional)
 }
@@ -281,6 +283,15 @@ pub fn Class.shown_by_test(self, attribute: Str, level: Level) -> Level {
 
 pub fn Class.may_be_false(self, attribute: Str) -> Bool {
   @shown_by_test(attribute, :off) != :filled
+}
+
+pub fn Class.is_given(self, attribute: Str, shape: Shape) -> Bool {
+  @shapes.has((copy attribute, shape))
+}
+
+// Whether the attribute is never written as another kind of value, whose empty one would differ.
+pub fn Class.has_only_shape(self, attribute: Str, shape: Shape) -> Bool {
+  Shape.all.all(other => other == shape or other == :nothing or not @is_given(attribute, other))
 }
 
 // Many things that aren't containers have an `add` or a `pop`, so those only count for an attribute

@@ -8,13 +8,14 @@ import warnings
 
 from stet import (
     Argument, Arm, Call, Class, Computed, Expression, For, Function, Import, Kind, Level, Member,
-    Module, Parameter, Position, Statement, Try, Unreadable, While,
+    Module, Parameter, Position, Shape, Statement, Try, Unreadable, While,
 )
 
 MAX_DEPTH = 250  # A result that's much deeper can't be passed to Stet.
 CONTAINERS = {
     "list", "dict", "set", "tuple", "bytearray", "deque", "OrderedDict", "collections.deque", "collections.OrderedDict",
 }
+SHAPES = {"list": Shape.list, "tuple": Shape.tuple, "dict": Shape.dictionary}
 SHOWING_CALLS = {"print": ["__str__"], "str": ["__str__"], "repr": ["__repr__"], "type": [], "id": []}
 CONVERSIONS = {"": "__format__", "s": "__str__", "r": "__repr__", "a": "__repr__"}
 RAW_ACCESS = {"__setattr__", "__delattr__", "__dict__"}
@@ -131,6 +132,38 @@ def literal_level(node):
     return None
 
 
+def shape_of(node):
+    """Returns what a value is written as, or None for one that has to be worked out."""
+    match node:
+        case ast.List() | ast.ListComp():
+            return Shape.list
+        case ast.Tuple():
+            return Shape.tuple
+        case ast.Dict() | ast.DictComp():
+            return Shape.dictionary
+        case ast.Constant(str()) | ast.JoinedStr():
+            return Shape.text
+        case ast.Call(func) if dotted(func) in CONTAINERS:
+            return SHAPES.get(dotted(func), Shape.other)
+    return Shape.other if literal_level(node) or isinstance(node, ast.Set | ast.SetComp) else None
+
+
+def shapes_of(node, names):
+    """Returns the shapes that a value may plainly have, given the levels of some names."""
+    match node:
+        case ast.IfExp(_, first, second):
+            return shapes_of(first, names) + shapes_of(second, names)
+        case ast.BoolOp(ast.Or(), [*_, last]):
+            return shapes_of(last, names)
+    if lowest_level(node, names) in (Level.null, Level.off):
+        return [Shape.nothing]
+    return [shape] if (shape := shape_of(node)) else []
+
+
+def is_written_empty(node):
+    return ast.unparse(node) in ("[]", "()", "{}", "''") if literal_level(node) == Level.empty else False
+
+
 def fallback_of(node):
     """Returns which of a call's arguments a lookup gives when it finds nothing, or None if it has no such one.
 
@@ -169,13 +202,19 @@ def lowest_level(node, names):
     return literal_level(node) or Level.filled
 
 
-def levels_assigned(target, value, names):
+def paired(target, value):
+    """Returns each part of an assignment's target with its value, as far as both are written out."""
     match target, value:
-        case ast.Name(name), _:
-            return {name: lowest_level(value, names)}
         case ast.Tuple(places) | ast.List(places), ast.Tuple(values) | ast.List(values) if len(places) == len(values):
-            return dict(item for pair in zip(places, values) for item in levels_assigned(*pair, names).items())
-    return dict.fromkeys(names_given_values(target), Level.filled)
+            return [pair for parts in zip(places, values) for pair in paired(*parts)]
+    return [(target, value)]
+
+
+def levels_assigned(target, value, names):
+    return {
+        name: lowest_level(given, names) if isinstance(place, ast.Name) else Level.filled
+        for place, given in paired(target, value) for name in names_given_values(place)
+    }
 
 
 def levels_after(body, before, outer, unassigned):
@@ -254,7 +293,7 @@ def is_never_empty(node):
 
 def are_constants(node):
     is_written_out = isinstance(node, ast.List | ast.Tuple | ast.Set)
-    return is_written_out and all(isinstance(item, ast.Constant) for item in node.elts)
+    return is_written_out and all(isinstance(item, ast.Constant) or is_written_empty(item) for item in node.elts)
 
 
 def fixed_positions(items):
@@ -458,6 +497,7 @@ class Scope:
         self.node = node  # None for the top level
         self.classes, self.reached = {}, set()  # `reached` has the outer names that functions inside it assign.
         self.bound, self.outside, self.inner, self.renamed, self.is_generator = {}, set(), {}, {}, False
+        self.defaults = {}  # The levels of its optional parameters
         self.values, self.stores = {}, []  # What each variable is given, and each attribute with what it's given
 
     def locals(self):
@@ -510,7 +550,7 @@ class Reader:
         made = Class(
             node.name, node.lineno, is_inner, bases, methods={}, setters={}, deleters={},
             fields=[] if is_dataclass else None, factories=[], defaults={}, borrowed={}, stores={}, reassigned=[],
-            given_false=set(), makers=makers_of(node), conditional=set(),
+            given_false=set(), shapes=[], makers=makers_of(node), conditional=set(),
         )
         outer, self.owner = self.owner, len(self.classes)
         self.classes.append(made)
@@ -542,6 +582,7 @@ class Reader:
                             made.borrowed[self.mangled(dotted(target))] = dotted(value)
                         for name in sorted(names_given_values(target)):
                             made.defaults[self.mangled(name)] = levels.get(name, Level.missing)
+                            self.note_shapes(name, value)
                 case ast.ClassDef(name):
                     made.defaults[name] = Level.filled
                     self.class_definition(node, is_inner=True)
@@ -559,6 +600,7 @@ class Reader:
         made.factories.extend(filter(None, map(dotted, ast.walk(factory))) if factory else [])
         default = ast.Call(factory, [], []) if factory else options.get("default")
         level = default and lowest_level(default, self.constants)
+        self.note_shapes(name, default)
         self.note_store(name, Level.filled if level in (None, Level.null) else level)
         if literal_level(options.get("init")) != Level.off:
             made.fields.append(Parameter(name, level, literal_level(options.get("kw_only")) == Level.filled))
@@ -575,12 +617,18 @@ class Reader:
             stores = self.classes[self.owner].stores
             stores[attribute] = worst(level, stores.get(attribute, Level.filled))
 
+    def note_shapes(self, attribute, value):
+        if self.owner is not None:
+            shapes = shapes_of(value, collections.ChainMap(self.scope.defaults, self.constants))
+            self.classes[self.owner].shapes.extend((self.mangled(attribute), shape) for shape in shapes)
+
     def function(self, name, node, body, kind=Kind.plain):
         index, outer = len(self.functions), self.scope
         self.functions.append(None)
         self.scope = scope = Scope(node if index else None)
         scope.renamed = dict(outer.renamed)
         parameters = self.parameters(node.args) if node.args else []
+        scope.defaults = {parameter.name: parameter.default for parameter in parameters if parameter.default}
         statements = self.block(body)
         decorators = getattr(node, "decorator_list", [])
         if any(last_name(decorator) in MANAGER_DECORATORS for decorator in decorators):
@@ -701,6 +749,9 @@ class Reader:
         return [Statement.run(Expression.entries(self.each([value]), position(value))) for value in values]
 
     def assignment(self, targets, value):
+        for place, given in (pair for target in targets for pair in paired(target, value)):
+            if isinstance(place, ast.Attribute):
+                self.note_shapes(place.attr, given)
         match targets, value:
             case [ast.Tuple(places) | ast.List(places)], ast.Tuple(values) | ast.List(values) if (
                 len(places) == len(values) and not any(isinstance(part, ast.Starred) for part in places + values)
@@ -882,9 +933,15 @@ class Reader:
                 return Expression.all_of([Expression.reaches(self.expression(value), Level.off), computed(node)])
             case ast.Call(ast.Name("super"), []):  # It stands for the object.
                 return computed(node, [Expression.variable("self")])
+            case ast.Call(ast.Name("len"), [value]) if self.may_be_attribute(value):
+                return Expression.block([Statement.run(self.call(node))], Expression.size(self.expression(value)))
             case ast.Call(ast.Name("bool"), [value]):
                 return Expression.negation(Expression.negation(self.expression(value)))
         return None
+
+    def may_be_attribute(self, node):
+        """Whether it's an attribute, or a variable that may have a copy of one."""
+        return "." in dotted(node) or isinstance(node, ast.Name) and self.scope.node is not None
 
     def comparison(self, node):
         match node.left, node.ops, node.comparators:
@@ -898,8 +955,10 @@ class Reader:
                 compared = Statement.run(self.shown(node, [item], ["__eq__"]))
                 is_in = Expression.block([compared], self.has_items(node, items))
                 return is_in if isinstance(relation, ast.In) else Expression.negation(is_in)
-            case ast.Attribute() as item, [ast.In() | ast.NotIn() as relation], [items] if are_constants(items):
-                is_in = self.is_among(node, item, [constant.value for constant in items.elts])
+            case item, [ast.In() | ast.NotIn() as relation], [items] if are_constants(items) and (
+                isinstance(item, ast.Attribute) or self.may_be_attribute(item) and any(map(is_written_empty, items.elts))
+            ):
+                is_in = self.noting_empties(item, items.elts, self.is_among(node, item, items.elts))
                 return is_in if isinstance(relation, ast.In) else Expression.negation(is_in)
             case left, [ast.Is() | ast.Eq()], [right]:
                 return self.equality(node, left, right)
@@ -924,7 +983,7 @@ class Reader:
 
     def is_among(self, node, item, constants):
         is_there = Expression.reaches(self.expression(item), Level.off)
-        if None in constants:
+        if any(literal_level(constant) == Level.null for constant in constants):
             return Expression.any_of([Expression.negation(is_there), computed(node, lowest=Level.off)])
         return Expression.all_of([is_there, computed(node, lowest=Level.off)])
 
@@ -943,9 +1002,23 @@ class Reader:
                 is_no_better = Expression.negation(Expression.reaches(value, Level.empty))
                 return Expression.all_of([Expression.reaches(value, Level.off), is_no_better])
             case ast.Constant():
-                return Expression.all_of([Expression.reaches(value, Level.off), computed(node)])
-        parts = [value, self.looked_at(right, methods)]
-        return computed(node, parts, need=Level.null, lowest=Level.off, only_looks=True)
+                is_equal = Expression.all_of([Expression.reaches(value, Level.off), computed(node)])
+            case _:
+                parts = [value, self.looked_at(right, methods)]
+                is_equal = computed(node, parts, need=Level.null, lowest=Level.off, only_looks=True)
+        return self.noting_empties(left, [right], is_equal) if methods else is_equal
+
+    def noting_empties(self, item, others, is_equal):
+        """Adds to a comparison what it says of an attribute, if any of the others is a written-out empty value."""
+        shapes = [shape_of(other) for other in others if is_written_empty(other)]
+        if not shapes or not self.may_be_attribute(item):
+            return is_equal
+        # Refusing by it needs the attribute as `not item` does. That part decides nothing, since None != [].
+        false = Expression.literal(Level.off)
+        is_false = Expression.all_of([Expression.negation(self.expression(item)), false])
+        ruled_out = [Statement.rule_out(self.member(item), shape) for shape in shapes if "." in dotted(item)]
+        either = Expression.any_of([is_false, is_equal, Expression.block(ruled_out, false)])
+        return Expression.negation(Expression.negation(either))
 
     def member(self, node):
         match node.value:

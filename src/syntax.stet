@@ -21,12 +21,16 @@ pub type Expression =
   | special(Expression, List<Text>, Position)
   | negation(Expression)
   | reaches(Expression, Level)  // Whether the value is at least this good, as in `is not None`
+  | size(Expression)  // Its length, which is true just if it is
   | all_of(List<Expression>)  // a and b
   | any_of(List<Expression>)  // a or b
   | choice(Expression, Expression, Expression)  // A condition, and the value for each outcome
   | block(List<Statement>, Expression)  // The value, after the statements have run
   | delayed(List<Statement>)  // A generator expression, whose statements may run later or never
   | closure(Size)  // A lambda, by its place in the module's functions
+
+// What a value is written as. `nothing` is None or False.
+pub type Shape = list | tuple | dictionary | text | other | nothing
 
 pub data Member { object: Expression, attribute: Text, position: Position }
 pub data Argument { keyword: Text?, value: Expression }
@@ -56,6 +60,8 @@ pub type Statement =
   | bind(Text, Expression)
   | store(Member, Expression)
   | delete(Member)
+  // The attribute has been found not to be the empty value of this shape.
+  | rule_out(Member, Shape)
   // A comprehension adds an item to the list in this variable.
   | collect(Text, Expression, Position)
   | choose(List<Arm>, List<Statement>)  // if and each elif, and then else
@@ -137,9 +143,10 @@ pub data Class {
   // Those that a method apart from the constructor assigns, unless from an argument whose default
   // is None
   reassigned: List<Text>,
-  given_false: Set<Text>,  // Those that a method assigns a plain False
-  makers: List<Text>,      // The decorators and the metaclass that may change it
-  conditional: Set<Text>,  // The names that its body binds inside an `if` or a `try`
+  given_false: Set<Text>,       // Those that a method assigns a plain False
+  shapes: List<(Text, Shape)>,  // What its attributes are given, where that's written out
+  makers: List<Text>,           // The decorators and the metaclass that may change it
+  conditional: Set<Text>,       // The names that its body binds inside an `if` or a `try`
 }
 
 // `origin` is a dotted name, which starts with a dot for each folder that it goes up. For a star

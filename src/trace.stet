@@ -5,6 +5,7 @@
 part trace_paths
 
 import ./contracts { Catalog, Effect, Fault, Request, changes_to }
+import ./empties
 import ./flow { Arc, Route, change_of, end_of }
 import ./graph { Access, Edge, Gap, Graph, Node, Place, Range, Value, Variable }
 import ./holders { Holders, Role }
@@ -59,6 +60,10 @@ pub data Demand {
 // is the one that the attribute exists.
 pub data Origin { demand: Demand, next: Size, variable: Variable }
 
+// One of the links that leave the demand's node finds an attribute not to be empty. The demand is
+// that it isn't None or False either.
+pub data Exclusion { demand: Demand, link: Size }
+
 // A copy is put back, so the attribute at the node `to` is as it was at `from`, whatever came
 // between.
 pub data Restore { attribute: Text, from: Size, to: Size, change: Change }
@@ -72,6 +77,7 @@ pub data Trace {
   demands: List<Demand> = [],
   origins: List<Origin> = [],
   restores: List<Restore> = [],
+  exclusions: List<Exclusion> = [],
   answers: List<Answer> = [],
   handed_back: List<Text> = [],  // The optional settings that a method may return untested
   gaps: Set<Gap> = Set(),
@@ -99,6 +105,7 @@ pub fn of_method(program: Program, class: ClassId, survey: Survey, edit catalog:
   follower.trace.gaps = survey.paths.gaps
   _ = follower.node_for(graph.entry, Holders(graph.self_variable))
   follower.follow(edit catalog)
+  empties.add_to_method(edit follower.trace, program.class(class))
   follower.trace
 }
 
@@ -113,6 +120,7 @@ pub fn of_object(
   var follower = Follower { program, class, survey, is_in_script: true }
   _ = follower.node_for(start.0, start.1)
   follower.follow(edit catalog)
+  empties.add_to_script(edit follower.trace, program.class(class))
   follower.trace
 }
 
@@ -303,12 +311,18 @@ fn Follower.access(edit self, edge: Edge, access: Access, edit catalog: Catalog)
       :missing,
       if class.may_be_resized(access.attribute, resize) { changes_by(resize) } else { [] },
     )
+    :rule_out(_) => (:missing, [])
     :delete => (:null, [:becomes(:missing)])
     :call(_) => (:off, [])
   }
 
   if need != :missing and not class.is_provided_elsewhere(access.attribute) {
     @trace.demands.push(@demand(access, Map.of_pairs([(access.attribute, need)])))
+  }
+
+  if access.action is :rule_out(shape) and class.has_only_shape(access.attribute, shape) {
+    demand = @demand(access, Map.of_pairs([(access.attribute, Level.empty)]))
+    @trace.exclusions.push(Exclusion { demand, link: @trace.links[@node].size })
   }
 
   if @is_in_script and access.action is :keep(_) {
@@ -358,7 +372,7 @@ fn Follower.request_for(self, access: Access) -> Request? {
     :read(_) | :keep(_) if is_property => {}
     :test(test) if is_property => request.test = test.level
     :delete => {}
-    :read(_) | :keep(_) | :test(_) | :resize(_) => return none
+    :read(_) | :keep(_) | :test(_) | :resize(_) | :rule_out(_) => return none
   }
 
   parameters = @program.function(function).passed_parameters()

@@ -66,7 +66,7 @@ fn Watched.has(self, access: Access, survey: Survey, node: Node) -> Bool {
     :write(value) => @attributes.has(access.attribute)
       and survey.values.range(node, value) != graph.exactly(:filled)
     :delete => @attributes.has(access.attribute)
-    :read(_) | :keep(_) | :test(_) | :resize(_) => false
+    :read(_) | :keep(_) | :test(_) | :resize(_) | :rule_out(_) => false
   }
 }
 
