@@ -366,3 +366,35 @@ test "refusing an attribute that equals an empty list is needing it" with scenar
     "5 calls checked, 1 premature.",
   ])
 }
+
+const dish_with_property = """
+  class Dish:
+      def __init__(self):
+          self.cal = None
+      def load(self, path):
+          self.cal = read(path)
+      @property
+      def azimuth(self):
+          return self.cal.az
+      def __enter__(self):
+          return self
+      def __exit__(self, *error):
+          self.cal = None
+  """
+
+test "a property or a `with` on an imported antenna is listed" with scenarios {
+  script = """
+    import station; from station import north
+    print(north.azimuth)
+    with station.south:
+        args = parse()
+    with open("log.txt", "a") as log:
+        print(args.azimuth, file=log)
+    """
+
+  expect_report(dish_with_property, script, 3, [
+    "pass.py:3: not checked: it isn't known which object azimuth belongs to",
+    "pass.py:4: not checked: it isn't known which object __enter__ belongs to",
+    "0 calls checked, 0 premature, 2 places not checked.",
+  ])
+}
