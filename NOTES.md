@@ -1,20 +1,18 @@
 # Notes
 
 ## Open questions
-Each of these was tried. In 1 to 5, a script that fails in Python is called clean.
+Each of these was tried. In 1 to 4, a script that fails in Python is called clean.
 1. Should `if self.transmitting: raise` or `if self.mode != "track": raise` be a prerequisite? The spec only
    speaks of attributes that are created and cleared, so they aren't, and a suggestion may break one. It
    would take needs that say "clear" or "this value".
-2. Should a property or a `with` on an unknown object, such as an imported antenna, be listed as a method
-   call is? It isn't, since that would also list most `x.name` and every `with open(...)`.
-3. Should more values count as possibly `None`, `False` or empty? These count as usable: `settings["cal"]`,
+2. Should more values count as possibly `None`, `False` or empty? These count as usable: `settings["cal"]`,
    `**options`, `[None] * 2`, `Dish.NO_CAL`, `self.on &= ok`, a `False` that one object gives a script for
    another, and a list after `extend` or after it's passed to a helper. Doubting them would report safe calls.
-4. Should `time.sleep(self.timeout)` be reported when the timeout was left out? Rule 8 says no. A list of
+3. Should `time.sleep(self.timeout)` be reported when the timeout was left out? Rule 8 says no. A list of
    library calls that refuse `None` could make exceptions.
-5. Should `import __main__`, `sys.modules` and frame inspection be listed as not checked? They aren't, unless a
+4. Should `import __main__`, `sys.modules` and frame inspection be listed as not checked? They aren't, unless a
    method is then called by name. Listing them would make any script that uses one exit with 3.
-6. Is it acceptable that these safe calls are reported? One whose method needs either of two attributes
+5. Is it acceptable that these safe calls are reported? One whose method needs either of two attributes
    (`if self.a is None and self.b is None: raise`), one that needs what `requests.get(url)` gave or what a
    method set on the class itself, and one under `if dish:` that relies on `__bool__`.
 
@@ -127,6 +125,9 @@ Each of these was tried. In 1 to 5, a script that fails in Python is called clea
 - A call on an unknown object is listed as not checked if some class has a method of that name that
   needs or clears anything, even if the object is really a file or a socket. That's so even if other
   paths bring a known object there, as in `for dish in (north, imported):`.
+- What an imported name means is still imported in a variable, a function's parameter, a written-out list or
+  the `as` of a `with`. After a star import, so is any name that the file doesn't assign. A module itself isn't.
+- Any use of a property on it is listed if the getter, the setter or the deleter needs or clears anything.
 - Code that isn't followed is assumed to leave the object alone, and its place is listed.
 - That includes a decorator that's given the object or a function that takes it, a default value, a
   class's body, a `match` that captures it, a returned dictionary, a task's result, a global that a method

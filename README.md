@@ -61,6 +61,9 @@ helpers that the scripts import.
   methods need, no method clears anything, and all of them can be followed. Plain dataclasses, named tuples
   and enumerations are records. Losing track of one isn't listed, but its calls are still checked. Losing
   any other object is listed, even an antenna that's put in a record.
+- An **imported antenna** isn't followed. A call on it is listed as not checked if some class has a method
+  of that name that needs or clears anything. So is the use of such a property on an imported name, dotted or
+  not, and a `with` on one if some class's `__enter__` or `__exit__` needs or clears anything.
 - It follows branches, loops, `try`, `with`, helpers, properties, base classes, factories, other
   names for an object, and loops over lists of objects.
 
@@ -72,8 +75,9 @@ A script that breaks one of these may be called clean, with nothing listed as no
   that's only given written-out values, as in `if self.cal is None: ok = False`.
 - A method refuses by comparing with another empty value, such as `0`, `b""` or `set()`.
 - `None` comes out of a dictionary or a list by subscript, or from another library.
-- An antenna that the script didn't make is used only through a property or a `with`, or is found by
-  inspecting frames or modules.
+- An antenna that the script neither made nor imported is used only through a property or a `with`, as in
+  `get_dish().azimuth` or `DISHES["north"].azimuth`. Listing those would list `args.azimuth` and `with open(path)` too.
+- An antenna is found by inspecting frames or modules.
 
 NOTES.md has the finer points, including what it assumes.
 
@@ -150,6 +154,7 @@ it compare other kinds of code with Python:
 | advice | Suggested steps that hide a need |
 | flags | Tests that are kept in variables or passed to helpers, and that go out of date |
 | empties | Ways to ask whether an attribute is empty, in a refusal and before a call |
+| imports | Properties and `with` on imported antennas, and on other unknown objects |
 | conditions | Ways to test an attribute |
 | names | Names that have two meanings, and files that have the same name |
 

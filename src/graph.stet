@@ -184,6 +184,8 @@ pub data Graph {
   usages: Map<Node, List<(Variable, Usage)>> = Map(),
   // In a script, the variables that other code has given their first value, such as imports
   from_outside: Set<Variable> = Set(),
+  // In a script, the variables for imported names, dotted or not, that may mean an object
+  imported: Set<Variable> = Set(),
   // The globals that may start out as None or False
   constants: Map<Variable, Level> = Map(),
   // In a script, where each function starts that other code may call

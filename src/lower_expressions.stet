@@ -20,7 +20,7 @@ fn Builder.evaluate(edit self, expression: Expression, usage: Usage = :need(:off
   match expression {
     :literal(level) => :known(exactly(level))
     :variable(name) => @used(:held(@variable(name)), usage)
-    :member(member) => @read(member, usage)
+    :member(member) => @noting_import(expression, @read(member, usage))
     :invoke(call) => @used(@invoke(call), usage)
     :computed(operation) => @compute(operation)
     :items(items, position) => {
@@ -297,6 +297,17 @@ fn Builder.read(edit self, member: Member, usage: Usage) -> Value {
   keep = graph.Keep { result: @new_variable(), range, follows_store }
   @touch(member, :keep(keep))
   @used(:held(keep.result), usage)
+}
+
+// `value` is what reading the name gave.
+fn Builder.noting_import(edit self, name: Expression, value: Value) -> Value {
+  if not (@is_in_script and dotted(name) is some(text) and @may_be_imported_object(text)) {
+    return value
+  }
+
+  variable = @variable_for(value)
+  @graph.imported.add(variable)
+  :held(variable)
 }
 
 // The levels that an attribute may have if it isn't None. A flag may be False.

@@ -63,6 +63,15 @@ fn Builder.is_module(self, expression: Expression) -> Bool {
     )
 }
 
+// Whether a script's name comes from an import, and isn't known to be a module, a class or a
+// function.
+fn Builder.may_be_imported_object(self, name: Str) -> Bool {
+  @is_in_script
+    and @local(name.cut('.').0) is none
+    and @program.is_imported(@file(), name)
+    and @program.resolve(@file(), name) is none
+}
+
 // The text of a name such as a.b.c.
 fn dotted(expression: Expression) -> Text? {
   match expression {

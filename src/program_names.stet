@@ -30,6 +30,21 @@ pub fn Program.meanings(self, file: Size, dotted: Str) -> List<Definition> {
   found
 }
 
+// Whether a name such as `north` or `station.north` is something that's been imported from a
+// module.
+pub fn Program.is_imported(self, file: Size, dotted: Str) -> Bool {
+  (module, first) = (@files[file].module, dotted.cut('.').0)
+  named = module.imports.filter(imported => imported.alias.cut('.').0 == first)
+  if not named.is_empty() {
+    return not named.any(
+      imported => imported.is_module and "{imported.alias}.".starts_with("{dotted}.")
+    )
+  }
+
+  module.imports.any(imported => imported.alias == "*")
+    and not (module.assigned.has(first) or module.functions[0].locals.has(first))
+}
+
 // The level of a global that may be None or False, whether it's the file's own or is imported.
 pub fn Program.constant(self, file: Size, name: Str) -> Level? {
   if @files[file].module.constants.get(name) is some(level) { return level }

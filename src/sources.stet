@@ -87,3 +87,35 @@ fn Inquiry.answer(self, question: Question, from: Node, operation: Operation) ->
     else => :yes
   }
 }
+
+// The variables that may ever be given what an imported name means.
+pub fn of_imported_objects(paths: Graph) -> Set<Variable> {
+  var takers = Map<(Variable, Role), List<(Variable, Role)>>()
+  for edges in paths.edges {
+    for edge in edges {
+      for (from, to) in moves_by(edge.operation) { takers.get_or_insert(from, []).push(to) }
+    }
+  }
+
+  var holders = Set.of(paths.imported.map(variable => (variable, Role.object))), next = 0
+  while next < holders.size {
+    holders.extend(takers.get(holders.key_at(next)) else [])
+    next += 1
+  }
+
+  Set.of(holders.filter_map(((variable, role)) => if role == :object { variable } else { none }))
+}
+
+// Where an operation may take an object from, and where it puts it.
+fn moves_by(operation: Operation) -> List<((Variable, Role), (Variable, Role))> {
+  match operation {
+    :assign(variable, :held(source)) => Role.all.map(role => ((source, role), (variable, role)))
+    :collect(list, item, _, _) => [((item, :object), (list, :list))]
+    :draw(item, list, _) | :unpack(item, list, _) => [((list, :list), (item, :object))]
+    :access(access)
+      if access.attribute is "__enter__" | "__aenter__" and access.action is :call(call) => [
+        ((access.object, :object), (call.result, :object)),
+      ]
+    else => []
+  }
+}

@@ -11,7 +11,13 @@ import ./suggest { Levels }
 import ./trace { Site, Survey, Trace }
 
 // The methods that can be premature or make a later call so, and the attributes that they need.
-pub data Watched { methods: Set<Text> = Set(), attributes: Set<Text> = Set() }
+pub data Watched {
+  methods: Set<Text> = Set(),
+  attributes: Set<Text> = Set(),
+  // Such properties, and what such a `with` calls first. These are too common to list for any
+  // object.
+  on_imports: Set<Text> = Set(),
+}
 
 pub fn watched_names(program: Program, edit catalog: Catalog) -> Watched {
   var watched = Watched {}
@@ -21,9 +27,27 @@ pub fn watched_names(program: Program, edit catalog: Catalog) -> Watched {
       watched.methods.add(method.name)
       watched.attributes.extend(method.contract.needs.keys())
     }
+
+    known = program.class(class)
+    for table in [known.methods, known.setters, known.deleters] {
+      for name, function in table {
+        is_property =
+          known.methods.get(name) is some(getter) and program.function(getter).kind == :property
+        listed = if is_property { name } else { start_of_with(name) else continue }
+        if affects_order(catalog.contract_of_any_call(program, class, function)) {
+          watched.on_imports.add(listed)
+        }
+      }
+    }
   }
 
   watched
+}
+
+table start_of_with(method: Str) -> Str? {
+  "__enter__" or "__exit__"   => "__enter__"
+  "__aenter__" or "__aexit__" => "__aenter__"
+  else                        => none
 }
 
 fn affects_order(contract: Contract) -> Bool {
@@ -41,10 +65,12 @@ pub fn gaps(
   watched: Watched,
 ) -> List<Gap> {
   var found = List<Gap>(), doubts = Map<Question, Gap>()
+  imported = sources.of_imported_objects(survey.paths)
   for node in survey.paths.reachable_nodes() {
     for edge in survey.paths.edges[node] {
       :access(access) = edge.operation else continue
-      if not watched.has(access, survey, node) { continue }
+      is_on_import = imported.has(access.object) and watched.on_imports.has(access.attribute)
+      if not (is_on_import or watched.has(access, survey, node)) { continue }
       gap = gap_at(access.place, access.attribute)
       if accessed_at.has(node) {
         doubts[Question { node, variable: access.object }] = gap
