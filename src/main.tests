@@ -398,3 +398,27 @@ test "a property or a `with` on an imported antenna is listed" with scenarios {
     "0 calls checked, 0 premature, 2 places not checked.",
   ])
 }
+
+const dish_with_download = """
+  import os
+  import requests
+  class Dish:
+      def __init__(self):
+          self.tle = None
+      def fetch(self, url):
+          self.tle = requests.get(url)
+      def recall(self):
+          self.tle = os.environ.get("TLE")
+      def track(self):
+          point(self.tle.text)
+  """
+
+test "a download isn't a lookup" with scenarios {
+  script = "d = Dish()\nd.fetch('orbits')\nd.track()\nd.recall()\nd.track()"
+  expect_report(dish_with_download, script, 1, [
+    "pass.py:6: Dish.track is premature",
+    "    tle is set on only some paths",
+    "    call first: fetch(url)",
+    "5 calls checked, 1 premature.",
+  ])
+}
