@@ -13,7 +13,7 @@ Each of these was tried. In 1 to 4, a script that fails in Python is called clea
 4. Should `import __main__`, `sys.modules` and frame inspection be listed as not checked? They aren't, unless a
    method is then called by name. Listing them would make any script that uses one exit with 3.
 5. Is it acceptable that these safe calls are reported? One whose method needs either of two attributes
-   (`if self.a is None and self.b is None: raise`), one that needs what `requests.get(url)` gave or what a
+   (`if self.a is None and self.b is None: raise`), one that needs what a
    method set on the class itself, and one under `if dish:` that relies on `__bool__`.
 
 ## Rules that must always hold
@@ -65,6 +65,7 @@ Each of these was tried. In 1 to 4, a script that fails in Python is called clea
 - A lookup may give its fallback. That's the last argument of `get`, `pop`, `setdefault`, `next`,
   `anext`, `getenv`, `findtext` or `getattr`, or a `default=` or `fallback=` that's passed to any
   code that isn't followed, apart from a capitalized name, `dump(s)`, `add_argument` and `add_option`.
+- A module's `get` is a lookup again where its name is also a parameter, or is assigned anything but `None`.
 - Returning an attribute is using it, unless it's an optional setting, or is in a dictionary, as in a
   status report.
 - `self.table[0]` and `self.table["az"]` need a container that isn't empty. `append` and the like

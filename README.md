@@ -38,6 +38,10 @@ helpers that the scripts import.
 - It **sets** one that it assigns on every path that returns, and **resets** one that it deletes or
   gives `None` or `False`. A lookup may give its fallback, so after `self.cal = next(found, None)`,
   `cal` is set on only some paths.
+- A **download** isn't a lookup: `get` with no fallback, called directly on a module that a plain `import`
+  names and that wasn't given, as in `requests.get(url)`, counts as usable. `os.environ.get(key)` and
+  `config.get(key, None)` still may be `None`. **The limit:** the code can't show what a library returns. So a
+  module's `get` that does give `None` is missed, and `session.get(url)` is still taken for a lookup.
 - **Remembering an old value** in a variable, as in `old, self.target = self.target, sat`, only needs
   the attribute to exist. Using the variable untested, or refusing to go on without it, needs the
   attribute as it was when it was copied.
@@ -155,6 +159,7 @@ it compare other kinds of code with Python:
 | flags | Tests that are kept in variables or passed to helpers, and that go out of date |
 | empties | Ways to ask whether an attribute is empty, in a refusal and before a call |
 | imports | Properties and `with` on imported antennas, and on other unknown objects |
+| downloads | `get` on a library, and on things that look like one |
 | conditions | Ways to test an attribute |
 | names | Names that have two meanings, and files that have the same name |
 

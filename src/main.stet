@@ -31,9 +31,14 @@ Check is cli.Cli { classes as "-c --classes FILE" }
 
 type Failure { message: Text }
 
-fn read_file(file: cli.File) -> File {
+fn read_program(files: [cli.File]) -> Program {
+  given = files.map(file => program.module_name("{file}"))
+  Program(files.map(file => read_file(file, given)))
+}
+
+fn read_file(file: cli.File, given: [Text]) -> File {
   source = io.read(file.path()) catch e { fail Failure { message: "{e.unquoted()}" } }
-  module = Python.parse(source) catch e {
+  module = Python.parse(source, given) catch e {
     at = if e.line is some(line) { ":{line}" } else { "" }
     fail Failure { message: "{file}{at}: {e.message}" }
   }
@@ -49,11 +54,11 @@ fn print(lines: [Text]) {
 fn run(command: Command) -> u8 {
   match command {
     :guide(files) => {
-      print(guide.write(Program(files.map(read_file))))
+      print(guide.write(read_program(files)))
       0
     }
     :check(scripts, options) => {
-      sources = Program(options.classes.map(read_file) + scripts.map(read_file))
+      sources = read_program(options.classes + scripts)
       if sources.classes.is_empty() {
         fail Failure {
           message: "there's no class to check against, so name its file with --classes",

@@ -113,7 +113,7 @@ fn Program.files_apart_from(self, importer: Size) -> List<Size> {
 // paths end in the most parts of that name.
 fn Program.files_named(self, module: Str, files: [Size], importer: Size) -> List<Size> {
   wanted = module.split('.').list()
-  named = files.filter(file => last_part(@files[file].module_path(), '/') == last_part(module))
+  named = files.filter(file => module_name(@files[file].path) == last_part(module))
   if named.size < 2 { return named }
 
   path = @files[importer].path
@@ -124,7 +124,12 @@ fn Program.files_named(self, module: Str, files: [Size], importer: Size) -> List
   named.filter(file => @files[file].parts_shared_with(wanted) == best)
 }
 
-fn File.module_path(self) -> Str { @path.trim_suffix("/__init__.py").trim_suffix(".py") }
+fn File.module_path(self) -> Str { without_suffix(@path) }
+
+fn without_suffix(path: Str) -> Str { path.trim_suffix("/__init__.py").trim_suffix(".py") }
+
+// The last part of the name by which a file is imported.
+pub fn module_name(path: Str) -> Text { last_part(without_suffix(path), '/') }
 
 fn File.parts_shared_with(self, wanted: [Str]) -> Int {
   parts = @module_path().split('/').list()

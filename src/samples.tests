@@ -3,7 +3,8 @@ import ./program { ClassId, File, Program }
 import ./syntax { Python }
 
 pub fn program_of(files: [(Str, Str)]) -> Program {
-  Program(files.map(((path, source)) => File { path, module: Python.parse(source) }))
+  given = files.map(((path, _)) => program.module_name(path))
+  Program(files.map(((path, source)) => File { path, module: Python.parse(source, given) }))
 }
 
 pub fn class_named(program: Program, name: Str) -> ClassId {

@@ -46,10 +46,11 @@ KNOWN_CLASS_DECORATORS = {"dataclass", "final", "runtime_checkable", "total_orde
 SWALLOWING_MANAGERS = {"suppress", "raises", "assertRaises"}
 
 
-def parse(source):
+def parse(source, given):
     try:
         with warnings.catch_warnings(action="ignore"):
             tree = ast.parse(source)
+        mark_downloads(tree, given)
         module = Reader().module(tree)
     except SyntaxError as error:
         raise Unreadable(error.lineno or None, error.msg) from None
@@ -164,12 +165,50 @@ def is_written_empty(node):
     return ast.unparse(node) in ("[]", "()", "{}", "''") if literal_level(node) == Level.empty else False
 
 
+def modules_named_by(alias):
+    """Returns each name that a plain import makes usable, with the module's own name, as for `a` and `a.b`."""
+    parts = alias.name.split(".")
+    if alias.asname:
+        return [(alias.asname, parts[-1])]
+    return [(".".join(parts[:size]), last) for size, last in enumerate(parts, 1)]
+
+
+def mark_downloads(tree, given):
+    """Marks each call like `requests.get(url)`, on a module that a plain import names and that isn't `given`."""
+    libraries, calls, other_names = set(), [], collections.defaultdict(set)
+    pending = [(tree, [tree])]
+    while pending:
+        node, scopes = pending.pop()
+        match node:
+            case ast.Import(names):
+                for name, module in (pair for alias in names for pair in modules_named_by(alias)):
+                    (other_names[scopes[-1]] if module in given else libraries).add(name)
+            case ast.ImportFrom(_, names):
+                other_names[scopes[-1]].update(alias.asname or alias.name for alias in names)
+            case ast.Assign(_, ast.Constant(None)):  # As for a library that may not be installed
+                continue
+            case ast.Name(name, ast.Store()) | ast.arg(name):
+                other_names[scopes[-1]].add(name)
+            case ast.Global(names):
+                other_names[tree].update(names)
+            case ast.FunctionDef() | ast.AsyncFunctionDef() | ast.Lambda() | ast.ClassDef():
+                scopes = [*(scope for scope in scopes if not isinstance(scope, ast.ClassDef)), node]
+            case ast.Call(ast.Attribute(owner, "get"), [_], []):
+                calls.append((node, dotted(owner), scopes))
+        pending += [(part, scopes) for part in ast.iter_child_nodes(node)]
+    for call, name, scopes in calls:
+        is_reused = any({name, name.partition(".")[0]} & other_names[scope] for scope in scopes)
+        call.is_download = name in libraries and not is_reused
+
+
 def fallback_of(node):
     """Returns which of a call's arguments a lookup gives when it finds nothing, or None if it has no such one.
 
     A position after the last argument stands for None, which some lookups give if they aren't told otherwise.
     """
     match node:
+        case ast.Call(is_download=True):
+            return None
         case ast.Call(ast.Attribute(_, "get" | "setdefault" | "getenv") | ast.Name("getenv"), [_], []):
             return 1
     name = getattr(node.func, "attr", None) or dotted(node.func)

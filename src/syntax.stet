@@ -165,5 +165,6 @@ pub data Module {
 pub data Unreadable { line: Int?, message: Text }
 
 pub port Python {
-  parse(source: [u8]) readonly -> Module fails Unreadable
+  // `given` has the names of the modules whose files were given.
+  parse(source: [u8], given: [Text]) readonly -> Module fails Unreadable
 }

@@ -1,4 +1,4 @@
-fn body(source: Str) -> List<Statement> { Python.parse(source).functions[0].body }
+fn body(source: Str) -> List<Statement> { Python.parse(source, []).functions[0].body }
 
 test "values that are written out get their levels" {
   for (text, level) in [
@@ -13,7 +13,7 @@ test "values that are written out get their levels" {
 }
 
 test "a function has its parameters and locals" {
-  module = Python.parse("def f(a, b=None, *, c=1):\n global g\n g = d = 1")
+  module = Python.parse("def f(a, b=None, *, c=1):\n global g\n g = d = 1", [])
   function = module.functions[1]
   expect module.functions[0].inner.get("f") == [1]
   expect function.parameters.map(parameter => parameter.default) == [none, :null, :filled]
@@ -27,9 +27,9 @@ test "long chains don't nest" {
 }
 
 test "code that isn't Python is refused" {
-  expect Python.parse("x = 1\ndef f(:") fails Unreadable { line: 2, .. }
-  expect Python.parse(concat(["x = ", [0]])) fails Unreadable { .. }
-  expect Python.parse(concat(["x = '", [0xff], "'"])) fails Unreadable { .. }
+  expect Python.parse("x = 1\ndef f(:", []) fails Unreadable { line: 2, .. }
+  expect Python.parse(concat(["x = ", [0]]), []) fails Unreadable { .. }
+  expect Python.parse(concat(["x = '", [0xff], "'"]), []) fails Unreadable { .. }
 }
 
 test "code that's nested deeply is read or refused, and never crashes the command" {
