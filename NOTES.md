@@ -1,21 +1,5 @@
 # Notes
 
-## Open questions
-Each of these was tried. In 1 to 4, a script that fails in Python is called clean.
-1. Should `if self.transmitting: raise` or `if self.mode != "track": raise` be a prerequisite? The spec only
-   speaks of attributes that are created and cleared, so they aren't, and a suggestion may break one. It
-   would take needs that say "clear" or "this value".
-2. Should more values count as possibly `None`, `False` or empty? These count as usable: `settings["cal"]`,
-   `**options`, `[None] * 2`, `Dish.NO_CAL`, `self.on &= ok`, a `False` that one object gives a script for
-   another, and a list after `extend` or after it's passed to a helper. Doubting them would report safe calls.
-3. Should `time.sleep(self.timeout)` be reported when the timeout was left out? Rule 8 says no. A list of
-   library calls that refuse `None` could make exceptions.
-4. Should `import __main__`, `sys.modules` and frame inspection be listed as not checked? They aren't, unless a
-   method is then called by name. Listing them would make any script that uses one exit with 3.
-5. Is it acceptable that these safe calls are reported? One whose method needs either of two attributes
-   (`if self.a is None and self.b is None: raise`), one that needs what a
-   method set on the class itself, and one under `if dish:` that relies on `__bool__`.
-
 ## Rules that must always hold
 1. An attribute that's set on only some paths is never treated as guaranteed.
 2. A method that clears an attribute cancels what earlier calls supplied.

@@ -78,10 +78,21 @@ A script that breaks one of these may be called clean, with nothing listed as no
 - A method refuses by a test that has been through `&`, `all(...)`, a list or an attribute, or by a variable
   that's only given written-out values, as in `if self.cal is None: ok = False`.
 - A method refuses by comparing with another empty value, such as `0`, `b""` or `set()`.
-- `None` comes out of a dictionary or a list by subscript, or from another library.
+- A value counts as usable, but is `None`, `False` or empty: another library's result, `settings["cal"]`,
+  `**options`, `[None] * 2`, `Dish.NO_CAL`, `self.on &= ok`, a `False` that one object gives a script for
+  another, or a list after `extend` or after it's passed to a helper. Doubting them would report safe calls.
+- A library refuses an optional setting that was left out, as in `time.sleep(self.timeout)`.
 - An antenna that the script neither made nor imported is used only through a property or a `with`, as in
   `get_dish().azimuth` or `DISHES["north"].azimuth`. Listing those would list `args.azimuth` and `with open(path)` too.
-- An antenna is found by inspecting frames or modules.
+- An antenna is found by `import __main__`, `sys.modules` or inspecting frames, and no method is then called on
+  it by name.
+
+## Safe calls that it reports
+- The method needs either of two attributes, as in `if self.a is None and self.b is None: raise`. It's taken to
+  need both.
+- The method needs what another has set on the class itself.
+- The call is under `if dish:`, and relies on `__bool__`.
+- The call is under a script's own flag, as in `ready = d.cal is not None` and then `if ready: d.track()`.
 
 NOTES.md has the finer points, including what it assumes.
 
