@@ -556,6 +556,17 @@ test "a default, a search or a retry isn't a test that's kept" {
   expect summary(body, flag_helpers).starts_with("needs a null")
 }
 
+test "a global that overrides a test isn't a default" {
+  body = each(
+    "ok = self.a is not None\nself.require(ok or FORCE)",
+    "self.require(self.is_ready or FORCE)",
+    "self.require(self.a == 'ku' or options.force)",
+  )
+
+  expect summary(body, flag_helpers) == "needs a off"
+  expect summary("self.require(self.a or FORCE)", "{flag_helpers}\na = False") == "needs a filled"
+}
+
 test "a method may check its own work by a flag" {
   expect summary("self.a = tables.get(band)\nself.require(self.a is not None)", flag_helpers)
     == "a filled/filled"
