@@ -77,7 +77,8 @@
 - An attribute that's passed to a helper counts as tested if the helper tests it, as in
   `self._require(self.powered)`. Passing it by itself is still using it.
 - `self.band or "ku"` and `self.band or DEFAULT` supply a default, so refusing by the result doesn't need `band`.
-  With a call, a local or an attribute after the `or`, it's a test.
+  It's a test if a call, a local or an attribute comes after the `or`, or if the class gives `band` a plain `False`.
+- `if ready == False: return` doesn't make a later use safe, though `if not ready: return` does.
 - A flag makes no use safe if it's a global, if an inner function assigns it, or in a recursive helper.
 - A flag that holds a container, as `self.queue and self.cal` may, is assumed to keep its answer unless
   it's changed through that same variable.

@@ -77,6 +77,7 @@ A script that breaks one of these may be called clean, with nothing listed as no
   as in `if self.mode != "track": raise`. A suggestion may break such a rule too.
 - A method refuses by a test that has been through `&`, `all(...)`, a list or an attribute, or by a variable
   that's only given written-out values, as in `if self.cal is None: ok = False`.
+- A method refuses by `band = self.band or DEFAULT`, and the default is false too.
 - A method refuses by comparing with another empty value, such as `0`, `b""` or `set()`.
 - A value counts as usable, but is `None`, `False` or empty: another library's result, `settings["cal"]`,
   `**options`, `[None] * 2`, `Dish.NO_CAL`, `self.on &= ok`, a `False` that one object gives a script for

@@ -166,12 +166,12 @@ fn Builder.entries(edit self, parts: [Expression], position: Position) -> Value 
 // last part otherwise.
 fn Builder.first_that_is(edit self, truth: Bool, parts: [Expression], usage: Usage) -> Value {
   var flag = @open_flag()
-  is_test = not (truth and @supplies_default(parts))
+  last = parts[parts.size - 1]
   for operand in parts[..parts.size - 1] {
     next = @new_node()
     decided = @new_node()
     fork = if truth { fork_to(decided, next) } else { fork_to(next, decided) }
-    if is_test { flag.sides[next] = not truth }
+    if not (truth and @supplies_default(operand, last)) { flag.sides[next] = not truth }
     if operand is :variable(_) | :invoke(_) | :block(_, _) {
       tested = @variable_for(@evaluate(operand, unused))
       @test_variable(tested, fork, :filled)
@@ -180,7 +180,8 @@ fn Builder.first_that_is(edit self, truth: Bool, parts: [Expression], usage: Usa
       @assign(flag.variable, :held(tested), truth)
       @link(flag.end, if truth { :nothing } else { :let_go(flag.variable) })
     } else {
-      level: Level = if truth { :filled } else if is_boolean(operand) { :off } else { :null }
+      is_boolean = operand is :negation(_) | :reaches(_, _) | :computed(_)
+      level: Level = if truth { :filled } else if is_boolean { :off } else { :null }
       @branch(operand, fork)
       @at = decided
       @settle(edit flag, :known(exactly(level)), truth)
@@ -189,7 +190,7 @@ fn Builder.first_that_is(edit self, truth: Bool, parts: [Expression], usage: Usa
     @at = next
   }
 
-  @settle_by(edit flag, parts[parts.size - 1], usage)
+  @settle_by(edit flag, last, usage)
   @close_flag(flag)
 }
 

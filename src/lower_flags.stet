@@ -67,19 +67,18 @@ fn Builder.truth_of(edit self, condition: Expression, range: graph.Range) -> Val
   @close_flag(flag)
 }
 
-// Whether `a or b` only supplies a default, as in `self.band or "ku"`, and so isn't a test.
-fn Builder.supplies_default(self, parts: [Expression]) -> Bool {
-  fallback = parts[parts.size - 1]
+// Whether `operand or fallback` only supplies a default, as in `self.band or "ku"`, and so isn't a
+// test.
+fn Builder.supplies_default(self, operand: Expression, fallback: Expression) -> Bool {
   if fallback is :literal(:filled) | :items(_, _) { return true }
 
+  :member(member) = operand else return false
   name = dotted(fallback) else return false
-  not parts.any(part => is_boolean(part))
+  @is_own_attribute(operand)
+    and not @program.class(@class else panic("`self` has a class")).given_false
+      .has(member.attribute)
     and @local(name.cut('.').0) is none
     and @program.constant(@file(), name) is none
-}
-
-fn is_boolean(expression: Expression) -> Bool {
-  expression is :negation(_) | :reaches(_, _) | :computed(_)
 }
 
 // A helper that's followed may take its argument as a test, as in `self._require(self.powered)`.
