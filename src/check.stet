@@ -7,7 +7,7 @@ import ./levels { Change, Level, better, guaranteed, worse }
 import ./lower
 import ./program { ClassId, Program }
 import ./records
-import ./suggest { Levels, Step, add_needs, common, level_of }
+import ./suggest { Levels, Step, raise_to, common, level_of }
 import ./trace { Demand, Site, Survey, Trace }
 import ./unknown_objects { Watched }
 import ./values { Values }
@@ -408,7 +408,7 @@ fn Call.merge(edit self, other: Call) {
 
   @lacks = either_lacks(@lacks, other.lacks)
   @state = common(@state, other.state)
-  add_needs(edit @needs, other.needs)
+  raise_to(edit @needs, other.needs)
   for caller in other.callers { @callers.push_unique(caller) }
   for fault in other.faults { @faults.push_unique(fault) }
 }

@@ -6,7 +6,7 @@ import ./contracts { Effect, changes_to }
 import ./graph { Edge, Graph, Node, Operation, Variable }
 import ./levels { Change, Level, better, guaranteed, unchanged, worse }
 import ./liveness
-import ./suggest { Levels, add_needs, common, level_of }
+import ./suggest { Levels, raise_to, common, level_of }
 import ./trace { Link, Survey, Trace }
 
 // The variables whose value may go on to be tested.
@@ -159,7 +159,7 @@ fn Reader.across(self, take known: Knowledge, node: Size, link: Link) -> Knowled
 
   if answer_on(edge.operation) is some((variable, truth)) {
     if edit known.meanings.get(variable) is some(meaning) {
-      add_needs(edit known.tested, meaning.of(truth) else Map())
+      raise_to(edit known.tested, meaning.of(truth) else Map())
       meaning = meaning.given(truth)
     }
   } else if edge.operation is :access(access) and access.action is :call(_) {
@@ -200,7 +200,7 @@ fn Reader.meaning_assigned(
 
   meaning.map(levels => {
     var both = copy levels
-    add_needs(edit both, known.tested)
+    raise_to(edit both, known.tested)
     both
   })
 }

@@ -179,7 +179,7 @@ fn needs_in_any_order(state: Levels, methods: [Contract]) -> Levels? {
   }
 
   var needs = Map<Text, Level>()
-  for method in methods { suggest.add_needs(edit needs, method.needs) }
+  for method in methods { suggest.raise_to(edit needs, method.needs) }
   if needs.any((attribute, needed) => not level_of(state, attribute).meets(needed)) { return none }
   if methods.any(method => clears_anything(method, needs)) { none } else { needs }
 }

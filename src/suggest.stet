@@ -13,12 +13,13 @@ pub type Suggestion = sequence(List<Step>) | impossible | gave_up
 
 pub fn level_of(state: Levels, attribute: Str) -> Level { state.get(attribute) else :missing }
 
-pub fn add_needs(edit needs: Levels, more: Levels) {
+// Gives each attribute the better of its two levels.
+pub fn raise_to(edit state: Levels, more: Levels) {
   claim every attribute: Text {
-    level_of(needs, attribute) == better(level_of(old needs, attribute), level_of(more, attribute))
+    level_of(state, attribute) == better(level_of(old state, attribute), level_of(more, attribute))
   }
 
-  for attribute, level in more { needs[attribute] = better(level, level_of(needs, attribute)) }
+  for attribute, level in more { state[attribute] = better(level, level_of(state, attribute)) }
 }
 
 // What's guaranteed in both states.

@@ -995,7 +995,8 @@ class Reader:
                 is_in = Expression.block([compared], self.has_items(node, items))
                 return is_in if isinstance(relation, ast.In) else Expression.negation(is_in)
             case item, [ast.In() | ast.NotIn() as relation], [items] if are_constants(items) and (
-                isinstance(item, ast.Attribute) or self.may_be_attribute(item) and any(map(is_written_empty, items.elts))
+                isinstance(item, ast.Attribute)
+                or self.may_be_attribute(item) and any(map(is_written_empty, items.elts))
             ):
                 is_in = self.noting_empties(item, items.elts, self.is_among(node, item, items.elts))
                 return is_in if isinstance(relation, ast.In) else Expression.negation(is_in)

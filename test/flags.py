@@ -40,6 +40,7 @@ KEEPS = [
 
 # Each has the same effect as the statement beside it.
 REFUSAL = "if not {test}: raise Premature"
+SOMETIMES = "if coin() and self.{0} is None: raise Premature"
 REFUSALS = [
     ("{keep}\nif not ok: raise Premature", REFUSAL),
     ("{keep}\nif ok: pass\nelse: raise Premature", REFUSAL),
@@ -52,9 +53,10 @@ REFUSALS = [
     ("{keep}\nself.{0} = None\nif not ok: raise Premature", REFUSAL + "\nself.{0} = None"),
     ("{keep}\nself.{0} = 1\nif not ok: raise Premature", REFUSAL + "\nself.{0} = 1"),
     ("ok = self.{0} or coin()\nif not ok: raise Premature", "if not (self.{0} or coin()): raise Premature"),
-    ("ok = self.{0} is not None\nif coin() and not ok: raise Premature", "if coin() and self.{0} is None: raise Premature"),
-    ("ok = self.{0} is not None\nif coin(): ok = True\nself._require(ok)", "if coin() and self.{0} is None: raise Premature"),
-    ("old = self.{0}\nself.{0} = 1\nself._require(old is not None)", "if self.{0} is None: raise Premature\nself.{0} = 1"),
+    ("ok = self.{0} is not None\nif coin() and not ok: raise Premature", SOMETIMES),
+    ("ok = self.{0} is not None\nif coin(): ok = True\nself._require(ok)", SOMETIMES),
+    ("old = self.{0}\nself.{0} = 1\nself._require(old is not None)",
+     "if self.{0} is None: raise Premature\nself.{0} = 1"),
     (  # The command is cautious about this one, since whether it refuses depends on another attribute.
         "has = self.{0} is not None\nok = has and self.{1} is not None\nif not has: return\nself._require(ok)",
         "if self.{0} is None: return\nif self.{1} is None: raise Premature",
@@ -86,7 +88,8 @@ STALE = [
     "{keep}\nself.{0}, self.{1} = self.{1}, 1\nif ok: self.{0}.real",
     "{keep}\ntry:\n    self.{0} = None; flaky(); self.{0} = 1\nfinally:\n    if ok: self.{0}.real",
     "{keep}\ndef force():\n    nonlocal ok\n    ok = True\nrun_now(force)\nif ok: self.{0}.real",
-    "def again(more):\n    ok = {test}\n    if more: self.{0} = None; again(False)\n    if ok: self.{0}.real\nagain(True)",
+    "def again(more):\n    ok = {test}\n    if more: self.{0} = None; again(False)\n"
+    "    if ok: self.{0}.real\nagain(True)",
     "self._drop_{0}_if({test})",
 ]
 
@@ -104,7 +107,8 @@ class FlagWriter(Writer):
         form, names = self.random.choice(forms), self.random.sample(ATTRIBUTES, 2)
         test = self.random.choice(TESTS).format(*names)
         keep = self.random.choice(KEEPS).format(test=test)
-        return (form if isinstance(form, str) else form[self.is_direct]).format(*names, test=test, keep=keep, other=other)
+        text = form if isinstance(form, str) else form[self.is_direct]
+        return text.format(*names, test=test, keep=keep, other=other)
 
     def guard(self):
         return self.written(REFUSALS[:-1] if self.is_simple else REFUSALS)

@@ -45,7 +45,8 @@ KINDS = [
     (DATA, "name: str = None", "Sat('a' if coin() else None)"),
     (DATA, "name: str\ndef __post_init__(self): self.note = None", "Sat('a')"),
     (DATA, "name: str\ndef __post_init__(self): self.key = 1\ndef change(self): return Sat('b')", "Sat('a')"),
-    (DATA, "name: str\n@classmethod\ndef parse(cls): return cls('a')\ndef change(self): self.name = 'b'", "Sat.parse()"),
+    (DATA, "name: str\n@classmethod\ndef parse(cls): return cls('a')\ndef change(self): self.name = 'b'",
+     "Sat.parse()"),
     (DATA, "name: str\npart: object", "Sat('a', Dish())"),
     (DATA, "name: str\npart: object", "Sat('a', Sat('b', 1))"),
     (DATA, "name: str\npart: object = dataclasses.field(default_factory=Dish)", "Sat('a')"),
