@@ -15,10 +15,14 @@
 8. A call isn't premature just because it remembers an old value, or hands on an optional setting.
 9. A call that would read a part of `None` is reported.
 10. A test that was made before a clear never makes a use after the clear safe.
+11. A script is never called clean if some path brings a call a mode that it refuses, or an interlock
+    that's set.
+12. No step of a suggested sequence is refused, whichever state the antenna was in.
+13. A branch is only ruled out if no path can take it.
 
 ## Other rules
 **Paths**
-- Any condition but a literal may go either way, and two are only related by a method's flag.
+- Any condition that isn't a literal or settled may go either way, and two are only related by a method's flag.
   So `if x: load()` followed by `if x: track()` is reported.
 - A loop may run no times, unless it's `while True`, or is over a literal list or `range`.
 - Any handler may catch any exception. Catching a premature call's exception doesn't excuse it.
@@ -82,6 +86,14 @@
 - A flag makes no use safe if it's a global, if an inner function assigns it, or in a recursive helper.
 - A flag that holds a container, as `self.queue and self.cal` may, is assumed to keep its answer unless
   it's changed through that same variable.
+
+**Modes and interlocks**
+- A call is premature if some path brings a mode that it refuses, or an interlock that's set. A library's
+  result counts as set.
+- After a mode that can't be worked out, a call that may refuse it is listed, unless it's premature anyway.
+- A mode, or an attribute that's `True` or `False`, settles a method's branch on it. A script's own tests count.
+- Needing or changing a mode or an interlock counts wherever these notes speak of needs and clears.
+- A suggestion never relies on an unknown mode, and shows the constant that a step has to store in one.
 
 **Optional settings**
 - The constructor includes a dataclass's, and the base constructors and helpers that it calls. A
