@@ -1,9 +1,10 @@
 // The files that were given, with their imports and base classes tied together.
-part program_names
+part program_names, program_constants
 
 import ./graph { Place, Resize }
 import ./levels { Level, better, worse }
 import ./syntax { Expression, Function, Member, Module, Parameter, Position, Shape, Statement }
+import ./syntax { Constant, Written }
 
 pub data File { path: Text, module: Module }
 pub data FunctionId { file: Size, index: Size }
@@ -28,7 +29,13 @@ pub data Class {
   uncertain: Set<Text> = Set(),  // The names that a body binds on only some paths, or in two ways
 }
 
-pub type Program { pub readonly files: List<File>, pub readonly classes: Map<ClassId, Class> }
+pub type Program {
+  pub readonly files: List<File>,
+  pub readonly classes: Map<ClassId, Class>,
+  constant_names: Set<Text> = Set(),  // The last part of each name that may mean a constant
+  // The text or number that a member equals, as one of an IntEnum does
+  member_values: Map<Constant, Constant> = Map(),
+}
 
 // These give an object no attributes of their own.
 const plain_bases: List<Text> = ["object", "ABC", "Generic", "Protocol"]
@@ -41,6 +48,7 @@ pub fn Program.new(take files: List<File>) -> Program {
     }
   }
 
+  program.add_constants()
   program
 }
 
@@ -130,7 +138,15 @@ fn Program.method_named(self, file: Size, dotted: Str) -> FunctionId? {
 fn Program.add_constructor(edit self, id: ClassId, ancestors: [ClassId]) {
   var fields = Map<Text, Parameter>()
   for ancestor in reverse ancestors {
-    for field in @written(ancestor).fields else [] { fields[field.name] = field }
+    for field in @written(ancestor).fields else [] {
+      written: Written? = if field.written is some(:dotted(name, _)) {
+        :dotted(name, ancestor.file)
+      } else {
+        field.written
+      }
+
+      fields[field.name] = Parameter { ..field, written }
+    }
   }
 
   position = Position { line: @written(id).line, column: 0 }
@@ -148,7 +164,13 @@ fn Program.add_constructor(edit self, id: ClassId, ancestors: [ClassId]) {
   }
 
   var parameters = fields.values()
-  parameters.insert(0, Parameter { name: "self", default: none, is_keyword_only: false })
+  parameters.insert(0, Parameter {
+    name: "self",
+    default: none,
+    written: none,
+    is_keyword_only: false,
+  })
+
   edit module = @files[id.file].module
   module.classes[id.index].methods["__init__"] = module.functions.size
   module.functions.push(Function {

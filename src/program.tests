@@ -45,3 +45,87 @@ test "bases that go in a circle end" {
   program = program_of([("a.py", "class A(B): pass\nclass B(A): pass")])
   expect program.class(class_named(program, "A")).unknown_bases == ["A"]
 }
+
+const constants = """
+  from enum import Enum, IntEnum, StrEnum, auto
+  STOWED, TRACK = "stowed", "track"
+  HOME = STOWED
+  LOW: int = -1
+  MOVING = frozenset([TRACK, "slew"])
+  GROWING = ["a"]
+  GROWING.append("b")
+  TWICE = 1
+  if x: TWICE = 2
+  SHARED = PATCHED = 1
+  def change(): global SHARED; SHARED = 2
+  A, B = B, A
+  class Band(Enum):
+      KU = 1
+      KA = auto()
+      HIGH = 2
+      X = object()
+      Y = X
+  class Gear(IntEnum): OFF = 0; ON = 1
+  class Pol(StrEnum): LEFT = auto()
+  class Base:
+      IDLE = "idle"
+      FIRST = IDLE
+      STOWED = STOWED
+      mode = IDLE
+      class State(Enum): UP = 1
+      def move(self): self.mode = TRACK
+  class Dish(Base): IDLE = "parked"
+  """
+
+fn printed(fixed: Fixed?) -> Text {
+  match fixed else return "?" {
+    :one(constant) => constant.text
+    :group(items) => items.map(item => item.text).join(" ")
+  }
+}
+
+test "a name means a constant only if nothing can change it" {
+  (name, expected) = each(
+    ("HOME", "'stowed'"),
+    ("LOW", "-1"),
+    ("MOVING", "'track' 'slew'"),
+    ("Band.KA", "Band.KA"),
+    ("Band.HIGH", "Band.KA"),
+    ("Band.Y", "Band.X"),
+    ("Dish.IDLE", "'parked'"),
+    ("Dish.FIRST", "'idle'"),
+    ("Dish.STOWED", "'stowed'"),
+    ("Dish.State.UP", "State.UP"),
+    ("GROWING", "?"),
+    ("TWICE", "?"),
+    ("SHARED", "?"),
+    ("PATCHED", "?"),
+    ("A", "?"),
+    ("Dish.mode", "?"),
+  )
+
+  (line, prefix) = each(("from modes import *", ""), ("import modes as m", "m."))
+  program = program_of([("modes.py", constants), ("run.py", "{line}\nm.PATCHED = 2")])
+  expect printed(program.named_constant(0, name)) == expected
+  expect printed(program.named_constant(1, "{prefix}{name}")) == expected
+}
+
+test "an imported constant may get another name, or another value" {
+  script = "from modes import HOME as H, TRACK\nif x: TRACK = read()"
+  program = program_of([("modes.py", constants), ("run.py", script)])
+  expect printed(program.named_constant(1, "H")) == "'stowed'"
+  expect program.named_constant(1, "TRACK") is none
+}
+
+test "a member equals its value only if its enumeration says so" {
+  (name, expected) = each(
+    ("Band.KU", "Band.KU"),
+    ("Gear.OFF", "Gear.OFF 0 0.0 False"),
+    ("Pol.LEFT", "Pol.LEFT 'left'"),
+    ("LOW", "-1 -1.0"),
+  )
+
+  program = program_of([("modes.py", constants)])
+  expect program.named_constant(0, name) is some(:one(constant))
+    and printed(:group(program.equal_to(constant))) == expected
+}

@@ -7,8 +7,8 @@ import re
 import warnings
 
 from stet import (
-    Argument, Arm, Call, Class, Computed, Expression, For, Function, Import, Kind, Level, Member,
-    Module, Parameter, Position, Shape, Statement, Try, Unreadable, While,
+    Argument, Arm, Call, Class, Computed, Constant, Expression, For, Function, Import, Kind, Level, Member,
+    Module, Parameter, Position, Shape, Statement, Try, Unreadable, While, Written,
 )
 
 MAX_DEPTH = 250  # A result that's much deeper can't be passed to Stet.
@@ -44,6 +44,7 @@ KNOWN_DECORATORS = {
 }
 KNOWN_CLASS_DECORATORS = {"dataclass", "final", "runtime_checkable", "total_ordering", "unique"}
 SWALLOWING_MANAGERS = {"suppress", "raises", "assertRaises"}
+RESIZING_CALLS = {"append", "add", "insert", "extend", "update", "pop", "remove", "discard", "clear"}
 
 
 def parse(source, given):
@@ -131,6 +132,77 @@ def literal_level(node):
         case ast.Call(_, [ast.Name("list" | "dict" | "set" | "int")], []) if last_name(node) == "defaultdict":
             return Level.empty
     return None
+
+
+def constant_of(node):
+    """Returns the text, number, None, True or False that's written out, if one is."""
+    match node:
+        case ast.Constant(int(value)) if value.bit_length() > 10_000:  # Python won't print it.
+            return None
+        case ast.Constant(None | int() | float() | str() as value):
+            return Constant(repr(value), literal_level(node), None)
+        case ast.UnaryOp(ast.USub(), ast.Constant(int() | float() as value) as operand) if constant_of(operand):
+            return constant_of(ast.Constant(-value or value))
+    return None
+
+
+def written(node, scope):
+    """Returns a constant, a name or a group of them. `scope` has the full names of those that aren't global."""
+    match node:
+        case ast.Tuple(items) | ast.List(items) | ast.Set(items):
+            parts = [written(item, scope) for item in items]
+            return Written.group(parts) if parts and all(parts) else None
+        case ast.Call(ast.Name("frozenset" | "set" | "tuple"), [ast.Tuple() | ast.List() | ast.Set() as items], []):
+            return written(items, scope)
+    if name := dotted(node):
+        first, dot, rest = name.partition(".")
+        return (full := scope.get(first, first)) and Written.dotted(full + dot + rest, None) or None
+    return (constant := constant_of(node)) and Written.constant(constant)
+
+
+def bindings_in(body):
+    """Counts how often a file's or a class's own statements bind each name."""
+    counts, pending = collections.Counter(), list(body)
+    while pending:
+        match node := pending.pop():
+            case ast.FunctionDef(name) | ast.AsyncFunctionDef(name) | ast.ClassDef(name):
+                counts[name] += 1
+            case ast.Name(name, ast.Store() | ast.Del()) | ast.MatchAs(name=name, pattern=None):
+                counts[name] += 1
+            case ast.alias(name, other_name):
+                counts[other_name or name] += 1
+            case ast.AnnAssign(value=None) | ast.Lambda():
+                pass
+            case _:
+                pending += ast.iter_child_nodes(node)
+    return counts
+
+
+def single_assignments(body):
+    """Returns the value of each name that a file or a class binds just once, and on every path."""
+    counts = bindings_in(body)
+    return {
+        place.id: given for node in body if isinstance(node, ast.Assign | ast.AnnAssign) and node.value
+        for target in getattr(node, "targets", None) or [node.target] for place, given in paired(target, node.value)
+        if isinstance(place, ast.Name) and counts[place.id] == 1
+    }
+
+
+def written_names(values, scope):
+    return {name: value for name, node in values.items() if (value := written(node, scope))}
+
+
+def numbered(values, bases):
+    """Replaces each `auto()` with the value that an enumeration gives it."""
+    found, last = {}, 0
+    for name, node in values.items():
+        if isinstance(node, ast.Call) and last_name(node) == "auto":
+            following = 1 << last.bit_length() if any("Flag" in base for base in bases) else last + 1
+            node = ast.Constant(name.lower() if any("StrEnum" in base for base in bases) else following)
+        if isinstance(node, ast.Constant) and isinstance(node.value, int):
+            last = max(last, node.value)
+        found[name] = node
+    return found
 
 
 def shape_of(node):
@@ -294,9 +366,8 @@ def names_bound_by(statement):
     return [statement.name] if is_definition else names_given_values(statement)
 
 
-def unusable_globals(tree):
-    """Returns the globals that the top level may leave as None or False, apart from those that functions assign."""
-    changed = {name for node in ast.walk(tree) if isinstance(node, ast.Global) for name in node.names}
+def unusable_globals(tree, changed):
+    """Returns the globals that the top level may leave as None or False, apart from those that functions change."""
     levels = levels_after(tree.body, {}, {}, Level.filled)
     return {name: levels[name] for name in sorted(levels.keys() - changed) if levels[name] in (Level.null, Level.off)}
 
@@ -537,6 +608,7 @@ class Scope:
         self.classes, self.reached = {}, set()  # `reached` has the outer names that functions inside it assign.
         self.bound, self.outside, self.inner, self.renamed, self.is_generator = {}, set(), {}, {}, False
         self.defaults = {}  # The levels of its optional parameters
+        self.outer_variables = []  # Those of the functions that it's written in
         self.values, self.stores = {}, []  # What each variable is given, and each attribute with what it's given
 
     def locals(self):
@@ -573,28 +645,48 @@ class Reader:
         self.functions, self.classes, self.imports = [], [], []
         self.scope, self.owner, self.numbers = Scope(), None, itertools.count()
         self.assigned, self.constants, self.properties = set(), {}, set()
+        self.changed = set()
+        self.class_name, self.class_scope = "", {}  # The full names of the class that's being read, and of its names
 
     def module(self, tree):
-        self.constants = unusable_globals(tree)
+        shared = {name for node in ast.walk(tree) if isinstance(node, ast.Global) for name in node.names}
+        self.constants = unusable_globals(tree, shared)
         self.properties = {
             node.name for node in ast.walk(tree) if isinstance(node, ast.FunctionDef)
             and any(KINDS.get(last_name(decorator)) == Kind.property for decorator in node.decorator_list)
         }
         self.function("the script", ast.Lambda(lineno=1, args=None), tree.body)
-        return Module(self.functions, self.classes, self.imports, self.assigned, self.constants)
+        values = {name: value for name, value in single_assignments(tree.body).items() if name not in shared}
+        return Module(
+            self.functions, self.classes, self.imports, self.assigned, self.constants, written_names(values, {}),
+            self.changed,
+        )
 
     def class_definition(self, node, is_inner=False):
         bases = [ast.unparse(base.value if isinstance(base, ast.Subscript) else base) for base in node.bases]
         is_dataclass = any(last_name(decorator) == "dataclass" for decorator in node.decorator_list)
         made = Class(
             node.name, node.lineno, is_inner, bases, methods={}, setters={}, deleters={},
-            fields=[] if is_dataclass else None, factories=[], defaults={}, borrowed={}, stores={}, reassigned=[],
-            given_false=set(), shapes=[], makers=makers_of(node), conditional=set(),
+            fields=[] if is_dataclass else None, factories=[], defaults={}, borrowed={}, names={}, inner={},
+            stores={}, reassigned=[], given_false=set(), shapes=[], makers=makers_of(node), conditional=set(),
         )
         outer, self.owner = self.owner, len(self.classes)
         self.classes.append(made)
+        outer_names = self.class_name, self.class_scope
+        self.class_name = f"{self.class_name}.{node.name}" if is_inner else node.name
+        self.class_scope = {name: f"{self.class_name}.{name}" for name in bindings_in(node.body)}
+        for name, value in numbered(single_assignments(node.body), bases).items():
+            if given := self.written(value, hidden=name):
+                made.names[self.mangled(name)] = given
         self.class_body(made, node.body, levels_after(node.body, {}, self.constants, Level.missing))
-        self.owner = outer
+        self.owner, (self.class_name, self.class_scope) = outer, outer_names
+
+    def written(self, node, hidden=None):
+        """A class's body can't see the name that it's assigning. What a function's variables mean isn't known."""
+        if node is None:
+            return None
+        own = {name: self.class_scope[name] for name in names_in([node]) - {hidden} if name in self.class_scope}
+        return written(node, collections.ChainMap(own, dict.fromkeys(self.scope.outer_variables)))
 
     def class_body(self, made, body, levels):
         for node in body:
@@ -623,7 +715,7 @@ class Reader:
                             made.defaults[self.mangled(name)] = levels.get(name, Level.missing)
                             self.note_shapes(name, value)
                 case ast.ClassDef(name):
-                    made.defaults[name] = Level.filled
+                    made.defaults[name], made.inner[name] = Level.filled, len(self.classes)
                     self.class_definition(node, is_inner=True)
                 case ast.If() | ast.Try():
                     handled = [part for handler in getattr(node, "handlers", []) for part in handler.body]
@@ -638,13 +730,14 @@ class Reader:
         factory = options.get("default_factory")
         made.factories.extend(filter(None, map(dotted, ast.walk(factory))) if factory else [])
         default = ast.Call(factory, [], []) if factory else options.get("default")
-        level = default and lowest_level(default, self.constants)
+        level, given = default and lowest_level(default, self.constants), self.written(default, hidden=name)
         self.note_shapes(name, default)
         self.note_store(name, Level.filled if level in (None, Level.null) else level)
         if literal_level(options.get("init")) != Level.off:
-            made.fields.append(Parameter(name, level, literal_level(options.get("kw_only")) == Level.filled))
+            made.fields.append(Parameter(name, level, given, literal_level(options.get("kw_only")) == Level.filled))
         elif level:
             made.defaults[name] = level
+            made.names.update({name: given} if given else {})
 
     def mangled(self, name):
         """Python gives each class its own copy of a name that starts with two underscores."""
@@ -666,6 +759,7 @@ class Reader:
         self.functions.append(None)
         self.scope = scope = Scope(node if index else None)
         scope.renamed = dict(outer.renamed)
+        scope.outer_variables = outer.outer_variables + (list(outer.bound) if outer.node else [])
         parameters = self.parameters(node.args) if node.args else []
         scope.defaults = {parameter.name: parameter.default for parameter in parameters if parameter.default}
         statements = self.block(body)
@@ -698,7 +792,10 @@ class Reader:
             self.local(arg.arg)
         defaults = [None] * (len(positional) - len(args.defaults)) + args.defaults + args.kw_defaults
         return [
-            Parameter(arg.arg, default and lowest_level(default, self.constants), arg in args.kwonlyargs)
+            Parameter(
+                arg.arg, default and lowest_level(default, self.constants), self.written(default),
+                arg in args.kwonlyargs,
+            )
             for arg, default in zip(positional + args.kwonlyargs, defaults)
         ]
 
@@ -827,7 +924,9 @@ class Reader:
         match target:
             case ast.Name(name):
                 return [self.bind(self.local(name), value)]
-            case ast.Attribute(_, attribute):
+            case ast.Attribute(owner, attribute):
+                if dotted(owner) != "self":
+                    self.changed.add(self.mangled(attribute))
                 self.note_store(self.mangled(attribute), lowest_value(value))
                 if self.owner is not None and value == Expression.literal(Level.off):
                     self.classes[self.owner].given_false.add(self.mangled(attribute))
@@ -1073,6 +1172,8 @@ class Reader:
         match node.func:
             case ast.Attribute(ast.Attribute(_, attribute), "clear"):
                 self.note_store(self.mangled(attribute), Level.empty)
+        if getattr(node.func, "attr", None) in RESIZING_CALLS:
+            self.changed.add(self.mangled(last_name(node.func.value)))
 
         # After *args, positions aren't known. No parameter is named "*".
         arguments, has_spread = [], False

@@ -4,6 +4,16 @@ import ./levels { Level }
 
 pub data Position { line: Int, column: Int }
 
+// Text, a number, a member of an enumeration, None, True or False. `text` is how it's printed.
+// `file` tells apart the members of enumerations that have the same name.
+pub data Constant { text: Text, level: Level, file: Size? }
+
+// What's given to a name or is a default, where that's written out.
+pub type Written =
+  | constant(Constant)
+  | group(List<Written>)       // A tuple, a list or a set
+  | dotted(Text, file: Size?)  // A name, with its file if it's an inherited field's default
+
 pub type Expression =
   | literal(Level)
   | variable(Text)
@@ -96,7 +106,7 @@ pub data Try {
   cleanup: List<Statement>,
 }
 
-pub data Parameter { name: Text, default: Level?, is_keyword_only: Bool }
+pub data Parameter { name: Text, default: Level?, written: Written?, is_keyword_only: Bool }
 
 pub type Kind = plain | method | static_method | class_method | property
 
@@ -138,6 +148,8 @@ pub data Class {
   factories: List<Text>,       // The names in the `default_factory` of those fields
   defaults: Map<Text, Level>,  // What the body of the class assigns
   borrowed: Map<Text, Text>,   // Those of them that may be methods, as in `stop = Base.reset`
+  names: Map<Text, Written>,   // Those of them that it only assigns once
+  inner: Map<Text, Size>,      // Those of them that are classes
   // Each attribute that a method assigns, with the worst value apart from None that it's given
   stores: Map<Text, Level>,
   // Those that a method apart from the constructor assigns, unless from an argument whose default
@@ -160,6 +172,9 @@ pub data Module {
   assigned: Set<Text>,  // The globals that may be given something that isn't a literal
   // Those that may be left as None or False, and that no function assigns
   constants: Map<Text, Level>,
+  names: Map<Text, Written>,  // Those that it only assigns once
+  // The attributes that it assigns other than through `self`, and the containers that it changes
+  changed: Set<Text>,
 }
 
 pub data Unreadable { line: Int?, message: Text }
