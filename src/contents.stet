@@ -53,7 +53,13 @@ pub fn cases_for(constants: [Constant]) -> List<Content> {
 }
 
 // A value passes if it's at least `level`, and is among the constants if there are any.
-pub data Ask { level: Level, among: List<Constant>? = none }
+pub data Ask {
+  level: Level,
+  among: List<Constant>? = none,
+  is_partial: Bool = false,  // The code goes on to ask for more, as `isinstance` does.
+}
+
+pub const is_true = Ask { level: :filled }
 
 pub fn Ask.is_passed_by(self, value: Constant) -> Bool {
   value.level.meets(@level) and (@among is none or @among is some(among) and among.has(value))

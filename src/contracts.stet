@@ -1,6 +1,7 @@
 // Works out what a method needs of its object, and what it leaves there.
 part contracts_summary
 
+import ./contents { Ask }
 import ./copies
 import ./delays
 import ./flags
@@ -48,7 +49,7 @@ pub data Request {
   function: FunctionId,
   arguments: List<Range>,  // One for each parameter after `self`
   is_awaited: Bool = true,
-  test: Level? = none,  // What the result is tested for, if the call is a condition
+  test: Ask? = none,  // What the result is tested for, if the call is a condition
 }
 
 // The contracts that have been asked for. One that's still being worked out is none.

@@ -619,3 +619,15 @@ test "an attribute that isn't empty may still be None" {
 test "a length that isn't tested is just a value" {
   expect summary("self.b = len(self.a)", starts_empty) == "needs a off, b filled/filled"
 }
+
+test "comparing with a name for a constant is only testing" {
+  body = each(
+    "if self.a in (self.KU, Dish.KA): self.a.x",
+    "if self.a in self.BANDS: self.a.x",
+    "if self.get() is type(self).KU: pass",
+    "v = self.a\nif v in ('ku', 'ka'): v.x\nself.g()",
+  )
+
+  others = "KU, KA = 'ku', 'ka'\nBANDS = (KU, KA)\ndef get(self): return self.a\ndef g(self): pass"
+  expect summary(body, others).starts_with("needs a null")
+}

@@ -34,7 +34,7 @@ pub fn guards(followed: Trace, survey: Survey) -> Set<Node> {
       match edge.operation {
         :passes(_, _, some(_)) => doubter.pass_on(Doubt { test, wanted: none, node }, edge)
         :access(access) if access.action is :test(asked) and is_own(followed, node, access) =>
-          doubter.pass_on(Doubt { test, wanted: (access.attribute, asked.level), node }, edge)
+          doubter.pass_on(Doubt { test, wanted: (access.attribute, asked.ask.level), node }, edge)
         else => {}
       }
     }

@@ -1,8 +1,9 @@
 // The paths through a method or a script. Each edge does one small thing, and a condition may go
 // either way.
+import ./contents { Ask, Possible }
 import ./levels { Level }
 import ./program { ClassId }
-import ./syntax { Parameter, Shape }
+import ./syntax { Constant, Parameter, Relation, Shape }
 
 pub type Node = Size
 pub type Variable = Size
@@ -17,9 +18,34 @@ pub fn Outcome.node(self) -> Node { Int(self) + 1 }
 pub const self_variable: Variable = 0
 pub const result_variable: Variable = 1
 
-// The levels that a value may have, from worst to best.
-pub data Range { levels: List<Level> }
+// The levels that a value may have, from worst to best, and what more is known of it.
+pub data Range { levels: List<Level>, given: Given = :unknown }
+
+pub type Given =
+  | unknown
+  | one_of(List<Possible>)
+  | group(List<Constant>)  // A tuple, a list or a set of these
+  | attribute(Text)        // What this attribute of `self` has now
+
 pub fn exactly(level: Level) -> Range { Range { levels: [level] } }
+
+pub fn just(constant: Constant) -> Range {
+  Range { levels: [constant.level], given: :one_of(contents.sure_of(constant)) }
+}
+
+pub fn group_of(take constants: List<Constant>) -> Range {
+  Range { levels: [:filled], given: :group(constants) }
+}
+
+// What a parameter gets if it's left out, or a usable value if it can't be.
+pub fn default_of(parameter: Parameter) -> Range {
+  match parameter.written {
+    some(:constant(constant)) => just(constant)
+    some(:group(items)) =>
+      group_of(items.filter_map(item => if item is :constant(constant) { constant } else { none }))
+    else => exactly(parameter.default else :filled)
+  }
+}
 
 pub fn Range.or_else(self, other: Range) -> Range {
   Range { levels: Level.all.filter(level => @levels.has(level) or other.levels.has(level)) }
@@ -52,7 +78,7 @@ pub fn Arguments.for_parameters(self, parameters: [Parameter]) -> List<Value> {
     by_position = if parameter.is_keyword_only { none } else { @positional.get(index) }
     by_name =
       @keywords.first_where(((name, _)) => name == parameter.name).map(((_, value)) => value)
-    default = exactly(parameter.default else :filled)
+    default = default_of(parameter)
     left_out = Value.known(if @has_spread { default.or_else(exactly(:filled)) } else { default })
     values.push(by_position else by_name else left_out)
   }
@@ -67,15 +93,21 @@ pub fn Arguments.left_over(self, parameters: [Parameter]) -> List<Value> {
   copy @positional[taken..] + unnamed.map(((_, value)) => value)
 }
 
-// If the call is a condition, `test` is the level that its result is tested for.
-pub data Call { arguments: Arguments, is_awaited: Bool, test: Level?, result: Variable }
+// If the call is a condition, `test` is what its result is tested for.
+pub data Call { arguments: Arguments, is_awaited: Bool, test: Ask?, result: Variable }
 
 pub data Test {
-  level: Level,
+  ask: Ask,
   otherwise: Node,  // The side of the whole condition that failing this test counts toward
+  toward: Node?,    // The same for passing it, if that's all that's asked
   // The same function has assigned the attribute, and may be checking its own work.
   follows_store: Bool,
 }
+
+// One answer to comparing a variable. `otherwise` is what the other answer counts toward.
+pub data Comparison { variable: Variable, against: Against, answer: Bool, otherwise: Node }
+
+pub type Against = constants(List<Constant>) | variable(Variable, Relation)
 
 // What a method of a list, a set or a dictionary does to it.
 pub type Resize = grow | shrink | clear
@@ -139,6 +171,7 @@ pub type Operation =
   // The variable is at least this good. If it was tested, `otherwise` is as in a Test.
   | passes(Variable, Level, otherwise: Node?)
   | falls_short(Variable, Level, otherwise: Node?)  // `otherwise` is what passing counts toward.
+  | compares(Comparison)
   // If it holds a copy of an attribute, that's now just a value that may be None.
   | let_go(Variable)
   | create(Variable, ClassId, Place)  // A call of the constructor follows.
@@ -173,11 +206,12 @@ pub data Flag {
 pub data Span { first: Node, made: Node, end: Node }
 
 pub data Graph {
-  edges: List<List<Edge>>,         // Those that leave each node
-  endless_loops: List<Node> = [],  // The start of each `while True`
-  spans: List<Span> = [],          // One that's inside another comes first.
-  gaps: Set<Gap> = Set(),          // Those that concern every object, whichever variable has it
-  flags: List<Flag> = [],          // Those whose answer may go on to be tested
+  edges: List<List<Edge>>,          // Those that leave each node
+  parameters: List<Variable> = [],  // A method's own, after `self`
+  endless_loops: List<Node> = [],   // The start of each `while True`
+  spans: List<Span> = [],           // One that's inside another comes first.
+  gaps: Set<Gap> = Set(),           // Those that concern every object, whichever variable has it
+  flags: List<Flag> = [],           // Those whose answer may go on to be tested
   // The variables that may change without an edge that says so, by a callback or by recursion
   unsteady: Set<Variable> = Set(),
   // What's done at a node with the variables that may hold copies of attributes
@@ -188,6 +222,7 @@ pub data Graph {
   imported: Set<Variable> = Set(),
   // The globals that may start out as None or False
   constants: Map<Variable, Level> = Map(),
+  named: Map<Variable, Constant> = Map(),  // Those of them that are nothing else
   // In a script, where each function starts that other code may call
   callback_starts: List<Node> = [],
   // Each global, with the locals of the same name. A callback that names it may mean one of those.

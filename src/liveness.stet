@@ -71,6 +71,7 @@ pub fn overwritten_by(operation: Operation) -> Variable? {
     :nothing
       | :passes(_, _, _)
       | :falls_short(_, _, _)
+      | :compares(_)
       | :let_go(_)
       | :special(_)
       | :escape(_, _)
@@ -84,6 +85,10 @@ fn read_by(operation: Operation) -> List<Variable> {
     :assign(_, value) => variables_in([value])
     :access(access) => variables_in(access.values() + [:held(access.object)])
     :passes(variable, _, _) | :falls_short(variable, _, _) | :escape(variable, _) => [variable]
+    :compares(comparison) => match comparison.against {
+      :constants(_) => [comparison.variable]
+      :variable(other, _) => [comparison.variable, other]
+    }
     :let_go(variable) => [variable]
     :special(access) => [access.object]
     :collect(list, item, _, _) => [list, item]

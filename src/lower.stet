@@ -1,14 +1,16 @@
 // Turns syntax into a graph of paths.
 part lower_statements, lower_expressions, lower_calls, lower_names, lower_inline, lower_flags
+part lower_comparisons
 
+import ./contents { Ask, is_true }
 import ./contracts { Request }
 import ./flags
 import ./graph { Access, Arguments, Edge, Graph, Node, Operation, Outcome, Place, Value, Variable }
-import ./graph { Flag, Slot, Usage, exactly, unused, usable, usable_or }
+import ./graph { Flag, Range, Slot, Usage, exactly, just, unused, usable, usable_or }
 import ./levels { Level }
-import ./program { ClassId, FunctionId, Program }
+import ./program { ClassId, Fixed, FunctionId, Program }
 import ./records
-import ./syntax { Expression, Member, Position, Statement }
+import ./syntax { Constant, Expression, Member, Position, Statement }
 
 // The ways to jump out of the middle of a block.
 type Jump = passed | failed | raised | leave | skip
@@ -22,7 +24,7 @@ type Frame {
   target: Target,
   variables: Map<Text, Variable>,
   result: Variable,
-  test: Level? = none,  // What the caller tests the result for, if the call is a condition
+  test: Ask? = none,  // What the caller tests the result for, if the call is a condition
   stored: Set<Text> = Set(),  // The attributes that it has assigned so far
   answers: Map<Node, Bool> = Map(),  // Where it returns a written-out answer
 }
@@ -83,7 +85,9 @@ fn Builder.run_method(edit self, request: Request) {
   @open_frame(target, graph.result_variable, request.test)
 
   for index, parameter in function.passed_parameters() {
-    @step(:assign(@variable(parameter.name), :known(request.arguments[index])))
+    variable = @variable(parameter.name)
+    @graph.parameters.push(variable)
+    @step(:assign(variable, :known(request.arguments[index])))
   }
 
   @run_body(function, request.is_awaited)
@@ -152,7 +156,7 @@ fn Builder.run_alone(edit self, id: FunctionId) {
   @run_body(function, is_awaited: true)
 }
 
-fn Builder.open_frame(edit self, target: Target, result_variable: Variable, test: Level?) {
+fn Builder.open_frame(edit self, target: Target, result_variable: Variable, test: Ask?) {
   function = @program.function(target.function)
   var variables = Map<Text, Variable>()
   for name in function.locals { variables[name] = @new_variable() }
@@ -184,7 +188,7 @@ fn Builder.run_body(edit self, function: syntax.Function, is_awaited: Bool) {
   }
 
   @run_block(function.body)
-  @give(:literal(:null))
+  @give(:literal(:null, contents.nothing))
   @is_delayed = was_delayed
 }
 
@@ -214,7 +218,13 @@ fn Builder.variable(edit self, name: Str) -> Variable {
   @globals[key] = global
   @graph.unsteady.add(global)
   if @may_be_imported_object(name) { @graph.imported.add(global) }
-  if @program.constant(@file(), name) is some(level) { @graph.constants[global] = level }
+  if @program.constant(@file(), name) is some(level) {
+    @graph.constants[global] = level
+    if @program.named_constant(@file(), name) is some(:one(constant)) {
+      @graph.named[global] = constant
+    }
+  }
+
   global
 }
 

@@ -1,10 +1,10 @@
 part of lower
 
 // A call's result is either kept as a value, or tested at once.
-type Question { fork: Fork, level: Level }
+type Question { fork: Fork, ask: Ask }
 
-fn Builder.test_call(edit self, call: syntax.Call, fork: Fork, level: Level) {
-  _ = @invoke(call, Question { fork, level })
+fn Builder.test_call(edit self, call: syntax.Call, fork: Fork, ask: Ask) {
+  _ = @invoke(call, Question { fork, ask })
 }
 
 // With a question, this ends on the sides of its fork, and its result means nothing.
@@ -83,15 +83,13 @@ fn Builder.or_fallback(edit self, found: Value, call: syntax.Call, arguments: Ar
   (picked, end) = (@variable_for(found), @new_node())
   @link(end)
   @step(:falls_short(picked, :off, none))
-  @link(end, :assign(picked, arguments.all().get(index) else :known(exactly(:null))))
+  @link(end, :assign(picked, arguments.all().get(index) else :known(just(contents.nothing))))
   @at = end
   :held(picked)
 }
 
 fn Builder.answer(edit self, value: Value, question: Question?) -> Value {
-  if question is some(asked) {
-    @test_variable(@variable_for(value), asked.fork, asked.level)
-  }
+  if question is some(asked) { @test_variable(@variable_for(value), asked.fork, asked.ask) }
 
   value
 }
@@ -132,7 +130,7 @@ fn Builder.call_method(
   made = graph.Call {
     arguments,
     is_awaited: call.is_awaited,
-    test: question?.level,
+    test: question?.ask,
     result: @new_variable(),
   }
 

@@ -11,6 +11,10 @@ fn Fork.reversed(self) -> Fork {
   Fork { yes: @no, no: @yes, last_yes: @last_no, last_no: @last_yes }
 }
 
+fn Fork.toward(self, ask: Ask) -> Node? {
+  if ask.is_partial { none } else { @last_yes }
+}
+
 fn Builder.evaluate(edit self, expression: Expression, usage: Usage = :need(:off)) -> Value {
   if @callee(expression) is some(callee) {
     for target in callee.targets() { @hand_over(target) }
@@ -18,13 +22,14 @@ fn Builder.evaluate(edit self, expression: Expression, usage: Usage = :need(:off
   }
 
   match expression {
-    :literal(level) => :known(exactly(level))
-    :variable(name) => @used(:held(@variable(name)), usage)
-    :member(member) => @noting_import(expression, @read(member, usage))
+    :literal(level, constant) => :known(constant.map(just) else exactly(level))
+    :variable(name) => @constant_value(expression) else @used(:held(@variable(name)), usage)
+    :member(member) =>
+      @constant_value(expression) else @noting_import(expression, @read(member, usage))
     :invoke(call) => @used(@invoke(call), usage)
     :computed(operation) => @compute(operation)
     :items(items, position) => {
-      list = @variable_for(usable)
+      list = @variable_for(@constant_value(expression) else usable)
       for (item, index) in items { @collect(list, item, slot_at(index), position) }
       @used(:held(list), usage)
     }
@@ -44,7 +49,8 @@ fn Builder.evaluate(edit self, expression: Expression, usage: Usage = :need(:off
       value
     }
     :opened(inner) => @open(inner, usage)
-    :negation(_) | :reaches(_, _) => @truth_of(expression, usable_or(:off))
+    :negation(_) | :reaches(_, _) | :implies(_, _) | :compared(_) =>
+      @truth_of(expression, usable_or(:off))
     :size(inner) => if @is_own_attribute(inner) {
       @tested_if_asked(inner, exactly(:filled))
     } else {
@@ -142,7 +148,7 @@ fn is_plainly_set(value: Value) -> Bool {
 fn Builder.collect(edit self, list: Variable, item: Expression, slot: Slot, position: Position) {
   // In a script, any item that isn't written out may be an object, whether it's followed or not.
   value = @evaluate(item, :hand_on)
-  if not is_plainly_set(value) or (@is_in_script and item is not :literal(_)) {
+  if not is_plainly_set(value) or (@is_in_script and item is not :literal(_, _)) {
     @step(:collect(list, @variable_for(value), slot, @place(position)))
   }
 }
@@ -174,17 +180,22 @@ fn Builder.first_that_is(edit self, truth: Bool, parts: [Expression], usage: Usa
     if not (truth and @supplies_default(operand, last)) { flag.sides[next] = not truth }
     if operand is :variable(_) | :invoke(_) | :block(_, _) {
       tested = @variable_for(@evaluate(operand, unused))
-      @test_variable(tested, fork, :filled)
+      @test_variable(tested, fork, is_true)
       @at = decided
       flag.sides[decided] = truth
       @assign(flag.variable, :held(tested), truth)
       @link(flag.end, if truth { :nothing } else { :let_go(flag.variable) })
     } else {
-      is_boolean = operand is :negation(_) | :reaches(_, _) | :computed(_)
+      is_boolean =
+        operand is :negation(_) | :reaches(_, _) | :implies(_, _) | :compared(_) | :computed(_)
       level: Level = if truth { :filled } else if is_boolean { :off } else { :null }
       @branch(operand, fork)
       @at = decided
-      @settle(edit flag, :known(exactly(level)), truth)
+      @settle(
+        edit flag,
+        :known(answer_to(operand, @range_of(operand, exactly(level)), truth)),
+        truth,
+      )
     }
 
     @at = next
@@ -217,16 +228,20 @@ fn Builder.enter_if(edit self, condition: Expression) -> Node {
   fork.no
 }
 
-// Tests whether a value is at least `level`. The caller then has to move to one side of the fork.
-fn Builder.branch(edit self, condition: Expression, fork: Fork, level: Level = :filled) {
+// Tests a value. The caller then has to move to one side of the fork.
+fn Builder.branch(edit self, condition: Expression, fork: Fork, ask: Ask = is_true) {
+  is_plain = ask.level == :filled
   match condition {
-    :literal(actual) => @link(if actual.meets(level) { fork.yes } else { fork.no })
-    :member(member) => @test_member(member, fork, level)
-    :invoke(call) => @test_call(call, fork, level)
-    :negation(inner) if level == :filled => @branch(inner, fork.reversed())
-    :reaches(inner, floor) if level == :filled => @branch(inner, fork, floor)
-    :size(inner) if level == :filled => @branch(inner, fork)
-    :all_of(parts) if level == :filled => {
+    :literal(actual, _) if ask.among is none or not actual.meets(ask.level) =>
+      @link(if actual.meets(ask.level) { fork.yes } else { fork.no })
+    :member(member) => @test_member(member, fork, ask)
+    :invoke(call) => @test_call(call, fork, ask)
+    :negation(inner) if is_plain => @branch(inner, fork.reversed())
+    :reaches(inner, level) if is_plain => @branch(inner, fork, Ask { level })
+    :implies(inner, level) if is_plain => @branch(inner, fork, Ask { level, is_partial: true })
+    :compared(comparison) if is_plain => @compare(comparison, fork)
+    :size(inner) if is_plain => @branch(inner, fork)
+    :all_of(parts) if is_plain => {
       for operand in parts {
         next = @new_node()
         @branch(operand, Fork { ..fork, yes: next })
@@ -235,7 +250,7 @@ fn Builder.branch(edit self, condition: Expression, fork: Fork, level: Level = :
 
       @link(fork.yes)
     }
-    :any_of(parts) if level == :filled => {
+    :any_of(parts) if is_plain => {
       for operand in parts {
         next = @new_node()
         @branch(operand, Fork { ..fork, no: next })
@@ -246,33 +261,47 @@ fn Builder.branch(edit self, condition: Expression, fork: Fork, level: Level = :
     }
     :choice(selector, first, second) => {
       otherwise = @enter_if(selector)
-      @branch(first, fork, level)
+      @branch(first, fork, ask)
       @at = otherwise
-      @branch(second, fork, level)
+      @branch(second, fork, ask)
     }
     :block(statements, value) => {
       @run_block(statements)
-      @branch(value, fork, level)
+      @branch(value, fork, ask)
     }
-    else => @test_variable(@variable_for(@evaluate(condition, unused)), fork, level)
+    else => @test_variable(@variable_for(@evaluate(condition, unused)), fork, ask)
   }
 }
 
 // Both ways are always open, since a value that counts as usable may really be None.
-fn Builder.test_variable(edit self, variable: Variable, fork: Fork, level: Level) {
-  @link(fork.yes, :passes(variable, level, fork.last_no))
-  @link(fork.no, :falls_short(variable, level, fork.last_yes))
+fn Builder.test_variable(edit self, variable: Variable, fork: Fork, ask: Ask) {
+  if ask.among is some(constants) {
+    if ask.level != :missing {
+      next = @new_node()
+      @test_variable(
+        variable,
+        Fork { ..fork, yes: next },
+        Ask { level: ask.level, is_partial: true },
+      )
+      @at = next
+    }
+
+    return @link_comparison(variable, :constants(constants), fork)
+  }
+
+  @link(fork.yes, :passes(variable, ask.level, fork.last_no))
+  @link(fork.no, :falls_short(variable, ask.level, fork.toward(ask)))
 }
 
-fn Builder.test_member(edit self, member: Member, fork: Fork, level: Level) {
+fn Builder.test_member(edit self, member: Member, fork: Fork, ask: Ask) {
   if @getter(member) is some(getter) {
-    _ = @inline(getter, Arguments {}, member.position, Question { fork, level })
+    _ = @inline(getter, Arguments {}, member.position, Question { fork, ask })
     return
   }
 
   object = @variable_for(@open(member.object))
   follows_store = @frames[@frame].stored.has(member.attribute)
-  test = graph.Test { level, otherwise: fork.last_no, follows_store }
+  test = graph.Test { ask, otherwise: fork.last_no, toward: fork.toward(ask), follows_store }
   @access(object, member.attribute, member.position, :test(test), fork)
 }
 
@@ -291,7 +320,7 @@ fn Builder.read(edit self, member: Member, usage: Usage) -> Value {
 
   if need != :null {
     @touch(member, :read(need))
-    return :known(range)
+    return :known(@range_of(:member(member), range))
   }
 
   follows_store = @frames[@frame].stored.has(member.attribute)

@@ -44,12 +44,12 @@ fn Builder.settle_by(edit self, edit flag: Flag, expression: Expression, usage: 
 
 // An empty container may be filled later, so it's left out.
 fn written_truth(expression: Expression) -> Bool? {
-  if expression is :literal(level) and level != :empty { level == :filled } else { none }
+  if expression is :literal(level, _) and level != :empty { level == :filled } else { none }
 }
 
 // None is what's given when nothing is found, so it isn't the answer to a test.
 fn answer_given_by(expression: Expression) -> Bool? {
-  if expression is :literal(:null) { none } else { written_truth(expression) }
+  if expression is :literal(:null, _) { none } else { written_truth(expression) }
 }
 
 // Returns a value in `range` that's true just if the condition is.
@@ -61,16 +61,25 @@ fn Builder.truth_of(edit self, condition: Expression, range: graph.Range) -> Val
 
   var flag = @open_flag()
   otherwise = @enter_if(condition)
-  @settle(edit flag, :known(range), true)
+  @settle(edit flag, :known(answer_to(condition, range, true)), true)
   @at = otherwise
-  @settle(edit flag, :known(range), false)
+  @settle(edit flag, :known(answer_to(condition, range, false)), false)
   @close_flag(flag)
+}
+
+// Some conditions can only give True or False.
+fn answer_to(condition: Expression, take range: Range, truth: Bool) -> Range {
+  if condition is :negation(_) | :reaches(_, _) | :implies(_, _) | :compared(_) {
+    range.given = just(program.truth(truth)).given
+  }
+
+  range
 }
 
 // Whether `operand or fallback` only supplies a default, as in `self.band or "ku"`, and so isn't a
 // test.
 fn Builder.supplies_default(self, operand: Expression, fallback: Expression) -> Bool {
-  if fallback is :literal(:filled) | :items(_, _) { return true }
+  if fallback is :literal(:filled, _) | :items(_, _) { return true }
 
   :member(member) = operand else return false
   name = dotted(fallback) else return false
@@ -105,7 +114,7 @@ fn Builder.drop_untested_flags(edit self) {
   for variable, test in @supposed_tests {
     if tested.has(variable) { continue }
     edit edges = @graph.edges[test]
-    edges = [Edge { to: edges[edges.size - 1].to, operation: :nothing }]
+    edges = edges.last_items(2).map(edge => Edge { to: edge.to, operation: :nothing })
   }
 }
 

@@ -9,7 +9,7 @@ const max_nodes_for_copies = 20_000
 // With recursion, variables stay live across all of the copies, which makes each node cost more.
 const max_nodes_with_recursion = 1_000
 
-type Use { target: Target, test: Level?, is_awaited: Bool, is_delayed: Bool }
+type Use { target: Target, test: Ask?, is_awaited: Bool, is_delayed: Bool }
 
 // `ends` has a node for each Outcome.
 type Copy { frame: Size, start: Node, ends: [Node; 3], is_finished: Bool = false }
@@ -34,7 +34,7 @@ fn Builder.inline(
   function = @program.function(target.function)
   is_deferred = is_lazy(function, is_awaited)
   asked = if is_deferred { none } else { question }
-  copied = @copy_for(Use { target, test: asked?.level, is_awaited, is_delayed: @is_delayed })
+  copied = @copy_for(Use { target, test: asked?.ask, is_awaited, is_delayed: @is_delayed })
   if is_outermost {
     @outermost = none
     @copies.clear()
@@ -62,6 +62,10 @@ fn Builder.inline(
     }
 
     @step(:assign(variable, value))
+  }
+
+  if function.rest is some(name) and copied.is_finished {
+    @step(:assign(@frames[copied.frame].variables[name], rest_of(arguments, parameters)))
   }
 
   @link(copied.start)

@@ -52,8 +52,8 @@ fn Builder.bind(edit self, name: Str, expression: Expression) {
 }
 
 fn Builder.give(edit self, expression: Expression) {
-  if @frames[@frame].test is some(level) {
-    @branch(expression, fork_to(@target(:passed), @target(:failed)), level)
+  if @frames[@frame].test is some(ask) {
+    @branch(expression, fork_to(@target(:passed), @target(:failed)), ask)
     @at = @new_node()
     return
   }
@@ -82,7 +82,7 @@ fn Builder.choose(edit self, arms: [syntax.Arm], otherwise: [Statement]) {
 fn Builder.repeat(edit self, written: syntax.While) {
   head = @new_node()
   @join(head)
-  if written.condition is :literal(:filled) { @graph.endless_loops.push(head) }
+  if written.condition is :literal(:filled, _) { @graph.endless_loops.push(head) }
   finished = @enter_if(written.condition)
   @run_loop(written.body, written.otherwise, head, finished)
 }

@@ -180,6 +180,7 @@ fn Program.add_constructor(edit self, id: ClassId, ancestors: [ClassId]) {
     owner: id.index,
     locals: parameters.map(parameter => parameter.name),
     parameters,
+    rest: none,
     shared: [],
     inner: Map(),
     classes: Map(),

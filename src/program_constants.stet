@@ -58,10 +58,12 @@ fn Program.fixed(self, file: Size, written: Written, depth: Int) -> Fixed? {
   }
 }
 
+pub fn Program.may_name_constant(self, last_part: Str) -> Bool { @constant_names.has(last_part) }
+
 // What a dotted name means at the top level of a file.
 pub fn Program.named_constant(self, file: Size, dotted: Str, depth: Int = 0) -> Fixed? {
   name = last_part(dotted)
-  if depth > max_names_in_chain or not @constant_names.has(name) { return none }
+  if depth > max_names_in_chain or not @may_name_constant(name) { return none }
   if dotted.cut_last('.') is (owner, some(_)) and @class_named(file, owner) is some(class) {
     return @class_constant(class, name, depth)
   }

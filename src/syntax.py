@@ -7,8 +7,8 @@ import re
 import warnings
 
 from stet import (
-    Argument, Arm, Call, Class, Computed, Constant, Expression, For, Function, Import, Kind, Level, Member,
-    Module, Parameter, Position, Shape, Statement, Try, Unreadable, While, Written,
+    Argument, Arm, Call, Class, Comparison, Computed, Constant, Expression, For, Function, Import, Kind, Level,
+    Member, Module, Parameter, Position, Relation, Shape, Statement, Try, Unreadable, While, Written,
 )
 
 MAX_DEPTH = 250  # A result that's much deeper can't be passed to Stet.
@@ -45,6 +45,9 @@ KNOWN_DECORATORS = {
 KNOWN_CLASS_DECORATORS = {"dataclass", "final", "runtime_checkable", "total_ordering", "unique"}
 SWALLOWING_MANAGERS = {"suppress", "raises", "assertRaises"}
 RESIZING_CALLS = {"append", "add", "insert", "extend", "update", "pop", "remove", "discard", "clear"}
+NONE = Expression.literal(Level.null, Constant("None", Level.null, None))
+FALSE = Expression.literal(Level.off, Constant("False", Level.off, None))
+TRUE = Expression.literal(Level.filled, Constant("True", Level.filled, None))
 
 
 def parse(source, given):
@@ -379,7 +382,9 @@ def lowest_value(expression):
             return level
         case Expression.computed(operation) if operation.lowest != Level.null:
             return operation.lowest
-        case Expression.negation() | Expression.reaches() | Expression.all_of([Expression.reaches(), *_]):
+        case Expression.negation() | Expression.reaches() | Expression.compared():
+            return Level.off
+        case Expression.all_of([Expression.reaches() | Expression.implies(_, Level.off), *_]):
             return Level.off
         case Expression.invoke(call) if call.fallback not in (None, len(call.arguments)):
             return lowest_value(call.arguments[call.fallback].value)
@@ -457,17 +462,17 @@ def computed(node, parts=(), need=Level.off, lowest=Level.filled, only_looks=Fal
     return Expression.computed(Computed(list(parts), need, lowest, position(node), only_looks))
 
 
-def matches(pattern, value):
-    match pattern:
-        case ast.MatchAs(None):
-            return Expression.literal(Level.filled)
-        case ast.MatchAs(inner):
-            return matches(inner, value)
-        case ast.MatchOr(choices):
-            return Expression.any_of([matches(choice, value) for choice in choices])
-        case ast.MatchSingleton(None):
-            return Expression.negation(Expression.reaches(value, Level.off))
-    return Expression.all_of([Expression.reaches(value, Level.off), computed(pattern)])
+def compared(node, value, relation, other, level=Level.missing, otherwise=None):
+    return Expression.compared(Comparison(value, relation, other, level, position(node), otherwise))
+
+
+def is_name(node):
+    return isinstance(node, ast.Name | ast.Attribute)
+
+
+def is_cheap(node):
+    """Whether an expression is small enough to be written twice."""
+    return bool(dotted(node.func if isinstance(node, ast.Call) and not node.args + node.keywords else node))
 
 
 def methods_for(conversions):
@@ -777,8 +782,11 @@ class Reader:
             )
         self.scope = outer
         outer.reached |= scope.reached | scope.outside
+        if index and len(self.functions) > index + 1:
+            self.changed.update(scope.locals())
+        rest = node.args.vararg.arg if node.args and node.args.vararg else None
         self.functions[index] = Function(
-            name, node.lineno, kind, self.owner, parameters, scope.locals(), scope.shared(), scope.inner,
+            name, node.lineno, kind, self.owner, parameters, rest, scope.locals(), scope.shared(), scope.inner,
             scope.classes, statements, isinstance(node, ast.AsyncFunctionDef), scope.is_generator,
             sorted(scope.renamed.get(name, name) for name in names_in(body)) if kind == Kind.plain and index else [],
             [ast.unparse(decorator) for decorator in decorators if last_name(decorator) not in KNOWN_DECORATORS],
@@ -845,7 +853,7 @@ class Reader:
             case ast.Return(ast.Dict(keys, values) as report):  # As in a method that gives the status
                 return [Statement.give(computed(report, self.each(keys + values), need=Level.null))]
             case ast.Return(value):
-                return [Statement.give(self.expression(value) if value else Expression.literal(Level.null))]
+                return [Statement.give(self.expression(value) if value else NONE)]
             case ast.Raise():
                 return [*map(Statement.run, self.each(operands(node))), Statement.throw]
             case ast.Break():
@@ -928,7 +936,7 @@ class Reader:
                 if dotted(owner) != "self":
                     self.changed.add(self.mangled(attribute))
                 self.note_store(self.mangled(attribute), lowest_value(value))
-                if self.owner is not None and value == Expression.literal(Level.off):
+                if self.owner is not None and value == FALSE:
                     self.classes[self.owner].given_false.add(self.mangled(attribute))
                 self.scope.stores.append((member := self.member(target), value))
                 return [Statement.store(member, value)]
@@ -946,7 +954,7 @@ class Reader:
     def delete(self, target):
         match target:
             case ast.Name():
-                return self.assign(target, Expression.literal(Level.null))
+                return self.assign(target, NONE)
             case ast.Attribute():
                 return [Statement.delete(self.member(target))]
             case ast.Subscript(container, ast.Slice(None | ast.Constant(0), None, None)):
@@ -972,10 +980,27 @@ class Reader:
                 for part in ast.walk(case.pattern) if getattr(part, "name", None)
             ]
             only_looks = only_looks and not captures
-            conditions = [matches(case.pattern, value), Expression.block(captures, Expression.literal(Level.filled))]
+            conditions = [self.matches(case.pattern, value), Expression.block(captures, TRUE)]
             arms.append(Arm(Expression.all_of(conditions + self.each([case.guard])), self.block(case.body)))
         looked_at = computed(node, [value], Level.null, only_looks=only_looks)
         return [*statements, Statement.run(looked_at), Statement.choose(arms, [])]
+
+    def matches(self, pattern, value):
+        is_more = Expression.all_of([Expression.implies(value, Level.off), computed(pattern)])
+        match pattern:
+            case ast.MatchAs(None):
+                return TRUE
+            case ast.MatchAs(inner):
+                return self.matches(inner, value)
+            case ast.MatchOr(choices):
+                return Expression.any_of([self.matches(choice, value) for choice in choices])
+            case ast.MatchSingleton(None):
+                return Expression.negation(Expression.reaches(value, Level.off))
+            case ast.MatchSingleton(truth):
+                return compared(pattern, value, Relation.same, TRUE if truth else FALSE, Level.off, is_more)
+            case ast.MatchValue(other):
+                return compared(pattern, value, Relation.equal, self.expression(other), Level.off, is_more)
+        return is_more
 
     def loop(self, node, source, body, otherwise):
         item = self.temporary()
@@ -1005,8 +1030,9 @@ class Reader:
         return [self.expression(node) for node in nodes if node]
 
     def expression(self, node):
-        if level := literal_level(node):
-            return Expression.literal(level)
+        constant = constant_of(node)
+        if level := literal_level(node) or constant and constant.level:
+            return Expression.literal(level, constant)
         match node:
             case ast.Name(name):
                 return Expression.variable(self.scope.renamed.get(name, name))
@@ -1068,7 +1094,7 @@ class Reader:
             case ast.Call(ast.Name("isinstance"), [value, kinds]) if "None" in ast.unparse(kinds):
                 return computed(node, [self.expression(value)], Level.null, Level.off, only_looks=True)
             case ast.Call(ast.Name("isinstance"), [value, _]):
-                return Expression.all_of([Expression.reaches(self.expression(value), Level.off), computed(node)])
+                return Expression.all_of([Expression.implies(self.expression(value), Level.off), computed(node)])
             case ast.Call(ast.Name("super"), []):  # It stands for the object.
                 return computed(node, [Expression.variable("self")])
             case ast.Call(ast.Name("len"), [value]) if self.may_be_attribute(value):
@@ -1087,23 +1113,32 @@ class Reader:
                 holds := RELATIONS.get(type(relation))
             ):
                 # Whichever answer an empty container gives, the other shows that it isn't empty.
-                other_answer = self.has_items(node, items)
+                is_exact = all(holds(count, size) != holds(0, size) for count in (1, abs(size) + 1))
+                other_answer = self.has_items(node, items, is_exact)
                 return Expression.negation(other_answer) if holds(0, size) else other_answer
-            case item, [ast.In() | ast.NotIn() as relation], [ast.Attribute() as items]:
-                compared = Statement.run(self.shown(node, [item], ["__eq__"]))
-                is_in = Expression.block([compared], self.has_items(node, items))
-                return is_in if isinstance(relation, ast.In) else Expression.negation(is_in)
-            case item, [ast.In() | ast.NotIn() as relation], [items] if are_constants(items) and (
-                isinstance(item, ast.Attribute)
-                or self.may_be_attribute(item) and any(map(is_written_empty, items.elts))
-            ):
-                is_in = self.noting_empties(item, items.elts, self.is_among(node, item, items.elts))
+            case item, [ast.In() | ast.NotIn() as relation], [items] if is_in := self.membership(node, item, items):
                 return is_in if isinstance(relation, ast.In) else Expression.negation(is_in)
             case left, [ast.Is() | ast.Eq()], [right]:
                 return self.equality(node, left, right)
             case left, [ast.IsNot() | ast.NotEq()], [right]:
                 return Expression.negation(self.equality(node, left, right))
         return computed(node, self.each(operands(node)), lowest=Level.off)
+
+    def membership(self, node, item, items):
+        if isinstance(items, ast.Attribute):
+            looked_at = Statement.run(self.shown(node, [item], ["__eq__"]))
+            return self.among(node, item, items, Expression.block([looked_at], self.has_items(node, items)))
+        if are_constants(items) and (
+            isinstance(item, ast.Attribute) or self.may_be_attribute(item) and any(map(is_written_empty, items.elts))
+        ):
+            return self.noting_empties(item, items.elts, self.is_among(node, item, items))
+        return self.among(node, item, items, None) if written(items, {}) else None
+
+    def among(self, node, item, items, otherwise):
+        if otherwise and not (is_cheap(item) and written(items, {})):
+            return otherwise
+        value = self.looked_at(item, [] if isinstance(item, ast.Call) else ["__eq__"])
+        return compared(node, value, Relation.among, self.expression(items), Level.off, otherwise)
 
     def shown(self, node, parts, methods):
         """These parts are only looked at, by these special methods, so they may be None."""
@@ -1115,16 +1150,18 @@ class Reader:
             return Expression.special(value, methods, position(node))
         return value
 
-    def has_items(self, node, items):
+    def has_items(self, node, items, is_exact=False):
         """A condition that fails on None, and can only be true of a container that isn't empty."""
         value = self.expression(items)
-        return Expression.block([Statement.run(value)], Expression.all_of([value, computed(node, lowest=Level.off)]))
+        parts = [value if is_exact else Expression.implies(value, Level.filled), computed(node, lowest=Level.off)]
+        return Expression.block([Statement.run(value)], Expression.all_of(parts))
 
-    def is_among(self, node, item, constants):
-        is_there = Expression.reaches(self.expression(item), Level.off)
-        if any(literal_level(constant) == Level.null for constant in constants):
-            return Expression.any_of([Expression.negation(is_there), computed(node, lowest=Level.off)])
-        return Expression.all_of([is_there, computed(node, lowest=Level.off)])
+    def is_among(self, node, item, items):
+        value, rest = self.expression(item), computed(node, lowest=Level.off)
+        if any(literal_level(constant) == Level.null for constant in items.elts):
+            is_none = Expression.negation(Expression.reaches(value, Level.off))
+            return Expression.any_of([is_none, self.among(node, item, items, rest)])
+        return self.among(node, item, items, Expression.all_of([Expression.implies(value, Level.off), rest]))
 
     def equality(self, node, left, right):
         if literal_level(left):
@@ -1132,16 +1169,22 @@ class Reader:
         # A call is left bare, so that its result can be tested where it's returned.
         methods = {ast.Eq: ["__eq__"], ast.NotEq: ["__ne__"]}.get(type(node.ops[0]), [])
         value = self.looked_at(left, [] if isinstance(left, ast.Call) else methods)
+        relation = Relation.equal if methods else Relation.same
         match right:
             case ast.Constant(None):
                 return Expression.negation(Expression.reaches(value, Level.off))
             case ast.Constant(True):
-                return Expression.all_of([value, computed(node)])
+                is_true = compared(node, value, relation, TRUE) if dotted(left) else computed(node)
+                return Expression.all_of([value, is_true])
             case ast.Constant(False) if dotted(left):
                 is_no_better = Expression.negation(Expression.reaches(value, Level.empty))
                 return Expression.all_of([Expression.reaches(value, Level.off), is_no_better])
+            case ast.Constant() if constant_of(right):
+                is_equal = compared(node, value, relation, self.expression(right), Level.off)
             case ast.Constant():
-                is_equal = Expression.all_of([Expression.reaches(value, Level.off), computed(node)])
+                is_equal = Expression.all_of([Expression.implies(value, Level.off), computed(node)])
+            case _ if not literal_level(right) and (is_name(left) or is_name(right) or constant_of(right)):
+                is_equal = compared(node, value, relation, self.looked_at(right, methods))
             case _:
                 parts = [value, self.looked_at(right, methods)]
                 is_equal = computed(node, parts, need=Level.null, lowest=Level.off, only_looks=True)
@@ -1153,10 +1196,9 @@ class Reader:
         if not shapes or not self.may_be_attribute(item):
             return is_equal
         # Refusing by it needs the attribute as `not item` does. That part decides nothing, since None != [].
-        false = Expression.literal(Level.off)
-        is_false = Expression.all_of([Expression.negation(self.expression(item)), false])
+        is_false = Expression.all_of([Expression.negation(self.expression(item)), FALSE])
         ruled_out = [Statement.rule_out(self.member(item), shape) for shape in shapes if "." in dotted(item)]
-        either = Expression.any_of([is_false, is_equal, Expression.block(ruled_out, false)])
+        either = Expression.any_of([is_false, is_equal, Expression.block(ruled_out, FALSE)])
         return Expression.negation(Expression.negation(either))
 
     def member(self, node):

@@ -15,7 +15,7 @@ pub type Written =
   | dotted(Text, file: Size?)  // A name, with its file if it's an inherited field's default
 
 pub type Expression =
-  | literal(Level)
+  | literal(Level, Constant?)
   | variable(Text)
   | member(Member)
   | invoke(Call)
@@ -31,6 +31,9 @@ pub type Expression =
   | special(Expression, List<Text>, Position)
   | negation(Expression)
   | reaches(Expression, Level)  // Whether the value is at least this good, as in `is not None`
+  // The same, where the code goes on to ask for more, as `isinstance` does
+  | implies(Expression, Level)
+  | compared(Comparison)
   | size(Expression)  // Its length, which is true just if it is
   | all_of(List<Expression>)  // a and b
   | any_of(List<Expression>)  // a or b
@@ -38,6 +41,18 @@ pub type Expression =
   | block(List<Statement>, Expression)  // The value, after the statements have run
   | delayed(List<Statement>)  // A generator expression, whose statements may run later or never
   | closure(Size)  // A lambda, by its place in the module's functions
+
+pub type Relation = same | equal | among  // `is`, `==` and `in`
+
+// `other` may turn out to be a constant. A value that passes is then at least `level`.
+pub data Comparison {
+  value: Expression,
+  relation: Relation,
+  other: Expression,
+  level: Level,
+  position: Position,
+  otherwise: Expression?,  // What it's taken for if `other` isn't plainly constant
+}
 
 // What a value is written as. `nothing` is None or False.
 pub type Shape = list | tuple | dictionary | text | other | nothing
@@ -116,6 +131,7 @@ pub data Function {
   kind: Kind,
   owner: Size?,  // The class that it's written in, by its place in the module's classes
   parameters: List<Parameter>,
+  rest: Text?,  // The name of its *args
   locals: List<Text>,
   shared: List<Text>,              // Those that a function inside it may assign
   inner: Map<Text, List<Size>>,    // The functions that it defines. A name may have several.
@@ -173,7 +189,8 @@ pub data Module {
   // Those that may be left as None or False, and that no function assigns
   constants: Map<Text, Level>,
   names: Map<Text, Written>,  // Those that it only assigns once
-  // The attributes that it assigns other than through `self`, and the containers that it changes
+  // The attributes that it assigns other than through `self`, the containers that it changes, and
+  // the locals that an inner function may mean
   changed: Set<Text>,
 }
 

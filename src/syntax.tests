@@ -8,7 +8,7 @@ test "values that are written out get their levels" {
     ("[]", :empty),
     ("7", :filled),
   ] {
-    expect body("x = {text}") == [:bind("x", :literal(level))]
+    expect body("x = {text}") is [:bind("x", :literal(found, _))] and found == level
   }
 }
 

@@ -4,6 +4,7 @@
 // there. So on each edge it's known for certain whether `dish.reset()` is about this object.
 part trace_paths
 
+import ./contents
 import ./contracts { Catalog, Effect, Fault, Request, changes_to }
 import ./empties
 import ./flow { Arc, Route, change_of, end_of }
@@ -208,7 +209,7 @@ fn Follower.cross(edit self, edge: Edge, edit catalog: Catalog) {
     :exhaust(iterator) if @holders.role(iterator) == :list => {}
     :falls_short(variable, level, _)
       if @holders.role(variable) == :object and @always_meets(level) => {}
-    :nothing | :passes(_, _, _) | :falls_short(_, _, _) | :let_go(_) | :exhaust(_) =>
+    :nothing | :passes(_, _, _) | :falls_short(_, _, _) | :compares(_) | :let_go(_) | :exhaust(_) =>
       @link(edge, @holders)
   }
 }
@@ -305,7 +306,7 @@ fn Follower.access(edit self, edge: Edge, access: Access, edit catalog: Catalog)
     :read(level) => (level, [])
     :keep(_) => (:null, [])
     :test(test) =>
-      (@needed_by(edge, test), [:at_least(class.shown_by_test(access.attribute, test.level))])
+      (@needed_by(edge, test), [:at_least(class.shown_by_test(access.attribute, test.ask.level))])
     :write(value) => (:missing, @range(value).levels.map(level => Change.becomes(level)))
     :resize(resize) => (
       :missing,
@@ -370,7 +371,7 @@ fn Follower.request_for(self, access: Access) -> Request? {
       request.test = call.test
     }
     :read(_) | :keep(_) if is_property => {}
-    :test(test) if is_property => request.test = test.level
+    :test(test) if is_property => request.test = test.ask
     :delete => {}
     :read(_) | :keep(_) | :test(_) | :resize(_) | :rule_out(_) => return none
   }
@@ -391,7 +392,8 @@ fn changes_by(resize: graph.Resize) -> List<Change> {
 // A method needs an attribute to pass a guard. Any test but `hasattr` needs the attribute to exist.
 fn Follower.needed_by(self, passing: Edge, test: graph.Test) -> Level {
   is_guard = @survey.is_guard(@trace.nodes.key_at(@node).0, passing.to, test.otherwise)
-  if is_guard { test.level } else if test.level == :null { :missing } else { :null }
+  level = test.ask.level
+  if is_guard { better(level, :null) } else if level == :null { :missing } else { :null }
 }
 
 fn Follower.site_of(self, access: Access) -> Site {
@@ -463,6 +465,7 @@ fn Follower.call(edit self, edge: Edge, access: Access, request: Request, edit c
 }
 
 fn Follower.may_return_true(self, request: Request, edit catalog: Catalog) -> Bool {
-  tested = catalog.contract(@program, Request { ..request, test: :filled }) else return true
+  tested =
+    catalog.contract(@program, Request { ..request, test: contents.is_true }) else return true
   tested.endings.any(ending => ending.outcome == :passed)
 }

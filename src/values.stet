@@ -32,7 +32,7 @@ pub fn Values.live_at(self, node: Node) -> [Variable] { @live.at(node) }
 
 pub fn Values.range(self, node: Node, value: Value) -> Range {
   match value {
-    :known(range) => range
+    :known(range) => Range { levels: range.levels }
     :held(variable) => {
       possible = @at(node, variable)
       range_of(possible.copied).or_else(range_of(possible.other))
