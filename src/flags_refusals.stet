@@ -1,10 +1,11 @@
 // Finds the tests that are guards because a method refuses by a flag that they go into.
 part of flags
 
-// If the test at the graph's node `test` failed, that counts toward `variable` having this truth at
-// a node of the trace.
+// If the test at the graph's node `test` had this answer, that counts toward `variable` having this
+// truth at a node of the trace.
 type Doubt {
   test: Node,
+  answer: Bool = false,
   wanted: (Text, Level)?,  // What it asked of an attribute, until that changes
   node: Size,
   variable: Variable = 0,
@@ -21,8 +22,11 @@ type Doubter {
   survey: read Survey,
   leanings: Leanings,
   doubts: Set<Doubt> = Set(),
-  guards: Set<Node> = Set(),
+  refusals: Refusals = Map(),
 }
+
+// For a test's node and an answer, the nodes where the method may refuse because of it.
+pub type Refusals = Map<(Node, Bool), List<Node>>
 
 // Returns the graph's nodes where those tests are.
 pub fn guards(followed: Trace, survey: Survey) -> Set<Node> {
@@ -40,22 +44,55 @@ pub fn guards(followed: Trace, survey: Survey) -> Set<Node> {
     }
   }
 
-  var next = 0
-  while next < doubter.doubts.size {
-    doubt = copy doubter.doubts.key_at(next)
-    next += 1
-    if doubter.guards.has(doubt.test) { continue }
-    for link in followed.links[doubt.node] { doubter.carry(doubt, link) }
+  doubter.spread(finds_all: false)
+  Set.of(doubter.refusals.keys().map(((test, _)) => test))
+}
+
+// Finds each answer by which a method refuses, at once or by way of a flag.
+pub fn refusals(survey: Survey) -> Refusals {
+  outline = if survey.paths.flags.is_empty() { Trace {} } else { outline_of(survey.paths) }
+  var doubter = Doubter { followed: outline, survey, leanings: leanings_of(survey.paths) }
+  for test, edges in survey.paths.edges {
+    for avoided in edges {
+      answer = not (avoided.operation.answer() else continue)
+      doubter.avoid(Doubt { test, answer, wanted: none, node: test }, avoided)
+    }
   }
 
-  doubter.guards
+  doubter.spread(finds_all: true)
+  doubter.refusals
+}
+
+// A trace that has just the graph's own nodes and edges.
+fn outline_of(paths: Graph) -> Trace {
+  var outline = Trace {}
+  for node, edges in paths.edges {
+    outline.nodes.add((node, Holders(graph.self_variable)))
+    outline.links.push(List.filled_by(edges.size, edge => Link { to: edges[edge].to, edge }))
+  }
+
+  outline
+}
+
+fn Doubter.spread(edit self, finds_all: Bool) {
+  var next = 0
+  while next < @doubts.size {
+    doubt = copy @doubts.key_at(next)
+    next += 1
+    if not finds_all and @refusals.has((doubt.test, doubt.answer)) { continue }
+    for index in 0..@followed.links[doubt.node].size {
+      @carry(doubt, copy @followed.links[doubt.node][index])
+    }
+  }
 }
 
 // If an edge is one way out of a test, returns the side that the other way counts toward.
 fn other_side(operation: Operation) -> Node? {
   match operation {
     :passes(_, _, otherwise) | :falls_short(_, _, otherwise) => otherwise
+    :compares(comparison) => comparison.otherwise
     :access(access) if access.outcome == :passed and access.action is :test(test) => test.otherwise
+    :access(access) if access.outcome == :failed and access.action is :test(test) => test.toward
     else => none
   }
 }
@@ -96,7 +133,16 @@ fn leanings_of(paths: Graph) -> Leanings {
   leanings
 }
 
-// The doubt keeps a path from taking this edge of a test, which may itself go into a flag.
+// The doubt keeps a path from taking this edge of a test, which may be a guard.
+fn Doubter.avoid(edit self, doubt: Doubt, avoided: Edge) {
+  if other_side(avoided.operation) is some(side) and @survey.refuses(avoided.to, side) {
+    @refusals.get_or_insert((doubt.test, doubt.answer), []).push_unique(side)
+  }
+
+  @pass_on(doubt, avoided)
+}
+
+// The same, for what that counts toward if the test goes into a flag.
 fn Doubter.pass_on(edit self, doubt: Doubt, avoided: Edge) {
   side = other_side(avoided.operation) else return
   for (index, truth) in @leanings.get((avoided.to, side)) else [] {
@@ -115,13 +161,7 @@ fn Doubter.carry(edit self, doubt: Doubt, link: Link) {
     return
   }
 
-  if rules_out(edge.operation, doubt) {
-    if other_side(edge.operation) is some(side) and @survey.refuses(edge.to, side) {
-      @guards.add(doubt.test)
-    }
-
-    return @pass_on(doubt, edge)
-  }
+  if rules_out(edge.operation, doubt) { return @avoid(doubt, edge) }
 
   if edge.operation is :assign(variable, :held(source)) and source == doubt.variable {
     @arrive(Doubt { ..doubt, variable }, link)

@@ -184,6 +184,18 @@ pub type Operation =
   | exhaust(iterator: Variable)  // A loop finds that none are left.
   | escape(Variable, Gap)        // The variable's value goes where it can't be followed.
 
+// If it's one way out of a test, whether that's by passing it.
+pub fn Operation.answer(self) -> Bool? {
+  match self {
+    :passes(_, _, some(_)) => true
+    :falls_short(_, _, _) => false
+    :compares(comparison) => comparison.answer
+    :access(access) if access.action is :test(_) and access.outcome != :raised =>
+      access.outcome == :passed
+    else => none
+  }
+}
+
 pub data Edge {
   to: Node,
   operation: Operation,

@@ -103,18 +103,17 @@ pub fn constants_passing(
 }
 
 fn Builder.compare(edit self, comparison: syntax.Comparison, fork: Fork) {
+  if comparison.relation != :among
+      and not @is_own_attribute(comparison.value)
+      and @ask_about(comparison, comparison.value) is some(ask) {
+    return @branch(comparison.other, fork, ask)
+  }
+
   if @ask_about(comparison, comparison.other) is some(ask) {
     return @branch(comparison.value, fork, ask)
   }
 
   if comparison.otherwise is some(condition) { return @branch(condition, fork) }
-
-  is_among = comparison.relation == :among
-  if not is_among
-      and not @is_own_attribute(comparison.value)
-      and @ask_about(comparison, comparison.value) is some(ask) {
-    return @branch(comparison.other, fork, ask)
-  }
 
   variable = @compared_variable(comparison.value, comparison)
   other = @compared_variable(comparison.other, comparison)

@@ -173,14 +173,16 @@ fn Builder.entries(edit self, parts: [Expression], position: Position) -> Value 
 fn Builder.first_that_is(edit self, truth: Bool, parts: [Expression], usage: Usage) -> Value {
   var flag = @open_flag()
   last = parts[parts.size - 1]
-  for operand in parts[..parts.size - 1] {
+  for written in parts[..parts.size - 1] {
+    operand = if written is :implies(inner, :filled) { inner } else { written }
+    ask = Ask { level: :filled, is_partial: written is :implies(_, :filled) }
     next = @new_node()
     decided = @new_node()
     fork = if truth { fork_to(decided, next) } else { fork_to(next, decided) }
     if not (truth and @supplies_default(operand, last)) { flag.sides[next] = not truth }
     if operand is :variable(_) | :invoke(_) | :block(_, _) {
       tested = @variable_for(@evaluate(operand, unused))
-      @test_variable(tested, fork, is_true)
+      @test_variable(tested, fork, ask)
       @at = decided
       flag.sides[decided] = truth
       @assign(flag.variable, :held(tested), truth)
@@ -189,7 +191,7 @@ fn Builder.first_that_is(edit self, truth: Bool, parts: [Expression], usage: Usa
       is_boolean =
         operand is :negation(_) | :reaches(_, _) | :implies(_, _) | :compared(_) | :computed(_)
       level: Level = if truth { :filled } else if is_boolean { :off } else { :null }
-      @branch(operand, fork)
+      @branch(written, fork)
       @at = decided
       @settle(
         edit flag,

@@ -22,6 +22,7 @@ pub data Class {
   defaults: Map<Text, Level> = Map(),
   stores: Map<Text, Level> = Map(),
   reassigned: Set<Text> = Set(),
+  counters: Set<Text> = Set(),
   given_false: Set<Text> = Set(),
   shapes: Set<(Text, Shape)> = Set(),
   factories: Set<ClassId> = Set(),  // The classes whose objects its fields get by default
@@ -219,6 +220,7 @@ fn Class.inherit(edit self, file: Size, written: syntax.Class) {
   for name, index in written.deleters { @deleters[name] = FunctionId { file, index } }
   for name, level in written.stores { @stores[name] = worse(level, @stores.get(name) else :filled) }
   @reassigned.extend(written.reassigned)
+  @counters.add_all(written.counters)
   @given_false.add_all(written.given_false)
   @shapes.extend(written.shapes)
   @makers.extend(written.makers)

@@ -124,6 +124,11 @@ fn Program.given_in_body(self, id: ClassId, name: Str, depth: Int) -> Fixed? {
   @fixed(owner.file, try @written(owner).names.get(name), depth)
 }
 
+// What an object starts with, by its class's body.
+pub fn Program.class_default(self, id: ClassId, name: Str) -> Constant? {
+  if @given_in_body(id, name, 0) is some(:one(constant)) { constant } else { none }
+}
+
 // A name in a class's body, which nothing assigns again.
 pub fn Program.class_constant(self, id: ClassId, name: Str, depth: Int = 0) -> Fixed? {
   class = @class(id)
@@ -189,6 +194,12 @@ pub fn Program.equal_to(self, constant: Constant) -> List<Constant> {
   }
 
   found
+}
+
+// Keeps the first of those that are equal, which is the one that was written.
+pub fn Program.without_equals(self, constants: [Constant]) -> List<Constant> {
+  var seen = Set<Constant>()
+  constants.filter(constant => seen.add(plain_form(@member_values.get(constant) else constant)))
 }
 
 // True and 1.0 are both 1.

@@ -384,7 +384,7 @@ def lowest_value(expression):
             return operation.lowest
         case Expression.negation() | Expression.reaches() | Expression.compared():
             return Level.off
-        case Expression.all_of([Expression.reaches() | Expression.implies(_, Level.off), *_]):
+        case Expression.all_of([Expression.reaches() | Expression.implies(_, Level.null | Level.off), *_]):
             return Level.off
         case Expression.invoke(call) if call.fallback not in (None, len(call.arguments)):
             return lowest_value(call.arguments[call.fallback].value)
@@ -532,6 +532,45 @@ def makers_of(definition):
         + [f"the metaclass {ast.unparse(part)}" for part in metaclasses if last_name(part) != "ABCMeta"]
 
 
+def counters_in(definition):
+    """Returns the attributes that a class works out from their old value, as by `+=`, even by way of a variable."""
+    found, sums, stores = set(), collections.defaultdict(set), []
+    for node in ast.walk(definition):
+        match node:
+            case ast.AugAssign(ast.Attribute(_, name)):
+                found.add(name)
+            case ast.Assign([target], value):
+                for place, given in paired(target, value):
+                    summed = {
+                        part.attr for whole in ast.walk(given) if isinstance(whole, ast.BinOp)
+                        for part in (whole.left, whole.right) if isinstance(part, ast.Attribute)
+                    }
+                    if isinstance(place, ast.Name):
+                        sums[place.id] |= summed
+                    elif isinstance(place, ast.Attribute):
+                        stores.append((place.attr, summed, dotted(given)))
+    return found | {name for name, summed, variable in stores if name in summed | sums[variable]}
+
+
+def protects_later_use(test, later):
+    """Whether what's tested is also in the later parts of a condition, as in `job and job.is_running()`."""
+    match test:
+        case ast.UnaryOp(ast.Not(), inner) | ast.Compare(inner, _, [ast.Constant(None)]):
+            return protects_later_use(inner, later)
+        case ast.Call(ast.Name("hasattr"), [owner, ast.Constant(str(name))]):
+            test = ast.Attribute(owner, name)
+    return bool(name := dotted(test)) and name in later
+
+
+def asking_for_more(test):
+    match test:
+        case Expression.negation(inner):
+            return Expression.negation(asking_for_more(inner))
+        case Expression.reaches(value, level):
+            return Expression.implies(value, level)
+    return Expression.implies(test, Level.filled)
+
+
 def swallows_at_yield(node):
     """Whether a statement may catch an exception that's raised at a yield inside it, and carry on."""
     def has(kind, block):
@@ -673,10 +712,12 @@ class Reader:
         made = Class(
             node.name, node.lineno, is_inner, bases, methods={}, setters={}, deleters={},
             fields=[] if is_dataclass else None, factories=[], defaults={}, borrowed={}, names={}, inner={},
-            stores={}, reassigned=[], given_false=set(), shapes=[], makers=makers_of(node), conditional=set(),
+            stores={}, reassigned=[], counters=set(), given_false=set(), shapes=[],
+            makers=makers_of(node), conditional=set(),
         )
         outer, self.owner = self.owner, len(self.classes)
         self.classes.append(made)
+        made.counters.update(map(self.mangled, counters_in(node)))
         outer_names = self.class_name, self.class_scope
         self.class_name = f"{self.class_name}.{node.name}" if is_inner else node.name
         self.class_scope = {name: f"{self.class_name}.{name}" for name in bindings_in(node.body)}
@@ -1045,9 +1086,9 @@ class Reader:
             case ast.UnaryOp(ast.Not(), operand):
                 return Expression.negation(self.expression(operand))
             case ast.BoolOp(ast.And(), values):
-                return Expression.all_of(self.each(values))
+                return Expression.all_of(self.conditions(values, ast.expr))
             case ast.BoolOp(ast.Or(), values):
-                return Expression.any_of(self.each(values))
+                return Expression.any_of(self.conditions(values, ast.UnaryOp | ast.Compare))
             case ast.IfExp(test, body, otherwise):
                 return Expression.choice(*self.each([test, body, otherwise]))
             case ast.Compare():
@@ -1081,6 +1122,15 @@ class Reader:
                 given = Statement.run(computed(node, self.each([value])))
                 return Expression.block([given, Statement.pause], computed(node))
         return computed(node, self.each(operands(node)))
+
+    def conditions(self, nodes, protecting):
+        """Returns the parts of an `and` or an `or`. One of the `protecting` kinds may only make a later one safe."""
+        parts, later = self.each(nodes), set()
+        for index, node in reversed(list(enumerate(nodes))):
+            if isinstance(node, protecting) and protects_later_use(node, later):
+                parts[index] = asking_for_more(parts[index])
+            later.update(map(dotted, ast.walk(node)))
+        return parts
 
     def well_known_call(self, node):
         match node:
@@ -1178,7 +1228,7 @@ class Reader:
                 return Expression.all_of([value, is_true])
             case ast.Constant(False) if dotted(left):
                 is_no_better = Expression.negation(Expression.reaches(value, Level.empty))
-                return Expression.all_of([Expression.reaches(value, Level.off), is_no_better])
+                return Expression.all_of([Expression.implies(value, Level.off), is_no_better])
             case ast.Constant() if constant_of(right):
                 is_equal = compared(node, value, relation, self.expression(right), Level.off)
             case ast.Constant():

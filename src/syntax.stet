@@ -171,6 +171,7 @@ pub data Class {
   // Those that a method apart from the constructor assigns, unless from an argument whose default
   // is None
   reassigned: List<Text>,
+  counters: Set<Text>,          // Those that a method works out from their old value
   given_false: Set<Text>,       // Those that a method assigns a plain False
   shapes: List<(Text, Shape)>,  // What its attributes are given, where that's written out
   makers: List<Text>,           // The decorators and the metaclass that may change it

@@ -1,0 +1,98 @@
+// Finds the attributes of a class whose values are followed, and not just their levels.
+import ./contracts { Request }
+import ./flags
+import ./graph { Graph, Node }
+import ./lower
+import ./program { ClassId, Program }
+import ./syntax { Constant }
+import ./trace { Survey }
+import ./uses { Source }
+
+pub data Followed {
+  // The class gives each a constant or an argument, and compares it with constants. It's listed
+  // with both kinds of constant.
+  modes: Map<Text, List<Constant>> = Map(),
+  interlocks: Set<Text> = Set(),  // Some method refuses to go on if one of these is set.
+  switches: Set<Text> = Set(),    // These only matter while they're True or False.
+}
+
+pub fn Followed.has(self, attribute: Str) -> Bool {
+  @may_refuse(attribute) or @switches.has(attribute)
+}
+
+pub fn Followed.may_refuse(self, attribute: Str) -> Bool {
+  @modes.has(attribute) or @interlocks.has(attribute)
+}
+
+pub fn Followed.all(self) -> List<Text> {
+  Set.of(@modes.keys()).union(@interlocks).union(@switches).keys()
+}
+
+// Comparing with "" is asking whether a value is empty.
+pub fn is_mode_value(constant: Constant) -> Bool {
+  constant.text is not "None" | "True" | "False" | "''"
+}
+
+pub fn of_class(program: Program, id: ClassId, settings: Set<Text>) -> Followed {
+  class = program.class(id)
+  var followed = Followed {}, tested = Map<Text, Set<Constant>>(), given = Map<Text, Set<Source>>()
+  for name, _ in class.defaults {
+    constant = program.class_default(id, name) else continue
+    given[name] = Set.of([Source.fixed(:one(constant))])
+  }
+
+  for function in class.methods.values() + class.setters.values() + class.deleters.values() {
+    arguments = program.function(function).passed_parameters().map(graph.default_of)
+    paths = lower.method_graph(program, Request { class: id, function, arguments }, settings)
+    found = uses.of_method(program, id, paths)
+    for name, constants in found.tested { tested.get_or_insert(name, Set()).add_all(constants) }
+    for name, sources in found.given { given.get_or_insert(name, Set()).add_all(sources) }
+    if found.plain_tests.is_empty() { continue }
+
+    survey = Survey(paths)
+    refusals = flags.refusals(survey)
+    for (node, name) in found.plain_tests {
+      if refusals.has((node, true)) and may_find_old_value(survey.paths, node, name) {
+        followed.interlocks.add(name)
+      }
+    }
+  }
+
+  for name, sources in given {
+    constants =
+      sources.filter_map(source => if source is :fixed(:one(constant)) { constant } else { none })
+    is_given_argument = sources.any(source => source is :parameter(_))
+    compared =
+      tested.get(name).map(all => program.without_equals(all.keys()).filter(is_mode_value)) else []
+    if not compared.is_empty()
+        and (is_given_argument
+          or constants.any(constant => is_mode_value(constant) or constant.text == "''"))
+        and not class.counters.has(name) {
+      followed.modes[name] = Set.of(compared + constants.filter(is_mode_value)).keys()
+    } else if not followed.interlocks.has(name)
+        and (constants.any(constant => constant.text is "True" | "False")
+          or (is_given_argument and tested.has(name))) {
+      followed.switches.add(name)
+    }
+  }
+
+  followed
+}
+
+// A method that only checks what it has just assigned has no interlock.
+fn may_find_old_value(paths: Graph, test: Node, attribute: Str) -> Bool {
+  var nodes = Set.of([graph.entry]), next = 0
+  while next < nodes.size and not nodes.has(test) {
+    for edge in paths.edges[nodes.key_at(next)] {
+      assigns = edge.operation is :access(access)
+        and access.action is :write(_)
+        and access.object == graph.self_variable
+        and access.attribute == attribute
+      if not assigns { nodes.add(edge.to) }
+    }
+
+    next += 1
+  }
+
+  nodes.has(test)
+}
