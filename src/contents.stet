@@ -179,3 +179,24 @@ fn add(edit values: List<Possible>, added: Possible) -> Bool {
   values.push(added)
   true
 }
+
+// What's possible for each of an object's attributes.
+pub type State = Map<Text, List<Possible>>
+
+// What's possible after a call. `left` has the old values that it may keep, and the new ones that
+// it may assign.
+pub fn after(before: [Possible], left: [Possible], site: Site?) -> List<Possible> {
+  var values = List<Possible>()
+  for kept in left.filter(possible => possible.is_old) {
+    for possible in before {
+      content = possible.content.shared_with(kept.content) else continue
+      values.push(Possible { ..possible, content })
+    }
+  }
+
+  var joined = List<Possible>()
+  assigned = left.filter(possible => not possible.is_old)
+  _ = add_all(edit joined, assigned.map(possible => Possible { ..possible, set_by: site }))
+  _ = add_all(edit joined, values)
+  joined
+}

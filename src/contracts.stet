@@ -1,6 +1,7 @@
 // Works out what a method needs of its object, and what it leaves there.
 part contracts_summary
 
+import ./conduct { Conduct }
 import ./contents { Ask }
 import ./copies
 import ./delays
@@ -9,6 +10,7 @@ import ./graph { Gap, Outcome, Place, Range }
 import ./holders { Role }
 import ./levels { Change, Level, better, includes, unchanged }
 import ./lower
+import ./modes { Followed }
 import ./program { Class, ClassId, FunctionId, Program }
 import ./records { Making }
 import ./settings
@@ -41,6 +43,7 @@ pub data Contract {
   later_needs: Levels = Map(),    // What its generators and tasks may need after it has returned
   handed_back: List<Text> = [],   // The optional settings that it may return untested
   may_return_none: Bool = false,  // It may do so even if those were all set.
+  conduct: Frozen<Conduct> = Frozen.of(Conduct {}),
 }
 
 // A way of calling a method. `class` is the object's, which may have inherited the function.
@@ -53,9 +56,25 @@ pub data Request {
 }
 
 // The contracts that have been asked for. One that's still being worked out is none.
-pub type Catalog { contracts: Map<Request, Contract?>, settings: Map<ClassId, Set<Text>> }
+pub type Catalog {
+  contracts: Map<Request, Contract?> = Map(),
+  settings: Map<ClassId, Set<Text>> = Map(),
+  modes: Map<ClassId, Frozen<Followed>> = Map(),
+}
 
-pub fn Catalog.new() -> Catalog { Catalog { contracts: Map(), settings: Map() } }
+pub fn Catalog.new() -> Catalog { Catalog {} }
+
+fn Catalog.settings_of(edit self, program: Program, class: ClassId) -> Set<Text> {
+  @settings.get_or_insert_by(class, () => settings.of_class(program, class))
+}
+
+pub fn Catalog.modes_of(edit self, program: Program, class: ClassId) -> Frozen<Followed> {
+  if not @modes.has(class) {
+    @modes[class] = Frozen.of(modes.of_class(program, class, @settings_of(program, class)))
+  }
+
+  @modes[class]
+}
 
 // Returns none only if the contract is needed in order to work itself out.
 pub fn Catalog.contract(edit self, program: Program, request: Request) -> Contract? {
@@ -63,11 +82,11 @@ pub fn Catalog.contract(edit self, program: Program, request: Request) -> Contra
 
   @contracts[request] = none
   class = program.class(request.class)
-  optional =
-    copy @settings.get_or_insert_by(request.class, () => settings.of_class(program, request.class))
+  optional = @settings_of(program, request.class)
   var survey = Survey(lower.method_graph(program, request, optional))
   followed = @follow(program, request.class, edit survey, optional)
   var contract = contract_of(followed, class)
+  contract.conduct = Frozen.of(conduct.of_method(program, request, survey, followed, edit self))
   contract.gaps.append(delays.gaps(followed, survey.paths))
   contract.made = records.makings_in(program, survey).values() + followed.made.keys()
   contract.later_needs = delays.needs_left_open(followed, survey.paths)
@@ -106,6 +125,25 @@ fn Catalog.follow(
   copies.add_to(followed, survey, class, optional)
 }
 
+// Adds to a request what's known of the arguments that make a difference.
+pub fn Catalog.refined(
+  edit self,
+  program: Program,
+  take request: Request,
+  arguments: [graph.Given],
+) -> Request? {
+  for index in (try @conduct_of(program, request)).takes {
+    request.arguments[index].given = arguments[index]
+  }
+
+  request
+}
+
+pub fn Catalog.conduct_of(edit self, program: Program, request: Request) -> Frozen<Conduct>? {
+  if @contracts.get(request) is some(known) { return known?.conduct }
+  @contract(program, request)?.conduct
+}
+
 // For use when no other contract is being worked out.
 pub fn Catalog.finished_contract(edit self, program: Program, request: Request) -> Contract {
   @contract(program, request) else panic("no other contract is being worked out")
@@ -124,7 +162,13 @@ pub fn Catalog.contract_of_any_call(
 }
 
 pub fn Contract.apart_from_result(self) -> Contract {
-  Contract { ..self, made: [], handed_back: [], may_return_none: false }
+  Contract {
+    ..self,
+    made: [],
+    handed_back: [],
+    may_return_none: false,
+    conduct: Frozen.of(Conduct {}),
+  }
 }
 
 fn Contract.may_clear(self, attribute: Str) -> Bool {

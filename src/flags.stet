@@ -83,7 +83,7 @@ pub fn showings(followed: Trace, survey: Survey) -> List<Showing> {
   found
 }
 
-fn edge_of(followed: Trace, survey: Survey, node: Size, link: Link) -> read Edge {
+pub fn edge_of(followed: Trace, survey: Survey, node: Size, link: Link) -> read Edge {
   survey.paths.edges[followed.nodes.key_at(node).0][link.edge]
 }
 
@@ -133,7 +133,7 @@ fn Reader.knowledge(self) -> List<Knowledge?> {
 }
 
 // Returns the nodes so that each comes after those that lead to it, unless that's round a loop.
-fn forward_order(followed: Trace) -> List<Size> {
+pub fn forward_order(followed: Trace) -> List<Size> {
   var finished = List<Size>(), seen = Set<Size>(), path: List<(Size, Size)> = [(0, 0)]
   seen.add(0)
   while path.pop() is some((node, next)) {
@@ -206,7 +206,7 @@ fn Reader.meaning_assigned(
   })
 }
 
-fn is_own(followed: Trace, node: Size, access: graph.Access) -> Bool {
+pub fn is_own(followed: Trace, node: Size, access: graph.Access) -> Bool {
   followed.nodes.key_at(node).1.role(access.object) == :object
 }
 

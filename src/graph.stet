@@ -25,7 +25,9 @@ pub type Given =
   | unknown
   | one_of(List<Possible>)
   | group(List<Constant>)  // A tuple, a list or a set of these
-  | attribute(Text)        // What this attribute of `self` has now
+  | attribute(Reading)     // What an attribute of `self` has now
+
+pub data Reading { attribute: Text, place: Place, follows_store: Bool, is_delayed: Bool }
 
 pub fn exactly(level: Level) -> Range { Range { levels: [level] } }
 

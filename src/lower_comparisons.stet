@@ -66,7 +66,12 @@ fn Builder.constant_value(self, expression: Expression) -> Value? {
 // Adds to the range of a value that it's an attribute's, if it is.
 fn Builder.range_of(self, expression: Expression, take range: Range) -> Range {
   if expression is :member(member) and @is_own_attribute(expression) {
-    range.given = :attribute(member.attribute)
+    range.given = :attribute(graph.Reading {
+      attribute: member.attribute,
+      place: @place(member.position),
+      follows_store: @frames[@frame].stored.has(member.attribute),
+      is_delayed: @is_delayed,
+    })
   }
 
   range

@@ -1,4 +1,5 @@
 // Finds the attributes of a class whose values are followed, and not just their levels.
+import ./contents { Possible }
 import ./contracts { Request }
 import ./flags
 import ./graph { Graph, Node }
@@ -26,6 +27,17 @@ pub fn Followed.may_refuse(self, attribute: Str) -> Bool {
 
 pub fn Followed.all(self) -> List<Text> {
   Set.of(@modes.keys()).union(@interlocks).union(@switches).keys()
+}
+
+// What an attribute is known to have, once it's given one of these values.
+pub fn Followed.as_value_of(self, attribute: Str, values: [Possible]) -> List<Possible> {
+  if not @modes.has(attribute) { return values }
+
+  // Only a constant can be named, and an empty value that isn't one may be a lookup's fallback.
+  var known =
+    values.filter(value => value.is_old or value.odds != :sure or value.content is :one(_))
+  if known.size < values.size { _ = contents.add_all(edit known, contents.unknown()) }
+  known
 }
 
 // Comparing with "" is asking whether a value is empty.

@@ -8,7 +8,7 @@ import ./contents
 import ./contracts { Catalog, Effect, Fault, Request, changes_to }
 import ./empties
 import ./flow { Arc, Route, change_of, end_of }
-import ./graph { Access, Edge, Gap, Graph, Node, Place, Range, Value, Variable }
+import ./graph { Access, Edge, Gap, Graph, Node, Outcome, Place, Range, Value, Variable }
 import ./holders { Holders, Role }
 import ./levels { Change, Level, better, unchanged }
 import ./liveness
@@ -43,7 +43,13 @@ pub fn Survey.is_guard(self, test: Node, passed: Node, otherwise: Node) -> Bool 
 pub data Site { place: Place, name: Text, is_call: Bool }
 
 // `edge` is its place among the edges that leave the graph's node.
-pub data Link { to: Size, edge: Size, effect: Effect = Map(), site: Site? = none }
+pub data Link {
+  to: Size,
+  edge: Size,
+  effect: Effect = Map(),
+  site: Site? = none,
+  ending: (Outcome, Role?)? = none,  // If it's a call of a method, how that ends
+}
 
 // What some code needs of the object. `node` is where it starts, in the trace.
 pub data Demand {
@@ -80,6 +86,7 @@ pub data Trace {
   restores: List<Restore> = [],
   exclusions: List<Exclusion> = [],
   answers: List<Answer> = [],
+  calls: Map<Size, (Request, List<Value>)> = Map(),  // By node, with what each parameter gets
   handed_back: List<Text> = [],  // The optional settings that a method may return untested
   gaps: Set<Gap> = Set(),
   losses: Set<(Size, Gap)> = Set(),  // Those of the gaps that only lose track of it, by node
@@ -282,7 +289,10 @@ fn Follower.after_access(self, access: Access, returned: Role? = none) -> Holder
 
 fn Follower.access(edit self, edge: Edge, access: Access, edit catalog: Catalog) {
   @trace.accessed_at.add(@trace.nodes.key_at(@node).0)
-  if @request_for(access) is some(request) { return @call(edge, access, request, edit catalog) }
+  if @request_for(access) is some((request, arguments)) {
+    @trace.calls[@node] = (request, arguments)
+    return @call(edge, access, request, edit catalog)
+  }
 
   class = @program.class(@class)
   is_method = class.methods.has(access.attribute)
@@ -353,7 +363,7 @@ fn Follower.range(self, value: Value) -> Range {
 }
 
 // The method or property that an access runs, if it runs one.
-fn Follower.request_for(self, access: Access) -> Request? {
+fn Follower.request_for(self, access: Access) -> (Request, List<Value>)? {
   class = @program.class(@class)
   function = try match access.action {
     :write(_) => class.setters.get(access.attribute)
@@ -377,8 +387,9 @@ fn Follower.request_for(self, access: Access) -> Request? {
   }
 
   parameters = @program.function(function).passed_parameters()
-  request.arguments = arguments.for_parameters(parameters).map(value => @range(value))
-  request
+  values = arguments.for_parameters(parameters)
+  request.arguments = values.map(value => @range(value))
+  (request, values)
 }
 
 fn changes_by(resize: graph.Resize) -> List<Change> {
@@ -460,6 +471,8 @@ fn Follower.call(edit self, edge: Edge, access: Access, request: Request, edit c
   for ending in contract.endings {
     if ending.outcome == access.outcome {
       @link(edge, @after_access(access, ending.returned), ending.effect)
+      edit links = @trace.links[@node]
+      links[links.size - 1].ending = (ending.outcome, ending.returned)
     }
   }
 }

@@ -82,7 +82,7 @@ fn Finder.sources(edit self, value: Value) -> List<Source> {
         none
       })
       :group(constants) => [:fixed(:group(constants))]
-      :attribute(name) => @attribute(name)
+      :attribute(reading) => @attribute(reading.attribute)
     }
   }
 }
