@@ -1,35 +1,56 @@
-// Works out what a method does to its object's modes, interlocks and switches.
+// Works out what a method needs of its object's modes and interlocks, and what it leaves in those
+// and in its switches.
+part conduct_refusals
+
 import ./contents { Content, Possible, State }
-import ./contracts { Catalog, Request }
-import ./graph { Outcome }
+import ./contracts { Catalog, Fault, Request }
+import ./copies
+import ./flags
+import ./graph { Node, Outcome, Reading }
 import ./holders { Role }
+import ./levels { Level }
 import ./program { Program }
+import ./refusals { Refusal, Wanted }
+import ./suggest { Levels, level_of }
 import ./syntax { Constant }
-import ./trace { Survey, Trace }
+import ./trace { Link, Survey, Trace }
 import ./uses
 import ./walk { Course, Start, Walk }
 
 pub data Conduct {
   // Each attribute that it tests, with the constants that it's compared with
   compared: Map<Text, List<Constant>> = Map(),
+  refusals: List<Refusal> = [],
+  doubts: Set<Text> = Set(),  // The modes that it gives an unknown value, which it may then refuse
   // What each way of ending may leave in the attributes that it changes or tests
   endings: Map<(Outcome, Role?), State> = Map(),
   unsettles: Set<Text> = Set(),  // The attributes that may go on changing after it has returned
   takes: List<Size> = [],        // The parameters whose values make a difference
 }
 
-pub fn of_method(
+// A method that does something with those attributes, and what's been found of it so far.
+pub type Study {
+  course: Course,
+  start: Start,
+  written: Set<Text>,
+  refusing: flags.Refusals,
+  conduct: Conduct,
+}
+
+// `draft` follows every path of the method. Returns none if it leaves the attributes alone.
+pub fn study(
   program: Program,
   request: Request,
   survey: Survey,
   draft: Trace,
   edit catalog: Catalog,
-) -> Conduct {
+) -> Study? {
   followed = catalog.modes_of(program, request.class)
-  var conduct = Conduct {}
-  if not draft.losses.is_empty() { conduct.unsettles.extend(followed.all()) }
-  var touched = draft.attributes().keys().filter(name => followed.has(name))
-  if touched.is_empty() and draft.calls.is_empty() { return conduct }
+  var conduct = Conduct {}, touched = draft.attributes().keys().filter(name => followed.has(name))
+  if followed.is_empty()
+      or (touched.is_empty() and draft.calls.is_empty() and draft.losses.is_empty()) {
+    return none
+  }
 
   found = uses.of_method(program, request.class, survey.paths)
   for name, constants in found.tested {
@@ -50,10 +71,40 @@ pub fn of_method(
     }
   }
 
-  course = Course(program, request.class, followed, survey, draft, is_in_script: false)
-  start = Start { state: Map.of(touched, name => (name, as_old(conduct.cases(name)))) }
-  conduct.add_endings(course, start, course.walk(start, edit catalog))
-  conduct
+  var study = Study {
+    course: Course(program, request.class, followed, survey, draft, is_in_script: false),
+    start: Start { state: Map.of(touched, name => (name, as_old(conduct.cases(name)))) },
+    written: copies.replaced_in(draft),
+    refusing: if conduct.compared.is_empty() { Map() } else { flags.refusals(survey) },
+    conduct,
+  }
+
+  walk = study.course.walk(study.start, edit catalog)
+  (study.conduct.endings, study.conduct.unsettles) = study.endings(walk)
+  study
+}
+
+// Adds what's been found to the contract, which has what the method needs by level.
+pub fn Study.finish(self, edit contract: contracts.Contract, edit catalog: Catalog) {
+  var conduct = copy @conduct
+  for fault in @add_refusals(edit conduct, contract.needs, edit catalog) {
+    contract.faults.push_unique(fault)
+  }
+
+  conduct.keep_refused_values()
+  contract.conduct = Frozen.of(conduct)
+}
+
+// A guard doesn't get rid of a value that it refuses. If it did, a premature call would hide the
+// next one.
+fn Conduct.keep_refused_values(edit self) {
+  for refusal in @refusals {
+    for _, edit state in @endings {
+      edit left = state.get(refusal.attribute) else continue
+      if not left.any(possible => possible.is_old) { continue }
+      for possible in as_old(refusal.refused) { left.push_unique(possible) }
+    }
+  }
 }
 
 // The sets of an attribute's values that the method can tell apart.
@@ -65,15 +116,19 @@ fn as_old(cases: [Content]) -> List<Possible> {
   cases.map(content => Possible { content, is_old: true })
 }
 
-fn Conduct.add_endings(edit self, course: Course, start: Start, walk: Walk) {
-  for node in 0..course.trace.nodes.size {
-    (at, holders) = course.trace.nodes.key_at(node)
+// Also returns the attributes that it unsettles.
+fn Study.endings(self, walk: Walk) -> (Map<(Outcome, Role?), State>, Set<Text>) {
+  var endings = Map<(Outcome, Role?), State>(), unsettled = Set<Text>()
+  for node in 0..@course.trace.nodes.size {
+    (at, holders) = @course.trace.nodes.key_at(node)
     outcome = Outcome.all.first_where(outcome => outcome.node() == at) else continue
     state = walk.state_at(node) else continue
-    @unsettles.add_all(walk.unsteady_at(node))
-    @endings[(outcome, holders.role(graph.result_variable))] = state.filter(
-      (name, left) => left.size != start.state[name].size
-        or not left.all(possible => start.state[name].has(possible))
-    )
+    unsettled.add_all(walk.unsteady_at(node))
+    endings[(outcome, holders.role(graph.result_variable))] = state.filter((name, left) => {
+      first = @start.state[name]
+      left.size != first.size or not left.all(possible => first.has(possible))
+    })
   }
+
+  (endings, unsettled)
 }

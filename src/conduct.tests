@@ -62,3 +62,70 @@ test "a value that other code may change settles nothing" {
   change = each("later(self._get)", "wipe(self)", "create_task(self.g())")
   expect left_in("mode", "{change}\nself.on = False\nif self.on: self.mode = 'b'") == "'b' old"
 }
+
+fn refusals_in(body: Str) -> Text {
+  contract = contract_for(body)
+  var parts = contract.conduct.refusals.map(refusal => {
+    wanted = match refusal.wanted {
+      :clear => "clear"
+      :one_of(values) => "= {values.join(" ")}"
+      :none_of(values) => "!= {values.join(" ")}"
+    }
+
+    "{refusal.attribute} {wanted}{refusal.unless.map(((name, _)) => " unless {name}") else ""}"
+  })
+
+  parts.extend(contract.faults.map(fault => "spoils {fault.attribute}"))
+  parts.extend(contract.conduct.doubts.map(name => "doubts {name}"))
+  parts.join(", ")
+}
+
+test "a method accepts just some modes, however it says so" {
+  body = each(
+    "assert self.mode in ('b', 'a')",
+    "if self.mode != 'a' and 'b' != self.mode: raise E",
+    "if self.mode == 'a': x()\nelif self.mode == 'b': y()\nelse: raise E",
+    "match self.mode:\n case 'a' | 'b': pass\n case _: raise E",
+    "ok = self.mode == 'a' or self.mode == 'b'\nself.mode = 'c'\nself._require(ok)",
+    "was, self.mode = self.mode, 'c'\nassert was in ['a', 'b']",
+    "self._expect('a', 'b')",
+    "me = self; assert me.mode in \{'a', 'b'}",
+    "assert self.state == 'a' or self._get() == 'b'",
+  )
+
+  expect refusals_in(body) == "mode = 'a' 'b'"
+}
+
+test "a method may refuse just some modes, or an interlock" {
+  expect refusals_in("if self.mode == 'b' or self.mode == 'a': raise E") == "mode != 'a' 'b'"
+  expect refusals_in("if self.mode == given and not force: raise E") == "mode != 'd'"
+  expect refusals_in("assert self.mode in (None, 0)") == "mode = 0 None"
+  expect refusals_in(each("self._guarded()", "me = self; me._guarded()"))
+    == "busy clear, mode != 'z'"
+}
+
+test "what isn't a refusal, or is already understood as a need, isn't listed" {
+  body = each(
+    "if self.mode == 'a':\n if x: raise E",
+    "if self.mode == 'a': return",
+    "if not self.mode: raise E",
+    "if self.mode == '': raise E",
+    "if not self.busy: raise E",
+    "if self.cal is None and self.busy: raise E",
+  )
+
+  expect refusals_in(body) == ""
+}
+
+test "a refusal may only come after a test of another attribute" {
+  expect refusals_in("if self.cal is None:\n if self.busy: raise E") == "busy clear unless cal"
+}
+
+test "a method may check what it has just assigned, but a helper's guard isn't that" {
+  expect refusals_in("self.mode = read()\nassert self.mode == 'a'") == ""
+  expect refusals_in("self.busy = run()\nself._require(self.busy is None)") == ""
+  expect refusals_in("self.mode = 'b'\nself._expect('a')") == "spoils mode"
+  expect refusals_in("self.mode = 'b'\nassert self.mode == 'a'") == "spoils mode"
+  expect refusals_in("self.mode = read()\nself._expect('a')") == "doubts mode"
+  expect refusals_in("self.mode, self.busy = 'a', run()\nself._guarded()") == "spoils busy"
+}

@@ -32,7 +32,8 @@ pub fn may_clear(effect: Effect) -> Bool {
 pub data Ending { outcome: Outcome, returned: Role?, effect: Effect = Map() }
 
 // A method uses an attribute that it may have cleared itself, so no order of calls makes it safe.
-pub data Fault { attribute: Text, place: Place }
+// If it `is_refusal`, the method refuses a mode or an interlock that it has assigned.
+pub data Fault { attribute: Text, place: Place, is_refusal: Bool = false }
 
 pub data Contract {
   needs: Levels = Map(),
@@ -86,7 +87,10 @@ pub fn Catalog.contract(edit self, program: Program, request: Request) -> Contra
   var survey = Survey(lower.method_graph(program, request, optional))
   followed = @follow(program, request.class, edit survey, optional)
   var contract = contract_of(followed, class)
-  contract.conduct = Frozen.of(conduct.of_method(program, request, survey, followed, edit self))
+  if conduct.study(program, request, survey, followed, edit self) is some(study) {
+    study.finish(edit contract, edit self)
+  }
+
   contract.gaps.append(delays.gaps(followed, survey.paths))
   contract.made = records.makings_in(program, survey).values() + followed.made.keys()
   contract.later_needs = delays.needs_left_open(followed, survey.paths)

@@ -80,7 +80,8 @@ fn Finder.operation(self, node: Size, link: Link) -> read Operation {
   @survey.paths.edges[@graph_node(node)][link.edge].operation
 }
 
-fn replaced_in(followed: Trace) -> Set<Text> {
+// The attributes that some path gives a new value.
+pub fn replaced_in(followed: Trace) -> Set<Text> {
   var replaced = Set<Text>()
   for links in followed.links {
     for link in links {

@@ -17,6 +17,10 @@ pub data Followed {
   switches: Set<Text> = Set(),    // These only matter while they're True or False.
 }
 
+pub fn Followed.is_empty(self) -> Bool {
+  @modes.is_empty() and @interlocks.is_empty() and @switches.is_empty()
+}
+
 pub fn Followed.has(self, attribute: Str) -> Bool {
   @may_refuse(attribute) or @switches.has(attribute)
 }

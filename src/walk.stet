@@ -2,6 +2,7 @@
 // trace, and so which of its links can be taken. Two attributes are never related to each other.
 part walk_facts
 
+import ./conduct
 import ./contents { Ask, Possible, State, answering, unknown }
 import ./contracts { Catalog, Request }
 import ./flags
@@ -46,9 +47,17 @@ pub fn Course.edge(self, node: Size, link: Link) -> read Edge {
   flags.edge_of(@trace, @survey, node, link)
 }
 
+pub fn Course.place_of_call(self, node: Size) -> graph.Place {
+  (:access(access) | :special(access)) =
+    @survey.paths.edges[@graph_node(node)][0].operation else panic("only an access runs a method")
+  access.place
+}
+
 pub data Start {
   state: State,  // An attribute that's left out isn't followed.
   unsteady: Set<Text> = Set(),
+  focus: Text? = none,         // This attribute is taken not to change in ways that aren't seen.
+  passing: Set<Node> = Set(),  // The tests that are taken to pass, unless they're of that one
 }
 
 // A call that's refused is assumed to go ahead, so a guard's way on is at least `forced`.
@@ -112,6 +121,13 @@ fn Walk.cross(self, edit facts: Facts, node: Size, link: Link, edit catalog: Cat
   edge = @course.edge(node, link)
   if @course.losses.has(node) { facts.is_lost = true }
   if link.ending is not none { return @call(edit facts, node, link, edit catalog) }
+
+  if edge.operation is :access(access)
+      and access.outcome == :failed
+      and @start.passing.has(@course.graph_node(node))
+      and @start.focus != access.attribute {
+    return :shut
+  }
 
   if @test_on(facts, node, edge) is some(test) {
     if facts.narrow(test) { return :open }
@@ -195,6 +211,7 @@ fn Walk.copy_of(self, facts: Facts, origin: Reading) -> Held {
 }
 
 fn Walk.firmness(self, facts: Facts, attribute: Str, is_delayed: Bool) -> Firmness {
+  if @start.focus == attribute { return :firm }
   if is_delayed or facts.is_lost or facts.unsteady.has(attribute) { return :loose }
   if @course.followed.modes.has(attribute) { return :firm }
   if @course.followed.interlocks.has(attribute) { return :resizable }
@@ -257,6 +274,10 @@ pub fn Walk.request_at(self, node: Size, edit catalog: Catalog) -> Request? {
   @request(try @facts[node], node, edit catalog)
 }
 
+pub fn Walk.conduct_at(self, node: Size, edit catalog: Catalog) -> Frozen<conduct.Conduct>? {
+  catalog.conduct_of(@course.program, try @request_at(node, edit catalog))
+}
+
 fn Walk.request(self, facts: Facts, node: Size, edit catalog: Catalog) -> Request? {
   (request, values) = try @course.trace.calls.get(node)
   arguments = values.map(value => @held(facts, node, value).as_argument())
@@ -296,6 +317,19 @@ fn Walk.call(self, edit facts: Facts, node: Size, link: Link, edit catalog: Cata
   }
 
   :open
+}
+
+// If a link tests an attribute or a copy of one, returns the values that take it, and whether it's
+// a comparison with constants.
+pub fn Walk.tested_on(self, node: Size, link: Link) -> (Reading, List<Possible>, Bool)? {
+  if link.ending is not none { return none }
+
+  test = try @test_on(try @facts[node], node, @course.edge(node, link))
+  (
+    try test.held.origin,
+    test.left_of(test.held.values),
+    test.asks.any(ask => ask.among is not none),
+  )
 }
 
 // What an edge asks of a value, if it's one way out of a test.
