@@ -11,6 +11,8 @@ import ./suggest { Levels, Step, raise_to, common, level_of }
 import ./trace { Demand, Site, Survey, Trace }
 import ./unknown_objects { Watched }
 import ./values { Values }
+import ./visits { Visit }
+import ./walk
 
 // Why an attribute can't be relied on at a call.
 pub data Lack { is_ever_set: Bool, cleared_by: Site? }
@@ -24,9 +26,25 @@ pub data Call {
   lacks: Map<Text, Lack> = Map(),
   faults: List<Fault>,
   callers: List<Place> = [],  // If it's in a function, the calls that lead to it too early
+  visits: List<Visit> = [],
 }
 
-pub fn Call.is_unsafe(self) -> Bool { not @lacks.is_empty() or not @faults.is_empty() }
+pub fn Call.is_unsafe(self) -> Bool {
+  not @lacks.is_empty() or not @faults.is_empty() or @visits.any(visit => visit.is_refused(@state))
+}
+
+// A call that isn't premature is listed for each mode that isn't known, if it may refuse that.
+fn Call.gaps(self) -> List<Gap> {
+  claim @is_unsafe()
+    or not result.is_empty()
+    or every visit in @visits { not visit.may_be_refused(@state) }
+
+  if @is_unsafe() { return [] }
+  @visits.flat_map(visit => visit.doubts(@state)).sorted().map(mode => Gap {
+    place: @site.place,
+    reason: "{mode} isn't known, and {@site.name} may refuse it",
+  })
+}
 
 // Whether this keeps every lack, need and fault of the other, and guarantees no more than it does.
 pub spec fn Call.covers(self, other: Call) -> Bool {
@@ -34,6 +52,9 @@ pub spec fn Call.covers(self, other: Call) -> Bool {
     and @class == other.class
     and every fault in other.faults { @faults.has(fault) }
     and every caller in other.callers { @callers.has(caller) }
+    and every visit in other.visits {
+      any kept in @visits { identical(kept, visit) }
+    }
     and every attribute: Text {
       (@lacks.has(attribute) or not other.lacks.has(attribute))
         and level_of(@needs, attribute).meets(level_of(other.needs, attribute))
@@ -67,6 +88,11 @@ pub fn scripts(program: Program, first: Size) -> Findings {
   // No call or gap that's found in a script is lost on the way to the report.
   claim every findings_in returned found { result.covers(found) }
 
+  // **A script isn't clean if a call may be refused for a mode or an interlock.**
+  claim result.gaps.size > 0 or every call in result.calls {
+    call.is_unsafe() or every visit in call.visits { not visit.may_be_refused(call.state) }
+  }
+
   var catalog = Catalog.new(), calls = Map<(Site, ClassId), Call>(), gaps = Set<Gap>()
   watched = unknown_objects.watched_names(program, edit catalog)
   for file in first..program.files.size {
@@ -81,6 +107,7 @@ pub fn scripts(program: Program, first: Size) -> Findings {
     gaps.extend(found.gaps)
   }
 
+  for _, call in calls { gaps.extend(call.gaps()) }
   in_order(calls, gaps)
 }
 
@@ -93,6 +120,10 @@ spec fn Findings.covers(self, other: Findings) -> Bool {
 fn in_order(calls: Map<(Site, ClassId), Call>, gaps: Set<Gap>) -> Findings {
   claim every _, call in calls {
     any listed in result.calls { identical(listed, call) }
+  }
+
+  claim every listed in result.calls {
+    any _, call in calls { identical(listed, call) }
   }
 
   claim every gap in gaps { result.gaps.has(gap) }
@@ -148,7 +179,7 @@ fn follow_objects(
   }
 
   makings = records.makings_in(program, survey)
-  var found = Objects { gaps: survey.paths.gaps }
+  var found = Objects { gaps: survey.paths.gaps }, variables = List<walk.Variables?>()
 
   // By class, and whether it's a record
   var held_by = Map<(ClassId, Bool), Set<(Variable, Role)>>()
@@ -159,7 +190,8 @@ fn follow_objects(
     }
 
     :create(variable, class, _) = edge.operation else continue
-    followed = trace.of_object(program, class, survey, (edge.to, Holders(variable)), edit catalog)
+    var followed =
+      trace.of_object(program, class, survey, (edge.to, Holders(variable)), edit catalog)
     defaults = program.class(class).defaults
     may_be_lost = not (followed.losses.is_empty() and survey.paths.callback_starts.is_empty())
     record = if may_be_lost and makings.get(variable) is some(making) {
@@ -174,14 +206,23 @@ fn follow_objects(
     held_by.get_or_insert((class, stays_record), Set()).add_all(followed.held_by)
     found.accessed_at.add_all(followed.accessed_at)
     found.gives_itself_at.add_all(followed.gives_itself_at)
+    if not catalog.modes_of(program, class).is_empty() {
+      if variables.is_empty() {
+        variables = walk.variables_in(program, class, survey, edit catalog)
+      }
+
+      known_at_first = variables[edge.to] else panic("a script's variables rule out no path")
+      followed = visits.add_to(program, class, survey, followed, known_at_first, edit catalog)
+    }
+
     found.may_give_none.extend(nodes_that_may_give_none(followed, defaults))
     if not known.has_all(found.may_give_none) { continue }
     add_calls(edit found.calls, calls_in(followed, class, defaults))
   }
 
-  for (class, is_record), variables in held_by {
+  for (class, is_record), names in held_by {
     found.gaps.extend(
-      unknown_objects.gaps_in_callbacks(program, class, is_record, survey, variables, edit catalog)
+      unknown_objects.gaps_in_callbacks(program, class, is_record, survey, names, edit catalog)
     )
   }
 
@@ -256,6 +297,7 @@ spec fn Call.is_for(self, demand: Demand, class: ClassId) -> Bool {
     and @class == class
     and identical(@needs, demand.needs)
     and @faults == demand.faults
+    and identical(@visits, demand.visits)
 }
 
 // **Each call of the object is checked against every path that leads to it.** `defaults` has what
@@ -278,6 +320,7 @@ fn calls_in(followed: Trace, class: ClassId, defaults: Levels) -> List<Call> {
     needs: demand.needs,
     faults: demand.faults,
     state: defaults,
+    visits: demand.visits,
   })
 
   attributes = followed.attributes().keys()
@@ -411,6 +454,7 @@ fn Call.merge(edit self, other: Call) {
   raise_to(edit @needs, other.needs)
   for caller in other.callers { @callers.push_unique(caller) }
   for fault in other.faults { @faults.push_unique(fault) }
+  @visits.extend(other.visits)
 }
 
 fn either_lacks(first: Map<Text, Lack>, second: Map<Text, Lack>) -> Map<Text, Lack> {

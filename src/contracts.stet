@@ -35,6 +35,11 @@ pub data Ending { outcome: Outcome, returned: Role?, effect: Effect = Map() }
 // If it `is_refusal`, the method refuses a mode or an interlock that it has assigned.
 pub data Fault { attribute: Text, place: Place, is_refusal: Bool = false }
 
+pub fn Fault.describe(self, program: Program) -> Text {
+  (first, then) = if @is_refusal { ("change", "refuse") } else { ("clear", "use") }
+  "it may {first} {@attribute} and then {then} it, at {program.locate(@place)}"
+}
+
 pub data Contract {
   needs: Levels = Map(),
   faults: List<Fault> = [],

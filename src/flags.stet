@@ -4,7 +4,6 @@ part flags_refusals
 
 import ./contracts { Effect, changes_to }
 import ./graph { Edge, Graph, Node, Operation, Variable }
-import ./holders { Holders }
 import ./levels { Change, Level, better, guaranteed, unchanged, worse }
 import ./liveness
 import ./suggest { Levels, raise_to, common, level_of }

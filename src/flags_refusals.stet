@@ -50,7 +50,7 @@ pub fn guards(followed: Trace, survey: Survey) -> Set<Node> {
 
 // Finds each answer by which a method refuses, at once or by way of a flag.
 pub fn refusals(survey: Survey) -> Refusals {
-  outline = if survey.paths.flags.is_empty() { Trace {} } else { outline_of(survey.paths) }
+  outline = if survey.paths.flags.is_empty() { Trace {} } else { trace.outline_of(survey.paths) }
   var doubter = Doubter { followed: outline, survey, leanings: leanings_of(survey.paths) }
   for test, edges in survey.paths.edges {
     for avoided in edges {
@@ -61,17 +61,6 @@ pub fn refusals(survey: Survey) -> Refusals {
 
   doubter.spread(finds_all: true)
   doubter.refusals
-}
-
-// A trace that has just the graph's own nodes and edges.
-fn outline_of(paths: Graph) -> Trace {
-  var outline = Trace {}
-  for node, edges in paths.edges {
-    outline.nodes.add((node, Holders(graph.self_variable)))
-    outline.links.push(List.filled_by(edges.size, edge => Link { to: edges[edge].to, edge }))
-  }
-
-  outline
 }
 
 fn Doubter.spread(edit self, finds_all: Bool) {

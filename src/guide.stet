@@ -64,12 +64,7 @@ fn Page.add_method(edit self, method: Offer) {
 }
 
 fn Page.add_warnings(edit self, offer: Offer) {
-  for fault in offer.contract.faults {
-    @add("warning", [
-      "it may clear {fault.attribute} and then use it, at {@program.locate(fault.place)}",
-    ])
-  }
-
+  for fault in offer.contract.faults { @add("warning", [fault.describe(@program)]) }
   for gap in offer.contract.gaps {
     @add("warning", ["{gap.reason}, at {@program.locate(gap.place)}"])
   }

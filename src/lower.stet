@@ -216,7 +216,10 @@ fn Builder.variable(edit self, name: Str) -> Variable {
 
   global = @new_variable()
   @globals[key] = global
-  @graph.unsteady.add(global)
+  if not @is_in_script or @program.files[@file()].module.shared.has(name) {
+    @graph.unsteady.add(global)
+  }
+
   if @may_be_imported_object(name) { @graph.imported.add(global) }
   if @program.constant(@file(), name) is some(level) {
     @graph.constants[global] = level

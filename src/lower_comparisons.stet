@@ -54,7 +54,7 @@ fn Builder.class_behind(self, expression: Expression) -> ClassId? {
 // An attribute of `self` is still read, since it may be a mode. So is a global that's None or
 // False, so that testing it counts.
 fn Builder.constant_value(self, expression: Expression) -> Value? {
-  if expression is :member(member) and @is_own_object(member.object) { return none }
+  if @is_own_attribute(expression) { return none }
 
   match try @fixed(expression) {
     :one(constant) if expression is :variable(_) and not constant.level.meets(:empty) => none

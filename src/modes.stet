@@ -1,5 +1,5 @@
 // Finds the attributes of a class whose values are followed, and not just their levels.
-import ./contents { Possible }
+import ./contents { Possible, State }
 import ./contracts { Request }
 import ./flags
 import ./graph { Graph, Node }
@@ -93,6 +93,21 @@ pub fn of_class(program: Program, id: ClassId, settings: Set<Text>) -> Followed 
   }
 
   followed
+}
+
+// What an object has before its constructor runs.
+pub fn Followed.first_state(self, program: Program, id: ClassId) -> State {
+  Map.of(@all(), name => {
+    level = program.class(id).defaults.get(name)
+      else return (name, [Possible { content: :others(:missing, []) }])
+    values = if program.is_set_on_classes(name) {
+      contents.unknown()
+    } else {
+      program.class_default(id, name).map(contents.sure_of) else contents.at_levels([level])
+    }
+
+    (name, @as_value_of(name, values))
+  })
 }
 
 // A method that only checks what it has just assigned has no interlock.

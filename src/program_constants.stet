@@ -129,6 +129,10 @@ pub fn Program.class_default(self, id: ClassId, name: Str) -> Constant? {
   if @given_in_body(id, name, 0) is some(:one(constant)) { constant } else { none }
 }
 
+pub fn Program.is_set_on_classes(self, name: Str) -> Bool {
+  @files.any(file => file.module.set_on_classes.has(name))
+}
+
 // A name in a class's body, which nothing assigns again.
 pub fn Program.class_constant(self, id: ClassId, name: Str, depth: Int = 0) -> Fixed? {
   class = @class(id)

@@ -5,6 +5,7 @@ import ./interface { Interface }
 import ./program { ClassId, Program }
 import ./suggest
 import ./trace { Site }
+import ./visits { Clash }
 
 pub fn write(program: Program, findings: Findings) -> List<Text> {
   var lines = List<Text>(), catalog = Catalog.new(), interfaces = Map<ClassId, Interface>()
@@ -37,28 +38,53 @@ pub fn write(program: Program, findings: Findings) -> List<Text> {
 }
 
 fn reasons(program: Program, call: Call) -> List<Text> {
-  var lines = call.lacks.keys()
-    .sorted()
-    .map(attribute => "{attribute} {explain(program, call.lacks[attribute])}")
-  if not call.callers.is_empty() {
+  clashes = visits.clashes(call.visits, call.state)
+  var lines = List<Text>()
+  for name in Set.of(call.lacks.keys() + clashes.keys()).keys().sorted() {
+    if call.lacks.get(name) is some(lack) { lines.push("{name} {explain(program, lack)}") }
+    if clashes.get(name) is some(clash) { lines.push("{name} {explain_clash(program, clash)}") }
+  }
+
+  places = call.callers
+    + call.visits.filter(visit => visit.is_refused(call.state)).filter_map(visit => visit.caller)
+  if not places.is_empty() {
     callers =
-      call.callers.sorted_by(place => (place.file, place.line)).map(place => program.locate(place))
+      places.sorted_by(place => (place.file, place.line)).map(place => program.locate(place))
     lines.insert(0, "when reached from {Set.of(callers).keys().join(", ")}")
   }
 
-  for fault in call.faults {
-    lines.push("it may clear {fault.attribute} and then use it, at {program.locate(fault.place)}")
-  }
+  lines + call.faults.map(fault => fault.describe(program))
+}
 
-  lines
+fn explain_clash(program: Program, clash: Clash) -> Text {
+  verb = if clash.is_certain { "is" } else { "may be" }
+  arriving = clash.values.filter_map(possible => if possible.content is :one(constant) {
+    constant.text
+  } else {
+    none
+  })
+
+  listed = Set.of(arriving).keys().sorted().join(" or ")
+  match clash.wanted {
+    :one_of(values) => "must be {values.join(" or ")}, but {verb} {listed}"
+    :none_of(values) => "must not be {values.join(" or ")}, but {verb} {listed}"
+    :clear => {
+      site = clash.values.filter_map(possible => possible.set_by).first()
+      "must be clear, but {verb} set{site.map(known => by_and_at(program, known)) else ""}"
+    }
+  }
+}
+
+fn by_and_at(program: Program, site: Site) -> Text {
+  culprit = if site.is_call { " by {site.name}" } else { "" }
+  "{culprit} at {program.locate(site.place)}"
 }
 
 fn explain(program: Program, lack: Lack) -> Text {
   site = lack.cleared_by
     else return if lack.is_ever_set { "is set on only some paths" } else { "isn't set" }
   verb = if lack.is_ever_set { "may be reset" } else { "is reset" }
-  culprit = if site.is_call { " by {site.name}" } else { "" }
-  "{verb}{culprit} at {program.locate(site.place)}"
+  "{verb}{by_and_at(program, site)}"
 }
 
 fn advice(offered: Interface, call: Call) -> List<Text> {

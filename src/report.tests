@@ -709,3 +709,127 @@ test "a script's own flag isn't related to the test that it keeps" {
   expect connected("ready = d.table is not None\nif ready: d.track()")
     .starts_with("s:3: Dish.track is premature")
 }
+
+const dish_with_modes = """
+  class Dish:
+      STOWED = "stowed"
+      def __init__(self): self.mode, self.transmitting = self.STOWED, False
+      def unstow(self):
+          assert self.mode == self.STOWED
+          self.mode = "standby"
+      def track(self):
+          assert self.mode in ("track", "standby")
+          self.mode = "track"
+      def transmit(self):
+          assert self.mode == "track"
+          self.transmitting = True
+      def mute(self): self.transmitting = False
+      def stow(self):
+          if self.transmitting: raise E
+          self.mode = self.STOWED
+      def slew(self): assert self.mode not in ("track", "stowed")
+      def sense(self): self.mode = read()
+      def is_stowed(self): return self.mode == self.STOWED
+      @property
+      def state(self): return self.mode
+  """
+
+// The report on a script that starts with such a dish `d`, on line 1.
+fn with_modes(script: Str, others: Str = "") -> Text {
+  classes = "{dish_with_modes}\n    {others.replace("\n", "\n    ")}"
+  report_on_files([("dish.py", classes), ("s", "from dish import *; d = Dish()\n{script}")])
+}
+
+// The same, with just the reasons and the places that are listed.
+fn reasons_for(script: Str, others: Str = "") -> Text {
+  with_modes(script, others)
+    .split_text("; ")
+    .filter(
+      line => not (line.ends_with("premature")
+        or line.starts_with("call first")
+        or line.starts_with("no "))
+    )
+    .join("; ")
+}
+
+test "a refused mode is named, with those that are wanted" {
+  expect reasons_for("d.track()") == "mode must be 'standby' or 'track', but is 'stowed'"
+  expect reasons_for("if x: d.unstow()\nd.slew()")
+    == "mode must not be 'stowed' or 'track', but may be 'stowed'"
+  expect reasons_for("if x: d.unstow()\nd.transmit()")
+    == "mode must be 'track', but is 'standby' or 'stowed'"
+  expect reasons_for("d.unstow(); d.track(); d.transmit(); d.mute(); d.stow()") == ""
+}
+
+test "a refused call goes ahead, and doesn't hide the next" {
+  expect reasons_for("d.track(); d.transmit()").count("must") == 1
+  expect reasons_for("if x: d.unstow()\nd.slew()\nd.slew()").count("may be 'stowed'") == 2
+}
+
+test "an interlock names what set it" {
+  (script, expected) = each(
+    ("d.transmit()", "is set by transmit at s:3"),
+    ("if x: d.transmit()", "may be set by transmit at s:3"),
+    ("d.transmitting = poll()", "is set at s:3"),
+    ("d.transmitting = polls.get(0)", "may be set at s:3"),
+  )
+
+  expect reasons_for("d.mode = 'track'\n{script}\nd.stow()")
+    == "transmitting must be clear, but {expected}"
+}
+
+test "a mode that's None is reported as it always was, and reasons go by attribute" {
+  expect reasons_for("d.mode = None\nd.transmit()") == "mode is reset at s:2"
+  expect reasons_for("d.transmitting = 1\nd.f()", "def f(self): self.stow(); self.rf.x; self.a.x")
+    == "a isn't set; rf isn't set; transmitting must be clear, but is set at s:2"
+}
+
+test "a constant counts however a script passes it" {
+  script = each(
+    "d.go('track')",
+    "d.go(mode=TRACK)\nTRACK = 'track'",
+    "m = 'standby'\nm = 'track'\nd.go(m)",
+    "def go(dish, m='track'): dish.go(m)\ngo(d)",
+    "for m in ['track', 'track']: d.go(m)",
+    "for m in ('track',): d = Dish(); d.go(m)",
+    "e = Dish(); e.mode = d.mode = 'track'",
+  )
+
+  expect reasons_for("{script}\nd.transmit()", "def go(self, mode): self.mode = mode") == ""
+}
+
+test "a mode that isn't known is listed, unless the call is premature anyway" {
+  expect with_modes("d.sense()\nd.track()\nd.transmit()")
+    == "s:3: not checked: mode isn't known, and track may refuse it"
+  expect reasons_for("if x: d.sense()\nd.slew()")
+    == "mode must not be 'stowed' or 'track', but may be 'stowed'"
+  expect reasons_for("d.sense()\nd.f()", "def f(self): self.track(); self.cal.x") == "cal isn't set"
+}
+
+test "a script's own tests count" {
+  (start, test) = (
+    each("", "d.sense()", "if x: d.unstow()"),
+    each(
+      "if d.mode == 'stowed':",
+      "if d.state in (Dish.STOWED,):",
+      "if d.is_stowed():",
+      "m = d.mode\nif d.STOWED == m:",
+      "match d.mode:\n case 'stowed':",
+    ),
+  )
+
+  expect reasons_for("{start}\n{test} d.unstow()") == ""
+  expect reasons_for("{start}\n{test} d.track()")
+    == "mode must be 'standby' or 'track', but is 'stowed'"
+  expect reasons_for("d.transmitting = poll()\nif d.transmitting: d.mute()\nd.stow()") == ""
+}
+
+test "a script's test is out of date once the mode has changed" {
+  expect reasons_for("m = d.mode\nd.unstow()\nif m == 'stowed': d.unstow()")
+    == "mode must be 'stowed', but is 'standby'"
+}
+
+test "a function is blamed on the caller that brings the mode" {
+  expect reasons_for("def go(): d.slew()\ngo()\nd.unstow(); go()")
+    == "when reached from s:3; mode must not be 'stowed' or 'track', but may be 'stowed'"
+}

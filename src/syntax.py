@@ -466,6 +466,11 @@ def compared(node, value, relation, other, level=Level.missing, otherwise=None):
     return Expression.compared(Comparison(value, relation, other, level, position(node), otherwise))
 
 
+def may_be_class(node):
+    name = getattr(node, "attr", None) or last_name(node)
+    return name in ("cls", "type", "__class__") or name.lstrip("_")[:1].isupper()
+
+
 def is_name(node):
     return isinstance(node, ast.Name | ast.Attribute)
 
@@ -689,7 +694,7 @@ class Reader:
         self.functions, self.classes, self.imports = [], [], []
         self.scope, self.owner, self.numbers = Scope(), None, itertools.count()
         self.assigned, self.constants, self.properties = set(), {}, set()
-        self.changed = set()
+        self.changed, self.set_on_classes = set(), set()
         self.class_name, self.class_scope = "", {}  # The full names of the class that's being read, and of its names
 
     def module(self, tree):
@@ -703,7 +708,7 @@ class Reader:
         values = {name: value for name, value in single_assignments(tree.body).items() if name not in shared}
         return Module(
             self.functions, self.classes, self.imports, self.assigned, self.constants, written_names(values, {}),
-            self.changed,
+            self.changed, shared, self.set_on_classes,
         )
 
     def class_definition(self, node, is_inner=False):
@@ -976,6 +981,8 @@ class Reader:
             case ast.Attribute(owner, attribute):
                 if dotted(owner) != "self":
                     self.changed.add(self.mangled(attribute))
+                if may_be_class(owner):
+                    self.set_on_classes.add(self.mangled(attribute))
                 self.note_store(self.mangled(attribute), lowest_value(value))
                 if self.owner is not None and value == FALSE:
                     self.classes[self.owner].given_false.add(self.mangled(attribute))

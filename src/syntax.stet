@@ -193,6 +193,8 @@ pub data Module {
   // The attributes that it assigns other than through `self`, the containers that it changes, and
   // the locals that an inner function may mean
   changed: Set<Text>,
+  shared: Set<Text>,          // The globals that a function may assign
+  set_on_classes: Set<Text>,  // Those of the attributes that it may assign on a class itself
 }
 
 pub data Unreadable { line: Int?, message: Text }

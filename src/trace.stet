@@ -16,6 +16,7 @@ import ./program { ClassId, Program }
 import ./records { Making }
 import ./suggest { Levels, level_of }
 import ./values { Values }
+import ./visits { Visit }
 
 // A graph, with what's known of it whichever object is followed.
 pub data Survey {
@@ -61,6 +62,7 @@ pub data Demand {
   follows_store: Bool = false,
   is_delayed: Bool = false,     // It's in a generator or a task, so its needs may come later too.
   later_needs: Levels = Map(),  // Those of the generators and tasks that a call starts
+  visits: List<Visit> = [],     // For a script's call, if the class has modes or the like
 }
 
 // A place where an attribute is copied to a variable, which holds it at the node `next`. `demand`
@@ -130,6 +132,17 @@ pub fn of_object(
   follower.follow(edit catalog)
   empties.add_to_script(edit follower.trace, program.class(class))
   follower.trace
+}
+
+// A trace of no object, which has just the graph's own nodes and edges.
+pub fn outline_of(paths: Graph) -> Trace {
+  var outline = Trace {}
+  for node, edges in paths.edges {
+    outline.nodes.add((node, Holders(graph.self_variable).setting(graph.self_variable, none)))
+    outline.links.push(List.filled_by(edges.size, edge => Link { to: edges[edge].to, edge }))
+  }
+
+  outline
 }
 
 fn Follower.follow(edit self, edit catalog: Catalog) {

@@ -1,6 +1,7 @@
 // Finds the calls that may be on an antenna that wasn't followed, such as one that was imported.
 // All that's known of those is the method's name.
 import ./contracts { Catalog, Contract }
+import ./copies
 import ./graph { Access, Gap, Node, Place, Variable }
 import ./holders { Holders, Role }
 import ./interface
@@ -112,21 +113,51 @@ pub fn gaps_in_callbacks(
   edit catalog: Catalog,
 ) -> List<Gap> {
   var found = List<Gap>()
+  for start in starts_in_callbacks(survey, held_by) {
+    followed = trace.of_object(program, class, survey, start, edit catalog)
+    record: Levels? = if is_record { Map() } else { none }
+    found.extend(records.gaps_that_matter(program, followed, record, edit catalog))
+    found.extend(sites_that_matter(followed).map(site => gap_at(site.place, site.name)))
+  }
+
+  found
+}
+
+fn starts_in_callbacks(survey: Survey, held_by: Set<(Variable, Role)>) -> List<(Node, Holders)> {
+  var starts = List<(Node, Holders)>()
   for start in survey.paths.callback_starts {
     for variable in survey.values.live_at(start) {
       namesakes = survey.paths.globals.get(variable) else continue
       meanings = copy namesakes + [variable]
       for role in Role.all.filter(role => meanings.any(meant => held_by.has((meant, role)))) {
-        followed =
-          trace.of_object(program, class, survey, (start, Holders(variable, role)), edit catalog)
-        record: Levels? = if is_record { Map() } else { none }
-        found.extend(records.gaps_that_matter(program, followed, record, edit catalog))
-        found.extend(sites_that_matter(followed).map(site => gap_at(site.place, site.name)))
+        starts.push((start, Holders(variable, role)))
       }
     }
   }
 
-  found
+  starts
+}
+
+// The attributes of a script's object that a callback may assign.
+pub fn changed_in_callbacks(
+  program: Program,
+  class: ClassId,
+  survey: Survey,
+  object: Trace,
+  edit catalog: Catalog,
+) -> Set<Text> {
+  var changed = Set<Text>()
+  for start in starts_in_callbacks(survey, object.held_by) {
+    followed = trace.of_object(program, class, survey, start, edit catalog)
+    if not followed.losses.is_empty() { return Set.of(catalog.modes_of(program, class).all()) }
+
+    changed.add_all(copies.replaced_in(followed))
+    for _, (request, _) in followed.calls {
+      changed.add_all(catalog.conduct_of(program, request)?.unsettles else Set())
+    }
+  }
+
+  changed
 }
 
 // The calls that may be premature, and whatever may clear an attribute.

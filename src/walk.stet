@@ -56,6 +56,7 @@ pub fn Course.place_of_call(self, node: Size) -> graph.Place {
 pub data Start {
   state: State,  // An attribute that's left out isn't followed.
   unsteady: Set<Text> = Set(),
+  variables: Variables = Frozen.of(Map()),
   focus: Text? = none,         // This attribute is taken not to change in ways that aren't seen.
   passing: Set<Node> = Set(),  // The tests that are taken to pass, unless they're of that one
 }
@@ -78,7 +79,12 @@ pub fn Course.walk(self, start: Start, edit catalog: Catalog) -> Walk {
     passages: @trace.links.map(links => List.filled(links.size, Passage.shut)),
   }
 
-  walk.facts[0] = Facts { state: Frozen.of(start.state), unsteady: start.unsteady }
+  walk.facts[0] = Facts {
+    state: Frozen.of(start.state),
+    variables: start.variables,
+    unsteady: start.unsteady,
+  }
+
   var pending = Heap<(Size, Size)>(), is_pending = List.filled(@ranks.size, false)
   pending.push((0, 0), (a, b) => a < b)
   while pending.pop((a, b) => a < b) is some((_, node)) {
@@ -110,6 +116,19 @@ fn Walk.arrive(edit self, node: Size, take facts: Facts) -> Bool {
 
 // That's none at a node that no path leads to.
 pub fn Walk.state_at(self, node: Size) -> Frozen<State>? { @facts[node]?.state }
+
+// What a script's variables have at each node of its graph, apart from what an object gives them.
+pub fn variables_in(
+  program: Program,
+  class: ClassId,
+  survey: Survey,
+  edit catalog: Catalog,
+) -> List<Variables?> {
+  outline = trace.outline_of(survey.paths)
+  course = Course(program, class, Frozen.of(Followed {}), survey, outline, is_in_script: true)
+  start = Start { state: Map() }
+  course.walk(start, edit catalog).facts.map(facts => facts?.variables)
+}
 
 // The attributes that other code may have changed by a node.
 pub fn Walk.unsteady_at(self, node: Size) -> Set<Text> {

@@ -6,7 +6,7 @@ part of walk
 type Firmness = firm | resizable | loose
 
 // What a variable has.
-type Held {
+pub type Held {
   values: List<Possible> = unknown(),
   group: List<Constant>? = none,  // Its items, if they're constants
   origin: Reading? = none,
@@ -69,10 +69,13 @@ fn Held.or_else(self, other: Held) -> Held {
   Held { values, firmness: if firmness == :firm { :resizable } else { firmness } }
 }
 
+// One that's left out isn't known.
+pub type Variables = Frozen<Map<Variable, Held>>
+
 type Facts {
   state: Frozen<State>,
-  variables: Frozen<Map<Variable, Held>> = Frozen.of(Map()),  // One that's left out isn't known.
-  unsteady: Set<Text>,  // The attributes that a generator, a task or a callback may change
+  variables: Variables,
+  unsteady: Set<Text>,    // The attributes that a generator, a task or a callback may change
   is_lost: Bool = false,  // Code that isn't followed may change any of them.
 }
 

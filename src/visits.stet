@@ -1,0 +1,140 @@
+// Follows the state of a script's object to each of its calls.
+import ./conduct { Conduct }
+import ./contents { Possible, State }
+import ./contracts { Catalog, Request }
+import ./graph { Place }
+import ./program { ClassId, Program }
+import ./refusals { Refusal, Wanted }
+import ./suggest { Levels }
+import ./syntax { Constant }
+import ./trace { Site, Survey, Trace }
+import ./unknown_objects
+import ./walk { Course, Start }
+
+// One way in which a call is reached.
+pub data Visit {
+  request: Request,
+  conduct: Frozen<Conduct>,
+  state: Frozen<State>,
+  unsteady: Set<Text>,  // The attributes that other code may have changed
+  caller: Place?,
+}
+
+// Returns the trace without the links that can't be taken, and with a visit for each call that's
+// still reached. `variables` is what's known where the object is made.
+pub fn add_to(
+  program: Program,
+  class: ClassId,
+  survey: Survey,
+  draft: Trace,
+  take variables: walk.Variables,
+  edit catalog: Catalog,
+) -> Trace {
+  followed = catalog.modes_of(program, class)
+  start = Start {
+    state: followed.first_state(program, class),
+    variables,
+    unsteady: unknown_objects.changed_in_callbacks(program, class, survey, draft, edit catalog),
+  }
+
+  course = Course(program, class, followed, survey, draft, is_in_script: true)
+  walk = course.walk(start, edit catalog)
+  var settled = copy draft
+  for edit demand in settled.demands {
+    state = walk.state_at(demand.node) else {
+      demand.faults.clear()
+      continue
+    }
+
+    request = walk.request_at(demand.node, edit catalog) else continue
+    contract = catalog.finished_contract(program, request)
+    (demand.needs, demand.faults) = (contract.needs, contract.faults)
+    demand.visits.push(Visit {
+      request,
+      conduct: contract.conduct,
+      state,
+      unsteady: walk.unsteady_at(demand.node),
+      caller: demand.caller,
+    })
+
+    for edit link in settled.links[demand.node] {
+      ending = contract.endings.first_where(
+        ending => link.ending == (ending.outcome, ending.returned)
+      ) else continue
+      link.effect = ending.effect
+    }
+  }
+
+  for node, edit links in settled.links {
+    var index = -1
+    links.retain(_ => {
+      index += 1
+      walk.passages[node][index] != :shut
+    })
+  }
+
+  settled
+}
+
+// Whether a mode that the call refuses, or an interlock that's set, may arrive. `levels` has what's
+// guaranteed there.
+pub spec fn Visit.may_be_refused(self, levels: Levels) -> Bool {
+  any refusal in @conduct.refusals {
+    refusal.applies(levels)
+      and @state.value.get(refusal.attribute) is some(values)
+      and refusal.may_meet(values)
+  }
+}
+
+fn Visit.values(self, attribute: Str) -> [Possible] {
+  if @state.value.get(attribute) is some(values) { values } else { [] }
+}
+
+pub fn Visit.is_refused(self, levels: Levels) -> Bool {
+  @conduct.refusals.any(
+    refusal => refusal.applies(levels)
+      and not refusal.sure_hits(@values(refusal.attribute)).is_empty()
+  )
+}
+
+// The attributes for which it may be refused, whether that's sure or not.
+pub fn Visit.doubts(self, levels: Levels) -> List<Text> {
+  claim if @may_be_refused(levels) { not result.is_empty() }
+
+  var names = @conduct.doubts.keys()
+  for refusal in @conduct.refusals {
+    if refusal.applies(levels) and not refusal.hits(@values(refusal.attribute)).is_empty() {
+      names.push(refusal.attribute)
+    }
+  }
+
+  names
+}
+
+// The refused values of one attribute that arrive at a call. It `is_certain` if no other does.
+pub data Clash { wanted: Wanted, values: List<Possible>, is_certain: Bool }
+
+pub fn clashes(visits: [Visit], levels: Levels) -> Map<Text, Clash> {
+  var found = Map<Text, Clash>(), certain = Map<Text, Int>()
+  for visit in visits {
+    applying = visit.conduct.refusals.filter(refusal => refusal.applies(levels))
+    for name, parts in applying.group_by(refusal => copy refusal.attribute) {
+      refusal = Refusal { ..parts[0], refused: parts.flat_map(each_part => each_part.refused) }
+      hits = refusal.sure_hits(visit.values(name))
+      if hits.is_empty() { continue }
+
+      found.get_or_insert(name, Clash {
+        wanted: refusal.wanted,
+        values: [],
+        is_certain: false,
+      }).values.extend(hits)
+
+      if refusal.is_certain(visit.values(name)) and hits == refusal.hits(visit.values(name)) {
+        certain.increment(name)
+      }
+    }
+  }
+
+  for name, edit clash in found { clash.is_certain = certain.get(name) == visits.size }
+  found
+}
