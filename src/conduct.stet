@@ -1,6 +1,6 @@
 // Works out what a method needs of its object's modes and interlocks, and what it leaves in those
 // and in its switches.
-part conduct_refusals
+part conduct_refusals, conduct_branches
 
 import ./contents { Content, Possible, State }
 import ./contracts { Catalog, Fault, Request }
@@ -25,6 +25,8 @@ pub data Conduct {
   // What each way of ending may leave in the attributes that it changes or tests
   endings: Map<(Outcome, Role?), State> = Map(),
   unsettles: Set<Text> = Set(),  // The attributes that may go on changing after it has returned
+  steered_by: List<Text> = [],   // It may do less if it's known what these attributes have.
+  may_return: Bool = true,       // That's without going ahead from a refusal.
   takes: List<Size> = [],        // The parameters whose values make a difference
 }
 
@@ -32,7 +34,8 @@ pub data Conduct {
 pub type Study {
   course: Course,
   start: Start,
-  written: Set<Text>,
+  kept: Set<Text>,  // The attributes that it assigns, and those that are settled
+  settled: Survey? = none,
   refusing: flags.Refusals,
   conduct: Conduct,
 }
@@ -57,14 +60,17 @@ pub fn study(
     if followed.has(name) { conduct.compared[name] = constants.keys() }
   }
 
-  for _, (called, _) in draft.calls {
-    for name, constants in catalog.conduct_of(program, called)?.compared else Map() {
+  for _, call in draft.calls {
+    for name, constants in catalog.conduct_of(program, call.request)?.compared else Map() {
       conduct.compared.get_or_insert(name, []).extend(constants)
     }
   }
 
   for name in conduct.compared.keys() { touched.push_unique(name) }
-  conduct.takes = found.deciding.keys()
+  if touched.any(name => followed.may_refuse(name)) or not draft.calls.is_empty() {
+    conduct.takes = found.deciding.keys()
+  }
+
   for name in touched {
     for source in found.given.get(name) else Set() {
       if source is :parameter(index) { conduct.takes.push_unique(index) }
@@ -74,15 +80,27 @@ pub fn study(
   var study = Study {
     course: Course(program, request.class, followed, survey, draft, is_in_script: false),
     start: Start { state: Map.of(touched, name => (name, as_old(conduct.cases(name)))) },
-    written: copies.replaced_in(draft),
+    kept: copies.replaced_in(draft),
     refusing: if conduct.compared.is_empty() { Map() } else { flags.refusals(survey) },
     conduct,
   }
 
+  for (name, cases) in request.settled {
+    study.start.state[name] = as_old(cases)
+    study.kept.add(name)
+  }
+
+  study.start = study.start_that_goes_ahead(edit catalog)
   walk = study.course.walk(study.start, edit catalog)
-  (study.conduct.endings, study.conduct.unsettles) = study.endings(walk)
-  study
+  var summary = Conduct { ..study.conduct, may_return: study.may_return(walk) }
+  (summary.endings, summary.unsettles) = study.endings(walk)
+  if request.settled.is_empty() { summary.steered_by = study.steering(walk, edit catalog) }
+  settled = study.without_shut_edges(walk, edit catalog)
+  Study { ..study, conduct: summary, settled }
 }
+
+// The method's graph as far as it can be taken, if that leaves anything out.
+pub fn Study.settled_survey(self) -> Survey? { @settled }
 
 // Adds what's been found to the contract, which has what the method needs by level.
 pub fn Study.finish(self, edit contract: contracts.Contract, edit catalog: Catalog) {

@@ -52,14 +52,13 @@ fn Study.blames(self, walk: Walk, edit catalog: Catalog) -> List<Blame> {
     }
   }
 
-  for node, _ in @course.trace.calls {
+  for node, call in @course.trace.calls {
     (called, state) =
       (walk.conduct_at(node, edit catalog) else continue, walk.state_at(node) else continue)
     for refusal in called.refusals {
-      place = @course.place_of_call(node)
       reading = Reading {
         attribute: refusal.attribute,
-        place,
+        place: call.access.place,
         follows_store: false,
         is_delayed: false,
       }
@@ -158,7 +157,7 @@ fn Study.add_refusals(
 
 // Returns the start for a walk in which an attribute has just the values of one case.
 fn Study.start_from(self, take start: Start, attribute: Str, case: Content) -> Start {
-  start.state.retain((name, _) => @written.has(name))
+  start.state.retain((name, _) => @kept.has(name))
   start.state[attribute] = as_old([case])
   start.focus = attribute
   start

@@ -2,7 +2,7 @@
 part contracts_summary
 
 import ./conduct { Conduct }
-import ./contents { Ask }
+import ./contents { Ask, Content, State }
 import ./copies
 import ./delays
 import ./flags
@@ -59,6 +59,8 @@ pub data Request {
   arguments: List<Range>,  // One for each parameter after `self`
   is_awaited: Bool = true,
   test: Ask? = none,  // What the result is tested for, if the call is a condition
+  // The values that some of the object's attributes are known to be among
+  settled: List<(Text, List<Content>)> = [],
 }
 
 // The contracts that have been asked for. One that's still being worked out is none.
@@ -87,15 +89,25 @@ pub fn Catalog.contract(edit self, program: Program, request: Request) -> Contra
   if @contracts.get(request) is some(known) { return known }
 
   @contracts[request] = none
-  class = program.class(request.class)
   optional = @settings_of(program, request.class)
   var survey = Survey(lower.method_graph(program, request, optional))
-  followed = @follow(program, request.class, edit survey, optional)
-  var contract = contract_of(followed, class)
-  if conduct.study(program, request, survey, followed, edit self) is some(study) {
-    study.finish(edit contract, edit self)
+  draft = @follow(program, request.class, edit survey, optional)
+  study = conduct.study(program, request, survey, draft, edit self)
+  var contract = if study?.settled_survey() is some(found) {
+    var settled = copy found
+    followed = @follow(program, request.class, edit settled, optional)
+    sum_up(program, request, settled, followed)
+  } else {
+    sum_up(program, request, survey, draft)
   }
 
+  if study is some(found) { found.finish(edit contract, edit self) }
+  @contracts[request] = contract
+  contract
+}
+
+fn sum_up(program: Program, request: Request, survey: Survey, followed: Trace) -> Contract {
+  var contract = contract_of(followed, program.class(request.class))
   contract.gaps.append(delays.gaps(followed, survey.paths))
   contract.made = records.makings_in(program, survey).values() + followed.made.keys()
   contract.later_needs = delays.needs_left_open(followed, survey.paths)
@@ -105,7 +117,6 @@ pub fn Catalog.contract(edit self, program: Program, request: Request) -> Contra
       results.levels.has(:null) or contract.handed_back.any(setting => contract.may_clear(setting))
   }
 
-  @contracts[request] = contract
   contract
 }
 
@@ -143,6 +154,30 @@ pub fn Catalog.refined(
 ) -> Request? {
   for index in (try @conduct_of(program, request)).takes {
     request.arguments[index].given = arguments[index]
+  }
+
+  request
+}
+
+// Adds to a request what's known of the attributes that its method branches on.
+pub fn Catalog.settled(
+  edit self,
+  program: Program,
+  take request: Request,
+  state: State,
+  unsteady: Set<Text>,
+) -> Request? {
+  found = try @conduct_of(program, request)
+  for name in found.steered_by {
+    values = state.get(name) else continue
+    if unsteady.has(name) or not @modes_of(program, request.class).may_settle(name, values) {
+      continue
+    }
+
+    cases = found.cases(name)
+    possible =
+      cases.filter(case => values.any(value => value.content.shared_with(case) is not none))
+    if possible.size < cases.size - 1 { request.settled.push((name, possible)) }
   }
 
   request

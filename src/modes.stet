@@ -33,6 +33,13 @@ pub fn Followed.all(self) -> List<Text> {
   Set.of(@modes.keys()).union(@interlocks).union(@switches).keys()
 }
 
+// Whether having one of these values may rule out a branch.
+pub fn Followed.may_settle(self, attribute: Str, values: [Possible]) -> Bool {
+  not values.is_empty()
+    and (@may_refuse(attribute)
+      or values.all(value => value.content is :one(constant) and constant.text is "True" | "False"))
+}
+
 // What an attribute is known to have, once it's given one of these values.
 pub fn Followed.as_value_of(self, attribute: Str, values: [Possible]) -> List<Possible> {
   if not @modes.has(attribute) { return values }

@@ -24,6 +24,8 @@ pub data Survey {
   values: Values,
   is_doomed: List<Bool>,
   guards: Set<Node> = Set(),  // The tests that go into a flag by which a method refuses
+  // A method's calls of which more is known than their levels
+  requests: Map<Node, Request> = Map(),
 }
 
 pub fn Survey.new(take paths: Graph) -> Survey {
@@ -80,6 +82,9 @@ pub data Restore { attribute: Text, from: Size, to: Size, change: Change }
 // The object gives a script a value at a node. That may be None itself, or be one of `attributes`.
 pub data Answer { node: Size, may_be_none: Bool = false, attributes: List<Text> }
 
+// `arguments` has what each parameter gets.
+pub data MethodCall { access: Access, request: Request, arguments: List<Value> }
+
 pub data Trace {
   nodes: Set<(Node, Holders)> = Set(),
   links: List<List<Link>> = [],
@@ -88,8 +93,8 @@ pub data Trace {
   restores: List<Restore> = [],
   exclusions: List<Exclusion> = [],
   answers: List<Answer> = [],
-  calls: Map<Size, (Request, List<Value>)> = Map(),  // By node, with what each parameter gets
-  handed_back: List<Text> = [],  // The optional settings that a method may return untested
+  calls: Map<Size, MethodCall> = Map(),  // By node
+  handed_back: List<Text> = [],          // The optional settings that a method may return untested
   gaps: Set<Gap> = Set(),
   losses: Set<(Size, Gap)> = Set(),  // Those of the gaps that only lose track of it, by node
   made: Set<Making> = Set(),  // The objects that the methods which are called on it make
@@ -303,8 +308,9 @@ fn Follower.after_access(self, access: Access, returned: Role? = none) -> Holder
 fn Follower.access(edit self, edge: Edge, access: Access, edit catalog: Catalog) {
   @trace.accessed_at.add(@trace.nodes.key_at(@node).0)
   if @request_for(access) is some((request, arguments)) {
-    @trace.calls[@node] = (request, arguments)
-    return @call(edge, access, request, edit catalog)
+    @trace.calls[@node] = MethodCall { access, request, arguments }
+    known = @survey.requests.get(@trace.nodes.key_at(@node).0) else request
+    return @call(edge, access, known, edit catalog)
   }
 
   class = @program.class(@class)

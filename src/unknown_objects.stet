@@ -152,8 +152,8 @@ pub fn changed_in_callbacks(
     if not followed.losses.is_empty() { return Set.of(catalog.modes_of(program, class).all()) }
 
     changed.add_all(copies.replaced_in(followed))
-    for _, (request, _) in followed.calls {
-      changed.add_all(catalog.conduct_of(program, request)?.unsettles else Set())
+    for _, call in followed.calls {
+      changed.add_all(catalog.conduct_of(program, call.request)?.unsettles else Set())
     }
   }
 

@@ -47,18 +47,13 @@ pub fn Course.edge(self, node: Size, link: Link) -> read Edge {
   flags.edge_of(@trace, @survey, node, link)
 }
 
-pub fn Course.place_of_call(self, node: Size) -> graph.Place {
-  (:access(access) | :special(access)) =
-    @survey.paths.edges[@graph_node(node)][0].operation else panic("only an access runs a method")
-  access.place
-}
-
 pub data Start {
   state: State,  // An attribute that's left out isn't followed.
   unsteady: Set<Text> = Set(),
   variables: Variables = Frozen.of(Map()),
-  focus: Text? = none,         // This attribute is taken not to change in ways that aren't seen.
+  focus: Text? = none,  // This attribute is taken not to change in ways that aren't seen.
   passing: Set<Node> = Set(),  // The tests that are taken to pass, unless they're of that one
+  forced: Set<(Node, Bool)> = Set(),  // The answers that tests may have, whatever the values
 }
 
 // A call that's refused is assumed to go ahead, so a guard's way on is at least `forced`.
@@ -150,7 +145,8 @@ fn Walk.cross(self, edit facts: Facts, node: Size, link: Link, edit catalog: Cat
 
   if @test_on(facts, node, edge) is some(test) {
     if facts.narrow(test) { return :open }
-    return if @goes_ahead(node, edge) { :forced } else { :shut }
+    is_forced = @start.forced.has((@course.graph_node(node), test.answer))
+    return if is_forced or @goes_ahead(node, edge) { :forced } else { :shut }
   }
 
   is_ours = edge.operation is :access(access) and flags.is_own(@course.trace, node, access)
@@ -232,13 +228,9 @@ fn Walk.copy_of(self, facts: Facts, origin: Reading) -> Held {
 fn Walk.firmness(self, facts: Facts, attribute: Str, is_delayed: Bool) -> Firmness {
   if @start.focus == attribute { return :firm }
   if is_delayed or facts.is_lost or facts.unsteady.has(attribute) { return :loose }
-  if @course.followed.modes.has(attribute) { return :firm }
-  if @course.followed.interlocks.has(attribute) { return :resizable }
+  if not @course.followed.may_settle(attribute, facts.state[attribute]) { return :loose }
 
-  values = facts.state.get(attribute) else []
-  is_settled =
-    values.all(value => value.content is :one(constant) and constant.text is "True" | "False")
-  if is_settled { :firm } else { :loose }
+  if @course.followed.modes.has(attribute) { :firm } else { :resizable }
 }
 
 fn Walk.access(self, edit facts: Facts, node: Size, access: Access) {
@@ -298,17 +290,20 @@ pub fn Walk.conduct_at(self, node: Size, edit catalog: Catalog) -> Frozen<conduc
 }
 
 fn Walk.request(self, facts: Facts, node: Size, edit catalog: Catalog) -> Request? {
-  (request, values) = try @course.trace.calls.get(node)
-  arguments = values.map(value => @held(facts, node, value).as_argument())
-  catalog.refined(@course.program, request, arguments)
+  call = try @course.trace.calls.get(node)
+  arguments = call.arguments.map(value => @held(facts, node, value).as_argument())
+  refined = try catalog.refined(@course.program, call.request, arguments)
+
+  // A generator or a task may run in any state.
+  if facts.is_lost or call.access.is_delayed { return refined }
+  catalog.settled(@course.program, refined, facts.state, facts.unsteady)
 }
 
 fn Walk.call(self, edit facts: Facts, node: Size, link: Link, edit catalog: Catalog) -> Passage {
-  (:access(access) | :special(access)) =
-    @course.edge(node, link).operation else panic("only an access runs a method")
+  access = @course.trace.calls[node].access
   request = @request(facts, node, edit catalog)
   conduct = if request is some(made) { catalog.conduct_of(@course.program, made) } else { none }
-  if liveness.overwritten_by(:access(access)) is some(variable) {
+  if liveness.overwritten_by(@course.edge(node, link).operation) is some(variable) {
     @bind(edit facts, variable, Held {})
   }
 
@@ -320,7 +315,8 @@ fn Walk.call(self, edit facts: Facts, node: Size, link: Link, edit catalog: Cata
   facts.unsteady.add_all(known.unsettles)
   site = Site { place: access.place, name: access.attribute, is_call: true }
 
-  if link.ending is some(ending) and known.endings.get(ending) is some(state) {
+  if link.ending is some(ending) and not known.endings.is_empty() {
+    state = known.endings.get(ending) else return :shut
     for name, left in state {
       values = contents.after(
         facts.state.get(name) else continue,
