@@ -125,6 +125,19 @@ fn Conduct.keep_refused_values(edit self) {
   }
 }
 
+// What the paths that return may leave.
+pub fn Conduct.left_on_returning(self) -> State {
+  returning = @endings.filter((ending, _) => ending.0 != :raised).values()
+  Map.of(returning.flat_map(state => state.keys()), name => {
+    var left = List<Possible>()
+    for state in returning {
+      _ = contents.add_all(edit left, state.get(name) else as_old(@cases(name)))
+    }
+
+    (name, left)
+  })
+}
+
 // The sets of an attribute's values that the method can tell apart.
 pub fn Conduct.cases(self, attribute: Str) -> List<Content> {
   contents.cases_for(@compared.get(attribute) else [])

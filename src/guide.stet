@@ -2,8 +2,9 @@
 import ./contracts { Catalog, Effect }
 import ./interface { Interface, Offer }
 import ./levels { Change, Level, guaranteed }
+import ./plans { Planner }
 import ./program { ClassId, Program }
-import ./suggest { Levels, level_of }
+import ./suggest { Levels, Standing, Suggestion, level_of }
 
 table Verb  | label: Str {
   sets      | "sets"
@@ -18,22 +19,43 @@ pub fn write(program: Program) -> List<Text> {
     offered = interface.of_class(program, id, edit catalog)
     if offered.methods.is_empty() { continue }
     if not lines.is_empty() { lines.push("") }
-    lines.append(class_lines(program, id, offered))
+    lines.append(class_lines(program, id, Planner(offered), edit catalog))
   }
 
   if lines.is_empty() { ["There's no class with a public method."] } else { lines }
 }
 
 // The guide to one class, as it's being written.
-type Page { program: read Program, offered: read Interface, start: Levels, lines: List<Text> }
+type Page {
+  program: read Program,
+  planner: read Planner,
+  offered: read Interface,
+  start: Levels,
+  standing: Standing,
+  lines: List<Text>,
+}
 
-fn class_lines(program: Program, id: ClassId, offered: Interface) -> List<Text> {
+fn class_lines(
+  program: Program,
+  id: ClassId,
+  planner: Planner,
+  edit catalog: Catalog,
+) -> List<Text> {
   class = program.class(id)
+  offered = planner.offered
   heading = "class {class.name} ({program.files[id.file].path}:{class.line})"
-  var page = Page { program, offered, start: offered.start(), lines: [heading] }
+  var page = Page {
+    program,
+    planner,
+    offered,
+    start: offered.start(),
+    standing: offered.first_standing(),
+    lines: [heading],
+  }
+
   for reason in class.blind_spots() { page.add("warning", [reason]) }
   for constructor in offered.constructors { page.add_constructor(constructor) }
-  for method in offered.methods { page.add_method(method) }
+  for method in offered.methods { page.add_method(method, edit catalog) }
   page.lines
 }
 
@@ -53,10 +75,10 @@ fn Page.add_constructor(edit self, constructor: Offer) {
   @add_warnings(constructor)
 }
 
-fn Page.add_method(edit self, method: Offer) {
+fn Page.add_method(edit self, method: Offer, edit catalog: Catalog) {
   @lines.extend(["", "  {method.call}"])
   effect = method.contract.effect_of_returning() else Map()
-  @add_order(method)
+  @add_order(method, edit catalog)
   @add("needs", @needs_of(method, @start))
   for verb in Verb.all { @add(verb.label, @attributes_that(effect, verb)) }
   @add("cancels", @canceled_by(effect))
@@ -72,15 +94,22 @@ fn Page.add_warnings(edit self, offer: Offer) {
   if offer.contract.effect_of_returning() is none { @add("warning", ["it never returns"]) }
 }
 
-fn Page.add_order(edit self, method: Offer) {
-  if not method.contract.faults.is_empty() { return @add("order", ["no order makes it safe"]) }
+fn Page.add_order(edit self, method: Offer, edit catalog: Catalog) {
+  goal = plans.goal_for(method.request, method.contract)
+  has_faults = not method.contract.faults.is_empty()
+  suggestion: Suggestion = if has_faults and not goal.is_steered() {
+    :impossible
+  } else {
+    @planner.suggest(@program, @start, @standing, [goal], edit catalog)
+  }
 
-  match suggest.suggest(@offered.steps, @start, method.contract.needs) {
-    :sequence([]) => @add("order", ["can be called first"])
-    :sequence(steps) => {
+  match suggestion {
+    :sequence([], _) => @add("order", ["can be called first"])
+    :sequence(steps, _) => {
       @add("order", steps.map(step => step.call) + [method.call], " -> ")
       for doubt in @offered.doubts_about(steps) { @add("warning", [doubt]) }
     }
+    :impossible if has_faults => @add("order", ["no order makes it safe"])
     :impossible => @add("order", ["no sequence of calls is sure to supply what it needs"])
     :gave_up => @add("order", ["there were too many sequences to search"])
   }

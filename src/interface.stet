@@ -1,21 +1,23 @@
 // What a class offers to the scripts that use it.
+import ./contents
 import ./contracts { Catalog, Contract, Effect, Request }
 import ./flow { Route }
 import ./graph { Outcome, exactly }
 import ./levels { Level, guaranteed }
 import ./program { ClassId, FunctionId, Program }
 import ./records
-import ./suggest { Levels, Step, level_of }
+import ./suggest { Levels, Standing, Step, level_of }
 import ./trace { Demand, Trace }
 
 // A call that a script can make. `call` is how it's written, as in "load(path)".
-pub data Offer { name: Text, call: Text, is_property: Bool, contract: Contract }
+pub data Offer { name: Text, call: Text, is_property: Bool, request: Request, contract: Contract }
 
 pub data Interface {
   constructors: List<Offer>,
   methods: List<Offer>,
   steps: List<Step>,  // The calls that may be suggested
   defaults: Levels,
+  first_values: contents.State,  // Those of its modes, interlocks and switches
 }
 
 pub fn of_class(program: Program, id: ClassId, edit catalog: Catalog) -> Interface {
@@ -24,7 +26,14 @@ pub fn of_class(program: Program, id: ClassId, edit catalog: Catalog) -> Interfa
   }
 
   class = program.class(id)
-  var interface = Interface { constructors: [], methods: [], steps: [], defaults: class.defaults }
+  var interface = Interface {
+    constructors: [],
+    methods: [],
+    steps: [],
+    defaults: class.defaults,
+    first_values: catalog.modes_of(program, id).first_state(program, id),
+  }
+
   for name, function in class.methods {
     if name == "__init__" {
       interface.constructors = offers(program, id, class.name, function, edit catalog)
@@ -52,7 +61,15 @@ fn offers(
     arguments = parameters.map(
       parameter => exactly(if passes_all { :filled } else { parameter.default else :filled })
     )
-    var contract = catalog.finished_contract(program, Request { class, function: id, arguments })
+    given = parameters.map(parameter => if passes_all {
+      graph.Given.unknown
+    } else {
+      graph.default_of(parameter).given
+    })
+
+    request = catalog.refined(program, Request { class, function: id, arguments }, given)
+      else panic("no other contract is being worked out")
+    var contract = catalog.finished_contract(program, request)
     contract.gaps = records.apart_from_made(program, contract.gaps, contract.made, edit catalog)
     if found.any(offer => offer.contract.apart_from_result() == contract.apart_from_result()) {
       continue
@@ -68,7 +85,7 @@ fn offers(
     keyword = if function.is_async { "await " } else { "" }
     is_property = function.kind == :property
     call = if is_property { "{name} (a property)" } else { "{keyword}{name}({written.join(", ")})" }
-    found.push(Offer { name, call, is_property, contract })
+    found.push(Offer { name, call, is_property, request, contract })
   }
 
   found
@@ -77,6 +94,7 @@ fn offers(
 pub spec fn is_true_to(step: Step, contract: Contract) -> Bool {
   contract.faults.is_empty()
     and identical(step.needs, contract.needs)
+    and step.refusals == contract.conduct.refusals
     and contract.returns_within(step.changes)
 }
 
@@ -128,11 +146,26 @@ pub proof fn step_allows_for_every_path(
 fn step_for(offer: Offer) -> Step? {
   claim if result is some(step) { is_true_to(step, offer.contract) }
 
-  if offer.is_property or not offer.contract.faults.is_empty() { return none }
+  if offer.is_property { none } else { step_by(offer.call, offer.request, offer.contract) }
+}
+
+pub fn step_by(call: Str, request: Request, contract: Contract) -> Step? {
+  claim if result is some(step) { is_true_to(step, contract) }
+
+  conduct = contract.conduct
+  if not (contract.faults.is_empty() and conduct.doubts.is_empty() and conduct.may_return) {
+    return none
+  }
+
   Step {
-    call: offer.call,
-    needs: offer.contract.needs,
-    changes: try offer.contract.effect_of_returning(),
+    call,
+    needs: contract.needs,
+    changes: try contract.effect_of_returning(),
+    request,
+    refusals: conduct.refusals,
+    values: conduct.left_on_returning(),
+    unsettles: conduct.unsettles,
+    steered_by: conduct.steered_by,
   }
 }
 
@@ -158,4 +191,16 @@ pub fn Interface.start(self) -> Levels {
   }
 
   state
+}
+
+// The same, for its modes, interlocks and switches.
+pub fn Interface.first_standing(self) -> Standing {
+  standing = Standing { values: @first_values }
+  conduct = @constructors.first()?.contract.conduct else return standing
+  standing.after(Step {
+    call: "",
+    needs: Map(),
+    values: conduct.left_on_returning(),
+    unsettles: conduct.unsettles,
+  })
 }

@@ -1,24 +1,27 @@
 // Writes what was found in the scripts, with a suggestion for each premature call.
 import ./check { Call, Findings, Lack }
-import ./contracts { Catalog }
-import ./interface { Interface }
+import ./contracts { Catalog, Request }
+import ./interface
+import ./plans { Planner }
 import ./program { ClassId, Program }
-import ./suggest
+import ./suggest { Step }
 import ./trace { Site }
 import ./visits { Clash }
 
 pub fn write(program: Program, findings: Findings) -> List<Text> {
-  var lines = List<Text>(), catalog = Catalog.new(), interfaces = Map<ClassId, Interface>()
+  var lines = List<Text>(), catalog = Catalog.new(), planners = Map<ClassId, Planner>()
   unsafe_calls = findings.calls.filter(call => call.is_unsafe())
   for call in unsafe_calls {
-    offered = interfaces.get_or_insert_by(
+    planner = planners.get_or_insert_by(
       call.class,
-      () => interface.of_class(program, call.class, edit catalog),
+      () => Planner(interface.of_class(program, call.class, edit catalog)),
     )
     lines.push(
       "{program.locate(call.site.place)}: {program.class(call.class).name}.{call.site.name} is premature"
     )
-    for detail in reasons(program, call) + advice(offered, call) { lines.push("    {detail}") }
+    for detail in reasons(program, call) + advice(program, planner, call, edit catalog) {
+      lines.push("    {detail}")
+    }
   }
 
   for gap in findings.gaps {
@@ -87,13 +90,29 @@ fn explain(program: Program, lack: Lack) -> Text {
   "{verb}{by_and_at(program, site)}"
 }
 
-fn advice(offered: Interface, call: Call) -> List<Text> {
-  if not call.faults.is_empty() { return ["no earlier call can make it safe"] }
-  if call.site.name == "__init__" { return ["nothing can be called before the constructor"] }
+fn advice(program: Program, planner: Planner, call: Call, edit catalog: Catalog) -> List<Text> {
+  var goals = List<Step>()
+  for request in Set.of(call.visits.map(visit => Request { ..visit.request, settled: [] })) {
+    goals.push(plans.goal_for(request, catalog.finished_contract(program, request)))
+  }
 
-  match suggest.suggest(offered.steps, call.state, call.needs) {
-    :sequence(steps) =>
-      ["call first: {steps.map(step => step.call).join(" -> ")}"] + offered.doubts_about(steps)
+  if goals.is_empty() { goals.push(Step { call: "", needs: call.needs }) }
+
+  // A fault may be on a branch that an earlier call can rule out.
+  hopeless: List<Text> = ["no earlier call can make it safe"]
+  if not call.faults.is_empty() and not goals.all(goal => goal.is_steered()) { return hopeless }
+  if call.site.name == "__init__" {
+    return if call.faults.is_empty() {
+      ["nothing can be called before the constructor"]
+    } else {
+      hopeless
+    }
+  }
+
+  match planner.suggest(program, call.state, visits.standing_at(call.visits), goals, edit catalog) {
+    :sequence(steps, _) => ["call first: {steps.map(step => step.call).join(" -> ")}"]
+      + planner.offered.doubts_about(steps)
+    :impossible if not call.faults.is_empty() => hopeless
     :impossible => ["no sequence of calls is sure to supply what it needs"]
     :gave_up => ["there were too many sequences to search for a suggestion"]
   }

@@ -910,3 +910,36 @@ test "a refusal that needs two things only counts when both may be so" {
   expect reasons_for("d.transmitting = True; d.f()", others)
     .starts_with("transmitting must be clear")
 }
+
+fn advice_on(script: Str, others: Str = "") -> Text {
+  with_modes(script, others).split_text("; ").last() else ""
+}
+
+test "a suggestion works from every mode that may arrive" {
+  expect advice_on("d.transmit()") == "call first: unstow() -> track()"
+  expect advice_on("if x: d.unstow()\nd.track()") == "call first: stow() -> unstow()"
+  expect advice_on("d.transmitting = True\nif x: d.unstow()\nd.track()")
+    == "call first: mute() -> stow() -> unstow()"
+}
+
+test "a suggestion doesn't rely on a mode that isn't known" {
+  expect advice_on(
+    "d.sense(); d.f()",
+    "def f(self): self.track(); self.a.x\ndef g(self): self.a = 1",
+  ) == "call first: stow() -> unstow() -> g()"
+}
+
+test "a suggestion follows the branches that its own steps settle" {
+  expect advice_on("d.send()", link) == "call first: connect()"
+  expect advice_on("d.mark(); d.send()", "{link}\ndef reset(self): self.connected = False")
+    == "call first: reset() -> connect()"
+  expect advice_on("d.mark(); d.disconnect()", "{link}\ndef reset(self): self.connected = False")
+    == "call first: reset()"
+  expect advice_on("d.mark(); d.send()", link).starts_with("no sequence")
+}
+
+test "an earlier call may rule out a fault" {
+  others = "def f(self):\n if self.mode == 'stowed': self.mode = 'x'; self.track()"
+  expect with_modes("d.f()", others)
+    .ends_with("it may change mode and then refuse it, at dish.py:8; call first: unstow()")
+}

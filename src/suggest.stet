@@ -1,15 +1,59 @@
 // Suggests a sequence of calls that supplies what's missing. search.stet proposes one, and it's
 // checked here.
+import ./contents { Content, Possible, State }
+import ./contracts { Request }
 import ./levels { Change, Level, better, guaranteed, includes, unchanged, worse }
+import ./refusals { Refusal }
 import ./search
 
 // A level for each attribute. One that's left out is missing.
 pub type Levels = Map<Text, Level>
 
 // A call that may be suggested. `changes` has what each path that returns does to an attribute.
-pub data Step { call: Text, needs: Levels, changes: Map<Text, List<Change>> }
+pub data Step {
+  call: Text,
+  needs: Levels,
+  changes: Map<Text, List<Change>> = Map(),
+  request: Request? = none,
+  refusals: List<Refusal> = [],
+  values: State = Map(),  // What those paths may leave in the modes, interlocks and switches
+  unsettles: Set<Text> = Set(),
+  steered_by: List<Text> = [],  // It has to be worked out again for what these attributes have.
+  rules_out: List<(Text, List<Content>)> = [],  // Once it has been, the values that it leaves out
+}
 
-pub type Suggestion = sequence(List<Step>) | impossible | gave_up
+pub fn Step.is_steered(self) -> Bool { not @steered_by.is_empty() }
+
+pub fn Step.assigned_to(self, attribute: Str) -> List<Possible> {
+  left = @values.get(attribute) else return []
+  left.filter(possible => not possible.is_old and possible.odds != :unlikely)
+}
+
+// What an object's modes, interlocks and switches may have, and which of them other code may
+// change.
+pub data Standing { values: State = Map(), unsteady: Set<Text> = Set() }
+
+pub fn Standing.values_of(self, attribute: Str) -> [Possible] {
+  if @values.get(attribute) is some(values) { values } else { [] }
+}
+
+pub fn Standing.meets(self, refusal: Refusal) -> Bool {
+  claim result or not refusal.may_meet(@values_of(refusal.attribute))
+
+  not refusal.hits(@values_of(refusal.attribute)).is_empty()
+}
+
+pub fn Standing.after(take self, step: Step) -> Standing {
+  for attribute, edit values in @values {
+    values = contents.after(values, step.values.get(attribute) else continue, none)
+  }
+
+  @unsteady.add_all(step.unsettles)
+  self
+}
+
+// `goals` has the calls that the sequence prepares for, as they are once it has run.
+pub type Suggestion = sequence(List<Step>, goals: List<Step>) | impossible | gave_up
 
 pub fn level_of(state: Levels, attribute: Str) -> Level { state.get(attribute) else :missing }
 
@@ -52,9 +96,14 @@ pub spec fn is_safe(sequence: [Step], state: Levels, goal: Levels) -> Bool {
     and every at in 0..sequence.size { supplies(sequence[..at], state, sequence[at].needs) }
 }
 
+// One that's steered is worked out again, but it's still the same call.
+pub spec fn stands_for(step: Step, offered: Step) -> Bool {
+  identical(offered, step) or (offered.is_steered() and offered.call == step.call)
+}
+
 pub spec fn are_among(sequence: [Step], steps: [Step]) -> Bool {
   every step in sequence {
-    any offered in steps { identical(offered, step) }
+    any offered in steps { stands_for(step, offered) }
   }
 }
 
@@ -83,17 +132,83 @@ fn passes_check(sequence: [Step], state: Levels, goal: Levels) -> Bool {
   are_met(sequence, state, goal)
 }
 
-// Returns a short sequence of `steps` that leads from `state` to one that meets `goal`.
-pub fn suggest(steps: [Step], state: Levels, goal: Levels) -> Suggestion {
-  claim if result is :sequence(sequence) { is_safe(sequence, state, goal) }
-  claim if result is :sequence(sequence) { are_among(sequence, steps) }
+// Whether a step can be taken after those that are `done`, which leave this standing.
+fn Step.is_accepted(self, standing: Standing, done: [Step], state: Levels) -> Bool {
+  // **No value that it refuses may arrive, even as a mode that isn't known.**
+  claim not result or every refusal in @refusals {
+    not refusal.may_meet(standing.values_of(refusal.attribute))
+      or (refusal.unless is some((attribute, level))
+        and sure_level(done, state, attribute).meets(level))
+  }
 
-  suggestion = search.propose(steps, state, goal)
-  if suggestion is :sequence(sequence) and not passes_check(sequence, state, goal) {
+  @refusals.all(
+    refusal => not standing.meets(refusal)
+      or (refusal.unless is some((attribute, level))
+        and level_after(done, state, attribute).meets(level))
+  )
+    and @rules_out.all(
+      ((attribute, cases)) => not standing.unsteady.has(attribute)
+        and standing.values_of(attribute)
+          .all(possible => cases.all(case => possible.content.shared_with(case) is none))
+    )
+}
+
+fn are_accepted(sequence: [Step], goals: [Step], state: Levels, take standing: Standing) -> Bool {
+  for at, step in sequence {
+    if not step.is_accepted(standing, sequence[..at], state) { return false }
+    standing = standing.after(step)
+  }
+
+  goals.all(goal => goal.is_accepted(standing, sequence, state))
+}
+
+fn as_taken(offered: Step, standing: Standing, settle: fn(Step, Standing) -> Step?) -> Step {
+  claim stands_for(result, offered)
+
+  if not offered.is_steered() { return offered }
+  step = settle(offered, standing) else panic("the search proposed a step that can't be taken")
+  Step { ..step, call: offered.call }
+}
+
+// Returns a short sequence of `steps` that leads from `state` and `standing` to where each of the
+// `goals` can be called. `settle` works a step out again for a standing, if it can be taken there.
+pub fn suggest(
+  steps: [Step],
+  state: Levels,
+  standing: Standing,
+  goals: [Step],
+  settle: fn(Step, Standing) -> Step?,
+) -> Suggestion {
+  claim if result is :sequence(sequence, calls) {
+    are_among(sequence, steps)
+      and are_accepted(sequence, calls, state, standing)
+      and calls.size == goals.size
+      and every at, call in calls {
+        stands_for(call, goals[at]) and is_safe(sequence, state, call.needs)
+      }
+  }
+
+  route = match search.propose(steps.list() + goals, steps.size, state, standing, settle) {
+    :found(route) => route
+    :exhausted => return :impossible
+    :out_of_room => return :gave_up
+  }
+
+  var sequence = List<Step>(), reached = copy standing
+  for index in route {
+    step = as_taken(steps[index], reached, settle)
+    reached = reached.after(step)
+    sequence.push(step)
+  }
+
+  var calls = List<Step>()
+  for goal in goals { calls.push(as_taken(goal, reached, settle)) }
+  if not (calls.all(call => passes_check(sequence, state, call.needs))
+      and are_accepted(sequence, calls, state, standing)) {
     panic("the search proposed a sequence with a premature step")
   }
 
-  suggestion
+  :sequence(sequence, calls)
 }
 
 // Whether the step allows for a path that makes this change.

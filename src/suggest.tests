@@ -8,9 +8,13 @@ fn step(call: Str, needs: Str = "", sets: Str = "", clears: Str = "", may_set: S
   Step { call, needs: filled(needs), changes }
 }
 
+fn suggest_by_levels(steps: [Step], state: Levels, needs: Levels) -> Suggestion {
+  suggest(steps, state, Standing {}, [Step { call: "goal", needs }], (_, _) => none)
+}
+
 fn answer(steps: [Step], have: Str, want: Str) -> Text {
-  match suggest(steps, filled(have), filled(want)) {
-    :sequence(sequence) => sequence.map(found => found.call).join(" ")
+  match suggest_by_levels(steps, filled(have), filled(want)) {
+    :sequence(sequence, _) => sequence.map(found => found.call).join(" ")
     :impossible => "impossible"
     :gave_up => "gave up"
   }
@@ -121,8 +125,8 @@ test "a small search finds a shortest sequence whenever there is one" (
   goal: [Bool; 3],
 ) {
   fewest = fewest_calls(methods, start, goal)
-  match suggest(methods.map(step_with), levels_of(start), levels_of(goal)) {
-    :sequence(sequence) => expect fewest == sequence.size
+  match suggest_by_levels(methods.map(step_with), levels_of(start), levels_of(goal)) {
+    :sequence(sequence, _) => expect fewest == sequence.size
     other => expect other == :impossible and fewest is none
   }
 }

@@ -5,7 +5,7 @@ import ./contracts { Catalog, Request }
 import ./graph { Place }
 import ./program { ClassId, Program }
 import ./refusals { Refusal, Wanted }
-import ./suggest { Levels }
+import ./suggest { Levels, Standing }
 import ./syntax { Constant }
 import ./trace { Site, Survey, Trace }
 import ./unknown_objects
@@ -53,7 +53,11 @@ pub fn add_to(
       request,
       conduct: contract.conduct,
       state,
-      unsteady: walk.unsteady_at(demand.node),
+      unsteady: if demand.is_delayed {
+        Set.of(followed.all())
+      } else {
+        walk.unsteady_at(demand.node)
+      },
       caller: demand.caller,
     })
 
@@ -109,6 +113,20 @@ pub fn Visit.doubts(self, levels: Levels) -> List<Text> {
   }
 
   names
+}
+
+// What's possible at any one of the visits.
+pub fn standing_at(visits: [Visit]) -> Standing {
+  var standing = Standing {}
+  for visit in visits {
+    standing.unsteady.add_all(visit.unsteady)
+    for attribute, values in visit.state.value {
+      unsigned = values.map(possible => Possible { ..possible, set_by: none })
+      _ = contents.add_all(edit standing.values.get_or_insert(attribute, []), unsigned)
+    }
+  }
+
+  standing
 }
 
 // The refused values of one attribute that arrive at a call. It `is_certain` if no other does.
