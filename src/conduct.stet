@@ -9,6 +9,7 @@ import ./flags
 import ./graph { Node, Outcome, Reading }
 import ./holders { Role }
 import ./levels { Level }
+import ./modes { Followed }
 import ./program { Program }
 import ./refusals { Refusal, Wanted }
 import ./suggest { Levels, level_of }
@@ -24,10 +25,11 @@ pub data Conduct {
   doubts: Set<Text> = Set(),  // The modes that it gives an unknown value, which it may then refuse
   // What each way of ending may leave in the attributes that it changes or tests
   endings: Map<(Outcome, Role?), State> = Map(),
-  unsettles: Set<Text> = Set(),  // The attributes that may go on changing after it has returned
-  steered_by: List<Text> = [],   // It may do less if it's known what these attributes have.
-  may_return: Bool = true,       // That's without going ahead from a refusal.
-  takes: List<Size> = [],        // The parameters whose values make a difference
+  unsettles: Set<Text> = Set(),     // The attributes that may go on changing after it has returned
+  steered_by: List<Text> = [],      // It may do less if it's known what these attributes have.
+  may_return: Bool = true,          // That's without going ahead from a refusal.
+  takes: List<Size> = [],           // The parameters whose values make a difference
+  stores: List<(Size, Text)> = [],  // Those that it stores in a mode
 }
 
 // A method that does something with those attributes, and what's been found of it so far.
@@ -73,7 +75,9 @@ pub fn study(
 
   for name in touched {
     for source in found.given.get(name) else Set() {
-      if source is :parameter(index) { conduct.takes.push_unique(index) }
+      :parameter(index) = source else continue
+      conduct.takes.push_unique(index)
+      if followed.modes.has(name) { conduct.stores.push((index, name)) }
     }
   }
 
@@ -136,6 +140,17 @@ pub fn Conduct.left_on_returning(self) -> State {
 
     (name, left)
   })
+}
+
+// What it refuses, and what it assigns to modes.
+pub fn Conduct.as_shown(self, followed: Followed) -> Conduct {
+  assigned = @left_on_returning()
+    .filter((name, left) => followed.modes.has(name) and left.any(possible => not possible.is_old))
+  Conduct {
+    refusals: @refusals,
+    doubts: @doubts,
+    endings: Map.of_pairs([((Outcome.passed, none), assigned)]),
+  }
 }
 
 // The sets of an attribute's values that the method can tell apart.

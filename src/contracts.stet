@@ -193,6 +193,24 @@ pub fn Catalog.finished_contract(edit self, program: Program, request: Request) 
   @contract(program, request) else panic("no other contract is being worked out")
 }
 
+// So is this. It keeps what's known of just the arguments that make a difference.
+pub fn Catalog.finished_request(
+  edit self,
+  program: Program,
+  class: ClassId,
+  function: FunctionId,
+  arguments: [Range],
+) -> Request {
+  by_level = Request {
+    class,
+    function,
+    arguments: arguments.map(range => Range { levels: range.levels }),
+  }
+
+  @refined(program, by_level, arguments.map(range => range.given))
+    else panic("no other contract is being worked out")
+}
+
 // Allows for each optional argument being passed or left out.
 pub fn Catalog.contract_of_any_call(
   edit self,
@@ -205,13 +223,18 @@ pub fn Catalog.contract_of_any_call(
   @finished_contract(program, Request { class, function, arguments })
 }
 
-pub fn Contract.apart_from_result(self) -> Contract {
+// Whether the two only differ in their results, or in what they leave in switches.
+pub fn Contract.is_like(self, other: Contract, followed: Followed) -> Bool {
+  @apart_from_result(followed) == other.apart_from_result(followed)
+}
+
+fn Contract.apart_from_result(self, followed: Followed) -> Contract {
   Contract {
     ..self,
     made: [],
     handed_back: [],
     may_return_none: false,
-    conduct: Frozen.of(Conduct {}),
+    conduct: Frozen.of(@conduct.as_shown(followed)),
   }
 }
 

@@ -16,10 +16,10 @@ table Verb  | label: Str {
 pub fn write(program: Program) -> List<Text> {
   var lines = List<Text>(), catalog = Catalog.new()
   for id in program.classes.keys().sorted_by(id => (id.file, id.index)) {
-    offered = interface.of_class(program, id, edit catalog)
-    if offered.methods.is_empty() { continue }
+    planner = Planner(program, id, edit catalog)
+    if planner.offered.methods.is_empty() { continue }
     if not lines.is_empty() { lines.push("") }
-    lines.append(class_lines(program, id, Planner(offered), edit catalog))
+    lines.append(class_lines(program, id, planner, edit catalog))
   }
 
   if lines.is_empty() { ["There's no class with a public method."] } else { lines }
@@ -107,7 +107,7 @@ fn Page.add_order(edit self, method: Offer, edit catalog: Catalog) {
     :sequence([], _) => @add("order", ["can be called first"])
     :sequence(steps, _) => {
       @add("order", steps.map(step => step.call) + [method.call], " -> ")
-      for doubt in @offered.doubts_about(steps) { @add("warning", [doubt]) }
+      for doubt in @planner.doubts_about(steps) { @add("warning", [doubt]) }
     }
     :impossible if has_faults => @add("order", ["no order makes it safe"])
     :impossible => @add("order", ["no sequence of calls is sure to supply what it needs"])

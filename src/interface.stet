@@ -2,15 +2,26 @@
 import ./contents
 import ./contracts { Catalog, Contract, Effect, Request }
 import ./flow { Route }
-import ./graph { Outcome, exactly }
+import ./graph { Outcome, Range, exactly }
 import ./levels { Level, guaranteed }
 import ./program { ClassId, FunctionId, Program }
 import ./records
 import ./suggest { Levels, Standing, Step, level_of }
+import ./syntax { Constant }
 import ./trace { Demand, Trace }
 
+// What a call gives a parameter.
+pub type Passed = nothing | anything | constant(Constant)
+
 // A call that a script can make. `call` is how it's written, as in "load(path)".
-pub data Offer { name: Text, call: Text, is_property: Bool, request: Request, contract: Contract }
+pub data Offer {
+  name: Text,
+  call: Text,
+  is_property: Bool,
+  passed: List<Passed>,
+  request: Request,
+  contract: Contract,
+}
 
 pub data Interface {
   constructors: List<Offer>,
@@ -54,41 +65,58 @@ fn offers(
   id: FunctionId,
   edit catalog: Catalog,
 ) -> List<Offer> {
-  function = program.function(id)
-  parameters = function.passed_parameters()
+  followed = catalog.modes_of(program, class)
   var found = List<Offer>()
   for passes_all in [false, true] {
-    arguments = parameters.map(
-      parameter => exactly(if passes_all { :filled } else { parameter.default else :filled })
-    )
-    given = parameters.map(parameter => if passes_all {
-      graph.Given.unknown
-    } else {
-      graph.default_of(parameter).given
-    })
+    passed = program.function(id)
+      .passed_parameters()
+      .map(parameter => if passes_all or parameter.default is none {
+        Passed.anything
+      } else {
+        :nothing
+      })
 
-    request = catalog.refined(program, Request { class, function: id, arguments }, given)
-      else panic("no other contract is being worked out")
-    var contract = catalog.finished_contract(program, request)
-    contract.gaps = records.apart_from_made(program, contract.gaps, contract.made, edit catalog)
-    if found.any(offer => offer.contract.apart_from_result() == contract.apart_from_result()) {
-      continue
+    offer = offer_of(program, class, name, id, passed, edit catalog)
+    if not found.any(other => other.contract.is_like(offer.contract, followed)) {
+      found.push(offer)
     }
-
-    passed = parameters.filter(parameter => passes_all or parameter.default is none)
-    written = passed.map(parameter => if parameter.is_keyword_only {
-      "{parameter.name}=..."
-    } else {
-      parameter.name
-    })
-
-    keyword = if function.is_async { "await " } else { "" }
-    is_property = function.kind == :property
-    call = if is_property { "{name} (a property)" } else { "{keyword}{name}({written.join(", ")})" }
-    found.push(Offer { name, call, is_property, request, contract })
   }
 
   found
+}
+
+pub fn offer_of(
+  program: Program,
+  class: ClassId,
+  name: Str,
+  id: FunctionId,
+  passed: [Passed],
+  edit catalog: Catalog,
+) -> Offer {
+  function = program.function(id)
+  var arguments = List<Range>(), written = List<Text>()
+  for index, parameter in function.passed_parameters() {
+    is_by_name = parameter.is_keyword_only or passed[..index].has(:nothing)
+    match passed[index] {
+      :nothing => arguments.push(graph.default_of(parameter))
+      :anything => {
+        arguments.push(exactly(:filled))
+        written.push(if is_by_name { "{parameter.name}=..." } else { parameter.name })
+      }
+      :constant(constant) => {
+        arguments.push(graph.just(constant))
+        written.push(if is_by_name { "{parameter.name}={constant.text}" } else { constant.text })
+      }
+    }
+  }
+
+  request = catalog.finished_request(program, class, id, arguments)
+  var contract = catalog.finished_contract(program, request)
+  contract.gaps = records.apart_from_made(program, contract.gaps, contract.made, edit catalog)
+  keyword = if function.is_async { "await " } else { "" }
+  is_property = function.kind == :property
+  call = if is_property { "{name} (a property)" } else { "{keyword}{name}({written.join(", ")})" }
+  Offer { name, call, is_property, passed, request, contract }
 }
 
 pub spec fn is_true_to(step: Step, contract: Contract) -> Bool {
@@ -167,19 +195,6 @@ pub fn step_by(call: Str, request: Request, contract: Contract) -> Step? {
     unsettles: conduct.unsettles,
     steered_by: conduct.steered_by,
   }
-}
-
-// Says which of the steps can't be followed in full, so that their needs may not all be known.
-pub fn Interface.doubts_about(self, sequence: [Step]) -> List<Text> {
-  var doubts = Set<Text>()
-  for method in @methods {
-    gap = method.contract.gaps.first() else continue
-    if sequence.any(step => step.call == method.call) {
-      doubts.add("{method.call} may need more: {gap.reason}")
-    }
-  }
-
-  doubts.keys()
 }
 
 // What's guaranteed of a new object, when only the constructor's required arguments are passed.

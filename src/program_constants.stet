@@ -167,6 +167,19 @@ fn Program.member(self, id: ClassId, name: Str, depth: Int) -> Constant? {
   Constant { text: "{class.name}.{first}", level, file: id.file }
 }
 
+// All the members of the enumeration that a constant is in, if it's in one.
+pub fn Program.members_beside(self, constant: Constant) -> List<Constant> {
+  for id, class in @classes {
+    if id.file != constant.file or not constant.text.starts_with("{class.name}.") { continue }
+    return @written(id).names
+      .keys()
+      .filter(name => not name.starts_with("_"))
+      .filter_map(name => @member(id, name, 0))
+  }
+
+  []
+}
+
 fn mentions(written: Written, text: Str) -> Bool {
   match written {
     :constant(_) => false

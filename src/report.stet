@@ -1,7 +1,6 @@
 // Writes what was found in the scripts, with a suggestion for each premature call.
 import ./check { Call, Findings, Lack }
 import ./contracts { Catalog, Request }
-import ./interface
 import ./plans { Planner }
 import ./program { ClassId, Program }
 import ./suggest { Step }
@@ -12,10 +11,8 @@ pub fn write(program: Program, findings: Findings) -> List<Text> {
   var lines = List<Text>(), catalog = Catalog.new(), planners = Map<ClassId, Planner>()
   unsafe_calls = findings.calls.filter(call => call.is_unsafe())
   for call in unsafe_calls {
-    planner = planners.get_or_insert_by(
-      call.class,
-      () => Planner(interface.of_class(program, call.class, edit catalog)),
-    )
+    planner =
+      planners.get_or_insert_by(call.class, () => Planner(program, call.class, edit catalog))
     lines.push(
       "{program.locate(call.site.place)}: {program.class(call.class).name}.{call.site.name} is premature"
     )
@@ -110,8 +107,8 @@ fn advice(program: Program, planner: Planner, call: Call, edit catalog: Catalog)
   }
 
   match planner.suggest(program, call.state, visits.standing_at(call.visits), goals, edit catalog) {
-    :sequence(steps, _) => ["call first: {steps.map(step => step.call).join(" -> ")}"]
-      + planner.offered.doubts_about(steps)
+    :sequence(steps, _) =>
+      ["call first: {steps.map(step => step.call).join(" -> ")}"] + planner.doubts_about(steps)
     :impossible if not call.faults.is_empty() => hopeless
     :impossible => ["no sequence of calls is sure to supply what it needs"]
     :gave_up => ["there were too many sequences to search for a suggestion"]

@@ -943,3 +943,41 @@ test "an earlier call may rule out a fault" {
   expect with_modes("d.f()", others)
     .ends_with("it may change mode and then refuse it, at dish.py:8; call first: unstow()")
 }
+
+test "a step shows the constant that it has to store" {
+  (setter, expected) = each(
+    ("def go(self, mode): self.mode = mode", "go('track')"),
+    ("def go(self, sat, mode, speed=1): self.mode = mode", "go(sat, 'track')"),
+    ("def go(self, *, mode): self.mode = mode", "go(mode='track')"),
+    ("def go(self, speed=1, mode='standby'): self.mode = mode", "go(mode='track')"),
+    ("def go(self, mode='track'): self.mode = mode", "go()"),
+    ("def go(self, m): self._go(m)\ndef _go(self, m): self.mode = m", "go('track')"),
+    ("def go(self, m): assert m != 'track'; self.mode = m", "unstow() -> track()"),
+  )
+
+  expect advice_on("d.transmit()", setter) == "call first: {expected}"
+}
+
+test "a step may store a member that its class never names" {
+  classes = """
+    import enum
+    class Feed(enum.Enum): KU = 1; KA = 2
+    class Dish:
+        def __init__(self): self.feed = Feed.KU
+        def select(self, feed): self.feed = feed
+        def send(self): assert self.feed is not Feed.KU
+    """
+  expect report_on_files([("dish.py", classes), ("s", "from dish import *; Dish().send()")])
+    .ends_with("call first: select(Feed.KA)")
+}
+
+test "a step with too many constants to try still gets those that a method wants" {
+  others = """
+    def set(self, a, b, c, d): self.a, self.b, self.c, self.d = a, b, c, d
+    def f(self): assert self.a == 1 and self.b == 2 and self.c == 3 and self.d == 4
+    def g(self): assert self.a in (5, 6, 7) and self.b in (5, 6, 7) and self.c in (5, 6, 7) and self.d in (5, 6, 7)
+    def h(self): assert self.mode == "never"
+    """
+  expect advice_on("d.set(5, 5, 5, 5); d.f()", others) == "call first: set(1, 2, 3, 4)"
+  expect advice_on("d.h()", others).starts_with("there were too many sequences")
+}
