@@ -1,9 +1,14 @@
 // Writes the guide to each class's usable call orders.
-import ./contracts { Catalog, Effect }
+part guide_modes
+
+import ./contents { Possible }
+import ./contracts { Catalog, Contract, Effect }
 import ./interface { Interface, Offer }
 import ./levels { Change, Level, guaranteed }
+import ./modes { Followed }
 import ./plans { Planner }
 import ./program { ClassId, Program }
+import ./refusals { Refusal, Wanted }
 import ./suggest { Levels, Standing, Suggestion, level_of }
 
 table Verb  | label: Str {
@@ -30,6 +35,7 @@ type Page {
   program: read Program,
   planner: read Planner,
   offered: read Interface,
+  followed: Frozen<Followed>,
   start: Levels,
   standing: Standing,
   lines: List<Text>,
@@ -48,6 +54,7 @@ fn class_lines(
     program,
     planner,
     offered,
+    followed: catalog.modes_of(program, id),
     start: offered.start(),
     standing: offered.first_standing(),
     lines: [heading],
@@ -67,26 +74,31 @@ fn Page.add(edit self, label: Str, items: [Text], separator: Str = ", ") {
 
 fn Page.add_constructor(edit self, constructor: Offer) {
   @lines.extend(["", "  {constructor.call}"])
-  effect = constructor.contract.effect_of_returning() else Map()
-  @add("needs", @needs_of(constructor, @offered.defaults))
-  @add("sets", @attributes_that(effect, :sets))
-  @add("may set", @attributes_that(effect, :may_set))
-  @add("not yet", @attributes_that(effect, :resets))
+  @add("needs", @needs_of(constructor, @offered.defaults, Standing {
+    values: @offered.first_values,
+  }))
+
+  @add("sets", @attributes_that(constructor.contract, :sets))
+  @add("may set", @attributes_that(constructor.contract, :may_set))
+  @add("not yet", @attributes_that(constructor.contract, :resets))
   @add_warnings(constructor)
 }
 
 fn Page.add_method(edit self, method: Offer, edit catalog: Catalog) {
   @lines.extend(["", "  {method.call}"])
-  effect = method.contract.effect_of_returning() else Map()
   @add_order(method, edit catalog)
-  @add("needs", @needs_of(method, @start))
-  for verb in Verb.all { @add(verb.label, @attributes_that(effect, verb)) }
-  @add("cancels", @canceled_by(effect))
+  @add("needs", @needs_of(method, @start, @standing))
+  for verb in Verb.all { @add(verb.label, @attributes_that(method.contract, verb)) }
+  @add("cancels", @canceled_by(method.contract))
   @add_warnings(method)
 }
 
 fn Page.add_warnings(edit self, offer: Offer) {
   for fault in offer.contract.faults { @add("warning", [fault.describe(@program)]) }
+  for mode in offer.contract.conduct.doubts {
+    @add("warning", ["it gives {mode} a value that isn't known, and may then refuse it"])
+  }
+
   for gap in offer.contract.gaps {
     @add("warning", ["{gap.reason}, at {@program.locate(gap.place)}"])
   }
@@ -116,47 +128,71 @@ fn Page.add_order(edit self, method: Offer, edit catalog: Catalog) {
 }
 
 // This leaves out what's there from the start and is never cleared, such as the object's name.
-fn Page.needs_of(self, offer: Offer, start: Levels) -> List<Text> {
+fn Page.needs_of(self, offer: Offer, start: Levels, standing: Standing) -> List<Text> {
   var needs = List<Text>()
-  for attribute in offer.contract.needs.keys().sorted() {
-    needed = offer.contract.needs[attribute]
-    is_ever_cleared = @offered.methods.any(
-      method => method.contract.endings.any(ending => cancels(ending.effect, attribute, needed))
-    )
-    if level_of(start, attribute).meets(needed) and not is_ever_cleared { continue }
+  by_attribute = offer.contract.conduct.refusals.group_by(refusal => copy refusal.attribute)
+  for attribute in Set.of(offer.contract.needs.keys() + by_attribute.keys()).keys().sorted() {
+    needed = level_of(offer.contract.needs, attribute)
+    refusal = by_attribute.get(attribute).map(parts => refusals.combined(parts))
+    is_met = level_of(start, attribute).meets(needed)
+      and not (refusal is some(made) and standing.meets(made))
+    is_ever_refused = refusal is some(made) and @offered.methods.any(method => upsets(method, made))
+    if is_met and not @is_ever_cleared(attribute, needed) and not is_ever_refused { continue }
 
-    var suppliers = @offered.steps
-      .filter(step => step.leaves(attribute, :missing).meets(needed))
-      .map(step => step.call)
-    if level_of(start, attribute).meets(needed) { suppliers.insert(0, "the constructor") }
+    var suppliers = if refusal is some(made) {
+      @calls_that_suit(made, needed)
+    } else {
+      @offered.steps
+        .filter(step => step.leaves(attribute, :missing).meets(needed))
+        .map(step => step.call)
+    }
+
+    if is_met { suppliers.insert(0, "the constructor") }
     source = if suppliers.is_empty() {
-      "no method is sure to set it"
+      "no method is sure to {if refusal?.wanted == :clear { "clear" } else { "set" }} it"
     } else {
       "from {suppliers.join(" or ")}"
     }
 
-    needs.push("{attribute} [{source}]")
+    needs.push("{attribute}{refusal.map(made => as_need(made.wanted)) else ""} [{source}]")
   }
 
   needs
+}
+
+fn Page.is_ever_cleared(self, attribute: Str, needed: Level) -> Bool {
+  @offered.methods.any(
+    method => method.contract.endings.any(ending => cancels(ending.effect, attribute, needed))
+  )
 }
 
 fn cancels(effect: Effect, attribute: Str, needed: Level) -> Bool {
   effect.get(attribute) is some(changes) and levels.is_spoiled(changes, needed)
 }
 
-// The methods that have to be prepared for again after a call that has this effect.
-fn Page.canceled_by(self, effect: Effect) -> List<Text> {
+// The methods that have to be prepared for again after this call.
+fn Page.canceled_by(self, call: Contract) -> List<Text> {
+  effect = call.effect_of_returning() else Map()
+  left = call.conduct.left_on_returning()
   canceled = @offered.methods.filter(
     method => method.contract.needs.any((attribute, needed) => cancels(effect, attribute, needed))
+      or method.contract.conduct.refusals.any(refusal => refusal.is_upset_by(left))
   )
   Set.of(canceled.map(method => method.name)).keys()
 }
 
-fn Page.attributes_that(self, effect: Effect, verb: Verb) -> List<Text> {
-  effect.keys()
-    .filter(attribute => is_done(verb, effect[attribute], @set_level(attribute)))
-    .sorted()
+fn Page.attributes_that(self, call: Contract, verb: Verb) -> List<Text> {
+  effect = call.effect_of_returning() else return []
+  left = call.conduct.left_on_returning()
+  effect.keys().sorted().filter_map(attribute => {
+    if @followed.modes.has(attribute) and left.get(attribute) is some(values) {
+      @mode_that(verb, attribute, outcomes(call, attribute, values), effect[attribute])
+    } else if is_done(verb, effect[attribute], @set_level(attribute)) {
+      attribute
+    } else {
+      none
+    }
+  })
 }
 
 // A zero or an empty list counts as set, unless some method refuses it.

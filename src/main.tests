@@ -422,3 +422,77 @@ test "a download isn't a lookup" with scenarios {
     "5 calls checked, 1 premature.",
   ])
 }
+
+const dish_with_modes = """
+  class Dish:
+      def __init__(self):
+          self.mode = "stowed"
+          self.transmitting = False
+
+      def unstow(self):
+          if self.mode != "stowed":
+              raise RuntimeError("not stowed")
+          self.mode = "standby"
+
+      def track(self, sat):
+          if self.mode not in ("track", "standby"):
+              raise RuntimeError("unstow first")
+          point(sat)
+          self.mode = "track"
+
+      def transmit(self, watts):
+          if self.mode != "track":
+              raise RuntimeError("not tracking")
+          self.transmitting = True
+
+      def mute(self):
+          self.transmitting = False
+
+      def stow(self):
+          if self.transmitting:
+              raise RuntimeError("mute first")
+          self.mode = "stowed"
+  """
+
+test "the guide shows modes and interlocks" with scenarios {
+  expected = """
+    class Dish (dish.py:1)
+
+      Dish()
+        sets:      mode = 'stowed'
+        not yet:   transmitting
+
+      unstow()
+        order:     can be called first
+        needs:     mode = 'stowed' [from the constructor or stow()]
+        sets:      mode = 'standby'
+        cancels:   unstow, transmit
+
+      track(sat)
+        order:     unstow() -> track(sat)
+        needs:     mode = 'standby' or 'track' [from unstow() or track(sat)]
+        sets:      mode = 'track'
+        cancels:   unstow
+
+      transmit(watts)
+        order:     unstow() -> track(sat) -> transmit(watts)
+        needs:     mode = 'track' [from track(sat)]
+        sets:      transmitting
+        cancels:   stow
+
+      mute()
+        order:     can be called first
+        resets:    transmitting
+
+      stow()
+        order:     can be called first
+        needs:     transmitting clear [from the constructor or mute()]
+        sets:      mode = 'stowed'
+        cancels:   track, transmit
+    """
+
+  files: List<(Str, [u8])> = [("dish.py", dish_with_modes.bytes)]
+  scenarios.run(main, autostart: false, files: files, () => {
+    expect run_command("guide dish.py") == CommandResult { stdout: "{expected}\n" }
+  })
+}

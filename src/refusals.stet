@@ -1,5 +1,5 @@
 // What a method refuses of a mode or an interlock, and whether some values run into that.
-import ./contents { Content, Possible }
+import ./contents { Content, Possible, State }
 import ./levels { Level }
 import ./suggest { Levels, level_of }
 import ./syntax { Constant }
@@ -13,6 +13,11 @@ pub data Refusal {
   wanted: Wanted,
   // It's only made after finding another attribute not to be this good.
   unless: (Text, Level)? = none,
+}
+
+// All that some refusals of one attribute refuse.
+pub fn combined(parts: [Refusal]) -> Refusal {
+  Refusal { ..parts[0], refused: parts.flat_map(refusal => refusal.refused) }
 }
 
 pub fn Refusal.applies(self, state: Levels) -> Bool {
@@ -53,6 +58,11 @@ pub fn Refusal.hits(self, values: [Possible]) -> List<Possible> {
   }
 
   found
+}
+
+// Whether a call that leaves these values may have assigned one that it refuses.
+pub fn Refusal.is_upset_by(self, left: State) -> Bool {
+  left.get(@attribute) is some(values) and @hits(values).any(possible => not possible.is_old)
 }
 
 // Whether no value that it accepts may arrive.

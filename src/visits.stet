@@ -4,7 +4,7 @@ import ./contents { Possible, State }
 import ./contracts { Catalog, Request }
 import ./graph { Place }
 import ./program { ClassId, Program }
-import ./refusals { Refusal, Wanted }
+import ./refusals { Wanted }
 import ./suggest { Levels, Standing }
 import ./syntax { Constant }
 import ./trace { Site, Survey, Trace }
@@ -137,7 +137,7 @@ pub fn clashes(visits: [Visit], levels: Levels) -> Map<Text, Clash> {
   for visit in visits {
     applying = visit.conduct.refusals.filter(refusal => refusal.applies(levels))
     for name, parts in applying.group_by(refusal => copy refusal.attribute) {
-      refusal = Refusal { ..parts[0], refused: parts.flat_map(each_part => each_part.refused) }
+      refusal = refusals.combined(parts)
       hits = refusal.sure_hits(visit.values(name))
       if hits.is_empty() { continue }
 
