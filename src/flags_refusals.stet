@@ -37,8 +37,13 @@ pub fn guards(followed: Trace, survey: Survey) -> Set<Node> {
       edge = edge_of(followed, survey, node, link)
       match edge.operation {
         :passes(_, _, some(_)) => doubter.pass_on(Doubt { test, wanted: none, node }, edge)
-        :access(access) if access.action is :test(asked) and is_own(followed, node, access) =>
-          doubter.pass_on(Doubt { test, wanted: (access.attribute, asked.ask.level), node }, edge)
+        :access(access)
+          if access.outcome == :passed
+            and access.action is :test(asked)
+            and is_own(followed, node, access) => doubter.pass_on(
+              Doubt { test, wanted: (access.attribute, asked.ask.level), node },
+              edge,
+            )
         else => {}
       }
     }

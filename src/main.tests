@@ -496,3 +496,194 @@ test "the guide shows modes and interlocks" with scenarios {
     expect run_command("guide dish.py") == CommandResult { stdout: "{expected}\n" }
   })
 }
+
+test "a stowed dish can't transmit, and one that's transmitting can't be stowed" with scenarios {
+  script = """
+    d = Dish()
+    d.transmit(50)
+    d.stow()
+    """
+
+  expect_report(dish_with_modes, script, 1, [
+    "pass.py:3: Dish.transmit is premature",
+    "    mode must be 'track', but is 'stowed'",
+    "    call first: unstow() -> track(sat)",
+    "pass.py:4: Dish.stow is premature",
+    "    transmitting must be clear, but is set by transmit at pass.py:3",
+    "    call first: mute()",
+    "3 calls checked, 2 premature.",
+  ])
+}
+
+test "a suggestion suits each mode that may arrive" with scenarios {
+  script = """
+    d = Dish()
+    if calm():
+        d.unstow()
+    d.track("echo")
+    """
+
+  expect_report(dish_with_modes, script, 1, [
+    "pass.py:5: Dish.track is premature",
+    "    mode must be 'standby' or 'track', but may be 'stowed'",
+    "    call first: stow() -> unstow()",
+    "3 calls checked, 1 premature.",
+  ])
+}
+
+test "a script's own tests of a mode and an interlock count" with scenarios {
+  script = """
+    d = Dish()
+    for sat in passes():
+        if d.mode == "stowed":
+            d.unstow()
+        d.track(sat)
+        d.transmit(50)
+        if windy():
+            d.mute()
+            d.stow()
+    if d.transmitting:
+        d.mute()
+    d.stow()
+    """
+
+  expect_report(dish_with_modes, script, 0, ["8 calls checked, 0 premature."])
+}
+
+const dish_with_link = """
+  class Dish:
+      def __init__(self):
+          self.sock = None
+          self.connected = False
+
+      def connect(self, host):
+          if self.connected:
+              return
+          self.sock = dial(host)
+          self.connected = True
+
+      def disconnect(self):
+          if self.connected:
+              self.sock.close()
+          self.sock = None
+          self.connected = False
+
+      def drop(self):
+          self.sock = None
+
+      def reset(self):
+          self.connected = False
+
+      def send(self, frame):
+          self.sock.send(frame)
+  """
+
+test "a connect that may return early sets the socket of a new dish" with scenarios {
+  script = """
+    d = Dish()
+    d.disconnect()
+    d.connect("rotator")
+    d.connect("rotator")
+    d.send(b"hello")
+    d.disconnect()
+    d.send(b"again")
+    """
+
+  expect_report(dish_with_link, script, 1, [
+    "pass.py:8: Dish.send is premature",
+    "    sock is reset by disconnect at pass.py:7",
+    "    call first: connect(host)",
+    "7 calls checked, 1 premature.",
+  ])
+}
+
+test "a connect that returns early doesn't" with scenarios {
+  script = """
+    d = Dish()
+    d.connect("rotator")
+    d.drop()
+    d.connect("rotator")
+    d.send(b"hello")
+    """
+
+  expect_report(dish_with_link, script, 1, [
+    "pass.py:6: Dish.send is premature",
+    "    sock is reset by drop at pass.py:4",
+    "    call first: reset() -> connect(host)",
+    "5 calls checked, 1 premature.",
+  ])
+}
+
+const dish_with_bands = """
+  from enum import Enum
+
+  class Band(Enum):
+      KU = 1
+      KA = 2
+
+  class Dish:
+      def __init__(self):
+          self.band = Band.KU
+
+      def sense(self):
+          self.band = read_band()
+
+      def select(self, band):
+          self.band = band
+
+      def transmit(self, watts):
+          assert self.band is Band.KA
+          radiate(watts)
+  """
+
+test "a constant that's passed in counts, and an unknown mode is listed" with scenarios {
+  script = """
+    from dish import Band; d = Dish()
+    d.select(Band.KA)
+    d.transmit(50)
+    d.select(Band.KU)
+    d.transmit(50)
+    d.sense()
+    d.transmit(50)
+    """
+
+  expect_report(dish_with_bands, script, 1, [
+    "pass.py:6: Dish.transmit is premature",
+    "    band must be Band.KA, but is Band.KU",
+    "    call first: select(Band.KA)",
+    "pass.py:8: not checked: band isn't known, and transmit may refuse it",
+    "7 calls checked, 1 premature, 1 place not checked.",
+  ])
+}
+
+const dish_with_job = """
+  class Dish:
+      def __init__(self):
+          self.job = None
+
+      def _require(self, ok, why):
+          if not ok:
+              raise RuntimeError(why)
+
+      def start(self, plan):
+          self._require(self.job is None, "busy")
+          self.job = launch(plan)
+
+      def cancel(self):
+          self.job = None
+  """
+
+test "a library's result sets an interlock" with scenarios {
+  script = """
+    d = Dish()
+    for plan in plans():
+        d.start(plan)
+    """
+
+  expect_report(dish_with_job, script, 1, [
+    "pass.py:4: Dish.start is premature",
+    "    job must be clear, but may be set by start at pass.py:4",
+    "    call first: cancel()",
+    "2 calls checked, 1 premature.",
+  ])
+}
