@@ -5,6 +5,7 @@ part conduct_refusals, conduct_branches
 import ./contents { Content, Possible, State }
 import ./contracts { Catalog, Fault, Request }
 import ./copies
+import ./delays
 import ./flags
 import ./graph { Node, Outcome, Reading }
 import ./holders { Role }
@@ -40,6 +41,7 @@ pub type Study {
   settled: Survey? = none,
   refusing: flags.Refusals,
   conduct: Conduct,
+  pub readonly delayed_guards: delays.Guards = Map(),
 }
 
 // `draft` follows every path of the method. Returns none if it leaves the attributes alone.
@@ -100,7 +102,7 @@ pub fn study(
   (summary.endings, summary.unsettles) = study.endings(walk)
   if request.settled.is_empty() { summary.steered_by = study.steering(walk, edit catalog) }
   settled = study.without_shut_edges(walk, edit catalog)
-  Study { ..study, conduct: summary, settled }
+  Study { ..study, conduct: summary, settled, delayed_guards: study.delayed_guards_in(walk) }
 }
 
 // The method's graph as far as it can be taken, if that leaves anything out.

@@ -39,8 +39,7 @@ fn Study.blames(self, walk: Walk, edit catalog: Catalog) -> List<Blame> {
       (reading, values, is_comparison) = walk.tested_on(node, link) else continue
       if values.is_empty() or not @leads_to_refusal(walk, node, link) { continue }
 
-      is_about_level = not @course.followed.modes.has(reading.attribute)
-        and (is_comparison or not answer or not @course.followed.interlocks.has(reading.attribute))
+      is_about_level = @is_about_level(reading.attribute, is_comparison, answer)
       is_only_way = @course.survey.is_doomed[@course.graph_node(link.to)]
         and every other in 0..links.size {
           other == index
@@ -68,6 +67,28 @@ fn Study.blames(self, walk: Walk, edit catalog: Catalog) -> List<Blame> {
   }
 
   found
+}
+
+fn Study.is_about_level(self, attribute: Str, is_comparison: Bool, answer: Bool) -> Bool {
+  not @course.followed.modes.has(attribute)
+    and (is_comparison or not answer or not @course.followed.interlocks.has(attribute))
+}
+
+// These count even if what they refuse can't arrive yet.
+fn Study.delayed_guards_in(self, walk: Walk) -> delays.Guards {
+  var guards = Map<Node, Text>()
+  for node, links in @course.trace.links {
+    for link in links {
+      answer = @course.edge(node, link).operation.answer() else continue
+      if not @refusing.has((@course.graph_node(node), answer)) { continue }
+      (reading, _, is_comparison) = walk.tested_on(node, link) else continue
+      if reading.is_delayed and not @is_about_level(reading.attribute, is_comparison, answer) {
+        guards[@course.graph_node(node)] = reading.attribute
+      }
+    }
+  }
+
+  guards
 }
 
 fn Study.level_tests(self) -> List<LevelTests> {

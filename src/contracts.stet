@@ -28,6 +28,10 @@ pub fn may_clear(effect: Effect) -> Bool {
   effect.any((_, changes) => levels.is_spoiled(changes, :filled))
 }
 
+pub fn may_assign(effect: Effect, attribute: Str) -> Bool {
+  effect.get(attribute) is some(changes) and changes.any(change => change is :becomes(_))
+}
+
 // One way for a call to end. `returned` is set if it gives back `self`, or a list that has it.
 pub data Ending { outcome: Outcome, returned: Role?, effect: Effect = Map() }
 
@@ -47,6 +51,7 @@ pub data Contract {
   gaps: List<Gap> = [],
   made: List<Making> = [],        // The objects that it makes, which aren't followed
   later_needs: Levels = Map(),    // What its generators and tasks may need after it has returned
+  later_modes: List<Text> = [],   // The modes and interlocks for which they may refuse then
   handed_back: List<Text> = [],   // The optional settings that it may return untested
   may_return_none: Bool = false,  // It may do so even if those were all set.
   conduct: Frozen<Conduct> = Frozen.of(Conduct {}),
@@ -93,12 +98,13 @@ pub fn Catalog.contract(edit self, program: Program, request: Request) -> Contra
   var survey = Survey(lower.method_graph(program, request, optional))
   draft = @follow(program, request.class, edit survey, optional)
   study = conduct.study(program, request, survey, draft, edit self)
+  guards = study?.delayed_guards else Map()
   var contract = if study?.settled_survey() is some(found) {
     var settled = copy found
     followed = @follow(program, request.class, edit settled, optional)
-    sum_up(program, request, settled, followed)
+    sum_up(program, request, settled, followed, guards)
   } else {
-    sum_up(program, request, survey, draft)
+    sum_up(program, request, survey, draft, guards)
   }
 
   if study is some(found) { found.finish(edit contract, edit self) }
@@ -106,11 +112,17 @@ pub fn Catalog.contract(edit self, program: Program, request: Request) -> Contra
   contract
 }
 
-fn sum_up(program: Program, request: Request, survey: Survey, followed: Trace) -> Contract {
+fn sum_up(
+  program: Program,
+  request: Request,
+  survey: Survey,
+  followed: Trace,
+  guards: delays.Guards,
+) -> Contract {
   var contract = contract_of(followed, program.class(request.class))
-  contract.gaps.append(delays.gaps(followed, survey.paths))
+  contract.gaps.append(delays.gaps(followed, survey.paths, guards))
   contract.made = records.makings_in(program, survey).values() + followed.made.keys()
-  contract.later_needs = delays.needs_left_open(followed, survey.paths)
+  (contract.later_needs, contract.later_modes) = delays.left_open(followed, survey.paths, guards)
   if not lower.is_lazy(program.function(request.function), request.is_awaited) {
     results = survey.values.range(Outcome.passed.node(), :held(graph.result_variable))
     contract.may_return_none =

@@ -1,16 +1,21 @@
 // A generator or a task is checked where it's started, but it runs later. This finds the places
 // that may clear what it needs in the meantime.
-import ./graph { Gap, Graph, Span }
+import ./contracts
+import ./graph { Gap, Graph, Node, Span }
 import ./levels { Level, better }
 import ./suggest { Levels, level_of }
 import ./trace { Link, Trace }
 
-// An attribute may be needed anywhere in the span, or for good if there's none.
-data Wait { attribute: Text, level: Level, span: Span? }
+// An attribute may be needed anywhere in the span, or for good if there's none. A mode or an
+// interlock has no `level`, since any change may spoil it.
+data Wait { attribute: Text, level: Level?, span: Span? }
 
-pub fn gaps(followed: Trace, paths: Graph) -> List<Gap> {
+// The tests of modes and interlocks by which a method's own generators and tasks refuse.
+pub type Guards = Map<Node, Text>
+
+pub fn gaps(followed: Trace, paths: Graph, guards: Guards = Map()) -> List<Gap> {
   var found = Set<Gap>()
-  for wait, starts in waits_in(followed, paths) {
+  for wait, starts in waits_in(followed, paths, guards) {
     reason = "a generator or a task may need {wait.attribute} after this clears it"
     var nodes = Set.of(starts), next = 0
     while next < nodes.size {
@@ -35,36 +40,48 @@ pub fn gaps(followed: Trace, paths: Graph) -> List<Gap> {
   found.keys()
 }
 
-// What may still be needed after the method that's traced has returned.
-pub fn needs_left_open(followed: Trace, paths: Graph) -> Levels {
-  var needs = Map<Text, Level>()
-  for wait, _ in waits_in(followed, paths) {
-    if wait.span is none {
-      needs[wait.attribute] = better(wait.level, level_of(needs, wait.attribute))
+// What may still be needed after the method that's traced has returned, by level and
+// among its modes and interlocks.
+pub fn left_open(followed: Trace, paths: Graph, guards: Guards) -> (Levels, List<Text>) {
+  var needs = Map<Text, Level>(), modes = List<Text>()
+  for wait, _ in waits_in(followed, paths, guards) {
+    if wait.span is not none { continue }
+    if wait.level is some(level) {
+      needs[wait.attribute] = better(level, level_of(needs, wait.attribute))
+    } else {
+      modes.push(wait.attribute)
     }
   }
 
-  needs
+  (needs, modes)
 }
 
 fn Wait.is_spoiled_by(self, link: Link) -> Bool {
-  link.effect.get(@attribute) is some(changes) and levels.is_spoiled(changes, @level)
+  level = @level else return contracts.may_assign(link.effect, @attribute)
+  link.effect.get(@attribute) is some(changes) and levels.is_spoiled(changes, level)
 }
 
 // Returns the nodes of the trace where each wait starts.
-fn waits_in(followed: Trace, paths: Graph) -> Map<Wait, List<Size>> {
-  var waits = Map<Wait, List<Size>>()
+fn waits_in(followed: Trace, paths: Graph, guards: Guards) -> Map<Wait, List<Size>> {
+  var starts = List<(Size, Text, Level?)>()
   for demand in followed.demands {
-    var needs = demand.later_needs.entry_list()
-    if demand.is_delayed { needs.append(demand.needs.entry_list()) }
-    if needs.is_empty() { continue }
+    for name, level in demand.later_needs { starts.push((demand.node, name, level)) }
+    for name in demand.later_modes { starts.push((demand.node, name, none)) }
+    if not demand.is_delayed { continue }
 
-    at = followed.nodes.key_at(demand.node).0
+    for name, level in demand.needs { starts.push((demand.node, name, level)) }
+    for name in demand.modes { starts.push((demand.node, name, none)) }
+  }
+
+  for node in 0..followed.nodes.size {
+    if guards.get(followed.nodes.key_at(node).0) is some(name) { starts.push((node, name, none)) }
+  }
+
+  var waits = Map<Wait, List<Size>>()
+  for (node, attribute, level) in starts {
+    at = followed.nodes.key_at(node).0
     span = paths.spans.first_where(span => span.first <= at < span.made)
-    for need in needs {
-      waits.get_or_insert(Wait { attribute: need.key, level: need.value, span }, [])
-        .push(demand.node)
-    }
+    waits.get_or_insert(Wait { attribute, level, span }, []).push(node)
   }
 
   waits

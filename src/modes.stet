@@ -1,6 +1,6 @@
 // Finds the attributes of a class whose values are followed, and not just their levels.
 import ./contents { Possible, State }
-import ./contracts { Request }
+import ./contracts { Effect, Request }
 import ./flags
 import ./graph { Graph, Node }
 import ./lower
@@ -31,6 +31,15 @@ pub fn Followed.may_refuse(self, attribute: Str) -> Bool {
 
 pub fn Followed.all(self) -> List<Text> {
   Set.of(@modes.keys()).union(@interlocks).union(@switches).keys()
+}
+
+// Whether an effect may assign a mode or an interlock, or clear any attribute.
+pub fn Followed.may_be_upset_by(self, effect: Effect) -> Bool {
+  contracts.may_clear(effect) or @is_changed_by(effect)
+}
+
+pub fn Followed.is_changed_by(self, effect: Effect) -> Bool {
+  effect.any((attribute, _) => @may_refuse(attribute) and contracts.may_assign(effect, attribute))
 }
 
 // Whether having one of these values may rule out a branch.

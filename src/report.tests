@@ -981,3 +981,46 @@ test "a step with too many constants to try still gets those that a method wants
   expect advice_on("d.set(5, 5, 5, 5); d.f()", others) == "call first: set(1, 2, 3, 4)"
   expect advice_on("d.h()", others).starts_with("there were too many sequences")
 }
+
+const generators = """
+  def scan(self):
+      self._need("standby")
+      yield 1
+  def _need(self, mode): assert self.mode == mode
+  def watch(self):
+      while x:
+          if self.transmitting: raise E
+          yield self.mode
+  def park(self):
+      yield 1
+      self.mode = "stowed"
+  def begin(self):
+      self.mode = "standby"
+      return self.scan()
+  def hurry(self):
+      for _ in self.scan(): self.mode = "track"
+  """
+
+test "a change to a mode that a generator may still refuse is listed" {
+  (script, place) = each(
+    ("g = d.scan()\nd.track()", "s:4"),
+    ("for _ in d.scan():\n d.mode = 'x'", "s:4"),
+    ("g = d.begin()\nd.track()", "s:4"),
+    ("g = (d.track() for _ in x)\nd.stow()", "s:4"),
+    ("d.hurry()", "dish.py:37"),
+  )
+
+  expect reasons_for("d.unstow()\n{script}", generators)
+    .contains("{place}: not checked: a generator or a task may need mode after this clears it")
+}
+
+test "so is setting an interlock, but not changing a mode that it only reads" {
+  expect reasons_for("g = d.watch()\nd.unstow(); d.track()\nd.transmit()", generators)
+    == "s:4: not checked: a generator or a task may need transmitting after this clears it"
+  expect reasons_for("d.unstow()\nfor _ in d.scan(): pass\nd.track()", generators) == ""
+}
+
+test "a generator that changes a mode is listed" {
+  expect reasons_for("g = d.park()", generators)
+    .ends_with("a generator or a task may clear an attribute later, which isn't followed")
+}

@@ -12,6 +12,7 @@ import ./graph { Access, Edge, Gap, Graph, Node, Outcome, Place, Range, Value, V
 import ./holders { Holders, Role }
 import ./levels { Change, Level, better, unchanged }
 import ./liveness
+import ./modes { Followed }
 import ./program { ClassId, Program }
 import ./records { Making }
 import ./suggest { Levels, level_of }
@@ -64,7 +65,9 @@ pub data Demand {
   follows_store: Bool = false,
   is_delayed: Bool = false,     // It's in a generator or a task, so its needs may come later too.
   later_needs: Levels = Map(),  // Those of the generators and tasks that a call starts
-  visits: List<Visit> = [],     // For a script's call, if the class has modes or the like
+  modes: List<Text> = [],       // The modes and interlocks for which a call may refuse
+  later_modes: List<Text> = [],
+  visits: List<Visit> = [],  // For a script's call, if the class has modes or the like
 }
 
 // A place where an attribute is copied to a variable, which holds it at the node `next`. `demand`
@@ -107,6 +110,7 @@ type Follower {
   program: read Program,
   class: ClassId,
   survey: read Survey,
+  modes: Frozen<Followed>,
   is_in_script: Bool,
   trace: Trace = Trace {},
   node: Size = 0,  // The node of the trace whose edges are being followed
@@ -116,7 +120,14 @@ type Follower {
 
 // Follows `self` through a method.
 pub fn of_method(program: Program, class: ClassId, survey: Survey, edit catalog: Catalog) -> Trace {
-  var follower = Follower { program, class, survey, is_in_script: false }
+  var follower = Follower {
+    program,
+    class,
+    survey,
+    modes: catalog.modes_of(program, class),
+    is_in_script: false,
+  }
+
   follower.trace.gaps = survey.paths.gaps
   _ = follower.node_for(graph.entry, Holders(graph.self_variable))
   follower.follow(edit catalog)
@@ -132,7 +143,14 @@ pub fn of_object(
   start: (Node, Holders),
   edit catalog: Catalog,
 ) -> Trace {
-  var follower = Follower { program, class, survey, is_in_script: true }
+  var follower = Follower {
+    program,
+    class,
+    survey,
+    modes: catalog.modes_of(program, class),
+    is_in_script: true,
+  }
+
   _ = follower.node_for(start.0, start.1)
   follower.follow(edit catalog)
   empties.add_to_script(edit follower.trace, program.class(class))
@@ -184,7 +202,7 @@ fn Follower.link(edit self, edge: Edge, take holders: Holders, take effect: Effe
     none
   }
 
-  if edge.operation is :access(access) and access.is_delayed and contracts.may_clear(effect) {
+  if edge.operation is :access(access) and access.is_delayed and @modes.may_be_upset_by(effect) {
     @add_gap(access, "a generator or a task may clear an attribute later, which isn't followed")
   }
 
@@ -480,6 +498,8 @@ fn Follower.call(edit self, edge: Edge, access: Access, request: Request, edit c
     @trace.demands.push(Demand {
       ..@demand(access, needs, contract.faults),
       later_needs: contract.later_needs,
+      modes: contract.conduct.refusals.map(refusal => refusal.attribute),
+      later_modes: contract.later_modes,
     })
 
     if contract.endings.all(ending => ending.outcome == :raised or ending.returned is not none) {
