@@ -1024,3 +1024,29 @@ test "a generator that changes a mode is listed" {
   expect reasons_for("g = d.park()", generators)
     .ends_with("a generator or a task may clear an attribute later, which isn't followed")
 }
+
+test "what needs or changes a mode is listed on an unknown object" {
+  others = """
+    def go(self): self.mode = "track"
+    def ask(self): assert getattr(self, "job", None) is None
+    def log(self): self.job = self.count = 1
+    @property
+    def aim(self): return 1
+    @aim.setter
+    def aim(self, to): self.mode = to
+    """
+  (script, name) = each(
+    ("north.go()", "go"),
+    ("north.sense()", "sense"),
+    ("north.ask()", "ask"),
+    ("north.mode = 'track'", "mode"),
+    ("north.transmitting = True", "transmitting"),
+    ("north.aim = 1", "aim"),
+    ("later(lambda: d.go())", "go"),
+    ("later(lambda: d.ask())", "ask"),
+  )
+
+  expect reasons_for("from site import north\n{script}", others)
+    == "s:3: not checked: it isn't known which object {name} belongs to"
+  expect reasons_for("from site import north\nnorth.count = 1", others) == ""
+}

@@ -5,6 +5,7 @@ import ./copies
 import ./graph { Access, Gap, Node, Place, Variable }
 import ./holders { Holders, Role }
 import ./interface
+import ./modes { Followed }
 import ./program { ClassId, Program }
 import ./records
 import ./sources { Question }
@@ -15,6 +16,7 @@ import ./trace { Site, Survey, Trace }
 pub data Watched {
   methods: Set<Text> = Set(),
   attributes: Set<Text> = Set(),
+  modes: Set<Text> = Set(),  // Any value may spoil these, which include the interlocks.
   // Such properties, and what such a `with` calls first. These are too common to list for any
   // object.
   on_imports: Set<Text> = Set(),
@@ -23,10 +25,14 @@ pub data Watched {
 pub fn watched_names(program: Program, edit catalog: Catalog) -> Watched {
   var watched = Watched {}
   for class in program.classes.keys() {
+    followed = catalog.modes_of(program, class)
     for method in interface.of_class(program, class, edit catalog).methods {
-      if method.is_property or not affects_order(method.contract) { continue }
+      if method.is_property or not affects_order(method.contract, followed) { continue }
       watched.methods.add(method.name)
-      watched.attributes.extend(method.contract.needs.keys())
+      needed = method.contract.needs.keys()
+      watched.attributes.extend(needed)
+      watched.modes.extend(needed.filter(name => followed.may_refuse(name)))
+      watched.modes.extend(method.contract.conduct.refusals.map(refusal => refusal.attribute))
     }
 
     known = program.class(class)
@@ -35,7 +41,7 @@ pub fn watched_names(program: Program, edit catalog: Catalog) -> Watched {
         is_property =
           known.methods.get(name) is some(getter) and program.function(getter).kind == :property
         listed = if is_property { name } else { start_of_with(name) else continue }
-        if affects_order(catalog.contract_of_any_call(program, class, function)) {
+        if affects_order(catalog.contract_of_any_call(program, class, function), followed) {
           watched.on_imports.add(listed)
         }
       }
@@ -51,10 +57,11 @@ table start_of_with(method: Str) -> Str? {
   else                        => none
 }
 
-fn affects_order(contract: Contract) -> Bool {
+fn affects_order(contract: Contract, followed: Followed) -> Bool {
   not contract.needs.is_empty()
     or not contract.faults.is_empty()
-    or contract.endings.any(ending => contracts.may_clear(ending.effect))
+    or not contract.conduct.refusals.is_empty()
+    or contract.endings.any(ending => followed.may_be_upset_by(ending.effect))
 }
 
 // `accessed_at` has the nodes where some followed object is the one that's accessed. Another path
@@ -90,8 +97,9 @@ fn Watched.has(self, access: Access, survey: Survey, node: Node) -> Bool {
 
   match access.action {
     :call(_) => @methods.has(access.attribute)
-    :write(value) => @attributes.has(access.attribute)
-      and survey.values.range(node, value) != graph.exactly(:filled)
+    :write(value) => @modes.has(access.attribute)
+      or (@attributes.has(access.attribute)
+        and survey.values.range(node, value) != graph.exactly(:filled))
     :delete => @attributes.has(access.attribute)
     :read(_) | :keep(_) | :test(_) | :resize(_) | :rule_out(_) => false
   }
@@ -117,7 +125,8 @@ pub fn gaps_in_callbacks(
     followed = trace.of_object(program, class, survey, start, edit catalog)
     record: Levels? = if is_record { Map() } else { none }
     found.extend(records.gaps_that_matter(program, followed, record, edit catalog))
-    found.extend(sites_that_matter(followed).map(site => gap_at(site.place, site.name)))
+    sites = sites_that_matter(followed, catalog.modes_of(program, class))
+    found.extend(sites.map(site => gap_at(site.place, site.name)))
   }
 
   found
@@ -160,16 +169,17 @@ pub fn changed_in_callbacks(
   changed
 }
 
-// The calls that may be premature, and whatever may clear an attribute.
-fn sites_that_matter(followed: Trace) -> List<Site> {
+// The calls that may be premature, and whatever may clear an attribute or change a mode.
+fn sites_that_matter(followed: Trace, modes: Followed) -> List<Site> {
   var sites = followed.demands
     .filter(
-      demand => demand.site.is_call and not (demand.needs.is_empty() and demand.faults.is_empty())
+      demand => demand.site.is_call
+        and not (demand.needs.is_empty() and demand.faults.is_empty() and demand.modes.is_empty())
     )
     .map(demand => demand.site)
   for links in followed.links {
     for link in links {
-      if link.site is some(site) and contracts.may_clear(link.effect) { sites.push(site) }
+      if link.site is some(site) and modes.may_be_upset_by(link.effect) { sites.push(site) }
     }
   }
 
