@@ -211,7 +211,12 @@ pub fn Interface.start(self) -> Levels {
 // The same, for its modes, interlocks and switches.
 pub fn Interface.first_standing(self) -> Standing {
   standing = Standing { values: @first_values }
-  conduct = @constructors.first()?.contract.conduct else return standing
+  constructor = @constructors.first() else return standing
+  after_constructor(standing, constructor.contract)
+}
+
+pub fn after_constructor(take standing: Standing, constructor: Contract) -> Standing {
+  conduct = constructor.conduct
   standing.after(Step {
     call: "",
     needs: Map(),

@@ -1,14 +1,19 @@
 // Finds the records, which are the objects to which no order of calls matters. It does no harm to
 // lose track of one.
-import ./contracts { Catalog, Contract, Request, changes_to }
-import ./graph { Gap, Place, Range, Variable, exactly }
+import ./contracts { Catalog, Contract, changes_to }
+import ./graph { Gap, Place, Node, Range, Value, Variable }
+import ./interface
 import ./levels { Level, better, guaranteed, is_spoiled }
+import ./modes { Followed }
 import ./program { Class, ClassId, Program }
-import ./suggest { Levels, level_of }
+import ./suggest { Levels, Standing, level_of }
 import ./trace { Survey, Trace }
 
 // A place where an object is made, with a range for each of the constructor's parameters.
 pub data Making { class: ClassId, arguments: List<Range>, place: Place }
+
+// What a record's methods need. `modes` are the modes and interlocks for which they may refuse.
+pub data Needs { levels: Levels = Map(), modes: Set<Text> = Set() }
 
 // Returns each object that some path makes, by the variable that first has it.
 pub fn makings_in(program: Program, survey: Survey) -> Map<Variable, Making> {
@@ -23,13 +28,26 @@ pub fn makings_in(program: Program, survey: Survey) -> Map<Variable, Making> {
           and unfinished.swap_remove(access.object) is some(making) {
         constructor = program.function(program.class(making.class).methods["__init__"])
         arguments = call.arguments.for_parameters(constructor.passed_parameters())
-          .map(value => survey.values.range_if_copies_are_none(node, value))
+          .map(value => range_of(survey, node, value))
         makings[access.object] = Making { ..making, arguments }
       }
     }
   }
 
   makings
+}
+
+// A constant only counts where it's written out or named.
+fn range_of(survey: Survey, node: Node, value: Value) -> Range {
+  var range = survey.values.range_if_copies_are_none(node, value)
+  match value {
+    :known(known) => if known.given is :one_of(_) { range.given = known.given }
+    :held(variable) => if survey.paths.named.get(variable) is some(constant) {
+      range.given = graph.just(constant).given
+    }
+  }
+
+  range
 }
 
 pub fn gap_of_making(class: Class, place: Place) -> Gap {
@@ -53,7 +71,7 @@ pub fn apart_from_made(
 pub fn gaps_that_matter(
   program: Program,
   followed: Trace,
-  record: Levels?,
+  record: Needs?,
   edit catalog: Catalog,
 ) -> List<Gap> {
   harmless = if record is some(needs) { harmless_losses(followed, needs) } else { Set() }
@@ -66,13 +84,18 @@ pub fn gaps_that_matter(
 }
 
 // The places that only lose a record while it has all that its methods need. A script may itself
-// have cleared some of that.
-fn harmless_losses(followed: Trace, needs: Levels) -> Set<Gap> {
+// have cleared or changed some of that.
+fn harmless_losses(followed: Trace, needs: Needs) -> Set<Gap> {
   losses = Set.of(followed.losses.map(((_, gap)) => gap))
   if not is_ever_spoiled(followed, needs) { return losses }
 
   var harmful = Set<Gap>()
-  for attribute, needed in needs {
+  changed = after_changes(followed, needs.modes)
+  for (node, gap) in followed.losses {
+    if changed.has(node) { harmful.add(gap) }
+  }
+
+  for attribute, needed in needs.levels {
     changes = followed.changes_at(attribute)
     for (node, gap) in followed.losses {
       if is_spoiled(changes[node], needed) { harmful.add(gap) }
@@ -82,19 +105,42 @@ fn harmless_losses(followed: Trace, needs: Levels) -> Set<Gap> {
   losses.difference(harmful)
 }
 
-// Whether a script may clear anything that a record's methods need.
-pub fn is_ever_spoiled(followed: Trace, needs: Levels) -> Bool {
-  followed.links.any(
-    links => links.any(
-      link => link.site?.name != "__init__"
-        and link.effect.any((attribute, changes) => is_spoiled(changes, level_of(needs, attribute)))
+// The nodes that may come after a script has assigned one of these attributes.
+fn after_changes(followed: Trace, modes: Set<Text>) -> Set<Size> {
+  var nodes = Set<Size>(), next = 0
+  for links in followed.links {
+    for link in links {
+      if link.site?.name != "__init__"
+          and modes.any(mode => contracts.may_assign(link.effect, mode)) {
+        nodes.add(link.to)
+      }
+    }
+  }
+
+  while next < nodes.size {
+    nodes.extend(followed.links[nodes.key_at(next)].map(link => link.to))
+    next += 1
+  }
+
+  nodes
+}
+
+// Whether a script may clear or change anything that a record's methods need.
+pub fn is_ever_spoiled(followed: Trace, needs: Needs) -> Bool {
+  not after_changes(followed, needs.modes).is_empty()
+    or followed.links.any(
+      links => links.any(
+        link => link.site?.name != "__init__"
+          and link.effect.any(
+            (attribute, changes) => is_spoiled(changes, level_of(needs.levels, attribute))
+          )
+      )
     )
-  )
 }
 
 // Returns what a record's methods need, or none if the object isn't a record. One that makes an
 // antenna isn't, since that can't be followed.
-pub fn needs_of(program: Program, making: Making, edit catalog: Catalog) -> Levels? {
+pub fn needs_of(program: Program, making: Making, edit catalog: Catalog) -> Needs? {
   var made = Set.of([making]), next = 1
   needs = try own_needs(program, making, edit made, edit catalog)
   while next < made.size {
@@ -111,16 +157,19 @@ fn own_needs(
   making: Making,
   edit made: Set<Making>,
   edit catalog: Catalog,
-) -> Levels? {
+) -> Needs? {
   class = program.class(making.class)
   if not class.blind_spots().is_empty() { return none }
 
   var state = copy class.defaults, methods = List<Contract>()
+  followed = catalog.modes_of(program, making.class)
+  var standing = Standing { values: followed.first_state(program, making.class) }
   if class.methods.get("__init__") is some(function) {
-    request = Request { class: making.class, function, arguments: making.arguments }
+    request = catalog.finished_request(program, making.class, function, making.arguments)
     constructor = catalog.finished_contract(program, request)
     if not is_followed(program, constructor) { return none }
     made.extend(constructor.made)
+    standing = interface.after_constructor(standing, constructor)
     for attribute, changes in constructor.effect_of_returning() else Map() {
       state[attribute] = guaranteed(changes, level_of(state, attribute))
     }
@@ -138,14 +187,19 @@ fn own_needs(
   }
 
   // What a named tuple's constructor stores isn't seen, but nothing can change it.
-  if class.is_named_tuple() { Map() } else { needs_in_any_order(state, methods) }
+  if class.is_named_tuple() { return Needs {} }
+
+  Needs {
+    levels: try needs_in_any_order(state, methods),
+    modes: try modes_in_any_order(followed, state, standing, methods),
+  }
 }
 
 fn default_making(program: Program, class: ClassId, place: Place) -> Making {
   function = program.class(class).methods.get("__init__")
     else return Making { class, arguments: [], place }
   parameters = program.function(function).passed_parameters()
-  Making { class, arguments: parameters.map(passed => exactly(passed.default else :filled)), place }
+  Making { class, arguments: parameters.map(graph.default_of), place }
 }
 
 // Whether all of a method can be followed, apart from the objects that it makes.
@@ -182,6 +236,29 @@ fn needs_in_any_order(state: Levels, methods: [Contract]) -> Levels? {
   for method in methods { suggest.raise_to(edit needs, method.needs) }
   if needs.any((attribute, needed) => not level_of(state, attribute).meets(needed)) { return none }
   if methods.any(method => clears_anything(method, needs)) { none } else { needs }
+}
+
+// Returns what the methods may refuse for, if they accept `standing` and none of them changes it.
+fn modes_in_any_order(
+  followed: Followed,
+  state: Levels,
+  standing: Standing,
+  methods: [Contract],
+) -> Set<Text>? {
+  claim result is none or every method in methods {
+    every ending in method.endings { not followed.is_changed_by(ending.effect) }
+      and every refusal in method.conduct.refusals {
+        not (refusal.applies(state) and refusal.may_meet(standing.values_of(refusal.attribute)))
+      }
+  }
+
+  is_ordered = methods.any(
+    method => method.endings.any(ending => followed.is_changed_by(ending.effect))
+      or method.conduct.refusals.any(refusal => refusal.applies(state) and standing.meets(refusal))
+  )
+  if is_ordered { return none }
+
+  Set.of(methods.flat_map(method => method.conduct.refusals.map(refusal => refusal.attribute)))
 }
 
 // Emptying only counts if some method refuses an empty value.

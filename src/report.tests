@@ -1050,3 +1050,28 @@ test "what needs or changes a mode is listed on an unknown object" {
     == "s:3: not checked: it isn't known which object {name} belongs to"
   expect reasons_for("from site import north\nnorth.count = 1", others) == ""
 }
+
+const satellite_with_orbit = """
+  GEO = "geo"
+  class Sat:
+      def __init__(self, orbit=GEO): self.orbit = orbit
+      def is_low(self): return self.orbit == "leo"
+      def bearing(self): assert self.orbit == GEO
+  class Moving(Sat):
+      def boost(self): self.orbit = GEO
+  """
+
+fn is_loss_listed(script: Str) -> Bool {
+  files = [("sat.py", satellite_with_orbit), ("s", "from sat import *\n{script}\nSATS['a'] = s")]
+  report_on_files(files).contains("not checked")
+}
+
+test "an object is a record if its methods accept its mode, and never change it" {
+  expect not is_loss_listed(each("s = Sat()", "s = Sat('geo')", "s = Sat(orbit=GEO)"))
+  expect is_loss_listed(each("s = Sat('leo')", "s = Sat(read())", "s = Moving()"))
+}
+
+test "losing a record is listed once a script has changed its mode" {
+  expect is_loss_listed("s = Sat()\nif x: s.orbit = 'leo'")
+  expect not is_loss_listed("s = Sat()\ns.name = 'leo'")
+}

@@ -9,7 +9,6 @@ import ./modes { Followed }
 import ./program { ClassId, Program }
 import ./records
 import ./sources { Question }
-import ./suggest { Levels }
 import ./trace { Site, Survey, Trace }
 
 // The methods that can be premature or make a later call so, and the attributes that they need.
@@ -123,7 +122,7 @@ pub fn gaps_in_callbacks(
   var found = List<Gap>()
   for start in starts_in_callbacks(survey, held_by) {
     followed = trace.of_object(program, class, survey, start, edit catalog)
-    record: Levels? = if is_record { Map() } else { none }
+    record: records.Needs? = if is_record { records.Needs {} } else { none }
     found.extend(records.gaps_that_matter(program, followed, record, edit catalog))
     sites = sites_that_matter(followed, catalog.modes_of(program, class))
     found.extend(sites.map(site => gap_at(site.place, site.name)))
