@@ -120,13 +120,15 @@ pub fn Study.finish(self, edit contract: contracts.Contract, edit catalog: Catal
 }
 
 // A guard doesn't get rid of a value that it refuses. If it did, a premature call would hide the
-// next one.
+// next one. It's only kept by such a call, so it's unlikely.
 fn Conduct.keep_refused_values(edit self) {
   for refusal in @refusals {
     for _, edit state in @endings {
       edit left = state.get(refusal.attribute) else continue
       if not left.any(possible => possible.is_old) { continue }
-      for possible in as_old(refusal.refused) { left.push_unique(possible) }
+      for possible in as_old(refusal.refused) {
+        if not left.has(possible) { left.push_unique(Possible { ..possible, odds: :unlikely }) }
+      }
     }
   }
 }

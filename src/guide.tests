@@ -30,6 +30,10 @@ test "a method that may keep another value only may set a mode" {
     ("self.mode = 'b' if x else 'a'", "sets: mode = 'a' or 'b'"),
     ("if self.mode != 'a': self.mode = 'a'", "sets: mode = 'a'"),
     ("if self.mode != 'b': self.mode = 'a'", "may set: mode = 'a'"),
+    (
+      "if self.busy: self.slew(); self.mode = 'a'",
+      "needs: mode != 'stowed' [no method is sure to set it]; may set: mode = 'a'",
+    ),
     ("self.mode = 0", "sets: mode = 0"),
     ("self.mode = 'a' if x else read()", "sets: mode; cancels: slew"),
   )

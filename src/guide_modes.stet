@@ -16,15 +16,10 @@ fn upsets(call: Offer, refusal: Refusal) -> Bool {
 
 // Those of the values that a call may leave which it does if it isn't premature.
 fn outcomes(call: Contract, attribute: Str, left: [Possible]) -> List<Possible> {
+  needed = level_of(call.needs, attribute)
   left.filter(
     possible => possible.odds != :unlikely
-      and not (possible.is_old
-        and (not possible.content.level().meets(level_of(call.needs, attribute))
-          or call.conduct.refusals.any(
-            refusal => refusal.attribute == attribute
-              and refusal.unless is none
-              and refusal.refused.has(possible.content)
-          )))
+      and (not possible.is_old or possible.content.level().meets(needed))
   )
 }
 
