@@ -67,6 +67,7 @@ fn refusals_in(body: Str) -> Text {
   contract = contract_for(body)
   var parts = contract.conduct.refusals.map(refusal => {
     wanted = match refusal.wanted {
+      :no_value => "no value"
       :clear => "clear"
       :one_of(values) => "= {values.join(" ")}"
       :none_of(values) => "!= {values.join(" ")}"

@@ -243,7 +243,9 @@ fn Study.refusals_of(
     .filter(constant => constant.level.meets(needed) and not all.has(:one(constant)))
   is_mode = @course.followed.modes.has(attribute)
   refuses_others = all.any(content => content is :others(:filled, _))
-  wanted: Wanted = if not is_mode
+  wanted: Wanted = if is_mode and refuses_others and accepted.is_empty() {
+    :no_value
+  } else if not is_mode
       or (refuses_others and accepted.all(constant => not constant.level.meets(:empty))) {
     :clear
   } else if refuses_others {

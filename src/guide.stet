@@ -148,7 +148,9 @@ fn Page.needs_of(self, offer: Offer, start: Levels, standing: Standing) -> List<
     }
 
     if is_met { suppliers.insert(0, "the constructor") }
-    source = if suppliers.is_empty() {
+    source = if refusal?.wanted == :no_value {
+      "no value is sure to be accepted"
+    } else if suppliers.is_empty() {
       "no method is sure to {if refusal?.wanted == :clear { "clear" } else { "set" }} it"
     } else {
       "from {suppliers.join(" or ")}"

@@ -4,6 +4,7 @@ part of guide
 fn as_need(wanted: Wanted) -> Text {
   match wanted {
     :clear => " clear"
+    :no_value => ""
     :one_of(values) => " = {values.join(" or ")}"
     :none_of(values) => " != {values.join(" or ")}"
   }

@@ -4,8 +4,9 @@ import ./levels { Level }
 import ./suggest { Levels, level_of }
 import ./syntax { Constant }
 
-// How a method's accepted values are put into words. The values are as they're printed.
-pub type Wanted = clear | one_of(List<Text>) | none_of(List<Text>)
+// How a method's accepted values are put into words. The values are as they're printed. It
+// wants `no_value` if each is refused on some path.
+pub type Wanted = clear | one_of(List<Text>) | none_of(List<Text>) | no_value
 
 pub data Refusal {
   attribute: Text,

@@ -68,6 +68,7 @@ fn explain_clash(program: Program, clash: Clash) -> Text {
   match clash.wanted {
     :one_of(values) => "must be {values.join(" or ")}, but {verb} {listed}"
     :none_of(values) => "must not be {values.join(" or ")}, but {verb} {listed}"
+    :no_value => "may be refused, whichever value it has"
     :clear => {
       site = clash.values.filter_map(possible => possible.set_by).first()
       "must be clear, but {verb} set{site.map(known => by_and_at(program, known)) else ""}"

@@ -1075,3 +1075,10 @@ test "losing a record is listed once a script has changed its mode" {
   expect is_loss_listed("s = Sat()\nif x: s.orbit = 'leo'")
   expect not is_loss_listed("s = Sat()\ns.name = 'leo'")
 }
+
+test "a method may refuse every mode on one path or another" {
+  others =
+    "def f(self, far):\n if far: assert self.mode == 'track'\n else: assert self.mode == 'stowed'"
+  expect reasons_for("d.f(x)", others) == "mode may be refused, whichever value it has"
+  expect reasons_for("d.f(False)", others) == ""
+}
