@@ -1,5 +1,5 @@
 #!/usr/bin/env python3
-"""Runs $PROGRAM on a chain of 200 prerequisites, a script with 2,000 branches and a method with 200 flags."""
+"""Runs $PROGRAM on a chain of 200 prerequisites or modes, a script with 2,000 branches and a method with 200 flags."""
 import os
 import subprocess
 
@@ -36,3 +36,24 @@ with open("dish.py", "a") as file:
     print(f"        if not ({' and '.join(f'has{n}' for n in range(METHODS))}): raise Refusal", file=file)
 
 assert f"{chain} -> m{METHODS - 1}() -> go()\n" in output_of("guide", "dish.py")
+
+# A mode with 200 values is stepped through in order, with an interlock and a switch for each.
+with open("dish.py", "w") as file:
+    print("class Dish:\n    def __init__(self):\n        self.mode = 's0'", file=file)
+    for n in range(METHODS):
+        print(f"        self.busy{n} = self.on{n} = False", file=file)
+    for n in range(METHODS):
+        print(f"    def m{n}(self):\n        assert self.mode == 's{n}' and not self.busy{n}", file=file)
+        print(f"        if not self.on{n}: self.a{n} = 1", file=file)
+        print(f"        self.mode, self.busy{n}, self.on{n} = 's{n + 1}', True, True", file=file)
+    print("    def tick(self): pass", file=file)
+
+with open("script.py", "w") as file:
+    print("from dish import Dish\nd = Dish()", file=file)
+    for n in range(BRANCHES):
+        print(f"if x{n}: d.tick()", file=file)
+    print(f"d.m{METHODS - 1}()", file=file)
+
+assert f"{chain} -> m{METHODS - 1}()\n" in output_of("guide", "dish.py")
+report = output_of("check", "-c", "dish.py", "script.py")
+assert report.endswith(f"call first: {chain}\n{BRANCHES + 2:,} calls checked, 1 premature.\n")
