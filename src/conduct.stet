@@ -30,6 +30,7 @@ pub data Conduct {
   steered_by: List<Text> = [],      // It may do less if it's known what these attributes have.
   may_return: Bool = true,          // That's without going ahead from a refusal.
   takes: List<Size> = [],           // The parameters whose values make a difference
+  takes_truths: List<Size> = [],    // Those that only do as True or False
   stores: List<(Size, Text)> = [],  // Those that it stores in a mode
 }
 
@@ -78,7 +79,8 @@ pub fn study(
   for name in touched {
     for source in found.given.get(name) else Set() {
       :parameter(index) = source else continue
-      conduct.takes.push_unique(index)
+      edit takes = if followed.may_refuse(name) { conduct.takes } else { conduct.takes_truths }
+      takes.push_unique(index)
       if followed.modes.has(name) { conduct.stores.push((index, name)) }
     }
   }

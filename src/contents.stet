@@ -103,6 +103,10 @@ pub data Possible {
 
 pub fn sure_of(constant: Constant) -> List<Possible> { [Possible { content: :one(constant) }] }
 
+pub fn are_truths(values: [Possible]) -> Bool {
+  values.all(value => value.content is :one(constant) and constant.text is "True" | "False")
+}
+
 // A value that can't be worked out counts as usable, but may really be None or False.
 pub fn unknown(odds: Odds = :guessed) -> List<Possible> {
   [

@@ -164,8 +164,12 @@ pub fn Catalog.refined(
   take request: Request,
   arguments: [graph.Given],
 ) -> Request? {
-  for index in (try @conduct_of(program, request)).takes {
-    request.arguments[index].given = arguments[index]
+  found = try @conduct_of(program, request)
+  for index, given in arguments {
+    is_truth = given is :one_of(values) and contents.are_truths(values)
+    if found.takes.has(index) or (is_truth and found.takes_truths.has(index)) {
+      request.arguments[index].given = given
+    }
   }
 
   request

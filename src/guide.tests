@@ -71,3 +71,13 @@ test "a method that refuses what it can't work out has a warning" {
   expect entry("def f(self): self.mode = read(); self.slew()", "f()")
     .ends_with("warning: it gives mode a value that isn't known, and may then refuse it")
 }
+
+test "an argument settles nothing in a method that has no mode or interlock" {
+  others = "def f(self, gain=None):\n if gain: self.gain = gain\ndef g(self):\n if self.gain: run()"
+  expect entry(others, "f()").ends_with("may set: gain") and entry(others, "f(gain)") == "none"
+}
+
+test "a mode of 0 isn't set, if a method refuses it for being empty" {
+  others = "def f(self): self.width = 0\ndef g(self): assert self.width and self.width != 3"
+  expect entry(others, "f()").contains("resets: width")
+}

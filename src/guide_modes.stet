@@ -48,9 +48,10 @@ fn Page.calls_that_suit(self, refusal: Refusal, needed: Level) -> List<Text> {
 
 // How a mode is listed under a verb, if it is. Its values are given if they're all known.
 fn Page.mode_that(self, verb: Verb, mode: Str, values: [Possible], changes: [Change]) -> Text? {
+  level = @set_level(mode)
   assigned = values.filter(possible => not possible.is_old).map(possible => possible.content)
   named = assigned.filter_map(
-    content => if content is :one(constant) and constant.level.meets(:empty) {
+    content => if content is :one(constant) and constant.level.meets(level) {
       constant.text
     } else {
       none
@@ -58,7 +59,6 @@ fn Page.mode_that(self, verb: Verb, mode: Str, values: [Possible], changes: [Cha
   )
   is_known = not named.is_empty()
     and assigned.all(content => content is :one(_) or content.level() == :missing)
-  level = if is_known { Level.empty } else { @set_level(mode) }
   is_sure =
     values.all(possible => assigned.has(possible.content) and possible.content.level().meets(level))
 

@@ -44,9 +44,7 @@ pub fn Followed.is_changed_by(self, effect: Effect) -> Bool {
 
 // Whether having one of these values may rule out a branch.
 pub fn Followed.may_settle(self, attribute: Str, values: [Possible]) -> Bool {
-  not values.is_empty()
-    and (@may_refuse(attribute)
-      or values.all(value => value.content is :one(constant) and constant.text is "True" | "False"))
+  not values.is_empty() and (@may_refuse(attribute) or contents.are_truths(values))
 }
 
 // What an attribute is known to have, once it's given one of these values.
