@@ -179,7 +179,7 @@ fn follow_objects(
   }
 
   makings = records.makings_in(program, survey)
-  var found = Objects { gaps: survey.paths.gaps }, variables = List<walk.Variables?>()
+  var found = Objects { gaps: survey.paths.gaps }, variables = Map<ClassId, walk.ScriptVariables>()
 
   // By class, and whether it's a record
   var held_by = Map<(ClassId, Bool), Set<(Variable, Role)>>()
@@ -207,12 +207,11 @@ fn follow_objects(
     found.accessed_at.add_all(followed.accessed_at)
     found.gives_itself_at.add_all(followed.gives_itself_at)
     if not catalog.modes_of(program, class).is_empty() {
-      if variables.is_empty() {
-        variables = walk.variables_in(program, class, survey, edit catalog)
-      }
-
-      known_at_first = variables[edge.to] else panic("a script's variables rule out no path")
-      followed = visits.add_to(program, class, survey, followed, known_at_first, edit catalog)
+      script = variables.get_or_insert_by(
+        class,
+        () => walk.ScriptVariables(program, class, survey, edit catalog),
+      )
+      followed = visits.add_to(program, class, survey, followed, script, edit catalog)
     }
 
     found.may_give_none.extend(nodes_that_may_give_none(followed, defaults))

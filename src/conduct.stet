@@ -86,7 +86,7 @@ pub fn study(
   }
 
   var study = Study {
-    course: Course(program, request.class, followed, survey, draft, is_in_script: false),
+    course: Course(program, request.class, followed, survey, draft),
     start: Start { state: Map.of(touched, name => (name, as_old(conduct.cases(name)))) },
     kept: copies.replaced_in(draft),
     refusing: if conduct.compared.is_empty() { Map() } else { flags.refusals(survey) },

@@ -98,6 +98,6 @@ fn read_by(operation: Operation) -> List<Variable> {
   }
 }
 
-fn variables_in(values: [Value]) -> List<Variable> {
+pub fn variables_in(values: [Value]) -> List<Variable> {
   values.filter_map(value => if value is :held(variable) { variable } else { none })
 }

@@ -8,6 +8,7 @@ import ./program { ClassId, Program }
 import ./syntax { Constant }
 import ./trace { Survey }
 import ./uses { Source }
+import ./values { Values }
 
 pub data Followed {
   // The class gives each a constant or an argument, and compares it with constants. It's listed
@@ -77,9 +78,9 @@ pub fn of_class(program: Program, id: ClassId, settings: Set<Text>) -> Followed 
     found = uses.of_method(program, id, paths)
     for name, constants in found.tested { tested.get_or_insert(name, Set()).add_all(constants) }
     for name, sources in found.given { given.get_or_insert(name, Set()).add_all(sources) }
-    if found.plain_tests.is_empty() { continue }
+    if found.plain_tests.all(((_, name)) => followed.interlocks.has(name)) { continue }
 
-    survey = Survey(paths)
+    survey = Survey { values: Values.without_levels(paths), is_doomed: paths.doomed_nodes(), paths }
     refusals = flags.refusals(survey)
     for (node, name) in found.plain_tests {
       if refusals.has((node, true)) and may_find_old_value(survey.paths, node, name) {

@@ -60,6 +60,11 @@ fn range_of(is_possible: [Bool; 5]) -> Range {
   Range { levels: Level.all.filter(level => is_possible[Int(level)]) }
 }
 
+// This is much quicker, and can only say which variables are live.
+pub fn Values.without_levels(paths: Graph) -> Values {
+  Values { live: Liveness(paths), possible: [] }
+}
+
 // What another object gives counts as usable, unless the access is at one of `may_give_none`.
 pub fn Values.new(paths: Graph, may_give_none: Set<Node> = Set()) -> Values {
   live = Liveness(paths)

@@ -21,23 +21,23 @@ pub data Visit {
 }
 
 // Returns the trace without the links that can't be taken, and with a visit for each call that's
-// still reached. `variables` is what's known where the object is made.
+// still reached.
 pub fn add_to(
   program: Program,
   class: ClassId,
   survey: Survey,
   draft: Trace,
-  take variables: walk.Variables,
+  script: walk.ScriptVariables,
   edit catalog: Catalog,
 ) -> Trace {
   followed = catalog.modes_of(program, class)
   start = Start {
     state: followed.first_state(program, class),
-    variables,
+    variables: script.at(draft.nodes.key_at(0).0),
     unsteady: unknown_objects.changed_in_callbacks(program, class, survey, draft, edit catalog),
   }
 
-  course = Course(program, class, followed, survey, draft, is_in_script: true)
+  course = Course(program, class, followed, survey, draft, script.wanted)
   walk = course.walk(start, edit catalog)
   var settled = copy draft
   for edit demand in settled.demands {

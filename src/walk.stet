@@ -1,6 +1,6 @@
 // Finds the values that an object's modes, interlocks and switches may have at each node of a
 // trace, and so which of its links can be taken. Two attributes are never related to each other.
-part walk_facts
+part walk_facts, walk_scripts
 
 import ./conduct
 import ./contents { Ask, Possible, State, answering, unknown }
@@ -23,7 +23,8 @@ pub type Course {
   pub readonly survey: read Survey,
   pub readonly trace: read Trace,
   is_in_script: Bool,
-  ranks: List<Size>,  // Each node's turn
+  wanted: Frozen<Set<Variable>>?,  // In a script, the only variables that are followed
+  ranks: List<Size>,               // Each node's turn
   losses: Set<Size>,
 }
 
@@ -33,13 +34,25 @@ pub fn Course.new(
   take followed: Frozen<Followed>,
   survey: Survey,
   trace: Trace,
-  is_in_script: Bool,
+  take wanted: Frozen<Set<Variable>>? = none,
 ) -> Course {
   var ranks = List.filled<Size>(trace.links.size, 0)
   for rank, node in flags.forward_order(trace) { ranks[node] = rank }
   losses = Set.of(trace.losses.map(((node, _)) => node))
-  Course { program, class, followed, survey, trace, is_in_script, ranks, losses }
+  Course {
+    program,
+    class,
+    followed,
+    survey,
+    trace,
+    is_in_script: wanted is not none,
+    wanted,
+    ranks,
+    losses,
+  }
 }
+
+fn Course.follows(self, variable: Variable) -> Bool { @wanted?.has(variable) else true }
 
 pub fn Course.graph_node(self, node: Size) -> Node { @trace.nodes.key_at(node).0 }
 
@@ -112,19 +125,6 @@ fn Walk.arrive(edit self, node: Size, take facts: Facts) -> Bool {
 // That's none at a node that no path leads to.
 pub fn Walk.state_at(self, node: Size) -> Frozen<State>? { @facts[node]?.state }
 
-// What a script's variables have at each node of its graph, apart from what an object gives them.
-pub fn variables_in(
-  program: Program,
-  class: ClassId,
-  survey: Survey,
-  edit catalog: Catalog,
-) -> List<Variables?> {
-  outline = trace.outline_of(survey.paths)
-  course = Course(program, class, Frozen.of(Followed {}), survey, outline, is_in_script: true)
-  start = Start { state: Map() }
-  course.walk(start, edit catalog).facts.map(facts => facts?.variables)
-}
-
 // The attributes that other code may have changed by a node.
 pub fn Walk.unsteady_at(self, node: Size) -> Set<Text> {
   facts = @facts[node] else return Set()
@@ -151,6 +151,7 @@ fn Walk.cross(self, edit facts: Facts, node: Size, link: Link, edit catalog: Cat
 
   is_ours = edge.operation is :access(access) and flags.is_own(@course.trace, node, access)
   match edge.operation {
+    :assign(variable, _) if not @course.follows(variable) => {}
     :assign(variable, value) => {
       var held = @held(facts, node, value)
       if edge.truth is some(truth) {
@@ -162,15 +163,15 @@ fn Walk.cross(self, edit facts: Facts, node: Size, link: Link, edit catalog: Cat
     :draw(item, iterator, _) => {
       items = facts.variables.get(iterator)?.group else []
       values = items.flat_map(contents.sure_of)
-      @bind(edit facts, item, if items.is_empty() { Held {} } else { Held { values } })
+      @bind(edit facts, item, if items.is_empty() { anything } else { Held { values } })
     }
     :access(access) if is_ours and access.outcome == :passed => @access(edit facts, node, access)
     :passes(variable, _, none) => {
-      @bind(edit facts, variable, Held {})
+      @bind(edit facts, variable, anything)
       facts.forget((_, held) => held.group is not none)
     }
     else => if liveness.overwritten_by(edge.operation) is some(variable) {
-      @bind(edit facts, variable, Held {})
+      @bind(edit facts, variable, anything)
     }
   }
 
@@ -182,7 +183,9 @@ fn Walk.cross(self, edit facts: Facts, node: Size, link: Link, edit catalog: Cat
 }
 
 fn Walk.bind(self, edit facts: Facts, variable: Variable, take held: Held) {
-  is_known = held != Held {} and not @course.survey.paths.unsteady.has(variable)
+  is_known = @course.follows(variable)
+    and held != anything
+    and not @course.survey.paths.unsteady.has(variable)
   if is_known or facts.variables.has(variable) {
     facts.variables.edit_value(variables => {
       if is_known { variables[variable] = held } else { _ = variables.swap_remove(variable) }
@@ -221,7 +224,7 @@ fn reading_by(access: Access, follows_store: Bool) -> Reading {
 fn Walk.copy_of(self, facts: Facts, origin: Reading) -> Held {
   name = origin.attribute
   values = facts.state.get(name)
-    else return @course.program.class_constant(@course.class, name).map(fixed) else Held {}
+    else return @course.program.class_constant(@course.class, name).map(fixed) else anything
   Held { values, origin, is_current: true, firmness: @firmness(facts, name, origin.is_delayed) }
 }
 
@@ -240,7 +243,7 @@ fn Walk.access(self, edit facts: Facts, node: Size, access: Access) {
   match access.action {
     :keep(keep) =>
       @bind(edit facts, keep.result, @copy_of(facts, reading_by(access, keep.follows_store)))
-    :call(call) => @bind(edit facts, call.result, Held {})
+    :call(call) => @bind(edit facts, call.result, anything)
     :write(value) if facts.state.has(name) => {
       held = @held(facts, node, value)
       values = if held.origin?.attribute == name { held.values } else { held.apart_from_origin() }
@@ -304,7 +307,7 @@ fn Walk.call(self, edit facts: Facts, node: Size, link: Link, edit catalog: Cata
   request = @request(facts, node, edit catalog)
   conduct = if request is some(made) { catalog.conduct_of(@course.program, made) } else { none }
   if liveness.overwritten_by(@course.edge(node, link).operation) is some(variable) {
-    @bind(edit facts, variable, Held {})
+    @bind(edit facts, variable, anything)
   }
 
   known = conduct else {
@@ -400,7 +403,7 @@ fn Walk.test_of(
   take asks: List<Ask>,
   answer: Bool,
 ) -> Test? {
-  if @course.survey.paths.unsteady.has(variable) { return none }
+  if @course.survey.paths.unsteady.has(variable) or not @course.follows(variable) { return none }
 
   var held = @held(facts, node, :held(variable))
   if @course.is_in_script and held.origin is none { held.firmness = :loose }

@@ -14,6 +14,8 @@ pub type Held {
   firmness: Firmness = :resizable,
 }
 
+const anything = Held {}
+
 fn fixed(value: Fixed) -> Held {
   match value {
     :one(constant) => Held { values: contents.sure_of(constant) }
@@ -98,8 +100,8 @@ fn Facts.add(edit self, other: Facts) -> Bool {
   var variables = Map<Variable, Held>()
   for variable in @variables.keys() + other.variables.keys() {
     held =
-      (@variables.get(variable) else Held {}).or_else(other.variables.get(variable) else Held {})
-    if held != Held {} { variables[variable] = held }
+      (@variables.get(variable) else anything).or_else(other.variables.get(variable) else anything)
+    if held != anything { variables[variable] = held }
   }
 
   has_grown = has_grown or variables != @variables.value
