@@ -33,11 +33,14 @@ pub fn Call.is_unsafe(self) -> Bool {
   not @lacks.is_empty() or not @faults.is_empty() or @visits.any(visit => visit.is_refused(@state))
 }
 
+// Whether it isn't premature, though it may be refused for a mode or an interlock.
+spec fn Call.hides_refusal(self) -> Bool {
+  not @is_unsafe() and any visit in @visits { visit.may_be_refused(@state) }
+}
+
 // A call that isn't premature is listed for each mode that isn't known, if it may refuse that.
 fn Call.gaps(self) -> List<Gap> {
-  claim @is_unsafe()
-    or not result.is_empty()
-    or every visit in @visits { not visit.may_be_refused(@state) }
+  claim not result.is_empty() or not @hides_refusal()
 
   if @is_unsafe() { return [] }
   @visits.flat_map(visit => visit.doubts(@state)).sorted().map(mode => Gap {
@@ -89,9 +92,7 @@ pub fn scripts(program: Program, first: Size) -> Findings {
   claim every findings_in returned found { result.covers(found) }
 
   // **A script isn't clean if a call may be refused for a mode or an interlock.**
-  claim result.gaps.size > 0 or every call in result.calls {
-    call.is_unsafe() or every visit in call.visits { not visit.may_be_refused(call.state) }
-  }
+  claim result.gaps.size > 0 or every call in result.calls { not call.hides_refusal() }
 
   var catalog = Catalog.new(), calls = Map<(Site, ClassId), Call>(), gaps = Set<Gap>()
   watched = unknown_objects.watched_names(program, edit catalog)
@@ -107,8 +108,15 @@ pub fn scripts(program: Program, first: Size) -> Findings {
     gaps.extend(found.gaps)
   }
 
-  for _, call in calls { gaps.extend(call.gaps()) }
+  add_doubts(edit gaps, calls)
   in_order(calls, gaps)
+}
+
+fn add_doubts(edit gaps: Set<Gap>, calls: Map<(Site, ClassId), Call>) {
+  claim every gap in old gaps { gaps.has(gap) }
+  claim gaps.size > 0 or every _, call in calls { not call.hides_refusal() }
+
+  for _, call in calls { gaps.extend(call.gaps()) }
 }
 
 spec fn Findings.covers(self, other: Findings) -> Bool {
@@ -126,7 +134,7 @@ fn in_order(calls: Map<(Site, ClassId), Call>, gaps: Set<Gap>) -> Findings {
     any _, call in calls { identical(listed, call) }
   }
 
-  claim every gap in gaps { result.gaps.has(gap) }
+  claim result.gaps.size == gaps.size and every gap in gaps { result.gaps.has(gap) }
 
   Findings {
     calls: calls.values()

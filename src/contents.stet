@@ -147,13 +147,30 @@ pub fn answering(values: [Possible], ask: Ask, answer: Bool) -> List<Possible> {
   }
 
   var left = List<Possible>()
-  for possible in values {
-    for content in possible.content.answering(ask, answer) {
-      left.push(Possible { ..possible, content })
+  for done, possible in values {
+    invariant every value: Constant {
+      every odds: Odds {
+        may_be(left, value, odds)
+          == (may_be(values[..done], value, odds) and ask.is_passed_by(value) == answer)
+      }
     }
+
+    add_parts(edit left, possible, possible.content.answering(ask, answer))
   }
 
   left
+}
+
+fn add_parts(edit values: List<Possible>, whole: Possible, parts: [Content]) {
+  claim every value: Constant {
+    every odds: Odds {
+      may_be(values, value, odds)
+        == (may_be(old values, value, odds)
+          or (odds == whole.odds and any content in parts { content.has(value) }))
+    }
+  }
+
+  for content in parts { values.push(Possible { ..whole, content }) }
 }
 
 // Adds to what's possible, and returns whether there was anything new.

@@ -89,6 +89,10 @@ fn way_to_suit(wanting: Conduct, method: Offer, choices: [List<Passed>]) -> List
 
 // A fault may be on a branch that's later ruled out.
 fn step_at_best(call: Str, request: Request, contract: Contract) -> Step? {
+  claim if result is some(step) {
+    not contract.conduct.steered_by.is_empty() or interface.is_true_to(step, contract)
+  }
+
   if contract.conduct.steered_by.is_empty() { return interface.step_by(call, request, contract) }
 
   sure = Frozen.of(Conduct { ..contract.conduct.value, doubts: Set() })

@@ -83,6 +83,7 @@ pub fn add_to(
 // Whether a mode that the call refuses, or an interlock that's set, may arrive. `levels` has what's
 // guaranteed there.
 pub spec fn Visit.may_be_refused(self, levels: Levels) -> Bool {
+  opaque
   any refusal in @conduct.refusals {
     refusal.applies(levels)
       and @state.value.get(refusal.attribute) is some(values)
