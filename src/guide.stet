@@ -1,7 +1,7 @@
 // Writes the guide to each class's usable call orders.
 part guide_modes
 
-import ./contents { Possible }
+import ./contents { Possible, State }
 import ./contracts { Catalog, Contract, Effect }
 import ./interface { Interface, Offer }
 import ./levels { Change, Level, guaranteed }
@@ -38,6 +38,7 @@ type Page {
   followed: Frozen<Followed>,
   start: Levels,
   standing: Standing,
+  left_by_calls: List<State>,  // For each of the planner's calls that may be suggested
   lines: List<Text>,
 }
 
@@ -57,6 +58,9 @@ fn class_lines(
     followed: catalog.modes_of(program, id),
     start: offered.start(),
     standing: offered.first_standing(),
+    left_by_calls: planner.calls.map(
+      call => interface.step_by(call.call, call.request, call.contract)?.values else Map()
+    ),
     lines: [heading],
   }
 

@@ -27,12 +27,11 @@ fn outcomes(call: Contract, attribute: Str, left: [Possible]) -> List<Possible> 
 // The calls that are sure to assign an accepted value, unless they find one.
 fn Page.calls_that_suit(self, refusal: Refusal, needed: Level) -> List<Text> {
   var calls = List<Text>()
-  for call in @planner.calls {
-    step = interface.step_by(call.call, call.request, call.contract) else continue
-    values =
-      outcomes(call.contract, refusal.attribute, step.values.get(refusal.attribute) else continue)
-    has_spare_constant = any index, passed in call.passed {
-      passed is :constant(_) and not call.contract.conduct.stores.has((index, refusal.attribute))
+  for index, call in @planner.calls {
+    left = @left_by_calls[index].get(refusal.attribute) else continue
+    values = outcomes(call.contract, refusal.attribute, left)
+    has_spare_constant = any at, passed in call.passed {
+      passed is :constant(_) and not call.contract.conduct.stores.has((at, refusal.attribute))
     }
 
     if not has_spare_constant

@@ -80,7 +80,7 @@ pub fn overwritten_by(operation: Operation) -> Variable? {
   }
 }
 
-fn read_by(operation: Operation) -> List<Variable> {
+pub fn read_by(operation: Operation) -> List<Variable> {
   match operation {
     :assign(_, value) => variables_in([value])
     :access(access) => variables_in(access.values() + [:held(access.object)])

@@ -155,8 +155,8 @@ fn Puzzle.choice_for(self, index: Size, step: Step) -> Choice {
     }
   }
 
-  for position, fact in if attributes.is_empty() { [] } else { @facts.keys() } {
-    if may_supply(step, fact) { at_best.supplies.push_unique(position) }
+  for position in 0..if attributes.is_empty() { 0 } else { @facts.size } {
+    if may_supply(step, @facts.key_at(position)) { at_best.supplies.push_unique(position) }
   }
 
   Choice { step: index, at_best, attributes }
@@ -220,8 +220,8 @@ fn Puzzle.move_with(
     move.assigns.push((attribute, @position_of(name, after)))
   }
 
-  for position, fact in @facts.keys() {
-    if fact is :avoids(refusal) and after.values.has(refusal.attribute) {
+  for position in 0..@facts.size {
+    if @facts.key_at(position) is :avoids(refusal) and after.values.has(refusal.attribute) {
       edit facts = if after.meets(refusal) { move.cancels } else { move.supplies }
       facts.push(position)
     }

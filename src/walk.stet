@@ -23,8 +23,8 @@ pub type Course {
   pub readonly survey: read Survey,
   pub readonly trace: read Trace,
   is_in_script: Bool,
-  wanted: Frozen<Set<Variable>>?,  // In a script, the only variables that are followed
-  ranks: List<Size>,               // Each node's turn
+  wanted: Frozen<Set<Variable>>,  // The only variables that are followed
+  ranks: List<Size>,              // Each node's turn
   losses: Set<Size>,
 }
 
@@ -34,7 +34,7 @@ pub fn Course.new(
   take followed: Frozen<Followed>,
   survey: Survey,
   trace: Trace,
-  take wanted: Frozen<Set<Variable>>? = none,
+  take wanted: Frozen<Set<Variable>>? = none,  // That's given for a script.
 ) -> Course {
   var ranks = List.filled<Size>(trace.links.size, 0)
   for rank, node in flags.forward_order(trace) { ranks[node] = rank }
@@ -46,13 +46,14 @@ pub fn Course.new(
     survey,
     trace,
     is_in_script: wanted is not none,
-    wanted,
+    wanted: wanted
+      else Frozen.of(wanted_in(survey.paths, program.class(class), followed, is_in_script: false)),
     ranks,
     losses,
   }
 }
 
-fn Course.follows(self, variable: Variable) -> Bool { @wanted?.has(variable) else true }
+fn Course.follows(self, variable: Variable) -> Bool { @wanted.has(variable) }
 
 pub fn Course.graph_node(self, node: Size) -> Node { @trace.nodes.key_at(node).0 }
 

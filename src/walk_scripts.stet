@@ -13,7 +13,12 @@ pub fn ScriptVariables.new(
   survey: Survey,
   edit catalog: Catalog,
 ) -> ScriptVariables {
-  wanted = wanted_in(survey.paths, program.class(class), catalog.modes_of(program, class))
+  wanted = wanted_in(
+    survey.paths,
+    program.class(class),
+    catalog.modes_of(program, class),
+    is_in_script: true,
+  )
   script = ScriptVariables { wanted: Frozen.of(wanted) }
   if script.wanted.is_empty() { return script }
 
@@ -32,12 +37,23 @@ pub fn ScriptVariables.at(self, node: Node) -> Variables {
 }
 
 // Those that may be copies of a followed attribute, and whatever may be compared with one, assigned
-// to one or passed to a method.
-fn wanted_in(paths: graph.Graph, class: program.Class, followed: Followed) -> Set<Variable> {
+// to one or passed to a method. In a method, whatever is tested counts too.
+fn wanted_in(
+  paths: graph.Graph,
+  class: program.Class,
+  followed: Followed,
+  is_in_script: Bool,
+) -> Set<Variable> {
   var sources = Map<Variable, List<Variable>>(), targets = Map<Variable, List<Variable>>()
   var copies = Set<Variable>(), given = Set<Variable>(), compared = List<(Variable, Variable)>()
   for edges in paths.edges {
     for edge in edges {
+      if not is_in_script
+          and edge.operation.answer() is not none
+          and edge.operation is not :access(_) {
+        given.extend(liveness.read_by(edge.operation))
+      }
+
       match edge.operation {
         :assign(variable, :held(source)) | :draw(variable, source, _) => {
           sources.get_or_insert(variable, []).push(source)
