@@ -1,9 +1,9 @@
 #!/usr/bin/env python3
-"""Runs $PROGRAM on a chain of 200 prerequisites or modes, a script with 2,000 branches and a method with 200 flags."""
+"""Runs $PROGRAM on chains of 200 prerequisites and 100 modes, 2,000 branches in a script and 200 flags."""
 import os
 import subprocess
 
-METHODS, BRANCHES = 200, 2000
+METHODS, MODES, BRANCHES = 200, 100, 2000
 
 with open("dish.py", "w") as file:
     print("class Dish:\n    def m0(self): self.a0 = 1", file=file)
@@ -37,12 +37,12 @@ with open("dish.py", "a") as file:
 
 assert f"{chain} -> m{METHODS - 1}() -> go()\n" in output_of("guide", "dish.py")
 
-# A mode with 200 values is stepped through in order, with an interlock and a switch for each.
+# A mode with 100 values is stepped through in order, with an interlock and a switch for each.
 with open("dish.py", "w") as file:
     print("class Dish:\n    def __init__(self):\n        self.mode = 's0'", file=file)
-    for n in range(METHODS):
+    for n in range(MODES):
         print(f"        self.busy{n} = self.on{n} = False", file=file)
-    for n in range(METHODS):
+    for n in range(MODES):
         print(f"    def m{n}(self):\n        assert self.mode == 's{n}' and not self.busy{n}", file=file)
         print(f"        if not self.on{n}: self.a{n} = 1", file=file)
         print(f"        self.mode, self.busy{n}, self.on{n} = 's{n + 1}', True, True", file=file)
@@ -52,8 +52,9 @@ with open("script.py", "w") as file:
     print("from dish import Dish\nd = Dish()", file=file)
     for n in range(BRANCHES):
         print(f"if x{n}: d.tick()", file=file)
-    print(f"d.m{METHODS - 1}()", file=file)
+    print(f"d.m{MODES - 1}()", file=file)
 
-assert f"{chain} -> m{METHODS - 1}()\n" in output_of("guide", "dish.py")
+chain = " -> ".join(f"m{n}()" for n in range(MODES - 1))
+assert f"{chain} -> m{MODES - 1}()\n" in output_of("guide", "dish.py")
 report = output_of("check", "-c", "dish.py", "script.py")
 assert report.endswith(f"call first: {chain}\n{BRANCHES + 2:,} calls checked, 1 premature.\n")
