@@ -88,12 +88,31 @@
   it's changed through that same variable.
 
 **Modes and interlocks**
-- A call is premature if some path brings a mode that it refuses, or an interlock that's set. A library's
-  result counts as set.
-- After a mode that can't be worked out, a call that may refuse it is listed, unless it's premature anyway.
-- A mode, or an attribute that's `True` or `False`, settles a method's branch on it. A script's own tests count.
-- Needing or changing a mode or an interlock counts wherever these notes speak of needs and clears.
-- A suggestion never relies on an unknown mode, and shows the constant that a step has to store in one.
+- Comparing with `None`, `True`, `False` or `""` doesn't make a mode. Nor is an attribute one if its class adds to
+  it or takes from it, as in `self.tries += 1`.
+- Constants are compared as Python does, so `1 == 1.0`, an `IntEnum`'s member equals its value, and a second name
+  for a member is that member.
+- A mode that's `None` or missing is reported as any attribute is, where that was already so.
+- A method that refuses each value on one path or another gets "may be refused, whichever value it has".
+- A refused call goes ahead, but its guard doesn't get rid of the value, so the next call that refuses it is
+  reported too.
+- A method that assigns a value and then refuses it is at fault, unless it's checking its own work: the test is in
+  the same function, and could pass. If the value is unknown, its calls are listed and the guide warns of it.
+- A test in a `finally` refuses nothing while an exception is on its way out.
+- `if self.transmitting and self.cal is None: raise` only needs `transmitting` clear where `cal` may be missing.
+- A script's test counts if it's of the attribute, a copy of it, a property or a method's answer. A call on a side
+  that's ruled out is still counted, and is never premature.
+- An argument only settles a branch in a method that touches a mode or an interlock, or that stores `True` or
+  `False` from it.
+- Any assignment to a mode or an interlock counts wherever these notes speak of a clear, even if the value is an
+  accepted one. The message still says "clear". Refusing by one counts as a need.
+- A lost object is assumed to keep its values, for reporting a call, though they no longer rule out a branch.
+
+**The guide**
+- It shows a mode's values only if they're all known. A method that may keep some other value "may set" it.
+- "cancels" includes the methods that might refuse an unknown value.
+- A mode or an interlock that's accepted at first, and that no method gives a refused value, isn't listed as a need.
+- "needs" allows for every branch, while "order" only takes those that aren't ruled out.
 
 **Optional settings**
 - The constructor includes a dataclass's, and the base constructors and helpers that it calls. A
@@ -146,13 +165,18 @@
 - Private and special methods, setters and deleters all count, with or without their optional arguments.
   `__post_init__` is part of the constructor.
 - An object that makes an antenna, in a method or by a `default_factory`, isn't a record.
-- Losing one is still listed where the script may itself have cleared what its methods need.
+- Losing one is still listed where the script may itself have cleared what its methods need, or assigned a mode
+  that they may refuse.
+- A mode that a constructor is passed only counts as known if it's written out or named in that call.
 - A call on an unknown object, as in `SATS["echo"].bearing()`, is listed by its name as any other is, even
   if only a record has a method of that name.
 
 **Suggestions**
 - They use only public methods that can return, and ignore what later calls need. So check again
   after following one.
+- A step only shows a constant where the sequence depends on it. Of several that would do, it has the first as
+  they're printed. A method with over 256 ways to fill in its constants is only tried with those that suit some
+  one method, and if that finds nothing the search says that it gave up.
 - A step that can't be followed in full is still offered, with a warning that it may need more.
 - One is the shortest there is, unless that takes over 2,000 states to find. After 200,000 states the
   search gives up, and says so.

@@ -61,24 +61,50 @@ helpers that the scripts import.
   **The limit:** the code can't show whether a library accepts `None`, so `time.sleep(self.timeout)`
   isn't reported, although it fails when the timeout was left out. The same goes for a setting that's
   handed to another object, or that a helper takes in `*args` or `**kwargs`.
+- A **mode** is an attribute that its class gives a constant or an argument, and compares with constants by
+  `==`, `!=`, `is`, `is not`, `in` or `not in`. A call is premature if some path brings a value that it refuses,
+  as in `mode must be 'standby' or 'track', but may be 'stowed'`. Constants are written-out text and numbers,
+  enumeration members, and a module's or class's names for them.
+  **The limits:** counters aren't modes, and `<` and `>` aren't followed. Nor is a test of something that's
+  worked out from a mode, as `self.mode.lower()`, `self.band.value` and `NEXT[self.mode]` are. Bytes aren't
+  constants, and neither is a name that's assigned twice or that comes from a file that wasn't given, so give
+  `--classes` the file with your enumerations.
+- An **interlock** has to be *clear*, as `if self.transmitting: raise` and `if self.job is not None: raise` ask.
+  **The limits:** a library's result counts as set, even if it's really `None` or `False`, and so does a
+  counter once it's been computed. A test that only protects a use, as in `if self.job and self.job.alive(): raise`,
+  isn't an interlock, and neither is `len(self.queue) > 9`, `key in self.table` or `isinstance`.
+- A method's **branch is settled** where earlier calls have settled a mode, or left an attribute `True` or
+  `False`. So a `connect` that begins `if self.connected: return` sets `sock` on a new dish. A script's own
+  tests count too, as in `if d.mode == "stowed": d.unstow()`.
+  **The limits:** two attributes aren't related across branches, so `d.disconnect()` may be reported after
+  `if x: d.connect(host)`. `None` only settles a branch on a mode or an interlock. Nothing is ruled out once the
+  object is lost, or by an attribute that a generator, a task or a callback may assign. Other threads aren't
+  seen, except that a loop like `while self.running` is taken to end.
+- A constant that's passed in counts, as in `d.select(Band.KA)`, and a suggestion shows the one to pass. After
+  an **unknown mode**, such as a library's result, a call that may refuse it is listed as not checked.
+  **The limits:** a value is also unknown if it's computed, or comes from a container, another attribute or a
+  call on another object. Only a constant that the class names, or a member of the same enumeration, is ever
+  suggested, and only for a parameter that's stored in a mode.
 - A **record** is an object to which no order of calls matters: its constructor has given it all that its
-  methods need, no method clears anything, and all of them can be followed. Plain dataclasses, named tuples
+  methods need, no method clears anything or assigns a mode or an interlock, and all of them can be followed. Plain dataclasses, named tuples
   and enumerations are records. Losing track of one isn't listed, but its calls are still checked. Losing
   any other object is listed, even an antenna that's put in a record.
 - An **imported antenna** isn't followed. A call on it is listed as not checked if some class has a method
   of that name that needs or clears anything. So is the use of such a property on an imported name, dotted or
-  not, and a `with` on one if some class's `__enter__` or `__exit__` needs or clears anything.
+  not, and a `with` on one if some class's `__enter__` or `__exit__` needs or clears anything. Needing or
+  assigning a mode or an interlock counts too.
 - It follows branches, loops, `try`, `with`, helpers, properties, base classes, factories, other
   names for an object, and loops over lists of objects.
 
 ## What it misses
 A script that breaks one of these may be called clean, with nothing listed as not checked.
-- A method needs an attribute to be *clear*, as in `if self.transmitting: raise`, or to hold one value,
-  as in `if self.mode != "track": raise`. A suggestion may break such a rule too.
+- A method refuses a value by a test that's outside the limits of modes and interlocks, as in
+  `if self.elevation < 5: raise`. A suggestion may break such a rule too.
 - A method refuses by a test that has been through `&`, `all(...)`, a list or an attribute, or by a variable
   that's only given written-out values, as in `if self.cal is None: ok = False`.
 - A method refuses by `band = self.band or DEFAULT`, and the default is false too.
-- A method refuses by comparing with another empty value, such as `0`, `b""` or `set()`.
+- A method refuses by comparing with another empty value, such as `b""` or `set()`, or with `0` if the
+  attribute isn't a mode.
 - A value counts as usable, but is `None`, `False` or empty: another library's result, `settings["cal"]`,
   `**options`, `[None] * 2`, `Dish.NO_CAL`, `self.on &= ok`, a `False` that one object gives a script for
   another, or a list after `extend` or after it's passed to a helper. Doubting them would report safe calls.
@@ -94,6 +120,8 @@ A script that breaks one of these may be called clean, with nothing listed as no
 - The method needs what another has set on the class itself.
 - The call is under `if dish:`, and relies on `__bool__`.
 - The call is under a script's own flag, as in `ready = d.cal is not None` and then `if ready: d.track()`.
+- The call is safe because two attributes go together, as `connected` and `sock` do after `if x: d.connect(host)`.
+- The method refuses a mode or an interlock only on a path that it doesn't take, for a reason that isn't followed.
 
 NOTES.md has the finer points, including what it assumes.
 
@@ -124,6 +152,12 @@ from the trace. That it's true to the Python is only tested.
 - Across one step of a trace, what a flag shows of an attribute is never better than it was, or than any change
   in that step leaves it. Applying that at every step, and finding the flags and refusals, is only tested.
 
+**Proved of modes and interlocks**
+- One side of a test keeps exactly the values that can take it, so it's only left with none if none can. Carrying
+  the values along a trace, and ruling out a branch by them, is only tested.
+- A script isn't called clean if a value that was found to reach a call is one that the call was found to refuse.
+  Finding those values and refusals is only tested.
+
 **Proved of a script**
 - At each call in an object's trace, an attribute is found lacking exactly when some path to the call
   falls short, and what's said to be guaranteed there holds on every path.
@@ -132,13 +166,17 @@ from the trace. That it's true to the Python is only tested.
 - No call that was checked in the last pass over a script is lost on the way to the verdict. That's
   "premature" exactly when some call is unsafe, and "clean" exactly when none is and no place is listed.
 - An object's methods only pass as a record's if all that was found to be needed is there at first, and
-  stays there however any of them ends. That leaves out named tuples. Collecting the methods, and choosing
+  stays there however any of them ends, and if none refuses the modes and interlocks that it starts with or
+  assigns one. That leaves out named tuples. Collecting the methods, and choosing
   the places that aren't listed, is only tested.
 
 **Checked on every suggestion.** Each step's needs are met when its turn comes, and the call's own
-are met at the end. It's proved that no suggestion skips this check, that it's made of the steps that
-the class offers, and that one which passes works whichever path each step takes through its trace.
-That only covers the needs that were found. Warning of a step that may have others is only tested.
+are met at the end. Nor may any of them get a value that it refuses, an unknown mode that it might, or a value
+that would take a branch that was ruled out for it. It's proved that no suggestion skips this check, that it's
+made of the calls that the class offers, and that one which passes supplies each attribute whichever path each
+step takes through its trace. That only covers the needs and refusals that were found. Warning of a step that
+may have others is only tested, and so are the values that a step leaves, working a step out again for its
+settled branches, and collecting the states that reach the call.
 
 **Only tested**
 - Turning Python into the graph, and making a trace from it. That includes lookups, base classes, what
@@ -173,21 +211,25 @@ it compare other kinds of code with Python:
 | imports | Properties and `with` on imported antennas, and on other unknown objects |
 | downloads | `get` on a library, and on things that look like one |
 | conditions | Ways to test an attribute |
+| modes | Modes, interlocks and settled branches, with the suggestions and the guide for them |
 | names | Names that have two meanings, and files that have the same name |
 
 ## The code
 | Files in src/ | Job |
 |-|-|
-| syntax, program* | Parse with Python, and tie imports and base classes together |
+| syntax, program* | Parse with Python, and tie imports, base classes and constants together |
 | lower*, graph | Make the graph of paths |
 | liveness, values, holders, trace* | Follow variables, and one object at a time |
 | copies*, settings | Follow a method's copies of its attributes, and find the optional settings |
 | flags* | Follow the tests that a method keeps in variables |
 | empties | Work out what `!= []` shows |
 | levels, flow | Find what every path does to an attribute |
+| contents, uses, modes | Say which values there are, and find the attributes whose values are followed |
+| walk*, visits | Follow those values through a method or a script |
+| conduct*, refusals | Find the values that a method refuses and leaves, and its settled branches |
 | contracts*, interface | Sum up each method and class |
-| search, suggest | Find and check sequences |
+| plans, search, suggest | Find and check sequences |
 | delays | Find the clears that come while a generator or a task is unfinished |
 | records | Find the objects that it does no harm to lose |
 | unknown_objects, sources | Find the calls that may be on an object that isn't followed |
-| check, report, guide, main | The two commands |
+| check, report, guide*, main | The two commands |
