@@ -68,7 +68,8 @@ helpers that the scripts import.
   **The limits:** counters aren't modes, and `<` and `>` aren't followed. Nor is a test of something that's
   worked out from a mode, as `self.mode.lower()`, `self.band.value` and `NEXT[self.mode]` are. Bytes aren't
   constants, and neither is a name that's assigned twice or that comes from a file that wasn't given, so give
-  `--classes` the file with your enumerations.
+  `--classes` the file with your enumerations. A comparison with anything but constants, such as with a
+  dictionary's keys or another attribute, may go either way and refuses nothing.
 - An **interlock** has to be *clear*, as `if self.transmitting: raise` and `if self.job is not None: raise` ask.
   **The limits:** a library's result counts as set, even if it's really `None` or `False`, and so does a
   counter once it's been computed. A test that only protects a use, as in `if self.job and self.job.alive(): raise`,
