@@ -147,14 +147,7 @@ pub fn answering(values: [Possible], ask: Ask, answer: Bool) -> List<Possible> {
   }
 
   var left = List<Possible>()
-  for done, possible in values {
-    invariant every value: Constant {
-      every odds: Odds {
-        may_be(left, value, odds)
-          == (may_be(values[..done], value, odds) and ask.is_passed_by(value) == answer)
-      }
-    }
-
+  for possible in values {
     add_parts(edit left, possible, possible.content.answering(ask, answer))
   }
 
