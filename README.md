@@ -87,9 +87,9 @@ helpers that the scripts import.
   call on another object. Only a constant that the class names, or a member of the same enumeration, is ever
   suggested, and only for a parameter that's stored in a mode.
 - A **record** is an object to which no order of calls matters: its constructor has given it all that its
-  methods need, no method clears anything or assigns a mode or an interlock, and all of them can be followed. Plain dataclasses, named tuples
-  and enumerations are records. Losing track of one isn't listed, but its calls are still checked. Losing
-  any other object is listed, even an antenna that's put in a record.
+  methods need, no method clears anything or assigns a mode or an interlock, and all of them can be followed.
+  Plain dataclasses, named tuples and enumerations are records. Losing track of one isn't listed, but its calls
+  are still checked. Losing any other object is listed, even an antenna that's put in a record.
 - An **imported antenna** isn't followed. A call on it is listed as not checked if some class has a method
   of that name that needs or clears anything. So is the use of such a property on an imported name, dotted or
   not, and a `with` on one if some class's `__enter__` or `__exit__` needs or clears anything. Needing or
@@ -157,13 +157,14 @@ from the trace. That it's true to the Python is only tested.
 - One side of a test keeps exactly the values that can take it, so it's only left with none if none can. Carrying
   the values along a trace, and ruling out a branch by them, is only tested.
 - A script isn't called clean if a value that was found to reach a call is one that the call was found to refuse.
-  Finding those values and refusals is only tested.
+  That leaves out a value that can't be worked out and is really `None` or `False`. Finding the values and the
+  refusals is only tested.
 
 **Proved of a script**
 - At each call in an object's trace, an attribute is found lacking exactly when some path to the call
   falls short, and what's said to be guaranteed there holds on every path.
 - A call that's reached with several objects, or from several callers, keeps every lack, need and fault
-  of each, and gains none. A sequence that works for it works for each of them.
+  of each, and gains none. A sequence that supplies its needs supplies theirs.
 - No call that was checked in the last pass over a script is lost on the way to the verdict. That's
   "premature" exactly when some call is unsafe, and "clean" exactly when none is and no place is listed.
 - An object's methods only pass as a record's if all that was found to be needed is there at first, and
