@@ -1,5 +1,9 @@
 # Notes
 
+## Open questions
+- A call may fail, but one that's followed, such as a helper's, is only taken to fail where its own statements may.
+  So `finally: self.halt()` counts as a cleanup if `halt` only stores `False`. Should it be reported all the same?
+
 ## Rules that must always hold
 1. An attribute that's set on only some paths is never treated as guaranteed.
 2. A method that clears an attribute cancels what earlier calls supplied.
@@ -19,6 +23,8 @@
     that's set.
 12. No step of a suggested sequence is refused, whichever state the antenna was in.
 13. A branch is only ruled out if no path can take it.
+14. A call isn't reported for a value that every path, failing or not, has already put right.
+15. A value that a failed method can really leave behind is reported.
 
 ## Other rules
 **Paths**
@@ -26,6 +32,10 @@
   So `if x: load()` followed by `if x: track()` is reported.
 - A loop may run no times, unless it's `while True`, or is over a literal list or `range`.
 - Any handler may catch any exception. Catching a premature call's exception doesn't excuse it.
+- A `try` may fail before it has done anything, unless it begins with a store that can't.
+- A script's own store in the object is like a method's. A store in any other object may fail, even in another antenna.
+- A store may still fail if it's of another attribute's value, or of a variable that some path hasn't assigned. Nor
+  is an attribute plain if its class has a `__setattr__`, or if the class's body gives it what may be a descriptor.
 - A `with` is assumed not to swallow exceptions, apart from `suppress`, `raises` and `assertRaises`.
   One on an antenna whose `__exit__` may return a true value is listed as not checked, and so is a
   `@contextmanager` in the given files that may swallow one.

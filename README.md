@@ -86,6 +86,11 @@ helpers that the scripts import.
   **The limits:** a value is also unknown if it's computed, or comes from a container, another attribute or a
   call on another object. Only a constant that the class names, or a member of the same enumeration, is ever
   suggested, and only for a parameter that's stored in a mode.
+- A method that **fails** leaves what its `finally` blocks and handlers have stored. Giving a plain attribute of the
+  object a constant, `None`, `True`, `False` or a variable's value can't itself fail. Anything else may, such as a
+  call, a subscript or a property's setter, so a cleanup doesn't count if one of those comes first. Only a bare
+  `except:` or `except BaseException:` catches everything.
+  **The limit:** a Ctrl-C that lands in the midst of such a cleanup isn't allowed for.
 - A **record** is an object to which no order of calls matters: its constructor has given it all that its
   methods need, no method clears anything or assigns a mode or an interlock, and all of them can be followed.
   Plain dataclasses, named tuples and enumerations are records. Losing track of one isn't listed, but its calls
@@ -109,6 +114,7 @@ A script that breaks one of these may be called clean, with nothing listed as no
 - A value counts as usable, but is `None`, `False` or empty: another library's result, `settings["cal"]`,
   `**options`, `[None] * 2`, `Dish.NO_CAL`, `self.on &= ok`, a `False` that one object gives a script for
   another, or a list after `extend` or after it's passed to a helper. Doubting them would report safe calls.
+- A Ctrl-C lands among plain stores, as in a `finally`, and the script catches it or has a `finally` of its own.
 - A library refuses an optional setting that was left out, as in `time.sleep(self.timeout)`.
 - An antenna that the script neither made nor imported is used only through a property or a `with`, as in
   `get_dish().azimuth` or `DISHES["north"].azimuth`. Listing those would list `args.azimuth` and `with open(path)` too.
@@ -182,7 +188,8 @@ settled branches, and collecting the states that reach the call.
 
 **Only tested**
 - Turning Python into the graph, and making a trace from it. That includes lookups, base classes, what
-  `!= []` shows, which attributes are optional settings, and using the right method's needs and effects at each call.
+  `!= []` shows, what may fail, which attributes are optional settings, and using the right method's needs and effects
+  at each call.
 - Noticing what can't be followed, that every script is checked, and that every object which it makes is traced.
 - Generators and tasks. The proofs take them to run where they're started, so noticing a later clear is only tested.
 - The rest of what's said above of copies: that every store of one is seen, that a test of one counts for
@@ -214,6 +221,7 @@ it compare other kinds of code with Python:
 | downloads | `get` on a library, and on things that look like one |
 | conditions | Ways to test an attribute |
 | modes | Modes, interlocks and settled branches, with the suggestions and the guide for them |
+| cleanups | Methods and scripts that fail, with their `finally` blocks and handlers |
 | names | Names that have two meanings, and files that have the same name |
 
 ## The code

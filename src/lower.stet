@@ -181,6 +181,9 @@ fn Builder.run_body(edit self, function: syntax.Function, is_awaited: Bool) {
     }
   }
 
+  // These may fail, whatever their bodies do.
+  if function.is_setter or not function.unknown_decorators.is_empty() { @may_raise() }
+
   was_delayed = copy @is_delayed
   if is_lazy(function, is_awaited) {
     @link(@target(:passed))

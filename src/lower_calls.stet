@@ -110,6 +110,7 @@ fn Builder.construct(edit self, class: ClassId, call: syntax.Call) -> Value {
     _ = @call_method(object, "__init__", call)
   } else {
     _ = @pass_to_unknown_code(call)
+    @may_raise()
   }
 
   :held(object)

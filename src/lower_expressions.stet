@@ -24,6 +24,7 @@ fn Builder.evaluate(edit self, expression: Expression, usage: Usage = :need(:off
   match expression {
     :literal(level, constant) => :known(constant.map(just) else exactly(level))
     :variable(name) => @constant_value(expression) else @used(:held(@variable(name)), usage)
+    :member(member) if member.is_alias => @read_again(member, usage)
     :member(member) =>
       @constant_value(expression) else @noting_import(expression, @read(member, usage))
     :invoke(call) => @used(@invoke(call), usage)
@@ -329,6 +330,15 @@ fn Builder.read(edit self, member: Member, usage: Usage) -> Value {
   keep = graph.Keep { result: @new_variable(), range, follows_store }
   @touch(member, :keep(keep))
   @used(:held(keep.result), usage)
+}
+
+// The attribute has been read before, so this can't fail.
+fn Builder.read_again(edit self, member: Member, usage: Usage) -> Value {
+  nowhere = @new_node()
+  handler = replace(edit @jumps[Int(Jump.raised)], nowhere)
+  value = @read(member, usage)
+  @jumps[Int(Jump.raised)] = handler
+  value
 }
 
 // `value` is what reading the name gave.

@@ -12,7 +12,11 @@ fn Builder.run(edit self, statement: Statement) {
     }
     :run(expression) => _ = @evaluate(expression)
     :bind(name, expression) => @bind(name, expression)
-    :store(member, expression) => @store(member, @evaluate(expression, unused))
+    :store(member, expression) => {
+      value = @evaluate(expression, unused)
+      if not is_written_or_named(expression) { @may_raise() }
+      @store(member, value)
+    }
     :delete(member) => @delete(member)
     :rule_out(member, shape) => if @method(member) is none { @touch(member, :rule_out(shape)) }
     :collect(list, item, position) => @collect(@variable(list), item, :anywhere, position)
@@ -38,6 +42,21 @@ fn Builder.run(edit self, statement: Statement) {
     :skip => @go_to(@target(:skip))
     :pause => @link(@target(:passed))  // A generator may never be resumed.
   }
+}
+
+// Nothing has to be worked out for such a value, though reading an attribute may fail.
+fn is_written_or_named(expression: Expression) -> Bool {
+  expression is :literal(_, _) | :variable(_) | :member(_)
+}
+
+// `a.x, a.y = b, c` begins by binding variables of its own.
+fn begins_with_store(block: [Statement]) -> Bool {
+  for statement in block {
+    if statement is :bind(_, value) and is_written_or_named(value) { continue }
+    return statement is :store(_, _)
+  }
+
+  false
 }
 
 fn Builder.bind(edit self, name: Str, expression: Expression) {
@@ -143,11 +162,12 @@ fn Builder.attempt(edit self, written: syntax.Try) {
   @run_block(written.cleanup)
 }
 
-// Which exception is raised isn't known, so any handler may get it.
+// Which exception is raised isn't known, so any handler may get it. The body may fail before it has
+// done anything, unless it begins with a store, which has its own edge for that.
 fn Builder.run_with_handlers(edit self, written: syntax.Try) {
   (uncaught, caught, end) = (@target(:raised), @new_node(), @new_node())
   @jumps[Int(Jump.raised)] = caught
-  @may_raise()
+  if not begins_with_store(written.body) { @may_raise() }
   @run_block(written.body)
   @jumps[Int(Jump.raised)] = uncaught
   @run_block(written.otherwise)

@@ -188,13 +188,14 @@ fn Program.add_constructor(edit self, id: ClassId, ancestors: [ClassId]) {
     body,
     is_async: false,
     is_generator: false,
+    is_setter: false,
     mentions: [],
     unknown_decorators: [],
   })
 }
 
 fn own_member(attribute: Str, position: Position) -> Member {
-  Member { object: :variable("self"), attribute, position }
+  Member { object: :variable("self"), attribute, position, is_alias: false }
 }
 
 fn Program.base_named(self, file: Size, name: Str, waiting: [ClassId]) -> ClassId? {
@@ -277,6 +278,14 @@ table stand_in_for(special_method: Str) -> Str? {
 // The method that Python runs when it wants this one.
 pub fn Class.special_method(self, wanted: Str) -> Text? {
   if @methods.has(wanted) { wanted } else { @special_method(try stand_in_for(wanted)) }
+}
+
+// Whether assigning an attribute runs no code. What a class's body gives it may be a descriptor.
+pub fn Program.is_plain_attribute(self, id: ClassId, name: Str) -> Bool {
+  class = @class(id)
+  not class.methods.has(name)
+    and not class.methods.has("__setattr__")
+    and (class.defaults.get(name) != :filled or @given_in_body(id, name, 0) is not none)
 }
 
 pub fn Class.is_left_to_getattr(self, attribute: Str) -> Bool {

@@ -503,7 +503,7 @@ def attribute_of(node, owner, name):
 
 
 def method_call(node, receiver, name, values=(), has_spread=False):
-    callee = Expression.member(Member(receiver, name, position(node)))
+    callee = Expression.member(Member(receiver, name, position(node), False))
     arguments = [Argument(None, value) for value in values]
     return Expression.invoke(Call(callee, arguments, has_spread, True, position(node), None))
 
@@ -640,8 +640,9 @@ class AliasReplacer(ast.NodeTransformer):
         self.names = names
 
     def visit_Name(self, node):
-        member = self.names.get(node.id)
-        return ast.copy_location(ast.Attribute(member.value, member.attr, node.ctx), node) if member else node
+        if member := self.names.get(node.id):
+            return ast.copy_location(ast.Attribute(member.value, member.attr, node.ctx, is_alias=True), node)
+        return node
 
     def visit_Assign(self, node):
         if node.value in self.names.values():  # The attribute has to exist here, as if it were shown.
@@ -834,6 +835,7 @@ class Reader:
         self.functions[index] = Function(
             name, node.lineno, kind, self.owner, parameters, rest, scope.locals(), scope.shared(), scope.inner,
             scope.classes, statements, isinstance(node, ast.AsyncFunctionDef), scope.is_generator,
+            any(last_name(decorator) == "setter" for decorator in decorators),
             sorted(scope.renamed.get(name, name) for name in names_in(body)) if kind == Kind.plain and index else [],
             [ast.unparse(decorator) for decorator in decorators if last_name(decorator) not in KNOWN_DECORATORS],
         )
@@ -1057,7 +1059,8 @@ class Reader:
 
     def try_statement(self, node):
         handlers = [self.block(handler.body) for handler in node.handlers]
-        catches_all = any(not handler.type or dotted(handler.type) == "BaseException" for handler in node.handlers)
+        kinds = [kind for handler in node.handlers for kind in getattr(handler.type, "elts", [handler.type])]
+        catches_all = any(not kind or dotted(kind) == "BaseException" for kind in kinds)
         body, otherwise, cleanup = map(self.block, [node.body, node.orelse, node.finalbody])
         return Statement.attempt(Try(body, handlers, catches_all, otherwise, cleanup))
 
@@ -1265,7 +1268,7 @@ class Reader:
                 owner = self.call(ast.copy_location(ast.Call(node.value.func, node.value.args[:1], []), node))
             case _:
                 owner = self.expression(node.value)
-        return Member(owner, self.mangled(node.attr), position(node))
+        return Member(owner, self.mangled(node.attr), position(node), hasattr(node, "is_alias"))
 
     def call(self, node, is_awaited=False):
         match node.func:

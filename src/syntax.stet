@@ -57,7 +57,9 @@ pub data Comparison {
 // What a value is written as. `nothing` is None or False.
 pub type Shape = list | tuple | dictionary | text | other | nothing
 
-pub data Member { object: Expression, attribute: Text, position: Position }
+// An alias is a variable that has been given the attribute, and is written as the attribute itself.
+pub data Member { object: Expression, attribute: Text, position: Position, is_alias: Bool }
+
 pub data Argument { keyword: Text?, value: Expression }
 
 pub data Call {
@@ -139,6 +141,7 @@ pub data Function {
   body: List<Statement>,
   is_async: Bool,
   is_generator: Bool,
+  is_setter: Bool,
   mentions: List<Text>,  // For a plain function, every name that it uses
   unknown_decorators: List<Text>,
 }

@@ -331,6 +331,8 @@ fn Follower.access(edit self, edge: Edge, access: Access, edit catalog: Catalog)
     return @call(edge, access, known, edit catalog)
   }
 
+  if access.outcome == :raised and not @may_fail(access) { return @leave_out(edge, access) }
+
   class = @program.class(@class)
   is_method = class.methods.has(access.attribute)
   if access.attribute == "__dict__" or (is_method and access.action is :read(_) | :keep(_)) {
@@ -387,6 +389,21 @@ fn Follower.access(edit self, edge: Edge, access: Access, edit catalog: Catalog)
   var effect = Map<Text, List<Change>>()
   if not changes.is_empty() { effect[access.attribute] = changes }
   @link(edge, @after_access(access), effect)
+}
+
+// Storing a value in a plain attribute can't fail, and nor can naming one of the class's constants.
+fn Follower.may_fail(self, access: Access) -> Bool {
+  match access.action {
+    :write(value) => not @program.is_plain_attribute(@class, access.attribute)
+      or @survey.values.may_be_unassigned(@trace.nodes.key_at(@node).0, value)
+    :keep(_) => @program.class_constant(@class, access.attribute) is none
+    else => true
+  }
+}
+
+// No path takes this edge. A script's calls beyond it are still on this object, and are counted.
+fn Follower.leave_out(edit self, edge: Edge, access: Access) {
+  if @is_in_script { _ = @node_for(edge.to, @after_access(access)) }
 }
 
 // An answer only matters if the script goes on to do something with it.
@@ -505,6 +522,10 @@ fn Follower.call(edit self, edge: Edge, access: Access, request: Request, edit c
     if contract.endings.all(ending => ending.outcome == :raised or ending.returned is not none) {
       @trace.gives_itself_at.add(@trace.nodes.key_at(@node).0)
     }
+  }
+
+  if access.outcome == :raised and contract.endings.all(ending => ending.outcome != :raised) {
+    return @leave_out(edge, access)
   }
 
   for ending in contract.endings {

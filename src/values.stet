@@ -8,7 +8,11 @@ import ./liveness { Liveness }
 pub type Values { live: Liveness, possible: List<List<Possible>> }
 
 // Whether a variable may have each level, as a copy of an attribute of `self` and otherwise.
-type Possible { copied: [Bool; 5] = [false; 5], other: [Bool; 5] = [false; 5] }
+type Possible {
+  copied: [Bool; 5] = [false; 5],
+  other: [Bool; 5] = [false; 5],
+  may_be_unassigned: Bool = false,
+}
 
 // That a variable may have a level at a node.
 type Fact {
@@ -16,8 +20,9 @@ type Fact {
   variable: Variable,
   level: Level,
   is_copied: Bool = false,
-  slot: Slot? = none,        // It's this item of the variable that may have the level.
-  inner_slot: Slot? = none,  // Or it's this item of that item. None is followed no deeper.
+  is_unassigned: Bool = false,  // The graph assigns it, but hasn't on this path.
+  slot: Slot? = none,           // It's this item of the variable that may have the level.
+  inner_slot: Slot? = none,     // Or it's this item of that item. None is followed no deeper.
 }
 
 pub spec fn Values.keeps(self, node: Int, variable: Variable) -> Bool { @live.has(node, variable) }
@@ -51,6 +56,11 @@ pub fn Values.range_apart_from_copies(self, node: Node, variable: Variable) -> R
   range_of(@at(node, variable).other)
 }
 
+// Python can't read a variable that hasn't been assigned yet.
+pub fn Values.may_be_unassigned(self, node: Node, value: Value) -> Bool {
+  value is :held(variable) and @at(node, variable).may_be_unassigned
+}
+
 fn Values.at(self, node: Node, variable: Variable) -> Possible {
   position = @live.position(node, variable) else panic("a variable is live where it's read")
   @possible[node][position]
@@ -71,11 +81,17 @@ pub fn Values.new(paths: Graph, may_give_none: Set<Node> = Set()) -> Values {
   var possible =
     List.filled_by(paths.edges.size, node => List.filled(live.at(node).size, Possible {}))
 
+  var assigned = Set<Variable>()
+  for edges in paths.edges {
+    assigned.extend(edges.filter_map(edge => liveness.overwritten_by(edge.operation)))
+  }
+
   // A variable that the graph hasn't assigned, such as an import, is usable unless it's a constant.
   var pending = live.at(graph.entry).map(variable => Fact {
     node: graph.entry,
     variable,
     level: paths.constants.get(variable) else :filled,
+    is_unassigned: assigned.has(variable),
   })
 
   for node in paths.reachable_nodes() {
@@ -94,8 +110,9 @@ pub fn Values.new(paths: Graph, may_give_none: Set<Node> = Set()) -> Values {
     position = live.position(fact.node, fact.variable) else continue
     if fact.slot is none {
       edit found = possible[fact.node][position]
+      is_new = fact.is_unassigned and not replace(edit found.may_be_unassigned, true)
       edit is_possible = if fact.is_copied { found.copied } else { found.other }
-      if replace(edit is_possible[Int(fact.level)], true) { continue }
+      if replace(edit is_possible[Int(fact.level)], true) and not is_new { continue }
     } else if not of_items.add(fact) {
       continue
     }
