@@ -803,3 +803,74 @@ test "a handler that catches everything may clean up and raise again" with scena
 
   expect_report(classes, script, 0, ["3 calls checked, 0 premature."])
 }
+
+const dish_with_imported_modes = """
+  from states import Mode
+
+
+  class Dish:
+      def __init__(self):
+          self.mode = Mode.STOWED
+
+      def track(self, sat):
+          point(sat)
+          self.mode = Mode.TRACK
+
+      def transmit(self, watts):
+          if self.mode != Mode.TRACK:
+              raise RuntimeError("not tracking")
+  """
+
+test "a refusal by a name from a file that wasn't given is listed" with scenarios {
+  expect_report(dish_with_imported_modes, "d = Dish()\nd.transmit(50)", 3, [
+    "pass.py:3: not checked: mode isn't known, and transmit may refuse it",
+    "2 calls checked, 0 premature, 1 place not checked.",
+  ])
+}
+
+test "with that file, the call is premature" with scenarios {
+  files: List<(Str, [u8])> = [
+    ("dish.py", dish_with_imported_modes.bytes),
+    ("states.py", "import enum\n\n\nclass Mode(enum.Enum):\n    STOWED = 1\n    TRACK = 2\n"),
+    ("pass.py", "from dish import Dish\nd = Dish()\nd.transmit(50)\n"),
+  ]
+
+  lines = [
+    "pass.py:3: Dish.transmit is premature",
+    "    mode must be Mode.TRACK, but is Mode.STOWED",
+    "    call first: track(sat)",
+    "2 calls checked, 1 premature.",
+  ]
+
+  scenarios.run(main, autostart: false, files: files, () => {
+    expect run_command("check --classes dish.py --classes states.py pass.py")
+      == CommandResult { exit_code: 1, stdout: lines.join("\n") + "\n" }
+  })
+}
+
+test "it's listed whatever was assigned, but not if it refuses nothing" with scenarios {
+  classes = """
+    import states
+
+
+    class Dish:
+        def __init__(self):
+            self.mode = states.STOWED
+
+        def unstow(self):
+            self.mode = states.STANDBY
+
+        def track(self, sat):
+            assert self.mode in (states.STANDBY, states.TRACK)
+            self.mode = states.TRACK
+
+        def status(self):
+            if self.mode == states.STOWED:
+                print("stowed")
+    """
+
+  expect_report(classes, "d = Dish()\nd.status()\nd.unstow()\nd.track(\"echo\")", 3, [
+    "pass.py:5: not checked: mode isn't known, and track may refuse it",
+    "4 calls checked, 0 premature, 1 place not checked.",
+  ])
+}
