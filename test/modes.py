@@ -161,11 +161,12 @@ def compare(writer, counts):
         counts["orders run"] += 1
 
 
-counts = dict.fromkeys(["failures found", "failures listed", "suggestions run", "clean scripts", "orders run"], 0)
-for seed in range(*map(int, sys.argv[1:] or [0, 240])):
-    try:
-        compare(ModeWriter(seed), counts)
-    except AssertionError as error:
-        sys.exit(f"seed {seed}: {error}")
-print(counts)
-assert min(counts.values()) >= 3, "too little was tried"
+if __name__ == "__main__":
+    counts = dict.fromkeys(["failures found", "failures listed", "suggestions run", "clean scripts", "orders run"], 0)
+    for seed in range(*map(int, sys.argv[1:] or [0, 240])):
+        try:
+            compare(ModeWriter(seed), counts)
+        except AssertionError as error:
+            sys.exit(f"seed {seed}: {error}")
+    print(counts)
+    assert min(counts.values()) >= 3, "too little was tried"
