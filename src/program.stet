@@ -1,5 +1,5 @@
 // The files that were given, with their imports and base classes tied together.
-part program_names, program_constants
+part program_names, program_constants, program_unseen
 
 import ./graph { Place, Resize }
 import ./levels { Level, better, worse }

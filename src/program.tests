@@ -129,3 +129,49 @@ test "a member equals its value only if its enumeration says so" {
   expect program.named_constant(0, name) is some(:one(constant))
     and printed(:group(program.equal_to(constant))) == expected
 }
+
+const partly_given = """
+  import states, site.bands
+  from states import Mode, TRACK as T
+  from common import Kind, HOME, KU, TABLE, CIRCLE
+  from package import Gear
+  import common, package.states
+  ACTIVE = (T, "idle")
+  Other = states.Mode
+  given = common
+  class Dish:
+      FIRST = Mode.STOWED
+      BOTH = [FIRST, 1]
+      LAST = 1
+  class Coded(IntEnum): A = states.A
+  class Plain(Enum): A = states.A
+  """
+
+const common = """
+  from states import Kind
+  from dish import CIRCLE
+  HOME, KU, TABLE = Kind.HOME, "ku", \{Kind.HOME: 1}
+  class Gear(Enum): LOW = 1
+  """
+
+fn is_unseen_in_sample(name: Str, imports: Str = "") -> Bool {
+  program_of([
+    ("dish.py", "{partly_given}\n{imports}"),
+    ("common.py", common),
+    ("package/__init__.py", ""),
+    ("track.py", ""),
+  ]).is_unseen(0, name)
+}
+
+test "a name is unseen if it leads to a file that wasn't given" {
+  expect is_unseen_in_sample(each("T", "Mode.A", "Mode.track", "states.Mode.A", "site.bands.KA"))
+  expect is_unseen_in_sample(each("site.KA", "package.states.A", "ACTIVE", "Other.A"))
+  expect is_unseen_in_sample(each("Kind.A", "HOME", "common.Kind.A", "Dish.BOTH", "Coded.A"))
+  expect is_unseen_in_sample("IDLE", "from states import *")
+}
+
+test "no other name is" {
+  expect not is_unseen_in_sample(each("KU", "given.KU", "TABLE", "Gear", "Gear.LOW", "CIRCLE"))
+  expect not is_unseen_in_sample(each("Dish.LAST", "Plain.A", "int"), "from common import *")
+  expect not is_unseen_in_sample("own", "from states import *\nown = read()")
+}
