@@ -24,6 +24,8 @@ pub data Conduct {
   compared: Map<Text, List<Constant>> = Map(),
   refusals: List<Refusal> = [],
   doubts: Set<Text> = Set(),  // The modes that it gives an unknown value, which it may then refuse
+  // The attributes that it may refuse whatever they have, by a name from a file that wasn't given
+  unknown_modes: Set<Text> = Set(),
   // What each way of ending may leave in the attributes that it changes or tests
   endings: Map<(Outcome, Role?), State> = Map(),
   unsettles: Set<Text> = Set(),     // The attributes that may go on changing after it has returned
@@ -41,6 +43,7 @@ pub type Study {
   kept: Set<Text>,  // The attributes that it assigns, and those that are settled
   settled: Survey? = none,
   refusing: flags.Refusals,
+  unseen_guards: List<uses.Comparison>,  // Where it may refuse an unknown mode
   conduct: Conduct,
   pub readonly delayed_guards: delays.Guards = Map(),
 }
@@ -55,10 +58,8 @@ pub fn study(
 ) -> Study? {
   followed = catalog.modes_of(program, request.class)
   var conduct = Conduct {}, touched = draft.attributes().keys().filter(name => followed.has(name))
-  if followed.is_empty()
-      or (touched.is_empty() and draft.calls.is_empty() and draft.losses.is_empty()) {
-    return none
-  }
+  leaves_alone = touched.is_empty() and draft.calls.is_empty() and draft.losses.is_empty()
+  if followed.is_empty() or (leaves_alone and followed.unseen.is_empty()) { return none }
 
   found = uses.of_method(program, request.class, survey.paths)
   for name, constants in found.tested {
@@ -71,8 +72,17 @@ pub fn study(
     }
   }
 
+  // One that's against a parameter counts too, since a caller may pass an unseen name.
+  var guards =
+    found.comparisons.filter(test => test.against == :unseen or followed.unseen.has(test.attribute))
+  may_refuse = not (conduct.compared.is_empty() and guards.is_empty())
+  refusing: flags.Refusals = if may_refuse { flags.refusals(survey) } else { Map() }
+  guards.retain(test => refusing.has((test.node, true)) or refusing.has((test.node, false)))
+  if leaves_alone and guards.is_empty() { return none }
+
   for name in conduct.compared.keys() { touched.push_unique(name) }
-  if touched.any(name => followed.may_refuse(name)) or not draft.calls.is_empty() {
+  if touched.any(name => followed.may_refuse(name))
+      or not (draft.calls.is_empty() and guards.is_empty()) {
     conduct.takes = found.deciding.keys()
   }
 
@@ -89,7 +99,8 @@ pub fn study(
     course: Course(program, request.class, followed, survey, draft),
     start: Start { state: Map.of(touched, name => (name, as_old(conduct.cases(name)))) },
     kept: copies.replaced_in(draft),
-    refusing: if conduct.compared.is_empty() { Map() } else { flags.refusals(survey) },
+    refusing,
+    unseen_guards: guards.filter(test => test.against == :unseen),
     conduct,
   }
 
@@ -155,6 +166,7 @@ pub fn Conduct.as_shown(self, followed: Followed) -> Conduct {
   Conduct {
     refusals: @refusals,
     doubts: @doubts,
+    unknown_modes: @unknown_modes,
     endings: Map.of_pairs([((Outcome.passed, none), assigned)]),
   }
 }

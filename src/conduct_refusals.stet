@@ -163,8 +163,11 @@ fn Study.add_refusals(
     }
   }
 
+  conduct.unknown_modes = @unknown_modes(walk)
   for node, _ in @course.trace.calls {
-    conduct.doubts.add_all(walk.conduct_at(node, edit catalog)?.doubts else Set())
+    called = walk.conduct_at(node, edit catalog) else continue
+    conduct.doubts.add_all(called.doubts)
+    conduct.unknown_modes.add_all(called.unknown_modes)
   }
 
   for name in suspects.keys().sorted() {
@@ -174,6 +177,22 @@ fn Study.add_refusals(
   }
 
   faults
+}
+
+// The attributes of the unseen guards by which a walk may be refused.
+fn Study.unknown_modes(self, walk: Walk) -> Set<Text> {
+  var found = Set<Text>()
+  for node, links in @course.trace.links {
+    for guard in @unseen_guards {
+      if guard.node == @course.graph_node(node) and any index, link in links {
+        walk.passages[node][index] != :shut and @leads_to_refusal(walk, node, link)
+      } {
+        found.add(guard.attribute)
+      }
+    }
+  }
+
+  found
 }
 
 // Returns the start for a walk in which an attribute has just the values of one case.

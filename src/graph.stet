@@ -26,6 +26,8 @@ pub type Given =
   | one_of(List<Possible>)
   | group(List<Constant>)  // A tuple, a list or a set of these
   | attribute(Reading)     // What an attribute of `self` has now
+  // It may be a name from a file that wasn't given, or a group that has one.
+  | unseen(List<Possible>)
 
 pub data Reading { attribute: Text, place: Place, follows_store: Bool, is_delayed: Bool }
 
@@ -39,18 +41,24 @@ pub fn group_of(take constants: List<Constant>) -> Range {
   Range { levels: [:filled], given: :group(constants) }
 }
 
-// What a parameter gets if it's left out, or a usable value if it can't be.
+// What a parameter gets if it's left out, or a usable value if it can't be. A Program only leaves a
+// name as a default if it's unseen.
 pub fn default_of(parameter: Parameter) -> Range {
   match parameter.written {
     some(:constant(constant)) => just(constant)
     some(:group(items)) =>
       group_of(items.filter_map(item => if item is :constant(constant) { constant } else { none }))
-    else => exactly(parameter.default else :filled)
+    some(:dotted(_, _)) => exactly(parameter.default else :filled).as_unseen()
+    none => exactly(parameter.default else :filled)
   }
 }
 
 pub fn Range.or_else(self, other: Range) -> Range {
   Range { levels: Level.all.filter(level => @levels.has(level) or other.levels.has(level)) }
+}
+
+pub fn Range.as_unseen(self) -> Range {
+  Range { levels: @levels, given: :unseen(contents.at_levels(@levels)) }
 }
 
 pub fn usable_or(level: Level) -> Range { exactly(level).or_else(exactly(:filled)) }
@@ -237,10 +245,19 @@ pub data Graph {
   // The globals that may start out as None or False
   constants: Map<Variable, Level> = Map(),
   named: Map<Variable, Constant> = Map(),  // Those of them that are nothing else
+  // Those that have a name from a file that wasn't given, or a group with one
+  unseen: Set<Variable> = Set(),
   // In a script, where each function starts that other code may call
   callback_starts: List<Node> = [],
   // Each global, with the locals of the same name. A callback that names it may mean one of those.
   globals: Map<Variable, List<Variable>> = Map(),
+}
+
+pub fn Graph.is_unseen(self, value: Value) -> Bool {
+  match value {
+    :known(range) => range.given is :unseen(_)
+    :held(variable) => @unseen.has(variable)
+  }
 }
 
 // The nodes that some path leads to.

@@ -1,6 +1,8 @@
 // Finds the constants in the code, and what's compared with them.
 part of lower
 
+const unseen = Value.known(exactly(:filled).as_unseen())
+
 fn Builder.fixed(self, expression: Expression) -> Fixed? {
   match expression {
     :literal(_, constant) => :one(try constant)
@@ -29,6 +31,37 @@ fn Builder.fixed(self, expression: Expression) -> Fixed? {
       :group(constants)
     }
     else => none
+  }
+}
+
+// Whether it's a name from a file that wasn't given, or a written-out group that has one.
+fn Builder.is_unseen(self, expression: Expression) -> Bool {
+  if dotted(expression) is some(name) and @local(name.cut('.').0) is none {
+    return @program.is_unseen(@file(), name)
+  }
+
+  match expression {
+    :special(inner, _, _) => @is_unseen(inner)
+    :member(member) => if @class_behind(member.object) is some(class) {
+      @program.is_unseen_in(class, member.attribute)
+    } else {
+      @is_unseen(member.object)
+    }
+    :items(items, _) => items.any(((item, _)) => @is_unseen(item))
+    else => false
+  }
+}
+
+// `value` is what the expression gave. An attribute of `self` stays one, since it may be a mode.
+fn Builder.noting_unseen(edit self, expression: Expression, value: Value) -> Value {
+  if @is_own_attribute(expression) or not @is_unseen(expression) { return value }
+
+  match value {
+    :known(range) => :known(range.as_unseen())
+    :held(variable) => {
+      @graph.unseen.add(variable)
+      value
+    }
   }
 }
 
@@ -78,9 +111,12 @@ fn Builder.range_of(self, expression: Expression, take range: Range) -> Range {
 }
 
 // What a function gets for its *args.
-fn rest_of(arguments: Arguments, parameters: [syntax.Parameter]) -> Value {
+fn Builder.rest_of(self, arguments: Arguments, parameters: [syntax.Parameter]) -> Value {
+  values = (Arguments { positional: arguments.positional }).left_over(parameters)
+  if values.any(value => @graph.is_unseen(value)) { return unseen }
+
   var constants = List<Constant>()
-  for value in (Arguments { positional: arguments.positional }).left_over(parameters) {
+  for value in values {
     :known(Range { given: :one_of([contents.Possible { content: :one(constant), .. }]), .. }) =
       value else return usable
     constants.push(constant)
@@ -118,11 +154,29 @@ fn Builder.compare(edit self, comparison: syntax.Comparison, fork: Fork) {
     return @branch(comparison.value, fork, ask)
   }
 
-  if comparison.otherwise is some(condition) { return @branch(condition, fork) }
+  if comparison.otherwise is some(condition) {
+    if @is_in_script or not @is_unseen(comparison.other) { return @branch(condition, fork) }
+    return @compare_with_unseen(comparison, fork)
+  }
 
   variable = @compared_variable(comparison.value, comparison)
   other = @compared_variable(comparison.other, comparison)
   @may_raise()
+  @link_comparison(variable, :variable(other, comparison.relation), fork)
+}
+
+// This needs no more of the value than the comparison's `otherwise` would.
+fn Builder.compare_with_unseen(edit self, comparison: syntax.Comparison, fork: Fork) {
+  variable = @variable_for(@evaluate(comparison.value, unused))
+  other = @variable_for(unseen)
+  @may_raise()
+  if comparison.relation != :among {
+    next = @new_node()
+    ask = Ask { level: comparison.level, is_partial: true }
+    @test_variable(variable, Fork { ..fork, yes: next }, ask)
+    @at = next
+  }
+
   @link_comparison(variable, :variable(other, comparison.relation), fork)
 }
 

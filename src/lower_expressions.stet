@@ -23,16 +23,17 @@ fn Builder.evaluate(edit self, expression: Expression, usage: Usage = :need(:off
 
   match expression {
     :literal(level, constant) => :known(constant.map(just) else exactly(level))
-    :variable(name) => @constant_value(expression) else @used(:held(@variable(name)), usage)
+    :variable(name) => @constant_value(expression)
+      else @noting_unseen(expression, @used(:held(@variable(name)), usage))
     :member(member) if member.is_alias => @read_again(member, usage)
-    :member(member) =>
-      @constant_value(expression) else @noting_import(expression, @read(member, usage))
+    :member(member) => @constant_value(expression)
+      else @noting_import(expression, @noting_unseen(expression, @read(member, usage)))
     :invoke(call) => @used(@invoke(call), usage)
     :computed(operation) => @compute(operation)
     :items(items, position) => {
       list = @variable_for(@constant_value(expression) else usable)
       for (item, index) in items { @collect(list, item, slot_at(index), position) }
-      @used(:held(list), usage)
+      @noting_unseen(expression, @used(:held(list), usage))
     }
     :item(list, index) => {
       item = @new_variable()

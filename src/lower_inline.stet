@@ -65,7 +65,7 @@ fn Builder.inline(
   }
 
   if function.rest is some(name) and copied.is_finished {
-    @step(:assign(@frames[copied.frame].variables[name], rest_of(arguments, parameters)))
+    @step(:assign(@frames[copied.frame].variables[name], @rest_of(arguments, parameters)))
   }
 
   @link(copied.start)

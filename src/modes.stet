@@ -16,10 +16,12 @@ pub data Followed {
   modes: Map<Text, List<Constant>> = Map(),
   interlocks: Set<Text> = Set(),  // Some method refuses to go on if one of these is set.
   switches: Set<Text> = Set(),    // These only matter while they're True or False.
+  // These are compared with names from a file that wasn't given. That's no reason to follow them.
+  unseen: Set<Text> = Set(),
 }
 
 pub fn Followed.is_empty(self) -> Bool {
-  @modes.is_empty() and @interlocks.is_empty() and @switches.is_empty()
+  @modes.is_empty() and @interlocks.is_empty() and @switches.is_empty() and @unseen.is_empty()
 }
 
 pub fn Followed.has(self, attribute: Str) -> Bool {
@@ -78,6 +80,10 @@ pub fn of_class(program: Program, id: ClassId, settings: Set<Text>) -> Followed 
     found = uses.of_method(program, id, paths)
     for name, constants in found.tested { tested.get_or_insert(name, Set()).add_all(constants) }
     for name, sources in found.given { given.get_or_insert(name, Set()).add_all(sources) }
+    for comparison in found.comparisons {
+      if comparison.against == :unseen { followed.unseen.add(comparison.attribute) }
+    }
+
     if found.plain_tests.all(((_, name)) => followed.interlocks.has(name)) { continue }
 
     survey = Survey { values: Values.without_levels(paths), is_doomed: paths.doomed_nodes(), paths }

@@ -29,7 +29,7 @@ fn Program.add_constants(edit self) {
       for index, parameter in copy @files[file].module.functions[function].parameters {
         written = parameter.written else continue
         @files[file].module.functions[function].parameters[index].written =
-          @fixed(file, written, 0).map(written_as)
+          @fixed(file, written, 0).map(written_as) else @unseen_name_in(file, written)
       }
     }
   }

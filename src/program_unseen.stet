@@ -15,6 +15,11 @@ pub fn Program.is_unseen_in(self, class: ClassId, name: Str) -> Bool {
   @leads_to_unseen(@names_in_body(class, name))
 }
 
+fn Program.unseen_name_in(self, file: Size, written: Written) -> Written? {
+  name = try names_in(file, written).first_where(name => @leads_to_unseen([name]))
+  :dotted(name.dotted, name.file)
+}
+
 fn Program.leads_to_unseen(self, first: [Name]) -> Bool {
   var names = Set.of(first), next = 0
   while next < names.size {

@@ -1162,3 +1162,93 @@ test "a call that only follows what can't fail is still on a known object" {
   expect reasons_for("try: work()\nexcept: {body}\nfinally: d.stow()") == ""
   expect reasons_for("try: {body}\nexcept E: d.stow()") == ""
 }
+
+// The report on a script that starts with a dish `d`, whose method `f` has this body. Its modes are
+// in a file that isn't given.
+fn without_modes(body: Str, script: Str = "d.f()") -> Text {
+  classes = """
+    import states
+    from states import Mode, TRACK
+    ACTIVE = (Mode.TRACK, "manual")
+    class Dish:
+        HOME, SAFE, Kind = Mode.STOWED, [Mode.STOWED], Mode
+        def __init__(self): self.mode, self.on, self.cal = Mode.STOWED, False, None
+        def track(self): self.mode = Mode.TRACK
+        def start(self): self.on = True
+        def load(self): self.cal = read()
+        def _require(self, ok):
+            if not ok: raise E
+        def _expect(self, *modes): assert self.mode in modes
+        def _need(self, mode=TRACK): assert self.mode == mode
+        def _get(self): return self.mode
+        @property
+        def is_tracking(self): return self.mode is TRACK
+        def f(self, force=False):
+            {body.replace("\n", "\n        ")}
+    """
+
+  report_on_files([("dish.py", classes), ("s", "from dish import *; d = Dish()\n{script}")])
+}
+
+const mode_is_unknown = "s:2: not checked: mode isn't known, and f may refuse it"
+
+test "a refusal by an unseen name is listed, however it's written" {
+  body = each(
+    "if self.mode is Mode.STOWED: raise E",
+    "assert states.Mode.TRACK == self.mode",
+    "assert self.mode in \{TRACK, 'manual'}",
+    "assert self.mode not in [other(), TRACK]",
+    "assert self.mode in states.ACTIVE",
+    "assert self.mode in ACTIVE",
+    "assert self.mode in self.SAFE",
+    "assert self.mode != self.HOME and ready()",
+    "assert self.mode != self.Kind.STOWED",
+    "assert self.mode != type(self).HOME",
+    "match self.mode:\n case Mode.TRACK: pass\n case _: raise E",
+    "was, self.mode = self.mode, TRACK\nwanted = Mode.STOWED\nassert was == wanted",
+    "for bad in ACTIVE:\n if self.mode == bad: raise E",
+    "self.mode = read()\nassert self.mode == TRACK",
+    "ok = self._get() == TRACK\nself._require(ok)",
+    "assert self.is_tracking",
+    "self._expect('manual', Mode.TRACK)",
+    "self._need({each("", "Mode.TRACK", "self.HOME")})",
+    "me = self; me._need()",
+  )
+
+  expect without_modes(body, each("d.f()", "d.track(); d.f()", "d.mode = 'manual'; d.f()"))
+    == mode_is_unknown
+}
+
+test "no other comparison with one is" {
+  body = each(
+    "if self.mode == TRACK: return",
+    "if self.cal in states.BAD: log()",
+    "match self.cal:\n case Mode.TRACK: log()",
+    "assert force == TRACK",
+    "assert other.mode == TRACK",
+    "assert self.mode < TRACK",
+    "assert TRACK in self.mode",
+    "assert self.mode in \{TRACK: 1}",
+  )
+
+  expect without_modes(body) == ""
+}
+
+test "nor is one on a branch that's ruled out" {
+  expect without_modes("if self.on: self._need()") == ""
+  expect without_modes("if self.on: self._need()", "d.start(); d.f()") == mode_is_unknown
+  expect without_modes("if not force: self._need()", "d.f(True)") == ""
+  expect without_modes("if not force: self._need()") == mode_is_unknown
+}
+
+test "a script may pass the unseen name that a mode is compared with" {
+  others = "def expect(self, mode): assert self.mode == mode"
+  script = each(
+    "d.expect(Mode.TRACK)",
+    "wanted = Mode.TRACK if x else 'stowed'; d.expect(wanted)",
+    "for wanted in (Mode.TRACK, 'stowed'): d.expect(wanted)",
+  )
+
+  expect reasons_for("from states import Mode\n{script}", others)
+    == "s:3: not checked: mode isn't known, and expect may refuse it"
+}

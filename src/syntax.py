@@ -1192,7 +1192,8 @@ class Reader:
             isinstance(item, ast.Attribute) or self.may_be_attribute(item) and any(map(is_written_empty, items.elts))
         ):
             return self.noting_empties(item, items.elts, self.is_among(node, item, items))
-        return self.among(node, item, items, None) if written(items, {}) else None
+        has_name = isinstance(item, ast.Attribute) and any(map(dotted, getattr(items, "elts", [])))
+        return self.among(node, item, items, None) if has_name or written(items, {}) else None
 
     def among(self, node, item, items, otherwise):
         if otherwise and not (is_cheap(item) and written(items, {})):

@@ -1,16 +1,21 @@
 // Finds what a method tests, compares and stores, in whatever order its code runs.
+import ./contents { Possible }
 import ./graph { Graph, Node, Value, Variable }
 import ./lower
 import ./program { ClassId, Fixed, Program }
 import ./syntax { Constant, Relation }
 
-// Where a value may come from.
-pub type Source = own_object | attribute(Text) | fixed(Fixed) | parameter(Size)
+// Where a value may come from. It's `unseen` if that's a file that wasn't given.
+pub type Source = own_object | attribute(Text) | fixed(Fixed) | unseen | parameter(Size)
+
+// The test at a node may compare an attribute with a value from this source.
+pub data Comparison { node: Node, attribute: Text, against: Source }
 
 pub data Uses {
   // Each attribute that's tested, with the constants that it's compared with
   tested: Map<Text, Set<Constant>> = Map(),
-  plain_tests: List<(Node, Text)> = [],   // Where one is tested, and not by a comparison
+  plain_tests: List<(Node, Text)> = [],  // Where one is tested, and not by a comparison
+  comparisons: List<Comparison> = [],
   given: Map<Text, Set<Source>> = Map(),  // Each attribute that's assigned
   deciding: Set<Size> = Set(),            // The parameters that are tested, or passed to `self`
 }
@@ -30,6 +35,7 @@ pub fn of_method(program: Program, class: ClassId, paths: Graph) -> Uses {
   finder.add(graph.self_variable, [:own_object])
   for index, variable in paths.parameters { finder.add(variable, [:parameter(index)]) }
   for variable, constant in paths.named { finder.add(variable, [:fixed(:one(constant))]) }
+  for variable in paths.unseen { finder.add(variable, [:unseen]) }
   for edges in paths.edges {
     for edge in edges {
       // `job and job.is_done()` only gives the job itself if that's false.
@@ -64,6 +70,8 @@ fn Finder.note_assignment(edit self, operation: graph.Operation) {
 }
 
 fn Finder.attribute(self, name: Str) -> List<Source> {
+  if @program.is_unseen_in(@class, name) { return [:attribute(name), :unseen] }
+
   fixed = @program.class_constant(@class, name) else return [:attribute(name)]
   [:attribute(name), :fixed(fixed)]
 }
@@ -76,15 +84,20 @@ fn Finder.sources(edit self, value: Value) -> List<Source> {
     }
     :known(range) => match range.given {
       :unknown => []
-      :one_of(values) => values.filter_map(possible => if possible.content is :one(constant) {
-        Source.fixed(:one(constant))
-      } else {
-        none
-      })
+      :one_of(values) => constants_among(values)
+      :unseen(values) => constants_among(values.filter(known => known.odds == :sure)) + [:unseen]
       :group(constants) => [:fixed(:group(constants))]
       :attribute(reading) => @attribute(reading.attribute)
     }
   }
+}
+
+fn constants_among(values: [Possible]) -> List<Source> {
+  values.filter_map(possible => if possible.content is :one(constant) {
+    Source.fixed(:one(constant))
+  } else {
+    none
+  })
 }
 
 fn Finder.sources_of(self, variable: Variable) -> List<Source> {
@@ -93,7 +106,7 @@ fn Finder.sources_of(self, variable: Variable) -> List<Source> {
     (holder, is_item) = copy variables.key_at(next)
     next += 1
     for source in @direct.get(holder) else [] {
-      if not is_item {
+      if not is_item or source == :unseen {
         found.add(source)
       } else if source is :fixed(:group(constants)) {
         found.extend(constants.map(constant => Source.fixed(:one(constant))))
@@ -121,6 +134,8 @@ fn Finder.note_use(edit self, node: Node, operation: graph.Operation) {
         :constants(constants) => @note_test(sources, constants)
         :variable(variable, relation) => {
           others = @sources(:held(variable))
+          @note_comparison(node, sources, others)
+          if relation != :among { @note_comparison(node, others, sources) }
           @note_test(sources, @constants_passing(relation, others))
           @note_test(
             others,
@@ -149,6 +164,13 @@ fn Finder.note_test(edit self, sources: [Source], constants: [Constant], plain_t
     :attribute(name) = source else continue
     @uses.tested.get_or_insert(name, Set()).extend(constants)
     if plain_test is some(node) { @uses.plain_tests.push((node, name)) }
+  }
+}
+
+fn Finder.note_comparison(edit self, node: Node, sources: [Source], others: [Source]) {
+  for source in sources {
+    :attribute(attribute) = source else continue
+    @uses.comparisons.extend(others.map(against => Comparison { node, attribute, against }))
   }
 }
 

@@ -80,11 +80,11 @@ pub fn add_to(
   settled
 }
 
-// Whether a mode that the call refuses, or an interlock that's set, may arrive. `levels` has what's
-// guaranteed there.
+// Whether a mode that the call refuses, or an interlock that's set, may arrive. Any value may be
+// refused if it isn't known which are. `levels` has what's guaranteed there.
 pub spec fn Visit.may_be_refused(self, levels: Levels) -> Bool {
   opaque
-  any refusal in @conduct.refusals {
+  @conduct.unknown_modes.size > 0 or any refusal in @conduct.refusals {
     refusal.applies(levels)
       and @state.value.get(refusal.attribute) is some(values)
       and refusal.may_meet(values)
@@ -106,7 +106,7 @@ pub fn Visit.is_refused(self, levels: Levels) -> Bool {
 pub fn Visit.doubts(self, levels: Levels) -> List<Text> {
   claim if @may_be_refused(levels) { not result.is_empty() }
 
-  var names = @conduct.doubts.keys()
+  var names = @conduct.doubts.keys() + @conduct.unknown_modes.keys()
   for refusal in @conduct.refusals {
     if refusal.applies(levels) and not refusal.hits(@values(refusal.attribute)).is_empty() {
       names.push(refusal.attribute)

@@ -163,8 +163,9 @@ fn Walk.cross(self, edit facts: Facts, node: Size, link: Link, edit catalog: Cat
     }
     :draw(item, iterator, _) => {
       items = facts.variables.get(iterator)?.group else []
-      values = items.flat_map(contents.sure_of)
-      @bind(edit facts, item, if items.is_empty() { anything } else { Held { values } })
+      values = if items.is_empty() { unknown() } else { items.flat_map(contents.sure_of) }
+      is_unseen = facts.variables.get(iterator)?.is_unseen == true
+      @bind(edit facts, item, Held { values, is_unseen })
     }
     :access(access) if is_ours and access.outcome == :passed => @access(edit facts, node, access)
     :passes(variable, _, none) => {
@@ -205,7 +206,9 @@ fn Walk.held(self, facts: Facts, node: Size, value: Value) -> Held {
     :one_of(values) => Held { values }
     :group(constants) => fixed(:group(constants))
     :attribute(reading) => @copy_of(facts, reading)
+    :unseen(values) => Held { values, is_unseen: true }
     :unknown => Held {
+      is_unseen: @course.survey.paths.is_unseen(value),
       values: contents.at_levels(
         @course.survey.values.range(@course.graph_node(node), value).levels
       ),
@@ -225,7 +228,8 @@ fn reading_by(access: Access, follows_store: Bool) -> Reading {
 fn Walk.copy_of(self, facts: Facts, origin: Reading) -> Held {
   name = origin.attribute
   values = facts.state.get(name)
-    else return @course.program.class_constant(@course.class, name).map(fixed) else anything
+    else return @course.program.class_constant(@course.class, name).map(fixed)
+      else Held { is_unseen: @course.program.is_unseen_in(@course.class, name) }
   Held { values, origin, is_current: true, firmness: @firmness(facts, name, origin.is_delayed) }
 }
 
