@@ -103,6 +103,10 @@ fn Page.add_warnings(edit self, offer: Offer) {
     @add("warning", ["it gives {mode} a value that isn't known, and may then refuse it"])
   }
 
+  for mode in offer.contract.conduct.unknown_modes {
+    @add("warning", ["it may refuse {mode}, whose values are in a file that wasn't given"])
+  }
+
   for gap in offer.contract.gaps {
     @add("warning", ["{gap.reason}, at {@program.locate(gap.place)}"])
   }

@@ -81,3 +81,18 @@ test "a mode of 0 isn't set, if a method refuses it for being empty" {
   others = "def f(self): self.width = 0\ndef g(self): assert self.width and self.width != 3"
   expect entry(others, "f()").contains("resets: width")
 }
+
+test "no order relies on a mode whose values weren't given" {
+  others = """
+    def load(self):
+        from states import Mode
+        assert self.mode == Mode.TRACK
+        self.cal = 1
+    def f(self): self.cal.go()
+    """
+
+  no_order = "order: no sequence of calls is sure to supply what it needs"
+  expect entry(others, "load()")
+    == "{no_order}; sets: cal; warning: it may refuse mode, whose values are in a file that wasn't given"
+  expect entry(others, "f()") == "{no_order}; needs: cal [no method is sure to set it]"
+}

@@ -121,6 +121,7 @@ pub fn offer_of(
 
 pub spec fn is_true_to(step: Step, contract: Contract) -> Bool {
   contract.faults.is_empty()
+    and contract.conduct.unknown_modes.is_empty()
     and identical(step.needs, contract.needs)
     and step.refusals == contract.conduct.refusals
     and contract.returns_within(step.changes)
@@ -181,9 +182,8 @@ pub fn step_by(call: Str, request: Request, contract: Contract) -> Step? {
   claim if result is some(step) { is_true_to(step, contract) }
 
   conduct = contract.conduct
-  if not (contract.faults.is_empty() and conduct.doubts.is_empty() and conduct.may_return) {
-    return none
-  }
+  is_in_doubt = not (conduct.doubts.is_empty() and conduct.unknown_modes.is_empty())
+  if is_in_doubt or not (contract.faults.is_empty() and conduct.may_return) { return none }
 
   Step {
     call,

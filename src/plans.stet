@@ -95,7 +95,7 @@ fn step_at_best(call: Str, request: Request, contract: Contract) -> Step? {
 
   if contract.conduct.steered_by.is_empty() { return interface.step_by(call, request, contract) }
 
-  sure = Frozen.of(Conduct { ..contract.conduct.value, doubts: Set() })
+  sure = Frozen.of(Conduct { ..contract.conduct.value, doubts: Set(), unknown_modes: Set() })
   interface.step_by(call, request, Contract { ..contract, faults: [], conduct: sure })
 }
 
@@ -106,6 +106,7 @@ pub fn goal_for(request: Request, contract: Contract) -> Step {
     needs: contract.needs,
     request,
     refusals: contract.conduct.refusals,
+    has_unknown_mode: not contract.conduct.unknown_modes.is_empty(),
     steered_by: contract.conduct.steered_by,
   }
 }
@@ -118,6 +119,8 @@ pub fn Planner.suggest(
   goals: [Step],
   edit catalog: Catalog,
 ) -> Suggestion {
+  if goals.any(goal => goal.has_unknown_mode and not goal.is_steered()) { return :impossible }
+
   found = suggest.suggest(
     @steps,
     state,
@@ -145,7 +148,7 @@ fn settled(program: Program, step: Step, standing: Standing, edit catalog: Catal
   whole = try step.request
   request = try catalog.settled(program, whole, standing.values, standing.unsteady)
   contract = catalog.finished_contract(program, request)
-  if not contract.faults.is_empty() { return none }
+  if not (contract.faults.is_empty() and contract.conduct.unknown_modes.is_empty()) { return none }
 
   var found = if step.call == "" {
     goal_for(request, contract)

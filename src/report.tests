@@ -1252,3 +1252,11 @@ test "a script may pass the unseen name that a mode is compared with" {
   expect reasons_for("from states import Mode\n{script}", others)
     == "s:3: not checked: mode isn't known, and expect may refuse it"
 }
+
+test "no suggestion relies on a mode whose values weren't given" {
+  hopeless =
+    "s:2: Dish.f is premature; cal isn't set; no sequence of calls is sure to supply what it needs"
+  expect without_modes("self._need(); self.cal.go()") == hopeless
+  expect without_modes("if not self.on: self._need()\nself.cal.go()")
+    == "s:2: Dish.f is premature; cal isn't set; call first: start() -> load()"
+}

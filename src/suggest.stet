@@ -16,6 +16,7 @@ pub data Step {
   changes: Map<Text, List<Change>> = Map(),
   request: Request? = none,
   refusals: List<Refusal> = [],
+  has_unknown_mode: Bool = false,  // It may refuse that, whatever has been assigned.
   values: State = Map(),  // What those paths may leave in the modes, interlocks and switches
   unsettles: Set<Text> = Set(),
   steered_by: List<Text> = [],  // It has to be worked out again for what these attributes have.
@@ -141,11 +142,14 @@ fn Step.is_accepted(self, standing: Standing, done: [Step], state: Levels) -> Bo
         and sure_level(done, state, attribute).meets(level))
   }
 
-  @refusals.all(
-    refusal => not standing.meets(refusal)
-      or (refusal.unless is some((attribute, level))
-        and level_after(done, state, attribute).meets(level))
-  )
+  claim not (result and @has_unknown_mode)
+
+  not @has_unknown_mode
+    and @refusals.all(
+      refusal => not standing.meets(refusal)
+        or (refusal.unless is some((attribute, level))
+          and level_after(done, state, attribute).meets(level))
+    )
     and @rules_out.all(
       ((attribute, cases)) => not standing.unsteady.has(attribute)
         and standing.values_of(attribute)
