@@ -146,6 +146,11 @@ fn Conduct.keep_refused_values(edit self) {
   }
 }
 
+// The modes and interlocks for which it may refuse.
+pub fn Conduct.refusable(self) -> List<Text> {
+  @refusals.map(refusal => refusal.attribute) + @unknown_modes.keys()
+}
+
 // What the paths that return may leave.
 pub fn Conduct.left_on_returning(self) -> State {
   returning = @endings.filter((ending, _) => ending.0 != :raised).values()

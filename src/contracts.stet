@@ -235,7 +235,11 @@ pub fn Catalog.contract_of_any_call(
   function: FunctionId,
 ) -> Contract {
   parameters = program.function(function).passed_parameters()
-  arguments = parameters.map(parameter => graph.usable_or(parameter.default else :filled))
+  arguments = parameters.map(parameter => {
+    range = graph.usable_or(parameter.default else :filled)
+    if graph.default_of(parameter).given is :unseen(_) { range.as_unseen() } else { range }
+  })
+
   @finished_contract(program, Request { class, function, arguments })
 }
 

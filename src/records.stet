@@ -202,13 +202,15 @@ fn default_making(program: Program, class: ClassId, place: Place) -> Making {
   Making { class, arguments: parameters.map(graph.default_of), place }
 }
 
-// Whether all of a method can be followed, apart from the objects that it makes.
+// Whether all of a method can be followed, apart from the objects that it makes. A refusal can't if
+// it isn't known which values it refuses.
 fn is_followed(program: Program, method: Contract) -> Bool {
-  method.gaps.all(
-    gap => method.made.any(
-      making => gap == gap_of_making(program.class(making.class), making.place)
+  method.conduct.unknown_modes.is_empty()
+    and method.gaps.all(
+      gap => method.made.any(
+        making => gap == gap_of_making(program.class(making.class), making.place)
+      )
     )
-  )
 }
 
 // Returns all that the methods need, if `state` has that and none of them clears anything.

@@ -1260,3 +1260,23 @@ test "no suggestion relies on a mode whose values weren't given" {
   expect without_modes("if not self.on: self._need()\nself.cal.go()")
     == "s:2: Dish.f is premature; cal isn't set; call first: start() -> load()"
 }
+
+// The report on a script with a class whose only method is `f`. Its constants aren't given.
+fn with_unseen_orbit(method: Str, script: Str) -> Text {
+  classes = "from orbits import GEO\nclass Sat:\n def __init__(self): self.orbit = GEO\n {method}"
+  report_on_files([("sat.py", classes), ("s", "from sat import Sat; s = Sat()\n{script}")])
+}
+
+test "a call that may refuse by an unseen name matters on any object, which is no record" {
+  method = each(
+    "def f(self): assert self.orbit == GEO",
+    "def f(self, orbit=GEO): assert self.orbit == orbit",
+  )
+
+  script = each("SATS['a'] = s", "SATS['a'].f()", "later(lambda: s.f())")
+  expect with_unseen_orbit(method, script).starts_with("s:2: not checked")
+}
+
+test "a comparison that refuses nothing leaves it a record" {
+  expect with_unseen_orbit("def f(self): return self.orbit == GEO", "s.f(); SATS['a'] = s") == ""
+}

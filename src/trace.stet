@@ -515,7 +515,7 @@ fn Follower.call(edit self, edge: Edge, access: Access, request: Request, edit c
     @trace.demands.push(Demand {
       ..@demand(access, needs, contract.faults),
       later_needs: contract.later_needs,
-      modes: contract.conduct.refusals.map(refusal => refusal.attribute),
+      modes: contract.conduct.refusable(),
       later_modes: contract.later_modes,
     })
 

@@ -31,7 +31,7 @@ pub fn watched_names(program: Program, edit catalog: Catalog) -> Watched {
       needed = method.contract.needs.keys()
       watched.attributes.extend(needed)
       watched.modes.extend(needed.filter(name => followed.may_refuse(name)))
-      watched.modes.extend(method.contract.conduct.refusals.map(refusal => refusal.attribute))
+      watched.modes.extend(method.contract.conduct.refusable())
     }
 
     known = program.class(class)
@@ -59,7 +59,7 @@ table start_of_with(method: Str) -> Str? {
 fn affects_order(contract: Contract, followed: Followed) -> Bool {
   not contract.needs.is_empty()
     or not contract.faults.is_empty()
-    or not contract.conduct.refusals.is_empty()
+    or not contract.conduct.refusable().is_empty()
     or contract.endings.any(ending => followed.may_be_upset_by(ending.effect))
 }
 
