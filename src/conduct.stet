@@ -100,7 +100,7 @@ pub fn study(
     start: Start { state: Map.of(touched, name => (name, as_old(conduct.cases(name)))) },
     kept: copies.replaced_in(draft),
     refusing,
-    unseen_guards: guards.filter(test => test.against == :unseen),
+    unseen_guards: guards.filter(test => followed.cannot_answer(test)),
     conduct,
   }
 

@@ -16,8 +16,10 @@ pub data Followed {
   modes: Map<Text, List<Constant>> = Map(),
   interlocks: Set<Text> = Set(),  // Some method refuses to go on if one of these is set.
   switches: Set<Text> = Set(),    // These only matter while they're True or False.
-  // These are compared with names from a file that wasn't given. That's no reason to follow them.
+  // These are compared with names from a file that wasn't given, or would be modes if it had been.
+  // Neither is a reason to follow them.
   unseen: Set<Text> = Set(),
+  would_be_modes: Set<Text> = Set(),  // Those of them that aren't modes without it
 }
 
 pub fn Followed.is_empty(self) -> Bool {
@@ -61,6 +63,18 @@ pub fn Followed.as_value_of(self, attribute: Str, values: [Possible]) -> List<Po
   known
 }
 
+// Whether a file that wasn't given keeps the answer to a comparison from being known.
+pub fn Followed.cannot_answer(self, comparison: uses.Comparison) -> Bool {
+  constants: List<Constant> = match comparison.against {
+    :unseen => return true
+    :fixed(:one(constant)) => [constant]
+    :fixed(:group(group)) => group
+    :own_object | :attribute(_) | :parameter(_) => []
+  }
+
+  @would_be_modes.has(comparison.attribute) and constants.any(is_mode_value)
+}
+
 // Comparing with "" is asking whether a value is empty.
 pub fn is_mode_value(constant: Constant) -> Bool {
   constant.text is not "None" | "True" | "False" | "''"
@@ -70,6 +84,7 @@ pub fn of_class(program: Program, id: ClassId, settings: Set<Text>) -> Followed 
   class = program.class(id)
   var followed = Followed {}, tested = Map<Text, Set<Constant>>(), given = Map<Text, Set<Source>>()
   for name, _ in class.defaults {
+    if program.is_default_unseen(id, name) { given[name] = Set.of([Source.unseen]) }
     constant = program.class_default(id, name) else continue
     given[name] = Set.of([Source.fixed(:one(constant))])
   }
@@ -101,12 +116,22 @@ pub fn of_class(program: Program, id: ClassId, settings: Set<Text>) -> Followed 
     is_given_argument = sources.any(source => source is :parameter(_))
     compared =
       tested.get(name).map(all => program.without_equals(all.keys()).filter(is_mode_value)) else []
-    if not compared.is_empty()
-        and (is_given_argument
-          or constants.any(constant => is_mode_value(constant) or constant.text == "''"))
-        and not class.counters.has(name) {
+    is_given_mode = is_given_argument
+      or constants.any(constant => is_mode_value(constant) or constant.text == "''")
+    is_counter = class.counters.has(name)
+    if not compared.is_empty() and is_given_mode and not is_counter {
       followed.modes[name] = Set.of(compared + constants.filter(is_mode_value)).keys()
-    } else if not followed.interlocks.has(name)
+      continue
+    }
+
+    if (not compared.is_empty() or followed.unseen.has(name))
+        and (is_given_mode or sources.has(:unseen))
+        and not is_counter {
+      followed.unseen.add(name)
+      followed.would_be_modes.add(name)
+    }
+
+    if not followed.interlocks.has(name)
         and (constants.any(constant => constant.text is "True" | "False")
           or (is_given_argument and tested.has(name))) {
       followed.switches.add(name)

@@ -10,9 +10,14 @@ pub fn Program.is_unseen(self, file: Size, dotted: Str) -> Bool {
   @leads_to_unseen([Name { file, dotted }])
 }
 
-// The same, for a name in a class's body.
-pub fn Program.is_unseen_in(self, class: ClassId, name: Str) -> Bool {
+// The same, for what an object starts with by its class's body.
+pub fn Program.is_default_unseen(self, class: ClassId, name: Str) -> Bool {
   @leads_to_unseen(@names_in_body(class, name))
+}
+
+// The same, where no method assigns the attribute.
+pub fn Program.is_unseen_in(self, class: ClassId, name: Str) -> Bool {
+  not @class(class).stores.has(name) and @is_default_unseen(class, name)
 }
 
 fn Program.unseen_name_in(self, file: Size, written: Written) -> Written? {
@@ -84,7 +89,7 @@ fn Program.binds(self, file: Size, name: Str) -> Bool {
 }
 
 fn Program.names_in_body(self, class: ClassId, name: Str) -> List<Name> {
-  if @class(class).stores.has(name) or @class_constant(class, name) is not none { return [] }
+  if @class_constant(class, name) is not none { return [] }
 
   owner = @body_with(class, name) else return []
   names_in(owner.file, @written(owner).names.get(name) else return [])

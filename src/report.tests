@@ -1280,3 +1280,17 @@ test "a call that may refuse by an unseen name matters on any object, which is n
 test "a comparison that refuses nothing leaves it a record" {
   expect with_unseen_orbit("def f(self): return self.orbit == GEO", "s.f(); SATS['a'] = s") == ""
 }
+
+test "a mode that's only given unseen names isn't known, even if it's compared with constants" {
+  method = each(
+    "def f(self): assert self.orbit == 'leo'",
+    "def f(self): assert self.orbit in (1, 2)",
+    "def f(self): self.g('leo')\n def g(self, orbit): assert self.orbit == orbit",
+  )
+
+  listed = "s:2: not checked: orbit isn't known, and f may refuse it"
+  expect with_unseen_orbit(method, "s.f()") == listed
+  expect with_unseen_orbit("band = GEO\n def f(self): assert self.band == 1", "s.f()")
+    == listed.replace("orbit", "band")
+  expect with_unseen_orbit("def f(self): return self.orbit == 'leo'", "s.f(); SATS['a'] = s") == ""
+}

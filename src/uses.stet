@@ -131,7 +131,7 @@ fn Finder.note_use(edit self, node: Node, operation: graph.Operation) {
     :compares(comparison) if comparison.answer => {
       sources = @sources(:held(comparison.variable))
       match comparison.against {
-        :constants(constants) => @note_test(sources, constants)
+        :constants(constants) => @note_constants(node, sources, constants)
         :variable(variable, relation) => {
           others = @sources(:held(variable))
           @note_comparison(node, sources, others)
@@ -167,6 +167,11 @@ fn Finder.note_test(edit self, sources: [Source], constants: [Constant], plain_t
   }
 }
 
+fn Finder.note_constants(edit self, node: Node, sources: [Source], constants: [Constant]) {
+  @note_test(sources, constants)
+  @note_comparison(node, sources, [:fixed(:group(copy constants))])
+}
+
 fn Finder.note_comparison(edit self, node: Node, sources: [Source], others: [Source]) {
   for source in sources {
     :attribute(attribute) = source else continue
@@ -182,7 +187,7 @@ fn Finder.note_access(edit self, node: Node, access: graph.Access) {
 
   match access.action {
     :test(test) => if test.ask.among is some(constants) {
-      @note_test([:attribute(access.attribute)], constants)
+      @note_constants(node, [:attribute(access.attribute)], constants)
     } else {
       @note_test([:attribute(access.attribute)], [], node)
     }
