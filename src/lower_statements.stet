@@ -46,7 +46,11 @@ fn Builder.run(edit self, statement: Statement) {
 
 // Nothing has to be worked out for such a value, though reading an attribute may fail.
 fn is_written_or_named(expression: Expression) -> Bool {
-  expression is :literal(_, _) | :variable(_) | :member(_)
+  match expression {
+    :literal(_, _) | :variable(_) | :member(_) => true
+    :items(items, _) => items.all(((item, _)) => item is :literal(_, _))
+    else => false
+  }
 }
 
 // `a.x, a.y = b, c` begins by binding variables of its own.

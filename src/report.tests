@@ -1109,6 +1109,7 @@ test "storing a constant or a variable in a plain attribute can't fail" {
     "self.note = az",
     "self.note = home",
     "self.note = []",
+    "self.note = (0, 90)",
     "self.note = self.STOWED",
     "self.note, self.other = Dish.STOWED, az",
     "self.STOWED = -1",
