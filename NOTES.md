@@ -25,6 +25,7 @@
 13. A branch is only ruled out if no path can take it.
 14. A call isn't reported for a value that every path, failing or not, has already put right.
 15. A value that a failed method can really leave behind is reported.
+16. Leaving out the file that defines a mode's constants never makes a refused call look clean.
 
 ## Other rules
 **Paths**
@@ -34,8 +35,9 @@
 - Any handler may catch any exception. Catching a premature call's exception doesn't excuse it.
 - A `try` may fail before it has done anything, unless it begins with a store that can't.
 - A script's own store in the object is like a method's. A store in any other object may fail, even in another antenna.
-- A store may still fail if it's of another attribute's value, or of a variable that some path hasn't assigned. Nor
-  is an attribute plain if its class has a `__setattr__`, or if the class's body gives it what may be a descriptor.
+- A store may still fail if it's of another attribute's value, of a dotted name from a file that wasn't given, or of a
+  variable that some path hasn't assigned. Nor is an attribute plain if its class has a `__setattr__`, or if the
+  class's body gives it what may be a descriptor.
 - A `with` is assumed not to swallow exceptions, apart from `suppress`, `raises` and `assertRaises`.
   One on an antenna whose `__exit__` may return a true value is listed as not checked, and so is a
   `@contextmanager` in the given files that may swallow one.
@@ -108,7 +110,6 @@
   reported too.
 - A method that assigns a value and then refuses it is at fault, unless it's checking its own work: the test is in
   the same function, and could pass. If the value is unknown, its calls are listed and the guide warns of it.
-- A test in a `finally` refuses nothing while an exception is on its way out.
 - `if self.transmitting and self.cal is None: raise` only needs `transmitting` clear where `cal` may be missing.
 - A script's test counts if it's of the attribute, a copy of it, a property or a method's answer. A call on a side
   that's ruled out is still counted, and is never premature.
@@ -117,6 +118,16 @@
 - Any assignment to a mode or an interlock counts wherever these notes speak of a clear, even if the value is an
   accepted one. The message still says "clear". Refusing by one counts as a need.
 - A lost object is assumed to keep its values, for reporting a call, though they no longer rule out a branch.
+
+**Files that weren't given**
+- A name from one still counts under a module's or a class's own name for it, in a variable, a default or an argument,
+  and when a given file passes it on. After a star import of one, so does any name that has no other meaning.
+- A refusal by one is listed even if the method is checking what it has just assigned, but not on a branch that's
+  ruled out.
+- An attribute that would be a mode if the file were given is also unknown where it's compared with constants, as
+  after `self.mode = states.STOWED` in `assert self.mode == "track"`.
+- A premature call that may also refuse by one gets no suggestion, unless some sequence rules out that branch. The
+  same goes for its order in the guide, which warns that its "values are in a file that wasn't given".
 
 **The guide**
 - It shows a mode's values only if they're all known. A method that may keep some other value "may set" it.

@@ -67,9 +67,15 @@ helpers that the scripts import.
   enumeration members, and a module's or class's names for them.
   **The limits:** counters aren't modes, and `<` and `>` aren't followed. Nor is a test of something that's
   worked out from a mode, as `self.mode.lower()`, `self.band.value` and `NEXT[self.mode]` are. Bytes aren't
-  constants, and neither is a name that's assigned twice or that comes from a file that wasn't given, so give
-  `--classes` the file with your enumerations. A comparison with anything but constants, such as with a
-  dictionary's keys or another attribute, may go either way and refuses nothing.
+  constants, and neither is a name that's assigned twice. A comparison with a dictionary's keys, another
+  attribute or the like may go either way and refuses nothing. Nor does a guard in a `finally` while an exception
+  is on its way out.
+- A name that's imported from a **file that wasn't given** has no known value. Where a method may refuse by comparing
+  an attribute with one in those ways, alone or in a written-out list, tuple or set, the attribute is an unknown mode.
+  The call is listed unless it's premature anyway, whatever earlier calls assigned, as in
+  `not checked: mode isn't known, and transmit may refuse it`. No suggestion or order in the guide relies on it, and its
+  object isn't a record. To have it checked, give `--classes` the file with your enumerations.
+  **The limit:** a library's constants count too, as in `if self.family != socket.AF_INET: raise`.
 - An **interlock** has to be *clear*, as `if self.transmitting: raise` and `if self.job is not None: raise` ask.
   **The limits:** a library's result counts as set, even if it's really `None` or `False`, and so does a
   counter once it's been computed. A test that only protects a use, as in `if self.job and self.job.alive(): raise`,
@@ -165,6 +171,8 @@ from the trace. That it's true to the Python is only tested.
 - A script isn't called clean if a value that was found to reach a call is one that the call was found to refuse.
   That leaves out a value that can't be worked out and is really `None` or `False`. Finding the values and the
   refusals is only tested.
+- Nor is it called clean if a call was found to refuse by a name from a file that wasn't given. Finding those names
+  and refusals is only tested.
 
 **Proved of a script**
 - At each call in an object's trace, an attribute is found lacking exactly when some path to the call
@@ -221,6 +229,7 @@ it compare other kinds of code with Python:
 | downloads | `get` on a library, and on things that look like one |
 | conditions | Ways to test an attribute |
 | modes | Modes, interlocks and settled branches, with the suggestions and the guide for them |
+| unseen | The same modes, when the file with their constants isn't given |
 | cleanups | Methods and scripts that fail, with their `finally` blocks and handlers |
 | names | Names that have two meanings, and files that have the same name |
 
