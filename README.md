@@ -120,6 +120,8 @@ A script that breaks one of these may be called clean, with nothing listed as no
 - A value counts as usable, but is `None`, `False` or empty: another library's result, `settings["cal"]`,
   `**options`, `[None] * 2`, `Dish.NO_CAL`, `self.on &= ok`, a `False` that one object gives a script for
   another, or a list after `extend` or after it's passed to a helper. Doubting them would report safe calls.
+  That goes for a name from a file that wasn't given too, where a method refuses by `if not self.mode` and not by
+  a comparison.
 - A Ctrl-C lands among plain stores, as in a `finally`, and the script catches it or has a `finally` of its own.
 - A library refuses an optional setting that was left out, as in `time.sleep(self.timeout)`.
 - An antenna that the script neither made nor imported is used only through a property or a `with`, as in
