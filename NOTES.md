@@ -1,8 +1,8 @@
 # Notes
 
 ## Open questions
-- A call may fail, but one that's followed, such as a helper's, is only taken to fail where its own statements may.
-  So `finally: self.halt()` counts as a cleanup if `halt` only stores `False`. Should it be reported all the same?
+- Rules 5 and 17 clash where a log file can't be told from an antenna, as after it's been through a dictionary or
+  through code that isn't followed. Rule 5 wins, so `logs["pass"].write(...)` is still listed. Is that acceptable?
 
 ## Rules that must always hold
 1. An attribute that's set on only some paths is never treated as guaranteed.
@@ -26,6 +26,9 @@
 14. A call isn't reported for a value that every path, failing or not, has already put right.
 15. A value that a failed method can really leave behind is reported.
 16. Leaving out the file that defines a mode's constants never makes a refused call look clean.
+17. Writing to a log file that the script has opened, or closing it, is never listed, among the forms that
+    README.md gives.
+18. Knowing the standard library's objects hides no premature call, and changes no reason or suggestion.
 
 ## Other rules
 **Paths**
@@ -33,6 +36,8 @@
   So `if x: load()` followed by `if x: track()` is reported.
 - A loop may run no times, unless it's `while True`, or is over a literal list or `range`.
 - Any handler may catch any exception. Catching a premature call's exception doesn't excuse it.
+- A call that's followed only fails where its own statements may. So `finally: self.halt()` is a cleanup if `halt`
+  can't fail.
 - A `try` may fail before it has done anything, unless it begins with a store that can't.
 - A script's own store in the object is like a method's. A store in any other object may fail, even in another antenna.
 - A store may still fail if it's of another attribute's value, of a dotted name from a file that wasn't given, or of a
@@ -161,8 +166,9 @@
   run, and `__setattr__`, `__delattr__` and `__getattribute__` wherever such an object is made.
 - A premature call is assumed to go ahead, so what it would supply isn't also reported as missing.
 - A call on an unknown object is listed as not checked if some class has a method of that name that
-  needs or clears anything, even if the object is really a file or a socket. That's so even if other
-  paths bring a known object there, as in `for dish in (north, imported):`.
+  needs or clears anything. That's so even if other paths bring a known object or the standard library's
+  there, as in `for dish in (north, imported):`.
+- Assigning an attribute of the standard library's object isn't listed either. Passing an antenna to one still is.
 - What an imported name means is still imported in a variable, a function's parameter, a written-out list or
   the `as` of a `with`. After a star import, so is any name that the file doesn't assign. A module itself isn't.
 - Any use of a property on it is listed if the getter, the setter or the deleter needs or clears anything.
