@@ -19,7 +19,15 @@ pub const self_variable: Variable = 0
 pub const result_variable: Variable = 1
 
 // The levels that a value may have, from worst to best, and what more is known of it.
-pub data Range { levels: List<Level>, given: Given = :unknown }
+pub data Range { levels: List<Level>, given: Given = :unknown, source: Source = :unknown }
+
+// Where a script's value comes from, as far as that shows whether the standard library made it.
+pub type Source =
+  | unknown
+  | library
+  | held(Node, Variable)  // It's the library's if what the variable has at the node is.
+  | ever(Variable)        // The same, for all that the variable has at any time
+  | either(List<Source>)
 
 pub type Given =
   | unknown
@@ -58,7 +66,7 @@ pub fn Range.or_else(self, other: Range) -> Range {
 }
 
 pub fn Range.as_unseen(self) -> Range {
-  Range { levels: @levels, given: :unseen(contents.at_levels(@levels)) }
+  Range { ..self, given: :unseen(contents.at_levels(@levels)) }
 }
 
 pub fn usable_or(level: Level) -> Range { exactly(level).or_else(exactly(:filled)) }
@@ -67,6 +75,8 @@ pub type Value = known(Range) | held(Variable)
 
 // A value that can't be worked out, such as what another library returns, counts as usable.
 pub const usable = Value.known(exactly(:filled))
+
+pub fn usable_from(take source: Source) -> Value { :known(Range { levels: [:filled], source }) }
 
 pub data Place { file: Size, line: Int, column: Int }
 
@@ -104,7 +114,13 @@ pub fn Arguments.left_over(self, parameters: [Parameter]) -> List<Value> {
 }
 
 // If the call is a condition, `test` is what its result is tested for.
-pub data Call { arguments: Arguments, is_awaited: Bool, test: Ask?, result: Variable }
+pub data Call {
+  arguments: Arguments,
+  is_awaited: Bool,
+  test: Ask?,
+  result: Variable,
+  source: Source = :unknown,
+}
 
 pub data Test {
   ask: Ask,
@@ -251,6 +267,8 @@ pub data Graph {
   callback_starts: List<Node> = [],
   // Each global, with the locals of the same name. A callback that names it may mean one of those.
   globals: Map<Variable, List<Variable>> = Map(),
+  // In a script, what variables may have without an edge that assigns it
+  sources: Map<Variable, List<Source>> = Map(),
 }
 
 pub fn Graph.is_unseen(self, value: Value) -> Bool {

@@ -1,15 +1,18 @@
 // Turns syntax into a graph of paths.
 part lower_statements, lower_expressions, lower_calls, lower_names, lower_inline, lower_flags
-part lower_comparisons
+part lower_comparisons, lower_library
 
 import ./contents { Ask, is_true }
 import ./contracts { Request }
 import ./flags
 import ./graph { Access, Arguments, Edge, Graph, Node, Operation, Outcome, Place, Value, Variable }
-import ./graph { Flag, Range, Slot, Usage, exactly, just, unused, usable, usable_or }
+import ./graph {
+  Flag, Range, Slot, Source, Usage, exactly, just, unused, usable, usable_from, usable_or,
+}
 import ./levels { Level }
 import ./program { ClassId, Fixed, FunctionId, Program }
 import ./records
+import ./stdlib
 import ./syntax { Constant, Expression, Member, Position, Statement }
 
 // The ways to jump out of the middle of a block.
@@ -51,6 +54,7 @@ type Builder {
   supposed_tests: Map<Variable, Node> = Map(),
   shared_calls: Int = 0,           // How many calls have gone to a copy that was made earlier
   copies: Map<Use, Copy> = Map(),  // The latest copy of each function in the outermost call
+  stand_ins: Map<Text, Variable> = Map(),
 }
 
 pub fn method_graph(program: Program, request: Request, settings: Set<Text>) -> Graph {
@@ -120,6 +124,7 @@ pub fn script_graph(program: Program, file: Size) -> Graph {
   }
 
   builder.add_globals(id)
+  builder.add_sources_of_globals()
   builder.graph
 }
 
@@ -152,7 +157,11 @@ fn Builder.run_alone(edit self, id: FunctionId) {
     @new_variable(),
     none,
   )
-  for parameter in function.parameters { @graph.from_outside.add(@variable(parameter.name)) }
+  for parameter in function.parameters {
+    @graph.from_outside.add(@variable(parameter.name))
+    @note_source(@variable(parameter.name), :unknown)
+  }
+
   @run_body(function, is_awaited: true)
 }
 

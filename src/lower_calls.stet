@@ -51,9 +51,10 @@ fn Builder.invoke_value(edit self, call: syntax.Call, question: Question?) -> Va
   }
 
   @escape(@used(called, :need(:off)), call.position, "calling the object isn't followed")
+  returned = usable_from(@source_of(called))
   arguments = @pass_to_unknown_code(call)
   @may_raise()
-  @answer(@or_fallback(usable, call, arguments), question)
+  @answer(@or_fallback(returned, call, arguments), question)
 }
 
 // Returns the name of the builtin, if it's one that gets at variables by their names.
@@ -123,6 +124,7 @@ fn Builder.call_method(
   call: syntax.Call,
   question: Question? = none,
 ) -> Value {
+  source = @source_of_method_call(object, name, call)
   arguments = @arguments_of(call)
   if call.callee is :member(member) and graph.resize_by(name) is some(resize) {
     @resize(member.object, resize)
@@ -133,6 +135,7 @@ fn Builder.call_method(
     is_awaited: call.is_awaited,
     test: question?.ask,
     result: @new_variable(),
+    source,
   }
 
   @access(object, name, call.position, :call(made), question?.fork)

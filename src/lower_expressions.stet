@@ -315,7 +315,7 @@ fn Builder.read(edit self, member: Member, usage: Usage) -> Value {
     return @used(value, usage)
   }
 
-  range = @usable_range(member)
+  range = Range { ..@usable_range(member), source: @source_of_member(member) }
   need: Level = match usage {
     :need(level) => level
     :hand_on if @is_in_script or @settings.has(member.attribute) => :null
@@ -365,6 +365,7 @@ fn Builder.store(edit self, member: Member, value: Value) {
   if @setter(member) is some(setter) {
     _ = @inline(setter, Arguments { positional: [value] }, member.position, none)
   } else {
+    @note_store(member, value)
     @touch(member, :write(value))
     @frames[@frame].stored.add(member.attribute)
     @note_change_of_class(member, may_clear: not is_plainly_set(value))

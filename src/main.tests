@@ -80,7 +80,10 @@ test "input that can't be read gives 2" with scenarios {
 
 // Checks a script that has imported Dish on its first line. `lines` is all that's printed.
 fn expect_report(classes: Str, script: Str, exit_code: u8, lines: [Str]) {
-  source = "from dish import Dish\n{script}\n"
+  expect_whole_report(classes, "from dish import Dish\n{script}\n", exit_code, lines)
+}
+
+fn expect_whole_report(classes: Str, source: Str, exit_code: u8, lines: [Str]) {
   files: List<(Str, [u8])> = [("dish.py", classes.bytes), ("pass.py", source.bytes)]
   scenarios.run(main, autostart: false, files: files, () => {
     expect run_command("check --classes dish.py pass.py")
@@ -872,5 +875,156 @@ test "it's listed whatever was assigned, but not if it refuses nothing" with sce
   expect_report(classes, "d = Dish()\nd.status()\nd.unstow()\nd.track(\"echo\")", 3, [
     "pass.py:5: not checked: mode isn't known, and track may refuse it",
     "4 calls checked, 0 premature, 1 place not checked.",
+  ])
+}
+
+const dish_named_like_a_file = """
+  import socket
+
+
+  class Dish:
+      def __init__(self):
+          self.link = None
+
+      def connect(self, host):
+          self.link = socket.create_connection((host, 4533))
+
+      def start(self):
+          self.link.sendall(b"START")
+
+      def send(self, frame):
+          self.link.sendall(frame)
+
+      def write(self, command):
+          self.link.sendall(command)
+
+      def close(self):
+          self.link.close()
+          self.link = None
+  """
+
+test "a log file isn't listed" with scenarios {
+  script = """
+    from dish import Dish
+    log = open("pass.log", "a")
+    d = Dish()
+    d.connect("north")
+    log.write("connected\\n")
+    d.write(b"AZ 120")
+    d.close()
+    log.close()
+    """
+
+  expect_whole_report(dish_named_like_a_file, script, 0, ["4 calls checked, 0 premature."])
+}
+
+test "a premature call beside a log file is still reported" with scenarios {
+  script = """
+    import sys
+    from dish import Dish
+    d = Dish()
+    with open("pass.log", "a") as log:
+        d.connect("north")
+        d.close()
+        log.write("closed\\n")
+        sys.stderr.write("one more command\\n")
+        d.write(b"STOW")
+    """
+
+  expect_whole_report(dish_named_like_a_file, script, 1, [
+    "pass.py:9: Dish.write is premature",
+    "    link is reset by close at pass.py:6",
+    "    call first: connect(host)",
+    "4 calls checked, 1 premature.",
+  ])
+}
+
+test "sockets and threads aren't listed, however they're imported" with scenarios {
+  script = """
+    import socket as net
+    from socket import socket
+    from threading import Thread
+    from dish import Dish
+    from alarms import heartbeat
+    Thread(target=heartbeat, daemon=True).start()
+    weather = net.create_connection(("mast", 4001))
+    weather.send(b"WIND?")
+    desk = socket()
+    desk.connect(("desk", 4002))
+    d = Dish()
+    d.connect("north")
+    d.start()
+    desk.send(b"STARTED")
+    weather.close()
+    desk.close()
+    """
+
+  expect_whole_report(dish_named_like_a_file, script, 0, ["3 calls checked, 0 premature."])
+}
+
+test "a log file may go through the script's own functions" with scenarios {
+  script = """
+    import sys
+    from dish import Dish
+
+    def open_log(name):
+        return open(name + ".log", "a")
+
+    def note(out, text):
+        out.write(text + "\\n")
+
+    def finish():
+        log.close()
+
+    log = open_log("pass")
+    d = Dish()
+    d.connect("north")
+    note(log, "connected")
+    note(sys.stdout, "connected")
+    d.close()
+    finish()
+    """
+
+  expect_whole_report(dish_named_like_a_file, script, 0, ["3 calls checked, 0 premature."])
+}
+
+test "paths, databases, processes and temporary files aren't listed" with scenarios {
+  script = """
+    import io, sqlite3, subprocess, tempfile
+    from pathlib import Path
+    from dish import Dish
+    db = sqlite3.connect("passes.db")
+    text = io.StringIO()
+    text.write("pass 12")
+    with Path("pass.log").open("a") as log, tempfile.NamedTemporaryFile() as spool:
+        log.write(text.getvalue())
+        spool.write(b"frame")
+    recorder = subprocess.Popen(["record"])
+    d = Dish()
+    d.connect("north")
+    d.send(b"frame")
+    recorder.wait()
+    db.close()
+    """
+
+  expect_whole_report(dish_named_like_a_file, script, 0, ["3 calls checked, 0 premature."])
+}
+
+test "another library's object is still listed" with scenarios {
+  script = """
+    import serial
+    from dish import Dish
+    log = open("pass.log", "a")
+    port = serial.Serial("COM3")
+    d = Dish()
+    d.connect("north")
+    port.write(b"LAMP ON")
+    log.write("lamp on\\n")
+    log.close()
+    """
+
+  expect_whole_report(dish_named_like_a_file, script, 3, [
+    "pass.py:7: not checked: it isn't known which object write belongs to",
+    "2 calls checked, 0 premature, 1 place not checked.",
   ])
 }

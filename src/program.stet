@@ -1,8 +1,9 @@
 // The files that were given, with their imports and base classes tied together.
-part program_names, program_constants, program_unseen
+part program_names, program_constants, program_unseen, program_library
 
 import ./graph { Place, Resize }
 import ./levels { Level, better, worse }
+import ./stdlib
 import ./syntax { Expression, Function, Member, Module, Parameter, Position, Shape, Statement }
 import ./syntax { Constant, Written }
 

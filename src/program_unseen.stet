@@ -60,13 +60,17 @@ fn Program.names_behind(self, name: Name) -> List<Name>? {
       if files.is_empty() { return none }
       found.extend(files.map(other => Name { file: other, dotted }))
     } else if first_part(imported.alias) == first {
-      // `import a.b` binds just `a`.
-      start = if imported.alias == first { imported.origin[..] } else { first }
-      found.append(try @names_exported_as("{start}{dotted[first.size..]}", file))
+      found.append(try @names_exported_as(full_name(imported, dotted), file))
     }
   }
 
   found
+}
+
+// Spells out a name whose first part the import binds. `import a.b` binds just `a`.
+fn full_name(imported: syntax.Import, dotted: Str) -> Text {
+  first = first_part(dotted)
+  if imported.alias == first { "{imported.origin}{dotted[first.size..]}" } else { dotted }
 }
 
 // `origin` is a module's dotted name, followed by a name inside it, which may be dotted too.

@@ -10,11 +10,14 @@ pub data Question { node: Node, variable: Variable, role: Role = :object }
 // What one edge says about a question at its end.
 type Answer = yes | no | same_as(List<Question>)
 
+// The edges that lead to each node, by where they start and their place among the edges there
+pub type Arrivals = List<List<(Node, Size)>>
+
 type Inquiry {
   paths: read Graph,
   gives_itself_at: read Set<Node>,
-  arrivals: List<List<(Node, Size)>>,  // The edges that lead to each node
-  lists: Set<Variable> = Set(),        // The lists that are written out
+  arrivals: Arrivals,
+  lists: Set<Variable>,  // The lists that are written out
 }
 
 // Returns the questions whose answer is yes. At `gives_itself_at`, a method returns its own object.
@@ -45,25 +48,38 @@ pub fn of_unknown_objects(
     }
   }
 
-  next = 0
+  reached_from(found.keys(), waiting)
+}
+
+// Returns the starts, and all that any chain of links leads to from them.
+pub fn reached_from<T: Key + Copy>(starts: [T], links: Map<T, List<T>>) -> Set<T> {
+  var found = Set.of(starts), next = 0
   while next < found.size {
-    found.extend(waiting.get(found.key_at(next)) else [])
+    found.extend(links.get(found.key_at(next)) else [])
     next += 1
   }
 
   found
 }
 
-fn Inquiry.new(paths: Graph, gives_itself_at: Set<Node>) -> Inquiry {
-  var inquiry = Inquiry { paths, gives_itself_at, arrivals: List.filled(paths.edges.size, []) }
+pub fn arrivals_in(paths: Graph) -> Arrivals {
+  var arrivals: Arrivals = List.filled(paths.edges.size, [])
   for node in paths.reachable_nodes() {
-    for index, edge in paths.edges[node] {
-      inquiry.arrivals[edge.to].push((node, index))
-      if edge.operation is :collect(list, _, _, _) { inquiry.lists.add(list) }
+    for index, edge in paths.edges[node] { arrivals[edge.to].push((node, index)) }
+  }
+
+  arrivals
+}
+
+fn Inquiry.new(paths: Graph, gives_itself_at: Set<Node>) -> Inquiry {
+  var lists = Set<Variable>()
+  for node in paths.reachable_nodes() {
+    for edge in paths.edges[node] {
+      if edge.operation is :collect(list, _, _, _) { lists.add(list) }
     }
   }
 
-  inquiry
+  Inquiry { paths, gives_itself_at, arrivals: arrivals_in(paths), lists }
 }
 
 fn Inquiry.answer(self, question: Question, from: Node, operation: Operation) -> Answer {
@@ -97,12 +113,7 @@ pub fn of_imported_objects(paths: Graph) -> Set<Variable> {
     }
   }
 
-  var holders = Set.of(paths.imported.map(variable => (variable, Role.object))), next = 0
-  while next < holders.size {
-    holders.extend(takers.get(holders.key_at(next)) else [])
-    next += 1
-  }
-
+  holders = reached_from(paths.imported.map(variable => (variable, Role.object)), takers)
   Set.of(holders.filter_map(((variable, role)) => if role == :object { variable } else { none }))
 }
 

@@ -924,12 +924,12 @@ class Reader:
                 self.class_definition(node)
                 return self.kept_by(node)
             case ast.Import(names):
-                self.imports += [Import(name.asname or name.name, name.name, True) for name in names]
+                self.imports += [Import(name.asname or name.name, name.name, True, False) for name in names]
                 return [Statement.run(computed(node))]
             case ast.ImportFrom(module, names, level):
                 for name in names:
                     origin = "." * (level - 1) + ".".join(part for part in [module, name.name] if part and part != "*")
-                    self.imports.append(Import(name.asname or name.name, origin, False))
+                    self.imports.append(Import(name.asname or name.name, origin, False, level > 0))
                 return [Statement.run(computed(node))]
         return []
 

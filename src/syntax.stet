@@ -183,7 +183,7 @@ pub data Class {
 
 // `origin` is a dotted name, which starts with a dot for each folder that it goes up. For a star
 // import, `alias` is "*" and `origin` is the module.
-pub data Import { alias: Text, origin: Text, is_module: Bool }
+pub data Import { alias: Text, origin: Text, is_module: Bool, is_relative: Bool }
 
 pub data Module {
   functions: List<Function>,  // The first is the file's top level.

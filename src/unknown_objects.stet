@@ -5,6 +5,7 @@ import ./copies
 import ./graph { Access, Gap, Node, Place, Variable }
 import ./holders { Holders, Role }
 import ./interface
+import ./library_objects
 import ./modes { Followed }
 import ./program { ClassId, Program }
 import ./records
@@ -71,7 +72,8 @@ pub fn gaps(
   gives_itself_at: Set<Node>,
   watched: Watched,
 ) -> List<Gap> {
-  var found = List<Gap>(), doubts = Map<Question, Gap>()
+  var found = List<(library_objects.Question, Gap)>()
+  var doubts = Map<Question, (library_objects.Question, Gap)>()
   imported = sources.of_imported_objects(survey.paths)
   for node in survey.paths.reachable_nodes() {
     for edge in survey.paths.edges[node] {
@@ -79,16 +81,24 @@ pub fn gaps(
       is_on_import = imported.has(access.object) and watched.on_imports.has(access.attribute)
       if not (is_on_import or watched.has(access, survey, node)) { continue }
       gap = gap_at(access.place, access.attribute)
+      object = library_objects.Question {
+        source: :held(node, access.object),
+        allows_own: accessed_at.has(node),
+      }
+
       if accessed_at.has(node) {
-        doubts[Question { node, variable: access.object }] = gap
+        doubts[Question { node, variable: access.object }] = (object, gap)
       } else {
-        found.push(gap)
+        found.push((object, gap))
       }
     }
   }
 
   unknown = sources.of_unknown_objects(survey.paths, gives_itself_at, doubts.keys())
-  found + doubts.filter((question, _) => unknown.has(question)).values()
+  found.append(doubts.filter((question, _) => unknown.has(question)).values())
+  harmless =
+    library_objects.among(found.map(((object, _)) => object), survey.paths, gives_itself_at)
+  found.filter_map(((object, gap)) => if harmless.has(object) { none } else { gap })
 }
 
 fn Watched.has(self, access: Access, survey: Survey, node: Node) -> Bool {

@@ -1,0 +1,112 @@
+// Works back from the uses of variables, to find those whose object was made by Python's standard
+// library, and so isn't an antenna.
+import ./graph { Edge, Graph, Node, Source, Variable }
+import ./liveness
+import ./sources { Arrivals }
+import ./stdlib
+
+// What a source may give. `allows_own` is for a use at which the script's own objects are followed,
+// so that one of those does no harm there.
+pub data Question { source: Source, allows_own: Bool = false, allows_library: Bool = true }
+
+const anything = Question { source: :unknown }
+
+type Inquiry {
+  paths: read Graph,
+  gives_itself_at: read Set<Node>,
+  arrivals: Arrivals,
+  callback_starts: Set<Node>,
+}
+
+// Returns the questions for which some path brings an object of the library's, and none brings one
+// that may be an antenna that isn't followed. `gives_itself_at` is as in a Trace.
+pub fn among(asked: [Question], paths: Graph, gives_itself_at: Set<Node>) -> Set<Question> {
+  if asked.is_empty() { return Set() }
+
+  inquiry = Inquiry(paths, gives_itself_at)
+  var questions = Set.of(asked), waiting = Map<Question, List<Question>>(), next = 0
+  while next < questions.size {
+    question = copy questions.key_at(next)
+    next += 1
+    for earlier in inquiry.behind(question) {
+      questions.add(earlier)
+      waiting.get_or_insert(earlier, []).push(question)
+    }
+  }
+
+  ends = questions.keys().filter(question => question.source == :library)
+  known = sources.reached_from(ends, waiting)
+  known.difference(sources.reached_from([anything], waiting))
+}
+
+fn Inquiry.new(paths: Graph, gives_itself_at: Set<Node>) -> Inquiry {
+  Inquiry {
+    paths,
+    gives_itself_at,
+    arrivals: sources.arrivals_in(paths),
+    callback_starts: Set.of(paths.callback_starts),
+  }
+}
+
+// The same question about a source through which the script's own objects aren't followed.
+fn Question.about(self, take source: Source) -> Question {
+  Question { ..self, source, allows_own: false }
+}
+
+// Returns the questions whose answers, taken together, answer this one.
+fn Inquiry.behind(self, question: Question) -> List<Question> {
+  match question.source {
+    :unknown => [anything]
+    :library => if question.allows_library { [] } else { [anything] }
+    :either(others) => others.map(other => question.about(other))
+    :ever(variable) => @noted(question, variable)
+    :held(node, variable) => @before(question, node, variable)
+  }
+}
+
+fn Inquiry.noted(self, question: Question, variable: Variable) -> List<Question> {
+  (@paths.sources.get(variable) else []).map(source => question.about(source))
+}
+
+fn Inquiry.before(self, question: Question, node: Node, variable: Variable) -> List<Question> {
+  if @may_change_unseen(node, variable) { return [anything] }
+  if node == graph.entry { return @noted(question, variable) }
+
+  @arrivals[node].flat_map(((from, index)) => {
+    edge = @paths.edges[from][index]
+    if liveness.overwritten_by(edge.operation) == variable {
+      @given_by(question, from, edge)
+    } else {
+      [Question { ..question, source: :held(from, variable) }]
+    }
+  })
+}
+
+// Whether the edges that lead to a node may not show the variable's last assignment. An import has
+// no edge that does, and a callback may run at any time.
+fn Inquiry.may_change_unseen(self, node: Node, variable: Variable) -> Bool {
+  @paths.unsteady.has(variable)
+    or (@paths.globals.has(variable) and @callback_starts.has(node))
+    or (@paths.imported.has(variable) and @paths.sources.get(variable) == [:unknown])
+}
+
+// The questions about what an edge assigns.
+fn Inquiry.given_by(self, question: Question, from: Node, edge: Edge) -> List<Question> {
+  match edge.operation {
+    :assign(_, _) if edge.truth == false => []
+    :assign(_, :held(other)) => [Question { ..question, source: :held(from, other) }]
+    :assign(_, :known(range)) if not range.levels.has(:filled) => []
+    :assign(_, :known(range)) => [question.about(range.source)]
+    :create(_, _, _) if question.allows_own => []
+    :access(access) if question.allows_own and @gives_itself_at.has(from) => [
+      Question {
+        source: :held(from, access.object),
+        allows_own: true,
+        allows_library: question.allows_library and stdlib.returned_by(access.attribute) == :object,
+      },
+    ]
+    :access(access) if access.action is :call(call) => [question.about(call.source)]
+    :access(access) if access.action is :keep(keep) => [question.about(keep.range.source)]
+    else => [anything]
+  }
+}

@@ -1,0 +1,135 @@
+import ./check
+import ./report
+import ./samples { program_of }
+
+const dish = """
+  class Dish:
+      def __init__(self): self.link = None
+      def connect(self):
+          self.link = dial()
+          return self
+      def write(self, text): self.link.send(text)
+      def close(self): self.link = None
+      def __enter__(self): return self.connect()
+      def __exit__(self, *error): self.close()
+  """
+
+// Returns the report on one line, without its last line. `north` is an antenna that isn't followed.
+fn report_on(script: Str, others: [(Str, Str)] = []) -> Text {
+  whole = "{script}\nfrom dish import Dish\nfrom site import north"
+  checked = program_of(copy others + [("dish.py", dish), ("s", whole[..])])
+  lines = report.write(checked, check.scripts(checked, first: others.size + 1))
+  lines[..lines.size - 1].map(line => line.trim()).join("; ")
+}
+
+fn listed_at(line: Int) -> Text {
+  "s:{line}: not checked: it isn't known which object write belongs to"
+}
+
+test "the form of the import makes no difference" {
+  (heading, made) = each(
+    ("import socket", "socket.socket()"),
+    ("import socket as net", "net.socket()"),
+    ("from socket import socket", "socket()"),
+    ("from socket import socket as plug", "plug()"),
+    ("from socket import *", "socket()"),
+    ("import urllib.request", "urllib.request.urlopen(u)"),
+    ("import urllib.request as web", "web.urlopen(u)"),
+    ("from urllib import request", "request.urlopen(u)"),
+    ("import logging.handlers", "logging.FileHandler(p)"),
+    ("from sys import stderr", "stderr"),
+    ("import sys as system", "system.stderr"),
+    ("from vendor import *", "open(p)"),
+    ("import gzip; opener = gzip.open if x else open", "opener(p)"),
+    ("try: import sqlite3\nexcept ImportError: sqlite3 = None", "sqlite3.connect(p)"),
+  )
+
+  use = each("$.write(t)", "f = $; f.close()", "with $ as f: f.write(t)")
+  expect report_on("{heading}\n{use.replace("$", made)}") == ""
+}
+
+test "a name that only looks like the library's is listed" {
+  (heading, made) = each(
+    ("from vendor import open", "open(p)"),
+    ("from vendor import socket", "socket.socket()"),
+    ("import vendor as socket", "socket.socket()"),
+    ("from .socket import socket", "socket()"),
+    ("from . import socket", "socket.socket()"),
+    ("from io import StringIO; from vendor import StringIO", "StringIO()"),
+    ("def open(p): return north", "open(p)"),
+    ("open = north.opener", "open(p)"),
+    ("import sys; sys = north", "sys.stdout"),
+    ("import sys; sys.stdout = north", "sys.stdout"),
+    ("pass", "socket.socket()"),
+  )
+
+  expect report_on("{heading}\n{made}.write(t)") == listed_at(2)
+  expect report_on("def go(open): open(p).write(t)\ngo(north.opener)") == listed_at(1)
+}
+
+test "a file that was given hides the library" {
+  expect report_on("import socket\nsocket.socket().write(t)", [("socket.py", "socket = dial")])
+    == listed_at(2)
+  expect report_on("from tools import *\nopen(p).write(t)", [("tools.py", "open = dial")])
+    == listed_at(2)
+  expect report_on("from tools import *\nopen(p).write(t)", [("tools.py", "shut = dial")]) == ""
+}
+
+test "what the library only hands back is listed" {
+  made = each(
+    "copy.copy(north)",
+    "pickle.load(open(p))",
+    "queue.Queue().get()",
+    "shelve.open(p)['north']",
+    "random.choice([north])",
+    "threading.Thread().dish",
+  )
+
+  expect report_on("import copy, pickle, queue, random, shelve, threading\n{made}.write(t)")
+    == listed_at(2)
+}
+
+test "a log may be missing, or be one of several" {
+  start = each(
+    "f = None\nif x: f = open(p)",
+    "if x: f = open(p)",
+    "f = open(p) if x else sys.stdout",
+    "f = p and open(p)",
+    "f = north\nf = open(p)",
+    "f = open(p)\nwhile x: f.close(); f = open(p)",
+    "def pick(f=None): return f or sys.stderr\nf = pick()",
+    "sys.stdout = open(p)\nf = sys.stdout",
+  )
+
+  expect report_on("import sys\n{start}\nf.write(t)") == ""
+}
+
+test "a call is listed if any path may bring an antenna that isn't followed" {
+  script = each(
+    "f = open(p); f.write(t)\nf = north; f.write(t)",
+    "f = open(p) if x else north\nf.write(t)",
+    "f = open(p)\nwhile x: f.write(t); f = north",
+    "f = open(p); from site import f\nf.write(t)",
+    "def go(f):\n f.write(t)\ngo(open(p)); go(north)",
+    "def go(f):\n f.write(t)\ngo(open(p)); later(go)",
+    "def go(f=None):\n (f or open(p)).write(t)",
+    "def go(f, n):\n if n: go(open(p), 0); f.write(t)\ngo(north, 1)",
+    "f = None\nf.write(t)",
+  )
+
+  expect report_on(script) == listed_at(2)
+}
+
+test "where either a log or the script's own antenna may come, the antenna is checked" {
+  expect report_on("f = Dish() if x else open(p)\nf.write(t)")
+    == "s:2: Dish.write is premature; link isn't set; call first: connect()"
+  expect report_on("f = Dish().connect() if x else open(p)\nf.write(t)") == ""
+  expect report_on("with Dish() if x else open(p) as f: f.write(t)") == ""
+  expect report_on("import queue\n(Dish() if x else queue.Queue()).connect().write(t)")
+    == listed_at(2)
+}
+
+test "an antenna that's given to the library's object is still lost" {
+  expect report_on("import queue\nqueue.Queue().put(Dish())")
+    == "s:2: not checked: the object is passed to put, which isn't followed"
+}
