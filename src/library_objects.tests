@@ -133,3 +133,41 @@ test "an antenna that's given to the library's object is still lost" {
   expect report_on("import queue\nqueue.Queue().put(Dish())")
     == "s:2: not checked: the object is passed to put, which isn't followed"
 }
+
+const imports = "import contextlib, io, socket, sqlite3, subprocess, sys; from pathlib import Path"
+
+test "the library's objects lead to others" {
+  made = each(
+    "(Path('logs') / day / (name + '.log')).open('a')",
+    "Path(__file__).resolve().parent.joinpath(p).open()",
+    "(Path(__file__).parents[1] / p).open()",
+    "Path.home().with_suffix('.log').open()",
+    "sys.stdout.buffer",
+    "subprocess.Popen(p).stdin",
+    "socket.socket().makefile('w')",
+    "sqlite3.connect(p).cursor()",
+    "io.TextIOWrapper(open(p, 'wb'))",
+    "contextlib.closing(socket.socket())",
+    "contextlib.nullcontext(sys.stdout)",
+    "contextlib.ExitStack().enter_context(open(p))",
+  )
+
+  use = each("$.write(t)", "f = $; f.close()", "with $ as f: f.write(t)")
+  expect report_on("{imports}\n{use.replace("$", made)}") == ""
+}
+
+test "the same names on anything else, and a wrapped antenna, are listed" {
+  script = each(
+    "north.open().write(t)",
+    "north.stdin.write(t)",
+    "(north / p).open().write(t)",
+    "with contextlib.closing(north) as d: d.write(t)",
+    "with contextlib.nullcontext(north) as d: d.write(t)",
+    "contextlib.ExitStack().enter_context(north).write(t)",
+    "io.BufferedWriter(north).write(t)",
+    "job = subprocess.Popen(p); job.stdin = north; job.stdin.write(t)",
+  )
+
+  expect report_on("{imports}\n{script}") == listed_at(2)
+  expect report_on("{imports}\njob.stdout = north; sys.stdout.write(t)") == ""
+}

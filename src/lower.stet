@@ -54,7 +54,7 @@ type Builder {
   supposed_tests: Map<Variable, Node> = Map(),
   shared_calls: Int = 0,           // How many calls have gone to a copy that was made earlier
   copies: Map<Use, Copy> = Map(),  // The latest copy of each function in the outermost call
-  stand_ins: Map<Text, Variable> = Map(),
+  stand_ins: Map<(Owner, Text), Variable> = Map(),
 }
 
 pub fn method_graph(program: Program, request: Request, settings: Set<Text>) -> Graph {

@@ -51,8 +51,9 @@ fn Builder.invoke_value(edit self, call: syntax.Call, question: Question?) -> Va
   }
 
   @escape(@used(called, :need(:off)), call.position, "calling the object isn't followed")
-  returned = usable_from(@source_of(called))
+  owner = @source_of(called)
   arguments = @pass_to_unknown_code(call)
+  returned = usable_from(@source_of_call(call, :object, owner, arguments))
   @may_raise()
   @answer(@or_fallback(returned, call, arguments), question)
 }
@@ -124,7 +125,7 @@ fn Builder.call_method(
   call: syntax.Call,
   question: Question? = none,
 ) -> Value {
-  source = @source_of_method_call(object, name, call)
+  owner = @source_of(:held(object))
   arguments = @arguments_of(call)
   if call.callee is :member(member) and graph.resize_by(name) is some(resize) {
     @resize(member.object, resize)
@@ -135,7 +136,7 @@ fn Builder.call_method(
     is_awaited: call.is_awaited,
     test: question?.ask,
     result: @new_variable(),
-    source,
+    source: @source_of_call(call, stdlib.returned_by(name), owner, arguments),
   }
 
   @access(object, name, call.position, :call(made), question?.fork)

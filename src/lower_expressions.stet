@@ -127,13 +127,15 @@ fn Builder.hand_over(edit self, target: Target) {
 const used_in_other_way = "the object is used in a way that isn't followed"
 
 fn Builder.compute(edit self, operation: syntax.Computed) -> Value {
-  for operand in operation.parts {
+  var range = usable_or(operation.lowest)
+  for index, operand in operation.parts {
     value = @evaluate(operand, :need(operation.need))
+    if index == 0 and operation.is_like_first { range.source = @source_of(value) }
     if not operation.only_looks { @escape(value, operation.position, used_in_other_way) }
   }
 
   @may_raise()
-  :known(usable_or(operation.lowest))
+  :known(range)
 }
 
 // Only the first items are told apart, so that a long table of Nones stays cheap to follow.
@@ -315,7 +317,9 @@ fn Builder.read(edit self, member: Member, usage: Usage) -> Value {
     return @used(value, usage)
   }
 
-  range = Range { ..@usable_range(member), source: @source_of_member(member) }
+  follows_store = @frames[@frame].stored.has(member.attribute)
+  object = @variable_for(@open(member.object))
+  range = Range { ..@usable_range(member), source: @source_of_member(member, object) }
   need: Level = match usage {
     :need(level) => level
     :hand_on if @is_in_script or @settings.has(member.attribute) => :null
@@ -323,13 +327,12 @@ fn Builder.read(edit self, member: Member, usage: Usage) -> Value {
   }
 
   if need != :null {
-    @touch(member, :read(need))
+    @access(object, member.attribute, member.position, :read(need))
     return :known(@range_of(:member(member), range))
   }
 
-  follows_store = @frames[@frame].stored.has(member.attribute)
   keep = graph.Keep { result: @new_variable(), range, follows_store }
-  @touch(member, :keep(keep))
+  @access(object, member.attribute, member.position, :keep(keep))
   @used(:held(keep.result), usage)
 }
 

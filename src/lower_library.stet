@@ -2,6 +2,9 @@
 // This adds no node and no edge, and so has no effect on the objects that are followed.
 part of lower
 
+// What has an attribute. Those of the same kind aren't told apart.
+type Owner = module | object
+
 fn Builder.in_library(self, expression: Expression) -> stdlib.Gives? {
   if not @is_in_script { return none }
 
@@ -22,29 +25,51 @@ fn Builder.note_source(edit self, variable: Variable, take source: Source) {
   if @is_in_script { @graph.sources.get_or_insert(variable, []).push(source) }
 }
 
-fn Builder.source_of_method_call(self, object: Variable, name: Str, call: syntax.Call) -> Source {
-  if @in_library(call.callee) == :object { return :library }
-  if stdlib.returned_by(name) == :object { @source_of(:held(object)) } else { :unknown }
+// `owner` is what's called, or the object whose method is, and `gives` is what that returns if it's
+// the library's.
+fn Builder.source_of_call(
+  self,
+  call: syntax.Call,
+  gives: stdlib.Gives?,
+  take owner: Source,
+  arguments: Arguments,
+) -> Source {
+  named = @in_library(call.callee)
+  origin: Source = if named is none { owner } else { :library }
+  match (named else gives) {
+    some(:object) => origin
+    some(:argument) => :either([origin, @source_of(arguments.positional.first() else usable)])
+    none => :unknown
+  }
 }
 
-// A script may replace `sys.stdout` and the like.
-fn Builder.source_of_member(edit self, member: Member) -> Source {
-  if @in_library(:member(member)) != :object { return :unknown }
-  :either([:library, :ever(@stand_in(member.attribute))])
+// A script may itself assign `sys.stdout`, or an attribute of a library's object.
+fn Builder.source_of_member(edit self, member: Member, object: Variable) -> Source {
+  if not @is_in_script { return :unknown }
+
+  if @in_library(:member(member)) == :object {
+    :either([:library, :ever(@stand_in(:module, member.attribute))])
+  } else if stdlib.is_part(member.attribute) {
+    :either([:held(@at, object), :ever(@stand_in(:object, member.attribute))])
+  } else {
+    :unknown
+  }
 }
 
 fn Builder.note_store(edit self, member: Member, value: Value) {
-  if @in_library(:member(member)) is not none {
-    @note_source(@stand_in(member.attribute), @source_of(value))
+  if @is_in_script and not @is_own_object(member.object) {
+    owner: Owner = if @in_library(:member(member)) is none { :object } else { :module }
+    @note_source(@stand_in(owner, member.attribute), @source_of(value))
   }
 }
 
 // A variable that no edge uses, whose sources are all that's stored in an attribute.
-fn Builder.stand_in(edit self, attribute: Str) -> Variable {
-  if @stand_ins.get(attribute) is some(variable) { return variable }
+fn Builder.stand_in(edit self, owner: Owner, attribute: Str) -> Variable {
+  key = (owner, copy attribute)
+  if @stand_ins.get(key) is some(variable) { return variable }
 
   variable = @new_variable()
-  @stand_ins[attribute] = variable
+  @stand_ins[key] = variable
   variable
 }
 

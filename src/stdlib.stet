@@ -2,56 +2,76 @@
 // it leaves out `copy.copy`, `pickle.load`, a queue's `get` and the like. README.md lists it all.
 
 // What a name means, or what calling it returns. A function counts as an object too.
-pub type Gives = object
+pub type Gives =
+  | object
+  | argument  // It's the first argument or wraps it, and so is only the library's if that is.
 
 // `name` is a full name, such as `socket.socket`.
 pub fn given_by(name: Str) -> Gives? {
   (module, some(member)) = name.cut_last('.') else return none
-  given_by_module(module, member)
+  if objects_in(module).words().has(member) { return :object }
+  if wrappers_in(module).words().has(member) { :argument } else { none }
 }
 
-table given_by_module(module: Str, name: Str) -> Gives? {
-  "builtins" or "codecs" or "dbm" or "shelve" or "tarfile" or "wave" | "open"          => :object
-  "bz2" or "gzip" or "lzma"                 | "open" or "BZ2File" or "GzipFile" or "LZMAFile" => :object
-  "io"                                      | "open" or "FileIO" or "StringIO" or "BytesIO" => :object
-  "os"                                      | "fdopen" or "popen"                      => :object
-  "sys"                                     | "stdin" or "stdout" or "stderr" or "__stdin__" or "__stdout__" or "__stderr__" => :object
-  "pathlib"                                 | "Path" or "PosixPath" or "WindowsPath"   => :object
-  "tempfile"                                | "TemporaryFile" or "NamedTemporaryFile" or "SpooledTemporaryFile" => :object
-  "tempfile"                                | "TemporaryDirectory"                     => :object
-  "zipfile"                                 | "ZipFile"                                => :object
-  "tarfile"                                 | "TarFile"                                => :object
-  "mmap"                                    | "mmap"                                   => :object
-  "csv"                                     | "writer" or "DictWriter"                 => :object
-  "configparser"                            | "ConfigParser"                           => :object
-  "logging"                                 | "getLogger" or "FileHandler" or "StreamHandler" => :object
-  "logging.handlers"                        | "RotatingFileHandler" or "TimedRotatingFileHandler" => :object
-  "logging.handlers"                        | "SysLogHandler"                          => :object
-  "socket"                                  | "socket" or "create_connection" or "create_server" or "fromfd" => :object
-  "ssl"                                     | "SSLContext" or "create_default_context" => :object
-  "selectors"                               | "DefaultSelector"                        => :object
-  "http.client"                             | "HTTPConnection" or "HTTPSConnection"    => :object
-  "urllib.request"                          | "urlopen"                                => :object
-  "ftplib"                                  | "FTP" or "FTP_TLS"                       => :object
-  "smtplib"                                 | "SMTP" or "SMTP_SSL"                     => :object
-  "telnetlib"                               | "Telnet"                                 => :object
-  "threading"                               | "Thread" or "Timer"                      => :object
-  "threading" or "multiprocessing" or "asyncio" | "Lock" or "Event" or "Condition"     => :object
-  "threading" or "multiprocessing" or "asyncio" | "Semaphore" or "Barrier"             => :object
-  "threading" or "multiprocessing"          | "RLock"                                  => :object
-  "queue" or "multiprocessing" or "asyncio" | "Queue"                                  => :object
-  "queue"                                   | "SimpleQueue" or "LifoQueue" or "PriorityQueue" => :object
-  "multiprocessing"                         | "Process" or "Pool"                      => :object
-  "concurrent.futures"                      | "ThreadPoolExecutor" or "ProcessPoolExecutor" => :object
-  "asyncio"                                 | "create_task" or "create_subprocess_exec" or "create_subprocess_shell" => :object
-  "subprocess"                              | "Popen"                                  => :object
-  "sched"                                   | "scheduler"                              => :object
-  "sqlite3"                                 | "connect" or "Connection"                => :object
-  _                                         | _                                        => none
+table objects_in(module: Str) -> Str {
+  "asyncio"            => "Event Lock Queue create_task create_subprocess_exec create_subprocess_shell"
+  "builtins"           => "open"
+  "bz2"                => "open BZ2File"
+  "codecs"             => "open"
+  "concurrent.futures" => "ProcessPoolExecutor ThreadPoolExecutor"
+  "configparser"       => "ConfigParser"
+  "contextlib"         => "ExitStack"
+  "csv"                => "DictWriter writer"
+  "dbm"                => "open"
+  "ftplib"             => "FTP FTP_TLS"
+  "gzip"               => "open GzipFile"
+  "http.client"        => "HTTPConnection HTTPSConnection"
+  "io"                 => "open BytesIO FileIO StringIO"
+  "logging"            => "FileHandler StreamHandler getLogger"
+  "logging.handlers"   => "RotatingFileHandler SysLogHandler TimedRotatingFileHandler"
+  "lzma"               => "open LZMAFile"
+  "mmap"               => "mmap"
+  "multiprocessing"    => "Barrier Condition Event Lock Pool Process Queue RLock Semaphore"
+  "os"                 => "fdopen popen"
+  "pathlib"            => "Path PosixPath WindowsPath"
+  "queue"              => "LifoQueue PriorityQueue Queue SimpleQueue"
+  "sched"              => "scheduler"
+  "selectors"          => "DefaultSelector"
+  "shelve"             => "open"
+  "smtplib"            => "SMTP SMTP_SSL"
+  "socket"             => "create_connection create_server fromfd socket"
+  "sqlite3"            => "Connection connect"
+  "ssl"                => "SSLContext create_default_context"
+  "subprocess"         => "Popen"
+  "sys"                => "stdin stdout stderr __stdin__ __stdout__ __stderr__"
+  "tarfile"            => "open TarFile"
+  "telnetlib"          => "Telnet"
+  "tempfile"           => "NamedTemporaryFile SpooledTemporaryFile TemporaryDirectory TemporaryFile"
+  "threading"          => "Barrier Condition Event Lock RLock Semaphore Thread Timer"
+  "urllib.request"     => "urlopen"
+  "wave"               => "open"
+  "zipfile"            => "ZipFile"
+  else                 => ""
+}
+
+table wrappers_in(module: Str) -> Str {
+  "contextlib" => "closing nullcontext"
+  "io"         => "BufferedReader BufferedWriter TextIOWrapper"
+  else         => ""
 }
 
 // What a method of one of those objects returns.
 pub table returned_by(method: Str) -> Gives? {
-  "__enter__" or "__aenter__" or "open" => :object
-  else                                  => none
+  "__enter__" or "__aenter__" or "open" or "extractfile" => :object
+  "makefile" or "dup" or "wrap_socket" or "getresponse" or "submit" => :object
+  "cursor" or "execute" or "executemany" or "executescript" => :object
+  "home" or "cwd" or "joinpath" or "resolve" or "absolute" or "expanduser" => :object
+  "with_name" or "with_stem" or "with_suffix" => :object
+  "enter_context"                             => :argument
+  else                                        => none
+}
+
+// Whether an attribute of one of those objects is another.
+pub fn is_part(attribute: Str) -> Bool {
+  attribute is "stdin" | "stdout" | "stderr" | "buffer" | "parent" | "parents"
 }

@@ -459,7 +459,16 @@ def outer_names(node):
 
 
 def computed(node, parts=(), need=Level.off, lowest=Level.filled, only_looks=False):
-    return Expression.computed(Computed(list(parts), need, lowest, position(node), only_looks))
+    return Expression.computed(Computed(list(parts), need, lowest, position(node), only_looks, is_like_first(node)))
+
+
+def is_like_first(node):
+    match node:
+        case ast.BinOp(op=ast.Div()) | ast.AugAssign(op=ast.Div()):
+            return True
+        case ast.Subscript(ast.Attribute(_, "parents")):
+            return True
+    return False
 
 
 def compared(node, value, relation, other, level=Level.missing, otherwise=None):

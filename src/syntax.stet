@@ -80,6 +80,8 @@ pub data Computed {
   lowest: Level,
   position: Position,
   only_looks: Bool,  // It can neither change a part nor keep it.
+  // The standard library made it if it made the first part, as in `path / name`.
+  is_like_first: Bool,
 }
 
 pub type Statement =
