@@ -1,13 +1,24 @@
 // Works back from the uses of variables, to find those whose object was made by Python's standard
 // library, and so isn't an antenna.
-import ./graph { Edge, Graph, Node, Source, Variable }
+import ./graph { Access, Edge, Graph, Node, Source, Variable }
 import ./liveness
 import ./sources { Arrivals }
 import ./stdlib
 
 // What a source may give. `allows_own` is for a use at which the script's own objects are followed,
 // so that one of those does no harm there.
-pub data Question { source: Source, allows_own: Bool = false, allows_library: Bool = true }
+pub type Question { source: Source, allows_own: Bool = false, allows_library: Bool = true }
+
+// A generator or a task may run when a global has some later value.
+pub fn question_about(access: Access, node: Node, paths: Graph, is_followed: Bool) -> Question {
+  if access.is_delayed and paths.globals.has(access.object) {
+    Question { source: :ever(access.object) }
+  } else {
+    Question { source: :held(node, access.object), allows_own: is_followed }
+  }
+}
+
+Question is Equal
 
 const anything = Question { source: :unknown }
 
@@ -16,6 +27,7 @@ type Inquiry {
   gives_itself_at: read Set<Node>,
   arrivals: Arrivals,
   callback_starts: Set<Node>,
+  assignments: Map<Variable, List<(Node, Size)>> = Map(),
 }
 
 // Returns the questions for which some path brings an object of the library's, and none brings one
@@ -40,12 +52,21 @@ pub fn among(asked: [Question], paths: Graph, gives_itself_at: Set<Node>) -> Set
 }
 
 fn Inquiry.new(paths: Graph, gives_itself_at: Set<Node>) -> Inquiry {
-  Inquiry {
+  var inquiry = Inquiry {
     paths,
     gives_itself_at,
     arrivals: sources.arrivals_in(paths),
     callback_starts: Set.of(paths.callback_starts),
   }
+
+  for node in paths.reachable_nodes() {
+    for index, edge in paths.edges[node] {
+      variable = liveness.overwritten_by(edge.operation) else continue
+      inquiry.assignments.get_or_insert(variable, []).push((node, index))
+    }
+  }
+
+  inquiry
 }
 
 // The same question about a source through which the script's own objects aren't followed.
@@ -59,7 +80,9 @@ fn Inquiry.behind(self, question: Question) -> List<Question> {
     :unknown => [anything]
     :library => if question.allows_library { [] } else { [anything] }
     :either(others) => others.map(other => question.about(other))
-    :ever(variable) => @noted(question, variable)
+    :ever(variable) => @noted(question, variable) + (@assignments.get(variable) else []).flat_map(
+      ((from, index)) => @given_by(question, from, @paths.edges[from][index])
+    )
     :held(node, variable) => @before(question, node, variable)
   }
 }
@@ -69,7 +92,7 @@ fn Inquiry.noted(self, question: Question, variable: Variable) -> List<Question>
 }
 
 fn Inquiry.before(self, question: Question, node: Node, variable: Variable) -> List<Question> {
-  if @may_change_unseen(node, variable) { return [anything] }
+  if @may_change_unseen(node, variable) { return [question.about(:ever(variable))] }
   if node == graph.entry { return @noted(question, variable) }
 
   @arrivals[node].flat_map(((from, index)) => {
@@ -86,8 +109,8 @@ fn Inquiry.before(self, question: Question, node: Node, variable: Variable) -> L
 // no edge that does, and a callback may run at any time.
 fn Inquiry.may_change_unseen(self, node: Node, variable: Variable) -> Bool {
   @paths.unsteady.has(variable)
-    or (@paths.globals.has(variable) and @callback_starts.has(node))
-    or (@paths.imported.has(variable) and @paths.sources.get(variable) == [:unknown])
+    or (@paths.globals.has(variable)
+      and (@paths.imported.has(variable) or @callback_starts.has(node)))
 }
 
 // The questions about what an edge assigns.

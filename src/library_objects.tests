@@ -114,6 +114,8 @@ test "a call is listed if any path may bring an antenna that isn't followed" {
     "def go(f):\n f.write(t)\ngo(open(p)); later(go)",
     "def go(f=None):\n (f or open(p)).write(t)",
     "def go(f, n):\n if n: go(open(p), 0); f.write(t)\ngo(north, 1)",
+    "def unused(f):\n f.write(t); unused(open(p))",
+    "def go(f):\n f.write(t)\nlater(lambda: go(open(p))); later(go)",
     "f = None\nf.write(t)",
   )
 
@@ -170,4 +172,36 @@ test "the same names on anything else, and a wrapped antenna, are listed" {
 
   expect report_on("{imports}\n{script}") == listed_at(2)
   expect report_on("{imports}\njob.stdout = north; sys.stdout.write(t)") == ""
+}
+
+// Each leaves `$` in a variable that's written to on line 2.
+const outer_variables: List<Text> = [
+  "f = $\ndef note(): f.write(t)\nnote()",
+  "f = $\ndef unused(): f.write(t)",
+  "f = $\nlater(lambda: f.write(t))",
+  "def note(out):\n out.write(t)\nlater(lambda: note(f))\nf = $",
+  "f = $\nclass Job: go = lambda self: f.write(t)",
+  "f = None\ndef note(): f.write(t)\ndef start(): global f; f = $\nstart(); later(note)",
+  "def start(): global f; f = $\nlater(start); f.write(t)",
+  "def start(): global f; f = $\nf = open(p); later(start); f.write(t)",
+  "def main():\n f = $; later(lambda: f.write(t))\nmain()",
+  "def main(f):\n later(lambda: f.write(t))\nmain(open(p)); main($)\nfrom vendor import *",
+  "def main():\n f = open(p); later(swap); f.write(t)\n def swap(): nonlocal f; f = $\nmain()",
+  "async def note():\n f.write(t)\nf = open(p); start(note()); f = $",
+  "def go(f, n):\n if n: go(open(p), 0); f.write(t)\ngo($, 1)",
+]
+
+test "a function may use a log from outside it, whenever it runs" {
+  script = outer_variables[each(0..outer_variables.size)]
+  expect report_on(script.replace("$", "open(p)")) == ""
+  expect report_on(script.replace("$", "north")) == listed_at(2)
+}
+
+test "a callback's global isn't confused with another function's variable" {
+  expect report_on("f = open(p); later(lambda: f.write(t))\ndef scan(f): print(f)") == ""
+}
+
+test "a callback's use of the script's own antenna is listed, even if it may be a log" {
+  expect report_on("f = Dish() if x else open(p)\nlater(lambda: f.write(t))")
+    .starts_with(listed_at(2))
 }

@@ -54,6 +54,8 @@ type Builder {
   supposed_tests: Map<Variable, Node> = Map(),
   shared_calls: Int = 0,           // How many calls have gone to a copy that was made earlier
   copies: Map<Use, Copy> = Map(),  // The latest copy of each function in the outermost call
+  // Each frame of a function that's checked by itself, and the first that was opened after it ended
+  lone_frames: List<(Size, Size)> = [],
   stand_ins: Map<(Owner, Text), Variable> = Map(),
 }
 
@@ -124,7 +126,8 @@ pub fn script_graph(program: Program, file: Size) -> Graph {
   }
 
   builder.add_globals(id)
-  builder.add_sources_of_globals()
+  builder.add_sources_of_globals(file)
+  builder.add_sources_of_parameters()
   builder.graph
 }
 
@@ -157,12 +160,9 @@ fn Builder.run_alone(edit self, id: FunctionId) {
     @new_variable(),
     none,
   )
-  for parameter in function.parameters {
-    @graph.from_outside.add(@variable(parameter.name))
-    @note_source(@variable(parameter.name), :unknown)
-  }
-
+  for parameter in function.parameters { @graph.from_outside.add(@variable(parameter.name)) }
   @run_body(function, is_awaited: true)
+  @lone_frames.push((@frame, @frames.size))
 }
 
 fn Builder.open_frame(edit self, target: Target, result_variable: Variable, test: Ask?) {

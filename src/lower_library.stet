@@ -73,12 +73,41 @@ fn Builder.stand_in(edit self, owner: Owner, attribute: Str) -> Variable {
   variable
 }
 
-// Notes what each global starts with, if other code has given it a value.
-fn Builder.add_sources_of_globals(edit self) {
+// A function that's checked by itself takes the variables of those around it for globals.
+fn Builder.add_sources_of_globals(edit self, script: Size) {
+  module = @program.files[script].module
+  var own = copy module.shared
+  for frame in copy @frames {
+    (file, function) = (frame.target.function.file, @program.function(frame.target.function))
+    for name in function.captured {
+      global = @globals.get((file, copy name)) else continue
+      @note_source(global, :ever(frame.variables[name]))
+      if function.shared.has(name) { @note_source(frame.variables[name], :ever(global)) }
+      if file == script { own.add(name) }
+    }
+  }
+
+  own = own.difference(Set.of(module.imports.map(imported => imported.alias)))
   for (file, name), variable in copy @globals {
-    if @graph.from_outside.has(variable) {
-      is_known = @program.in_library(file, name) == :object
-      @note_source(variable, if is_known { :library } else { :unknown })
+    if @program.in_library(file, name) == :object {
+      @note_source(variable, :library)
+    } else if @graph.from_outside.has(variable) and not (file == script and own.has(name)) {
+      @note_source(variable, :unknown)
+    }
+  }
+}
+
+// Other code may pass anything to a function that's checked by itself. But a helper is also checked
+// that way if only such functions call it, and then it gets just what they pass.
+fn Builder.add_sources_of_parameters(edit self) {
+  for (index, past) in copy @lone_frames {
+    frame = copy @frames[index]
+    (id, function) = (frame.target.function, @program.function(frame.target.function))
+    calls = @frames[past..].filter(later => later.target.function == id)
+    is_helper = function.kind == :plain and not @callbacks.has(id) and not calls.is_empty()
+    for name in function.parameters.map(parameter => parameter.name) {
+      passed = calls.map(call => Source.ever(call.variables[name]))
+      @note_source(frame.variables[name], if is_helper { :either(passed) } else { :unknown })
     }
   }
 }

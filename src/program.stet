@@ -184,6 +184,7 @@ fn Program.add_constructor(edit self, id: ClassId, ancestors: [ClassId]) {
     parameters,
     rest: none,
     shared: [],
+    captured: [],
     inner: Map(),
     classes: Map(),
     body,

@@ -666,6 +666,7 @@ class Scope:
         self.node = node  # None for the top level
         self.classes, self.reached = {}, set()  # `reached` has the outer names that functions inside it assign.
         self.bound, self.outside, self.inner, self.renamed, self.is_generator = {}, set(), {}, {}, False
+        self.mentioned = set()  # The outer names that functions inside it may use
         self.defaults = {}  # The levels of its optional parameters
         self.outer_variables = []  # Those of the functions that it's written in
         self.values, self.stores = {}, []  # What each variable is given, and each attribute with what it's given
@@ -675,6 +676,9 @@ class Scope:
 
     def shared(self):
         return [name for name in self.locals() if name in self.reached]
+
+    def captured(self):
+        return [name for name in self.locals() if name in self.mentioned]
 
     def only_passes_on(self, value, attribute, parameters):
         """Whether a value can only be an argument whose default is None, or else what the attribute had."""
@@ -838,12 +842,14 @@ class Reader:
             )
         self.scope = outer
         outer.reached |= scope.reached | scope.outside
+        if outer.node:
+            outer.mentioned |= {scope.renamed.get(name, name) for name in names_in(body)}.difference(scope.locals())
         if index and len(self.functions) > index + 1:
             self.changed.update(scope.locals())
         rest = node.args.vararg.arg if node.args and node.args.vararg else None
         self.functions[index] = Function(
-            name, node.lineno, kind, self.owner, parameters, rest, scope.locals(), scope.shared(), scope.inner,
-            scope.classes, statements, isinstance(node, ast.AsyncFunctionDef), scope.is_generator,
+            name, node.lineno, kind, self.owner, parameters, rest, scope.locals(), scope.shared(), scope.captured(),
+            scope.inner, scope.classes, statements, isinstance(node, ast.AsyncFunctionDef), scope.is_generator,
             any(last_name(decorator) == "setter" for decorator in decorators),
             sorted(scope.renamed.get(name, name) for name in names_in(body)) if kind == Kind.plain and index else [],
             [ast.unparse(decorator) for decorator in decorators if last_name(decorator) not in KNOWN_DECORATORS],

@@ -138,6 +138,7 @@ pub data Function {
   rest: Text?,  // The name of its *args
   locals: List<Text>,
   shared: List<Text>,              // Those that a function inside it may assign
+  captured: List<Text>,            // Those that one may use
   inner: Map<Text, List<Size>>,    // The functions that it defines. A name may have several.
   classes: Map<Text, List<Size>>,  // The same for its classes
   body: List<Statement>,

@@ -81,11 +81,7 @@ pub fn gaps(
       is_on_import = imported.has(access.object) and watched.on_imports.has(access.attribute)
       if not (is_on_import or watched.has(access, survey, node)) { continue }
       gap = gap_at(access.place, access.attribute)
-      object = library_objects.Question {
-        source: :held(node, access.object),
-        allows_own: accessed_at.has(node),
-      }
-
+      object = library_objects.question_about(access, node, survey.paths, accessed_at.has(node))
       if accessed_at.has(node) {
         doubts[Question { node, variable: access.object }] = (object, gap)
       } else {
