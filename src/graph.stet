@@ -28,6 +28,7 @@ pub type Source =
   | held(Node, Variable)  // It's the library's if what the variable has at the node is.
   | ever(Variable)        // The same, for all that the variable has at any time
   | either(List<Source>)
+  | items(List<Source>)  // A tuple or an iterator that has just these
 
 pub type Given =
   | unknown

@@ -1,13 +1,17 @@
 // Works back from the uses of variables, to find those whose object was made by Python's standard
 // library, and so isn't an antenna.
-import ./graph { Access, Edge, Graph, Node, Source, Variable }
+import ./graph { Access, Edge, Graph, Node, Slot, Source, Variable }
 import ./liveness
 import ./sources { Arrivals }
 import ./stdlib
 
-// What a source may give. `allows_own` is for a use at which the script's own objects are followed,
-// so that one of those does no harm there.
-pub type Question { source: Source, allows_own: Bool = false, allows_library: Bool = true }
+// What a source may give.
+pub type Question {
+  source: Source,
+  item: Slot? = none,        // It's about this item of what the source gives.
+  allows_own: Bool = false,  // The script's own objects are followed there, so they do no harm.
+  allows_library: Bool = true,
+}
 
 // A generator or a task may run when a global has some later value.
 pub fn question_about(access: Access, node: Node, paths: Graph, is_followed: Bool) -> Question {
@@ -28,6 +32,8 @@ type Inquiry {
   arrivals: Arrivals,
   callback_starts: Set<Node>,
   assignments: Map<Variable, List<(Node, Size)>> = Map(),
+  lists: Set<Variable> = Set(),  // Those that are written out
+  exposed: Set<Variable>,
 }
 
 // Returns the questions for which some path brings an object of the library's, and none brings one
@@ -57,16 +63,42 @@ fn Inquiry.new(paths: Graph, gives_itself_at: Set<Node>) -> Inquiry {
     gives_itself_at,
     arrivals: sources.arrivals_in(paths),
     callback_starts: Set.of(paths.callback_starts),
+    exposed: exposed_in(paths),
   }
 
   for node in paths.reachable_nodes() {
     for index, edge in paths.edges[node] {
-      variable = liveness.overwritten_by(edge.operation) else continue
+      if edge.operation is :collect(list, _, _, _) { inquiry.lists.add(list) }
+      variable = changed_by(edge.operation) else continue
       inquiry.assignments.get_or_insert(variable, []).push((node, index))
     }
   }
 
   inquiry
+}
+
+fn changed_by(operation: graph.Operation) -> Variable? {
+  if operation is :collect(list, _, _, _) { list } else { liveness.overwritten_by(operation) }
+}
+
+// The variables whose list may gain an item that isn't written out in it, under any of its names.
+fn exposed_in(paths: Graph) -> Set<Variable> {
+  var used = Set<Variable>(), unpacked = Set<Variable>(), given = copy paths.globals
+  for edges in paths.edges {
+    for edge in edges {
+      match edge.operation {
+        :assign(variable, :held(other)) => given.get_or_insert(variable, []).push(other)
+        :access(_) | :escape(_, _) => used.extend(liveness.read_by(edge.operation))
+        :collect(_, item, _, _) => used.add(item)
+        :unpack(_, list, _) => unpacked.add(list)
+        else => {}
+      }
+    }
+  }
+
+  // What's unpacked has a variable of its own, which only escapes because antennas aren't followed
+  // there.
+  sources.reached_from(used.difference(unpacked).keys(), given)
 }
 
 // The same question about a source through which the script's own objects aren't followed.
@@ -78,8 +110,10 @@ fn Question.about(self, take source: Source) -> Question {
 fn Inquiry.behind(self, question: Question) -> List<Question> {
   match question.source {
     :unknown => [anything]
-    :library => if question.allows_library { [] } else { [anything] }
+    :library => if question.allows_library and question.item is none { [] } else { [anything] }
     :either(others) => others.map(other => question.about(other))
+    :items(_) if question.item is none => [anything]
+    :items(items) => items.map(item => Question { ..question.about(item), item: none })
     :ever(variable) => @noted(question, variable) + (@assignments.get(variable) else []).flat_map(
       ((from, index)) => @given_by(question, from, @paths.edges[from][index])
     )
@@ -97,11 +131,17 @@ fn Inquiry.before(self, question: Question, node: Node, variable: Variable) -> L
 
   @arrivals[node].flat_map(((from, index)) => {
     edge = @paths.edges[from][index]
-    if liveness.overwritten_by(edge.operation) == variable {
+    var earlier = if changed_by(edge.operation) == variable {
       @given_by(question, from, edge)
     } else {
-      [Question { ..question, source: :held(from, variable) }]
+      []
     }
+
+    if liveness.overwritten_by(edge.operation) != variable {
+      earlier.push(Question { ..question, source: :held(from, variable) })
+    }
+
+    earlier
   })
 }
 
@@ -115,13 +155,33 @@ fn Inquiry.may_change_unseen(self, node: Node, variable: Variable) -> Bool {
 
 // The questions about what an edge assigns.
 fn Inquiry.given_by(self, question: Question, from: Node, edge: Edge) -> List<Question> {
+  is_item = question.item is not none
   match edge.operation {
     :assign(_, _) if edge.truth == false => []
     :assign(_, :held(other)) => [Question { ..question, source: :held(from, other) }]
+    :assign(list, :known(range))
+      if is_item and (@lists.has(list) or range.levels == [:empty]) => if @exposed.has(list) {
+        [anything]
+      } else {
+        []
+      }
+    :collect(_, item, slot, _) if question.item is some(wanted) => if slot == wanted
+        or slot == :anywhere
+        or wanted == :anywhere {
+      [Question { ..question, source: :held(from, item), item: none }]
+    } else {
+      []
+    }
+    :draw(_, list, _) if not is_item => [
+      Question { ..question, source: :held(from, list), item: :anywhere },
+    ]
+    :unpack(_, list, slot) if not is_item => [
+      Question { ..question.about(:held(from, list)), item: slot },
+    ]
     :assign(_, :known(range)) if not range.levels.has(:filled) => []
     :assign(_, :known(range)) => [question.about(range.source)]
-    :create(_, _, _) if question.allows_own => []
-    :access(access) if question.allows_own and @gives_itself_at.has(from) => [
+    :create(_, _, _) if question.allows_own and not is_item => []
+    :access(access) if question.allows_own and not is_item and @gives_itself_at.has(from) => [
       Question {
         source: :held(from, access.object),
         allows_own: true,

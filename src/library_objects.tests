@@ -205,3 +205,48 @@ test "a callback's use of the script's own antenna is listed, even if it may be 
   expect report_on("f = Dish() if x else open(p)\nlater(lambda: f.write(t))")
     .starts_with(listed_at(2))
 }
+
+test "a log may be among the items of a list or a tuple" {
+  script = each(
+    "for f in (open(p), $):\n f.write(t)",
+    "all = [open(p), $]\nlater(lambda: [f.write(t) for f in all])",
+    "all = [$ for p in names] if x else []\nfor f in all: f.write(t)",
+    "def start(): return north, $\nd, f = start(); f.write(t)",
+    "def note(*all):\n for f in all: f.write(t)\nnote(open(p), $)",
+    "def note(*all):\n for f in all: f.write(t); note($)\nnote(open(p))",
+  )
+
+  expect report_on(script.replace("$", "open(p)")) == ""
+  expect report_on(script.replace("$", "north")) == listed_at(2)
+}
+
+test "the library gives some of its objects in tuples" {
+  script = each(
+    "f, address = socket.create_server(p).accept()",
+    "_, f = socket.socketpair()",
+    "for path in Path(p).glob('*.log'): f = path.open()",
+  )
+
+  expect report_on("{imports}\n{script}\nf.write(t)") == ""
+}
+
+test "a list that may have gained an antenna is listed" {
+  start = each("all = [open(p)]", "all = [open(p)] if x else []")
+  change = each(
+    "all.append(north)",
+    "all[0] = north",
+    "fill(all)",
+    "other = all; other += [north]",
+    "fill([all])",
+    "later(lambda: fill(all))",
+  )
+
+  expect report_on("{start}; {change}\nfor f in all: f.write(t)") == listed_at(2)
+  expect report_on("def main():\n {start}; {change}; [f.write(t) for f in all]") == listed_at(2)
+  expect report_on("def note(*all):\n for f in all or [open(p)]: f.write(t)") == listed_at(2)
+}
+
+test "an antenna that's unpacked beside a log isn't followed, so its call is listed" {
+  expect report_on("pair = (Dish(), 1) if x else (open(p), 1)\nf, _ = pair; f.write(t)")
+    .contains(listed_at(2))
+}

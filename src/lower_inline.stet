@@ -64,8 +64,14 @@ fn Builder.inline(
     @step(:assign(variable, value))
   }
 
-  if function.rest is some(name) and copied.is_finished {
-    @step(:assign(@frames[copied.frame].variables[name], @rest_of(arguments, parameters)))
+  if function.rest is some(name) {
+    variable = @frames[copied.frame].variables[name]
+    rest = @noting_items(@rest_of(arguments, parameters), arguments, parameters)
+    if copied.is_finished {
+      @step(:assign(variable, rest))
+    } else {
+      @note_source(variable, @source_of(rest))
+    }
   }
 
   @link(copied.start)

@@ -38,9 +38,24 @@ fn Builder.source_of_call(
   origin: Source = if named is none { owner } else { :library }
   match (named else gives) {
     some(:object) => origin
+    some(:objects) => :items([origin])
     some(:argument) => :either([origin, @source_of(arguments.positional.first() else usable)])
     none => :unknown
   }
+}
+
+// `rest` is what a function gets for its *args.
+fn Builder.noting_items(
+  self,
+  take rest: Value,
+  arguments: Arguments,
+  parameters: [syntax.Parameter],
+) -> Value {
+  if @is_in_script and not arguments.has_spread and edit rest is :known(range) {
+    range.source = :items(arguments.left_over(parameters).map(value => @source_of(value)))
+  }
+
+  rest
 }
 
 // A script may itself assign `sys.stdout`, or an attribute of a library's object.
@@ -105,7 +120,9 @@ fn Builder.add_sources_of_parameters(edit self) {
     (id, function) = (frame.target.function, @program.function(frame.target.function))
     calls = @frames[past..].filter(later => later.target.function == id)
     is_helper = function.kind == :plain and not @callbacks.has(id) and not calls.is_empty()
-    for name in function.parameters.map(parameter => parameter.name) {
+    var names = function.parameters.map(parameter => parameter.name)
+    if function.rest is some(rest) { names.push(rest) }
+    for name in names {
       passed = calls.map(call => Source.ever(call.variables[name]))
       @note_source(frame.variables[name], if is_helper { :either(passed) } else { :unknown })
     }

@@ -4,12 +4,17 @@
 // What a name means, or what calling it returns. A function counts as an object too.
 pub type Gives =
   | object
+  | objects   // They're the items of a tuple or an iterator.
   | argument  // It's the first argument or wraps it, and so is only the library's if that is.
 
 // `name` is a full name, such as `socket.socket`.
 pub fn given_by(name: Str) -> Gives? {
   (module, some(member)) = name.cut_last('.') else return none
   if objects_in(module).words().has(member) { return :object }
+  if name is "asyncio.open_connection" | "multiprocessing.Pipe" | "socket.socketpair" {
+    return :objects
+  }
+
   if wrappers_in(module).words().has(member) { :argument } else { none }
 }
 
@@ -67,6 +72,7 @@ pub table returned_by(method: Str) -> Gives? {
   "cursor" or "execute" or "executemany" or "executescript" => :object
   "home" or "cwd" or "joinpath" or "resolve" or "absolute" or "expanduser" => :object
   "with_name" or "with_stem" or "with_suffix" => :object
+  "accept" or "glob" or "rglob" or "iterdir"  => :objects
   "enter_context"                             => :argument
   else                                        => none
 }
