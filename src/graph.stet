@@ -92,16 +92,19 @@ pub data Arguments {
 
 pub fn Arguments.all(self) -> List<Value> { @positional + @keywords.map(((_, value)) => value) }
 
+pub fn Arguments.passed_for(self, index: Size, parameter: Parameter) -> Value? {
+  by_position = if parameter.is_keyword_only { none } else { @positional.get(index) }
+  by_name = @keywords.first_where(((name, _)) => name == parameter.name).map(((_, value)) => value)
+  by_position else by_name
+}
+
 // Returns the value that each parameter gets.
 pub fn Arguments.for_parameters(self, parameters: [Parameter]) -> List<Value> {
   var values = List<Value>()
   for index, parameter in parameters {
-    by_position = if parameter.is_keyword_only { none } else { @positional.get(index) }
-    by_name =
-      @keywords.first_where(((name, _)) => name == parameter.name).map(((_, value)) => value)
     default = default_of(parameter)
     left_out = Value.known(if @has_spread { default.or_else(exactly(:filled)) } else { default })
-    values.push(by_position else by_name else left_out)
+    values.push(@passed_for(index, parameter) else left_out)
   }
 
   values

@@ -250,3 +250,32 @@ test "an antenna that's unpacked beside a log isn't followed, so its call is lis
   expect report_on("pair = (Dish(), 1) if x else (open(p), 1)\nf, _ = pair; f.write(t)")
     .contains(listed_at(2))
 }
+
+test "a log may be a function's default, or what it returns or yields" {
+  script = each(
+    "def note(f=$):\n f.write(t)\nnote()",
+    "def note(*, f=open(p)):\n f.write(t)\nnote(); note(f=$)",
+    "f = $\ndef note(f=f): f.write(t)\nf = open(p); note()",
+    "def main(out):\n def note(f=out): f.write(t)\n note()\nmain($)",
+    "async def start(): return $\nasync def main(): (await start()).write(t)",
+    "def main():\n with start() as f: f.write(t)\n@contextmanager\ndef start(): yield $",
+  )
+
+  expect report_on(script.replace("$", "open(p)")) == ""
+  expect report_on(script.replace("$", "north")).contains(listed_at(2))
+  expect report_on("def note(f=open(p)):\n f.write(t)\nnote(*others)") == listed_at(2)
+}
+
+test "a helper in another file may use the library too" {
+  tools = """
+    import sys
+    from site import north
+    def start(): return open(p)
+    def note(f=sys.stderr): f.write(t); sys.stdout.write(t)
+    def send(f=north): f.write(t)
+    """
+
+  others: List<(Str, Str)> = [("tools.py", tools)]
+  expect report_on("from tools import *\nnote(start()); note(); send(start())", others) == ""
+  expect report_on("from tools import *\nsend()", others).starts_with("tools.py:5: not checked")
+}

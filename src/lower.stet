@@ -56,7 +56,7 @@ type Builder {
   copies: Map<Use, Copy> = Map(),  // The latest copy of each function in the outermost call
   // Each frame of a function that's checked by itself, and the first that was opened after it ended
   lone_frames: List<(Size, Size)> = [],
-  stand_ins: Map<(Owner, Text), Variable> = Map(),
+  stand_ins: Map<Keeper, Variable> = Map(),
 }
 
 pub fn method_graph(program: Program, request: Request, settings: Set<Text>) -> Graph {

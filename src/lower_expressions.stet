@@ -162,6 +162,7 @@ fn Builder.entries(edit self, parts: [Expression], position: Position) -> Value 
   dictionary = @variable_for(usable)
   for written in parts {
     value = @evaluate(written, :hand_on)
+    if parts.size == 1 { @note_kept(:default(@place(position)), value) }
     @escape(value, position, used_in_other_way)
     if @possible_copy(value) is some(item) {
       @step(:collect(dictionary, item, :in_dictionary, @place(position)))

@@ -51,7 +51,7 @@ fn Builder.inline(
     for variable in @frames[copied.frame].result..@variable_count { @graph.unsteady.add(variable) }
   }
 
-  for index, value in arguments.for_parameters(parameters) {
+  for index, value in @noting_defaults(arguments, target.function) {
     variable = @frames[copied.frame].variables[parameters[index].name]
 
     // A recursive call shares its caller's variables, so it overwrites this one for both.
@@ -79,7 +79,12 @@ fn Builder.inline(
   if not is_deferred { return value }
 
   @escape(value, position, "the object is what a generator or a task returns, which isn't followed")
-  @answer(usable, question)
+
+  // A `@contextmanager` gives what it yields to the `as` of a `with`.
+  @answer(
+    if @is_in_script { usable_from(:ever(@frames[copied.frame].result)) } else { usable },
+    question,
+  )
 }
 
 fn Builder.return_from(edit self, copied: Copy, question: Question?) -> Value {

@@ -2,8 +2,11 @@
 // This adds no node and no edge, and so has no effect on the objects that are followed.
 part of lower
 
-// What has an attribute. Those of the same kind aren't told apart.
-type Owner = module | object
+// Something that has a value, and isn't a variable.
+type Keeper =
+  | in_module(Text)  // The attribute of this name in any of the library's modules
+  | in_object(Text)  // The same in any object apart from `self`
+  | default(Place)
 
 fn Builder.in_library(self, expression: Expression) -> stdlib.Gives? {
   if not @is_in_script { return none }
@@ -63,29 +66,55 @@ fn Builder.source_of_member(edit self, member: Member, object: Variable) -> Sour
   if not @is_in_script { return :unknown }
 
   if @in_library(:member(member)) == :object {
-    :either([:library, :ever(@stand_in(:module, member.attribute))])
+    :either([:library, :ever(@stand_in(:in_module(member.attribute)))])
   } else if stdlib.is_part(member.attribute) {
-    :either([:held(@at, object), :ever(@stand_in(:object, member.attribute))])
+    :either([:held(@at, object), :ever(@stand_in(:in_object(member.attribute)))])
   } else {
     :unknown
   }
 }
 
 fn Builder.note_store(edit self, member: Member, value: Value) {
-  if @is_in_script and not @is_own_object(member.object) {
-    owner: Owner = if @in_library(:member(member)) is none { :object } else { :module }
-    @note_source(@stand_in(owner, member.attribute), @source_of(value))
+  if @in_library(:member(member)) is not none {
+    @note_kept(:in_module(member.attribute), value)
+  } else if not @is_own_object(member.object) {
+    @note_kept(:in_object(member.attribute), value)
   }
 }
 
-// A variable that no edge uses, whose sources are all that's stored in an attribute.
-fn Builder.stand_in(edit self, owner: Owner, attribute: Str) -> Variable {
-  key = (owner, copy attribute)
-  if @stand_ins.get(key) is some(variable) { return variable }
+fn Builder.note_kept(edit self, keeper: Keeper, value: Value) {
+  if @is_in_script { @note_source(@stand_in(keeper), @source_of(value)) }
+}
+
+// A variable that no edge uses, whose sources are all that the keeper is ever given.
+fn Builder.stand_in(edit self, keeper: Keeper) -> Variable {
+  if @stand_ins.get(keeper) is some(variable) { return variable }
 
   variable = @new_variable()
-  @stand_ins[key] = variable
+  @stand_ins[keeper] = variable
   variable
+}
+
+// Returns the value that each parameter gets. Only the script's own definitions are in the graph.
+fn Builder.noting_defaults(edit self, arguments: Arguments, id: FunctionId) -> List<Value> {
+  parameters = @program.function(id).passed_parameters()
+  var values = arguments.for_parameters(parameters)
+  if not @is_in_script or arguments.has_spread { return values }
+
+  for index, parameter in parameters {
+    position = parameter.default_at else continue
+    if arguments.passed_for(index, parameter) is not none { continue }
+    :known(range) = edit values[index] else continue
+    if id.file == @frames[0].target.function.file {
+      place = Place { file: id.file, line: position.line, column: position.column }
+      range.source = :ever(@stand_in(:default(place)))
+    } else if parameter.written is some(:dotted(name, _))
+        and @program.in_library(id.file, name) == :object {
+      range.source = :library
+    }
+  }
+
+  values
 }
 
 // A function that's checked by itself takes the variables of those around it for globals.

@@ -40,7 +40,11 @@ fn Builder.run(edit self, statement: Statement) {
     }
     :leave => @go_to(@target(:leave))
     :skip => @go_to(@target(:skip))
-    :pause => @link(@target(:passed))  // A generator may never be resumed.
+    :pause(yielded) => {
+      value = @evaluate(yielded)
+      @note_source(@frames[@frame].result, @source_of(value))
+      @link(@target(:passed))  // A generator may never be resumed.
+    }
   }
 }
 

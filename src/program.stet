@@ -171,6 +171,7 @@ fn Program.add_constructor(edit self, id: ClassId, ancestors: [ClassId]) {
     default: none,
     written: none,
     is_keyword_only: false,
+    default_at: none,
   })
 
   edit module = @files[id.file].module

@@ -464,7 +464,7 @@ def computed(node, parts=(), need=Level.off, lowest=Level.filled, only_looks=Fal
 
 def is_like_first(node):
     match node:
-        case ast.BinOp(op=ast.Div()) | ast.AugAssign(op=ast.Div()):
+        case ast.BinOp(op=ast.Div()) | ast.AugAssign(op=ast.Div()) | ast.Yield():
             return True
         case ast.Subscript(ast.Attribute(_, "parents")):
             return True
@@ -799,7 +799,8 @@ class Reader:
         self.note_shapes(name, default)
         self.note_store(name, Level.filled if level in (None, Level.null) else level)
         if literal_level(options.get("init")) != Level.off:
-            made.fields.append(Parameter(name, level, given, literal_level(options.get("kw_only")) == Level.filled))
+            is_keyword_only = literal_level(options.get("kw_only")) == Level.filled
+            made.fields.append(Parameter(name, level, given, is_keyword_only, None))
         elif level:
             made.defaults[name] = level
             made.names.update({name: given} if given else {})
@@ -865,7 +866,7 @@ class Reader:
         return [
             Parameter(
                 arg.arg, default and lowest_level(default, self.constants), self.written(default),
-                arg in args.kwonlyargs,
+                arg in args.kwonlyargs, default and position(default),
             )
             for arg, default in zip(positional + args.kwonlyargs, defaults)
         ]
@@ -1144,8 +1145,7 @@ class Reader:
                 return self.comprehension(node)
             case ast.Yield(value) | ast.YieldFrom(value):
                 self.scope.is_generator = True
-                given = Statement.run(computed(node, self.each([value])))
-                return Expression.block([given, Statement.pause], computed(node))
+                return Expression.block([Statement.pause(computed(node, self.each([value])))], computed(node))
         return computed(node, self.each(operands(node)))
 
     def conditions(self, nodes, protecting):

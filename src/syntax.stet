@@ -23,7 +23,8 @@ pub type Expression =
   // A list, a tuple or a set. Each item has its position, if that's known.
   | items(List<(Expression, Size?)>, Position)
   | item(Text, Size?)  // What unpacking this variable gives at a position, or at any
-  | entries(List<Expression>, Position)  // A dictionary's keys and values
+  // A dictionary's keys and values, or one value that a definition keeps, such as a default
+  | entries(List<Expression>, Position)
   // It can't be None, even as an argument, but its items may be, as in `**options`.
   | whole(Expression)
   | opened(Expression)  // Its parts or items are read, so it can't be False either.
@@ -103,7 +104,7 @@ pub type Statement =
   | throw  // raise
   | leave  // break
   | skip  // continue
-  | pause  // yield
+  | pause(Expression)  // yield
 
 pub data Arm { condition: Expression, body: List<Statement> }
 pub data While { condition: Expression, body: List<Statement>, otherwise: List<Statement> }
@@ -125,7 +126,13 @@ pub data Try {
   cleanup: List<Statement>,
 }
 
-pub data Parameter { name: Text, default: Level?, written: Written?, is_keyword_only: Bool }
+pub data Parameter {
+  name: Text,
+  default: Level?,
+  written: Written?,
+  is_keyword_only: Bool,
+  default_at: Position?,
+}
 
 pub type Kind = plain | method | static_method | class_method | property
 
