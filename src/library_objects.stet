@@ -10,8 +10,12 @@ pub type Question {
   source: Source,
   item: Slot? = none,        // It's about this item of what the source gives.
   allows_own: Bool = false,  // The script's own objects are followed there, so they do no harm.
+  // This is false behind a call like `x.connect()`, where only the script's own object returns
+  // itself.
   allows_library: Bool = true,
 }
+
+Question is Equal
 
 // A generator or a task may run when a global has some later value.
 pub fn question_about(access: Access, node: Node, paths: Graph, is_followed: Bool) -> Question {
@@ -21,8 +25,6 @@ pub fn question_about(access: Access, node: Node, paths: Graph, is_followed: Boo
     Question { source: :held(node, access.object), allows_own: is_followed }
   }
 }
-
-Question is Equal
 
 const anything = Question { source: :unknown }
 
@@ -114,9 +116,12 @@ fn Inquiry.behind(self, question: Question) -> List<Question> {
     :either(others) => others.map(other => question.about(other))
     :items(_) if question.item is none => [anything]
     :items(items) => items.map(item => Question { ..question.about(item), item: none })
-    :ever(variable) => @noted(question, variable) + (@assignments.get(variable) else []).flat_map(
-      ((from, index)) => @given_by(question, from, @paths.edges[from][index])
-    )
+    :ever(variable) => {
+      assigned = (@assignments.get(variable) else []).flat_map(
+        ((from, index)) => @given_by(question, from, @paths.edges[from][index])
+      )
+      @noted(question, variable) + assigned
+    }
     :held(node, variable) => @before(question, node, variable)
   }
 }
@@ -155,33 +160,24 @@ fn Inquiry.may_change_unseen(self, node: Node, variable: Variable) -> Bool {
 
 // The questions about what an edge assigns.
 fn Inquiry.given_by(self, question: Question, from: Node, edge: Edge) -> List<Question> {
-  is_item = question.item is not none
+  if edge.truth == false { return [] }
+  if question.item is some(slot) and @items_added_by(question, slot, from, edge) is some(items) {
+    return items
+  }
+
+  is_object = question.item is none
   match edge.operation {
-    :assign(_, _) if edge.truth == false => []
     :assign(_, :held(other)) => [Question { ..question, source: :held(from, other) }]
-    :assign(list, :known(range))
-      if is_item and (@lists.has(list) or range.levels == [:empty]) => if @exposed.has(list) {
-        [anything]
-      } else {
-        []
-      }
-    :collect(_, item, slot, _) if question.item is some(wanted) => if slot == wanted
-        or slot == :anywhere
-        or wanted == :anywhere {
-      [Question { ..question, source: :held(from, item), item: none }]
-    } else {
-      []
-    }
-    :draw(_, list, _) if not is_item => [
-      Question { ..question, source: :held(from, list), item: :anywhere },
-    ]
-    :unpack(_, list, slot) if not is_item => [
-      Question { ..question.about(:held(from, list)), item: slot },
-    ]
     :assign(_, :known(range)) if not range.levels.has(:filled) => []
     :assign(_, :known(range)) => [question.about(range.source)]
-    :create(_, _, _) if question.allows_own and not is_item => []
-    :access(access) if question.allows_own and not is_item and @gives_itself_at.has(from) => [
+    :draw(_, list, _) if is_object => [
+      Question { ..question, source: :held(from, list), item: :anywhere },
+    ]
+    :unpack(_, list, slot) if is_object => [
+      Question { ..question.about(:held(from, list)), item: slot },
+    ]
+    :create(_, _, _) if is_object and question.allows_own => []
+    :access(access) if is_object and question.allows_own and @gives_itself_at.has(from) => [
       Question {
         source: :held(from, access.object),
         allows_own: true,
@@ -191,5 +187,29 @@ fn Inquiry.given_by(self, question: Question, from: Node, edge: Edge) -> List<Qu
     :access(access) if access.action is :call(call) => [question.about(call.source)]
     :access(access) if access.action is :keep(keep) => [question.about(keep.range.source)]
     else => [anything]
+  }
+}
+
+// The same, if the edge starts a list that's written out or adds an item to it.
+fn Inquiry.items_added_by(
+  self,
+  question: Question,
+  wanted: Slot,
+  from: Node,
+  edge: Edge,
+) -> List<Question>? {
+  match edge.operation {
+    :assign(list, :known(range)) if @lists.has(list) or range.levels == [:empty] => {
+      if @exposed.has(list) { [anything] } else { [] }
+    }
+    :collect(_, item, slot, _) => {
+      may_match = slot == wanted or slot == :anywhere or wanted == :anywhere
+      if may_match {
+        [Question { ..question, source: :held(from, item), item: none }]
+      } else {
+        []
+      }
+    }
+    else => none
   }
 }
