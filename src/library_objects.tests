@@ -279,3 +279,28 @@ test "a helper in another file may use the library too" {
   expect report_on("from tools import *\nnote(start()); note(); send(start())", others) == ""
   expect report_on("from tools import *\nsend()", others).starts_with("tools.py:5: not checked")
 }
+
+test "a class in the script may keep a log that it has opened" {
+  rest = each(
+    "  def start(self): self.f = $",
+    "  f = None\n  def start(self): self.f = open(p) if x else $",
+    "  def start(self): self.f = open(p)\nlog.f = $",
+    "  def start(self): self.f = open(p)\nclass Other(Log):\n  def start(self): self.f = $",
+  )
+
+  script = "class Log:\n  def note(self): self.f.write(t)\n{rest}"
+  expect report_on(script.replace("$", "open(p)")) == ""
+  expect report_on(script.replace("$", "north")) == listed_at(2)
+}
+
+test "its attribute is listed if other code may assign it too" {
+  start = each(
+    "class Log:\n  f = north; go = lambda self: self.f.write(t)",
+    "class Log(Base):\n  def note(self): self.f.write(t)",
+    "class Log(Dish):\n  def note(self): self.link.write(t)",
+    "class Log:\n  def note(self): self.f.write(t)\n  def use(self, f): self.f = f",
+    "class Log:\n  def note(self): (self.other if x else self.f).write(t)",
+  )
+
+  expect report_on("{start}\n  def start(self): self.f = self.link = open(p)") == listed_at(2)
+}

@@ -6,7 +6,10 @@ part of lower
 type Keeper =
   | in_module(Text)  // The attribute of this name in any of the library's modules
   | in_object(Text)  // The same in any object apart from `self`
+  | in_self(ClassId, Text)
   | default(Place)
+
+fn Builder.script(self) -> Size { @frames[0].target.function.file }
 
 fn Builder.in_library(self, expression: Expression) -> stdlib.Gives? {
   if not @is_in_script { return none }
@@ -67,6 +70,8 @@ fn Builder.source_of_member(edit self, member: Member, object: Variable) -> Sour
 
   if @in_library(:member(member)) == :object {
     :either([:library, :ever(@stand_in(:in_module(member.attribute)))])
+  } else if @is_own_object(member.object) and @class is some(class) {
+    @source_of_own_attribute(class, member.attribute)
   } else if stdlib.is_part(member.attribute) {
     :either([:held(@at, object), :ever(@stand_in(:in_object(member.attribute)))])
   } else {
@@ -74,10 +79,30 @@ fn Builder.source_of_member(edit self, member: Member, object: Variable) -> Sour
   }
 }
 
+// The object may be of a subclass. Every method of the script's classes is in the graph, but those
+// in other files aren't.
+fn Builder.source_of_own_attribute(edit self, own: ClassId, name: Str) -> Source {
+  if not @program.class(own).stores.has(name) { return :unknown }
+
+  var keepers: List<Keeper> = [:in_object(name)]
+  for _, class in @program.classes {
+    if not class.ancestors.has(own) { continue }
+    if class.defaults.get(name) == :filled or not class.blind_spots().is_empty() { return :unknown }
+    for id in class.ancestors {
+      if id.file != @script() and @program.class(id).stores.has(name) { return :unknown }
+      keepers.push_unique(:in_self(id, name))
+    }
+  }
+
+  :either(keepers.map(keeper => Source.ever(@stand_in(keeper))))
+}
+
 fn Builder.note_store(edit self, member: Member, value: Value) {
   if @in_library(:member(member)) is not none {
     @note_kept(:in_module(member.attribute), value)
-  } else if not @is_own_object(member.object) {
+  } else if @is_own_object(member.object) and @class is some(class) {
+    @note_kept(:in_self(class, member.attribute), value)
+  } else {
     @note_kept(:in_object(member.attribute), value)
   }
 }
@@ -105,7 +130,7 @@ fn Builder.noting_defaults(edit self, arguments: Arguments, id: FunctionId) -> L
     position = parameter.default_at else continue
     if arguments.passed_for(index, parameter) is not none { continue }
     :known(range) = edit values[index] else continue
-    if id.file == @frames[0].target.function.file {
+    if id.file == @script() {
       place = Place { file: id.file, line: position.line, column: position.column }
       range.source = :ever(@stand_in(:default(place)))
     } else if parameter.written is some(:dotted(name, _))
@@ -118,7 +143,8 @@ fn Builder.noting_defaults(edit self, arguments: Arguments, id: FunctionId) -> L
 }
 
 // A function that's checked by itself takes the variables of those around it for globals.
-fn Builder.add_sources_of_globals(edit self, script: Size) {
+fn Builder.add_sources_of_globals(edit self) {
+  script = @script()
   module = @program.files[script].module
   var own = copy module.shared
   for frame in copy @frames {
