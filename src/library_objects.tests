@@ -304,3 +304,26 @@ test "its attribute is listed if other code may assign it too" {
 
   expect report_on("{start}\n  def start(self): self.f = self.link = open(p)") == listed_at(2)
 }
+
+fn with_watcher(script: Str) -> Text {
+  report_on(
+    "def watch(rate, f=north):\n f.write(t)\nimport sys; from threading import Thread\nlog = open(p)\n{script}"
+  )
+}
+
+test "a thread's function may be passed a log" {
+  expect with_watcher("Thread(target=watch, args=(1, {each("log", "sys.stderr")})).start()") == ""
+}
+
+test "it's listed if it may get something else" {
+  script = each(
+    "Thread(target=watch, args=(log, north))",
+    "Thread(target=watch, args=(log,))",
+    "Thread(target=watch, args=(*rates, log))",
+    "Thread(target=watch, args=(1, log)); Thread(target=watch, args=(1, north))",
+    "Thread(target=watch, args=(1, log)); later(watch)",
+    "later(target=watch, args=(1, log))",
+  )
+
+  expect with_watcher(script) == listed_at(2)
+}

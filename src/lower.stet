@@ -49,7 +49,9 @@ type Builder {
   is_in_script: Bool = false,
   is_delayed: Bool = false,
   called: Set<FunctionId> = Set(),
-  callbacks: Set<FunctionId> = Set(),  // The functions that a script passes on or stores
+  // The functions that a script passes on or stores, and at how many places
+  callbacks: Map<FunctionId, Int> = Map(),
+  threads: Map<FunctionId, List<List<Source>>> = Map(),  // The `args` of those that are a `target`
   // Where an attribute is tested in case its value or its length is, by the flag that it goes into
   supposed_tests: Map<Variable, Node> = Map(),
   shared_calls: Int = 0,           // How many calls have gone to a copy that was made earlier

@@ -53,6 +53,7 @@ fn Builder.invoke_value(edit self, call: syntax.Call, question: Question?) -> Va
   @escape(@used(called, :need(:off)), call.position, "calling the object isn't followed")
   owner = @source_of(called)
   arguments = @pass_to_unknown_code(call)
+  @note_thread(call)
   returned = usable_from(@source_of_call(call, :object, owner, arguments))
   @may_raise()
   @answer(@or_fallback(returned, call, arguments), question)

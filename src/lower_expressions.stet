@@ -108,7 +108,7 @@ fn Builder.used(edit self, value: Value, usage: Usage) -> Value {
 fn Builder.hand_over(edit self, target: Target) {
   function = @program.function(target.function)
   if @is_in_script {
-    @callbacks.add(target.function)
+    @callbacks.increment(target.function)
     return
   }
 

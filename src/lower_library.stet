@@ -50,6 +50,24 @@ fn Builder.source_of_call(
   }
 }
 
+// Notes what the function gets in `Thread(target=watch, args=(log,))`, or in such a `Process`.
+fn Builder.note_thread(edit self, call: syntax.Call) {
+  target = call.arguments.first_where(argument => argument.keyword == "target") else return
+  args = call.arguments.first_where(argument => argument.keyword == "args") else return
+  :items(items, _) = args.value else return
+  some(:code([only])) = @callee(target.value) else return
+  if @in_library(call.callee) != :object { return }
+
+  passed = items.map(((item, index)) => match item {
+    :variable(name) if index is not none => Source.held(@at, @variable(name))
+    :member(member) if index is not none and @in_library(item) == :object =>
+      @source_in_module(member)
+    else => :unknown
+  })
+
+  @threads.get_or_insert(only.function, []).push(passed)
+}
+
 // `rest` is what a function gets for its *args.
 fn Builder.noting_items(
   self,
@@ -64,12 +82,16 @@ fn Builder.noting_items(
   rest
 }
 
-// A script may itself assign `sys.stdout`, or an attribute of a library's object.
+// A script may itself assign `sys.stdout`.
+fn Builder.source_in_module(edit self, member: Member) -> Source {
+  :either([:library, :ever(@stand_in(:in_module(member.attribute)))])
+}
+
 fn Builder.source_of_member(edit self, member: Member, object: Variable) -> Source {
   if not @is_in_script { return :unknown }
 
   if @in_library(:member(member)) == :object {
-    :either([:library, :ever(@stand_in(:in_module(member.attribute)))])
+    @source_in_module(member)
   } else if @is_own_object(member.object) and @class is some(class) {
     @source_of_own_attribute(class, member.attribute)
   } else if stdlib.is_part(member.attribute) {
@@ -167,19 +189,28 @@ fn Builder.add_sources_of_globals(edit self) {
   }
 }
 
-// Other code may pass anything to a function that's checked by itself. But a helper is also checked
-// that way if only such functions call it, and then it gets just what they pass.
+// Other code may pass anything to a function that's checked by itself. But a thread's function gets
+// just what's written out for it, and a helper that only such functions call gets what they pass.
 fn Builder.add_sources_of_parameters(edit self) {
   for (index, past) in copy @lone_frames {
     frame = copy @frames[index]
     (id, function) = (frame.target.function, @program.function(frame.target.function))
     calls = @frames[past..].filter(later => later.target.function == id)
-    is_helper = function.kind == :plain and not @callbacks.has(id) and not calls.is_empty()
+    threads = copy (@threads.get(id) else [])
+    has_known_callers = function.kind == :plain
+      and threads.size == (@callbacks.get(id) else 0)
+      and calls.size + threads.size > 0
     var names = function.parameters.map(parameter => parameter.name)
     if function.rest is some(rest) { names.push(rest) }
-    for name in names {
+    for at, name in names {
+      is_positional =
+        function.parameters.get(at) is some(parameter) and not parameter.is_keyword_only
       passed = calls.map(call => Source.ever(call.variables[name]))
-      @note_source(frame.variables[name], if is_helper { :either(passed) } else { :unknown })
+        + threads.map(args => if is_positional { args.get(at) else :unknown } else { :unknown })
+      @note_source(
+        frame.variables[name],
+        if has_known_callers { :either(passed) } else { :unknown },
+      )
     }
   }
 }
