@@ -273,6 +273,8 @@ pub data Graph {
   globals: Map<Variable, List<Variable>> = Map(),
   // In a script, what variables may have without an edge that assigns it
   sources: Map<Variable, List<Source>> = Map(),
+  // In a script, those that a function gets, if it may also be called where the graph doesn't show
+  used_unseen: Set<Variable> = Set(),
 }
 
 pub fn Graph.is_unseen(self, value: Value) -> Bool {

@@ -154,6 +154,7 @@ fn Inquiry.before(self, question: Question, node: Node, variable: Variable) -> L
 // no edge that does, and a callback may run at any time.
 fn Inquiry.may_change_unseen(self, node: Node, variable: Variable) -> Bool {
   @paths.unsteady.has(variable)
+    or @paths.used_unseen.has(variable)
     or (@paths.globals.has(variable)
       and (@paths.imported.has(variable) or @callback_starts.has(node)))
 }

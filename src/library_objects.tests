@@ -115,6 +115,7 @@ test "a call is listed if any path may bring an antenna that isn't followed" {
     "def go(f=None):\n (f or open(p)).write(t)",
     "def go(f, n):\n if n: go(open(p), 0); f.write(t)\ngo(north, 1)",
     "def unused(f):\n f.write(t); unused(open(p))",
+    "def main():\n def go(f): f.write(t)\n go(open(p)); later(lambda: go(north))",
     "def go(f):\n f.write(t)\nlater(lambda: go(open(p))); later(go)",
     "f = None\nf.write(t)",
   )
@@ -187,6 +188,7 @@ const outer_variables: List<Text> = [
   "def main():\n f = $; later(lambda: f.write(t))\nmain()",
   "def main(f):\n later(lambda: f.write(t))\nmain(open(p)); main($)\nfrom vendor import *",
   "def main():\n f = open(p); later(swap); f.write(t)\n def swap(): nonlocal f; f = $\nmain()",
+  "def main():\n def go(): f.write(t)\n f = open(p); go(); f = $; later(lambda: go())",
   "async def note():\n f.write(t)\nf = open(p); start(note()); f = $",
   "def go(f, n):\n if n: go(open(p), 0); f.write(t)\ngo($, 1)",
 ]

@@ -130,6 +130,7 @@ pub fn script_graph(program: Program, file: Size) -> Graph {
   builder.add_globals(id)
   builder.add_sources_of_globals()
   builder.add_sources_of_parameters()
+  builder.note_unseen_calls()
   builder.graph
 }
 

@@ -200,9 +200,7 @@ fn Builder.add_sources_of_parameters(edit self) {
     has_known_callers = function.kind == :plain
       and threads.size == (@callbacks.get(id) else 0)
       and calls.size + threads.size > 0
-    var names = function.parameters.map(parameter => parameter.name)
-    if function.rest is some(rest) { names.push(rest) }
-    for at, name in names {
+    for at, name in parameter_names(function) {
       is_positional =
         function.parameters.get(at) is some(parameter) and not parameter.is_keyword_only
       passed = calls.map(call => Source.ever(call.variables[name]))
@@ -213,4 +211,26 @@ fn Builder.add_sources_of_parameters(edit self) {
       )
     }
   }
+}
+
+// A callback takes the name of a function beside it for a global, so its call isn't followed.
+fn Builder.note_unseen_calls(edit self) {
+  for index, frame in copy @frames {
+    function = @program.function(frame.target.function)
+    is_named = @globals.has((frame.target.function.file, copy function.name))
+    if frame.target.parent is none or not is_named { continue }
+
+    @frame = index
+    @graph.used_unseen.extend(@captured_by(frame.target))
+    for name in parameter_names(function) {
+      @graph.used_unseen.add(frame.variables[name])
+      @note_source(frame.variables[name], :unknown)
+    }
+  }
+}
+
+fn parameter_names(function: syntax.Function) -> List<Text> {
+  var names = function.parameters.map(parameter => parameter.name)
+  if function.rest is some(rest) { names.push(rest) }
+  names
 }
