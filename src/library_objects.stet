@@ -169,7 +169,7 @@ fn Inquiry.given_by(self, question: Question, from: Node, edge: Edge) -> List<Qu
   is_object = question.item is none
   match edge.operation {
     :assign(_, :held(other)) => [Question { ..question, source: :held(from, other) }]
-    :assign(_, :known(range)) if not range.levels.has(:filled) => []
+    :assign(_, :known(range)) if range.source == :unknown and not range.levels.has(:filled) => []
     :assign(_, :known(range)) => [question.about(range.source)]
     :draw(_, list, _) if is_object => [
       Question { ..question, source: :held(from, list), item: :anywhere },

@@ -258,6 +258,7 @@ test "a log may be a function's default, or what it returns or yields" {
     "def note(f=$):\n f.write(t)\nnote()",
     "def note(*, f=open(p)):\n f.write(t)\nnote(); note(f=$)",
     "f = $\ndef note(f=f): f.write(t)\nf = open(p); note()",
+    "out = $ if x else None\ndef note(f=out): (f or open(p)).write(t)\nnote()",
     "def main(out):\n def note(f=out): f.write(t)\n note()\nmain($)",
     "async def start(): return $\nasync def main(): (await start()).write(t)",
     "def main():\n with start() as f: f.write(t)\n@contextmanager\ndef start(): yield $",
@@ -275,11 +276,14 @@ test "a helper in another file may use the library too" {
     def start(): return open(p)
     def note(f=sys.stderr): f.write(t); sys.stdout.write(t)
     def send(f=north): f.write(t)
+    spare = north if x else None
+    def retry(f=spare): (f or open(p)).write(t)
     """
 
   others: List<(Str, Str)> = [("tools.py", tools)]
   expect report_on("from tools import *\nnote(start()); note(); send(start())", others) == ""
   expect report_on("from tools import *\nsend()", others).starts_with("tools.py:5: not checked")
+  expect report_on("from tools import *\nretry()", others).starts_with("tools.py:7: not checked")
 }
 
 test "a class in the script may keep a log that it has opened" {

@@ -152,12 +152,13 @@ fn Builder.noting_defaults(edit self, arguments: Arguments, id: FunctionId) -> L
     position = parameter.default_at else continue
     if arguments.passed_for(index, parameter) is not none { continue }
     :known(range) = edit values[index] else continue
-    if id.file == @script() {
-      place = Place { file: id.file, line: position.line, column: position.column }
-      range.source = :ever(@stand_in(:default(place)))
-    } else if parameter.written is some(:dotted(name, _))
-        and @program.in_library(id.file, name) == :object {
-      range.source = :library
+    kept =
+      @stand_in(:default(Place { file: id.file, line: position.line, column: position.column }))
+    range.source = :ever(kept)
+    if id.file != @script() and parameter.written is not some(:constant(_)) {
+      is_known = parameter.written is some(:dotted(name, _))
+        and @program.in_library(id.file, name) == :object
+      @note_source(kept, if is_known { :library } else { :unknown })
     }
   }
 
