@@ -131,7 +131,11 @@ fn Inquiry.noted(self, question: Question, variable: Variable) -> List<Question>
 }
 
 fn Inquiry.before(self, question: Question, node: Node, variable: Variable) -> List<Question> {
-  if @may_change_unseen(node, variable) { return [question.about(:ever(variable))] }
+  // Most variables only get one value, and then there's no need to walk back to where.
+  assignments = (@assignments.get(variable) else []).size
+  is_simple = not question.allows_own
+    and (assignments == 0 or (assignments == 1 and not @paths.sources.has(variable)))
+  if is_simple or @may_change_unseen(node, variable) { return [question.about(:ever(variable))] }
   if node == graph.entry { return @noted(question, variable) }
 
   @arrivals[node].flat_map(((from, index)) => {

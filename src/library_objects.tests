@@ -203,6 +203,10 @@ test "a callback's global isn't confused with another function's variable" {
   expect report_on("f = open(p); later(lambda: f.write(t))\ndef scan(f): print(f)") == ""
 }
 
+test "a parameter may be replaced by a log" {
+  expect report_on("def unused(f): f = open(f); f.write(t)") == ""
+}
+
 test "a callback's use of the script's own antenna is listed, even if it may be a log" {
   expect report_on("f = Dish() if x else open(p)\nlater(lambda: f.write(t))")
     .starts_with(listed_at(2))

@@ -1,5 +1,5 @@
 #!/usr/bin/env python3
-"""Runs $PROGRAM on chains of 200 prerequisites and 100 modes, 2,000 branches in a script and 200 flags."""
+"""Runs $PROGRAM on chains of 200 prerequisites and 100 modes, 2,000 branches in a script, 200 flags and 20 logs."""
 import os
 import subprocess
 
@@ -58,3 +58,16 @@ chain = " -> ".join(f"m{n}()" for n in range(MODES - 1))
 assert f"{chain} -> m{MODES - 1}()\n" in output_of("guide", "dish.py")
 report = output_of("check", "-c", "dish.py", "script.py")
 assert report.endswith(f"call first: {chain}\n{BRANCHES + 2:,} calls checked, 1 premature.\n")
+
+# Each log is opened twice, so the way back from each write has to be followed.
+LOGS = 20
+with open("dish.py", "w") as file:
+    print("class Dish:\n    def write(self): self.link.send()", file=file)
+
+with open("script.py", "w") as file:
+    for n in range(2 * LOGS):
+        print(f"log{n % LOGS} = open(path)", file=file)
+    for n in range(BRANCHES):
+        print(f"if x: log{n % LOGS}.write(text)", file=file)
+
+assert output_of("check", "-c", "dish.py", "script.py") == "0 calls checked, 0 premature.\n"
