@@ -105,8 +105,75 @@ helpers that the scripts import.
   of that name that needs or clears anything. So is the use of such a property on an imported name, dotted or
   not, and a `with` on one if some class's `__enter__` or `__exit__` needs or clears anything. Needing or
   assigning a mode or an interlock counts too.
+- A call on an object that **the standard library** has made, such as a log file, is neither listed nor counted.
+  The next section says which those are.
 - It follows branches, loops, `try`, `with`, helpers, properties, base classes, factories, other
   names for an object, and loops over lists of objects.
+
+## What it knows of the standard library
+It knows these, however they're imported:
+
+| Module | Names |
+|-|-|
+| asyncio | `Event`, `Lock`, `Queue`, `create_task`, `create_subprocess_exec`, `create_subprocess_shell` |
+| builtins | `open` |
+| bz2 | `open`, `BZ2File` |
+| codecs | `open` |
+| concurrent.futures | `ProcessPoolExecutor`, `ThreadPoolExecutor` |
+| configparser | `ConfigParser` |
+| contextlib | `ExitStack` |
+| csv | `DictWriter`, `writer` |
+| dbm | `open` |
+| ftplib | `FTP`, `FTP_TLS` |
+| gzip | `open`, `GzipFile` |
+| http.client | `HTTPConnection`, `HTTPSConnection` |
+| io | `open`, `BytesIO`, `FileIO`, `StringIO` |
+| logging | `FileHandler`, `StreamHandler`, `getLogger` |
+| logging.handlers | `RotatingFileHandler`, `SysLogHandler`, `TimedRotatingFileHandler` |
+| lzma | `open`, `LZMAFile` |
+| mmap | `mmap` |
+| multiprocessing | `Barrier`, `Condition`, `Event`, `Lock`, `Pool`, `Process`, `Queue`, `RLock`, `Semaphore` |
+| os | `fdopen`, `popen` |
+| pathlib | `Path`, `PosixPath`, `WindowsPath` |
+| queue | `LifoQueue`, `PriorityQueue`, `Queue`, `SimpleQueue` |
+| sched | `scheduler` |
+| selectors | `DefaultSelector` |
+| shelve | `open` |
+| smtplib | `SMTP`, `SMTP_SSL` |
+| socket | `create_connection`, `create_server`, `fromfd`, `socket` |
+| sqlite3 | `Connection`, `connect` |
+| ssl | `SSLContext`, `create_default_context` |
+| subprocess | `Popen` |
+| sys | `stdin`, `stdout`, `stderr`, `__stdin__`, `__stdout__`, `__stderr__` |
+| tarfile | `open`, `TarFile` |
+| telnetlib | `Telnet` |
+| tempfile | `NamedTemporaryFile`, `SpooledTemporaryFile`, `TemporaryDirectory`, `TemporaryFile` |
+| threading | `Barrier`, `Condition`, `Event`, `Lock`, `RLock`, `Semaphore`, `Thread`, `Timer` |
+| urllib.request | `urlopen` |
+| wave | `open` |
+| zipfile | `ZipFile` |
+
+- It knows the items of `socket.socketpair()`, `multiprocessing.Pipe()` and `asyncio.open_connection()`.
+- One of those objects gives another by `with`, `path / name`, `stdin`, `stdout`, `stderr`, `buffer`, `parent` and
+  `parents[n]`, and by the methods `open`, `extractfile`, `makefile`, `dup`, `wrap_socket`, `getresponse`, `submit`,
+  `cursor`, `execute`, `executemany`, `executescript`, `home`, `cwd`, `joinpath`, `resolve`, `absolute`, `expanduser`,
+  `with_name`, `with_stem` and `with_suffix`. The items that `accept`, `glob`, `rglob` and `iterdir` give count too.
+- `contextlib.closing`, `nullcontext` and `ExitStack().enter_context`, and `io.TextIOWrapper`, `BufferedReader` and
+  `BufferedWriter`, only count if their first argument does.
+
+The object may be called at once, kept in a variable or named by the `as` of a `with`. The script's own functions may
+take it, have it as a default, return it or yield it from a `@contextmanager`. They may use it as a global or from the
+function around them, even in a callback. It may be in a written-out list or tuple that's looped over or unpacked, or
+in `args` of `Thread(target=watch, args=(log,))`. A class in the script may open it and use it as `self.log`.
+
+**The limits:** a call is still listed wherever the object might be an antenna.
+- That's so for another library's object, such as `serial.Serial(port)`, and for what the library only hands back, as
+  `copy.copy`, `pickle.load` and a queue's `get` do. It's enough that one path brings such a thing.
+- A log isn't followed through a dictionary, a subscript, a list that may have been changed, any other attribute, a
+  global of another file, or code that isn't followed. Nor is it followed into or out of an object's method, into any
+  other callback's parameters, or through an inner function that a callback beside it calls.
+- A variable has to be a log every time that it's assigned, if a callback or a task uses it, a function assigns it by
+  `global` or `nonlocal`, it's in a recursive function, or it's also imported.
 
 ## What it misses
 A script that breaks one of these may be called clean, with nothing listed as not checked.
@@ -128,6 +195,9 @@ A script that breaks one of these may be called clean, with nothing listed as no
   `get_dish().azimuth` or `DISHES["north"].azimuth`. Listing those would list `args.azimuth` and `with open(path)` too.
 - An antenna is found by `import __main__`, `sys.modules` or inspecting frames, and no method is then called on
   it by name.
+- An antenna that isn't followed poses as the standard library's object: a file that wasn't given is named like one
+  of its modules or replaces `open` by a star import, `redirect_stdout` makes it `sys.stdout`, or unseen code puts it
+  in a `self.log`.
 
 ## Safe calls that it reports
 - The method needs either of two attributes, as in `if self.a is None and self.b is None: raise`. It's taken to
@@ -201,6 +271,7 @@ settled branches, and collecting the states that reach the call.
   `!= []` shows, what may fail, which attributes are optional settings, and using the right method's needs and effects
   at each call.
 - Noticing what can't be followed, that every script is checked, and that every object which it makes is traced.
+- Telling the standard library's objects from antennas.
 - Generators and tasks. The proofs take them to run where they're started, so noticing a later clear is only tested.
 - The rest of what's said above of copies: that every store of one is seen, that a test of one counts for
   its attribute, that refusing to go on without one needs it, putting one back, whether the original is
@@ -228,6 +299,8 @@ it compare other kinds of code with Python:
 | flags | Tests that are kept in variables or passed to helpers, and that go out of date |
 | empties | Ways to ask whether an attribute is empty, in a refusal and before a call |
 | imports | Properties and `with` on imported antennas, and on other unknown objects |
+| logs | The routes that a log file or an antenna may take to a call |
+| stdlib_names | Each name in the table of the standard library |
 | downloads | `get` on a library, and on things that look like one |
 | conditions | Ways to test an attribute |
 | modes | Modes, interlocks and settled branches, with the suggestions and the guide for them |
@@ -253,4 +326,5 @@ it compare other kinds of code with Python:
 | delays | Find the clears that come while a generator or a task is unfinished |
 | records | Find the objects that it does no harm to lose |
 | unknown_objects, sources | Find the calls that may be on an object that isn't followed |
+| stdlib, library_objects | Leave out those that are on the standard library's objects |
 | check, report, guide*, main | The two commands |
