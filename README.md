@@ -213,7 +213,8 @@ NOTES.md has the finer points, including what it assumes.
 ## How sure it is
 The Python code is first turned into a graph of paths. Following one object through that gives a
 *trace*, which says what each step does to the object's attributes and needs of them. The proofs start
-from the trace. That it's true to the Python is only tested.
+from the trace. That it's true to the Python is only tested, and so is leaving a settled branch out of it.
+So the proofs alone don't show that a clean script is safe. REVIEWS.md has some that aren't.
 
 **Proved of a method**
 - If its needs are met, each use on each path finds the attribute good enough, however often the path
@@ -221,50 +222,51 @@ from the trace. That it's true to the Python is only tested.
   checking what it has just stored.
 - Each path that ends is allowed for in its effects. So setting an attribute on only some paths
   guarantees nothing, and a clear on any path cancels what came before.
-- Each need, fault and clear comes from some path of the trace. That a set is always noticed is only tested.
+- Each need comes from some path of the trace, and so does each fault of using what the method has cleared.
+  That no clear is made up, and that a set is always noticed, is only tested.
 
 **Proved of copies**
-- If a copy can reach a use through any chain of variables, with no test of it or of its attribute on
-  the way, the attribute is needed where it was copied. That leaves out an attribute that the class never
-  assigns and may inherit, and relies on the list of variables that are still to be read, which is only
-  tested. No need that the trace already had is dropped.
+- If a method copies an attribute to a variable and may use the copy untested, it needs the attribute where
+  it was copied, however many variables the copy goes through. That leaves out an attribute that the class never
+  assigns and may inherit. Finding which variables are read later is only tested.
+- Following the copies drops no other need.
 - Handing on an optional setting adds no need at that place.
-- Storing a copy that may be `None` either needs the original, or is followed, unless it's a setting
-  that has been handed on. If it's followed into another attribute, that's marked as possibly `None`,
-  unless the copy counts as tested or needed, or every path to where it was made leaves the original set.
+- An attribute that's given a copy of another counts as possibly `None`, unless the original was tested, is
+  needed, or is set on every path to the copy. That leaves out a setting that has been handed on.
 
 **Proved of flags**
-- Across one step of a trace, what a flag shows of an attribute is never better than it was, or than any change
-  in that step leaves it. Applying that at every step, and finding the flags and refusals, is only tested.
+- After a step that may clear an attribute, an earlier flag no longer shows it to be set. That's proved of one
+  step. Applying it at every step, and finding the flags and refusals, is only tested.
 
 **Proved of modes and interlocks**
 - One side of a test keeps exactly the values that can take it, so it's only left with none if none can. Carrying
   the values along a trace, and ruling out a branch by them, is only tested.
-- A script isn't called clean if a value that was found to reach a call is one that the call was found to refuse.
-  That leaves out a value that can't be worked out and is really `None` or `False`. Finding the values and the
-  refusals is only tested.
-- Nor is it called clean if a call was found to refuse by a name from a file that wasn't given. Finding those names
-  and refusals is only tested.
+- A script isn't called clean if a call may get a value that it refuses, or refuses by a name from a file that
+  wasn't given. Finding those values, names and refusals is only tested, and so is whether the call is then
+  premature or just listed.
+- That leaves out a value that can't be worked out and is really `None` or `False`. For an interlock, it also leaves
+  out one that's really 0 or empty.
 
 **Proved of a script**
 - At each call in an object's trace, an attribute is found lacking exactly when some path to the call
   falls short, and what's said to be guaranteed there holds on every path.
 - A call that's reached with several objects, or from several callers, keeps every lack, need and fault
   of each, and gains none. A sequence that supplies its needs supplies theirs.
-- No call that was checked in the last pass over a script is lost on the way to the verdict. That's
-  "premature" exactly when some call is unsafe, and "clean" exactly when none is and no place is listed.
-- An object's methods only pass as a record's if all that was found to be needed is there at first, and
-  stays there however any of them ends, and if none refuses the modes and interlocks that it starts with or
-  assigns one. That leaves out named tuples. Collecting the methods, and choosing
-  the places that aren't listed, is only tested.
+- A script may be gone over several times, and every call that's checked the last time counts in the verdict.
+  That's "premature" exactly when one of them is, and "clean" exactly when none is and no place is listed.
+- An object only counts as a record if it starts with all that its methods need, and keeps it however they end.
+  None of them may assign a mode or an interlock, or refuse one as it starts. That leaves out named tuples.
+  Finding the methods and what the object starts with, and choosing the places that aren't listed, is only tested.
 
-**Checked on every suggestion.** Each step's needs are met when its turn comes, and the call's own
-are met at the end. Nor may any of them get a value that it refuses, an unknown mode that it might, or a value
-that would take a branch that was ruled out for it. It's proved that no suggestion skips this check, that it's
-made of the calls that the class offers, and that one which passes supplies each attribute whichever path each
-step takes through its trace. That only covers the needs and refusals that were found. Warning of a step that
-may have others is only tested, and so are the values that a step leaves, working a step out again for its
-settled branches, and collecting the states that reach the call.
+**Checked on every suggestion**
+- Each step's needs are met when its turn comes, and the call's own are met at the end. It's proved that no
+  suggestion skips this check, and that one which passes holds whichever path each step takes. It's also proved to
+  use only the calls that the class offers.
+- No step, nor the call itself, may get a value that it refuses, an unknown mode that it might refuse, or a value
+  that takes a branch that was ruled out for it. Only the test of one step against its refusals is proved. Applying
+  it to every step, with the values that the earlier ones leave, is only tested, and so are the branches.
+- Both checks only cover the needs and refusals that were found. Warning of a step that may have others is only
+  tested, and so is collecting the states that reach the call.
 
 **Only tested**
 - Turning Python into the graph, and making a trace from it. That includes lookups, base classes, what
