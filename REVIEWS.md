@@ -2,7 +2,7 @@
 
 ## 2027-01-09, at a7c3435
 
-**Tried.** About 240 hand-written classes and scripts, each run in real Python and through the built program: guards,
+**Tried.** 230 hand-written classes and scripts, each run in real Python and through the built program: guards,
 modes, enumerations, dataclasses, properties, callbacks, loops, imports, logs and suggestions. Both commands on 283
 files of Python 3.11's own library, with no crash. Long scripts, and many objects, methods and interlocks. A byte-order
 mark, CRLF, Latin-1, an odd file name, and files that were empty, cut short, linked or given twice, all with no fault.
