@@ -188,3 +188,162 @@ passed to a script's class as in `Pass(open(...)).run()`, or for `("." / Path("a
 And a safe call is reported after `parser.error(...)` or `ok = d.try_load(); if not ok: sys.exit(1)`.
 
 README.md lists `Dish.NO_CAL` among the values that are missed, but `self.cal = Dish.NO_CAL` is reported.
+
+## 2027-01-09, a second look, at de08b6c
+
+**Tried.** About 370 more hand-written cases, each run in real Python and through the built program, on what the
+review above left out: refusals that are nested or inside a `try`, optional arguments, decorators and callbacks that
+use globals, methods that aren't made by `def`, state on the class, names that clash with the library's, and status
+reports. There was no crash. Classes with up to 40 flags or settings, 16 modes or 80 chained helpers, 200 dishes, and
+16,000 premature calls each took under 5 s. A pipe, a folder, a full disk and bad encodings showed no fault.
+
+The examples use the same `a.py` and command as above, and begin with `d = Dish()` where they use `d`. The bugs above
+weren't tried again, and the code hasn't changed since.
+
+### Bugs, worst first
+
+**12. A refusal under a second `if` isn't a need, so the refused call is clean, and is even suggested.**
+
+```python
+class Dish:
+    def __init__(self): self.on, self.cal = False, None
+    def power(self): self.on = True
+    def load(self, force=False):
+        if not self.on:
+            if not force: raise RuntimeError("off")
+            print("forcing")
+        self.cal = [1]
+    def track(self): return self.cal[0]
+```
+
+- Right: `Dish().load()` is premature, as it is with `if not self.on and not force: raise`. It always raises.
+- Did: clean. For `Dish().track()` it says `call first: load()`, which raises, against SPEC.md's rule for suggestions.
+- A mode or an interlock that's refused this way is clean too (rule 11), and the guide says of the mode's method that
+  it "can be called first". These common forms are also clean, and raise:
+  - `if self.on: ...`, `elif simulate: ...`, `else: raise`, with `simulate=False`.
+  - `if self.cal is None:`, and under it `if path is None: raise` and then `self.load()`, with `path=None`.
+  - `while not self.on:`, and under it `if time.time() > end: raise TimeoutError`.
+
+**13. A decorator is ignored if its function uses the dish as a global.**
+
+```python
+def best_effort(f):
+    def run():
+        try: f()
+        except OSError: pass
+    return run
+@best_effort
+def prepare(): open("missing.json"); d.load()
+prepare(); d.track()
+```
+
+- Right: `what @best_effort does isn't followed`, as it says if `prepare` takes the dish as a parameter. `cal` is set
+  on only some paths (rules 1 and 5), and Python fails in `track`.
+- Did: `3 calls checked, 0 premature.`, clean. With `@functools.cache` on `def prepare(): d.load()`, so is
+  `prepare(); d.stow(); prepare(); d.track()`.
+
+**14. A callback that replaces the dish leaves the old one's calibration in force.**
+
+```python
+def reconnect():
+    global d
+    d = Dish()
+def retry(step): step()
+d.load(); retry(reconnect); d.track()
+```
+
+- Right: `track` is premature, as it is after a plain `reconnect()`, or else it's listed (rule 5). Python fails.
+- Did: `4 calls checked, 0 premature.`, clean. It's the same through a dictionary of actions or a `Thread`, and after
+  `from station import north as d`, which also replaces the dish.
+
+**15. A method that's made by a call has no needs, and isn't in the guide.**
+
+```python
+def command(i):
+    def send(self): return self.cal[i]
+    return send
+class Dish:
+    def __init__(self): self.cal = None
+    def load(self): self.cal = [1]
+    park = command(0)
+```
+
+- Right: `Dish().park()` is premature, or is listed as a `partialmethod` is (rules 5 and 9). Python fails.
+- Did: `2 calls checked, 0 premature.`, clean, and the guide has no warning. So is `track = retry(_track)`.
+- Clears are lost too (rule 2): by `stow = _stow` where `_stow` is imported from a given file, and by
+  `Dish.stow = _stow` below the class in a.py, in place of a harmless `stow`. The latter is listed if the script does it.
+
+**16. What a method needs through its class's name isn't found.**
+
+```python
+class Dish:
+    cal = None
+    def load(self): Dish.cal = [1]
+    def track(self): return Dish.cal[0]
+```
+
+- Right: `Dish().track()` is premature, as it is with `self.cal[0]`, or is listed. It reads a part of `None` (rule 9).
+  README.md has needs on the class only among the safe calls that are reported.
+- Did: clean, and the guide says that `track` "can be called first". `type(self).cal[0]` and a class method's
+  `cls.cal[0]` are clean too. So is a second `start()` that refuses by `if Dish.busy: raise` (rule 11).
+
+**17. `suppress` is missed under another name.** Add `def read(self, path): self.cal = json.load(open(path))` to Dish.
+
+```python
+quiet = contextlib.suppress(OSError)
+with quiet: d.read("missing.json")
+d.track()
+```
+
+- Right: `cal is set on only some paths`, as it says with `suppress(OSError)` written in the `with` (rule 1).
+- Did: clean, and Python fails. It's the same after `from contextlib import suppress as ignore`.
+
+**18. More ways to reach an imported helper or antenna get `0 calls checked`.** Every file was given, and Python fails
+in each, so each should be reported or listed (rule 5). These are near bugs 1 and 3.
+- `PASSES["m"]()`, where passes.py has `PASSES = {"m": morning}`, or `getattr(passes, name)()`.
+- `getattr(north, name)()`, `north._go()`, `north()` and `north[0]`, where that method needs `cal`.
+- `from station import track`, where station.py has `track = north.track`.
+
+**19. A class that shares its name with the standard library's is taken for it.** Give a file with a small
+`class Event`, or a `class Path` for a satellite's path.
+- Right: `threading.Event().set()` is clean, and so is `pathlib.Path("pass.log").open("a").write("x")`, as both are
+  without that file (TICKET.md, and rules 4 and 17).
+- Did: exit code 1, with `Event.set is premature` and `set isn't set`. The log gets `Path.open is premature`, and its
+  `write` is listed if Dish has one. `Timer` and `Connection` clash too. It's enough that another script on the
+  command line has the class, though NOTES.md says that each script starts afresh.
+
+**20. Safe calls are reported** (rule 4), in forms that README.md doesn't list. Each exits with 1, and runs in Python.
+- `self.stats["frames"] += 1`, after the constructor's `self.stats = defaultdict(int)`. It says `stats isn't set`, and
+  that no sequence supplies it, so no script that calls the method can be clean.
+- `heapq.heappush(self.q, job)` in one call and `self.q[0]` in the next, in the same words.
+- A dataclass with its own `__init__`, or a subclass with one, that reads a field's default, such as `gain: int = 3`.
+- A status that's returned as `{"dish": {"cal": self.cal}}`, though NOTES.md says that a returned dictionary uses nothing.
+- `logging.getLogger(__name__).info("cal %s", self.cal)`, though only printing an attribute isn't needing it.
+
+**21. Rare forms that are clean, and fail in Python.**
+- A dataclass that restates a base's `cal: object = None` as `cal: list`, or that gives
+  `field(default=None, init=False)` for a base's field. Likewise `@dataclass(init=False)`, if the base's constructor
+  takes an argument.
+- `return {**self.cal}` and `"{az}".format(**self.cal)` while `cal` is `None` (rule 9).
+- `x[d.track()] = d.stow()` on a loaded dish, where Python runs `stow` first.
+- `d.stow()` in one `except*` and `d.track()` in the next, which may both run.
+- `super(Dish, self).stow()` in an inner function, whose clear is lost.
+
+### For the owner to decide
+These are within the limits that README.md or NOTES.md gives, or near them. Each was **clean, and failed in Python**.
+- **Clears that count as usable values:** `self.link = self.link.close()`, `self.cal = cast(list, None)`, and
+  `self.q = self.q[1:]` before a refusal of an empty queue.
+- **Refusals that aren't followed:** `if not self.ready.is_set()` on a `threading.Event`, `Mode.B not in self.mode` on
+  a `Flag`, `(self.mode, self.band) != ("idle", "ku")`, and `self.mode not in OK` where `OK = IDLE + ("track",)`.
+- **State that isn't one object's attribute:** a module's global that `load` sets, a list on the class that another
+  dish empties, and a descriptor of your own.
+- **A load inside a `with` of your own class, whose `__exit__` swallows the error,** in a method. A script's is listed.
+- **A premature call at the top level of a `--classes` file** that the script imports.
+
+The other way around, **an argument rarely settles a branch**, as NOTES.md says, so these ordinary calls exit with 1:
+`d.stop()` and then `d.track()`, where `stop(forget=False)` only clears `if forget`; `Dish("cal.json").track()`, where
+the constructor loads `if path is not None`; and `d.go(force=True)`. Should README.md list them, or should they be clean?
+And a log is listed in `for p in sorted(Path(".").glob("*.log")): p.open().close()`.
+
+The guide can also disagree with itself. For README.md's `connect` that begins `if self.connected: return`, it gives
+`connect() -> send()` as the order, and under it `link [no method is sure to set it]`.
