@@ -1028,3 +1028,85 @@ test "another library's object is still listed" with scenarios {
     "2 calls checked, 0 premature, 1 place not checked.",
   ])
 }
+
+const dish_with_overrides = """
+  class Dish:
+      def __init__(self):
+          self.on = False
+          self.transmitting = False
+          self.cal = None
+      def power(self):
+          self.on = True
+      def key(self):
+          self.transmitting = True
+      def unkey(self):
+          self.transmitting = False
+      def slew(self, az, force=False):
+          if self.transmitting:
+              if not force:
+                  raise RuntimeError("RF on")
+              print("slewing with RF on")
+          print(az)
+      def load(self, force=False):
+          if not self.on:
+              if not force:
+                  raise RuntimeError("off")
+              print("loading while off")
+          self.cal = [1]
+      def track(self):
+          return self.cal[0]
+  """
+
+test "an interlock that's refused under a second `if` has to be clear" with scenarios {
+  expect_report(dish_with_overrides, "d = Dish()\nd.key()\nd.slew(120)", 1, [
+    "pass.py:4: Dish.slew is premature",
+    "    transmitting must be clear, but is set by key at pass.py:3",
+    "    call first: unkey()",
+    "3 calls checked, 1 premature.",
+  ])
+}
+
+test "a step that refuses under a second `if` is prepared for" with scenarios {
+  expect_report(dish_with_overrides, "d = Dish()\nd.track()", 1, [
+    "pass.py:3: Dish.track is premature",
+    "    cal isn't set",
+    "    call first: power() -> load()",
+    "2 calls checked, 1 premature.",
+  ])
+}
+
+test "an argument may avoid such a refusal, and a fetch that may fail isn't one" with scenarios {
+  feed = """
+    import os
+    class Feed:
+        def __init__(self):
+            self.table = None
+        def gain(self):
+            if self.table is None:
+                if not os.path.exists("."):
+                    raise OSError("no folder")
+                self.table = [3]
+            return self.table[0]
+        def tune(self, path=None):
+            if self.table is None:
+                if path is None:
+                    raise RuntimeError("no table")
+                self.table = [len(path)]
+            return self.table[0]
+    """
+
+  script = """
+    from dish import Dish, Feed
+    d = Dish()
+    d.load(force=True)
+    d.key()
+    d.slew(120, force=True)
+    d.track()
+    low = Feed()
+    low.gain()
+    high = Feed()
+    high.tune("cal.json")
+    """
+
+  expect_whole_report("{dish_with_overrides}\n{feed}", script, 0, ["9 calls checked, 0 premature."])
+}
