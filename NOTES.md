@@ -1,8 +1,10 @@
 # Notes
 
 ## Open questions
-- Rules 5 and 17 clash where a log file can't be told from an antenna, as after it's been through a dictionary or
-  through code that isn't followed. Rule 5 wins, so `logs["pass"].write(...)` is still listed. Is that acceptable?
+- `load(force=True)` is clean if the test of `force` is under a second `if`. It's still reported if a need's two tests are
+  joined by `and`, since that's among the reviews' findings that were to stay. Should it be clean too?
+- Checking an argument under a test of an attribute counts as a refusal by that attribute, if the value isn't known. So
+  `send(read())` is told that `connected` must be clear, by `if self.connected: if not data: raise`. Is that wanted?
 
 ## Rules that must always hold
 1. An attribute that's set on only some paths is never treated as guaranteed.
@@ -29,6 +31,7 @@
 17. Writing to a log file that the script has opened, or closing it, is never listed, among the forms that
     README.md gives.
 18. Knowing the standard library's objects hides no premature call, and changes no reason or suggestion.
+19. A call that's sure to be refused, among the forms that README.md gives, is never called clean or suggested.
 
 ## Other rules
 **Paths**
@@ -104,6 +107,17 @@
 - A flag that holds a container, as `self.queue and self.cal` may, is assumed to keep its answer unless
   it's changed through that same variable.
 
+**A second test, of an argument**
+- A test counts if nothing but arguments and constants goes into it, even by way of a flag or a helper. An argument
+  that has been computed with and assigned again, as by `tries -= 1`, is no longer one.
+- One whose answer can't be worked out, as for `abs(az) > 5`, `len(path)` or `options.force`, counts for every call. But
+  it's taken to be part of a fetch if that `if` goes on to assign the attribute.
+- A written-out list is only known to be true if its items are constants.
+- Where both sides of the first test may refuse a call's arguments, neither counts.
+- After `if self.connected: return`, a test of an argument only counts for a value that's known to be refused. An unknown
+  one counts as its default, if that's a true constant, and as both `True` and `False` if it's one of those. Only such
+  values make the attribute an interlock.
+
 **Modes and interlocks**
 - Comparing with `None`, `True`, `False` or `""` doesn't make a mode. Nor is an attribute one if its class adds to
   it or takes from it, as in `self.tries += 1`.
@@ -119,7 +133,7 @@
 - A script's test counts if it's of the attribute, a copy of it, a property or a method's answer. A call on a side
   that's ruled out is still counted, and is never premature.
 - An argument only settles a branch in a method that touches a mode or an interlock, or that stores `True` or
-  `False` from it.
+  `False` from it. In one that also has a second test, so do the arguments that are tested there or later.
 - Any assignment to a mode or an interlock counts wherever these notes speak of a clear, even if the value is an
   accepted one. The message still says "clear". Refusing by one counts as a need.
 - A lost object is assumed to keep its values, for reporting a call, though they no longer rule out a branch.

@@ -35,6 +35,13 @@ helpers that the scripts import.
   go on without, as in `if not self.powered: raise`. Testing an attribute first, or only printing
   it, isn't needing it. Refusing one that equals a written-out `[]`, `()`, `{}` or `""`, or by
   `if not len(self.queue)`, needs it just as `if not self.queue` does.
+- A refusal under a **second test, of an argument,** counts too, for a need, a mode or an interlock. That's as in
+  `if self.transmitting:` with `if not force: raise` under it, or in `elif simulate: ... else: raise`. It doesn't count
+  for a call that passes a value that's known to avoid it, such as `force=True`, or `10` for `if az > 90`. An unknown value
+  may be true or false, but counts as not `None`. A method that fetches what's missing, and only raises if that fails,
+  doesn't need it.
+  **The limits:** the second test doesn't count if it's an `isinstance`, is of `*args` or `**kwargs`, or also depends on
+  anything but constants, as `not force and not confirm()` and `az > self.limit` do.
 - It **sets** one that it assigns on every path that returns, and **resets** one that it deletes or
   gives `None` or `False`. A lookup may give its fallback, so after `self.cal = next(found, None)`,
   `cal` is set on only some paths.
@@ -270,7 +277,7 @@ So the proofs alone don't show that a clean script is safe. REVIEWS.md has some 
 
 **Only tested**
 - Turning Python into the graph, and making a trace from it. That includes lookups, base classes, what
-  `!= []` shows, what may fail, which attributes are optional settings, and using the right method's needs and effects
+  `!= []` shows, what may fail, which refusals an argument avoids, which attributes are optional settings, and using the right method's needs and effects
   at each call.
 - Noticing what can't be followed, that every script is checked, and that every object which it makes is traced.
 - Telling the standard library's objects from antennas.
@@ -306,6 +313,7 @@ it compare other kinds of code with Python:
 | downloads | `get` on a library, and on things that look like one |
 | conditions | Ways to test an attribute |
 | modes | Modes, interlocks and settled branches, with the suggestions and the guide for them |
+| overrides | Refusals by a second test, with the arguments that avoid them and those that don't |
 | unseen | The same modes, when the file with their constants isn't given |
 | cleanups | Methods and scripts that fail, with their `finally` blocks and handlers |
 | names | Names that have two meanings, and files that have the same name |
@@ -318,6 +326,7 @@ it compare other kinds of code with Python:
 | liveness, values, holders, trace* | Follow variables, and one object at a time |
 | copies*, settings | Follow a method's copies of its attributes, and find the optional settings |
 | flags* | Follow the tests that a method keeps in variables |
+| overrides* | Find where a method's arguments leave it no way on but to raise |
 | empties | Work out what `!= []` shows |
 | levels, flow | Find what every path does to an attribute |
 | contents, uses, modes | Say which values there are, and find the attributes whose values are followed |

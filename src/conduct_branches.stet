@@ -75,6 +75,8 @@ fn Study.without_shut_edges(self, walk: Walk, edit catalog: Catalog) -> Survey? 
     settled.paths.edges.size,
     node => @course.survey.is_doomed[node] and reached.has(node),
   )
+  settled.doomed_by_arguments =
+    @course.survey.doomed_by_arguments.map(doomed => doomed.intersection(reached))
   for node, made in requests {
     if made.size == 1 { settled.requests[node] = made.key_at(0) }
   }

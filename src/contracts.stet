@@ -1,6 +1,7 @@
 // Works out what a method needs of its object, and what it leaves there.
 part contracts_summary
 
+import ./overrides
 import ./conduct { Conduct }
 import ./contents { Ask, Content, State }
 import ./copies
@@ -96,6 +97,9 @@ pub fn Catalog.contract(edit self, program: Program, request: Request) -> Contra
   @contracts[request] = none
   optional = @settings_of(program, request.class)
   var survey = Survey(lower.method_graph(program, request, optional))
+  parameters = program.function(request.function).passed_parameters()
+  dooms = overrides.dooms(program, survey, parameters, request.arguments)
+  survey.doomed_by_arguments = dooms.sets
   draft = @follow(program, request.class, edit survey, optional)
   study = conduct.study(program, request, survey, draft, edit self)
   guards = study?.delayed_guards else Map()
@@ -108,6 +112,7 @@ pub fn Catalog.contract(edit self, program: Program, request: Request) -> Contra
   }
 
   if study is some(found) { found.finish(edit contract, edit self) }
+  contract.conduct.edit_value(conduct => conduct.takes.extend(dooms.deciding.keys()))
   @contracts[request] = contract
   contract
 }

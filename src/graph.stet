@@ -3,7 +3,7 @@
 import ./contents { Ask, Possible }
 import ./levels { Level }
 import ./program { ClassId }
-import ./syntax { Constant, Parameter, Relation, Shape }
+import ./syntax { Constant, Order, Parameter, Relation, Shape }
 
 pub type Node = Size
 pub type Variable = Size
@@ -247,6 +247,13 @@ pub data Flag {
 // generator or task that's made before the node `made` is finished with once a path leaves it.
 pub data Span { first: Node, made: Node, end: Node }
 
+// An `if`, an `elif` or a `while` in a method. Its condition's nodes run from `first` to before
+// `body`, and those of the rest of the statement from there to before `past`.
+pub data Choice { first: Node, body: Node, past: Node, is_loop: Bool }
+
+// All that goes into a condition. If it only puts those in order, `orders` has what's between them.
+pub data Working { operands: List<Value>, orders: List<Order> = [] }
+
 pub data Graph {
   edges: List<List<Edge>>,          // Those that leave each node
   parameters: List<Variable> = [],  // A method's own, after `self`
@@ -254,6 +261,9 @@ pub data Graph {
   spans: List<Span> = [],           // One that's inside another comes first.
   gaps: Set<Gap> = Set(),           // Those that concern every object, whichever variable has it
   flags: List<Flag> = [],           // Those whose answer may go on to be tested
+  choices: List<Choice> = [],
+  // In a method, the nodes of each condition that only looks at variables and constants
+  workings: Map<Node, Working> = Map(),
   // The variables that may change without an edge that says so, by a callback or by recursion
   unsteady: Set<Variable> = Set(),
   // What's done at a node with the variables that may hold copies of attributes

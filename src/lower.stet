@@ -1,6 +1,6 @@
 // Turns syntax into a graph of paths.
 part lower_statements, lower_expressions, lower_calls, lower_names, lower_inline, lower_flags
-part lower_comparisons, lower_library
+part lower_comparisons, lower_library, lower_arguments
 
 import ./contents { Ask, is_true }
 import ./contracts { Request }
@@ -10,6 +10,7 @@ import ./graph {
   Flag, Range, Slot, Source, Usage, exactly, just, unused, usable, usable_from, usable_or,
 }
 import ./levels { Level }
+import ./liveness
 import ./program { ClassId, Fixed, FunctionId, Program }
 import ./records
 import ./stdlib

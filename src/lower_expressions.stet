@@ -30,6 +30,14 @@ fn Builder.evaluate(edit self, expression: Expression, usage: Usage = :need(:off
       else @noting_import(expression, @noting_unseen(expression, @read(member, usage)))
     :invoke(call) => @used(@invoke(call), usage)
     :computed(operation) => @compute(operation)
+    :ordered(parts, _, position) => @compute(syntax.Computed {
+      parts,
+      need: :off,
+      lowest: :off,
+      position,
+      only_looks: false,
+      is_like_first: false,
+    })
     :items(items, position) => {
       list = @variable_for(@constant_value(expression) else usable)
       for (item, index) in items { @collect(list, item, slot_at(index), position) }
@@ -193,8 +201,8 @@ fn Builder.first_that_is(edit self, truth: Bool, parts: [Expression], usage: Usa
       @assign(flag.variable, :held(tested), truth)
       @link(flag.end, if truth { :nothing } else { :let_go(flag.variable) })
     } else {
-      is_boolean =
-        operand is :negation(_) | :reaches(_, _) | :implies(_, _) | :compared(_) | :computed(_)
+      is_boolean = operand is :negation(_) | :reaches(_, _) | :implies(_, _) | :compared(_)
+        or operand is :computed(_) | :ordered(_, _, _)
       level: Level = if truth { :filled } else if is_boolean { :off } else { :null }
       @branch(written, fork)
       @at = decided
@@ -237,7 +245,7 @@ fn Builder.enter_if(edit self, condition: Expression) -> Node {
 
 // Tests a value. The caller then has to move to one side of the fork.
 fn Builder.branch(edit self, condition: Expression, fork: Fork, ask: Ask = is_true) {
-  is_plain = ask.level == :filled
+  (is_plain, since) = (ask.level == :filled, @mark())
   match condition {
     :literal(actual, _) if ask.among is none or not actual.meets(ask.level) =>
       @link(if actual.meets(ask.level) { fork.yes } else { fork.no })
@@ -278,6 +286,8 @@ fn Builder.branch(edit self, condition: Expression, fork: Fork, ask: Ask = is_tr
     }
     else => @test_variable(@variable_for(@evaluate(condition, unused)), fork, ask)
   }
+
+  @note_working(condition, since)
 }
 
 // Both ways are always open, since a value that counts as usable may really be None.

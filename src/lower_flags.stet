@@ -92,7 +92,7 @@ fn Builder.supplies_default(self, operand: Expression, fallback: Expression) -> 
 
 // A helper that's followed may take its argument as a test, as in `self._require(self.powered)`.
 fn Builder.helper_argument(edit self, expression: Expression) -> Value {
-  if not @ends_with_attribute(expression) { return @evaluate(expression, :hand_on) }
+  if not @ends_with_attribute(expression) { return @evaluate_answer(expression, :hand_on) }
 
   if expression is not :member(_) { return @evaluate(expression, unused) }
 

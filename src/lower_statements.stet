@@ -70,7 +70,7 @@ fn begins_with_store(block: [Statement]) -> Bool {
 fn Builder.bind(edit self, name: Str, expression: Expression) {
   // What becomes of a global that a method assigns isn't known, so that's using the value.
   is_followed = @is_in_script or @local(name) is not none
-  value = @evaluate(expression, if is_followed { unused } else { :need(:off) })
+  value = @evaluate_answer(expression, if is_followed { unused } else { :need(:off) })
   if not is_followed {
     @escape(value, @heading(), "the object is stored in the global {name}, which isn't followed")
   }
@@ -95,8 +95,11 @@ fn Builder.give(edit self, expression: Expression) {
 
 fn Builder.choose(edit self, arms: [syntax.Arm], otherwise: [Statement]) {
   end = @new_node()
+  var conditions = List<(Node, Node)>()
   for arm in arms {
+    first = @graph.edges.size
     next_arm = @enter_if(arm.condition)
+    conditions.push((first, @graph.edges.size))
     @run_block(arm.body)
     @link(end)
     @at = next_arm
@@ -104,14 +107,18 @@ fn Builder.choose(edit self, arms: [syntax.Arm], otherwise: [Statement]) {
 
   @run_block(otherwise)
   @join(end)
+  for (first, body) in conditions { @add_choice(first, body) }
 }
 
 fn Builder.repeat(edit self, written: syntax.While) {
   head = @new_node()
   @join(head)
   if written.condition is :literal(:filled, _) { @graph.endless_loops.push(head) }
+  first = @graph.edges.size
   finished = @enter_if(written.condition)
+  body = @graph.edges.size
   @run_loop(written.body, written.otherwise, head, finished)
+  @add_choice(first, body, is_loop: true)
 }
 
 fn Builder.iterate(edit self, written: syntax.For) {

@@ -1,4 +1,5 @@
 // Finds the attributes of a class whose values are followed, and not just their levels.
+import ./overrides
 import ./contents { Possible, State }
 import ./contracts { Effect, Request }
 import ./flags
@@ -20,10 +21,15 @@ pub data Followed {
   // Neither is a reason to follow them.
   unseen: Set<Text> = Set(),
   would_be_modes: Set<Text> = Set(),  // Those of them that aren't modes without it
+  heeds_arguments: Bool = false,      // Whether some method refuses may depend on what it's passed.
 }
 
 pub fn Followed.is_empty(self) -> Bool {
-  @modes.is_empty() and @interlocks.is_empty() and @switches.is_empty() and @unseen.is_empty()
+  @modes.is_empty()
+    and @interlocks.is_empty()
+    and @switches.is_empty()
+    and @unseen.is_empty()
+    and not @heeds_arguments
 }
 
 pub fn Followed.has(self, attribute: Str) -> Bool {
@@ -90,7 +96,8 @@ pub fn of_class(program: Program, id: ClassId, settings: Set<Text>) -> Followed 
   }
 
   for function in class.methods.values() + class.setters.values() + class.deleters.values() {
-    arguments = program.function(function).passed_parameters().map(graph.default_of)
+    parameters = program.function(function).passed_parameters()
+    arguments = parameters.map(graph.default_of)
     paths = lower.method_graph(program, Request { class: id, function, arguments }, settings)
     found = uses.of_method(program, id, paths)
     for name, constants in found.tested { tested.get_or_insert(name, Set()).add_all(constants) }
@@ -99,9 +106,19 @@ pub fn of_class(program: Program, id: ClassId, settings: Set<Text>) -> Followed 
       if comparison.against == :unseen { followed.unseen.add(comparison.attribute) }
     }
 
+    if found.tested.is_empty() { continue }
+
+    var survey = Survey {
+      values: Values.without_levels(paths),
+      is_doomed: paths.doomed_nodes(),
+      paths,
+    }
+
+    dooms = overrides.dooms_of_any_call(program, survey, parameters)
+    survey.doomed_by_arguments = dooms.sets
+    if not dooms.deciding.is_empty() { followed.heeds_arguments = true }
     if found.plain_tests.all(((_, name)) => followed.interlocks.has(name)) { continue }
 
-    survey = Survey { values: Values.without_levels(paths), is_doomed: paths.doomed_nodes(), paths }
     refusals = flags.refusals(survey)
     for (node, name) in found.plain_tests {
       if refusals.has((node, true)) and may_find_old_value(survey.paths, node, name) {

@@ -8,7 +8,7 @@ import warnings
 
 from stet import (
     Argument, Arm, Call, Class, Comparison, Computed, Constant, Expression, For, Function, Import, Kind, Level,
-    Member, Module, Parameter, Position, Relation, Shape, Statement, Try, Unreadable, While, Written,
+    Member, Module, Order, Parameter, Position, Relation, Shape, Statement, Try, Unreadable, While, Written,
 )
 
 MAX_DEPTH = 250  # A result that's much deeper can't be passed to Stet.
@@ -34,6 +34,7 @@ RELATIONS = {
     ast.Eq: operator.eq, ast.NotEq: operator.ne, ast.Lt: operator.lt, ast.LtE: operator.le,
     ast.Gt: operator.gt, ast.GtE: operator.ge,
 }
+ORDERS = {ast.Lt: Order.below, ast.LtE: Order.at_most, ast.Gt: Order.above, ast.GtE: Order.at_least}
 KINDS = {
     "staticmethod": Kind.static_method, "classmethod": Kind.class_method,
     "property": Kind.property, "cached_property": Kind.property, "getter": Kind.property,
@@ -382,7 +383,7 @@ def lowest_value(expression):
             return level
         case Expression.computed(operation) if operation.lowest != Level.null:
             return operation.lowest
-        case Expression.negation() | Expression.reaches() | Expression.compared():
+        case Expression.negation() | Expression.reaches() | Expression.compared() | Expression.ordered():
             return Level.off
         case Expression.all_of([Expression.reaches() | Expression.implies(_, Level.null | Level.off), *_]):
             return Level.off
@@ -473,6 +474,13 @@ def is_like_first(node):
 
 def compared(node, value, relation, other, level=Level.missing, otherwise=None):
     return Expression.compared(Comparison(value, relation, other, level, position(node), otherwise))
+
+
+def puts_plainly_in_order(comparison):
+    """Whether it only uses `<` and the like, on names and constants."""
+    sides = [comparison.left, *comparison.comparators]
+    is_order = all(type(relation) in ORDERS for relation in comparison.ops)
+    return is_order and all(dotted(side) or constant_of(side) for side in sides)
 
 
 def may_be_class(node):
@@ -1197,6 +1205,9 @@ class Reader:
                 return self.equality(node, left, right)
             case left, [ast.IsNot() | ast.NotEq()], [right]:
                 return Expression.negation(self.equality(node, left, right))
+            case left, relations, others if puts_plainly_in_order(node):
+                orders = [ORDERS[type(relation)] for relation in relations]
+                return Expression.ordered(self.each([left, *others]), orders, position(node))
         return computed(node, self.each(operands(node)), lowest=Level.off)
 
     def membership(self, node, item, items):

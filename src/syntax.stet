@@ -35,6 +35,7 @@ pub type Expression =
   // The same, where the code goes on to ask for more, as `isinstance` does
   | implies(Expression, Level)
   | compared(Comparison)
+  | ordered(List<Expression>, List<Order>, Position)  // As in `0 <= az < 360`
   | size(Expression)  // Its length, which is true just if it is
   | all_of(List<Expression>)  // a and b
   | any_of(List<Expression>)  // a or b
@@ -43,7 +44,8 @@ pub type Expression =
   | delayed(List<Statement>)  // A generator expression, whose statements may run later or never
   | closure(Size)  // A lambda, by its place in the module's functions
 
-pub type Relation = same | equal | among  // `is`, `==` and `in`
+pub type Relation = same | equal | among             // `is`, `==` and `in`
+pub type Order = below | at_most | above | at_least  // `<`, `<=`, `>` and `>=`
 
 // `other` may turn out to be a constant. A value that passes is then at least `level`.
 pub data Comparison {

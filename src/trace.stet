@@ -24,6 +24,8 @@ pub data Survey {
   paths: Graph,
   values: Values,
   is_doomed: List<Bool>,
+  // In a method, the nodes that are doomed by each of some values that its arguments may have
+  doomed_by_arguments: List<Set<Node>> = [],
   guards: Set<Node> = Set(),  // The tests that go into a flag by which a method refuses
   // A method's calls of which more is known than their levels
   requests: Map<Node, Request> = Map(),
@@ -35,7 +37,9 @@ pub fn Survey.new(take paths: Graph) -> Survey {
 
 // Whether failing a test leads only to an exception.
 pub fn Survey.refuses(self, passed: Node, otherwise: Node) -> Bool {
-  @is_doomed[otherwise] and not @is_doomed[passed]
+  not @is_doomed[passed]
+    and (@is_doomed[otherwise]
+      or @doomed_by_arguments.any(doomed => doomed.has(otherwise) and not doomed.has(passed)))
 }
 
 // The test at a node is a guard if the code refuses by it, at once or by way of a flag.

@@ -32,6 +32,7 @@ ARGUMENTS = [
     ("x=False", "x is not True", SWITCH),
     ("x=False, *, y=False", "not (x or y)", [*SWITCH, "y=True"]),
     ("x=False, y=True", "not x and y", [*SWITCH, "y=False", "False, coin()"]),
+    ("x=False", "not (x or NO)", SWITCH),
     ("x", "not x", SWITCH[1:]),
     ("x=None", "x is None", PATH),
     ("x", "x is None", PATH[1:]),
@@ -81,12 +82,13 @@ HARMLESS = [
     "if {unfit}: self._require(name())",
     "if {unfit}:\n    if not str(x).strip(): raise Premature\n    self.a = {fit}",
     "if {unfit}:\n    if x.__class__.__name__ == 'set': raise Premature\n    self.a = {fit}",
+    "if {unfit}:\n    if x and not isinstance(x, str | int): raise Premature",
     "if {unfit}: name()\nif z > 90: raise ValueError",
     "if not ({unfit}): return\nif z > 90: raise ValueError",
     "while {unfit}:\n    if z > 90: raise ValueError\n    z += 1\n    self.a = {fit}",
 ]
 
-HEADING = "YES, PATH, HIGH = True, 'cal.json', 100"
+HEADING = "YES, NO, PATH, HIGH = True, False, 'cal.json', 100"
 CLASS = """\
 def __init__(self): self.a, self.done = {unfit_value}, None
 def spoil(self): self.a = {unfit_value}
@@ -103,7 +105,7 @@ def samples():
     """Yields a class's body, what to pass to its `go`, and whether a safe call of that has to be clean."""
     draw = random.Random(1)
     forms = [*product([*FORMS, FETCHING, AFTER_RETURN], ARGUMENTS), *product(FORMS, WORKED_FROM_ARGUMENTS)]
-    for form, argument in [*forms, *product(HARMLESS, [ARGUMENTS[7]] * 3)]:
+    for form, argument in [*forms, *product(HARMLESS, [ARGUMENTS[8]] * 3)]:
         parameters, refused, passed = argument
         if form == AFTER_RETURN and "=False" not in parameters:
             passed = [value for value in passed if "coin" not in value]
@@ -129,18 +131,21 @@ def is_refused(machine, code):
     return bool(failures)
 
 
-def as_code(calls):
-    """A suggestion that names a parameter stands for any ordinary value."""
-    return re.sub(r"=\.\.\.|(?<=[( ])[xyz](?=[,)])", lambda found: "=1" if "=" in found[0] else "1", calls)
+def as_code(calls, sample):
+    """A suggestion that names a parameter stands for any ordinary value of the right type."""
+    _, passed, is_exact = sample
+    calls = calls if is_exact else calls.replace("(x", f"({passed[0].partition(', z=')[0]}")
+    return re.sub(r"\.\.\.|(?<=[( ])[xyz](?=[,)])", "1", calls)
 
 
 def compare(batch, counts):
     classes, script = [HEADING], []
-    for number, (lines, passed, is_exact) in enumerate(batch):
+    for number, sample in enumerate(batch):
+        lines, passed, is_exact = sample
         classes += [f"class C{number}:", *indented(lines)]
         for start, value in product(["spoil", "prepare"], passed):
-            script.append((f"d = C{number}(); d.{start}()", f"go({value})", is_exact or start == "prepare", lines))
-        script.append((f"d = C{number}()", "use()", True, lines))
+            script.append((f"d = C{number}(); d.{start}()", f"go({value})", is_exact or start == "prepare", sample))
+        script.append((f"d = C{number}()", "use()", True, sample))
     pathlib.Path("dish.py").write_text("\n".join(classes))
     pathlib.Path("script.py").write_text("\n".join([*(f"{a}; d.{b}" for a, b, *_ in script), "from dish import *"]))
 
@@ -148,21 +153,22 @@ def compare(batch, counts):
     report = output_of("check", "-c", "dish.py", "script.py")
     reported = dict(re.findall(r"^script.py:(\d+): C\d+.\w+ is premature\n((?:    .*\n)*)", report, re.M))
     assert ": not checked: " not in report, report
-    for line, (start, call, is_exact, lines) in enumerate(script, 1):
+    for line, (start, call, is_exact, sample) in enumerate(script, 1):
         details, fails = reported.get(str(line)), is_refused(machine, f"{start}; d.{call}")
-        listing = "\n".join([*lines, f"{start}; d.{call}", details or "is called clean"])
+        listing = "\n".join([*sample[0], f"{start}; d.{call}", details or "is called clean"])
         assert details if fails else not (details and is_exact), listing
         counts["refused" if fails else "accepted"] += 1
         if details:
             steps = re.search(r"call first: (.*)", details)
             assert steps, listing
-            code = "; d.".join([start, *as_code(steps[1]).split(" -> "), call])
+            code = "; d.".join([start, *as_code(steps[1], sample).split(" -> "), call])
             assert not is_refused(machine, code), f"{listing}fails"
 
     for name, page in re.findall(r"^class (\w+) .*\n((?:(?!class ).*\n)*)", output_of("guide", "dish.py"), re.M):
         for call, order in re.findall(r"^  (\w+\(.*\))\n    order: +(can be called first|.*->.*)", page, re.M):
-            code = "; d.".join([f"d = {name}()", *as_code(order if "->" in order else call).split(" -> ")])
-            assert not is_refused(machine, code), "\n".join([*batch[int(name[1:])][0], code, "fails"])
+            sample = batch[int(name[1:])]
+            code = "; d.".join([f"d = {name}()", *as_code(order if "->" in order else call, sample).split(" -> ")])
+            assert not is_refused(machine, code), "\n".join([*sample[0], code, "fails"])
             counts["orders run"] += 1
 
 
