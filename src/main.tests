@@ -1110,3 +1110,62 @@ test "an argument may avoid such a refusal, and a fetch that may fail isn't one"
 
   expect_whole_report("{dish_with_overrides}\n{feed}", script, 0, ["9 calls checked, 0 premature."])
 }
+
+test "modes may be numbered by `range` or by shifts" with scenarios {
+  classes = """
+    import enum
+    STOWED, IDLE, TRACKING = range(3)
+    class Band(enum.IntFlag):
+        KU = 1 << 0
+        KA = 1 << 1
+    class Dish:
+        def __init__(self):
+            self.mode = STOWED
+        def unstow(self):
+            self.mode = IDLE
+        def slew(self, az):
+            if self.mode != IDLE:
+                raise RuntimeError("stowed")
+            print(az)
+    class Feed:
+        def __init__(self):
+            self.band = Band.KU
+        def widen(self):
+            self.band = Band.KA
+        def send(self):
+            if self.band != Band.KA:
+                raise RuntimeError("wrong band")
+    """
+
+  script = "from dish import Dish, Feed\nd = Dish()\nd.slew(120)\nf = Feed()\nf.send()"
+  expect_whole_report(classes, script, 1, [
+    "pass.py:3: Dish.slew is premature",
+    "    mode must be 1, but is 0",
+    "    call first: unstow()",
+    "pass.py:5: Feed.send is premature",
+    "    band must be Band.KA, but is Band.KU",
+    "    call first: widen()",
+    "4 calls checked, 2 premature.",
+  ])
+}
+
+test "a refusal by a name whose value isn't worked out is listed" with scenarios {
+  classes = """
+    STOWED = object()
+    IDLE = object()
+    class Dish:
+        def __init__(self):
+            self.mode = STOWED
+        def unstow(self):
+            self.mode = IDLE
+        def slew(self, az):
+            if self.mode is not IDLE:
+                raise RuntimeError("stowed")
+            print(az)
+    """
+
+  expect_report(classes, "d = Dish()\nd.slew(120)", 3, [
+    "pass.py:3: not checked: mode isn't known, and slew may refuse it",
+    "2 calls checked, 0 premature, 1 place not checked.",
+  ])
+}
