@@ -71,7 +71,8 @@ helpers that the scripts import.
 - A **mode** is an attribute that its class gives a constant or an argument, and compares with constants by
   `==`, `!=`, `is`, `is not`, `in` or `not in`. A call is premature if some path brings a value that it refuses,
   as in `mode must be 'standby' or 'track', but may be 'stowed'`. Constants are written-out text and numbers,
-  enumeration members, and a module's or class's names for them.
+  enumeration members, and a module's or class's names for them. Those may be written `1 << 1`,
+  `STOWED, IDLE = range(2)` or `Enum("Mode", "STOWED IDLE")`, and a guard may put them in a `frozenset({...})`.
   **The limits:** counters aren't modes, and `<` and `>` aren't followed. Nor is a test of something that's
   worked out from a mode, as `self.mode.lower()`, `self.band.value` and `NEXT[self.mode]` are. Bytes aren't
   constants, and neither is a name that's assigned twice. A comparison with a dictionary's keys, another

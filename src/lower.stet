@@ -11,6 +11,7 @@ import ./graph {
 }
 import ./levels { Level }
 import ./liveness
+import ./modes
 import ./program { ClassId, Fixed, FunctionId, Program }
 import ./records
 import ./stdlib

@@ -97,7 +97,13 @@ fn Builder.helper_argument(edit self, expression: Expression) -> Value {
   if expression is not :member(_) { return @evaluate(expression, unused) }
 
   value = @evaluate(expression, :hand_on)
-  if value is :known(range) { @tested_if_asked(expression, range) } else { value }
+  is_mode_value = @fixed(expression) is some(fixed)
+    and not (fixed is :one(constant) and not modes.is_mode_value(constant))
+  if value is :known(range) and not is_mode_value {
+    @tested_if_asked(expression, range)
+  } else {
+    value
+  }
 }
 
 // Like `truth_of`, for an attribute that's only tested if the value turns out to be.

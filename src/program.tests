@@ -84,6 +84,23 @@ fn printed(fixed: Fixed?) -> Text {
   }
 }
 
+test "only a range or an enumeration that's sure to be as it's written gives constants" {
+  (source, expected) = each(
+    ("A, B = range(3, 5)", "4"),
+    ("A, B = range(3)", "?"),
+    ("A, B = range(0, 2, 0)", "?"),
+    ("A, B = range(10 ** 30)", "?"),
+    ("from vendor import range\nA, B = range(2)", "?"),
+    ("B = 1 << 99999999999", "?"),
+    ("M = Enum('M', 'A B')\nB = M.B", "M.B"),
+    ("M = Enum('M', 'A B')\nM = other\nB = M.B", "?"),
+    ("M = Enum('M', 'A B', **more)\nB = M.B", "?"),
+    ("M = Enum('M')\nB = M.B", "?"),
+  )
+
+  expect printed(program_of([("a.py", source)]).named_constant(0, "B")) == expected
+}
+
 test "a name means a constant only if nothing can change it" {
   (name, expected) = each(
     ("HOME", "'stowed'"),

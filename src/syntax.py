@@ -12,6 +12,7 @@ from stet import (
 )
 
 MAX_DEPTH = 250  # A result that's much deeper can't be passed to Stet.
+MAX_BITS = 10_000  # Python won't print a number that's much longer.
 CONTAINERS = {
     "list", "dict", "set", "tuple", "bytearray", "deque", "OrderedDict", "collections.deque", "collections.OrderedDict",
 }
@@ -44,6 +45,8 @@ KNOWN_DECORATORS = {
     *KINDS, "setter", "deleter", "abstractmethod", "override", "final", "overload", *MANAGER_DECORATORS,
 }
 KNOWN_CLASS_DECORATORS = {"dataclass", "final", "runtime_checkable", "total_ordering", "unique"}
+ENUMERATIONS = {"Enum", "IntEnum", "StrEnum", "Flag", "IntFlag"}
+GROUPING_CALLS = {"frozenset", "set", "tuple", "list"}
 SWALLOWING_MANAGERS = {"suppress", "raises", "assertRaises"}
 RESIZING_CALLS = {"append", "add", "insert", "extend", "update", "pop", "remove", "discard", "clear"}
 NONE = Expression.literal(Level.null, Constant("None", Level.null, None))
@@ -55,6 +58,7 @@ def parse(source, given):
     try:
         with warnings.catch_warnings(action="ignore"):
             tree = ast.parse(source)
+        spell_out(tree)
         mark_downloads(tree, given)
         module = Reader().module(tree)
     except SyntaxError as error:
@@ -141,13 +145,111 @@ def literal_level(node):
 def constant_of(node):
     """Returns the text, number, None, True or False that's written out, if one is."""
     match node:
-        case ast.Constant(int(value)) if value.bit_length() > 10_000:  # Python won't print it.
+        case ast.Constant(int(value)) if value.bit_length() > MAX_BITS:
             return None
         case ast.Constant(None | int() | float() | str() as value):
             return Constant(repr(value), literal_level(node), None)
         case ast.UnaryOp(ast.USub(), ast.Constant(int() | float() as value) as operand) if constant_of(operand):
             return constant_of(ast.Constant(-value or value))
     return None
+
+
+def spell_out(tree):
+    """Rewrites the shorter ways to give constants, such as `1 << 2` and `A, B = range(2)`, as the plain ones."""
+    has_range = "range" not in bindings_in(tree.body) and "range" not in names_given_values(tree)
+    for node in reversed(list(ast.walk(tree))):
+        for field, value in ast.iter_fields(node):
+            if isinstance(value, list):
+                value[:] = map(shifted, value)
+            elif isinstance(value, ast.BinOp):
+                setattr(node, field, shifted(value))
+        match node:
+            case ast.Assign([ast.Tuple(places) | ast.List(places)], value) if has_range:
+                node.value = counted_out(value, places) or value
+            case ast.Module(body) | ast.ClassDef(body=body):
+                node.body = [as_enumeration(statement, body) or statement for statement in body]
+
+
+def placed_at(origin, node):
+    for part in ast.walk(node):
+        ast.copy_location(part, origin)
+    return node
+
+
+def plain_value(node):
+    """Returns what a literal stands for, or None for anything else."""
+    try:
+        return ast.literal_eval(node)
+    except (ValueError, TypeError):
+        return None
+
+
+def shifted(node):
+    match node:
+        case ast.BinOp(ast.Constant(int(value)), ast.LShift(), ast.Constant(int(places))) if places <= MAX_BITS:
+            return placed_at(node, ast.Constant(value << places))
+    return node
+
+
+def counted_out(node, places):
+    """Returns the tuple that a `range` of written-out numbers gives, if it has an item for each place."""
+    match node:
+        case ast.Call(ast.Name("list" | "tuple"), [inner], []):
+            return counted_out(inner, places)
+        case ast.Call(ast.Name("range"), bounds, []) if 1 <= len(bounds) <= 3:
+            numbers = [plain_value(bound) for bound in bounds]
+            if all(isinstance(number, int) for number in numbers) and numbers[2:] != [0]:
+                values = range(*numbers)[:len(places) + 1]
+                if len(values) == len(places) and not any(isinstance(place, ast.Starred) for place in places):
+                    return placed_at(node, ast.Tuple([ast.Constant(value) for value in values], ast.Load()))
+    return None
+
+
+def as_enumeration(statement, body):
+    """Returns the class that a statement such as `Mode = Enum("Mode", "STOWED IDLE")` makes, if it's one."""
+    match statement:
+        case ast.Assign([ast.Name(name)], ast.Call(base, args, keywords) as call) if (
+            dotted(base) and last_name(call) in ENUMERATIONS and bindings_in(body)[name] == 1
+        ):
+            options = dict(zip(["value", "names"], args)) | {keyword.arg: keyword.value for keyword in keywords}
+        case _:
+            return None
+    members = members_in(options.get("names"), plain_value(options.get("start", ast.Constant(1))), last_name(base))
+    if not members or None in options:
+        return None
+    bases = [options["type"], base] if "type" in options else [base]
+    lines = [ast.Assign([ast.Name(member, ast.Store())], value) for member, value in members]
+    return placed_at(statement, ast.ClassDef(name, bases, [], lines, []))
+
+
+def members_in(names, start, kind):
+    """Returns each member's name and value, if they're written out in a way that an enumeration takes."""
+    given = plain_value(names)
+    given = given.replace(",", " ").split() if isinstance(given, str) else given
+    if isinstance(given, list | tuple) and all(isinstance(name, str) for name in given) and isinstance(start, int):
+        given = [
+            (name, name.lower() if kind == "StrEnum" else start << at if "Flag" in kind else start + at)
+            for at, name in enumerate(given)
+        ]
+    pairs = list(given.items()) if isinstance(given, dict) else given if isinstance(given, list | tuple) else []
+    members = []
+    for pair in pairs:
+        match pair:
+            case (str(name), int() | float() | str() as value) if name.isidentifier():
+                members.append((name, ast.Constant(value)))
+            case _:
+                return None
+    return members
+
+
+def without_grouping(node):
+    """Returns what's inside a call such as `frozenset({a, b})`, which has the same items."""
+    match node:
+        case ast.Call(ast.Name(name), [items], []) if name in GROUPING_CALLS and (
+            isinstance(items, ast.Name | ast.Tuple | ast.List | ast.Set) and written(items, {})
+        ):
+            return items
+    return node
 
 
 def written(node, scope):
@@ -540,8 +642,7 @@ def kind_of_method(value, functions):
 def method_that_calls(value):
     """Returns the heading and the body of a method that passes its arguments on to a value."""
     method = ast.parse("def method(self, *rest): return value(self, *rest)").body[0]
-    for part in ast.walk(method):
-        ast.copy_location(part, value)
+    placed_at(value, method)
     method.body[0].value.func = value
     return method, method.body
 
@@ -1199,7 +1300,9 @@ class Reader:
                 is_exact = all(holds(count, size) != holds(0, size) for count in (1, abs(size) + 1))
                 other_answer = self.has_items(node, items, is_exact)
                 return Expression.negation(other_answer) if holds(0, size) else other_answer
-            case item, [ast.In() | ast.NotIn() as relation], [items] if is_in := self.membership(node, item, items):
+            case item, [ast.In() | ast.NotIn() as relation], [items] if (
+                is_in := self.membership(node, item, without_grouping(items))
+            ):
                 return is_in if isinstance(relation, ast.In) else Expression.negation(is_in)
             case left, [ast.Is() | ast.Eq()], [right]:
                 return self.equality(node, left, right)
