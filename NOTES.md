@@ -122,7 +122,7 @@
 - Comparing with `None`, `True`, `False` or `""` doesn't make a mode. Nor is an attribute one if its class adds to
   it or takes from it, as in `self.tries += 1`.
 - Constants are compared as Python does, so `1 == 1.0`, an `IntEnum`'s member equals its value, and a second name
-  for a member is that member.
+  for a member is that member. One that's made by `Enum(...)` is printed by the name that the enumeration is assigned to.
 - A mode that's `None` or missing is reported as any attribute is, where that was already so.
 - A method that refuses each value on one path or another gets "may be refused, whichever value it has".
 - A refused call goes ahead, but its guard doesn't get rid of the value, so the next call that refuses it is
@@ -147,6 +147,8 @@
   after `self.mode = states.STOWED` in `assert self.mode == "track"`.
 - A premature call that may also refuse by one gets no suggestion, unless some sequence rules out that branch. The
   same goes for its order in the guide, which warns that its "values are in a file that wasn't given".
+- All of this goes for a name whose value isn't worked out, if a mode is compared with it. The guide then says that its
+  "values aren't worked out". A script's own variable isn't such a name, and nor is a class's name for `None`.
 
 **The guide**
 - It shows a mode's values only if they're all known. A method that may keep some other value "may set" it.

@@ -74,16 +74,18 @@ helpers that the scripts import.
   enumeration members, and a module's or class's names for them. Those may be written `1 << 1`,
   `STOWED, IDLE = range(2)` or `Enum("Mode", "STOWED IDLE")`, and a guard may put them in a `frozenset({...})`.
   **The limits:** counters aren't modes, and `<` and `>` aren't followed. Nor is a test of something that's
-  worked out from a mode, as `self.mode.lower()`, `self.band.value` and `NEXT[self.mode]` are. Bytes aren't
-  constants, and neither is a name that's assigned twice. A comparison with a dictionary's keys, another
-  attribute or the like may go either way and refuses nothing. Nor does a guard in a `finally` while an exception
-  is on its way out.
+  worked out from a mode, as `self.mode.lower()`, `self.band.value` and `NEXT[self.mode]` are. A comparison with
+  written-out bytes, another attribute, a call's result or the like may go either way and refuses nothing. Nor does a
+  guard in a `finally` while an exception is on its way out.
 - A name that's imported from a **file that wasn't given** has no known value. Where a method may refuse by comparing
   an attribute with one in those ways, alone or in a written-out list, tuple or set, the attribute is an unknown mode.
   The call is listed unless it's premature anyway, whatever earlier calls assigned, as in
   `not checked: mode isn't known, and transmit may refuse it`. No suggestion or order in the guide relies on it, and its
   object isn't a record. To have it checked, give `--classes` the file with your enumerations.
   **The limit:** a library's constants count too, as in `if self.family != socket.AF_INET: raise`.
+- Any other **name whose value isn't worked out,** in a module or a class, is treated in the same way where a method
+  may refuse by comparing a mode with it. That's so for `IDLE = object()`, a name that's assigned twice, and a
+  dictionary. An attribute that's only ever given such names counts as a mode there, but a counter doesn't.
 - An **interlock** has to be *clear*, as `if self.transmitting: raise` and `if self.job is not None: raise` ask.
   **The limits:** a library's result counts as set, even if it's really `None` or `False`, and so does a
   counter once it's been computed. A test that only protects a use, as in `if self.job and self.job.alive(): raise`,
@@ -249,8 +251,8 @@ So the proofs alone don't show that a clean script is safe. REVIEWS.md has some 
 **Proved of modes and interlocks**
 - One side of a test keeps exactly the values that can take it, so it's only left with none if none can. Carrying
   the values along a trace, and ruling out a branch by them, is only tested.
-- A script isn't called clean if a call may get a value that it refuses, or refuses by a name from a file that
-  wasn't given. Finding those values, names and refusals is only tested, and so is whether the call is then
+- A script isn't called clean if a call may get a value that it refuses, or refuses by a name whose value isn't
+  known. Finding those values, names and refusals is only tested, and so is whether the call is then
   premature or just listed.
 - That leaves out a value that can't be worked out and is really `None` or `False`. For an interlock, it also leaves
   out one that's really 0 or empty.
@@ -315,6 +317,7 @@ it compare other kinds of code with Python:
 | conditions | Ways to test an attribute |
 | modes | Modes, interlocks and settled branches, with the suggestions and the guide for them |
 | overrides | Refusals by a second test, with the arguments that avoid them and those that don't |
+| spellings | The ways to define a mode's values, whether they're worked out or not |
 | unseen | The same modes, when the file with their constants isn't given |
 | cleanups | Methods and scripts that fail, with their `finally` blocks and handlers |
 | names | Names that have two meanings, and files that have the same name |

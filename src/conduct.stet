@@ -24,7 +24,7 @@ pub data Conduct {
   compared: Map<Text, List<Constant>> = Map(),
   refusals: List<Refusal> = [],
   doubts: Set<Text> = Set(),  // The modes that it gives an unknown value, which it may then refuse
-  // The attributes that it may refuse whatever they have, by a name from a file that wasn't given
+  // The attributes that it may refuse whatever they have, by a name whose value isn't known
   unknown_modes: Set<Text> = Set(),
   // What each way of ending may leave in the attributes that it changes or tests
   endings: Map<(Outcome, Role?), State> = Map(),
@@ -73,8 +73,9 @@ pub fn study(
   }
 
   // One that's against a parameter counts too, since a caller may pass an unseen name.
-  var guards =
-    found.comparisons.filter(test => test.against == :unseen or followed.unseen.has(test.attribute))
+  var guards = found.comparisons.filter(
+    test => test.against is :unseen(_) or followed.unseen.has(test.attribute)
+  )
   may_refuse = not (conduct.compared.is_empty() and guards.is_empty())
   refusing: flags.Refusals = if may_refuse { flags.refusals(survey) } else { Map() }
   guards.retain(test => refusing.has((test.node, true)) or refusing.has((test.node, false)))

@@ -242,7 +242,7 @@ pub fn Catalog.contract_of_any_call(
   parameters = program.function(function).passed_parameters()
   arguments = parameters.map(parameter => {
     range = graph.usable_or(parameter.default else :filled)
-    if graph.default_of(parameter).given is :unseen(_) { range.as_unseen() } else { range }
+    if graph.default_of(parameter).given is :unseen(_, why) { range.as_unseen(why) } else { range }
   })
 
   @finished_contract(program, Request { class, function, arguments })

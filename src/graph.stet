@@ -2,7 +2,7 @@
 // either way.
 import ./contents { Ask, Possible }
 import ./levels { Level }
-import ./program { ClassId }
+import ./program { ClassId, Unseen }
 import ./syntax { Constant, Order, Parameter, Relation, Shape }
 
 pub type Node = Size
@@ -35,8 +35,8 @@ pub type Given =
   | one_of(List<Possible>)
   | group(List<Constant>)  // A tuple, a list or a set of these
   | attribute(Reading)     // What an attribute of `self` has now
-  // It may be a name from a file that wasn't given, or a group that has one.
-  | unseen(List<Possible>)
+  // It may be a name whose value isn't known, or a group that has one.
+  | unseen(List<Possible>, Unseen)
 
 pub data Reading { attribute: Text, place: Place, follows_store: Bool, is_delayed: Bool }
 
@@ -51,13 +51,14 @@ pub fn group_of(take constants: List<Constant>) -> Range {
 }
 
 // What a parameter gets if it's left out, or a usable value if it can't be. A Program only leaves a
-// name as a default if it's unseen.
+// name as a default if its file wasn't given.
 pub fn default_of(parameter: Parameter) -> Range {
   match parameter.written {
     some(:constant(constant)) => just(constant)
     some(:group(items)) =>
       group_of(items.filter_map(item => if item is :constant(constant) { constant } else { none }))
-    some(:dotted(_, _)) => exactly(parameter.default else :filled).as_unseen()
+    some(:dotted(_, _)) => exactly(parameter.default else :filled).as_unseen(:not_given)
+    some(:not_worked_out) => exactly(parameter.default else :filled).as_unseen(:not_worked_out)
     none => exactly(parameter.default else :filled)
   }
 }
@@ -66,8 +67,8 @@ pub fn Range.or_else(self, other: Range) -> Range {
   Range { levels: Level.all.filter(level => @levels.has(level) or other.levels.has(level)) }
 }
 
-pub fn Range.as_unseen(self) -> Range {
-  Range { ..self, given: :unseen(contents.at_levels(@levels)) }
+pub fn Range.as_unseen(self, why: Unseen) -> Range {
+  Range { ..self, given: :unseen(contents.at_levels(@levels), why) }
 }
 
 pub fn usable_or(level: Level) -> Range { exactly(level).or_else(exactly(:filled)) }
@@ -275,8 +276,8 @@ pub data Graph {
   // The globals that may start out as None or False
   constants: Map<Variable, Level> = Map(),
   named: Map<Variable, Constant> = Map(),  // Those of them that are nothing else
-  // Those that have a name from a file that wasn't given, or a group with one
-  unseen: Set<Variable> = Set(),
+  // Those that have a name whose value isn't known, or a group with one
+  unseen: Map<Variable, Unseen> = Map(),
   // In a script, where each function starts that other code may call
   callback_starts: List<Node> = [],
   // Each global, with the locals of the same name. A callback that names it may mean one of those.
@@ -287,10 +288,10 @@ pub data Graph {
   used_unseen: Set<Variable> = Set(),
 }
 
-pub fn Graph.is_unseen(self, value: Value) -> Bool {
+pub fn Graph.unseen_in(self, value: Value) -> Unseen? {
   match value {
-    :known(range) => range.given is :unseen(_)
-    :held(variable) => @unseen.has(variable)
+    :known(range) => if range.given is :unseen(_, why) { why } else { none }
+    :held(variable) => try @unseen.get(variable)
   }
 }
 

@@ -104,7 +104,9 @@ fn Page.add_warnings(edit self, offer: Offer) {
   }
 
   for mode in offer.contract.conduct.unknown_modes {
-    @add("warning", ["it may refuse {mode}, whose values are in a file that wasn't given"])
+    is_given = @followed.unseen.get(mode) == :not_worked_out
+    why = if is_given { "aren't worked out" } else { "are in a file that wasn't given" }
+    @add("warning", ["it may refuse {mode}, whose values {why}"])
   }
 
   for gap in offer.contract.gaps {

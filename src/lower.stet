@@ -12,7 +12,7 @@ import ./graph {
 import ./levels { Level }
 import ./liveness
 import ./modes
-import ./program { ClassId, Fixed, FunctionId, Program }
+import ./program { ClassId, Fixed, FunctionId, Program, Unseen, either_unseen }
 import ./records
 import ./stdlib
 import ./syntax { Constant, Expression, Member, Position, Statement }

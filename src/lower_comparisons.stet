@@ -1,7 +1,7 @@
 // Finds the constants in the code, and what's compared with them.
 part of lower
 
-const unseen = Value.known(exactly(:filled).as_unseen())
+fn unseen_value(why: Unseen) -> Value { :known(exactly(:filled).as_unseen(why)) }
 
 fn Builder.fixed(self, expression: Expression) -> Fixed? {
   match expression {
@@ -34,32 +34,43 @@ fn Builder.fixed(self, expression: Expression) -> Fixed? {
   }
 }
 
-// Whether it's a name from a file that wasn't given, or a written-out group that has one.
-fn Builder.is_unseen(self, expression: Expression) -> Bool {
+// Why its value isn't known, if it's such a name or a written-out group that has one.
+fn Builder.unseen(self, expression: Expression) -> Unseen? {
   if dotted(expression) is some(name) and @local(name.cut('.').0) is none {
-    return @program.is_unseen(@file(), name)
+    why = try @program.unseen(@file(), name)
+
+    // A script's own variables are followed, and aren't names for constants.
+    is_variable = @is_in_script
+      and @file() == @script()
+      and @program.files[@file()].module.is_variable(name.cut('.').0)
+    return if is_variable and why == :not_worked_out { none } else { why }
   }
 
   match expression {
-    :special(inner, _, _) => @is_unseen(inner)
+    :special(inner, _, _) => @unseen(inner)
     :member(member) => if @class_behind(member.object) is some(class) {
-      @program.is_unseen_in(class, member.attribute)
+      @program.unseen_in(class, member.attribute)
     } else {
-      @is_unseen(member.object)
+      @unseen(member.object)
     }
-    :items(items, _) => items.any(((item, _)) => @is_unseen(item))
-    else => false
+    :items(items, _) => {
+      var found: Unseen? = none
+      for (item, _) in items { found = either_unseen(found, @unseen(item)) }
+      found
+    }
+    else => none
   }
 }
 
 // `value` is what the expression gave. An attribute of `self` stays one, since it may be a mode.
 fn Builder.noting_unseen(edit self, expression: Expression, value: Value) -> Value {
-  if @is_own_attribute(expression) or not @is_unseen(expression) { return value }
+  if @is_own_attribute(expression) { return value }
 
+  why = @unseen(expression) else return value
   match value {
-    :known(range) => :known(range.as_unseen())
+    :known(range) => :known(range.as_unseen(why))
     :held(variable) => {
-      @graph.unseen.add(variable)
+      @graph.unseen[variable] = why
       value
     }
   }
@@ -113,7 +124,9 @@ fn Builder.range_of(self, expression: Expression, take range: Range) -> Range {
 // What a function gets for its *args.
 fn Builder.rest_of(self, arguments: Arguments, parameters: [syntax.Parameter]) -> Value {
   values = (Arguments { positional: arguments.positional }).left_over(parameters)
-  if values.any(value => @graph.is_unseen(value)) { return unseen }
+  var unseen: Unseen? = none
+  for value in values { unseen = either_unseen(unseen, @graph.unseen_in(value)) }
+  if unseen is some(why) { return unseen_value(why) }
 
   var constants = List<Constant>()
   for value in values {
@@ -155,8 +168,15 @@ fn Builder.compare(edit self, comparison: syntax.Comparison, fork: Fork) {
   }
 
   if comparison.otherwise is some(condition) {
-    if @is_in_script or not @is_unseen(comparison.other) { return @branch(condition, fork) }
-    return @compare_with_unseen(comparison, fork)
+    unseen = if @is_in_script { none } else { @unseen(comparison.other) }
+    why = unseen else return @branch(condition, fork)
+    if why == :not_given { return @compare_with_unseen(comparison, why, fork) }
+
+    // What a class's body gives a name may still be cleared from outside, so that's tested too.
+    next = @new_node()
+    @compare_with_unseen(comparison, why, Fork { ..fork, yes: next })
+    @at = next
+    return @branch(condition, fork)
   }
 
   variable = @compared_variable(comparison.value, comparison)
@@ -166,9 +186,9 @@ fn Builder.compare(edit self, comparison: syntax.Comparison, fork: Fork) {
 }
 
 // This needs no more of the value than the comparison's `otherwise` would.
-fn Builder.compare_with_unseen(edit self, comparison: syntax.Comparison, fork: Fork) {
+fn Builder.compare_with_unseen(edit self, comparison: syntax.Comparison, why: Unseen, fork: Fork) {
   variable = @variable_for(@evaluate(comparison.value, unused))
-  other = @variable_for(unseen)
+  other = @variable_for(unseen_value(why))
   @may_raise()
   if comparison.relation != :among {
     next = @new_node()

@@ -18,7 +18,7 @@ fn Fork.toward(self, ask: Ask) -> Node? {
 fn Builder.evaluate(edit self, expression: Expression, usage: Usage = :need(:off)) -> Value {
   if @callee(expression) is some(callee) {
     for target in callee.targets() { @hand_over(target) }
-    if callee is :code(_) { return usable }
+    if callee is :code(_) { return @noting_unseen(expression, usable) }
   }
 
   match expression {

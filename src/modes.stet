@@ -5,7 +5,7 @@ import ./contracts { Effect, Request }
 import ./flags
 import ./graph { Graph, Node }
 import ./lower
-import ./program { ClassId, Program }
+import ./program { ClassId, Program, Unseen }
 import ./syntax { Constant }
 import ./trace { Survey }
 import ./uses { Source }
@@ -17,10 +17,10 @@ pub data Followed {
   modes: Map<Text, List<Constant>> = Map(),
   interlocks: Set<Text> = Set(),  // Some method refuses to go on if one of these is set.
   switches: Set<Text> = Set(),    // These only matter while they're True or False.
-  // These are compared with names from a file that wasn't given, or would be modes if it had been.
+  // These are compared with names whose values aren't known, or would be modes if those were.
   // Neither is a reason to follow them.
-  unseen: Set<Text> = Set(),
-  would_be_modes: Set<Text> = Set(),  // Those of them that aren't modes without it
+  unseen: Map<Text, Unseen> = Map(),
+  would_be_modes: Set<Text> = Set(),  // Those of them that aren't modes as it is
   heeds_arguments: Bool = false,      // Whether some method refuses may depend on what it's passed.
 }
 
@@ -69,10 +69,13 @@ pub fn Followed.as_value_of(self, attribute: Str, values: [Possible]) -> List<Po
   known
 }
 
-// Whether a file that wasn't given keeps the answer to a comparison from being known.
+// Whether a name's unknown value keeps the answer to a comparison from being known. One that's in
+// the given files only counts against a mode, so a counter may be compared with a limit.
 pub fn Followed.cannot_answer(self, comparison: uses.Comparison) -> Bool {
   constants: List<Constant> = match comparison.against {
-    :unseen => return true
+    :unseen(:not_given) => return true
+    :unseen(:not_worked_out) =>
+      return @modes.has(comparison.attribute) or @would_be_modes.has(comparison.attribute)
     :fixed(:one(constant)) => [constant]
     :fixed(:group(group)) => group
     :own_object | :attribute(_) | :parameter(_) => []
@@ -89,8 +92,9 @@ pub fn is_mode_value(constant: Constant) -> Bool {
 pub fn of_class(program: Program, id: ClassId, settings: Set<Text>) -> Followed {
   class = program.class(id)
   var followed = Followed {}, tested = Map<Text, Set<Constant>>(), given = Map<Text, Set<Source>>()
+  var not_worked_out = Set<Text>()  // The attributes that are compared with such names
   for name, _ in class.defaults {
-    if program.is_default_unseen(id, name) { given[name] = Set.of([Source.unseen]) }
+    if program.unseen_default(id, name) is some(why) { given[name] = Set.of([Source.unseen(why)]) }
     constant = program.class_default(id, name) else continue
     given[name] = Set.of([Source.fixed(:one(constant))])
   }
@@ -103,7 +107,11 @@ pub fn of_class(program: Program, id: ClassId, settings: Set<Text>) -> Followed 
     for name, constants in found.tested { tested.get_or_insert(name, Set()).add_all(constants) }
     for name, sources in found.given { given.get_or_insert(name, Set()).add_all(sources) }
     for comparison in found.comparisons {
-      if comparison.against == :unseen { followed.unseen.add(comparison.attribute) }
+      match comparison.against {
+        :unseen(:not_given) => followed.unseen[comparison.attribute] = :not_given
+        :unseen(:not_worked_out) => not_worked_out.add(comparison.attribute)
+        else => {}
+      }
     }
 
     if found.tested.is_empty() { continue }
@@ -136,15 +144,22 @@ pub fn of_class(program: Program, id: ClassId, settings: Set<Text>) -> Followed 
     is_given_mode = is_given_argument
       or constants.any(constant => is_mode_value(constant) or constant.text == "''")
     is_counter = class.counters.has(name)
-    if not compared.is_empty() and is_given_mode and not is_counter {
+    is_mode = not compared.is_empty() and is_given_mode and not is_counter
+    may_be_mode = not is_counter
+      and (is_given_mode
+        or sources.has(:unseen(:not_given))
+        or (sources.has(:unseen(:not_worked_out)) and not_worked_out.has(name)))
+    if may_be_mode and not_worked_out.has(name) {
+      _ = followed.unseen.get_or_insert(name, :not_worked_out)
+    }
+
+    if is_mode {
       followed.modes[name] = Set.of(compared + constants.filter(is_mode_value)).keys()
       continue
     }
 
-    if (not compared.is_empty() or followed.unseen.has(name))
-        and (is_given_mode or sources.has(:unseen))
-        and not is_counter {
-      followed.unseen.add(name)
+    if may_be_mode and (not compared.is_empty() or followed.unseen.has(name)) {
+      _ = followed.unseen.get_or_insert(name, :not_given)
       followed.would_be_modes.add(name)
     }
 

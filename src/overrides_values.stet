@@ -15,7 +15,7 @@ const unknown_value: List<Possible> = [
 
 fn values_in(range: Range, parameter: Parameter) -> List<Possible> {
   values = match range.given {
-    :one_of(given) | :unseen(given) => given
+    :one_of(given) | :unseen(given, _) => given
     :group(_) => return [Possible { content: :others(:filled, []) }]
     :unknown | :attribute(_) => contents.at_levels(range.levels)
   }

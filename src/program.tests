@@ -177,7 +177,7 @@ fn is_unseen_in_sample(name: Str, imports: Str = "") -> Bool {
     ("common.py", common),
     ("package/__init__.py", ""),
     ("track.py", ""),
-  ]).is_unseen(0, name)
+  ]).unseen(0, name) == :not_given
 }
 
 test "a name is unseen if it leads to a file that wasn't given" {

@@ -45,6 +45,7 @@ fn written_as(fixed: Fixed) -> Written {
 fn Program.fixed(self, file: Size, written: Written, depth: Int) -> Fixed? {
   match written {
     :constant(constant) => :one(constant)
+    :not_worked_out => none
     :dotted(dotted, origin) => @named_constant(origin else file, dotted, depth + 1)
     :group(parts) => {
       var constants = List<Constant>()
@@ -182,7 +183,7 @@ pub fn Program.members_beside(self, constant: Constant) -> List<Constant> {
 
 fn mentions(written: Written, text: Str) -> Bool {
   match written {
-    :constant(_) => false
+    :constant(_) | :not_worked_out => false
     :group(items) => items.any(item => mentions(item, text))
     :dotted(name, _) => name.contains(text)
   }

@@ -41,8 +41,7 @@ pub fn Program.is_imported(self, file: Size, dotted: Str) -> Bool {
     )
   }
 
-  module.imports.any(imported => imported.alias == "*")
-    and not (module.assigned.has(first) or module.functions[0].locals.has(first))
+  module.imports.any(imported => imported.alias == "*") and not module.is_variable(first)
 }
 
 // The level of a global that may be None or False, whether it's the file's own or is imported.

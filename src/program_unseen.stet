@@ -1,31 +1,57 @@
-// Finds the names that come from a file that wasn't given. They may be constants, but which ones
-// isn't known.
+// Finds the names that may be constants, but whose values aren't known.
 part of program
+
+pub type Unseen =
+  | not_worked_out  // A module or a class gives it some other value, as in `IDLE = object()`.
+  | not_given       // It comes from a file that wasn't given.
+
+// For a value that may be either of two, or a group that has both.
+pub fn either_unseen(first: Unseen?, second: Unseen?) -> Unseen? {
+  if first == :not_given { first } else { second else first }
+}
 
 // A dotted name, as it's written at the top level of a file.
 type Name { file: Size, dotted: Text }
 
-// Whether a name is imported from such a file, or stands for one that is or for a group with one.
-pub fn Program.is_unseen(self, file: Size, dotted: Str) -> Bool {
-  @leads_to_unseen([Name { file, dotted }])
+// Why a name's value isn't known, if it isn't. It may stand for another name, or for a group with
+// one. Python's own names, such as `int`, don't count.
+pub fn Program.unseen(self, file: Size, dotted: Str) -> Unseen? {
+  if @leads_to_missing_file([Name { file, dotted }]) { return :not_given }
+
+  first = first_part(dotted)
+  is_bound = @binds(file, first)
+    or (@binds(file, "*") and @files_apart_from(file).any(other => @binds(other, first)))
+  if is_bound and @named_constant(file, dotted) is none { :not_worked_out } else { none }
 }
 
 // The same, for what an object starts with by its class's body.
-pub fn Program.is_default_unseen(self, class: ClassId, name: Str) -> Bool {
-  @leads_to_unseen(@names_in_body(class, name))
+pub fn Program.unseen_default(self, class: ClassId, name: Str) -> Unseen? {
+  if @leads_to_missing_file(@names_in_body(class, name)) { return :not_given }
+
+  // One that starts as None is there to be assigned.
+  level = try @class(class).defaults.get(name)
+  if level == :null or @class_constant(class, name) is not none { none } else { :not_worked_out }
 }
 
 // The same, where no method assigns the attribute.
-pub fn Program.is_unseen_in(self, class: ClassId, name: Str) -> Bool {
-  not @class(class).stores.has(name) and @is_default_unseen(class, name)
+pub fn Program.unseen_in(self, class: ClassId, name: Str) -> Unseen? {
+  if @class(class).stores.has(name) { none } else { @unseen_default(class, name) }
 }
 
 fn Program.unseen_name_in(self, file: Size, written: Written) -> Written? {
-  name = try names_in(file, written).first_where(name => @leads_to_unseen([name]))
-  :dotted(name.dotted, name.file)
+  names = names_in(file, written)
+  if names.first_where(name => @leads_to_missing_file([name])) is some(name) {
+    return :dotted(name.dotted, name.file)
+  }
+
+  if names.any(name => @unseen(name.file, name.dotted) is not none) {
+    :not_worked_out
+  } else {
+    none
+  }
 }
 
-fn Program.leads_to_unseen(self, first: [Name]) -> Bool {
+fn Program.leads_to_missing_file(self, first: [Name]) -> Bool {
   var names = Set.of(first), next = 0
   while next < names.size {
     behind = @names_behind(names.key_at(next)) else return true
@@ -86,8 +112,7 @@ fn Program.names_exported_as(self, origin: Str, importer: Size) -> List<Name>? {
 
 fn Program.binds(self, file: Size, name: Str) -> Bool {
   module = @files[file].module
-  module.functions[0].locals.has(name)
-    or module.assigned.has(name)
+  module.is_variable(name)
     or module.imports.any(imported => first_part(imported.alias) == name)
     or not @defined_in(file, name).is_empty()
 }
@@ -101,7 +126,7 @@ fn Program.names_in_body(self, class: ClassId, name: Str) -> List<Name> {
 
 fn names_in(file: Size, written: Written) -> List<Name> {
   match written {
-    :constant(_) => []
+    :constant(_) | :not_worked_out => []
     :group(items) => items.flat_map(item => names_in(file, item))
     :dotted(dotted, origin) => [Name { file: origin else file, dotted }]
   }

@@ -1242,6 +1242,25 @@ test "nor is one on a branch that's ruled out" {
   expect without_modes("if not force: self._need()") == mode_is_unknown
 }
 
+test "a name that isn't worked out only counts against a mode" {
+  others = each(
+    "LIMIT = read()\ndef g(self): self.n += 1\ndef f(self):\n self.n = 0; assert self.n != self.LIMIT",
+    "OK = object()\ndef f(self):\n self.status = read(); assert self.status is self.OK",
+    "OK = object()\ndef f(self): return self.mode is self.OK",
+  )
+
+  expect connected("d.f()", others) == ""
+  expect connected("d.f()", "OK = object()\ndef f(self): assert self.mode is self.OK")
+    == "s:2: not checked: mode isn't known, and f may refuse it"
+}
+
+test "a class's table is still needed where a key is looked for in it" {
+  expect connected(
+    "d.bands = None; d.f(1)",
+    "bands = load()\ndef f(self, x): return x in self.bands",
+  ).starts_with("s:2: Dish.f is premature; bands is reset")
+}
+
 test "a script may pass the unseen name that a mode is compared with" {
   others = "def expect(self, mode): assert self.mode == mode"
   script = each(

@@ -11,8 +11,9 @@ pub data Constant { text: Text, level: Level, file: Size? }
 // What's given to a name or is a default, where that's written out.
 pub type Written =
   | constant(Constant)
-  | group(List<Written>)       // A tuple, a list or a set
+  | group(List<Written>)  // A tuple, a list or a set
   | dotted(Text, file: Size?)  // A name, with its file if it's an inherited field's default
+  | not_worked_out  // A Program leaves this as a default, for a name that isn't a known constant.
 
 pub type Expression =
   | literal(Level, Constant?)
@@ -210,6 +211,11 @@ pub data Module {
   changed: Set<Text>,
   shared: Set<Text>,          // The globals that a function may assign
   set_on_classes: Set<Text>,  // Those of the attributes that it may assign on a class itself
+}
+
+// Whether the file assigns a global itself, and doesn't just import or define it.
+pub fn Module.is_variable(self, name: Str) -> Bool {
+  @functions[0].locals.has(name) or @assigned.has(name)
 }
 
 pub data Unreadable { line: Int?, message: Text }

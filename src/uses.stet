@@ -2,11 +2,11 @@
 import ./contents { Possible }
 import ./graph { Graph, Node, Value, Variable }
 import ./lower
-import ./program { ClassId, Fixed, Program }
+import ./program { ClassId, Fixed, Program, Unseen }
 import ./syntax { Constant, Relation }
 
-// Where a value may come from. It's `unseen` if that's a file that wasn't given.
-pub type Source = own_object | attribute(Text) | fixed(Fixed) | unseen | parameter(Size)
+// Where a value may come from. It's `unseen` if that's a name whose value isn't known.
+pub type Source = own_object | attribute(Text) | fixed(Fixed) | unseen(Unseen) | parameter(Size)
 
 // The test at a node may compare an attribute with a value from this source.
 pub data Comparison { node: Node, attribute: Text, against: Source }
@@ -35,7 +35,7 @@ pub fn of_method(program: Program, class: ClassId, paths: Graph) -> Uses {
   finder.add(graph.self_variable, [:own_object])
   for index, variable in paths.parameters { finder.add(variable, [:parameter(index)]) }
   for variable, constant in paths.named { finder.add(variable, [:fixed(:one(constant))]) }
-  for variable in paths.unseen { finder.add(variable, [:unseen]) }
+  for variable, why in paths.unseen { finder.add(variable, [:unseen(why)]) }
   for edges in paths.edges {
     for edge in edges {
       // `job and job.is_done()` only gives the job itself if that's false.
@@ -70,7 +70,7 @@ fn Finder.note_assignment(edit self, operation: graph.Operation) {
 }
 
 fn Finder.attribute(self, name: Str) -> List<Source> {
-  if @program.is_unseen_in(@class, name) { return [:attribute(name), :unseen] }
+  if @program.unseen_in(@class, name) is some(why) { return [:attribute(name), :unseen(why)] }
 
   fixed = @program.class_constant(@class, name) else return [:attribute(name)]
   [:attribute(name), :fixed(fixed)]
@@ -85,7 +85,8 @@ fn Finder.sources(edit self, value: Value) -> List<Source> {
     :known(range) => match range.given {
       :unknown => []
       :one_of(values) => constants_among(values)
-      :unseen(values) => constants_among(values.filter(known => known.odds == :sure)) + [:unseen]
+      :unseen(values, why) =>
+        constants_among(values.filter(known => known.odds == :sure)) + [:unseen(why)]
       :group(constants) => [:fixed(:group(constants))]
       :attribute(reading) => @attribute(reading.attribute)
     }
@@ -106,7 +107,7 @@ fn Finder.sources_of(self, variable: Variable) -> List<Source> {
     (holder, is_item) = copy variables.key_at(next)
     next += 1
     for source in @direct.get(holder) else [] {
-      if not is_item or source == :unseen {
+      if not is_item or source is :unseen(_) {
         found.add(source)
       } else if source is :fixed(:group(constants)) {
         found.extend(constants.map(constant => Source.fixed(:one(constant))))

@@ -11,7 +11,7 @@ import ./levels { Level }
 import ./liveness
 import ./lower
 import ./modes { Followed }
-import ./program { ClassId, Fixed, Program }
+import ./program { ClassId, Fixed, Program, Unseen, either_unseen }
 import ./syntax { Constant }
 import ./trace { Link, Site, Survey, Trace }
 
@@ -164,8 +164,7 @@ fn Walk.cross(self, edit facts: Facts, node: Size, link: Link, edit catalog: Cat
     :draw(item, iterator, _) => {
       items = facts.variables.get(iterator)?.group else []
       values = if items.is_empty() { unknown() } else { items.flat_map(contents.sure_of) }
-      is_unseen = facts.variables.get(iterator)?.is_unseen == true
-      @bind(edit facts, item, Held { values, is_unseen })
+      @bind(edit facts, item, Held { values, unseen: facts.variables.get(iterator)?.unseen })
     }
     :access(access) if is_ours and access.outcome == :passed => @access(edit facts, node, access)
     :passes(variable, _, none) => {
@@ -206,9 +205,9 @@ fn Walk.held(self, facts: Facts, node: Size, value: Value) -> Held {
     :one_of(values) => Held { values }
     :group(constants) => fixed(:group(constants))
     :attribute(reading) => @copy_of(facts, reading)
-    :unseen(values) => Held { values, is_unseen: true }
+    :unseen(values, why) => Held { values, unseen: why }
     :unknown => Held {
-      is_unseen: @course.survey.paths.is_unseen(value),
+      unseen: @course.survey.paths.unseen_in(value),
       values: contents.at_levels(
         @course.survey.values.range(@course.graph_node(node), value).levels
       ),
@@ -229,7 +228,7 @@ fn Walk.copy_of(self, facts: Facts, origin: Reading) -> Held {
   name = origin.attribute
   values = facts.state.get(name)
     else return @course.program.class_constant(@course.class, name).map(fixed)
-      else Held { is_unseen: @course.program.is_unseen_in(@course.class, name) }
+      else Held { unseen: @course.program.unseen_in(@course.class, name) }
   Held { values, origin, is_current: true, firmness: @firmness(facts, name, origin.is_delayed) }
 }
 

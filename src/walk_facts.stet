@@ -9,7 +9,7 @@ type Firmness = firm | resizable | loose
 pub type Held {
   values: List<Possible> = unknown(),
   group: List<Constant>? = none,  // Its items, if they're constants
-  is_unseen: Bool = false,        // It may be a name from a file that wasn't given, or have one.
+  unseen: Unseen? = none,         // It may be a name whose value isn't known, or have one.
   origin: Reading? = none,
   is_current: Bool = false,  // The attribute that it was read from still has this value.
   firmness: Firmness = :resizable,
@@ -54,7 +54,7 @@ fn Held.as_argument(self) -> Given {
   if @group is some(constants) { return :group(constants) }
 
   values = @apart_from_origin().map(possible => Possible { ..possible, set_by: none })
-  if @is_unseen { return :unseen(values) }
+  if @unseen is some(why) { return :unseen(values, why) }
   if values == unknown() { :unknown } else { :one_of(values) }
 }
 
@@ -72,7 +72,7 @@ fn Held.or_else(self, other: Held) -> Held {
   _ = contents.add_all(edit values, other.apart_from_origin())
   Held {
     values,
-    is_unseen: @is_unseen or other.is_unseen,
+    unseen: either_unseen(@unseen, other.unseen),
     firmness: if firmness == :firm { :resizable } else { firmness },
   }
 }
