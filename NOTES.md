@@ -108,10 +108,10 @@
   it's changed through that same variable.
 
 **A second test, of an argument**
-- A test counts if nothing but arguments and constants goes into it, even by way of a flag or a helper. An argument
-  that has been computed with and assigned again, as by `tries -= 1`, is no longer one.
-- One whose answer can't be worked out, as for `abs(az) > 5`, `len(path)` or `options.force`, counts for every call. But
-  it's taken to be part of a fetch if that `if` goes on to assign the attribute.
+- A test counts if nothing but arguments, constants and a module's or class's names goes into it, even by way of a
+  flag or a helper. An argument that has been computed with and assigned again, as by `tries -= 1`, is no longer one.
+- One whose answer can't be worked out, as for `abs(az) > 5`, `options.force` or `band not in TABLE`, counts for every
+  call. But it's taken to be part of a fetch if that `if` goes on to assign the attribute.
 - A written-out list is only known to be true if its items are constants.
 - Where both sides of the first test may refuse a call's arguments, neither counts.
 - After `if self.connected: return`, a test of an argument only counts for a value that's known to be refused. An unknown

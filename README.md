@@ -41,7 +41,7 @@ helpers that the scripts import.
   may be true or false, but counts as not `None`. A method that fetches what's missing, and only raises if that fails,
   doesn't need it.
   **The limits:** the second test doesn't count if it's an `isinstance`, is of `*args` or `**kwargs`, or also depends on
-  anything but constants, as `not force and not confirm()` and `az > self.limit` do.
+  anything but constants and a module's or class's names, as `not force and not confirm()` and `az > self.limit` do.
 - It **sets** one that it assigns on every path that returns, and **resets** one that it deletes or
   gives `None` or `False`. A lookup may give its fallback, so after `self.cal = next(found, None)`,
   `cal` is set on only some paths.

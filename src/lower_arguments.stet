@@ -22,7 +22,8 @@ fn Builder.note_working(edit self, condition: Expression, since: Mark) {
   if liveness.variables_in(working.operands).is_empty() { return }
   if condition is :ordered(parts, orders, _)
       and parts.all(
-        part => @fixed(part) is some(:one(_)) or (part is :variable(_) and @fixed(part) is none)
+        part => @fixed(part) is some(:one(_))
+          or (part is :variable(name) and @local(name) is not none)
       ) {
     working.orders = orders
   }
@@ -58,6 +59,7 @@ fn Builder.operands(self, expression: Expression) -> List<Value>? {
 
   match expression {
     :literal(_, _) => []
+    :variable(_) | :member(_) if @unseen(expression) is not none => []
     :variable(name) => [:held(try @local(name))]
     :member(member) => @operands(member.object)
     :negation(inner) | :reaches(inner, _) | :implies(inner, _) | :special(inner, _, _) =>

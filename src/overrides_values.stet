@@ -233,11 +233,8 @@ fn Follower.taking(self, facts: Facts, node: Node, edge: Edge) -> (Variable?, Kn
     else => return none
   }
 
-  known = try if tested is some(variable) {
-    @known_of(facts, :held(variable))
-  } else {
-    @worked_out(facts, node)
-  }
+  own = if tested is some(variable) { @known_of(facts, :held(variable)) } else { none }
+  known = try (own else @worked_out(facts, node))
 
   // `hasattr` may give either answer.
   asked = ask else return (none, known)

@@ -50,6 +50,10 @@ WORKED_FROM_ARGUMENTS = [
     ("x", "not x['force']", ["{'force': False}"]),
     ("x", "not x.real", ["0"]),
     ("x", "x.lower() != 'slow'", ["'FAST'"]),
+    ("x=UNSET", "x is UNSET", ["UNSET", "", "1"]),
+    ("x", "x > LIMIT", ANGLE),
+    ("x", "x not in TABLE", ["'ka'", "'ku'"]),
+    ("x=False", "not x and LIMIT", ["False"]),
     ("x, y=1", "x == y", ["1", "1 + coin()"]),
 ]
 
@@ -88,7 +92,7 @@ HARMLESS = [
     "while {unfit}:\n    if z > 90: raise ValueError\n    z += 1\n    self.a = {fit}",
 ]
 
-HEADING = "YES, NO, PATH, HIGH = True, False, 'cal.json', 100"
+HEADING = "YES, NO, PATH, HIGH = True, False, 'cal.json', 100\nUNSET, LIMIT, TABLE = object(), int('90'), {'ku': 1}"
 CLASS = """\
 def __init__(self): self.a, self.done = {unfit_value}, None
 def spoil(self): self.a = {unfit_value}
