@@ -337,3 +337,27 @@ test "it's listed if it may get something else" {
 
   expect with_watcher(script) == listed_at(2)
 }
+
+test "what only seems to be the library's is listed" {
+  start = each(
+    "async def get(): return north\nimport asyncio; log = await asyncio.create_task(get())",
+    "log = open(p)\nglobals()['log'] = north",
+    "@swapped\ndef get(): return open(p)\nlog = get()",
+    "import socket; socket.socket = lambda: north\nlog = socket.socket()",
+    "import builtins; builtins.open = lambda p: north\nlog = open(p)",
+  )
+
+  expect report_on("{start}\nlog.write(x)") == listed_at(start.count("\n") + 2)
+}
+
+test "an inner function's call is listed if a callback may pass it another antenna" {
+  script = """
+    def main():
+        def go(dish): dish.write(x)
+        go(Dish().connect())
+        later(lambda: go(north))
+    main()
+    """
+
+  expect report_on(script) == listed_at(2)
+}

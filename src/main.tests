@@ -1169,3 +1169,33 @@ test "a refusal by a name whose value isn't worked out is listed" with scenarios
     "2 calls checked, 0 premature, 1 place not checked.",
   ])
 }
+
+const plain_dish = """
+  class Dish:
+      def __init__(self):
+          self.cal = None
+      def load(self):
+          self.cal = [1]
+      def track(self):
+          return self.cal[0]
+      def close(self):
+          self.cal = None
+  """
+
+test "a method that's taken from an imported name is listed, but a log's isn't" with scenarios {
+  script = """
+    import atexit
+    from threading import Thread
+    from station import north
+    log = open("pass.log", "a")
+    atexit.register(log.close)
+    Thread(target=north.track).start()
+    atexit.register(north.close)
+    """
+
+  expect_whole_report(plain_dish, script, 3, [
+    "pass.py:6: not checked: it isn't known which object track belongs to",
+    "pass.py:7: not checked: it isn't known which object close belongs to",
+    "0 calls checked, 0 premature, 2 places not checked.",
+  ])
+}
