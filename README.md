@@ -113,8 +113,8 @@ helpers that the scripts import.
   are still checked. Losing any other object is listed, even an antenna that's put in a record.
 - An **imported antenna** isn't followed. A call on it is listed as not checked if some class has a method
   of that name that needs or clears anything. So is the use of such a property on an imported name, dotted or
-  not, and a `with` on one if some class's `__enter__` or `__exit__` needs or clears anything. Needing or
-  assigning a mode or an interlock counts too.
+  not, and such a method that's taken from one, as in `Thread(target=north.track)`. So is a `with` on one if
+  some class's `__enter__` or `__exit__` needs or clears anything. Needing or assigning a mode or an interlock counts too.
 - A call on an object that **the standard library** has made, such as a log file, is neither listed nor counted.
   The next section says which those are.
 - It follows branches, loops, `try`, `with`, helpers, properties, base classes, factories, other
@@ -311,6 +311,7 @@ it compare other kinds of code with Python:
 | flags | Tests that are kept in variables or passed to helpers, and that go out of date |
 | empties | Ways to ask whether an attribute is empty, in a refusal and before a call |
 | imports | Properties and `with` on imported antennas, and on other unknown objects |
+| impostors | Imported antennas whose methods are handed on, or that pass for a log or the script's own dish |
 | logs | The routes that a log file or an antenna may take to a call |
 | stdlib_names | Each name in the table of the standard library |
 | downloads | `get` on a library, and on things that look like one |

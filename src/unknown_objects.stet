@@ -78,7 +78,7 @@ pub fn gaps(
   for node in survey.paths.reachable_nodes() {
     for edge in survey.paths.edges[node] {
       :access(access) = edge.operation else continue
-      is_on_import = imported.has(access.object) and watched.on_imports.has(access.attribute)
+      is_on_import = imported.has(access.object) and watched.has_on_imports(access)
       if not (is_on_import or watched.has(access, survey, node)) { continue }
       gap = gap_at(access.place, access.attribute)
       object = library_objects.question_about(access, node, survey.paths, accessed_at.has(node))
@@ -108,6 +108,12 @@ fn Watched.has(self, access: Access, survey: Survey, node: Node) -> Bool {
     :delete => @attributes.has(access.attribute)
     :read(_) | :keep(_) | :test(_) | :resize(_) | :rule_out(_) => false
   }
+}
+
+// A method that's taken may be called by anything.
+fn Watched.has_on_imports(self, access: Access) -> Bool {
+  @on_imports.has(access.attribute)
+    or (access.action is :read(_) | :keep(_) and @methods.has(access.attribute))
 }
 
 fn gap_at(place: Place, name: Str) -> Gap {
