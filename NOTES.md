@@ -199,6 +199,8 @@
 - A function is checked by itself if it's never called, is used as a callback or has an unknown decorator.
 - A name from outside such a function may mean any antenna that a variable of that name is ever given.
   Its calls that matter, its clears and the places that lose it are listed.
+- If it names an inner function beside it, that one's parameters may be any object, even where a plain call passes the
+  script's own.
 - A class may make a method by assigning a lambda, a function or another class's method. One that's made
   by `partialmethod` or `property(...)` is listed as not checked.
 - An import is matched to a file by its name, or to a class if just one file defines that name. Of

@@ -286,6 +286,7 @@ pub data Graph {
   sources: Map<Variable, List<Source>> = Map(),
   // In a script, those that a function gets, if it may also be called where the graph doesn't show
   used_unseen: Set<Variable> = Set(),
+  passed_unseen: Set<Variable> = Set(),  // Those of them that are its parameters
 }
 
 pub fn Graph.unseen_in(self, value: Value) -> Unseen? {

@@ -224,6 +224,7 @@ fn Builder.note_unseen_calls(edit self) {
     @frame = index
     @graph.used_unseen.extend(@captured_by(frame.target))
     for name in parameter_names(function) {
+      @graph.passed_unseen.add(frame.variables[name])
       @graph.used_unseen.add(frame.variables[name])
       @note_source(frame.variables[name], :unknown)
     }

@@ -90,6 +90,7 @@ fn Inquiry.answer(self, question: Question, from: Node, operation: Operation) ->
   }
 
   if liveness.overwritten_by(operation) != question.variable { return :same_as([before]) }
+  if @paths.passed_unseen.has(question.variable) { return :yes }
 
   match operation {
     :assign(_, :held(source)) => :same_as([Question { ..before, variable: source }])
