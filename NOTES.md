@@ -188,7 +188,8 @@
 - Where a path may bring either the script's own antenna or the library's object, the antenna's call is checked, and
   nothing is listed.
 - A name isn't the library's if the file also assigns or defines it, imports it from elsewhere or relatively, or if a
-  file that was given has the module's name. `sys.stdout` stops counting if the script may assign it something else.
+  file that was given has the module's name. `sys.stdout` or `socket.socket` still counts if the script only assigns it
+  something else that's the library's.
 - What an imported name means is still imported in a variable, a function's parameter, a written-out list or
   the `as` of a `with`. After a star import, so is any name that the file doesn't assign. A module itself isn't.
 - Any use of a property on it is listed if the getter, the setter or the deleter needs or clears anything.

@@ -182,6 +182,9 @@ in `args` of `Thread(target=watch, args=(log,))`. A class in the script may open
 - A log isn't followed through a dictionary, a subscript, a list that may have been changed, any other attribute, a
   global of another file, or code that isn't followed. Nor is it followed into or out of an object's method, into any
   other callback's parameters, or through an inner function that a callback beside it calls.
+- Nor is it followed out of an awaited task, or out of a function whose decorator isn't followed.
+- A name doesn't count anywhere in a script that may replace it, as by `socket.socket = ...`, `mock.patch` or
+  `globals()["log"] = ...`. No global does if it can't be told which is replaced, as with `exec`.
 - A variable has to be a log every time that it's assigned, if a callback or a task uses it, a function assigns it by
   `global` or `nonlocal`, it's in a recursive function, or it's also imported.
 

@@ -284,9 +284,9 @@ pub data Graph {
   globals: Map<Variable, List<Variable>> = Map(),
   // In a script, what variables may have without an edge that assigns it
   sources: Map<Variable, List<Source>> = Map(),
-  // In a script, those that a function gets, if it may also be called where the graph doesn't show
+  // In a script, those that may also be used or assigned where the graph doesn't show
   used_unseen: Set<Variable> = Set(),
-  passed_unseen: Set<Variable> = Set(),  // Those of them that are its parameters
+  passed_unseen: Set<Variable> = Set(),  // Those of them that are a function's parameters
 }
 
 pub fn Graph.unseen_in(self, value: Value) -> Unseen? {

@@ -195,6 +195,8 @@ fn Builder.run_body(edit self, function: syntax.Function, is_awaited: Bool) {
     }
   }
 
+  if not function.unknown_decorators.is_empty() { @note_replaceable(@frames[@frame].result) }
+
   // These may fail, whatever their bodies do.
   if function.is_setter or not function.unknown_decorators.is_empty() { @may_raise() }
 

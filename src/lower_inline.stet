@@ -157,6 +157,11 @@ fn Builder.inline_any(
     @at = start
     value = @inline(target, arguments, call.position, question, call.is_awaited)
     if question is none { @link(end, :assign(returned, value)) }
+
+    // What a plain function returns is awaited in its turn, and may be a task.
+    if call.has_await and not @program.function(target.function).is_async {
+      @note_replaceable(returned)
+    }
   }
 
   @at = end

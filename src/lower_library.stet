@@ -34,20 +34,36 @@ fn Builder.note_source(edit self, variable: Variable, take source: Source) {
 // `owner` is what's called, or the object whose method is, and `gives` is what that returns if it's
 // the library's.
 fn Builder.source_of_call(
-  self,
+  edit self,
   call: syntax.Call,
   gives: stdlib.Gives?,
   take owner: Source,
   arguments: Arguments,
 ) -> Source {
   named = @in_library(call.callee)
-  origin: Source = if named is none { owner } else { :library }
+  origin: Source = if named is none { owner } else { @source_in_module(call.callee) }
+
+  // Awaiting a task gives what its coroutine returns.
+  if call.has_await and not (named is not none and @is_library_coroutine(call.callee)) {
+    return :unknown
+  }
+
   match (named else gives) {
     some(:object) => origin
     some(:objects) => :items([origin])
     some(:argument) => :either([origin, @source_of(arguments.positional.first() else usable)])
     none => :unknown
   }
+}
+
+fn Builder.is_library_coroutine(self, callee: Expression) -> Bool {
+  dotted(callee) is some(name) and @program.spellings(@file(), name).any(stdlib.is_coroutine)
+}
+
+// Code that isn't followed may give the variable any object.
+fn Builder.note_replaceable(edit self, variable: Variable) {
+  if @is_in_script { @graph.used_unseen.add(variable) }
+  @note_source(variable, :unknown)
 }
 
 // Notes what the function gets in `Thread(target=watch, args=(log,))`, or in such a `Process`.
@@ -60,8 +76,7 @@ fn Builder.note_thread(edit self, call: syntax.Call) {
 
   passed = items.map(((item, index)) => match item {
     :variable(name) if index is not none => Source.held(@at, @variable(name))
-    :member(member) if index is not none and @in_library(item) == :object =>
-      @source_in_module(member)
+    :member(_) if index is not none and @in_library(item) == :object => @source_in_module(item)
     else => :unknown
   })
 
@@ -82,16 +97,31 @@ fn Builder.noting_items(
   rest
 }
 
-// A script may itself assign `sys.stdout`.
-fn Builder.source_in_module(edit self, member: Member) -> Source {
-  :either([:library, :ever(@stand_in(:in_module(member.attribute)))])
+fn Builder.source_in_module(edit self, name: Expression) -> Source {
+  @source_of_name(@file(), dotted(name) else panic("only a name is in the library"))
+}
+
+// For a name that's in the library. A script may itself assign `sys.stdout` or `socket.socket`.
+fn Builder.source_of_name(edit self, file: Size, name: Str) -> Source {
+  var sources: List<Source> = [:library]
+  for spelling in @program.spellings(file, name) {
+    if @may_be_patched(file, spelling) { return :unknown }
+    (owner, attribute) = spelling.cut_last('.')
+    sources.push_unique(:ever(@stand_in(:in_module(attribute else owner))))
+  }
+
+  :either(sources)
+}
+
+fn Builder.may_be_patched(self, file: Size, name: Str) -> Bool {
+  @program.may_patch(file, name) or @program.may_patch(@script(), name)
 }
 
 fn Builder.source_of_member(edit self, member: Member, object: Variable) -> Source {
   if not @is_in_script { return :unknown }
 
   if @in_library(:member(member)) == :object {
-    @source_in_module(member)
+    @source_in_module(:member(member))
   } else if @is_own_object(member.object) and @class is some(class) {
     @source_of_own_attribute(class, member.attribute)
   } else if stdlib.is_part(member.attribute) {
@@ -156,9 +186,14 @@ fn Builder.noting_defaults(edit self, arguments: Arguments, id: FunctionId) -> L
       @stand_in(:default(Place { file: id.file, line: position.line, column: position.column }))
     range.source = :ever(kept)
     if id.file != @script() and parameter.written is not some(:constant(_)) {
-      is_known = parameter.written is some(:dotted(name, _))
-        and @program.in_library(id.file, name) == :object
-      @note_source(kept, if is_known { :library } else { :unknown })
+      source: Source = if parameter.written is some(:dotted(name, _))
+          and @program.in_library(id.file, name) == :object {
+        @source_of_name(id.file, name)
+      } else {
+        :unknown
+      }
+
+      @note_source(kept, source)
     }
   }
 
@@ -183,7 +218,9 @@ fn Builder.add_sources_of_globals(edit self) {
   own = own.difference(Set.of(module.imports.map(imported => imported.alias)))
   for (file, name), variable in copy @globals {
     if @program.in_library(file, name) == :object {
-      @note_source(variable, :library)
+      @note_source(variable, @source_of_name(file, name))
+    } else if @may_be_patched(file, name) {
+      @note_replaceable(variable)
     } else if @graph.from_outside.has(variable) and not (file == script and own.has(name)) {
       @note_source(variable, :unknown)
     }
@@ -225,8 +262,7 @@ fn Builder.note_unseen_calls(edit self) {
     @graph.used_unseen.extend(@captured_by(frame.target))
     for name in parameter_names(function) {
       @graph.passed_unseen.add(frame.variables[name])
-      @graph.used_unseen.add(frame.variables[name])
-      @note_source(frame.variables[name], :unknown)
+      @note_replaceable(frame.variables[name])
     }
   }
 }

@@ -160,6 +160,7 @@ fn Program.add_constructor(edit self, id: ClassId, ancestors: [ClassId]) {
       arguments: [],
       has_spread: true,
       is_awaited: false,
+      has_await: false,
       position,
       fallback: none,
     })))

@@ -28,6 +28,25 @@ pub fn Program.in_library(self, file: Size, dotted: Str) -> stdlib.Gives? {
   }
 }
 
+// A name as it's written, and as each import that binds it would spell it out.
+pub fn Program.spellings(self, file: Size, dotted: Str) -> List<Text> {
+  var names: List<Text> = [dotted]
+  for imported in @files[file].module.imports {
+    if first_part(imported.alias) == first_part(dotted) {
+      names.push_unique(full_name(imported, dotted))
+    }
+  }
+
+  names
+}
+
+// Whether a file may replace what a name means, in a way that isn't followed.
+pub fn Program.may_patch(self, file: Size, dotted: Str) -> Bool {
+  patched = @files[file].module.patched
+  module = if dotted == "open" { "builtins" } else { first_part(dotted) }
+  patched.has("*") or patched.has("{module}.*") or dotted.split('.').any(part => patched.has(part))
+}
+
 fn Program.imported_from_library(
   self,
   file: Size,

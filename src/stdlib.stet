@@ -18,6 +18,11 @@ pub fn given_by(name: Str) -> Gives? {
   if wrappers_in(module).words().has(member) { :argument } else { none }
 }
 
+// Whether a call of one of those names has to be awaited to give its objects.
+pub fn is_coroutine(name: Str) -> Bool {
+  name.ends_with("open_connection") or name.contains("create_subprocess_")
+}
+
 table objects_in(module: Str) -> Str {
   "asyncio"            => "Event Lock Queue create_task create_subprocess_exec create_subprocess_shell"
   "builtins"           => "open"

@@ -47,6 +47,7 @@ KNOWN_DECORATORS = {
 KNOWN_CLASS_DECORATORS = {"dataclass", "final", "runtime_checkable", "total_ordering", "unique"}
 ENUMERATIONS = {"Enum", "IntEnum", "StrEnum", "Flag", "IntFlag"}
 GROUPING_CALLS = {"frozenset", "set", "tuple", "list"}
+PATCHING_CALLS = {"setattr", "patch", "object"}  # The last is `patch.object`.
 SWALLOWING_MANAGERS = {"suppress", "raises", "assertRaises"}
 RESIZING_CALLS = {"append", "add", "insert", "extend", "update", "pop", "remove", "discard", "clear"}
 NONE = Expression.literal(Level.null, Constant("None", Level.null, None))
@@ -379,6 +380,71 @@ def mark_downloads(tree, given):
         call.is_download = name in libraries and not is_reused
 
 
+def patched_names(tree):
+    """Returns the globals, of the file or of a module, that code may replace other than by assigning them plainly.
+
+    "*" stands for any at all, and "socket.*" for any of that module's.
+    """
+    nodes = list(ast.walk(tree))
+    parents = {part: node for node in nodes for part in ast.iter_child_nodes(node)}
+    imported = {
+        alias.asname or alias.name: alias.name for node in nodes if isinstance(node, ast.Import) for alias in node.names
+    }
+    modules = {**imported, "__builtins__": "builtins"} | {
+        dotted(node.targets[0]): imported[dotted(node.value)] for node in nodes
+        if isinstance(node, ast.Assign) and dotted(node.targets[0]) and dotted(node.value) in imported
+    }
+
+    def everything_in(owner):
+        """Returns what stands for all of a module's names, or None if it isn't a module."""
+        if dotted(owner) == "__main__" or isinstance(owner, ast.Subscript) and last_name(owner) == "modules":
+            return "*"
+        return (module := modules.get(dotted(owner))) and f"{module.partition('.')[0]}.*"
+
+    def is_at_top(node):
+        while node is not tree and not isinstance(node, ast.FunctionDef | ast.AsyncFunctionDef | ast.Lambda):
+            node = parents[node]
+        return node is tree
+
+    found = set()
+    for node in nodes:
+        match node:
+            case ast.Call(ast.Name("exec"), [_], []):
+                found.add("*")
+            case ast.Call(ast.Name("globals" | "locals" | "vars" as name), []) if name == "globals" or is_at_top(node):
+                found.add(name_stored_by(parents[node], "*"))
+            case ast.Call(ast.Name("vars"), [owner]) | ast.Attribute(owner, "__dict__") if everything_in(owner):
+                found.add(name_stored_by(parents[node], everything_in(owner)))
+            case ast.Subscript(ast.Name("__builtins__")):
+                found.add(name_stored_by(node, "builtins.*"))
+            case ast.Attribute(owner, name, ast.Store()) if everything_in(owner):
+                found.add(None if dotted(owner) in imported.keys() - {"__main__"} else name)
+            case ast.Call(_, [ast.Constant(str(target)), *_]) if last_name(node) in PATCHING_CALLS:
+                found.add(target.rpartition(".")[2])
+            case ast.Call(func, [owner, key, *_]) if last_name(node) in PATCHING_CALLS and everything_in(owner):
+                is_plain = dotted(func) == "setattr" and dotted(owner) in imported.keys() - {"__main__"}
+                found.add((None if is_plain else key.value) if is_text(key) else everything_in(owner))
+    return {name for name in found if name and (name.endswith("*") or name.isidentifier())}
+
+
+def is_text(node):
+    return isinstance(node, ast.Constant) and isinstance(node.value, str)
+
+
+def name_stored_by(user, everything):
+    """Returns which name some code may store in a module's dictionary, or None if it only looks."""
+    match user:
+        case ast.Subscript(_, key, ast.Store()):
+            return key.value if is_text(key) else everything
+        case ast.Subscript() | ast.Compare() | ast.BinOp() | ast.For() | ast.comprehension() | ast.Dict():
+            return None
+        case ast.keyword(None) | ast.Attribute(_, "get" | "keys" | "values" | "items" | "copy"):
+            return None
+        case ast.Call(ast.Name("print" | "dict" | "list" | "sorted" | "eval") | ast.Attribute(_, "format_map")):
+            return None
+    return everything
+
+
 def fallback_of(node):
     """Returns which of a call's arguments a lookup gives when it finds nothing, or None if it has no such one.
 
@@ -624,7 +690,7 @@ def attribute_of(node, owner, name):
 def method_call(node, receiver, name, values=(), has_spread=False):
     callee = Expression.member(Member(receiver, name, position(node), False))
     arguments = [Argument(None, value) for value in values]
-    return Expression.invoke(Call(callee, arguments, has_spread, True, position(node), None))
+    return Expression.invoke(Call(callee, arguments, has_spread, True, False, position(node), None))
 
 
 def kind_of_method(value, functions):
@@ -821,6 +887,7 @@ class Reader:
         self.class_name, self.class_scope = "", {}  # The full names of the class that's being read, and of its names
 
     def module(self, tree):
+        patched = patched_names(tree)
         shared = {name for node in ast.walk(tree) if isinstance(node, ast.Global) for name in node.names}
         self.constants = unusable_globals(tree, shared)
         self.properties = {
@@ -831,7 +898,7 @@ class Reader:
         values = {name: value for name, value in single_assignments(tree.body).items() if name not in shared}
         return Module(
             self.functions, self.classes, self.imports, self.assigned, self.constants, written_names(values, {}),
-            self.changed, shared, self.set_on_classes,
+            self.changed, shared, self.set_on_classes, patched,
         )
 
     def class_definition(self, node, is_inner=False):
@@ -1217,7 +1284,7 @@ class Reader:
             case ast.Call():
                 return self.well_known_call(node) or self.call(node)
             case ast.Await(ast.Call() as call):
-                return self.call(call, is_awaited=True)
+                return self.call(call, is_awaited=True, has_await=True)
             case ast.UnaryOp(ast.Not(), operand):
                 return Expression.negation(self.expression(operand))
             case ast.BoolOp(ast.And(), values):
@@ -1400,7 +1467,7 @@ class Reader:
                 owner = self.expression(node.value)
         return Member(owner, self.mangled(node.attr), position(node), hasattr(node, "is_alias"))
 
-    def call(self, node, is_awaited=False):
+    def call(self, node, is_awaited=False, has_await=False):
         match node.func:
             case ast.Attribute(ast.Attribute(_, attribute), "clear"):
                 self.note_store(self.mangled(attribute), Level.empty)
@@ -1420,7 +1487,8 @@ class Reader:
                 value = self.argument(node, keyword.value, is_awaited)
             arguments.append(Argument(keyword.arg, value) if keyword.arg else Argument("*", Expression.whole(value)))
         callee, fallback = self.expression(node.func), fallback_of(node)
-        return Expression.invoke(Call(callee, arguments, has_spread, is_awaited, position(node.func), fallback))
+        made = Call(callee, arguments, has_spread, is_awaited, has_await, position(node.func), fallback)
+        return Expression.invoke(made)
 
     def argument(self, call, node, is_awaited):
         if (methods := showing_methods(call.func)) is not None:
@@ -1437,7 +1505,7 @@ class Reader:
         """Unlike a callback, a function that's passed to sorted or min is only run during that call."""
         if not isinstance(node, ast.Lambda):
             return self.expression(node)
-        call = Expression.invoke(Call(self.expression(node), [], True, False, position(node), None))
+        call = Expression.invoke(Call(self.expression(node), [], True, False, False, position(node), None))
         return Expression.block([Statement.repeat(While(computed(node), [Statement.run(call)], []))], computed(node))
 
     def comprehension(self, node):

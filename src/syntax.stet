@@ -71,6 +71,7 @@ pub data Call {
   arguments: List<Argument>,
   has_spread: Bool,  // *args or **kwargs may pass any parameter.
   is_awaited: Bool,
+  has_await: Bool,  // That's by an `await`, and not by a `with` or a call like `asyncio.run`.
   position: Position,
   // If it's a lookup, the argument that it gives when it finds nothing. Past the last, that's None.
   fallback: Size?,
@@ -211,6 +212,9 @@ pub data Module {
   changed: Set<Text>,
   shared: Set<Text>,          // The globals that a function may assign
   set_on_classes: Set<Text>,  // Those of the attributes that it may assign on a class itself
+  // The globals, its own or a module's, that it may replace by `globals()`, `mock.patch` or the
+  // like. "*" stands for any at all, and "socket.*" for any of that module's.
+  patched: Set<Text>,
 }
 
 // Whether the file assigns a global itself, and doesn't just import or define it.
