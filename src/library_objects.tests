@@ -351,13 +351,15 @@ test "what only seems to be the library's is listed" {
 }
 
 test "an inner function's call is listed if a callback may pass it another antenna" {
+  (use, name) = each(("dish.write(x)", "write"), ("with dish: pass", "__enter__"))
   script = """
     def main():
-        def go(dish): dish.write(x)
+        def go(dish):
+            {use}
         go(Dish().connect())
         later(lambda: go(north))
     main()
     """
 
-  expect report_on(script) == listed_at(2)
+  expect report_on(script) == listed_at(3).replace("write", name)
 }

@@ -262,6 +262,7 @@ fn Builder.note_unseen_calls(edit self) {
     @graph.used_unseen.extend(@captured_by(frame.target))
     for name in parameter_names(function) {
       @graph.passed_unseen.add(frame.variables[name])
+      @graph.imported.add(frame.variables[name])
       @note_replaceable(frame.variables[name])
     }
   }
