@@ -1199,3 +1199,34 @@ test "a method that's taken from an imported name is listed, but a log's isn't" 
     "0 calls checked, 0 premature, 2 places not checked.",
   ])
 }
+
+test "a helper that a package passes on is checked" with scenarios {
+  script = each(
+    "from pkg import morning\nmorning()",
+    "from pkg.passes import morning\nmorning()",
+    "import pkg\npkg.morning()",
+    "from pkg import *\nmorning()",
+    "from pkg import morning; run = morning\nrun()",
+  )
+
+  files: List<(Str, [u8])> = [
+    ("dish.py", plain_dish.bytes),
+    ("pkg/__init__.py", "from .passes import morning\n"),
+    ("pkg/passes.py", "from dish import Dish\n\n\ndef morning():\n    d = Dish()\n    d.track()\n"),
+    ("pass.py", script.bytes),
+  ]
+
+  report = """
+    pkg/passes.py:6: Dish.track is premature
+        when reached from pass.py:2
+        cal isn't set
+        call first: load()
+    2 calls checked, 1 premature.
+
+    """
+
+  scenarios.run(main, autostart: false, files: files, () => {
+    expect run_command("check -c dish.py -c pkg/__init__.py -c pkg/passes.py pass.py")
+      == CommandResult { exit_code: 1, stdout: report }
+  })
+}
