@@ -32,6 +32,7 @@
     README.md gives.
 18. Knowing the standard library's objects hides no premature call, and changes no reason or suggestion.
 19. A call that's sure to be refused, among the forms that README.md gives, is never called clean or suggested.
+20. A helper gets the same report, whichever way it's imported.
 
 ## Other rules
 **Paths**
@@ -207,7 +208,8 @@
 - An import is matched to a file by its name, or to a class if just one file defines that name. Of
   several files with one name, it means the one beside the script, or else those whose folders fit best.
 - A name that's defined, imported or assigned more than once may mean any of those things. A star
-  import only counts for a name that has no other meaning, and a function's own `def` or `class` comes first.
+  import only counts for a name that has no other meaning, and that a written-out `__all__` has. A function's own
+  `def` or `class` comes first.
 - Code that's nested some dozens of levels deep is refused, with exit code 2.
 
 **Records**

@@ -117,6 +117,9 @@ helpers that the scripts import.
   some class's `__enter__` or `__exit__` needs or clears anything. Needing or assigning a mode or an interlock counts too.
 - A call on an object that **the standard library** has made, such as a log file, is neither listed nor counted.
   The next section says which those are.
+- A **helper** or a class is followed however it's imported: through a package, a star import or a second name such as
+  `run = morning`, and through any number of files that were given.
+  **The limit:** a second name only counts at the top level of a file, and in that file only if it's assigned once.
 - It follows branches, loops, `try`, `with`, helpers, properties, base classes, factories, other
   names for an object, and loops over lists of objects.
 
@@ -324,6 +327,7 @@ it compare other kinds of code with Python:
 | spellings | The ways to define a mode's values, whether they're worked out or not |
 | unseen | The same modes, when the file with their constants isn't given |
 | cleanups | Methods and scripts that fail, with their `finally` blocks and handlers |
+| reexports | Chains of files that pass a helper on |
 | names | Names that have two meanings, and files that have the same name |
 
 ## The code

@@ -19,6 +19,14 @@ fn Callee.targets(self) -> List<Target> {
   }
 }
 
+fn Callee.is_all_code(self) -> Bool {
+  match self {
+    :constructor(_) => false
+    :code(_) => true
+    :one_of(callees) => callees.all(callee => callee is some(known) and known.is_all_code())
+  }
+}
+
 // The current frame, and then those of the functions that it's written inside.
 fn Builder.scopes(self) -> List<Size> {
   var found: List<Size> = [@frame]

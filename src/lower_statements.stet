@@ -68,6 +68,12 @@ fn begins_with_store(block: [Statement]) -> Bool {
 }
 
 fn Builder.bind(edit self, name: Str, expression: Expression) {
+  // A second name for a function is followed, so this doesn't hand the function over.
+  is_second_name = @is_in_script and @frame == 0 and @program.is_second_name(@file(), name)
+  if is_second_name and @callee(expression) is some(callee) and callee.is_all_code() {
+    return @assign(@variable(name), usable, none)
+  }
+
   // What becomes of a global that a method assigns isn't known, so that's using the value.
   is_followed = @is_in_script or @local(name) is not none
   value = @evaluate_answer(expression, if is_followed { unused } else { :need(:off) })

@@ -23,6 +23,23 @@ test "a function is only found in the module that it's imported from" {
   expect program.resolve(1, "json.make") is none and program.resolve(1, "make") is none
 }
 
+test "names that go in a circle end" {
+  program = program_of([
+    ("a.py", "from b import *\nfrom b import f\nn = n.left\nn = n.right\nn = n.up"),
+    ("b.py", "from a import *\nfrom a import f"),
+    ("run.py", "from a import *"),
+  ])
+
+  expect program.resolve(2, each("f", "g", "n", "n.next")) is none
+}
+
+test "a name that another file gives twice may mean either function" {
+  source = "def f(): pass\ndef g(): pass\nif x: run = f\nelse: run = g"
+  program = program_of([("a.py", source), ("run.py", "from a import run")])
+  expect program.meanings(1, "run") is [:functions([_]), :functions([_])]
+  expect program.meanings(0, "run") == [:unknown]
+}
+
 test "bases are searched in Python's order" {
   source = """
     class Base:

@@ -2,6 +2,9 @@
 // isn't followed, so one that has several may mean any of them.
 part of program
 
+// A dotted name, as it's written at the top level of a file.
+type Name { file: Size, dotted: Text }
+
 // `unknown` is something that's assigned, or that isn't in the files that were given.
 pub type Definition = functions(List<FunctionId>) | class(ClassId) | unknown
 
@@ -10,24 +13,84 @@ pub fn Program.resolve(self, file: Size, dotted: Str) -> Definition? {
   if @meanings(file, dotted) is [only] and only != :unknown { only } else { none }
 }
 
+// What a name means, or another name that it stands for.
+type Lead = meaning(Definition) | name(Name)
+
+// A name is followed through any number of imports and second names. But a file's own variable
+// that's assigned more than once is only known to be unknown there.
 pub fn Program.meanings(self, file: Size, dotted: Str) -> List<Definition> {
-  imports = @files[file].module.imports
-  var found = @defined_in(file, dotted)
-  for imported in imports {
-    if dotted != imported.alias and not dotted.starts_with("{imported.alias}.") { continue }
-    exported = @exported("{imported.origin}{dotted[imported.alias.size..]}", importer: file)
-    if exported.is_empty() { found.push_unique(:unknown) }
-    for meaning in exported { found.push_unique(meaning) }
+  var leads = @leads_from(Name { file, dotted }, follows_all: false), next = 0
+  var found = List<Definition>(), seen = Set.of([(Name { file, dotted }).ends()])
+  while next < leads.size {
+    match copy leads[next] {
+      :meaning(meaning) => found.push_unique(meaning)
+      :name(name) => if seen.add(name.ends()) {
+        more = @leads_from(name, follows_all: true)
+        if more.is_empty() { found.push_unique(:unknown) }
+        leads.append(more)
+      }
+    }
+
+    next += 1
   }
 
-  for imported in reverse imports {
+  found
+}
+
+// Names that go in a circle may get longer each time, as by `node = node.next`.
+fn Name.ends(self) -> Name {
+  Name { ..self, dotted: "{first_part(@dotted)}.{last_part(@dotted)}" }
+}
+
+// Whether a file's top level gives a name nothing but what one other name means, as in
+// `run = morning`.
+pub fn Program.is_second_name(self, file: Size, name: Str) -> Bool {
+  @files[file].module.assigned.get(name) is some([some(_)])
+}
+
+fn Program.leads_from(self, name: Name, follows_all: Bool) -> List<Lead> {
+  (file, dotted) = (name.file, name.dotted[..])
+  (module, first) = (@files[file].module, first_part(dotted))
+  var found = @defined_in(file, dotted).map(meaning => Lead.meaning(meaning))
+  for imported in module.imports {
+    if first_part(imported.alias) != first { continue }
+    names = @exported(full_name(@from_top(imported, file), dotted), file)
+    if names.is_empty() { found.push(:meaning(:unknown)) }
+    found.extend(names.map(other => Lead.name(other)))
+  }
+
+  for imported in reverse module.imports {
     if imported.alias == "*" and found.is_empty() {
-      found = @exported("{imported.origin}.{dotted}", importer: file)
+      found = @exported("{@from_top(imported, file).origin}.{dotted}", file, is_by_star: true)
+        .map(other => Lead.name(other))
     }
   }
 
-  if @files[file].module.assigned.has(dotted) { found.push_unique(:unknown) }
+  for given in module.assigned.get(first) else [] {
+    if given is some(other) and (follows_all or @is_second_name(file, first)) {
+      found.push(:name(Name { file, dotted: other + dotted[first.size..] }))
+    } else if dotted == first {
+      found.push(:meaning(:unknown))
+    }
+  }
+
   found
+}
+
+// Spells out the package that's meant by `from . import x` or `from ..x import y`.
+fn Program.from_top(self, imported: syntax.Import, file: Size) -> syntax.Import {
+  var rest = imported.origin[..], folders = @files[file].path.split('/').list()
+  names_module = if imported.alias == "*" { rest != "" } else { rest.contains(".") }
+  if not imported.is_relative or (names_module and not rest.starts_with(".")) { return imported }
+
+  _ = folders.pop()
+  while rest.strip_prefix(".") is some(after) {
+    rest = after
+    _ = folders.pop()
+  }
+
+  if rest != "" { folders.push(rest) }
+  syntax.Import { ..imported, origin: folders.join(".") }
 }
 
 // Whether a name such as `north` or `station.north` is something that's been imported from a
@@ -74,28 +137,50 @@ fn Program.defined_in(self, file: Size, name: Str) -> List<Definition> {
   found
 }
 
-// `origin` is a module's dotted name, followed by a name inside it.
-fn Program.exported(self, origin: Str, importer: Size) -> List<Definition> {
-  (module, some(name)) = origin.cut_last('.') else return []
+// `origin` is a module's dotted name, followed by a name inside it, which may be dotted too.
+fn Program.exported(self, origin: Str, importer: Size, is_by_star: Bool = false) -> List<Name> {
   others = @files_apart_from(importer)
-  found = @files_named(module, others, importer).flat_map(file => @offered_by(file, name))
-  if not found.is_empty() { return found }
+  for index, (module, dotted) in splits_of(origin) {
+    files = @files_named(module, others, importer)
+      .filter(file => @offers(file, first_part(dotted), is_by_star))
+    if not files.is_empty() { return files.map(file => Name { file, dotted }) }
+    if index > 0 { continue }
 
-  // A package often passes on a class from one of its modules, so a unique name is enough.
-  owners = others.filter(file => @defined_in(file, name).any(meaning => meaning is :class(_)))
-  if owners is [only] { @offered_by(only, name) } else { [] }
-}
-
-// What another file gets if it imports a name that this one defines.
-fn Program.offered_by(self, file: Size, name: Str) -> List<Definition> {
-  module = @files[file].module
-  var found = @defined_in(file, name)
-  if not found.is_empty()
-      and (module.assigned.has(name) or module.imports.any(imported => imported.alias == name)) {
-    found.push(:unknown)
+    // A package whose own file wasn't given often passes on a class, so a unique name is enough.
+    owners = others.filter(file => @defined_in(file, dotted).any(meaning => meaning is :class(_)))
+    if owners is [only] { return [Name { file: only, dotted }] }
   }
 
-  found
+  []
+}
+
+// Whether a file defines a name or passes it on, itself or by a star import of one that does.
+fn Program.offers(self, file: Size, name: Str, is_by_star: Bool) -> Bool {
+  var files = Set.of([file]), next = 0
+  while next < files.size {
+    owner = copy files.key_at(next)
+    module = @files[owner].module
+    next += 1
+    if (is_by_star or next > 1) and is_left_out_of_all(module, name) { continue }
+    if not @defined_in(owner, name).is_empty()
+        or module.imports.any(imported => first_part(imported.alias) == name)
+        or (module.assigned.get(name) else []).any(given => given is not none) {
+      return true
+    }
+
+    for imported in module.imports {
+      if imported.alias != "*" { continue }
+      files.extend(@files_named(@from_top(imported, owner).origin, @files_apart_from(owner), owner))
+    }
+  }
+
+  false
+}
+
+fn is_left_out_of_all(module: Module, name: Str) -> Bool {
+  some(:group(listed)) = module.names.get("__all__") else return false
+  not module.changed.has("__all__")
+    and listed.all(item => item is :constant(constant) and constant.text != "'{name}'")
 }
 
 // A file that was given twice only counts once.

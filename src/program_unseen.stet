@@ -10,9 +10,6 @@ pub fn either_unseen(first: Unseen?, second: Unseen?) -> Unseen? {
   if first == :not_given { first } else { second else first }
 }
 
-// A dotted name, as it's written at the top level of a file.
-type Name { file: Size, dotted: Text }
-
 // Why a name's value isn't known, if it isn't. It may stand for another name, or for a group with
 // one. Python's own names, such as `int`, don't count.
 pub fn Program.unseen(self, file: Size, dotted: Str) -> Unseen? {

@@ -564,6 +564,16 @@ def lowest_value(expression):
     return Level.filled
 
 
+def name_in(expression):
+    """Returns the text of a name such as a.b.c, or None for any other expression."""
+    match expression:
+        case Expression.variable(name):
+            return name
+        case Expression.member(Member(owner, attribute)):
+            return (base := name_in(owner)) and f"{base}.{attribute}"
+    return None
+
+
 def is_never_empty(node):
     match node:
         case ast.List(items) | ast.Tuple(items) | ast.Set(items):
@@ -882,7 +892,7 @@ class Reader:
     def __init__(self):
         self.functions, self.classes, self.imports = [], [], []
         self.scope, self.owner, self.numbers = Scope(), None, itertools.count()
-        self.assigned, self.constants, self.properties = set(), {}, set()
+        self.assigned, self.constants, self.properties = {}, {}, set()
         self.changed, self.set_on_classes = set(), set()
         self.class_name, self.class_scope = "", {}  # The full names of the class that's being read, and of its names
 
@@ -1165,7 +1175,7 @@ class Reader:
     def bind(self, name, value):
         self.scope.values.setdefault(name, []).append(value)
         if (not self.scope.node or name in self.scope.outside) and not isinstance(value, Expression.literal):
-            self.assigned.add(name)
+            self.assigned.setdefault(name, []).append(None if self.scope.node else name_in(value))
         return Statement.bind(name, value)
 
     def assign(self, target, value):

@@ -203,7 +203,9 @@ pub data Module {
   functions: List<Function>,  // The first is the file's top level.
   classes: List<Class>,
   imports: List<Import>,
-  assigned: Set<Text>,  // The globals that may be given something that isn't a literal
+  // The globals that may be given something that isn't a literal, with each such value if it's
+  // another dotted name
+  assigned: Map<Text, List<Text?>>,
   // Those that may be left as None or False, and that no function assigns
   constants: Map<Text, Level>,
   names: Map<Text, Written>,  // Those that it only assigns once
