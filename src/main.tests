@@ -1230,3 +1230,43 @@ test "a helper that a package passes on is checked" with scenarios {
       == CommandResult { exit_code: 1, stdout: report }
   })
 }
+
+test "a decorator is listed if its function uses the global dish" with scenarios {
+  script = """
+    from dish import Dish
+    d = Dish()
+    def best_effort(f):
+        def run(*args):
+            try:
+                f(*args)
+            except OSError:
+                pass
+        return run
+    @best_effort
+    def prepare():
+        open("missing.json")
+        d.load()
+    prepare()
+    d.track()
+    """
+
+  expect_whole_report(plain_dish, script, 3, [
+    "pass.py:11: not checked: what @best_effort does isn't followed",
+    "3 calls checked, 0 premature, 1 place not checked.",
+  ])
+}
+
+test "a decorator is listed if its function returns a dish" with scenarios {
+  script = """
+    import functools
+    from dish import Dish
+    @functools.cache
+    def get(): return Dish()
+    d = get(); d.load(); get().close(); d.track()
+    """
+
+  expect_whole_report(plain_dish, script, 3, [
+    "pass.py:4: not checked: what @functools.cache does isn't followed",
+    "4 calls checked, 0 premature, 1 place not checked.",
+  ])
+}
