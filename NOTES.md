@@ -195,9 +195,11 @@
   the `as` of a `with`. After a star import, so is any name that the file doesn't assign. A module itself isn't.
 - Any use of a property on it is listed if the getter, the setter or the deleter needs or clears anything.
 - Code that isn't followed is assumed to leave the object alone, and its place is listed.
-- That includes a decorator that's given the object or a function that takes it, a default value, a
-  class's body, a `match` that captures it, a returned dictionary, a task's result, a global that a method
-  assigns, and `eval`, `exec`, `globals()`, `locals()` and `vars()`.
+- That includes a decorator that's given the object, a default value, a class's body, a `match` that captures it,
+  a returned dictionary, a task's result, a global that a method assigns, and `eval`, `exec`, `globals()`, `locals()`
+  and `vars()`.
+- A decorated function's use of an antenna from outside counts even by way of a helper, and even if the script never
+  calls the function. So does leaving one in a global that's used afterwards.
 - A function is checked by itself if it's never called, is used as a callback or has an unknown decorator.
 - A name from outside such a function may mean any antenna that a variable of that name is ever given.
   Its calls that matter, its clears and the places that lose it are listed.

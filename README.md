@@ -120,6 +120,9 @@ helpers that the scripts import.
 - A **helper** or a class is followed however it's imported: through a package, a star import or a second name such as
   `run = morning`, and through any number of files that were given.
   **The limit:** a second name only counts at the top level of a file, and in that file only if it's assigned once.
+- A **decorator** isn't followed, apart from `property`, `contextmanager` and the like. It's listed where its function
+  takes an antenna, returns one or uses one from outside, as in `what @functools.cache does isn't followed`. A decorated
+  `main` that makes its dish and keeps it is clean.
 - It follows branches, loops, `try`, `with`, helpers, properties, base classes, factories, other
   names for an object, and loops over lists of objects.
 
@@ -313,6 +316,7 @@ it compare other kinds of code with Python:
 | clears | Deleters, `False`, emptied containers and class-wide clears |
 | specials | The special methods that Python runs for `print(dish)`, `==`, `if dish:` and the like |
 | disguises | Classes that are changed from outside, swallowed exceptions, and antennas that a class makes |
+| decorators | Decorators that skip, repeat or cache a function, or swallow its errors |
 | advice | Suggested steps that hide a need |
 | flags | Tests that are kept in variables or passed to helpers, and that go out of date |
 | empties | Ways to ask whether an attribute is empty, in a refusal and before a call |

@@ -214,6 +214,8 @@ pub type Operation =
   | draw(item: Variable, iterator: Variable, Place)
   | exhaust(iterator: Variable)  // A loop finds that none are left.
   | escape(Variable, Gap)        // The variable's value goes where it can't be followed.
+  // A decorator controls code that uses these. It doesn't read them, so only live ones count.
+  | entrust(List<Variable>, Gap)
 
 // If it's one way out of a test, whether that's by passing it.
 pub fn Operation.answer(self) -> Bool? {

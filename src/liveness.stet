@@ -75,6 +75,7 @@ pub fn overwritten_by(operation: Operation) -> Variable? {
       | :let_go(_)
       | :special(_)
       | :escape(_, _)
+      | :entrust(_, _)
       | :collect(_, _, _, _)
       | :exhaust(_) => none
   }
@@ -94,7 +95,7 @@ pub fn read_by(operation: Operation) -> List<Variable> {
     :collect(list, item, _, _) => [list, item]
     :unpack(_, list, _) => [list]
     :draw(_, iterator, _) | :exhaust(iterator) => [iterator]
-    :nothing | :create(_, _, _) => []
+    :nothing | :create(_, _, _) | :entrust(_, _) => []
   }
 }
 

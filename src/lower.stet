@@ -1,6 +1,6 @@
 // Turns syntax into a graph of paths.
 part lower_statements, lower_expressions, lower_calls, lower_names, lower_inline, lower_flags
-part lower_comparisons, lower_library, lower_arguments
+part lower_comparisons, lower_library, lower_arguments, lower_decorators
 
 import ./contents { Ask, is_true }
 import ./contracts { Request }
@@ -189,14 +189,14 @@ pub fn is_lazy(function: syntax.Function, is_awaited: Bool) -> Bool {
 }
 
 fn Builder.run_body(edit self, function: syntax.Function, is_awaited: Bool) {
-  for decorator in function.unknown_decorators {
-    for parameter in function.parameters {
-      @escape(:held(@variable(parameter.name)), @heading(), "what @{decorator} does isn't followed")
-    }
+  if function.unknown_decorators.is_empty() {
+    @run_as_written(function, is_awaited)
+  } else {
+    @run_decorated(function, is_awaited)
   }
+}
 
-  if not function.unknown_decorators.is_empty() { @note_replaceable(@frames[@frame].result) }
-
+fn Builder.run_as_written(edit self, function: syntax.Function, is_awaited: Bool) {
   // These may fail, whatever their bodies do.
   if function.is_setter or not function.unknown_decorators.is_empty() { @may_raise() }
 

@@ -242,6 +242,10 @@ fn Follower.cross(edit self, edge: Edge, edit catalog: Catalog) {
       if @holders.role(variable) is not none { @lose(gap) }
       @link(edge, @holders)
     }
+    :entrust(variables, gap) => {
+      if variables.any(variable => @holders.role(variable) is not none) { @lose(gap) }
+      @link(edge, @holders)
+    }
     :collect(list, item, _, place) => @collect(edge, list, item, place)
     :draw(item, iterator, place) => {
       if @holders.role(iterator) == :object {

@@ -169,7 +169,7 @@ pub fn changed_in_callbacks(
   var changed = Set<Text>()
   for start in starts_in_callbacks(survey, object.held_by) {
     followed = trace.of_object(program, class, survey, start, edit catalog)
-    if not followed.losses.is_empty() { return Set.of(catalog.modes_of(program, class).all()) }
+    if is_handed_on(followed, survey) { return Set.of(catalog.modes_of(program, class).all()) }
 
     changed.add_all(copies.replaced_in(followed))
     for _, call in followed.calls {
@@ -178,6 +178,14 @@ pub fn changed_in_callbacks(
   }
 
   changed
+}
+
+// A decorator that only decides when the function runs doesn't get the object itself.
+fn is_handed_on(followed: Trace, survey: Survey) -> Bool {
+  followed.losses.any(((node, _)) => {
+    edges = survey.paths.edges[followed.nodes.key_at(node).0]
+    not edges.all(edge => edge.operation is :entrust(_, _))
+  })
 }
 
 // The calls that may be premature, and whatever may clear an attribute or change a mode.
