@@ -1,8 +1,8 @@
 # Notes
 
 ## Open questions
-- `load(force=True)` is clean if the test of `force` is under a second `if`. It's still reported if a need's two tests are
-  joined by `and`, since that's among the reviews' findings that were to stay. Should it be clean too?
+- `load(force=True)` is clean if the test of `force` is under a second `if`. It's still reported if a need's two tests
+  are joined by `and`, since that's among the reviews' findings that were to stay. Should it be clean too?
 - Checking an argument under a test of an attribute counts as a refusal by that attribute, if the value isn't known. So
   `send(read())` is told that `connected` must be clear, by `if self.connected: if not data: raise`. Is that wanted?
 
@@ -115,15 +115,16 @@
   call. But it's taken to be part of a fetch if that `if` goes on to assign the attribute.
 - A written-out list is only known to be true if its items are constants.
 - Where both sides of the first test may refuse a call's arguments, neither counts.
-- After `if self.connected: return`, a test of an argument only counts for a value that's known to be refused. An unknown
-  one counts as its default, if that's a true constant, and as both `True` and `False` if it's one of those. Only such
-  values make the attribute an interlock.
+- After `if self.connected: return`, a test of an argument only counts for a value that's known to be refused. An
+  unknown one counts as its default, if that's a true constant, and as both `True` and `False` if it's one of those.
+  Only such values make the attribute an interlock.
 
 **Modes and interlocks**
 - Comparing with `None`, `True`, `False` or `""` doesn't make a mode. Nor is an attribute one if its class adds to
   it or takes from it, as in `self.tries += 1`.
 - Constants are compared as Python does, so `1 == 1.0`, an `IntEnum`'s member equals its value, and a second name
-  for a member is that member. One that's made by `Enum(...)` is printed by the name that the enumeration is assigned to.
+  for a member is that member. One that's made by `Enum(...)` is printed by the name that the enumeration is
+  assigned to.
 - A mode that's `None` or missing is reported as any attribute is, where that was already so.
 - A method that refuses each value on one path or another gets "may be refused, whichever value it has".
 - A refused call goes ahead, but its guard doesn't get rid of the value, so the next call that refuses it is

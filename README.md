@@ -37,9 +37,9 @@ helpers that the scripts import.
   `if not len(self.queue)`, needs it just as `if not self.queue` does.
 - A refusal under a **second test, of an argument,** counts too, for a need, a mode or an interlock. That's as in
   `if self.transmitting:` with `if not force: raise` under it, or in `elif simulate: ... else: raise`. It doesn't count
-  for a call that passes a value that's known to avoid it, such as `force=True`, or `10` for `if az > 90`. An unknown value
-  may be true or false, but counts as not `None`. A method that fetches what's missing, and only raises if that fails,
-  doesn't need it.
+  for a call that passes a value that's known to avoid it, such as `force=True`, or `10` for `if az > 90`. An unknown
+  value may be true or false, but counts as not `None`. A method that fetches what's missing, and only raises if that
+  fails, doesn't need it.
   **The limits:** the second test doesn't count if it's an `isinstance`, is of `*args` or `**kwargs`, or also depends on
   anything but constants and a module's or class's names, as `not force and not confirm()` and `az > self.limit` do.
 - It **sets** one that it assigns on every path that returns, and **resets** one that it deletes or
@@ -114,7 +114,8 @@ helpers that the scripts import.
 - An **imported antenna** isn't followed. A call on it is listed as not checked if some class has a method
   of that name that needs or clears anything. So is the use of such a property on an imported name, dotted or
   not, and such a method that's taken from one, as in `Thread(target=north.track)`. So is a `with` on one if
-  some class's `__enter__` or `__exit__` needs or clears anything. Needing or assigning a mode or an interlock counts too.
+  some class's `__enter__` or `__exit__` needs or clears anything. Needing or assigning a mode or an interlock counts
+  too.
 - A call on an object that **the standard library** has made, such as a log file, is neither listed nor counted.
   The next section says which those are.
 - A **helper** or a class is followed however it's imported: through a package, a star import or a second name such as
@@ -203,8 +204,10 @@ A script that breaks one of these may be called clean, with nothing listed as no
 - A method refuses by `band = self.band or DEFAULT`, and the default is false too.
 - A method refuses by comparing with another empty value, such as `b""` or `set()`, or with `0` if the
   attribute isn't a mode.
+- A method refuses by a call's answer, as in `if not self.ready.is_set()`, by a `Flag`'s bits or a tuple of attributes,
+  or only after some tries or a timeout. Or it ends in `sys.exit` whether it refuses or not.
 - A value counts as usable, but is `None`, `False` or empty: another library's result, `settings["cal"]`,
-  `**options`, `[None] * 2`, `Dish.NO_CAL`, `self.on &= ok`, a `False` that one object gives a script for
+  `**options`, `[None] * 2`, `self.link.close()`, `self.on &= ok`, a `False` that one object gives a script for
   another, or a list after `extend` or after it's passed to a helper. Doubting them would report safe calls.
   That goes for a name from a file that wasn't given too, where a method refuses by `if not self.mode` and not by
   a comparison.
@@ -217,6 +220,19 @@ A script that breaks one of these may be called clean, with nothing listed as no
 - An antenna that isn't followed poses as the standard library's object: a file that wasn't given is named like one
   of its modules or replaces `open` by a star import, `redirect_stdout` makes it `sys.stdout`, or unseen code puts it
   in a `self.log`.
+- A helper's file isn't given, or a premature call is at the top level of a `--classes` file.
+- An imported helper or antenna is reached through a dictionary or `getattr`, by a private or special method, or by a
+  method that another file has taken from it, as in `track = north.track`.
+- The antenna is inside another object, as in `Station(north).go()`.
+- A callback or an import replaces the dish in a global.
+- The state isn't a plain attribute of the object: it's a `cached_property`, a descriptor, a module's global, a part of
+  an attribute as in `self.state["cal"]`, or it's read through the class, as in `Dish.cal[0]`.
+- A method is made by a call, as in `park = command(0)`, is imported, or is assigned below its class.
+- An error is swallowed by `suppress` under another name, or by a `with` of your own class in a method.
+- A dataclass has keyword-only, `InitVar` or restated fields, or `init=False`.
+- The form is a rare one: `self.queue[-1]` or `self.queue.pop(0)` on an empty list, `**self.cal`, `except*`, `super` in
+  an inner function, a call in an `except`'s type or a class's body, or one that Python runs out of order or skips, as
+  in `x[d.track()] = d.stow()`.
 
 ## Safe calls that it reports
 - The method needs either of two attributes, as in `if self.a is None and self.b is None: raise`. It's taken to
@@ -226,6 +242,19 @@ A script that breaks one of these may be called clean, with nothing listed as no
 - The call is under a script's own flag, as in `ready = d.cal is not None` and then `if ready: d.track()`.
 - The call is safe because two attributes go together, as `connected` and `sock` do after `if x: d.connect(host)`.
 - The method refuses a mode or an interlock only on a path that it doesn't take, for a reason that isn't followed.
+- An argument keeps the method from a clear or a need, or makes it load, as `stop(forget=False)` does. That's so for
+  `force=True` too, if a need's two tests are joined by `and`.
+- The script stops in a way that isn't followed, as by `d.try_load() or sys.exit(1)` or `parser.error(...)`.
+- The method tests by `None in (self.a, self.b)`, or only shows the attribute by `getLogger(...).info` or in a nested
+  dictionary.
+- The attribute is filled by `heappush` or as a `defaultdict`, by a base's constructor through `*args` or `**kwargs`, or
+  by a default of a dataclass that has its own `__init__`.
+- A class that was given has the name of one of the standard library's, such as `Event` or `Path`, and is taken for it.
+
+## Other limits
+- Time and memory double with each variable that may hold either of two dishes, while they're all in use. Twenty take
+  gigabytes, and so may a script with many functions that call each other.
+- The guide may say that no method is sure to set an attribute, though its order relies on a settled branch that does.
 
 NOTES.md has the finer points, including what it assumes.
 
@@ -289,8 +318,8 @@ So the proofs alone don't show that a clean script is safe. REVIEWS.md has some 
 
 **Only tested**
 - Turning Python into the graph, and making a trace from it. That includes lookups, base classes, what
-  `!= []` shows, what may fail, which refusals an argument avoids, which attributes are optional settings, and using the right method's needs and effects
-  at each call.
+  `!= []` shows, what may fail, which refusals an argument avoids, which attributes are optional settings, and using
+  the right method's needs and effects at each call.
 - Noticing what can't be followed, that every script is checked, and that every object which it makes is traced.
 - Telling the standard library's objects from antennas.
 - Generators and tasks. The proofs take them to run where they're started, so noticing a later clear is only tested.

@@ -1,5 +1,8 @@
 # Reviews
 
+Bugs 1, 2, 3, 5, 6 and 13 have been fixed since, and so has 12, apart from its timeout. README.md gives the rest as
+limits.
+
 ## 2027-01-09, at a7c3435
 
 **Tried.** 230 hand-written classes and scripts, each run in real Python and through the built program: guards,

@@ -117,7 +117,8 @@ def samples():
             if form == AFTER_RETURN and unfit in ("self.a", "self.a is not None") and "=False" not in parameters:
                 continue  # NOTES.md says why this isn't an interlock.
             words = {"unfit_value": unfit_value, "fit": fit, "unfit": unfit, "refused": refused}
-            lines = CLASS.format(parameters=parameters, **words).splitlines() + indented(form.format(**words).split("\n"))
+            lines = CLASS.format(parameters=parameters, **words).splitlines()
+            lines += indented(form.format(**words).split("\n"))
             extra = ", z=int(coin())" if "z > 90" in form else ""
             yield lines, [(value + extra).lstrip(", ") for value in passed], argument in ARGUMENTS
 
