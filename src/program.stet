@@ -34,6 +34,7 @@ pub data Class {
 pub type Program {
   pub readonly files: List<File>,
   pub readonly classes: Map<ClassId, Class>,
+  starred: List<List<Size>> = [],     // For each file, those that it imports by a star
   constant_names: Set<Text> = Set(),  // The last part of each name that may mean a constant
   // The text or number that a member equals, as one of an IntEnum does
   member_values: Map<Constant, Constant> = Map(),
@@ -44,6 +45,7 @@ const plain_bases: List<Text> = ["object", "ABC", "Generic", "Protocol"]
 
 pub fn Program.new(take files: List<File>) -> Program {
   var program = Program { files, classes: Map() }
+  program.starred = List.filled_by(program.files.size, file => program.files_starred_by(file))
   for file in 0..program.files.size {
     for index in 0..program.files[file].module.classes.size {
       program.add_class(ClassId { file, index }, [])

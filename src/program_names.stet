@@ -168,13 +168,21 @@ fn Program.offers(self, file: Size, name: Str, is_by_star: Bool) -> Bool {
       return true
     }
 
-    for imported in module.imports {
-      if imported.alias != "*" { continue }
-      files.extend(@files_named(@from_top(imported, owner).origin, @files_apart_from(owner), owner))
-    }
+    files.extend(@starred[owner])
   }
 
   false
+}
+
+fn Program.files_starred_by(self, importer: Size) -> List<Size> {
+  stars = @files[importer].module.imports.filter(imported => imported.alias == "*")
+  stars.flat_map(
+    imported => @files_named(
+      @from_top(imported, importer).origin,
+      @files_apart_from(importer),
+      importer,
+    )
+  )
 }
 
 fn is_left_out_of_all(module: Module, name: Str) -> Bool {
