@@ -1,9 +1,11 @@
 #!/usr/bin/env python3
 """Compares $PROGRAM with Python on methods that test an attribute, and then refuse by a test of an argument.
 
-- A call has to be reported just if it's refused in some run.
-- Each suggestion, and each order in the guide, has to work when it's run.
+- A call has to be reported just if Python refuses it with some value that counts. README.md says which those are.
+- Each suggestion, and each order in the guide, has to work with those values, and prepare for no others.
 """
+import ast
+import inspect
 import pathlib
 import random
 import re
@@ -21,10 +23,15 @@ STATES = [
     ("0", "1", "self.a in (0, 2)"),
 ]
 
-# A parameter, a test by which it's refused, and what calls pass. `coin()` and `name()` give unknown values.
+# The arguments whose values aren't known. The last four are how a suggestion or the guide writes one.
+UNKNOWN = ["coin()", "name()", "name() * coin()", "10 + 100 * coin()", "['slow', 'fast'][coin()]", "...", "x", "y", "z"]
+ORDINARY = ["1", "0", "None", "True", "120", "'slow'"]  # One of these passes each test.
+
+# A parameter, a test by which it's refused, and what calls pass
 SWITCH = ["", "True", "False", "x=True", "x=1", "None", "YES", "coin()", "x=not coin()", "True if coin() else False"]
-PATH = ["", "'cal.json'", "None", "name()", "x=PATH", "name() if coin() else None"]
-ANGLE = ["120", "10", "90", "-0.5", "x=HIGH", "10 + 100 * coin()"]
+PATH = ["", "'cal.json'", "None", "name()", "x=PATH", "name() if coin() else None", "TABLE.get('ka')"]
+ANGLE = ["120", "10", "90", "-0.5", "x=HIGH", "10 + 100 * coin()", "10 if coin() else 120"]
+BOTH = ["120", "10", "120, True", "120, coin()", "10, coin()", "coin()", "coin(), coin()", "10 if coin() else 120, coin()"]
 ARGUMENTS = [
     ("x=False", "not x", SWITCH),
     ("x=True", "not x", SWITCH),
@@ -41,10 +48,21 @@ ARGUMENTS = [
     ("x='fast'", "x not in ('slow', PATH)", ["", "'slow'", "'cal.json'", "'other'"]),
     ("x", "x > 90", ANGLE),
     ("x", "not 0 <= x < HIGH", ANGLE),
+    ("x", "50 < x < HIGH", ANGLE),
+    ("x", "x > 50 and x < HIGH", ANGLE),
+    ("x=120", "x > 90", ["", *ANGLE]),
+    ("x=10", "x > 90", ["", *ANGLE]),
+    ("x=0", "x < 5", ["", *ANGLE]),
+    ("x=''", "not x", ["", "'ku'", "name()"]),
+    ("x=None", "x is not None", ["", "'ku'", "name()"]),
+    ("x", "x == 'fast'", ["'fast'", "'slow'", "('ku', 'ka')", "name()"]),
+    ("x, y=1", "x == y", ["1", "2", "2, 2", "coin()", "1, coin()", "2, coin()"]),
+    ("x, y=False", "x > 90 and not y", BOTH),
+    ("x, y=False", "abs(x) > 360 or not y", BOTH),
 ]
 
-# What these give isn't worked out, so the command only has to report the calls that are refused.
-WORKED_FROM_ARGUMENTS = [
+# What these give isn't worked out, so every value passes.
+NOT_WORKED_OUT = [
     ("x", "abs(x) > 90", ANGLE),
     ("x", "len(x) == 0", ["''", "'ku'"]),
     ("x", "not x['force']", ["{'force': False}"]),
@@ -54,7 +72,7 @@ WORKED_FROM_ARGUMENTS = [
     ("x", "x > LIMIT", ANGLE),
     ("x", "x not in TABLE", ["'ka'", "'ku'"]),
     ("x=False", "not x and LIMIT", ["False"]),
-    ("x, y=1", "x == y", ["1", "1 + coin()"]),
+    ("x=False", "not x and abs(z) < 5", ["", "coin()"]),
 ]
 
 FORMS = [
@@ -73,11 +91,11 @@ FORMS = [
     "if {unfit}:\n    if {refused}: raise Premature\nif z > 90: raise ValueError",
     "while {unfit}:\n    if {refused}: raise Premature\n    break",
     "for _ in (1, 2):\n    if {unfit}:\n        if {refused}: raise Premature",
+    "if {unfit}:\n    if {refused}: raise Premature\n    self.a = {fit}",
+    "if not ({unfit}): return\nif {refused}: raise Premature",
+    "def check(x):\n    if not ({unfit}): return\n    if {refused}: raise Premature\ncheck(x)\nif z > 90: raise ValueError",
+    "def is_bad(x): return {refused}\nbad = is_bad(x)\nif {unfit}:\n    if bad: raise Premature",
 ]
-FETCHING = "if {unfit}:\n    if {refused}: raise Premature\n    self.a = {fit}"
-
-# Only a value that's sure to be refused counts where the second test isn't under the first.
-AFTER_RETURN = "if not ({unfit}): return\nif {refused}: raise Premature"
 
 # Nothing that's passed to these makes them refuse.
 HARMLESS = [
@@ -106,21 +124,25 @@ def go(self, {parameters}, z=0):
 
 
 def samples():
-    """Yields a class's body, what to pass to its `go`, and whether a safe call of that has to be clean."""
+    """Yields a class's body, what to pass to its `go`, and whether its second test is worked out."""
     draw = random.Random(1)
-    forms = [*product([*FORMS, FETCHING, AFTER_RETURN], ARGUMENTS), *product(FORMS, WORKED_FROM_ARGUMENTS)]
-    for form, argument in [*forms, *product(HARMLESS, [ARGUMENTS[8]] * 3)]:
+    for form, argument in [*product(FORMS, ARGUMENTS + NOT_WORKED_OUT), *product(HARMLESS, [ARGUMENTS[8]] * 3)]:
         parameters, refused, passed = argument
-        if form == AFTER_RETURN and "=False" not in parameters:
-            passed = [value for value in passed if "coin" not in value]
         for unfit_value, fit, unfit in draw.sample(STATES, 2):
-            if form == AFTER_RETURN and unfit in ("self.a", "self.a is not None") and "=False" not in parameters:
-                continue  # NOTES.md says why this isn't an interlock.
             words = {"unfit_value": unfit_value, "fit": fit, "unfit": unfit, "refused": refused}
             lines = CLASS.format(parameters=parameters, **words).splitlines()
             lines += indented(form.format(**words).split("\n"))
-            extra = ", z=int(coin())" if "z > 90" in form else ""
+            extra = draw.choice([", z=int(coin())", ", z=120 if coin() else 0"]) if "z > 90" in form else ""
             yield lines, [(value + extra).lstrip(", ") for value in passed], argument in ARGUMENTS
+
+
+def stand_ins(value, default):
+    """Returns lists of values. The argument counts as refused if all those in one of the lists are."""
+    if value not in UNKNOWN:
+        return [[value]]
+    if isinstance(default, bool):
+        return [["True"], ["False"]]
+    return [[repr(default)], ORDINARY] if default and default is not inspect.Parameter.empty else [ORDINARY]
 
 
 def is_refused(machine, code):
@@ -129,52 +151,73 @@ def is_refused(machine, code):
     def run():
         try:
             exec(code, dict(machine.names))
-        except (Premature, AssertionError, AttributeError) as error:
+        except (Premature, AssertionError, AttributeError, TypeError) as error:
             failures.append(error)
+        except ValueError:
+            pass  # That's for a bad `z`, whatever the state.
 
     assert machine.each_run(run)
     return bool(failures)
 
 
-def as_code(calls, sample):
-    """A suggestion that names a parameter stands for any ordinary value of the right type."""
-    _, passed, is_exact = sample
-    calls = calls if is_exact else calls.replace("(x", f"({passed[0].partition(', z=')[0]}")
-    return re.sub(r"\.\.\.|(?<=[( ])[xyz](?=[,)])", "1", calls)
+def counts_as_refused(machine, name, calls):
+    """Whether a new object refuses one of the calls. Those have one `go` at most."""
+    code = "; d.".join([f"d = {name}()", *("go({})" if call.startswith("go(") else call for call in calls)])
+    go = ast.parse(next((call for call in calls if call.startswith("go(")), "go()")).body[0].value
+    parameters = inspect.signature(machine.names[name]().go).parameters
+    passed = {**dict(zip(parameters, go.args)), **{keyword.arg: keyword.value for keyword in go.keywords}}
+    return any(
+        all(is_refused(machine, code.format(", ".join(map("{}={}".format, passed, values)))) for values in product(*way))
+        for way in product(*(stand_ins(ast.unparse(passed[key]), parameters[key].default) for key in passed))
+    )
+
+
+def check_order(machine, name, sample, start, steps):
+    """The steps have to work, and fail without any one but the last."""
+    lines, _, is_worked_out = sample
+    listing = "\n".join([*lines, " -> ".join(start + steps)])
+    if not is_worked_out:
+        assert "prepare()" not in steps[:-1], f"{listing}\nprepares for nothing"
+        return
+
+    assert not counts_as_refused(machine, name, start + steps), f"{listing}\nfails"
+    for at in range(len(steps) - 1):
+        assert counts_as_refused(machine, name, start + steps[:at] + steps[at + 1:]), f"{listing}\nis too long"
 
 
 def compare(batch, counts):
     classes, script = [HEADING], []
     for number, sample in enumerate(batch):
-        lines, passed, is_exact = sample
-        classes += [f"class C{number}:", *indented(lines)]
-        for start, value in product(["spoil", "prepare"], passed):
-            script.append((f"d = C{number}(); d.{start}()", f"go({value})", is_exact or start == "prepare", sample))
-        script.append((f"d = C{number}()", "use()", True, sample))
+        classes += [f"class C{number}:", *indented(sample[0])]
+        for start, value in product(["spoil()", "prepare()"], sample[1]):
+            script.append((f"C{number}", [start], f"go({value})", sample))
+        script.append((f"C{number}", [], "use()", sample))
+    lines = ["; d.".join([f"d = {name}()", *start, call]) for name, start, call, _ in script]
     pathlib.Path("dish.py").write_text("\n".join(classes))
-    pathlib.Path("script.py").write_text("\n".join([*(f"{a}; d.{b}" for a, b, *_ in script), "from dish import *"]))
+    pathlib.Path("script.py").write_text("\n".join([*lines, "from dish import *"]))
 
     machine = Machine("def name(): return 'ku'", "\n".join(classes))
     report = output_of("check", "-c", "dish.py", "script.py")
     reported = dict(re.findall(r"^script.py:(\d+): C\d+.\w+ is premature\n((?:    .*\n)*)", report, re.M))
     assert ": not checked: " not in report, report
-    for line, (start, call, is_exact, sample) in enumerate(script, 1):
-        details, fails = reported.get(str(line)), is_refused(machine, f"{start}; d.{call}")
-        listing = "\n".join([*sample[0], f"{start}; d.{call}", details or "is called clean"])
-        assert details if fails else not (details and is_exact), listing
+    for line, (name, start, call, sample) in enumerate(script, 1):
+        details = reported.get(str(line))
+        fails = (sample[2] or call == "use()") and counts_as_refused(machine, name, [*start, call])
+        listing = "\n".join([*sample[0], lines[line - 1], details or "is called clean"])
+        assert bool(details) == fails, listing
         counts["refused" if fails else "accepted"] += 1
         if details:
             steps = re.search(r"call first: (.*)", details)
             assert steps, listing
-            code = "; d.".join([start, *as_code(steps[1], sample).split(" -> "), call])
-            assert not is_refused(machine, code), f"{listing}fails"
+            check_order(machine, name, sample, start, [*steps[1].split(" -> "), call])
 
     for name, page in re.findall(r"^class (\w+) .*\n((?:(?!class ).*\n)*)", output_of("guide", "dish.py"), re.M):
-        for call, order in re.findall(r"^  (\w+\(.*\))\n    order: +(can be called first|.*->.*)", page, re.M):
-            sample = batch[int(name[1:])]
-            code = "; d.".join([f"d = {name}()", *as_code(order if "->" in order else call, sample).split(" -> ")])
-            assert not is_refused(machine, code), "\n".join([*sample[0], code, "fails"])
+        for call, order in re.findall(r"^  (\w+\(.*\))\n    order: +(.*)", page, re.M):
+            steps = [call] if order == "can be called first" else order.split(" -> ")
+            assert steps[-1] == call, page
+            check_order(machine, name, batch[int(name[1:])], [], steps)
             counts["orders run"] += 1
+        assert bool(re.search(r"cancels: .*\bgo\b", page)) == bool(re.search(r"prepare\(\) -> go\(.*\)$", page, re.M)), page
 
 
 counts, drawn = dict.fromkeys(["refused", "accepted", "orders run"], 0), list(samples())
