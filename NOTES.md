@@ -1,10 +1,13 @@
 # Notes
 
 ## Open questions
-- `load(force=True)` is clean if the test of `force` is under a second `if`. It's still reported if a need's two tests
-  are joined by `and`, since that's among the reviews' findings that were to stay. Should it be clean too?
-- Checking an argument under a test of an attribute counts as a refusal by that attribute, if the value isn't known. So
-  `send(read())` is told that `connected` must be clear, by `if self.connected: if not data: raise`. Is that wanted?
+- Whose default decides what an unknown value counts as, if one method hands it to another? It's taken to be that of
+  the method that the script calls. So `park(args.force)` is clean if `park(self, force)` has no default, even though it
+  passes `force` on to `slew(self, az, force=False)`.
+- Is a comparison's result a known value? It's taken to be `False` on some path, as it is everywhere else. So
+  `slew(120, answer == "y")` is reported even if `force` has no default.
+- With the two tests the other way around, as in `if watts > 400:` with `if self.transmitting: raise` under it, the
+  refusal counts as it does where they're joined by `and`. Should `set_power(100)` be clean there too?
 
 ## Rules that must always hold
 1. An attribute that's set on only some paths is never treated as guaranteed.
@@ -33,6 +36,9 @@
 18. Knowing the standard library's objects hides no premature call, and changes no reason or suggestion.
 19. A call that's sure to be refused, among the forms that README.md gives, is never called clean or suggested.
 20. A helper gets the same report, whichever way it's imported.
+21. A second test of an argument doesn't make a call premature, unless its value counts as refused in one of the
+    three ways that README.md gives.
+22. A call whose value counts as refused is never called clean or suggested.
 
 ## Other rules
 **Paths**
@@ -109,15 +115,15 @@
   it's changed through that same variable.
 
 **A second test, of an argument**
-- A test counts if nothing but arguments, constants and a module's or class's names goes into it, even by way of a
-  flag or a helper. An argument that has been computed with and assigned again, as by `tries -= 1`, is no longer one.
-- One whose answer can't be worked out, as for `abs(az) > 5`, `options.force` or `band not in TABLE`, counts for every
-  call. But it's taken to be part of a fetch if that `if` goes on to assign the attribute.
+- An argument is followed through variables, flags and helpers. One that has been computed with and assigned again, as
+  by `tries -= 1`, is no longer one. `<` and `>` are only worked out for numbers.
+- Each value that counts is judged by itself, and is refused if the method is then sure to raise. So
+  `if len(line) > 80 or not force` refuses `force=False`, and the same with `and` refuses nothing.
+- A call with over 256 ways to combine those values is judged cautiously: each test may take a different one of them.
+- An unknown value keeps what the script's own tests have shown of it, as under `if mode == "fast":`.
 - A written-out list is only known to be true if its items are constants.
-- Where both sides of the first test may refuse a call's arguments, neither counts.
-- After `if self.connected: return`, a test of an argument only counts for a value that's known to be refused. An
-  unknown one counts as its default, if that's a true constant, and as both `True` and `False` if it's one of those.
-  Only such values make the attribute an interlock.
+- A value that both sides of the first test refuse is just a bad argument, and doesn't count.
+- The attribute is an interlock if any value at all could be refused because it's set, by a test that's worked out.
 
 **Modes and interlocks**
 - Comparing with `None`, `True`, `False` or `""` doesn't make a mode. Nor is an attribute one if its class adds to

@@ -35,13 +35,22 @@ helpers that the scripts import.
   go on without, as in `if not self.powered: raise`. Testing an attribute first, or only printing
   it, isn't needing it. Refusing one that equals a written-out `[]`, `()`, `{}` or `""`, or by
   `if not len(self.queue)`, needs it just as `if not self.queue` does.
-- A refusal under a **second test, of an argument,** counts too, for a need, a mode or an interlock. That's as in
-  `if self.transmitting:` with `if not force: raise` under it, or in `elif simulate: ... else: raise`. It doesn't count
-  for a call that passes a value that's known to avoid it, such as `force=True`, or `10` for `if az > 90`. An unknown
-  value may be true or false, but counts as not `None`. A method that fetches what's missing, and only raises if that
-  fails, doesn't need it.
-  **The limits:** the second test doesn't count if it's an `isinstance`, is of `*args` or `**kwargs`, or also depends on
-  anything but constants and a module's or class's names, as `not force and not confirm()` and `az > self.limit` do.
+- A refusal under a **second test, of an argument,** may count too, for a need, a mode or an interlock. That's as in
+  `if self.transmitting:` with `if not force: raise` under it, in `elif simulate: ... else: raise`, or after an early
+  return. It only counts for a call, in a script, the guide or a suggestion, in these cases:
+  - On some path, the value that's passed or left to its default is known to be refused, as `500` is by
+    `if watts > 400`. That includes a lookup's `None`.
+  - The value is unknown, and the parameter's default is `True` or `False`. It then counts as both, so
+    `slew(120, force=args.force)` is reported.
+  - The value is unknown, and the default is another true constant that's refused.
+
+  Any other unknown value passes. So does every value where the test can't be worked out, as with `len(line) > 80`,
+  `abs(step) > 2` or `band not in TABLE`. Nothing is listed for those. A method that fetches what's missing, and only
+  raises if that fails, doesn't need it.
+  **The limits:** a call may still fail on a bad argument. A test is only worked out if it asks whether the argument
+  itself is true or `None`, or compares it with constants or another argument. That leaves out `isinstance`, `*args`,
+  `**kwargs` and `az > self.limit`. Where `and` joins the test of the attribute to that of the argument, as in
+  `if self.cal is None and not force: raise`, the refusal may count whatever is passed.
 - It **sets** one that it assigns on every path that returns, and **resets** one that it deletes or
   gives `None` or `False`. A lookup may give its fallback, so after `self.cal = next(found, None)`,
   `cal` is set on only some paths.
@@ -197,6 +206,7 @@ in `args` of `Thread(target=watch, args=(log,))`. A class in the script may open
 
 ## What it misses
 A script that breaks one of these may be called clean, with nothing listed as not checked.
+- A call fails on a bad argument, whose value is unknown or whose test can't be worked out. A suggested step may too.
 - A method refuses a value by a test that's outside the limits of modes and interlocks, as in
   `if self.elevation < 5: raise`. A suggestion may break such a rule too.
 - A method refuses by a test that has been through `&`, `all(...)`, a list or an attribute, or by a variable
@@ -318,7 +328,7 @@ So the proofs alone don't show that a clean script is safe. REVIEWS.md has some 
 
 **Only tested**
 - Turning Python into the graph, and making a trace from it. That includes lookups, base classes, what
-  `!= []` shows, what may fail, which refusals an argument avoids, which attributes are optional settings, and using
+  `!= []` shows, what may fail, which arguments count as refused, which attributes are optional settings, and using
   the right method's needs and effects at each call.
 - Noticing what can't be followed, that every script is checked, and that every object which it makes is traced.
 - Telling the standard library's objects from antennas.
@@ -356,7 +366,7 @@ it compare other kinds of code with Python:
 | downloads | `get` on a library, and on things that look like one |
 | conditions | Ways to test an attribute |
 | modes | Modes, interlocks and settled branches, with the suggestions and the guide for them |
-| overrides | Refusals by a second test, with the arguments that avoid them and those that don't |
+| overrides | Refusals by a second test, with the values that count as refused and those that pass |
 | spellings | The ways to define a mode's values, whether they're worked out or not |
 | unseen | The same modes, when the file with their constants isn't given |
 | cleanups | Methods and scripts that fail, with their `finally` blocks and handlers |

@@ -98,8 +98,9 @@ pub fn Catalog.contract(edit self, program: Program, request: Request) -> Contra
   optional = @settings_of(program, request.class)
   var survey = Survey(lower.method_graph(program, request, optional))
   parameters = program.function(request.function).passed_parameters()
-  dooms = overrides.dooms(program, survey, parameters, request.arguments)
-  survey.doomed_by_arguments = dooms.sets
+  deciding = copy (@modes_of(program, request.class).deciding.get(request.function) else Set())
+  survey.doomed_by_arguments =
+    overrides.dooms(program, survey, parameters, request.arguments, deciding)
   draft = @follow(program, request.class, edit survey, optional)
   study = conduct.study(program, request, survey, draft, edit self)
   guards = study?.delayed_guards else Map()
@@ -112,7 +113,7 @@ pub fn Catalog.contract(edit self, program: Program, request: Request) -> Contra
   }
 
   if study is some(found) { found.finish(edit contract, edit self) }
-  contract.conduct.edit_value(conduct => conduct.takes.extend(dooms.deciding.keys()))
+  contract.conduct.edit_value(conduct => conduct.takes.extend(deciding.keys()))
   @contracts[request] = contract
   contract
 }

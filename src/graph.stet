@@ -254,7 +254,8 @@ pub data Span { first: Node, made: Node, end: Node }
 // `body`, and those of the rest of the statement from there to before `past`.
 pub data Choice { first: Node, body: Node, past: Node, is_loop: Bool }
 
-// All that goes into a condition. If it only puts those in order, `orders` has what's between them.
+// What a condition tests as it is. If it only puts those in order, `orders` has what's between
+// them.
 pub data Working { operands: List<Value>, orders: List<Order> = [] }
 
 pub data Graph {
@@ -265,7 +266,7 @@ pub data Graph {
   gaps: Set<Gap> = Set(),           // Those that concern every object, whichever variable has it
   flags: List<Flag> = [],           // Those whose answer may go on to be tested
   choices: List<Choice> = [],
-  // In a method, the nodes of each condition that only looks at variables and constants
+  // In a method, the nodes of each condition that tests a local variable as it is
   workings: Map<Node, Working> = Map(),
   // The variables that may change without an edge that says so, by a callback or by recursion
   unsteady: Set<Variable> = Set(),

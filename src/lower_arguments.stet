@@ -18,15 +18,9 @@ fn Builder.add_choice(edit self, first: Node, body: Node, is_loop: Bool = false)
 fn Builder.note_working(edit self, condition: Expression, since: Mark) {
   if @is_in_script or condition is :variable(_) { return }
 
-  var working = graph.Working { operands: @operands(condition) else return }
+  var working = graph.Working { operands: @operands(condition) }
   if liveness.variables_in(working.operands).is_empty() { return }
-  if condition is :ordered(parts, orders, _)
-      and parts.all(
-        part => @fixed(part) is some(:one(_))
-          or (part is :variable(name) and @local(name) is not none)
-      ) {
-    working.orders = orders
-  }
+  if condition is :ordered(_, orders, _) { working.orders = orders }
 
   var nodes: List<Node> = [since.start]
   for node in since.first..@graph.edges.size { nodes.push(node) }
@@ -50,45 +44,33 @@ fn Builder.evaluate_answer(edit self, expression: Expression, usage: Usage) -> V
   value
 }
 
-// The local variables and the constants that a value is worked out from, if nothing else goes into
-// it.
-fn Builder.operands(self, expression: Expression) -> List<Value>? {
-  if expression is not :items(_, _) and @fixed(expression) is some(fixed) {
-    return if fixed is :one(constant) { [:known(just(constant))] } else { [] }
+// The local variables and the constants that a condition tests as they are. That leaves out `line`
+// in `len(line) > 80`, whose answer can't be worked out.
+fn Builder.operands(self, condition: Expression) -> List<Value> {
+  match condition {
+    :negation(inner) | :reaches(inner, _) | :implies(inner, _) | :block(_, :size(inner)) =>
+      @operands(inner)
+    :all_of(parts) | :any_of(parts) => parts.flat_map(part => @operands(part))
+    :ordered(parts, _, _) => @plain_values(parts)
+    :compared(comparison) if @fixed(comparison.other) is some(:group(_)) =>
+      @plain_values([comparison.value])
+    :compared(comparison) => @plain_values([comparison.value, comparison.other])
+    else => @plain_values([condition])
   }
+}
+
+// Returns nothing unless each is a local variable or a constant.
+fn Builder.plain_values(self, parts: [Expression]) -> List<Value> {
+  values = parts.filter_map(part => @plain_value(part))
+  if values.size == parts.size { values } else { [] }
+}
+
+fn Builder.plain_value(self, expression: Expression) -> Value? {
+  if @fixed(expression) is some(:one(constant)) { return :known(just(constant)) }
 
   match expression {
-    :literal(_, _) => []
-    :variable(_) | :member(_) if @unseen(expression) is not none => []
-    :variable(name) => [:held(try @local(name))]
-    :member(member) => @operands(member.object)
-    :negation(inner) | :reaches(inner, _) | :implies(inner, _) | :special(inner, _, _) =>
-      @operands(inner)
-    :whole(inner) | :opened(inner) | :block(_, :size(inner)) => @operands(inner)
-    :computed(operation) if not operation.parts.is_empty() => @all_operands(operation.parts)
-    :all_of(parts) | :any_of(parts) | :ordered(parts, _, _) => @all_operands(parts)
-    :items(items, _) => @all_operands(items.map(((item, _)) => item))
-    :compared(comparison) => @all_operands([comparison.value, comparison.other])
-    :invoke(call) if only_looks_at_operands(call.callee) => {
-      arguments = try @all_operands(call.arguments.map(argument => argument.value))
-      if call.callee is :member(_) { (try @operands(call.callee)) + arguments } else { arguments }
-    }
+    :variable(name) => :held(try @local(name))
+    :special(inner, _, _) => @plain_value(inner)
     else => none
-  }
-}
-
-fn Builder.all_operands(self, parts: [Expression]) -> List<Value>? {
-  var found = List<Value>()
-  for part in parts { found.append(try @operands(part)) }
-  found
-}
-
-// Any other call may fetch something, as `path.exists()` does.
-fn only_looks_at_operands(callee: Expression) -> Bool {
-  match callee {
-    :variable(name) => name is "abs" | "float" | "int" | "len" | "max" | "min"
-    :member(member) =>
-      member.attribute is "get" | "lower" | "upper" | "strip" | "startswith" | "endswith"
-    else => false
   }
 }

@@ -37,7 +37,7 @@ fn Builder.settle(edit self, edit flag: Flag, value: Value, truth: Bool) {
 
 // The same, for a value that's still to be worked out.
 fn Builder.settle_by(edit self, edit flag: Flag, expression: Expression, usage: Usage) {
-  value = @evaluate(expression, usage)
+  value = @evaluate_answer(expression, usage)
   if answer_given_by(expression) is some(truth) { flag.sides[@at] = truth }
   @link_assigning(flag.end, flag.variable, value, written_truth(expression))
 }

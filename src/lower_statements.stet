@@ -93,7 +93,7 @@ fn Builder.give(edit self, expression: Expression) {
 
   // A property that another method reads is like an attribute, so that method says what's needed.
   is_getter = @frame > 0 and @program.function(@frames[@frame].target.function).kind == :property
-  value = @evaluate(expression, if is_getter { unused } else { :hand_on })
+  value = @evaluate_answer(expression, if is_getter { unused } else { :hand_on })
   if answer_given_by(expression) is some(truth) { @frames[@frame].answers[@at] = truth }
   @assign(@frames[@frame].result, value, written_truth(expression))
   @go_to(@target(:passed))

@@ -5,7 +5,7 @@ import ./contracts { Effect, Request }
 import ./flags
 import ./graph { Graph, Node }
 import ./lower
-import ./program { ClassId, Program, Unseen }
+import ./program { ClassId, FunctionId, Program, Unseen }
 import ./syntax { Constant }
 import ./trace { Survey }
 import ./uses { Source }
@@ -21,7 +21,8 @@ pub data Followed {
   // Neither is a reason to follow them.
   unseen: Map<Text, Unseen> = Map(),
   would_be_modes: Set<Text> = Set(),  // Those of them that aren't modes as it is
-  heeds_arguments: Bool = false,      // Whether some method refuses may depend on what it's passed.
+  // The methods that may refuse by a second test, with the parameters that decide whether they do
+  deciding: Map<FunctionId, Set<Size>> = Map(),
 }
 
 pub fn Followed.is_empty(self) -> Bool {
@@ -29,7 +30,7 @@ pub fn Followed.is_empty(self) -> Bool {
     and @interlocks.is_empty()
     and @switches.is_empty()
     and @unseen.is_empty()
-    and not @heeds_arguments
+    and @deciding.is_empty()
 }
 
 pub fn Followed.has(self, attribute: Str) -> Bool {
@@ -100,8 +101,7 @@ pub fn of_class(program: Program, id: ClassId, settings: Set<Text>) -> Followed 
   }
 
   for function in class.methods.values() + class.setters.values() + class.deleters.values() {
-    parameters = program.function(function).passed_parameters()
-    arguments = parameters.map(graph.default_of)
+    arguments = program.function(function).passed_parameters().map(graph.default_of)
     paths = lower.method_graph(program, Request { class: id, function, arguments }, settings)
     found = uses.of_method(program, id, paths)
     for name, constants in found.tested { tested.get_or_insert(name, Set()).add_all(constants) }
@@ -122,9 +122,9 @@ pub fn of_class(program: Program, id: ClassId, settings: Set<Text>) -> Followed 
       paths,
     }
 
-    dooms = overrides.dooms_of_any_call(program, survey, parameters)
-    survey.doomed_by_arguments = dooms.sets
-    if not dooms.deciding.is_empty() { followed.heeds_arguments = true }
+    (dooms, deciding) = overrides.dooms_of_any_call(program, survey)
+    survey.doomed_by_arguments = dooms
+    if not deciding.is_empty() { followed.deciding[function] = deciding }
     if found.plain_tests.all(((_, name)) => followed.interlocks.has(name)) { continue }
 
     refusals = flags.refusals(survey)

@@ -10,44 +10,78 @@ import ./program { Program }
 import ./syntax { Constant, Order, Parameter }
 import ./trace { Survey }
 
-pub data Dooms {
-  // Each has the nodes that can only end by raising, for some values that the arguments may have.
-  sets: List<Set<Node>> = [],
-  deciding: Set<Size> = Set(),  // The parameters whose values may make a difference to those
-}
+// Each argument that may have several values multiplies the ways to make a call.
+const max_ways = 256
 
-// For a call with these arguments.
+// Each has the nodes that can only end by raising, for some values that the arguments may have.
+pub type Dooms = List<Set<Node>>
+
+// For a call with these arguments. It's judged once for each way to give the `deciding` parameters
+// one of their values, and passes every test whose answer that leaves open.
 pub fn dooms(
   program: Program,
   survey: Survey,
   parameters: [Parameter],
   arguments: [Range],
+  deciding: Set<Size>,
 ) -> Dooms {
-  given = List.filled_by(parameters.size, index => values_in(arguments[index], parameters[index]))
-  tests = tests_in(program, survey, given, is_any_call: false)
-  if tests.is_empty() { Dooms {} } else { Judge(survey, tests).dooms(is_any_call: false) }
+  options =
+    List.filled_by(parameters.size, index => options_in(arguments[index], parameters[index]))
+  ways = every_way(options, deciding) else return dooms_of_many_ways(program, survey, options)
+  var found: Dooms = []
+  for given in ways {
+    tests = tests_in(program, survey, given, is_any_call: false)
+    if not tests.is_empty() { found.push_unique(Judge(survey, tests).doomed) }
+  }
+
+  found
 }
 
-// For whatever a call may pass.
-pub fn dooms_of_any_call(program: Program, survey: Survey, parameters: [Parameter]) -> Dooms {
-  given = parameters.map(parameter => {
-    default = values_in(graph.default_of(parameter), parameter)
-    default
-      + values_in(graph.exactly(:filled), parameter)
-      + [Possible { content: :one(contents.nothing), odds: :guessed }]
+// Returns none if there are too many.
+fn every_way(options: [Options], deciding: Set<Size>) -> List<List<List<Possible>>>? {
+  var ways: List<List<List<Possible>>> = [[]]
+  for index, argument in options {
+    apart = if deciding.has(index) { argument.apart() } else { [argument.known + argument.unknown] }
+    ways = ways.flat_map(way => apart.map(values => way + [values]))
+    if ways.size > max_ways { return none }
+  }
+
+  ways
+}
+
+// This is cautious, since each test may take a different one of an argument's known values.
+fn dooms_of_many_ways(program: Program, survey: Survey, options: [Options]) -> Dooms {
+  given = options.map(argument => if argument.known.is_empty() {
+    argument.unknown
+  } else {
+    argument.known
   })
 
+  var tests = tests_in(program, survey, given, is_any_call: true)
+  for _, edit test in tests {
+    test.parameters.retain(index => not options[index].known.is_empty())
+  }
+
+  Judge(survey, tests).possible_dooms().0
+}
+
+// For whatever a call may pass. Also returns the parameters whose values may make a difference.
+pub fn dooms_of_any_call(program: Program, survey: Survey) -> (Dooms, Set<Size>) {
+  given = survey.paths.parameters.map(_ => contents.unknown())
   tests = tests_in(program, survey, given, is_any_call: true)
-  if tests.is_empty() { Dooms {} } else { Judge(survey, tests).dooms(is_any_call: true) }
+  if tests.is_empty() { ([], Set()) } else { Judge(survey, tests).possible_dooms() }
 }
 
 // A test of what a method or its helper is passed, with the nodes that it may lead to.
 type Test {
   position: Node,  // One of its ends, which shows what statement it's in
   ends: List<Node>,
-  sure_ends: List<Node>,  // Those that a known value leads to
   parameters: Set<Size>,
-  is_opaque: Bool,  // No value would show which way it goes.
+}
+
+// The ends that the arguments may choose between.
+fn Test.choices(self) -> List<Node> {
+  if @parameters.is_empty() { [] } else { @ends }
 }
 
 type Judge {
@@ -84,13 +118,22 @@ fn Judge.new(survey: Survey, tests: Map<Node, Test>) -> Judge {
   judge
 }
 
-// A value that isn't known only counts against a call where its test is under the first one. Any
-// method with an early return would otherwise need whatever makes it return.
-fn Judge.dooms(self, is_any_call: Bool) -> Dooms {
-  size = @onward.size
-  by_known_values = @doomed_among(0, size, test => test.sure_ends)
-  by_any_values = @doomed_among(0, size, test => test.ends)
-  var found = Dooms { sets: [@doomed, by_known_values] }, nested = Set<Node>()
+// Allows for the arguments taking any of each test's ends.
+fn Judge.possible_dooms(self) -> (Dooms, Set<Size>) {
+  by_any_values = @doomed_among(0, @onward.size, test => test.choices())
+  var found: Dooms = [@doomed, by_any_values], nested = Set<Node>(), deciding = Set<Size>()
+
+  // A call may be refused by one test, and pass the others.
+  for refusal in Set.of(@tests.values().flat_map(test => test.choices())).intersection(@doomed) {
+    found.push(
+      @doomed_among(
+        0,
+        @onward.size,
+        test => test.choices().filter(end => end == refusal or not @doomed.has(end)),
+      )
+    )
+  }
+
   for choice in @survey.paths.choices {
     later = @tests.filter((_, test) => test.position >= choice.body)
     if later.is_empty() or not @tests_something_else(choice) { continue }
@@ -98,24 +141,20 @@ fn Judge.dooms(self, is_any_call: Bool) -> Dooms {
     sides = @sides_doomed_within(choice)
     nested.extend(sides)
     if sides.any(side => not @survey.is_doomed[side])
-        or @is_split_by(choice, by_known_values)
-        or @is_split_by(choice, by_any_values) {
-      for _, test in later { found.deciding.add_all(test.parameters) }
+        or found.any(doomed => @is_split_by(choice, doomed)) {
+      for _, test in later { deciding.add_all(test.parameters) }
     }
   }
 
   // Where both sides may refuse, some call may still be refused by just one of them.
-  found.sets.append(if is_any_call { nested.map(side => Set.of([side])) } else { [nested] })
-  found
+  (found + nested.map(side => Set.of([side])), deciding)
 }
 
 // The nodes of a condition from which a test of an argument, in the same statement, may leave no
-// way on. One that can't be worked out is taken to be part of a fetch, if there is one.
+// way on.
 fn Judge.sides_doomed_within(self, choice: Choice) -> List<Node> {
-  fetches = @assigns_what_it_tests(choice)
   doomed = @doomed_among(choice.first, choice.past, test => {
-    counts = choice.body <= test.position < choice.past and not (fetches and test.is_opaque)
-    if counts { test.ends } else { [] }
+    if choice.body <= test.position < choice.past { test.choices() } else { [] }
   })
 
   doomed.keys().filter(node => node < choice.body)
@@ -132,25 +171,6 @@ fn Judge.tests_something_else(self, choice: Choice) -> Bool {
   any node in choice.first..choice.body {
     @arrivals[node].any(((from, _)) => @onward[from].size > 1 and not @tests.has(from))
   }
-}
-
-fn Judge.assigns_what_it_tests(self, choice: Choice) -> Bool {
-  tested = @accesses_to(choice.first, choice.body).map(access => copy access.attribute)
-  @accesses_to(choice.body, choice.past)
-    .any(access => access.action is :write(_) and tested.has(access.attribute))
-}
-
-// What's done to `self` on the way to these nodes.
-fn Judge.accesses_to(self, first: Node, past: Node) -> List<graph.Access> {
-  var found = List<graph.Access>()
-  for node in first..past {
-    for (from, index) in @arrivals[node] {
-      :access(access) = @survey.paths.edges[from][index].operation else continue
-      if access.object == graph.self_variable { found.push(access) }
-    }
-  }
-
-  found
 }
 
 // Returns those of the nodes from `first` to before `past` that can only end by raising, if each

@@ -2,36 +2,44 @@
 part of overrides
 
 // What a variable has, if every path gives it an argument or the same constant.
-type Known { values: List<Possible>, parameters: Set<Size> = Set(), is_opaque: Bool = false }
+type Known { values: List<Possible>, parameters: Set<Size> = Set() }
 
 type Facts = Frozen<Map<Variable, Known>>
 
-// A value that can't be worked out may be true or false, but counts as not None.
-const unknown_value: List<Possible> = [
-  Possible { content: :others(:filled, []), odds: :guessed },
-  Possible { content: :others(:empty, []), odds: :guessed },
-  Possible { content: :one(program.truth(false)), odds: :guessed },
-]
+// What an argument may be. Each of the `known` values counts if it's refused, but the `unknown`
+// ones only do if they all are.
+type Options { known: List<Possible>, unknown: List<Possible> = [] }
 
-fn values_in(range: Range, parameter: Parameter) -> List<Possible> {
+fn Options.apart(self) -> List<List<Possible>> {
+  known = @known.map(possible => [possible].list())
+  if @unknown.is_empty() { known } else { known + [@unknown] }
+}
+
+fn options_in(range: Range, parameter: Parameter) -> Options {
   values = match range.given {
     :one_of(given) | :unseen(given, _) => given
-    :group(_) => return [Possible { content: :others(:filled, []) }]
+    :group(_) => contents.sure_of(Constant { text: "(...)", level: :filled, file: none })
     :unknown | :attribute(_) => contents.at_levels(range.levels)
   }
 
   known = values.filter(possible => possible.odds == :sure)
-  if values.all(possible => possible.odds != :guessed) { return known }
+  if not known.is_empty() and values.all(possible => possible.odds != :guessed) {
+    return Options { known }
+  }
 
-  known + unknown_value + usual_values(parameter).flat_map(contents.sure_of)
-}
+  // A default like None only stands for leaving the argument out.
+  unknown = values.filter(possible => possible.odds != :sure)
+  some(:constant(default)) = parameter.written else return Options { known, unknown }
+  if default.text is "True" | "False" {
+    return Options {
+      known: known + [true, false].flat_map(truth => contents.sure_of(program.truth(truth))),
+    }
+  }
 
-// An unknown value is as good as known to be any of these. A default like None only stands for
-// leaving the argument out.
-fn usual_values(parameter: Parameter) -> List<Constant> {
-  some(:constant(default)) = parameter.written else return []
-  if default.text is "True" | "False" { return [program.truth(true), program.truth(false)] }
-  if default.level == :filled { [default] } else { [] }
+  Options {
+    known: if default.level == :filled { known + contents.sure_of(default) } else { known },
+    unknown,
+  }
 }
 
 type Follower {
@@ -97,7 +105,6 @@ fn Follower.either(self, first: Facts, second: Facts) -> Facts {
     if second.get(variable) is some(theirs) {
       _ = contents.add_all(edit known.values, theirs.values)
       known.parameters.add_all(theirs.parameters)
-      known.is_opaque = known.is_opaque or theirs.is_opaque
       if known.values.size == 1 or not known.parameters.is_empty() { both[variable] = known }
     }
   }
@@ -115,9 +122,7 @@ fn Follower.either(self, first: Facts, second: Facts) -> Facts {
 fn Follower.across(self, take facts: Facts, node: Node, edge: Edge) -> Facts? {
   if @taking(facts, node, edge) is some((tested, left)) {
     if left.values.is_empty() { return none }
-    if tested is some(variable) and facts.has(variable) {
-      facts.edit_value(all => all[variable] = left)
-    }
+    if facts.has(tested) { facts.edit_value(all => all[tested] = left) }
   }
 
   // An argument that's filled by `append` or the like is no longer as it was passed.
@@ -138,20 +143,26 @@ fn Follower.across(self, take facts: Facts, node: Node, edge: Edge) -> Facts? {
 }
 
 fn Follower.assigned(self, facts: Facts, node: Node, edge: Edge) -> Known? {
-  worked_out = @worked_out(facts, node)
-  :assign(variable, value) = edge.operation else return worked_out
+  :assign(variable, value) = edge.operation else return none
 
   // The graph begins by assigning each parameter.
   if @survey.paths.parameters.find(variable) is some(index) and @is_start_of(index, node) {
     return Known { values: @given[index], parameters: Set.of([index]) }
   }
 
-  known = @known_of(facts, value) else return worked_out
-  if not known.parameters.is_empty() { return known }
+  known = @known_of(facts, value)
+  if known is some(argument) and not argument.parameters.is_empty() { return known }
 
-  // A flag is given True or False by what it tests.
-  flag = worked_out else return known
-  Known { ..flag, values: known.values.map(possible => Possible { ..possible, odds: :guessed }) }
+  working = @survey.paths.workings.get(node) else return known
+  truth = edge.truth else return known else @ordered(facts, working)
+
+  // A flag is given its answer by what it tests.
+  var flag = known else Known { values: answering(contents.unknown(), contents.is_true, truth) }
+  for operand in working.operands {
+    if @known_of(facts, operand) is some(tested) { flag.parameters.add_all(tested.parameters) }
+  }
+
+  flag
 }
 
 fn Follower.is_start_of(self, parameter: Size, node: Node) -> Bool {
@@ -171,20 +182,15 @@ fn Follower.known_of(self, facts: Facts, value: Value) -> Known? {
   }
 }
 
-// What's assigned or tested at a node, if that comes from just arguments and constants.
-fn Follower.worked_out(self, facts: Facts, node: Node) -> Known? {
-  working = try @survey.paths.workings.get(node)
-  var operands = List<List<Possible>>(), parameters = Set<Size>(), is_opaque = false
+// The answer to putting arguments and constants in order.
+fn Follower.ordered(self, facts: Facts, working: Working) -> Known? {
+  if working.orders.is_empty() { return none }
+
+  var operands = List<List<Possible>>(), parameters = Set<Size>()
   for operand in working.operands {
     known = try @known_of(facts, operand)
     operands.push(known.values)
     parameters.add_all(known.parameters)
-    is_opaque = is_opaque or known.is_opaque
-  }
-
-  if working.orders.is_empty() {
-    if parameters.is_empty() { return none }
-    return Known { values: unknown_value, parameters, is_opaque: true }
   }
 
   var values = List<Possible>()
@@ -194,12 +200,12 @@ fn Follower.worked_out(self, facts: Facts, node: Node) -> Known? {
       at => may_give(answer, operands[at], working.orders[at], operands[at + 1]),
     )
     if links.has(true) and not (answer and links.has(false)) {
-      values.push(Possible { content: :one(program.truth(answer)), odds: :guessed })
+      values.push(Possible { content: :one(program.truth(answer)) })
     }
   }
 
   if values.size > 1 and parameters.is_empty() { return none }
-  Known { values, parameters, is_opaque }
+  Known { values, parameters }
 }
 
 fn may_give(answer: Bool, left: [Possible], order: Order, right: [Possible]) -> Bool {
@@ -220,26 +226,20 @@ fn is_in_order(first: Possible, order: Order, second: Possible) -> Bool? {
   }
 }
 
-// If an edge is one way out of a test of something known, returns the values that take it. It also
-// returns the variable that has them, if one does.
-fn Follower.taking(self, facts: Facts, node: Node, edge: Edge) -> (Variable?, Known)? {
+// If an edge is one way out of a test of something known, returns the variable that's tested and
+// the values that take it.
+fn Follower.taking(self, facts: Facts, node: Node, edge: Edge) -> (Variable, Known)? {
   if edge.is_error or @loop_ends.has(edge.to) { return none }
 
-  (tested, ask, answer): (Variable?, Ask?, Bool) = match edge.operation {
+  (tested, ask, answer): (Variable, Ask, Bool) = match edge.operation {
     :passes(variable, level, some(_)) => (variable, Ask { level }, true)
     :falls_short(variable, level, _) if @is_tested_at(node) => (variable, Ask { level }, false)
-    :compares(comparison) => @compared(facts, comparison)
-    :access(access) => (none, try ask_of(access), access.outcome == :passed)
+    :compares(comparison) => return @compared(facts, comparison)
     else => return none
   }
 
-  own = if tested is some(variable) { @known_of(facts, :held(variable)) } else { none }
-  known = try (own else @worked_out(facts, node))
-
-  // `hasattr` may give either answer.
-  asked = ask else return (none, known)
-  if asked.level == :null { return (none, known) }
-  (tested, Known { ..known, values: answering(known.values, asked, answer) })
+  known = try @known_of(facts, :held(tested))
+  (tested, Known { ..known, values: answering(known.values, ask, answer) })
 }
 
 // A lookup's fallback has an edge like a test's, but no other.
@@ -247,42 +247,29 @@ fn Follower.is_tested_at(self, node: Node) -> Bool {
   @survey.paths.edges[node].any(edge => edge.operation is :passes(_, _, some(_)))
 }
 
-fn ask_of(access: graph.Access) -> Ask? {
-  match access.action {
-    :test(test) => test.ask
-    :call(call) => call.test
-    else => none
-  }
-}
-
-fn Follower.compared(self, facts: Facts, comparison: graph.Comparison) -> (Variable?, Ask?, Bool) {
+fn Follower.compared(self, facts: Facts, comparison: graph.Comparison) -> (Variable, Known)? {
+  var known = try @known_of(facts, :held(comparison.variable))
   among = match comparison.against {
-    :constants(constants) => some(constants)
-    :variable(other, relation) => match facts.get(other)?.values else [] {
-      [Possible { content: :one(constant), .. }] =>
-        lower.constants_passing(@program, relation, :one(constant))
-      else => none
+    :constants(constants) => copy constants
+    :variable(variable, relation) => {
+      other = try facts.get(variable)
+      known.parameters.add_all(other.parameters)
+      [Possible { content: :one(constant), .. }] =
+        other.values else return (comparison.variable, known)
+      try lower.constants_passing(@program, relation, :one(constant))
     }
   }
 
-  if among is none { return (none, none, comparison.answer) }
-  (comparison.variable, Ask { level: :missing, among }, comparison.answer)
+  values = answering(known.values, Ask { level: :missing, among }, comparison.answer)
+  (comparison.variable, Known { ..known, values })
 }
 
 fn Follower.test_at(self, node: Node, facts: Facts) -> Test? {
   var found: Test? = none
   for edge in @survey.paths.edges[node] {
     (_, known) = @taking(facts, node, edge) else continue
-    var test = found else Test {
-      position: edge.to,
-      ends: [],
-      sure_ends: [],
-      parameters: known.parameters,
-      is_opaque: known.is_opaque,
-    }
-
+    var test = found else Test { position: edge.to, ends: [], parameters: known.parameters }
     if not known.values.is_empty() { test.ends.push(edge.to) }
-    if known.values.any(possible => possible.odds == :sure) { test.sure_ends.push(edge.to) }
     found = test
   }
 

@@ -132,7 +132,8 @@ def samples():
             words = {"unfit_value": unfit_value, "fit": fit, "unfit": unfit, "refused": refused}
             lines = CLASS.format(parameters=parameters, **words).splitlines()
             lines += indented(form.format(**words).split("\n"))
-            extra = draw.choice([", z=int(coin())", ", z=120 if coin() else 0"]) if "z > 90" in form else ""
+            extras = [", z=int(coin())"] if form in HARMLESS else [", z=int(coin())", ", z=120 if coin() else 0"]
+            extra = draw.choice(extras) if "z > 90" in form else ""
             yield lines, [(value + extra).lstrip(", ") for value in passed], argument in ARGUMENTS
 
 
