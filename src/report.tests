@@ -1314,3 +1314,50 @@ test "a mode that's only given unseen names isn't known, even if it's compared w
     == listed.replace("orbit", "band")
   expect with_unseen_orbit("def f(self): return self.orbit == 'leo'", "s.f(); SATS['a'] = s") == ""
 }
+
+const checks_of_arguments = """
+  def power(self, watts):
+      if self.table is not None:
+          if watts > 400: raise ValueError
+  def ramp(self, watts):
+      yield
+      self.power(watts)
+  def scan(self, el):
+      yield
+      if self.link is None:
+          if el < 5: raise ValueError
+  def sweep(self, watts):
+      steps = self.ramp(watts)
+      self.load()
+      next(steps)
+  def drop(self): self.link = None
+  """
+
+test "a generator only waits on a second test for a value that counts as refused" {
+  (script, refused, accepted) = each(
+    ("steps = d.ramp(VALUE)\nd.load()", "500", "100"),
+    ("steps = d.scan(VALUE)\nd.drop()", "1", "10"),
+    ("steps = (d.power(VALUE) for _ in x)\nd.load()", "500", "100"),
+    ("d.sweep(VALUE)", "500", "100"),
+  )
+
+  expect connected(script.replace("VALUE", refused), checks_of_arguments)
+    .contains("not checked: a generator or a task may need")
+  expect connected(script.replace("VALUE", each(accepted, "read()")), checks_of_arguments) == ""
+}
+
+test "an object that isn't followed may be refused by a second test" {
+  feed = """
+    class Feed:
+        def load(self): self.table = [1]
+        def gain(self, path=""):
+            if not hasattr(self, "table"):
+                if not path: raise ValueError
+        def tune(self, mhz):
+            if not hasattr(self, "table"):
+                if mhz > 400: raise ValueError
+    """
+
+  script = each("unseen(Feed())", "from site import north\nnorth.tune(500)")
+  expect report_on("{script}\n{feed}").contains("not checked")
+}
