@@ -219,7 +219,12 @@ fn follow_objects(
         class,
         () => walk.ScriptVariables(program, class, survey, edit catalog),
       )
-      followed = visits.add_to(program, class, survey, followed, script, edit catalog)
+      settled = visits.add_to(program, class, survey, followed, script, edit catalog)
+
+      // A generator or a task may only need something for the values that it's passed.
+      found.gaps.add_all(settled.gaps.difference(followed.gaps))
+      found.gaps.extend(delays.gaps(settled, survey.paths))
+      followed = settled
     }
 
     found.may_give_none.extend(nodes_that_may_give_none(followed, defaults))

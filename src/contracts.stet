@@ -242,8 +242,14 @@ pub fn Catalog.contract_of_any_call(
 ) -> Contract {
   parameters = program.function(function).passed_parameters()
   arguments = parameters.map(parameter => {
-    range = graph.usable_or(parameter.default else :filled)
-    if graph.default_of(parameter).given is :unseen(_, why) { range.as_unseen(why) } else { range }
+    (range, default) =
+      (graph.usable_or(parameter.default else :filled), graph.default_of(parameter))
+    if default.given is :unseen(_, why) { return range.as_unseen(why) }
+    if parameter.default != :empty { return range }
+
+    // The levels show that a default of None or False may arrive, but not one that's empty.
+    left_out = if default.given is :one_of(values) { values } else { contents.at_levels([:empty]) }
+    Range { ..range, given: :one_of(left_out + contents.unknown()) }
   })
 
   @finished_contract(program, Request { class, function, arguments })

@@ -1350,14 +1350,14 @@ test "an object that isn't followed may be refused by a second test" {
   feed = """
     class Feed:
         def load(self): self.table = [1]
-        def gain(self, path=""):
+        def gain(self, paths=DEFAULT):
             if not hasattr(self, "table"):
-                if not path: raise ValueError
+                if not paths: raise ValueError
         def tune(self, mhz):
             if not hasattr(self, "table"):
                 if mhz > 400: raise ValueError
     """
 
   script = each("unseen(Feed())", "from site import north\nnorth.tune(500)")
-  expect report_on("{script}\n{feed}").contains("not checked")
+  expect report_on("{script}\n{feed.replace("DEFAULT", each("''", "[]"))}").contains("not checked")
 }

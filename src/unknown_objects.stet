@@ -27,7 +27,11 @@ pub fn watched_names(program: Program, edit catalog: Catalog) -> Watched {
   for class in program.classes.keys() {
     followed = catalog.modes_of(program, class)
     for method in interface.of_class(program, class, edit catalog).methods {
-      if method.is_property or not affects_order(method.contract, followed) { continue }
+      may_refuse_values = followed.deciding.has(method.request.function)
+      if method.is_property or not (may_refuse_values or affects_order(method.contract, followed)) {
+        continue
+      }
+
       watched.methods.add(method.name)
       needed = method.contract.needs.keys()
       watched.attributes.extend(needed)
@@ -41,7 +45,8 @@ pub fn watched_names(program: Program, edit catalog: Catalog) -> Watched {
         is_property =
           known.methods.get(name) is some(getter) and program.function(getter).kind == :property
         listed = if is_property { name } else { start_of_with(name) else continue }
-        if affects_order(catalog.contract_of_any_call(program, class, function), followed) {
+        if followed.deciding.has(function)
+            or affects_order(catalog.contract_of_any_call(program, class, function), followed) {
           watched.on_imports.add(listed)
         }
       }

@@ -49,6 +49,9 @@ pub fn add_to(
     request = walk.request_at(demand.node, edit catalog) else continue
     contract = catalog.finished_contract(program, request)
     (demand.needs, demand.faults) = (contract.needs, contract.faults)
+    (demand.later_needs, demand.later_modes) = (contract.later_needs, contract.later_modes)
+    demand.modes = contract.conduct.refusable()
+    settled.gaps.extend(contract.gaps)
     demand.visits.push(Visit {
       request,
       conduct: contract.conduct,
