@@ -119,7 +119,8 @@
   by `tries -= 1`, is no longer one. `<` and `>` are only worked out for numbers.
 - Each value that counts is judged by itself, and is refused if the method is then sure to raise. So
   `if len(line) > 80 or not force` refuses `force=False`, and the same with `and` refuses nothing.
-- A call with over 256 ways to combine those values is judged cautiously: each test may take a different one of them.
+- Where several arguments' values combine in over 256 ways, the call is judged cautiously: each test may take a
+  different one of an argument's values. That can report a call that's safe.
 - An unknown value keeps what the script's own tests have shown of it, as under `if mode == "fast":`.
 - A written-out list is only known to be true if its items are constants.
 - A value that both sides of the first test refuse is just a bad argument, and doesn't count.

@@ -37,13 +37,13 @@ pub fn dooms(
   found
 }
 
-// Returns none if there are too many.
+// Returns none if several arguments multiply to too many.
 fn every_way(options: [Options], deciding: Set<Size>) -> List<List<List<Possible>>>? {
   var ways: List<List<List<Possible>>> = [[]]
   for index, argument in options {
     apart = if deciding.has(index) { argument.apart() } else { [argument.known + argument.unknown] }
+    if ways.size > 1 and apart.size > 1 and ways.size > max_ways / apart.size { return none }
     ways = ways.flat_map(way => apart.map(values => way + [values]))
-    if ways.size > max_ways { return none }
   }
 
   ways

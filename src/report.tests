@@ -1361,3 +1361,10 @@ test "an object that isn't followed may be refused by a second test" {
   script = each("unseen(Feed())", "from site import north\nnorth.tune(500)")
   expect report_on("{script}\n{feed.replace("DEFAULT", each("''", "[]"))}").contains("not checked")
 }
+
+test "each of an argument's values is judged by itself, however many there are" {
+  slew = "def slew(self, az):\n if self.link is not None:\n  if 300 < az < 400: raise ValueError"
+  outside = List.filled_by(600, at => "{if at < 300 { at } else { at + 100 }}").join(", ")
+  expect connected("for az in ({outside}): d.slew(az)", slew) == ""
+  expect connected("for az in ({outside}, 350): d.slew(az)", slew).contains("link must be clear")
+}

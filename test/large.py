@@ -1,5 +1,6 @@
 #!/usr/bin/env python3
-"""Runs $PROGRAM on chains of 200 prerequisites and 100 modes, 2,000 branches in a script, 200 flags and 20 logs."""
+"""Runs $PROGRAM on chains of 200 prerequisites and 100 modes, 2,000 branches in a script, 200 flags, 20 logs and
+40 overrides."""
 import os
 import subprocess
 
@@ -71,3 +72,18 @@ with open("script.py", "w") as file:
         print(f"if x: log{n % LOGS}.write(text)", file=file)
 
 assert output_of("check", "-c", "dish.py", "script.py") == "0 calls checked, 0 premature.\n"
+
+# Forty arguments each override an interlock, which is too many to try every way of passing them.
+OVERRIDES = 40
+with open("dish.py", "w") as file:
+    print(f"class Dish:\n    def __init__(self): self.{' = self.'.join(f'on{n}' for n in range(OVERRIDES))} = False", file=file)
+    print(f"    def go(self, watts, {', '.join(f'force{n}=False' for n in range(OVERRIDES))}):", file=file)
+    for n in range(OVERRIDES):
+        print(f"        if self.on{n}:\n            if watts > 400 or not force{n}: raise Refusal", file=file)
+
+for watts, last, summary in [("x", "True", "0"), ("x", "x", "1"), ("100 if x else 500", "True", "1")]:
+    with open("script.py", "w") as file:
+        print(f"from dish import Dish\nd = Dish()\nd.on{OVERRIDES - 1} = True", file=file)
+        print(f"d.go({watts}, {'x, ' * (OVERRIDES - 1)}{last})", file=file)
+
+    assert output_of("check", "-c", "dish.py", "script.py").endswith(f"2 calls checked, {summary} premature.\n")
