@@ -207,6 +207,8 @@ in `args` of `Thread(target=watch, args=(log,))`. A class in the script may open
 ## What it misses
 A script that breaks one of these may be called clean, with nothing listed as not checked.
 - A call fails on a bad argument, whose value is unknown or whose test can't be worked out. A suggested step may too.
+- A method itself picks one of several values for a second test, as in `for watts in (100, 500): self.set_power(watts)`,
+  or looks one up. That counts as unknown.
 - A method refuses a value by a test that's outside the limits of modes and interlocks, as in
   `if self.elevation < 5: raise`. A suggestion may break such a rule too.
 - A method refuses by a test that has been through `&`, `all(...)`, a list or an attribute, or by a variable
@@ -252,6 +254,7 @@ A script that breaks one of these may be called clean, with nothing listed as no
 - The call is under a script's own flag, as in `ready = d.cal is not None` and then `if ready: d.track()`.
 - The call is safe because two attributes go together, as `connected` and `sock` do after `if x: d.connect(host)`.
 - The method refuses a mode or an interlock only on a path that it doesn't take, for a reason that isn't followed.
+- The script keeps a refused value from the call by `<` or `>`, as with `if watts <= 400:` in a loop over `(100, 500)`.
 - An argument keeps the method from a clear or a need, or makes it load, as `stop(forget=False)` does. That's so for
   `force=True` too, if a need's two tests are joined by `and`.
 - The script stops in a way that isn't followed, as by `d.try_load() or sys.exit(1)` or `parser.error(...)`.

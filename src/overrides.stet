@@ -87,8 +87,8 @@ fn Test.choices(self) -> List<Node> {
 type Judge {
   survey: read Survey,
   tests: read Map<Node, Test>,
-  onward: List<List<Node>>,            // Where each node may lead, unless it raises
-  arrivals: List<List<(Node, Size)>>,  // The edges that lead there, by their node and place
+  onward: List<List<Node>>,    // Where each node may lead, unless it raises
+  arrivals: List<List<Node>>,  // The nodes that lead there
   loops: Set<Node>,
   doomed: Set<Node> = Set(),  // Whichever of their values the arguments have
 }
@@ -104,13 +104,13 @@ fn Judge.new(survey: Survey, tests: Map<Node, Test>) -> Judge {
   }
 
   for node in 0..edges.size {
-    for index, edge in edges[node] {
+    for edge in edges[node] {
       if edge.is_error or (tests.get(node) is some(test) and not test.ends.has(edge.to)) {
         continue
       }
 
       judge.onward[node].push(edge.to)
-      judge.arrivals[edge.to].push((node, index))
+      judge.arrivals[edge.to].push(node)
     }
   }
 
@@ -118,22 +118,14 @@ fn Judge.new(survey: Survey, tests: Map<Node, Test>) -> Judge {
   judge
 }
 
-// Allows for the arguments taking any of each test's ends.
+// Allows for the arguments taking any of each test's ends. Also returns the deciding parameters.
 fn Judge.possible_dooms(self) -> (Dooms, Set<Size>) {
   by_any_values = @doomed_among(0, @onward.size, test => test.choices())
   var found: Dooms = [@doomed, by_any_values], nested = Set<Node>(), deciding = Set<Size>()
 
   // A call may be refused by one test, and pass the others.
-  for refusal in Set.of(@tests.values().flat_map(test => test.choices())).intersection(@doomed) {
-    found.push(
-      @doomed_among(
-        0,
-        @onward.size,
-        test => test.choices().filter(end => end == refusal or not @doomed.has(end)),
-      )
-    )
-  }
-
+  ends = Set.of(@tests.values().flat_map(test => test.choices()))
+  found.append(ends.intersection(@doomed).map(end => @doomed_by(end)))
   for choice in @survey.paths.choices {
     later = @tests.filter((_, test) => test.position >= choice.body)
     if later.is_empty() or not @tests_something_else(choice) { continue }
@@ -148,6 +140,13 @@ fn Judge.possible_dooms(self) -> (Dooms, Set<Size>) {
 
   // Where both sides may refuse, some call may still be refused by just one of them.
   (found + nested.map(side => Set.of([side])), deciding)
+}
+
+// The nodes from which the arguments may leave no way on, if no test refuses them but at `refusal`.
+fn Judge.doomed_by(self, refusal: Node) -> Set<Node> {
+  @doomed_among(0, @onward.size, test => {
+    test.choices().filter(end => end == refusal or not @doomed.has(end))
+  })
 }
 
 // The nodes of a condition from which a test of an argument, in the same statement, may leave no
@@ -166,10 +165,10 @@ fn Judge.is_split_by(self, choice: Choice, doomed: Set<Node>) -> Bool {
     and any node in choice.first..choice.body { not doomed.has(node) }
 }
 
-// Whether a condition has a test that isn't of an argument.
+// Whether a condition has a test that the arguments don't answer.
 fn Judge.tests_something_else(self, choice: Choice) -> Bool {
   any node in choice.first..choice.body {
-    @arrivals[node].any(((from, _)) => @onward[from].size > 1 and not @tests.has(from))
+    @arrivals[node].any(from => @onward[from].size > 1 and not @tests.has(from))
   }
 }
 
@@ -200,7 +199,7 @@ fn Judge.doomed_among(self, first: Node, past: Node, chosen: fn(Test) -> List<No
   while next < safe.size {
     end = copy safe.key_at(next)
     next += 1
-    for (from, _) in @arrivals[end] {
+    for from in @arrivals[end] {
       if edit unsafe_ends.get(from) is some(ends) {
         ends.retain(other => other != end)
         if not ends.is_empty() { continue }
