@@ -25,9 +25,16 @@ pub fn dooms(
   arguments: [Range],
   deciding: Set<Size>,
 ) -> Dooms {
-  options =
-    List.filled_by(parameters.size, index => options_in(arguments[index], parameters[index]))
-  ways = every_way(options, deciding) else return dooms_of_many_ways(program, survey, options)
+  options = List.filled_by(parameters.size, index => {
+    values = values_in(arguments[index])
+    if deciding.has(index) {
+      options_in(values, parameters[index])
+    } else {
+      Options { unknown: values }
+    }
+  })
+
+  ways = every_way(options) else return dooms_of_many_ways(program, survey, options)
   var found: Dooms = []
   for given in ways {
     tests = tests_in(program, survey, given, is_any_call: false)
@@ -38,10 +45,10 @@ pub fn dooms(
 }
 
 // Returns none if several arguments multiply to too many.
-fn every_way(options: [Options], deciding: Set<Size>) -> List<List<List<Possible>>>? {
+fn every_way(options: [Options]) -> List<List<List<Possible>>>? {
   var ways: List<List<List<Possible>>> = [[]]
-  for index, argument in options {
-    apart = if deciding.has(index) { argument.apart() } else { [argument.known + argument.unknown] }
+  for argument in options {
+    apart = argument.apart()
     if ways.size > 1 and apart.size > 1 and ways.size > max_ways / apart.size { return none }
     ways = ways.flat_map(way => apart.map(values => way + [values]))
   }

@@ -8,20 +8,22 @@ type Facts = Frozen<Map<Variable, Known>>
 
 // What an argument may be. Each of the `known` values counts if it's refused, but the `unknown`
 // ones only do if they all are.
-type Options { known: List<Possible>, unknown: List<Possible> = [] }
+type Options { known: List<Possible> = [], unknown: List<Possible> = [] }
 
 fn Options.apart(self) -> List<List<Possible>> {
   known = @known.map(possible => [possible].list())
   if @unknown.is_empty() { known } else { known + [@unknown] }
 }
 
-fn options_in(range: Range, parameter: Parameter) -> Options {
-  values = match range.given {
+fn values_in(range: Range) -> List<Possible> {
+  match range.given {
     :one_of(given) | :unseen(given, _) => given
     :group(_) => contents.sure_of(Constant { text: "(...)", level: :filled, file: none })
     :unknown | :attribute(_) => contents.at_levels(range.levels)
   }
+}
 
+fn options_in(values: [Possible], parameter: Parameter) -> Options {
   known = values.filter(possible => possible.odds == :sure)
   if not known.is_empty() and values.all(possible => possible.odds != :guessed) {
     return Options { known }

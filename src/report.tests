@@ -1368,3 +1368,21 @@ test "each of an argument's values is judged by itself, however many there are" 
   expect connected("for az in ({outside}): d.slew(az)", slew) == ""
   expect connected("for az in ({outside}, 350): d.slew(az)", slew).contains("link must be clear")
 }
+
+test "an argument that's tested before the attribute may be more than True or False" {
+  aim = """
+    def aim(self, el, check=False):
+        if check == "strict":
+            if self.table is None:
+                if el < 5: raise ValueError
+    """
+
+  expect connected("d.aim(1, 'strict')", aim).contains("table isn't set")
+  expect connected("d.aim(10, 'strict')", aim) == ""
+}
+
+test "a known argument may choose the value that a method passes to a second test" {
+  others = "{checks_of_arguments}\ndef pick(self, high): self.power(500 if high else 100)"
+  expect connected("d.load()\nd.pick(True)", others).contains("table must be clear")
+  expect connected("d.load()\nd.pick({each("False", "x")})", others) == ""
+}
