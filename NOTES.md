@@ -116,7 +116,9 @@
 
 **A second test, of an argument**
 - An argument is followed through variables, flags and helpers. One that has been computed with and assigned again, as
-  by `tries -= 1`, is no longer one. `<` and `>` are only worked out for numbers.
+  by `tries -= 1`, is no longer one.
+- `<` and `>` are only worked out for plain numbers. Comparing with `[]` or a `range` isn't worked out, and nor is a
+  dotted name that's tested beside the argument, as in `not force and config.STRICT`.
 - Each value that counts is judged by itself, and is refused if the method is then sure to raise. So
   `if len(line) > 80 or not force` refuses `force=False`, and the same with `and` refuses nothing.
 - Where several arguments' values combine in over 256 ways, the call is judged cautiously: each test may take a
