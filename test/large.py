@@ -76,7 +76,9 @@ assert output_of("check", "-c", "dish.py", "script.py") == "0 calls checked, 0 p
 # Forty arguments each override an interlock, which is too many to try every way of passing them.
 OVERRIDES = 40
 with open("dish.py", "w") as file:
-    print(f"class Dish:\n    def __init__(self): self.{' = self.'.join(f'on{n}' for n in range(OVERRIDES))} = False", file=file)
+    print("class Dish:\n    def __init__(self):", file=file)
+    for n in range(OVERRIDES):
+        print(f"        self.on{n} = False", file=file)
     print(f"    def go(self, watts, {', '.join(f'force{n}=False' for n in range(OVERRIDES))}):", file=file)
     for n in range(OVERRIDES):
         print(f"        if self.on{n}:\n            if watts > 400 or not force{n}: raise Refusal", file=file)

@@ -31,7 +31,8 @@ ORDINARY = ["1", "0", "None", "True", "120", "'slow'"]  # One of these passes ea
 SWITCH = ["", "True", "False", "x=True", "x=1", "None", "YES", "coin()", "x=not coin()", "True if coin() else False"]
 PATH = ["", "'cal.json'", "None", "name()", "x=PATH", "name() if coin() else None", "TABLE.get('ka')"]
 ANGLE = ["120", "10", "90", "-0.5", "x=HIGH", "10 + 100 * coin()", "10 if coin() else 120"]
-BOTH = ["120", "10", "120, True", "120, coin()", "10, coin()", "coin()", "coin(), coin()", "10 if coin() else 120, coin()"]
+BOTH = ["120", "10", "120, True", "120, coin()", "10, coin()", "coin()", "coin(), coin()",
+        "10 if coin() else 120, coin()"]
 ARGUMENTS = [
     ("x=False", "not x", SWITCH),
     ("x=True", "not x", SWITCH),
@@ -93,7 +94,8 @@ FORMS = [
     "for _ in (1, 2):\n    if {unfit}:\n        if {refused}: raise Premature",
     "if {unfit}:\n    if {refused}: raise Premature\n    self.a = {fit}",
     "if not ({unfit}): return\nif {refused}: raise Premature",
-    "def check(x):\n    if not ({unfit}): return\n    if {refused}: raise Premature\ncheck(x)\nif z > 90: raise ValueError",
+    "def check(x):\n    if not ({unfit}): return\n    if {refused}: raise Premature\n"
+    "check(x)\nif z > 90: raise ValueError",
     "def is_bad(x): return {refused}\nbad = is_bad(x)\nif {unfit}:\n    if bad: raise Premature",
 ]
 
@@ -167,10 +169,12 @@ def counts_as_refused(machine, name, calls):
     go = ast.parse(next((call for call in calls if call.startswith("go(")), "go()")).body[0].value
     parameters = inspect.signature(machine.names[name]().go).parameters
     passed = {**dict(zip(parameters, go.args)), **{keyword.arg: keyword.value for keyword in go.keywords}}
-    return any(
-        all(is_refused(machine, code.format(", ".join(map("{}={}".format, passed, values)))) for values in product(*way))
-        for way in product(*(stand_ins(ast.unparse(passed[key]), parameters[key].default) for key in passed))
-    )
+
+    def refuses(values):
+        return is_refused(machine, code.format(", ".join(map("{}={}".format, passed, values))))
+
+    ways = product(*(stand_ins(ast.unparse(passed[key]), parameters[key].default) for key in passed))
+    return any(all(map(refuses, product(*way))) for way in ways)
 
 
 def check_order(machine, name, sample, start, steps):
@@ -218,7 +222,8 @@ def compare(batch, counts):
             assert steps[-1] == call, page
             check_order(machine, name, batch[int(name[1:])], [], steps)
             counts["orders run"] += 1
-        assert bool(re.search(r"cancels: .*\bgo\b", page)) == bool(re.search(r"prepare\(\) -> go\(.*\)$", page, re.M)), page
+        is_prepared_for = bool(re.search(r"prepare\(\) -> go\(.*\)$", page, re.M))
+        assert bool(re.search(r"cancels: .*\bgo\b", page)) == is_prepared_for, page
 
 
 counts, drawn = dict.fromkeys(["refused", "accepted", "orders run"], 0), list(samples())
