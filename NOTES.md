@@ -127,7 +127,7 @@
 - A written-out list is only known to be true if its items are constants.
 - A value that both sides of the first test refuse is just a bad argument, and doesn't count.
 - The attribute is an interlock if any value at all could be refused because it's set, by a test that's worked out.
-- For the same reason, a call of such a method on an unknown object is listed whatever it passes. Code that isn't
+- On an unknown object, a call of a method that has such a test is listed whatever it passes. Code that isn't
   followed is taken to pass unknown values, or to leave them to their defaults.
 
 **Modes and interlocks**
