@@ -1,46 +1,41 @@
 # Notes
 
-## Open questions
-- Whose default decides what an unknown value counts as, if one method hands it to another? It's taken to be that of
-  the method that the script calls. So `park(args.force)` is clean if `park(self, force)` has no default, even though it
-  passes `force` on to `slew(self, az, force=False)`.
-- Is a comparison's result a known value? It's taken to be `False` on some path, as it is everywhere else. So
-  `slew(120, answer == "y")` is reported even if `force` has no default.
-- With the two tests the other way around, as in `if watts > 400:` with `if self.transmitting: raise` under it, the
-  refusal counts as it does where they're joined by `and`. Should `set_power(100)` be clean there too?
-
 ## Rules that must always hold
-1. An attribute that's set on only some paths is never treated as guaranteed.
-2. A method that clears an attribute cancels what earlier calls supplied.
-3. Every step of a suggested sequence has its own prerequisites met, and the sequence supplies all
-   that the premature call was missing. That's so however a step's refusal is written, among the forms
-   that README.md gives.
-4. A call whose prerequisites are set on every path isn't reported.
-5. When the command loses track of an antenna, it says so, and doesn't call the script clean. Any object
-   that isn't a record counts as an antenna.
-6. The classes and scripts are only read. Nothing in them is ever run, so no antenna moves.
-7. A value that may be `None` is never treated as guaranteed, even if it's a lookup's fallback or a
-   copy.
-8. A call isn't premature just because it remembers an old value, or hands on an optional setting.
-9. A call that would read a part of `None` is reported.
-10. A test that was made before a clear never makes a use after the clear safe.
-11. A script is never called clean if some path brings a call a mode that it refuses, or an interlock
-    that's set.
-12. No step of a suggested sequence is refused, whichever state the antenna was in.
-13. A branch is only ruled out if no path can take it.
-14. A call isn't reported for a value that every path, failing or not, has already put right.
-15. A value that a failed method can really leave behind is reported.
-16. Leaving out the file that defines a mode's constants never makes a refused call look clean.
-17. Writing to a log file that the script has opened, or closing it, is never listed, among the forms that
-    README.md gives.
-18. Knowing the standard library's objects hides no premature call, and changes no reason or suggestion.
-19. A call that's sure to be refused, among the forms that README.md gives, is never called clean or suggested.
-20. A helper gets the same report, whichever way it's imported.
-21. A second test of an argument doesn't make a call premature, unless its value counts as refused in one of the
-    three ways that README.md gives.
-22. A call whose value counts as refused is never called clean or suggested.
+README.md defines the terms. Where it gives a limit on a rule, the rule names the section that has it.
+
+1. **The classes and scripts are only read.** Nothing in them is ever run, so no antenna moves.
+2. **Only what every path supplies is guaranteed.** An attribute that's set on only some paths isn't, and nor is a value
+   that may be `None`, even if it's a lookup's fallback or a copy. *Limit:* some values count as usable although they
+   aren't ("What it misses").
+3. **A clear cancels what came before it.** That goes for what earlier calls supplied, and for an earlier test, which
+   never makes a use after the clear safe. *Limit:* a clear isn't seen if the state isn't a plain attribute, or if the
+   method isn't found ("What it misses").
+4. **A call that would read a part of `None` is reported,** and so is a value that a failed method can really leave
+   behind. *Limit:* some forms aren't seen, and nor is a Ctrl-C among plain stores ("What it misses").
+5. **A call that may be refused is never called clean.** That's so if some path brings it a mode that it refuses, an
+   interlock that's set, or an argument that counts as refused by a second test. *Limit:* it only covers the forms of
+   refusal that README.md gives ("What it understands" and "What it misses").
+6. **Leaving out the file that defines a mode's constants never makes a refused call look clean.** *Limit:* the method
+   has to refuse by a comparison, and not by `if not self.mode` ("What it misses").
+7. **A suggested sequence works, whichever state the antenna was in.** Every step has its own prerequisites met, no step
+   is refused, and the sequence supplies all that the premature call was missing. *Limit:* that's the same as for rule 5,
+   and a step may still fail on a bad argument ("What it misses").
+8. **A call whose prerequisites are set on every path isn't reported.** Nor is a call premature just because it
+   remembers an old value or hands on an optional setting, or for a value that every path, failing or not, has already
+   put right. A second test of an argument only makes it so if the value counts as refused in one of README.md's three
+   ways. *Limit:* the exceptions are in "Safe calls that it reports".
+9. **A branch is only ruled out if no path can take it.** *Limit:* other threads aren't seen ("Settled branches").
+10. **When the command loses track of an antenna, it says so,** and doesn't call the script clean. Any object that isn't
+    a record counts as an antenna. *Limit:* some ways to reach an antenna aren't noticed ("What it misses").
+11. **Writing to a log file that the script has opened, or closing it, is never listed.** Knowing the standard library's
+    objects hides no premature call, and changes no reason or suggestion. *Limit:* a log is only followed along some
+    routes ("What it knows of the standard library"), and an antenna may pose as one ("What it misses").
+12. **A helper gets the same report, whichever way it's imported.** *Limit:* only some second names count ("Helpers,
+    imports and decorators"), and a dictionary or `getattr` hides a helper ("What it misses").
 
 ## Other rules
+Neither SPEC.md nor README.md gives these.
+
 **Paths**
 - Any condition that isn't a literal or settled may go either way, and two are only related by a method's flag.
   So `if x: load()` followed by `if x: track()` is reported.
@@ -64,24 +59,24 @@
   That can report a call that's safe.
 
 **Values**
-- To clear an attribute is to `del` it, or to assign `None` or `False`. Emptying a container or
-  assigning 0 also counts, for a method that refuses an empty value.
+- Emptying a container or assigning 0 counts as a clear, for a method that refuses an empty value.
 - `False` may be handed on or computed with, as a flag is. Reading a part or an item of it is only
   reported for an attribute that the class itself gives a plain `False`.
 - A method that may clear an attribute of the class itself, as in `cls.table = None`, is listed as not
   checked. Setting one that way supplies nothing.
-- A value that can't be worked out, such as another library's result, counts as usable. One that may
-  be `None` doesn't: a left-out `=None` argument, `x.get(key)`, or a helper that may return nothing.
-  A comparison's result may be `False`.
+- A left-out `=None` argument may be `None`, and so may the result of a helper that may return nothing.
+- A comparison's result is `False` on some path. That's a known value for a second test, so `slew(120, answer == "y")`
+  is reported even if `force` has no default.
 - A global that a file's top level may leave as `None` or `False` keeps that value where it's named or
   imported by name, unless a function assigns it. So do a default and a class attribute.
-- `None` is followed through a written-out tuple or list, two deep, that's unpacked or looped over. An item that's
-  taken by subscript or `**`, or from what an object gives a script, counts as usable.
+- `None` is followed through a written-out tuple or list, two deep, that's unpacked or looped over. An item of what an
+  object gives a script counts as usable.
 - A lookup may give its fallback. That's the last argument of `get`, `pop`, `setdefault`, `next`,
   `anext`, `getenv`, `findtext` or `getattr`, or a `default=` or `fallback=` that's passed to any
   code that isn't followed, apart from a capitalized name, `dump(s)`, `add_argument` and `add_option`.
-- A module's `get` is a lookup again where its name is also a parameter, or is assigned anything but `None`.
-- Returning an attribute is using it, unless it's an optional setting, or is in a dictionary, as in a
+- A module's `get` is a lookup, and not a download, where its name is also a parameter, or is assigned anything but
+  `None`.
+- Returning an attribute is using it, unless it's an optional setting, or is directly in a dictionary, as in a
   status report.
 - `self.table[0]` and `self.table["az"]` need a container that isn't empty. `append` and the like
   fill it, `clear` empties it, and `pop` and the like may. A container is assumed not to be emptied by code
@@ -117,6 +112,8 @@
 **A second test, of an argument**
 - An argument is followed through variables, flags and helpers. One that has been computed with and assigned again, as
   by `tries -= 1`, is no longer one.
+- What an unknown value counts as goes by the default of the method that the script calls. So `park(args.force)` is
+  clean if `park(self, force)` has no default, even though it passes `force` on to `slew(self, az, force=False)`.
 - `<` and `>` are only worked out for plain numbers. Comparing with `[]` or a `range` isn't worked out, and nor is a
   dotted name that's tested beside the argument, as in `not force and config.STRICT`.
 - Each value that counts is judged by itself, and is refused if the method is then sure to raise. So
@@ -136,7 +133,8 @@
 - Constants are compared as Python does, so `1 == 1.0`, an `IntEnum`'s member equals its value, and a second name
   for a member is that member. One that's made by `Enum(...)` is printed by the name that the enumeration is
   assigned to.
-- A mode that's `None` or missing is reported as any attribute is, where that was already so.
+- A refused mode that's `None` or missing gets the same reason as any attribute, such as "mode is reset". But where it's
+  compared with a name like `self.IDLE`, `None` is given as the refused value.
 - A method that refuses each value on one path or another gets "may be refused, whichever value it has".
 - A refused call goes ahead, but its guard doesn't get rid of the value, so the next call that refuses it is
   reported too.
@@ -148,11 +146,11 @@
 - An argument only settles a branch in a method that touches a mode or an interlock, or that stores `True` or
   `False` from it. In one that also has a second test, so do the arguments that are tested there or later.
 - Any assignment to a mode or an interlock counts wherever these notes speak of a clear, even if the value is an
-  accepted one. The message still says "clear". Refusing by one counts as a need.
+  accepted one, and the message says "clear". Refusing by one counts as a need.
 - A lost object is assumed to keep its values, for reporting a call, though they no longer rule out a branch.
 
 **Files that weren't given**
-- A name from one still counts under a module's or a class's own name for it, in a variable, a default or an argument,
+- A name from one counts under a module's or a class's own name for it, in a variable, a default or an argument,
   and when a given file passes it on. After a star import of one, so does any name that has no other meaning.
 - A refusal by one is listed even if the method is checking what it has just assigned, but not on a branch that's
   ruled out.
@@ -160,8 +158,8 @@
   after `self.mode = states.STOWED` in `assert self.mode == "track"`.
 - A premature call that may also refuse by one gets no suggestion, unless some sequence rules out that branch. The
   same goes for its order in the guide, which warns that its "values are in a file that wasn't given".
-- All of this goes for a name whose value isn't worked out, if a mode is compared with it. The guide then says that its
-  "values aren't worked out". A script's own variable isn't such a name, and nor is a class's name for `None`.
+- For a name whose value isn't worked out, the guide says that the mode's "values aren't worked out". A script's own
+  variable isn't such a name, and nor is a class's name for `None`.
 
 **The guide**
 - It shows a mode's values only if they're all known. A method that may keep some other value "may set" it.
@@ -194,29 +192,28 @@
   which supplies nothing. `__bool__`, `__len__` and `__getattr__` are listed as not checked if they're
   run, and `__setattr__`, `__delattr__` and `__getattribute__` wherever such an object is made.
 - A premature call is assumed to go ahead, so what it would supply isn't also reported as missing.
-- A call on an unknown object is listed as not checked if some class has a method of that name that
-  needs or clears anything. That's so even if other paths bring a known object or the standard library's
-  there, as in `for dish in (north, imported):`.
-- Assigning an attribute of the standard library's object isn't listed either. Passing an antenna to one still is.
+- A call on any unknown object is listed by its name, as one on an imported antenna is. That's so even if other paths
+  bring a known object or the standard library's there, as in `for dish in (north, imported):`, and even if only a
+  record has a method of that name, as in `SATS["echo"].bearing()`.
+- Assigning an attribute of the standard library's object isn't listed. Passing an antenna to one is.
 - Where a path may bring either the script's own antenna or the library's object, the antenna's call is checked, and
   nothing is listed.
 - A name isn't the library's if the file also assigns or defines it, imports it from elsewhere or relatively, or if a
   file that was given has the module's name. `sys.stdout` or `socket.socket` still counts if the script only assigns it
   something else that's the library's.
-- What an imported name means is still imported in a variable, a function's parameter, a written-out list or
+- What an imported name means counts as imported in a variable, a function's parameter, a written-out list or
   the `as` of a `with`. After a star import, so is any name that the file doesn't assign. A module itself isn't.
-- Any use of a property on it is listed if the getter, the setter or the deleter needs or clears anything.
-- Code that isn't followed is assumed to leave the object alone, and its place is listed.
-- That includes a decorator that's given the object, a default value, a class's body, a `match` that captures it,
-  a returned dictionary, a task's result, a global that a method assigns, and `eval`, `exec`, `globals()`, `locals()`
-  and `vars()`.
+- Any use of a property on an imported name is listed if the getter, the setter or the deleter needs or clears anything.
+- Code that isn't followed is assumed to leave the object alone, and its place is listed. That includes a default value,
+  a class's body, a `match` that captures it, a returned dictionary, a task's result, a global that a method assigns,
+  and `eval`, `exec`, `globals()`, `locals()` and `vars()`.
 - A decorated function's use of an antenna from outside counts even by way of a helper, and even if the script never
   calls the function. So does leaving one in a global that's used afterwards.
 - A function is checked by itself if it's never called, is used as a callback or has an unknown decorator.
 - A name from outside such a function may mean any antenna that a variable of that name is ever given.
   Its calls that matter, its clears and the places that lose it are listed.
-- If it names an inner function beside it, that one's parameters may be any object, even where a plain call passes the
-  script's own.
+- If such a function names an inner function beside it, that one's parameters may be any object, even where a plain call
+  passes the script's own.
 - A class may make a method by assigning a lambda, a function or another class's method. One that's made
   by `partialmethod` or `property(...)` is listed as not checked.
 - An import is matched to a file by its name, or to a class if just one file defines that name. Of
@@ -231,11 +228,9 @@
 - Private and special methods, setters and deleters all count, with or without their optional arguments.
   `__post_init__` is part of the constructor.
 - An object that makes an antenna, in a method or by a `default_factory`, isn't a record.
-- Losing one is still listed where the script may itself have cleared what its methods need, or assigned a mode
+- Losing a record is listed where the script may itself have cleared what its methods need, or assigned a mode
   that they may refuse.
 - A mode that a constructor is passed only counts as known if it's written out or named in that call.
-- A call on an unknown object, as in `SATS["echo"].bearing()`, is listed by its name as any other is, even
-  if only a record has a method of that name.
 
 **Suggestions**
 - They use only public methods that can return, and ignore what later calls need. So check again

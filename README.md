@@ -50,7 +50,8 @@ helpers that the scripts import.
   **The limits:** a call may still fail on a bad argument. A test is only worked out if it asks whether the argument
   itself is true or `None`, or compares it with constants or another argument. That leaves out `isinstance`, `*args`,
   `**kwargs` and `az > self.limit`. Where `and` joins the test of the attribute to that of the argument, as in
-  `if self.cal is None and not force: raise`, the refusal may count whatever is passed.
+  `if self.cal is None and not force: raise`, the refusal may count whatever is passed. That's also so where the
+  argument's test is the outer one, as in `if watts > 400:` with `if self.transmitting: raise` under it.
 - It **sets** one that it assigns on every path that returns, and **resets** one that it deletes or
   gives `None` or `False`. A lookup may give its fallback, so after `self.cal = next(found, None)`,
   `cal` is set on only some paths.
