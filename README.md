@@ -200,6 +200,7 @@ in `args` of `Thread(target=watch, args=(log,))`. A class in the script may open
   global of another file, or code that isn't followed. Nor is it followed into or out of an object's method, into any
   other callback's parameters, or through an inner function that a callback beside it calls.
 - Nor is it followed out of an awaited task, or out of a function whose decorator isn't followed.
+- A path isn't followed through `sorted(folder.glob("*.log"))`, or from the right of a `/`, as in `"." / Path("a.log")`.
 - A name doesn't count anywhere in a script that may replace it, as by `socket.socket = ...`, `mock.patch` or
   `globals()["log"] = ...`. No global does if it can't be told which is replaced, as with `exec`.
 - A variable has to be a log every time that it's assigned, if a callback or a task uses it, a function assigns it by
@@ -212,6 +213,8 @@ A script that breaks one of these may be called clean, with nothing listed as no
   or looks one up. That counts as unknown.
 - A method refuses a value by a test that's outside the limits of modes and interlocks, as in
   `if self.elevation < 5: raise`. A suggestion may break such a rule too.
+- A method refuses by an attribute that's only ever given a call's result, as in `self.mode = Mode(name)`. That isn't
+  a mode.
 - A method refuses by a test that has been through `&`, `all(...)`, a list or an attribute, or by a variable
   that's only given written-out values, as in `if self.cal is None: ok = False`.
 - A method refuses by `band = self.band or DEFAULT`, and the default is false too.
@@ -220,12 +223,16 @@ A script that breaks one of these may be called clean, with nothing listed as no
 - A method refuses by a call's answer, as in `if not self.ready.is_set()`, by a `Flag`'s bits or a tuple of attributes,
   or only after some tries or a timeout. Or it ends in `sys.exit` whether it refuses or not.
 - A value counts as usable, but is `None`, `False` or empty: another library's result, `settings["cal"]`,
-  `**options`, `[None] * 2`, `self.link.close()`, `self.on &= ok`, a `False` that one object gives a script for
-  another, or a list after `extend` or after it's passed to a helper. Doubting them would report safe calls.
-  That goes for a name from a file that wasn't given too, where a method refuses by `if not self.mode` and not by
-  a comparison.
+  `**options`, `[None] * 2`, `self.link.close()`, `cast(list, None)`, `self.queue[1:]`, `self.on &= ok`, a `False` that
+  one object gives a script for another, or a list after `extend` or after it's passed to a helper. Doubting them would
+  report safe calls. That goes for a name from a file that wasn't given too, where a method refuses by
+  `if not self.mode` and not by a comparison.
+- A method closes a file or a socket, but leaves it in its attribute.
 - A Ctrl-C lands among plain stores, as in a `finally`, and the script catches it or has a `finally` of its own.
-- A library refuses an optional setting that was left out, as in `time.sleep(self.timeout)`.
+- A library refuses an optional setting that was left out, as in `time.sleep(self.timeout)`. That includes
+  `round(self.timeout)`, which isn't taken as computing with the setting.
+- A method clears an attribute by the class's own name for `None`. With `NO_CAL = None` in the class,
+  `self.cal = self.NO_CAL` is reported as needing `NO_CAL`, and the clear is missed.
 - An antenna that the script neither made nor imported is used only through a property or a `with`, as in
   `get_dish().azimuth` or `DISHES["north"].azimuth`. Listing those would list `args.azimuth` and `with open(path)` too.
 - An antenna is found by `import __main__`, `sys.modules` or inspecting frames, and no method is then called on
@@ -236,38 +243,50 @@ A script that breaks one of these may be called clean, with nothing listed as no
 - A helper's file isn't given, or a premature call is at the top level of a `--classes` file.
 - An imported helper or antenna is reached through a dictionary or `getattr`, by a private or special method, or by a
   method that another file has taken from it, as in `track = north.track`.
-- The antenna is inside another object, as in `Station(north).go()`.
+- The antenna is inside another object, as in `Station(north).go()`, or that object's method finds it in a global or a
+  class attribute.
 - A callback or an import replaces the dish in a global.
 - The state isn't a plain attribute of the object: it's a `cached_property`, a descriptor, a module's global, a part of
-  an attribute as in `self.state["cal"]`, or it's read through the class, as in `Dish.cal[0]`.
+  an attribute as in `self.state["cal"]`, or a list on the class that another dish empties. Or it's read through the
+  class, as in `Dish.cal[0]` and `if Dish.busy: raise`. A test that's kept in a `cached_property` also outlives a clear.
 - A method is made by a call, as in `park = command(0)`, is imported, or is assigned below its class.
 - An error is swallowed by `suppress` under another name, or by a `with` of your own class in a method.
 - A dataclass has keyword-only, `InitVar` or restated fields, or `init=False`.
 - The form is a rare one: `self.queue[-1]` or `self.queue.pop(0)` on an empty list, `**self.cal`, `except*`, `super` in
-  an inner function, a call in an `except`'s type or a class's body, or one that Python runs out of order or skips, as
-  in `x[d.track()] = d.stow()`.
+  an inner function, or a call in an `except`'s type or a class's body.
+- Python skips a call or runs it out of order, as in `5 < 3 < d.load()`, `x[d.track()] = d.stow()` and
+  `{1: d.stow(), d.track(): 2}`.
 
 ## Safe calls that it reports
 - The method needs either of two attributes, as in `if self.a is None and self.b is None: raise`. It's taken to
   need both.
 - The method needs what another has set on the class itself.
+- The method hands an optional setting to a stored function or callback, as in `self.on_lock(self.timeout)`. The setting
+  is taken to be needed.
 - The call is under `if dish:`, and relies on `__bool__`.
-- The call is under a script's own flag, as in `ready = d.cal is not None` and then `if ready: d.track()`.
+- The call is under a script's own flag, as in `ready = d.cal is not None` and then `if ready: d.track()`. A
+  method's answer is such a flag too, as in `ok = d.try_load()` and then `if not ok: sys.exit(1)`.
 - The call is safe because two attributes go together, as `connected` and `sock` do after `if x: d.connect(host)`.
 - The method refuses a mode or an interlock only on a path that it doesn't take, for a reason that isn't followed.
 - The script keeps a refused value from the call by `<` or `>`, as with `if watts <= 400:` in a loop over `(100, 500)`.
 - An argument keeps the method from a clear or a need, or makes it load, as `stop(forget=False)` does. That's so for
   `force=True` too, if a need's two tests are joined by `and`.
-- The script stops in a way that isn't followed, as by `d.try_load() or sys.exit(1)` or `parser.error(...)`.
+- The script stops in a way that isn't followed, as by `d.try_load() or sys.exit(1)`, by `parser.error(...)`, or by
+  `system.exit(1)` after `import sys as system`.
+- The call is in a dictionary's key, and an earlier value supplies it, as in `{1: d.load(), d.track(): 2}`.
 - The method tests by `None in (self.a, self.b)`, or only shows the attribute by `getLogger(...).info` or in a nested
   dictionary.
 - The attribute is filled by `heappush` or as a `defaultdict`, by a base's constructor through `*args` or `**kwargs`, or
   by a default of a dataclass that has its own `__init__`.
 - A class that was given has the name of one of the standard library's, such as `Event` or `Path`, and is taken for it.
+  It's enough that another script on the command line has the class.
 
 ## Other limits
 - Time and memory double with each variable that may hold either of two dishes, while they're all in use. Twenty take
   gigabytes, and so may a script with many functions that call each other.
+- A method that reuses one variable for two modes may get one mode's constant suggested for the other.
+- Comparing an attribute with a parameter whose default is `_UNSET = object()` may make it an unknown mode, so that a
+  safe call is listed as not checked.
 - The guide may say that no method is sure to set an attribute, though its order relies on a settled branch that does.
 
 NOTES.md has the finer points, including what it assumes.
@@ -276,7 +295,7 @@ NOTES.md has the finer points, including what it assumes.
 The Python code is first turned into a graph of paths. Following one object through that gives a
 *trace*, which says what each step does to the object's attributes and needs of them. The proofs start
 from the trace. That it's true to the Python is only tested, and so is leaving a settled branch out of it.
-So the proofs alone don't show that a clean script is safe. REVIEWS.md has some that aren't.
+So the proofs alone don't show that a clean script is safe.
 
 **Proved of a method**
 - If its needs are met, each use on each path finds the attribute good enough, however often the path
