@@ -1488,3 +1488,185 @@ test "a decorator is listed if its function returns a dish" with scenarios {
     "4 calls checked, 0 premature, 1 place not checked.",
   ])
 }
+
+const tracking_dish = """
+  class Dish:
+      def __init__(self):
+          self.cal = None
+          self.target = None
+      def load(self, path):
+          self.cal = read_table(path)
+      def track(self, sat):
+          self.cal.apply(sat)
+          self.target = sat
+      def transmit(self):
+          send(self.target.frequency)
+      def stow(self):
+          self.target = None
+  """
+
+// Runs a command among these files. `lines` is all that's printed.
+fn expect_output(files: [(Str, Str)], command: Str, exit_code: u8, lines: [Str]) {
+  with_files(files, () => {
+    expect run_command(command) == CommandResult { exit_code, stdout: lines.join("\n") + "\n" }
+  })
+}
+
+fn with_files(files: [(Str, Str)], scene: fn()) {
+  contents: List<(Str, [u8])> = files.map(((path, text)) => (path, text.bytes))
+  scenarios.run(main, autostart: false, files: contents, scene)
+}
+
+test "a clear in one turn of a loop makes a call in the next premature" with scenarios {
+  script = """
+    d = Dish()
+    d.load("ku.cal")
+    d.track("echo")
+    for burst in bursts:
+        d.transmit()
+        if windy():
+            d.stow()
+    """
+
+  expect_report(tracking_dish, script, 1, [
+    "pass.py:6: Dish.transmit is premature",
+    "    target may be reset by stow at pass.py:8",
+    "    call first: track(sat)",
+    "5 calls checked, 1 premature.",
+  ])
+}
+
+test "each script starts afresh" with scenarios {
+  files = [
+    ("dish.py", tracking_dish),
+    ("am.py", "from dish import Dish\nd = Dish()\nd.load(\"ku.cal\")\nd.track(\"echo\")\n"),
+    ("pm.py", "from dish import Dish\nd = Dish()\nd.transmit()\n"),
+  ]
+
+  expect_output(files, "check -c dish.py am.py pm.py", 1, [
+    "pm.py:3: Dish.transmit is premature",
+    "    target isn't set",
+    "    call first: load(path) -> track(sat)",
+    "5 calls checked, 1 premature.",
+  ])
+}
+
+test "a subclass's method has the needs of a base in another file" with scenarios {
+  subclass = """
+    from dish import Dish
+    class KaDish(Dish):
+        def __init__(self):
+            super().__init__()
+            self.amp = None
+        def warm_up(self):
+            self.amp = open_amplifier()
+        def transmit(self):
+            self.amp.key()
+            super().transmit()
+    """
+
+  script = "from ka import KaDish\nd = KaDish()\nd.warm_up()\nd.load(\"ka.cal\")\nd.transmit()\n"
+  files = [("dish.py", tracking_dish), ("ka.py", subclass), ("pass.py", script)]
+  expect_output(files, "check -c dish.py -c ka.py pass.py", 1, [
+    "pass.py:5: KaDish.transmit is premature",
+    "    target isn't set",
+    "    call first: track(sat)",
+    "4 calls checked, 1 premature.",
+  ])
+}
+
+test "a `with` supplies what __enter__ sets, until __exit__ clears it" with scenarios {
+  classes = """
+    {tracking_dish}
+        def __enter__(self):
+            self.load("default.cal")
+            return self
+        def __exit__(self, kind, error, trace):
+            self.cal = None
+    """
+
+  expect_report(classes, "with Dish() as d:\n    d.track(\"echo\")\nd.track(\"relay\")", 1, [
+    "pass.py:4: Dish.track is premature",
+    "    cal is reset by __exit__ at pass.py:2",
+    "    call first: load(path)",
+    "5 calls checked, 1 premature.",
+  ])
+}
+
+test "a clear is listed while a generator is unfinished" with scenarios {
+  classes = """
+    {tracking_dish}
+        def bearings(self):
+            while True:
+                yield self.target.bearing
+    """
+
+  script = """
+    d = Dish()
+    d.load("ku.cal")
+    d.track("echo")
+    feed = d.bearings()
+    d.stow()
+    print(next(feed))
+    """
+
+  expect_report(classes, script, 3, [
+    "pass.py:6: not checked: a generator or a task may need target after this clears it",
+    "5 calls checked, 0 premature, 1 place not checked.",
+  ])
+}
+
+test "the guide shows what a method only may set, and one that's at fault" with scenarios {
+  classes = """
+    class Dish:
+        def __init__(self):
+            self.cal = None
+        def find(self, path):
+            if exists(path):
+                self.cal = read_table(path)
+        def load(self, path):
+            self.cal = read_table(path)
+        def point(self, el):
+            return self.cal.correct(el)
+        def recheck(self):
+            if drifted():
+                self.cal = None
+            self.cal.verify()
+    """
+
+  expected = """
+    class Dish (dish.py:1)
+
+      Dish()
+        not yet:   cal
+
+      find(path)
+        order:     can be called first
+        may set:   cal
+
+      load(path)
+        order:     can be called first
+        sets:      cal
+
+      point(el)
+        order:     load(path) -> point(el)
+        needs:     cal [from load(path)]
+
+      recheck()
+        order:     no order makes it safe
+        needs:     cal [from load(path)]
+        may reset: cal
+        cancels:   point, recheck
+        warning:   it may clear cal and then use it, at dish.py:14
+    """
+
+  expect_output([("dish.py", classes)], "guide dish.py", 0, [expected])
+}
+
+test "a script that isn't Python gives 2, and its line is named" with scenarios {
+  script = "from dish import Dish\nd = Dish()\nif windy()\n    d.stow()\n"
+  with_files([("dish.py", tracking_dish), ("pass.py", script)], () => {
+    result = run_command("check --classes dish.py pass.py")
+    expect result.exit_code == 2 and result.stdout == "" and result.stderr.contains("pass.py:3")
+  })
+}
