@@ -480,7 +480,7 @@ A call may be reported as premature in these cases, although it works.
 | overrides* | Find where a method's arguments leave it no way on but to raise |
 | empties | Work out what `!= []` shows |
 | levels, flow | Find what every path does to an attribute |
-| contents, uses, modes | Say which values there are, and find the attributes whose values are followed |
+| contents, uses, modes* | Say which values there are, and find the attributes whose values are followed |
 | walk*, visits | Follow those values through a method or a script |
 | conduct*, refusals | Find the values that a method refuses and leaves, and its settled branches |
 | contracts*, interface | Sum up each method and class |

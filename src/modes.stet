@@ -1,14 +1,16 @@
 // Finds the attributes of a class whose values are followed, and not just their levels.
-import ./overrides
+part modes_evidence
+
 import ./contents { Possible, State }
 import ./contracts { Effect, Request }
 import ./flags
 import ./graph { Graph, Node }
 import ./lower
+import ./overrides
 import ./program { ClassId, FunctionId, Program, Unseen }
 import ./syntax { Constant }
 import ./trace { Survey }
-import ./uses { Source }
+import ./uses { Source, Uses }
 import ./values { Values }
 
 pub data Followed {
@@ -90,89 +92,6 @@ pub fn is_mode_value(constant: Constant) -> Bool {
   constant.text is not "None" | "True" | "False" | "''"
 }
 
-pub fn of_class(program: Program, id: ClassId, settings: Set<Text>) -> Followed {
-  class = program.class(id)
-  var followed = Followed {}, tested = Map<Text, Set<Constant>>(), given = Map<Text, Set<Source>>()
-  var not_worked_out = Set<Text>()  // The attributes that are compared with such names
-  for name, _ in class.defaults {
-    if program.unseen_default(id, name) is some(why) { given[name] = Set.of([Source.unseen(why)]) }
-    constant = program.class_default(id, name) else continue
-    given[name] = Set.of([Source.fixed(:one(constant))])
-  }
-
-  for function in class.methods.values() + class.setters.values() + class.deleters.values() {
-    arguments = program.function(function).passed_parameters().map(graph.default_of)
-    paths = lower.method_graph(program, Request { class: id, function, arguments }, settings)
-    found = uses.of_method(program, id, paths)
-    for name, constants in found.tested { tested.get_or_insert(name, Set()).add_all(constants) }
-    for name, sources in found.given { given.get_or_insert(name, Set()).add_all(sources) }
-    for comparison in found.comparisons {
-      match comparison.against {
-        :unseen(:not_given) => followed.unseen[comparison.attribute] = :not_given
-        :unseen(:not_worked_out) => not_worked_out.add(comparison.attribute)
-        else => {}
-      }
-    }
-
-    if found.tested.is_empty() { continue }
-
-    var survey = Survey {
-      values: Values.without_levels(paths),
-      is_doomed: paths.doomed_nodes(),
-      paths,
-    }
-
-    (dooms, deciding) = overrides.dooms_of_any_call(program, survey)
-    survey.doomed_by_arguments = dooms
-    if not deciding.is_empty() { followed.deciding[function] = deciding }
-    if found.plain_tests.all(((_, name)) => followed.interlocks.has(name)) { continue }
-
-    refusals = flags.refusals(survey)
-    for (node, name) in found.plain_tests {
-      if refusals.has((node, true)) and may_find_old_value(survey.paths, node, name) {
-        followed.interlocks.add(name)
-      }
-    }
-  }
-
-  for name, sources in given {
-    constants =
-      sources.filter_map(source => if source is :fixed(:one(constant)) { constant } else { none })
-    is_given_argument = sources.any(source => source is :parameter(_))
-    compared =
-      tested.get(name).map(all => program.without_equals(all.keys()).filter(is_mode_value)) else []
-    is_given_mode = is_given_argument
-      or constants.any(constant => is_mode_value(constant) or constant.text == "''")
-    is_counter = class.counters.has(name)
-    is_mode = not compared.is_empty() and is_given_mode and not is_counter
-    may_be_mode = not is_counter
-      and (is_given_mode
-        or sources.has(:unseen(:not_given))
-        or (sources.has(:unseen(:not_worked_out)) and not_worked_out.has(name)))
-    if may_be_mode and not_worked_out.has(name) {
-      _ = followed.unseen.get_or_insert(name, :not_worked_out)
-    }
-
-    if is_mode {
-      followed.modes[name] = Set.of(compared + constants.filter(is_mode_value)).keys()
-      continue
-    }
-
-    if may_be_mode and (not compared.is_empty() or followed.unseen.has(name)) {
-      _ = followed.unseen.get_or_insert(name, :not_given)
-      followed.would_be_modes.add(name)
-    }
-
-    if not followed.interlocks.has(name)
-        and (constants.any(constant => constant.text is "True" | "False")
-          or (is_given_argument and tested.has(name))) {
-      followed.switches.add(name)
-    }
-  }
-
-  followed
-}
-
 // What an object has before its constructor runs.
 pub fn Followed.first_state(self, program: Program, id: ClassId) -> State {
   Map.of(@all(), name => {
@@ -186,22 +105,4 @@ pub fn Followed.first_state(self, program: Program, id: ClassId) -> State {
 
     (name, @as_value_of(name, values))
   })
-}
-
-// A method that only checks what it has just assigned has no interlock.
-fn may_find_old_value(paths: Graph, test: Node, attribute: Str) -> Bool {
-  var nodes = Set.of([graph.entry]), next = 0
-  while next < nodes.size and not nodes.has(test) {
-    for edge in paths.edges[nodes.key_at(next)] {
-      assigns = edge.operation is :access(access)
-        and access.action is :write(_)
-        and access.object == graph.self_variable
-        and access.attribute == attribute
-      if not assigns { nodes.add(edge.to) }
-    }
-
-    next += 1
-  }
-
-  nodes.has(test)
 }
