@@ -1,6 +1,9 @@
 // Works out what a method needs of its object's modes and interlocks, and what it leaves in those
-// and in its switches.
-part conduct_refusals, conduct_branches
+// and in its switches. That has three stages, and nothing that one gives is changed by the next.
+// 1. Dealings are what the method's code does with those attributes, in any order.
+// 2. Findings come from walking it, and show which of its branches can be taken.
+// 3. The Conduct adds what it refuses, which depends on the levels that those branches need.
+part conduct_dealings, conduct_branches, conduct_refusals
 
 import ./contents { Content, Possible, State }
 import ./contracts { Catalog, Fault, Request }
@@ -11,13 +14,16 @@ import ./graph { Node, Outcome, Reading }
 import ./holders { Role }
 import ./levels { Level }
 import ./modes { Followed }
-import ./program { Program }
+import ./program { FunctionId, Program }
 import ./refusals { Refusal, Wanted }
 import ./suggest { Levels, level_of }
 import ./syntax { Constant }
 import ./trace { Link, Survey, Trace }
-import ./uses
+import ./uses { Uses }
 import ./walk { Course, Start, Walk }
+
+// What each way of ending may leave in the attributes that a method changes or tests
+pub type Endings = Map<(Outcome, Role?), State>
 
 pub data Conduct {
   // Each attribute that it tests, with the constants that it's compared with
@@ -26,118 +32,113 @@ pub data Conduct {
   doubts: Set<Text> = Set(),  // The modes that it gives an unknown value, which it may then refuse
   // The attributes that it may refuse whatever they have, by a name whose value isn't known
   unknown_modes: Set<Text> = Set(),
-  // What each way of ending may leave in the attributes that it changes or tests
-  endings: Map<(Outcome, Role?), State> = Map(),
-  unsettles: Set<Text> = Set(),     // The attributes that may go on changing after it has returned
-  steered_by: List<Text> = [],      // It may do less if it's known what these attributes have.
-  may_return: Bool = true,          // That's without going ahead from a refusal.
-  takes: List<Size> = [],           // The parameters whose values make a difference
-  takes_truths: List<Size> = [],    // Those that only do as True or False
+  endings: Endings = Map(),
+  unsettles: Set<Text> = Set(),  // The attributes that may go on changing after it has returned
+  steered_by: List<Text> = [],   // It may do less if it's known what these attributes have.
+  may_return: Bool = true,       // That's without going ahead from a refusal.
+  inputs: Inputs = Inputs {},
+}
+
+// The parameters whose values make a difference to a method, by their positions.
+pub data Inputs {
+  by_value: Set<Size> = Set(),
+  by_truth: Set<Size> = Set(),      // Those that only do as True or False
   stores: List<(Size, Text)> = [],  // Those that it stores in a mode
 }
 
-// A method that does something with those attributes, and what's been found of it so far.
-pub type Study {
-  course: Course,
-  start: Start,
-  kept: Set<Text>,  // The attributes that it assigns, and those that are settled
-  settled: Survey? = none,
-  refusing: flags.Refusals,
-  unseen_guards: List<uses.Comparison>,  // Where it may refuse an unknown mode
-  conduct: Conduct,
-  pub readonly delayed_guards: delays.Guards = Map(),
+// For a method that has no findings. Only its second tests can tell one value from another.
+pub fn by_second_tests_alone(followed: Followed, function: FunctionId) -> Conduct {
+  Conduct { inputs: Inputs { by_value: followed.deciding_in(function) } }
 }
 
-// `draft` follows every path of the method. Returns none if it leaves the attributes alone.
+// A method that has dealings, ready to be walked from any start.
+type Study {
+  dealings: Dealings,
+  course: Course,
+  kept: Set<Text>,  // The attributes that it assigns, and those that are settled
+}
+
+pub type Findings {
+  study: Study,
+  start: Start,  // That of the walk which the rest come from
+  may_return: Bool,
+  endings: Endings,
+  unsettles: Set<Text>,
+  steered_by: List<Text>,
+  // The method's graph as far as it can be taken, if that leaves anything out
+  pub readonly settled: Survey?,
+  pub readonly delayed_guards: delays.Guards,
+}
+
+// `draft` follows every path of the method. Returns none if the method has no dealings.
 pub fn study(
   program: Program,
   request: Request,
   survey: Survey,
   draft: Trace,
   edit catalog: Catalog,
-) -> Study? {
+) -> Findings? {
   followed = catalog.modes_of(program, request.class)
-  var conduct = Conduct {}, touched = draft.attributes().keys().filter(name => followed.has(name))
-  leaves_alone = touched.is_empty() and draft.calls.is_empty() and draft.losses.is_empty()
-  if followed.is_empty() or (leaves_alone and followed.unseen.is_empty()) { return none }
-
-  found = uses.of_method(program, request.class, survey.paths)
-  for name, constants in found.tested {
-    if followed.has(name) { conduct.compared[name] = constants.keys() }
-  }
-
-  for _, call in draft.calls {
-    for name, constants in catalog.conduct_of(program, call.request)?.compared else Map() {
-      conduct.compared.get_or_insert(name, []).extend(constants)
-    }
-  }
-
-  // One that's against a parameter counts too, since a caller may pass an unseen name.
-  var guards = found.comparisons.filter(
-    test => test.against is :unseen(_) or followed.unseen.has(test.attribute)
-  )
-  may_refuse = not (conduct.compared.is_empty() and guards.is_empty())
-  refusing: flags.Refusals = if may_refuse { flags.refusals(survey) } else { Map() }
-  guards.retain(test => refusing.has((test.node, true)) or refusing.has((test.node, false)))
-  if leaves_alone and guards.is_empty() { return none }
-
-  for name in conduct.compared.keys() { touched.push_unique(name) }
-  if touched.any(name => followed.may_refuse(name))
-      or not (draft.calls.is_empty() and guards.is_empty()) {
-    conduct.takes = found.deciding.keys()
-  }
-
-  for name in touched {
-    for source in found.given.get(name) else Set() {
-      :parameter(index) = source else continue
-      edit takes = if followed.may_refuse(name) { conduct.takes } else { conduct.takes_truths }
-      takes.push_unique(index)
-      if followed.modes.has(name) { conduct.stores.push((index, name)) }
-    }
-  }
-
-  var study = Study {
+  method = Study {
+    dealings: try dealings_of(program, request, survey, draft, edit catalog),
     course: Course(program, request.class, followed, survey, draft),
-    start: Start { state: Map.of(touched, name => (name, as_old(conduct.cases(name)))) },
-    kept: copies.replaced_in(draft),
-    refusing,
-    unseen_guards: guards.filter(test => followed.cannot_answer(test)),
-    conduct,
+    kept: copies.replaced_in(draft).union(Set.of(request.settled.map(((name, _)) => name))),
   }
 
-  for (name, cases) in request.settled {
-    study.start.state[name] = as_old(cases)
-    study.kept.add(name)
+  start = method.start_that_goes_ahead(method.plain_start(request), edit catalog)
+  walk = method.course.walk(start, edit catalog)
+  (endings, unsettles) = method.endings(start, walk)
+  steered_by = if request.settled.is_empty() {
+    method.steering(start, walk, edit catalog)
+  } else {
+    []
   }
 
-  study.start = study.start_that_goes_ahead(edit catalog)
-  walk = study.course.walk(study.start, edit catalog)
-  var summary = Conduct { ..study.conduct, may_return: study.may_return(walk) }
-  (summary.endings, summary.unsettles) = study.endings(walk)
-  if request.settled.is_empty() { summary.steered_by = study.steering(walk, edit catalog) }
-  settled = study.without_shut_edges(walk, edit catalog)
-  Study { ..study, conduct: summary, settled, delayed_guards: study.delayed_guards_in(walk) }
+  settled = method.without_shut_edges(walk, edit catalog)
+  (may_return, delayed_guards) = (method.may_return(walk), method.delayed_guards_in(walk))
+  Findings {
+    study: method,
+    start,
+    may_return,
+    endings,
+    unsettles,
+    steered_by,
+    settled,
+    delayed_guards,
+  }
 }
 
-// The method's graph as far as it can be taken, if that leaves anything out.
-pub fn Study.settled_survey(self) -> Survey? { @settled }
+// Each attribute may have any of its values, unless the request has settled it.
+fn Study.plain_start(self, request: Request) -> Start {
+  var state = Map.of(@dealings.touched, name => (name, as_old(@dealings.cases(name))))
+  for (name, cases) in request.settled { state[name] = as_old(cases) }
+  Start { state }
+}
 
-// Adds what's been found to the contract, which has what the method needs by level.
-pub fn Study.finish(self, edit contract: contracts.Contract, edit catalog: Catalog) {
-  var conduct = copy @conduct
-  for fault in @add_refusals(edit conduct, contract.needs, edit catalog) {
-    contract.faults.push_unique(fault)
+// `needs` has the levels that the method needs. Also returns the faults by which it refuses what it
+// has itself assigned.
+pub fn Findings.conduct(self, needs: Levels, edit catalog: Catalog) -> (Conduct, List<Fault>) {
+  refused = @study.refused(@start, needs, edit catalog)
+  conduct = Conduct {
+    compared: @study.dealings.compared,
+    refusals: refused.refusals,
+    doubts: refused.doubts,
+    unknown_modes: refused.unknown_modes,
+    endings: with_refused_values(@endings, refused.refusals),
+    unsettles: @unsettles,
+    steered_by: @steered_by,
+    may_return: @may_return,
+    inputs: @study.dealings.inputs,
   }
 
-  conduct.keep_refused_values()
-  contract.conduct = Frozen.of(conduct)
+  (conduct, refused.faults)
 }
 
 // A guard doesn't get rid of a value that it refuses. If it did, a premature call would hide the
 // next one. It's only kept by such a call, so it's unlikely.
-fn Conduct.keep_refused_values(edit self) {
-  for refusal in @refusals {
-    for _, edit state in @endings {
+fn with_refused_values(take endings: Endings, refusals: [Refusal]) -> Endings {
+  for refusal in refusals {
+    for _, edit state in endings {
       edit left = state.get(refusal.attribute) else continue
       if not left.any(possible => possible.is_old) { continue }
       for possible in as_old(refusal.refused) {
@@ -145,6 +146,8 @@ fn Conduct.keep_refused_values(edit self) {
       }
     }
   }
+
+  endings
 }
 
 // The modes and interlocks for which it may refuse.
@@ -187,15 +190,15 @@ fn as_old(cases: [Content]) -> List<Possible> {
 }
 
 // Also returns the attributes that it unsettles.
-fn Study.endings(self, walk: Walk) -> (Map<(Outcome, Role?), State>, Set<Text>) {
-  var endings = Map<(Outcome, Role?), State>(), unsettled = Set<Text>()
+fn Study.endings(self, start: Start, walk: Walk) -> (Endings, Set<Text>) {
+  var endings: Endings = Map(), unsettled = Set<Text>()
   for node in 0..@course.trace.nodes.size {
     (at, holders) = @course.trace.nodes.key_at(node)
     outcome = Outcome.all.first_where(outcome => outcome.node() == at) else continue
     state = walk.state_at(node) else continue
     unsettled.add_all(walk.unsteady_at(node))
     endings[(outcome, holders.role(graph.result_variable))] = state.filter((name, left) => {
-      first = @start.state[name]
+      first = start.state[name]
       left.size != first.size or not left.all(possible => first.has(possible))
     })
   }

@@ -3,9 +3,8 @@ part of conduct
 
 // A refused call is assumed to go ahead, so each test that a refusal rests on keeps its other
 // answer.
-fn Study.start_that_goes_ahead(self, edit catalog: Catalog) -> Start {
-  var start = copy @start
-  while not @conduct.compared.is_empty() {
+fn Study.start_that_goes_ahead(self, take start: Start, edit catalog: Catalog) -> Start {
+  while not @dealings.compared.is_empty() {
     walk = @course.walk(start, edit catalog)
     var more = List<(Node, Bool)>()
     for node, links in @course.trace.links {
@@ -30,14 +29,14 @@ fn Study.start_that_goes_ahead(self, edit catalog: Catalog) -> Start {
     if more.is_empty() and not is_stuck { break }
 
     start.forced.extend(more)
-    if is_stuck { start.unsteady.extend(@conduct.compared.keys()) }
+    if is_stuck { start.unsteady.extend(@dealings.compared.keys()) }
   }
 
   start
 }
 
 fn Study.without_shut_edges(self, walk: Walk, edit catalog: Catalog) -> Survey? {
-  if @conduct.compared.is_empty() and @course.trace.calls.is_empty() { return none }
+  if @dealings.compared.is_empty() and @course.trace.calls.is_empty() { return none }
 
   var taken = Set<(Node, Size)>(), reached = Set<Node>(), requests = Map<Node, Set<Request>>()
   var is_changed = false
@@ -85,26 +84,29 @@ fn Study.without_shut_edges(self, walk: Walk, edit catalog: Catalog) -> Survey? 
 }
 
 // The attributes that it tests, apart from those that only decide whether it refuses.
-fn Study.steering(self, walk: Walk, edit catalog: Catalog) -> List<Text> {
+fn Study.steering(self, start: Start, walk: Walk, edit catalog: Catalog) -> List<Text> {
   guarded = Set.of(@blames(walk, edit catalog).map(blame => blame.reading.attribute))
-  @conduct.compared.keys()
-    .filter(name => not (guarded.has(name) and @is_only_guard(name, walk, edit catalog)))
+  @dealings.compared.keys()
+    .filter(name => not (guarded.has(name) and @is_only_guard(name, start, walk, edit catalog)))
 }
 
 // Whether every value that lets it return takes it the same ways, which miss no use of the object.
-fn Study.is_only_guard(self, attribute: Str, whole: Walk, edit catalog: Catalog) -> Bool {
+fn Study.is_only_guard(
+  self,
+  attribute: Str,
+  start: Start,
+  whole: Walk,
+  edit catalog: Catalog,
+) -> Bool {
   var ways: Set<Size>? = none
-  for case in @conduct.cases(attribute) {
+  for case in @dealings.cases(attribute) {
     if case.level() == :missing or not @course.followed.may_settle(attribute, as_old([case])) {
       continue
     }
 
-    start = @start_from(
-      Start { state: copy @start.state, unsteady: copy @start.unsteady },
-      attribute,
-      case,
-    )
-    nodes = @freely_reached(@course.walk(start, edit catalog))
+    from =
+      @start_from(Start { state: copy start.state, unsteady: copy start.unsteady }, attribute, case)
+    nodes = @freely_reached(@course.walk(from, edit catalog))
     if not nodes.any(node => @is_return(node)) { continue }
     if ways is some(others) and others != nodes { return false }
     ways = nodes

@@ -15,7 +15,7 @@ type LevelTests { attribute: Text, level: Level, nodes: Set<Node> }
 // Whether a walk goes on from a link to where the method refuses because of its answer.
 fn Study.leads_to_refusal(self, walk: Walk, node: Size, link: Link) -> Bool {
   answer = @course.edge(node, link).operation.answer() else return false
-  ends = @refusing.get((@course.graph_node(node), answer)) else return false
+  ends = @dealings.refusing.get((@course.graph_node(node), answer)) else return false
   var nodes = Set.of([link.to]), next = 0
   while next < nodes.size {
     from = copy nodes.key_at(next)
@@ -35,7 +35,7 @@ fn Study.blames(self, walk: Walk, edit catalog: Catalog) -> List<Blame> {
     for index, link in links {
       if walk.passages[node][index] != :open { continue }
       answer = @course.edge(node, link).operation.answer() else continue
-      if not @refusing.has((@course.graph_node(node), answer)) { continue }
+      if not @dealings.refusing.has((@course.graph_node(node), answer)) { continue }
       (reading, values, is_comparison) = walk.tested_on(node, link) else continue
       if values.is_empty() or not @leads_to_refusal(walk, node, link) { continue }
 
@@ -80,7 +80,7 @@ fn Study.delayed_guards_in(self, walk: Walk) -> delays.Guards {
   for node, links in @course.trace.links {
     for link in links {
       answer = @course.edge(node, link).operation.answer() else continue
-      if not @refusing.has((@course.graph_node(node), answer)) { continue }
+      if not @dealings.refusing.has((@course.graph_node(node), answer)) { continue }
       (reading, _, is_comparison) = walk.tested_on(node, link) else continue
       if reading.is_delayed and not @is_about_level(reading.attribute, is_comparison, answer) {
         guards[@course.graph_node(node)] = reading.attribute
@@ -119,17 +119,20 @@ fn Study.level_tests(self) -> List<LevelTests> {
   })
 }
 
-// `needs` has the levels that the method needs. Returns its faults.
-fn Study.add_refusals(
-  self,
-  edit conduct: Conduct,
-  needs: Levels,
-  edit catalog: Catalog,
-) -> List<Fault> {
-  if @refusing.is_empty() and @course.trace.calls.is_empty() { return [] }
+// What a method refuses. The first three are as in a Conduct.
+type Refused {
+  refusals: List<Refusal> = [],
+  doubts: Set<Text> = Set(),
+  unknown_modes: Set<Text> = Set(),
+  faults: List<Fault> = [],
+}
+
+// `needs` has the levels that the method needs.
+fn Study.refused(self, take start: Start, needs: Levels, edit catalog: Catalog) -> Refused {
+  if @dealings.refusing.is_empty() and @course.trace.calls.is_empty() { return Refused {} }
 
   // A test for what it needs anyway is taken to pass.
-  var start = copy @start, optional = List<LevelTests>()
+  var optional = List<LevelTests>()
   for tests in @level_tests() {
     if level_of(needs, tests.attribute).meets(tests.level) {
       start.passing.add_all(tests.nodes)
@@ -139,7 +142,7 @@ fn Study.add_refusals(
   }
 
   walk = @course.walk(start, edit catalog)
-  var suspects = Set<Text>(), faults = List<Fault>()
+  var found = Refused { unknown_modes: @unknown_modes(walk) }, suspects = Set<Text>()
   for blame in @blames(walk, edit catalog) {
     name = blame.reading.attribute
     if blame.is_about_level { continue }
@@ -157,33 +160,36 @@ fn Study.add_refusals(
     if assigned.any(
       possible => possible.odds == :sure or (not is_mode and possible.content.level() == :filled)
     ) {
-      faults.push_unique(Fault { attribute: name, place: blame.reading.place, is_refusal: true })
+      found.faults.push_unique(Fault {
+        attribute: name,
+        place: blame.reading.place,
+        is_refusal: true,
+      })
     } else if is_mode and not assigned.is_empty() {
-      conduct.doubts.add(name)
+      found.doubts.add(name)
     }
   }
 
-  conduct.unknown_modes = @unknown_modes(walk)
   for node, _ in @course.trace.calls {
     called = walk.conduct_at(node, edit catalog) else continue
-    conduct.doubts.add_all(called.doubts)
-    conduct.unknown_modes.add_all(called.unknown_modes)
+    found.doubts.add_all(called.doubts)
+    found.unknown_modes.add_all(called.unknown_modes)
   }
 
   for name in suspects.keys().sorted() {
     others = optional.filter(tests => tests.attribute != name)
-    refused = @refused_values(conduct, name, start, others, edit catalog)
-    conduct.refusals.append(@refusals_of(conduct, name, refused, level_of(needs, name)))
+    refused = @refused_values(name, start, others, edit catalog)
+    found.refusals.append(@refusals_of(name, refused, level_of(needs, name)))
   }
 
-  faults
+  found
 }
 
 // The attributes of the unseen guards by which a walk may be refused.
 fn Study.unknown_modes(self, walk: Walk) -> Set<Text> {
   var found = Set<Text>()
   for node, links in @course.trace.links {
-    for guard in @unseen_guards {
+    for guard in @dealings.unseen_guards {
       if guard.node == @course.graph_node(node) and any index, link in links {
         walk.passages[node][index] != :shut and @leads_to_refusal(walk, node, link)
       } {
@@ -218,14 +224,13 @@ fn Study.refused_in(self, start: Start, edit catalog: Catalog) -> List<Content> 
 // Returns each refused value, with any level of another attribute that keeps it from being refused.
 fn Study.refused_values(
   self,
-  conduct: Conduct,
   attribute: Str,
   start: Start,
   optional: [LevelTests],
   edit catalog: Catalog,
 ) -> List<(Content, (Text, Level)?)> {
   var found = List<(Content, (Text, Level)?)>()
-  for case in conduct.cases(attribute).filter(case => case.level() != :missing) {
+  for case in @dealings.cases(attribute).filter(case => case.level() != :missing) {
     from = @start_from(copy start, attribute, case)
     refused = @refused_in(from, edit catalog)
     excuse = if refused.is_empty() or not @is_excused(from, optional, edit catalog) {
@@ -250,13 +255,12 @@ fn Study.is_excused(self, take start: Start, passed: [LevelTests], edit catalog:
 // What's below the level that's `needed` is already reported as lacking.
 fn Study.refusals_of(
   self,
-  conduct: Conduct,
   attribute: Str,
   refused: [(Content, (Text, Level)?)],
   needed: Level,
 ) -> List<Refusal> {
   all = refused.map(((content, _)) => content)
-  named = @course.program.without_equals(conduct.compared.get(attribute) else [])
+  named = @course.program.without_equals(@dealings.compared.get(attribute) else [])
   var accepted = Set.of(named + [contents.nothing])
     .keys()
     .filter(constant => constant.level.meets(needed) and not all.has(:one(constant)))

@@ -95,29 +95,51 @@ pub fn Catalog.contract(edit self, program: Program, request: Request) -> Contra
   if @contracts.get(request) is some(known) { return known }
 
   @contracts[request] = none
-  optional = @settings_of(program, request.class)
-  var survey = Survey(lower.method_graph(program, request, optional))
-  parameters = program.function(request.function).passed_parameters()
-  deciding = copy (@modes_of(program, request.class).deciding.get(request.function) else Set())
-  survey.doomed_by_arguments =
-    overrides.dooms(program, survey, parameters, request.arguments, deciding)
-  draft = @follow(program, request.class, edit survey, optional)
-  study = conduct.study(program, request, survey, draft, edit self)
-  guards = study?.delayed_guards else Map()
-  var contract = if study?.settled_survey() is some(found) {
-    var settled = copy found
-    followed = @follow(program, request.class, edit settled, optional)
-    sum_up(program, request, settled, followed, guards)
-  } else {
-    sum_up(program, request, survey, draft, guards)
-  }
-
-  if study is some(found) { found.finish(edit contract, edit self) }
-  contract.conduct.edit_value(conduct => conduct.takes.extend(deciding.keys()))
+  contract = @work_out(program, request)
   @contracts[request] = contract
   contract
 }
 
+// The method's values settle some branches, the rest show which levels it needs, and those decide
+// what's left for it to refuse.
+fn Catalog.work_out(edit self, program: Program, request: Request) -> Contract {
+  followed = @modes_of(program, request.class)
+  var survey = @survey_for(program, request)
+  draft = @follow(program, request.class, edit survey)
+  findings = conduct.study(program, request, survey, draft, edit self) else {
+    plain = conduct.by_second_tests_alone(followed, request.function)
+    return sum_up(program, request, survey, draft, Map()).with_conduct(plain, [])
+  }
+
+  by_levels = if findings.settled is some(found) {
+    var settled = copy found
+    retraced = @follow(program, request.class, edit settled)
+    sum_up(program, request, settled, retraced, findings.delayed_guards)
+  } else {
+    sum_up(program, request, survey, draft, findings.delayed_guards)
+  }
+
+  (by_values, faults) = findings.conduct(by_levels.needs, edit self)
+  by_levels.with_conduct(by_values, faults)
+}
+
+// The method's graph, with the nodes from which this request's arguments leave it no way on.
+fn Catalog.survey_for(edit self, program: Program, request: Request) -> Survey {
+  var survey = Survey(lower.method_graph(program, request, @settings_of(program, request.class)))
+  parameters = program.function(request.function).passed_parameters()
+  deciding = @modes_of(program, request.class).deciding_in(request.function)
+  survey.doomed_by_arguments =
+    overrides.dooms(program, survey, parameters, request.arguments, deciding)
+  survey
+}
+
+fn Contract.with_conduct(take self, take conduct: Conduct, faults: [Fault]) -> Contract {
+  for fault in faults { @faults.push_unique(fault) }
+  @conduct = Frozen.of(conduct)
+  self
+}
+
+// Returns all of the contract apart from its conduct.
 fn sum_up(
   program: Program,
   request: Request,
@@ -139,14 +161,9 @@ fn sum_up(
 }
 
 // Follows `self` through a method, along with its copies and its flags.
-fn Catalog.follow(
-  edit self,
-  program: Program,
-  id: ClassId,
-  edit survey: Survey,
-  optional: Set<Text>,
-) -> Trace {
+fn Catalog.follow(edit self, program: Program, id: ClassId, edit survey: Survey) -> Trace {
   class = program.class(id)
+  optional = @settings_of(program, id)
   var draft =
     copies.add_to(trace.of_method(program, id, survey, edit self), survey, class, optional)
   if survey.paths.flags.is_empty() { return draft }
@@ -173,7 +190,7 @@ pub fn Catalog.refined(
   found = try @conduct_of(program, request)
   for index, given in arguments {
     is_truth = given is :one_of(values) and contents.are_truths(values)
-    if found.takes.has(index) or (is_truth and found.takes_truths.has(index)) {
+    if found.inputs.by_value.has(index) or (is_truth and found.inputs.by_truth.has(index)) {
       request.arguments[index].given = given
     }
   }

@@ -31,7 +31,8 @@ fn Page.calls_that_suit(self, refusal: Refusal, needed: Level) -> List<Text> {
     left = @left_by_calls[index].get(refusal.attribute) else continue
     values = outcomes(call.contract, refusal.attribute, left)
     has_spare_constant = any at, passed in call.passed {
-      passed is :constant(_) and not call.contract.conduct.stores.has((at, refusal.attribute))
+      passed is :constant(_)
+        and not call.contract.conduct.inputs.stores.has((at, refusal.attribute))
     }
 
     if not has_spare_constant

@@ -47,6 +47,10 @@ pub fn Followed.all(self) -> List<Text> {
   Set.of(@modes.keys()).union(@interlocks).union(@switches).keys()
 }
 
+pub fn Followed.deciding_in(self, function: FunctionId) -> Set<Size> {
+  @deciding.get(function) else Set()
+}
+
 // Whether an effect may assign a mode or an interlock, or clear any attribute.
 pub fn Followed.may_be_upset_by(self, effect: Effect) -> Bool {
   contracts.may_clear(effect) or @is_changed_by(effect)

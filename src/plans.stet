@@ -50,7 +50,7 @@ pub fn Planner.new(program: Program, class: ClassId, edit catalog: Catalog) -> P
 // What each parameter may be given, beginning with what the offer itself gives it.
 fn choices_for(program: Program, method: Offer, followed: Followed) -> List<List<Passed>> {
   var choices = method.passed.map(passed => [passed].list())
-  for (index, mode) in method.contract.conduct.stores {
+  for (index, mode) in method.contract.conduct.inputs.stores {
     named = followed.modes[mode]
     constants = named + named.flat_map(constant => program.members_beside(constant))
     for constant in constants.sorted_by(constant => constant.text[..]) {
@@ -75,7 +75,7 @@ fn every_way(choices: [List<Passed>]) -> List<List<Passed>>? {
 // Passes constants that the `wanting` method accepts.
 fn way_to_suit(wanting: Conduct, method: Offer, choices: [List<Passed>]) -> List<Passed> {
   var way = copy method.passed
-  for (index, mode) in method.contract.conduct.stores {
+  for (index, mode) in method.contract.conduct.inputs.stores {
     refusals = wanting.refusals.filter(refusal => refusal.attribute == mode)
     if refusals.is_empty() { continue }
     way[index] = choices[index].first_where(
