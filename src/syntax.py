@@ -60,8 +60,7 @@ def parse(source, given):
         with warnings.catch_warnings(action="ignore"):
             tree = ast.parse(source)
         spell_out(tree)
-        mark_downloads(tree, given)
-        module = Reader().module(tree)
+        module = Reader(Lookups(downloads_in(tree, given))).module(tree)
     except SyntaxError as error:
         raise Unreadable(error.lineno or None, error.msg) from None
     except ValueError as error:
@@ -328,18 +327,6 @@ def shape_of(node):
     return Shape.other if literal_level(node) or isinstance(node, ast.Set | ast.SetComp) else None
 
 
-def shapes_of(node, names):
-    """Returns the shapes that a value may plainly have, given the levels of some names."""
-    match node:
-        case ast.IfExp(_, first, second):
-            return shapes_of(first, names) + shapes_of(second, names)
-        case ast.BoolOp(ast.Or(), [*_, last]):
-            return shapes_of(last, names)
-    if lowest_level(node, names) in (Level.null, Level.off):
-        return [Shape.nothing]
-    return [shape] if (shape := shape_of(node)) else []
-
-
 def is_written_empty(node):
     return ast.unparse(node) in ("[]", "()", "{}", "''") if literal_level(node) == Level.empty else False
 
@@ -352,8 +339,8 @@ def modules_named_by(alias):
     return [(".".join(parts[:size]), last) for size, last in enumerate(parts, 1)]
 
 
-def mark_downloads(tree, given):
-    """Marks each call like `requests.get(url)`, on a module that a plain import names and that isn't `given`."""
+def downloads_in(tree, given):
+    """Returns each call like `requests.get(url)`, on a module that a plain import names and that isn't `given`."""
     libraries, calls, other_names = set(), [], collections.defaultdict(set)
     pending = [(tree, [tree])]
     while pending:
@@ -375,9 +362,10 @@ def mark_downloads(tree, given):
             case ast.Call(ast.Attribute(owner, "get"), [_], []):
                 calls.append((node, dotted(owner), scopes))
         pending += [(part, scopes) for part in ast.iter_child_nodes(node)]
-    for call, name, scopes in calls:
-        is_reused = any({name, name.partition(".")[0]} & other_names[scope] for scope in scopes)
-        call.is_download = name in libraries and not is_reused
+    return {
+        call for call, name, scopes in calls
+        if name in libraries and not any({name, name.partition(".")[0]} & other_names[scope] for scope in scopes)
+    }
 
 
 def patched_names(tree):
@@ -445,44 +433,34 @@ def name_stored_by(user, everything):
     return everything
 
 
-def fallback_of(node):
-    """Returns which of a call's arguments a lookup gives when it finds nothing, or None if it has no such one.
+class Lookups:
+    """Tells a file's lookups, which may give a fallback, from its other calls."""
 
-    A position after the last argument stands for None, which some lookups give if they aren't told otherwise.
-    """
-    match node:
-        case ast.Call(is_download=True):
+    def __init__(self, downloads):
+        self.downloads = downloads
+
+    def fallback_of(self, node):
+        """Returns which of a call's arguments a lookup gives when it finds nothing, or None if it has no such one.
+
+        A position after the last argument stands for None, which some lookups give if they aren't told otherwise.
+        """
+        if node in self.downloads:
             return None
-        case ast.Call(ast.Attribute(_, "get" | "setdefault" | "getenv") | ast.Name("getenv"), [_], []):
-            return 1
-    name = getattr(node.func, "attr", None) or dotted(node.func)
-    if name in NOT_LOOKUPS or name[:1].isupper():
-        return None
-    for index, keyword in enumerate(node.keywords, len(node.args)):
-        if keyword.arg in ("default", "fallback"):
-            return index
-    index = FALLBACK_POSITIONS.get(name)
-    return index if index == len(node.args) - 1 else None
+        match node:
+            case ast.Call(ast.Attribute(_, "get" | "setdefault" | "getenv") | ast.Name("getenv"), [_], []):
+                return 1
+        name = getattr(node.func, "attr", None) or dotted(node.func)
+        if name in NOT_LOOKUPS or name[:1].isupper():
+            return None
+        for index, keyword in enumerate(node.keywords, len(node.args)):
+            if keyword.arg in ("default", "fallback"):
+                return index
+        index = FALLBACK_POSITIONS.get(name)
+        return index if index == len(node.args) - 1 else None
 
 
 def worst(*levels):
     return min(levels, key=list(Level).index)
-
-
-def lowest_level(node, names):
-    """Returns the worst level that a value outside any function plainly has, given the levels of some names."""
-    match node:
-        case ast.Name(name):
-            return names.get(name, Level.filled)
-        case ast.IfExp(_, first, second):
-            return worst(lowest_level(first, names), lowest_level(second, names))
-        case ast.BoolOp(ast.And(), values):
-            return worst(*(lowest_level(value, names) for value in values))
-        case ast.BoolOp(ast.Or(), [*_, value]) | ast.Call(ast.Lambda(_, value), [], []):
-            return lowest_level(value, names)
-        case ast.Call(_, args, keywords) if (index := fallback_of(node)) is not None:
-            return lowest_level([*args, *(keyword.value for keyword in keywords), ast.Constant(None)][index], names)
-    return literal_level(node) or Level.filled
 
 
 def paired(target, value):
@@ -493,55 +471,88 @@ def paired(target, value):
     return [(target, value)]
 
 
-def levels_assigned(target, value, names):
-    return {
-        name: lowest_level(given, names) if isinstance(place, ast.Name) else Level.filled
-        for place, given in paired(target, value) for name in names_given_values(place)
-    }
-
-
-def levels_after(body, before, outer, unassigned):
-    """Returns the worst level that the body of a class or a file may leave each of its names at.
-
-    `outer` has the levels of the names around it. A name is at `unassigned` on a path that doesn't assign it.
-    """
-    def after(block, start):
-        return None if block and isinstance(block[-1], ast.Raise) else levels_after(block, start, outer, unassigned)
-
-    def either(*outcomes):
-        outcomes = [outcome for outcome in outcomes if outcome is not None]
-        names = {name for outcome in outcomes for name in outcome}
-        return {name: worst(*(outcome.get(name, unassigned) for outcome in outcomes)) for name in names}
-
-    levels = dict(before)
-    for node in body:
-        match node:
-            case ast.Assign(value=value) | ast.AnnAssign(value=value) if value:
-                for target in getattr(node, "targets", None) or [node.target]:
-                    levels.update(levels_assigned(target, value, collections.ChainMap(levels, outer)))
-            case ast.If():
-                arms, otherwise = arms_of(node)
-                levels = either(*(after(arm.body, levels) for arm in arms), after(otherwise, levels))
-            case ast.For() | ast.While():
-                levels = either(levels, after(node.body, levels), after(node.orelse, levels))
-            case ast.Try(tried, handlers, otherwise, cleanup):
-                finished = after(tried + otherwise, levels)
-                caught = [after(handler.body, either(levels, finished)) for handler in handlers]
-                levels = levels_after(cleanup, either(finished, *caught), outer, unassigned)
-            case _:
-                levels.update(dict.fromkeys(names_bound_by(node), Level.filled))
-    return levels
-
-
 def names_bound_by(statement):
     is_definition = isinstance(statement, ast.FunctionDef | ast.AsyncFunctionDef | ast.ClassDef)
     return [statement.name] if is_definition else names_given_values(statement)
 
 
-def unusable_globals(tree, changed):
-    """Returns the globals that the top level may leave as None or False, apart from those that functions change."""
-    levels = levels_after(tree.body, {}, {}, Level.filled)
-    return {name: levels[name] for name in sorted(levels.keys() - changed) if levels[name] in (Level.null, Level.off)}
+class Estimator:
+    """Finds what a file's values plainly are, without following any function."""
+
+    def __init__(self, lookups):
+        self.lookups = lookups
+
+    def lowest_level(self, node, names):
+        """Returns the worst level that a value outside any function plainly has, given the levels of some names."""
+        match node:
+            case ast.Name(name):
+                return names.get(name, Level.filled)
+            case ast.IfExp(_, first, second):
+                return worst(self.lowest_level(first, names), self.lowest_level(second, names))
+            case ast.BoolOp(ast.And(), values):
+                return worst(*(self.lowest_level(value, names) for value in values))
+            case ast.BoolOp(ast.Or(), [*_, value]) | ast.Call(ast.Lambda(_, value), [], []):
+                return self.lowest_level(value, names)
+            case ast.Call(_, args, keywords) if (index := self.lookups.fallback_of(node)) is not None:
+                arguments = [*args, *(keyword.value for keyword in keywords), ast.Constant(None)]
+                return self.lowest_level(arguments[index], names)
+        return literal_level(node) or Level.filled
+
+    def shapes_of(self, node, names):
+        """Returns the shapes that a value may plainly have, given the levels of some names."""
+        match node:
+            case ast.IfExp(_, first, second):
+                return self.shapes_of(first, names) + self.shapes_of(second, names)
+            case ast.BoolOp(ast.Or(), [*_, last]):
+                return self.shapes_of(last, names)
+        if self.lowest_level(node, names) in (Level.null, Level.off):
+            return [Shape.nothing]
+        return [shape] if (shape := shape_of(node)) else []
+
+    def levels_assigned(self, target, value, names):
+        return {
+            name: self.lowest_level(given, names) if isinstance(place, ast.Name) else Level.filled
+            for place, given in paired(target, value) for name in names_given_values(place)
+        }
+
+    def levels_after(self, body, before, outer, unassigned):
+        """Returns the worst level that the body of a class or a file may leave each of its names at.
+
+        `outer` has the levels of the names around it. A name is at `unassigned` on a path that doesn't assign it.
+        """
+        def after(block, start):
+            raises = block and isinstance(block[-1], ast.Raise)
+            return None if raises else self.levels_after(block, start, outer, unassigned)
+
+        def either(*outcomes):
+            outcomes = [outcome for outcome in outcomes if outcome is not None]
+            names = {name for outcome in outcomes for name in outcome}
+            return {name: worst(*(outcome.get(name, unassigned) for outcome in outcomes)) for name in names}
+
+        levels = dict(before)
+        for node in body:
+            match node:
+                case ast.Assign(value=value) | ast.AnnAssign(value=value) if value:
+                    for target in getattr(node, "targets", None) or [node.target]:
+                        levels.update(self.levels_assigned(target, value, collections.ChainMap(levels, outer)))
+                case ast.If():
+                    arms, otherwise = arms_of(node)
+                    levels = either(*(after(arm.body, levels) for arm in arms), after(otherwise, levels))
+                case ast.For() | ast.While():
+                    levels = either(levels, after(node.body, levels), after(node.orelse, levels))
+                case ast.Try(tried, handlers, otherwise, cleanup):
+                    finished = after(tried + otherwise, levels)
+                    caught = [after(handler.body, either(levels, finished)) for handler in handlers]
+                    levels = self.levels_after(cleanup, either(finished, *caught), outer, unassigned)
+                case _:
+                    levels.update(dict.fromkeys(names_bound_by(node), Level.filled))
+        return levels
+
+    def unusable_globals(self, tree, shared):
+        """Returns the globals that the top level may leave as None or False, apart from the `shared` ones."""
+        levels = self.levels_after(tree.body, {}, {}, Level.filled)
+        names = sorted(levels.keys() - shared)
+        return {name: levels[name] for name in names if levels[name] in (Level.null, Level.off)}
 
 
 def lowest_value(expression):
@@ -784,7 +795,18 @@ def swallows_at_yield(node):
     return False
 
 
-def aliases(function, properties):
+def replace_aliases(function, properties):
+    """Writes each alias in a method as its attribute, so that a test of one counts for the other.
+
+    Returns the nodes that it has put in.
+    """
+    replacer = AliasReplacer(aliases_in(function, properties))
+    if replacer.names:
+        replacer.visit(function)
+    return replacer.made
+
+
+def aliases_in(function, properties):
     """Finds each variable that's just another name for an attribute, as after `table = self.table`.
 
     That's so if nothing else binds the variable, and the method only uses `self` to read attributes
@@ -828,14 +850,13 @@ def looks_into(node, name):
 
 
 class AliasReplacer(ast.NodeTransformer):
-    """Writes the attribute in place of its alias, so that a test of one counts for the other."""
-
     def __init__(self, names):
-        self.names = names
+        self.names, self.made = names, set()
 
     def visit_Name(self, node):
         if member := self.names.get(node.id):
-            return ast.copy_location(ast.Attribute(member.value, member.attr, node.ctx, is_alias=True), node)
+            node = ast.copy_location(ast.Attribute(member.value, member.attr, node.ctx), node)
+            self.made.add(node)
         return node
 
     def visit_Assign(self, node):
@@ -889,7 +910,9 @@ class Scope:
 
 
 class Reader:
-    def __init__(self):
+    def __init__(self, lookups):
+        self.lookups, self.estimator = lookups, Estimator(lookups)
+        self.aliases = set()  # The nodes that stand in for aliases, in the methods that have been reached
         self.functions, self.classes, self.imports = [], [], []
         self.scope, self.owner, self.numbers = Scope(), None, itertools.count()
         self.assigned, self.constants, self.properties = {}, {}, set()
@@ -899,7 +922,7 @@ class Reader:
     def module(self, tree):
         patched = patched_names(tree)
         shared = {name for node in ast.walk(tree) if isinstance(node, ast.Global) for name in node.names}
-        self.constants = unusable_globals(tree, shared)
+        self.constants = self.estimator.unusable_globals(tree, shared)
         self.properties = {
             node.name for node in ast.walk(tree) if isinstance(node, ast.FunctionDef)
             and any(KINDS.get(last_name(decorator)) == Kind.property for decorator in node.decorator_list)
@@ -929,7 +952,7 @@ class Reader:
         for name, value in numbered(single_assignments(node.body), bases).items():
             if given := self.written(value, hidden=name):
                 made.names[self.mangled(name)] = given
-        self.class_body(made, node.body, levels_after(node.body, {}, self.constants, Level.missing))
+        self.class_body(made, node.body, self.estimator.levels_after(node.body, {}, self.constants, Level.missing))
         self.owner, (self.class_name, self.class_scope) = outer, outer_names
 
     def written(self, node, hidden=None):
@@ -945,8 +968,7 @@ class Reader:
                 case ast.FunctionDef(name) | ast.AsyncFunctionDef(name):
                     decorators = [last_name(decorator) for decorator in node.decorator_list]
                     kind = next((KINDS[word] for word in decorators if word in KINDS), Kind.method)
-                    if names := aliases(node, self.properties):
-                        AliasReplacer(names).visit(node)
+                    self.aliases |= replace_aliases(node, self.properties)
                     tables = {"setter": made.setters, "deleter": made.deleters}
                     table = next((tables[word] for word in decorators if word in tables), made.methods)
                     table[self.mangled(name)] = self.function(name, node, node.body, kind)
@@ -981,7 +1003,8 @@ class Reader:
         factory = options.get("default_factory")
         made.factories.extend(filter(None, map(dotted, ast.walk(factory))) if factory else [])
         default = ast.Call(factory, [], []) if factory else options.get("default")
-        level, given = default and lowest_level(default, self.constants), self.written(default, hidden=name)
+        level = default and self.estimator.lowest_level(default, self.constants)
+        given = self.written(default, hidden=name)
         self.note_shapes(name, default)
         self.note_store(name, Level.filled if level in (None, Level.null) else level)
         if literal_level(options.get("init")) != Level.off:
@@ -1003,7 +1026,7 @@ class Reader:
 
     def note_shapes(self, attribute, value):
         if self.owner is not None:
-            shapes = shapes_of(value, collections.ChainMap(self.scope.defaults, self.constants))
+            shapes = self.estimator.shapes_of(value, collections.ChainMap(self.scope.defaults, self.constants))
             self.classes[self.owner].shapes.extend((self.mangled(attribute), shape) for shape in shapes)
 
     def function(self, name, node, body, kind=Kind.plain):
@@ -1051,7 +1074,7 @@ class Reader:
         defaults = [None] * (len(positional) - len(args.defaults)) + args.defaults + args.kw_defaults
         return [
             Parameter(
-                arg.arg, default and lowest_level(default, self.constants), self.written(default),
+                arg.arg, default and self.estimator.lowest_level(default, self.constants), self.written(default),
                 arg in args.kwonlyargs, default and position(default),
             )
             for arg, default in zip(positional + args.kwonlyargs, defaults)
@@ -1475,7 +1498,7 @@ class Reader:
                 owner = self.call(ast.copy_location(ast.Call(node.value.func, node.value.args[:1], []), node))
             case _:
                 owner = self.expression(node.value)
-        return Member(owner, self.mangled(node.attr), position(node), hasattr(node, "is_alias"))
+        return Member(owner, self.mangled(node.attr), position(node), node in self.aliases)
 
     def call(self, node, is_awaited=False, has_await=False):
         match node.func:
@@ -1496,7 +1519,7 @@ class Reader:
             else:
                 value = self.argument(node, keyword.value, is_awaited)
             arguments.append(Argument(keyword.arg, value) if keyword.arg else Argument("*", Expression.whole(value)))
-        callee, fallback = self.expression(node.func), fallback_of(node)
+        callee, fallback = self.expression(node.func), self.lookups.fallback_of(node)
         made = Call(callee, arguments, has_spread, is_awaited, has_await, position(node.func), fallback)
         return Expression.invoke(made)
 
