@@ -36,6 +36,7 @@ pub type Program {
   pub readonly classes: Map<ClassId, Class>,
   starred: List<List<Size>> = [],     // For each file, those that it imports by a star
   constant_names: Set<Text> = Set(),  // The last part of each name that may mean a constant
+  doubtful_names: List<Set<Text>>,    // Those of each file
   // The text or number that a member equals, as one of an IntEnum does
   member_values: Map<Constant, Constant> = Map(),
 }
@@ -44,7 +45,8 @@ pub type Program {
 const plain_bases: List<Text> = ["object", "ABC", "Generic", "Protocol"]
 
 pub fn Program.new(take files: List<File>) -> Program {
-  var program = Program { files, classes: Map() }
+  doubtful_names = files.map(file => file.module.doubtful_names())
+  var program = Program { files, classes: Map(), doubtful_names }
   program.starred = List.filled_by(program.files.size, file => program.files_starred_by(file))
   for file in 0..program.files.size {
     for index in 0..program.files[file].module.classes.size {

@@ -70,7 +70,7 @@ pub fn Program.named_constant(self, file: Size, dotted: Str, depth: Int = 0) -> 
   }
 
   module = @files[file].module
-  if @is_changed(name) { return none }
+  if @is_doubtful(name) { return none }
   if module.names.get(dotted) is some(written) { return @fixed(file, written, depth) }
   if module.functions[0].locals.has(dotted.cut('.').0) or module.assigned.has(dotted) {
     return none
@@ -101,7 +101,7 @@ fn Program.exported_constant(self, origin: Str, importer: Size, depth: Int) -> F
   @named_constant(file, name, depth + 1)
 }
 
-fn Program.is_changed(self, name: Str) -> Bool { @files.any(file => file.module.changed.has(name)) }
+fn Program.is_doubtful(self, name: Str) -> Bool { @doubtful_names.any(names => names.has(name)) }
 
 fn Program.class_named(self, file: Size, dotted: Str) -> ClassId? {
   if @resolve(file, dotted) is some(:class(class)) { return class }
@@ -142,7 +142,7 @@ pub fn Program.class_constant(self, id: ClassId, name: Str, depth: Int = 0) -> F
     return :one(try @member(id, name, depth))
   }
 
-  if class.stores.has(name) or @is_changed(name) { none } else { @given_in_body(id, name, depth) }
+  if class.stores.has(name) or @is_doubtful(name) { none } else { @given_in_body(id, name, depth) }
 }
 
 // Of an enumeration's members that have the same value, the later are other names for the first.

@@ -161,7 +161,7 @@ fn Program.offers(self, file: Size, name: Str, is_by_star: Bool) -> Bool {
     owner = copy files.key_at(next)
     module = @files[owner].module
     next += 1
-    if (is_by_star or next > 1) and is_left_out_of_all(module, name) { continue }
+    if (is_by_star or next > 1) and @is_left_out_of_all(owner, name) { continue }
     if not @defined_in(owner, name).is_empty()
         or module.imports.any(imported => first_part(imported.alias) == name)
         or (module.assigned.get(name) else []).any(given => given is not none) {
@@ -185,9 +185,9 @@ fn Program.files_starred_by(self, importer: Size) -> List<Size> {
   )
 }
 
-fn is_left_out_of_all(module: Module, name: Str) -> Bool {
-  some(:group(listed)) = module.names.get("__all__") else return false
-  not module.changed.has("__all__")
+fn Program.is_left_out_of_all(self, file: Size, name: Str) -> Bool {
+  some(:group(listed)) = @files[file].module.names.get("__all__") else return false
+  not @doubtful_names[file].has("__all__")
     and listed.all(item => item is :constant(constant) and constant.text != "'{name}'")
 }
 

@@ -781,6 +781,16 @@ def asking_for_more(test):
     return Expression.implies(test, Level.filled)
 
 
+def as_decorated(function, statements):
+    """Adds to a function's statements what its known decorators do."""
+    decorators = {last_name(decorator) for decorator in getattr(function, "decorator_list", [])}
+    if decorators & MANAGER_DECORATORS:
+        statements[:0] = [Statement.swallow(position(part)) for part in ast.walk(function) if swallows_at_yield(part)]
+    if "abstractmethod" in decorators:
+        statements.append(Statement.give(computed(function)))  # An empty body doesn't mean None.
+    return statements
+
+
 def swallows_at_yield(node):
     """Whether a statement may catch an exception that's raised at a yield inside it, and carry on."""
     def has(kind, block):
@@ -877,6 +887,22 @@ class Scope:
         self.outer_variables = []  # Those of the functions that it's written in
         self.values, self.stores = {}, []  # What each variable is given, and each attribute with what it's given
 
+    def inside(self, node):
+        """Returns the scope of a function that's written in this one."""
+        scope = Scope(node)
+        scope.renamed = dict(self.renamed)
+        scope.outer_variables = self.outer_variables + (list(self.bound) if self.node else [])
+        return scope
+
+    def note_inner(self, inner, body):
+        """Notes which outer names a function may assign and use, once it's been read."""
+        self.reached |= inner.reached | inner.outside
+        if self.node:
+            self.mentioned |= set(inner.mentions(body)).difference(inner.locals())
+
+    def mentions(self, body):
+        return [self.renamed.get(name, name) for name in names_in(body)]
+
     def locals(self):
         return [name for name in self.bound if name not in self.outside]
 
@@ -916,7 +942,7 @@ class Reader:
         self.functions, self.classes, self.imports = [], [], []
         self.scope, self.owner, self.numbers = Scope(), None, itertools.count()
         self.assigned, self.constants, self.properties = {}, {}, set()
-        self.changed, self.set_on_classes = set(), set()
+        self.set_on_others, self.set_on_classes, self.resized, self.enclosing_locals = set(), set(), set(), set()
         self.class_name, self.class_scope = "", {}  # The full names of the class that's being read, and of its names
 
     def module(self, tree):
@@ -930,8 +956,18 @@ class Reader:
         self.function("the script", ast.Lambda(lineno=1, args=None), tree.body)
         values = {name: value for name, value in single_assignments(tree.body).items() if name not in shared}
         return Module(
-            self.functions, self.classes, self.imports, self.assigned, self.constants, written_names(values, {}),
-            self.changed, shared, self.set_on_classes, patched,
+            functions=self.functions,
+            classes=self.classes,
+            imports=self.imports,
+            assigned=self.assigned,
+            constants=self.constants,
+            names=written_names(values, {}),
+            shared=shared,
+            set_on_others=self.set_on_others,
+            set_on_classes=self.set_on_classes,
+            resized=self.resized,
+            enclosing_locals=self.enclosing_locals,
+            patched=patched,
         )
 
     def class_definition(self, node, is_inner=False):
@@ -1030,41 +1066,50 @@ class Reader:
             self.classes[self.owner].shapes.extend((self.mangled(attribute), shape) for shape in shapes)
 
     def function(self, name, node, body, kind=Kind.plain):
+        """Reads a function, and returns its place among the module's. The first is the file's top level."""
         index, outer = len(self.functions), self.scope
-        self.functions.append(None)
-        self.scope = scope = Scope(node if index else None)
-        scope.renamed = dict(outer.renamed)
-        scope.outer_variables = outer.outer_variables + (list(outer.bound) if outer.node else [])
+        self.functions.append(None)  # Those that are written inside it come after it.
+        self.scope = scope = outer.inside(node if index else None)
         parameters = self.parameters(node.args) if node.args else []
         scope.defaults = {parameter.name: parameter.default for parameter in parameters if parameter.default}
-        statements = self.block(body)
-        decorators = getattr(node, "decorator_list", [])
-        if any(last_name(decorator) in MANAGER_DECORATORS for decorator in decorators):
-            statements[:0] = [Statement.swallow(position(part)) for part in ast.walk(node) if swallows_at_yield(part)]
-        if any(last_name(decorator) == "abstractmethod" for decorator in decorators):
-            statements.append(Statement.give(computed(node)))  # An empty body doesn't mean None.
+        statements = as_decorated(node, self.block(body))
         if self.owner is not None and name != "__init__":
-            receiver = parameters[0].name if kind in (Kind.method, Kind.property) and parameters else "self"
-            self.classes[self.owner].reassigned.extend(
-                member.attribute for member, value in scope.stores
-                if member.object == Expression.variable(receiver)
-                and not scope.only_passes_on(value, member.attribute, parameters)
-            )
+            self.note_reassigned(kind, parameters)
         self.scope = outer
-        outer.reached |= scope.reached | scope.outside
-        if outer.node:
-            outer.mentioned |= {scope.renamed.get(name, name) for name in names_in(body)}.difference(scope.locals())
+        outer.note_inner(scope, body)
         if index and len(self.functions) > index + 1:
-            self.changed.update(scope.locals())
-        rest = node.args.vararg.arg if node.args and node.args.vararg else None
+            self.enclosing_locals.update(scope.locals())
+
+        decorators = getattr(node, "decorator_list", [])
         self.functions[index] = Function(
-            name, node.lineno, kind, self.owner, parameters, rest, scope.locals(), scope.shared(), scope.captured(),
-            scope.inner, scope.classes, statements, isinstance(node, ast.AsyncFunctionDef), scope.is_generator,
-            any(last_name(decorator) == "setter" for decorator in decorators),
-            sorted(scope.renamed.get(name, name) for name in names_in(body)) if kind == Kind.plain and index else [],
-            [ast.unparse(decorator) for decorator in decorators if last_name(decorator) not in KNOWN_DECORATORS],
+            name=name,
+            line=node.lineno,
+            kind=kind,
+            owner=self.owner,
+            parameters=parameters,
+            rest=node.args.vararg.arg if node.args and node.args.vararg else None,
+            locals=scope.locals(),
+            shared=scope.shared(),
+            captured=scope.captured(),
+            inner=scope.inner,
+            classes=scope.classes,
+            body=statements,
+            is_async=isinstance(node, ast.AsyncFunctionDef),
+            is_generator=scope.is_generator,
+            is_setter=any(last_name(decorator) == "setter" for decorator in decorators),
+            mentions=sorted(scope.mentions(body)) if kind == Kind.plain and index else [],
+            unknown_decorators=[ast.unparse(part) for part in decorators if last_name(part) not in KNOWN_DECORATORS],
         )
         return index
+
+    def note_reassigned(self, kind, parameters):
+        """Notes the attributes that the method which has just been read keeps from being optional settings."""
+        receiver = parameters[0].name if kind in (Kind.method, Kind.property) and parameters else "self"
+        self.classes[self.owner].reassigned.extend(
+            member.attribute for member, value in self.scope.stores
+            if member.object == Expression.variable(receiver)
+            and not self.scope.only_passes_on(value, member.attribute, parameters)
+        )
 
     def parameters(self, args):
         positional = args.posonlyargs + args.args
@@ -1207,7 +1252,7 @@ class Reader:
                 return [self.bind(self.local(name), value)]
             case ast.Attribute(owner, attribute):
                 if dotted(owner) != "self":
-                    self.changed.add(self.mangled(attribute))
+                    self.set_on_others.add(self.mangled(attribute))
                 if may_be_class(owner):
                     self.set_on_classes.add(self.mangled(attribute))
                 self.note_store(self.mangled(attribute), lowest_value(value))
@@ -1505,7 +1550,7 @@ class Reader:
             case ast.Attribute(ast.Attribute(_, attribute), "clear"):
                 self.note_store(self.mangled(attribute), Level.empty)
         if getattr(node.func, "attr", None) in RESIZING_CALLS:
-            self.changed.add(self.mangled(last_name(node.func.value)))
+            self.resized.add(self.mangled(last_name(node.func.value)))
 
         # After *args, positions aren't known. No parameter is named "*".
         arguments, has_spread = [], False

@@ -209,11 +209,13 @@ pub data Module {
   // Those that may be left as None or False, and that no function assigns
   constants: Map<Text, Level>,
   names: Map<Text, Written>,  // Those that it only assigns once
-  // The attributes that it assigns other than through `self`, the containers that it changes, and
-  // the locals that an inner function may mean
-  changed: Set<Text>,
   shared: Set<Text>,          // The globals that a function may assign
-  set_on_classes: Set<Text>,  // Those of the attributes that it may assign on a class itself
+  set_on_others: Set<Text>,   // The attributes that it assigns other than through `self`
+  set_on_classes: Set<Text>,  // Those of them that it may assign on a class itself
+  resized: Set<Text>,         // The last part of each name that it calls `append` or the like on
+  // The locals of each function that has another inside it. There, such a name may not mean the
+  // global of the same name.
+  enclosing_locals: Set<Text>,
   // The globals, its own or a module's, that it may replace by `globals()`, `mock.patch` or the
   // like. "*" stands for any at all, and "socket.*" for any of that module's.
   patched: Set<Text>,
@@ -222,6 +224,11 @@ pub data Module {
 // Whether the file assigns a global itself, and doesn't just import or define it.
 pub fn Module.is_variable(self, name: Str) -> Bool {
   @functions[0].locals.has(name) or @assigned.has(name)
+}
+
+// The names that can't be taken for constants because of this file, whatever they're first given.
+pub fn Module.doubtful_names(self) -> Set<Text> {
+  @set_on_others.union(@resized).union(@enclosing_locals)
 }
 
 pub data Unreadable { line: Int?, message: Text }
