@@ -472,7 +472,8 @@ A call may be reported as premature in these cases, although it works.
 ## The code
 | Files in src/ | Job |
 |-|-|
-| syntax, program* | Parse with Python, and tie imports, base classes and constants together |
+| syntax, translation/ | Parse with Python, and reduce its ast to what matters for the order of calls |
+| program* | Tie imports, base classes and constants together |
 | lower*, graph | Make the graph of paths |
 | liveness, values, holders, trace* | Follow variables, and one object at a time |
 | copies*, settings | Follow a method's copies of its attributes, and find the optional settings |

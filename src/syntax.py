@@ -7,30 +7,33 @@ import re
 import warnings
 
 from stet import (
-    Argument, Arm, Call, Class, Comparison, Computed, Constant, Expression, For, Function, Import, Kind, Level,
-    Member, Module, Order, Parameter, Position, Relation, Shape, Statement, Try, Unreadable, While, Written,
+    Argument, Arm, Call, Class, Comparison, Computed, Constant, Expression, For, Function, Import, Kind, Level, Member,
+    Module, Order, Parameter, Relation, Statement, Try, Unreadable, While,
 )
 
+from translation.aliases import replace_aliases
+from translation.constants import (
+    are_constants, constant_of, is_never_empty, is_written_empty, literal_level, numbered, shape_of, single_assignments,
+    without_grouping, written, written_names,
+)
+from translation.estimates import Estimator, lowest_value, worst
+from translation.lookups import Lookups, downloads_in
+from translation.nodes import (
+    arms_of, bindings_in, dotted, fixed_positions, is_name, last_name, names_bound_by, names_given_values, names_in,
+    operands, paired, placed_at, position,
+)
+from translation.patches import patched_names
+from translation.spellings import spell_out
+
 MAX_DEPTH = 250  # A result that's much deeper can't be passed to Stet.
-MAX_BITS = 10_000  # Python won't print a number that's much longer.
-CONTAINERS = {
-    "list", "dict", "set", "tuple", "bytearray", "deque", "OrderedDict", "collections.deque", "collections.OrderedDict",
-}
-SHAPES = {"list": Shape.list, "tuple": Shape.tuple, "dict": Shape.dictionary}
 SHOWING_CALLS = {"print": ["__str__"], "str": ["__str__"], "repr": ["__repr__"], "type": [], "id": []}
 CONVERSIONS = {"": "__format__", "s": "__str__", "r": "__repr__", "a": "__repr__"}
 RAW_ACCESS = {"__setattr__", "__delattr__", "__dict__"}
 LOG_CALLS = {"debug", "info", "warning", "error", "exception", "critical", "log"}
 LOG_NAME = re.compile(r"(?i:logg|syslog|structlog)|(?<![A-Za-z])(log|LOG)(?![a-z])|Log(?![a-z])")  # But not a catalog
-FALLBACK_POSITIONS = {
-    "get": 1, "pop": 1, "setdefault": 1, "next": 1, "anext": 1, "getenv": 1, "findtext": 1, "getattr": 2,
-}
-NOT_LOOKUPS = {"dump", "dumps", "add_argument", "add_option"}  # Their `default=` means something else.
 # Unlike a library, these are known to compute with their arguments.
 ITEM_CALLS = {"len", "list", "sorted", "sum", "tuple"}
 COMPUTING_CALLS = {"abs", "float", "int", "max", "min", "range", *ITEM_CALLS}
-PAUSES_OR_SCOPES = (ast.Yield, ast.YieldFrom, ast.Await, ast.Lambda, ast.FunctionDef, ast.Global, ast.Nonlocal)
-TESTS = (ast.If, ast.While, ast.Assert, ast.IfExp, ast.BoolOp, ast.UnaryOp)
 RELATIONS = {
     ast.Eq: operator.eq, ast.NotEq: operator.ne, ast.Lt: operator.lt, ast.LtE: operator.le,
     ast.Gt: operator.gt, ast.GtE: operator.ge,
@@ -45,9 +48,6 @@ KNOWN_DECORATORS = {
     *KINDS, "setter", "deleter", "abstractmethod", "override", "final", "overload", *MANAGER_DECORATORS,
 }
 KNOWN_CLASS_DECORATORS = {"dataclass", "final", "runtime_checkable", "total_ordering", "unique"}
-ENUMERATIONS = {"Enum", "IntEnum", "StrEnum", "Flag", "IntFlag"}
-GROUPING_CALLS = {"frozenset", "set", "tuple", "list"}
-PATCHING_CALLS = {"setattr", "patch", "object"}  # The last is `patch.object`.
 SWALLOWING_MANAGERS = {"suppress", "raises", "assertRaises"}
 RESIZING_CALLS = {"append", "add", "insert", "extend", "update", "pop", "remove", "discard", "clear"}
 NONE = Expression.literal(Level.null, Constant("None", Level.null, None))
@@ -87,494 +87,6 @@ def parts_of(value):
     return [getattr(value, name) for name in getattr(value, "__match_args__", ())]
 
 
-def position(node):
-    # In a.b().c(), both calls start at the same column, but they end at different ones.
-    return Position(node.end_lineno, node.end_col_offset) if isinstance(node, ast.Attribute) \
-        else Position(node.lineno, node.col_offset)
-
-
-def dotted(node):
-    """Returns the text of a name such as a.b.c, or "" for any other expression."""
-    if isinstance(node, ast.Attribute):
-        return (base := dotted(node.value)) and f"{base}.{node.attr}"
-    return node.id if isinstance(node, ast.Name) else ""
-
-
-def last_name(node):
-    """Returns the c of a.b.c, a.b.c(...) or a.b.c[...]."""
-    inner = node.func if isinstance(node, ast.Call) else node.value if isinstance(node, ast.Subscript) else node
-    return dotted(inner).rpartition(".")[2]
-
-
-def names_in(nodes):
-    return {part.id for node in nodes for part in ast.walk(node) if isinstance(part, ast.Name)}
-
-
-def names_given_values(code):
-    """Returns the names that are parameters, assigned or imported anywhere in some code."""
-    found = set()
-    for node in ast.walk(code):
-        match node:
-            case ast.Name(name, ast.Store()) | ast.arg(name):
-                found.add(name)
-            case ast.alias(name, other_name):
-                found.add(other_name or name)
-    return found
-
-
-def literal_level(node):
-    """Returns the level of a value that's written out, or None for one that has to be worked out."""
-    match node:
-        case ast.Constant(None):
-            return Level.null
-        case ast.Constant(False):
-            return Level.off
-        case ast.Constant(value):
-            return Level.filled if value else Level.empty
-        case ast.List([]) | ast.Tuple([]) | ast.Dict([]):
-            return Level.empty
-        case ast.Call(func, [], [] | [ast.keyword("maxlen", ast.Constant() | ast.Name())]) if (
-            dotted(func) in CONTAINERS
-        ):
-            return Level.empty
-        case ast.Call(_, [ast.Name("list" | "dict" | "set" | "int")], []) if last_name(node) == "defaultdict":
-            return Level.empty
-    return None
-
-
-def constant_of(node):
-    """Returns the text, number, None, True or False that's written out, if one is."""
-    match node:
-        case ast.Constant(int(value)) if value.bit_length() > MAX_BITS:
-            return None
-        case ast.Constant(None | int() | float() | str() as value):
-            return Constant(repr(value), literal_level(node), None)
-        case ast.UnaryOp(ast.USub(), ast.Constant(int() | float() as value) as operand) if constant_of(operand):
-            return constant_of(ast.Constant(-value or value))
-    return None
-
-
-def spell_out(tree):
-    """Rewrites the shorter ways to give constants, such as `1 << 2` and `A, B = range(2)`, as the plain ones."""
-    has_range = "range" not in bindings_in(tree.body) and "range" not in names_given_values(tree)
-    for node in reversed(list(ast.walk(tree))):
-        for field, value in ast.iter_fields(node):
-            if isinstance(value, list):
-                value[:] = map(shifted, value)
-            elif isinstance(value, ast.BinOp):
-                setattr(node, field, shifted(value))
-        match node:
-            case ast.Assign([ast.Tuple(places) | ast.List(places)], value) if has_range:
-                node.value = counted_out(value, places) or value
-            case ast.Module(body) | ast.ClassDef(body=body):
-                node.body = [as_enumeration(statement, body) or statement for statement in body]
-
-
-def placed_at(origin, node):
-    for part in ast.walk(node):
-        ast.copy_location(part, origin)
-    return node
-
-
-def plain_value(node):
-    """Returns what a literal stands for, or None for anything else."""
-    try:
-        return ast.literal_eval(node)
-    except (ValueError, TypeError):
-        return None
-
-
-def shifted(node):
-    match node:
-        case ast.BinOp(ast.Constant(int(value)), ast.LShift(), ast.Constant(int(places))) if places <= MAX_BITS:
-            return placed_at(node, ast.Constant(value << places))
-    return node
-
-
-def counted_out(node, places):
-    """Returns the tuple that a `range` of written-out numbers gives, if it has an item for each place."""
-    match node:
-        case ast.Call(ast.Name("list" | "tuple"), [inner], []):
-            return counted_out(inner, places)
-        case ast.Call(ast.Name("range"), bounds, []) if 1 <= len(bounds) <= 3:
-            numbers = [plain_value(bound) for bound in bounds]
-            if all(isinstance(number, int) for number in numbers) and numbers[2:] != [0]:
-                values = range(*numbers)[:len(places) + 1]
-                if len(values) == len(places) and not any(isinstance(place, ast.Starred) for place in places):
-                    return placed_at(node, ast.Tuple([ast.Constant(value) for value in values], ast.Load()))
-    return None
-
-
-def as_enumeration(statement, body):
-    """Returns the class that a statement such as `Mode = Enum("Mode", "STOWED IDLE")` makes, if it's one."""
-    match statement:
-        case ast.Assign([ast.Name(name)], ast.Call(base, args, keywords) as call) if (
-            dotted(base) and last_name(call) in ENUMERATIONS and bindings_in(body)[name] == 1
-        ):
-            options = dict(zip(["value", "names"], args)) | {keyword.arg: keyword.value for keyword in keywords}
-        case _:
-            return None
-    members = members_in(options.get("names"), plain_value(options.get("start", ast.Constant(1))), last_name(base))
-    if not members or None in options:
-        return None
-    bases = [options["type"], base] if "type" in options else [base]
-    lines = [ast.Assign([ast.Name(member, ast.Store())], value) for member, value in members]
-    return placed_at(statement, ast.ClassDef(name, bases, [], lines, []))
-
-
-def members_in(names, start, kind):
-    """Returns each member's name and value, if they're written out in a way that an enumeration takes."""
-    given = plain_value(names)
-    given = given.replace(",", " ").split() if isinstance(given, str) else given
-    if isinstance(given, list | tuple) and all(isinstance(name, str) for name in given) and isinstance(start, int):
-        given = [
-            (name, name.lower() if kind == "StrEnum" else start << at if "Flag" in kind else start + at)
-            for at, name in enumerate(given)
-        ]
-    pairs = list(given.items()) if isinstance(given, dict) else given if isinstance(given, list | tuple) else []
-    members = []
-    for pair in pairs:
-        match pair:
-            case (str(name), int() | float() | str() as value) if name.isidentifier():
-                members.append((name, ast.Constant(value)))
-            case _:
-                return None
-    return members
-
-
-def without_grouping(node):
-    """Returns what's inside a call such as `frozenset({a, b})`, which has the same items."""
-    match node:
-        case ast.Call(ast.Name(name), [items], []) if name in GROUPING_CALLS and (
-            isinstance(items, ast.Name | ast.Tuple | ast.List | ast.Set) and written(items, {})
-        ):
-            return items
-    return node
-
-
-def written(node, scope):
-    """Returns a constant, a name or a group of them. `scope` has the full names of those that aren't global."""
-    match node:
-        case ast.Tuple(items) | ast.List(items) | ast.Set(items):
-            parts = [written(item, scope) for item in items]
-            return Written.group(parts) if parts and all(parts) else None
-        case ast.Call(ast.Name("frozenset" | "set" | "tuple"), [ast.Tuple() | ast.List() | ast.Set() as items], []):
-            return written(items, scope)
-    if name := dotted(node):
-        first, dot, rest = name.partition(".")
-        return (full := scope.get(first, first)) and Written.dotted(full + dot + rest, None) or None
-    return (constant := constant_of(node)) and Written.constant(constant)
-
-
-def bindings_in(body):
-    """Counts how often a file's or a class's own statements bind each name."""
-    counts, pending = collections.Counter(), list(body)
-    while pending:
-        match node := pending.pop():
-            case ast.FunctionDef(name) | ast.AsyncFunctionDef(name) | ast.ClassDef(name):
-                counts[name] += 1
-            case ast.Name(name, ast.Store() | ast.Del()) | ast.MatchAs(name=name, pattern=None):
-                counts[name] += 1
-            case ast.alias(name, other_name):
-                counts[other_name or name] += 1
-            case ast.AnnAssign(value=None) | ast.Lambda():
-                pass
-            case _:
-                pending += ast.iter_child_nodes(node)
-    return counts
-
-
-def single_assignments(body):
-    """Returns the value of each name that a file or a class binds just once, and on every path."""
-    counts = bindings_in(body)
-    return {
-        place.id: given for node in body if isinstance(node, ast.Assign | ast.AnnAssign) and node.value
-        for target in getattr(node, "targets", None) or [node.target] for place, given in paired(target, node.value)
-        if isinstance(place, ast.Name) and counts[place.id] == 1
-    }
-
-
-def written_names(values, scope):
-    return {name: value for name, node in values.items() if (value := written(node, scope))}
-
-
-def numbered(values, bases):
-    """Replaces each `auto()` with the value that an enumeration gives it."""
-    found, last = {}, 0
-    for name, node in values.items():
-        if isinstance(node, ast.Call) and last_name(node) == "auto":
-            following = 1 << last.bit_length() if any("Flag" in base for base in bases) else last + 1
-            node = ast.Constant(name.lower() if any("StrEnum" in base for base in bases) else following)
-        if isinstance(node, ast.Constant) and isinstance(node.value, int):
-            last = max(last, node.value)
-        found[name] = node
-    return found
-
-
-def shape_of(node):
-    """Returns what a value is written as, or None for one that has to be worked out."""
-    match node:
-        case ast.List() | ast.ListComp():
-            return Shape.list
-        case ast.Tuple():
-            return Shape.tuple
-        case ast.Dict() | ast.DictComp():
-            return Shape.dictionary
-        case ast.Constant(str()) | ast.JoinedStr():
-            return Shape.text
-        case ast.Call(func) if dotted(func) in CONTAINERS:
-            return SHAPES.get(dotted(func), Shape.other)
-    return Shape.other if literal_level(node) or isinstance(node, ast.Set | ast.SetComp) else None
-
-
-def is_written_empty(node):
-    return ast.unparse(node) in ("[]", "()", "{}", "''") if literal_level(node) == Level.empty else False
-
-
-def modules_named_by(alias):
-    """Returns each name that a plain import makes usable, with the module's own name, as for `a` and `a.b`."""
-    parts = alias.name.split(".")
-    if alias.asname:
-        return [(alias.asname, parts[-1])]
-    return [(".".join(parts[:size]), last) for size, last in enumerate(parts, 1)]
-
-
-def downloads_in(tree, given):
-    """Returns each call like `requests.get(url)`, on a module that a plain import names and that isn't `given`."""
-    libraries, calls, other_names = set(), [], collections.defaultdict(set)
-    pending = [(tree, [tree])]
-    while pending:
-        node, scopes = pending.pop()
-        match node:
-            case ast.Import(names):
-                for name, module in (pair for alias in names for pair in modules_named_by(alias)):
-                    (other_names[scopes[-1]] if module in given else libraries).add(name)
-            case ast.ImportFrom(_, names):
-                other_names[scopes[-1]].update(alias.asname or alias.name for alias in names)
-            case ast.Assign(_, ast.Constant(None)):  # As for a library that may not be installed
-                continue
-            case ast.Name(name, ast.Store()) | ast.arg(name):
-                other_names[scopes[-1]].add(name)
-            case ast.Global(names):
-                other_names[tree].update(names)
-            case ast.FunctionDef() | ast.AsyncFunctionDef() | ast.Lambda() | ast.ClassDef():
-                scopes = [*(scope for scope in scopes if not isinstance(scope, ast.ClassDef)), node]
-            case ast.Call(ast.Attribute(owner, "get"), [_], []):
-                calls.append((node, dotted(owner), scopes))
-        pending += [(part, scopes) for part in ast.iter_child_nodes(node)]
-    return {
-        call for call, name, scopes in calls
-        if name in libraries and not any({name, name.partition(".")[0]} & other_names[scope] for scope in scopes)
-    }
-
-
-def patched_names(tree):
-    """Returns the globals, of the file or of a module, that code may replace other than by assigning them plainly.
-
-    "*" stands for any at all, and "socket.*" for any of that module's.
-    """
-    nodes = list(ast.walk(tree))
-    parents = {part: node for node in nodes for part in ast.iter_child_nodes(node)}
-    imported = {
-        alias.asname or alias.name: alias.name for node in nodes if isinstance(node, ast.Import) for alias in node.names
-    }
-    modules = {**imported, "__builtins__": "builtins"} | {
-        dotted(node.targets[0]): imported[dotted(node.value)] for node in nodes
-        if isinstance(node, ast.Assign) and dotted(node.targets[0]) and dotted(node.value) in imported
-    }
-
-    def everything_in(owner):
-        """Returns what stands for all of a module's names, or None if it isn't a module."""
-        if dotted(owner) == "__main__" or isinstance(owner, ast.Subscript) and last_name(owner) == "modules":
-            return "*"
-        return (module := modules.get(dotted(owner))) and f"{module.partition('.')[0]}.*"
-
-    def is_at_top(node):
-        while node is not tree and not isinstance(node, ast.FunctionDef | ast.AsyncFunctionDef | ast.Lambda):
-            node = parents[node]
-        return node is tree
-
-    found = set()
-    for node in nodes:
-        match node:
-            case ast.Call(ast.Name("exec"), [_], []):
-                found.add("*")
-            case ast.Call(ast.Name("globals" | "locals" | "vars" as name), []) if name == "globals" or is_at_top(node):
-                found.add(name_stored_by(parents[node], "*"))
-            case ast.Call(ast.Name("vars"), [owner]) | ast.Attribute(owner, "__dict__") if everything_in(owner):
-                found.add(name_stored_by(parents[node], everything_in(owner)))
-            case ast.Subscript(ast.Name("__builtins__")):
-                found.add(name_stored_by(node, "builtins.*"))
-            case ast.Attribute(owner, name, ast.Store()) if everything_in(owner):
-                found.add(None if dotted(owner) in imported.keys() - {"__main__"} else name)
-            case ast.Call(_, [ast.Constant(str(target)), *_]) if last_name(node) in PATCHING_CALLS:
-                found.add(target.rpartition(".")[2])
-            case ast.Call(func, [owner, key, *_]) if last_name(node) in PATCHING_CALLS and everything_in(owner):
-                is_plain = dotted(func) == "setattr" and dotted(owner) in imported.keys() - {"__main__"}
-                found.add((None if is_plain else key.value) if is_text(key) else everything_in(owner))
-    return {name for name in found if name and (name.endswith("*") or name.isidentifier())}
-
-
-def is_text(node):
-    return isinstance(node, ast.Constant) and isinstance(node.value, str)
-
-
-def name_stored_by(user, everything):
-    """Returns which name some code may store in a module's dictionary, or None if it only looks."""
-    match user:
-        case ast.Subscript(_, key, ast.Store()):
-            return key.value if is_text(key) else everything
-        case ast.Subscript() | ast.Compare() | ast.BinOp() | ast.For() | ast.comprehension() | ast.Dict():
-            return None
-        case ast.keyword(None) | ast.Attribute(_, "get" | "keys" | "values" | "items" | "copy"):
-            return None
-        case ast.Call(ast.Name("print" | "dict" | "list" | "sorted" | "eval") | ast.Attribute(_, "format_map")):
-            return None
-    return everything
-
-
-class Lookups:
-    """Tells a file's lookups, which may give a fallback, from its other calls."""
-
-    def __init__(self, downloads):
-        self.downloads = downloads
-
-    def fallback_of(self, node):
-        """Returns which of a call's arguments a lookup gives when it finds nothing, or None if it has no such one.
-
-        A position after the last argument stands for None, which some lookups give if they aren't told otherwise.
-        """
-        if node in self.downloads:
-            return None
-        match node:
-            case ast.Call(ast.Attribute(_, "get" | "setdefault" | "getenv") | ast.Name("getenv"), [_], []):
-                return 1
-        name = getattr(node.func, "attr", None) or dotted(node.func)
-        if name in NOT_LOOKUPS or name[:1].isupper():
-            return None
-        for index, keyword in enumerate(node.keywords, len(node.args)):
-            if keyword.arg in ("default", "fallback"):
-                return index
-        index = FALLBACK_POSITIONS.get(name)
-        return index if index == len(node.args) - 1 else None
-
-
-def worst(*levels):
-    return min(levels, key=list(Level).index)
-
-
-def paired(target, value):
-    """Returns each part of an assignment's target with its value, as far as both are written out."""
-    match target, value:
-        case ast.Tuple(places) | ast.List(places), ast.Tuple(values) | ast.List(values) if len(places) == len(values):
-            return [pair for parts in zip(places, values) for pair in paired(*parts)]
-    return [(target, value)]
-
-
-def names_bound_by(statement):
-    is_definition = isinstance(statement, ast.FunctionDef | ast.AsyncFunctionDef | ast.ClassDef)
-    return [statement.name] if is_definition else names_given_values(statement)
-
-
-class Estimator:
-    """Finds what a file's values plainly are, without following any function."""
-
-    def __init__(self, lookups):
-        self.lookups = lookups
-
-    def lowest_level(self, node, names):
-        """Returns the worst level that a value outside any function plainly has, given the levels of some names."""
-        match node:
-            case ast.Name(name):
-                return names.get(name, Level.filled)
-            case ast.IfExp(_, first, second):
-                return worst(self.lowest_level(first, names), self.lowest_level(second, names))
-            case ast.BoolOp(ast.And(), values):
-                return worst(*(self.lowest_level(value, names) for value in values))
-            case ast.BoolOp(ast.Or(), [*_, value]) | ast.Call(ast.Lambda(_, value), [], []):
-                return self.lowest_level(value, names)
-            case ast.Call(_, args, keywords) if (index := self.lookups.fallback_of(node)) is not None:
-                arguments = [*args, *(keyword.value for keyword in keywords), ast.Constant(None)]
-                return self.lowest_level(arguments[index], names)
-        return literal_level(node) or Level.filled
-
-    def shapes_of(self, node, names):
-        """Returns the shapes that a value may plainly have, given the levels of some names."""
-        match node:
-            case ast.IfExp(_, first, second):
-                return self.shapes_of(first, names) + self.shapes_of(second, names)
-            case ast.BoolOp(ast.Or(), [*_, last]):
-                return self.shapes_of(last, names)
-        if self.lowest_level(node, names) in (Level.null, Level.off):
-            return [Shape.nothing]
-        return [shape] if (shape := shape_of(node)) else []
-
-    def levels_assigned(self, target, value, names):
-        return {
-            name: self.lowest_level(given, names) if isinstance(place, ast.Name) else Level.filled
-            for place, given in paired(target, value) for name in names_given_values(place)
-        }
-
-    def levels_after(self, body, before, outer, unassigned):
-        """Returns the worst level that the body of a class or a file may leave each of its names at.
-
-        `outer` has the levels of the names around it. A name is at `unassigned` on a path that doesn't assign it.
-        """
-        def after(block, start):
-            raises = block and isinstance(block[-1], ast.Raise)
-            return None if raises else self.levels_after(block, start, outer, unassigned)
-
-        def either(*outcomes):
-            outcomes = [outcome for outcome in outcomes if outcome is not None]
-            names = {name for outcome in outcomes for name in outcome}
-            return {name: worst(*(outcome.get(name, unassigned) for outcome in outcomes)) for name in names}
-
-        levels = dict(before)
-        for node in body:
-            match node:
-                case ast.Assign(value=value) | ast.AnnAssign(value=value) if value:
-                    for target in getattr(node, "targets", None) or [node.target]:
-                        levels.update(self.levels_assigned(target, value, collections.ChainMap(levels, outer)))
-                case ast.If():
-                    arms, otherwise = arms_of(node)
-                    levels = either(*(after(arm.body, levels) for arm in arms), after(otherwise, levels))
-                case ast.For() | ast.While():
-                    levels = either(levels, after(node.body, levels), after(node.orelse, levels))
-                case ast.Try(tried, handlers, otherwise, cleanup):
-                    finished = after(tried + otherwise, levels)
-                    caught = [after(handler.body, either(levels, finished)) for handler in handlers]
-                    levels = self.levels_after(cleanup, either(finished, *caught), outer, unassigned)
-                case _:
-                    levels.update(dict.fromkeys(names_bound_by(node), Level.filled))
-        return levels
-
-    def unusable_globals(self, tree, shared):
-        """Returns the globals that the top level may leave as None or False, apart from the `shared` ones."""
-        levels = self.levels_after(tree.body, {}, {}, Level.filled)
-        names = sorted(levels.keys() - shared)
-        return {name: levels[name] for name in names if levels[name] in (Level.null, Level.off)}
-
-
-def lowest_value(expression):
-    """Returns the worst level apart from None that an expression plainly has."""
-    match expression:
-        case Expression.literal(level) if level != Level.null:
-            return level
-        case Expression.computed(operation) if operation.lowest != Level.null:
-            return operation.lowest
-        case Expression.negation() | Expression.reaches() | Expression.compared() | Expression.ordered():
-            return Level.off
-        case Expression.all_of([Expression.reaches() | Expression.implies(_, Level.null | Level.off), *_]):
-            return Level.off
-        case Expression.invoke(call) if call.fallback not in (None, len(call.arguments)):
-            return lowest_value(call.arguments[call.fallback].value)
-        case Expression.choice(_, first, second):
-            return worst(lowest_value(first), lowest_value(second))
-        case Expression.all_of([*_, last]) | Expression.any_of([*_, last]):
-            return lowest_value(last)
-    return Level.filled
-
-
 def name_in(expression):
     """Returns the text of a name such as a.b.c, or None for any other expression."""
     match expression:
@@ -583,49 +95,6 @@ def name_in(expression):
         case Expression.member(Member(owner, attribute)):
             return (base := name_in(owner)) and f"{base}.{attribute}"
     return None
-
-
-def is_never_empty(node):
-    match node:
-        case ast.List(items) | ast.Tuple(items) | ast.Set(items):
-            return any(not isinstance(item, ast.Starred) for item in items)
-        case ast.Call(ast.Name("range"), [ast.Constant(int(stop))]):
-            return stop > 0
-        case ast.Call(ast.Name("range"), [ast.Constant(int(start)), ast.Constant(int(stop))]):
-            return stop > start
-    return False
-
-
-def are_constants(node):
-    is_written_out = isinstance(node, ast.List | ast.Tuple | ast.Set)
-    return is_written_out and all(isinstance(item, ast.Constant) or is_written_empty(item) for item in node.elts)
-
-
-def fixed_positions(items):
-    """Returns the position of each item, or None once a * has made that unknown."""
-    first_star = next((index for index, item in enumerate(items) if isinstance(item, ast.Starred)), len(items))
-    return [index if index < first_star else None for index in range(len(items))]
-
-
-def arms_of(node):
-    """Returns an `if` and each `elif` after it, and the block for `else`."""
-    arms, rest = [], [node]
-    while len(rest) == 1 and isinstance(rest[0], ast.If):
-        arms.append(rest[0])
-        rest = rest[0].orelse
-    return arms, rest
-
-
-def operands(node):
-    """Returns an operation's parts. A chain such as a + b + c is flattened, since it can be very long."""
-    found, pending = [], list(ast.iter_child_nodes(node))[::-1]
-    while pending:
-        part = pending.pop()
-        if isinstance(part, ast.BinOp):
-            pending += [part.right, part.left]
-        elif isinstance(part, ast.expr):
-            found.append(part)
-    return found
 
 
 def run_by(definition):
@@ -675,10 +144,6 @@ def puts_plainly_in_order(comparison):
 def may_be_class(node):
     name = getattr(node, "attr", None) or last_name(node)
     return name in ("cls", "type", "__class__") or name.lstrip("_")[:1].isupper()
-
-
-def is_name(node):
-    return isinstance(node, ast.Name | ast.Attribute)
 
 
 def is_cheap(node):
@@ -803,76 +268,6 @@ def swallows_at_yield(node):
         case ast.With(items, body) if has(ast.Yield, body):
             return any(last_name(item.context_expr) in SWALLOWING_MANAGERS for item in items)
     return False
-
-
-def replace_aliases(function, properties):
-    """Writes each alias in a method as its attribute, so that a test of one counts for the other.
-
-    Returns the nodes that it has put in.
-    """
-    replacer = AliasReplacer(aliases_in(function, properties))
-    if replacer.names:
-        replacer.visit(function)
-    return replacer.made
-
-
-def aliases_in(function, properties):
-    """Finds each variable that's just another name for an attribute, as after `table = self.table`.
-
-    That's so if nothing else binds the variable, and the method only uses `self` to read attributes
-    or to assign other ones. A flag isn't, since asking a property again may give another answer.
-    """
-    nodes = list(ast.walk(function))
-    members = [node for node in nodes if isinstance(node, ast.Attribute) and dotted(node.value) == "self"]
-    if len(members) != sum(isinstance(node, ast.Name) and node.id in ("self", "super") for node in nodes):
-        return {}
-    calls_method = any(isinstance(node, ast.Call) and node.func in members for node in nodes)
-    if calls_method or any(isinstance(node, PAUSES_OR_SCOPES) for node in nodes[1:]):
-        return {}
-
-    bound = [node.id for node in nodes if isinstance(node, ast.Name) and not isinstance(node.ctx, ast.Load)]
-    bound += [node.arg for node in nodes if isinstance(node, ast.arg)]
-    assigned = {member.attr for member in members if not isinstance(member.ctx, ast.Load)}
-    return {
-        node.targets[0].id: node.value for node in function.body
-        if isinstance(node, ast.Assign) and node.value in members and node.value.attr not in assigned
-        and len(node.targets) == 1 and bound.count(name := dotted(node.targets[0])) == 1
-        and not is_flag(name, nodes, node.value.attr in properties)
-    }
-
-
-def is_flag(name, nodes, is_from_property):
-    """Whether a variable may keep a property's answer, and is never looked into or called."""
-    users = [node for node in nodes if any(dotted(part) == name for part in ast.iter_child_nodes(node))]
-    if any(looks_into(node, name) for node in users):
-        return False
-    # An inherited property may be in another file, so a test of the variable is enough.
-    return is_from_property or any(isinstance(node, TESTS) for node in users)
-
-
-def looks_into(node, name):
-    match node:
-        case ast.Compare(_, _, [ast.Constant(bool())]):
-            return False
-        case ast.Call(func):
-            return dotted(func) in (name, "len")
-    return isinstance(node, ast.Attribute | ast.Subscript | ast.Compare)
-
-
-class AliasReplacer(ast.NodeTransformer):
-    def __init__(self, names):
-        self.names, self.made = names, set()
-
-    def visit_Name(self, node):
-        if member := self.names.get(node.id):
-            node = ast.copy_location(ast.Attribute(member.value, member.attr, node.ctx), node)
-            self.made.add(node)
-        return node
-
-    def visit_Assign(self, node):
-        if node.value in self.names.values():  # The attribute has to exist here, as if it were shown.
-            return ast.copy_location(ast.Expr(ast.copy_location(ast.FormattedValue(node.value, -1, None), node)), node)
-        return self.generic_visit(node)
 
 
 class Scope:

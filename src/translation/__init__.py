@@ -1,0 +1,1 @@
+"""The passes by which syntax.py translates Python's ast."""
