@@ -3,11 +3,11 @@ import ./contracts { Catalog, Fault }
 import ./delays
 import ./graph { Gap, Node, Place, Variable }
 import ./holders { Holders, Role }
-import ./levels { Change, Level, better, guaranteed, worse }
+import ./levels { Change, Level, Levels, better, common, guaranteed, level_of, raise_to, worse }
 import ./lower
 import ./program { ClassId, Program }
 import ./records
-import ./suggest { Levels, Step, raise_to, common, level_of }
+import ./suggest { Step }
 import ./trace { Demand, Site, Survey, Trace }
 import ./unknown_objects { Watched }
 import ./values { Values }

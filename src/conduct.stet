@@ -12,11 +12,10 @@ import ./delays
 import ./flags
 import ./graph { Node, Outcome, Reading }
 import ./holders { Role }
-import ./levels { Level }
+import ./levels { Level, Levels, level_of }
 import ./modes { Followed }
 import ./program { FunctionId, Program }
 import ./refusals { Refusal, Wanted }
-import ./suggest { Levels, level_of }
 import ./syntax { Constant }
 import ./trace { Link, Survey, Trace }
 import ./uses { Uses }

@@ -9,13 +9,12 @@ import ./delays
 import ./flags
 import ./graph { Gap, Outcome, Place, Range }
 import ./holders { Role }
-import ./levels { Change, Level, better, includes, unchanged }
+import ./levels { Change, Level, Levels, better, includes, level_of, unchanged }
 import ./lower
 import ./modes { Followed }
 import ./program { Class, ClassId, FunctionId, Program }
 import ./records { Making }
 import ./settings
-import ./suggest { Levels, level_of }
 import ./trace { Demand, Survey, Trace }
 
 // What each path does to each attribute. One that's left out is unchanged.

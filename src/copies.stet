@@ -6,10 +6,9 @@ part copies_rules
 import ./contracts { changes_to, is_called_for }
 import ./graph { Access, Node, Operation, Outcome, Usage, Variable }
 import ./holders { Holders }
-import ./levels { Change, Level, better, guaranteed, required_before, unchanged }
+import ./levels { Change, Level, better, guaranteed, level_of, required_before, unchanged }
 import ./liveness
 import ./program { Class }
-import ./suggest { level_of }
 import ./trace { Demand, Link, Origin, Restore, Survey, Trace }
 
 // A copy, as it is on some path.

@@ -2,8 +2,7 @@
 // that may clear what it needs in the meantime.
 import ./contracts
 import ./graph { Gap, Graph, Node, Span }
-import ./levels { Level, better }
-import ./suggest { Levels, level_of }
+import ./levels { Level, Levels, better, level_of }
 import ./trace { Link, Trace }
 
 // An attribute may be needed anywhere in the span, or for good if there's none. A mode or an

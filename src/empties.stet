@@ -1,8 +1,7 @@
 // Finding that an attribute isn't `[]` shows it to be filled, but only where it can't be None or
 // False, which aren't `[]` either.
-import ./levels { Level, guaranteed }
+import ./levels { Level, guaranteed, level_of }
 import ./program { Class }
-import ./suggest { level_of }
 import ./trace { Trace }
 
 // `start` gives the level that an attribute is taken to have where the trace starts.

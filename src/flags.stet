@@ -4,9 +4,10 @@ part flags_refusals
 
 import ./contracts { Effect, changes_to }
 import ./graph { Edge, Graph, Node, Operation, Variable }
-import ./levels { Change, Level, better, guaranteed, unchanged, worse }
+import ./levels {
+  Change, Level, Levels, better, common, guaranteed, level_of, raise_to, unchanged, worse,
+}
 import ./liveness
-import ./suggest { Levels, raise_to, common, level_of }
 import ./trace { Link, Survey, Trace }
 
 // The variables whose value may go on to be tested.

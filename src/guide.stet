@@ -4,12 +4,12 @@ part guide_modes
 import ./contents { Possible, State }
 import ./contracts { Catalog, Contract, Effect }
 import ./interface { Interface, Offer }
-import ./levels { Change, Level, guaranteed }
+import ./levels { Change, Level, Levels, guaranteed, level_of }
 import ./modes { Followed }
 import ./plans { Planner }
 import ./program { ClassId, Program }
 import ./refusals { Refusal, Wanted }
-import ./suggest { Levels, Standing, Suggestion, level_of }
+import ./suggest { Standing, Suggestion }
 
 table Verb  | label: Str {
   sets      | "sets"

@@ -3,10 +3,10 @@ import ./contents
 import ./contracts { Catalog, Contract, Effect, Request }
 import ./flow { Route }
 import ./graph { Outcome, Range, exactly }
-import ./levels { Level, guaranteed }
+import ./levels { Level, Levels, guaranteed, level_of }
 import ./program { ClassId, FunctionId, Program }
 import ./records
-import ./suggest { Levels, Standing, Step, level_of }
+import ./suggest { Standing, Step }
 import ./syntax { Constant }
 import ./trace { Demand, Trace }
 

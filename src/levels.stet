@@ -28,6 +28,31 @@ pub fn better(a: Level, b: Level) -> Level {
   if a.meets(b) { a } else { b }
 }
 
+// A level for each attribute. One that's left out is missing.
+pub type Levels = Map<Text, Level>
+
+pub fn level_of(state: Levels, attribute: Str) -> Level { state.get(attribute) else :missing }
+
+// Gives each attribute the better of its two levels.
+pub fn raise_to(edit state: Levels, more: Levels) {
+  claim every attribute: Text {
+    level_of(state, attribute) == better(level_of(old state, attribute), level_of(more, attribute))
+  }
+
+  for attribute, level in more { state[attribute] = better(level, level_of(state, attribute)) }
+}
+
+// What's guaranteed in both states.
+pub fn common(first: Levels, second: Levels) -> Levels {
+  claim every attribute: Text {
+    level_of(result, attribute) == worse(level_of(first, attribute), level_of(second, attribute))
+  }
+
+  var both = Map<Text, Level>()
+  for attribute, level in first { both[attribute] = worse(level, level_of(second, attribute)) }
+  both
+}
+
 // What one path through some code does to one attribute.
 pub type Change =
   // The path leaves the value alone, but can only be taken if the value is at least this good.

@@ -3,9 +3,10 @@ import ./conduct { Conduct }
 import ./contents
 import ./contracts { Catalog, Contract, Request }
 import ./interface { Interface, Offer, Passed }
+import ./levels { Levels }
 import ./modes { Followed }
 import ./program { ClassId, Program }
-import ./suggest { Levels, Standing, Step, Suggestion }
+import ./suggest { Standing, Step, Suggestion }
 
 // Each argument that's stored in a mode multiplies a method's calls by that mode's constants.
 const max_calls_of_method = 256

@@ -3,10 +3,10 @@
 import ./contracts { Catalog, Contract, changes_to }
 import ./graph { Gap, Place, Node, Range, Value, Variable }
 import ./interface
-import ./levels { Level, better, guaranteed, is_spoiled }
+import ./levels { Level, Levels, better, guaranteed, is_spoiled, level_of }
 import ./modes { Followed }
 import ./program { Class, ClassId, Program }
-import ./suggest { Levels, Standing, level_of }
+import ./suggest { Standing }
 import ./trace { Survey, Trace }
 
 // A place where an object is made, with a range for each of the constructor's parameters.
@@ -235,7 +235,7 @@ fn needs_in_any_order(state: Levels, methods: [Contract]) -> Levels? {
   }
 
   var needs = Map<Text, Level>()
-  for method in methods { suggest.raise_to(edit needs, method.needs) }
+  for method in methods { levels.raise_to(edit needs, method.needs) }
   if needs.any((attribute, needed) => not level_of(state, attribute).meets(needed)) { return none }
   if methods.any(method => clears_anything(method, needs)) { none } else { needs }
 }

@@ -1,7 +1,6 @@
 // What a method refuses of a mode or an interlock, and whether some values run into that.
 import ./contents { Content, Possible, State }
-import ./levels { Level }
-import ./suggest { Levels, level_of }
+import ./levels { Level, Levels, level_of }
 import ./syntax { Constant }
 
 // How a method's accepted values are put into words. The values are as they're printed. It

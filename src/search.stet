@@ -1,9 +1,9 @@
 // Searches for a short sequence of calls. A sequence isn't proved to work, so use it through
 // suggest.stet.
 import ./contents { Possible }
-import ./levels { Level }
+import ./levels { Level, Levels, level_of }
 import ./refusals { Refusal }
-import ./suggest { Levels, Standing, Step, level_of }
+import ./suggest { Standing, Step }
 
 // Ten independent prerequisites already give a thousand states, and each further one doubles that.
 // So the search for the shortest sequence gives way to a greedy one, which may give up in turn.

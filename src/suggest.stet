@@ -2,12 +2,9 @@
 // checked here.
 import ./contents { Content, Possible, State }
 import ./contracts { Request }
-import ./levels { Change, Level, better, guaranteed, includes, unchanged, worse }
+import ./levels { Change, Level, Levels, guaranteed, includes, level_of, unchanged }
 import ./refusals { Refusal }
 import ./search
-
-// A level for each attribute. One that's left out is missing.
-pub type Levels = Map<Text, Level>
 
 // A call that may be suggested. `changes` has what each path that returns does to an attribute.
 pub data Step {
@@ -55,28 +52,6 @@ pub fn Standing.after(take self, step: Step) -> Standing {
 
 // `goals` has the calls that the sequence prepares for, as they are once it has run.
 pub type Suggestion = sequence(List<Step>, goals: List<Step>) | impossible | gave_up
-
-pub fn level_of(state: Levels, attribute: Str) -> Level { state.get(attribute) else :missing }
-
-// Gives each attribute the better of its two levels.
-pub fn raise_to(edit state: Levels, more: Levels) {
-  claim every attribute: Text {
-    level_of(state, attribute) == better(level_of(old state, attribute), level_of(more, attribute))
-  }
-
-  for attribute, level in more { state[attribute] = better(level, level_of(state, attribute)) }
-}
-
-// What's guaranteed in both states.
-pub fn common(first: Levels, second: Levels) -> Levels {
-  claim every attribute: Text {
-    level_of(result, attribute) == worse(level_of(first, attribute), level_of(second, attribute))
-  }
-
-  var both = Map<Text, Level>()
-  for attribute, level in first { both[attribute] = worse(level, level_of(second, attribute)) }
-  both
-}
 
 // The level that the step is sure to leave an attribute at.
 pub fn Step.leaves(self, attribute: Str, before: Level) -> Level {

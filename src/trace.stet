@@ -10,12 +10,11 @@ import ./empties
 import ./flow { Arc, Route, change_of, end_of }
 import ./graph { Access, Edge, Gap, Graph, Node, Outcome, Place, Range, Value, Variable }
 import ./holders { Holders, Role }
-import ./levels { Change, Level, better, unchanged }
+import ./levels { Change, Level, Levels, better, level_of, unchanged }
 import ./liveness
 import ./modes { Followed }
 import ./program { ClassId, Program }
 import ./records { Making }
-import ./suggest { Levels, level_of }
 import ./values { Values }
 import ./visits { Visit }
 

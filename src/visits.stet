@@ -3,9 +3,10 @@ import ./conduct { Conduct }
 import ./contents { Possible, State }
 import ./contracts { Catalog, Request }
 import ./graph { Place }
+import ./levels { Levels }
 import ./program { ClassId, Program }
 import ./refusals { Wanted }
-import ./suggest { Levels, Standing }
+import ./suggest { Standing }
 import ./syntax { Constant }
 import ./trace { Site, Survey, Trace }
 import ./unknown_objects
