@@ -480,6 +480,7 @@ A call may be reported as premature in these cases, although it works.
 | flags* | Follow the tests that a method keeps in variables |
 | overrides* | Find where a method's arguments leave it no way on but to raise |
 | empties | Work out what `!= []` shows |
+| chains | Find all that a chain of links leads to |
 | levels, flow | Find what every path does to an attribute |
 | contents, uses, modes* | Say which values there are, and find the attributes whose values are followed |
 | walk*, visits | Follow those values through a method or a script |

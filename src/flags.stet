@@ -2,6 +2,7 @@
 // Testing a flag counts as the tests that went into it.
 part flags_refusals
 
+import ./chains { reached_from }
 import ./contracts { Effect, changes_to }
 import ./graph { Edge, Graph, Node, Operation, Variable }
 import ./levels {
@@ -12,7 +13,7 @@ import ./trace { Link, Survey, Trace }
 
 // The variables whose value may go on to be tested.
 pub fn tested_variables(paths: Graph) -> Set<Variable> {
-  var sources = Map<Variable, List<Variable>>(), tested = Set<Variable>(), next = 0
+  var sources = Map<Variable, List<Variable>>(), tested = Set<Variable>()
   for edges in paths.edges {
     for edge in edges {
       match edge.operation {
@@ -23,12 +24,7 @@ pub fn tested_variables(paths: Graph) -> Set<Variable> {
     }
   }
 
-  while next < tested.size {
-    tested.extend(sources.get(tested.key_at(next)) else [])
-    next += 1
-  }
-
-  tested
+  reached_from(tested, sources)
 }
 
 // One of the links that leave a node tests a flag, and so shows the attributes to be this good.

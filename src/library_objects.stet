@@ -1,5 +1,6 @@
 // Works back from the uses of variables, to find those whose object was made by Python's standard
 // library, and so isn't an antenna.
+import ./chains { reached_from }
 import ./graph { Access, Edge, Graph, Node, Slot, Source, Variable }
 import ./liveness
 import ./sources { Arrivals }
@@ -55,8 +56,8 @@ pub fn among(asked: [Question], paths: Graph, gives_itself_at: Set<Node>) -> Set
   }
 
   ends = questions.keys().filter(question => question.source == :library)
-  known = sources.reached_from(ends, waiting)
-  known.difference(sources.reached_from([anything], waiting))
+  known = reached_from(Set.of(ends), waiting)
+  known.difference(reached_from(Set.of([anything]), waiting))
 }
 
 fn Inquiry.new(paths: Graph, gives_itself_at: Set<Node>) -> Inquiry {
@@ -100,7 +101,7 @@ fn exposed_in(paths: Graph) -> Set<Variable> {
 
   // What's unpacked has a variable of its own, which only escapes because antennas aren't followed
   // there.
-  sources.reached_from(used.difference(unpacked).keys(), given)
+  reached_from(used.difference(unpacked), given)
 }
 
 // The same question about a source through which the script's own objects aren't followed.

@@ -1,5 +1,6 @@
 // Finds a class's optional settings. The constructor stores one from an argument whose default is
 // None, and no other method assigns it, unless from such an argument too.
+import ./chains { reached_from }
 import ./graph { Variable }
 import ./lower
 import ./program { ClassId, Program }
@@ -22,12 +23,7 @@ pub fn of_class(program: Program, id: ClassId) -> Set<Text> {
     }
   }
 
-  var holders = Set.of(arguments), next = 0
-  while next < holders.size {
-    holders.extend(takers.get(holders.key_at(next)) else [])
-    next += 1
-  }
-
+  holders = reached_from(Set.of(arguments), takers)
   for (attribute, source) in writes {
     if holders.has(source) { stored.add(attribute) }
   }

@@ -1,5 +1,6 @@
 // Works back from the uses of variables, to find those that may have an object that the script
 // didn't make, as in `(dish if north else get_dish()).track()`.
+import ./chains { reached_from }
 import ./graph { Graph, Node, Operation, Variable }
 import ./holders { Role }
 import ./liveness
@@ -48,18 +49,7 @@ pub fn of_unknown_objects(
     }
   }
 
-  reached_from(found.keys(), waiting)
-}
-
-// Returns the starts, and all that any chain of links leads to from them.
-pub fn reached_from<T: Key + Copy>(starts: [T], links: Map<T, List<T>>) -> Set<T> {
-  var found = Set.of(starts), next = 0
-  while next < found.size {
-    found.extend(links.get(found.key_at(next)) else [])
-    next += 1
-  }
-
-  found
+  reached_from(found, waiting)
 }
 
 pub fn arrivals_in(paths: Graph) -> Arrivals {
@@ -114,7 +104,8 @@ pub fn of_imported_objects(paths: Graph) -> Set<Variable> {
     }
   }
 
-  holders = reached_from(paths.imported.map(variable => (variable, Role.object)), takers)
+  imported = Set.of(paths.imported.map(variable => (variable, Role.object)))
+  holders = reached_from(imported, takers)
   Set.of(holders.filter_map(((variable, role)) => if role == :object { variable } else { none }))
 }
 

@@ -2,6 +2,7 @@
 // trace, and so which of its links can be taken. Two attributes are never related to each other.
 part walk_facts, walk_scripts
 
+import ./chains { reached_from }
 import ./conduct
 import ./contents { Ask, Possible, State, answering, unknown }
 import ./contracts { Catalog, Request }

@@ -71,21 +71,12 @@ fn wanted_in(
     }
   }
 
-  spread(edit copies, targets)
+  copies = reached_from(copies, targets)
   for (first, second) in compared {
     if copies.has(first) or copies.has(second) { given.extend([first, second]) }
   }
 
   // A copy may be assigned something else as well.
   given.add_all(copies)
-  spread(edit given, sources)
-  given
-}
-
-fn spread(edit variables: Set<Variable>, links: Map<Variable, List<Variable>>) {
-  var next = 0
-  while next < variables.size {
-    if links.get(variables.key_at(next)) is some(linked) { variables.extend(linked) }
-    next += 1
-  }
+  reached_from(given, sources)
 }
