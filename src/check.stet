@@ -286,7 +286,7 @@ fn nodes_that_may_give_none(followed: Trace, defaults: Levels) -> List<Node> {
     }
   }
 
-  nodes.map(node => followed.nodes.key_at(node).0)
+  nodes.map(node => followed.graph_node(node))
 }
 
 // Whether a call has what the paths to it do to one attribute: it's found lacking exactly when one

@@ -12,9 +12,9 @@ fn Study.start_that_goes_ahead(self, take start: Start, edit catalog: Catalog) -
       for index, link in links {
         if walk.passages[node][index] == :open
             and @course.edge(node, link).operation.answer() is some(answer)
-            and not start.forced.has((@course.graph_node(node), not answer))
+            and not start.forced.has((@course.trace.graph_node(node), not answer))
             and @leads_to_refusal(walk, node, link) {
-          more.push((@course.graph_node(node), not answer))
+          more.push((@course.trace.graph_node(node), not answer))
         }
       }
     }
@@ -42,7 +42,7 @@ fn Study.without_shut_edges(self, walk: Walk, edit catalog: Catalog) -> Survey? 
   var is_changed = false
   for node, links in @course.trace.links {
     if walk.state_at(node) is none { continue }
-    at = @course.graph_node(node)
+    at = @course.trace.graph_node(node)
     reached.add(at)
     for index, link in links {
       if walk.passages[node][index] == :shut {
@@ -118,7 +118,7 @@ fn Study.is_only_guard(
       or whole.state_at(node) is none
       or @course.trace.links[node].all(
         link => not (@course.edge(node, link).operation is :access(access)
-          and flags.is_own(@course.trace, node, access)
+          and @course.trace.is_own(node, access)
           and not (access.attribute == attribute and access.action is :keep(_) | :test(_)))
       )
   }
@@ -139,7 +139,7 @@ fn Study.freely_reached(self, walk: Walk) -> Set<Size> {
 }
 
 fn Study.is_return(self, node: Size) -> Bool {
-  at = @course.graph_node(node)
+  at = @course.trace.graph_node(node)
   at == Outcome.passed.node() or at == Outcome.failed.node()
 }
 

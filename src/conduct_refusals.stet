@@ -15,12 +15,12 @@ type LevelTests { attribute: Text, level: Level, nodes: Set<Node> }
 // Whether a walk goes on from a link to where the method refuses because of its answer.
 fn Study.leads_to_refusal(self, walk: Walk, node: Size, link: Link) -> Bool {
   answer = @course.edge(node, link).operation.answer() else return false
-  ends = @dealings.refusing.get((@course.graph_node(node), answer)) else return false
+  ends = @dealings.refusing.get((@course.trace.graph_node(node), answer)) else return false
   var nodes = Set.of([link.to]), next = 0
   while next < nodes.size {
     from = copy nodes.key_at(next)
     next += 1
-    if ends.has(@course.graph_node(from)) { return true }
+    if ends.has(@course.trace.graph_node(from)) { return true }
     for index, onward in @course.trace.links[from] {
       if walk.passages[from][index] != :shut { nodes.add(onward.to) }
     }
@@ -35,12 +35,12 @@ fn Study.blames(self, walk: Walk, edit catalog: Catalog) -> List<Blame> {
     for index, link in links {
       if walk.passages[node][index] != :open { continue }
       answer = @course.edge(node, link).operation.answer() else continue
-      if not @dealings.refusing.has((@course.graph_node(node), answer)) { continue }
+      if not @dealings.refusing.has((@course.trace.graph_node(node), answer)) { continue }
       (reading, values, is_comparison) = walk.tested_on(node, link) else continue
       if values.is_empty() or not @leads_to_refusal(walk, node, link) { continue }
 
       is_about_level = @is_about_level(reading.attribute, is_comparison, answer)
-      is_only_way = @course.survey.is_doomed[@course.graph_node(link.to)]
+      is_only_way = @course.survey.is_doomed[@course.trace.graph_node(link.to)]
         and every other in 0..links.size {
           other == index
             or @course.edge(node, links[other]).is_error
@@ -80,10 +80,10 @@ fn Study.delayed_guards_in(self, walk: Walk) -> delays.Guards {
   for node, links in @course.trace.links {
     for link in links {
       answer = @course.edge(node, link).operation.answer() else continue
-      if not @dealings.refusing.has((@course.graph_node(node), answer)) { continue }
+      if not @dealings.refusing.has((@course.trace.graph_node(node), answer)) { continue }
       (reading, _, is_comparison) = walk.tested_on(node, link) else continue
       if reading.is_delayed and not @is_about_level(reading.attribute, is_comparison, answer) {
-        guards[@course.graph_node(node)] = reading.attribute
+        guards[@course.trace.graph_node(node)] = reading.attribute
       }
     }
   }
@@ -100,7 +100,7 @@ fn Study.level_tests(self) -> List<LevelTests> {
           and access.action is :test(test)
           and test.ask.among is none
           and link.ending is none
-          and flags.is_own(@course.trace, node, access) {
+          and @course.trace.is_own(node, access) {
         tests.get_or_insert(access.attribute, []).push((node, test.ask.level))
       }
     }
@@ -112,7 +112,7 @@ fn Study.level_tests(self) -> List<LevelTests> {
     for (node, level) in places {
       if levels.is_spoiled(changes[node], level) { continue }
       found.level = levels.better(found.level, level)
-      found.nodes.add(@course.graph_node(node))
+      found.nodes.add(@course.trace.graph_node(node))
     }
 
     found
@@ -190,7 +190,7 @@ fn Study.unknown_modes(self, walk: Walk) -> Set<Text> {
   var found = Set<Text>()
   for node, links in @course.trace.links {
     for guard in @dealings.unseen_guards {
-      if guard.node == @course.graph_node(node) and any index, link in links {
+      if guard.node == @course.trace.graph_node(node) and any index, link in links {
         walk.passages[node][index] != :shut and @leads_to_refusal(walk, node, link)
       } {
         found.add(guard.attribute)

@@ -73,10 +73,8 @@ pub fn add_to(take followed: Trace, survey: Survey, class: Class, settings: Set<
 
 fn Finder.attribute(self, copied: Copy) -> Str { @trace.origins[copied.origin].demand.site.name }
 
-fn Finder.graph_node(self, node: Size) -> Node { @trace.nodes.key_at(node).0 }
-
 fn Finder.operation(self, node: Size, link: Link) -> read Operation {
-  @survey.paths.edges[@graph_node(node)][link.edge].operation
+  @trace.edge_of(@survey.paths, node, link).operation
 }
 
 // The attributes that some path gives a new value.
@@ -135,7 +133,7 @@ fn Finder.after_uses(edit self, fact: Fact) -> Fact {
   claim @has_used(fact)
 
   var copied = copy fact.copied
-  usages = @survey.paths.usages.get(@graph_node(fact.node)) else return fact
+  usages = @survey.paths.usages.get(@trace.graph_node(fact.node)) else return fact
   for done, (variable, usage) in usages {
     invariant @builds_on(old self) and @accounts_for(copied, fact.copied)
     invariant every used in usages[..done] {
@@ -152,7 +150,7 @@ fn Finder.add(edit self, take fact: Fact) {
   claim @builds_on(old self)
   claim @has_noted(old fact)
 
-  at = @graph_node(fact.node)
+  at = @trace.graph_node(fact.node)
   match fact.holder {
     :variable(variable) => if not @survey.values.is_live(at, variable) { return }
     :attribute(_) => {}
@@ -235,7 +233,7 @@ fn Finder.carry_variable(edit self, fact: Fact, variable: Variable, index: Size)
       @add(Fact { node: to, holder: :variable(list), copied: Copy { ..copied, form: :inside } })
     :passes(tested, level, otherwise) if tested == variable and copied.form != :inside => {
       if otherwise is some(side)
-          and @survey.is_guard(@graph_node(fact.node), @graph_node(to), side) {
+          and @survey.is_guard(@trace.graph_node(fact.node), @trace.graph_node(to), side) {
         @need(edit copied, level, is_guard: true)
       }
 
@@ -287,7 +285,7 @@ fn Finder.give(edit self, take store: Store, access: Access) {
     @has_need((old store).copied.origin, :off) or @stores.has(old store)
   }
 
-  is_ours = @trace.nodes.key_at(store.node).1.role(access.object) == :object
+  is_ours = @trace.is_own(store.node, access)
   is_handed_on = store.copied.form == :handed_on
   if not is_ours and (is_handed_on or access.action is :call(_)) { return }
 
@@ -497,7 +495,8 @@ fn Finder.sure_levels(self, attribute: Str) -> List<Level> {
 // Any copy that's returned without being needed is of an optional setting.
 fn Finder.add_results(edit self) {
   for (node, holder), copies in @held {
-    if holder != :variable(graph.result_variable) or @graph_node(node) != Outcome.passed.node() {
+    if holder != :variable(graph.result_variable)
+        or @trace.graph_node(node) != Outcome.passed.node() {
       continue
     }
 
@@ -511,5 +510,5 @@ fn Finder.add_results(edit self) {
 
 // The levels that a variable may have where it doesn't hold a copy.
 fn Finder.other_levels(self, node: Size, variable: Variable) -> List<Level> {
-  @survey.values.range_apart_from_copies(@graph_node(node), variable).levels
+  @survey.values.range_apart_from_copies(@trace.graph_node(node), variable).levels
 }

@@ -21,12 +21,12 @@ pub fn gaps(followed: Trace, paths: Graph, guards: Guards = Map()) -> List<Gap> 
       node = copy nodes.key_at(next)
       next += 1
       for link in followed.links[node] {
-        to = followed.nodes.key_at(link.to).0
+        to = followed.graph_node(link.to)
         if wait.span is some(span) and not (span.first <= to < span.end) { continue }
         nodes.add(link.to)
 
         // A clear that's itself delayed has been listed already.
-        edge = paths.edges[followed.nodes.key_at(node).0][link.edge]
+        edge = followed.edge_of(paths, node, link)
         if wait.is_spoiled_by(link)
             and edge.operation is :access(access) | :special(access)
             and not access.is_delayed {
@@ -73,12 +73,12 @@ fn waits_in(followed: Trace, paths: Graph, guards: Guards) -> Map<Wait, List<Siz
   }
 
   for node in 0..followed.nodes.size {
-    if guards.get(followed.nodes.key_at(node).0) is some(name) { starts.push((node, name, none)) }
+    if guards.get(followed.graph_node(node)) is some(name) { starts.push((node, name, none)) }
   }
 
   var waits = Map<Wait, List<Size>>()
   for (node, attribute, level) in starts {
-    at = followed.nodes.key_at(node).0
+    at = followed.graph_node(node)
     span = paths.spans.first_where(span => span.first <= at < span.made)
     waits.get_or_insert(Wait { attribute, level, span }, []).push(node)
   }

@@ -70,17 +70,14 @@ pub fn showings(followed: Trace, survey: Survey) -> List<Showing> {
   var found = List<Showing>()
   for node, known in reader.knowledge() {
     for index, link in followed.links[node] {
-      (variable, truth) = answer_on(edge_of(followed, survey, node, link).operation) else continue
+      (variable, truth) =
+        answer_on(followed.edge_of(survey.paths, node, link).operation) else continue
       levels = known?.meanings.get(variable)?.of(truth) else continue
       if not levels.is_empty() { found.push(Showing { node, link: index, levels }) }
     }
   }
 
   found
-}
-
-pub fn edge_of(followed: Trace, survey: Survey, node: Size, link: Link) -> read Edge {
-  survey.paths.edges[followed.nodes.key_at(node).0][link.edge]
 }
 
 // The variable that an operation tests, if it finds out whether that's true.
@@ -107,7 +104,7 @@ fn Reader.knowledge(self) -> List<Knowledge?> {
   var known = List.filled<Knowledge?>(@followed.links.size, none)
   var is_stale = List.filled(known.size, false)
   (known[0], is_stale[0]) = (Knowledge {}, true)
-  order = forward_order(@followed)
+  order = @followed.forward_order()
   while is_stale.has(true) {
     for node in order {
       if not replace(edit is_stale[node], false) { continue }
@@ -128,25 +125,8 @@ fn Reader.knowledge(self) -> List<Knowledge?> {
   known
 }
 
-// Returns the nodes so that each comes after those that lead to it, unless that's round a loop.
-pub fn forward_order(followed: Trace) -> List<Size> {
-  var finished = List<Size>(), seen = Set<Size>(), path: List<(Size, Size)> = [(0, 0)]
-  seen.add(0)
-  while path.pop() is some((node, next)) {
-    link = followed.links[node].get(next) else {
-      finished.push(node)
-      continue
-    }
-
-    path.push((node, next + 1))
-    if seen.add(link.to) { path.push((link.to, 0)) }
-  }
-
-  finished.reversed()
-}
-
 fn Reader.across(self, take known: Knowledge, node: Size, link: Link) -> Knowledge {
-  edge = edge_of(@followed, @survey, node, link)
+  edge = @followed.edge_of(@survey.paths, node, link)
   known.note(link.effect)
 
   // Whatever is stored counts as a clear, since it may be a copy that's None.
@@ -186,7 +166,7 @@ fn Reader.meaning_assigned(
 ) -> Meaning {
   var meaning = match edge.operation {
     :assign(_, :held(source)) => known.meanings.get(source) else Meaning {}
-    :access(access) if access.action is :keep(_) and is_own(@followed, node, access) => Meaning {
+    :access(access) if access.action is :keep(_) and @followed.is_own(node, access) => Meaning {
       if_true: Map.of_pairs([(access.attribute, Level.filled)]),
     }
     else => Meaning {}
@@ -200,10 +180,6 @@ fn Reader.meaning_assigned(
     raise_to(edit both, known.tested)
     both
   })
-}
-
-pub fn is_own(followed: Trace, node: Size, access: graph.Access) -> Bool {
-  followed.nodes.key_at(node).1.role(access.object) == :object
 }
 
 fn Knowledge.note(edit self, effect: Effect) {

@@ -32,15 +32,15 @@ pub type Refusals = Map<(Node, Bool), List<Node>>
 pub fn guards(followed: Trace, survey: Survey) -> Set<Node> {
   var doubter = Doubter { followed, survey, leanings: leanings_of(survey.paths) }
   for node, links in followed.links {
-    test = followed.nodes.key_at(node).0
+    test = followed.graph_node(node)
     for link in links {
-      edge = edge_of(followed, survey, node, link)
+      edge = followed.edge_of(survey.paths, node, link)
       match edge.operation {
         :passes(_, _, some(_)) => doubter.pass_on(Doubt { test, wanted: none, node }, edge)
         :access(access)
           if access.outcome == :passed
             and access.action is :test(asked)
-            and is_own(followed, node, access) => doubter.pass_on(
+            and followed.is_own(node, access) => doubter.pass_on(
               Doubt { test, wanted: (access.attribute, asked.ask.level), node },
               edge,
             )
@@ -146,7 +146,7 @@ fn Doubter.pass_on(edit self, doubt: Doubt, avoided: Edge) {
 }
 
 fn Doubter.carry(edit self, doubt: Doubt, link: Link) {
-  edge = copy edge_of(@followed, @survey, doubt.node, link)
+  edge = copy @followed.edge_of(@survey.paths, doubt.node, link)
   if doubt.until is some(end) {
     if not edge.is_error {
       @arrive(Doubt { ..doubt, until: if edge.to == end { none } else { end } }, link)
@@ -177,7 +177,7 @@ fn rules_out(operation: Operation, doubt: Doubt) -> Bool {
 
 // A doubt ends on a path that finds the same value of the attribute to be good enough.
 fn Doubter.arrive(edit self, doubt: Doubt, link: Link) {
-  at = @followed.nodes.key_at(link.to).0
+  at = @followed.graph_node(link.to)
   if doubt.until is none and not @survey.values.is_live(at, doubt.variable) { return }
 
   moved = Doubt { ..doubt, node: link.to }

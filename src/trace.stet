@@ -2,7 +2,7 @@
 //
 // A node of the trace is a node of the graph together with the variables that hold the object
 // there. So on each edge it's known for certain whether `dish.reset()` is about this object.
-part trace_paths
+part trace_nodes, trace_paths
 
 import ./contents
 import ./contracts { Catalog, Effect, Fault, Request, changes_to }
@@ -331,10 +331,10 @@ fn Follower.after_access(self, access: Access, returned: Role? = none) -> Holder
 }
 
 fn Follower.access(edit self, edge: Edge, access: Access, edit catalog: Catalog) {
-  @trace.accessed_at.add(@trace.nodes.key_at(@node).0)
+  @trace.accessed_at.add(@trace.graph_node(@node))
   if @request_for(access) is some((request, arguments)) {
     @trace.calls[@node] = MethodCall { access, request, arguments }
-    known = @survey.requests.get(@trace.nodes.key_at(@node).0) else request
+    known = @survey.requests.get(@trace.graph_node(@node)) else request
     return @call(edge, access, known, edit catalog)
   }
 
@@ -402,7 +402,7 @@ fn Follower.access(edit self, edge: Edge, access: Access, edit catalog: Catalog)
 fn Follower.may_fail(self, access: Access) -> Bool {
   match access.action {
     :write(value) => not @program.is_plain_attribute(@class, access.attribute)
-      or @survey.values.may_be_unassigned(@trace.nodes.key_at(@node).0, value)
+      or @survey.values.may_be_unassigned(@trace.graph_node(@node), value)
     :keep(_) => @program.class_constant(@class, access.attribute) is none
     else => true
   }
@@ -420,7 +420,7 @@ fn Follower.add_answer(edit self, edge: Edge, take answer: Answer) {
 }
 
 fn Follower.range(self, value: Value) -> Range {
-  @survey.values.range(@trace.nodes.key_at(@node).0, value)
+  @survey.values.range(@trace.graph_node(@node), value)
 }
 
 // The method or property that an access runs, if it runs one.
@@ -463,7 +463,7 @@ fn changes_by(resize: graph.Resize) -> List<Change> {
 
 // A method needs an attribute to pass a guard. Any test but `hasattr` needs the attribute to exist.
 fn Follower.needed_by(self, passing: Edge, test: graph.Test) -> Level {
-  is_guard = @survey.is_guard(@trace.nodes.key_at(@node).0, passing.to, test.otherwise)
+  is_guard = @survey.is_guard(@trace.graph_node(@node), passing.to, test.otherwise)
   level = test.ask.level
   if is_guard { better(level, :null) } else if level == :null { :missing } else { :null }
 }
@@ -527,7 +527,7 @@ fn Follower.call(edit self, edge: Edge, access: Access, request: Request, edit c
     })
 
     if contract.endings.all(ending => ending.outcome == :raised or ending.returned is not none) {
-      @trace.gives_itself_at.add(@trace.nodes.key_at(@node).0)
+      @trace.gives_itself_at.add(@trace.graph_node(@node))
     }
   }
 

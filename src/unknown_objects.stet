@@ -188,7 +188,7 @@ pub fn changed_in_callbacks(
 // A decorator that only decides when the function runs doesn't get the object itself.
 fn is_handed_on(followed: Trace, survey: Survey) -> Bool {
   followed.losses.any(((node, _)) => {
-    edges = survey.paths.edges[followed.nodes.key_at(node).0]
+    edges = survey.paths.edges[followed.graph_node(node)]
     not edges.all(edge => edge.operation is :entrust(_, _))
   })
 }

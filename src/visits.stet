@@ -34,7 +34,7 @@ pub fn add_to(
   followed = catalog.modes_of(program, class)
   start = Start {
     state: followed.first_state(program, class),
-    variables: script.at(draft.nodes.key_at(0).0),
+    variables: script.at(draft.graph_node(0)),
     unsteady: unknown_objects.changed_in_callbacks(program, class, survey, draft, edit catalog),
   }
 

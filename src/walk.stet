@@ -6,7 +6,6 @@ import ./chains { reached_from }
 import ./conduct
 import ./contents { Ask, Possible, State, answering, unknown }
 import ./contracts { Catalog, Request }
-import ./flags
 import ./graph { Access, Edge, Given, Node, Reading, Value, Variable }
 import ./levels { Level }
 import ./liveness
@@ -38,7 +37,7 @@ pub fn Course.new(
   take wanted: Frozen<Set<Variable>>? = none,  // That's given for a script.
 ) -> Course {
   var ranks = List.filled<Size>(trace.links.size, 0)
-  for rank, node in flags.forward_order(trace) { ranks[node] = rank }
+  for rank, node in trace.forward_order() { ranks[node] = rank }
   losses = Set.of(trace.losses.map(((node, _)) => node))
   Course {
     program,
@@ -56,10 +55,8 @@ pub fn Course.new(
 
 fn Course.follows(self, variable: Variable) -> Bool { @wanted.has(variable) }
 
-pub fn Course.graph_node(self, node: Size) -> Node { @trace.nodes.key_at(node).0 }
-
 pub fn Course.edge(self, node: Size, link: Link) -> read Edge {
-  flags.edge_of(@trace, @survey, node, link)
+  @trace.edge_of(@survey.paths, node, link)
 }
 
 pub data Start {
@@ -116,7 +113,7 @@ pub fn Course.walk(self, start: Start, edit catalog: Catalog) -> Walk {
 
 // Returns whether there was anything new.
 fn Walk.arrive(edit self, node: Size, take facts: Facts) -> Bool {
-  at = @course.graph_node(node)
+  at = @course.trace.graph_node(node)
   facts.forget((variable, _) => not @course.survey.values.is_live(at, variable))
   if edit @facts[node] is some(known) { return known.add(facts) }
 
@@ -140,18 +137,18 @@ fn Walk.cross(self, edit facts: Facts, node: Size, link: Link, edit catalog: Cat
 
   if edge.operation is :access(access)
       and access.outcome == :failed
-      and @start.passing.has(@course.graph_node(node))
+      and @start.passing.has(@course.trace.graph_node(node))
       and @start.focus != access.attribute {
     return :shut
   }
 
   if @test_on(facts, node, edge) is some(test) {
     if facts.narrow(test) { return :open }
-    is_forced = @start.forced.has((@course.graph_node(node), test.answer))
+    is_forced = @start.forced.has((@course.trace.graph_node(node), test.answer))
     return if is_forced or @goes_ahead(node, edge) { :forced } else { :shut }
   }
 
-  is_ours = edge.operation is :access(access) and flags.is_own(@course.trace, node, access)
+  is_ours = edge.operation is :access(access) and @course.trace.is_own(node, access)
   match edge.operation {
     :assign(variable, _) if not @course.follows(variable) => {}
     :assign(variable, value) => {
@@ -210,7 +207,7 @@ fn Walk.held(self, facts: Facts, node: Size, value: Value) -> Held {
     :unknown => Held {
       unseen: @course.survey.paths.unseen_in(value),
       values: contents.at_levels(
-        @course.survey.values.range(@course.graph_node(node), value).levels
+        @course.survey.values.range(@course.trace.graph_node(node), value).levels
       ),
     }
   }
@@ -361,7 +358,7 @@ fn Walk.test_on(self, facts: Facts, node: Size, edge: Edge) -> Test? {
   match edge.operation {
     :access(access) => {
       :test(test) = access.action else return none
-      if not (flags.is_own(@course.trace, node, access) and facts.state.has(access.attribute)) {
+      if not (@course.trace.is_own(node, access) and facts.state.has(access.attribute)) {
         return none
       }
 
@@ -420,7 +417,7 @@ fn Walk.goes_ahead(self, node: Size, edge: Edge) -> Bool {
   is_doomed = @course.survey.is_doomed
   not @course.is_in_script
     and not is_doomed[edge.to]
-    and @course.survey.paths.edges[@course.graph_node(node)].all(
+    and @course.survey.paths.edges[@course.trace.graph_node(node)].all(
       other => other.is_error or other.to == edge.to or is_doomed[other.to]
     )
 }
