@@ -475,7 +475,7 @@ A call may be reported as premature in these cases, although it works.
 | syntax, translation/ | Parse with Python, and reduce its ast to what matters for the order of calls |
 | program* | Tie imports, base classes and constants together |
 | lower*, graph | Make the graph of paths |
-| liveness, values, holders, trace* | Follow variables, and one object at a time |
+| liveness, values, holders, tracing* | Follow variables, and one object at a time |
 | copies*, settings | Follow a method's copies of its attributes, and find the optional settings |
 | flags* | Follow the tests that a method keeps in variables |
 | overrides* | Find where a method's arguments leave it no way on but to raise |

@@ -8,7 +8,7 @@ import ./lower
 import ./program { ClassId, Program }
 import ./records
 import ./suggest { Step }
-import ./trace { Demand, Site, Survey, Trace }
+import ./tracing { Demand, Site, Survey, Trace }
 import ./unknown_objects { Watched }
 import ./values { Values }
 import ./visits { Visit }
@@ -198,38 +198,38 @@ fn follow_objects(
     }
 
     :create(variable, class, _) = edge.operation else continue
-    var followed =
-      trace.of_object(program, class, survey, (edge.to, Holders(variable)), edit catalog)
+    var trace =
+      tracing.of_object(program, class, survey, (edge.to, Holders(variable)), edit catalog)
     defaults = program.class(class).defaults
-    may_be_lost = not (followed.losses.is_empty() and survey.paths.callback_starts.is_empty())
+    may_be_lost = not (trace.losses.is_empty() and survey.paths.callback_starts.is_empty())
     record = if may_be_lost and makings.get(variable) is some(making) {
       records.needs_of(program, making, edit catalog)
     } else {
       none
     }
 
-    found.gaps.extend(records.gaps_that_matter(program, followed, record, edit catalog))
-    found.gaps.extend(delays.gaps(followed, survey.paths))
-    stays_record = record is some(needs) and not records.is_ever_spoiled(followed, needs)
-    held_by.get_or_insert((class, stays_record), Set()).add_all(followed.held_by)
-    found.accessed_at.add_all(followed.accessed_at)
-    found.gives_itself_at.add_all(followed.gives_itself_at)
+    found.gaps.extend(records.gaps_that_matter(program, trace, record, edit catalog))
+    found.gaps.extend(delays.gaps(trace, survey.paths))
+    stays_record = record is some(needs) and not records.is_ever_spoiled(trace, needs)
+    held_by.get_or_insert((class, stays_record), Set()).add_all(trace.held_by)
+    found.accessed_at.add_all(trace.accessed_at)
+    found.gives_itself_at.add_all(trace.gives_itself_at)
     if not catalog.modes_of(program, class).is_empty() {
       script = variables.get_or_insert_by(
         class,
         () => walk.ScriptVariables(program, class, survey, edit catalog),
       )
-      settled = visits.add_to(program, class, survey, followed, script, edit catalog)
+      settled = visits.add_to(program, class, survey, trace, script, edit catalog)
 
       // A generator or a task may only need something for the values that it's passed.
-      found.gaps.add_all(settled.gaps.difference(followed.gaps))
+      found.gaps.add_all(settled.gaps.difference(trace.gaps))
       found.gaps.extend(delays.gaps(settled, survey.paths))
-      followed = settled
+      trace = settled
     }
 
-    found.may_give_none.extend(nodes_that_may_give_none(followed, defaults))
+    found.may_give_none.extend(nodes_that_may_give_none(trace, defaults))
     if not known.has_all(found.may_give_none) { continue }
-    add_calls(edit found.calls, calls_in(followed, class, defaults))
+    add_calls(edit found.calls, calls_in(trace, class, defaults))
   }
 
   for (class, is_record), names in held_by {
@@ -273,12 +273,12 @@ fn add_call(edit calls: Map<(Site, ClassId), Call>, take call: Call) {
   if edit calls.get(key) is some(earlier) { earlier.merge(call) } else { calls[key] = call }
 }
 
-fn nodes_that_may_give_none(followed: Trace, defaults: Levels) -> List<Node> {
-  var nodes = followed.answers.filter(answer => answer.may_be_none).map(answer => answer.node)
-  for attribute in Set.of(followed.answers.flat_map(answer => answer.attributes)) {
-    changes = followed.changes_at(attribute)
+fn nodes_that_may_give_none(trace: Trace, defaults: Levels) -> List<Node> {
+  var nodes = trace.answers.filter(answer => answer.may_be_none).map(answer => answer.node)
+  for attribute in Set.of(trace.answers.flat_map(answer => answer.attributes)) {
+    changes = trace.changes_at(attribute)
     start = level_of(defaults, attribute)
-    for answer in followed.answers {
+    for answer in trace.answers {
       if answer.attributes.has(attribute)
           and changes[answer.node].any(change => change.apply(start) == :null) {
         nodes.push(answer.node)
@@ -286,19 +286,19 @@ fn nodes_that_may_give_none(followed: Trace, defaults: Levels) -> List<Node> {
     }
   }
 
-  nodes.map(node => followed.graph_node(node))
+  nodes.map(node => trace.graph_node(node))
 }
 
 // Whether a call has what the paths to it do to one attribute: it's found lacking exactly when one
 // of them falls short, and none of them leaves it worse than is said to be guaranteed.
-pub spec fn Call.judges(self, attribute: Str, followed: Trace, node: Int, start: Level) -> Bool {
+pub spec fn Call.judges(self, attribute: Str, trace: Trace, node: Int, start: Level) -> Bool {
   is_short = any change: Change {
-    followed.may_make(attribute, node, change)
+    trace.may_make(attribute, node, change)
       and not change.apply(start).meets(level_of(@needs, attribute))
   }
 
   @lacks.has(attribute) == is_short and every change: Change {
-    if followed.may_make(attribute, node, change) {
+    if trace.may_make(attribute, node, change) {
       change.apply(start).meets(level_of(@state, attribute))
     }
   }
@@ -314,18 +314,18 @@ spec fn Call.is_for(self, demand: Demand, class: ClassId) -> Bool {
 
 // **Each call of the object is checked against every path that leads to it.** `defaults` has what
 // the object starts with.
-fn calls_in(followed: Trace, class: ClassId, defaults: Levels) -> List<Call> {
-  claim every demand in followed.demands {
+fn calls_in(trace: Trace, class: ClassId, defaults: Levels) -> List<Call> {
+  claim every demand in trace.demands {
     not demand.site.is_call or any call in result {
       call.is_for(demand, class) and every attribute: Text {
-        call.judges(attribute, followed, demand.node, level_of(defaults, attribute))
+        call.judges(attribute, trace, demand.node, level_of(defaults, attribute))
       }
     }
   }
 
-  claim result.size == followed.demands.count(demand => demand.site.is_call)
+  claim result.size == trace.demands.count(demand => demand.site.is_call)
 
-  demands = followed.demands.filter(demand => demand.site.is_call)
+  demands = trace.demands.filter(demand => demand.site.is_call)
   var calls = demands.map(demand => Call {
     site: demand.site,
     class,
@@ -335,32 +335,32 @@ fn calls_in(followed: Trace, class: ClassId, defaults: Levels) -> List<Call> {
     visits: demand.visits,
   })
 
-  attributes = followed.attributes().keys()
+  attributes = trace.attributes().keys()
   for done, attribute in attributes {
     invariant calls.size == demands.size
     invariant every index, call in calls {
       call.is_for(demands[index], class) and every name: Text {
         if attributes[..done].has(name) {
-          call.judges(name, followed, demands[index].node, level_of(defaults, name))
+          call.judges(name, trace, demands[index].node, level_of(defaults, name))
         } else {
           not call.lacks.has(name) and call.state.get(name) == defaults.get(name)
         }
       }
     }
 
-    judge_all(edit calls, demands, followed, attribute, level_of(defaults, attribute))
+    judge_all(edit calls, demands, trace, attribute, level_of(defaults, attribute))
   }
 
   prove every name: Text {
     every node: Int {
       every change: Change {
-        if not attributes.has(name) and followed.may_make(name, node, change) {
+        if not attributes.has(name) and trace.may_make(name, node, change) {
           change == levels.unchanged
         }
       }
     }
   } by {
-    trace.no_path_changes(followed, name)
+    tracing.no_path_changes(trace, name)
   }
 
   calls
@@ -377,20 +377,20 @@ spec fn Call.only_differs_in(self, attribute: Str, earlier: Call) -> Bool {
 }
 
 // There's a call for each demand.
-fn judge_all(edit calls: [Call], demands: [Demand], followed: Trace, attribute: Str, start: Level) {
+fn judge_all(edit calls: [Call], demands: [Demand], trace: Trace, attribute: Str, start: Level) {
   proved require calls.size == demands.size, every call in calls { not call.lacks.has(attribute) }
   claim every index, call in calls {
     call.only_differs_in(attribute, (old calls)[index])
-      and call.judges(attribute, followed, demands[index].node, start)
+      and call.judges(attribute, trace, demands[index].node, start)
   }
 
-  changes = followed.changes_at(attribute)
+  changes = trace.changes_at(attribute)
   var clears = Map<Level, Map<Size, Site>>()
   for index, demand in demands {
     invariant every at, call in calls {
       if at < index {
         call.only_differs_in(attribute, (old calls)[at])
-          and call.judges(attribute, followed, demands[at].node, start)
+          and call.judges(attribute, trace, demands[at].node, start)
       } else {
         identical(call, (old calls)[at])
       }
@@ -401,9 +401,8 @@ fn judge_all(edit calls: [Call], demands: [Demand], followed: Trace, attribute: 
     needed = level_of(call.needs, attribute)
     if not is_lacking(changes[demand.node], start, needed) { continue }
 
-    cleared_by = clears
-      .get_or_insert_by(needed, () => last_clears(followed, attribute, needed))
-      .get(demand.node)
+    cleared_by =
+      clears.get_or_insert_by(needed, () => last_clears(trace, attribute, needed)).get(demand.node)
     is_ever_set = changes[demand.node].any(change => change.apply(start).meets(needed))
     call.lacks[attribute] = Lack { is_ever_set, cleared_by }
     if demand.caller is some(caller) { call.callers.push_unique(caller) }
@@ -418,9 +417,9 @@ fn is_lacking(changes: [Change], start: Level, needed: Level) -> Bool {
 }
 
 // For each node that a path reaches with the attribute cleared, finds one place that cleared it.
-fn last_clears(followed: Trace, attribute: Str, needed: Level) -> Map<Size, Site> {
+fn last_clears(trace: Trace, attribute: Str, needed: Level) -> Map<Size, Site> {
   var found = Map<Size, Site>(), pending = List<(Size, Site)>()
-  for links in followed.links {
+  for links in trace.links {
     for link in links {
       changes = link.effect.get(attribute) else continue
       site = link.site else continue
@@ -434,7 +433,7 @@ fn last_clears(followed: Trace, attribute: Str, needed: Level) -> Map<Size, Site
   while pending.pop() is some((node, site)) {
     if found.has(node) { continue }
     found[node] = site
-    for link in followed.links[node] {
+    for link in trace.links[node] {
       is_kept = link.effect.get(attribute).map(
         changes => changes.any(change => change is :at_least(floor) and not floor.meets(needed))
       )

@@ -13,11 +13,11 @@ import ./flags
 import ./graph { Node, Outcome, Reading }
 import ./holders { Role }
 import ./levels { Level, Levels, level_of }
-import ./modes { Followed }
+import ./modes { ClassModes }
 import ./program { FunctionId, Program }
 import ./refusals { Refusal, Wanted }
 import ./syntax { Constant }
-import ./trace { Link, Survey, Trace }
+import ./tracing { Link, Survey, Trace }
 import ./uses { Uses }
 import ./walk { Course, Start, Walk }
 
@@ -46,8 +46,8 @@ pub data Inputs {
 }
 
 // For a method that has no findings. Only its second tests can tell one value from another.
-pub fn by_second_tests_alone(followed: Followed, function: FunctionId) -> Conduct {
-  Conduct { inputs: Inputs { by_value: followed.deciding_in(function) } }
+pub fn by_second_tests_alone(class_modes: ClassModes, function: FunctionId) -> Conduct {
+  Conduct { inputs: Inputs { by_value: class_modes.deciding_in(function) } }
 }
 
 // A method that has dealings, ready to be walked from any start.
@@ -77,10 +77,10 @@ pub fn study(
   draft: Trace,
   edit catalog: Catalog,
 ) -> Findings? {
-  followed = catalog.modes_of(program, request.class)
+  class_modes = catalog.modes_of(program, request.class)
   method = Study {
     dealings: try dealings_of(program, request, survey, draft, edit catalog),
-    course: Course(program, request.class, followed, survey, draft),
+    course: Course(program, request.class, class_modes, survey, draft),
     kept: copies.replaced_in(draft).union(Set.of(request.settled.map(((name, _)) => name))),
   }
 
@@ -168,9 +168,10 @@ pub fn Conduct.left_on_returning(self) -> State {
 }
 
 // What it refuses, and what it assigns to modes.
-pub fn Conduct.as_shown(self, followed: Followed) -> Conduct {
-  assigned = @left_on_returning()
-    .filter((name, left) => followed.modes.has(name) and left.any(possible => not possible.is_old))
+pub fn Conduct.as_shown(self, class_modes: ClassModes) -> Conduct {
+  assigned = @left_on_returning().filter(
+    (name, left) => class_modes.modes.has(name) and left.any(possible => not possible.is_old)
+  )
   Conduct {
     refusals: @refusals,
     doubts: @doubts,

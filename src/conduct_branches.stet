@@ -100,7 +100,7 @@ fn Study.is_only_guard(
 ) -> Bool {
   var ways: Set<Size>? = none
   for case in @dealings.cases(attribute) {
-    if case.level() == :missing or not @course.followed.may_settle(attribute, as_old([case])) {
+    if case.level() == :missing or not @course.class_modes.may_settle(attribute, as_old([case])) {
       continue
     }
 

@@ -21,23 +21,28 @@ fn dealings_of(
   draft: Trace,
   edit catalog: Catalog,
 ) -> Dealings? {
-  followed = catalog.modes_of(program, request.class)
-  var touched = draft.attributes().keys().filter(name => followed.has(name))
+  class_modes = catalog.modes_of(program, request.class)
+  var touched = draft.attributes().keys().filter(name => class_modes.has(name))
 
   // Other methods, and code that isn't followed, may do anything with the attributes.
   is_shown = not (touched.is_empty() and draft.calls.is_empty() and draft.losses.is_empty())
-  is_worth_a_look = if is_shown { not followed.is_empty() } else { not followed.unseen.is_empty() }
+  is_worth_a_look = if is_shown {
+    not class_modes.is_empty()
+  } else {
+    not class_modes.unseen.is_empty()
+  }
+
   if not is_worth_a_look { return none }
 
   found = uses.of_method(program, request.class, survey.paths)
-  compared = compared_in(program, found, draft, followed, edit catalog)
-  (refusing, guards) = refusals_and_guards(survey, found, compared, followed)
+  compared = compared_in(program, found, draft, class_modes, edit catalog)
+  (refusing, guards) = refusals_and_guards(survey, found, compared, class_modes)
   for name in compared.keys() { touched.push_unique(name) }
   if is_shown or not guards.is_empty() {
-    may_refuse = touched.any(name => followed.may_refuse(name))
+    may_refuse = touched.any(name => class_modes.may_refuse(name))
       or not (draft.calls.is_empty() and guards.is_empty())
-    inputs = inputs_of(request.function, found, touched, followed, may_refuse)
-    unseen_guards = guards.filter(test => followed.cannot_answer(test))
+    inputs = inputs_of(request.function, found, touched, class_modes, may_refuse)
+    unseen_guards = guards.filter(test => class_modes.cannot_answer(test))
     Dealings { compared, touched, refusing, unseen_guards, inputs }
   } else {
     none
@@ -49,12 +54,12 @@ fn compared_in(
   program: Program,
   found: Uses,
   draft: Trace,
-  followed: Followed,
+  class_modes: ClassModes,
   edit catalog: Catalog,
 ) -> Map<Text, List<Constant>> {
   var compared = Map<Text, List<Constant>>()
   for name, constants in found.tested {
-    if followed.has(name) { compared[name] = constants.keys() }
+    if class_modes.has(name) { compared[name] = constants.keys() }
   }
 
   for _, call in draft.calls {
@@ -72,10 +77,10 @@ fn refusals_and_guards(
   survey: Survey,
   found: Uses,
   compared: Map<Text, List<Constant>>,
-  followed: Followed,
+  class_modes: ClassModes,
 ) -> (flags.Refusals, List<uses.Comparison>) {
   var guards = found.comparisons.filter(
-    test => test.against is :unseen(_) or followed.unseen.has(test.attribute)
+    test => test.against is :unseen(_) or class_modes.unseen.has(test.attribute)
   )
   if compared.is_empty() and guards.is_empty() { return (Map(), []) }
 
@@ -90,17 +95,17 @@ fn inputs_of(
   function: FunctionId,
   found: Uses,
   touched: [Text],
-  followed: Followed,
+  class_modes: ClassModes,
   may_refuse: Bool,
 ) -> Inputs {
-  var inputs = Inputs { by_value: followed.deciding_in(function) }
+  var inputs = Inputs { by_value: class_modes.deciding_in(function) }
   if may_refuse { inputs.by_value.add_all(found.deciding) }
   for name in touched {
     for source in found.given.get(name) else Set() {
       :parameter(index) = source else continue
-      edit positions = if followed.may_refuse(name) { inputs.by_value } else { inputs.by_truth }
+      edit positions = if class_modes.may_refuse(name) { inputs.by_value } else { inputs.by_truth }
       positions.add(index)
-      if followed.modes.has(name) { inputs.stores.push((index, name)) }
+      if class_modes.modes.has(name) { inputs.stores.push((index, name)) }
     }
   }
 

@@ -70,8 +70,8 @@ fn Study.blames(self, walk: Walk, edit catalog: Catalog) -> List<Blame> {
 }
 
 fn Study.is_about_level(self, attribute: Str, is_comparison: Bool, answer: Bool) -> Bool {
-  not @course.followed.modes.has(attribute)
-    and (is_comparison or not answer or not @course.followed.interlocks.has(attribute))
+  not @course.class_modes.modes.has(attribute)
+    and (is_comparison or not answer or not @course.class_modes.interlocks.has(attribute))
 }
 
 // These count even if what they refuse can't arrive yet.
@@ -156,7 +156,7 @@ fn Study.refused(self, take start: Start, needs: Levels, edit catalog: Catalog) 
         and possible.content.level().meets(level_of(needs, name))
     )
 
-    is_mode = @course.followed.modes.has(name)
+    is_mode = @course.class_modes.modes.has(name)
     if assigned.any(
       possible => possible.odds == :sure or (not is_mode and possible.content.level() == :filled)
     ) {
@@ -264,7 +264,7 @@ fn Study.refusals_of(
   var accepted = Set.of(named + [contents.nothing])
     .keys()
     .filter(constant => constant.level.meets(needed) and not all.has(:one(constant)))
-  is_mode = @course.followed.modes.has(attribute)
+  is_mode = @course.class_modes.modes.has(attribute)
   refuses_others = all.any(content => content is :others(:filled, _))
   wanted: Wanted = if is_mode and refuses_others and accepted.is_empty() {
     :no_value

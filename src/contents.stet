@@ -2,7 +2,7 @@
 import ./levels { Level }
 import ./program
 import ./syntax { Constant }
-import ./trace { Site }
+import ./tracing { Site }
 
 // A set of values, all at one level.
 pub type Content = one(Constant) | others(Level, except: List<Constant>)

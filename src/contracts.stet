@@ -11,11 +11,11 @@ import ./graph { Gap, Outcome, Place, Range }
 import ./holders { Role }
 import ./levels { Change, Level, Levels, better, includes, level_of, unchanged }
 import ./lower
-import ./modes { Followed }
+import ./modes { ClassModes }
 import ./program { Class, ClassId, FunctionId, Program }
 import ./records { Making }
 import ./settings
-import ./trace { Demand, Survey, Trace }
+import ./tracing { Demand, Survey, Trace }
 
 // What each path does to each attribute. One that's left out is unchanged.
 pub type Effect = Map<Text, List<Change>>
@@ -72,7 +72,7 @@ pub data Request {
 pub type Catalog {
   contracts: Map<Request, Contract?> = Map(),
   settings: Map<ClassId, Set<Text>> = Map(),
-  modes: Map<ClassId, Frozen<Followed>> = Map(),
+  modes: Map<ClassId, Frozen<ClassModes>> = Map(),
 }
 
 pub fn Catalog.new() -> Catalog { Catalog {} }
@@ -81,7 +81,7 @@ fn Catalog.settings_of(edit self, program: Program, class: ClassId) -> Set<Text>
   @settings.get_or_insert_by(class, () => settings.of_class(program, class))
 }
 
-pub fn Catalog.modes_of(edit self, program: Program, class: ClassId) -> Frozen<Followed> {
+pub fn Catalog.modes_of(edit self, program: Program, class: ClassId) -> Frozen<ClassModes> {
   if not @modes.has(class) {
     @modes[class] = Frozen.of(modes.of_class(program, class, @settings_of(program, class)))
   }
@@ -102,11 +102,11 @@ pub fn Catalog.contract(edit self, program: Program, request: Request) -> Contra
 // The method's values settle some branches, the rest show which levels it needs, and those decide
 // what's left for it to refuse.
 fn Catalog.work_out(edit self, program: Program, request: Request) -> Contract {
-  followed = @modes_of(program, request.class)
+  class_modes = @modes_of(program, request.class)
   var survey = @survey_for(program, request)
   draft = @follow(program, request.class, edit survey)
   findings = conduct.study(program, request, survey, draft, edit self) else {
-    plain = conduct.by_second_tests_alone(followed, request.function)
+    plain = conduct.by_second_tests_alone(class_modes, request.function)
     return sum_up(program, request, survey, draft, Map()).with_conduct(plain, [])
   }
 
@@ -143,13 +143,13 @@ fn sum_up(
   program: Program,
   request: Request,
   survey: Survey,
-  followed: Trace,
+  trace: Trace,
   guards: delays.Guards,
 ) -> Contract {
-  var contract = contract_of(followed, program.class(request.class))
-  contract.gaps.append(delays.gaps(followed, survey.paths, guards))
-  contract.made = records.makings_in(program, survey).values() + followed.made.keys()
-  (contract.later_needs, contract.later_modes) = delays.left_open(followed, survey.paths, guards)
+  var contract = contract_of(trace, program.class(request.class))
+  contract.gaps.append(delays.gaps(trace, survey.paths, guards))
+  contract.made = records.makings_in(program, survey).values() + trace.made.keys()
+  (contract.later_needs, contract.later_modes) = delays.left_open(trace, survey.paths, guards)
   if not lower.is_lazy(program.function(request.function), request.is_awaited) {
     results = survey.values.range(Outcome.passed.node(), :held(graph.result_variable))
     contract.may_return_none =
@@ -164,7 +164,7 @@ fn Catalog.follow(edit self, program: Program, id: ClassId, edit survey: Survey)
   class = program.class(id)
   optional = @settings_of(program, id)
   var draft =
-    copies.add_to(trace.of_method(program, id, survey, edit self), survey, class, optional)
+    copies.add_to(tracing.of_method(program, id, survey, edit self), survey, class, optional)
   if survey.paths.flags.is_empty() { return draft }
 
   showings = flags.showings(draft, survey)
@@ -174,9 +174,9 @@ fn Catalog.follow(edit self, program: Program, id: ClassId, edit survey: Survey)
 
   // A clear through a copy puts a flag out of date, but a flag may guard a copy. So the copies are
   // followed again, in a trace that has the same nodes.
-  var followed = trace.of_method(program, id, survey, edit self)
-  flags.add_to(edit followed, showings)
-  copies.add_to(followed, survey, class, optional)
+  var trace = tracing.of_method(program, id, survey, edit self)
+  flags.add_to(edit trace, showings)
+  copies.add_to(trace, survey, class, optional)
 }
 
 // Adds to a request what's known of the arguments that make a difference.
@@ -272,17 +272,17 @@ pub fn Catalog.contract_of_any_call(
 }
 
 // Whether the two only differ in their results, or in what they leave in switches.
-pub fn Contract.is_like(self, other: Contract, followed: Followed) -> Bool {
-  @apart_from_result(followed) == other.apart_from_result(followed)
+pub fn Contract.is_like(self, other: Contract, class_modes: ClassModes) -> Bool {
+  @apart_from_result(class_modes) == other.apart_from_result(class_modes)
 }
 
-fn Contract.apart_from_result(self, followed: Followed) -> Contract {
+fn Contract.apart_from_result(self, class_modes: ClassModes) -> Contract {
   Contract {
     ..self,
     made: [],
     handed_back: [],
     may_return_none: false,
-    conduct: Frozen.of(@conduct.as_shown(followed)),
+    conduct: Frozen.of(@conduct.as_shown(class_modes)),
   }
 }
 
@@ -312,7 +312,7 @@ pub fn Contract.effect_of_returning(self) -> Effect? {
   if returning.is_empty() { return none }
 
   var attributes = Set<Text>(), effect = Map<Text, List<Change>>()
-  for ending in returning { trace.add_keys(edit attributes, ending.effect) }
+  for ending in returning { tracing.add_keys(edit attributes, ending.effect) }
   for attribute in attributes {
     invariant every name: Text {
       if effect.get(name) is some(changes) {

@@ -7,12 +7,12 @@ part of contracts
 pub spec fn provides_for(
   needed: Level,
   faults: [Fault],
-  followed: Trace,
+  trace: Trace,
   demand: Demand,
   attribute: Str,
 ) -> Bool {
   every change: Change {
-    if followed.may_make(attribute, demand.node, change) {
+    if trace.may_make(attribute, demand.node, change) {
       change.apply(needed).meets(level_of(demand.needs, attribute))
         or (change is :becomes(_)
           and (demand.follows_store or is_blamed(faults, demand, attribute)))
@@ -27,30 +27,30 @@ spec fn is_blamed(faults: [Fault], demand: Demand, attribute: Str) -> Bool {
 }
 
 // Whether some path comes to a use at this level without having set the attribute, or tested it.
-pub spec fn is_called_for(followed: Trace, attribute: Str, needed: Level) -> Bool {
-  needed == :missing or any demand in followed.demands {
+pub spec fn is_called_for(trace: Trace, attribute: Str, needed: Level) -> Bool {
+  needed == :missing or any demand in trace.demands {
     level_of(demand.needs, attribute) == needed and any floor: Level {
-      followed.may_make(attribute, demand.node, :at_least(floor)) and not floor.meets(needed)
+      trace.may_make(attribute, demand.node, :at_least(floor)) and not floor.meets(needed)
     }
   }
 }
 
 // Whether a fault is that of a method that's called, or some path really has it.
-pub spec fn is_real(fault: Fault, followed: Trace) -> Bool {
-  any demand in followed.demands {
+pub spec fn is_real(fault: Fault, trace: Trace) -> Bool {
+  any demand in trace.demands {
     demand.faults.has(fault)
       or (fault.place == demand.site.place and any level: Level {
-        followed.may_make(fault.attribute, demand.node, :becomes(level))
+        trace.may_make(fault.attribute, demand.node, :becomes(level))
           and not level.meets(level_of(demand.needs, fault.attribute))
       })
   }
 }
 
 // Whether the effect has what each path to a node does to the attribute, and makes up no change.
-pub spec fn allows_for(effect: Effect, followed: Trace, node: Int, attribute: Str) -> Bool {
+pub spec fn allows_for(effect: Effect, trace: Trace, node: Int, attribute: Str) -> Bool {
   changes = changes_to(effect, attribute)
   every change: Change {
-    if followed.may_make(attribute, node, change) {
+    if trace.may_make(attribute, node, change) {
       includes(changes, change)
     } else {
       change == unchanged or not changes.has(change)
@@ -59,67 +59,67 @@ pub spec fn allows_for(effect: Effect, followed: Trace, node: Int, attribute: St
 }
 
 // **No use, on any path, is left out of the method's needs and faults.**
-pub spec fn Contract.covers_uses(self, followed: Trace) -> Bool {
-  every demand in followed.demands {
+pub spec fn Contract.covers_uses(self, trace: Trace) -> Bool {
+  every demand in trace.demands {
     every fault in demand.faults { @faults.has(fault) } and every attribute: Text {
-      provides_for(level_of(@needs, attribute), @faults, followed, demand, attribute)
+      provides_for(level_of(@needs, attribute), @faults, trace, demand, attribute)
     }
   }
 }
 
 // **No path that ends is left out of the method's effects.**
-pub spec fn Contract.covers_endings(self, followed: Trace) -> Bool {
-  every node in 0..followed.nodes.size {
+pub spec fn Contract.covers_endings(self, trace: Trace) -> Bool {
+  every node in 0..trace.nodes.size {
     every outcome: Outcome {
-      if followed.nodes.key_at(node).0 == outcome.node() {
+      if trace.nodes.key_at(node).0 == outcome.node() {
         any ending in @endings {
           ending.outcome == outcome
-            and every attribute: Text { allows_for(ending.effect, followed, node, attribute) }
+            and every attribute: Text { allows_for(ending.effect, trace, node, attribute) }
         }
       }
     }
   }
 }
 
-fn contract_of(followed: Trace, class: Class) -> Contract {
-  claim result.covers_uses(followed) and result.covers_endings(followed)
+fn contract_of(trace: Trace, class: Class) -> Contract {
+  claim result.covers_uses(trace) and result.covers_endings(trace)
   claim every attribute: Text {
-    is_called_for(followed, attribute, level_of(result.needs, attribute))
+    is_called_for(trace, attribute, level_of(result.needs, attribute))
   }
 
-  claim every fault in result.faults { is_real(fault, followed) }
-  claim every gap in followed.gaps { result.gaps.has(gap) }
+  claim every fault in result.faults { is_real(fault, trace) }
+  claim every gap in trace.gaps { result.gaps.has(gap) }
 
-  exits = exits_of(followed)
-  var needs = Map<Text, Level>(), faults = faults_of_calls(followed.demands)
+  exits = exits_of(trace)
+  var needs = Map<Text, Level>(), faults = faults_of_calls(trace.demands)
   var effects = List.filled(exits.size, Map<Text, List<Change>>())
-  attributes = followed.attributes().keys()
+  attributes = trace.attributes().keys()
   for done, attribute in attributes {
     invariant effects.size == exits.size
-    invariant every fault in faults { is_real(fault, followed) }
-    invariant every demand in followed.demands {
+    invariant every fault in faults { is_real(fault, trace) }
+    invariant every demand in trace.demands {
       every fault in demand.faults { faults.has(fault) }
     }
 
-    invariant every name: Text { is_called_for(followed, name, level_of(needs, name)) }
+    invariant every name: Text { is_called_for(trace, name, level_of(needs, name)) }
     invariant every name in attributes[..done] {
-      every demand in followed.demands {
-        provides_for(level_of(needs, name), faults, followed, demand, name)
+      every demand in trace.demands {
+        provides_for(level_of(needs, name), faults, trace, demand, name)
       }
     }
 
     invariant every name: Text {
       every index, exit in exits {
         if attributes[..done].has(name) {
-          allows_for(effects[index], followed, exit.node, name)
+          allows_for(effects[index], trace, exit.node, name)
         } else {
           not effects[index].has(name)
         }
       }
     }
 
-    changes = followed.changes_at(attribute)
-    needed = need_for(attribute, followed, changes, edit faults)
+    changes = trace.changes_at(attribute)
+    needed = need_for(attribute, trace, changes, edit faults)
     if needed != :missing { needs[attribute] = needed }
     add_effects(edit effects, exits, attribute, changes, class.shown_by_test(attribute, needed))
   }
@@ -127,13 +127,11 @@ fn contract_of(followed: Trace, class: Class) -> Contract {
   prove every name: Text {
     every node: Int {
       every change: Change {
-        if not attributes.has(name) and followed.may_make(name, node, change) {
-          change == unchanged
-        }
+        if not attributes.has(name) and trace.may_make(name, node, change) { change == unchanged }
       }
     }
   } by {
-    trace.no_path_changes(followed, name)
+    tracing.no_path_changes(trace, name)
   }
 
   endings = List.filled_by(exits.size, index => Ending {
@@ -142,24 +140,24 @@ fn contract_of(followed: Trace, class: Class) -> Contract {
     effect: effects[index],
   })
 
-  Contract { needs, faults, endings, gaps: followed.gaps.keys(), handed_back: followed.handed_back }
+  Contract { needs, faults, endings, gaps: trace.gaps.keys(), handed_back: trace.handed_back }
 }
 
 // A node of a trace where the method ends.
 data Exit { node: Size, outcome: Outcome, returned: Role? }
 
-fn exits_of(followed: Trace) -> List<Exit> {
-  claim every node in 0..followed.nodes.size {
+fn exits_of(trace: Trace) -> List<Exit> {
+  claim every node in 0..trace.nodes.size {
     every outcome: Outcome {
-      if followed.nodes.key_at(node).0 == outcome.node() {
+      if trace.nodes.key_at(node).0 == outcome.node() {
         any exit in result { exit.node == node and exit.outcome == outcome }
       }
     }
   }
 
   var exits = List<Exit>()
-  for node in 0..followed.nodes.size {
-    (at, holders) = followed.nodes.key_at(node)
+  for node in 0..trace.nodes.size {
+    (at, holders) = trace.nodes.key_at(node)
     outcome = Outcome.all.first_where(outcome => outcome.node() == at) else continue
     exits.push(Exit { node, outcome, returned: holders.role(graph.result_variable) })
   }
@@ -188,27 +186,25 @@ fn faults_of_calls(demands: [Demand]) -> List<Fault> {
 // `changes` has what it may have done to the attribute by each node.
 fn need_for(
   attribute: Str,
-  followed: Trace,
+  trace: Trace,
   changes: [List<Change>],
   edit faults: List<Fault>,
 ) -> Level {
-  proved require every node, made in changes { followed.is_summed_up_by(attribute, node, made) }
-  claim every demand in followed.demands {
-    provides_for(result, faults, followed, demand, attribute)
-  }
+  proved require every node, made in changes { trace.is_summed_up_by(attribute, node, made) }
+  claim every demand in trace.demands { provides_for(result, faults, trace, demand, attribute) }
 
-  claim is_called_for(followed, attribute, result)
+  claim is_called_for(trace, attribute, result)
   claim every fault in old faults { faults.has(fault) }
-  claim every fault in faults { (old faults).has(fault) or is_real(fault, followed) }
+  claim every fault in faults { (old faults).has(fault) or is_real(fault, trace) }
 
   var worst = Level.missing
-  for done, demand in followed.demands {
-    invariant every earlier in followed.demands[..done] {
-      provides_for(worst, faults, followed, earlier, attribute)
+  for done, demand in trace.demands {
+    invariant every earlier in trace.demands[..done] {
+      provides_for(worst, faults, trace, earlier, attribute)
     }
 
-    invariant is_called_for(followed, attribute, worst)
-    invariant every fault in faults { (old faults).has(fault) or is_real(fault, followed) }
+    invariant is_called_for(trace, attribute, worst)
+    invariant every fault in faults { (old faults).has(fault) or is_real(fault, trace) }
 
     needed = demand.needs.get(attribute) else continue
     made = changes[demand.node]

@@ -9,7 +9,7 @@ import ./holders { Holders }
 import ./levels { Change, Level, better, guaranteed, level_of, required_before, unchanged }
 import ./liveness
 import ./program { Class }
-import ./trace { Demand, Link, Origin, Restore, Survey, Trace }
+import ./tracing { Demand, Link, Origin, Restore, Survey, Trace }
 
 // A copy, as it is on some path.
 type Copy {
@@ -53,13 +53,13 @@ type Finder {
 }
 
 // Adds what a method does through copies to its trace.
-pub fn add_to(take followed: Trace, survey: Survey, class: Class, settings: Set<Text>) -> Trace {
-  claim (old followed).demands.is_prefix_of(result.demands)
-  claim scene_of(old followed, survey, settings).has_no_need_dropped(class, result.demands)
+pub fn add_to(take trace: Trace, survey: Survey, class: Class, settings: Set<Text>) -> Trace {
+  claim (old trace).demands.is_prefix_of(result.demands)
+  claim scene_of(old trace, survey, settings).has_no_need_dropped(class, result.demands)
 
-  if followed.origins.is_empty() { return followed }
+  if trace.origins.is_empty() { return trace }
 
-  var finder = Finder { class, survey, settings, replaced: replaced_in(followed), trace: followed }
+  var finder = Finder { class, survey, settings, replaced: replaced_in(trace), trace: trace }
   finder.spread()
   proof no_need_is_dropped(finder)
   finder.pass_on_needs()
@@ -78,9 +78,9 @@ fn Finder.operation(self, node: Size, link: Link) -> read Operation {
 }
 
 // The attributes that some path gives a new value.
-pub fn replaced_in(followed: Trace) -> Set<Text> {
+pub fn replaced_in(trace: Trace) -> Set<Text> {
   var replaced = Set<Text>()
-  for links in followed.links {
+  for links in trace.links {
     for link in links {
       for attribute, changes in link.effect {
         if changes.any(change => change is :becomes(_)) { replaced.add(attribute) }

@@ -14,14 +14,8 @@ pub spec data Scene {
   settings: Set<Text>,
 }
 
-pub spec fn scene_of(followed: Trace, survey: Survey, settings: Set<Text>) -> Scene {
-  Scene {
-    nodes: followed.nodes,
-    links: followed.links,
-    origins: followed.origins,
-    survey,
-    settings,
-  }
+pub spec fn scene_of(trace: Trace, survey: Survey, settings: Set<Text>) -> Scene {
+  Scene { nodes: trace.nodes, links: trace.links, origins: trace.origins, survey, settings }
 }
 
 // A variable that isn't live is never read again, so what it holds doesn't matter.

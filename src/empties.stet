@@ -2,32 +2,32 @@
 // False, which aren't `[]` either.
 import ./levels { Level, guaranteed, level_of }
 import ./program { Class }
-import ./trace { Trace }
+import ./tracing { Trace }
 
 // `start` gives the level that an attribute is taken to have where the trace starts.
-fn add_to(edit followed: Trace, start: fn(Str) -> Level) {
-  for attribute, exclusions in followed.exclusions.group_by(found => copy found.demand.site.name) {
-    (changes, first) = (followed.changes_at(attribute), start(attribute))
+fn add_to(edit trace: Trace, start: fn(Str) -> Level) {
+  for attribute, exclusions in trace.exclusions.group_by(found => copy found.demand.site.name) {
+    (changes, first) = (trace.changes_at(attribute), start(attribute))
     for found in exclusions {
       if not guaranteed(changes[found.demand.node], first).meets(:empty) { continue }
-      followed.links[found.demand.node][found.link].effect[attribute] = [:at_least(:filled)]
-      followed.demands.push(found.demand)
+      trace.links[found.demand.node][found.link].effect[attribute] = [:at_least(:filled)]
+      trace.demands.push(found.demand)
     }
   }
 }
 
 // A method can't know how an attribute starts, so whatever it relies on becomes a need. That's only
 // worth it if the class never seems to clear the attribute, or the method would need more without.
-pub fn add_to_method(edit followed: Trace, class: Class) {
+pub fn add_to_method(edit trace: Trace, class: Class) {
   needed = Set.of(
-    followed.demands.flat_map(demand => demand.needs.filter((_, level) => level == :filled).keys())
+    trace.demands.flat_map(demand => demand.needs.filter((_, level) => level == :filled).keys())
   )
-  add_to(edit followed, attribute => {
+  add_to(edit trace, attribute => {
     is_only_emptied = class.may_be_false(attribute) and not class.is_given(attribute, :nothing)
     if is_only_emptied or needed.has(attribute) { :empty } else { :missing }
   })
 }
 
-pub fn add_to_script(edit followed: Trace, class: Class) {
-  add_to(edit followed, attribute => level_of(class.defaults, attribute))
+pub fn add_to_script(edit trace: Trace, class: Class) {
+  add_to(edit trace, attribute => level_of(class.defaults, attribute))
 }

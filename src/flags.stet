@@ -9,7 +9,7 @@ import ./levels {
   Change, Level, Levels, better, common, guaranteed, level_of, raise_to, unchanged, worse,
 }
 import ./liveness
-import ./trace { Link, Survey, Trace }
+import ./tracing { Link, Survey, Trace }
 
 // The variables whose value may go on to be tested.
 pub fn tested_variables(paths: Graph) -> Set<Variable> {
@@ -30,10 +30,10 @@ pub fn tested_variables(paths: Graph) -> Set<Variable> {
 // One of the links that leave a node tests a flag, and so shows the attributes to be this good.
 pub data Showing { node: Size, link: Size, levels: Levels }
 
-pub fn add_to(edit followed: Trace, showings: [Showing]) {
+pub fn add_to(edit trace: Trace, showings: [Showing]) {
   for showing in showings {
     for attribute, level in showing.levels {
-      followed.links[showing.node][showing.link].effect[attribute] = [:at_least(level)]
+      trace.links[showing.node][showing.link].effect[attribute] = [:at_least(level)]
     }
   }
 }
@@ -59,19 +59,18 @@ fn Meaning.map(self, change: fn(Levels) -> Levels) -> Meaning {
 type Knowledge { tested: Levels = Map(), meanings: Map<Variable, Meaning> = Map() }
 
 type Reader {
-  followed: read Trace,
+  trace: read Trace,
   survey: read Survey,
   variables: Set<Variable>,  // Those of the flags
   is_in_flag: List<Bool>,    // For each node of the graph
 }
 
-pub fn showings(followed: Trace, survey: Survey) -> List<Showing> {
-  reader = Reader(followed, survey)
+pub fn showings(trace: Trace, survey: Survey) -> List<Showing> {
+  reader = Reader(trace, survey)
   var found = List<Showing>()
   for node, known in reader.knowledge() {
-    for index, link in followed.links[node] {
-      (variable, truth) =
-        answer_on(followed.edge_of(survey.paths, node, link).operation) else continue
+    for index, link in trace.links[node] {
+      (variable, truth) = answer_on(trace.edge_of(survey.paths, node, link).operation) else continue
       levels = known?.meanings.get(variable)?.of(truth) else continue
       if not levels.is_empty() { found.push(Showing { node, link: index, levels }) }
     }
@@ -89,27 +88,27 @@ fn answer_on(operation: Operation) -> (Variable, Bool)? {
   }
 }
 
-fn Reader.new(followed: Trace, survey: Survey) -> Reader {
+fn Reader.new(trace: Trace, survey: Survey) -> Reader {
   flags = survey.paths.flags
   var is_in_flag = List.filled(survey.paths.edges.size, false)
   for flag in flags {
     for node in flag.first..flag.past { is_in_flag[node] = true }
   }
 
-  Reader { followed, survey, variables: Set.of(flags.map(flag => flag.variable)), is_in_flag }
+  Reader { trace, survey, variables: Set.of(flags.map(flag => flag.variable)), is_in_flag }
 }
 
 // Returns what's known at each node of the trace.
 fn Reader.knowledge(self) -> List<Knowledge?> {
-  var known = List.filled<Knowledge?>(@followed.links.size, none)
+  var known = List.filled<Knowledge?>(@trace.links.size, none)
   var is_stale = List.filled(known.size, false)
   (known[0], is_stale[0]) = (Knowledge {}, true)
-  order = @followed.forward_order()
+  order = @trace.forward_order()
   while is_stale.has(true) {
     for node in order {
       if not replace(edit is_stale[node], false) { continue }
       before = copy known[node] else panic("a stale node has been reached")
-      for link in @followed.links[node] {
+      for link in @trace.links[node] {
         arriving = @across(before, node, link)
         both = if known[link.to] is some(earlier) {
           earlier.shared_with(arriving)
@@ -126,7 +125,7 @@ fn Reader.knowledge(self) -> List<Knowledge?> {
 }
 
 fn Reader.across(self, take known: Knowledge, node: Size, link: Link) -> Knowledge {
-  edge = @followed.edge_of(@survey.paths, node, link)
+  edge = @trace.edge_of(@survey.paths, node, link)
   known.note(link.effect)
 
   // Whatever is stored counts as a clear, since it may be a copy that's None.
@@ -166,7 +165,7 @@ fn Reader.meaning_assigned(
 ) -> Meaning {
   var meaning = match edge.operation {
     :assign(_, :held(source)) => known.meanings.get(source) else Meaning {}
-    :access(access) if access.action is :keep(_) and @followed.is_own(node, access) => Meaning {
+    :access(access) if access.action is :keep(_) and @trace.is_own(node, access) => Meaning {
       if_true: Map.of_pairs([(access.attribute, Level.filled)]),
     }
     else => Meaning {}

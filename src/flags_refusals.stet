@@ -18,7 +18,7 @@ type Doubt {
 type Leanings = Map<(Node, Node), List<(Size, Bool)>>
 
 type Doubter {
-  followed: read Trace,
+  trace: read Trace,
   survey: read Survey,
   leanings: Leanings,
   doubts: Set<Doubt> = Set(),
@@ -29,18 +29,18 @@ type Doubter {
 pub type Refusals = Map<(Node, Bool), List<Node>>
 
 // Returns the graph's nodes where those tests are.
-pub fn guards(followed: Trace, survey: Survey) -> Set<Node> {
-  var doubter = Doubter { followed, survey, leanings: leanings_of(survey.paths) }
-  for node, links in followed.links {
-    test = followed.graph_node(node)
+pub fn guards(trace: Trace, survey: Survey) -> Set<Node> {
+  var doubter = Doubter { trace, survey, leanings: leanings_of(survey.paths) }
+  for node, links in trace.links {
+    test = trace.graph_node(node)
     for link in links {
-      edge = followed.edge_of(survey.paths, node, link)
+      edge = trace.edge_of(survey.paths, node, link)
       match edge.operation {
         :passes(_, _, some(_)) => doubter.pass_on(Doubt { test, wanted: none, node }, edge)
         :access(access)
           if access.outcome == :passed
             and access.action is :test(asked)
-            and followed.is_own(node, access) => doubter.pass_on(
+            and trace.is_own(node, access) => doubter.pass_on(
               Doubt { test, wanted: (access.attribute, asked.ask.level), node },
               edge,
             )
@@ -55,8 +55,8 @@ pub fn guards(followed: Trace, survey: Survey) -> Set<Node> {
 
 // Finds each answer by which a method refuses, at once or by way of a flag.
 pub fn refusals(survey: Survey) -> Refusals {
-  outline = if survey.paths.flags.is_empty() { Trace {} } else { trace.outline_of(survey.paths) }
-  var doubter = Doubter { followed: outline, survey, leanings: leanings_of(survey.paths) }
+  outline = if survey.paths.flags.is_empty() { Trace {} } else { tracing.outline_of(survey.paths) }
+  var doubter = Doubter { trace: outline, survey, leanings: leanings_of(survey.paths) }
   for test, edges in survey.paths.edges {
     for avoided in edges {
       answer = not (avoided.operation.answer() else continue)
@@ -74,8 +74,8 @@ fn Doubter.spread(edit self, finds_all: Bool) {
     doubt = copy @doubts.key_at(next)
     next += 1
     if not finds_all and @refusals.has((doubt.test, doubt.answer)) { continue }
-    for index in 0..@followed.links[doubt.node].size {
-      @carry(doubt, copy @followed.links[doubt.node][index])
+    for index in 0..@trace.links[doubt.node].size {
+      @carry(doubt, copy @trace.links[doubt.node][index])
     }
   }
 }
@@ -146,7 +146,7 @@ fn Doubter.pass_on(edit self, doubt: Doubt, avoided: Edge) {
 }
 
 fn Doubter.carry(edit self, doubt: Doubt, link: Link) {
-  edge = copy @followed.edge_of(@survey.paths, doubt.node, link)
+  edge = copy @trace.edge_of(@survey.paths, doubt.node, link)
   if doubt.until is some(end) {
     if not edge.is_error {
       @arrive(Doubt { ..doubt, until: if edge.to == end { none } else { end } }, link)
@@ -177,7 +177,7 @@ fn rules_out(operation: Operation, doubt: Doubt) -> Bool {
 
 // A doubt ends on a path that finds the same value of the attribute to be good enough.
 fn Doubter.arrive(edit self, doubt: Doubt, link: Link) {
-  at = @followed.graph_node(link.to)
+  at = @trace.graph_node(link.to)
   if doubt.until is none and not @survey.values.is_live(at, doubt.variable) { return }
 
   moved = Doubt { ..doubt, node: link.to }

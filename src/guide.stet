@@ -5,7 +5,7 @@ import ./contents { Possible, State }
 import ./contracts { Catalog, Contract, Effect }
 import ./interface { Interface, Offer }
 import ./levels { Change, Level, Levels, guaranteed, level_of }
-import ./modes { Followed }
+import ./modes { ClassModes }
 import ./plans { Planner }
 import ./program { ClassId, Program }
 import ./refusals { Refusal, Wanted }
@@ -35,7 +35,7 @@ type Page {
   program: read Program,
   planner: read Planner,
   offered: read Interface,
-  followed: Frozen<Followed>,
+  class_modes: Frozen<ClassModes>,
   start: Levels,
   standing: Standing,
   left_by_calls: List<State>,  // For each of the planner's calls that may be suggested
@@ -55,7 +55,7 @@ fn class_lines(
     program,
     planner,
     offered,
-    followed: catalog.modes_of(program, id),
+    class_modes: catalog.modes_of(program, id),
     start: offered.start(),
     standing: offered.first_standing(),
     left_by_calls: planner.calls.map(
@@ -104,7 +104,7 @@ fn Page.add_warnings(edit self, offer: Offer) {
   }
 
   for mode in offer.contract.conduct.unknown_modes {
-    is_given = @followed.unseen.get(mode) == :not_worked_out
+    is_given = @class_modes.unseen.get(mode) == :not_worked_out
     why = if is_given { "aren't worked out" } else { "are in a file that wasn't given" }
     @add("warning", ["it may refuse {mode}, whose values {why}"])
   }
@@ -197,7 +197,7 @@ fn Page.attributes_that(self, call: Contract, verb: Verb) -> List<Text> {
   effect = call.effect_of_returning() else return []
   left = call.conduct.left_on_returning()
   effect.keys().sorted().filter_map(attribute => {
-    if @followed.modes.has(attribute) and left.get(attribute) is some(values) {
+    if @class_modes.modes.has(attribute) and left.get(attribute) is some(values) {
       @mode_that(verb, attribute, outcomes(call, attribute, values), effect[attribute])
     } else if is_done(verb, effect[attribute], @set_level(attribute)) {
       attribute

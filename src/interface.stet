@@ -8,7 +8,7 @@ import ./program { ClassId, FunctionId, Program }
 import ./records
 import ./suggest { Standing, Step }
 import ./syntax { Constant }
-import ./trace { Demand, Trace }
+import ./tracing { Demand, Trace }
 
 // What a call gives a parameter.
 pub type Passed = nothing | anything | constant(Constant)
@@ -65,7 +65,7 @@ fn offers(
   id: FunctionId,
   edit catalog: Catalog,
 ) -> List<Offer> {
-  followed = catalog.modes_of(program, class)
+  class_modes = catalog.modes_of(program, class)
   var found = List<Offer>()
   for passes_all in [false, true] {
     passed = program.function(id)
@@ -77,7 +77,7 @@ fn offers(
       })
 
     offer = offer_of(program, class, name, id, passed, edit catalog)
-    if not found.any(other => other.contract.is_like(offer.contract, followed)) {
+    if not found.any(other => other.contract.is_like(offer.contract, class_modes)) {
       found.push(offer)
     }
   }
@@ -132,21 +132,21 @@ pub spec fn is_true_to(step: Step, contract: Contract) -> Bool {
 pub proof fn step_is_not_premature(
   step: Step,
   contract: Contract,
-  followed: Trace,
+  trace: Trace,
   demand: Demand,
   attribute: Text,
   route: Route,
   before: Level,
 ) {
-  require is_true_to(step, contract), contract.covers_uses(followed)
-  require any listed in followed.demands { identical(listed, demand) }
-  require followed.leads_to(attribute, route.arcs, demand.node)
+  require is_true_to(step, contract), contract.covers_uses(trace)
+  require any listed in trace.demands { identical(listed, demand) }
+  require trace.leads_to(attribute, route.arcs, demand.node)
   require before.meets(level_of(step.needs, attribute))
 
   claim flow.level_after(route.arcs, before).meets(level_of(demand.needs, attribute))
     or (demand.follows_store and flow.change_of(route.arcs) is :becomes(_))
 
-  trace.is_made_by(followed, attribute, route, demand.node)
+  tracing.is_made_by(trace, attribute, route, demand.node)
 }
 
 // **A step allows for every path through its method that returns,** which is what
@@ -154,21 +154,19 @@ pub proof fn step_is_not_premature(
 pub proof fn step_allows_for_every_path(
   step: Step,
   contract: Contract,
-  followed: Trace,
+  trace: Trace,
   attribute: Text,
   route: Route,
   end: Size,
   outcome: Outcome,
 ) {
-  require is_true_to(step, contract), contract.covers_endings(followed)
-  require followed.leads_to(attribute, route.arcs, end)
-  require end < followed.nodes.size,
-    followed.nodes.key_at(end).0 == outcome.node(),
-    outcome != :raised
+  require is_true_to(step, contract), contract.covers_endings(trace)
+  require trace.leads_to(attribute, route.arcs, end)
+  require end < trace.nodes.size, trace.nodes.key_at(end).0 == outcome.node(), outcome != :raised
 
   claim step.may_make(attribute, flow.change_of(route.arcs))
 
-  trace.is_made_by(followed, attribute, route, end)
+  tracing.is_made_by(trace, attribute, route, end)
 }
 
 // A call is never suggested if it always raises, or can fail even when its needs are met.

@@ -9,11 +9,12 @@ import ./lower
 import ./overrides
 import ./program { ClassId, FunctionId, Program, Unseen }
 import ./syntax { Constant }
-import ./trace { Survey }
+import ./tracing { Survey }
 import ./uses { Source, Uses }
 import ./values { Values }
 
-pub data Followed {
+// A class's modes, and the other attributes that are followed in the same way.
+pub data ClassModes {
   // The class gives each a constant or an argument, and compares it with constants. It's listed
   // with both kinds of constant.
   modes: Map<Text, List<Constant>> = Map(),
@@ -27,7 +28,7 @@ pub data Followed {
   deciding: Map<FunctionId, Set<Size>> = Map(),
 }
 
-pub fn Followed.is_empty(self) -> Bool {
+pub fn ClassModes.is_empty(self) -> Bool {
   @modes.is_empty()
     and @interlocks.is_empty()
     and @switches.is_empty()
@@ -35,38 +36,38 @@ pub fn Followed.is_empty(self) -> Bool {
     and @deciding.is_empty()
 }
 
-pub fn Followed.has(self, attribute: Str) -> Bool {
+pub fn ClassModes.has(self, attribute: Str) -> Bool {
   @may_refuse(attribute) or @switches.has(attribute)
 }
 
-pub fn Followed.may_refuse(self, attribute: Str) -> Bool {
+pub fn ClassModes.may_refuse(self, attribute: Str) -> Bool {
   @modes.has(attribute) or @interlocks.has(attribute)
 }
 
-pub fn Followed.all(self) -> List<Text> {
+pub fn ClassModes.all(self) -> List<Text> {
   Set.of(@modes.keys()).union(@interlocks).union(@switches).keys()
 }
 
-pub fn Followed.deciding_in(self, function: FunctionId) -> Set<Size> {
+pub fn ClassModes.deciding_in(self, function: FunctionId) -> Set<Size> {
   @deciding.get(function) else Set()
 }
 
 // Whether an effect may assign a mode or an interlock, or clear any attribute.
-pub fn Followed.may_be_upset_by(self, effect: Effect) -> Bool {
+pub fn ClassModes.may_be_upset_by(self, effect: Effect) -> Bool {
   contracts.may_clear(effect) or @is_changed_by(effect)
 }
 
-pub fn Followed.is_changed_by(self, effect: Effect) -> Bool {
+pub fn ClassModes.is_changed_by(self, effect: Effect) -> Bool {
   effect.any((attribute, _) => @may_refuse(attribute) and contracts.may_assign(effect, attribute))
 }
 
 // Whether having one of these values may rule out a branch.
-pub fn Followed.may_settle(self, attribute: Str, values: [Possible]) -> Bool {
+pub fn ClassModes.may_settle(self, attribute: Str, values: [Possible]) -> Bool {
   not values.is_empty() and (@may_refuse(attribute) or contents.are_truths(values))
 }
 
 // What an attribute is known to have, once it's given one of these values.
-pub fn Followed.as_value_of(self, attribute: Str, values: [Possible]) -> List<Possible> {
+pub fn ClassModes.as_value_of(self, attribute: Str, values: [Possible]) -> List<Possible> {
   if not @modes.has(attribute) { return values }
 
   // Only a constant can be named, and an empty value that isn't one may be a lookup's fallback.
@@ -78,7 +79,7 @@ pub fn Followed.as_value_of(self, attribute: Str, values: [Possible]) -> List<Po
 
 // Whether a name's unknown value keeps the answer to a comparison from being known. One that's in
 // the given files only counts against a mode, so a counter may be compared with a limit.
-pub fn Followed.cannot_answer(self, comparison: uses.Comparison) -> Bool {
+pub fn ClassModes.cannot_answer(self, comparison: uses.Comparison) -> Bool {
   constants: List<Constant> = match comparison.against {
     :unseen(:not_given) => return true
     :unseen(:not_worked_out) =>
@@ -97,7 +98,7 @@ pub fn is_mode_value(constant: Constant) -> Bool {
 }
 
 // What an object has before its constructor runs.
-pub fn Followed.first_state(self, program: Program, id: ClassId) -> State {
+pub fn ClassModes.first_state(self, program: Program, id: ClassId) -> State {
   Map.of(@all(), name => {
     level = program.class(id).defaults.get(name)
       else return (name, [Possible { content: :others(:missing, []) }])

@@ -1,7 +1,7 @@
 // Gathers what all of a class's code does with each attribute, and then sorts the attributes by it.
 part of modes
 
-pub fn of_class(program: Program, id: ClassId, settings: Set<Text>) -> Followed {
+pub fn of_class(program: Program, id: ClassId, settings: Set<Text>) -> ClassModes {
   class = program.class(id)
   var evidence = Evidence {}
   evidence.add_defaults(program, id)
@@ -126,8 +126,8 @@ fn constants_among(sources: Set<Source>) -> List<Constant> {
 
 fn has_argument(sources: Set<Source>) -> Bool { sources.any(source => source is :parameter(_)) }
 
-fn Evidence.sorted(self, program: Program, id: ClassId) -> Followed {
-  var followed = Followed {
+fn Evidence.sorted(self, program: Program, id: ClassId) -> ClassModes {
+  var class_modes = ClassModes {
     interlocks: @interlocks,
     deciding: @deciding,
     unseen: Map.of(@against_not_given.keys(), name => (name, Unseen.not_given)),
@@ -138,23 +138,23 @@ fn Evidence.sorted(self, program: Program, id: ClassId) -> Followed {
     compared =
       @tested.get(name).map(all => program.without_equals(all.keys()).filter(is_mode_value)) else []
     if supply != :other and @against_not_worked_out.has(name) {
-      _ = followed.unseen.get_or_insert(name, :not_worked_out)
+      _ = class_modes.unseen.get_or_insert(name, :not_worked_out)
     }
 
     if supply == :known and not compared.is_empty() {
-      followed.modes[name] =
+      class_modes.modes[name] =
         Set.of(compared + constants_among(sources).filter(is_mode_value)).keys()
       continue
     }
 
     // All that keeps it from being a mode is an unseen name, which it's given or compared with.
-    if supply != :other and (not compared.is_empty() or followed.unseen.has(name)) {
-      _ = followed.unseen.get_or_insert(name, :not_given)
-      followed.would_be_modes.add(name)
+    if supply != :other and (not compared.is_empty() or class_modes.unseen.has(name)) {
+      _ = class_modes.unseen.get_or_insert(name, :not_given)
+      class_modes.would_be_modes.add(name)
     }
 
-    if not @interlocks.has(name) and @may_be_switch(name) { followed.switches.add(name) }
+    if not @interlocks.has(name) and @may_be_switch(name) { class_modes.switches.add(name) }
   }
 
-  followed
+  class_modes
 }

@@ -8,7 +8,7 @@ import ./liveness
 import ./lower
 import ./program { Program }
 import ./syntax { Constant, Order, Parameter }
-import ./trace { Survey }
+import ./tracing { Survey }
 
 // Each argument that may have several values multiplies the ways to make a call.
 const max_ways = 256

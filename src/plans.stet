@@ -4,7 +4,7 @@ import ./contents
 import ./contracts { Catalog, Contract, Request }
 import ./interface { Interface, Offer, Passed }
 import ./levels { Levels }
-import ./modes { Followed }
+import ./modes { ClassModes }
 import ./program { ClassId, Program }
 import ./suggest { Standing, Step, Suggestion }
 
@@ -49,10 +49,10 @@ pub fn Planner.new(program: Program, class: ClassId, edit catalog: Catalog) -> P
 }
 
 // What each parameter may be given, beginning with what the offer itself gives it.
-fn choices_for(program: Program, method: Offer, followed: Followed) -> List<List<Passed>> {
+fn choices_for(program: Program, method: Offer, class_modes: ClassModes) -> List<List<Passed>> {
   var choices = method.passed.map(passed => [passed].list())
   for (index, mode) in method.contract.conduct.inputs.stores {
-    named = followed.modes[mode]
+    named = class_modes.modes[mode]
     constants = named + named.flat_map(constant => program.members_beside(constant))
     for constant in constants.sorted_by(constant => constant.text[..]) {
       choices[index].push_unique(:constant(constant))

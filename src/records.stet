@@ -4,10 +4,10 @@ import ./contracts { Catalog, Contract, changes_to }
 import ./graph { Gap, Place, Node, Range, Value, Variable }
 import ./interface
 import ./levels { Level, Levels, better, guaranteed, is_spoiled, level_of }
-import ./modes { Followed }
+import ./modes { ClassModes }
 import ./program { Class, ClassId, Program }
 import ./suggest { Standing }
-import ./trace { Survey, Trace }
+import ./tracing { Survey, Trace }
 
 // A place where an object is made, with a range for each of the constructor's parameters.
 pub data Making { class: ClassId, arguments: List<Range>, place: Place }
@@ -70,34 +70,29 @@ pub fn apart_from_made(
 // The gaps of an object in a script. If it's a record, `record` has what its methods need.
 pub fn gaps_that_matter(
   program: Program,
-  followed: Trace,
+  trace: Trace,
   record: Needs?,
   edit catalog: Catalog,
 ) -> List<Gap> {
-  harmless = if record is some(needs) { harmless_losses(followed, needs) } else { Set() }
-  apart_from_made(
-    program,
-    followed.gaps.difference(harmless).keys(),
-    followed.made.keys(),
-    edit catalog,
-  )
+  harmless = if record is some(needs) { harmless_losses(trace, needs) } else { Set() }
+  apart_from_made(program, trace.gaps.difference(harmless).keys(), trace.made.keys(), edit catalog)
 }
 
 // The places that only lose a record while it has all that its methods need. A script may itself
 // have cleared or changed some of that.
-fn harmless_losses(followed: Trace, needs: Needs) -> Set<Gap> {
-  losses = Set.of(followed.losses.map(((_, gap)) => gap))
-  if not is_ever_spoiled(followed, needs) { return losses }
+fn harmless_losses(trace: Trace, needs: Needs) -> Set<Gap> {
+  losses = Set.of(trace.losses.map(((_, gap)) => gap))
+  if not is_ever_spoiled(trace, needs) { return losses }
 
   var harmful = Set<Gap>()
-  changed = after_changes(followed, needs.modes)
-  for (node, gap) in followed.losses {
+  changed = after_changes(trace, needs.modes)
+  for (node, gap) in trace.losses {
     if changed.has(node) { harmful.add(gap) }
   }
 
   for attribute, needed in needs.levels {
-    changes = followed.changes_at(attribute)
-    for (node, gap) in followed.losses {
+    changes = trace.changes_at(attribute)
+    for (node, gap) in trace.losses {
       if is_spoiled(changes[node], needed) { harmful.add(gap) }
     }
   }
@@ -106,9 +101,9 @@ fn harmless_losses(followed: Trace, needs: Needs) -> Set<Gap> {
 }
 
 // The nodes that may come after a script has assigned one of these attributes.
-fn after_changes(followed: Trace, modes: Set<Text>) -> Set<Size> {
+fn after_changes(trace: Trace, modes: Set<Text>) -> Set<Size> {
   var nodes = Set<Size>(), next = 0
-  for links in followed.links {
+  for links in trace.links {
     for link in links {
       if link.site?.name != "__init__"
           and modes.any(mode => contracts.may_assign(link.effect, mode)) {
@@ -118,7 +113,7 @@ fn after_changes(followed: Trace, modes: Set<Text>) -> Set<Size> {
   }
 
   while next < nodes.size {
-    nodes.extend(followed.links[nodes.key_at(next)].map(link => link.to))
+    nodes.extend(trace.links[nodes.key_at(next)].map(link => link.to))
     next += 1
   }
 
@@ -126,9 +121,9 @@ fn after_changes(followed: Trace, modes: Set<Text>) -> Set<Size> {
 }
 
 // Whether a script may clear or change anything that a record's methods need.
-pub fn is_ever_spoiled(followed: Trace, needs: Needs) -> Bool {
-  not after_changes(followed, needs.modes).is_empty()
-    or followed.links.any(
+pub fn is_ever_spoiled(trace: Trace, needs: Needs) -> Bool {
+  not after_changes(trace, needs.modes).is_empty()
+    or trace.links.any(
       links => links.any(
         link => link.site?.name != "__init__"
           and link.effect.any(
@@ -162,8 +157,8 @@ fn own_needs(
   if not class.blind_spots().is_empty() { return none }
 
   var state = copy class.defaults, methods = List<Contract>()
-  followed = catalog.modes_of(program, making.class)
-  var standing = Standing { values: followed.first_state(program, making.class) }
+  class_modes = catalog.modes_of(program, making.class)
+  var standing = Standing { values: class_modes.first_state(program, making.class) }
   if class.methods.get("__init__") is some(function) {
     request = catalog.finished_request(program, making.class, function, making.arguments)
     constructor = catalog.finished_contract(program, request)
@@ -191,7 +186,7 @@ fn own_needs(
 
   Needs {
     levels: try needs_in_any_order(state, methods),
-    modes: try modes_in_any_order(followed, state, standing, methods),
+    modes: try modes_in_any_order(class_modes, state, standing, methods),
   }
 }
 
@@ -242,20 +237,20 @@ fn needs_in_any_order(state: Levels, methods: [Contract]) -> Levels? {
 
 // Returns what the methods may refuse for, if they accept `standing` and none of them changes it.
 fn modes_in_any_order(
-  followed: Followed,
+  class_modes: ClassModes,
   state: Levels,
   standing: Standing,
   methods: [Contract],
 ) -> Set<Text>? {
   claim result is none or every method in methods {
-    every ending in method.endings { not followed.is_changed_by(ending.effect) }
+    every ending in method.endings { not class_modes.is_changed_by(ending.effect) }
       and every refusal in method.conduct.refusals {
         not (refusal.applies(state) and refusal.may_meet(standing.values_of(refusal.attribute)))
       }
   }
 
   is_ordered = methods.any(
-    method => method.endings.any(ending => followed.is_changed_by(ending.effect))
+    method => method.endings.any(ending => class_modes.is_changed_by(ending.effect))
       or method.conduct.refusals.any(refusal => refusal.applies(state) and standing.meets(refusal))
   )
   if is_ordered { return none }

@@ -4,7 +4,7 @@ import ./contracts { Catalog, Request }
 import ./plans { Planner }
 import ./program { ClassId, Program }
 import ./suggest { Step }
-import ./trace { Site }
+import ./tracing { Site }
 import ./visits { Clash }
 
 pub fn write(program: Program, findings: Findings) -> List<Text> {

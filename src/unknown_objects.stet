@@ -6,11 +6,11 @@ import ./graph { Access, Gap, Node, Place, Variable }
 import ./holders { Holders, Role }
 import ./interface
 import ./library_objects
-import ./modes { Followed }
+import ./modes { ClassModes }
 import ./program { ClassId, Program }
 import ./records
 import ./sources { Question }
-import ./trace { Site, Survey, Trace }
+import ./tracing { Site, Survey, Trace }
 
 // The methods that can be premature or make a later call so, and the attributes that they need.
 pub data Watched {
@@ -25,17 +25,18 @@ pub data Watched {
 pub fn watched_names(program: Program, edit catalog: Catalog) -> Watched {
   var watched = Watched {}
   for class in program.classes.keys() {
-    followed = catalog.modes_of(program, class)
+    class_modes = catalog.modes_of(program, class)
     for method in interface.of_class(program, class, edit catalog).methods {
-      may_refuse_values = followed.deciding.has(method.request.function)
-      if method.is_property or not (may_refuse_values or affects_order(method.contract, followed)) {
+      may_refuse_values = class_modes.deciding.has(method.request.function)
+      if method.is_property
+          or not (may_refuse_values or affects_order(method.contract, class_modes)) {
         continue
       }
 
       watched.methods.add(method.name)
       needed = method.contract.needs.keys()
       watched.attributes.extend(needed)
-      watched.modes.extend(needed.filter(name => followed.may_refuse(name)))
+      watched.modes.extend(needed.filter(name => class_modes.may_refuse(name)))
       watched.modes.extend(method.contract.conduct.refusable())
     }
 
@@ -45,8 +46,8 @@ pub fn watched_names(program: Program, edit catalog: Catalog) -> Watched {
         is_property =
           known.methods.get(name) is some(getter) and program.function(getter).kind == :property
         listed = if is_property { name } else { start_of_with(name) else continue }
-        if followed.deciding.has(function)
-            or affects_order(catalog.contract_of_any_call(program, class, function), followed) {
+        if class_modes.deciding.has(function)
+            or affects_order(catalog.contract_of_any_call(program, class, function), class_modes) {
           watched.on_imports.add(listed)
         }
       }
@@ -62,11 +63,11 @@ table start_of_with(method: Str) -> Str? {
   else                        => none
 }
 
-fn affects_order(contract: Contract, followed: Followed) -> Bool {
+fn affects_order(contract: Contract, class_modes: ClassModes) -> Bool {
   not contract.needs.is_empty()
     or not contract.faults.is_empty()
     or not contract.conduct.refusable().is_empty()
-    or contract.endings.any(ending => followed.may_be_upset_by(ending.effect))
+    or contract.endings.any(ending => class_modes.may_be_upset_by(ending.effect))
 }
 
 // `accessed_at` has the nodes where some followed object is the one that's accessed. Another path
@@ -138,10 +139,10 @@ pub fn gaps_in_callbacks(
 ) -> List<Gap> {
   var found = List<Gap>()
   for start in starts_in_callbacks(survey, held_by) {
-    followed = trace.of_object(program, class, survey, start, edit catalog)
+    trace = tracing.of_object(program, class, survey, start, edit catalog)
     record: records.Needs? = if is_record { records.Needs {} } else { none }
-    found.extend(records.gaps_that_matter(program, followed, record, edit catalog))
-    sites = sites_that_matter(followed, catalog.modes_of(program, class))
+    found.extend(records.gaps_that_matter(program, trace, record, edit catalog))
+    sites = sites_that_matter(trace, catalog.modes_of(program, class))
     found.extend(sites.map(site => gap_at(site.place, site.name)))
   }
 
@@ -173,11 +174,11 @@ pub fn changed_in_callbacks(
 ) -> Set<Text> {
   var changed = Set<Text>()
   for start in starts_in_callbacks(survey, object.held_by) {
-    followed = trace.of_object(program, class, survey, start, edit catalog)
-    if is_handed_on(followed, survey) { return Set.of(catalog.modes_of(program, class).all()) }
+    trace = tracing.of_object(program, class, survey, start, edit catalog)
+    if is_handed_on(trace, survey) { return Set.of(catalog.modes_of(program, class).all()) }
 
-    changed.add_all(copies.replaced_in(followed))
-    for _, call in followed.calls {
+    changed.add_all(copies.replaced_in(trace))
+    for _, call in trace.calls {
       changed.add_all(catalog.conduct_of(program, call.request)?.unsettles else Set())
     }
   }
@@ -186,24 +187,24 @@ pub fn changed_in_callbacks(
 }
 
 // A decorator that only decides when the function runs doesn't get the object itself.
-fn is_handed_on(followed: Trace, survey: Survey) -> Bool {
-  followed.losses.any(((node, _)) => {
-    edges = survey.paths.edges[followed.graph_node(node)]
+fn is_handed_on(trace: Trace, survey: Survey) -> Bool {
+  trace.losses.any(((node, _)) => {
+    edges = survey.paths.edges[trace.graph_node(node)]
     not edges.all(edge => edge.operation is :entrust(_, _))
   })
 }
 
 // The calls that may be premature, and whatever may clear an attribute or change a mode.
-fn sites_that_matter(followed: Trace, modes: Followed) -> List<Site> {
-  var sites = followed.demands
+fn sites_that_matter(trace: Trace, class_modes: ClassModes) -> List<Site> {
+  var sites = trace.demands
     .filter(
       demand => demand.site.is_call
         and not (demand.needs.is_empty() and demand.faults.is_empty() and demand.modes.is_empty())
     )
     .map(demand => demand.site)
-  for links in followed.links {
+  for links in trace.links {
     for link in links {
-      if link.site is some(site) and modes.may_be_upset_by(link.effect) { sites.push(site) }
+      if link.site is some(site) and class_modes.may_be_upset_by(link.effect) { sites.push(site) }
     }
   }
 

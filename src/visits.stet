@@ -8,7 +8,7 @@ import ./program { ClassId, Program }
 import ./refusals { Wanted }
 import ./suggest { Standing }
 import ./syntax { Constant }
-import ./trace { Site, Survey, Trace }
+import ./tracing { Site, Survey, Trace }
 import ./unknown_objects
 import ./walk { Course, Start }
 
@@ -31,14 +31,14 @@ pub fn add_to(
   script: walk.ScriptVariables,
   edit catalog: Catalog,
 ) -> Trace {
-  followed = catalog.modes_of(program, class)
+  class_modes = catalog.modes_of(program, class)
   start = Start {
-    state: followed.first_state(program, class),
+    state: class_modes.first_state(program, class),
     variables: script.at(draft.graph_node(0)),
     unsteady: unknown_objects.changed_in_callbacks(program, class, survey, draft, edit catalog),
   }
 
-  course = Course(program, class, followed, survey, draft, script.wanted)
+  course = Course(program, class, class_modes, survey, draft, script.wanted)
   walk = course.walk(start, edit catalog)
   var settled = copy draft
   for edit demand in settled.demands {
@@ -58,7 +58,7 @@ pub fn add_to(
       conduct: contract.conduct,
       state,
       unsteady: if demand.is_delayed {
-        Set.of(followed.all())
+        Set.of(class_modes.all())
       } else {
         walk.unsteady_at(demand.node)
       },

@@ -10,16 +10,16 @@ import ./graph { Access, Edge, Given, Node, Reading, Value, Variable }
 import ./levels { Level }
 import ./liveness
 import ./lower
-import ./modes { Followed }
+import ./modes { ClassModes }
 import ./program { ClassId, Fixed, Program, Unseen, either_unseen }
 import ./syntax { Constant }
-import ./trace { Link, Site, Survey, Trace }
+import ./tracing { Link, Site, Survey, Trace }
 
 // The paths of one object, which may be walked from several states.
 pub type Course {
   pub readonly program: read Program,
   pub readonly class: ClassId,
-  pub readonly followed: Frozen<Followed>,
+  pub readonly class_modes: Frozen<ClassModes>,
   pub readonly survey: read Survey,
   pub readonly trace: read Trace,
   is_in_script: Bool,
@@ -31,7 +31,7 @@ pub type Course {
 pub fn Course.new(
   program: Program,
   class: ClassId,
-  take followed: Frozen<Followed>,
+  take class_modes: Frozen<ClassModes>,
   survey: Survey,
   trace: Trace,
   take wanted: Frozen<Set<Variable>>? = none,  // That's given for a script.
@@ -42,12 +42,13 @@ pub fn Course.new(
   Course {
     program,
     class,
-    followed,
+    class_modes,
     survey,
     trace,
     is_in_script: wanted is not none,
-    wanted: wanted
-      else Frozen.of(wanted_in(survey.paths, program.class(class), followed, is_in_script: false)),
+    wanted: wanted else Frozen.of(
+      wanted_in(survey.paths, program.class(class), class_modes, is_in_script: false)
+    ),
     ranks,
     losses,
   }
@@ -127,7 +128,7 @@ pub fn Walk.state_at(self, node: Size) -> Frozen<State>? { @facts[node]?.state }
 // The attributes that other code may have changed by a node.
 pub fn Walk.unsteady_at(self, node: Size) -> Set<Text> {
   facts = @facts[node] else return Set()
-  if facts.is_lost { Set.of(@course.followed.all()) } else { facts.unsteady }
+  if facts.is_lost { Set.of(@course.class_modes.all()) } else { facts.unsteady }
 }
 
 fn Walk.cross(self, edit facts: Facts, node: Size, link: Link, edit catalog: Catalog) -> Passage {
@@ -233,9 +234,9 @@ fn Walk.copy_of(self, facts: Facts, origin: Reading) -> Held {
 fn Walk.firmness(self, facts: Facts, attribute: Str, is_delayed: Bool) -> Firmness {
   if @start.focus == attribute { return :firm }
   if is_delayed or facts.is_lost or facts.unsteady.has(attribute) { return :loose }
-  if not @course.followed.may_settle(attribute, facts.state[attribute]) { return :loose }
+  if not @course.class_modes.may_settle(attribute, facts.state[attribute]) { return :loose }
 
-  if @course.followed.modes.has(attribute) { :firm } else { :resizable }
+  if @course.class_modes.modes.has(attribute) { :firm } else { :resizable }
 }
 
 fn Walk.access(self, edit facts: Facts, node: Size, access: Access) {
@@ -258,7 +259,7 @@ fn Walk.access(self, edit facts: Facts, node: Size, access: Access) {
 }
 
 fn Walk.stored(self, attribute: Str, values: [Possible], access: Access) -> List<Possible> {
-  kept = @course.followed.as_value_of(attribute, values)
+  kept = @course.class_modes.as_value_of(attribute, values)
   if not @course.is_in_script { return kept }
 
   site = Site { place: access.place, name: attribute, is_call: false }

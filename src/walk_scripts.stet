@@ -22,8 +22,8 @@ pub fn ScriptVariables.new(
   script = ScriptVariables { wanted: Frozen.of(wanted) }
   if script.wanted.is_empty() { return script }
 
-  outline = trace.outline_of(survey.paths)
-  course = Course(program, class, Frozen.of(Followed {}), survey, outline, script.wanted)
+  outline = tracing.outline_of(survey.paths)
+  course = Course(program, class, Frozen.of(ClassModes {}), survey, outline, script.wanted)
   start = Start { state: Map() }
   ScriptVariables {
     ..script,
@@ -41,7 +41,7 @@ pub fn ScriptVariables.at(self, node: Node) -> Variables {
 fn wanted_in(
   paths: graph.Graph,
   class: program.Class,
-  followed: Followed,
+  class_modes: ClassModes,
   is_in_script: Bool,
 ) -> Set<Variable> {
   var sources = Map<Variable, List<Variable>>(), targets = Map<Variable, List<Variable>>()
@@ -62,7 +62,7 @@ fn wanted_in(
         :compares(graph.Comparison { variable, against: :variable(other, _), .. }) =>
           compared.push((variable, other))
         :access(access)
-            if followed.has(access.attribute) or class.methods.has(access.attribute) => {
+            if class_modes.has(access.attribute) or class.methods.has(access.attribute) => {
           given.extend(liveness.variables_in(access.values()))
           if access.action is :keep(keep) { copies.add(keep.result) }
         }

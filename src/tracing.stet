@@ -2,7 +2,7 @@
 //
 // A node of the trace is a node of the graph together with the variables that hold the object
 // there. So on each edge it's known for certain whether `dish.reset()` is about this object.
-part trace_nodes, trace_paths
+part tracing_nodes, tracing_paths
 
 import ./contents
 import ./contracts { Catalog, Effect, Fault, Request, changes_to }
@@ -12,7 +12,7 @@ import ./graph { Access, Edge, Gap, Graph, Node, Outcome, Place, Range, Value, V
 import ./holders { Holders, Role }
 import ./levels { Change, Level, Levels, better, level_of, unchanged }
 import ./liveness
-import ./modes { Followed }
+import ./modes { ClassModes }
 import ./program { ClassId, Program }
 import ./records { Making }
 import ./values { Values }
@@ -113,7 +113,7 @@ type Follower {
   program: read Program,
   class: ClassId,
   survey: read Survey,
-  modes: Frozen<Followed>,
+  class_modes: Frozen<ClassModes>,
   is_in_script: Bool,
   trace: Trace = Trace {},
   node: Size = 0,  // The node of the trace whose edges are being followed
@@ -127,7 +127,7 @@ pub fn of_method(program: Program, class: ClassId, survey: Survey, edit catalog:
     program,
     class,
     survey,
-    modes: catalog.modes_of(program, class),
+    class_modes: catalog.modes_of(program, class),
     is_in_script: false,
   }
 
@@ -150,7 +150,7 @@ pub fn of_object(
     program,
     class,
     survey,
-    modes: catalog.modes_of(program, class),
+    class_modes: catalog.modes_of(program, class),
     is_in_script: true,
   }
 
@@ -205,7 +205,9 @@ fn Follower.link(edit self, edge: Edge, take holders: Holders, take effect: Effe
     none
   }
 
-  if edge.operation is :access(access) and access.is_delayed and @modes.may_be_upset_by(effect) {
+  if edge.operation is :access(access)
+      and access.is_delayed
+      and @class_modes.may_be_upset_by(effect) {
     @add_gap(access, "a generator or a task may clear an attribute later, which isn't followed")
   }
 

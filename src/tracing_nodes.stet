@@ -1,6 +1,6 @@
 // Relates the nodes and links of any trace to the graph that it was made from. The claims spell
 // these out for themselves, so that a slip here can't change what they say.
-part of trace
+part of tracing
 
 pub fn Trace.graph_node(self, node: Size) -> Node { @nodes.key_at(node).0 }
 

@@ -1,5 +1,5 @@
 // What the paths through a trace do to each attribute.
-part of trace
+part of tracing
 
 // Whether one step from a node may go to `arc.to`, and make that change to the attribute.
 pub spec fn Trace.has_arc(self, attribute: Str, from: Int, arc: Arc) -> Bool {
@@ -33,10 +33,10 @@ pub spec fn Trace.may_make(self, attribute: Str, node: Int, change: Change) -> B
 }
 
 // So what's claimed of each change that may be made holds of each path, taken a step at a time.
-pub proof fn is_made_by(followed: Trace, attribute: Str, route: Route, end: Int) {
-  require followed.leads_to(attribute, route.arcs, end)
+pub proof fn is_made_by(trace: Trace, attribute: Str, route: Route, end: Int) {
+  require trace.leads_to(attribute, route.arcs, end)
 
-  claim followed.may_make(attribute, end, change_of(route.arcs))
+  claim trace.may_make(attribute, end, change_of(route.arcs))
   claim every start: Level {
     change_of(route.arcs).apply(start) == flow.level_after(route.arcs, start)
   }
@@ -111,38 +111,32 @@ fn arcs_of(links: [Link], attribute: Str) -> List<Arc> {
   arcs
 }
 
-proof fn have_the_same_paths(followed: Trace, attribute: Str, arcs: [List<Arc>]) {
-  require followed.is_drawn_by(attribute, arcs)
+proof fn have_the_same_paths(trace: Trace, attribute: Str, arcs: [List<Arc>]) {
+  require trace.is_drawn_by(attribute, arcs)
 
   claim every node in 0..arcs.size {
     every change: Change {
-      flow.some_path_makes(arcs, node, change) == followed.may_make(attribute, node, change)
+      flow.some_path_makes(arcs, node, change) == trace.may_make(attribute, node, change)
     }
   }
 
   prove every node in 0..arcs.size {
     every route: Route {
-      flow.leads_to(arcs, route.arcs, node) == followed.leads_to(attribute, route.arcs, node)
+      flow.leads_to(arcs, route.arcs, node) == trace.leads_to(attribute, route.arcs, node)
     }
   } by {
-    is_a_path_of_both(followed, attribute, arcs, route.arcs, node)
+    is_a_path_of_both(trace, attribute, arcs, route.arcs, node)
   }
 }
 
-proof fn is_a_path_of_both(
-  followed: Trace,
-  attribute: Str,
-  arcs: [List<Arc>],
-  path: [Arc],
-  end: Int,
-) {
-  require followed.is_drawn_by(attribute, arcs)
+proof fn is_a_path_of_both(trace: Trace, attribute: Str, arcs: [List<Arc>], path: [Arc], end: Int) {
+  require trace.is_drawn_by(attribute, arcs)
 
-  claim flow.leads_to(arcs, path, end) == followed.leads_to(attribute, path, end)
+  claim flow.leads_to(arcs, path, end) == trace.leads_to(attribute, path, end)
 
   if path.size > 0 {
     earlier = path[..path.size - 1]
-    is_a_path_of_both(followed, attribute, arcs, earlier, end_of(earlier))
+    is_a_path_of_both(trace, attribute, arcs, earlier, end_of(earlier))
   }
 }
 
@@ -175,31 +169,31 @@ pub fn add_keys<V>(edit names: Set<Text>, map: Map<Text, V>) {
   for name, _ in map { names.add(name) }
 }
 
-pub proof fn no_path_changes(followed: Trace, attribute: Str) {
-  require followed.leaves_alone(attribute)
+pub proof fn no_path_changes(trace: Trace, attribute: Str) {
+  require trace.leaves_alone(attribute)
 
   claim every node: Int {
     every change: Change {
-      if followed.may_make(attribute, node, change) { change == unchanged }
+      if trace.may_make(attribute, node, change) { change == unchanged }
     }
   }
 
   prove every node: Int {
     every route: Route {
-      if followed.leads_to(attribute, route.arcs, node) { change_of(route.arcs) == unchanged }
+      if trace.leads_to(attribute, route.arcs, node) { change_of(route.arcs) == unchanged }
     }
   } by {
-    changes_nothing(followed, attribute, route.arcs, node)
+    changes_nothing(trace, attribute, route.arcs, node)
   }
 }
 
-proof fn changes_nothing(followed: Trace, attribute: Str, path: [Arc], end: Int) {
-  require followed.leaves_alone(attribute), followed.leads_to(attribute, path, end)
+proof fn changes_nothing(trace: Trace, attribute: Str, path: [Arc], end: Int) {
+  require trace.leaves_alone(attribute), trace.leads_to(attribute, path, end)
 
   claim change_of(path) == unchanged
 
   if path.size > 0 {
     earlier = path[..path.size - 1]
-    changes_nothing(followed, attribute, earlier, end_of(earlier))
+    changes_nothing(trace, attribute, earlier, end_of(earlier))
   }
 }
