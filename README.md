@@ -478,7 +478,7 @@ A call may be reported as premature in these cases, although it works.
 | liveness, values, holders, tracing* | Follow variables, and one object at a time |
 | copies*, settings | Follow a method's copies of its attributes, and find the optional settings |
 | flags* | Follow the tests that a method keeps in variables |
-| overrides* | Find where a method's arguments leave it no way on but to raise |
+| second_tests* | Find where a method's arguments leave it no way on but to raise |
 | empties | Work out what `!= []` shows |
 | chains | Find all that a chain of links leads to |
 | levels, flow | Find what every path does to an attribute |
@@ -524,7 +524,7 @@ with Python:
 | downloads | `get` on a library, and on things that look like one |
 | conditions | Ways to test an attribute |
 | modes | Modes, interlocks and settled branches, with the suggestions and the guide for them |
-| overrides | Refusals by a second test, with the values that count as refused and those that pass |
+| second_tests | Refusals by a second test, with the values that count as refused and those that pass |
 | spellings | The ways to define a mode's values, whether they're worked out or not |
 | unseen | The same modes, when the file with their constants isn't given |
 | cleanups | Methods and scripts that fail, with their `finally` blocks and handlers |

@@ -1,7 +1,6 @@
 // Works out what a method needs of its object, and what it leaves there.
 part contracts_summary
 
-import ./overrides
 import ./conduct { Conduct }
 import ./contents { Ask, Content, State }
 import ./copies
@@ -14,6 +13,7 @@ import ./lower
 import ./modes { ClassModes }
 import ./program { Class, ClassId, FunctionId, Program }
 import ./records { Making }
+import ./second_tests
 import ./settings
 import ./tracing { Demand, Survey, Trace }
 
@@ -128,7 +128,7 @@ fn Catalog.survey_for(edit self, program: Program, request: Request) -> Survey {
   parameters = program.function(request.function).passed_parameters()
   deciding = @modes_of(program, request.class).deciding_in(request.function)
   survey.doomed_by_arguments =
-    overrides.dooms(program, survey, parameters, request.arguments, deciding)
+    second_tests.dooms(program, survey, parameters, request.arguments, deciding)
   survey
 }
 

@@ -145,7 +145,7 @@ fn Page.needs_of(self, offer: Offer, start: Levels, standing: Standing) -> List<
     needed = level_of(offer.contract.needs, attribute)
     refusal = by_attribute.get(attribute).map(parts => refusals.combined(parts))
     is_met = level_of(start, attribute).meets(needed)
-      and not (refusal is some(made) and standing.meets(made))
+      and not (refusal is some(made) and standing.may_be_refused_by(made))
     is_ever_refused = refusal is some(made) and @offered.methods.any(method => upsets(method, made))
     if is_met and not @is_ever_cleared(attribute, needed) and not is_ever_refused { continue }
 

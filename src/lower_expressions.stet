@@ -81,7 +81,7 @@ fn Builder.evaluate(edit self, expression: Expression, usage: Usage = :need(:off
       @is_delayed = was_delayed
       usable
     }
-    :closure(_) => panic("a lambda is always a callee")
+    :closure(_) => panic("a closure is always a callee")
   }
 }
 

@@ -6,8 +6,8 @@ import ./contracts { Effect, Request }
 import ./flags
 import ./graph { Graph, Node }
 import ./lower
-import ./overrides
 import ./program { ClassId, FunctionId, Program, Unseen }
+import ./second_tests
 import ./syntax { Constant }
 import ./tracing { Survey }
 import ./uses { Source, Uses }

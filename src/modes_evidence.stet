@@ -60,7 +60,7 @@ fn Evidence.add_guards(
     paths,
   }
 
-  (dooms, deciding) = overrides.dooms_of_any_call(program, survey)
+  (dooms, deciding) = second_tests.dooms_of_any_call(program, survey)
   survey.doomed_by_arguments = dooms
   if not deciding.is_empty() { @deciding[function] = deciding }
   @add_interlocks(survey, found.plain_tests)

@@ -251,7 +251,9 @@ fn modes_in_any_order(
 
   is_ordered = methods.any(
     method => method.endings.any(ending => class_modes.is_changed_by(ending.effect))
-      or method.conduct.refusals.any(refusal => refusal.applies(state) and standing.meets(refusal))
+      or method.conduct.refusals.any(
+        refusal => refusal.applies(state) and standing.may_be_refused_by(refusal)
+      )
   )
   if is_ordered { return none }
 

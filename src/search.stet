@@ -203,13 +203,15 @@ fn Puzzle.move_with(
 
   offered = @steps[@choices[choice].step]
   if not offered.is_steered()
-      and offered.refusals.any(refusal => refusal.unless is none and before.meets(refusal)) {
+      and offered.refusals.any(
+        refusal => refusal.unless is none and before.may_be_refused_by(refusal)
+      ) {
     return none
   }
 
   step = if offered.is_steered() { try settle(offered, before) } else { copy offered }
   var move = try @move_by_levels(step)
-  for refusal in step.refusals.filter(refusal => before.meets(refusal)) {
+  for refusal in step.refusals.filter(refusal => before.may_be_refused_by(refusal)) {
     (attribute, level) = try refusal.unless
     move.needs.push(try @facts.position(:level(attribute, level)))
   }
@@ -222,7 +224,7 @@ fn Puzzle.move_with(
 
   for position in 0..@facts.size {
     if @facts.key_at(position) is :avoids(refusal) and after.values.has(refusal.attribute) {
-      edit facts = if after.meets(refusal) { move.cancels } else { move.supplies }
+      edit facts = if after.may_be_refused_by(refusal) { move.cancels } else { move.supplies }
       facts.push(position)
     }
   }

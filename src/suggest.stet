@@ -35,7 +35,8 @@ pub fn Standing.values_of(self, attribute: Str) -> [Possible] {
   if @values.get(attribute) is some(values) { values } else { [] }
 }
 
-pub fn Standing.meets(self, refusal: Refusal) -> Bool {
+// Whether a value that's refused may be among the attribute's.
+pub fn Standing.may_be_refused_by(self, refusal: Refusal) -> Bool {
   claim result or not refusal.may_meet(@values_of(refusal.attribute))
 
   not refusal.hits(@values_of(refusal.attribute)).is_empty()
@@ -121,7 +122,7 @@ fn Step.is_accepted(self, standing: Standing, done: [Step], state: Levels) -> Bo
 
   not @has_unknown_mode
     and @refusals.all(
-      refusal => not standing.meets(refusal)
+      refusal => not standing.may_be_refused_by(refusal)
         or (refusal.unless is some((attribute, level))
           and level_after(done, state, attribute).meets(level))
     )

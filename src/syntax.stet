@@ -43,7 +43,8 @@ pub type Expression =
   | choice(Expression, Expression, Expression)  // A condition, and the value for each outcome
   | block(List<Statement>, Expression)  // The value, after the statements have run
   | delayed(List<Statement>)  // A generator expression, whose statements may run later or never
-  | closure(Size)  // A lambda, by its place in the module's functions
+  // A lambda or a `def` that's used as a value, by its place in the module's functions
+  | closure(Size)
 
 pub type Relation = same | equal | among             // `is`, `==` and `in`
 pub type Order = below | at_most | above | at_least  // `<`, `<=`, `>` and `>=`

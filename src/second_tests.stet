@@ -1,6 +1,6 @@
 // Finds where a method's arguments leave it no way on but to raise, as `force` may in
 // `if self.transmitting: if not force: raise`. A test of an attribute that leads there is a guard.
-part overrides_values
+part second_tests_values
 
 import ./contents { Ask, Possible, answering }
 import ./graph { Choice, Edge, Graph, Node, Outcome, Range, Value, Variable, Working }

@@ -1,5 +1,5 @@
 // Follows a method's arguments, and the constants that it passes to helpers, to their tests.
-part of overrides
+part of second_tests
 
 // What a variable has, if every path gives it an argument or the same constant.
 type Known { values: List<Possible>, parameters: Set<Size> = Set() }
