@@ -486,7 +486,7 @@ A call may be reported as premature in these cases, although it works.
 | walk*, visits | Follow those values through a method or a script |
 | conduct*, refusals | Find the values that a method refuses and leaves, and its settled branches |
 | contracts*, interface | Sum up each method and class |
-| plans, search, suggest | Find and check sequences |
+| plans, search, suggest, standings | Find and check sequences |
 | delays | Find the clears that come while a generator or a task is unfinished |
 | records | Find the objects that it does no harm to lose |
 | unknown_objects, sources | Find the calls that may be on an object that isn't followed |

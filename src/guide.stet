@@ -9,7 +9,8 @@ import ./modes { ClassModes }
 import ./plans { Planner }
 import ./program { ClassId, Program }
 import ./refusals { Refusal, Wanted }
-import ./suggest { Standing, Suggestion }
+import ./standings { Standing }
+import ./suggest { Suggestion }
 
 table Verb  | label: Str {
   sets      | "sets"
@@ -128,7 +129,7 @@ fn Page.add_order(edit self, method: Offer, edit catalog: Catalog) {
   match suggestion {
     :sequence([], _) => @add("order", ["can be called first"])
     :sequence(steps, _) => {
-      @add("order", steps.map(step => step.call) + [method.call], " -> ")
+      @add("order", steps.map(step => step.call()) + [method.call], " -> ")
       for doubt in @planner.doubts_about(steps) { @add("warning", [doubt]) }
     }
     :impossible if has_faults => @add("order", ["no order makes it safe"])
@@ -154,7 +155,7 @@ fn Page.needs_of(self, offer: Offer, start: Levels, standing: Standing) -> List<
     } else {
       @offered.steps
         .filter(step => step.leaves(attribute, :missing).meets(needed))
-        .map(step => step.call)
+        .map(step => step.call())
     }
 
     if is_met { suppliers.insert(0, "the constructor") }

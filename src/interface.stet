@@ -6,7 +6,8 @@ import ./graph { Outcome, Range, exactly }
 import ./levels { Level, Levels, guaranteed, level_of }
 import ./program { ClassId, FunctionId, Program }
 import ./records
-import ./suggest { Standing, Step }
+import ./standings { Standing }
+import ./suggest { Step }
 import ./syntax { Constant }
 import ./tracing { Demand, Trace }
 
@@ -184,7 +185,7 @@ pub fn step_by(call: Str, request: Request, contract: Contract) -> Step? {
   if is_in_doubt or not (contract.faults.is_empty() and conduct.may_return) { return none }
 
   Step {
-    call,
+    purpose: :offered(call),
     needs: contract.needs,
     changes: try contract.effect_of_returning(),
     request,
@@ -215,10 +216,5 @@ pub fn Interface.first_standing(self) -> Standing {
 
 pub fn after_constructor(take standing: Standing, constructor: Contract) -> Standing {
   conduct = constructor.conduct
-  standing.after(Step {
-    call: "",
-    needs: Map(),
-    values: conduct.left_on_returning(),
-    unsettles: conduct.unsettles,
-  })
+  standing.after(conduct.left_on_returning(), conduct.unsettles)
 }

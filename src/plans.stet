@@ -6,7 +6,8 @@ import ./interface { Interface, Offer, Passed }
 import ./levels { Levels }
 import ./modes { ClassModes }
 import ./program { ClassId, Program }
-import ./suggest { Standing, Step, Suggestion }
+import ./standings { Standing }
+import ./suggest { Step, Suggestion }
 
 // Each argument that's stored in a mode multiplies a method's calls by that mode's constants.
 const max_calls_of_method = 256
@@ -103,7 +104,7 @@ fn step_at_best(call: Str, request: Request, contract: Contract) -> Step? {
 // A call that's to be prepared for needn't return.
 pub fn goal_for(request: Request, contract: Contract) -> Step {
   Step {
-    call: "",
+    purpose: :goal,
     needs: contract.needs,
     request,
     refusals: contract.conduct.refusals,
@@ -137,7 +138,7 @@ pub fn Planner.doubts_about(self, sequence: [Step]) -> List<Text> {
   var doubts = Set<Text>()
   for method in @calls {
     gap = method.contract.gaps.first() else continue
-    if sequence.any(step => step.call == method.call) {
+    if sequence.any(step => step.call() == method.call) {
       doubts.add("{method.call} may need more: {gap.reason}")
     }
   }
@@ -151,10 +152,9 @@ fn settled(program: Program, step: Step, standing: Standing, edit catalog: Catal
   contract = catalog.finished_contract(program, request)
   if not (contract.faults.is_empty() and contract.conduct.unknown_modes.is_empty()) { return none }
 
-  var found = if step.call == "" {
-    goal_for(request, contract)
-  } else {
-    try interface.step_by(step.call, request, contract)
+  var found = match step.purpose {
+    :offered(call) => try interface.step_by(call, request, contract)
+    :goal => goal_for(request, contract)
   }
 
   general = try catalog.conduct_of(program, whole)

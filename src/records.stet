@@ -6,7 +6,7 @@ import ./interface
 import ./levels { Level, Levels, better, guaranteed, is_spoiled, level_of }
 import ./modes { ClassModes }
 import ./program { Class, ClassId, Program }
-import ./suggest { Standing }
+import ./standings { Standing }
 import ./tracing { Survey, Trace }
 
 // A place where an object is made, with a range for each of the constructor's parameters.

@@ -94,7 +94,7 @@ fn advice(program: Program, planner: Planner, call: Call, edit catalog: Catalog)
     goals.push(plans.goal_for(request, catalog.finished_contract(program, request)))
   }
 
-  if goals.is_empty() { goals.push(Step { call: "", needs: call.needs }) }
+  if goals.is_empty() { goals.push(Step { purpose: :goal, needs: call.needs }) }
 
   // A fault may be on a branch that an earlier call can rule out.
   hopeless: List<Text> = ["no earlier call can make it safe"]
@@ -109,7 +109,7 @@ fn advice(program: Program, planner: Planner, call: Call, edit catalog: Catalog)
 
   match planner.suggest(program, call.state, visits.standing_at(call.visits), goals, edit catalog) {
     :sequence(steps, _) =>
-      ["call first: {steps.map(step => step.call).join(" -> ")}"] + planner.doubts_about(steps)
+      ["call first: {steps.map(step => step.call()).join(" -> ")}"] + planner.doubts_about(steps)
     :impossible if not call.faults.is_empty() => hopeless
     :impossible => ["no sequence of calls is sure to supply what it needs"]
     :gave_up => ["there were too many sequences to search for a suggestion"]

@@ -3,7 +3,8 @@
 import ./contents { Possible }
 import ./levels { Level, Levels, level_of }
 import ./refusals { Refusal }
-import ./suggest { Standing, Step }
+import ./standings { Standing }
+import ./suggest { Step }
 
 // Ten independent prerequisites already give a thousand states, and each further one doubles that.
 // So the search for the shortest sequence gives way to a greedy one, which may give up in turn.
@@ -216,7 +217,7 @@ fn Puzzle.move_with(
     move.needs.push(try @facts.position(:level(attribute, level)))
   }
 
-  after = before.after(step)
+  after = before.after(step.values, step.unsettles)
   for attribute in attributes {
     name = copy @attributes.key_at(attribute)
     move.assigns.push((attribute, @position_of(name, after)))

@@ -5,10 +5,15 @@ import ./contracts { Request }
 import ./levels { Change, Level, Levels, guaranteed, includes, level_of, unchanged }
 import ./refusals { Refusal }
 import ./search
+import ./standings { Standing }
 
-// A call that may be suggested. `changes` has what each path that returns does to an attribute.
+pub type Purpose =
+  | offered(Text)  // It may be suggested, and is written like this.
+  | goal           // It's the call that's being prepared for, so only what it needs matters.
+
+// A call that a search works with. `changes` has what each path that returns does to an attribute.
 pub data Step {
-  call: Text,
+  purpose: Purpose,
   needs: Levels,
   changes: Map<Text, List<Change>> = Map(),
   request: Request? = none,
@@ -20,35 +25,16 @@ pub data Step {
   rules_out: List<(Text, List<Content>)> = [],  // Once it has been, the values that it leaves out
 }
 
+pub fn Step.call(self) -> Text {
+  :offered(call) = @purpose else panic("a goal is never one of the suggested steps")
+  call
+}
+
 pub fn Step.is_steered(self) -> Bool { not @steered_by.is_empty() }
 
 pub fn Step.assigned_to(self, attribute: Str) -> List<Possible> {
   left = @values.get(attribute) else return []
   left.filter(possible => not possible.is_old and possible.odds != :unlikely)
-}
-
-// What an object's modes, interlocks and switches may have, and which of them other code may
-// change.
-pub data Standing { values: State = Map(), unsteady: Set<Text> = Set() }
-
-pub fn Standing.values_of(self, attribute: Str) -> [Possible] {
-  if @values.get(attribute) is some(values) { values } else { [] }
-}
-
-// Whether a value that's refused may be among the attribute's.
-pub fn Standing.may_be_refused_by(self, refusal: Refusal) -> Bool {
-  claim result or not refusal.may_meet(@values_of(refusal.attribute))
-
-  not refusal.hits(@values_of(refusal.attribute)).is_empty()
-}
-
-pub fn Standing.after(take self, step: Step) -> Standing {
-  for attribute, edit values in @values {
-    values = contents.after(values, step.values.get(attribute) else continue, none)
-  }
-
-  @unsteady.add_all(step.unsettles)
-  self
 }
 
 // `goals` has the calls that the sequence prepares for, as they are once it has run.
@@ -75,7 +61,7 @@ pub spec fn is_safe(sequence: [Step], state: Levels, goal: Levels) -> Bool {
 
 // One that's steered is worked out again, but it's still the same call.
 pub spec fn stands_for(step: Step, offered: Step) -> Bool {
-  identical(offered, step) or (offered.is_steered() and offered.call == step.call)
+  identical(offered, step) or (offered.is_steered() and offered.purpose == step.purpose)
 }
 
 pub spec fn are_among(sequence: [Step], steps: [Step]) -> Bool {
@@ -136,7 +122,7 @@ fn Step.is_accepted(self, standing: Standing, done: [Step], state: Levels) -> Bo
 fn are_accepted(sequence: [Step], goals: [Step], state: Levels, take standing: Standing) -> Bool {
   for at, step in sequence {
     if not step.is_accepted(standing, sequence[..at], state) { return false }
-    standing = standing.after(step)
+    standing = standing.after(step.values, step.unsettles)
   }
 
   goals.all(goal => goal.is_accepted(standing, sequence, state))
@@ -147,7 +133,7 @@ fn as_taken(offered: Step, standing: Standing, settle: fn(Step, Standing) -> Ste
 
   if not offered.is_steered() { return offered }
   step = settle(offered, standing) else panic("the search proposed a step that can't be taken")
-  Step { ..step, call: offered.call }
+  Step { ..step, purpose: offered.purpose }
 }
 
 // Returns a short sequence of `steps` that leads from `state` and `standing` to where each of the
@@ -177,7 +163,7 @@ pub fn suggest(
   var sequence = List<Step>(), reached = copy standing
   for index in route {
     step = as_taken(steps[index], reached, settle)
-    reached = reached.after(step)
+    reached = reached.after(step.values, step.unsettles)
     sequence.push(step)
   }
 

@@ -5,16 +5,16 @@ fn step(call: Str, needs: Str = "", sets: Str = "", clears: Str = "", may_set: S
   for name in sets.words() { changes[name] = [:becomes(:filled)] }
   for name in clears.words() { changes[name] = [:becomes(:null)] }
   for name in may_set.words() { changes[name] = [:becomes(:filled), unchanged] }
-  Step { call, needs: filled(needs), changes }
+  Step { purpose: :offered(call), needs: filled(needs), changes }
 }
 
 fn suggest_by_levels(steps: [Step], state: Levels, needs: Levels) -> Suggestion {
-  suggest(steps, state, Standing {}, [Step { call: "goal", needs }], (_, _) => none)
+  suggest(steps, state, Standing {}, [Step { purpose: :goal, needs }], (_, _) => none)
 }
 
 fn answer(steps: [Step], have: Str, want: Str) -> Text {
   match suggest_by_levels(steps, filled(have), filled(want)) {
-    :sequence(sequence, _) => sequence.map(found => found.call).join(" ")
+    :sequence(sequence, _) => sequence.map(found => found.call()).join(" ")
     :impossible => "impossible"
     :gave_up => "gave up"
   }

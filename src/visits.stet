@@ -6,7 +6,7 @@ import ./graph { Place }
 import ./levels { Levels }
 import ./program { ClassId, Program }
 import ./refusals { Wanted }
-import ./suggest { Standing }
+import ./standings { Standing }
 import ./syntax { Constant }
 import ./tracing { Site, Survey, Trace }
 import ./unknown_objects
