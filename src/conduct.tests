@@ -19,7 +19,7 @@ fn contract_for(body: Str) -> contracts.Contract {
   program = program_of([("a.py", dish + "\n{body}".replace("\n", "\n        "))])
   class = class_named(program, "Dish")
   function = program.class(class).methods["f"]
-  arguments = program.function(function).passed_parameters().map(graph.default_of)
+  arguments = program.passed_parameters(function).map(graph.default_of)
   var catalog = Catalog.new()
   catalog.finished_contract(program, Request { class, function, arguments })
 }

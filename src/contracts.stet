@@ -125,7 +125,7 @@ fn Catalog.work_out(edit self, program: Program, request: Request) -> Contract {
 // The method's graph, with the nodes from which this request's arguments leave it no way on.
 fn Catalog.survey_for(edit self, program: Program, request: Request) -> Survey {
   var survey = Survey(lower.method_graph(program, request, @settings_of(program, request.class)))
-  parameters = program.function(request.function).passed_parameters()
+  parameters = program.passed_parameters(request.function)
   deciding = @modes_of(program, request.class).deciding_in(request.function)
   survey.doomed_by_arguments =
     second_tests.dooms(program, survey, parameters, request.arguments, deciding)
@@ -256,7 +256,7 @@ pub fn Catalog.contract_of_any_call(
   class: ClassId,
   function: FunctionId,
 ) -> Contract {
-  parameters = program.function(function).passed_parameters()
+  parameters = program.passed_parameters(function)
   arguments = parameters.map(parameter => {
     (range, default) =
       (graph.usable_or(parameter.default else :filled), graph.default_of(parameter))

@@ -8,8 +8,7 @@ fn summary(body: Str, others: Str = "", parameters: Str = "self") -> Text {
   class = class_named(program, "Dish")
   var catalog = Catalog.new()
   function = program.class(class).methods["f"]
-  arguments = program.function(function)
-    .passed_parameters()
+  arguments = program.passed_parameters(function)
     .map(parameter => graph.exactly(parameter.default else :filled))
   request = Request { class, function, arguments }
   contract = catalog.contract(program, request) else panic("nothing else is being worked out")

@@ -2,8 +2,8 @@
 // either way.
 import ./contents { Ask, Possible }
 import ./levels { Level }
-import ./program { ClassId, Unseen }
-import ./syntax { Constant, Order, Parameter, Relation, Shape }
+import ./program { ClassId, Parameter, Unseen }
+import ./syntax { Constant, Order, Relation, Shape }
 
 pub type Node = Size
 pub type Variable = Size
@@ -50,16 +50,14 @@ pub fn group_of(take constants: List<Constant>) -> Range {
   Range { levels: [:filled], given: :group(constants) }
 }
 
-// What a parameter gets if it's left out, or a usable value if it can't be. A Program only leaves a
-// name as a default if its file wasn't given.
+// What a parameter gets if it's left out, or a usable value if it can't be.
 pub fn default_of(parameter: Parameter) -> Range {
-  match parameter.written {
-    some(:constant(constant)) => just(constant)
-    some(:group(items)) =>
-      group_of(items.filter_map(item => if item is :constant(constant) { constant } else { none }))
-    some(:dotted(_, _)) => exactly(parameter.default else :filled).as_unseen(:not_given)
-    some(:not_worked_out) => exactly(parameter.default else :filled).as_unseen(:not_worked_out)
-    none => exactly(parameter.default else :filled)
+  match parameter.default_value {
+    :fixed(:one(constant)) => just(constant)
+    :fixed(:group(constants)) => group_of(constants)
+    :not_given(_) => exactly(parameter.default else :filled).as_unseen(:not_given)
+    :not_worked_out => exactly(parameter.default else :filled).as_unseen(:not_worked_out)
+    :other => exactly(parameter.default else :filled)
   }
 }
 

@@ -69,8 +69,7 @@ fn offers(
   class_modes = catalog.modes_of(program, class)
   var found = List<Offer>()
   for passes_all in [false, true] {
-    passed = program.function(id)
-      .passed_parameters()
+    passed = program.passed_parameters(id)
       .map(parameter => if passes_all or parameter.default is none {
         Passed.anything
       } else {
@@ -96,7 +95,7 @@ pub fn offer_of(
 ) -> Offer {
   function = program.function(id)
   var arguments = List<Range>(), written = List<Text>()
-  for index, parameter in function.passed_parameters() {
+  for index, parameter in program.passed_parameters(id) {
     is_by_name = parameter.is_keyword_only or passed[..index].has(:nothing)
     match passed[index] {
       :nothing => arguments.push(graph.default_of(parameter))

@@ -12,7 +12,7 @@ import ./graph {
 import ./levels { Level }
 import ./liveness
 import ./modes
-import ./program { ClassId, Fixed, FunctionId, Program, Unseen, either_unseen }
+import ./program { ClassId, Fixed, FunctionId, Parameter, Program, Unseen, either_unseen }
 import ./records
 import ./stdlib
 import ./syntax { Constant, Expression, Member, Position, Statement }
@@ -74,12 +74,12 @@ pub fn method_graph(program: Program, request: Request, settings: Set<Text>) -> 
 // those of the bases that it calls.
 pub fn constructor_graph(program: Program, class: ClassId) -> (Graph, List<Variable>)? {
   function = try program.class(class).methods.get("__init__")
-  arguments = program.function(function).passed_parameters().map(_ => exactly(:filled))
+  arguments = program.passed_parameters(function).map(_ => exactly(:filled))
   var builder = Builder { program, class }, optional = List<Variable>()
   builder.run_method(Request { class, function, arguments })
   for frame in builder.frames {
     called = program.function(frame.target.function)
-    for parameter in called.passed_parameters() {
+    for parameter in program.passed_parameters(frame.target.function) {
       if called.name == "__init__" and parameter.default == :null {
         optional.push(frame.variables[parameter.name])
       }
@@ -94,7 +94,7 @@ fn Builder.run_method(edit self, request: Request) {
   target = @bound(request.function, :own_object) else panic("any method can be called on an object")
   @open_frame(target, graph.result_variable, request.test)
 
-  for index, parameter in function.passed_parameters() {
+  for index, parameter in @program.passed_parameters(request.function) {
     variable = @variable(parameter.name)
     @graph.parameters.push(variable)
     @step(:assign(variable, :known(request.arguments[index])))

@@ -122,7 +122,7 @@ fn Builder.range_of(self, expression: Expression, take range: Range) -> Range {
 }
 
 // What a function gets for its *args.
-fn Builder.rest_of(self, arguments: Arguments, parameters: [syntax.Parameter]) -> Value {
+fn Builder.rest_of(self, arguments: Arguments, parameters: [Parameter]) -> Value {
   values = (Arguments { positional: arguments.positional }).left_over(parameters)
   var unseen: Unseen? = none
   for value in values { unseen = either_unseen(unseen, @graph.unseen_in(value)) }

@@ -40,7 +40,7 @@ fn Builder.inline(
     @copies.clear()
   }
 
-  parameters = function.passed_parameters()
+  parameters = @program.passed_parameters(target.function)
   for value in arguments.left_over(parameters) {
     _ = @used(value, :hand_on)
     @escape(value, position, "the object is passed in *args or **kwargs, which isn't followed")

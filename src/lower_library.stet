@@ -88,7 +88,7 @@ fn Builder.noting_items(
   self,
   take rest: Value,
   arguments: Arguments,
-  parameters: [syntax.Parameter],
+  parameters: [Parameter],
 ) -> Value {
   if @is_in_script and not arguments.has_spread and edit rest is :known(range) {
     range.source = :items(arguments.left_over(parameters).map(value => @source_of(value)))
@@ -174,7 +174,7 @@ fn Builder.stand_in(edit self, keeper: Keeper) -> Variable {
 
 // Returns the value that each parameter gets. Only the script's own definitions are in the graph.
 fn Builder.noting_defaults(edit self, arguments: Arguments, id: FunctionId) -> List<Value> {
-  parameters = @program.function(id).passed_parameters()
+  parameters = @program.passed_parameters(id)
   var values = arguments.for_parameters(parameters)
   if not @is_in_script or arguments.has_spread { return values }
 
@@ -185,8 +185,8 @@ fn Builder.noting_defaults(edit self, arguments: Arguments, id: FunctionId) -> L
     kept =
       @stand_in(:default(Place { file: id.file, line: position.line, column: position.column }))
     range.source = :ever(kept)
-    if id.file != @script() and parameter.written is not some(:constant(_)) {
-      source: Source = if parameter.written is some(:dotted(name, _))
+    if id.file != @script() and parameter.default_value is not :fixed(:one(_)) {
+      source: Source = if parameter.default_value is :not_given(name)
           and @program.in_library(id.file, name) == :object {
         @source_of_name(id.file, name)
       } else {

@@ -6,7 +6,7 @@ pub fn of_class(program: Program, id: ClassId, settings: Set<Text>) -> ClassMode
   var evidence = Evidence {}
   evidence.add_defaults(program, id)
   for function in class.methods.values() + class.setters.values() + class.deleters.values() {
-    arguments = program.function(function).passed_parameters().map(graph.default_of)
+    arguments = program.passed_parameters(function).map(graph.default_of)
     paths = lower.method_graph(program, Request { class: id, function, arguments }, settings)
     found = uses.of_method(program, id, paths)
     evidence.add_uses(found)

@@ -1,10 +1,10 @@
 // The files that were given, with their imports and base classes tied together.
-part program_names, program_constants, program_unseen, program_library
+part program_names, program_constants, program_parameters, program_unseen, program_library
 
 import ./graph { Place, Resize }
 import ./levels { Level, better, worse }
 import ./stdlib
-import ./syntax { Expression, Function, Member, Module, Parameter, Position, Shape, Statement }
+import ./syntax { Expression, Function, Member, Module, Position, Shape, Statement }
 import ./syntax { Constant, Written }
 
 pub data File { path: Text, module: Module }
@@ -39,6 +39,7 @@ pub type Program {
   doubtful_names: List<Set<Text>>,    // Those of each file
   // The text or number that a member equals, as one of an IntEnum does
   member_values: Map<Constant, Constant> = Map(),
+  parameters: List<List<List<Parameter>>> = [],  // By file, and then by function
 }
 
 // These give an object no attributes of their own.
@@ -55,6 +56,7 @@ pub fn Program.new(take files: List<File>) -> Program {
   }
 
   program.add_constants()
+  program.parameters = List.filled_by(program.files.size, file => program.parameters_in(file))
   program
 }
 
@@ -142,7 +144,7 @@ fn Program.method_named(self, file: Size, dotted: Str) -> FunctionId? {
 
 // Writes the constructor that @dataclass would, which also takes the fields of the bases.
 fn Program.add_constructor(edit self, id: ClassId, ancestors: [ClassId]) {
-  var fields = Map<Text, Parameter>()
+  var fields = Map<Text, syntax.Parameter>()
   for ancestor in reverse ancestors {
     for field in @written(ancestor).fields else [] {
       written: Written? = if field.written is some(:dotted(name, _)) {
@@ -151,7 +153,7 @@ fn Program.add_constructor(edit self, id: ClassId, ancestors: [ClassId]) {
         field.written
       }
 
-      fields[field.name] = Parameter { ..field, written }
+      fields[field.name] = syntax.Parameter { ..field, written }
     }
   }
 
@@ -171,7 +173,7 @@ fn Program.add_constructor(edit self, id: ClassId, ancestors: [ClassId]) {
   }
 
   var parameters = fields.values()
-  parameters.insert(0, Parameter {
+  parameters.insert(0, syntax.Parameter {
     name: "self",
     default: none,
     written: none,

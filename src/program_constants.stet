@@ -23,29 +23,11 @@ fn Program.add_constants(edit self) {
       }
     }
   }
-
-  for file in 0..@files.size {
-    for function in 0..@files[file].module.functions.size {
-      for index, parameter in copy @files[file].module.functions[function].parameters {
-        written = parameter.written else continue
-        @files[file].module.functions[function].parameters[index].written =
-          @fixed(file, written, 0).map(written_as) else @unseen_name_in(file, written)
-      }
-    }
-  }
-}
-
-fn written_as(fixed: Fixed) -> Written {
-  match fixed {
-    :one(constant) => :constant(constant)
-    :group(constants) => :group(constants.map(constant => Written.constant(constant)))
-  }
 }
 
 fn Program.fixed(self, file: Size, written: Written, depth: Int) -> Fixed? {
   match written {
     :constant(constant) => :one(constant)
-    :not_worked_out => none
     :dotted(dotted, origin) => @named_constant(origin else file, dotted, depth + 1)
     :group(parts) => {
       var constants = List<Constant>()
@@ -183,7 +165,7 @@ pub fn Program.members_beside(self, constant: Constant) -> List<Constant> {
 
 fn mentions(written: Written, text: Str) -> Bool {
   match written {
-    :constant(_) | :not_worked_out => false
+    :constant(_) => false
     :group(items) => items.any(item => mentions(item, text))
     :dotted(name, _) => name.contains(text)
   }

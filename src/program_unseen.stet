@@ -35,19 +35,6 @@ pub fn Program.unseen_in(self, class: ClassId, name: Str) -> Unseen? {
   if @class(class).stores.has(name) { none } else { @unseen_default(class, name) }
 }
 
-fn Program.unseen_name_in(self, file: Size, written: Written) -> Written? {
-  names = names_in(file, written)
-  if names.first_where(name => @leads_to_missing_file([name])) is some(name) {
-    return :dotted(name.dotted, name.file)
-  }
-
-  if names.any(name => @unseen(name.file, name.dotted) is not none) {
-    :not_worked_out
-  } else {
-    none
-  }
-}
-
 fn Program.leads_to_missing_file(self, first: [Name]) -> Bool {
   var names = Set.of(first), next = 0
   while next < names.size {
@@ -123,7 +110,7 @@ fn Program.names_in_body(self, class: ClassId, name: Str) -> List<Name> {
 
 fn names_in(file: Size, written: Written) -> List<Name> {
   match written {
-    :constant(_) | :not_worked_out => []
+    :constant(_) => []
     :group(items) => items.flat_map(item => names_in(file, item))
     :dotted(dotted, origin) => [Name { file: origin else file, dotted }]
   }

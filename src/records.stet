@@ -26,8 +26,8 @@ pub fn makings_in(program: Program, survey: Survey) -> Map<Variable, Making> {
       } else if edge.operation is :access(access)
           and access.action is :call(call)
           and unfinished.swap_remove(access.object) is some(making) {
-        constructor = program.function(program.class(making.class).methods["__init__"])
-        arguments = call.arguments.for_parameters(constructor.passed_parameters())
+        constructor = program.class(making.class).methods["__init__"]
+        arguments = call.arguments.for_parameters(program.passed_parameters(constructor))
           .map(value => range_of(survey, node, value))
         makings[access.object] = Making { ..making, arguments }
       }
@@ -193,7 +193,7 @@ fn own_needs(
 fn default_making(program: Program, class: ClassId, place: Place) -> Making {
   function = program.class(class).methods.get("__init__")
     else return Making { class, arguments: [], place }
-  parameters = program.function(function).passed_parameters()
+  parameters = program.passed_parameters(function)
   Making { class, arguments: parameters.map(graph.default_of), place }
 }
 

@@ -6,8 +6,8 @@ import ./contents { Ask, Possible, answering }
 import ./graph { Choice, Edge, Graph, Node, Outcome, Range, Value, Variable, Working }
 import ./liveness
 import ./lower
-import ./program { Program }
-import ./syntax { Constant, Order, Parameter }
+import ./program { Parameter, Program }
+import ./syntax { Constant, Order }
 import ./tracing { Survey }
 
 // Each argument that may have several values multiplies the ways to make a call.

@@ -31,7 +31,7 @@ fn options_in(values: [Possible], parameter: Parameter) -> Options {
 
   // A default like None only stands for leaving the argument out.
   unknown = values.filter(possible => possible.odds != :sure)
-  some(:constant(default)) = parameter.written else return Options { known, unknown }
+  :fixed(:one(default)) = parameter.default_value else return Options { known, unknown }
   if default.text is "True" | "False" {
     return Options {
       known: known + [true, false].flat_map(truth => contents.sure_of(program.truth(truth))),

@@ -11,9 +11,8 @@ pub data Constant { text: Text, level: Level, file: Size? }
 // What's given to a name or is a default, where that's written out.
 pub type Written =
   | constant(Constant)
-  | group(List<Written>)  // A tuple, a list or a set
+  | group(List<Written>)       // A tuple, a list or a set
   | dotted(Text, file: Size?)  // A name, with its file if it's an inherited field's default
-  | not_worked_out  // A Program leaves this as a default, for a name that isn't a known constant.
 
 pub type Expression =
   | literal(Level, Constant?)
@@ -134,7 +133,7 @@ pub data Try {
 pub data Parameter {
   name: Text,
   default: Level?,
-  written: Written?,
+  written: Written?,  // Its default, before any name in that has been looked up
   is_keyword_only: Bool,
   default_at: Position?,
 }
@@ -159,15 +158,6 @@ pub data Function {
   is_setter: Bool,
   mentions: List<Text>,  // For a plain function, every name that it uses
   unknown_decorators: List<Text>,
-}
-
-// The parameters that a caller passes, which leaves out `self` or `cls`.
-pub fn Function.passed_parameters(self) -> [Parameter] {
-  if @kind is :plain | :static_method or @parameters.is_empty() {
-    @parameters
-  } else {
-    @parameters[1..]
-  }
 }
 
 pub data Class {

@@ -449,7 +449,7 @@ fn Follower.request_for(self, access: Access) -> (Request, List<Value>)? {
     :read(_) | :keep(_) | :test(_) | :resize(_) | :rule_out(_) => return none
   }
 
-  parameters = @program.function(function).passed_parameters()
+  parameters = @program.passed_parameters(function)
   values = arguments.for_parameters(parameters)
   request.arguments = values.map(value => @range(value))
   (request, values)
