@@ -499,7 +499,7 @@ A call may be reported as premature in these cases, although it works.
 
 test/against_python.py runs generated classes and scripts in real Python, and compares their failures with the reports,
 suggestions and guides, even if some place is listed as not checked. The scripts beside it compare other kinds of code
-with Python:
+with Python. A file there that doesn't begin with `#!` isn't a test, but has what several of them share.
 
 | Script in test/ | What it generates |
 |-|-|

@@ -3,7 +3,7 @@
 import re
 from itertools import product
 
-from against_python import output_of
+from harness import output_of, write_files
 
 LIBRARY = """
 def insist(dish): dish.link.upper()
@@ -28,10 +28,7 @@ class Dish:
     {aim.format("aim", "self.target = self.cal.upper()")}
     def send(self): self.target.upper()
 """
-    for name, text in {"dish.py": classes, "script.py": "from dish import Dish\nDish().send()"}.items():
-        with open(name, "w") as file:
-            file.write(text)
-
+    write_files({"dish.py": classes, "script.py": "from dish import Dish\nDish().send()"})
     report = output_of("check", "-c", "dish.py", "script.py")
     page = output_of("guide", "dish.py").partition("  send()\n")[2]
     for advice in (report, page):

@@ -1,6 +1,7 @@
 #!/usr/bin/env python3
 """Compares $PROGRAM with Python on classes that inherit, override and call their bases' methods."""
-from against_python import ATTRIBUTES, METHODS, Writer, indented, main
+from harness import indented
+from random_paths import ATTRIBUTES, METHODS, Writer, main
 
 # Each class with its bases. In a diamond, Left's super() is Right for a Dish, and Base for a Left.
 FAMILIES = [

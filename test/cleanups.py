@@ -6,9 +6,8 @@ the script has to be reported if some run leaves a value that it refuses, and on
 """
 import random
 import re
-import sys
 
-from against_python import Machine, indented, output_of
+from harness import Machine, indented, output_of, try_seeds, write_files
 
 METHODS = 3
 VALUES = {
@@ -84,12 +83,11 @@ class CleanupWriter:
         return ["d = Dish()", "off, one = False, 1", "try:", *indented(body), "except Flaky: pass"]
 
 
-def compare(writer, counts):
+def compare(seed, counts):
+    writer = CleanupWriter(seed)
     classes, script = "\n".join(writer.classes()), "\n".join(writer.script())
     checks = "".join(f"\nd.check_{name}()" for name in writer.attributes)
-    for name, text in {"dish.py": classes, "script.py": f"{script}{checks}\nfrom dish import *"}.items():
-        with open(name, "w") as file:
-            file.write(text + "\n")
+    write_files({"dish.py": classes, "script.py": f"{script}{checks}\nfrom dish import *"})
 
     machine, refused = Machine(LIBRARY, classes), set()
 
@@ -108,11 +106,4 @@ def compare(writer, counts):
     counts["safe calls"] += len(writer.attributes) - len(reported)
 
 
-counts = dict.fromkeys(["refusals found", "safe calls"], 0)
-for seed in range(*map(int, sys.argv[1:] or [0, 300])):
-    try:
-        compare(CleanupWriter(seed), counts)
-    except AssertionError as error:
-        sys.exit(f"seed {seed}: {error}")
-print(counts)
-assert min(counts.values()) >= 10, "too little was tried"
+try_seeds(compare, programs=300, counted=["refusals found", "safe calls"], at_least=10)

@@ -2,7 +2,7 @@
 """Compares $PROGRAM with Python on each way to clear an attribute, with each way to need it."""
 from itertools import product
 
-from against_python import indented
+from harness import indented
 from whole_runs import main, with_dish
 
 PROPERTY = """

@@ -1,6 +1,6 @@
 #!/usr/bin/env python3
 """Compares $PROGRAM with Python on classes that copy their attributes, and then test, use or store the copies."""
-from against_python import ATTRIBUTES, Writer, main
+from random_paths import ATTRIBUTES, Writer, main
 
 COPIES = [
     "old = self.{0}\nself.{0} = None",

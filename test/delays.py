@@ -2,7 +2,7 @@
 """Compares $PROGRAM with Python on code that runs later than it's called, with a clear before, during or after it."""
 from itertools import product
 
-from against_python import indented
+from harness import indented
 from whole_runs import main, with_dish
 
 METHODS = """

@@ -5,7 +5,8 @@ The same class is also written with each test in its `if`, and has to get the sa
 """
 import re
 
-from against_python import ATTRIBUTES, Writer, indented, main, output_of
+from harness import indented, output_of, write_files
+from random_paths import ATTRIBUTES, Writer, main
 
 TESTS = [
     "self.{0} is not None", "self.{0} is not None", "self.{0} != None", "bool(self.{0})", "self._has_{0}()",
@@ -126,8 +127,7 @@ class FlagWriter(Writer):
 
 
 def guide_to(writer):
-    with open("dish.py", "w") as file:
-        file.write("\n".join(writer.classes()) + "\n")
+    write_files({"dish.py": "\n".join(writer.classes())})
     return [line for line in output_of("guide", "dish.py").splitlines() if "warning:" not in line]
 
 

@@ -5,7 +5,7 @@ A script that fails has to be listed. One that does the same with something else
 """
 from itertools import product
 
-from against_python import indented
+from harness import indented
 from whole_runs import Case, main
 
 DISH = """\

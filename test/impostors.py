@@ -8,7 +8,7 @@ import builtins
 import tempfile
 from itertools import product
 
-from against_python import indented
+from harness import indented
 from whole_runs import Case, main
 
 DISH = """\

@@ -7,7 +7,7 @@ import random
 import re
 from itertools import product
 
-from against_python import indented
+from harness import indented
 from whole_runs import Case, main
 
 DISH = """\

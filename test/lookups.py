@@ -1,6 +1,6 @@
 #!/usr/bin/env python3
 """Compares $PROGRAM with Python on classes that store what lookups give, with any kind of fallback."""
-from against_python import ATTRIBUTES, Writer, main
+from random_paths import ATTRIBUTES, Writer, main
 
 LOOKUPS = [
     "table().get('k', {})",

@@ -1,6 +1,7 @@
 #!/usr/bin/env python3
 """Compares $PROGRAM with Python on scripts that set out to lose track of an antenna, each in one way."""
-from against_python import METHODS, Writer, indented, main
+from harness import indented
+from random_paths import METHODS, Writer, main
 
 # Expressions that have the object somewhere inside
 WRAPPERS = [

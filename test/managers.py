@@ -1,6 +1,7 @@
 #!/usr/bin/env python3
 """Compares $PROGRAM with Python on scripts and methods that use `with` on the antenna itself."""
-from against_python import ATTRIBUTES, Writer, indented, main
+from harness import indented
+from random_paths import ATTRIBUTES, Writer, main
 
 IN_SCRIPTS = ["with d:", "with d:", "with e:", "with d as e:", "with Dish() as d:"]
 

@@ -11,7 +11,8 @@ import random
 import re
 import sys
 
-from against_python import Machine, Writer, indented, output_of
+from harness import Machine, indented, output_of
+from random_paths import Writer
 
 METHODS = 6
 CONSTANTS = [

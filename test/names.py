@@ -2,7 +2,7 @@
 """Compares $PROGRAM with Python where a name might be taken to mean some other class or function."""
 from itertools import permutations, product
 
-from against_python import indented
+from harness import indented
 from whole_runs import DISH, Case, main, with_dish
 
 CAREFREE = "class Dish:\n    def track(self): pass"

@@ -2,7 +2,7 @@
 """Compares $PROGRAM with Python on each way to write a value, with each way for it to reach an attribute."""
 from itertools import product
 
-from against_python import indented
+from harness import indented
 from whole_runs import main, with_dish
 
 CONSTANTS = "NOTHING = None\nSOMETHING = 'ku'\nTABLE = {'k': 'ku'} if coin() else {}\n"

@@ -5,7 +5,7 @@ If some order fails, the script mustn't be called clean. If none does, it has to
 """
 from itertools import product
 
-from against_python import indented
+from harness import indented
 from lost import CALLBACK_LEAKS, LEAKS, WRAPPERS, LosingWriter
 from whole_runs import Case, main
 

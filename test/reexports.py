@@ -4,11 +4,10 @@
 The helper that's meant is the one that Python runs. Others of the same name are in files beside it.
 """
 import contextlib
-import pathlib
 import random
 import tempfile
 
-from against_python import output_of
+from harness import output_of, write_files
 from whole_runs import DISH, fails_in_python
 
 HELPERS = """\
@@ -63,9 +62,7 @@ def chain(draw):
 def report_on(files, lines, name):
     script = f"from dish import Dish\nd = Dish(); d.load()\n{lines}\n{name}(d)\nd.track()"
     with tempfile.TemporaryDirectory(dir=".") as folder, contextlib.chdir(folder):
-        for path, text in {**files, "script.py": script}.items():
-            pathlib.Path(path).parent.mkdir(parents=True, exist_ok=True)
-            pathlib.Path(path).write_text(text + "\n")
+        write_files({**files, "script.py": script})
         assert fails_in_python([*files, "script.py"]), "Python runs another helper"
         report = output_of("check", *(f"--classes={path}" for path in files), "script.py")
     last = script.count("\n") + 1

@@ -2,7 +2,7 @@
 """Compares $PROGRAM with Python on scripts that take values from one object and give them to another."""
 import re
 
-from against_python import ATTRIBUTES, Writer, main
+from random_paths import ATTRIBUTES, Writer, main
 
 SOURCES = ["{0}.{1}", "{0}.s", "{0}._get()", "{0}._spare", "{0}._find()", "{0}._find() or 1", "{0}._make()"]
 MOVES = ["{0}.{1} = {2}", "{0}._put_{1}({2})", "taken = {2}; {0}.{1} = taken"]

@@ -11,7 +11,7 @@ import random
 import re
 from itertools import product
 
-from against_python import Machine, Premature, indented, output_of
+from harness import Machine, Premature, indented, output_of
 
 # What `a` has when it's unfit and when it's fit, and a test for the former
 STATES = [

@@ -2,7 +2,7 @@
 """Compares $PROGRAM with Python on classes whose optional settings, s and t, are handed on or used."""
 import re
 
-from against_python import Writer, main
+from random_paths import Writer, main
 
 # Ways to get at a setting as it is
 ROUTES = ["self.{}", "self.{}", "self._get_{}()", "self._{}", "self._echo(self.{})", "(kept := self.{})"]

@@ -9,7 +9,7 @@ import re
 import sys
 from itertools import product
 
-from against_python import Premature, indented, output_of
+from harness import Premature, indented, output_of
 
 ENUMS = "class M({}):\n    A = {}\n    B = {}\n    C = {}"
 

@@ -5,7 +5,7 @@ import pathlib
 import re
 import sys
 
-from against_python import output_of
+from harness import output_of
 
 readme = (pathlib.Path(__file__).parent.parent / "README.md").read_text()
 rows = re.findall(r"^\| ([\w.]+) \| (`.*`) \|$", readme.partition("| Module | Names |")[2], re.MULTILINE)

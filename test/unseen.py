@@ -8,7 +8,7 @@ import re
 import sys
 import types
 
-from against_python import Machine, output_of
+from harness import Machine, output_of
 from modes import ModeWriter, check_sequence
 
 STATES = "import enum\nA, B, C = 'abc'\nBOTH = (A, B)\nclass Band(enum.Enum): A = 1; B = 2; C = 3"

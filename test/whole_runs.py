@@ -1,6 +1,6 @@
 """Compares $PROGRAM with Python on programs that are run just as they're written, imports and all.
 
-against_python.py draws paths through plain code. The scripts that use this try each way of writing something.
+random_paths.py draws paths through plain code. The scripts that use this try each way of writing something.
 - If any run fails, the script mustn't be called clean. Unless the case `may_be_listed`, a call has to be reported.
 - If no run fails, the script has to be clean, unless the case `may_be_cautious`.
 """
@@ -13,7 +13,7 @@ import runpy
 import sys
 import tempfile
 
-from against_python import Machine, Premature, indented, output_of
+from harness import Machine, Premature, indented, output_of, write_files
 
 DISH = """\
 import asyncio, collections, contextlib, dataclasses, os
@@ -62,11 +62,7 @@ def fails_in_python(paths):
 
 def compare(case):
     """Returns whether the case fails in Python."""
-    for path, text in case.files.items():
-        os.makedirs(os.path.dirname(path) or ".", exist_ok=True)
-        with open(path, "w") as file:
-            file.write(text + "\n")
-
+    write_files(case.files)
     *classes, script = [path for path in case.files if path != "vendor.py"]
     report = output_of("check", *(f"--classes={path}" for path in classes), script)
     is_reported, is_listed = " is premature\n" in report, ": not checked: " in report
