@@ -1,15 +1,9 @@
 #!/usr/bin/env python3
-"""Makes up classes as modes.py does, but with their constants in states.py, which $PROGRAM isn't given.
-
-- A call that fails in any run has to be reported or listed.
-- Each suggestion has to work from each state that reaches its call, and so has each order in the guide.
-"""
-import re
+"""Compares $PROGRAM with Python as modes.py does, but with the constants in states.py, which it isn't given."""
 import sys
 import types
 
-from harness import Machine, output_of
-from modes import ModeWriter, check_sequence
+from random_modes import ModeWriter, main
 
 STATES = "import enum\nA, B, C = 'abc'\nBOTH = (A, B)\nclass Band(enum.Enum): A = 1; B = 2; C = 3"
 NAMINGS = [
@@ -26,6 +20,9 @@ class UnseenWriter(ModeWriter):
     def __init__(self, seed):
         super().__init__(seed)
         self.imports, self.constants = self.random.choice(NAMINGS)
+
+    def unknown_modes(self):
+        return {"mode", "band"}
 
     def guard(self):
         mode, first, second = f"self.{self.random.choice(['mode', 'band'])}", self.constant(), self.constant()
@@ -46,42 +43,6 @@ class UnseenWriter(ModeWriter):
         return [*start, *lines[lines.index("class Base:"):], *more]
 
 
-def compare(writer, counts):
-    classes, script = "\n".join(writer.classes()), "\n".join(writer.script())
-    for name, text in {"dish.py": classes, "script.py": script + "\nfrom dish import *"}.items():
-        with open(name, "w") as file:
-            file.write(text + "\n")
-
-    machine = Machine("", f"{writer.library}\n{classes}")
-    report = output_of("check", "-c", "dish.py", "script.py")
-    reported = re.findall(r"^script.py:(\d+): Dish.(\w+) is premature\n((?:    .*\n)*)", report, re.M)
-    listed = re.findall(r"^script.py:(\d+): not checked: \w+ isn't known, and (\w+) may refuse it", report, re.M)
-    failures, states, _ = machine.watch(script, (), ())
-    missed = failures - {(int(line), name) for line, name, *_ in reported + listed}
-    assert not missed, f"{missed} fail"
-    counts["failures found"] += len(failures)
-
-    # No earlier call can help a method that refuses what it has itself failed to work out.
-    page = output_of("guide", "dish.py").partition("class Dish")[2]
-    doubtful = re.findall(r"^  (m\d)\(\)\n(?:    .*\n)*    warning: +it gives \w+ a value", page, re.M)
-    for line, name, details in reported:
-        if name not in doubtful and (steps := re.search(r"call first: (.*)", details)):
-            for dish in states.get((int(line), name), {}).values():
-                check_sequence(machine, dish, [*steps[1].split(" -> "), f"{name}()"], [])
-                counts["suggestions run"] += 1
-    for call, order in re.findall(r"^  (m\d\(\))\n    order: +(can be.*|.*->.*)\n", page, re.M):
-        if call[:2] not in doubtful:
-            check_sequence(machine, machine.names["Dish"](), order.split(" -> ") if "->" in order else [call], [])
-            counts["orders run"] += 1
-
-
 sys.modules["states"] = types.ModuleType("states")
 exec(STATES, vars(sys.modules["states"]))
-counts = dict.fromkeys(["failures found", "suggestions run", "orders run"], 0)
-for seed in range(*map(int, sys.argv[1:] or [0, 180])):
-    try:
-        compare(UnseenWriter(seed), counts)
-    except AssertionError as error:
-        sys.exit(f"seed {seed}: {error}")
-print(counts)
-assert min(counts.values()) >= 3, "too little was tried"
+main(UnseenWriter, programs=180)
