@@ -10,8 +10,9 @@ def get(url, fallback="page", default="page"): return fallback and default"""
 CONFIG = "get = {}.get"  # This module is given.
 
 # What comes first in the file, and a call. Only the first few are a library's own `get` with no fallback.
+DOWNLOAD = ("import vendor", "vendor.get('k')")
 CALLS = [
-    ("import vendor", "vendor.get('k')"),
+    DOWNLOAD,
     ("import vendor as web", "web.get('k')"),
     ("import os, vendor\ndef other(vendor): pass", "vendor.get('k')"),
     ("try: import vendor\nexcept ImportError: vendor = None", "vendor.get('k')"),
@@ -53,4 +54,4 @@ def case(heading, call, place):
     })
 
 
-main(case(*call, place) for call, place in [*product(CALLS, PLACES), *product(CALLS[:1], HIDING_PLACES)])
+main(case(*call, place) for call, place in [*product(CALLS, PLACES), *product([DOWNLOAD], HIDING_PLACES)])

@@ -5,13 +5,15 @@ from itertools import product
 from whole_runs import main, with_dish
 
 # An empty value, and a full one of the same kind
-VALUES = [("[]", "[1]"), ("()", "(1,)"), ("{}", "{0: 1}"), ("''", "'a'")]
+LIST, TEXT = ("[]", "[1]"), ("''", "'a'")
+VALUES = [LIST, ("()", "(1,)"), ("{}", "{0: 1}"), TEXT]
 
 # Each is true just when {0} is empty.
-CONDITIONS = ["{0} == {1}", "{1} == {0}", "not {0} != {1}", "not len({0})", "{0} in (None, {1})"]
+EQUALS = "{0} == {1}"
+CONDITIONS = [EQUALS, "{1} == {0}", "not {0} != {1}", "not len({0})", "{0} in (None, {1})"]
 
-REFUSALS = [
-    "if {empty}: raise Premature",
+PLAIN_REFUSAL = "if {empty}: raise Premature"
+OTHER_REFUSALS = [
     "if coin() and {empty}: raise Premature",
     "if not ({empty}): return\n    raise Premature",
     "bad = {empty}\n    if bad: raise Premature",
@@ -47,20 +49,19 @@ def case(script, values, condition, flush, go="pass", first=None):
 
 
 def cases():
-    starts = ["", "d.add(); ", "d.add(); d.discard(); "]
-    for values, condition, start in product(VALUES, CONDITIONS, starts):
-        yield case(f"{start}d.flush()", values, condition, REFUSALS[0])
-    for refusal, condition, start in product(REFUSALS[1:], CONDITIONS, starts[:2]):
-        yield case(f"{start}d.flush()", VALUES[0], condition, refusal)
-    for values, condition, (script, go) in product(VALUES[::3], CONDITIONS, CAREFUL_CALLS):
-        yield case(script, values, condition, REFUSALS[0], go)
+    for values, condition, start in product(VALUES, CONDITIONS, ["", "d.add(); ", "d.add(); d.discard(); "]):
+        yield case(f"{start}d.flush()", values, condition, PLAIN_REFUSAL)
+    for refusal, condition, start in product(OTHER_REFUSALS, CONDITIONS, ["", "d.add(); "]):
+        yield case(f"{start}d.flush()", LIST, condition, refusal)
+    for values, condition, (script, go) in product([LIST, TEXT], CONDITIONS, CAREFUL_CALLS):
+        yield case(script, values, condition, PLAIN_REFUSAL, go)
     # None and other kinds of empty value get past the comparison.
-    for values, first, (script, go) in product(VALUES[::3], ["None", "dict().get(1)", "()"], CAREFUL_CALLS):
-        yield case(script, values, CONDITIONS[0], "if not self.queue: raise Premature", go, first)
+    for values, first, (script, go) in product([LIST, TEXT], ["None", "dict().get(1)", "()"], CAREFUL_CALLS):
+        yield case(script, values, EQUALS, "if not self.queue: raise Premature", go, first)
     for values, start in product(VALUES, ["", "d.queue = None; "]):
-        yield case(f"{start}d.go()", values, CONDITIONS[0], "pass", "if {empty}: print('nothing')", "None")
+        yield case(f"{start}d.go()", values, EQUALS, "pass", "if {empty}: print('nothing')", "None")
     for script, go in CAREFUL_CALLS:
-        yield case(f"d.queue = None\n{script}", VALUES[0], CONDITIONS[0], "self.queue[0]", go)
+        yield case(f"d.queue = None\n{script}", LIST, EQUALS, "self.queue[0]", go)
 
 
 main(cases())

@@ -39,10 +39,11 @@ KEEPS = [
     "ok, _ = {test}, 1", "ok = True\nok = ok and {test}", "_ = (ok := {test})",
 ]
 
-# Each has the same effect as the statement beside it.
+# Each form has the same effect as the statement beside it. A simple class only has the exact ones, since a script
+# that never fails on it has to be clean.
 REFUSAL = "if not {test}: raise Premature"
 SOMETIMES = "if coin() and self.{0} is None: raise Premature"
-REFUSALS = [
+EXACT_REFUSALS = [
     ("{keep}\nif not ok: raise Premature", REFUSAL),
     ("{keep}\nif ok: pass\nelse: raise Premature", REFUSAL),
     ("bad = not {test}\nif bad: raise Premature", REFUSAL),
@@ -58,18 +59,23 @@ REFUSALS = [
     ("ok = self.{0} is not None\nif coin(): ok = True\nself._require(ok)", SOMETIMES),
     ("old = self.{0}\nself.{0} = 1\nself._require(old is not None)",
      "if self.{0} is None: raise Premature\nself.{0} = 1"),
-    (  # The command is cautious about this one, since whether it refuses depends on another attribute.
+]
+# The command is cautious about this one, since whether it refuses depends on another attribute.
+CAUTIOUS_REFUSALS = [
+    (
         "has = self.{0} is not None\nok = has and self.{1} is not None\nif not has: return\nself._require(ok)",
         "if self.{0} is None: return\nif self.{1} is None: raise Premature",
     ),
 ]
 USE = "if {test}: self.{0}.real"
-USES = [
+EXACT_USES = [
     ("{keep}\nif ok: self.{0}.real", USE),
     ("{keep}\nok and self.{0}.real", USE),
     ("bad = not {test}\nif not bad: self.{0}.real", USE),
     ("self._use_{0}_if({test})", USE),
-    # It may be cautious about the rest.
+]
+# The command may be cautious about these, since it doesn't know which way the test goes.
+CAUTIOUS_USES = [
     ("{keep}\nif not ok: self.{0} = 1", "if not {test}: self.{0} = 1"),
     ("{keep}\nif not ok: self.{0}.real", "if not {test}: self.{0}.real"),
     ("{keep}\nif not ok: self.{0} = None\nflaky()\nif ok: self.{0}.real",
@@ -112,14 +118,14 @@ class FlagWriter(Writer):
         return text.format(*names, test=test, keep=keep, other=other)
 
     def guard(self):
-        return self.written(REFUSALS[:-1] if self.is_simple else REFUSALS)
+        return self.written(EXACT_REFUSALS if self.is_simple else EXACT_REFUSALS + CAUTIOUS_REFUSALS)
 
     def action(self, number):
         if self.random.random() < 0.6:
             return super().action(number)
         if self.may_be_stale and self.random.random() < 0.6:
             return self.written(STALE, other=super().action(number))
-        return self.written(USES[:4] if self.is_simple else USES)
+        return self.written(EXACT_USES if self.is_simple else EXACT_USES + CAUTIOUS_USES)
 
     def classes(self):
         helpers = [*(HELPERS.format(name) for name in ATTRIBUTES), REQUIRE]

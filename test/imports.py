@@ -56,16 +56,17 @@ USES = [
     "print({}.azimuth)", "x = {}.azimuth", "{}.azimuth.lower()", "if {}.azimuth: pass", "getattr({}, 'azimuth')",
     "{}.band = 'ka'", "print({}.maker)",
 ]
-MANAGERS = [("self.cal.upper()", "pass"), ("pass", "self.cal.upper()"), ("pass", "pass")]
+HARMLESS_MANAGER = ("pass", "pass")
+MANAGERS = [("self.cal.upper()", "pass"), ("pass", "self.cal.upper()"), HARMLESS_MANAGER]
 
 
-def case(script, manager=MANAGERS[-1]):
+def case(script, manager=HARMLESS_MANAGER):
     dish = DISH.format(enter=manager[0], exit=manager[1])
     return Case({"vendor.py": VENDOR, "dish.py": dish, "script.py": script}, may_be_listed=True)
 
 
 def cases():
-    uses = [*product(USES, MANAGERS[-1:]), *product(["with {}: pass"], MANAGERS)]
+    uses = [*product(USES, [HARMLESS_MANAGER]), *product(["with {}: pass"], MANAGERS)]
     for (script, name), (use, manager) in product(ANTENNAS + OTHERS, uses):
         code = use.format(name)
         yield case(script.format(code, indented=indented([code])[0]), manager)

@@ -45,8 +45,9 @@ LOGS = [
     "out = sys.stdout\nUSE",
     "def go(out):\n    USE\ngo(open('pass.log', 'a'))",
 ]
+PLAIN_CALL = "out.write('az')"
 USES = [
-    "out.write('az')",
+    PLAIN_CALL,
     "run_now(out.write, 'az')",
     "step = out.write\nstep('az')",
     "for step in (out.write, print): step('az')",
@@ -116,7 +117,7 @@ def case(route, use):
 
 def cases():
     kept = builtins.open, tempfile.TemporaryFile
-    for route, use in [*product(IMPORTS + LOGS, USES), *product(IMPOSTORS + LOOKALIKES, USES[:1])]:
+    for route, use in [*product(IMPORTS + LOGS, USES), *product(IMPOSTORS + LOOKALIKES, [PLAIN_CALL])]:
         yield case(route, use)
         builtins.open, tempfile.TemporaryFile = kept  # The cases are all run by this one Python.
 

@@ -37,9 +37,10 @@ INIT = "def __init__(self, name): self.name = name; self.queue = [1]"
 DATA = "@dataclasses.dataclass\nclass Sat"
 
 # How a class Sat starts, what it has beside `use`, and how one is made
+RECORD, LACKING = (DATA, "name: str", "Sat('a')"), (DATA, "name: str", "Sat(None)")
 KINDS = [
-    (DATA, "name: str", "Sat('a')"),
-    (DATA, "name: str", "Sat(None)"),
+    RECORD,
+    LACKING,
     (DATA, "name: str = None", "Sat('a')"),
     (DATA, "name: str = None", "Sat()"),
     (DATA, "name: str = None", "Sat('a' if coin() else None)"),
@@ -93,5 +94,5 @@ def case(kind, loss):
     }, may_be_listed=True, may_be_cautious=is_cleared_for_a_while and "lambda" in loss)
 
 
-pairs = [*product(KINDS, ["tamper(sat)", "run_now(lambda: tamper(sat))"]), *product(KINDS[:2], LOSSES)]
+pairs = [*product(KINDS, ["tamper(sat)", "run_now(lambda: tamper(sat))"]), *product([RECORD, LACKING], LOSSES)]
 main(case(*pair) for pair in pairs)

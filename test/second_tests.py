@@ -27,12 +27,19 @@ STATES = [
 UNKNOWN = ["coin()", "name()", "name() * coin()", "10 + 100 * coin()", "['slow', 'fast'][coin()]", "...", "x", "y", "z"]
 ORDINARY = ["1", "0", "None", "True", "120", "'slow'"]  # One of these passes each test.
 
+
+def required(passed):
+    """Leaves out the call that passes nothing, for a parameter that has no default."""
+    return [value for value in passed if value]
+
+
 # A parameter, a test by which it's refused, and what calls pass
 SWITCH = ["", "True", "False", "x=True", "x=1", "None", "YES", "coin()", "x=not coin()", "True if coin() else False"]
 PATH = ["", "'cal.json'", "None", "name()", "x=PATH", "name() if coin() else None", "TABLE.get('ka')"]
 ANGLE = ["120", "10", "90", "-0.5", "x=HIGH", "10 + 100 * coin()", "10 if coin() else 120"]
 BOTH = ["120", "10", "120, True", "120, coin()", "10, coin()", "coin()", "coin(), coin()",
         "10 if coin() else 120, coin()"]
+OPTIONAL_PATH = ("x=None", "x is None", PATH)
 ARGUMENTS = [
     ("x=False", "not x", SWITCH),
     ("x=True", "not x", SWITCH),
@@ -41,9 +48,9 @@ ARGUMENTS = [
     ("x=False, *, y=False", "not (x or y)", [*SWITCH, "y=True"]),
     ("x=False, y=True", "not x and y", [*SWITCH, "y=False", "False, coin()"]),
     ("x=False", "not (x or NO)", SWITCH),
-    ("x", "not x", SWITCH[1:]),
-    ("x=None", "x is None", PATH),
-    ("x", "x is None", PATH[1:]),
+    ("x", "not x", required(SWITCH)),
+    OPTIONAL_PATH,
+    ("x", "x is None", required(PATH)),
     ("x=None", "not x", ["", "'cal.json'", "''", "('ku', 'ka')", "[]", "name() * coin()"]),
     ("x='fast'", "x != 'slow'", ["", "'slow'", "'fast'", "['slow', 'fast'][coin()]"]),
     ("x='fast'", "x not in ('slow', PATH)", ["", "'slow'", "'cal.json'", "'other'"]),
@@ -99,7 +106,8 @@ FORMS = [
     "def is_bad(x): return {refused}\nbad = is_bad(x)\nif {unfit}:\n    if bad: raise Premature",
 ]
 
-# Nothing that's passed to these makes them refuse.
+# Nothing that's passed to these makes them refuse. They have their own tests, so each is only tried with
+# OPTIONAL_PATH, whose `x` may be None, text or unknown.
 HARMLESS = [
     "if {unfit}:\n    if not name(): raise Premature\n    self.a = {fit}",
     "if {unfit}:\n    x = name()\n    if not x: raise Premature\n    self.a = {fit}",
@@ -128,7 +136,8 @@ def go(self, {parameters}, z=0):
 def samples():
     """Yields a class's body, what to pass to its `go`, and whether its second test is worked out."""
     draw = random.Random(1)
-    for form, argument in [*product(FORMS, ARGUMENTS + NOT_WORKED_OUT), *product(HARMLESS, [ARGUMENTS[8]] * 3)]:
+    harmless = product(HARMLESS, [OPTIONAL_PATH] * 3)  # Each time draws other states.
+    for form, argument in [*product(FORMS, ARGUMENTS + NOT_WORKED_OUT), *harmless]:
         parameters, refused, passed = argument
         for unfit_value, fit, unfit in draw.sample(STATES, 2):
             words = {"unfit_value": unfit_value, "fit": fit, "unfit": unfit, "refused": refused}

@@ -127,4 +127,4 @@ for turn, ((plain, others), guards) in enumerate(product(KNOWN, GUARDS)):
 for turn, (definition, guards) in enumerate(product(UNKNOWN, GUARDS)):
     report_on(definition, guards[-1], PLACES[turn % 3])
 for group in UNKNOWN_GROUPS:
-    report_on(KNOWN[0][0], "self.mode not in self.FIT", "module", group)
+    report_on("A, B, C = 0, 1, 2", "self.mode not in self.FIT", "module", group)
