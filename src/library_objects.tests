@@ -1,6 +1,4 @@
-import ./check
-import ./report
-import ./samples { program_of }
+import ./samples { report_on }
 
 const dish = """
   class Dish:
@@ -14,12 +12,10 @@ const dish = """
       def __exit__(self, *error): self.close()
   """
 
-// Returns the report on one line, without its last line. `north` is an antenna that isn't followed.
-fn report_on(script: Str, others: [(Str, Str)] = []) -> Text {
+// The report on a script that has imported Dish, and an antenna `north` that isn't followed.
+fn with_north(script: Str, others: [(Str, Str)] = []) -> Text {
   whole = "{script}\nfrom dish import Dish\nfrom site import north"
-  checked = program_of(copy others + [("dish.py", dish), ("s", whole[..])])
-  lines = report.write(checked, check.scripts(checked, first: others.size + 1))
-  lines[..lines.size - 1].map(line => line.trim()).join("; ")
+  report_on(copy others + [("dish.py", dish), ("s", whole[..])])
 }
 
 fn listed_at(line: Int) -> Text {
@@ -45,7 +41,7 @@ test "the form of the import makes no difference" {
   )
 
   use = each("$.write(t)", "f = $; f.close()", "with $ as f: f.write(t)")
-  expect report_on("{heading}\n{use.replace("$", made)}") == ""
+  expect with_north("{heading}\n{use.replace("$", made)}") == ""
 }
 
 test "a name that only looks like the library's is listed" {
@@ -63,16 +59,16 @@ test "a name that only looks like the library's is listed" {
     ("pass", "socket.socket()"),
   )
 
-  expect report_on("{heading}\n{made}.write(t)") == listed_at(2)
-  expect report_on("def go(open): open(p).write(t)\ngo(north.opener)") == listed_at(1)
+  expect with_north("{heading}\n{made}.write(t)") == listed_at(2)
+  expect with_north("def go(open): open(p).write(t)\ngo(north.opener)") == listed_at(1)
 }
 
 test "a file that was given hides the library" {
-  expect report_on("import socket\nsocket.socket().write(t)", [("socket.py", "socket = dial")])
+  expect with_north("import socket\nsocket.socket().write(t)", [("socket.py", "socket = dial")])
     == listed_at(2)
-  expect report_on("from tools import *\nopen(p).write(t)", [("tools.py", "open = dial")])
+  expect with_north("from tools import *\nopen(p).write(t)", [("tools.py", "open = dial")])
     == listed_at(2)
-  expect report_on("from tools import *\nopen(p).write(t)", [("tools.py", "shut = dial")]) == ""
+  expect with_north("from tools import *\nopen(p).write(t)", [("tools.py", "shut = dial")]) == ""
 }
 
 test "what the library only hands back is listed" {
@@ -85,7 +81,7 @@ test "what the library only hands back is listed" {
     "threading.Thread().dish",
   )
 
-  expect report_on("import copy, pickle, queue, random, shelve, threading\n{made}.write(t)")
+  expect with_north("import copy, pickle, queue, random, shelve, threading\n{made}.write(t)")
     == listed_at(2)
 }
 
@@ -101,7 +97,7 @@ test "a log may be missing, or be one of several" {
     "sys.stdout = open(p)\nf = sys.stdout",
   )
 
-  expect report_on("import sys\n{start}\nf.write(t)") == ""
+  expect with_north("import sys\n{start}\nf.write(t)") == ""
 }
 
 test "a call is listed if any path may bring an antenna that isn't followed" {
@@ -120,20 +116,20 @@ test "a call is listed if any path may bring an antenna that isn't followed" {
     "f = None\nf.write(t)",
   )
 
-  expect report_on(script) == listed_at(2)
+  expect with_north(script) == listed_at(2)
 }
 
 test "where either a log or the script's own antenna may come, the antenna is checked" {
-  expect report_on("f = Dish() if x else open(p)\nf.write(t)")
+  expect with_north("f = Dish() if x else open(p)\nf.write(t)")
     == "s:2: Dish.write is premature; link isn't set; call first: connect()"
-  expect report_on("f = Dish().connect() if x else open(p)\nf.write(t)") == ""
-  expect report_on("with Dish() if x else open(p) as f: f.write(t)") == ""
-  expect report_on("import queue\n(Dish() if x else queue.Queue()).connect().write(t)")
+  expect with_north("f = Dish().connect() if x else open(p)\nf.write(t)") == ""
+  expect with_north("with Dish() if x else open(p) as f: f.write(t)") == ""
+  expect with_north("import queue\n(Dish() if x else queue.Queue()).connect().write(t)")
     == listed_at(2)
 }
 
 test "an antenna that's given to the library's object is still lost" {
-  expect report_on("import queue\nqueue.Queue().put(Dish())")
+  expect with_north("import queue\nqueue.Queue().put(Dish())")
     == "s:2: not checked: the object is passed to put, which isn't followed"
 }
 
@@ -156,7 +152,7 @@ test "the library's objects lead to others" {
   )
 
   use = each("$.write(t)", "f = $; f.close()", "with $ as f: f.write(t)")
-  expect report_on("{imports}\n{use.replace("$", made)}") == ""
+  expect with_north("{imports}\n{use.replace("$", made)}") == ""
 }
 
 test "the same names on anything else, and a wrapped antenna, are listed" {
@@ -171,8 +167,8 @@ test "the same names on anything else, and a wrapped antenna, are listed" {
     "job = subprocess.Popen(p); job.stdin = north; job.stdin.write(t)",
   )
 
-  expect report_on("{imports}\n{script}") == listed_at(2)
-  expect report_on("{imports}\njob.stdout = north; sys.stdout.write(t)") == ""
+  expect with_north("{imports}\n{script}") == listed_at(2)
+  expect with_north("{imports}\njob.stdout = north; sys.stdout.write(t)") == ""
 }
 
 // Each leaves `$` in a variable that's written to on line 2.
@@ -195,20 +191,20 @@ const outer_variables: List<Text> = [
 
 test "a function may use a log from outside it, whenever it runs" {
   script = outer_variables[each(0..outer_variables.size)]
-  expect report_on(script.replace("$", "open(p)")) == ""
-  expect report_on(script.replace("$", "north")) == listed_at(2)
+  expect with_north(script.replace("$", "open(p)")) == ""
+  expect with_north(script.replace("$", "north")) == listed_at(2)
 }
 
 test "a callback's global isn't confused with another function's variable" {
-  expect report_on("f = open(p); later(lambda: f.write(t))\ndef scan(f): print(f)") == ""
+  expect with_north("f = open(p); later(lambda: f.write(t))\ndef scan(f): print(f)") == ""
 }
 
 test "a parameter may be replaced by a log" {
-  expect report_on("def unused(f): f = open(f); f.write(t)") == ""
+  expect with_north("def unused(f): f = open(f); f.write(t)") == ""
 }
 
 test "a callback's use of the script's own antenna is listed, even if it may be a log" {
-  expect report_on("f = Dish() if x else open(p)\nlater(lambda: f.write(t))")
+  expect with_north("f = Dish() if x else open(p)\nlater(lambda: f.write(t))")
     .starts_with(listed_at(2))
 }
 
@@ -222,8 +218,8 @@ test "a log may be among the items of a list or a tuple" {
     "def note(*all):\n for f in all: f.write(t); note($)\nnote(open(p))",
   )
 
-  expect report_on(script.replace("$", "open(p)")) == ""
-  expect report_on(script.replace("$", "north")) == listed_at(2)
+  expect with_north(script.replace("$", "open(p)")) == ""
+  expect with_north(script.replace("$", "north")) == listed_at(2)
 }
 
 test "the library gives some of its objects in tuples" {
@@ -233,7 +229,7 @@ test "the library gives some of its objects in tuples" {
     "for path in Path(p).glob('*.log'): f = path.open()",
   )
 
-  expect report_on("{imports}\n{script}\nf.write(t)") == ""
+  expect with_north("{imports}\n{script}\nf.write(t)") == ""
 }
 
 test "a list that may have gained an antenna is listed" {
@@ -247,13 +243,13 @@ test "a list that may have gained an antenna is listed" {
     "later(lambda: fill(all))",
   )
 
-  expect report_on("{start}; {change}\nfor f in all: f.write(t)") == listed_at(2)
-  expect report_on("def main():\n {start}; {change}; [f.write(t) for f in all]") == listed_at(2)
-  expect report_on("def note(*all):\n for f in all or [open(p)]: f.write(t)") == listed_at(2)
+  expect with_north("{start}; {change}\nfor f in all: f.write(t)") == listed_at(2)
+  expect with_north("def main():\n {start}; {change}; [f.write(t) for f in all]") == listed_at(2)
+  expect with_north("def note(*all):\n for f in all or [open(p)]: f.write(t)") == listed_at(2)
 }
 
 test "an antenna that's unpacked beside a log isn't followed, so its call is listed" {
-  expect report_on("pair = (Dish(), 1) if x else (open(p), 1)\nf, _ = pair; f.write(t)")
+  expect with_north("pair = (Dish(), 1) if x else (open(p), 1)\nf, _ = pair; f.write(t)")
     .contains(listed_at(2))
 }
 
@@ -268,9 +264,9 @@ test "a log may be a function's default, or what it returns or yields" {
     "def main():\n with start() as f: f.write(t)\n@contextmanager\ndef start(): yield $",
   )
 
-  expect report_on(script.replace("$", "open(p)")) == ""
-  expect report_on(script.replace("$", "north")).contains(listed_at(2))
-  expect report_on("def note(f=open(p)):\n f.write(t)\nnote(*others)") == listed_at(2)
+  expect with_north(script.replace("$", "open(p)")) == ""
+  expect with_north(script.replace("$", "north")).contains(listed_at(2))
+  expect with_north("def note(f=open(p)):\n f.write(t)\nnote(*others)") == listed_at(2)
 }
 
 test "a helper in another file may use the library too" {
@@ -285,9 +281,9 @@ test "a helper in another file may use the library too" {
     """
 
   others: List<(Str, Str)> = [("tools.py", tools)]
-  expect report_on("from tools import *\nnote(start()); note(); send(start())", others) == ""
-  expect report_on("from tools import *\nsend()", others).starts_with("tools.py:5: not checked")
-  expect report_on("from tools import *\nretry()", others).starts_with("tools.py:7: not checked")
+  expect with_north("from tools import *\nnote(start()); note(); send(start())", others) == ""
+  expect with_north("from tools import *\nsend()", others).starts_with("tools.py:5: not checked")
+  expect with_north("from tools import *\nretry()", others).starts_with("tools.py:7: not checked")
 }
 
 test "a class in the script may keep a log that it has opened" {
@@ -299,8 +295,8 @@ test "a class in the script may keep a log that it has opened" {
   )
 
   script = "class Log:\n  def note(self): self.f.write(t)\n{rest}"
-  expect report_on(script.replace("$", "open(p)")) == ""
-  expect report_on(script.replace("$", "north")) == listed_at(2)
+  expect with_north(script.replace("$", "open(p)")) == ""
+  expect with_north(script.replace("$", "north")) == listed_at(2)
 }
 
 test "its attribute is listed if other code may assign it too" {
@@ -312,11 +308,11 @@ test "its attribute is listed if other code may assign it too" {
     "class Log:\n  def note(self): (self.other if x else self.f).write(t)",
   )
 
-  expect report_on("{start}\n  def start(self): self.f = self.link = open(p)") == listed_at(2)
+  expect with_north("{start}\n  def start(self): self.f = self.link = open(p)") == listed_at(2)
 }
 
 fn with_watcher(script: Str) -> Text {
-  report_on(
+  with_north(
     "def watch(rate, f=north):\n f.write(t)\nimport sys; from threading import Thread\nlog = open(p)\n{script}"
   )
 }
@@ -347,7 +343,7 @@ test "what only seems to be the library's is listed" {
     "import builtins; builtins.open = lambda p: north\nlog = open(p)",
   )
 
-  expect report_on("{start}\nlog.write(x)") == listed_at(start.count("\n") + 2)
+  expect with_north("{start}\nlog.write(x)") == listed_at(start.count("\n") + 2)
 }
 
 test "an inner function's call is listed if a callback may pass it another antenna" {
@@ -361,5 +357,5 @@ test "an inner function's call is listed if a callback may pass it another anten
     main()
     """
 
-  expect report_on(script) == listed_at(3).replace("write", name)
+  expect with_north(script) == listed_at(3).replace("write", name)
 }

@@ -78,17 +78,26 @@ test "input that can't be read gives 2" with scenarios {
   })
 }
 
-// Checks a script that has imported Dish on its first line. `lines` is all that's printed.
+// Runs a command among these files. `lines` is all that's printed.
+fn expect_output(files: [(Str, Str)], command: Str, exit_code: u8, lines: [Str]) {
+  with_files(files, () => {
+    expect run_command(command) == CommandResult { exit_code, stdout: lines.join("\n") + "\n" }
+  })
+}
+
+fn with_files(files: [(Str, Str)], scene: fn()) {
+  contents: List<(Str, [u8])> = files.map(((path, text)) => (path, text.bytes))
+  scenarios.run(main, autostart: false, files: contents, scene)
+}
+
+// Checks a script that has imported Dish on its first line.
 fn expect_report(classes: Str, script: Str, exit_code: u8, lines: [Str]) {
   expect_whole_report(classes, "from dish import Dish\n{script}\n", exit_code, lines)
 }
 
 fn expect_whole_report(classes: Str, source: Str, exit_code: u8, lines: [Str]) {
-  files: List<(Str, [u8])> = [("dish.py", classes.bytes), ("pass.py", source.bytes)]
-  scenarios.run(main, autostart: false, files: files, () => {
-    expect run_command("check --classes dish.py pass.py")
-      == CommandResult { exit_code, stdout: lines.join("\n") + "\n" }
-  })
+  files = [("dish.py", classes), ("pass.py", source)]
+  expect_output(files, "check --classes dish.py pass.py", exit_code, lines)
 }
 
 const dish_with_lookups = """
@@ -426,7 +435,7 @@ test "a download isn't a lookup" with scenarios {
   ])
 }
 
-const dish_with_modes = """
+const dish_that_stows = """
   class Dish:
       def __init__(self):
           self.mode = "stowed"
@@ -494,10 +503,7 @@ test "the guide shows modes and interlocks" with scenarios {
         cancels:   track, transmit
     """
 
-  files: List<(Str, [u8])> = [("dish.py", dish_with_modes.bytes)]
-  scenarios.run(main, autostart: false, files: files, () => {
-    expect run_command("guide dish.py") == CommandResult { stdout: "{expected}\n" }
-  })
+  expect_output([("dish.py", dish_that_stows)], "guide dish.py", 0, [expected])
 }
 
 test "a stowed dish can't transmit, and one that's transmitting can't be stowed" with scenarios {
@@ -507,7 +513,7 @@ test "a stowed dish can't transmit, and one that's transmitting can't be stowed"
     d.stow()
     """
 
-  expect_report(dish_with_modes, script, 1, [
+  expect_report(dish_that_stows, script, 1, [
     "pass.py:3: Dish.transmit is premature",
     "    mode must be 'track', but is 'stowed'",
     "    call first: unstow() -> track(sat)",
@@ -526,7 +532,7 @@ test "a suggestion suits each mode that may arrive" with scenarios {
     d.track("echo")
     """
 
-  expect_report(dish_with_modes, script, 1, [
+  expect_report(dish_that_stows, script, 1, [
     "pass.py:5: Dish.track is premature",
     "    mode must be 'standby' or 'track', but may be 'stowed'",
     "    call first: stow() -> unstow()",
@@ -550,7 +556,7 @@ test "a script's own tests of a mode and an interlock count" with scenarios {
     d.stow()
     """
 
-  expect_report(dish_with_modes, script, 0, ["8 calls checked, 0 premature."])
+  expect_report(dish_that_stows, script, 0, ["8 calls checked, 0 premature."])
 }
 
 const dish_with_link = """
@@ -832,23 +838,18 @@ test "a refusal by a name from a file that wasn't given is listed" with scenario
 }
 
 test "with that file, the call is premature" with scenarios {
-  files: List<(Str, [u8])> = [
-    ("dish.py", dish_with_imported_modes.bytes),
+  files = [
+    ("dish.py", dish_with_imported_modes),
     ("states.py", "import enum\n\n\nclass Mode(enum.Enum):\n    STOWED = 1\n    TRACK = 2\n"),
     ("pass.py", "from dish import Dish\nd = Dish()\nd.transmit(50)\n"),
   ]
 
-  lines = [
+  expect_output(files, "check --classes dish.py --classes states.py pass.py", 1, [
     "pass.py:3: Dish.transmit is premature",
     "    mode must be Mode.TRACK, but is Mode.STOWED",
     "    call first: track(sat)",
     "2 calls checked, 1 premature.",
-  ]
-
-  scenarios.run(main, autostart: false, files: files, () => {
-    expect run_command("check --classes dish.py --classes states.py pass.py")
-      == CommandResult { exit_code: 1, stdout: lines.join("\n") + "\n" }
-  })
+  ])
 }
 
 test "it's listed whatever was assigned, but not if it refuses nothing" with scenarios {
@@ -1255,10 +1256,7 @@ test "the guide has no need for such a test" with scenarios {
         order:     can be called first
     """
 
-  files: List<(Str, [u8])> = [("dish.py", link_that_checks_arguments.bytes)]
-  scenarios.run(main, autostart: false, files: files, () => {
-    expect run_command("guide dish.py") == CommandResult { stdout: "{expected}\n" }
-  })
+  expect_output([("dish.py", link_that_checks_arguments)], "guide dish.py", 0, [expected])
 }
 
 test "nor does such a test refuse a mode" with scenarios {
@@ -1427,26 +1425,20 @@ test "a helper that a package passes on is checked" with scenarios {
     "from pkg import morning; run = morning\nrun()",
   )
 
-  files: List<(Str, [u8])> = [
-    ("dish.py", plain_dish.bytes),
+  files = [
+    ("dish.py", plain_dish),
     ("pkg/__init__.py", "from .passes import morning\n"),
     ("pkg/passes.py", "from dish import Dish\n\n\ndef morning():\n    d = Dish()\n    d.track()\n"),
-    ("pass.py", script.bytes),
+    ("pass.py", script),
   ]
 
-  report = """
-    pkg/passes.py:6: Dish.track is premature
-        when reached from pass.py:2
-        cal isn't set
-        call first: load()
-    2 calls checked, 1 premature.
-
-    """
-
-  scenarios.run(main, autostart: false, files: files, () => {
-    expect run_command("check -c dish.py -c pkg/__init__.py -c pkg/passes.py pass.py")
-      == CommandResult { exit_code: 1, stdout: report }
-  })
+  expect_output(files, "check -c dish.py -c pkg/__init__.py -c pkg/passes.py pass.py", 1, [
+    "pkg/passes.py:6: Dish.track is premature",
+    "    when reached from pass.py:2",
+    "    cal isn't set",
+    "    call first: load()",
+    "2 calls checked, 1 premature.",
+  ])
 }
 
 test "a decorator is listed if its function uses the global dish" with scenarios {
@@ -1504,18 +1496,6 @@ const tracking_dish = """
       def stow(self):
           self.target = None
   """
-
-// Runs a command among these files. `lines` is all that's printed.
-fn expect_output(files: [(Str, Str)], command: Str, exit_code: u8, lines: [Str]) {
-  with_files(files, () => {
-    expect run_command(command) == CommandResult { exit_code, stdout: lines.join("\n") + "\n" }
-  })
-}
-
-fn with_files(files: [(Str, Str)], scene: fn()) {
-  contents: List<(Str, [u8])> = files.map(((path, text)) => (path, text.bytes))
-  scenarios.run(main, autostart: false, files: contents, scene)
-}
 
 test "a clear in one turn of a loop makes a call in the next premature" with scenarios {
   script = """

@@ -1,4 +1,4 @@
-import ./samples { program_of }
+import ./samples { report_on }
 
 const dish = """
   class Dish:
@@ -15,18 +15,18 @@ const dish = """
           self.link.close()
   """
 
-// Returns the report on one line, without its last line. The script's first line is line 1, and
-// `others` are added to the class.
-fn report_on(script: Str, others: Str = "") -> Text {
-  classes = "{dish}\n    {others.replace("\n", "\n    ")}"
-  sources = program_of([("dish.py", classes), ("s", "{script}\nfrom dish import *")])
-  lines = write(sources, check.scripts(sources, first: 1))
-  lines[..lines.size - 1].map(line => line.trim()).join("; ")
+fn with_methods(class: Str, methods: Str) -> Text {
+  "{class}\n    {methods.replace("\n", "\n    ")}"
+}
+
+// The report on a script whose first line is line 1. `others` are added to the class.
+fn with_dish(script: Str, others: Str = "") -> Text {
+  report_on([("dish.py", with_methods(dish, others)), ("s", "{script}\nfrom dish import *")])
 }
 
 // The same, for a script that starts with a connected dish `d`, on line 1.
 fn connected(script: Str, others: Str = "") -> Text {
-  report_on("d = Dish(); d.connect()\n{script}", others)
+  with_dish("d = Dish(); d.connect()\n{script}", others)
 }
 
 fn only_sometimes(line: Int) -> Text {
@@ -34,7 +34,7 @@ fn only_sometimes(line: Int) -> Text {
 }
 
 test "a premature call gets the calls that it's missing, in order" {
-  expect report_on("d = Dish()\nd.track()")
+  expect with_dish("d = Dish()\nd.track()")
     == "s:2: Dish.track is premature; link isn't set; table isn't set; call first: connect() -> load()"
   expect connected("d.track()")
     == "s:2: Dish.track is premature; table isn't set; call first: load()"
@@ -42,8 +42,8 @@ test "a premature call gets the calls that it's missing, in order" {
 }
 
 test "a premature call is reported each time, but what it would supply isn't missed" {
-  expect report_on("d = Dish()\nd.load()\nd.load()").count("premature") == 2
-  expect not report_on("d = Dish()\nd.load()\nd.track()").contains("table")
+  expect with_dish("d = Dish()\nd.load()\nd.load()").count("premature") == 2
+  expect not with_dish("d = Dish()\nd.load()\nd.track()").contains("table")
 }
 
 test "every branch has to supply what's needed" {
@@ -69,7 +69,7 @@ test "each object has its own state, under any name" {
   expect connected("d.load()\ne = d if x else Dish()\ne.reset()\nd.track()")
     .contains("may be reset")
   expect connected("d.again().load()\nd.again().track()") == ""
-  expect report_on("d = Dish() if x else Dish()\nd.connect(); d.load(); d.track()") == ""
+  expect with_dish("d = Dish() if x else Dish()\nd.connect(); d.load(); d.track()") == ""
 }
 
 test "an object from an earlier turn of a loop isn't mistaken for the new one" {
@@ -97,7 +97,7 @@ test "a method that's at fault, private or never returns isn't suggested" {
     "def a(self): self.table = 1; raise E",
   )
 
-  expect report_on("Dish().track()", other).ends_with("call first: connect() -> load()")
+  expect with_dish("Dish().track()", other).ends_with("call first: connect() -> load()")
 }
 
 test "what a call does depends on whether it's passed None" {
@@ -153,9 +153,9 @@ test "a script's functions are followed, for each caller on its own" {
 
 test "an object may come from a factory" {
   opened = "@classmethod\ndef opened(cls):\n d = cls(); d.connect()\n return d"
-  expect report_on("d = Dish.opened()\nd.track()", opened)
+  expect with_dish("d = Dish.opened()\nd.track()", opened)
     .ends_with("table isn't set; call first: load()")
-  expect report_on("def make():\n return Dish()\nmake().load()").contains("s:3:")
+  expect with_dish("def make():\n return Dish()\nmake().load()").contains("s:3:")
 }
 
 test "a subclass runs its own methods and its base's" {
@@ -173,8 +173,8 @@ test "a subclass runs its own methods and its base's" {
     b = Big()
     """
 
-  expect report_on("{subclass}\nb.load(); b.track()") == ""
-  expect report_on("{subclass}\nb.track()")
+  expect with_dish("{subclass}\nb.load(); b.track()") == ""
+  expect with_dish("{subclass}\nb.track()")
     .ends_with("motor isn't set; table isn't set; call first: load()")
 }
 
@@ -187,21 +187,21 @@ test "super starts after the class that it names" {
     b = Big(); b.connect(); b.load(); b.reset(); b.track()
     """
 
-  expect report_on(classes.replace("NAME", "Big")) == ""
+  expect with_dish(classes.replace("NAME", "Big")) == ""
   expect connected("d.f()", "def f(self): super(Dish, self).__init__()") == ""
-  expect report_on(classes.replace("NAME", "Sticky")).contains("table is reset by reset")
+  expect with_dish(classes.replace("NAME", "Sticky")).contains("table is reset by reset")
 }
 
 test "a class may make a method by assigning it" {
   script =
     "def drop(dish): dish.reset()\nclass Big(Dish): f = VALUE\nb = Big(); b.connect(); b.load()"
   value = each("Dish.reset", "drop", "lambda self: self.reset()")
-  expect report_on("{script.replace("VALUE", value)}\nb.f(); b.track()")
+  expect with_dish("{script.replace("VALUE", value)}\nb.f(); b.track()")
     .contains("table is reset by f")
-  expect report_on(
+  expect with_dish(
     "class Big(Dish): connect = Dish.reset\nclass Huge(Big):\n def f(self): super().connect()\nh = Huge(); h.f(); h.load()"
   ).contains("link isn't set")
-  expect report_on("class Big(Dish): f = Dish.mode\nBig().f.upper()") == ""
+  expect with_dish("class Big(Dish): f = Dish.mode\nBig().f.upper()") == ""
 }
 
 test "properties and `with` are calls" {
@@ -213,7 +213,7 @@ test "properties and `with` are calls" {
     """
 
   expect connected("x = d.offset", others).starts_with("s:2: Dish.offset is premature")
-  expect report_on("with Dish() as d:\n d.load(); d.track()\nd.track()", others)
+  expect with_dish("with Dish() as d:\n d.load(); d.track()\nd.track()", others)
     .starts_with("s:3: Dish.track is premature; link is reset by __exit__ at s:1")
 }
 
@@ -333,8 +333,8 @@ test "a call is checked wherever it's written" {
 }
 
 test "a function that nothing calls is still checked" {
-  expect report_on("def job():\n Dish().load()").starts_with("s:2: Dish.load is premature")
-  expect report_on("class Test:\n def test(self):\n  Dish().load()")
+  expect with_dish("def job():\n Dish().load()").starts_with("s:2: Dish.load is premature")
+  expect with_dish("class Test:\n def test(self):\n  Dish().load()")
     .starts_with("s:3: Dish.load is premature")
 }
 
@@ -365,19 +365,19 @@ test "what can't be followed in a method is reported where a script calls it" {
 }
 
 test "a base class that wasn't given may supply what the class never assigns" {
-  expect report_on("class Big(Dish, Device): pass\nBig().start()")
+  expect with_dish("class Big(Dish, Device): pass\nBig().start()")
     == "s:2: not checked: the base class Device isn't in the files that were given"
-  expect report_on("class Late(RuntimeError): pass\nraise Late()") == ""
+  expect with_dish("class Late(RuntimeError): pass\nraise Late()") == ""
 }
 
 test "a loop over a list reaches each object in it once" {
   dishes = each("[Dish(), Dish()]", "[Dish() for name in names]")
   prepare = "all = {dishes}\nfor d in all: d.connect(); d.load()\n"
-  expect report_on("{prepare}for d in all: d.track()") == ""
-  expect report_on("{prepare}for d in all: d.track(); d.reset()") == ""
-  expect report_on("{prepare}for d in all:\n if x: d.reset()\n[d.track() for d in all]")
+  expect with_dish("{prepare}for d in all: d.track()") == ""
+  expect with_dish("{prepare}for d in all: d.track(); d.reset()") == ""
+  expect with_dish("{prepare}for d in all:\n if x: d.reset()\n[d.track() for d in all]")
     .contains("s:5: Dish.track")
-  expect report_on(
+  expect with_dish(
     "all = {dishes}\nfor d in all:\n d.connect()\n if x: break\nfor d in all: d.load()"
   ).contains("s:5:")
 }
@@ -409,11 +409,11 @@ test "a dataclass starts with its fields" {
         def send(self): use(self.gain)
     """
 
-  expect report_on("{classes}\nf = Feed('a', 'Ku'); f.tune(); f.send()") == ""
-  expect report_on("{classes}\nFeed('a').tune()") == ""
-  expect report_on("{classes.replace("self.band", "self.band.name")}\nFeed('a').tune()")
+  expect with_dish("{classes}\nf = Feed('a', 'Ku'); f.tune(); f.send()") == ""
+  expect with_dish("{classes}\nFeed('a').tune()") == ""
+  expect with_dish("{classes.replace("self.band", "self.band.name")}\nFeed('a').tune()")
     .contains("premature; band isn't set; no sequence")
-  expect report_on("{classes}\nFeed('a', band=b).send()")
+  expect with_dish("{classes}\nFeed('a', band=b).send()")
     .ends_with("gain isn't set; call first: tune()")
 }
 
@@ -443,8 +443,8 @@ test "a clear that a generator or a task makes later isn't taken to be over with
 test "a helper in the classes' file is checked, and so is what it's given" {
   helper = "{dish}\ndef run_pass(dish): dish.track()"
   (argument, expected) = each(("Dish()", "Dish.track is premature"), ("get_dish()", "not checked"))
-  sources = program_of([("dish.py", helper), ("s", "from dish import *\nrun_pass({argument})")])
-  expect write(sources, check.scripts(sources, first: 1))[0].starts_with("dish.py:13: {expected}")
+  expect report_on([("dish.py", helper), ("s", "from dish import *\nrun_pass({argument})")])
+    .starts_with("dish.py:13: {expected}")
 }
 
 const givers = """
@@ -461,7 +461,7 @@ const givers = """
 test "what a script takes from an object may be None" {
   value = each("d.find(band)", "d.get_spare()", "d.backup", "d.spare", "Dish(x).swap_spare()")
   step = each("e.use({value})", "e.table = {value}", "t = {value}; d.table = t; e.use(d.table)")
-  expect report_on("d = Dish(); e = Dish()\n{step}\ne.track()", givers)
+  expect with_dish("d = Dish(); e = Dish()\n{step}\ne.track()", givers)
     .starts_with("s:3: Dish.track is premature; table is set on only some paths")
 }
 
@@ -474,14 +474,7 @@ test "what a script takes from an object is usable if it's sure to be, or is tes
     "t = d.find(band); assert t; e.use(t)",
   )
 
-  expect report_on("d = Dish(x); e = Dish()\n{step}\ne.track()", givers) == ""
-}
-
-// Like `report_on`, for any files. The last is the script.
-fn report_on_files(files: [(Str, Str)]) -> Text {
-  sources = program_of(files)
-  lines = write(sources, check.scripts(sources, first: files.size - 1))
-  lines[..lines.size - 1].map(line => line.trim()).join("; ")
+  expect with_dish("d = Dish(x); e = Dish()\n{step}\ne.track()", givers) == ""
 }
 
 const carefree_dish = "class Dish:\n def track(self): pass"
@@ -496,8 +489,7 @@ test "an import means the file that it names, though another has the same name" 
   )
 
   files: List<(Str, Str)> = [("north/dish.py", carefree_dish), ("south/dish.py", dish)]
-  expect report_on_files(files + [(path, "{line}\nDish().track()")])
-    .contains("Dish.track is premature")
+  expect report_on(files + [(path, "{line}\nDish().track()")]).contains("Dish.track is premature")
 }
 
 test "a class inside another doesn't hide one of the same name" {
@@ -536,7 +528,7 @@ test "what a class's body gives an attribute may be None, or be left out" {
 test "a default or a constant may be None" {
   expect connected("d.use()\nd.track()", "def use(self, t=TABLES.get(0)): self.table = t")
     .starts_with("s:3: Dish.track is premature")
-  expect report_on(
+  expect with_dish(
     "NOTHING = None\nclass Big(Dish):\n def stow(self): self.link = NOTHING\nb = Big(); b.connect(); b.stow(); b.load()"
   ).contains("link is reset by stow")
 }
@@ -632,11 +624,11 @@ test "a class that may not be what it's written as is listed" {
     ),
   )
 
-  expect report_on("{classes}\nBig()").contains("not checked: {reason}")
+  expect with_dish("{classes}\nBig()").contains("not checked: {reason}")
 }
 
 test "replacing a method is listed" {
-  expect report_on(each("d = Dish(); d.load = skip", "Dish.load = skip; d = Dish()"))
+  expect with_dish(each("d = Dish(); d.load = skip", "Dish.load = skip; d = Dish()"))
     == "s:1: not checked: load is replaced, which isn't followed"
 }
 
@@ -649,10 +641,8 @@ test "a context manager of the script's own that may swallow an exception is lis
 test "an antenna that another class makes for itself is listed" {
   station =
     "class Station:\n def __init__(self): self.dish = Dish()\n def go(self): self.dish.track()"
-  expect report_on_files([
-    ("dish.py", "{dish}\n{station}"),
-    ("s", "import dish\ndish.Station().go()"),
-  ]) == "dish.py:14: not checked: the Dish that a method makes isn't followed"
+  expect report_on([("dish.py", "{dish}\n{station}"), ("s", "import dish\ndish.Station().go()")])
+    == "dish.py:14: not checked: the Dish that a method makes isn't followed"
 }
 
 test "a suggestion says so if one of its steps couldn't be followed" {
@@ -671,8 +661,8 @@ test "a function means the class that it defines itself" {
         Fake().connect()
     """
 
-  expect report_on(script) == ""
-  expect report_on(script.replace("connect", "load")).starts_with("s:7: Fake.load is premature")
+  expect with_dish(script) == ""
+  expect with_dish(script.replace("connect", "load")).starts_with("s:7: Fake.load is premature")
 }
 
 const satellite = """
@@ -701,8 +691,7 @@ test "a method may make a record, but not an antenna of the same class" {
     each(("3", ""), ("None", "dish.py:7: not checked: the Sat that a method makes isn't followed"))
 
   classes = "{satellite}\nclass Dish:\n def aim(self): self.at = Sat({lon})"
-  expect report_on_files([("dish.py", classes), ("s", "import dish\ndish.Dish().aim()")])
-    == expected
+  expect report_on([("dish.py", classes), ("s", "import dish\ndish.Dish().aim()")]) == expected
 }
 
 test "a script's own flag isn't related to the test that it keeps" {
@@ -736,11 +725,11 @@ const dish_with_modes = """
 
 // The report on a script that starts with such a dish `d`, on line 1.
 fn with_modes(script: Str, others: Str = "") -> Text {
-  classes = "{dish_with_modes}\n    {others.replace("\n", "\n    ")}"
-  report_on_files([("dish.py", classes), ("s", "from dish import *; d = Dish()\n{script}")])
+  classes = with_methods(dish_with_modes, others)
+  report_on([("dish.py", classes), ("s", "from dish import *; d = Dish()\n{script}")])
 }
 
-// The same, with just the reasons and the places that are listed.
+// What `with_modes` gives, with just the reasons and the places that are listed.
 fn reasons_for(script: Str, others: Str = "") -> Text {
   with_modes(script, others)
     .split_text("; ")
@@ -834,7 +823,7 @@ test "a function is blamed on the caller that brings the mode" {
     == "when reached from s:3; mode must not be 'stowed' or 'track', but may be 'stowed'"
 }
 
-const link = """
+const link_methods = """
   connected, sock = False, None
   def connect(self):
       if self.connected: return
@@ -847,11 +836,13 @@ const link = """
   """
 
 test "a branch on True or False goes only that way" {
-  expect reasons_for("d.disconnect(); d.connect(); d.connect(); d.send(); d.disconnect()", link)
-    == ""
-  expect reasons_for("if d.connected: d.send()", link) == ""
-  expect reasons_for("if x: d.mark()\nd.disconnect()", link) == "sock isn't set"
-  expect reasons_for("d.mark(); d.connect(); d.send()", link) == "sock isn't set"
+  expect reasons_for(
+    "d.disconnect(); d.connect(); d.connect(); d.send(); d.disconnect()",
+    link_methods,
+  ) == ""
+  expect reasons_for("if d.connected: d.send()", link_methods) == ""
+  expect reasons_for("if x: d.mark()\nd.disconnect()", link_methods) == "sock isn't set"
+  expect reasons_for("d.mark(); d.connect(); d.send()", link_methods) == "sock isn't set"
 }
 
 test "a branch on a mode goes only that way" {
@@ -879,12 +870,12 @@ test "a branch isn't ruled out if something that isn't seen may have changed the
     "async def go(): d.mark()\ncreate_task(go()); d.connected = False",
   )
 
-  others = "{link}\nasync def open(self): self.connected = True"
+  others = "{link_methods}\nasync def open(self): self.connected = True"
   expect reasons_for("{change}\nd.disconnect()", others).contains("sock isn't set")
 }
 
 test "a generator's branch isn't settled where it's started" {
-  frames = "{link}\ndef frames(self):\n if self.connected: yield self.sock.read()"
+  frames = "{link_methods}\ndef frames(self):\n if self.connected: yield self.sock.read()"
   expect reasons_for("later = d.frames(); d.mark(); list(later)", frames) == "sock isn't set"
 }
 
@@ -930,12 +921,14 @@ test "a suggestion doesn't rely on a mode that isn't known" {
 }
 
 test "a suggestion follows the branches that its own steps settle" {
-  expect advice_on("d.send()", link) == "call first: connect()"
-  expect advice_on("d.mark(); d.send()", "{link}\ndef reset(self): self.connected = False")
+  expect advice_on("d.send()", link_methods) == "call first: connect()"
+  expect advice_on("d.mark(); d.send()", "{link_methods}\ndef reset(self): self.connected = False")
     == "call first: reset() -> connect()"
-  expect advice_on("d.mark(); d.disconnect()", "{link}\ndef reset(self): self.connected = False")
-    == "call first: reset()"
-  expect advice_on("d.mark(); d.send()", link).starts_with("no sequence")
+  expect advice_on(
+    "d.mark(); d.disconnect()",
+    "{link_methods}\ndef reset(self): self.connected = False",
+  ) == "call first: reset()"
+  expect advice_on("d.mark(); d.send()", link_methods).starts_with("no sequence")
 }
 
 test "an earlier call may rule out a fault" {
@@ -967,7 +960,7 @@ test "a step may store a member that its class never names" {
         def select(self, feed): self.feed = feed
         def send(self): assert self.feed is not Feed.KU
     """
-  expect report_on_files([("dish.py", classes), ("s", "from dish import *; Dish().send()")])
+  expect report_on([("dish.py", classes), ("s", "from dish import *; Dish().send()")])
     .ends_with("call first: select(Feed.KA)")
 }
 
@@ -1063,7 +1056,7 @@ const satellite_with_orbit = """
 
 fn is_loss_listed(script: Str) -> Bool {
   files = [("sat.py", satellite_with_orbit), ("s", "from sat import *\n{script}\nSATS['a'] = s")]
-  report_on_files(files).contains("not checked")
+  report_on(files).contains("not checked")
 }
 
 test "an object is a record if its methods accept its mode, and never change it" {
@@ -1188,7 +1181,7 @@ fn without_modes(body: Str, script: Str = "d.f()") -> Text {
             {body.replace("\n", "\n        ")}
     """
 
-  report_on_files([("dish.py", classes), ("s", "from dish import *; d = Dish()\n{script}")])
+  report_on([("dish.py", classes), ("s", "from dish import *; d = Dish()\n{script}")])
 }
 
 const mode_is_unknown = "s:2: not checked: mode isn't known, and f may refuse it"
@@ -1284,7 +1277,7 @@ test "no suggestion relies on a mode whose values weren't given" {
 // The report on a script with a class whose only method is `f`. Its constants aren't given.
 fn with_unseen_orbit(method: Str, script: Str) -> Text {
   classes = "from orbits import GEO\nclass Sat:\n def __init__(self): self.orbit = GEO\n {method}"
-  report_on_files([("sat.py", classes), ("s", "from sat import Sat; s = Sat()\n{script}")])
+  report_on([("sat.py", classes), ("s", "from sat import Sat; s = Sat()\n{script}")])
 }
 
 test "a call that may refuse by an unseen name matters on any object, which is no record" {
@@ -1359,7 +1352,7 @@ test "an object that isn't followed may be refused by a second test" {
     """
 
   script = each("unseen(Feed())", "from site import north\nnorth.tune(500)")
-  expect report_on("{script}\n{feed.replace("DEFAULT", each("''", "[]"))}").contains("not checked")
+  expect with_dish("{script}\n{feed.replace("DEFAULT", each("''", "[]"))}").contains("not checked")
 }
 
 test "each of an argument's values is judged by itself, however many there are" {
