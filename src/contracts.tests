@@ -389,7 +389,7 @@ test "a copy in another attribute may be None, if the original is always replace
     .ends_with("c null/null")
 }
 
-test "any other copy between attributes needs the original" {
+test "a copy between attributes needs the original, unless that's replaced and the copy unused" {
   body = each(
     "self.b = self.a",
     "self.b = self.a\nif x: self.a = 1",
@@ -445,7 +445,7 @@ test "handing on an optional setting only needs it to exist" {
   expect summary(body, has_setting) == "needs a null"
 }
 
-test "anything else that's done with an optional setting needs it" {
+test "doing more with an optional setting than handing it on needs it" {
   body = each(
     "use(self.a.x)",
     "self.a()",

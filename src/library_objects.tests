@@ -155,7 +155,7 @@ test "the library's objects lead to others" {
   expect with_north("{imports}\n{use.replace("$", made)}") == ""
 }
 
-test "the same names on anything else, and a wrapped antenna, are listed" {
+test "the library's method names on any other object are listed, and so is a wrapped antenna" {
   script = each(
     "north.open().write(t)",
     "north.stdin.write(t)",
@@ -299,7 +299,7 @@ test "a class in the script may keep a log that it has opened" {
   expect with_north(script.replace("$", "north")) == listed_at(2)
 }
 
-test "its attribute is listed if other code may assign it too" {
+test "a log in an attribute is listed if other code may assign that too" {
   start = each(
     "class Log:\n  f = north; go = lambda self: self.f.write(t)",
     "class Log(Base):\n  def note(self): self.f.write(t)",
@@ -321,7 +321,7 @@ test "a thread's function may be passed a log" {
   expect with_watcher("Thread(target=watch, args=(1, {each("log", "sys.stderr")})).start()") == ""
 }
 
-test "it's listed if it may get something else" {
+test "a thread's function is listed if it may get something other than a log" {
   script = each(
     "Thread(target=watch, args=(log, north))",
     "Thread(target=watch, args=(log,))",

@@ -606,7 +606,7 @@ test "a connect that may return early sets the socket of a new dish" with scenar
   ])
 }
 
-test "a connect that returns early doesn't" with scenarios {
+test "a connect that returns early doesn't set the socket" with scenarios {
   script = """
     d = Dish()
     d.connect("rotator")
@@ -837,7 +837,7 @@ test "a refusal by a name from a file that wasn't given is listed" with scenario
   ])
 }
 
-test "with that file, the call is premature" with scenarios {
+test "a refused call is premature once the file with its constants is given" with scenarios {
   files = [
     ("dish.py", dish_with_imported_modes),
     ("states.py", "import enum\n\n\nclass Mode(enum.Enum):\n    STOWED = 1\n    TRACK = 2\n"),
@@ -852,7 +852,8 @@ test "with that file, the call is premature" with scenarios {
   ])
 }
 
-test "it's listed whatever was assigned, but not if it refuses nothing" with scenarios {
+test "a refusal by an unseen name is listed whatever was assigned, unlike a mere test"
+    with scenarios {
   classes = """
     import states
 
@@ -1011,7 +1012,7 @@ test "paths, databases, processes and temporary files aren't listed" with scenar
   expect_whole_report(dish_named_like_a_file, script, 0, ["3 calls checked, 0 premature."])
 }
 
-test "another library's object is still listed" with scenarios {
+test "an object that the standard library didn't make is listed" with scenarios {
   script = """
     import serial
     from dish import Dish
@@ -1076,7 +1077,7 @@ test "a step that refuses under a second `if` is prepared for" with scenarios {
   ])
 }
 
-test "an argument may avoid such a refusal, and a fetch that may fail isn't one" with scenarios {
+test "an argument may pass a second test, and a fetch that may fail is no refusal" with scenarios {
   feed = """
     import os
     class Feed:
@@ -1234,7 +1235,7 @@ test "every value passes a second test that can't be worked out" with scenarios 
   expect_whole_report(link_that_checks_arguments, script, 0, ["4 calls checked, 0 premature."])
 }
 
-test "the guide has no need for such a test" with scenarios {
+test "the guide shows no need for a second test that can't be worked out" with scenarios {
   expected = """
     class Link (dish.py:3)
 
@@ -1259,7 +1260,7 @@ test "the guide has no need for such a test" with scenarios {
   expect_output([("dish.py", link_that_checks_arguments)], "guide dish.py", 0, [expected])
 }
 
-test "nor does such a test refuse a mode" with scenarios {
+test "a second test that can't be worked out refuses no mode" with scenarios {
   classes = """
     class Mount:
         def __init__(self):

@@ -45,7 +45,7 @@ test "a mode is given a constant or an argument, and is compared with constants"
   expect kind_of("{store}\ndef g(self):\n {comparison}") == "mode"
 }
 
-test "other attributes aren't modes" {
+test "a counter isn't a mode, nor is an attribute that isn't both given and compared with constants" {
   expect kind_of(
     each(
       "def f(self): self.a = read(); return self.a == 'ku'",

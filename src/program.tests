@@ -204,7 +204,7 @@ test "a name is unseen if it leads to a file that wasn't given" {
   expect is_unseen_in_sample("IDLE", "from states import *")
 }
 
-test "no other name is" {
+test "a name that stays within the given files isn't unseen" {
   expect not is_unseen_in_sample(each("KU", "given.KU", "TABLE", "Gear", "Gear.LOW", "CIRCLE"))
   expect not is_unseen_in_sample(each("Dish.LAST", "Plain.A", "int"), "from common import *")
   expect not is_unseen_in_sample("own", "from states import *\nown = read()")

@@ -129,7 +129,7 @@ test "a script may test an attribute, or ask a method that does" {
   expect connected("if d: d.load()\nd.track()") == ""
 }
 
-test "a flag is a prerequisite too, and its guard doesn't hide the next call" {
+test "an attribute that has to be True is needed, and its guard doesn't hide the next call" {
   flags = """
     on = False
     def start(self): self.on = True
@@ -389,7 +389,7 @@ test "what a loop does to an object holds under its own name" {
     .contains("table is reset by reset at s:3")
 }
 
-test "other uses of a list are reported" {
+test "a list of objects is listed if it's used other than by a loop" {
   expect connected(
     each("[d].pop()", "x = [d][0]", "x = [[d]]", "x = [d, d]", "f([d])", "x, y = f([d])")
   ).starts_with("s:2: not checked")
@@ -767,7 +767,7 @@ test "an interlock names what set it" {
     == "transmitting must be clear, but {expected}"
 }
 
-test "a mode that's None is reported as it always was, and reasons go by attribute" {
+test "a mode that's None is reported as any attribute is, and reasons go by attribute" {
   expect reasons_for("d.mode = None\nd.transmit()") == "mode is reset at s:2"
   expect reasons_for("d.transmitting = 1\nd.f()", "def f(self): self.stow(); self.rf.x; self.a.x")
     == "a isn't set; rf isn't set; transmitting must be clear, but is set at s:2"
@@ -795,7 +795,7 @@ test "a mode that isn't known is listed, unless the call is premature anyway" {
   expect reasons_for("d.sense()\nd.f()", "def f(self): self.track(); self.cal.x") == "cal isn't set"
 }
 
-test "a script's own tests count" {
+test "a script's test of a mode rules out the values that fail it" {
   (start, test) = (
     each("", "d.sense()", "if x: d.unstow()"),
     each(
@@ -1007,7 +1007,7 @@ test "a change to a mode that a generator may still refuse is listed" {
     .contains("{place}: not checked: a generator or a task may need mode after this clears it")
 }
 
-test "so is setting an interlock, but not changing a mode that it only reads" {
+test "setting an interlock that a generator may refuse is listed, unlike a mode that it only reads" {
   expect reasons_for("g = d.watch()\nd.unstow(); d.track()\nd.transmit()", generators)
     == "s:4: not checked: a generator or a task may need transmitting after this clears it"
   expect reasons_for("d.unstow()\nfor _ in d.scan(): pass\nd.track()", generators) == ""
@@ -1123,7 +1123,7 @@ test "a cleanup may be in a helper, or at the start of another try" {
   expect after_cleanup(cleanup) == ""
 }
 
-test "anything else in a cleanup may fail" {
+test "a cleanup doesn't count after a call, a subscript, a setter or the like" {
   first = each(
     "brake()",
     "Dish.Brake()",
@@ -1146,7 +1146,7 @@ test "anything else in a cleanup may fail" {
     == "transmitting must be clear, but may be set by f at s:2"
 }
 
-test "a script's own cleanup counts too" {
+test "a script's own cleanup counts as a method's does" {
   script = "try:\n try: d.transmitting = True; work()\n finally: {each("d.mute()", "d.transmitting = False")}"
   expect reasons_for("{script}\nexcept E: pass\nd.stow()") == ""
 }
@@ -1213,7 +1213,7 @@ test "a refusal by an unseen name is listed, however it's written" {
     == mode_is_unknown
 }
 
-test "no other comparison with one is" {
+test "a comparison with an unseen name isn't listed unless it refuses a mode" {
   body = each(
     "if self.mode == TRACK: return",
     "if self.cal in states.BAD: log()",
@@ -1228,7 +1228,7 @@ test "no other comparison with one is" {
   expect without_modes(body) == ""
 }
 
-test "nor is one on a branch that's ruled out" {
+test "a refusal by an unseen name isn't listed on a branch that's ruled out" {
   expect without_modes("if self.on: self._need()") == ""
   expect without_modes("if self.on: self._need()", "d.start(); d.f()") == mode_is_unknown
   expect without_modes("if not force: self._need()", "d.f(True)") == ""
@@ -1290,7 +1290,7 @@ test "a call that may refuse by an unseen name matters on any object, which is n
   expect with_unseen_orbit(method, script).starts_with("s:2: not checked")
 }
 
-test "a comparison that refuses nothing leaves it a record" {
+test "an object is still a record if its comparison with an unseen name refuses nothing" {
   expect with_unseen_orbit("def f(self): return self.orbit == GEO", "s.f(); SATS['a'] = s") == ""
 }
 

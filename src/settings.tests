@@ -17,7 +17,7 @@ test "the constructor stores a setting from an argument whose default is None" {
   expect settings_of("def set(self, a=None): self.a = a") == []
 }
 
-test "another method may only assign it from such an argument" {
+test "another method may only assign a setting from an argument whose default is None" {
   allowed = each("self.a = x", "v = x; self.a, self.b = v, 1", "self.a = x or self.a", "link.a = 1")
   expect settings_of("{constructor}\ndef f(self, y, x=None): {allowed}") == ["a"]
 
