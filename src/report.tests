@@ -20,12 +20,12 @@ fn with_methods(class: Str, methods: Str) -> Text {
 }
 
 // The report on a script whose first line is line 1. `others` are added to the class.
-fn with_dish(script: Str, others: Str = "") -> Text {
+pub fn with_dish(script: Str, others: Str = "") -> Text {
   report_on([("dish.py", with_methods(dish, others)), ("s", "{script}\nfrom dish import *")])
 }
 
 // The same, for a script that starts with a connected dish `d`, on line 1.
-fn connected(script: Str, others: Str = "") -> Text {
+pub fn connected(script: Str, others: Str = "") -> Text {
   with_dish("d = Dish(); d.connect()\n{script}", others)
 }
 
@@ -63,21 +63,6 @@ test "a clear cancels what was supplied, and is named" {
   expect connected("d.load(); d.reset(); d.load(); d.track()") == ""
 }
 
-test "each object has its own state, under any name" {
-  expect connected("e = Dish(); e.connect(); e.load()\nd.track()").starts_with("s:3:")
-  expect connected("e = d\ne.load()\nd.track()") == ""
-  expect connected("d.load()\ne = d if x else Dish()\ne.reset()\nd.track()")
-    .contains("may be reset")
-  expect connected("d.again().load()\nd.again().track()") == ""
-  expect with_dish("d = Dish() if x else Dish()\nd.connect(); d.load(); d.track()") == ""
-}
-
-test "an object from an earlier turn of a loop isn't mistaken for the new one" {
-  expect connected(
-    "d.load()\nwhile x:\n old = d\n d = Dish(); d.connect(); d.load()\n old.track()\n old.reset()\n d.track()"
-  ) == ""
-}
-
 test "a suggestion works for every object that reaches the call" {
   expect connected("d.load()\nd.link = None\ne = Dish(); e.connect()\n(d if x else e).track()")
     .ends_with("call first: connect() -> load()")
@@ -107,11 +92,6 @@ test "what a call does depends on whether it's passed None" {
   expect connected("d.load()\nd.use()\nd.track()", use).contains("table is reset by use")
   expect connected("t = None\nd.use(t)\nd.track()", use).contains("table is reset by use")
   expect connected("d.use(**options)\nd.track()", use) == only_sometimes(3)
-}
-
-test "a method that returns its object isn't mistaken for a lookup" {
-  expect connected("d.set(default=None).load()\nd.track()", "def set(self, default): return self")
-    == ""
 }
 
 test "a suggestion passes an optional argument if it has to" {
@@ -149,13 +129,6 @@ test "a script's functions are followed, for each caller on its own" {
   expect connected(script) == ""
   expect connected("{script}\nd.reset()\ngo(dish=d)")
     == "s:3: Dish.track is premature; when reached from s:8; table may be reset by reset at s:7; call first: load()"
-}
-
-test "an object may come from a factory" {
-  opened = "@classmethod\ndef opened(cls):\n d = cls(); d.connect()\n return d"
-  expect with_dish("d = Dish.opened()\nd.track()", opened)
-    .ends_with("table isn't set; call first: load()")
-  expect with_dish("def make():\n return Dish()\nmake().load()").contains("s:3:")
 }
 
 test "a subclass runs its own methods and its base's" {
@@ -368,31 +341,6 @@ test "a base class that wasn't given may supply what the class never assigns" {
   expect with_dish("class Big(Dish, Device): pass\nBig().start()")
     == "s:2: not checked: the base class Device isn't in the files that were given"
   expect with_dish("class Late(RuntimeError): pass\nraise Late()") == ""
-}
-
-test "a loop over a list reaches each object in it once" {
-  dishes = each("[Dish(), Dish()]", "[Dish() for name in names]")
-  prepare = "all = {dishes}\nfor d in all: d.connect(); d.load()\n"
-  expect with_dish("{prepare}for d in all: d.track()") == ""
-  expect with_dish("{prepare}for d in all: d.track(); d.reset()") == ""
-  expect with_dish("{prepare}for d in all:\n if x: d.reset()\n[d.track() for d in all]")
-    .contains("s:5: Dish.track")
-  expect with_dish(
-    "all = {dishes}\nfor d in all:\n d.connect()\n if x: break\nfor d in all: d.load()"
-  ).contains("s:5:")
-}
-
-test "what a loop does to an object holds under its own name" {
-  expect connected("for e in (other, d): e.load()\nd.track()")
-    == "s:2: not checked: it isn't known which object load belongs to"
-  expect connected("d.load()\nfor e in [d]: e.reset()\nd.track()")
-    .contains("table is reset by reset at s:3")
-}
-
-test "a list of objects is listed if it's used other than by a loop" {
-  expect connected(
-    each("[d].pop()", "x = [d][0]", "x = [[d]]", "x = [d, d]", "f([d])", "x, y = f([d])")
-  ).starts_with("s:2: not checked")
 }
 
 test "a dataclass starts with its fields" {
