@@ -79,7 +79,7 @@ test "input that can't be read gives 2" with scenarios {
 }
 
 // Runs a command among these files. `lines` is all that's printed.
-fn expect_output(files: [(Str, Str)], command: Str, exit_code: u8, lines: [Str]) {
+pub fn expect_output(files: [(Str, Str)], command: Str, exit_code: u8, lines: [Str]) {
   with_files(files, () => {
     expect run_command(command) == CommandResult { exit_code, stdout: lines.join("\n") + "\n" }
   })
@@ -91,7 +91,7 @@ fn with_files(files: [(Str, Str)], scene: fn()) {
 }
 
 // Checks a script that has imported Dish on its first line.
-fn expect_report(classes: Str, script: Str, exit_code: u8, lines: [Str]) {
+pub fn expect_report(classes: Str, script: Str, exit_code: u8, lines: [Str]) {
   expect_whole_report(classes, "from dish import Dish\n{script}\n", exit_code, lines)
 }
 
@@ -1482,7 +1482,7 @@ test "a decorator is listed if its function returns a dish" with scenarios {
   ])
 }
 
-const tracking_dish = """
+pub const tracking_dish = """
   class Dish:
       def __init__(self):
           self.cal = None
@@ -1528,48 +1528,6 @@ test "each script starts afresh" with scenarios {
     "pm.py:3: Dish.transmit is premature",
     "    target isn't set",
     "    call first: load(path) -> track(sat)",
-    "5 calls checked, 1 premature.",
-  ])
-}
-
-test "a subclass's method has the needs of a base in another file" with scenarios {
-  subclass = """
-    from dish import Dish
-    class KaDish(Dish):
-        def __init__(self):
-            super().__init__()
-            self.amp = None
-        def warm_up(self):
-            self.amp = open_amplifier()
-        def transmit(self):
-            self.amp.key()
-            super().transmit()
-    """
-
-  script = "from ka import KaDish\nd = KaDish()\nd.warm_up()\nd.load(\"ka.cal\")\nd.transmit()\n"
-  files = [("dish.py", tracking_dish), ("ka.py", subclass), ("pass.py", script)]
-  expect_output(files, "check -c dish.py -c ka.py pass.py", 1, [
-    "pass.py:5: KaDish.transmit is premature",
-    "    target isn't set",
-    "    call first: track(sat)",
-    "4 calls checked, 1 premature.",
-  ])
-}
-
-test "a `with` supplies what __enter__ sets, until __exit__ clears it" with scenarios {
-  classes = """
-    {tracking_dish}
-        def __enter__(self):
-            self.load("default.cal")
-            return self
-        def __exit__(self, kind, error, trace):
-            self.cal = None
-    """
-
-  expect_report(classes, "with Dish() as d:\n    d.track(\"echo\")\nd.track(\"relay\")", 1, [
-    "pass.py:4: Dish.track is premature",
-    "    cal is reset by __exit__ at pass.py:2",
-    "    call first: load(path)",
     "5 calls checked, 1 premature.",
   ])
 }

@@ -131,73 +131,6 @@ test "a script's functions are followed, for each caller on its own" {
     == "s:3: Dish.track is premature; when reached from s:8; table may be reset by reset at s:7; call first: load()"
 }
 
-test "a subclass runs its own methods and its base's" {
-  subclass = """
-    class Big(Dish):
-        def __init__(self):
-            Dish.__init__(self)
-            self.connect()
-        def load(self):
-            super().load()
-            self.motor = start()
-        def track(self):
-            self.motor.run()
-            super().track()
-    b = Big()
-    """
-
-  expect with_dish("{subclass}\nb.load(); b.track()") == ""
-  expect with_dish("{subclass}\nb.track()")
-    .ends_with("motor isn't set; table isn't set; call first: load()")
-}
-
-test "super starts after the class that it names" {
-  classes = """
-    class Sticky(Dish):
-        def reset(self): pass
-    class Big(Sticky):
-        def reset(self): super(NAME, self).reset()
-    b = Big(); b.connect(); b.load(); b.reset(); b.track()
-    """
-
-  expect with_dish(classes.replace("NAME", "Big")) == ""
-  expect connected("d.f()", "def f(self): super(Dish, self).__init__()") == ""
-  expect with_dish(classes.replace("NAME", "Sticky")).contains("table is reset by reset")
-}
-
-test "a class may make a method by assigning it" {
-  script =
-    "def drop(dish): dish.reset()\nclass Big(Dish): f = VALUE\nb = Big(); b.connect(); b.load()"
-  value = each("Dish.reset", "drop", "lambda self: self.reset()")
-  expect with_dish("{script.replace("VALUE", value)}\nb.f(); b.track()")
-    .contains("table is reset by f")
-  expect with_dish(
-    "class Big(Dish): connect = Dish.reset\nclass Huge(Big):\n def f(self): super().connect()\nh = Huge(); h.f(); h.load()"
-  ).contains("link isn't set")
-  expect with_dish("class Big(Dish): f = Dish.mode\nBig().f.upper()") == ""
-}
-
-test "properties and `with` are calls" {
-  others = """
-    @property
-    def offset(self): return self.table.offset
-    def __enter__(self): self.connect(); return self
-    def __exit__(self, *error): self.link = None
-    """
-
-  expect connected("x = d.offset", others).starts_with("s:2: Dish.offset is premature")
-  expect with_dish("with Dish() as d:\n d.load(); d.track()\nd.track()", others)
-    .starts_with("s:3: Dish.track is premature; link is reset by __exit__ at s:1")
-}
-
-test "a `with` on an object that may swallow exceptions isn't taken to finish its block" {
-  script = "with d: d.load()\nd.track()"
-  manager = "def __enter__(self): pass\ndef __exit__(self, kind=None, *error): return"
-  expect connected(script, "{manager} {each("True", "kind is Late")}")
-    == "s:2: not checked: __exit__ may swallow an exception, which isn't followed"
-  expect connected(script, "{manager} {each("False", "None")}") == ""
-}
-
 test "a coroutine supplies nothing unless it's awaited" {
   fetch = "async def fetch(self): self.table = await get()"
   expect connected("async def go():\n await d.fetch()\n d.track()\nrun(go())", fetch) == ""
@@ -337,34 +270,6 @@ test "what can't be followed in a method is reported where a script calls it" {
     .contains("table isn't set")
 }
 
-test "a base class that wasn't given may supply what the class never assigns" {
-  expect with_dish("class Big(Dish, Device): pass\nBig().start()")
-    == "s:2: not checked: the base class Device isn't in the files that were given"
-  expect with_dish("class Late(RuntimeError): pass\nraise Late()") == ""
-}
-
-test "a dataclass starts with its fields" {
-  classes = """
-    @dataclass
-    class Named:
-        name: str
-    @dataclass
-    class Feed(Named):
-        band: str = None
-        gain: float = field(default=None, init=False)
-        def __post_init__(self): self.label = self.name.upper()
-        def tune(self): self.gain = measure(self.band, self.label)
-        def send(self): use(self.gain)
-    """
-
-  expect with_dish("{classes}\nf = Feed('a', 'Ku'); f.tune(); f.send()") == ""
-  expect with_dish("{classes}\nFeed('a').tune()") == ""
-  expect with_dish("{classes.replace("self.band", "self.band.name")}\nFeed('a').tune()")
-    .contains("premature; band isn't set; no sequence")
-  expect with_dish("{classes}\nFeed('a', band=b).send()")
-    .ends_with("gain isn't set; call first: tune()")
-}
-
 test "a clear that a generator or a task makes later isn't taken to be over with" {
   others = """
     @contextmanager
@@ -440,10 +345,6 @@ test "an import means the file that it names, though another has the same name" 
   expect report_on(files + [(path, "{line}\nDish().track()")]).contains("Dish.track is premature")
 }
 
-test "a class inside another doesn't hide one of the same name" {
-  expect connected("d.track()", "class Dish:\n def track(self): pass").contains("table isn't set")
-}
-
 test "a function whose name is assigned something else isn't sure to run" {
   expect connected("def prepare(): d.load()\nif x: prepare = skip\nprepare()\nd.track()")
     .starts_with(only_sometimes(5))
@@ -505,79 +406,9 @@ test "a clear isn't passed over while a generator or a task still needs the attr
     == "s:3: not checked: a generator or a task may need table after this clears it"
 }
 
-test "a property's deleter may clear an attribute" {
-  deleter = """
-    @property
-    def cal(self): return self.table
-    @cal.deleter
-    def cal(self): self.table = None
-    def stow(self): del self.cal
-    """
-
-  expect connected("d.load(); {each("del d.cal", "d.stow()")}\nd.track()", deleter)
-    .starts_with("s:3: Dish.track is premature; table is reset")
-}
-
 test "a part of False can't be read" {
   expect connected("d.drop()\nd.load()", "def drop(self): self.link = False")
     .starts_with("s:3: Dish.load is premature; link is reset by drop")
-}
-
-test "a method that clears its class's attribute is listed" {
-  other = each(
-    "@classmethod\ndef f(cls): cls.mode = None",
-    "def f(self): type(self).mode = None",
-    "def f(self): self.__class__.mode = None",
-    "def f(self): del Dish.mode",
-  )
-
-  expect connected("d.f()", other)
-    .ends_with("not checked: the class's own mode may be cleared, which isn't followed")
-}
-
-test "showing or comparing an object calls its special method" {
-  (method, script) = each(
-    ("__str__", "print(d)"),
-    ("__repr__", "f'\{d}'"),
-    ("__repr__", "print([d])"),
-    ("__eq__", "x != d"),
-  )
-
-  other = "def {method}(self, other=None): return self.table.name"
-  expect connected(script, other)
-    == "s:2: Dish.{method} is premature; table isn't set; call first: load()"
-  expect connected("d.load(); {script}", other) == ""
-}
-
-test "a special method that Python runs for a test or an attribute is listed" {
-  (method, script) = each(
-    ("__bool__", "if d: pass"),
-    ("__len__", "d or x"),
-    ("__getattr__", "d.azimuth"),
-    ("__setattr__", "d.band = 1"),
-  )
-
-  report = connected(script, "def {method}(self, *rest): return self.table.size")
-  expect report.contains("not checked") and report.contains(method)
-}
-
-test "a class that may not be what it's written as is listed" {
-  (classes, reason) = each(
-    ("@patched\nclass Big(Dish): pass", "what @patched does"),
-    ("class Big(Dish, metaclass=Singleton): pass", "what the metaclass Singleton does"),
-    ("class Big(Dish):\n def __new__(cls): return ONLY", "what __new__ does"),
-    (
-      "class Big(Dish):\n if x:\n  def f(self): pass\n else:\n  def f(self): pass",
-      "which f it has",
-    ),
-  )
-
-  expect with_dish("{classes}\nBig()").contains("not checked: {reason}")
-}
-
-test "replacing a method is listed" {
-  expect with_dish(each("d = Dish(); d.load = skip", "Dish.load = skip; d = Dish()"))
-    == "s:1: not checked: load is replaced, which isn't followed"
 }
 
 test "a context manager of the script's own that may swallow an exception is listed" {
@@ -596,21 +427,6 @@ test "an antenna that another class makes for itself is listed" {
 test "a suggestion says so if one of its steps couldn't be followed" {
   expect connected("d.f()", "@needs_table\ndef aim(self): self.at = 1\ndef f(self): self.at.x")
     .ends_with("call first: aim(); aim() may need more: what @needs_table does isn't followed")
-}
-
-test "a function means the class that it defines itself" {
-  script = """
-    def ready():
-        class Fake(Dish):
-            def track(self): pass
-        Fake().track()
-    def unready():
-        class Fake(Dish): pass
-        Fake().connect()
-    """
-
-  expect with_dish(script) == ""
-  expect with_dish(script.replace("connect", "load")).starts_with("s:7: Fake.load is premature")
 }
 
 const satellite = """
