@@ -95,7 +95,7 @@ pub fn expect_report(classes: Str, script: Str, exit_code: u8, lines: [Str]) {
   expect_whole_report(classes, "from dish import Dish\n{script}\n", exit_code, lines)
 }
 
-fn expect_whole_report(classes: Str, source: Str, exit_code: u8, lines: [Str]) {
+pub fn expect_whole_report(classes: Str, source: Str, exit_code: u8, lines: [Str]) {
   files = [("dish.py", classes), ("pass.py", source)]
   expect_output(files, "check --classes dish.py pass.py", exit_code, lines)
 }
@@ -1387,7 +1387,7 @@ test "a refusal by a name whose value isn't worked out is listed" with scenarios
   ])
 }
 
-const plain_dish = """
+pub const plain_dish = """
   class Dish:
       def __init__(self):
           self.cal = None
@@ -1414,71 +1414,6 @@ test "a method that's taken from an imported name is listed, but a log's isn't" 
     "pass.py:6: not checked: it isn't known which object track belongs to",
     "pass.py:7: not checked: it isn't known which object close belongs to",
     "0 calls checked, 0 premature, 2 places not checked.",
-  ])
-}
-
-test "a helper that a package passes on is checked" with scenarios {
-  script = each(
-    "from pkg import morning\nmorning()",
-    "from pkg.passes import morning\nmorning()",
-    "import pkg\npkg.morning()",
-    "from pkg import *\nmorning()",
-    "from pkg import morning; run = morning\nrun()",
-  )
-
-  files = [
-    ("dish.py", plain_dish),
-    ("pkg/__init__.py", "from .passes import morning\n"),
-    ("pkg/passes.py", "from dish import Dish\n\n\ndef morning():\n    d = Dish()\n    d.track()\n"),
-    ("pass.py", script),
-  ]
-
-  expect_output(files, "check -c dish.py -c pkg/__init__.py -c pkg/passes.py pass.py", 1, [
-    "pkg/passes.py:6: Dish.track is premature",
-    "    when reached from pass.py:2",
-    "    cal isn't set",
-    "    call first: load()",
-    "2 calls checked, 1 premature.",
-  ])
-}
-
-test "a decorator is listed if its function uses the global dish" with scenarios {
-  script = """
-    from dish import Dish
-    d = Dish()
-    def best_effort(f):
-        def run(*args):
-            try:
-                f(*args)
-            except OSError:
-                pass
-        return run
-    @best_effort
-    def prepare():
-        open("missing.json")
-        d.load()
-    prepare()
-    d.track()
-    """
-
-  expect_whole_report(plain_dish, script, 3, [
-    "pass.py:11: not checked: what @best_effort does isn't followed",
-    "3 calls checked, 0 premature, 1 place not checked.",
-  ])
-}
-
-test "a decorator is listed if its function returns a dish" with scenarios {
-  script = """
-    import functools
-    from dish import Dish
-    @functools.cache
-    def get(): return Dish()
-    d = get(); d.load(); get().close(); d.track()
-    """
-
-  expect_whole_report(plain_dish, script, 3, [
-    "pass.py:4: not checked: what @functools.cache does isn't followed",
-    "4 calls checked, 0 premature, 1 place not checked.",
   ])
 }
 

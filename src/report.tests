@@ -1,6 +1,6 @@
 import ./samples { report_on }
 
-const dish = """
+pub const dish = """
   class Dish:
       mode = "idle"
       def __init__(self):
@@ -29,7 +29,7 @@ pub fn connected(script: Str, others: Str = "") -> Text {
   with_dish("d = Dish(); d.connect()\n{script}", others)
 }
 
-fn only_sometimes(line: Int) -> Text {
+pub fn only_sometimes(line: Int) -> Text {
   "s:{line}: Dish.track is premature; table is set on only some paths; call first: load()"
 }
 
@@ -124,13 +124,6 @@ test "an attribute that has to be True is needed, and its guard doesn't hide the
     == 2
 }
 
-test "a script's functions are followed, for each caller on its own" {
-  script = "def go(dish):\n dish.track()\ndef prepare(): d.load()\nprepare()\ngo(d)"
-  expect connected(script) == ""
-  expect connected("{script}\nd.reset()\ngo(dish=d)")
-    == "s:3: Dish.track is premature; when reached from s:8; table may be reset by reset at s:7; call first: load()"
-}
-
 test "a coroutine supplies nothing unless it's awaited" {
   fetch = "async def fetch(self): self.table = await get()"
   expect connected("async def go():\n await d.fetch()\n d.track()\nrun(go())", fetch) == ""
@@ -203,12 +196,6 @@ test "a callback may lose an object that it has from outside" {
   expect connected("later(lambda: print(d.mode, wipe(other)))") == ""
 }
 
-test "a function's decorator gets the objects that are passed to it" {
-  expect connected("@once\ndef f(dish): pass\nf(d)")
-    == "s:3: not checked: what @once does isn't followed"
-  expect connected("@command\ndef main(): Dish().connect()\nmain()") == ""
-}
-
 test "a call that matters, on an object that isn't known, is reported" {
   script = each(
     "get_dish().track()",
@@ -236,12 +223,6 @@ test "a call is checked wherever it's written" {
   )
 
   expect connected(script).starts_with("s:2: Dish.track is premature")
-}
-
-test "a function that nothing calls is still checked" {
-  expect with_dish("def job():\n Dish().load()").starts_with("s:2: Dish.load is premature")
-  expect with_dish("class Test:\n def test(self):\n  Dish().load()")
-    .starts_with("s:3: Dish.load is premature")
 }
 
 test "what can't be followed in a method is reported where a script calls it" {
@@ -293,13 +274,6 @@ test "a clear that a generator or a task makes later isn't taken to be over with
   ) == ""
 }
 
-test "a helper in the classes' file is checked, and so is what it's given" {
-  helper = "{dish}\ndef run_pass(dish): dish.track()"
-  (argument, expected) = each(("Dish()", "Dish.track is premature"), ("get_dish()", "not checked"))
-  expect report_on([("dish.py", helper), ("s", "from dish import *\nrun_pass({argument})")])
-    .starts_with("dish.py:13: {expected}")
-}
-
 const givers = """
   def __init__(self, spare=None): self.spare = spare; self.link = 1; self.table = None
   def use(self, table): self.table = table
@@ -328,33 +302,6 @@ test "what a script takes from an object is usable if it's sure to be, or is tes
   )
 
   expect with_dish("d = Dish(x); e = Dish()\n{step}\ne.track()", givers) == ""
-}
-
-const carefree_dish = "class Dish:\n def track(self): pass"
-
-test "an import means the file that it names, though another has the same name" {
-  (path, line) = each(
-    ("s", "from south.dish import Dish"),
-    ("south/s", "from dish import Dish"),
-    ("south/s", "from .dish import Dish"),
-    ("s", "if x: from south.dish import Dish\nelse: from north.dish import Dish"),
-    ("s", "from dish import Dish"),
-  )
-
-  files: List<(Str, Str)> = [("north/dish.py", carefree_dish), ("south/dish.py", dish)]
-  expect report_on(files + [(path, "{line}\nDish().track()")]).contains("Dish.track is premature")
-}
-
-test "a function whose name is assigned something else isn't sure to run" {
-  expect connected("def prepare(): d.load()\nif x: prepare = skip\nprepare()\nd.track()")
-    .starts_with(only_sometimes(5))
-  expect connected("d.f()", "def f(self):\n def g(): self.reset()\n g = retry(g)\n g()")
-    .contains("g is used as a callback")
-}
-
-test "a script's own `quit` doesn't end it" {
-  expect connected("def quit(): d.reset()\nd.load(); quit()\nd.track()")
-    .contains("table is reset by reset")
 }
 
 test "a catalog isn't a log" {
@@ -409,12 +356,6 @@ test "a clear isn't passed over while a generator or a task still needs the attr
 test "a part of False can't be read" {
   expect connected("d.drop()\nd.load()", "def drop(self): self.link = False")
     .starts_with("s:3: Dish.load is premature; link is reset by drop")
-}
-
-test "a context manager of the script's own that may swallow an exception is listed" {
-  manager = "@contextmanager\ndef quietly():\n try: yield\n except OSError: pass"
-  expect connected("{manager}\nwith quietly(): d.load()\nd.track()")
-    == "s:4: not checked: a context manager may swallow an exception, which isn't followed"
 }
 
 test "an antenna that another class makes for itself is listed" {
