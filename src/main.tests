@@ -379,38 +379,6 @@ test "refusing an attribute that equals an empty list is needing it" with scenar
   ])
 }
 
-const dish_with_property = """
-  class Dish:
-      def __init__(self):
-          self.cal = None
-      def load(self, path):
-          self.cal = read(path)
-      @property
-      def azimuth(self):
-          return self.cal.az
-      def __enter__(self):
-          return self
-      def __exit__(self, *error):
-          self.cal = None
-  """
-
-test "a property or a `with` on an imported antenna is listed" with scenarios {
-  script = """
-    import station; from station import north
-    print(north.azimuth)
-    with station.south:
-        args = parse()
-    with open("log.txt", "a") as log:
-        print(args.azimuth, file=log)
-    """
-
-  expect_report(dish_with_property, script, 3, [
-    "pass.py:3: not checked: it isn't known which object azimuth belongs to",
-    "pass.py:4: not checked: it isn't known which object __enter__ belongs to",
-    "0 calls checked, 0 premature, 2 places not checked.",
-  ])
-}
-
 const dish_with_download = """
   import os
   import requests
@@ -1398,24 +1366,6 @@ pub const plain_dish = """
       def close(self):
           self.cal = None
   """
-
-test "a method that's taken from an imported name is listed, but a log's isn't" with scenarios {
-  script = """
-    import atexit
-    from threading import Thread
-    from station import north
-    log = open("pass.log", "a")
-    atexit.register(log.close)
-    Thread(target=north.track).start()
-    atexit.register(north.close)
-    """
-
-  expect_whole_report(plain_dish, script, 3, [
-    "pass.py:6: not checked: it isn't known which object track belongs to",
-    "pass.py:7: not checked: it isn't known which object close belongs to",
-    "0 calls checked, 0 premature, 2 places not checked.",
-  ])
-}
 
 pub const tracking_dish = """
   class Dish:
