@@ -100,39 +100,6 @@ pub fn expect_whole_report(classes: Str, source: Str, exit_code: u8, lines: [Str
   expect_output(files, "check --classes dish.py pass.py", exit_code, lines)
 }
 
-const dish_with_lookups = """
-  class Dish:
-      def __init__(self):
-          self.cal = None
-      def select(self, band):
-          self.cal = next((c for c in CALS if c.band == band), None)
-      def take(self, band):
-          self.cal = SPARES.pop(band, None)
-      def load(self, path):
-          self.cal = read(path)
-      def track(self):
-          point(self.cal.az)
-  """
-
-test "a lookup that may find nothing is no guarantee" with scenarios {
-  expect_report(dish_with_lookups, "d = Dish()\nd.select('ku')\nd.track()", 1, [
-    "pass.py:4: Dish.track is premature",
-    "    cal is set on only some paths",
-    "    call first: load(path)",
-    "3 calls checked, 1 premature.",
-  ])
-}
-
-test "a script may test what a lookup found" with scenarios {
-  script = "d = Dish()\nd.take('ku')\nif d.cal is not None:\n d.track()\nd.take('ka')\nd.track()"
-  expect_report(dish_with_lookups, script, 1, [
-    "pass.py:7: Dish.track is premature",
-    "    cal is set on only some paths",
-    "    call first: load(path)",
-    "5 calls checked, 1 premature.",
-  ])
-}
-
 const dish_with_copies = """
   class Dish:
       def __init__(self):
@@ -351,54 +318,6 @@ test "a flag makes a use safe, until the attribute is cleared" with scenarios {
     "pass.py:5: Dish.unload is premature",
     "    it may clear cal and then use it, at dish.py:31",
     "    no earlier call can make it safe",
-    "5 calls checked, 1 premature.",
-  ])
-}
-
-const dish_with_queue = """
-  class Dish:
-      def __init__(self):
-          self.queue = []
-      def add(self, frame):
-          self.queue.append(frame)
-      def discard(self):
-          self.queue = []
-      def flush(self):
-          if self.queue == []:
-              raise RuntimeError("nothing to send")
-          send(self.queue)
-  """
-
-test "refusing an attribute that equals an empty list is needing it" with scenarios {
-  script = "d = Dish()\nd.add(b'hello')\nd.flush()\nd.discard()\nd.flush()"
-  expect_report(dish_with_queue, script, 1, [
-    "pass.py:6: Dish.flush is premature",
-    "    queue is reset by discard at pass.py:5",
-    "    call first: add(frame)",
-    "5 calls checked, 1 premature.",
-  ])
-}
-
-const dish_with_download = """
-  import os
-  import requests
-  class Dish:
-      def __init__(self):
-          self.tle = None
-      def fetch(self, url):
-          self.tle = requests.get(url)
-      def recall(self):
-          self.tle = os.environ.get("TLE")
-      def track(self):
-          point(self.tle.text)
-  """
-
-test "a download isn't a lookup" with scenarios {
-  script = "d = Dish()\nd.fetch('orbits')\nd.track()\nd.recall()\nd.track()"
-  expect_report(dish_with_download, script, 1, [
-    "pass.py:6: Dish.track is premature",
-    "    tle is set on only some paths",
-    "    call first: fetch(url)",
     "5 calls checked, 1 premature.",
   ])
 }

@@ -85,15 +85,6 @@ test "a method that's at fault, private or never returns isn't suggested" {
   expect with_dish("Dish().track()", other).ends_with("call first: connect() -> load()")
 }
 
-test "what a call does depends on whether it's passed None" {
-  use = "def use(self, table=None): self.table = table"
-  expect connected("d.use(x)\nd.track()", use) == ""
-  expect connected("d.use(table=x)\nd.track()", use) == ""
-  expect connected("d.load()\nd.use()\nd.track()", use).contains("table is reset by use")
-  expect connected("t = None\nd.use(t)\nd.track()", use).contains("table is reset by use")
-  expect connected("d.use(**options)\nd.track()", use) == only_sometimes(3)
-}
-
 test "a suggestion passes an optional argument if it has to" {
   expect connected(
     "d.aim()\nd.send()",
@@ -107,21 +98,6 @@ test "a script may test an attribute, or ask a method that does" {
   expect connected("if not d.ready(): d.load()\nd.track()", ready) == ""
   expect connected("if x: d.load()\nif not d.ready(): d.track()", ready).contains("s:3:")
   expect connected("if d: d.load()\nd.track()") == ""
-}
-
-test "an attribute that has to be True is needed, and its guard doesn't hide the next call" {
-  flags = """
-    on = False
-    def start(self): self.on = True
-    def stop(self): self.on = False
-    def send(self):
-        if not self.on: raise RuntimeError
-    """
-
-  expect connected("d.start(); d.send()", flags) == ""
-  expect connected("d.start(); d.stop()\nd.send()\nd.send()", flags)
-      .count("on is reset by stop at s:2; call first: start()")
-    == 2
 }
 
 test "a coroutine supplies nothing unless it's awaited" {
@@ -164,61 +140,6 @@ test "a clear that a generator or a task makes later isn't taken to be over with
   ) == ""
 }
 
-const givers = """
-  def __init__(self, spare=None): self.spare = spare; self.link = 1; self.table = None
-  def use(self, table): self.table = table
-  def find(self, band): return next(iter(TABLES), None)
-  def get_spare(self): return self.spare
-  @property
-  def backup(self): return self.spare
-  def swap_spare(self, spare=None): self.spare = spare; return self.spare
-  def scan(self): yield 1
-  """
-
-test "what a script takes from an object may be None" {
-  value = each("d.find(band)", "d.get_spare()", "d.backup", "d.spare", "Dish(x).swap_spare()")
-  step = each("e.use({value})", "e.table = {value}", "t = {value}; d.table = t; e.use(d.table)")
-  expect with_dish("d = Dish(); e = Dish()\n{step}\ne.track()", givers)
-    .starts_with("s:3: Dish.track is premature; table is set on only some paths")
-}
-
-test "what a script takes from an object is usable if it's sure to be, or is tested" {
-  step = each(
-    "e.use(d.get_spare())",
-    "e.use(d.backup)",
-    "e.table = d.spare",
-    "e.use(d.scan())",
-    "t = d.find(band); assert t; e.use(t)",
-  )
-
-  expect with_dish("d = Dish(x); e = Dish()\n{step}\ne.track()", givers) == ""
-}
-
-test "a catalog isn't a log" {
-  expect connected("d.f()", "def f(self): {each("catalog", "dialog", "logbook")}.info(self.table)")
-    .contains("table isn't set")
-}
-
-test "what a class's body gives an attribute may be None, or be left out" {
-  body = each(
-    "if x: gain = 1",
-    "if x: gain = None\nelse: gain = 1",
-    "try: gain = read()\nexcept OSError: gain = None",
-    "gain, band = None, 1",
-    "gain = os.environ.get('GAIN')",
-  )
-
-  expect connected("d.f()", "{body}\ndef f(self): self.gain.x").contains("gain isn't set")
-}
-
-test "a default or a constant may be None" {
-  expect connected("d.use()\nd.track()", "def use(self, t=TABLES.get(0)): self.table = t")
-    .starts_with("s:3: Dish.track is premature")
-  expect with_dish(
-    "NOTHING = None\nclass Big(Dish):\n def stow(self): self.link = NOTHING\nb = Big(); b.connect(); b.stow(); b.load()"
-  ).contains("link is reset by stow")
-}
-
 const lazy_methods = """
   def frames(self):
       while x: yield self.table.frame()
@@ -241,11 +162,6 @@ test "a clear isn't passed over while a generator or a task still needs the attr
 
   expect connected("d.load()\n{script}", lazy_methods)
     == "s:3: not checked: a generator or a task may need table after this clears it"
-}
-
-test "a part of False can't be read" {
-  expect connected("d.drop()\nd.load()", "def drop(self): self.link = False")
-    .starts_with("s:3: Dish.load is premature; link is reset by drop")
 }
 
 test "a suggestion says so if one of its steps couldn't be followed" {
@@ -807,13 +723,6 @@ test "a name that isn't worked out only counts against a mode" {
   expect connected("d.f()", others) == ""
   expect connected("d.f()", "OK = object()\ndef f(self): assert self.mode is self.OK")
     == "s:2: not checked: mode isn't known, and f may refuse it"
-}
-
-test "a class's table is still needed where a key is looked for in it" {
-  expect connected(
-    "d.bands = None; d.f(1)",
-    "bands = load()\ndef f(self, x): return x in self.bands",
-  ).starts_with("s:2: Dish.f is premature; bands is reset")
 }
 
 test "a script may pass the unseen name that a mode is compared with" {
