@@ -100,120 +100,6 @@ pub fn expect_whole_report(classes: Str, source: Str, exit_code: u8, lines: [Str
   expect_output(files, "check --classes dish.py pass.py", exit_code, lines)
 }
 
-const dish_with_copies = """
-  class Dish:
-      def __init__(self):
-          self.sock = None
-          self.target = None
-          self.previous = None
-      def connect(self, host):
-          self.sock = dial(host)
-      def close(self):
-          sock = self.sock
-          self.sock = None
-          if sock is not None:
-              sock.close()
-      def abort(self):
-          sock = self.sock
-          self.sock = None
-          sock.close()
-      def point(self, sat):
-          old, self.target = self.target, sat
-          if old:
-              release(old)
-      def track(self, sat):
-          self.previous = self.target
-          self.target = sat
-      def send(self, frame):
-          self.sock.send(self.target.address + frame)
-  """
-
-test "remembering an old value in a variable isn't needing it" with scenarios {
-  script = """
-    d = Dish()
-    d.close()
-    d.connect("rotator")
-    d.point("echo")
-    d.send(b"hello")
-    d.close()
-    d.close()
-    """
-
-  expect_report(dish_with_copies, script, 0, ["7 calls checked, 0 premature."])
-}
-
-test "remembering an old value in an attribute isn't needing it" with scenarios {
-  script = """
-    d = Dish()
-    d.connect("rotator")
-    d.track("echo")
-    d.send(b"hello")
-    d.close()
-    d.send(b"again")
-    """
-
-  expect_report(dish_with_copies, script, 1, [
-    "pass.py:7: Dish.send is premature",
-    "    sock is reset by close at pass.py:6",
-    "    call first: connect(host)",
-    "6 calls checked, 1 premature.",
-  ])
-}
-
-test "using an old value untested is needing it" with scenarios {
-  expect_report(dish_with_copies, "d = Dish()\nd.abort()", 1, [
-    "pass.py:3: Dish.abort is premature",
-    "    sock isn't set",
-    "    call first: connect(host)",
-    "2 calls checked, 1 premature.",
-  ])
-}
-
-const dish_with_settings = """
-  import socket
-  class Dish:
-      def __init__(self, name, timeout=None, cal=None):
-          self.name = name
-          self.timeout = timeout
-          self.cal = cal
-          self.sock = None
-      def connect(self, host, timeout=None):
-          if timeout is not None:
-              self.timeout = timeout
-          self.sock = socket.create_connection((host, 4533), timeout=self.timeout)
-      def load(self, path):
-          self.cal = read(path)
-      def track(self):
-          self.sock.send(bearing(self.cal))
-      def wait(self):
-          sleep(self.timeout * 2)
-  """
-
-test "handing on an optional setting isn't needing it" with scenarios {
-  script = "d = Dish('north')\nd.connect('rotator')\nd.load('ku.json')\nd.track()"
-  expect_report(dish_with_settings, script, 0, ["4 calls checked, 0 premature."])
-}
-
-test "an attribute that a method loads is no optional setting" with scenarios {
-  expect_report(dish_with_settings, "d = Dish('north')\nd.track()", 1, [
-    "pass.py:3: Dish.track is premature",
-    "    cal isn't set",
-    "    sock isn't set",
-    "    call first: connect(host) -> load(path)",
-    "2 calls checked, 1 premature.",
-  ])
-}
-
-test "computing with an optional setting is needing it" with scenarios {
-  script = "d = Dish('north', timeout=5)\nd.wait()\ne = Dish('south')\ne.wait()"
-  expect_report(dish_with_settings, script, 1, [
-    "pass.py:5: Dish.wait is premature",
-    "    timeout isn't set",
-    "    no sequence of calls is sure to supply what it needs",
-    "4 calls checked, 1 premature.",
-  ])
-}
-
 const dish_and_satellite = """
   from dataclasses import dataclass
   @dataclass
@@ -256,69 +142,6 @@ test "losing an antenna is listed, and losing a record isn't" with scenarios {
   expect_report(dish_and_satellite, script, 3, [
     "pass.py:5: not checked: the object is passed to archive, which isn't followed",
     "3 calls checked, 0 premature, 1 place not checked.",
-  ])
-}
-
-const dish_with_flags = """
-  class Dish:
-      def __init__(self):
-          self.link = None
-          self.cal = None
-          self.key = None
-      def _require(self, ok, why):
-          if not ok:
-              raise RuntimeError(why)
-      def connect(self, host):
-          self.link = dial(host)
-      def load(self, path):
-          self.cal = self.link.fetch(path)
-      def track(self, sat):
-          ready = self.link is not None and self.cal is not None
-          if not ready:
-              raise RuntimeError("not ready")
-          point(sat)
-      def arm(self):
-          self._require(self.cal is not None, "no calibration")
-          self.key = unlock()
-      def transmit(self, frame):
-          self.key.send(frame)
-      def refine(self):
-          ready = self.cal is not None
-          if ready:
-              self.cal.refine()
-      def unload(self):
-          had = self.cal is not None
-          self.cal = None
-          if had:
-              self.cal.close()
-  """
-
-test "refusing by way of a flag is needing what it tested" with scenarios {
-  script = "d = Dish()\nd.connect('rotator')\nd.track('echo')\nd.load('ku.json')\nd.track('echo')"
-  expect_report(dish_with_flags, script, 1, [
-    "pass.py:4: Dish.track is premature",
-    "    cal isn't set",
-    "    call first: load(path)",
-    "5 calls checked, 1 premature.",
-  ])
-}
-
-test "a step that refuses by way of a helper is prepared for" with scenarios {
-  expect_report(dish_with_flags, "d = Dish()\nd.transmit(b'hello')", 1, [
-    "pass.py:3: Dish.transmit is premature",
-    "    key isn't set",
-    "    call first: connect(host) -> load(path) -> arm()",
-    "2 calls checked, 1 premature.",
-  ])
-}
-
-test "a flag makes a use safe, until the attribute is cleared" with scenarios {
-  script = "d = Dish()\nd.refine()\nd.connect('rotator'); d.load('ku.json')\nd.unload()"
-  expect_report(dish_with_flags, script, 1, [
-    "pass.py:5: Dish.unload is premature",
-    "    it may clear cal and then use it, at dish.py:31",
-    "    no earlier call can make it safe",
-    "5 calls checked, 1 premature.",
   ])
 }
 

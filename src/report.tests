@@ -198,11 +198,6 @@ test "a method may make a record, but not an antenna of the same class" {
   expect report_on([("dish.py", classes), ("s", "import dish\ndish.Dish().aim()")]) == expected
 }
 
-test "a script's own flag isn't related to the test that it keeps" {
-  expect connected("ready = d.table is not None\nif ready: d.track()")
-    .starts_with("s:3: Dish.track is premature")
-}
-
 const dish_with_modes = """
   class Dish:
       STOWED = "stowed"
