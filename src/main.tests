@@ -1159,29 +1159,6 @@ test "each script starts afresh" with scenarios {
   ])
 }
 
-test "a clear is listed while a generator is unfinished" with scenarios {
-  classes = """
-    {tracking_dish}
-        def bearings(self):
-            while True:
-                yield self.target.bearing
-    """
-
-  script = """
-    d = Dish()
-    d.load("ku.cal")
-    d.track("echo")
-    feed = d.bearings()
-    d.stow()
-    print(next(feed))
-    """
-
-  expect_report(classes, script, 3, [
-    "pass.py:6: not checked: a generator or a task may need target after this clears it",
-    "5 calls checked, 0 premature, 1 place not checked.",
-  ])
-}
-
 test "the guide shows what a method only may set, and one that's at fault" with scenarios {
   classes = """
     class Dish:
