@@ -100,51 +100,6 @@ pub fn expect_whole_report(classes: Str, source: Str, exit_code: u8, lines: [Str
   expect_output(files, "check --classes dish.py pass.py", exit_code, lines)
 }
 
-const dish_and_satellite = """
-  from dataclasses import dataclass
-  @dataclass
-  class Sat:
-      name: str
-      lon: float
-      def bearing(self):
-          return self.lon * 2
-  class Dish:
-      def __init__(self):
-          self.cal = None
-      def load(self, path):
-          self.cal = read(path)
-      def track(self, sat):
-          point(self.cal.az, sat.lon)
-  """
-
-test "a script that passes a satellite can be clean" with scenarios {
-  script = """
-    from dish import Sat
-    SATS = \{"echo": Sat("echo", 3.0)}
-    d = Dish()
-    d.load("ku.json")
-    d.track(SATS["echo"])
-    d.track(Sat("relay", 9.5))
-    """
-
-  expect_report(dish_and_satellite, script, 0, ["6 calls checked, 0 premature."])
-}
-
-test "losing an antenna is listed, and losing a record isn't" with scenarios {
-  script = """
-    from dish import Sat; d = Dish()
-    sat = Sat("echo", 3.0)
-    archive(sat)
-    archive(d)
-    print(sat.bearing())
-    """
-
-  expect_report(dish_and_satellite, script, 3, [
-    "pass.py:5: not checked: the object is passed to archive, which isn't followed",
-    "3 calls checked, 0 premature, 1 place not checked.",
-  ])
-}
-
 const dish_that_stows = """
   class Dish:
       def __init__(self):

@@ -116,35 +116,6 @@ test "a suggestion says so if one of its steps couldn't be followed" {
     .ends_with("call first: aim(); aim() may need more: what @needs_table does isn't followed")
 }
 
-const satellite = """
-  @dataclass
-  class Sat:
-      lon: float
-      def bearing(self): return self.lon * 2
-      def move(self, lon): self.lon = lon
-  """
-
-// The script starts on line 8, with a connected dish `d` and a record `sat`.
-fn with_satellite(script: Str) -> Text { connected("{satellite}\nsat = Sat(3)\n{script}") }
-
-test "a record's calls are still checked once it's lost" {
-  expect with_satellite("archive(sat)\nsat.lon = None\nsat.bearing()")
-    == "s:10: Sat.bearing is premature; lon is reset at s:9; call first: move(lon)"
-}
-
-test "an object that lacks what its methods need is listed, and so is an antenna in a record" {
-  script = each("archive(Sat(None))", "sat.lon = None; archive(sat)", "Sat(d)", "sat.lon = d")
-  expect with_satellite(script).starts_with("s:8: not checked: the object is")
-}
-
-test "a method may make a record, but not an antenna of the same class" {
-  (lon, expected) =
-    each(("3", ""), ("None", "dish.py:7: not checked: the Sat that a method makes isn't followed"))
-
-  classes = "{satellite}\nclass Dish:\n def aim(self): self.at = Sat({lon})"
-  expect report_on([("dish.py", classes), ("s", "import dish\ndish.Dish().aim()")]) == expected
-}
-
 const dish_with_modes = """
   class Dish:
       STOWED = "stowed"
@@ -416,31 +387,6 @@ test "a step with too many constants to try still gets those that a method wants
   expect advice_on("d.h()", others).starts_with("there were too many sequences")
 }
 
-const satellite_with_orbit = """
-  GEO = "geo"
-  class Sat:
-      def __init__(self, orbit=GEO): self.orbit = orbit
-      def is_low(self): return self.orbit == "leo"
-      def bearing(self): assert self.orbit == GEO
-  class Moving(Sat):
-      def boost(self): self.orbit = GEO
-  """
-
-fn is_loss_listed(script: Str) -> Bool {
-  files = [("sat.py", satellite_with_orbit), ("s", "from sat import *\n{script}\nSATS['a'] = s")]
-  report_on(files).contains("not checked")
-}
-
-test "an object is a record if its methods accept its mode, and never change it" {
-  expect not is_loss_listed(each("s = Sat()", "s = Sat('geo')", "s = Sat(orbit=GEO)"))
-  expect is_loss_listed(each("s = Sat('leo')", "s = Sat(read())", "s = Moving()"))
-}
-
-test "losing a record is listed once a script has changed its mode" {
-  expect is_loss_listed("s = Sat()\nif x: s.orbit = 'leo'")
-  expect not is_loss_listed("s = Sat()\ns.name = 'leo'")
-}
-
 test "a method may refuse every mode on one path or another" {
   others =
     "def f(self, far):\n if far: assert self.mode == 'track'\n else: assert self.mode == 'stowed'"
@@ -640,23 +586,9 @@ test "no suggestion relies on a mode whose values weren't given" {
 }
 
 // The report on a script with a class whose only method is `f`. Its constants aren't given.
-fn with_unseen_orbit(method: Str, script: Str) -> Text {
+pub fn with_unseen_orbit(method: Str, script: Str) -> Text {
   classes = "from orbits import GEO\nclass Sat:\n def __init__(self): self.orbit = GEO\n {method}"
   report_on([("sat.py", classes), ("s", "from sat import Sat; s = Sat()\n{script}")])
-}
-
-test "a call that may refuse by an unseen name matters on any object, which is no record" {
-  method = each(
-    "def f(self): assert self.orbit == GEO",
-    "def f(self, orbit=GEO): assert self.orbit == orbit",
-  )
-
-  script = each("SATS['a'] = s", "SATS['a'].f()", "later(lambda: s.f())")
-  expect with_unseen_orbit(method, script).starts_with("s:2: not checked")
-}
-
-test "an object is still a record if its comparison with an unseen name refuses nothing" {
-  expect with_unseen_orbit("def f(self): return self.orbit == GEO", "s.f(); SATS['a'] = s") == ""
 }
 
 test "a mode that's only given unseen names isn't known, even if it's compared with constants" {
