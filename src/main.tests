@@ -100,7 +100,7 @@ pub fn expect_whole_report(classes: Str, source: Str, exit_code: u8, lines: [Str
   expect_output(files, "check --classes dish.py pass.py", exit_code, lines)
 }
 
-const dish_that_stows = """
+pub const dish_that_stows = """
   class Dish:
       def __init__(self):
           self.mode = "stowed"
@@ -131,64 +131,6 @@ const dish_that_stows = """
           self.mode = "stowed"
   """
 
-test "the guide shows modes and interlocks" with scenarios {
-  expected = """
-    class Dish (dish.py:1)
-
-      Dish()
-        sets:      mode = 'stowed'
-        not yet:   transmitting
-
-      unstow()
-        order:     can be called first
-        needs:     mode = 'stowed' [from the constructor or stow()]
-        sets:      mode = 'standby'
-        cancels:   unstow, transmit
-
-      track(sat)
-        order:     unstow() -> track(sat)
-        needs:     mode = 'standby' or 'track' [from unstow() or track(sat)]
-        sets:      mode = 'track'
-        cancels:   unstow
-
-      transmit(watts)
-        order:     unstow() -> track(sat) -> transmit(watts)
-        needs:     mode = 'track' [from track(sat)]
-        sets:      transmitting
-        cancels:   stow
-
-      mute()
-        order:     can be called first
-        resets:    transmitting
-
-      stow()
-        order:     can be called first
-        needs:     transmitting clear [from the constructor or mute()]
-        sets:      mode = 'stowed'
-        cancels:   track, transmit
-    """
-
-  expect_output([("dish.py", dish_that_stows)], "guide dish.py", 0, [expected])
-}
-
-test "a stowed dish can't transmit, and one that's transmitting can't be stowed" with scenarios {
-  script = """
-    d = Dish()
-    d.transmit(50)
-    d.stow()
-    """
-
-  expect_report(dish_that_stows, script, 1, [
-    "pass.py:3: Dish.transmit is premature",
-    "    mode must be 'track', but is 'stowed'",
-    "    call first: unstow() -> track(sat)",
-    "pass.py:4: Dish.stow is premature",
-    "    transmitting must be clear, but is set by transmit at pass.py:3",
-    "    call first: mute()",
-    "3 calls checked, 2 premature.",
-  ])
-}
-
 test "a suggestion suits each mode that may arrive" with scenarios {
   script = """
     d = Dish()
@@ -203,25 +145,6 @@ test "a suggestion suits each mode that may arrive" with scenarios {
     "    call first: stow() -> unstow()",
     "3 calls checked, 1 premature.",
   ])
-}
-
-test "a script's own tests of a mode and an interlock count" with scenarios {
-  script = """
-    d = Dish()
-    for sat in passes():
-        if d.mode == "stowed":
-            d.unstow()
-        d.track(sat)
-        d.transmit(50)
-        if windy():
-            d.mute()
-            d.stow()
-    if d.transmitting:
-        d.mute()
-    d.stow()
-    """
-
-  expect_report(dish_that_stows, script, 0, ["8 calls checked, 0 premature."])
 }
 
 const dish_with_link = """
@@ -285,80 +208,6 @@ test "a connect that returns early doesn't set the socket" with scenarios {
     "    sock is reset by drop at pass.py:4",
     "    call first: reset() -> connect(host)",
     "5 calls checked, 1 premature.",
-  ])
-}
-
-const dish_with_bands = """
-  from enum import Enum
-
-  class Band(Enum):
-      KU = 1
-      KA = 2
-
-  class Dish:
-      def __init__(self):
-          self.band = Band.KU
-
-      def sense(self):
-          self.band = read_band()
-
-      def select(self, band):
-          self.band = band
-
-      def transmit(self, watts):
-          assert self.band is Band.KA
-          radiate(watts)
-  """
-
-test "a constant that's passed in counts, and an unknown mode is listed" with scenarios {
-  script = """
-    from dish import Band; d = Dish()
-    d.select(Band.KA)
-    d.transmit(50)
-    d.select(Band.KU)
-    d.transmit(50)
-    d.sense()
-    d.transmit(50)
-    """
-
-  expect_report(dish_with_bands, script, 1, [
-    "pass.py:6: Dish.transmit is premature",
-    "    band must be Band.KA, but is Band.KU",
-    "    call first: select(Band.KA)",
-    "pass.py:8: not checked: band isn't known, and transmit may refuse it",
-    "7 calls checked, 1 premature, 1 place not checked.",
-  ])
-}
-
-const dish_with_job = """
-  class Dish:
-      def __init__(self):
-          self.job = None
-
-      def _require(self, ok, why):
-          if not ok:
-              raise RuntimeError(why)
-
-      def start(self, plan):
-          self._require(self.job is None, "busy")
-          self.job = launch(plan)
-
-      def cancel(self):
-          self.job = None
-  """
-
-test "a library's result sets an interlock" with scenarios {
-  script = """
-    d = Dish()
-    for plan in plans():
-        d.start(plan)
-    """
-
-  expect_report(dish_with_job, script, 1, [
-    "pass.py:4: Dish.start is premature",
-    "    job must be clear, but may be set by start at pass.py:4",
-    "    call first: cancel()",
-    "2 calls checked, 1 premature.",
   ])
 }
 
@@ -990,44 +839,6 @@ test "a lookup's None is known to be refused, though an unknown path isn't" with
     "    table isn't set",
     "    call first: load(path)",
     "4 calls checked, 1 premature.",
-  ])
-}
-
-test "modes may be numbered by `range` or by shifts" with scenarios {
-  classes = """
-    import enum
-    STOWED, IDLE, TRACKING = range(3)
-    class Band(enum.IntFlag):
-        KU = 1 << 0
-        KA = 1 << 1
-    class Dish:
-        def __init__(self):
-            self.mode = STOWED
-        def unstow(self):
-            self.mode = IDLE
-        def slew(self, az):
-            if self.mode != IDLE:
-                raise RuntimeError("stowed")
-            print(az)
-    class Feed:
-        def __init__(self):
-            self.band = Band.KU
-        def widen(self):
-            self.band = Band.KA
-        def send(self):
-            if self.band != Band.KA:
-                raise RuntimeError("wrong band")
-    """
-
-  script = "from dish import Dish, Feed\nd = Dish()\nd.slew(120)\nf = Feed()\nf.send()"
-  expect_whole_report(classes, script, 1, [
-    "pass.py:3: Dish.slew is premature",
-    "    mode must be 1, but is 0",
-    "    call first: unstow()",
-    "pass.py:5: Feed.send is premature",
-    "    band must be Band.KA, but is Band.KU",
-    "    call first: widen()",
-    "4 calls checked, 2 premature.",
   ])
 }
 

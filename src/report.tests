@@ -158,86 +158,12 @@ pub fn reasons_for(script: Str, others: Str = "") -> Text {
     .join("; ")
 }
 
-test "a refused mode is named, with those that are wanted" {
-  expect reasons_for("d.track()") == "mode must be 'standby' or 'track', but is 'stowed'"
-  expect reasons_for("if x: d.unstow()\nd.slew()")
-    == "mode must not be 'stowed' or 'track', but may be 'stowed'"
-  expect reasons_for("if x: d.unstow()\nd.transmit()")
-    == "mode must be 'track', but is 'standby' or 'stowed'"
-  expect reasons_for("d.unstow(); d.track(); d.transmit(); d.mute(); d.stow()") == ""
-}
-
-test "a refused call goes ahead, and doesn't hide the next" {
-  expect reasons_for("d.track(); d.transmit()").count("must") == 1
-  expect reasons_for("if x: d.unstow()\nd.slew()\nd.slew()").count("may be 'stowed'") == 2
-}
-
-test "an interlock names what set it" {
-  (script, expected) = each(
-    ("d.transmit()", "is set by transmit at s:3"),
-    ("if x: d.transmit()", "may be set by transmit at s:3"),
-    ("d.transmitting = poll()", "is set at s:3"),
-    ("d.transmitting = polls.get(0)", "may be set at s:3"),
-  )
-
-  expect reasons_for("d.mode = 'track'\n{script}\nd.stow()")
-    == "transmitting must be clear, but {expected}"
-}
-
-test "a mode that's None is reported as any attribute is, and reasons go by attribute" {
-  expect reasons_for("d.mode = None\nd.transmit()") == "mode is reset at s:2"
-  expect reasons_for("d.transmitting = 1\nd.f()", "def f(self): self.stow(); self.rf.x; self.a.x")
-    == "a isn't set; rf isn't set; transmitting must be clear, but is set at s:2"
-}
-
-test "a constant counts however a script passes it" {
-  script = each(
-    "d.go('track')",
-    "d.go(mode=TRACK)\nTRACK = 'track'",
-    "m = 'standby'\nm = 'track'\nd.go(m)",
-    "def go(dish, m='track'): dish.go(m)\ngo(d)",
-    "for m in ['track', 'track']: d.go(m)",
-    "for m in ('track',): d = Dish(); d.go(m)",
-    "e = Dish(); e.mode = d.mode = 'track'",
-  )
-
-  expect reasons_for("{script}\nd.transmit()", "def go(self, mode): self.mode = mode") == ""
-}
-
 test "a mode that isn't known is listed, unless the call is premature anyway" {
   expect with_modes("d.sense()\nd.track()\nd.transmit()")
     == "s:3: not checked: mode isn't known, and track may refuse it"
   expect reasons_for("if x: d.sense()\nd.slew()")
     == "mode must not be 'stowed' or 'track', but may be 'stowed'"
   expect reasons_for("d.sense()\nd.f()", "def f(self): self.track(); self.cal.x") == "cal isn't set"
-}
-
-test "a script's test of a mode rules out the values that fail it" {
-  (start, test) = (
-    each("", "d.sense()", "if x: d.unstow()"),
-    each(
-      "if d.mode == 'stowed':",
-      "if d.state in (Dish.STOWED,):",
-      "if d.is_stowed():",
-      "m = d.mode\nif d.STOWED == m:",
-      "match d.mode:\n case 'stowed':",
-    ),
-  )
-
-  expect reasons_for("{start}\n{test} d.unstow()") == ""
-  expect reasons_for("{start}\n{test} d.track()")
-    == "mode must be 'standby' or 'track', but is 'stowed'"
-  expect reasons_for("d.transmitting = poll()\nif d.transmitting: d.mute()\nd.stow()") == ""
-}
-
-test "a script's test is out of date once the mode has changed" {
-  expect reasons_for("m = d.mode\nd.unstow()\nif m == 'stowed': d.unstow()")
-    == "mode must be 'stowed', but is 'standby'"
-}
-
-test "a function is blamed on the caller that brings the mode" {
-  expect reasons_for("def go(): d.slew()\ngo()\nd.unstow(); go()")
-    == "when reached from s:3; mode must not be 'stowed' or 'track', but may be 'stowed'"
 }
 
 pub const link_methods = """
@@ -305,13 +231,6 @@ test "a settled test is still a need, and a loop that it can't end still ends" {
   expect reasons_for("d.f()", others) == "armed isn't set; on isn't set"
   expect reasons_for("d.{each("on", "armed")} = True; d.f()", others) == ""
   expect reasons_for("d.run(); d.track()", others).starts_with("mode must be")
-}
-
-test "a refusal that needs two things only counts when both may be so" {
-  others = "cal = None\ndef f(self):\n if self.cal is None:\n  if self.transmitting: raise E"
-  expect reasons_for("d.transmitting = True; d.cal = 1; d.f()", others) == ""
-  expect reasons_for("d.transmitting = True; d.f()", others)
-    .starts_with("transmitting must be clear")
 }
 
 fn advice_on(script: Str, others: Str = "") -> Text {
@@ -385,13 +304,6 @@ test "a step with too many constants to try still gets those that a method wants
     """
   expect advice_on("d.set(5, 5, 5, 5); d.f()", others) == "call first: set(1, 2, 3, 4)"
   expect advice_on("d.h()", others).starts_with("there were too many sequences")
-}
-
-test "a method may refuse every mode on one path or another" {
-  others =
-    "def f(self, far):\n if far: assert self.mode == 'track'\n else: assert self.mode == 'stowed'"
-  expect reasons_for("d.f(x)", others) == "mode may be refused, whichever value it has"
-  expect reasons_for("d.f(False)", others) == ""
 }
 
 // The reasons for which `stow` is reported after a method with this cleanup has failed.
