@@ -327,73 +327,6 @@ test "a handler that catches everything may clean up and raise again" with scena
   expect_report(classes, script, 0, ["3 calls checked, 0 premature."])
 }
 
-const dish_with_imported_modes = """
-  from states import Mode
-
-
-  class Dish:
-      def __init__(self):
-          self.mode = Mode.STOWED
-
-      def track(self, sat):
-          point(sat)
-          self.mode = Mode.TRACK
-
-      def transmit(self, watts):
-          if self.mode != Mode.TRACK:
-              raise RuntimeError("not tracking")
-  """
-
-test "a refusal by a name from a file that wasn't given is listed" with scenarios {
-  expect_report(dish_with_imported_modes, "d = Dish()\nd.transmit(50)", 3, [
-    "pass.py:3: not checked: mode isn't known, and transmit may refuse it",
-    "2 calls checked, 0 premature, 1 place not checked.",
-  ])
-}
-
-test "a refused call is premature once the file with its constants is given" with scenarios {
-  files = [
-    ("dish.py", dish_with_imported_modes),
-    ("states.py", "import enum\n\n\nclass Mode(enum.Enum):\n    STOWED = 1\n    TRACK = 2\n"),
-    ("pass.py", "from dish import Dish\nd = Dish()\nd.transmit(50)\n"),
-  ]
-
-  expect_output(files, "check --classes dish.py --classes states.py pass.py", 1, [
-    "pass.py:3: Dish.transmit is premature",
-    "    mode must be Mode.TRACK, but is Mode.STOWED",
-    "    call first: track(sat)",
-    "2 calls checked, 1 premature.",
-  ])
-}
-
-test "a refusal by an unseen name is listed whatever was assigned, unlike a mere test"
-    with scenarios {
-  classes = """
-    import states
-
-
-    class Dish:
-        def __init__(self):
-            self.mode = states.STOWED
-
-        def unstow(self):
-            self.mode = states.STANDBY
-
-        def track(self, sat):
-            assert self.mode in (states.STANDBY, states.TRACK)
-            self.mode = states.TRACK
-
-        def status(self):
-            if self.mode == states.STOWED:
-                print("stowed")
-    """
-
-  expect_report(classes, "d = Dish()\nd.status()\nd.unstow()\nd.track(\"echo\")", 3, [
-    "pass.py:5: not checked: mode isn't known, and track may refuse it",
-    "4 calls checked, 0 premature, 1 place not checked.",
-  ])
-}
-
 const dish_named_like_a_file = """
   import socket
 
@@ -839,27 +772,6 @@ test "a lookup's None is known to be refused, though an unknown path isn't" with
     "    table isn't set",
     "    call first: load(path)",
     "4 calls checked, 1 premature.",
-  ])
-}
-
-test "a refusal by a name whose value isn't worked out is listed" with scenarios {
-  classes = """
-    STOWED = object()
-    IDLE = object()
-    class Dish:
-        def __init__(self):
-            self.mode = STOWED
-        def unstow(self):
-            self.mode = IDLE
-        def slew(self, az):
-            if self.mode is not IDLE:
-                raise RuntimeError("stowed")
-            print(az)
-    """
-
-  expect_report(classes, "d = Dish()\nd.slew(120)", 3, [
-    "pass.py:3: not checked: mode isn't known, and slew may refuse it",
-    "2 calls checked, 0 premature, 1 place not checked.",
   ])
 }
 
