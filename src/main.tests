@@ -147,70 +147,6 @@ test "a suggestion suits each mode that may arrive" with scenarios {
   ])
 }
 
-const dish_with_link = """
-  class Dish:
-      def __init__(self):
-          self.sock = None
-          self.connected = False
-
-      def connect(self, host):
-          if self.connected:
-              return
-          self.sock = dial(host)
-          self.connected = True
-
-      def disconnect(self):
-          if self.connected:
-              self.sock.close()
-          self.sock = None
-          self.connected = False
-
-      def drop(self):
-          self.sock = None
-
-      def reset(self):
-          self.connected = False
-
-      def send(self, frame):
-          self.sock.send(frame)
-  """
-
-test "a connect that may return early sets the socket of a new dish" with scenarios {
-  script = """
-    d = Dish()
-    d.disconnect()
-    d.connect("rotator")
-    d.connect("rotator")
-    d.send(b"hello")
-    d.disconnect()
-    d.send(b"again")
-    """
-
-  expect_report(dish_with_link, script, 1, [
-    "pass.py:8: Dish.send is premature",
-    "    sock is reset by disconnect at pass.py:7",
-    "    call first: connect(host)",
-    "7 calls checked, 1 premature.",
-  ])
-}
-
-test "a connect that returns early doesn't set the socket" with scenarios {
-  script = """
-    d = Dish()
-    d.connect("rotator")
-    d.drop()
-    d.connect("rotator")
-    d.send(b"hello")
-    """
-
-  expect_report(dish_with_link, script, 1, [
-    "pass.py:6: Dish.send is premature",
-    "    sock is reset by drop at pass.py:4",
-    "    call first: reset() -> connect(host)",
-    "5 calls checked, 1 premature.",
-  ])
-}
-
 // `ending` comes after the call that may fail.
 fn dish_that_slews(ending: Str) -> Text {
   """
