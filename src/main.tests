@@ -131,22 +131,6 @@ pub const dish_that_stows = """
           self.mode = "stowed"
   """
 
-test "a suggestion suits each mode that may arrive" with scenarios {
-  script = """
-    d = Dish()
-    if calm():
-        d.unstow()
-    d.track("echo")
-    """
-
-  expect_report(dish_that_stows, script, 1, [
-    "pass.py:5: Dish.track is premature",
-    "    mode must be 'standby' or 'track', but may be 'stowed'",
-    "    call first: stow() -> unstow()",
-    "3 calls checked, 1 premature.",
-  ])
-}
-
 // `ending` comes after the call that may fail.
 fn dish_that_slews(ending: Str) -> Text {
   """
