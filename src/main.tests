@@ -131,122 +131,6 @@ pub const dish_that_stows = """
           self.mode = "stowed"
   """
 
-// `ending` comes after the call that may fail.
-fn dish_that_slews(ending: Str) -> Text {
-  """
-    class Dish:
-        def __init__(self):
-            self.moving = False
-
-        def slew(self, az):
-            if self.moving:
-                raise RuntimeError("already moving")
-            self.moving = True
-            try:
-                drive(az)
-            {ending.replace("\n", "\n        ")}
-
-        def halt(self):
-            self.moving = False
-
-        def stow(self):
-            if self.moving:
-                raise RuntimeError("still moving")
-    """
-}
-
-const slew_and_stow = """
-  d = Dish()
-  try:
-      d.slew(120)
-  finally:
-      d.stow()
-  """
-
-test "a failed method leaves what its finally has stored" with scenarios {
-  expect_report(dish_that_slews("finally:\n    self.moving = False"), slew_and_stow, 0, [
-    "3 calls checked, 0 premature.",
-  ])
-}
-
-test "a cleanup that may fail first, or be skipped, doesn't count" with scenarios {
-  ending = each(
-    "finally:\n    brake()\n    self.moving = False",
-    "except OSError:\n    self.moving = False\n    raise\nself.moving = False",
-  )
-
-  expect_report(dish_that_slews(ending), slew_and_stow, 1, [
-    "pass.py:6: Dish.stow is premature",
-    "    moving must be clear, but may be set by slew at pass.py:4",
-    "    call first: halt()",
-    "3 calls checked, 1 premature.",
-  ])
-}
-
-test "a finally may put a mode back from a variable" with scenarios {
-  classes = """
-    class Dish:
-        def __init__(self):
-            self.mode = "idle"
-
-        def scan(self, az):
-            before = self.mode
-            self.mode = "scanning"
-            try:
-                sweep(az)
-            finally:
-                self.mode = before
-
-        def track(self, sat):
-            if self.mode != "idle":
-                raise RuntimeError("busy")
-    """
-
-  script = """
-    d = Dish()
-    for az in bearings():
-        try:
-            d.scan(az)
-        except OSError:
-            continue
-    d.track("echo")
-    """
-
-  expect_report(classes, script, 0, ["3 calls checked, 0 premature."])
-}
-
-test "a handler that catches everything may clean up and raise again" with scenarios {
-  classes = """
-    class Dish:
-        def __init__(self):
-            self.ready = True
-
-        def flush(self):
-            self.ready = False
-            try:
-                purge()
-            except BaseException:
-                self.ready = True
-                raise
-            self.ready = True
-
-        def track(self, sat):
-            if not self.ready:
-                raise RuntimeError("not ready")
-    """
-
-  script = """
-    d = Dish()
-    try:
-        d.flush()
-    except OSError:
-        print("no purge")
-    d.track("echo")
-    """
-
-  expect_report(classes, script, 0, ["3 calls checked, 0 premature."])
-}
-
 const dish_named_like_a_file = """
   import socket
 

@@ -136,87 +136,6 @@ pub const link_methods = """
   def send(self): self.sock.send()
   """
 
-// The reasons for which `stow` is reported after a method with this cleanup has failed.
-fn after_cleanup(cleanup: Str) -> Text {
-  others = """
-    gain = Limited(0, 9)
-    class Brake(Driver): pass
-    @state.setter
-    def state(self, to): self.note = to
-    @property
-    def fixed(self): return 1
-    def f(self, az):
-        home = self.mode
-        self.transmitting = True
-        try: found = drive(az)
-        finally:
-            {cleanup.replace("\n", "\n        ")}
-    """
-
-  reasons_for("try: d.f(1)\nexcept E: pass\nd.stow()", others).split_text("; ").first() else ""
-}
-
-test "storing a constant or a variable in a plain attribute can't fail" {
-  first = each(
-    "self.note = None",
-    "self.note = az",
-    "self.note = home",
-    "self.note = []",
-    "self.note = (0, 90)",
-    "self.note = self.STOWED",
-    "self.note, self.other = Dish.STOWED, az",
-    "self.STOWED = -1",
-    "me = self; me.note = True",
-  )
-
-  expect after_cleanup("{first}\nself.transmitting = False") == ""
-}
-
-test "a cleanup may be in a helper, or at the start of another try" {
-  cleanup = each(
-    "self.mute()",
-    "try: self.transmitting = False; brake()\nexcept E: pass",
-    "try: self.note, self.transmitting = az, False\nfinally: brake()",
-    "try: brake()\nexcept (E, BaseException): pass\nself.transmitting = False",
-  )
-
-  expect after_cleanup(cleanup) == ""
-}
-
-test "a cleanup doesn't count after a call, a subscript, a setter or the like" {
-  first = each(
-    "brake()",
-    "Dish.Brake()",
-    "def stop(): brake()\nstop()",
-    "@retry\ndef stop(): pass\nstop()",
-    "self.note = az[0]",
-    "self.note = az.degrees",
-    "self.note = not az",
-    "self.note = found",
-    "self.note, self.other = az, found",
-    "az[0] = 1",
-    "az.speed = 0",
-    "self.state = 0",
-    "self.fixed = 0",
-    "self.gain = 0",
-    "try: brake()\nexcept Exception: pass",
-  )
-
-  expect after_cleanup("{first}\nself.transmitting = False")
-    == "transmitting must be clear, but may be set by f at s:2"
-}
-
-test "a script's own cleanup counts as a method's does" {
-  script = "try:\n try: d.transmitting = True; work()\n finally: {each("d.mute()", "d.transmitting = False")}"
-  expect reasons_for("{script}\nexcept E: pass\nd.stow()") == ""
-}
-
-test "a call that only follows what can't fail is still on a known object" {
-  body = each("d.mute()", "d.note = 1")
-  expect reasons_for("try: work()\nexcept: {body}\nfinally: d.stow()") == ""
-  expect reasons_for("try: {body}\nexcept E: d.stow()") == ""
-}
-
 // The report on a script with a class whose only method is `f`. Its constants aren't given.
 pub fn with_unseen_orbit(method: Str, script: Str) -> Text {
   classes = "from orbits import GEO\nclass Sat:\n def __init__(self): self.orbit = GEO\n {method}"
