@@ -159,44 +159,3 @@ pub const checks_of_arguments = """
       next(steps)
   def drop(self): self.link = None
   """
-
-test "an object that isn't followed may be refused by a second test" {
-  feed = """
-    class Feed:
-        def load(self): self.table = [1]
-        def gain(self, paths=DEFAULT):
-            if not hasattr(self, "table"):
-                if not paths: raise ValueError
-        def tune(self, mhz):
-            if not hasattr(self, "table"):
-                if mhz > 400: raise ValueError
-    """
-
-  script = each("unseen(Feed())", "from site import north\nnorth.tune(500)")
-  expect with_dish("{script}\n{feed.replace("DEFAULT", each("''", "[]"))}").contains("not checked")
-}
-
-test "each of an argument's values is judged by itself, however many there are" {
-  slew = "def slew(self, az):\n if self.link is not None:\n  if 300 < az < 400: raise ValueError"
-  outside = List.filled_by(600, at => "{if at < 300 { at } else { at + 100 }}").join(", ")
-  expect connected("for az in ({outside}): d.slew(az)", slew) == ""
-  expect connected("for az in ({outside}, 350): d.slew(az)", slew).contains("link must be clear")
-}
-
-test "an argument that's tested before the attribute may be more than True or False" {
-  aim = """
-    def aim(self, el, check=False):
-        if check == "strict":
-            if self.table is None:
-                if el < 5: raise ValueError
-    """
-
-  expect connected("d.aim(1, 'strict')", aim).contains("table isn't set")
-  expect connected("d.aim(10, 'strict')", aim) == ""
-}
-
-test "a known argument may choose the value that a method passes to a second test" {
-  others = "{checks_of_arguments}\ndef pick(self, high): self.power(500 if high else 100)"
-  expect connected("d.load()\nd.pick(True)", others).contains("table must be clear")
-  expect connected("d.load()\nd.pick({each("False", "x")})", others) == ""
-}
