@@ -1,4 +1,5 @@
-// These tests run the real main on a simulated machine.
+// These tests run the real main on a simulated machine. Those in subjects/ do so by its helpers
+// too.
 import server/scenarios { CommandResult, run_command }
 
 const antennas: [u8] = embed "../examples/antennas.py"
@@ -18,64 +19,6 @@ fn with_tool(scene: fn()) {
   ]
 
   scenarios.run(main, autostart: false, files: files, scene)
-}
-
-test "the guide to the example" with scenarios {
-  with_tool(() => {
-    expect run_command("guide examples/antennas.py")
-      == CommandResult { stdout: expected_guide.utf8_lossy() }
-    expect run_command("guide empty.py")
-      == CommandResult { stdout: "There's no class with a public method.\n" }
-  })
-}
-
-test "the guide lists a method once if its optional argument only affects the result"
-    with scenarios {
-  with_tool(() => {
-    expect run_command("guide echo.py").stdout.count("get(") == 1
-  })
-}
-
-test "a premature call gives 1, and a clean script gives 0" with scenarios {
-  with_tool(() => {
-    expect run_command("check --classes examples/antennas.py examples/morning_pass.py")
-      == CommandResult { exit_code: 1, stdout: expected_report.utf8_lossy() }
-    expect run_command("check -c examples/antennas.py good.py")
-      == CommandResult { stdout: "2 calls checked, 0 premature.\n" }
-  })
-}
-
-// The claims would allow a script to be skipped, since they only cover those that are checked.
-test "every script is checked, wherever it comes among the others" with scenarios {
-  scripts = each(
-    "examples/morning_pass.py good.py empty.py",
-    "good.py examples/morning_pass.py empty.py",
-    "good.py empty.py examples/morning_pass.py",
-  )
-
-  with_tool(() => {
-    result = run_command("check -c examples/antennas.py {scripts}")
-    expect result.exit_code == 1 and result.stdout.ends_with("8 calls checked, 2 premature.\n")
-  })
-}
-
-test "a script that can't be checked in full gives 3" with scenarios {
-  with_tool(() => {
-    result = run_command("check -c examples/antennas.py unsure.py")
-    expect result.exit_code == 3
-      and result.stdout.ends_with("0 calls checked, 0 premature, 1 place not checked.\n")
-    expect run_command("check examples/morning_pass.py").exit_code == 2
-  })
-}
-
-test "input that can't be read gives 2" with scenarios {
-  with_tool(() => {
-    expect run_command("guide x.py")
-      == CommandResult { exit_code: 2, stderr: "prereq: x.py: no such file or folder\n" }
-    expect run_command("guide broken.py")
-      == CommandResult { exit_code: 2, stderr: "prereq: broken.py:2: invalid syntax\n" }
-    expect run_command("guide").exit_code == 2
-  })
 }
 
 // Runs a command among these files. `lines` is all that's printed.
@@ -131,157 +74,6 @@ pub const dish_that_stows = """
           self.mode = "stowed"
   """
 
-const dish_named_like_a_file = """
-  import socket
-
-
-  class Dish:
-      def __init__(self):
-          self.link = None
-
-      def connect(self, host):
-          self.link = socket.create_connection((host, 4533))
-
-      def start(self):
-          self.link.sendall(b"START")
-
-      def send(self, frame):
-          self.link.sendall(frame)
-
-      def write(self, command):
-          self.link.sendall(command)
-
-      def close(self):
-          self.link.close()
-          self.link = None
-  """
-
-test "a log file isn't listed" with scenarios {
-  script = """
-    from dish import Dish
-    log = open("pass.log", "a")
-    d = Dish()
-    d.connect("north")
-    log.write("connected\\n")
-    d.write(b"AZ 120")
-    d.close()
-    log.close()
-    """
-
-  expect_whole_report(dish_named_like_a_file, script, 0, ["4 calls checked, 0 premature."])
-}
-
-test "a premature call beside a log file is still reported" with scenarios {
-  script = """
-    import sys
-    from dish import Dish
-    d = Dish()
-    with open("pass.log", "a") as log:
-        d.connect("north")
-        d.close()
-        log.write("closed\\n")
-        sys.stderr.write("one more command\\n")
-        d.write(b"STOW")
-    """
-
-  expect_whole_report(dish_named_like_a_file, script, 1, [
-    "pass.py:9: Dish.write is premature",
-    "    link is reset by close at pass.py:6",
-    "    call first: connect(host)",
-    "4 calls checked, 1 premature.",
-  ])
-}
-
-test "sockets and threads aren't listed, however they're imported" with scenarios {
-  script = """
-    import socket as net
-    from socket import socket
-    from threading import Thread
-    from dish import Dish
-    from alarms import heartbeat
-    Thread(target=heartbeat, daemon=True).start()
-    weather = net.create_connection(("mast", 4001))
-    weather.send(b"WIND?")
-    desk = socket()
-    desk.connect(("desk", 4002))
-    d = Dish()
-    d.connect("north")
-    d.start()
-    desk.send(b"STARTED")
-    weather.close()
-    desk.close()
-    """
-
-  expect_whole_report(dish_named_like_a_file, script, 0, ["3 calls checked, 0 premature."])
-}
-
-test "a log file may go through the script's own functions" with scenarios {
-  script = """
-    import sys
-    from dish import Dish
-
-    def open_log(name):
-        return open(name + ".log", "a")
-
-    def note(out, text):
-        out.write(text + "\\n")
-
-    def finish():
-        log.close()
-
-    log = open_log("pass")
-    d = Dish()
-    d.connect("north")
-    note(log, "connected")
-    note(sys.stdout, "connected")
-    d.close()
-    finish()
-    """
-
-  expect_whole_report(dish_named_like_a_file, script, 0, ["3 calls checked, 0 premature."])
-}
-
-test "paths, databases, processes and temporary files aren't listed" with scenarios {
-  script = """
-    import io, sqlite3, subprocess, tempfile
-    from pathlib import Path
-    from dish import Dish
-    db = sqlite3.connect("passes.db")
-    text = io.StringIO()
-    text.write("pass 12")
-    with Path("pass.log").open("a") as log, tempfile.NamedTemporaryFile() as spool:
-        log.write(text.getvalue())
-        spool.write(b"frame")
-    recorder = subprocess.Popen(["record"])
-    d = Dish()
-    d.connect("north")
-    d.send(b"frame")
-    recorder.wait()
-    db.close()
-    """
-
-  expect_whole_report(dish_named_like_a_file, script, 0, ["3 calls checked, 0 premature."])
-}
-
-test "an object that the standard library didn't make is listed" with scenarios {
-  script = """
-    import serial
-    from dish import Dish
-    log = open("pass.log", "a")
-    port = serial.Serial("COM3")
-    d = Dish()
-    d.connect("north")
-    port.write(b"LAMP ON")
-    log.write("lamp on\\n")
-    log.close()
-    """
-
-  expect_whole_report(dish_named_like_a_file, script, 3, [
-    "pass.py:7: not checked: it isn't known which object write belongs to",
-    "2 calls checked, 0 premature, 1 place not checked.",
-  ])
-}
-
 pub const plain_dish = """
   class Dish:
       def __init__(self):
@@ -310,38 +102,20 @@ pub const tracking_dish = """
           self.target = None
   """
 
-test "a clear in one turn of a loop makes a call in the next premature" with scenarios {
-  script = """
-    d = Dish()
-    d.load("ku.cal")
-    d.track("echo")
-    for burst in bursts:
-        d.transmit()
-        if windy():
-            d.stow()
-    """
-
-  expect_report(tracking_dish, script, 1, [
-    "pass.py:6: Dish.transmit is premature",
-    "    target may be reset by stow at pass.py:8",
-    "    call first: track(sat)",
-    "5 calls checked, 1 premature.",
-  ])
+test "the guide to the example" with scenarios {
+  with_tool(() => {
+    expect run_command("guide examples/antennas.py")
+      == CommandResult { stdout: expected_guide.utf8_lossy() }
+    expect run_command("guide empty.py")
+      == CommandResult { stdout: "There's no class with a public method.\n" }
+  })
 }
 
-test "each script starts afresh" with scenarios {
-  files = [
-    ("dish.py", tracking_dish),
-    ("am.py", "from dish import Dish\nd = Dish()\nd.load(\"ku.cal\")\nd.track(\"echo\")\n"),
-    ("pm.py", "from dish import Dish\nd = Dish()\nd.transmit()\n"),
-  ]
-
-  expect_output(files, "check -c dish.py am.py pm.py", 1, [
-    "pm.py:3: Dish.transmit is premature",
-    "    target isn't set",
-    "    call first: load(path) -> track(sat)",
-    "5 calls checked, 1 premature.",
-  ])
+test "the guide lists a method once if its optional argument only affects the result"
+    with scenarios {
+  with_tool(() => {
+    expect run_command("guide echo.py").stdout.count("get(") == 1
+  })
 }
 
 test "the guide shows what a method only may set, and one that's at fault" with scenarios {
@@ -389,6 +163,63 @@ test "the guide shows what a method only may set, and one that's at fault" with 
     """
 
   expect_output([("dish.py", classes)], "guide dish.py", 0, [expected])
+}
+
+test "a premature call gives 1, and a clean script gives 0" with scenarios {
+  with_tool(() => {
+    expect run_command("check --classes examples/antennas.py examples/morning_pass.py")
+      == CommandResult { exit_code: 1, stdout: expected_report.utf8_lossy() }
+    expect run_command("check -c examples/antennas.py good.py")
+      == CommandResult { stdout: "2 calls checked, 0 premature.\n" }
+  })
+}
+
+// The claims would allow a script to be skipped, since they only cover those that are checked.
+test "every script is checked, wherever it comes among the others" with scenarios {
+  scripts = each(
+    "examples/morning_pass.py good.py empty.py",
+    "good.py examples/morning_pass.py empty.py",
+    "good.py empty.py examples/morning_pass.py",
+  )
+
+  with_tool(() => {
+    result = run_command("check -c examples/antennas.py {scripts}")
+    expect result.exit_code == 1 and result.stdout.ends_with("8 calls checked, 2 premature.\n")
+  })
+}
+
+test "each script starts afresh" with scenarios {
+  files = [
+    ("dish.py", tracking_dish),
+    ("am.py", "from dish import Dish\nd = Dish()\nd.load(\"ku.cal\")\nd.track(\"echo\")\n"),
+    ("pm.py", "from dish import Dish\nd = Dish()\nd.transmit()\n"),
+  ]
+
+  expect_output(files, "check -c dish.py am.py pm.py", 1, [
+    "pm.py:3: Dish.transmit is premature",
+    "    target isn't set",
+    "    call first: load(path) -> track(sat)",
+    "5 calls checked, 1 premature.",
+  ])
+}
+
+test "a script that can't be checked in full gives 3" with scenarios {
+  with_tool(() => {
+    result = run_command("check -c examples/antennas.py unsure.py")
+    expect result.exit_code == 3
+      and result.stdout.ends_with("0 calls checked, 0 premature, 1 place not checked.\n")
+    expect run_command("check examples/morning_pass.py").exit_code == 2
+  })
+}
+
+test "input that can't be read gives 2" with scenarios {
+  with_tool(() => {
+    expect run_command("guide x.py")
+      == CommandResult { exit_code: 2, stderr: "prereq: x.py: no such file or folder\n" }
+    expect run_command("guide broken.py")
+      == CommandResult { exit_code: 2, stderr: "prereq: broken.py:2: invalid syntax\n" }
+    expect run_command("guide").exit_code == 2
+  })
 }
 
 test "a script that isn't Python gives 2, and its line is named" with scenarios {

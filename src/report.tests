@@ -1,3 +1,6 @@
+// Tests how a premature call is reported, and has the sample dishes that subjects/ shares.
+import server/scenarios
+import ./main { expect_report, tracking_dish }
 import ./samples { report_on }
 
 pub const dish = """
@@ -31,55 +34,6 @@ pub fn connected(script: Str, others: Str = "") -> Text {
 
 pub fn only_sometimes(line: Int) -> Text {
   "s:{line}: Dish.track is premature; table is set on only some paths; call first: load()"
-}
-
-test "a premature call gets the calls that it's missing, in order" {
-  expect with_dish("d = Dish()\nd.track()")
-    == "s:2: Dish.track is premature; link isn't set; table isn't set; call first: connect() -> load()"
-  expect connected("d.track()")
-    == "s:2: Dish.track is premature; table isn't set; call first: load()"
-  expect connected("d.load()\nd.track()") == ""
-}
-
-test "a premature call is reported each time, but what it would supply isn't missed" {
-  expect with_dish("d = Dish()\nd.load()\nd.load()").count("premature") == 2
-  expect not with_dish("d = Dish()\nd.load()\nd.track()").contains("table")
-}
-
-test "every branch has to supply what's needed" {
-  expect connected("if x: d.load()\nd.track()") == only_sometimes(3)
-  expect connected("while x: d.load()\nd.track()") == only_sometimes(3)
-  expect connected("try: d.load()\nexcept OSError: pass\nd.track()") == only_sometimes(4)
-  expect connected("try: d.load()\nfinally: d.track()") == only_sometimes(3)
-  expect connected("if x: d.load()\nelse: sys.exit(1)\nd.track()") == ""
-  expect connected("if x: d.load()\nelse: d.table = 1\nd.track()") == ""
-}
-
-test "a clear cancels what was supplied, and is named" {
-  expect connected("d.load()\nd.reset()\nd.track()")
-    == "s:4: Dish.track is premature; table is reset by reset at s:3; call first: load()"
-  expect connected("d.load()\nfor x in y:\n d.track()\n if z: del d.table")
-    == "s:4: Dish.track is premature; table may be reset at s:5; call first: load()"
-  expect connected("d.load(); d.reset(); d.load(); d.track()") == ""
-}
-
-test "a script may test an attribute, or ask a method that does" {
-  ready = "def ready(self): return self.table is not None"
-  expect connected("if d.table is None: d.load()\nd.track()") == ""
-  expect connected("if not d.ready(): d.load()\nd.track()", ready) == ""
-  expect connected("if x: d.load()\nif not d.ready(): d.track()", ready).contains("s:3:")
-  expect connected("if d: d.load()\nd.track()") == ""
-}
-
-test "a call is checked wherever it's written" {
-  script = each(
-    "assert x, d.track()",
-    "def f(at=d.track()): pass",
-    "class Site: at = d.track()",
-    "@on(d.track())\ndef f(): pass",
-  )
-
-  expect connected(script).starts_with("s:2: Dish.track is premature")
 }
 
 const dish_with_modes = """
@@ -159,3 +113,71 @@ pub const checks_of_arguments = """
       next(steps)
   def drop(self): self.link = None
   """
+
+test "a premature call gets the calls that it's missing, in order" {
+  expect with_dish("d = Dish()\nd.track()")
+    == "s:2: Dish.track is premature; link isn't set; table isn't set; call first: connect() -> load()"
+  expect connected("d.track()")
+    == "s:2: Dish.track is premature; table isn't set; call first: load()"
+  expect connected("d.load()\nd.track()") == ""
+}
+
+test "a premature call is reported each time, but what it would supply isn't missed" {
+  expect with_dish("d = Dish()\nd.load()\nd.load()").count("premature") == 2
+  expect not with_dish("d = Dish()\nd.load()\nd.track()").contains("table")
+}
+
+test "every branch has to supply what's needed" {
+  expect connected("if x: d.load()\nd.track()") == only_sometimes(3)
+  expect connected("while x: d.load()\nd.track()") == only_sometimes(3)
+  expect connected("try: d.load()\nexcept OSError: pass\nd.track()") == only_sometimes(4)
+  expect connected("try: d.load()\nfinally: d.track()") == only_sometimes(3)
+  expect connected("if x: d.load()\nelse: sys.exit(1)\nd.track()") == ""
+  expect connected("if x: d.load()\nelse: d.table = 1\nd.track()") == ""
+}
+
+test "a clear cancels what was supplied, and is named" {
+  expect connected("d.load()\nd.reset()\nd.track()")
+    == "s:4: Dish.track is premature; table is reset by reset at s:3; call first: load()"
+  expect connected("d.load()\nfor x in y:\n d.track()\n if z: del d.table")
+    == "s:4: Dish.track is premature; table may be reset at s:5; call first: load()"
+  expect connected("d.load(); d.reset(); d.load(); d.track()") == ""
+}
+
+test "a clear in one turn of a loop makes a call in the next premature" with scenarios {
+  script = """
+    d = Dish()
+    d.load("ku.cal")
+    d.track("echo")
+    for burst in bursts:
+        d.transmit()
+        if windy():
+            d.stow()
+    """
+
+  expect_report(tracking_dish, script, 1, [
+    "pass.py:6: Dish.transmit is premature",
+    "    target may be reset by stow at pass.py:8",
+    "    call first: track(sat)",
+    "5 calls checked, 1 premature.",
+  ])
+}
+
+test "a script may test an attribute, or ask a method that does" {
+  ready = "def ready(self): return self.table is not None"
+  expect connected("if d.table is None: d.load()\nd.track()") == ""
+  expect connected("if not d.ready(): d.load()\nd.track()", ready) == ""
+  expect connected("if x: d.load()\nif not d.ready(): d.track()", ready).contains("s:3:")
+  expect connected("if d: d.load()\nd.track()") == ""
+}
+
+test "a call is checked wherever it's written" {
+  script = each(
+    "assert x, d.track()",
+    "def f(at=d.track()): pass",
+    "class Site: at = d.track()",
+    "@on(d.track())\ndef f(): pass",
+  )
+
+  expect connected(script).starts_with("s:2: Dish.track is premature")
+}
