@@ -497,6 +497,9 @@ A call may be reported as premature in these cases, although it works.
 `stet test --fix` runs the tests in src/, and `stet prove` proves the claims. A change has to pass
 `stet prove --thorough` and then `stet test --thorough --scripts`, which also runs the scripts in test/.
 
+A module's tests are beside it. src/subjects/ has a file for each subject that cuts across the modules, such as
+generators or records. Their shared helpers are in samples.tests, report.tests and main.tests.
+
 test/against_python.py runs generated classes and scripts in real Python, and compares their failures with the reports,
 suggestions and guides, even if some place is listed as not checked. The scripts beside it compare other kinds of code
 with Python. A file there that doesn't begin with `#!` isn't a test, but has what several of them share.
